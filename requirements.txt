@@ -1,0 +1,1 @@
+# Only the standard library is used.

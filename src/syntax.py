@@ -1,0 +1,323 @@
+"""The Python side of syntax.stet. It parses source code, and never runs it."""
+import ast
+import re
+import sys
+import warnings
+
+from stet import (
+    Arm, Attempt, Call, Clause, Comprehension, Expression, Field, Function, Literal, Loop, Module,
+    Parameter, Statement, Unparsable, Variable,
+)
+
+# The client's dubious escapes aren't this tool's business.
+warnings.simplefilter("ignore")
+sys.setrecursionlimit(3000)
+
+FUNCTIONS = (ast.FunctionDef, ast.AsyncFunctionDef, ast.Lambda)
+OPERATORS = {
+    ast.Mod: "%", ast.Mult: "*", ast.Not: "not", ast.Eq: "==", ast.NotEq: "!=", ast.Lt: "<",
+    ast.LtE: "<=", ast.Gt: ">", ast.GtE: ">=", ast.Is: "is", ast.IsNot: "is not", ast.In: "in",
+    ast.NotIn: "not in",
+}
+
+
+def parse(source):
+    try:
+        return Converter().module(ast.parse(source))
+    except SyntaxError as error:
+        raise Unparsable(valid(f"line {error.lineno}: {error.msg}" if error.lineno else error.msg))
+    except ValueError as error:
+        raise Unparsable(valid(str(error)))
+    except (RecursionError, MemoryError):
+        raise Unparsable("it's nested too deeply to parse")
+
+
+def valid(text):
+    """Replaces lone surrogates, which a Python string can hold and UTF-8 can't."""
+    return re.sub("[\ud800-\udfff]", "\ufffd", text)
+
+
+def operator(node):
+    return OPERATORS.get(type(node), type(node).__name__)
+
+
+def own_nodes(body):
+    """Yields the nodes of one scope, without looking inside the scopes that it holds."""
+    pending = list(body)
+    while pending:
+        node = pending.pop()
+        yield node
+        if isinstance(node, ast.comprehension):
+            pending += [node.iter, *node.ifs]
+        elif not isinstance(node, (*FUNCTIONS, ast.ClassDef)):
+            pending += ast.iter_child_nodes(node)
+
+
+def bound_name(node):
+    """Returns the name that a node gives a value to, if any."""
+    match node:
+        case ast.Name(ctx=ast.Store() | ast.Del()):
+            return node.id
+        case ast.alias():
+            return node.asname or node.name.partition(".")[0]
+        case ast.MatchMapping():
+            return node.rest
+    return getattr(node, "name", None)
+
+
+class Scope:
+    def __init__(self, parent, function, body, parameters=(), is_class=False):
+        self.parent, self.function, self.is_class = parent, function, is_class
+        self.names, self.globals, self.variables, self.imports = set(parameters), set(), {}, {}
+        nonlocals = set()
+        for node in own_nodes(body):
+            self.names.add(bound_name(node))
+            if isinstance(node, ast.Global):
+                self.globals.update(node.names)
+            elif isinstance(node, ast.Nonlocal):
+                nonlocals.update(node.names)
+            elif isinstance(node, ast.alias):
+                self.imports[bound_name(node)] = node.name if node.asname else bound_name(node)
+        self.names -= self.globals | nonlocals
+
+    def holder(self, name):
+        """Returns the scope whose variable a name means here."""
+        scope, is_global = self, False
+        while scope.parent:
+            is_global = is_global or name in scope.globals
+            if name in scope.names and not is_global and (scope is self or not scope.is_class):
+                break
+            scope = scope.parent
+        return scope
+
+
+class Converter:
+    def __init__(self):
+        self.expressions, self.statements, self.variables, self.functions = [], [], [], [None]
+        self.shared = set()
+
+    def module(self, tree):
+        self.scope = Scope(None, 0, tree.body)
+        self.functions[0] = Function([], [], self.block(tree.body))
+        variables = [Variable(*fields, at in self.shared) for at, fields in enumerate(self.variables)]
+        return Module(self.expressions, self.statements, variables, self.functions)
+
+    def variable(self, name):
+        holder = self.scope.holder(name)
+        if name not in holder.variables:
+            holder.variables[name] = len(self.variables)
+            self.variables.append((name, holder.imports.get(name, name), holder.function))
+        return holder.variables[name]
+
+    def note_change(self, node):
+        if isinstance(node, ast.Name) and self.scope.holder(node.id).function != self.scope.function:
+            self.shared.add(self.variable(node.id))
+
+    def add(self, expression):
+        self.expressions.append(expression)
+        return len(self.expressions) - 1
+
+    def each(self, nodes):
+        return [self.expression(node) for node in nodes]
+
+    def unknown(self, nodes=()):
+        return self.add(Expression.unknown(self.each(nodes)))
+
+    def target(self, name):
+        return self.expression(ast.Name(name, ast.Store()))
+
+    def expression(self, node):
+        return self.add(self.convert_expression(node))
+
+    def convert_expression(self, node):
+        match node:
+            case None:
+                return Expression.singleton(None)
+            case ast.Constant(value=None | True | False):
+                return Expression.singleton(node.value)
+            case ast.Constant(value=str()):
+                return Expression.text(Literal(valid(node.value), node.lineno, node.end_lineno))
+            case ast.Constant(value=int()) if node.value < 2**63:
+                return Expression.number(node.value)
+            case ast.Constant():
+                return Expression.operation(hex(node.value) if type(node.value) is int else ascii(node.value), [])
+            case ast.UnaryOp(op=ast.USub(), operand=ast.Constant(value=int(value))) if value < 2**63:
+                return Expression.number(-value)
+            case ast.Name():
+                if not isinstance(node.ctx, ast.Load):
+                    self.note_change(node)
+                return Expression.variable(self.variable(node.id))
+            case ast.Attribute():
+                return Expression.attribute(self.expression(node.value), node.attr)
+            case ast.Subscript(slice=ast.Slice(lower=lower, upper=upper, step=step)) if isinstance(node.ctx, ast.Load):
+                return Expression.operation("slice", self.each([node.value, lower, upper, step]))
+            case ast.Subscript():
+                if not isinstance(node.ctx, ast.Load):
+                    self.note_change(node.value)
+                return Expression.item(*self.each([node.value, node.slice]))
+            case ast.BinOp(op=ast.Add()):
+                return Expression.sum(self.each(addends(node)))
+            case ast.BinOp():
+                return Expression.operation(operator(node.op), self.each([node.left, node.right]))
+            case ast.UnaryOp():
+                return Expression.operation(operator(node.op), self.each([node.operand]))
+            case ast.Compare():
+                sides = self.each([node.left, *node.comparators])
+                links = [Expression.operation(operator(op), sides[at : at + 2]) for at, op in enumerate(node.ops)]
+                return self.chain(Expression.both, links)
+            case ast.BoolOp():
+                link = Expression.both if isinstance(node.op, ast.And) else Expression.either
+                return self.chain(link, [self.convert_expression(value) for value in node.values])
+            case ast.IfExp():
+                return Expression.conditional(*self.each([node.test, node.body, node.orelse]))
+            case ast.JoinedStr():
+                return Expression.interpolation([self.field(part) for part in node.values])
+            case ast.Call():
+                keywords = [(keyword.arg or "", self.expression(keyword.value)) for keyword in node.keywords]
+                return Expression.call(Call(self.expression(node.func), self.each(node.args), keywords, node.lineno))
+            case ast.List() | ast.Tuple() | ast.Set():
+                return Expression.sequence(self.each(node.elts))
+            case ast.Starred():
+                return Expression.spread(self.expression(node.value))
+            case ast.Dict() if None not in node.keys:
+                return Expression.mapping(list(zip(self.each(node.keys), self.each(node.values))))
+            case ast.ListComp() | ast.SetComp() | ast.GeneratorExp():
+                return self.comprehension(node.elt, node.generators)
+            case ast.DictComp():
+                pairs = self.comprehension(ast.Tuple([node.key, node.value]), node.generators)
+                return Expression.unknown([self.add(pairs)])
+            case ast.NamedExpr():
+                return Expression.binding(*self.each([node.target, node.value]))
+            case ast.Await():
+                return self.convert_expression(node.value)
+            case ast.Lambda():
+                return self.function(node.args, [ast.Return(node.body)])
+        return Expression.unknown(self.each(child_expressions(node)))
+
+    def chain(self, link, operands):
+        *others, whole = operands
+        for operand in reversed(others):
+            whole = link(self.add(operand), self.add(whole))
+        return whole
+
+    def field(self, part):
+        if isinstance(part, ast.FormattedValue):
+            return Field(self.expression(part.value), part.conversion in (ord("r"), ord("a")))
+        return Field(self.expression(part), False)
+
+    def comprehension(self, element, generators):
+        outer, clauses = self.scope, []
+        first_items = self.expression(generators[0].iter)
+        self.scope = Scope(outer, outer.function, [generator.target for generator in generators])
+        for generator in generators:
+            items = self.expression(generator.iter) if clauses else first_items
+            clauses.append(Clause(self.expression(generator.target), items, self.each(generator.ifs)))
+        converted = Comprehension(self.expression(element), clauses)
+        self.scope = outer
+        return Expression.comprehension(converted)
+
+    def function(self, signature, body):
+        positional = signature.posonlyargs + signature.args
+        named = positional + signature.kwonlyargs
+        leftovers = [parameter for parameter in (signature.vararg, signature.kwarg) if parameter]
+        defaults = [None] * (len(positional) - len(signature.defaults)) + signature.defaults + signature.kw_defaults
+        defaults = [default and self.expression(default) for default in defaults]
+
+        outer, number = self.scope, len(self.functions)
+        self.functions.append(None)
+        self.scope = Scope(outer, number, body, [parameter.arg for parameter in named + leftovers])
+        parameters = [
+            Parameter(self.variable(parameter.arg), default, parameter in positional)
+            for parameter, default in zip(named, defaults)
+        ]
+        self.functions[number] = Function(
+            parameters, [self.variable(parameter.arg) for parameter in leftovers], self.block(body)
+        )
+        self.scope = outer
+        return Expression.function(number)
+
+    def block(self, nodes):
+        converted = [statement for node in nodes for statement in self.convert_statement(node)]
+        self.statements += converted
+        return list(range(len(self.statements) - len(converted), len(self.statements)))
+
+    def convert_statement(self, node):
+        """Yields the statements that stand for one of Python's."""
+        match node:
+            case ast.Expr():
+                if isinstance(node.value, ast.Call) and isinstance(node.value.func, ast.Attribute):
+                    self.note_change(node.value.func.value)
+                yield Statement.evaluate(self.expression(node.value))
+            case ast.Assign():
+                yield Statement.assign(self.each(node.targets), self.expression(node.value))
+            case ast.AnnAssign():
+                if node.value:
+                    yield Statement.assign(self.each([node.target]), self.expression(node.value))
+            case ast.AugAssign():
+                value = self.expression(ast.BinOp(node.target, node.op, node.value))
+                yield Statement.assign(self.each([node.target]), value)
+            case ast.Delete():
+                yield Statement.assign(self.each(node.targets), self.unknown())
+            case ast.Import() | ast.ImportFrom():
+                for alias in node.names:
+                    yield Statement.assign([self.target(bound_name(alias))], self.unknown())
+            case ast.If():
+                arms, rest = [], [node]
+                while len(rest) == 1 and isinstance(rest[0], ast.If):
+                    arms.append(Arm(self.expression(rest[0].test), self.block(rest[0].body)))
+                    rest = rest[0].orelse
+                yield Statement.branch(arms, self.block(rest))
+            case ast.For() | ast.AsyncFor():
+                target, items = self.each([node.target, node.iter])
+                yield Statement.repeat(Loop(target, items, self.block(node.body), self.block(node.orelse)))
+            case ast.While():
+                test = self.expression(node.test)
+                yield Statement.repeat(Loop(None, test, self.block(node.body), self.block(node.orelse)))
+            case ast.Try() | ast.TryStar():
+                handlers = [self.block(handler.body) for handler in node.handlers]
+                blocks = self.block(node.body), handlers, self.block(node.orelse), self.block(node.finalbody)
+                yield Statement.attempt(Attempt(*blocks))
+            case ast.With() | ast.AsyncWith():
+                for item in node.items:
+                    targets = self.each([item.optional_vars] if item.optional_vars else [])
+                    yield Statement.assign(targets, self.unknown([item.context_expr]))
+                for inner in node.body:
+                    yield from self.convert_statement(inner)
+            case ast.FunctionDef() | ast.AsyncFunctionDef():
+                value = self.add(self.function(node.args, node.body))
+                yield Statement.assign([self.target(node.name)], value)
+            case ast.ClassDef():
+                outer = self.scope
+                self.scope = Scope(outer, outer.function, node.body, is_class=True)
+                for inner in node.body:
+                    yield from self.convert_statement(inner)
+                self.scope = outer
+                yield Statement.assign([self.target(node.name)], self.unknown())
+            case ast.Return():
+                yield Statement.give_back(self.expression(node.value))
+            case ast.Raise():
+                yield Statement.evaluate(self.expression(node.exc))
+                yield Statement.throw
+            case ast.Assert():
+                failure = self.block([ast.Raise(node.msg)])
+                yield Statement.branch([Arm(self.expression(node.test), [])], failure)
+            case ast.Break():
+                yield Statement.leave_loop
+            case ast.Continue():
+                yield Statement.next_round
+
+
+def child_expressions(node):
+    return [child for child in ast.iter_child_nodes(node) if isinstance(child, ast.expr)]
+
+
+def addends(node):
+    """Lists the operands of a + b + c from left to right, however it's bracketed."""
+    found, pending = [], [node]
+    while pending:
+        node = pending.pop()
+        if isinstance(node, ast.BinOp) and isinstance(node.op, ast.Add):
+            pending += [node.right, node.left]
+        else:
+            found.append(node)
+    return found

@@ -1,0 +1,86 @@
+// A Python file, reduced to the forms that matter for following text. syntax.py answers the port
+// with Python's ast module, and never runs the file.
+//
+// Nodes refer to each other by position, because a deeply nested value can't cross the port, and a
+// long elif chain nests deeply.
+
+pub type ExpressionId = Size
+pub type StatementId = Size
+pub type VariableId = Size
+pub type FunctionId = Size
+pub type Block = List<StatementId>
+
+// Function 0 is the file's top level, and each other comes after the one that it's inside.
+pub data Module {
+  expressions: List<Expression>,
+  statements: List<Statement>,
+  variables: List<Variable>,
+  functions: List<Function>,
+}
+
+// `full_name` is the name that the variable was imported by, as in "ui.show", or else its own.
+// It `is_shared` if a function other than its owner changes it.
+pub data Variable { name: Text, full_name: Text, owner: FunctionId, is_shared: Bool }
+
+// `leftovers` are the parameters written *args and **kwargs.
+pub data Function { parameters: List<Parameter>, leftovers: List<VariableId>, body: Block }
+pub data Parameter { variable: VariableId, default: ExpressionId?, is_positional: Bool }
+
+pub type Expression =
+  | text(Literal)
+  | number(Int)
+  | singleton(Bool?)  // None, True or False
+  | variable(VariableId)
+  | attribute(ExpressionId, Text)
+  | item(ExpressionId, ExpressionId)
+  | sum(List<ExpressionId>)                                // a + b + c
+  | interpolation(List<Field>)                             // an f-string
+  | operation(Text, List<ExpressionId>)                    // such as "%", "<", "not" or "slice"
+  | conditional(ExpressionId, ExpressionId, ExpressionId)  // the test comes first
+  | both(ExpressionId, ExpressionId)
+  | either(ExpressionId, ExpressionId)
+  | call(Call)
+  | sequence(List<ExpressionId>)  // a list, a tuple or a set
+  | spread(ExpressionId)          // *items
+  | mapping(List<(ExpressionId, ExpressionId)>)
+  | comprehension(Comprehension)
+  | binding(ExpressionId, ExpressionId)  // target := value
+  | function(FunctionId)
+  | unknown(List<ExpressionId>)  // a new value each time, made from these
+
+pub data Literal { text: Text, first_line: Int, last_line: Int }
+pub data Field { value: ExpressionId, is_quoted: Bool }
+
+// Arguments written **options have an empty keyword.
+pub data Call {
+  callee: ExpressionId,
+  arguments: List<ExpressionId>,
+  keywords: List<(Text, ExpressionId)>,
+  line: Int,
+}
+
+pub data Comprehension { element: ExpressionId, clauses: List<Clause> }
+pub data Clause { target: ExpressionId, items: ExpressionId, filters: List<ExpressionId> }
+
+pub type Statement =
+  | evaluate(ExpressionId)
+  | assign(List<ExpressionId>, ExpressionId)
+  | branch(List<Arm>, Block)  // if and each elif, and then else
+  | repeat(Loop)
+  | attempt(Attempt)
+  | give_back(ExpressionId)
+  | throw
+  | leave_loop
+  | next_round
+
+pub data Arm { test: ExpressionId, body: Block }
+
+// With a target, this is `for target in source`. Without one, it's `while source`.
+pub data Loop { target: ExpressionId?, source: ExpressionId, body: Block, otherwise: Block }
+pub data Attempt { body: Block, handlers: List<Block>, otherwise: Block, cleanup: Block }
+
+pub data Unparsable { reason: Text }
+
+pub port Syntax {
+  parse(source: [u8]) readonly -> Module fails Unparsable
+}
