@@ -79,6 +79,10 @@ pub data Arm { test: ExpressionId, body: Block }
 pub data Loop { target: ExpressionId?, source: ExpressionId, body: Block, otherwise: Block }
 pub data Attempt { body: Block, handlers: List<Block>, otherwise: Block, cleanup: Block }
 
+pub fn Literal.lines(self) -> List<Int> {
+  List.filled_by(@last_line - @first_line + 1, offset => @first_line + offset)
+}
+
 pub data Unparsable { reason: Text }
 
 pub port Syntax {

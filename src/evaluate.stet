@@ -1,0 +1,197 @@
+// Works out terms under one set of answers. When it meets a question that has no answer yet, it
+// stops and says which, so that the caller can try each answer in turn.
+import ./conditions { Answers, Constant, Question, Test }
+import ./phrase { Phrase, plain_text }
+import ./terms { Part, Relation, TermId, Terms }
+
+pub type Interruption = undecided(Question) | out_of_steps
+
+// A reason why a message may have more sentences than are listed.
+pub table Gap       | reason: Str {
+  too_many_variants | "it has more variants than the limit"
+  too_complex       | "it has too many combinations to try them all"
+  hidden_text       | "some of its text passes through code that isn't followed"
+  no_text           | "its text comes from somewhere that isn't followed"
+}
+
+// A step is one term visited or one character made. These take a fraction of a second.
+const step_allowance = 3_000_000
+
+// How far into `a.b.c` or `(n + 1) * 2` to look for the branch that was taken. Going all the way
+// down a running total would try every way of reaching it.
+const identity_depth = 3
+
+pub type Evaluator {
+  terms: read Terms,
+  pub answers: Answers,
+  pub readonly gaps: Set<Gap> = Set(),
+  truths: Map<TermId, Bool> = Map(),
+  subjects: Map<(Text, List<Int>), Bool> = Map(),
+  steps_left: Int = step_allowance,
+}
+
+pub fn Evaluator.new(terms: Terms) -> Evaluator { Evaluator { terms, answers: Answers.new() } }
+
+pub fn Evaluator.renew_steps(edit self) { @steps_left = step_allowance }
+
+// Call this after changing the answers.
+pub fn Evaluator.start_over(edit self) {
+  @truths.clear()
+  @gaps.clear()
+}
+
+fn Evaluator.spend(edit self, steps: Int) {
+  if steps > @steps_left { fail Interruption.out_of_steps }
+  @steps_left -= steps
+}
+
+// Follows the branches that the answers select, to the term that makes the value.
+fn Evaluator.resolve(edit self, start: TermId) -> TermId {
+  max_depth 1000
+
+  terms = @terms
+  var id = start
+  loop {
+    @spend(1)
+    id = match terms.get(id) {
+      :choice(condition, yes, no) => if @is_true(condition) { yes } else { no }
+      else => return id
+    }
+  }
+}
+
+// Returns the part's text, or its blank if it isn't known text.
+pub fn Evaluator.phrase(edit self, part: Part) -> Phrase {
+  max_depth 3000
+
+  // A count or a name is one blank, however many branches went into it.
+  id = if @terms.has_text(part.term) { @resolve(part.term) } else { part.term }
+  if @text(id) is some(text) { return text }
+
+  contents = @terms.contents(id)
+  if contents.hides_text or contents.has_words { @gaps.add(:hidden_text) }
+  @spend(1)
+  Phrase.blank(part.name, id)
+}
+
+// Returns the text of a resolved term, if it's known to be text.
+fn Evaluator.text(edit self, id: TermId) -> Phrase? {
+  terms = @terms
+  match terms.get(id) {
+    :literal(literal) => {
+      @spend(literal.text.size + 1)
+      Phrase.literal(literal.text, literal.lines())
+    }
+    :concatenation(parts) => @concatenate(parts)
+    else => none
+  }
+}
+
+fn Evaluator.concatenate(edit self, parts: [Part]) -> Phrase {
+  var whole = @phrase(parts.first() else return Phrase {})
+  for part in parts[1..] { whole.add(@phrase(part)) }
+  whole
+}
+
+pub fn Evaluator.is_true(edit self, id: TermId) -> Bool {
+  max_depth 3000
+
+  if @truths.get(id) is some(known) { return known }
+  terms = @terms
+  resolved = @resolve(id)
+  truth = match terms.get(resolved) {
+    :negation(inner) => not @is_true(inner)
+    :conjunction(conditions) => conditions.all(condition => @is_true(condition))
+    :comparison(relation, left, right) => @compare(relation, @resolve(left), @resolve(right))
+
+    // Going from the end usually finds some text without asking about all that came before it.
+    :concatenation(parts) => parts.any(part => @is_plainly_text(part.term))
+      or parts.reversed().any(part => @adds_text(part.term))
+    else => @passes(resolved, :truthy)
+  }
+
+  @truths[id] = truth
+  truth
+}
+
+fn Evaluator.is_plainly_text(self, id: TermId) -> Bool {
+  @terms.get(id) is :literal(literal) and not literal.text.is_empty()
+}
+
+// A value such as 0 is false, but isn't empty once it's written out.
+fn Evaluator.adds_text(edit self, id: TermId) -> Bool {
+  resolved = if @terms.has_text(id) { @resolve(id) } else { id }
+  if @terms.has_text(resolved) { @is_true(resolved) } else { @ask_about("str", [resolved]) }
+}
+
+// Returns the value of a resolved term, if it's a plain constant or a truth value.
+fn Evaluator.constant(edit self, id: TermId) -> Constant? {
+  terms = @terms
+  match terms.get(id) {
+    :literal(literal) => :text(literal.text)
+    :nothing => :nothing
+    :number(number) => :number(number)
+    :negation(_) | :conjunction(_) | :comparison(_, _, _) =>
+      :number(if @is_true(id) { 1 } else { 0 })
+    else => none
+  }
+}
+
+fn Evaluator.compare(edit self, relation: Relation, left: TermId, right: TermId) -> Bool {
+  match (relation, @constant(left), @constant(right)) {
+    (:less, _, some(:number(limit))) => @passes(left, :below(limit))
+    (:less, some(:number(limit)), _) => @passes(right, :above(limit))
+    (:less, _, _) => @ask_about("<", [left, right])
+    (_, _, some(constant)) => @passes(left, :equals(constant))
+    (_, some(constant), _) => @passes(right, :equals(constant))
+    (_, none, none) => {
+      sides = [@identity(left, identity_depth), @identity(right, identity_depth)]
+      @ask(@subject(relation.name, sides.sorted()), :truthy)
+    }
+  }
+}
+
+// Tests a resolved term.
+fn Evaluator.passes(edit self, id: TermId, test: Test) -> Bool {
+  if @constant(id) is some(constant) { return constant.passes(test) }
+
+  // These are decided without making the text, which might depend on many conditions.
+  if @terms.get(id) is :concatenation(_) and test is :equals(wanted) {
+    :text(text) = wanted else return false
+    if text.is_empty() { return not @is_true(id) }
+  }
+
+  if @text(id) is some(phrase) and plain_text(phrase.units) is some(text) {
+    return Constant.text(text).passes(test)
+  }
+
+  @ask(@identity(id, identity_depth), test)
+}
+
+// Numbers a value, so that `user.is_admin` is the same subject as before on the branches that
+// left `user` alone.
+fn Evaluator.identity(edit self, id: TermId, depth: Int) -> Int {
+  if depth == 0 { return id }
+  terms = @terms
+  resolved = @resolve(id)
+  match terms.get(resolved) {
+    :derived(name, operands) =>
+      @subject(name, operands.map(operand => @identity(operand, depth - 1)))
+    :literal(literal) => @subject("'{literal.text}", [])
+    else => resolved
+  }
+}
+
+// These numbers are negative, to keep them apart from the terms' ids.
+fn Evaluator.subject(edit self, name: Str, operands: [Int]) -> Int {
+  -1 - @subjects.position_or_insert((name, copy operands), true)
+}
+
+fn Evaluator.ask_about(edit self, name: Str, operands: [TermId]) -> Bool {
+  @ask(@subject(name, operands.map(operand => @identity(operand, identity_depth))), :truthy)
+}
+
+fn Evaluator.ask(self, subject: Int, test: Test) -> Bool {
+  question = Question { subject, test }
+  @answers.get(question) else fail Interruption.undecided(question)
+}

@@ -1,0 +1,104 @@
+// A term says how a value is made, with every branch still in it. Equal terms share one id, which
+// is how a condition is recognized when it's tested again.
+import unicode
+import ./syntax { Literal }
+
+pub type TermId = Size
+
+// A term that goes into a sentence, with the name of its blank should it not be text.
+pub data Part { name: Text, term: TermId }
+
+pub type Relation = equal | same | less
+
+pub type Term =
+  | literal(Literal)
+  | nothing
+  | number(Int)
+  | unknown(Int)                    // numbered, so that it equals no other term
+  | derived(Text, List<TermId>)     // unknown, but the same whenever its operands are
+  | choice(TermId, TermId, TermId)  // the condition comes first
+  | negation(TermId)
+  | conjunction(List<TermId>)
+  | comparison(Relation, TermId, TermId)
+  | concatenation(List<Part>)
+
+// What a term may hold, on any of its branches. It `hides_text` if a phrase went into it through
+// code that isn't followed.
+pub data Contents {
+  has_text: Bool = false,
+  has_words: Bool = false,
+  has_spaces: Bool = false,
+  hides_text: Bool = false,
+}
+
+fn Contents.merged(self, other: Contents) -> Contents {
+  Contents {
+    has_text: @has_text or other.has_text,
+    has_words: @has_words or other.has_words,
+    has_spaces: @has_spaces or other.has_spaces,
+    hides_text: @hides_text or other.hides_text,
+  }
+}
+
+pub type Terms { entries: Map<Term, Contents> }
+
+pub fn Terms.new() -> Terms { Terms { entries: Map() } }
+
+pub fn Terms.get(self, id: TermId) -> read Term { @entries.key_at(id) }
+
+pub fn Terms.contents(self, id: TermId) -> Contents { @entries.value_at(id) }
+
+pub fn Terms.has_text(self, id: TermId) -> Bool { @contents(id).has_text }
+
+pub fn Terms.add(edit self, term: Term) -> TermId {
+  @entries.position(term) else @entries.position_or_insert(term, @contents_of(term))
+}
+
+fn Terms.contents_of(self, term: Term) -> Contents {
+  match term {
+    :literal(literal) => Contents {
+      has_text: true,
+      has_words: literal.text.char_list().any(char => unicode.is_letter(char)),
+      has_spaces: literal.text.has(' '),
+    }
+    :choice(_, yes, no) => @merged_contents([yes, no])
+    :concatenation(parts) => Contents { ..@part_contents(parts), has_text: true }
+    :derived(_, operands) => Contents { hides_text: operands.any(id => @has_phrase(id)) }
+    :nothing
+      | :number(_)
+      | :unknown(_)
+      | :negation(_)
+      | :conjunction(_)
+      | :comparison(_, _, _) => Contents {}
+  }
+}
+
+fn Terms.merged_contents(self, ids: [TermId]) -> Contents {
+  var merged = Contents {}
+  for id in ids { merged = merged.merged(@contents(id)) }
+  merged
+}
+
+fn Terms.part_contents(self, parts: [Part]) -> Contents {
+  @merged_contents(parts.map(part => part.term))
+}
+
+// A single word is far more often a key or a code than something to translate.
+fn Terms.has_phrase(self, id: TermId) -> Bool {
+  contents = @contents(id)
+  contents.hides_text or (contents.has_words and contents.has_spaces)
+}
+
+pub fn Terms.fresh(edit self) -> TermId { @add(:unknown(@entries.size)) }
+
+pub fn Terms.choice(edit self, condition: TermId, yes: TermId, no: TermId) -> TermId {
+  if yes == no { yes } else { @add(:choice(condition, yes, no)) }
+}
+
+pub fn Terms.are_opposite(self, first: TermId, second: TermId) -> Bool {
+  @get(first) == :negation(second) or @get(second) == :negation(first)
+}
+
+pub fn Terms.conjunction(edit self, conditions: [TermId]) -> TermId {
+  if conditions is [only] { only } else { @add(:conjunction(copy conditions)) }
+}
