@@ -1,10 +1,14 @@
-// Works out terms under one set of answers. When it meets a question that has no answer yet, it
-// stops and says which, so that the caller can try each answer in turn.
+// Works out terms. It makes a sentence from decisions about whole conditions, such as `a and b`,
+// and checks a decision against answers to single questions, such as `a`. When one of those is
+// missing, it stops and says which, so that the caller can try it both ways.
 import ./conditions { Answers, Constant, Question, Test }
 import ./phrase { Phrase, plain_text }
 import ./terms { Part, Relation, TermId, Terms }
 
-pub type Interruption = undecided(Question) | out_of_steps
+pub type Condition = holds(TermId)
+pub data Decision { condition: Condition, is_true: Bool }
+
+pub type Interruption = undecided(Condition) | unanswered(Question) | out_of_steps
 
 // A reason why a message may have more sentences than are listed.
 pub table Gap       | reason: Str {
@@ -25,6 +29,7 @@ pub type Evaluator {
   terms: read Terms,
   pub answers: Answers,
   pub readonly gaps: Set<Gap> = Set(),
+  decisions: Map<Condition, Bool>? = none,  // only while a sentence is being made
   truths: Map<TermId, Bool> = Map(),
   subjects: Map<(Text, List<Int>), Bool> = Map(),
   steps_left: Int = step_allowance,
@@ -34,10 +39,27 @@ pub fn Evaluator.new(terms: Terms) -> Evaluator { Evaluator { terms, answers: An
 
 pub fn Evaluator.renew_steps(edit self) { @steps_left = step_allowance }
 
-// Call this after changing the answers.
-pub fn Evaluator.start_over(edit self) {
-  @truths.clear()
+pub fn Evaluator.sentence(edit self, text: Part, decisions: [Decision]) -> Phrase {
+  @decisions = Map.of(decisions, decision => (decision.condition, decision.is_true))
   @gaps.clear()
+  @phrase(text)
+}
+
+// Whether the answers make every decision come out as it says.
+pub fn Evaluator.bears_out(edit self, decisions: [Decision]) -> Bool {
+  @decisions = none
+  @truths.clear()
+  decisions.all(decision => @decide(decision.condition) == decision.is_true)
+}
+
+fn Evaluator.decide(edit self, condition: Condition) -> Bool {
+  if @decisions is some(decisions) {
+    return decisions.get(condition) else fail Interruption.undecided(condition)
+  }
+
+  match condition {
+    :holds(id) => @is_true(id)
+  }
 }
 
 fn Evaluator.spend(edit self, steps: Int) {
@@ -45,7 +67,7 @@ fn Evaluator.spend(edit self, steps: Int) {
   @steps_left -= steps
 }
 
-// Follows the branches that the answers select, to the term that makes the value.
+// Follows the branches that are taken, to the term that makes the value.
 fn Evaluator.resolve(edit self, start: TermId) -> TermId {
   max_depth 1000
 
@@ -54,14 +76,14 @@ fn Evaluator.resolve(edit self, start: TermId) -> TermId {
   loop {
     @spend(1)
     id = match terms.get(id) {
-      :choice(condition, yes, no) => if @is_true(condition) { yes } else { no }
+      :choice(condition, yes, no) => if @decide(:holds(condition)) { yes } else { no }
       else => return id
     }
   }
 }
 
 // Returns the part's text, or its blank if it isn't known text.
-pub fn Evaluator.phrase(edit self, part: Part) -> Phrase {
+fn Evaluator.phrase(edit self, part: Part) -> Phrase {
   max_depth 3000
 
   // A count or a name is one blank, however many branches went into it.
@@ -93,7 +115,7 @@ fn Evaluator.concatenate(edit self, parts: [Part]) -> Phrase {
   whole
 }
 
-pub fn Evaluator.is_true(edit self, id: TermId) -> Bool {
+fn Evaluator.is_true(edit self, id: TermId) -> Bool {
   max_depth 3000
 
   if @truths.get(id) is some(known) { return known }
@@ -171,7 +193,9 @@ fn Evaluator.passes(edit self, id: TermId, test: Test) -> Bool {
 // Numbers a value, so that `user.is_admin` is the same subject as before on the branches that
 // left `user` alone.
 fn Evaluator.identity(edit self, id: TermId, depth: Int) -> Int {
-  if depth == 0 { return id }
+  max_depth 3000
+
+  if depth <= 0 { return id }
   terms = @terms
   resolved = @resolve(id)
   match terms.get(resolved) {
@@ -193,5 +217,5 @@ fn Evaluator.ask_about(edit self, name: Str, operands: [TermId]) -> Bool {
 
 fn Evaluator.ask(self, subject: Int, test: Test) -> Bool {
   question = Question { subject, test }
-  @answers.get(question) else fail Interruption.undecided(question)
+  @answers.get(question) else fail Interruption.unanswered(question)
 }

@@ -9,19 +9,22 @@ fn Terms.sentence(edit self, ids: [TermId]) -> Part {
   Part { name: "all", term: @add(:concatenation(ids.map(term => Part { name: "n", term }))) }
 }
 
-test "evaluation stops at a question, and goes on once it has an answer" {
+test "evaluation stops for a missing decision or answer, and goes on once it has one" {
   var terms = Terms.new()
   count = terms.fresh()
   is_one = terms.add(:comparison(:equal, count, terms.add(:number(1))))
   noun = terms.choice(is_one, terms.word(" file"), terms.word(" files"))
   sentence = terms.sentence([count, noun])
-  question = Question { subject: count, test: :equals(:number(1)) }
+  plural = [Decision { condition: :holds(is_one), is_true: false }]
 
   var evaluator = Evaluator.new(terms)
-  expect evaluator.phrase(sentence) fails Interruption.undecided(_)
-  expect evaluator.answers.assume(Answer { question, is_yes: false })
-  evaluator.start_over()
-  expect evaluator.phrase(sentence).template() == `{n} files`
+  expect evaluator.sentence(sentence, []) fails Interruption.undecided(_)
+  expect evaluator.sentence(sentence, plural).template() == `{n} files`
+
+  expect evaluator.bears_out(plural) fails Interruption.unanswered(_)
+  question = Question { subject: count, test: :equals(:number(1)) }
+  expect evaluator.answers.assume(Answer { question, is_yes: true })
+  expect not evaluator.bears_out(plural)
 }
 
 test "a value with no text is one blank, whichever branch made it" {
@@ -29,7 +32,7 @@ test "a value with no text is one blank, whichever branch made it" {
   count = terms.choice(terms.fresh(), terms.add(:number(0)), terms.fresh())
   sentence = terms.sentence([count, terms.word(" left")])
   var evaluator = Evaluator.new(terms)
-  expect evaluator.phrase(sentence).template() == `{n} left`
+  expect evaluator.sentence(sentence, []).template() == `{n} left`
 }
 
 test "text that keeps doubling runs out of steps" {
@@ -37,5 +40,5 @@ test "text that keeps doubling runs out of steps" {
   var sentence = terms.sentence([terms.word("ha")])
   for _ in 0..80 { sentence = terms.sentence([sentence.term, sentence.term]) }
   var evaluator = Evaluator.new(terms)
-  expect evaluator.phrase(sentence) fails Interruption.out_of_steps
+  expect evaluator.sentence(sentence, []) fails Interruption.out_of_steps
 }

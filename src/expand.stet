@@ -1,0 +1,100 @@
+// Lists a message's variants, by deciding each condition that its text depends on both ways, and
+// keeping the combinations that can really occur together.
+import ./conditions { Answer }
+import ./evaluate { Decision, Evaluator, Gap, Interruption }
+import ./terms { Part, TermId, Terms }
+import ./variants { Limit, Variants }
+
+// One way of reaching a display call: the conditions that hold there, and the text that's shown.
+pub data Occurrence { guard: List<TermId>, text: Part }
+
+// The message is complete if there are no gaps.
+pub data Expansion { variants: Variants, gaps: Set<Gap> }
+
+pub fn expand(terms: Terms, occurrences: [Occurrence], limit: Limit) -> Expansion {
+  claim if result.variants.has_overflowed { result.gaps.has(:too_many_variants) }
+
+  var expansion = Expansion { variants: Variants.new(limit), gaps: Set() }
+  for occurrence in occurrences {
+    if expansion.variants.has_overflowed { break }
+    var evaluator = Evaluator.new(terms)
+    add_variants(edit evaluator, occurrence, edit expansion) catch _ {
+      expansion.gaps.add(:too_complex)
+    }
+  }
+
+  if expansion.variants.has_overflowed { expansion.gaps.add(:too_many_variants) }
+  expansion
+}
+
+fn add_variants(edit evaluator: Evaluator, occurrence: Occurrence, edit expansion: Expansion) {
+  var decisions = occurrence.guard.map(id => Decision { condition: :holds(id), is_true: true })
+
+  // Each decision that's still to be tried, with the number that come before it.
+  var untried = List<(Size, Decision)>()
+  loop {
+    if is_possible(edit evaluator, decisions) {
+      add_variant(
+        edit evaluator,
+        occurrence.text,
+        decisions,
+        edit expansion,
+      ) catch Interruption.undecided(condition) {
+        for is_true in [false, true] {
+          untried.push((decisions.size, Decision { condition, is_true }))
+        }
+      }
+    }
+
+    if expansion.variants.has_overflowed { return }
+    (depth, decision) = untried.pop() else return
+    decisions.truncate(depth)
+    decisions.push(decision)
+  }
+}
+
+fn add_variant(
+  edit evaluator: Evaluator,
+  text: Part,
+  decisions: [Decision],
+  edit expansion: Expansion,
+) {
+  sentence = evaluator.sentence(text, decisions)
+  if expansion.variants.add(sentence) { evaluator.renew_steps() }
+  expansion.gaps.add_all(evaluator.gaps)
+  if sentence.units is [:blank(_)] and evaluator.gaps.is_empty() { expansion.gaps.add(:no_text) }
+}
+
+// Whether one consistent set of answers bears out all the decisions. Most of them have nothing to
+// do with each other, so they're satisfied one by one, and only those that clash are searched
+// together.
+fn is_possible(edit evaluator: Evaluator, decisions: [Decision]) -> Bool {
+  var clashing = List<Decision>()
+  loop {
+    evaluator.answers.keep_first(0)
+    if not satisfy(edit evaluator, clashing) { return false }
+    unsatisfied = decisions.find_where(decision => not satisfy(edit evaluator, [decision]))
+    clashing.push(decisions[unsatisfied else return true])
+  }
+}
+
+// Looks for further answers that bear out the decisions, and keeps them if there are any.
+fn satisfy(edit evaluator: Evaluator, decisions: [Decision]) -> Bool {
+  var untried = List<(Size, Answer)>()
+  loop {
+    is_satisfied = evaluator.bears_out(decisions) catch Interruption.unanswered(question) {
+      for is_yes in [false, true] {
+        untried.push((evaluator.answers.given.size, Answer { question, is_yes }))
+      }
+
+      false
+    }
+
+    if is_satisfied { return true }
+    loop {
+      (depth, answer) = untried.pop() else return false
+      evaluator.answers.keep_first(depth)
+      if evaluator.answers.assume(answer) { break }
+    }
+  }
+}
