@@ -1,8 +1,9 @@
 // The display functions that the user names, and which of their arguments are messages.
 import ./blank_names { is_word }
 
-// Positions count from 1. `joined` is all the positional arguments, put together as print does.
-pub type Argument = first | joined | position(Int) | keyword(Text)
+// `usual` is the one passed as message, msg or text, or else the first. Positions count from 1.
+// `joined` is all the positional arguments, put together as print does.
+pub type Argument = usual | joined | position(Int) | keyword(Text)
 
 pub data Display { name: Text, arguments: List<Argument> }
 
@@ -11,7 +12,7 @@ pub fn Display.parse(text: Str) -> Display? {
   (name, listed) = text.cut(':')
   if not name.split('.').all(word => is_identifier(word)) { return none }
   words = listed
-    else return Display { name, arguments: [if name == "print" { :joined } else { :first }] }
+    else return Display { name, arguments: [if name == "print" { :joined } else { :usual }] }
 
   var arguments = List<Argument>()
   for word in words.split(',') { arguments.push(try parse_argument(word)) }
@@ -33,7 +34,7 @@ pub fn Display.matches(self, callee: Str) -> Bool {
 }
 
 test "a display is a dotted name, and perhaps its arguments" {
-  expect Display.parse("ui.show") == Display { name: "ui.show", arguments: [:first] }
+  expect Display.parse("ui.show") == Display { name: "ui.show", arguments: [:usual] }
   expect Display.parse("print") == Display { name: "print", arguments: [:joined] }
   expect Display.parse("ask:2,text,*")?.arguments == [:position(2), :keyword("text"), :joined]
   expect Display.parse(each("", "a..b", "show()", "1a", "a:", "a:0", "a:b c")) is none

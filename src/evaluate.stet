@@ -52,6 +52,7 @@ pub fn Evaluator.bears_out(edit self, decisions: [Decision]) -> Bool {
   decisions.all(decision => @decide(decision.condition) == decision.is_true)
 }
 
+// allow(deep-input): each `+=` is a level, and the tests reach these limits on the real stack
 fn Evaluator.decide(edit self, condition: Condition) -> Bool {
   if @decisions is some(decisions) {
     return decisions.get(condition) else fail Interruption.undecided(condition)
@@ -69,7 +70,7 @@ fn Evaluator.spend(edit self, steps: Int) {
 
 // Follows the branches that are taken, to the term that makes the value.
 fn Evaluator.resolve(edit self, start: TermId) -> TermId {
-  max_depth 1000
+  max_depth 3000
 
   terms = @terms
   var id = start

@@ -84,12 +84,16 @@ fn Terms.part_contents(self, parts: [Part]) -> Contents {
 }
 
 // A single word is far more often a key or a code than something to translate.
-fn Terms.has_phrase(self, id: TermId) -> Bool {
+pub fn Terms.has_phrase(self, id: TermId) -> Bool {
   contents = @contents(id)
   contents.hides_text or (contents.has_words and contents.has_spaces)
 }
 
 pub fn Terms.fresh(edit self) -> TermId { @add(:unknown(@entries.size)) }
+
+pub fn Terms.fresh_with_hidden_text(edit self) -> TermId {
+  @entries.position_or_insert(:unknown(@entries.size), Contents { hides_text: true })
+}
 
 pub fn Terms.choice(edit self, condition: TermId, yes: TermId, no: TermId) -> TermId {
   if yes == no { yes } else { @add(:choice(condition, yes, no)) }

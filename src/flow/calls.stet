@@ -1,0 +1,137 @@
+// Calls: of display functions, of functions that are known to pass text on, and of the rest.
+part of flow
+
+// A call with its operands worked out. `name` is dotted, and `receiver` is what's before the dot.
+type Invocation {
+  name: Text,
+  callee: TermId,
+  receiver: Part?,
+  arguments: List<Part>,
+  keywords: Map<Text, Part>,
+}
+
+fn Invocation.last_name(self) -> Str {
+  (before, after) = @name.cut_last('.')
+  after else before
+}
+
+fn Invocation.inputs(self) -> List<TermId> {
+  @arguments.map(part => part.term) + @keywords.map((_, part) => part.term)
+}
+
+fn dotted_name(module: Module, id: ExpressionId) -> Text {
+  match module.expressions[id] {
+    :variable(variable) => module.variables[variable].full_name
+    :attribute(object, name) => "{dotted_name(module, object)}.{name}"
+    else => "?"
+  }
+}
+
+fn Walker.invocation(edit self, call: Call) -> Invocation {
+  module = @module
+  var receiver: Part? = none
+  callee = if module.expressions[call.callee] is :attribute(object, name) {
+    part = @part(object)
+    receiver = part
+    @terms.add(:derived(".{name}", [part.term]))
+  } else {
+    @value(call.callee)
+  }
+
+  arguments = @parts(call.arguments)
+  keywords = Map.of(call.keywords, ((keyword, id)) => (keyword, @part(id)))
+  Invocation { name: dotted_name(module, call.callee), callee, receiver, arguments, keywords }
+}
+
+fn Walker.call(edit self, id: ExpressionId, call: Call) -> TermId {
+  invocation = @invocation(call)
+  is_display = @note_displays(id, call, invocation)
+  if invocation.name is "sys.exit" | "exit" | "quit" | "os._exit" { @state.is_live = false }
+  if is_display { return @terms.fresh() }
+
+  if @passed_on_text(invocation) is some(text) { return text }
+  if only_asks(invocation.last_name()) { return @stable_answer(invocation) }
+  @unknown_from([invocation.callee] + invocation.inputs())
+}
+
+// Returns whether this is a call of a display function.
+fn Walker.note_displays(edit self, id: ExpressionId, call: Call, invocation: Invocation) -> Bool {
+  (module, displays) = (@module, @displays)
+  spelling = if module.expressions[call.callee] is :variable(variable) {
+    module.variables[variable].name
+  } else {
+    invocation.name
+  }
+
+  matching =
+    displays.filter(display => display.matches(invocation.name) or display.matches(spelling))
+  for display in matching {
+    for argument in display.arguments {
+      text = @shown_text(call, invocation, argument) else continue
+      site = Site { line: call.line, call: id, display: display.name, argument }
+      edit occurrences = @sites.get_or_insert(site, [])
+      if @state.is_live {
+        occurrences.push_unique(Occurrence { guard: @state.guard, text })
+      }
+    }
+  }
+
+  not matching.is_empty()
+}
+
+// An argument that might be in *args or **options is given as that, so that it's reported.
+fn Walker.shown_text(edit self, call: Call, invocation: Invocation, argument: Argument) -> Part? {
+  (arguments, keywords) = (invocation.arguments, invocation.keywords)
+  match argument {
+    :usual => keywords.get("message")
+      else keywords.get("msg")
+      else keywords.get("text")
+      else arguments.first()
+      else keywords.values().first()
+    :position(position) => {
+      spread = call.arguments.find_where(id => @module.expressions[id] is :spread(_))
+      arguments.get(min(position - 1, spread else position))
+    }
+    :keyword(keyword) => keywords.get(keyword) else keywords.get("")
+    :joined => {
+      separator = keywords.get("sep") else @supplied(" ")
+      var parts: List<Part> = [try arguments.first()]
+      for part in arguments[1..] { parts.extend([separator, part]) }
+      Part { name: "text", term: @terms.add(:concatenation(parts)) }
+    }
+  }
+}
+
+// str, and the functions of gettext and its relatives, give back the text that they're given.
+fn Walker.passed_on_text(edit self, invocation: Invocation) -> TermId? {
+  match (invocation.last_name(), invocation.arguments[..]) {
+    ("str", [value]) => @terms.add(:concatenation([value]))
+    ("_" | "gettext" | "gettext_lazy" | "ugettext" | "tr", [text])
+      | ("pgettext" | "pgettext_lazy" | "dgettext", [_, text]) => text.term
+    ("ngettext" | "ngettext_lazy" | "ungettext", [one, many, count])
+        | ("npgettext" | "dngettext", [_, one, many, count]) => {
+      is_one = @terms.add(:comparison(:equal, count.term, @terms.add(:number(1))))
+      @terms.choice(is_one, one.term, many.term)
+    }
+    else => none
+  }
+}
+
+const askers: List<Text> = [
+  "abs", "all", "any", "bool", "callable", "count", "endswith", "exists", "find", "float", "get",
+  "getattr", "getenv", "hasattr", "int", "isalpha", "isdigit", "isdir", "isfile", "isinstance",
+  "issubclass", "len", "lower", "max", "min", "round", "startswith", "strip", "sum", "type",
+  "upper",
+]
+
+const asker_prefixes: List<Text> = ["is_", "has_", "can_", "should_", "needs_"]
+
+// Whether a function can be expected to change nothing, and to give the same answer again.
+fn only_asks(name: Str) -> Bool {
+  askers.has(name) or asker_prefixes.any(prefix => name.trim_chars("_").starts_with(prefix))
+}
+
+fn Walker.stable_answer(edit self, invocation: Invocation) -> TermId {
+  keywords = invocation.keywords.keys().join(",")
+  @terms.add(:derived("({keywords})", [invocation.callee] + invocation.inputs()))
+}

@@ -1,0 +1,113 @@
+// Turns expressions into terms.
+part of flow
+
+fn Walker.value(edit self, id: ExpressionId) -> TermId {
+  module = @module
+  match module.expressions[id] {
+    :text(literal) => @terms.add(:literal(literal))
+    :number(number) => @terms.add(:number(number))
+    :singleton(none) => @terms.add(:nothing)
+    :singleton(some(is_true)) => @terms.add(:number(if is_true { 1 } else { 0 }))
+    :variable(variable) => @load(:variable(variable))
+    :attribute(object, name) => @derive(".{name}", [object])
+    :item(container, key) => @derive("[]", [container, key])
+    :sum(addends) => @sum(@parts(addends))
+    :interpolation(fields) => @terms.add(:concatenation(fields.map(field => @field(field))))
+    :operation(operator, operands) => @operation(operator, @parts(operands))
+    :conditional(test, yes, no) => @conditional(@value(test), yes, no)
+    :both(left, right) => @conditional(@value(left), right, none)
+    :either(left, right) => @conditional(@value(left), none, right)
+    :call(call) => @call(id, call)
+    :spread(items) => @derive("*", [items])
+    :binding(target, expression) => {
+      value = @value(expression)
+      @assign(target, value)
+      value
+    }
+    :unknown(inputs) | :sequence(inputs) => @unknown_from(inputs.map(input => @value(input)))
+    :mapping(_) | :comprehension(_) | :function(_) => @terms.fresh()
+  }
+}
+
+fn Walker.part(edit self, id: ExpressionId) -> Part {
+  Part { name: blank_name(@module, id), term: @value(id) }
+}
+
+fn Walker.parts(edit self, ids: [ExpressionId]) -> List<Part> { ids.map(id => @part(id)) }
+
+fn Walker.derive(edit self, name: Str, operands: [ExpressionId]) -> TermId {
+  @terms.add(:derived(name, operands.map(operand => @value(operand))))
+}
+
+// A new value that equals no other, though the text of its inputs may be in it.
+fn Walker.unknown_from(edit self, inputs: [TermId]) -> TermId {
+  if inputs.any(input => @terms.has_phrase(input)) {
+    @terms.fresh_with_hidden_text()
+  } else {
+    @terms.fresh()
+  }
+}
+
+// Text that Python supplies, and so is on no line of the file.
+fn Walker.supplied(edit self, text: Str) -> Part {
+  Part { name: "text", term: @terms.add(:literal(Literal { text, first_line: 1, last_line: 0 })) }
+}
+
+fn Walker.field(edit self, field: Field) -> Part {
+  part = @part(field.value)
+  if not field.is_quoted or not @terms.has_text(part.term) { return part }
+  quote = @supplied("'")
+  Part { ..part, term: @terms.add(:concatenation([quote, part, quote])) }
+}
+
+fn Walker.sum(edit self, addends: [Part]) -> TermId {
+  if addends.any(addend => @terms.has_text(addend.term)) {
+    @terms.add(:concatenation(copy addends))
+  } else {
+    @terms.add(:derived("+", addends.map(addend => addend.term)))
+  }
+}
+
+// Each comparison, as one of the three relations. `a >= b` is `not a < b`.
+table comparison(operator: Str) -> (Relation, Bool, Bool)? {
+  //                     swapped, negated
+  "=="     => (:equal, false, false)
+  "!="     => (:equal, false, true)
+  "is"     => (:same, false, false)
+  "is not" => (:same, false, true)
+  "<"      => (:less, false, false)
+  ">="     => (:less, false, true)
+  ">"      => (:less, true, false)
+  "<="     => (:less, true, true)
+  else     => none
+}
+
+fn Walker.operation(edit self, operator: Str, operands: [Part]) -> TermId {
+  ids = operands.map(operand => operand.term)
+  if comparison(operator) is some((relation, is_swapped, is_negated)) {
+    (left, right) = if is_swapped { (ids[1], ids[0]) } else { (ids[0], ids[1]) }
+    compared = @terms.add(:comparison(relation, left, right))
+    return if is_negated { @terms.add(:negation(compared)) } else { compared }
+  }
+
+  match operator {
+    "not" => @terms.add(:negation(ids[0]))
+    "not in" => @terms.add(:negation(@operation("in", operands)))
+    else => @terms.add(:derived(operator, ids))
+  }
+}
+
+// A side that's missing has the condition's own value, as in `a and b` or `a or b`.
+fn Walker.conditional(
+  edit self,
+  condition: TermId,
+  yes: ExpressionId?,
+  no: ExpressionId?,
+) -> TermId {
+  rest = @split(condition)
+  if_true = if yes is some(id) { @value(id) } else { condition }
+  after_true = replace(edit @state, rest)
+  if_false = if no is some(id) { @value(id) } else { condition }
+  @merge(after_true)
+  @terms.choice(condition, if_true, if_false)
+}

@@ -1,0 +1,107 @@
+// Walks through a file's code without running it, keeping a term for each variable, and notes the
+// text and the conditions at each call of a display function.
+part states, expressions, calls
+
+import ../blank_names { blank_name }
+import ../displays { Argument, Display }
+import ../expand { Occurrence }
+import ../syntax {
+  Arm, Block, Call, ExpressionId, Field, FunctionId, Literal, Module, Statement, VariableId,
+}
+import ../terms { Part, Relation, TermId, Terms }
+
+// An argument of a display call.
+pub data Site { line: Int, call: ExpressionId, display: Text, argument: Argument }
+
+// A site in code that can't be reached has no occurrences.
+pub data Findings { terms: Terms, sites: Map<Site, List<Occurrence>> }
+
+// The function that's being walked, and the states in which it has returned so far.
+type Frame { function: FunctionId, returns: List<State> = [] }
+
+type Walker {
+  module: read Module,
+  displays: [Display],
+  terms: Terms,
+  sites: Map<Site, List<Occurrence>> = Map(),
+  state: State = State {},
+  frame: Frame = Frame { function: 0 },
+
+  // What each variable holds when its function ends, which is what inner functions see.
+  settled: Map<VariableId, TermId> = Map(),
+}
+
+// Any function may be called from another file, so each is walked with unknown arguments.
+pub fn follow(module: Module, displays: [Display]) -> Findings {
+  var walker = Walker { module, displays, terms: Terms.new() }
+  for function in 0..module.functions.size {
+    walker.state = State {}
+    walker.run_function(function)
+    walker.settle(function)
+  }
+
+  Findings { terms: take walker.terms, sites: take walker.sites }
+}
+
+// Leaves the state as it is when the function returns, in whichever way.
+fn Walker.run_function(edit self, function: FunctionId) {
+  module = @module
+  caller = replace(edit @frame, Frame { function })
+  @run(module.functions[function].body)
+  @state.set(:result, @terms.add(:nothing))
+  @merge_all(replace(edit @frame.returns, []))
+  @frame = caller
+}
+
+fn Walker.settle(edit self, function: FunctionId) {
+  for place, value in @state.values {
+    :variable(id) = place else continue
+    variable = @module.variables[id]
+    if variable.owner == function and not variable.is_shared { @settled[id] = value }
+  }
+}
+
+fn Walker.run(edit self, block: Block) {
+  module = @module
+  for id in block { @run_statement(module.statements[id]) }
+}
+
+fn Walker.run_statement(edit self, statement: Statement) {
+  match statement {
+    :evaluate(expression) => _ = @value(expression)
+    :assign(targets, expression) => {
+      value = @value(expression)
+      for target in targets { @assign(target, value) }
+    }
+    :branch(arms, otherwise) => @run_branch(arms, otherwise)
+    :give_back(expression) => {
+      @state.set(:result, @value(expression))
+      @frame.returns.push(@state.leave())
+    }
+    :throw => @state.is_live = false
+    :repeat(repeat) => @run(repeat.body)
+    :attempt(attempt) => @run(attempt.body)
+    :leave_loop | :next_round => {}
+  }
+}
+
+fn Walker.run_branch(edit self, arms: [Arm], otherwise: Block) {
+  var ends = List<State>()
+  for arm in arms {
+    rest = @split(@value(arm.test))
+    @run(arm.body)
+    ends.push(replace(edit @state, rest))
+  }
+
+  @run(otherwise)
+  @merge_all(ends)
+}
+
+fn Walker.assign(edit self, target: ExpressionId, value: TermId) {
+  module = @module
+  match module.expressions[target] {
+    :variable(id) => @state.set(:variable(id), value)
+    :sequence(targets) => for inner in targets { @assign(inner, @terms.fresh()) }
+    else => {}
+  }
+}

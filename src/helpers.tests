@@ -1,0 +1,23 @@
+// Runs Python source through everything but the report, with `show` as the display function.
+import ./displays { Display }
+import ./evaluate { Gap }
+import ./messages { Message, find_messages }
+
+pub fn messages_in(source: Str, display: Str = "show") -> List<Message> {
+  find_messages(source, [Display.parse(display) else panic("a test names a valid display")], 100)
+}
+
+// Every variant, even of an incomplete message, sorted.
+pub fn listed(source: Str, display: Str = "show") -> List<Text> {
+  messages_in(source, display)
+    .flat_map(message => message.variants.map(variant => variant.text))
+    .sorted()
+}
+
+pub fn gaps(source: Str) -> List<Gap> { messages_in(source).flat_map(message => message.gaps) }
+
+// The same as `listed`, for source in which no message may be incomplete.
+pub fn sentences(source: Str, display: Str = "show") -> List<Text> {
+  expect messages_in(source, display).flat_map(message => message.gaps) == []
+  listed(source, display)
+}
