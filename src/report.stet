@@ -1,0 +1,101 @@
+// What the project manager gets: each message's variants, and the totals for the quote.
+import ./messages { Message }
+import ./quote { Charge, Location, Quote }
+
+// For each variant, `repeats` has where an identical one was counted, if one was.
+type Entry { file: Text, message: Message, repeats: List<Location?> }
+
+pub data Skipped { file: Text, reason: Text }
+
+pub type Report { entries: List<Entry>, quote: Quote, pub readonly skipped: List<Skipped> }
+
+pub fn Report.new() -> Report { Report { entries: [], quote: Quote.new(), skipped: [] } }
+
+pub fn Report.add(edit self, file: Str, take message: Message) {
+  location = Location { file, line: message.line }
+  repeats = message.variants.map(variant => {
+    @quote.add(variant.text, Charge { words: variant.words, location })
+  })
+
+  @entries.push(Entry { file, message, repeats })
+}
+
+pub fn Report.skip(edit self, file: Str, reason: Str) { @skipped.push(Skipped { file, reason }) }
+
+pub fn Report.has_call_of(self, display: Str) -> Bool {
+  @entries.any(entry => entry.message.display == display)
+}
+
+pub fn Report.as_text(self) -> Text {
+  var text = ""
+  for entry in @entries { text.add("{entry.as_text()}\n") }
+  for skipped in @skipped {
+    text.add("SKIPPED {printable(skipped.file)}: {printable(skipped.reason)}\n\n")
+  }
+
+  text + @totals()
+}
+
+fn Entry.as_text(self) -> Text {
+  var text = "{printable(@file)}:{@message.line}: {@message.display}\n"
+  for at, variant in @message.variants {
+    count = if @repeats[at] is some(first) {
+      "counted at {printable(first.file)}:{first.line}"
+    } else {
+      variant.words.with_noun("word", "words")
+    }
+
+    noun = if variant.lines.size == 1 { "line" } else { "lines" }
+    text.add("  {quoted(variant.text)}  ({count}; {noun} {line_list(variant.lines)})\n")
+  }
+
+  for gap in @message.gaps { text.add("  INCOMPLETE: {gap.reason}\n") }
+  if @is_never_shown() { text.add("  {never_shown}\n") }
+  text
+}
+
+const never_shown = "never shown: the conditions that lead here can't all hold"
+
+fn Entry.is_never_shown(self) -> Bool { @message.variants.is_empty() and @message.gaps.is_empty() }
+
+fn Report.incomplete_count(self) -> Int {
+  @entries.count(entry => not entry.message.gaps.is_empty())
+}
+
+fn Report.is_complete(self) -> Bool { @incomplete_count() == 0 and @skipped.is_empty() }
+
+fn Report.totals(self) -> Text {
+  listed = @entries.sum(entry => entry.message.variants.size)
+  at_least = if @is_complete() { "" } else { "at least " }
+  """
+    Messages: {@entries.size} ({@incomplete_count()} incomplete)
+    Variants: {@quote.charges.size} different, of {listed} listed
+    Words to quote: {at_least}{@quote.words}
+
+    """
+}
+
+fn line_list(lines: [Int]) -> Text { lines.map(line => "{line}").join(", ") }
+
+// Quotes show the spaces at either end.
+fn quoted(text: Str) -> Text {
+  "\"{printable(text.replace(`\`, `\\`).replace(`"`, `\"`))}\""
+}
+
+// The client's text mustn't be able to steer the terminal, or pass for a line of the report.
+fn printable(text: Str) -> Text {
+  var shown = ""
+  for char in text.chars {
+    match char {
+      '\n' => shown.add(`\n`)
+      '\r' => shown.add(`\r`)
+      '\t' => shown.add(`\t`)
+      _ if char.is_unsafe_to_print() => shown.add("\\u{Int(char).hex(4)}")
+      else => shown.push_char(char)
+    }
+  }
+
+  shown
+}
+
+expect quoted(" a\"\\\n\u{1b}é ") == `" a\"\\\n\u001bé "`
