@@ -1,7 +1,7 @@
 // Lists a message's variants, by deciding each condition that its text depends on both ways, and
 // keeping the combinations that can really occur together.
 import ./conditions { Answer }
-import ./evaluate { Decision, Evaluator, Gap, Interruption }
+import ./evaluate/evaluate { Decision, Evaluator, Gap, Interruption }
 import ./terms { Part, TermId, Terms }
 import ./variants { Limit, Variants }
 
@@ -34,14 +34,13 @@ fn add_variants(edit evaluator: Evaluator, occurrence: Occurrence, edit expansio
   var untried = List<(Size, Decision)>()
   loop {
     if is_possible(edit evaluator, decisions) {
-      add_variant(
-        edit evaluator,
-        occurrence.text,
-        decisions,
-        edit expansion,
-      ) catch Interruption.undecided(condition) {
-        for is_true in [false, true] {
-          untried.push((decisions.size, Decision { condition, is_true }))
+      add_variant(edit evaluator, occurrence.text, decisions, edit expansion) catch e {
+        match e {
+          Interruption.undecided(condition) => for is_true in [false, true] {
+            untried.push((decisions.size, Decision { condition, is_true }))
+          }
+          Interruption.python_raises => {}
+          else => fail e
         }
       }
     }
@@ -82,9 +81,13 @@ fn is_possible(edit evaluator: Evaluator, decisions: [Decision]) -> Bool {
 fn satisfy(edit evaluator: Evaluator, decisions: [Decision]) -> Bool {
   var untried = List<(Size, Answer)>()
   loop {
-    is_satisfied = evaluator.bears_out(decisions) catch Interruption.unanswered(question) {
-      for is_yes in [false, true] {
-        untried.push((evaluator.answers.given.size, Answer { question, is_yes }))
+    is_satisfied = evaluator.bears_out(decisions) catch e {
+      match e {
+        Interruption.unanswered(question) => for is_yes in [false, true] {
+          untried.push((evaluator.answers.given.size, Answer { question, is_yes }))
+        }
+        Interruption.python_raises => {}
+        else => fail e
       }
 
       false

@@ -1,6 +1,6 @@
 // Runs Python source through everything but the report, with `show` as the display function.
 import ./displays { Display }
-import ./evaluate { Gap }
+import ./evaluate/evaluate { Gap }
 import ./messages { Message, find_messages }
 
 pub fn messages_in(source: Str, display: Str = "show") -> List<Message> {

@@ -1,6 +1,6 @@
 // Finds the messages in one file, with their variants.
 import ./displays { Display }
-import ./evaluate { Gap }
+import ./evaluate/evaluate { Gap }
 import ./expand { Expansion, expand }
 import ./flow/flow { Site }
 import ./syntax { Syntax }

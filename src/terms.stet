@@ -1,6 +1,7 @@
 // A term says how a value is made, with every branch still in it. Equal terms share one id, which
 // is how a condition is recognized when it's tested again.
 import unicode
+import ./conditions { Constant }
 import ./syntax { Literal }
 
 pub type TermId = Size
@@ -8,7 +9,10 @@ pub type TermId = Size
 // A term that goes into a sentence, with the name of its blank should it not be text.
 pub data Part { name: Text, term: TermId }
 
-pub type Relation = equal | same | less
+pub type Relation = equal | same | less | within
+
+// With no fallback, a missing key is an error.
+pub data Lookup { container: TermId, key: TermId, fallback: TermId? }
 
 pub type Term =
   | literal(Literal)
@@ -21,14 +25,21 @@ pub type Term =
   | conjunction(List<TermId>)
   | comparison(Relation, TermId, TermId)
   | concatenation(List<Part>)
+  | list(List<Part>)
+  | chain(List<Part>)  // lists, one after another
+  | mapping(List<(TermId, Part)>)
+  | lookup(Lookup)
+  | length(TermId)    // of something that isn't empty
+  | join(Part, Part)  // the separator comes first
 
 // What a term may hold, on any of its branches. It `hides_text` if a phrase went into it through
-// code that isn't followed.
+// code that isn't followed. `nesting` is 1 for a list or a dict, 2 for a list of lists, and so on.
 pub data Contents {
   has_text: Bool = false,
   has_words: Bool = false,
   has_spaces: Bool = false,
   hides_text: Bool = false,
+  nesting: Size = 0,
 }
 
 fn Contents.merged(self, other: Contents) -> Contents {
@@ -37,8 +48,13 @@ fn Contents.merged(self, other: Contents) -> Contents {
     has_words: @has_words or other.has_words,
     has_spaces: @has_spaces or other.has_spaces,
     hides_text: @hides_text or other.hides_text,
+    nesting: max(@nesting, other.nesting),
   }
 }
+
+fn Contents.as_text(self) -> Contents { Contents { ..self, has_text: true, nesting: 0 } }
+
+fn Contents.in_collection(self) -> Contents { Contents { ..self, nesting: @nesting + 1 } }
 
 pub type Terms { entries: Map<Term, Contents> }
 
@@ -49,6 +65,23 @@ pub fn Terms.get(self, id: TermId) -> read Term { @entries.key_at(id) }
 pub fn Terms.contents(self, id: TermId) -> Contents { @entries.value_at(id) }
 
 pub fn Terms.has_text(self, id: TermId) -> Bool { @contents(id).has_text }
+
+pub fn Terms.is_collection(self, id: TermId) -> Bool { @contents(id).nesting > 0 }
+
+pub fn Terms.is_text(self, id: TermId) -> Bool { @has_text(id) and not @is_collection(id) }
+
+pub fn Terms.is_truth_value(self, id: TermId) -> Bool {
+  @get(id) is :negation(_) | :conjunction(_) | :comparison(_, _, _)
+}
+
+pub fn Terms.plain_constant(self, id: TermId) -> Constant? {
+  match @get(id) {
+    :literal(literal) => :text(literal.text)
+    :nothing => :nothing
+    :number(number) => :number(number)
+    else => none
+  }
+}
 
 pub fn Terms.add(edit self, term: Term) -> TermId {
   @entries.position(term) else @entries.position_or_insert(term, @contents_of(term))
@@ -62,10 +95,20 @@ fn Terms.contents_of(self, term: Term) -> Contents {
       has_spaces: literal.text.has(' '),
     }
     :choice(_, yes, no) => @merged_contents([yes, no])
-    :concatenation(parts) => Contents { ..@part_contents(parts), has_text: true }
+    :concatenation(parts) => @part_contents(parts).as_text()
+    :join(separator, items) => @part_contents([separator, items]).as_text()
+    :list(items) => @part_contents(items).in_collection()
+    :chain(lists) => @part_contents(lists).merged(Contents { nesting: 1 })
+    :mapping(entries) => @part_contents(entries.map(((_, value)) => value)).in_collection()
+    :lookup(lookup) => {
+      all = @contents(lookup.container)
+      item = Contents { ..all, nesting: max(all.nesting - 1, 0) }
+      if lookup.fallback is some(fallback) { item.merged(@contents(fallback)) } else { item }
+    }
     :derived(_, operands) => Contents { hides_text: operands.any(id => @has_phrase(id)) }
     :nothing
       | :number(_)
+      | :length(_)
       | :unknown(_)
       | :negation(_)
       | :conjunction(_)

@@ -50,6 +50,7 @@ fn Walker.call(edit self, id: ExpressionId, call: Call) -> TermId {
   if is_display { return @terms.fresh() }
 
   if @passed_on_text(invocation) is some(text) { return text }
+  if @collection_call(invocation) is some(result) { return result }
   if only_asks(invocation.last_name()) { return @stable_answer(invocation) }
   @unknown_from([invocation.callee] + invocation.inputs())
 }

@@ -10,7 +10,7 @@ fn Walker.value(edit self, id: ExpressionId) -> TermId {
     :singleton(some(is_true)) => @terms.add(:number(if is_true { 1 } else { 0 }))
     :variable(variable) => @load(:variable(variable))
     :attribute(object, name) => @derive(".{name}", [object])
-    :item(container, key) => @derive("[]", [container, key])
+    :item(container, key) => @item(@value(container), @value(key))
     :sum(addends) => @sum(@parts(addends))
     :interpolation(fields) => @terms.add(:concatenation(fields.map(field => @field(field))))
     :operation(operator, operands) => @operation(operator, @parts(operands))
@@ -24,8 +24,10 @@ fn Walker.value(edit self, id: ExpressionId) -> TermId {
       @assign(target, value)
       value
     }
-    :unknown(inputs) | :sequence(inputs) => @unknown_from(inputs.map(input => @value(input)))
-    :mapping(_) | :comprehension(_) | :function(_) => @terms.fresh()
+    :sequence(items) => @sequence(items)
+    :mapping(pairs) => @mapping(pairs)
+    :unknown(inputs) => @unknown_from(inputs.map(input => @value(input)))
+    :comprehension(_) | :function(_) => @terms.fresh()
   }
 }
 
@@ -61,14 +63,16 @@ fn Walker.field(edit self, field: Field) -> Part {
 }
 
 fn Walker.sum(edit self, addends: [Part]) -> TermId {
-  if addends.any(addend => @terms.has_text(addend.term)) {
+  if addends.any(addend => @terms.is_text(addend.term)) {
     @terms.add(:concatenation(copy addends))
+  } else if addends.any(addend => @terms.is_collection(addend.term)) {
+    @terms.add(:chain(copy addends))
   } else {
     @terms.add(:derived("+", addends.map(addend => addend.term)))
   }
 }
 
-// Each comparison, as one of the three relations. `a >= b` is `not a < b`.
+// Each comparison, as one of the relations. `a >= b` is `not a < b`.
 table comparison(operator: Str) -> (Relation, Bool, Bool)? {
   //                     swapped, negated
   "=="     => (:equal, false, false)
@@ -79,6 +83,8 @@ table comparison(operator: Str) -> (Relation, Bool, Bool)? {
   ">="     => (:less, false, true)
   ">"      => (:less, true, false)
   "<="     => (:less, true, true)
+  "in"     => (:within, false, false)
+  "not in" => (:within, false, true)
   else     => none
 }
 
@@ -92,7 +98,6 @@ fn Walker.operation(edit self, operator: Str, operands: [Part]) -> TermId {
 
   match operator {
     "not" => @terms.add(:negation(ids[0]))
-    "not in" => @terms.add(:negation(@operation("in", operands)))
     else => @terms.add(:derived(operator, ids))
   }
 }

@@ -1,14 +1,15 @@
 // Walks through a file's code without running it, keeping a term for each variable, and notes the
 // text and the conditions at each call of a display function.
-part states, expressions, calls
+part states, expressions, collections, calls
 
 import ../blank_names { blank_name }
+import ../conditions { Constant }
 import ../displays { Argument, Display }
 import ../expand { Occurrence }
 import ../syntax {
   Arm, Block, Call, ExpressionId, Field, FunctionId, Literal, Module, Statement, VariableId,
 }
-import ../terms { Part, Relation, TermId, Terms }
+import ../terms { Lookup, Part, Relation, TermId, Terms }
 
 // An argument of a display call.
 pub data Site { line: Int, call: ExpressionId, display: Text, argument: Argument }
@@ -57,7 +58,12 @@ fn Walker.settle(edit self, function: FunctionId) {
   for place, value in @state.values {
     :variable(id) = place else continue
     variable = @module.variables[id]
-    if variable.owner == function and not variable.is_shared { @settled[id] = value }
+
+    // A list or a dict with no text in it is most likely there to be filled later.
+    is_store = @terms.is_collection(value) and not @terms.has_text(value)
+    if variable.owner == function and not variable.is_shared and not is_store {
+      @settled[id] = value
+    }
   }
 }
 
@@ -101,7 +107,7 @@ fn Walker.assign(edit self, target: ExpressionId, value: TermId) {
   module = @module
   match module.expressions[target] {
     :variable(id) => @state.set(:variable(id), value)
-    :sequence(targets) => for inner in targets { @assign(inner, @terms.fresh()) }
+    :sequence(targets) => @unpack(targets, value)
     else => {}
   }
 }

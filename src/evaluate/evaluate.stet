@@ -1,14 +1,16 @@
 // Works out terms. It makes a sentence from decisions about whole conditions, such as `a and b`,
 // and checks a decision against answers to single questions, such as `a`. When one of those is
 // missing, it stops and says which, so that the caller can try it both ways.
-import ./conditions { Answers, Constant, Question, Test }
-import ./phrase { Phrase, plain_text }
-import ./terms { Part, Relation, TermId, Terms }
+part lookups
 
-pub type Condition = holds(TermId)
+import ../conditions { Answers, Constant, Question, Test }
+import ../phrase { Phrase, plain_text }
+import ../terms { Lookup, Part, Relation, TermId, Terms }
+
+pub type Condition = holds(TermId) | equal(TermId, TermId) | is_number(TermId, Int)
 pub data Decision { condition: Condition, is_true: Bool }
 
-pub type Interruption = undecided(Condition) | unanswered(Question) | out_of_steps
+pub type Interruption = undecided(Condition) | unanswered(Question) | python_raises | out_of_steps
 
 // A reason why a message may have more sentences than are listed.
 pub table Gap       | reason: Str {
@@ -60,6 +62,8 @@ fn Evaluator.decide(edit self, condition: Condition) -> Bool {
 
   match condition {
     :holds(id) => @is_true(id)
+    :equal(left, right) => @compare(:equal, @resolve(left), @resolve(right))
+    :is_number(id, number) => @passes(@resolve(id), :equals(:number(number)))
   }
 }
 
@@ -70,16 +74,27 @@ fn Evaluator.spend(edit self, steps: Int) {
 
 // Follows the branches that are taken, to the term that makes the value.
 fn Evaluator.resolve(edit self, start: TermId) -> TermId {
+  var id = start
+  while @step(id) is some(next) { id = next }
+  id
+}
+
+// Stops where there's no text left, since a count or a name is one blank however it was chosen.
+fn Evaluator.resolve_text(edit self, start: TermId) -> TermId {
+  var id = start
+  while @terms.has_text(id) and @step(id) is some(next) { id = next }
+  id
+}
+
+fn Evaluator.step(edit self, id: TermId) -> TermId? {
   max_depth 3000
 
+  @spend(1)
   terms = @terms
-  var id = start
-  loop {
-    @spend(1)
-    id = match terms.get(id) {
-      :choice(condition, yes, no) => if @decide(:holds(condition)) { yes } else { no }
-      else => return id
-    }
+  match terms.get(id) {
+    :choice(condition, yes, no) => if @decide(:holds(condition)) { yes } else { no }
+    :lookup(lookup) => @look_up(lookup)
+    else => none
   }
 }
 
@@ -87,14 +102,15 @@ fn Evaluator.resolve(edit self, start: TermId) -> TermId {
 fn Evaluator.phrase(edit self, part: Part) -> Phrase {
   max_depth 3000
 
-  // A count or a name is one blank, however many branches went into it.
-  id = if @terms.has_text(part.term) { @resolve(part.term) } else { part.term }
-  if @text(id) is some(text) { return text }
+  id = @resolve_text(part.term)
+  @text(id) else @blank(part.name, id)
+}
 
+fn Evaluator.blank(edit self, name: Str, id: TermId) -> Phrase {
+  @spend(1)
   contents = @terms.contents(id)
   if contents.hides_text or contents.has_words { @gaps.add(:hidden_text) }
-  @spend(1)
-  Phrase.blank(part.name, id)
+  Phrase.blank(name, id)
 }
 
 // Returns the text of a resolved term, if it's known to be text.
@@ -106,6 +122,7 @@ fn Evaluator.text(edit self, id: TermId) -> Phrase? {
       Phrase.literal(literal.text, literal.lines())
     }
     :concatenation(parts) => @concatenate(parts)
+    :join(separator, items) => @join(separator, items)
     else => none
   }
 }
@@ -130,6 +147,9 @@ fn Evaluator.is_true(edit self, id: TermId) -> Bool {
     // Going from the end usually finds some text without asking about all that came before it.
     :concatenation(parts) => parts.any(part => @is_plainly_text(part.term))
       or parts.reversed().any(part => @adds_text(part.term))
+    :list(items) => not items.is_empty()
+    :chain(lists) => lists.reversed().any(list => @is_true(list.term))
+    :mapping(entries) => not entries.is_empty()
     else => @passes(resolved, :truthy)
   }
 
@@ -143,24 +163,18 @@ fn Evaluator.is_plainly_text(self, id: TermId) -> Bool {
 
 // A value such as 0 is false, but isn't empty once it's written out.
 fn Evaluator.adds_text(edit self, id: TermId) -> Bool {
-  resolved = if @terms.has_text(id) { @resolve(id) } else { id }
+  resolved = @resolve_text(id)
   if @terms.has_text(resolved) { @is_true(resolved) } else { @ask_about("str", [resolved]) }
 }
 
 // Returns the value of a resolved term, if it's a plain constant or a truth value.
 fn Evaluator.constant(edit self, id: TermId) -> Constant? {
-  terms = @terms
-  match terms.get(id) {
-    :literal(literal) => :text(literal.text)
-    :nothing => :nothing
-    :number(number) => :number(number)
-    :negation(_) | :conjunction(_) | :comparison(_, _, _) =>
-      :number(if @is_true(id) { 1 } else { 0 })
-    else => none
-  }
+  if not @terms.is_truth_value(id) { return @terms.plain_constant(id) }
+  :number(if @decide(:holds(id)) { 1 } else { 0 })
 }
 
 fn Evaluator.compare(edit self, relation: Relation, left: TermId, right: TermId) -> Bool {
+  if relation is :within { return @is_within(left, right) }
   match (relation, @constant(left), @constant(right)) {
     (:less, _, some(:number(limit))) => @passes(left, :below(limit))
     (:less, some(:number(limit)), _) => @passes(right, :above(limit))
@@ -177,6 +191,9 @@ fn Evaluator.compare(edit self, relation: Relation, left: TermId, right: TermId)
 // Tests a resolved term.
 fn Evaluator.passes(edit self, id: TermId, test: Test) -> Bool {
   if @constant(id) is some(constant) { return constant.passes(test) }
+
+  if @terms.get(id) is :length(container) { return @length_passes(container, test) }
+  if @terms.get(id) is :list(_) | :chain(_) | :mapping(_) and test is :equals(_) { return false }
 
   // These are decided without making the text, which might depend on many conditions.
   if @terms.get(id) is :concatenation(_) and test is :equals(wanted) {
@@ -202,6 +219,8 @@ fn Evaluator.identity(edit self, id: TermId, depth: Int) -> Int {
   match terms.get(resolved) {
     :derived(name, operands) =>
       @subject(name, operands.map(operand => @identity(operand, depth - 1)))
+    :lookup(lookup) if lookup.fallback is none =>
+      @subject("[]", [lookup.container, lookup.key].map(operand => @identity(operand, depth - 1)))
     :literal(literal) => @subject("'{literal.text}", [])
     else => resolved
   }

@@ -1,5 +1,5 @@
-import ./conditions { Answer }
-import ./syntax { Literal }
+import ../conditions { Answer }
+import ../syntax { Literal }
 
 fn Terms.word(edit self, text: Str) -> TermId {
   @add(:literal(Literal { text, first_line: 1, last_line: 1 }))

@@ -1,0 +1,119 @@
+// Lists and dicts: their items, their length, and what a key finds in them.
+part of evaluate
+
+// If an unknown list was added, it's one of the parts, and the count isn't exact.
+type Items { parts: List<Part>, is_exact: Bool }
+
+fn Evaluator.items(edit self, id: TermId) -> Items? {
+  max_depth 3000
+
+  terms = @terms
+  match terms.get(@resolve(id)) {
+    :list(parts) => {
+      @spend(parts.size)
+      Items { parts, is_exact: true }
+    }
+    :chain(lists) => {
+      var all = Items { parts: [], is_exact: true }
+      for list in lists {
+        more = @items(list.term) else Items { parts: [list], is_exact: false }
+        if all.parts.is_empty() {
+          all.parts = take more.parts
+        } else {
+          all.parts.append(take more.parts)
+        }
+
+        all.is_exact = all.is_exact and more.is_exact
+      }
+
+      all
+    }
+    else => none
+  }
+}
+
+fn Evaluator.join(edit self, separator: Part, list: Part) -> Phrase {
+  items = @items(list.term) else return @blank(list.name, list.term)
+  var whole = Phrase {}
+  for at, item in items.parts {
+    if at > 0 { whole.add(@phrase(separator)) }
+    whole.add(@phrase(item))
+  }
+
+  whole
+}
+
+// Returns none if the item isn't known. An unknown key may find any item of a table of text.
+fn Evaluator.look_up(edit self, lookup: Lookup) -> TermId? {
+  terms = @terms
+  container = @resolve(lookup.container)
+  has_text = terms.has_text(container)
+  if not has_text and terms.plain_constant(lookup.key) is none { return none }
+
+  if terms.get(container) is :mapping(entries) {
+    for (key, value) in entries {
+      if @are_equal(lookup.key, key) { return value.term }
+    }
+  } else {
+    items = try @items(container)
+    if @item_at(items, @resolve(lookup.key)) is some(item) { return item.term }
+    if not items.is_exact { return none }
+  }
+
+  if not has_text { return none }
+  lookup.fallback else fail Interruption.python_raises
+}
+
+fn Evaluator.item_at(edit self, items: Items, index: TermId) -> Part? {
+  if @terms.get(index) is :number(number) {
+    if not items.is_exact { return none }
+    return items.parts.get(if number < 0 { items.parts.size + number } else { number })
+  }
+
+  for at, part in items.parts {
+    if @decide(:is_number(index, at)) { return part }
+  }
+
+  none
+}
+
+fn Evaluator.are_equal(edit self, left: TermId, right: TermId) -> Bool {
+  resolved = @resolve(left)
+  if (@terms.plain_constant(resolved), @terms.plain_constant(right)) is (some(ours), some(theirs)) {
+    return ours == theirs
+  }
+
+  @decide(:equal(resolved, right))
+}
+
+fn Evaluator.is_within(edit self, wanted: TermId, container: TermId) -> Bool {
+  terms = @terms
+  if terms.get(container) is :mapping(entries) {
+    return entries.any(((key, _)) => @are_equal(wanted, key))
+  }
+
+  if @items(container) is some(items) and items.is_exact {
+    return items.parts.any(part => @are_equal(wanted, part.term))
+  }
+
+  @ask_about("in", [wanted, container])
+}
+
+// A length is a whole number, so every test of one is a matter of how long it is at least.
+fn Evaluator.length_passes(edit self, container: TermId, test: Test) -> Bool {
+  match test {
+    :truthy => true
+    :above(limit) => @is_longer(container, limit)
+    :below(limit) => limit > 1 and not @is_longer(container, limit - 1)
+    :equals(:number(size)) =>
+      size > 0 and @is_longer(container, size - 1) and not @is_longer(container, size)
+    :equals(_) => false
+  }
+}
+
+// The container isn't empty.
+fn Evaluator.is_longer(edit self, container: TermId, size: Int) -> Bool {
+  if size <= 0 { return true }
+  if @items(container) is some(items) and items.is_exact { return items.parts.size > size }
+  @ask(@subject("len", [@identity(container, identity_depth)]), :above(size))
+}

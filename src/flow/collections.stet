@@ -1,0 +1,87 @@
+// Lists, tuples and dicts, as terms.
+part of flow
+
+// [a, *rest, b] is a chain of [a], rest and [b].
+fn Walker.sequence(edit self, ids: [ExpressionId]) -> TermId {
+  module = @module
+  if not ids.any(id => module.expressions[id] is :spread(_)) {
+    return @terms.add(:list(@parts(ids)))
+  }
+
+  lists = ids.map(id => {
+    if module.expressions[id] is :spread(items) { @part(items) } else { @list_of(@part(id)) }
+  })
+
+  @terms.add(:chain(lists))
+}
+
+fn Walker.list_of(edit self, item: Part) -> Part {
+  Part { name: item.name, term: @terms.add(:list([item])) }
+}
+
+// When a key is written twice, the later value wins.
+fn Walker.mapping(edit self, pairs: [(ExpressionId, ExpressionId)]) -> TermId {
+  var entries = Map<Constant, (TermId, Part)>(), computed = List<(TermId, Part)>()
+  for (key, value) in pairs {
+    entry = (@value(key), @part(value))
+    if @terms.plain_constant(entry.0) is some(constant) {
+      entries[constant] = entry
+    } else {
+      computed.push(entry)
+    }
+  }
+
+  @terms.add(:mapping(entries.values() + computed))
+}
+
+fn Walker.item(edit self, container: TermId, key: TermId) -> TermId {
+  @terms.add(:lookup(Lookup { container, key, fallback: none }))
+}
+
+// Assigns to `a, b` or `a, *rest`.
+fn Walker.unpack(edit self, targets: [ExpressionId], value: TermId) {
+  module = @module
+  star = targets.find_where(target => module.expressions[target] is :spread(_)) else targets.size
+  for at, target in targets {
+    if module.expressions[target] is :spread(rest) {
+      @assign(rest, @unknown_from([value]))
+    } else if @terms.get(value) is :list(parts) and parts.size == targets.size {
+      @assign(target, parts[at].term)
+    } else {
+      index = if at < star { at } else { at - targets.size }
+      @assign(target, @item(value, @terms.add(:number(index))))
+    }
+  }
+}
+
+// Returns none unless the call is one that reads a list or a dict in a known way.
+fn Walker.collection_call(edit self, invocation: Invocation) -> TermId? {
+  match (invocation.name[..], invocation.arguments[..]) {
+    ("len", [container]) => {
+      length = @terms.add(:length(container.term))
+      return @terms.choice(container.term, length, @terms.add(:number(0)))
+    }
+    ("list" | "tuple", [items]) if @terms.is_collection(items.term) =>
+      return @terms.add(:chain([items]))
+    ("random.choice", [items]) if @terms.has_text(items.term) =>
+      return @item(items.term, @terms.fresh())
+    else => {}
+  }
+
+  receiver = try invocation.receiver
+  match (invocation.last_name(), invocation.arguments[..]) {
+    ("join", [items]) => @join(receiver, items)
+    ("get", [key, ..]) if @terms.is_collection(receiver.term) => {
+      fallback = invocation.arguments.get(1)?.term else @terms.add(:nothing)
+      @terms.add(:lookup(Lookup { container: receiver.term, key: key.term, fallback }))
+    }
+    else => none
+  }
+}
+
+// A list of names or numbers is one blank, unless it's written out.
+fn Walker.join(edit self, separator: Part, items: Part) -> TermId? {
+  is_spelled_out = @terms.has_text(separator.term) and @terms.get(items.term) is :list(_)
+  has_text = @terms.has_text(items.term) and @terms.is_collection(items.term)
+  if has_text or is_spelled_out { @terms.add(:join(separator, items)) } else { none }
+}

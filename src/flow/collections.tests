@@ -1,0 +1,48 @@
+import ../helpers { gaps, sentences }
+
+test "a list is joined in order" {
+  expect sentences(`show(", ".join(["a", name] + (["b"] if c else []) + [*rest]))`)
+    == [`a, {name}, b, {rest}`, `a, {name}, {rest}`]
+  expect sentences(`show("To " + " ".join([first, last]))`) == [`To {first} {last}`]
+  expect sentences(`show("To " + ", ".join(names))`) == [`To {names}`]
+}
+
+test "a table's entry is linked to tests of its key" {
+  expect sentences(`
+    NOUNS = {"cat": "Cat", "dog": "Hound", "dog": "Dog"}
+    def f(kind):
+        show(NOUNS[kind] + (" barks" if kind == "dog" else " sits"))
+        show(NOUNS.get(kind, "Pet") + ("!" if kind in NOUNS else "?"))
+        show(NOUNS["cat"] + "s")
+    `)
+    == ["Cat sits", "Cat!", "Cats", "Dog barks", "Dog!", "Pet?"]
+}
+
+test "a list can be indexed by a truth value, from its end or at random" {
+  expect sentences(`show(("file", "files")[n != 1] + (" is" if n == 1 else " are"))`)
+    == ["file is", "files are"]
+  expect sentences(`show(["a", "b"][-1] + random.choice(["c", "d"]))`) == ["bc", "bd"]
+}
+
+test "values that are unpacked together stay together" {
+  expect sentences(`
+    noun, verb = ("file", "is") if n == 1 else ("files", "are")
+    first, *_, last = "The ", 1, 2, 3, "."
+    show(first + noun + " " + verb + last)
+    `)
+    == ["The file is.", "The files are."]
+}
+
+test "emptiness, length and membership are linked" {
+  expect sentences(`
+    amount = "no" if not files else "one" if len(files) == 1 else "many"
+    show(amount + (" files" if len(files) > 1 or len(files) == 0 else " file"))
+    `)
+    == ["many files", "no files", "one file"]
+  expect sentences(`show(("a" if n in (1, 2) else "b") + ("c" if n == 2 else "d"))`)
+    == ["ac", "ad", "bd"]
+}
+
+test "a whole list of text in a blank is marked" {
+  expect gaps(`show(f"Pick from {['red', 'green']}")`) == [:hidden_text]
+}
