@@ -59,10 +59,18 @@ fn qualified(module: Module, owner: ExpressionId, name: Str) -> Text {
   if owner_name is "self" | "cls" { name } else { "{owner_name}_{name}" }
 }
 
-pub fn is_word(text: Str) -> Bool {
-  not text.is_empty()
-    and text.char_list().all(char => char == '_' or char.is_digit() or unicode.is_letter(char))
+// Turns a template's field, such as `row[city]`, into a name.
+pub fn field_name(field: Str) -> Text {
+  words =
+    unicode.split_where(field, char => not is_word_char(char)).filter(word => not word.is_empty())
+  if words.is_empty() { "value" } else { words.join("_") }
 }
+
+pub fn is_word(text: Str) -> Bool {
+  not text.is_empty() and text.char_list().all(char => is_word_char(char))
+}
+
+fn is_word_char(char: Char) -> Bool { char == '_' or char.is_digit() or unicode.is_letter(char) }
 
 test "blanks are named after their code" {
   cases = [

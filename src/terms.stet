@@ -3,6 +3,7 @@
 import unicode
 import ./conditions { Constant }
 import ./syntax { Literal }
+import ./templates { Style }
 
 pub type TermId = Size
 
@@ -13,6 +14,10 @@ pub type Relation = equal | same | less | within
 
 // With no fallback, a missing key is an error.
 pub data Lookup { container: TermId, key: TermId, fallback: TermId? }
+
+// `named` has the dicts in which a field's name is looked up. After %, `positional` may be a tuple
+// or a single value.
+pub data Filling { style: Style, template: TermId, positional: Part, named: List<TermId> }
 
 pub type Term =
   | literal(Literal)
@@ -29,6 +34,7 @@ pub type Term =
   | chain(List<Part>)  // lists, one after another
   | mapping(List<(TermId, Part)>)
   | lookup(Lookup)
+  | filled(Filling)
   | length(TermId)    // of something that isn't empty
   | join(Part, Part)  // the separator comes first
 
@@ -97,6 +103,8 @@ fn Terms.contents_of(self, term: Term) -> Contents {
     :choice(_, yes, no) => @merged_contents([yes, no])
     :concatenation(parts) => @part_contents(parts).as_text()
     :join(separator, items) => @part_contents([separator, items]).as_text()
+    :filled(filling) =>
+      @merged_contents([filling.template, filling.positional.term] + filling.named).as_text()
     :list(items) => @part_contents(items).in_collection()
     :chain(lists) => @part_contents(lists).merged(Contents { nesting: 1 })
     :mapping(entries) => @part_contents(entries.map(((_, value)) => value)).in_collection()

@@ -1,11 +1,13 @@
 // Works out terms. It makes a sentence from decisions about whole conditions, such as `a and b`,
 // and checks a decision against answers to single questions, such as `a`. When one of those is
 // missing, it stops and says which, so that the caller can try it both ways.
-part lookups
+part lookups, formatting
 
+import ../blank_names { field_name }
 import ../conditions { Answers, Constant, Question, Test }
-import ../phrase { Phrase, plain_text }
-import ../terms { Lookup, Part, Relation, TermId, Terms }
+import ../phrase { Phrase, Unit, plain_text }
+import ../templates { Segment, Slot, split_template }
+import ../terms { Filling, Lookup, Part, Relation, TermId, Terms }
 
 pub type Condition = holds(TermId) | equal(TermId, TermId) | is_number(TermId, Int)
 pub data Decision { condition: Condition, is_true: Bool }
@@ -122,6 +124,7 @@ fn Evaluator.text(edit self, id: TermId) -> Phrase? {
       Phrase.literal(literal.text, literal.lines())
     }
     :concatenation(parts) => @concatenate(parts)
+    :filled(filling) => @fill(filling)
     :join(separator, items) => @join(separator, items)
     else => none
   }

@@ -7,6 +7,7 @@ type Invocation {
   callee: TermId,
   receiver: Part?,
   arguments: List<Part>,
+  spread: Size?,  // the position of the first *args
   keywords: Map<Text, Part>,
 }
 
@@ -40,7 +41,15 @@ fn Walker.invocation(edit self, call: Call) -> Invocation {
 
   arguments = @parts(call.arguments)
   keywords = Map.of(call.keywords, ((keyword, id)) => (keyword, @part(id)))
-  Invocation { name: dotted_name(module, call.callee), callee, receiver, arguments, keywords }
+  spread = call.arguments.find_where(id => module.expressions[id] is :spread(_))
+  Invocation {
+    name: dotted_name(module, call.callee),
+    callee,
+    receiver,
+    arguments,
+    spread,
+    keywords,
+  }
 }
 
 fn Walker.call(edit self, id: ExpressionId, call: Call) -> TermId {
@@ -51,6 +60,8 @@ fn Walker.call(edit self, id: ExpressionId, call: Call) -> TermId {
 
   if @passed_on_text(invocation) is some(text) { return text }
   if @collection_call(invocation) is some(result) { return result }
+  if @format_call(invocation) is some(text) { return text }
+  if invocation.name == "locals" { return @locals() }
   if only_asks(invocation.last_name()) { return @stable_answer(invocation) }
   @unknown_from([invocation.callee] + invocation.inputs())
 }
@@ -68,7 +79,7 @@ fn Walker.note_displays(edit self, id: ExpressionId, call: Call, invocation: Inv
     displays.filter(display => display.matches(invocation.name) or display.matches(spelling))
   for display in matching {
     for argument in display.arguments {
-      text = @shown_text(call, invocation, argument) else continue
+      text = @shown_text(invocation, argument) else continue
       site = Site { line: call.line, call: id, display: display.name, argument }
       edit occurrences = @sites.get_or_insert(site, [])
       if @state.is_live {
@@ -81,7 +92,7 @@ fn Walker.note_displays(edit self, id: ExpressionId, call: Call, invocation: Inv
 }
 
 // An argument that might be in *args or **options is given as that, so that it's reported.
-fn Walker.shown_text(edit self, call: Call, invocation: Invocation, argument: Argument) -> Part? {
+fn Walker.shown_text(edit self, invocation: Invocation, argument: Argument) -> Part? {
   (arguments, keywords) = (invocation.arguments, invocation.keywords)
   match argument {
     :usual => keywords.get("message")
@@ -89,10 +100,7 @@ fn Walker.shown_text(edit self, call: Call, invocation: Invocation, argument: Ar
       else keywords.get("text")
       else arguments.first()
       else keywords.values().first()
-    :position(position) => {
-      spread = call.arguments.find_where(id => @module.expressions[id] is :spread(_))
-      arguments.get(min(position - 1, spread else position))
-    }
+    :position(position) => arguments.get(min(position - 1, invocation.spread else position))
     :keyword(keyword) => keywords.get(keyword) else keywords.get("")
     :joined => {
       separator = keywords.get("sep") else @supplied(" ")

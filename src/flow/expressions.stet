@@ -97,6 +97,7 @@ fn Walker.operation(edit self, operator: Str, operands: [Part]) -> TermId {
   }
 
   match operator {
+    "%" if @terms.is_text(ids[0]) => @percent(ids[0], operands[1])
     "not" => @terms.add(:negation(ids[0]))
     else => @terms.add(:derived(operator, ids))
   }

@@ -1,6 +1,6 @@
 // Walks through a file's code without running it, keeping a term for each variable, and notes the
 // text and the conditions at each call of a display function.
-part states, expressions, collections, calls
+part states, expressions, collections, formatting, calls
 
 import ../blank_names { blank_name }
 import ../conditions { Constant }
@@ -9,7 +9,7 @@ import ../expand { Occurrence }
 import ../syntax {
   Arm, Block, Call, ExpressionId, Field, FunctionId, Literal, Module, Statement, VariableId,
 }
-import ../terms { Lookup, Part, Relation, TermId, Terms }
+import ../terms { Filling, Lookup, Part, Relation, TermId, Terms }
 
 // An argument of a display call.
 pub data Site { line: Int, call: ExpressionId, display: Text, argument: Argument }

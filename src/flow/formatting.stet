@@ -1,0 +1,56 @@
+// The % operator and str.format, as terms.
+part of flow
+
+fn Walker.percent(edit self, template: TermId, operand: Part) -> TermId {
+  @terms.add(:filled(Filling {
+    style: :percent,
+    template,
+    positional: operand,
+    named: [operand.term],
+  }))
+}
+
+// Returns none unless the call fills in a template.
+fn Walker.format_call(edit self, invocation: Invocation) -> TermId? {
+  template = (try invocation.receiver).term
+  if not @terms.is_text(template) { return none }
+  named = match invocation.last_name() {
+    "format" => @keyword_sources(invocation)
+    "format_map" => invocation.inputs()
+    else => return none
+  }
+
+  positional = Part {
+    name: invocation.arguments.last()?.name else "value",
+    term: if invocation.spread is none {
+      @terms.add(:list(invocation.arguments))
+    } else {
+      @unknown_from(invocation.inputs())
+    },
+  }
+
+  @terms.add(:filled(Filling { style: :braces, template, positional, named }))
+}
+
+// The keywords that are written out, and then any **options.
+fn Walker.keyword_sources(edit self, invocation: Invocation) -> List<TermId> {
+  entries = invocation.keywords
+    .filter((keyword, _) => not keyword.is_empty())
+    .map((keyword, part) => (@supplied(keyword).term, part))
+  var sources: List<TermId> = [@terms.add(:mapping(entries))]
+  if invocation.keywords.get("") is some(options) { sources.push(options.term) }
+  sources
+}
+
+// What locals() returns, for templates that are filled from it.
+fn Walker.locals(edit self) -> TermId {
+  var entries = List<(TermId, Part)>()
+  for place in @state.values.keys() {
+    :variable(id) = place else continue
+    variable = copy @module.variables[id]
+    if variable.owner != @frame.function { continue }
+    entries.push((@supplied(variable.name).term, Part { name: variable.name, term: @load(place) }))
+  }
+
+  @terms.add(:mapping(entries))
+}
