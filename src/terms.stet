@@ -2,6 +2,7 @@
 // is how a condition is recognized when it's tested again.
 import unicode
 import ./conditions { Constant }
+import ./str_methods { Method }
 import ./syntax { Literal }
 import ./templates { Style }
 
@@ -19,6 +20,8 @@ pub data Lookup { container: TermId, key: TermId, fallback: TermId? }
 // or a single value.
 pub data Filling { style: Style, template: TermId, positional: Part, named: List<TermId> }
 
+pub data Slice { whole: TermId, from: TermId, to: TermId }
+
 pub type Term =
   | literal(Literal)
   | nothing
@@ -35,6 +38,9 @@ pub type Term =
   | mapping(List<(TermId, Part)>)
   | lookup(Lookup)
   | filled(Filling)
+  | edited(Method, Part, List<Part>)
+  | repeated(Part, TermId)
+  | slice(Slice)
   | length(TermId)    // of something that isn't empty
   | join(Part, Part)  // the separator comes first
 
@@ -105,6 +111,9 @@ fn Terms.contents_of(self, term: Term) -> Contents {
     :join(separator, items) => @part_contents([separator, items]).as_text()
     :filled(filling) =>
       @merged_contents([filling.template, filling.positional.term] + filling.named).as_text()
+    :edited(_, text, arguments) => @part_contents([text] + arguments).as_text()
+    :repeated(text, _) => @contents(text.term)
+    :slice(slice) => @contents(slice.whole)
     :list(items) => @part_contents(items).in_collection()
     :chain(lists) => @part_contents(lists).merged(Contents { nesting: 1 })
     :mapping(entries) => @part_contents(entries.map(((_, value)) => value)).in_collection()

@@ -1,13 +1,14 @@
 // Works out terms. It makes a sentence from decisions about whole conditions, such as `a and b`,
 // and checks a decision against answers to single questions, such as `a`. When one of those is
 // missing, it stops and says which, so that the caller can try it both ways.
-part lookups, formatting
+part lookups, formatting, edits
 
 import ../blank_names { field_name }
 import ../conditions { Answers, Constant, Question, Test }
 import ../phrase { Phrase, Unit, plain_text }
+import ../str_methods { Method, slice_range, slice_text }
 import ../templates { Segment, Slot, split_template }
-import ../terms { Filling, Lookup, Part, Relation, TermId, Terms }
+import ../terms { Filling, Lookup, Part, Relation, Slice, TermId, Terms }
 
 pub type Condition = holds(TermId) | equal(TermId, TermId) | is_number(TermId, Int)
 pub data Decision { condition: Condition, is_true: Bool }
@@ -125,6 +126,9 @@ fn Evaluator.text(edit self, id: TermId) -> Phrase? {
     }
     :concatenation(parts) => @concatenate(parts)
     :filled(filling) => @fill(filling)
+    :edited(method, text, arguments) => @edited_text(method, text, arguments)
+    :repeated(text, count) => @repeated_text(text, count)
+    :slice(slice) => @sliced_text(slice)
     :join(separator, items) => @join(separator, items)
     else => none
   }

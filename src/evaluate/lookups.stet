@@ -13,6 +13,7 @@ fn Evaluator.items(edit self, id: TermId) -> Items? {
       @spend(parts.size)
       Items { parts, is_exact: true }
     }
+    :slice(slice) => @sliced_items(slice)
     :chain(lists) => {
       var all = Items { parts: [], is_exact: true }
       for list in lists {

@@ -61,6 +61,7 @@ fn Walker.call(edit self, id: ExpressionId, call: Call) -> TermId {
   if @passed_on_text(invocation) is some(text) { return text }
   if @collection_call(invocation) is some(result) { return result }
   if @format_call(invocation) is some(text) { return text }
+  if @method_call(invocation) is some(text) { return text }
   if invocation.name == "locals" { return @locals() }
   if only_asks(invocation.last_name()) { return @stable_answer(invocation) }
   @unknown_from([invocation.callee] + invocation.inputs())

@@ -35,6 +35,13 @@ fn Walker.mapping(edit self, pairs: [(ExpressionId, ExpressionId)]) -> TermId {
 }
 
 fn Walker.item(edit self, container: TermId, key: TermId) -> TermId {
+  if @terms.is_text(container)
+      and @terms.plain_constant(key) is some(:number(at))
+      and at.checked_add(1) is some(next) {
+    to = @terms.add(if next == 0 { :nothing } else { :number(next) })
+    return @terms.add(:slice(Slice { whole: container, from: key, to }))
+  }
+
   @terms.add(:lookup(Lookup { container, key, fallback: none }))
 }
 

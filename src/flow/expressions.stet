@@ -98,6 +98,10 @@ fn Walker.operation(edit self, operator: Str, operands: [Part]) -> TermId {
 
   match operator {
     "%" if @terms.is_text(ids[0]) => @percent(ids[0], operands[1])
+    "*" if @terms.is_text(ids[0]) => @terms.add(:repeated(operands[0], ids[1]))
+    "*" if @terms.is_text(ids[1]) => @terms.add(:repeated(operands[1], ids[0]))
+    "slice" if @terms.has_text(ids[0]) and @terms.get(ids[3]) is :nothing =>
+      @terms.add(:slice(Slice { whole: ids[0], from: ids[1], to: ids[2] }))
     "not" => @terms.add(:negation(ids[0]))
     else => @terms.add(:derived(operator, ids))
   }

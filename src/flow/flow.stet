@@ -6,10 +6,11 @@ import ../blank_names { blank_name }
 import ../conditions { Constant }
 import ../displays { Argument, Display }
 import ../expand { Occurrence }
+import ../str_methods { Method }
 import ../syntax {
   Arm, Block, Call, ExpressionId, Field, FunctionId, Literal, Module, Statement, VariableId,
 }
-import ../terms { Filling, Lookup, Part, Relation, TermId, Terms }
+import ../terms { Filling, Lookup, Part, Relation, Slice, TermId, Terms }
 
 // An argument of a display call.
 pub data Site { line: Int, call: ExpressionId, display: Text, argument: Argument }

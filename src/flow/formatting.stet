@@ -1,4 +1,4 @@
-// The % operator and str.format, as terms.
+// The % operator, str.format and the other string methods, as terms.
 part of flow
 
 fn Walker.percent(edit self, template: TermId, operand: Part) -> TermId {
@@ -53,4 +53,12 @@ fn Walker.locals(edit self) -> TermId {
   }
 
   @terms.add(:mapping(entries))
+}
+
+// Returns none unless the call is a string method on known text.
+fn Walker.method_call(edit self, invocation: Invocation) -> TermId? {
+  text = try invocation.receiver
+  method = try Method.from_name(invocation.last_name())
+  if not @terms.is_text(text.term) or not invocation.keywords.is_empty() { return none }
+  @terms.add(:edited(method, text, invocation.arguments))
 }
