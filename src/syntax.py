@@ -149,8 +149,8 @@ class Converter:
                 return Expression.variable(self.variable(node.id))
             case ast.Attribute():
                 return Expression.attribute(self.expression(node.value), node.attr)
-            case ast.Subscript(slice=ast.Slice(lower=lower, upper=upper, step=step)) if isinstance(node.ctx, ast.Load):
-                return Expression.operation("slice", self.each([node.value, lower, upper, step]))
+            case ast.Subscript(slice=ast.Slice() as span, ctx=ast.Load()):
+                return Expression.operation("slice", self.each([node.value, span.lower, span.upper, span.step]))
             case ast.Subscript():
                 if not isinstance(node.ctx, ast.Load):
                     self.note_change(node.value)
@@ -255,9 +255,17 @@ class Converter:
                     yield Statement.assign(self.each([node.target]), self.expression(node.value))
             case ast.AugAssign():
                 value = self.expression(ast.BinOp(node.target, node.op, node.value))
-                yield Statement.assign(self.each([node.target]), value)
+                if isinstance(node.op, ast.Add):
+                    yield Statement.extend(self.expression(node.target), value)
+                else:
+                    yield Statement.assign(self.each([node.target]), value)
             case ast.Delete():
-                yield Statement.assign(self.each(node.targets), self.unknown())
+                for target in node.targets:
+                    if isinstance(target, ast.Subscript):
+                        removal = ast.Call(ast.Attribute(target.value, "__delitem__"), [], [], lineno=node.lineno)
+                        yield from self.convert_statement(ast.Expr(removal))
+                    else:
+                        yield Statement.assign(self.each([target]), self.unknown())
             case ast.Import() | ast.ImportFrom():
                 for alias in node.names:
                     yield Statement.assign([self.target(bound_name(alias))], self.unknown())

@@ -65,7 +65,8 @@ pub data Clause { target: ExpressionId, items: ExpressionId, filters: List<Expre
 pub type Statement =
   | evaluate(ExpressionId)
   | assign(List<ExpressionId>, ExpressionId)
-  | branch(List<Arm>, Block)  // if and each elif, and then else
+  | extend(ExpressionId, ExpressionId)  // a += b, as a and a + b
+  | branch(List<Arm>, Block)            // if and each elif, and then else
   | repeat(Loop)
   | attempt(Attempt)
   | give_back(ExpressionId)

@@ -36,6 +36,7 @@ pub type Term =
   | list(List<Part>)
   | chain(List<Part>)  // lists, one after another
   | mapping(List<(TermId, Part)>)
+  | stored(TermId, TermId, TermId)  // a container, after a key is given a value
   | lookup(Lookup)
   | filled(Filling)
   | edited(Method, Part, List<Part>)
@@ -117,6 +118,7 @@ fn Terms.contents_of(self, term: Term) -> Contents {
     :list(items) => @part_contents(items).in_collection()
     :chain(lists) => @part_contents(lists).merged(Contents { nesting: 1 })
     :mapping(entries) => @part_contents(entries.map(((_, value)) => value)).in_collection()
+    :stored(container, _, value) => @contents(container).merged(@contents(value).in_collection())
     :lookup(lookup) => {
       all = @contents(lookup.container)
       item = Contents { ..all, nesting: max(all.nesting - 1, 0) }
@@ -143,10 +145,10 @@ fn Terms.part_contents(self, parts: [Part]) -> Contents {
   @merged_contents(parts.map(part => part.term))
 }
 
-// A single word is far more often a key or a code than something to translate.
+// A lone word is far more often a key or a code than something to translate.
 pub fn Terms.has_phrase(self, id: TermId) -> Bool {
   contents = @contents(id)
-  contents.hides_text or (contents.has_words and contents.has_spaces)
+  contents.hides_text or (contents.has_words and (contents.has_spaces or contents.nesting > 0))
 }
 
 pub fn Terms.fresh(edit self) -> TermId { @add(:unknown(@entries.size)) }

@@ -156,6 +156,7 @@ fn Evaluator.is_true(edit self, id: TermId) -> Bool {
       or parts.reversed().any(part => @adds_text(part.term))
     :list(items) => not items.is_empty()
     :chain(lists) => lists.reversed().any(list => @is_true(list.term))
+    :stored(_, _, _) => true
     :mapping(entries) => not entries.is_empty()
     else => @passes(resolved, :truthy)
   }

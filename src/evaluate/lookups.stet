@@ -47,9 +47,14 @@ fn Evaluator.join(edit self, separator: Part, list: Part) -> Phrase {
 // Returns none if the item isn't known. An unknown key may find any item of a table of text.
 fn Evaluator.look_up(edit self, lookup: Lookup) -> TermId? {
   terms = @terms
-  container = @resolve(lookup.container)
-  has_text = terms.has_text(container)
+  has_text = terms.has_text(lookup.container)
   if not has_text and terms.plain_constant(lookup.key) is none { return none }
+
+  var container = @resolve(lookup.container)
+  while terms.get(container) is :stored(before, key, value) {
+    if @are_equal(lookup.key, key) { return value }
+    container = @resolve(before)
+  }
 
   if terms.get(container) is :mapping(entries) {
     for (key, value) in entries {

@@ -9,6 +9,7 @@ type Invocation {
   arguments: List<Part>,
   spread: Size?,  // the position of the first *args
   keywords: Map<Text, Part>,
+  references: List<TermId>,  // to the receiver, the arguments and the keywords, in that order
 }
 
 fn Invocation.last_name(self) -> Str {
@@ -30,29 +31,28 @@ fn dotted_name(module: Module, id: ExpressionId) -> Text {
 
 fn Walker.invocation(edit self, call: Call) -> Invocation {
   module = @module
-  var receiver: Part? = none
+  var references = List<TermId>(), receiver: Part? = none
   callee = if module.expressions[call.callee] is :attribute(object, name) {
-    part = @part(object)
-    receiver = part
-    @terms.add(:derived(".{name}", [part.term]))
+    receiver = @operand(object, edit references)
+    @load(:attribute(references[0], name))
   } else {
     @value(call.callee)
   }
 
-  arguments = @parts(call.arguments)
-  keywords = Map.of(call.keywords, ((keyword, id)) => (keyword, @part(id)))
+  arguments = call.arguments.map(id => @operand(id, edit references))
+  keywords = Map.of(call.keywords, ((keyword, id)) => (keyword, @operand(id, edit references)))
   spread = call.arguments.find_where(id => module.expressions[id] is :spread(_))
-  Invocation {
-    name: dotted_name(module, call.callee),
-    callee,
-    receiver,
-    arguments,
-    spread,
-    keywords,
-  }
+  name = dotted_name(module, call.callee)
+  Invocation { name, callee, receiver, arguments, spread, keywords, references }
 }
 
-fn Walker.call(edit self, id: ExpressionId, call: Call) -> TermId {
+fn Walker.operand(edit self, id: ExpressionId, edit references: List<TermId>) -> Part {
+  reference = @reference(id)
+  references.push(reference)
+  Part { name: blank_name(@module, id), term: @state.current(reference) }
+}
+
+fn Walker.call(edit self, id: ExpressionId, call: Call, is_result_unused: Bool = false) -> TermId {
   invocation = @invocation(call)
   is_display = @note_displays(id, call, invocation)
   if invocation.name is "sys.exit" | "exit" | "quit" | "os._exit" { @state.is_live = false }
@@ -64,6 +64,9 @@ fn Walker.call(edit self, id: ExpressionId, call: Call) -> TermId {
   if @method_call(invocation) is some(text) { return text }
   if invocation.name == "locals" { return @locals() }
   if only_asks(invocation.last_name()) { return @stable_answer(invocation) }
+  if @grow_list(invocation) { return @terms.add(:nothing) }
+
+  @run_unknown_code(invocation, is_result_unused)
   @unknown_from([invocation.callee] + invocation.inputs())
 }
 
@@ -128,10 +131,10 @@ fn Walker.passed_on_text(edit self, invocation: Invocation) -> TermId? {
 }
 
 const askers: List<Text> = [
-  "abs", "all", "any", "bool", "callable", "count", "endswith", "exists", "find", "float", "get",
-  "getattr", "getenv", "hasattr", "int", "isalpha", "isdigit", "isdir", "isfile", "isinstance",
-  "issubclass", "len", "lower", "max", "min", "round", "startswith", "strip", "sum", "type",
-  "upper",
+  "abs", "all", "any", "bool", "callable", "count", "endswith", "enumerate", "exists", "find",
+  "float", "get", "getattr", "getenv", "hasattr", "int", "isalpha", "isdigit", "isdir", "isfile",
+  "isinstance", "issubclass", "items", "keys", "len", "lower", "max", "min", "range", "repr",
+  "reversed", "round", "sorted", "startswith", "strip", "sum", "type", "upper", "values", "zip",
 ]
 
 const asker_prefixes: List<Text> = ["is_", "has_", "can_", "should_", "needs_"]
@@ -143,5 +146,6 @@ fn only_asks(name: Str) -> Bool {
 
 fn Walker.stable_answer(edit self, invocation: Invocation) -> TermId {
   keywords = invocation.keywords.keys().join(",")
-  @terms.add(:derived("({keywords})", [invocation.callee] + invocation.inputs()))
+  versions = invocation.references.map(reference => @load(:version(reference)))
+  @terms.add(:derived("({keywords})", [invocation.callee] + invocation.inputs() + versions))
 }

@@ -42,7 +42,16 @@ fn Walker.item(edit self, container: TermId, key: TermId) -> TermId {
     return @terms.add(:slice(Slice { whole: container, from: key, to }))
   }
 
-  @terms.add(:lookup(Lookup { container, key, fallback: none }))
+  // Storing under one key leaves the conditions on another as they were.
+  var source = container
+  while @terms.get(source) is :stored(before, other, _)
+      and (@terms.plain_constant(key), @terms.plain_constant(other))
+        is (some(:text(ours)), some(:text(theirs)))
+      and ours != theirs {
+    source = before
+  }
+
+  @terms.add(:lookup(Lookup { container: source, key, fallback: none }))
 }
 
 // Assigns to `a, b` or `a, *rest`.
@@ -53,10 +62,10 @@ fn Walker.unpack(edit self, targets: [ExpressionId], value: TermId) {
     if module.expressions[target] is :spread(rest) {
       @assign(rest, @unknown_from([value]))
     } else if @terms.get(value) is :list(parts) and parts.size == targets.size {
-      @assign(target, parts[at].term)
+      @assign(target, @allocate(parts[at].term))
     } else {
       index = if at < star { at } else { at - targets.size }
-      @assign(target, @item(value, @terms.add(:number(index))))
+      @assign(target, @allocate(@item(value, @terms.add(:number(index)))))
     }
   }
 }

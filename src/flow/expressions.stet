@@ -2,6 +2,11 @@
 part of flow
 
 fn Walker.value(edit self, id: ExpressionId) -> TermId {
+  reference = @reference(id)
+  @state.current(reference)
+}
+
+fn Walker.reference(edit self, id: ExpressionId) -> TermId {
   module = @module
   match module.expressions[id] {
     :text(literal) => @terms.add(:literal(literal))
@@ -9,7 +14,7 @@ fn Walker.value(edit self, id: ExpressionId) -> TermId {
     :singleton(none) => @terms.add(:nothing)
     :singleton(some(is_true)) => @terms.add(:number(if is_true { 1 } else { 0 }))
     :variable(variable) => @load(:variable(variable))
-    :attribute(object, name) => @derive(".{name}", [object])
+    :attribute(object, name) => @load(:attribute(@reference(object), name))
     :item(container, key) => @item(@value(container), @value(key))
     :sum(addends) => @sum(@parts(addends))
     :interpolation(fields) => @terms.add(:concatenation(fields.map(field => @field(field))))
@@ -18,9 +23,9 @@ fn Walker.value(edit self, id: ExpressionId) -> TermId {
     :both(left, right) => @conditional(@value(left), right, none)
     :either(left, right) => @conditional(@value(left), none, right)
     :call(call) => @call(id, call)
-    :spread(items) => @derive("*", [items])
+    :spread(items) => @terms.add(:derived("*", [@value(items)]))
     :binding(target, expression) => {
-      value = @value(expression)
+      value = @allocate(@reference(expression))
       @assign(target, value)
       value
     }
@@ -36,10 +41,6 @@ fn Walker.part(edit self, id: ExpressionId) -> Part {
 }
 
 fn Walker.parts(edit self, ids: [ExpressionId]) -> List<Part> { ids.map(id => @part(id)) }
-
-fn Walker.derive(edit self, name: Str, operands: [ExpressionId]) -> TermId {
-  @terms.add(:derived(name, operands.map(operand => @value(operand))))
-}
 
 // A new value that equals no other, though the text of its inputs may be in it.
 fn Walker.unknown_from(edit self, inputs: [TermId]) -> TermId {

@@ -1,6 +1,6 @@
 // Walks through a file's code without running it, keeping a term for each variable, and notes the
 // text and the conditions at each call of a display function.
-part states, expressions, collections, formatting, calls
+part states, expressions, collections, objects, formatting, calls
 
 import ../blank_names { blank_name }
 import ../conditions { Constant }
@@ -10,7 +10,7 @@ import ../str_methods { Method }
 import ../syntax {
   Arm, Block, Call, ExpressionId, Field, FunctionId, Literal, Module, Statement, VariableId,
 }
-import ../terms { Filling, Lookup, Part, Relation, Slice, TermId, Terms }
+import ../terms { Filling, Lookup, Part, Relation, Slice, Term, TermId, Terms }
 
 // An argument of a display call.
 pub data Site { line: Int, call: ExpressionId, display: Text, argument: Argument }
@@ -56,13 +56,12 @@ fn Walker.run_function(edit self, function: FunctionId) {
 }
 
 fn Walker.settle(edit self, function: FunctionId) {
-  for place, value in @state.values {
+  for place, reference in @state.values {
     :variable(id) = place else continue
     variable = @module.variables[id]
 
-    // A list or a dict with no text in it is most likely there to be filled later.
-    is_store = @terms.is_collection(value) and not @terms.has_text(value)
-    if variable.owner == function and not variable.is_shared and not is_store {
+    value = @state.current(reference)
+    if variable.owner == function and not variable.is_shared and not @is_store(value) {
       @settled[id] = value
     }
   }
@@ -74,11 +73,23 @@ fn Walker.run(edit self, block: Block) {
 }
 
 fn Walker.run_statement(edit self, statement: Statement) {
+  module = @module
   match statement {
-    :evaluate(expression) => _ = @value(expression)
+    :evaluate(expression) => match module.expressions[expression] {
+      :call(call) => _ = @call(expression, call, is_result_unused: true)
+      else => _ = @value(expression)
+    }
     :assign(targets, expression) => {
-      value = @value(expression)
+      value = @allocate(@reference(expression))
       for target in targets { @assign(target, value) }
+    }
+    :extend(target, sum) => {
+      value = @value(sum)
+      if @terms.get(value) is :chain(_) {
+        @set_contents(@reference(target), value)
+      } else {
+        @assign(target, value)
+      }
     }
     :branch(arms, otherwise) => @run_branch(arms, otherwise)
     :give_back(expression) => {
@@ -108,7 +119,9 @@ fn Walker.assign(edit self, target: ExpressionId, value: TermId) {
   module = @module
   match module.expressions[target] {
     :variable(id) => @state.set(:variable(id), value)
-    :sequence(targets) => @unpack(targets, value)
+    :sequence(targets) => @unpack(targets, @state.current(value))
+    :attribute(object, name) => @set_attribute(@reference(object), name, value)
+    :item(container, key) => @set_item(@reference(container), key, value)
     else => {}
   }
 }

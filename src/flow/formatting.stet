@@ -49,7 +49,8 @@ fn Walker.locals(edit self) -> TermId {
     :variable(id) = place else continue
     variable = copy @module.variables[id]
     if variable.owner != @frame.function { continue }
-    entries.push((@supplied(variable.name).term, Part { name: variable.name, term: @load(place) }))
+    part = Part { name: variable.name, term: @state.current(@state.values[place]) }
+    entries.push((@supplied(variable.name).term, part))
   }
 
   @terms.add(:mapping(entries))

@@ -1,8 +1,13 @@
 // What's known at one point in the code, and how that forks and joins.
 part of flow
 
-// Somewhere that holds a value. `result` is what the current function returns.
-type Place = variable(VariableId) | result
+// Somewhere that holds a value. Each TermId is a reference to an object.
+type Place =
+  | variable(VariableId)
+  | attribute(TermId, Text)
+  | contents(TermId)
+  | version(TermId)  // changes whenever one of the object's attributes does
+  | result           // what the current function returns
 
 // Every condition in `guard` holds here. A state isn't live after a return or a raise.
 type State { is_live: Bool = true, guard: List<TermId> = [], values: Map<Place, TermId> = Map() }
@@ -16,14 +21,21 @@ fn State.leave(edit self) -> State {
   left
 }
 
+// For an attribute, this is what its object holds now.
+fn State.owner_contents(self, place: Place) -> TermId? {
+  if place is :attribute(object, _) { @current(object) } else { none }
+}
+
 fn Walker.load(edit self, place: Place) -> TermId {
-  @state.values.get(place) else @initial_value(place)
+  @state.values.get(place) else @initial_value(place, @state.owner_contents(place))
 }
 
 // What a place holds before the code that's being walked stores anything there.
-fn Walker.initial_value(edit self, place: Place) -> TermId {
+fn Walker.initial_value(edit self, place: Place, owner_contents: TermId?) -> TermId {
   match place {
     :variable(id) => @settled.get(id) else @terms.add(:derived("variable {id}", []))
+    :attribute(object, name) => @terms.add(:derived(".{name}", [owner_contents else object]))
+    :contents(object) | :version(object) => object
     :result => @terms.add(:nothing)
   }
 }
@@ -51,13 +63,29 @@ fn Walker.merge(edit self, take other: State) {
 
   is_other = @merge_guard(other.guard)
   for place in @state.values.keys() {
-    if not other.values.has(place) { other.values[place] = @initial_value(place) }
+    if not other.values.has(place) {
+      other.values[place] = @initial_value(place, other.owner_contents(place))
+    }
   }
 
+  // All are read before any is written, since one place may be read through another.
+  var merged = List<(Place, TermId)>()
   for place, theirs in other.values {
     ours = @load(place)
-    @state.values[place] = @terms.choice(is_other, theirs, ours)
+    if ours == theirs and @state.values.has(place) { continue }
+    merged.push(
+      (
+        place,
+        if ours == theirs or place is :contents(_) | :version(_) {
+          @terms.choice(is_other, theirs, ours)
+        } else {
+          @allocate(@terms.choice(is_other, other.current(theirs), @state.current(ours)))
+        },
+      )
+    )
   }
+
+  for (place, value) in merged { @state.values[place] = value }
 }
 
 // Returns a condition that's true when the path is the other one.

@@ -1,0 +1,89 @@
+// Changes to objects: their attributes, their items, and what unknown code may do to them.
+//
+// A variable holds a reference, which is the term that its object had at first. What the object
+// holds now is kept under that, so a change is seen through every name for it.
+part of flow
+
+fn State.current(self, reference: TermId) -> TermId {
+  @values.get(:contents(reference)) else reference
+}
+
+// Equal lists are the same term, so each needs a reference of its own before it can be changed.
+fn Walker.allocate(edit self, value: TermId) -> TermId {
+  if not @terms.is_collection(value) { return value }
+  reference = @terms.fresh()
+  @state.set(:contents(reference), value)
+  reference
+}
+
+// Every None is the same term, so a call on one that can't happen mustn't change them all.
+fn Walker.set_contents(edit self, object: TermId, value: TermId) {
+  if @terms.plain_constant(object) is none { @state.set(:contents(object), value) }
+}
+
+fn Walker.set_attribute(edit self, object: TermId, name: Str, value: TermId) {
+  @state.set(:attribute(object, name), value)
+  @state.set(:version(object), @terms.fresh())
+}
+
+fn Walker.set_item(edit self, container: TermId, key: ExpressionId, value: TermId) {
+  // A slice is an unknown key.
+  if @module.expressions[key] is :unknown(_) { return @forget(container, [value]) }
+  stored = Term.stored(@state.current(container), @value(key), @state.current(value))
+  @set_contents(container, @terms.add(stored))
+}
+
+// From here on, conditions on the object have nothing to do with the earlier ones.
+fn Walker.forget(edit self, object: TermId, inputs: [TermId]) {
+  @set_contents(object, @unknown_from([@state.current(object)] + inputs))
+  @state.values.retain((place, _) => not (place is :attribute(owner, _) and owner == object))
+}
+
+// Returns whether the call was one that adds to a list in a known way.
+fn Walker.grow_list(edit self, invocation: Invocation) -> Bool {
+  list = invocation.receiver else return false
+  lists: List<Part> = match (invocation.last_name(), invocation.arguments[..]) {
+    ("append", [item]) => [list, @list_of(item)]
+    ("add", [item]) if @terms.is_collection(list.term) => [list, @list_of(item)]
+    ("extend", [items]) => [list, items]
+    ("insert", [index, item]) if @terms.get(index.term) == :number(0) => [@list_of(item), list]
+    ("clear", []) if @terms.is_collection(list.term) => []
+    else => return false
+  }
+
+  @set_contents(invocation.references[0], @terms.add(:chain(lists)))
+  true
+}
+
+const changers: List<Text> = ["pop", "popitem", "popleft", "setdefault"]
+
+// A method that's called only for its effect is taken to change its object. Any code may also fill
+// an empty list that it's given, or set a flag that it can reach.
+fn Walker.run_unknown_code(edit self, invocation: Invocation, is_result_unused: Bool) {
+  if invocation.receiver is some(receiver)
+      and not @terms.is_text(receiver.term)
+      and (is_result_unused or changers.has(invocation.last_name())) {
+    @forget(invocation.references[0], invocation.inputs())
+  }
+
+  for reference in invocation.references { @forget_store(reference) }
+  exposed = @state.values.filter((place, _) => match place {
+    :attribute(_, _) => true
+    :variable(id) => @module.variables[id].is_shared
+    else => false
+  })
+
+  for place, reference in exposed {
+    if @terms.get(reference) is :nothing | :number(_) { @state.set(place, @terms.fresh()) }
+    @forget_store(reference)
+  }
+}
+
+fn Walker.forget_store(edit self, reference: TermId) {
+  if @is_store(@state.current(reference)) { @forget(reference, []) }
+}
+
+// A list or a dict with no text in it is most likely there to be filled.
+fn Walker.is_store(self, value: TermId) -> Bool {
+  @terms.is_collection(value) and not @terms.has_text(value)
+}

@@ -1,0 +1,73 @@
+import ../helpers { gaps, sentences }
+
+// How many variants there are when `between` runs between two tests of the condition.
+fn combinations(condition: Str, between: Str) -> Int {
+  sentences(
+    "a = 'a' if {condition} else 'b'\n{between}\nshow(a + ('c' if {condition} else 'd'))"
+  ).size
+}
+
+test "a list is built up under conditions" {
+  expect sentences(`
+    parts = []
+    others = []
+    alias = parts
+    if hot: parts.append("hot")
+    if wet: alias += ["wet"]
+    others.append("cold")
+    if parts:
+        parts.insert(0, "windy")
+        parts.extend(["dull"])
+        show("It is " + ", ".join(parts))
+    `)
+    == ["It is windy, hot, dull", "It is windy, hot, wet, dull", "It is windy, wet, dull"]
+}
+
+test "whether a long list is empty is decided without listing it" {
+  checks = List.filled_by(60, i => "if c{i}: errors.append('e{i}')\n").join("")
+  expect sentences("errors = []\n{checks}show('Failed' if errors else 'OK')") == ["Failed", "OK"]
+}
+
+test "text is kept in attributes and items" {
+  expect sentences(`
+    self.text = "Saved"
+    if backup: self.text += " twice"
+    labels = {"ok": "Good"}
+    if formal: labels["ok"] = "Excellent"
+    labels["end"] = "."
+    show(labels["ok"] + ": " + self.text + labels["end"])
+    `)
+    == ["Excellent: Saved twice.", "Excellent: Saved.", "Good: Saved twice.", "Good: Saved."]
+}
+
+test "a change to an object unlinks its conditions" {
+  expect combinations(
+    "u.admin",
+    each("u.admin = x", "u.reload()", "u = other", "v = u; v.admin = x"),
+  ) == 4
+  expect combinations("u.is_admin()", "u.role = x") == 4
+  expect combinations(
+    "len(xs) > 1",
+    each("y = xs.pop()", "del xs[0]", "xs[:] = ys", "xs.append(1)"),
+  ) == 4
+  expect combinations("d['a']", each("d['a'] = x", "d[k] = x", "d.update(e)")) == 4
+}
+
+test "other code leaves them linked" {
+  expect combinations("u.admin", each("u.name = x", "log(u)", "n = u.full_name()", "u.log.info(1)"))
+    == 2
+  expect combinations("d['a']", "d['b'] = x") == 2
+}
+
+test "a call on None changes no other None" {
+  expect sentences("a = b = None\nif c: a.close()\nshow('x' if b is None else 'y')") == ["x"]
+}
+
+test "unknown code may fill an empty list, or set a flag" {
+  expect sentences("found = []\nsearch(found)\nif found: show('a')") == ["a"]
+  expect sentences("self.done = False\nwait()\nif self.done: show('a')") == ["a"]
+}
+
+test "a list of text that's changed in an unknown way is marked" {
+  expect gaps(`p = ["b", "a"]; p.sort(); show("Got " + ", ".join(p))`) == [:hidden_text]
+}
