@@ -43,6 +43,9 @@ fn add_variants(edit evaluator: Evaluator, occurrence: Occurrence, edit expansio
           else => fail e
         }
       }
+    } else if evaluator.gaps.has(:built_in_loop) {
+      // More rounds might have made these decisions possible.
+      expansion.gaps.add(:built_in_loop)
     }
 
     if expansion.variants.has_overflowed { return }
@@ -71,6 +74,7 @@ fn is_possible(edit evaluator: Evaluator, decisions: [Decision]) -> Bool {
   var clashing = List<Decision>()
   loop {
     evaluator.answers.keep_first(0)
+    evaluator.forget_gaps()
     if not satisfy(edit evaluator, clashing) { return false }
     unsatisfied = decisions.find_where(decision => not satisfy(edit evaluator, [decision]))
     clashing.push(decisions[unsatisfied else return true])

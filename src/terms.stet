@@ -22,6 +22,10 @@ pub data Filling { style: Style, template: TermId, positional: Part, named: List
 
 pub data Slice { whole: TermId, from: TermId, to: TermId }
 
+// Text that a variable brings into a round of a loop. Two rounds may not be enough to show all that
+// it can be, if it `is_unbounded`, or if a message reads two slots of one round.
+pub data Carried { value: TermId, round: TermId, slot: Size, is_unbounded: Bool }
+
 pub type Term =
   | literal(Literal)
   | nothing
@@ -42,6 +46,8 @@ pub type Term =
   | edited(Method, Part, List<Part>)
   | repeated(Part, TermId)
   | slice(Slice)
+  | carried(Carried)
+  | unbound           // a variable that was never set
   | length(TermId)    // of something that isn't empty
   | join(Part, Part)  // the separator comes first
 
@@ -114,6 +120,7 @@ fn Terms.contents_of(self, term: Term) -> Contents {
       @merged_contents([filling.template, filling.positional.term] + filling.named).as_text()
     :edited(_, text, arguments) => @part_contents([text] + arguments).as_text()
     :repeated(text, _) => @contents(text.term)
+    :carried(carried) => @contents(carried.value)
     :slice(slice) => @contents(slice.whole)
     :list(items) => @part_contents(items).in_collection()
     :chain(lists) => @part_contents(lists).merged(Contents { nesting: 1 })
@@ -126,6 +133,7 @@ fn Terms.contents_of(self, term: Term) -> Contents {
     }
     :derived(_, operands) => Contents { hides_text: operands.any(id => @has_phrase(id)) }
     :nothing
+      | :unbound
       | :number(_)
       | :length(_)
       | :unknown(_)
@@ -167,4 +175,43 @@ pub fn Terms.are_opposite(self, first: TermId, second: TermId) -> Bool {
 
 pub fn Terms.conjunction(edit self, conditions: [TermId]) -> TermId {
   if conditions is [only] { only } else { @add(:conjunction(copy conditions)) }
+}
+
+fn Term.operands(self) -> List<TermId> {
+  match self {
+    :literal(_) | :nothing | :number(_) | :unknown(_) | :unbound => []
+    :negation(id) | :length(id) => [id]
+    :carried(carried) => [carried.value]
+    :derived(_, ids) | :conjunction(ids) => ids
+    :comparison(_, first, second) => [first, second]
+    :choice(first, second, third) | :stored(first, second, third) => [first, second, third]
+    :concatenation(parts) | :list(parts) | :chain(parts) => parts.map(part => part.term)
+    :mapping(entries) => entries.map(((key, _)) => key) + entries.map(((_, value)) => value.term)
+    :lookup(lookup) => [lookup.container, lookup.key, lookup.fallback else lookup.key]
+    :filled(filling) => [filling.template, filling.positional.term] + filling.named
+    :edited(_, text, arguments) => [text.term] + arguments.map(part => part.term)
+    :repeated(text, count) => [text.term, count]
+    :slice(slice) => [slice.whole, slice.from, slice.to]
+    :join(separator, items) => [separator.term, items.term]
+  }
+}
+
+// Whether `end` uses any of the heads, other than by simply being `own` on some branch.
+pub fn Terms.builds_on(self, end: TermId, own: TermId, heads: [TermId]) -> Bool {
+  oldest = heads.min() else return false
+  var pending: List<(TermId, Bool)> = [(end, true)], seen = Set<(TermId, Bool)>()
+  while pending.pop() is some((id, is_whole)) {
+    // A term's operands are older than it is.
+    if id < oldest or (is_whole and id == own) or seen.has((id, is_whole)) { continue }
+    if heads.has(id) { return true }
+    seen.add((id, is_whole))
+    match @get(id) {
+      :choice(condition, yes, no) =>
+        pending.extend([(condition, false), (yes, is_whole), (no, is_whole)])
+      :carried(carried) => pending.push((carried.value, is_whole))
+      else => for operand in @get(id).operands() { pending.push((operand, false)) }
+    }
+  }
+
+  false
 }

@@ -8,7 +8,7 @@ import ../conditions { Answers, Constant, Question, Test }
 import ../phrase { Phrase, Unit, plain_text }
 import ../str_methods { Method, slice_range, slice_text }
 import ../templates { Segment, Slot, split_template }
-import ../terms { Filling, Lookup, Part, Relation, Slice, TermId, Terms }
+import ../terms { Carried, Filling, Lookup, Part, Relation, Slice, TermId, Terms }
 
 pub type Condition = holds(TermId) | equal(TermId, TermId) | is_number(TermId, Int)
 pub data Decision { condition: Condition, is_true: Bool }
@@ -19,6 +19,7 @@ pub type Interruption = undecided(Condition) | unanswered(Question) | python_rai
 pub table Gap       | reason: Str {
   too_many_variants | "it has more variants than the limit"
   too_complex       | "it has too many combinations to try them all"
+  built_in_loop     | "it's built up in a loop, which is followed for two rounds"
   hidden_text       | "some of its text passes through code that isn't followed"
   no_text           | "its text comes from somewhere that isn't followed"
 }
@@ -37,10 +38,13 @@ pub type Evaluator {
   decisions: Map<Condition, Bool>? = none,  // only while a sentence is being made
   truths: Map<TermId, Bool> = Map(),
   subjects: Map<(Text, List<Int>), Bool> = Map(),
+  slots_read: Map<TermId, Size> = Map(),  // for each round of a loop
   steps_left: Int = step_allowance,
 }
 
 pub fn Evaluator.new(terms: Terms) -> Evaluator { Evaluator { terms, answers: Answers.new() } }
+
+pub fn Evaluator.forget_gaps(edit self) { @gaps.clear() }
 
 pub fn Evaluator.renew_steps(edit self) { @steps_left = step_allowance }
 
@@ -89,6 +93,20 @@ fn Evaluator.resolve_text(edit self, start: TermId) -> TermId {
   id
 }
 
+// Stops at text from an earlier round of a loop, for callers that treat that specially.
+fn Evaluator.resolve_in_round(edit self, start: TermId) -> TermId {
+  var id = start
+  while @terms.get(id) is not :carried(_) and @step(id) is some(next) { id = next }
+  id
+}
+
+// One round is enough to show whether growing text is empty, but not all that it can say.
+fn Evaluator.enter_earlier_round(edit self, carried: Carried, is_read_whole: Bool) -> TermId {
+  is_second_slot = @slots_read.get_or_insert(carried.round, carried.slot) != carried.slot
+  if is_second_slot or (is_read_whole and carried.is_unbounded) { @gaps.add(:built_in_loop) }
+  carried.value
+}
+
 fn Evaluator.step(edit self, id: TermId) -> TermId? {
   max_depth 3000
 
@@ -97,6 +115,8 @@ fn Evaluator.step(edit self, id: TermId) -> TermId? {
   match terms.get(id) {
     :choice(condition, yes, no) => if @decide(:holds(condition)) { yes } else { no }
     :lookup(lookup) => @look_up(lookup)
+    :carried(carried) => @enter_earlier_round(carried, is_read_whole: true)
+    :unbound => fail Interruption.python_raises
     else => none
   }
 }
@@ -125,6 +145,7 @@ fn Evaluator.text(edit self, id: TermId) -> Phrase? {
       Phrase.literal(literal.text, literal.lines())
     }
     :concatenation(parts) => @concatenate(parts)
+    :unbound => fail Interruption.python_raises
     :filled(filling) => @fill(filling)
     :edited(method, text, arguments) => @edited_text(method, text, arguments)
     :repeated(text, count) => @repeated_text(text, count)
@@ -145,8 +166,9 @@ fn Evaluator.is_true(edit self, id: TermId) -> Bool {
 
   if @truths.get(id) is some(known) { return known }
   terms = @terms
-  resolved = @resolve(id)
+  resolved = @resolve_in_round(id)
   truth = match terms.get(resolved) {
+    :carried(carried) => @is_true(@enter_earlier_round(carried, is_read_whole: false))
     :negation(inner) => not @is_true(inner)
     :conjunction(conditions) => conditions.all(condition => @is_true(condition))
     :comparison(relation, left, right) => @compare(relation, @resolve(left), @resolve(right))
@@ -171,7 +193,7 @@ fn Evaluator.is_plainly_text(self, id: TermId) -> Bool {
 
 // A value such as 0 is false, but isn't empty once it's written out.
 fn Evaluator.adds_text(edit self, id: TermId) -> Bool {
-  resolved = @resolve_text(id)
+  resolved = if @terms.has_text(id) { @resolve_in_round(id) } else { id }
   if @terms.has_text(resolved) { @is_true(resolved) } else { @ask_about("str", [resolved]) }
 }
 

@@ -2,13 +2,18 @@
 part of evaluate
 
 // If an unknown list was added, it's one of the parts, and the count isn't exact.
-type Items { parts: List<Part>, is_exact: Bool }
+// It `may_be_longer` if more rounds of a loop could add to it.
+type Items { parts: List<Part>, is_exact: Bool, may_be_longer: Bool = false }
 
 fn Evaluator.items(edit self, id: TermId) -> Items? {
   max_depth 3000
 
   terms = @terms
-  match terms.get(@resolve(id)) {
+  match terms.get(@resolve_in_round(id)) {
+    :carried(carried) => {
+      earlier = try @items(@enter_earlier_round(carried, is_read_whole: true))
+      Items { ..earlier, may_be_longer: earlier.may_be_longer or carried.is_unbounded }
+    }
     :list(parts) => {
       @spend(parts.size)
       Items { parts, is_exact: true }
@@ -25,6 +30,7 @@ fn Evaluator.items(edit self, id: TermId) -> Items? {
         }
 
         all.is_exact = all.is_exact and more.is_exact
+        all.may_be_longer = all.may_be_longer or more.may_be_longer
       }
 
       all
@@ -120,6 +126,10 @@ fn Evaluator.length_passes(edit self, container: TermId, test: Test) -> Bool {
 // The container isn't empty.
 fn Evaluator.is_longer(edit self, container: TermId, size: Int) -> Bool {
   if size <= 0 { return true }
-  if @items(container) is some(items) and items.is_exact { return items.parts.size > size }
+  if @items(container) is some(items) and items.is_exact {
+    if items.parts.size > size { return true }
+    if not items.may_be_longer { return false }
+  }
+
   @ask(@subject("len", [@identity(container, identity_depth)]), :above(size))
 }

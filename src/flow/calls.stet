@@ -86,7 +86,7 @@ fn Walker.note_displays(edit self, id: ExpressionId, call: Call, invocation: Inv
       text = @shown_text(invocation, argument) else continue
       site = Site { line: call.line, call: id, display: display.name, argument }
       edit occurrences = @sites.get_or_insert(site, [])
-      if @state.is_live {
+      if @state.is_live and not @is_rehearsing {
         occurrences.push_unique(Occurrence { guard: @state.guard, text })
       }
     }

@@ -86,6 +86,7 @@ fn Walker.collection_call(edit self, invocation: Invocation) -> TermId? {
 
   receiver = try invocation.receiver
   match (invocation.last_name(), invocation.arguments[..]) {
+    ("keys" | "values" | "items", []) => @dict_view(invocation.last_name(), receiver.term)
     ("join", [items]) => @join(receiver, items)
     ("get", [key, ..]) if @terms.is_collection(receiver.term) => {
       fallback = invocation.arguments.get(1)?.term else @terms.add(:nothing)

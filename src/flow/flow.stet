@@ -1,6 +1,6 @@
 // Walks through a file's code without running it, keeping a term for each variable, and notes the
 // text and the conditions at each call of a display function.
-part states, expressions, collections, objects, formatting, calls
+part states, expressions, collections, objects, formatting, calls, loops, items
 
 import ../blank_names { blank_name }
 import ../conditions { Constant }
@@ -8,9 +8,9 @@ import ../displays { Argument, Display }
 import ../expand { Occurrence }
 import ../str_methods { Method }
 import ../syntax {
-  Arm, Block, Call, ExpressionId, Field, FunctionId, Literal, Module, Statement, VariableId,
+  Arm, Block, Call, ExpressionId, Field, FunctionId, Literal, Loop, Module, Statement, VariableId,
 }
-import ../terms { Filling, Lookup, Part, Relation, Slice, Term, TermId, Terms }
+import ../terms { Carried, Filling, Lookup, Part, Relation, Slice, Term, TermId, Terms }
 
 // An argument of a display call.
 pub data Site { line: Int, call: ExpressionId, display: Text, argument: Argument }
@@ -19,7 +19,7 @@ pub data Site { line: Int, call: ExpressionId, display: Text, argument: Argument
 pub data Findings { terms: Terms, sites: Map<Site, List<Occurrence>> }
 
 // The function that's being walked, and the states in which it has returned so far.
-type Frame { function: FunctionId, returns: List<State> = [] }
+type Frame { function: FunctionId, returns: List<State> = [], loops: List<LoopExits> = [] }
 
 type Walker {
   module: read Module,
@@ -28,6 +28,8 @@ type Walker {
   sites: Map<Site, List<Occurrence>> = Map(),
   state: State = State {},
   frame: Frame = Frame { function: 0 },
+  repetitions: Int = 1,  // how many times the loops around here are walked
+  is_rehearsing: Bool = false,
 
   // What each variable holds when its function ends, which is what inner functions see.
   settled: Map<VariableId, TermId> = Map(),
@@ -38,6 +40,14 @@ pub fn follow(module: Module, displays: [Display]) -> Findings {
   var walker = Walker { module, displays, terms: Terms.new() }
   for function in 0..module.functions.size {
     walker.state = State {}
+    for parameter in module.functions[function].parameters {
+      walker.state.set(:variable(parameter.variable), walker.terms.fresh())
+    }
+
+    for leftover in module.functions[function].leftovers {
+      walker.state.set(:variable(leftover), walker.terms.fresh())
+    }
+
     walker.run_function(function)
     walker.settle(function)
   }
@@ -97,9 +107,10 @@ fn Walker.run_statement(edit self, statement: Statement) {
       @frame.returns.push(@state.leave())
     }
     :throw => @state.is_live = false
-    :repeat(repeat) => @run(repeat.body)
+    :repeat(repeat) => @run_loop(repeat)
     :attempt(attempt) => @run(attempt.body)
-    :leave_loop | :next_round => {}
+    :leave_loop => @exit_round(is_break: true)
+    :next_round => @exit_round(is_break: false)
   }
 }
 

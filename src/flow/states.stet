@@ -9,10 +9,25 @@ type Place =
   | version(TermId)  // changes whenever one of the object's attributes does
   | result           // what the current function returns
 
-// Every condition in `guard` holds here. A state isn't live after a return or a raise.
-type State { is_live: Bool = true, guard: List<TermId> = [], values: Map<Place, TermId> = Map() }
+fn Place.object(self) -> TermId? {
+  match self {
+    :attribute(object, _) | :contents(object) | :version(object) => object
+    :variable(_) | :result => none
+  }
+}
 
-fn State.set(edit self, place: Place, value: TermId) { @values[place] = value }
+// Every condition in `guard` holds here. A state isn't live after a return or a raise.
+type State {
+  is_live: Bool = true,
+  guard: List<TermId> = [],
+  values: Map<Place, TermId> = Map(),
+  written: Set<Place>? = none,  // kept only while a loop is rehearsed
+}
+
+fn State.set(edit self, place: Place, value: TermId) {
+  @values[place] = value
+  if edit @written is some(written) { written.add(place) }
+}
 
 // Returns the state to carry on from somewhere else.
 fn State.leave(edit self) -> State {
@@ -28,6 +43,18 @@ fn State.owner_contents(self, place: Place) -> TermId? {
 
 fn Walker.load(edit self, place: Place) -> TermId {
   @state.values.get(place) else @initial_value(place, @state.owner_contents(place))
+}
+
+fn Walker.held(edit self, place: Place) -> TermId {
+  stored = @load(place)
+  if place is :contents(_) { stored } else { @state.current(stored) }
+}
+
+// Reading a local variable before it's set is an error in Python.
+fn Walker.is_unbound(self, state: State, place: Place) -> Bool {
+  :variable(id) = place else return false
+  variable = @module.variables[id]
+  variable.owner == @frame.function and not variable.is_shared and not state.values.has(place)
 }
 
 // What a place holds before the code that's being walked stores anything there.
@@ -62,30 +89,45 @@ fn Walker.merge(edit self, take other: State) {
   }
 
   is_other = @merge_guard(other.guard)
-  for place in @state.values.keys() {
-    if not other.values.has(place) {
-      other.values[place] = @initial_value(place, other.owner_contents(place))
-    }
-  }
+  if edit @state.written is some(ours) and other.written is some(theirs) { ours.add_all(theirs) }
+
+  var differing = @state.values.filter_map((place, value) => if other.values.get(place) == value {
+    none
+  } else {
+    place
+  })
+
+  differing.append(other.values.filter_map((place, _) => if @state.values.has(place) {
+    none
+  } else {
+    place
+  }))
 
   // All are read before any is written, since one place may be read through another.
-  var merged = List<(Place, TermId)>()
-  for place, theirs in other.values {
-    ours = @load(place)
-    if ours == theirs and @state.values.has(place) { continue }
-    merged.push(
-      (
-        place,
-        if ours == theirs or place is :contents(_) | :version(_) {
-          @terms.choice(is_other, theirs, ours)
-        } else {
-          @allocate(@terms.choice(is_other, other.current(theirs), @state.current(ours)))
-        },
-      )
-    )
-  }
+  ours = @state
+  merged = differing.map(place => @merged_value(place, is_other, other, ours))
+  for at, place in differing { @state.values[place] = merged[at] }
+}
 
-  for (place, value) in merged { @state.values[place] = value }
+fn Walker.merged_value(
+  edit self,
+  place: Place,
+  is_first: TermId,
+  first: State,
+  second: State,
+) -> TermId {
+  (one, two) = (@stored_in(first, place), @stored_in(second, place))
+  if one == two or place is :contents(_) | :version(_) { return @terms.choice(is_first, one, two) }
+
+  // Where there's no text to lose, a variable that one side never set is simply the other's.
+  if @is_unbound(first, place) and not @terms.has_text(second.current(two)) { return two }
+  if @is_unbound(second, place) and not @terms.has_text(first.current(one)) { return one }
+  @allocate(@terms.choice(is_first, first.current(one), second.current(two)))
+}
+
+fn Walker.stored_in(edit self, state: State, place: Place) -> TermId {
+  if @is_unbound(state, place) { return @terms.add(:unbound) }
+  state.values.get(place) else @initial_value(place, state.owner_contents(place))
 }
 
 // Returns a condition that's true when the path is the other one.

@@ -1,0 +1,136 @@
+// Loops. One over a short, known list is followed item by item. Any other is followed for no
+// rounds, one or two, each of which stands for any round, and text that could take more rounds to
+// make is marked.
+part of flow
+
+// The most times that loops, all together, make one statement be walked.
+const max_repetitions = 64
+
+type LoopExits { breaks: List<State> = [], continues: List<State> = [] }
+
+fn Walker.run_loop(edit self, repeat: Loop) {
+  @frame.loops.push(LoopExits {})
+  items = if repeat.target is none { none } else { some(@iterated(repeat.source)) }
+  if items is some(list) and @known_items(list) is some(known) {
+    @run_each(repeat, known)
+  } else {
+    @run_any_number(repeat, items)
+  }
+
+  exits = @frame.loops.pop() else panic("it was pushed above")
+  @run(repeat.otherwise)
+  @merge_all(take exits.breaks)
+}
+
+// Python's parser accepts a break outside a loop, though its compiler doesn't.
+fn Walker.exit_round(edit self, is_break: Bool) {
+  left = @state.leave()
+  edit exits = @frame.loops.last() else return
+  if is_break { exits.breaks.push(left) } else { exits.continues.push(left) }
+}
+
+fn Walker.run_round(edit self, repeat: Loop, item: TermId?) {
+  if (repeat.target, item) is (some(target), some(value)) { @assign(target, @allocate(value)) }
+  @run(repeat.body)
+  @merge_all(replace(edit @frame.loops[@frame.loops.size - 1].continues, []))
+}
+
+fn Walker.run_each(edit self, repeat: Loop, items: [KnownItem]) {
+  outer = replace(edit @repetitions, @repetitions * max(items.size, 1))
+  for item in items {
+    skipped = item.conditions.map(condition => @split(condition))
+    @run_round(repeat, item.part.term)
+    @merge_all(skipped)
+  }
+
+  @repetitions = outer
+}
+
+fn Walker.run_any_number(edit self, repeat: Loop, items: TermId?) {
+  var finished: List<State> = [@split(items else @value(repeat.source))]
+  changes = if @is_rehearsing { Map<Place, Bool>() } else { @rehearse(repeat, items) }
+  has_room = @repetitions * 2 <= max_repetitions
+  needs_two = has_room and changes.any((_, has_text) => has_text)
+  outer = replace(edit @repetitions, if needs_two { @repetitions * 2 } else { @repetitions })
+
+  // Each head has a round of its own, since reading several in the first round misses nothing.
+  var heads = Map<Place, TermId>()
+  for place, has_text in changes {
+    if has_text {
+      heads[place] = @carry(place, @terms.fresh(), 0, not has_room)
+    } else {
+      @blur(place)
+    }
+  }
+
+  goes_on = @run_any_round(repeat, items)
+  finished.push(@split(goes_on))
+  if needs_two {
+    round = @terms.fresh()
+    ends = heads.map((place, head) => @terms.builds_on(@held(place), head, heads.values()))
+    for slot, (place, _) in heads.into_list() { _ = @carry(place, round, slot, ends[slot]) }
+    for place, has_text in changes {
+      if not has_text { @blur(place) }
+    }
+
+    finished.push(@split(@run_any_round(repeat, items)))
+  }
+
+  @state.is_live = false
+  @merge_all(finished)
+  @repetitions = outer
+}
+
+// Returns the condition for another round.
+fn Walker.run_any_round(edit self, repeat: Loop, items: TermId?) -> TermId {
+  if items is some(list) {
+    @run_round(repeat, @any_item(list))
+    return @terms.fresh()
+  }
+
+  before = @value(repeat.source)
+  @state.guard.push(before)
+  @run_round(repeat, none)
+  after = @value(repeat.source)
+
+  // A loop that seems to wait forever is waiting for something outside it.
+  if after == before and @terms.plain_constant(after) is none { @terms.fresh() } else { after }
+}
+
+// Walks a round just to learn which places it changes for the next, and whether they hold text.
+fn Walker.rehearse(edit self, repeat: Loop, items: TermId?) -> Map<Place, Bool> {
+  (state, frame, first_new) = (@state, @frame, @terms.fresh())
+  @is_rehearsing = true
+  @state.written = Set()
+  _ = @run_any_round(repeat, items)
+  @is_rehearsing = false
+
+  var changes = Map<Place, Bool>()
+  written = if @state.is_live { @state.written.take() } else { none }
+  for place in written else Set() {
+    is_temporary =
+      place.object() is some(object) and object > first_new and @terms.get(object) is :unknown(_)
+    if not is_temporary { changes[place] = @terms.has_text(@held(place)) }
+  }
+
+  @state = state
+  @frame = frame
+  Map.of(
+    changes.into_list(),
+    ((place, has_text)) => (place, has_text or @terms.has_text(@held(place))),
+  )
+}
+
+// Marks the text in a place as having come from an earlier round.
+fn Walker.carry(edit self, place: Place, round: TermId, slot: Size, is_unbounded: Bool) -> TermId {
+  value = if @is_unbound(@state, place) { @terms.add(:unbound) } else { @held(place) }
+  head = @terms.add(:carried(Carried { value, round, slot, is_unbounded }))
+  @state.set(place, if place is :contents(_) { head } else { @allocate(head) })
+  head
+}
+
+// A count or a flag may be anything by the time that a round starts.
+fn Walker.blur(edit self, place: Place) {
+  if place is :contents(object) { return @forget(object, []) }
+  @state.set(place, @unknown_from([@held(place)]))
+}

@@ -1,0 +1,110 @@
+import ../helpers { gaps, listed, sentences }
+
+test "a message in a loop is linked within its round" {
+  expect sentences(`
+    for user in users:
+        if user.hidden: continue
+        text = "Admin" if user.admin else "User"
+        show(text + ("!" if user.admin else ".") + ("?" if user.hidden else ""))
+    `)
+    == ["Admin!", "User."]
+}
+
+test "a loop over a known list is followed exactly" {
+  expect sentences(`
+    parts = ["a"]
+    if b: parts.append("b")
+    parts.append("c")
+    text = ""
+    for part in parts:
+        text += part + ";"
+    show(text)
+    for key, label in {"x": "Ex", "y": "Why"}.items():
+        show(key + " " + label)
+    `)
+    == ["a;b;c;", "a;c;", "x Ex", "y Why"]
+}
+
+test "a loop over a long list shows each item" {
+  words = List.filled_by(90, i => "'w{i}'").join(",")
+  expect sentences("for word in [{words}]: show(word + '!')").size == 90
+}
+
+test "text that a loop only overwrites is complete" {
+  expect sentences(`
+    status = "fine"
+    for row in rows:
+        if row.late: status = "late"
+        elif row.lost: status = "lost"
+    show("It is " + status)
+    `)
+    == ["It is fine", "It is late", "It is lost"]
+  expect sentences(`
+    lead = "First"
+    while more():
+        show(lead + " page")
+        lead = "Next"
+    `)
+    == ["First page", "Next page"]
+}
+
+test "break and else keep their conditions" {
+  expect sentences(`
+    found = False
+    for row in rows:
+        if row.good:
+            found = True
+            text = "Found"
+            break
+    else:
+        text = "Missing"
+    show(text + ("!" if found else "."))
+    `)
+    == ["Found!", "Missing."]
+}
+
+test "a condition that the loop changes may differ in each round" {
+  expect sentences("n = 0\nwhile n < limit:\n  show('a' if n == 7 else 'b')\n  n += 1")
+    == ["a", "b"]
+  expect sentences("t = 'a'\nwhile is_busy():\n  t = 'b'\nshow(t)") == ["a", "b"]
+}
+
+test "text that grows in a loop is listed for two rounds, and marked" {
+  source = "t = 'Missing:'\nfor name in names:\n  t += ' ' + name\nshow(t)"
+  expect listed(source) == ["Missing:", `Missing: {name}`, `Missing: {name} {name_2}`]
+  expect gaps(source) == [:built_in_loop]
+}
+
+test "text that takes three rounds to arrive is marked" {
+  steps = each(
+    "a = b; b = c; c = 'x'",
+    "a = 'p' if a == '' else 'q' if a == 'p' else 'r'",
+    "\n  if x == 1: a = 'p'\n  elif x == 2: b = 'q'\n  elif x == 3: c = 'r'",
+  )
+  expect gaps("a = b = c = ''\nfor x in xs: {steps}\nshow(a + b + c)") == [:built_in_loop]
+}
+
+test "asking whether a growing list is empty or long leaves a message complete" {
+  expect sentences(`
+    errors = []
+    for row in rows:
+        if row.bad: errors.append("Bad row")
+    if len(errors) > 5: show("Many")
+    if not errors: show("Failed" if errors else "OK")
+    `)
+    == ["Many", "OK"]
+}
+
+test "a variable that was never set makes no variant" {
+  expect sentences("def f(c):\n  if c: t = 'a'\n  show(t + ('b' if c else 'c'))") == ["ab"]
+}
+
+fn nested_loops(depth: Size, body: Str) -> Text {
+  loops = List.filled_by(depth, level => " ".repeat(level) + "for x in xs:\n").join("")
+  "t = ''\n{loops}{" ".repeat(depth)}{body}\nshow(t)"
+}
+
+test "deeply nested loops end, and say that they're cut short" {
+  expect gaps(nested_loops(20, "t += 'a'")) == [:too_complex]
+  expect gaps(nested_loops(7, "if x.late: t = 'a'")).has(:built_in_loop)
+}
