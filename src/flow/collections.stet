@@ -79,6 +79,10 @@ fn Walker.collection_call(edit self, invocation: Invocation) -> TermId? {
     }
     ("list" | "tuple", [items]) if @terms.is_collection(items.term) =>
       return @terms.add(:chain([items]))
+    ("filter", [test, items]) if @terms.get(test.term) is :nothing => return @true_items(items.term)
+    ("enumerate", [items]) if invocation.keywords.is_empty() => return @numbered_items(items.term)
+    ("bool", [value]) => return @terms.add(:negation(@terms.add(:negation(value.term))))
+    ("int", [value]) if @terms.is_truth_value(value.term) => return value.term
     ("random.choice", [items]) if @terms.has_text(items.term) =>
       return @item(items.term, @terms.fresh())
     else => {}
@@ -96,9 +100,16 @@ fn Walker.collection_call(edit self, invocation: Invocation) -> TermId? {
   }
 }
 
-// A list of names or numbers is one blank, unless it's written out.
+// A list of names or numbers is one blank, unless it's written out or there are words between them.
 fn Walker.join(edit self, separator: Part, items: Part) -> TermId? {
   is_spelled_out = @terms.has_text(separator.term) and @terms.get(items.term) is :list(_)
   has_text = @terms.has_text(items.term) and @terms.is_collection(items.term)
-  if has_text or is_spelled_out { @terms.add(:join(separator, items)) } else { none }
+  if has_text or is_spelled_out { return @terms.add(:join(separator, items)) }
+  if not @terms.is_text(separator.term) or not @terms.contents(separator.term).has_words {
+    return none
+  }
+
+  first = @list_of(Part { ..items, term: @any_item(items.term) })
+  second = @list_of(Part { ..items, term: @any_item(items.term) })
+  @terms.add(:join(separator, Part { ..items, term: @open_ended(first, second) }))
 }

@@ -32,7 +32,8 @@ fn Walker.reference(edit self, id: ExpressionId) -> TermId {
     :sequence(items) => @sequence(items)
     :mapping(pairs) => @mapping(pairs)
     :unknown(inputs) => @unknown_from(inputs.map(input => @value(input)))
-    :comprehension(_) | :function(_) => @terms.fresh()
+    :comprehension(comprehension) => @comprehension(comprehension)
+    :function(_) => @terms.fresh()
   }
 }
 

@@ -8,7 +8,8 @@ import ../displays { Argument, Display }
 import ../expand { Occurrence }
 import ../str_methods { Method }
 import ../syntax {
-  Arm, Block, Call, ExpressionId, Field, FunctionId, Literal, Loop, Module, Statement, VariableId,
+  Arm, Block, Call, Comprehension, ExpressionId, Field, FunctionId, Literal, Loop, Module,
+  Statement, VariableId,
 }
 import ../terms { Carried, Filling, Lookup, Part, Relation, Slice, Term, TermId, Terms }
 

@@ -1,4 +1,4 @@
-// The items that a loop goes through.
+// The items that a loop or a comprehension goes through.
 part of flow
 
 // An item that's in a list whenever all its conditions hold.
@@ -71,4 +71,84 @@ fn Walker.find_items(
   if items.size > max_repetitions { return none }
   found[list] = items
   items
+}
+
+fn Walker.comprehension(edit self, comprehension: Comprehension) -> TermId {
+  source = @iterated(comprehension.clauses[0].items)
+  if comprehension.clauses.size == 1 and @known_items(source) is some(known) {
+    outer = replace(edit @repetitions, @repetitions * max(known.size, 1))
+    lists = known.map(item => @element(comprehension, item.conditions, item.part.term))
+    @repetitions = outer
+    return @terms.add(:chain(lists))
+  }
+
+  // With no words in it, it's just a list of values.
+  first = @element(comprehension, [source], @any_item(source))
+  if not @terms.contents(first.term).has_words { return @terms.fresh() }
+  @open_ended(first, @element(comprehension, [source], @any_item(source)))
+}
+
+// Returns a list that has the element if the conditions and the filters hold, and is otherwise
+// empty.
+fn Walker.element(
+  edit self,
+  comprehension: Comprehension,
+  given: [TermId],
+  first_item: TermId,
+) -> Part {
+  var conditions = copy given, skipped = given.map(condition => @split(condition))
+  for at, clause in comprehension.clauses {
+    @assign(clause.target, if at == 0 { first_item } else { @any_item(@iterated(clause.items)) })
+    for filter in clause.filters {
+      condition = @value(filter)
+      conditions.push(condition)
+      skipped.push(@split(condition))
+    }
+  }
+
+  element = @part(comprehension.element)
+  @merge_all(skipped)
+  @list_if(conditions, element)
+}
+
+fn Walker.list_if(edit self, conditions: [TermId], item: Part) -> Part {
+  list = @list_of(item)
+  if conditions.is_empty() { return list }
+  Part {
+    ..list,
+    term: @terms.choice(@terms.conjunction(conditions), list.term, @terms.add(:list([]))),
+  }
+}
+
+// A list that has the first list's items, perhaps the second's, and perhaps more that aren't
+// listed.
+fn Walker.open_ended(edit self, first: Part, second: Part) -> TermId {
+  more = @terms.add(:carried(Carried {
+    value: second.term,
+    round: @terms.fresh(),
+    slot: 0,
+    is_unbounded: true,
+  }))
+
+  rest = @terms.choice(@terms.fresh(), @terms.add(:list([])), more)
+  @terms.add(:chain([first, Part { ..second, term: rest }]))
+}
+
+// filter(None, items)
+fn Walker.true_items(edit self, list: TermId) -> TermId? {
+  lists =
+    (try @known_items(list)).map(item => @list_if(item.conditions + [item.part.term], item.part))
+  @terms.add(:chain(lists))
+}
+
+// enumerate(items)
+fn Walker.numbered_items(edit self, list: TermId) -> TermId? {
+  :list(parts) = copy @terms.get(list) else return none
+  var pairs = List<Part>()
+  for at, part in parts {
+    number = Part { name: "number", term: @terms.add(:number(at)) }
+    pairs.push(Part { ..part, term: @terms.add(:list([number, part])) })
+  }
+
+  @terms.add(:list(pairs))
 }
