@@ -68,7 +68,7 @@ def bound_name(node):
 class Scope:
     def __init__(self, parent, function, body, parameters=(), is_class=False):
         self.parent, self.function, self.is_class = parent, function, is_class
-        self.names, self.globals, self.variables, self.imports = set(parameters), set(), {}, {}
+        self.names, self.globals, self.variables, self.imports = {SUBJECT, *parameters}, set(), {}, {}
         nonlocals = set()
         for node in own_nodes(body):
             self.names.add(bound_name(node))
@@ -282,14 +282,20 @@ class Converter:
                 test = self.expression(node.test)
                 yield Statement.repeat(Loop(None, test, self.block(node.body), self.block(node.orelse)))
             case ast.Try() | ast.TryStar():
-                handlers = [self.block(handler.body) for handler in node.handlers]
+                handlers = [self.block(handler_body(handler)) for handler in node.handlers]
                 blocks = self.block(node.body), handlers, self.block(node.orelse), self.block(node.finalbody)
                 yield Statement.attempt(Attempt(*blocks))
             case ast.With() | ast.AsyncWith():
                 for item in node.items:
                     targets = self.each([item.optional_vars] if item.optional_vars else [])
                     yield Statement.assign(targets, self.unknown([item.context_expr]))
-                for inner in node.body:
+                if any(is_suppress(item.context_expr) for item in node.items):
+                    yield Statement.attempt(Attempt(self.block(node.body), [[]], [], []))
+                else:
+                    for inner in node.body:
+                        yield from self.convert_statement(inner)
+            case ast.Match():
+                for inner in match_as_if(node):
                     yield from self.convert_statement(inner)
             case ast.FunctionDef() | ast.AsyncFunctionDef():
                 value = self.add(self.function(node.args, node.body))
@@ -313,6 +319,75 @@ class Converter:
                 yield Statement.leave_loop
             case ast.Continue():
                 yield Statement.next_round
+
+
+def unknown_node(*inputs):
+    """Makes an expression that's converted to an unknown value."""
+    return ast.Yield(ast.Tuple(list(inputs)))
+
+
+def assignment(name, value):
+    return ast.Assign([ast.Name(name, ast.Store())], value)
+
+
+def handler_body(handler):
+    return [assignment(handler.name, unknown_node()), *handler.body] if handler.name else handler.body
+
+
+def is_suppress(node):
+    match node:
+        case ast.Call(func=ast.Name(id="suppress") | ast.Attribute(attr="suppress")):
+            return True
+    return False
+
+
+# The space keeps this apart from the file's own variables.
+SUBJECT = "match subject"
+
+
+def match_as_if(node):
+    """Rewrites a match statement as an if statement."""
+    rest = []
+    for case in reversed(node.cases):
+        test = pattern_test(case.pattern, ast.Name(SUBJECT, ast.Load()))
+        rest = [ast.If(all_of([test, case.guard] if case.guard else [test]), case.body, rest)]
+    return [assignment(SUBJECT, node.subject), *rest]
+
+
+def all_of(tests):
+    return ast.BoolOp(ast.And(), tests or [ast.Constant(True)])
+
+
+def call_node(name, arguments, like):
+    return ast.Call(ast.Name(name, ast.Load()), arguments, [], lineno=like.lineno)
+
+
+def capture(name, value):
+    """Makes a test that gives a name its value, and is always true."""
+    return ast.Tuple([ast.NamedExpr(ast.Name(name, ast.Store()), value)])
+
+
+def pattern_test(pattern, subject):
+    match pattern:
+        case ast.MatchValue():
+            return ast.Compare(subject, [ast.Eq()], [pattern.value])
+        case ast.MatchSingleton():
+            return ast.Compare(subject, [ast.Is()], [ast.Constant(pattern.value)])
+        case ast.MatchOr():
+            return ast.BoolOp(ast.Or(), [pattern_test(inner, subject) for inner in pattern.patterns])
+        case ast.MatchAs():
+            tests = [pattern_test(pattern.pattern, subject)] if pattern.pattern else []
+            return all_of(tests + ([capture(pattern.name, subject)] if pattern.name else []))
+        case ast.MatchSequence(patterns=items) if not any(isinstance(item, ast.MatchStar) for item in items):
+            size = ast.Compare(call_node("len", [subject], pattern), [ast.Eq()], [ast.Constant(len(items))])
+            parts = [ast.Subscript(subject, ast.Constant(at), ast.Load()) for at in range(len(items))]
+            return all_of([size, *map(pattern_test, items, parts)])
+        case ast.MatchClass(patterns=[]):
+            parts = [ast.Attribute(subject, name) for name in pattern.kwd_attrs]
+            is_instance = call_node("isinstance", [subject, pattern.cls], pattern)
+            return all_of([is_instance, *map(pattern_test, pattern.kwd_patterns, parts)])
+    names = filter(None, map(bound_name, ast.walk(pattern)))
+    return all_of([unknown_node(), *(capture(name, unknown_node(subject)) for name in names)])
 
 
 def child_expressions(node):

@@ -54,6 +54,7 @@ fn Walker.operand(edit self, id: ExpressionId, edit references: List<TermId>) ->
 
 fn Walker.call(edit self, id: ExpressionId, call: Call, is_result_unused: Bool = false) -> TermId {
   invocation = @invocation(call)
+  @may_raise()
   is_display = @note_displays(id, call, invocation)
   if invocation.name is "sys.exit" | "exit" | "quit" | "os._exit" { @state.is_live = false }
   if is_display { return @terms.fresh() }

@@ -8,6 +8,10 @@ fn Walker.value(edit self, id: ExpressionId) -> TermId {
 
 fn Walker.reference(edit self, id: ExpressionId) -> TermId {
   module = @module
+  if module.expressions[id] is :attribute(_, _) | :item(_, _) | :operation(_, _) | :unknown(_) {
+    @may_raise()
+  }
+
   match module.expressions[id] {
     :text(literal) => @terms.add(:literal(literal))
     :number(number) => @terms.add(:number(number))

@@ -1,6 +1,6 @@
 // Walks through a file's code without running it, keeping a term for each variable, and notes the
 // text and the conditions at each call of a display function.
-part states, expressions, collections, objects, formatting, calls, loops, items
+part states, expressions, collections, objects, formatting, calls, loops, items, attempts
 
 import ../blank_names { blank_name }
 import ../conditions { Constant }
@@ -8,7 +8,7 @@ import ../displays { Argument, Display }
 import ../expand { Occurrence }
 import ../str_methods { Method }
 import ../syntax {
-  Arm, Block, Call, Comprehension, ExpressionId, Field, FunctionId, Literal, Loop, Module,
+  Arm, Attempt, Block, Call, Comprehension, ExpressionId, Field, FunctionId, Literal, Loop, Module,
   Statement, VariableId,
 }
 import ../terms { Carried, Filling, Lookup, Part, Relation, Slice, Term, TermId, Terms }
@@ -31,6 +31,7 @@ type Walker {
   frame: Frame = Frame { function: 0 },
   repetitions: Int = 1,  // how many times the loops around here are walked
   is_rehearsing: Bool = false,
+  raised: List<State>? = none,  // where the innermost try statement may have been left
 
   // What each variable holds when its function ends, which is what inner functions see.
   settled: Map<VariableId, TermId> = Map(),
@@ -107,9 +108,12 @@ fn Walker.run_statement(edit self, statement: Statement) {
       @state.set(:result, @value(expression))
       @frame.returns.push(@state.leave())
     }
-    :throw => @state.is_live = false
+    :throw => {
+      @may_raise()
+      @state.is_live = false
+    }
     :repeat(repeat) => @run_loop(repeat)
-    :attempt(attempt) => @run(attempt.body)
+    :attempt(attempt) => @run_attempt(attempt)
     :leave_loop => @exit_round(is_break: true)
     :next_round => @exit_round(is_break: false)
   }

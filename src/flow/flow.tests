@@ -124,3 +124,19 @@ test "too many variants are marked, and so is text that's too deep" {
   expect gaps("t = ''\n" + "t += 'a'\n".repeat(5000) + "show(t)") == [:too_complex]
   expect gaps("t = x\n" + "t = 'a' if t == y else 'b'\n".repeat(5000) + "show(t)") == [:too_complex]
 }
+
+test "a match statement is linked like the tests that it stands for" {
+  expect sentences(`
+    def f(n, urgent, shape):
+        match n, urgent:
+            case (0 | None, _): text = "None"
+            case (1, True): text = "One!"
+            case (count, _) if count > 9: text = f"All {count}"
+            case _: return
+        show(text + (" (1)" if n == 1 else ""))
+        match shape:
+            case Circle(radius=0): show("Dot" if shape.radius == 0 else "never")
+            case {"sides": sides}: show(f"{sides} sides")
+    `)
+    == [`All {count}`, "Dot", "None", "One! (1)", `{sides} sides`]
+}

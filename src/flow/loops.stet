@@ -99,7 +99,7 @@ fn Walker.run_any_round(edit self, repeat: Loop, items: TermId?) -> TermId {
 
 // Walks a round just to learn which places it changes for the next, and whether they hold text.
 fn Walker.rehearse(edit self, repeat: Loop, items: TermId?) -> Map<Place, Bool> {
-  (state, frame, first_new) = (@state, @frame, @terms.fresh())
+  (state, frame, raised, first_new) = (@state, @frame, @raised, @terms.fresh())
   @is_rehearsing = true
   @state.written = Set()
   _ = @run_any_round(repeat, items)
@@ -115,6 +115,7 @@ fn Walker.rehearse(edit self, repeat: Loop, items: TermId?) -> Map<Place, Bool> 
 
   @state = state
   @frame = frame
+  @raised = raised
   Map.of(
     changes.into_list(),
     ((place, has_text)) => (place, has_text or @terms.has_text(@held(place))),

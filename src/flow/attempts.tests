@@ -1,0 +1,65 @@
+import ../helpers { sentences }
+
+test "a handler sees the text as it was wherever the body may raise" {
+  expect sentences(`
+    step = "start"
+    try:
+        step = "read"
+        read()
+        step = "write"
+        write()
+        step = "end"
+    except OSError as step_error:
+        show(f"Couldn't {step}: {step_error}")
+    else:
+        show("At the " + step)
+    `)
+    == ["At the end", `Couldn't read: {step_error}`, `Couldn't write: {step_error}`]
+}
+
+test "what a handler sets stays together" {
+  expect sentences(`
+    try:
+        save()
+        text, ok = "Saved", True
+    except ValueError:
+        text, ok = "Invalid", False
+    except OSError:
+        text, ok = "Failed", False
+    show(text + ("." if ok else "!"))
+    `)
+    == ["Failed!", "Invalid!", "Saved."]
+}
+
+test "a cleanup sees every way out, and the code after it only the normal one" {
+  expect sentences(`
+    def f(early):
+        try:
+            text = "raised"
+            work()
+            if early:
+                text = "returned"
+                return
+            text = "ended"
+        finally:
+            show("It " + text)
+        show("After it " + text)
+    `)
+    == ["After it ended", "It ended", "It raised", "It returned"]
+}
+
+test "an exception can pass an inner handler, or be suppressed" {
+  expect sentences(`
+    try:
+        try:
+            text = "a"
+            work()
+        except KeyError:
+            text = "b"
+            raise
+    except Exception:
+        show(text)
+    `)
+    == ["a", "b"]
+  expect sentences("t = 'a'\nwith suppress(OSError):\n  work()\n  t = 'b'\nshow(t)") == ["a", "b"]
+}
