@@ -5,8 +5,8 @@ import sys
 import warnings
 
 from stet import (
-    Arm, Attempt, Call, Clause, Comprehension, Expression, Field, Function, Literal, Loop, Module,
-    Parameter, Statement, Unparsable, Variable,
+    Arm, Attempt, Call, Clause, Comprehension, Expression, Field, Function, Literal, Loop, Member,
+    Module, Parameter, Statement, Unparsable, Variable,
 )
 
 # The client's dubious escapes aren't this tool's business.
@@ -91,19 +91,66 @@ class Scope:
         return scope
 
 
+class Classes:
+    """The classes at the top of a file, and what each one's attributes mean."""
+
+    def __init__(self, tree, top):
+        nodes = [node for node in tree.body if isinstance(node, ast.ClassDef)]
+        self.by_name = {node.name: node for node in nodes}
+        self.scopes = {node: Scope(top, 0, node.body, is_class=True) for node in nodes}
+        self.stored = {
+            node.attr for node in ast.walk(tree)
+            if isinstance(node, ast.Attribute) and not isinstance(node.ctx, ast.Load)
+        }
+
+        # A class's lineage is itself and then its bases, which are defined before it.
+        self.lineages, self.heirs = {}, {node: [] for node in nodes}
+        for node in nodes:
+            bases = [self.by_name.get(base.id) for base in node.bases if isinstance(base, ast.Name)]
+            ancestors = dict.fromkeys(ancestor for base in bases for ancestor in self.lineages.get(base, []))
+            self.lineages[node] = [node, *ancestors]
+            for ancestor in ancestors:
+                self.heirs[ancestor].append(node)
+
+    def find(self, owner, name):
+        """Returns the scope and the statement that define an attribute, if nothing may replace it."""
+        if name in self.stored or any(name in self.scopes[heir].names for heir in self.heirs[owner]):
+            return None, None
+        for ancestor in self.lineages[owner]:
+            if name in self.scopes[ancestor].names:
+                definition = next((node for node in ancestor.body if defines(node, name)), None)
+                return self.scopes[ancestor], definition
+        return None, None
+
+
+def defines(node, name):
+    """An annotated name doesn't count, since a dataclass's field has only its default there."""
+    return any(bound_name(target) == name for target in getattr(node, "targets", [node]))
+
+
+def decorators(function):
+    return {getattr(node, "id", None) for node in getattr(function, "decorator_list", [])}
+
+
+def runs_when_called(function):
+    is_generator = any(isinstance(node, (ast.Yield, ast.YieldFrom)) for node in own_nodes(function.body))
+    return not is_generator and decorators(function) <= {"staticmethod", "classmethod"}
+
+
 class Converter:
     def __init__(self):
         self.expressions, self.statements, self.variables, self.functions = [], [], [], [None]
-        self.shared = set()
+        self.shared, self.members, self.current_class = set(), {}, None
 
     def module(self, tree):
         self.scope = Scope(None, 0, tree.body)
-        self.functions[0] = Function([], [], self.block(tree.body))
+        self.classes = Classes(tree, self.scope)
+        self.functions[0] = Function([], None, None, self.block(tree.body))
         variables = [Variable(*fields, at in self.shared) for at, fields in enumerate(self.variables)]
-        return Module(self.expressions, self.statements, variables, self.functions)
+        return Module(self.expressions, self.statements, variables, self.functions, self.members)
 
-    def variable(self, name):
-        holder = self.scope.holder(name)
+    def variable(self, name, holder=None):
+        holder = holder or self.scope.holder(name)
         if name not in holder.variables:
             holder.variables[name] = len(self.variables)
             self.variables.append((name, holder.imports.get(name, name), holder.function))
@@ -127,7 +174,19 @@ class Converter:
         return self.expression(ast.Name(name, ast.Store()))
 
     def expression(self, node):
-        return self.add(self.convert_expression(node))
+        number = self.add(self.convert_expression(node))
+        if isinstance(node, ast.Attribute) and isinstance(node.value, ast.Name):
+            self.note_member(number, node.value.id, node.attr)
+        return number
+
+    def note_member(self, number, receiver, name):
+        owner = self.current_class if receiver in ("self", "cls") else self.classes.by_name.get(receiver)
+        if owner in self.classes.scopes:
+            scope, definition = self.classes.find(owner, name)
+            if definition:
+                kinds = decorators(definition)
+                takes_receiver = "classmethod" in kinds or (receiver == "self" and "staticmethod" not in kinds)
+                self.members[number] = Member(self.variable(name, scope), takes_receiver)
 
     def convert_expression(self, node):
         match node:
@@ -164,10 +223,10 @@ class Converter:
             case ast.Compare():
                 sides = self.each([node.left, *node.comparators])
                 links = [Expression.operation(operator(op), sides[at : at + 2]) for at, op in enumerate(node.ops)]
-                return self.chain(Expression.both, links)
+                return self.chain(Expression.both, [self.add(link) for link in links])
             case ast.BoolOp():
                 link = Expression.both if isinstance(node.op, ast.And) else Expression.either
-                return self.chain(link, [self.convert_expression(value) for value in node.values])
+                return self.chain(link, self.each(node.values))
             case ast.IfExp():
                 return Expression.conditional(*self.each([node.test, node.body, node.orelse]))
             case ast.JoinedStr():
@@ -197,8 +256,8 @@ class Converter:
     def chain(self, link, operands):
         *others, whole = operands
         for operand in reversed(others):
-            whole = link(self.add(operand), self.add(whole))
-        return whole
+            whole = self.add(link(operand, whole))
+        return self.expressions[whole]
 
     def field(self, part):
         if isinstance(part, ast.FormattedValue):
@@ -219,20 +278,19 @@ class Converter:
     def function(self, signature, body):
         positional = signature.posonlyargs + signature.args
         named = positional + signature.kwonlyargs
-        leftovers = [parameter for parameter in (signature.vararg, signature.kwarg) if parameter]
+        leftovers = [signature.vararg, signature.kwarg]
         defaults = [None] * (len(positional) - len(signature.defaults)) + signature.defaults + signature.kw_defaults
         defaults = [default and self.expression(default) for default in defaults]
 
         outer, number = self.scope, len(self.functions)
         self.functions.append(None)
-        self.scope = Scope(outer, number, body, [parameter.arg for parameter in named + leftovers])
+        self.scope = Scope(outer, number, body, [parameter.arg for parameter in named + leftovers if parameter])
         parameters = [
             Parameter(self.variable(parameter.arg), default, parameter in positional)
             for parameter, default in zip(named, defaults)
         ]
-        self.functions[number] = Function(
-            parameters, [self.variable(parameter.arg) for parameter in leftovers], self.block(body)
-        )
+        rest, options = (parameter and self.variable(parameter.arg) for parameter in leftovers)
+        self.functions[number] = Function(parameters, rest, options, self.block(body))
         self.scope = outer
         return Expression.function(number)
 
@@ -299,13 +357,13 @@ class Converter:
                     yield from self.convert_statement(inner)
             case ast.FunctionDef() | ast.AsyncFunctionDef():
                 value = self.add(self.function(node.args, node.body))
-                yield Statement.assign([self.target(node.name)], value)
+                yield Statement.assign([self.target(node.name)], value if runs_when_called(node) else self.unknown())
             case ast.ClassDef():
-                outer = self.scope
-                self.scope = Scope(outer, outer.function, node.body, is_class=True)
+                outer, outer_class, self.current_class = self.scope, self.current_class, node
+                self.scope = self.classes.scopes.get(node) or Scope(outer, outer.function, node.body, is_class=True)
                 for inner in node.body:
                     yield from self.convert_statement(inner)
-                self.scope = outer
+                self.scope, self.current_class = outer, outer_class
                 yield Statement.assign([self.target(node.name)], self.unknown())
             case ast.Return():
                 yield Statement.give_back(self.expression(node.value))

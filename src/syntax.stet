@@ -16,14 +16,25 @@ pub data Module {
   statements: List<Statement>,
   variables: List<Variable>,
   functions: List<Function>,
+  members: Map<ExpressionId, Member>,
 }
 
 // `full_name` is the name that the variable was imported by, as in "ui.show", or else its own.
 // It `is_shared` if a function other than its owner changes it.
 pub data Variable { name: Text, full_name: Text, owner: FunctionId, is_shared: Bool }
 
-// `leftovers` are the parameters written *args and **kwargs.
-pub data Function { parameters: List<Parameter>, leftovers: List<VariableId>, body: Block }
+// What an attribute such as `self.TITLE` or `self.helper` means, if a class in the file defines it
+// and nothing in the file replaces it.
+pub data Member { variable: VariableId, takes_receiver: Bool }
+
+// `rest` and `options` are the parameters written *args and **kwargs.
+pub data Function {
+  parameters: List<Parameter>,
+  rest: VariableId?,
+  options: VariableId?,
+  body: Block,
+}
+
 pub data Parameter { variable: VariableId, default: ExpressionId?, is_positional: Bool }
 
 pub type Expression =

@@ -3,7 +3,7 @@
 import unicode
 import ./conditions { Constant }
 import ./str_methods { Method }
-import ./syntax { Literal }
+import ./syntax { FunctionId, Literal }
 import ./templates { Style }
 
 pub type TermId = Size
@@ -46,6 +46,7 @@ pub type Term =
   | edited(Method, Part, List<Part>)
   | repeated(Part, TermId)
   | slice(Slice)
+  | function(FunctionId)
   | carried(Carried)
   | unbound           // a variable that was never set
   | length(TermId)    // of something that isn't empty
@@ -134,6 +135,7 @@ fn Terms.contents_of(self, term: Term) -> Contents {
     :derived(_, operands) => Contents { hides_text: operands.any(id => @has_phrase(id)) }
     :nothing
       | :unbound
+      | :function(_)
       | :number(_)
       | :length(_)
       | :unknown(_)
@@ -179,7 +181,7 @@ pub fn Terms.conjunction(edit self, conditions: [TermId]) -> TermId {
 
 fn Term.operands(self) -> List<TermId> {
   match self {
-    :literal(_) | :nothing | :number(_) | :unknown(_) | :unbound => []
+    :literal(_) | :nothing | :number(_) | :unknown(_) | :unbound | :function(_) => []
     :negation(id) | :length(id) => [id]
     :carried(carried) => [carried.value]
     :derived(_, ids) | :conjunction(ids) => ids

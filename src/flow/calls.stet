@@ -34,7 +34,12 @@ fn Walker.invocation(edit self, call: Call) -> Invocation {
   var references = List<TermId>(), receiver: Part? = none
   callee = if module.expressions[call.callee] is :attribute(object, name) {
     receiver = @operand(object, edit references)
-    @load(:attribute(references[0], name))
+    method = @member(call.callee)
+    if method is some(known) and @terms.get(known) is :function(_) {
+      known
+    } else {
+      @load(:attribute(references[0], name))
+    }
   } else {
     @value(call.callee)
   }
@@ -60,6 +65,10 @@ fn Walker.call(edit self, id: ExpressionId, call: Call, is_result_unused: Bool =
   if is_display { return @terms.fresh() }
 
   if @passed_on_text(invocation) is some(text) { return text }
+  if @terms.get(invocation.callee) is :function(_) {
+    return @own_call(id, call, invocation, is_result_unused)
+  }
+
   if @collection_call(invocation) is some(result) { return result }
   if @format_call(invocation) is some(text) { return text }
   if @method_call(invocation) is some(text) { return text }
@@ -69,6 +78,22 @@ fn Walker.call(edit self, id: ExpressionId, call: Call, is_result_unused: Bool =
 
   @run_unknown_code(invocation, is_result_unused)
   @unknown_from([invocation.callee] + invocation.inputs())
+}
+
+fn Walker.own_call(
+  edit self,
+  id: ExpressionId,
+  call: Call,
+  invocation: Invocation,
+  is_result_unused: Bool,
+) -> TermId {
+  result = @follow_call(id, call, invocation)
+  if result is some(text) and @terms.has_text(text) { return text }
+  if only_asks(invocation.last_name()) { return @stable_answer(invocation) }
+  if result is some(value) { return value }
+
+  @run_unknown_code(invocation, is_result_unused)
+  @terms.fresh_with_hidden_text()
 }
 
 // Returns whether this is a call of a display function.
@@ -85,7 +110,8 @@ fn Walker.note_displays(edit self, id: ExpressionId, call: Call, invocation: Inv
   for display in matching {
     for argument in display.arguments {
       text = @shown_text(invocation, argument) else continue
-      site = Site { line: call.line, call: id, display: display.name, argument }
+      showing = Showing { line: call.line, call: id, display: display.name, argument }
+      site = Site { showing, caller: @callers.first(), depth: @callers.size }
       edit occurrences = @sites.get_or_insert(site, [])
       if @state.is_live and not @is_rehearsing {
         occurrences.push_unique(Occurrence { guard: @state.guard, text })

@@ -18,7 +18,10 @@ fn Walker.reference(edit self, id: ExpressionId) -> TermId {
     :singleton(none) => @terms.add(:nothing)
     :singleton(some(is_true)) => @terms.add(:number(if is_true { 1 } else { 0 }))
     :variable(variable) => @load(:variable(variable))
-    :attribute(object, name) => @load(:attribute(@reference(object), name))
+    :attribute(object, name) => {
+      if @member(id) is some(member) and @terms.has_text(member) { return member }
+      @load(:attribute(@reference(object), name))
+    }
     :item(container, key) => @item(@value(container), @value(key))
     :sum(addends) => @sum(@parts(addends))
     :interpolation(fields) => @terms.add(:concatenation(fields.map(field => @field(field))))
@@ -37,7 +40,7 @@ fn Walker.reference(edit self, id: ExpressionId) -> TermId {
     :mapping(pairs) => @mapping(pairs)
     :unknown(inputs) => @unknown_from(inputs.map(input => @value(input)))
     :comprehension(comprehension) => @comprehension(comprehension)
-    :function(_) => @terms.fresh()
+    :function(function) => @terms.add(:function(function))
   }
 }
 

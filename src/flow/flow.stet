@@ -1,6 +1,6 @@
 // Walks through a file's code without running it, keeping a term for each variable, and notes the
 // text and the conditions at each call of a display function.
-part states, expressions, collections, objects, formatting, calls, loops, items, attempts
+part states, expressions, collections, objects, formatting, calls, functions, loops, items, attempts
 
 import ../blank_names { blank_name }
 import ../conditions { Constant }
@@ -8,13 +8,19 @@ import ../displays { Argument, Display }
 import ../expand { Occurrence }
 import ../str_methods { Method }
 import ../syntax {
-  Arm, Attempt, Block, Call, Comprehension, ExpressionId, Field, FunctionId, Literal, Loop, Module,
-  Statement, VariableId,
+  Arm, Attempt, Block, Call, Comprehension, ExpressionId, Field, Function, FunctionId, Literal,
+  Loop, Module, Statement, VariableId,
 }
 import ../terms { Carried, Filling, Lookup, Part, Relation, Slice, Term, TermId, Terms }
 
 // An argument of a display call.
-pub data Site { line: Int, call: ExpressionId, display: Text, argument: Argument }
+pub data Showing { line: Int, call: ExpressionId, display: Text, argument: Argument }
+
+// A call of one of the file's own functions, made from inside `function`.
+pub data Caller { function: FunctionId, line: Int, call: ExpressionId }
+
+// A showing, as it's reached in its own function, or else through `depth` calls from `caller`.
+pub data Site { showing: Showing, caller: Caller?, depth: Size }
 
 // A site in code that can't be reached has no occurrences.
 pub data Findings { terms: Terms, sites: Map<Site, List<Occurrence>> }
@@ -31,6 +37,8 @@ type Walker {
   frame: Frame = Frame { function: 0 },
   repetitions: Int = 1,  // how many times the loops around here are walked
   is_rehearsing: Bool = false,
+  callers: List<Caller> = [],   // outermost first
+  statements_left: Int = 0,     // for the outermost of those calls
   raised: List<State>? = none,  // where the innermost try statement may have been left
 
   // What each variable holds when its function ends, which is what inner functions see.
@@ -42,14 +50,8 @@ pub fn follow(module: Module, displays: [Display]) -> Findings {
   var walker = Walker { module, displays, terms: Terms.new() }
   for function in 0..module.functions.size {
     walker.state = State {}
-    for parameter in module.functions[function].parameters {
-      walker.state.set(:variable(parameter.variable), walker.terms.fresh())
-    }
-
-    for leftover in module.functions[function].leftovers {
-      walker.state.set(:variable(leftover), walker.terms.fresh())
-    }
-
+    walker.frame = Frame { function }
+    walker.bind_unknown_arguments(module.functions[function])
     walker.run_function(function)
     walker.settle(function)
   }
@@ -81,6 +83,7 @@ fn Walker.settle(edit self, function: FunctionId) {
 
 fn Walker.run(edit self, block: Block) {
   module = @module
+  if not @callers.is_empty() { @statements_left -= block.size }
   for id in block { @run_statement(module.statements[id]) }
 }
 

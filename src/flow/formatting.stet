@@ -34,12 +34,14 @@ fn Walker.format_call(edit self, invocation: Invocation) -> TermId? {
 
 // The keywords that are written out, and then any **options.
 fn Walker.keyword_sources(edit self, invocation: Invocation) -> List<TermId> {
-  entries = invocation.keywords
-    .filter((keyword, _) => not keyword.is_empty())
-    .map((keyword, part) => (@supplied(keyword).term, part))
-  var sources: List<TermId> = [@terms.add(:mapping(entries))]
+  written = invocation.keywords.filter((keyword, _) => not keyword.is_empty())
+  var sources: List<TermId> = [@keyword_mapping(written)]
   if invocation.keywords.get("") is some(options) { sources.push(options.term) }
   sources
+}
+
+fn Walker.keyword_mapping(edit self, keywords: Map<Text, Part>) -> TermId {
+  @terms.add(:mapping(keywords.map((keyword, part) => (@supplied(keyword).term, part))))
 }
 
 // What locals() returns, for templates that are filled from it.

@@ -29,6 +29,11 @@ fn State.set(edit self, place: Place, value: TermId) {
   if edit @written is some(written) { written.add(place) }
 }
 
+fn State.drop(edit self, is_gone: fn(Place) -> Bool) {
+  @values.retain((place, _) => not is_gone(place))
+  if edit @written is some(written) { written.retain(place => not is_gone(place)) }
+}
+
 // Returns the state to carry on from somewhere else.
 fn State.leave(edit self) -> State {
   left = copy self

@@ -1,0 +1,96 @@
+// Calls of the file's own functions, whose bodies are walked in place with the caller's arguments.
+part of flow
+
+// Past these, a call is treated as unknown code, and a blank that it fills is marked.
+const max_call_depth = 8
+const max_statements_per_call = 500
+
+// Returns none if the call isn't followed.
+fn Walker.follow_call(edit self, id: ExpressionId, call: Call, invocation: Invocation) -> TermId? {
+  :function(function) = copy @terms.get(invocation.callee) else return none
+  if @callers.is_empty() { @statements_left = max_statements_per_call }
+  is_running = @frame.function == function or @callers.any(caller => caller.function == function)
+  if is_running or @callers.size == max_call_depth or @statements_left <= 0 { return none }
+
+  module = @module
+  member = module.members.get(call.callee)
+  bindings =
+    try @bindings(module.functions[function], invocation, member?.takes_receiver else false)
+  before = @state
+  for variable, reference in bindings { @state.set(:variable(variable), @allocate(reference)) }
+
+  @callers.push(Caller { function: @frame.function, line: call.line, call: id })
+  @run_function(function)
+  _ = @callers.pop()
+
+  // A method that only raises is there to be overridden.
+  if member is not none and before.is_live and not @state.is_live {
+    @state = before
+    return none
+  }
+
+  result = @held(:result)
+  @state.drop(
+    place => place is :result
+      or (place is :variable(local) and module.variables[local].owner == function)
+  )
+  result
+}
+
+// Matches arguments to parameters as Python does. It returns none if that can't be done.
+fn Walker.bindings(
+  edit self,
+  function: Function,
+  invocation: Invocation,
+  takes_receiver: Bool,
+) -> Map<VariableId, TermId>? {
+  if invocation.spread is not none or invocation.keywords.has("") { return none }
+  references = invocation.references[..]
+  first_keyword = references.size - invocation.keywords.size
+  var positional =
+    references[if takes_receiver or invocation.receiver is none { 0 } else { 1 }..first_keyword]
+  var keywords = invocation.keywords, bindings = Map<VariableId, TermId>()
+  for parameter in function.parameters {
+    name = @module.variables[parameter.variable].name
+    if parameter.is_positional and positional.first() is some(reference) {
+      bindings[parameter.variable] = reference
+      positional = positional[1..]
+    } else if invocation.keywords.position(name) is some(at) {
+      bindings[parameter.variable] = references[first_keyword + at]
+      keywords.swap_remove(name)
+    } else {
+      bindings[parameter.variable] = @value(try parameter.default)
+    }
+  }
+
+  if function.rest is some(rest) {
+    bindings[rest] = @terms.add(:list(copy invocation.arguments.last_items(positional.size)))
+  }
+
+  if function.options is some(options) { bindings[options] = @keyword_mapping(keywords) }
+  bindings
+}
+
+// A parameter may be anything, and so it may be its default, which matters if that has words.
+fn Walker.bind_unknown_arguments(edit self, function: Function) {
+  for parameter in function.parameters {
+    var value = @terms.fresh()
+    if parameter.default is some(expression) {
+      default = @value(expression)
+      if @terms.contents(default).has_words {
+        value = @terms.choice(@terms.fresh(), value, default)
+      }
+    }
+
+    @state.set(:variable(parameter.variable), value)
+  }
+
+  for leftovers in [function.rest, function.options] {
+    if leftovers is some(variable) { @state.set(:variable(variable), @terms.fresh()) }
+  }
+}
+
+// Returns what a class in this file gives to an attribute such as `self.TITLE`.
+fn Walker.member(edit self, attribute: ExpressionId) -> TermId? {
+  @held(:variable((try @module.members.get(attribute)).variable))
+}

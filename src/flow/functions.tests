@@ -1,0 +1,101 @@
+import ../helpers { gaps, listed, messages_in, sentences }
+
+test "a helper's choices are linked to its caller's" {
+  expect sentences(`
+    def report(n):
+        show(plural(n, "file") + (" was" if n == 1 else " were") + " " + done())
+    def plural(count, noun, ending="s"):
+        if count == 1:
+            return "One " + noun
+        return f"{count} {noun}{ending}"
+    done = lambda: "saved"
+    `)
+    == ["One file was saved", `{count} files were saved`]
+}
+
+test "a helper can change what it's given" {
+  expect sentences(`
+    def add(parts, *words, **options):
+        parts += [*words, options["end"]]
+    parts = ["a"]
+    add(parts, "b", "c", end="d")
+    show("-".join(parts))
+    `)
+    == ["a-b-c-d"]
+}
+
+test "a wrapper's sentence is listed where it's called, once" {
+  messages = messages_in(`
+    def warn(text):
+        show("Warning: " + text)
+    def check():
+        warn("disk is full")
+        warn(reason)
+    def main():
+        check()
+    `)
+  expect messages.map(message => (message.line, message.variants.map(variant => variant.text)))
+    == [(2, [`Warning: {text}`]), (4, ["Warning: disk is full"])]
+  expect messages[1].variants[0].lines == [2, 4]
+}
+
+test "a default with words is a variant" {
+  expect sentences(`def f(who="friend", end=""): show("Hi " + who + end)`)
+    == ["Hi friend\{end}", `Hi {who}{end}`]
+}
+
+test "methods and class constants are followed, unless they may be replaced" {
+  expect sentences(`
+    class Base:
+        TITLE = "Cart"
+        KIND = "base"
+        OWNER = "nobody"
+        def noun(self): return "item" if self.n == 1 else "items"
+        @staticmethod
+        def end(mark): return mark
+        def extra(self): raise NotImplementedError
+        def log(self): self.logged = True
+    class Cart(Base):
+        def describe(self):
+            verb = "is" if self.n == 1 else "are"
+            self.log()
+            show(f"{self.TITLE} {self.noun()} {verb} {self.KIND} {self.OWNER}" + Base.end("."))
+            self.extra()
+            show("Then")
+    class Gift(Cart):
+        KIND = "gift"
+        def give(self, to): self.OWNER = to
+    `)
+    == [`Cart item is {KIND} {OWNER}.`, `Cart items are {KIND} {OWNER}.`, "Then"]
+}
+
+test "a helper that changes a condition unlinks it" {
+  expect sentences(`
+    def bump():
+        global n
+        n += 1
+    def f():
+        a = "a" if n == 1 else "b"
+        bump()
+        show(a + ("c" if n == 1 else "d"))
+    `).size
+    == 4
+}
+
+test "a helper that only asks gives the same answer twice" {
+  expect sentences(`
+    def is_ready(job): return poll(job)
+    show(("a" if is_ready(j) else "b") + ("c" if is_ready(j) else "d"))
+    `)
+    == ["ac", "bd"]
+}
+
+test "recursion is cut short and marked, and a decorated function isn't followed" {
+  expect gaps("def f(n): return 'a' + f(n - 1) if n else ''\nshow('x' + f(n))") == [:hidden_text]
+  expect listed("@shout\ndef f(): return 'a'\nshow('x' + f())") == [`x{f}`]
+}
+
+test "helpers that call each other many times don't take forever" {
+  levels = List.filled_by(30, i => "def f{i}(): return {"f{i + 1}() + ".repeat(20)}'a'\n").join("")
+  expect gaps(levels + "show(f0())") == [:hidden_text]
+}
