@@ -217,3 +217,17 @@ pub fn Terms.builds_on(self, end: TermId, own: TermId, heads: [TermId]) -> Bool 
 
   false
 }
+
+// Whether a value comes from one that was made up after `first_new`, so that code which doesn't
+// hold that one can't arrive at it again.
+pub fn Terms.is_made_since(self, id: TermId, first_new: TermId) -> Bool {
+  var source = id
+  while source > first_new {
+    match @get(source) {
+      :unknown(_) => return true
+      else => source = @get(source).operands().max() else return false
+    }
+  }
+
+  false
+}

@@ -16,25 +16,46 @@ fn Walker.follow_call(edit self, id: ExpressionId, call: Call, invocation: Invoc
   member = module.members.get(call.callee)
   bindings =
     try @bindings(module.functions[function], invocation, member?.takes_receiver else false)
-  before = @state
+  (before, first_new) = (@state, @terms.fresh())
   for variable, reference in bindings { @state.set(:variable(variable), @allocate(reference)) }
 
   @callers.push(Caller { function: @frame.function, line: call.line, call: id })
+  outer_raised = replace(edit @raised, @raised.map(_ => List<State>()))
   @run_function(function)
+  raised = replace(edit @raised, outer_raised) else []
   _ = @callers.pop()
 
+  // The caller's handlers only need the points at which something that they can see has changed.
+  returned = @state
+  for state in take raised {
+    @state = State { ..state, guard: copy before.guard }
+    @drop_locals(function, first_new, result: none)
+    @may_raise()
+  }
+
   // A method that only raises is there to be overridden.
-  if member is not none and before.is_live and not @state.is_live {
+  if member is not none and before.is_live and not returned.is_live {
     @state = before
     return none
   }
 
+  @state = returned
   result = @held(:result)
-  @state.drop(
-    place => place is :result
-      or (place is :variable(local) and module.variables[local].owner == function)
-  )
+  @drop_locals(function, first_new, result)
   result
+}
+
+// What only the callee could reach would slow down every later fork and merge.
+fn Walker.drop_locals(edit self, function: FunctionId, first_new: TermId, result: TermId?) {
+  module = @module
+  @state.drop(
+    place => place is :result or (place is :variable(id) and module.variables[id].owner == function)
+  )
+  reachable = Set.of(@state.values.values())
+  @state.drop(place => {
+    object = place.object() else return false
+    @terms.is_made_since(object, first_new) and object != result and not reachable.has(object)
+  })
 }
 
 // Matches arguments to parameters as Python does. It returns none if that can't be done.

@@ -99,3 +99,16 @@ test "helpers that call each other many times don't take forever" {
   levels = List.filled_by(30, i => "def f{i}(): return {"f{i + 1}() + ".repeat(20)}'a'\n").join("")
   expect gaps(levels + "show(f0())") == [:hidden_text]
 }
+
+test "a handler sees what a helper set before it raised" {
+  expect sentences(`
+    def save(job):
+        job.step = "writing"
+        write()
+        job.step = "done"
+    job.step = "starting"
+    try: save(job)
+    except OSError: show("Failed while " + job.step)
+    `)
+    == ["Failed while starting", "Failed while writing"]
+}

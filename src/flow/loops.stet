@@ -108,8 +108,7 @@ fn Walker.rehearse(edit self, repeat: Loop, items: TermId?) -> Map<Place, Bool> 
   var changes = Map<Place, Bool>()
   written = if @state.is_live { @state.written.take() } else { none }
   for place in written else Set() {
-    is_temporary =
-      place.object() is some(object) and object > first_new and @terms.get(object) is :unknown(_)
+    is_temporary = place.object() is some(object) and @terms.is_made_since(object, first_new)
     if not is_temporary { changes[place] = @terms.has_text(@held(place)) }
   }
 
