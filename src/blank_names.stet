@@ -56,7 +56,11 @@ fn qualified(module: Module, owner: ExpressionId, name: Str) -> Text {
     else => return name
   }
 
-  if owner_name is "self" | "cls" { name } else { "{owner_name}_{name}" }
+  if owner_name is "self" | "cls" {
+    name
+  } else {
+    "{owner_name.trim_chars("_")}_{name.trim_chars("_")}"
+  }
 }
 
 // Turns a template's field, such as `row[city]`, into a name.

@@ -27,9 +27,10 @@ pub fn find_messages(source: [u8], displays: [Display], limit: Limit) -> List<Me
 
     // A caller gets a message only for what it adds to the function's own.
     message.variants.retain(variant => not earlier.texts.has(variant.text))
-    is_news = not message.variants.is_empty() or message.gaps.any(gap => not earlier.gaps.has(gap))
+    is_news =
+      not message.variants.is_empty() or (not message.gaps.is_empty() and not earlier.is_incomplete)
     earlier.texts.extend(message.variants.map(variant => variant.text))
-    earlier.gaps.extend(message.gaps)
+    if site.caller is none { earlier.is_incomplete = not message.gaps.is_empty() }
     if site.caller is none or is_news { messages.push(message) }
   }
 
@@ -37,7 +38,7 @@ pub fn find_messages(source: [u8], displays: [Display], limit: Limit) -> List<Me
 }
 
 // What has been listed so far for one argument of a display call.
-type Listed { terms: Set<TermId> = Set(), texts: Set<Text> = Set(), gaps: Set<Gap> = Set() }
+type Listed { terms: Set<TermId> = Set(), texts: Set<Text> = Set(), is_incomplete: Bool = false }
 
 fn message_at(site: Site, expansion: Expansion) -> Message {
   line = site.caller?.line else site.showing.line

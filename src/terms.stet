@@ -30,8 +30,9 @@ pub type Term =
   | literal(Literal)
   | nothing
   | number(Int)
-  | unknown(Int)                    // numbered, so that it equals no other term
-  | derived(Text, List<TermId>)     // unknown, but the same whenever its operands are
+  | unknown(Int)                 // numbered, so that it equals no other term
+  | derived(Text, List<TermId>)  // unknown, but the same whenever its operands are
+  | attribute(TermId, Text)
   | choice(TermId, TermId, TermId)  // the condition comes first
   | negation(TermId)
   | conjunction(List<TermId>)
@@ -132,6 +133,9 @@ fn Terms.contents_of(self, term: Term) -> Contents {
       item = Contents { ..all, nesting: max(all.nesting - 1, 0) }
       if lookup.fallback is some(fallback) { item.merged(@contents(fallback)) } else { item }
     }
+
+    // An object that was given a phrase, such as a window's title, doesn't have it in every field.
+    :attribute(object, _) => Contents { hides_text: @contents(object).has_words }
     :derived(_, operands) => Contents { hides_text: operands.any(id => @has_phrase(id)) }
     :nothing
       | :unbound
@@ -182,7 +186,7 @@ pub fn Terms.conjunction(edit self, conditions: [TermId]) -> TermId {
 fn Term.operands(self) -> List<TermId> {
   match self {
     :literal(_) | :nothing | :number(_) | :unknown(_) | :unbound | :function(_) => []
-    :negation(id) | :length(id) => [id]
+    :negation(id) | :length(id) | :attribute(id, _) => [id]
     :carried(carried) => [carried.value]
     :derived(_, ids) | :conjunction(ids) => ids
     :comparison(_, first, second) => [first, second]

@@ -251,6 +251,7 @@ fn Evaluator.identity(edit self, id: TermId, depth: Int) -> Int {
       @subject(name, operands.map(operand => @identity(operand, depth - 1)))
     :lookup(lookup) if lookup.fallback is none =>
       @subject("[]", [lookup.container, lookup.key].map(operand => @identity(operand, depth - 1)))
+    :attribute(object, name) => @subject(".{name}", [@identity(object, depth - 1)])
     :literal(literal) => @subject("'{literal.text}", [])
     else => resolved
   }

@@ -21,6 +21,14 @@ fn Invocation.inputs(self) -> List<TermId> {
   @arguments.map(part => part.term) + @keywords.map((_, part) => part.term)
 }
 
+// What the result may be made from. Only a string method is taken to pass on its receiver.
+fn Invocation.sources(self) -> List<TermId> {
+  var sources = [@callee] + @inputs()
+  is_string_method = Method.from_name(@last_name()) is not none or @last_name() == "format"
+  if is_string_method and @receiver is some(receiver) { sources.push(receiver.term) }
+  sources
+}
+
 fn dotted_name(module: Module, id: ExpressionId) -> Text {
   match module.expressions[id] {
     :variable(variable) => module.variables[variable].full_name
@@ -77,7 +85,7 @@ fn Walker.call(edit self, id: ExpressionId, call: Call, is_result_unused: Bool =
   if @grow_list(invocation) { return @terms.add(:nothing) }
 
   @run_unknown_code(invocation, is_result_unused)
-  @unknown_from([invocation.callee] + invocation.inputs())
+  if invocation.name == "input" { @terms.fresh() } else { @unknown_from(invocation.sources()) }
 }
 
 fn Walker.own_call(
@@ -174,5 +182,5 @@ fn only_asks(name: Str) -> Bool {
 fn Walker.stable_answer(edit self, invocation: Invocation) -> TermId {
   keywords = invocation.keywords.keys().join(",")
   versions = invocation.references.map(reference => @load(:version(reference)))
-  @terms.add(:derived("({keywords})", [invocation.callee] + invocation.inputs() + versions))
+  @terms.add(:derived("({keywords})", invocation.sources() + versions))
 }

@@ -20,7 +20,11 @@ fn Walker.reference(edit self, id: ExpressionId) -> TermId {
     :variable(variable) => @load(:variable(variable))
     :attribute(object, name) => {
       if @member(id) is some(member) and @terms.has_text(member) { return member }
-      @load(:attribute(@reference(object), name))
+
+      // A method that's stored, as in `add = items.append`, may be called unseen.
+      owner = @reference(object)
+      @forget_store(owner)
+      @load(:attribute(owner, name))
     }
     :item(container, key) => @item(@value(container), @value(key))
     :sum(addends) => @sum(@parts(addends))

@@ -113,6 +113,9 @@ test "the named arguments of the named functions are the messages" {
 test "text that can't be followed is marked" {
   expect gaps("show(error)") == [:no_text] and gaps("show(*things)") == [:no_text]
   expect gaps(`show("Note: " + wrap("disk is full"))`) == [:hidden_text]
+  expect gaps(`show("Note: " + wrap("disk is full").strip())`) == [:hidden_text]
+  expect sentences(`show("Hi " + Form("Sign up").parse().name + input("Your age"))`)
+    == [`Hi {name}{input}`]
   expect sentences(`show("Hi " + lookup("name"))`) == [`Hi {lookup}`]
 }
 

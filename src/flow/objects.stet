@@ -31,6 +31,7 @@ fn Walker.set_item(edit self, container: TermId, key: ExpressionId, value: TermI
   if @module.expressions[key] is :unknown(_) { return @forget(container, [value]) }
   stored = Term.stored(@state.current(container), @value(key), @state.current(value))
   @set_contents(container, @terms.add(stored))
+  @forget_store(value)
 }
 
 // From here on, conditions on the object have nothing to do with the earlier ones.

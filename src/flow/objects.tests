@@ -65,6 +65,8 @@ test "a call on None changes no other None" {
 
 test "unknown code may fill an empty list, or set a flag" {
   expect sentences("found = []\nsearch(found)\nif found: show('a')") == ["a"]
+  expect sentences("found = []\nadd = found.append\nadd(1)\nif found: show('a')") == ["a"]
+  expect sentences("found = []\nd[k] = found\nd[k].append(1)\nif found: show('a')") == ["a"]
   expect sentences("self.done = False\nwait()\nif self.done: show('a')") == ["a"]
 }
 

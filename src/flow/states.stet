@@ -66,7 +66,7 @@ fn Walker.is_unbound(self, state: State, place: Place) -> Bool {
 fn Walker.initial_value(edit self, place: Place, owner_contents: TermId?) -> TermId {
   match place {
     :variable(id) => @settled.get(id) else @terms.add(:derived("variable {id}", []))
-    :attribute(object, name) => @terms.add(:derived(".{name}", [owner_contents else object]))
+    :attribute(object, name) => @terms.add(:attribute(owner_contents else object, name))
     :contents(object) | :version(object) => object
     :result => @terms.add(:nothing)
   }
