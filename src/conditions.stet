@@ -22,67 +22,70 @@ pub fn Constant.passes(self, test: Test) -> Bool {
   }
 }
 
-// Whether any value that passes `passed` is sure to give something other than `answer` for `test`.
-// The value may be a fraction, so it can be both above 1 and below 2.
-fn rules_out(passed: Test, test: Test, answer: Bool) -> Bool {
-  match (passed, test) {
-    (:equals(constant), _) => constant.passes(test) != answer
-    (:below(high), :below(limit)) => not answer and high <= limit
-    (:below(high), :above(low)) => answer and high <= low
-    (:below(high), :truthy) => not answer and high <= 0
-    (:above(low), :above(limit)) => not answer and low >= limit
-    (:above(low), :truthy) => not answer and low >= 0
-    else => false
+pub data Answer { question: Question, is_yes: Bool }
+
+// An answer's limits, if the value is a number. They count in halves, since it may be a fraction
+// that's both above 1 and below 2.
+data Span { low: i128? = none, high: i128? = none }
+
+fn Answer.span(self) -> Span {
+  match (@question.test, @is_yes) {
+    (:below(limit), true) => Span { high: 2 * i128(limit) - 1 }
+    (:below(limit), false) => Span { low: 2 * i128(limit) }
+    (:above(limit), true) => Span { low: 2 * i128(limit) + 1 }
+    (:above(limit), false) => Span { high: 2 * i128(limit) }
+    (:truthy, false) => Span { low: 0, high: 0 }
+    (:truthy, true) | (:equals(_), _) => Span {}
   }
 }
 
-fn contradict(first: Question, first_answer: Bool, second: Question, second_answer: Bool) -> Bool {
-  if first.subject != second.subject { return false }
-  if first.test == second.test { return first_answer != second_answer }
+fn Answer.rules_out(self, other: Answer) -> Bool {
+  if @question.test is :equals(constant) and @is_yes {
+    return constant.passes(other.question.test) != other.is_yes
+  }
 
-  (first_answer and rules_out(first.test, second.test, second_answer))
-    or (second_answer and rules_out(second.test, first.test, first_answer))
+  @span().high is some(high) and other.span().low is some(low) and high < low
+}
+
+fn contradict(first: Answer, second: Answer) -> Bool {
+  if first.question.subject != second.question.subject { return false }
+  if first.question.test == second.question.test { return first.is_yes != second.is_yes }
+  first.rules_out(second) or second.rules_out(first)
 }
 
 // A value at run time. A fraction lies between a whole number and the next one.
 spec type Actual = null | whole(Int) | fraction(Int) | string(Text) | object(Bool)
 
-// What Python answers. It refuses to order anything but a number, which counts as a no.
-spec fn python_answer(value: Actual, test: Test) -> Bool {
-  match value {
-    :null => test is :equals(:nothing)
-    :whole(n) => match test {
-      :truthy => n != 0
-      :equals(constant) => constant is :number(other) and n == other
-      :below(limit) => n < limit
-      :above(limit) => n > limit
+// Whether Python gives this answer for the value. It only compares a number's order with a number.
+spec fn python_gives(value: Actual, answer: Answer) -> Bool {
+  match answer.question.test {
+    :truthy => answer.is_yes == match value {
+      :null => false
+      :whole(n) => n != 0
+      :fraction(_) => true
+      :string(text) => text.size > 0
+      :object(is_truthy) => is_truthy
     }
-    :fraction(floor) => match test {
-      :truthy => true
-      :equals(_) => false
-      :below(limit) => floor < limit
-      :above(limit) => floor >= limit
+    :equals(constant) => answer.is_yes == match constant {
+      :nothing => value is :null
+      :number(other) => value is :whole(n) and n == other
+      :text(other) => value is :string(text) and text == other
     }
-    :string(text) => match test {
-      :truthy => text.size > 0
-      :equals(constant) => constant is :text(other) and text == other
+    :below(limit) => value is :whole(n) | :fraction(n) and answer.is_yes == (n < limit)
+    :above(limit) => match value {
+      :whole(n) => answer.is_yes == (n > limit)
+      :fraction(floor) => answer.is_yes == (floor >= limit)
       else => false
     }
-    :object(is_truthy) => test is :truthy and is_truthy
   }
 }
 
 // No sentence is lost: the answers that a real value gives are never taken for a contradiction.
-pub proof fn real_answers_agree(value: Actual, first: Question, second: Question) {
-  claim not contradict(
-    first,
-    python_answer(value, first.test),
-    second,
-    python_answer(value, second.test),
-  )
+pub proof fn real_answers_agree(value: Actual, first: Answer, second: Answer) {
+  claim if python_gives(value, first) and python_gives(value, second) {
+    not contradict(first, second)
+  }
 }
-
-pub data Answer { question: Question, is_yes: Bool }
 
 // The answers that are assumed so far, oldest first.
 pub type Answers { pub readonly given: List<Answer> }
@@ -107,15 +110,11 @@ pub fn Answers.get(self, question: Question) -> Bool? {
 
 // Adds the answer, or returns false if it contradicts an earlier one.
 pub fn Answers.assume(edit self, answer: Answer) -> Bool {
-  claim result == not (old @given).any(earlier => {
-    contradict(earlier.question, earlier.is_yes, answer.question, answer.is_yes)
-  })
+  claim result == not (old @given).any(earlier => contradict(earlier, answer))
 
   claim @given == if result { old @given + [answer] } else { old @given }
 
-  is_refused = @given.any(earlier => {
-    contradict(earlier.question, earlier.is_yes, answer.question, answer.is_yes)
-  })
+  is_refused = @given.any(earlier => contradict(earlier, answer))
 
   if not is_refused { @given.push(answer) }
   not is_refused

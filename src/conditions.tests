@@ -18,6 +18,8 @@ test "tests of one value exclude each other" {
   expect not can_both_hold(:above(5), true, :above(1), false)
   expect not can_both_hold(:below(1), true, :below(5), false)
   expect not can_both_hold(:above(1), true, :below(1), true)
+  expect not can_both_hold(:below(5), false, :above(1), false)
+  expect not can_both_hold(:truthy, false, :below(1), false)
   expect not can_both_hold(:truthy, false, :above(0), true)
   expect not can_both_hold(:truthy, false, :below(0), true)
   expect not can_both_hold(:truthy, true, :equals(:nothing), true)

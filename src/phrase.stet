@@ -37,6 +37,17 @@ pub fn plain_text(units: [Unit]) -> Text? {
   text
 }
 
+// It can't be that text unless its literal characters all occur there, in order.
+pub fn Phrase.could_be(self, text: Str) -> Bool {
+  var rest = text.char_list().reversed()
+  for unit in @units {
+    :char(char) = unit else continue
+    rest.truncate(rest.find_last_where(next => next == char) else return false)
+  }
+
+  true
+}
+
 // Writes each blank as {name} and doubles each literal brace, as Python's templates do. Different
 // values that have one name become {name}, {name_2} and so on.
 pub fn Phrase.template(self) -> Text {

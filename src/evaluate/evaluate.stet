@@ -231,8 +231,13 @@ fn Evaluator.passes(edit self, id: TermId, test: Test) -> Bool {
     if text.is_empty() { return not @is_true(id) }
   }
 
-  if @text(id) is some(phrase) and plain_text(phrase.units) is some(text) {
-    return Constant.text(text).passes(test)
+  if @text(id) is some(phrase) {
+    if plain_text(phrase.units) is some(text) { return Constant.text(text).passes(test) }
+    match test {
+      :truthy => if not phrase.could_be("") { return true }
+      :equals(:text(text)) => if not phrase.could_be(text) { return false }
+      else => return false
+    }
   }
 
   @ask(@identity(id, identity_depth), test)

@@ -78,6 +78,12 @@ test "whether text is empty is known" {
     == ["a, ", "a, b", "b", "none"]
 }
 
+test "text with a blank in it is known not to be empty, or to be some other text" {
+  expect sentences(`t = "<%s>" % name; show(("a" if t else "b") + ("c" if t == "none" else "d"))`)
+    == ["ad"]
+  expect sentences(`show("a" if f"<{name}>" == "<x>" else "b")`) == ["a", "b"]
+}
+
 test "a counter is a blank, and not a choice" {
   expect sentences(
     "n = 0\n" + "if ask(): n += 1\n".repeat(60) + `show(f"{n} file" + ("" if n == 1 else "s"))`
