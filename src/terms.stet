@@ -122,7 +122,7 @@ fn Terms.contents_of(self, term: Term) -> Contents {
       @merged_contents([filling.template, filling.positional.term] + filling.named).as_text()
     :edited(_, text, arguments) => @part_contents([text] + arguments).as_text()
     :repeated(text, _) => @contents(text.term)
-    :carried(carried) => @contents(carried.value)
+    :carried(carried) => Contents { ..@contents(carried.value), has_text: true }
     :slice(slice) => @contents(slice.whole)
     :list(items) => @part_contents(items).in_collection()
     :chain(lists) => @part_contents(lists).merged(Contents { nesting: 1 })

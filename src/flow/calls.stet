@@ -168,8 +168,9 @@ fn Walker.passed_on_text(edit self, invocation: Invocation) -> TermId? {
 const askers: List<Text> = [
   "abs", "all", "any", "bool", "callable", "count", "endswith", "enumerate", "exists", "find",
   "float", "get", "getattr", "getenv", "hasattr", "int", "isalpha", "isdigit", "isdir", "isfile",
-  "isinstance", "issubclass", "items", "keys", "len", "lower", "max", "min", "range", "repr",
-  "reversed", "round", "sorted", "startswith", "strip", "sum", "type", "upper", "values", "zip",
+  "isinstance", "issubclass", "items", "join", "keys", "len", "lower", "max", "min", "range",
+  "repr", "reversed", "round", "sorted", "startswith", "strip", "sum", "type", "upper", "values",
+  "zip",
 ]
 
 const asker_prefixes: List<Text> = ["is_", "has_", "can_", "should_", "needs_"]

@@ -97,28 +97,33 @@ fn Walker.run_any_round(edit self, repeat: Loop, items: TermId?) -> TermId {
   if after == before and @terms.plain_constant(after) is none { @terms.fresh() } else { after }
 }
 
-// Walks a round just to learn which places it changes for the next, and whether they hold text.
+// Walks the body just to learn which places a round changes for the next, and whether they hold
+// text.
 fn Walker.rehearse(edit self, repeat: Loop, items: TermId?) -> Map<Place, Bool> {
   (state, frame, raised, first_new) = (@state, @frame, @raised, @terms.fresh())
   @is_rehearsing = true
   @state.written = Set()
-  _ = @run_any_round(repeat, items)
-  @is_rehearsing = false
 
-  var changes = Map<Place, Bool>()
-  written = if @state.is_live { @state.written.take() } else { none }
-  for place in written else Set() {
-    is_temporary = place.object() is some(object) and @terms.is_made_since(object, first_new)
-    if not is_temporary { changes[place] = @terms.has_text(@held(place)) }
+  // Text that reaches a place in one round may go on to another in the next.
+  var changes = Map<Place, Bool>(), is_spreading = true
+  while is_spreading {
+    is_spreading = false
+    _ = @run_any_round(repeat, items)
+    if not @state.is_live { break }
+    for place in @state.written?.keys() else [] {
+      if place.object() is some(object) and @terms.is_made_since(object, first_new) { continue }
+      had_text = changes.get(place) else @terms.has_text(@held_in(state, place))
+      has_text = had_text or @terms.has_text(@held(place))
+      is_spreading = is_spreading or has_text != had_text
+      changes[place] = has_text
+    }
   }
 
+  @is_rehearsing = false
   @state = state
   @frame = frame
   @raised = raised
-  Map.of(
-    changes.into_list(),
-    ((place, has_text)) => (place, has_text or @terms.has_text(@held(place))),
-  )
+  changes
 }
 
 // Marks the text in a place as having come from an earlier round.

@@ -84,6 +84,13 @@ test "text that takes three rounds to arrive is marked" {
   expect gaps("a = b = c = ''\nfor x in xs: {steps}\nshow(a + b + c)") == [:built_in_loop]
 }
 
+test "text that only reaches a variable in a later round isn't lost" {
+  source =
+    "parts = []\ns = 'S'\nfor x in xs:\n  s = '+'.join(parts)\n  parts.append('a')\nshow(s + '.')"
+  expect listed(source) == [".", "S.", "a."] and gaps(source) == [:built_in_loop]
+  expect gaps("a = b = 0\nfor x in xs:\n  show(f'<\{a}>')\n  a = b\n  b = 'x'") == [:built_in_loop]
+}
+
 test "asking whether a growing list is empty or long leaves a message complete" {
   expect sentences(`
     errors = []

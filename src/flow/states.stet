@@ -55,6 +55,11 @@ fn Walker.held(edit self, place: Place) -> TermId {
   if place is :contents(_) { stored } else { @state.current(stored) }
 }
 
+fn Walker.held_in(edit self, state: State, place: Place) -> TermId {
+  stored = @stored_in(state, place)
+  if place is :contents(_) { stored } else { state.current(stored) }
+}
+
 // Reading a local variable before it's set is an error in Python.
 fn Walker.is_unbound(self, state: State, place: Place) -> Bool {
   :variable(id) = place else return false
