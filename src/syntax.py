@@ -254,10 +254,12 @@ class Converter:
         return Expression.unknown(self.each(child_expressions(node)))
 
     def chain(self, link, operands):
-        *others, whole = operands
-        for operand in reversed(others):
-            whole = self.add(link(operand, whole))
-        return self.expressions[whole]
+        """Brackets `a or b or c or d` in halves, so that a long chain doesn't nest deeply."""
+        if len(operands) == 1:
+            return self.expressions[operands[0]]
+        middle = len(operands) // 2
+        halves = [operands[:middle], operands[middle:]]
+        return link(*(half[0] if len(half) == 1 else self.add(self.chain(link, half)) for half in halves))
 
     def field(self, part):
         if isinstance(part, ast.FormattedValue):

@@ -32,21 +32,20 @@ fn Walker.run_attempt(edit self, attempt: Attempt) {
   }
 
   if edit @raised is some(outer) { outer.extend(uncaught) }
-  if not attempt.cleanup.is_empty() {
-    @merge_all(uncaught + @frame.exits_since(earlier_exits))
+  if attempt.cleanup.is_empty() { return @merge_all(ends) }
 
-    // Only the normal path goes on after the cleanup. If there's no room to walk it twice, all do.
-    if @repetitions * 2 <= max_repetitions {
-      @repetitions *= 2
-      @run(attempt.cleanup)
-      @repetitions /= 2
-      @may_raise()
-      @state.is_live = false
-    }
+  // Only the normal path goes on after the cleanup. If there's no room to walk it twice, all do.
+  @merge_all(uncaught + @frame.exits_since(earlier_exits))
+  repetitions = @repetitions
+  if @make_room_for(2) {
+    @run(attempt.cleanup)
+    @may_raise()
+    @state.is_live = false
   }
 
   @merge_all(ends)
   @run(attempt.cleanup)
+  @repetitions = repetitions
 }
 
 // The returns, the breaks and the continues that are waiting to be merged.

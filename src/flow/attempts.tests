@@ -63,3 +63,9 @@ test "an exception can pass an inner handler, or be suppressed" {
     == ["a", "b"]
   expect sentences("t = 'a'\nwith suppress(OSError):\n  work()\n  t = 'b'\nshow(t)") == ["a", "b"]
 }
+
+test "deeply nested cleanups end" {
+  levels =
+    List.filled_by(60, level => "{" ".repeat(level)}try: work()\n{" ".repeat(level)}finally:\n")
+  expect sentences(levels.join("") + " ".repeat(60) + "show('a')") == ["a"]
+}

@@ -44,7 +44,7 @@ fn Walker.reference(edit self, id: ExpressionId) -> TermId {
     :mapping(pairs) => @mapping(pairs)
     :unknown(inputs) => @unknown_from(inputs.map(input => @value(input)))
     :comprehension(comprehension) => @comprehension(comprehension)
-    :function(function) => @terms.add(:function(function))
+    :function(function) => @define(function)
   }
 }
 

@@ -37,8 +37,9 @@ type Walker {
   frame: Frame = Frame { function: 0 },
   repetitions: Int = 1,  // how many times the loops around here are walked
   is_rehearsing: Bool = false,
-  callers: List<Caller> = [],   // outermost first
-  statements_left: Int = 0,     // for the outermost of those calls
+  defaults: Map<VariableId, List<TermId>> = Map(),  // from each time a function was defined
+  callers: List<Caller> = [],  // outermost first
+  statements_left: Int = 0,  // for the outermost of those calls
   raised: List<State>? = none,  // where the innermost try statement may have been left
 
   // What each variable holds when its function ends, which is what inner functions see.

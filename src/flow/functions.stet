@@ -5,6 +5,19 @@ part of flow
 const max_call_depth = 8
 const max_statements_per_call = 500
 
+// Python works out a parameter's default where the function is defined.
+fn Walker.define(edit self, function: FunctionId) -> TermId {
+  module = @module
+  for parameter in module.functions[function].parameters {
+    value = @value(parameter.default else continue)
+    edit values = @defaults.get_or_insert(parameter.variable, [])
+    values.retain(earlier => earlier != value)
+    values.push(value)
+  }
+
+  @terms.add(:function(function))
+}
+
 // Returns none if the call isn't followed.
 fn Walker.follow_call(edit self, id: ExpressionId, call: Call, invocation: Invocation) -> TermId? {
   :function(function) = copy @terms.get(invocation.callee) else return none
@@ -80,7 +93,7 @@ fn Walker.bindings(
       bindings[parameter.variable] = references[first_keyword + at]
       keywords.swap_remove(name)
     } else {
-      bindings[parameter.variable] = @value(try parameter.default)
+      bindings[parameter.variable] = try (try @defaults.get(parameter.variable)).last()
     }
   }
 
@@ -96,8 +109,7 @@ fn Walker.bindings(
 fn Walker.bind_unknown_arguments(edit self, function: Function) {
   for parameter in function.parameters {
     var value = @terms.fresh()
-    if parameter.default is some(expression) {
-      default = @value(expression)
+    for default in copy @defaults.get(parameter.variable) else [] {
       if @terms.contents(default).has_words {
         value = @terms.choice(@terms.fresh(), value, default)
       }

@@ -112,3 +112,9 @@ test "a handler sees what a helper set before it raised" {
     `)
     == ["Failed while starting", "Failed while writing"]
 }
+
+test "a default is worked out where its function is defined" {
+  expect listed("for word in ['a', 'b']: on_click(lambda w=word: show(w + '!'))")
+    == ["a!", "b!", `{w}!`]
+  expect sentences("def now(t=now()): return 'a'\ndef f(): show(now())") == ["a"]
+}

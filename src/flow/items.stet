@@ -82,10 +82,20 @@ fn Walker.comprehension(edit self, comprehension: Comprehension) -> TermId {
     return @terms.add(:chain(lists))
   }
 
-  // With no words in it, it's just a list of values.
+  outer = @repetitions
+  has_room = @make_room_for(2)
   first = @element(comprehension, [source], @any_item(source))
-  if not @terms.contents(first.term).has_words { return @terms.fresh() }
-  @open_ended(first, @element(comprehension, [source], @any_item(source)))
+  has_words = @terms.contents(first.term).has_words
+  second = if has_words and has_room {
+    @element(comprehension, [source], @any_item(source))
+  } else {
+    first
+  }
+
+  @repetitions = outer
+
+  // With no words in it, it's just a list of values.
+  if has_words { @open_ended(first, second) } else { @terms.fresh() }
 }
 
 // Returns a list that has the element if the conditions and the filters hold, and is otherwise

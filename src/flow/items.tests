@@ -24,3 +24,8 @@ test "words between the items of an unknown list are listed" {
 test "bool and int keep a condition linked" {
   expect sentences(`show(["a", "b"][bool(x)] + ["c", "d"][int(not x)])`) == ["ad", "bc"]
 }
+
+test "deeply nested comprehensions end" {
+  expect gaps("show({"['a b' for x in ".repeat(40)}y{"]".repeat(40)})") == [:hidden_text]
+  expect gaps("show({"['a b' + str(".repeat(30)}y{") for x in y]".repeat(30)})") == [:hidden_text]
+}

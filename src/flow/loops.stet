@@ -6,6 +6,13 @@ part of flow
 // The most times that loops, all together, make one statement be walked.
 const max_repetitions = 64
 
+// Returns whether the code ahead may be walked that many times, and if so counts them.
+fn Walker.make_room_for(edit self, times: Int) -> Bool {
+  has_room = @repetitions * times <= max_repetitions
+  if has_room { @repetitions *= times }
+  has_room
+}
+
 type LoopExits { breaks: List<State> = [], continues: List<State> = [] }
 
 fn Walker.run_loop(edit self, repeat: Loop) {
@@ -49,15 +56,14 @@ fn Walker.run_each(edit self, repeat: Loop, items: [KnownItem]) {
 fn Walker.run_any_number(edit self, repeat: Loop, items: TermId?) {
   var finished: List<State> = [@split(items else @value(repeat.source))]
   changes = if @is_rehearsing { Map<Place, Bool>() } else { @rehearse(repeat, items) }
-  has_room = @repetitions * 2 <= max_repetitions
-  needs_two = has_room and changes.any((_, has_text) => has_text)
-  outer = replace(edit @repetitions, if needs_two { @repetitions * 2 } else { @repetitions })
+  outer = @repetitions
+  has_two_rounds = changes.any((_, has_text) => has_text) and @make_room_for(2)
 
   // Each head has a round of its own, since reading several in the first round misses nothing.
   var heads = Map<Place, TermId>()
   for place, has_text in changes {
     if has_text {
-      heads[place] = @carry(place, @terms.fresh(), 0, not has_room)
+      heads[place] = @carry(place, @terms.fresh(), 0, not has_two_rounds)
     } else {
       @blur(place)
     }
@@ -65,7 +71,7 @@ fn Walker.run_any_number(edit self, repeat: Loop, items: TermId?) {
 
   goes_on = @run_any_round(repeat, items)
   finished.push(@split(goes_on))
-  if needs_two {
+  if has_two_rounds {
     round = @terms.fresh()
     ends = heads.map((place, head) => @terms.builds_on(@held(place), head, heads.values()))
     for slot, (place, _) in heads.into_list() { _ = @carry(place, round, slot, ends[slot]) }
