@@ -13,6 +13,7 @@ import ./variants { Limit }
 data Options {
   paths: Paths,               // Python files, or folders to search for them
   displays: Names,            // a function that shows text, as NAME or NAME:ARGUMENT,...
+  csv: Bool,                  // write a spreadsheet, with the totals on standard error
   max_variants: Limit = 100,  // the most variants to list for one message
 }
 
@@ -78,10 +79,11 @@ fn main() -> u8 {
   }
 
   report = survey.report
-  io.with_stdout(add => add(report.as_text())) catch e {
+  io.with_stdout(add => add(if options.csv { report.as_csv() } else { report.as_text() })) catch e {
     return io.report(3, "{program}: the output is incomplete: {e}")
   }
 
+  if options.csv { io.print_error(report.totals().trim_end()) }
   for display in survey.displays {
     if not report.has_call_of(display.name) { warn("found no message for {display.name}") }
   }

@@ -13,6 +13,7 @@ fn with_tool(scene: fn()) {
     ("app/more/again.py", "show('You have 1 message')\nif 0: show('Gone')"),
     ("app/notes.txt", "show('not Python')"),
     ("app/.venv/other.py", "show('not theirs')"),
+    ("odd.py", `show(' "a", b ' if c else '=1+' + x)`),
     ("broken.py", "show('a'"),
   ]
   scenarios.run(main, autostart: false, files: files.map(x => (x.0, x.1.bytes)), scene)
@@ -76,5 +77,24 @@ test "a misspelled display is pointed out, and bad options are refused" with sce
       result = run_command(arguments)
       expect result.exit_code == 2 and result.stdout == ""
     }
+  })
+}
+
+test "a spreadsheet has a row for each variant, and runs none as a formula" with scenarios {
+  rows = `
+    File,Line,Display,Variant,Words to quote,Source lines,Notes
+    app/inbox.py,3,show,You have 1 message,4,"2, 3",
+    app/inbox.py,3,show,You have {n} messages,3,"2, 3",
+    app/more/again.py,1,show,You have 1 message,0,1,counted at app/inbox.py:3
+    app/more/again.py,2,show,,0,,never shown: the conditions that lead here can't all hold
+    "odd.py","1","show"," ""a"", b ","2","1",""
+    "odd.py","1","show","'=1+{x}","1","1",""
+    gone.py,,,,0,,SKIPPED: no such file or folder
+
+    `
+  with_tool(() => {
+    result = run_command("-d show --csv app odd.py gone.py")
+    expect result.stdout == "\u{feff}" + rows.replace("\n", "\r\n")
+    expect result.exit_code == 1 and result.stderr.contains("Words to quote: at least 10\n")
   })
 }

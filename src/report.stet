@@ -1,4 +1,5 @@
 // What the project manager gets: each message's variants, and the totals for the quote.
+import csv
 import ./messages { Message }
 import ./quote { Charge, Location, Quote }
 
@@ -49,14 +50,17 @@ fn Entry.as_text(self) -> Text {
     text.add("  {quoted(variant.text)}  ({count}; {noun} {line_list(variant.lines)})\n")
   }
 
-  for gap in @message.gaps { text.add("  INCOMPLETE: {gap.reason}\n") }
-  if @is_never_shown() { text.add("  {never_shown}\n") }
+  for note in @notes() { text.add("  {note}\n") }
   text
 }
 
-const never_shown = "never shown: the conditions that lead here can't all hold"
+fn Entry.notes(self) -> List<Text> {
+  if @message.variants.is_empty() and @message.gaps.is_empty() {
+    return ["never shown: the conditions that lead here can't all hold"]
+  }
 
-fn Entry.is_never_shown(self) -> Bool { @message.variants.is_empty() and @message.gaps.is_empty() }
+  @message.gaps.map(gap => "INCOMPLETE: {gap.reason}")
+}
 
 fn Report.incomplete_count(self) -> Int {
   @entries.count(entry => not entry.message.gaps.is_empty())
@@ -64,7 +68,7 @@ fn Report.incomplete_count(self) -> Int {
 
 fn Report.is_complete(self) -> Bool { @incomplete_count() == 0 and @skipped.is_empty() }
 
-fn Report.totals(self) -> Text {
+pub fn Report.totals(self) -> Text {
   listed = @entries.sum(entry => entry.message.variants.size)
   at_least = if @is_complete() { "" } else { "at least " }
   """
@@ -73,6 +77,40 @@ fn Report.totals(self) -> Text {
     Words to quote: {at_least}{@quote.words}
 
     """
+}
+
+// One row for each variant. The column of words to quote adds up to the total.
+pub fn Report.as_csv(self) -> Text {
+  var writer = csv.Writer.for_people(',')
+  writer.write_row([
+    "File", "Line", "Display", "Variant", "Words to quote", "Source lines", "Notes",
+  ])
+  for entry in @entries {
+    for row in entry.rows() { writer.write_row(row) }
+  }
+
+  for skipped in @skipped {
+    writer.write_row([skipped.file, "", "", "", "0", "", "SKIPPED: {skipped.reason}"])
+  }
+
+  // Without the byte-order mark, Excel garbles accented letters.
+  "\u{feff}{writer.take_text()}"
+}
+
+fn Entry.rows(self) -> List<List<Text>> {
+  place: List<Text> = [@file, "{@message.line}", @message.display]
+  var rows = List<List<Text>>()
+  for at, variant in @message.variants {
+    (words, notes) = match @repeats[at] {
+      some(first) => (0, ["counted at {first.file}:{first.line}"] + @notes())
+      none => (variant.words, @notes())
+    }
+
+    rows.push(place + [variant.text, "{words}", line_list(variant.lines), notes.join("; ")])
+  }
+
+  if rows.is_empty() { rows.push(place + ["", "0", "", @notes().join("; ")]) }
+  rows
 }
 
 fn line_list(lines: [Int]) -> Text { lines.map(line => "{line}").join(", ") }
