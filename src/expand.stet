@@ -28,6 +28,9 @@ pub fn expand(terms: Terms, occurrences: [Occurrence], limit: Limit) -> Expansio
 }
 
 fn add_variants(edit evaluator: Evaluator, occurrence: Occurrence, edit expansion: Expansion) {
+  // A variant is only made from decisions that were just found to be possible together.
+  claim before add_variant(_, _, chosen, _) { last is_possible(_, chosen) returned true }
+
   var decisions = occurrence.guard.map(id => Decision { condition: :holds(id), is_true: true })
 
   // Each decision that's still to be tried, with the number that come before it.

@@ -22,6 +22,8 @@ pub fn Variants.new(limit: Limit) -> Variants {
 
 // Returns whether the list grew. An identical variant only adds its source lines.
 pub fn Variants.add(edit self, phrase: Phrase) -> Bool {
+  claim @by_text.has(phrase.template()) or @has_overflowed
+
   text = phrase.template()
   was_added = @make_room(text, phrase.word_count())
   if edit @by_text.get(text) is some(details) { details.lines.extend(phrase.lines) }

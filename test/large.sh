@@ -1,0 +1,42 @@
+#!/bin/sh
+# Runs the built program, $PROGRAM, on a large application and on very long functions.
+set -eu
+
+python3 - <<'END'
+import os
+
+os.mkdir("app")
+for module in range(100):
+    with open(f"app/m{module}.py", "w") as file:
+        for function in range(100):
+            file.write(f"""
+def f{function}(n, is_late):
+    text = "Order {module}-{function} has " + ("one item" if n == 1 else f"{{n}} items")
+    if is_late:
+        text += " and it is" if n == 1 else " and they are"
+        text += " late"
+    show(text)
+""")
+
+with open("chain.py", "w") as file:
+    file.write("if kind == 0: show('m0')\n")
+    file.writelines(f"elif kind == {arm}: show('m{arm}')\n" for arm in range(1, 600))
+
+with open("flags.py", "w") as file:
+    file.write("parts = []\n")
+    file.writelines(f"if flag{at}: parts.append('w{at}')\n" for at in range(60))
+    file.write("show(' '.join(parts))\n")
+END
+
+# Each function has variants of 5, 4, 9 and 8 words.
+"$PROGRAM" -d show app > out
+grep -qx 'Messages: 10000 (0 incomplete)' out
+grep -qx 'Variants: 40000 different, of 40000 listed' out
+grep -qx 'Words to quote: 260000' out
+
+"$PROGRAM" -d show chain.py > out
+grep -qx 'Words to quote: 600' out
+
+"$PROGRAM" -d show --max-variants 10000 flags.py > out
+grep -qx 'Variants: 10000 different, of 10000 listed' out
+grep -qx '  INCOMPLETE: it has more variants than the limit' out
