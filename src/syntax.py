@@ -76,8 +76,11 @@ class Scope:
                 self.globals.update(node.names)
             elif isinstance(node, ast.Nonlocal):
                 nonlocals.update(node.names)
-            elif isinstance(node, ast.alias):
-                self.imports[bound_name(node)] = node.name if node.asname else bound_name(node)
+            elif isinstance(node, ast.Import):
+                self.imports.update((alias.asname, alias.name) for alias in node.names if alias.asname)
+            elif isinstance(node, ast.ImportFrom):
+                package = f"{node.module}." if node.module else ""
+                self.imports.update((bound_name(alias), package + alias.name) for alias in node.names)
         self.names -= self.globals | nonlocals
 
     def holder(self, name):
@@ -303,6 +306,8 @@ class Converter:
 
     def convert_statement(self, node):
         """Yields the statements that stand for one of Python's."""
+        for decorator in getattr(node, "decorator_list", []):
+            yield Statement.assign([], self.expression(decorator))
         match node:
             case ast.Expr():
                 if isinstance(node.value, ast.Call) and isinstance(node.value.func, ast.Attribute):

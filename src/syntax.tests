@@ -22,7 +22,7 @@ test "names are resolved by Python's rules of scope" {
   expect variables("x = 1\ndef f():\n  global x\n  x = 2", "x").map(x => x.is_shared) == [true]
   expect variables("x = []\ndef f(): x.append(1)", "x").map(x => x.is_shared) == [true]
   expect variables("x = [x for x in y]", "x").size == 2
-  expect variables("from ui import show as say\nsay()", "say")[0].full_name == "show"
+  expect variables("from ui import show as say\nsay()", "say")[0].full_name == "ui.show"
 }
 
 test "long chains don't nest" {

@@ -4,6 +4,7 @@ part of flow
 // A call with its operands worked out. `name` is dotted, and `receiver` is what's before the dot.
 type Invocation {
   name: Text,
+  spelling: Text,  // the same, unless the function was imported by its own name
   callee: TermId,
   receiver: Part?,
   arguments: List<Part>,
@@ -56,7 +57,13 @@ fn Walker.invocation(edit self, call: Call) -> Invocation {
   keywords = Map.of(call.keywords, ((keyword, id)) => (keyword, @operand(id, edit references)))
   spread = call.arguments.find_where(id => module.expressions[id] is :spread(_))
   name = dotted_name(module, call.callee)
-  Invocation { name, callee, receiver, arguments, spread, keywords, references }
+  spelling = if module.expressions[call.callee] is :variable(id) {
+    module.variables[id].name
+  } else {
+    name
+  }
+
+  Invocation { name, spelling, callee, receiver, arguments, spread, keywords, references }
 }
 
 fn Walker.operand(edit self, id: ExpressionId, edit references: List<TermId>) -> Part {
@@ -69,13 +76,15 @@ fn Walker.call(edit self, id: ExpressionId, call: Call, is_result_unused: Bool =
   invocation = @invocation(call)
   @may_raise()
   is_display = @note_displays(id, call, invocation)
-  if invocation.name is "sys.exit" | "exit" | "quit" | "os._exit" { @state.is_live = false }
+  is_own = @terms.get(invocation.callee) is :function(_)
+  if invocation.name is "sys.exit" | "exit" | "quit" | "os._exit" and not is_own {
+    @state.is_live = false
+  }
+
   if is_display { return @terms.fresh() }
 
   if @passed_on_text(invocation) is some(text) { return text }
-  if @terms.get(invocation.callee) is :function(_) {
-    return @own_call(id, call, invocation, is_result_unused)
-  }
+  if is_own { return @own_call(id, call, invocation, is_result_unused) }
 
   if @collection_call(invocation) is some(result) { return result }
   if @format_call(invocation) is some(text) { return text }
@@ -106,15 +115,10 @@ fn Walker.own_call(
 
 // Returns whether this is a call of a display function.
 fn Walker.note_displays(edit self, id: ExpressionId, call: Call, invocation: Invocation) -> Bool {
-  (module, displays) = (@module, @displays)
-  spelling = if module.expressions[call.callee] is :variable(variable) {
-    module.variables[variable].name
-  } else {
-    invocation.name
-  }
-
-  matching =
-    displays.filter(display => display.matches(invocation.name) or display.matches(spelling))
+  displays = @displays
+  matching = displays.filter(
+    display => display.matches(invocation.name) or display.matches(invocation.spelling)
+  )
   for display in matching {
     for argument in display.arguments {
       text = @shown_text(invocation, argument) else continue
@@ -152,8 +156,9 @@ fn Walker.shown_text(edit self, invocation: Invocation, argument: Argument) -> P
 
 // str, and the functions of gettext and its relatives, give back the text that they're given.
 fn Walker.passed_on_text(edit self, invocation: Invocation) -> TermId? {
-  match (invocation.last_name(), invocation.arguments[..]) {
-    ("str", [value]) => @terms.add(:concatenation([value]))
+  name = if invocation.spelling == "_" { "_" } else { invocation.last_name() }
+  match (name, invocation.arguments[..]) {
+    ("str", [value]) if invocation.receiver is none => @terms.add(:concatenation([value]))
     ("_" | "gettext" | "gettext_lazy" | "ugettext" | "tr", [text])
       | ("pgettext" | "pgettext_lazy" | "dgettext", [_, text]) => text.term
     ("ngettext" | "ngettext_lazy" | "ungettext", [one, many, count])

@@ -116,6 +116,16 @@ test "the named arguments of the named functions are the messages" {
   expect sentences(`print("Hi", name); print("a", "b", sep="-")`, "print") == [`Hi {name}`, "a-b"]
 }
 
+test "a display is found by the name it was imported from, and in a decorator" {
+  expect sentences("from app.ui import show\nshow('a')", "ui.show") == ["a"]
+  expect sentences("@command(help=show('a'))\ndef f(): pass") == ["a"]
+}
+
+test "a function isn't mistaken for a built-in one of the same name" {
+  expect sentences("def quit(): pass\nquit()\nshow('a' + env.str('KEY'))") == [`a{env_str}`]
+  expect sentences("from i18n import translate as _\nshow(_('a b'))") == ["a b"]
+}
+
 test "text that can't be followed is marked" {
   expect gaps("show(error)") == [:no_text] and gaps("show(*things)") == [:no_text]
   expect gaps(`show("Note: " + wrap("disk is full"))`) == [:hidden_text]
