@@ -92,7 +92,8 @@ class Writer:
 
         shapes = [["if $C:"], ["if $C:", "else:"], ["if $C:", "elif $C:", "else:"], ["for t in ($L, $L):"]]
         if not self.is_exact:
-            shapes += [["for c in rows:"], ["for c in rows:", "else:"], ["while coin():"], ["try:", "except KeyError:"]] * 2
+            loops = [["for c in rows:"], ["for c in rows:", "else:"], ["while coin():"]]
+            shapes += [*loops, ["try:", "except KeyError:"]] * 2
         lines = []
         for head in self.random.choice(shapes):
             body = self.block(depth - 1, is_in_loop or head.startswith(("for", "while")))
@@ -172,7 +173,8 @@ def check(folder, count, is_exact):
         for line in found[path].keys() | shown.keys():
             variants, real = found[path].get(line, set()), shown.get(line, set())
             complete += None not in variants
-            if not (variants == real if is_exact else None in variants or all(is_listed(text, variants) for text in real)):
+            is_covered = None in variants or all(is_listed(text, variants) for text in real)
+            if not (variants == real if is_exact else is_covered):
                 print(f"{path}:{line}: missing {real - variants}, extra {variants - real if is_exact else ''}")
                 wrong += 1
 

@@ -59,6 +59,10 @@ test "other code leaves them linked" {
   expect combinations("d['a']", "d['b'] = x") == 2
 }
 
+test "a number grows, even by something that might be a list" {
+  expect sentences("n = 0\nrow = (size, [])\nn += row[0]\nshow('a' if n else 'b')") == ["a", "b"]
+}
+
 test "a call on None changes no other None" {
   expect sentences("a = b = None\nif c: a.close()\nshow('x' if b is None else 'y')") == ["x"]
 }
