@@ -1,1 +1,2 @@
 # Only the standard library is used.
+# files: src/scopes.py

@@ -4,6 +4,7 @@ import re
 import sys
 import warnings
 
+from scopes import SUBJECT, Scope, bound_name, own_nodes
 from stet import (
     Arm, Attempt, Call, Clause, Comprehension, Expression, Field, Function, Literal, Loop, Member,
     Module, Parameter, Statement, Unparsable, Variable,
@@ -13,7 +14,6 @@ from stet import (
 warnings.simplefilter("ignore")
 sys.setrecursionlimit(3000)
 
-FUNCTIONS = (ast.FunctionDef, ast.AsyncFunctionDef, ast.Lambda)
 OPERATORS = {
     ast.Mod: "%", ast.Mult: "*", ast.Not: "not", ast.Eq: "==", ast.NotEq: "!=", ast.Lt: "<",
     ast.LtE: "<=", ast.Gt: ">", ast.GtE: ">=", ast.Is: "is", ast.IsNot: "is not", ast.In: "in",
@@ -39,59 +39,6 @@ def valid(text):
 
 def operator(node):
     return OPERATORS.get(type(node), type(node).__name__)
-
-
-def own_nodes(body):
-    """Yields the nodes of one scope, without looking inside the scopes that it holds."""
-    pending = list(body)
-    while pending:
-        node = pending.pop()
-        yield node
-        if isinstance(node, ast.comprehension):
-            pending += [node.iter, *node.ifs]
-        elif not isinstance(node, (*FUNCTIONS, ast.ClassDef)):
-            pending += ast.iter_child_nodes(node)
-
-
-def bound_name(node):
-    """Returns the name that a node gives a value to, if any."""
-    match node:
-        case ast.Name(ctx=ast.Store() | ast.Del()):
-            return node.id
-        case ast.alias():
-            return node.asname or node.name.partition(".")[0]
-        case ast.MatchMapping():
-            return node.rest
-    return getattr(node, "name", None)
-
-
-class Scope:
-    def __init__(self, parent, function, body, parameters=(), is_class=False):
-        self.parent, self.function, self.is_class = parent, function, is_class
-        self.names, self.globals, self.variables, self.imports = {SUBJECT, *parameters}, set(), {}, {}
-        nonlocals = set()
-        for node in own_nodes(body):
-            self.names.add(bound_name(node))
-            if isinstance(node, ast.Global):
-                self.globals.update(node.names)
-            elif isinstance(node, ast.Nonlocal):
-                nonlocals.update(node.names)
-            elif isinstance(node, ast.Import):
-                self.imports.update((alias.asname, alias.name) for alias in node.names if alias.asname)
-            elif isinstance(node, ast.ImportFrom):
-                package = f"{node.module}." if node.module else ""
-                self.imports.update((bound_name(alias), package + alias.name) for alias in node.names)
-        self.names -= self.globals | nonlocals
-
-    def holder(self, name):
-        """Returns the scope whose variable a name means here."""
-        scope, is_global = self, False
-        while scope.parent:
-            is_global = is_global or name in scope.globals
-            if name in scope.names and not is_global and (scope is self or not scope.is_class):
-                break
-            scope = scope.parent
-        return scope
 
 
 class Classes:
@@ -404,10 +351,6 @@ def is_suppress(node):
         case ast.Call(func=ast.Name(id="suppress") | ast.Attribute(attr="suppress")):
             return True
     return False
-
-
-# The space keeps this apart from the file's own variables.
-SUBJECT = "match subject"
 
 
 def match_as_if(node):
