@@ -4,10 +4,11 @@ import re
 import sys
 import warnings
 
+from named_choices import Finder
 from scopes import SUBJECT, Scope, bound_name, own_nodes
 from stet import (
-    Arm, Attempt, Call, Clause, Comprehension, Expression, Field, Function, Literal, Loop, Member,
-    Module, Parameter, Statement, Unparsable, Variable,
+    Arm, Attempt, Call, Clause, Comprehension, Constant, Expression, Field, Function, Literal, Loop,
+    Member, Module, Parameter, Statement, Unparsable, Variable,
 )
 
 # The client's dubious escapes aren't this tool's business.
@@ -90,14 +91,14 @@ def runs_when_called(function):
 class Converter:
     def __init__(self):
         self.expressions, self.statements, self.variables, self.functions = [], [], [], [None]
-        self.shared, self.members, self.current_class = set(), {}, None
+        self.shared, self.members, self.choices, self.current_class = set(), {}, {}, None
 
     def module(self, tree):
         self.scope = Scope(None, 0, tree.body)
-        self.classes = Classes(tree, self.scope)
+        self.classes, self.choice_nodes = Classes(tree, self.scope), Finder(tree).choices()
         self.functions[0] = Function([], None, None, self.block(tree.body))
         variables = [Variable(*fields, at in self.shared) for at, fields in enumerate(self.variables)]
-        return Module(self.expressions, self.statements, variables, self.functions, self.members)
+        return Module(self.expressions, self.statements, variables, self.functions, self.members, self.choices)
 
     def variable(self, name, holder=None):
         holder = holder or self.scope.holder(name)
@@ -127,6 +128,8 @@ class Converter:
         number = self.add(self.convert_expression(node))
         if isinstance(node, ast.Attribute) and isinstance(node.value, ast.Name):
             self.note_member(number, node.value.id, node.attr)
+        if node in self.choice_nodes:
+            self.choices[number] = Constant.number(self.choice_nodes[node].value)
         return number
 
     def note_member(self, number, receiver, name):

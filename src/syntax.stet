@@ -3,6 +3,7 @@
 //
 // Nodes refer to each other by position, because a deeply nested value can't cross the port, and a
 // long elif chain nests deeply.
+import ./conditions { Constant }
 
 pub type ExpressionId = Size
 pub type StatementId = Size
@@ -17,6 +18,7 @@ pub data Module {
   variables: List<Variable>,
   functions: List<Function>,
   members: Map<ExpressionId, Member>,
+  choices: Map<ExpressionId, Constant>,  // for attributes such as `Status.NEW`
 }
 
 // `full_name` is the name that the variable was imported by, as in "ui.show", or else its own.

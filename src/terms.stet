@@ -30,6 +30,7 @@ pub type Term =
   | literal(Literal)
   | nothing
   | number(Int)
+  | named(Constant, Int)         // a named choice, numbered anew when its object is changed
   | unknown(Int)                 // numbered, so that it equals no other term
   | derived(Text, List<TermId>)  // unknown, but the same whenever its operands are
   | attribute(TermId, Text)
@@ -59,6 +60,7 @@ pub data Contents {
   has_text: Bool = false,
   has_words: Bool = false,
   has_spaces: Bool = false,
+  has_named_choice: Bool = false,
   hides_text: Bool = false,
   nesting: Size = 0,
 }
@@ -68,6 +70,7 @@ fn Contents.merged(self, other: Contents) -> Contents {
     has_text: @has_text or other.has_text,
     has_words: @has_words or other.has_words,
     has_spaces: @has_spaces or other.has_spaces,
+    has_named_choice: @has_named_choice or other.has_named_choice,
     hides_text: @hides_text or other.hides_text,
     nesting: max(@nesting, other.nesting),
   }
@@ -104,6 +107,11 @@ pub fn Terms.plain_constant(self, id: TermId) -> Constant? {
   }
 }
 
+// A named choice is a constant in a test, but no text is made from its value.
+pub fn Terms.tested_constant(self, id: TermId) -> Constant? {
+  if @get(id) is :named(constant, _) { constant } else { @plain_constant(id) }
+}
+
 pub fn Terms.add(edit self, term: Term) -> TermId {
   @entries.position(term) else @entries.position_or_insert(term, @contents_of(term))
 }
@@ -115,6 +123,7 @@ fn Terms.contents_of(self, term: Term) -> Contents {
       has_words: literal.text.char_list().any(char => unicode.is_letter(char)),
       has_spaces: literal.text.has(' '),
     }
+    :named(_, _) => Contents { has_named_choice: true }
     :choice(_, yes, no) => @merged_contents([yes, no])
     :concatenation(parts) => @part_contents(parts).as_text()
     :join(separator, items) => @part_contents([separator, items]).as_text()
@@ -185,7 +194,7 @@ pub fn Terms.conjunction(edit self, conditions: [TermId]) -> TermId {
 
 fn Term.operands(self) -> List<TermId> {
   match self {
-    :literal(_) | :nothing | :number(_) | :unknown(_) | :unbound | :function(_) => []
+    :literal(_) | :nothing | :number(_) | :named(_, _) | :unknown(_) | :unbound | :function(_) => []
     :negation(id) | :length(id) | :attribute(id, _) => [id]
     :carried(carried) => [carried.value]
     :derived(_, ids) | :conjunction(ids) => ids

@@ -203,9 +203,13 @@ fn Evaluator.constant(edit self, id: TermId) -> Constant? {
   :number(if @decide(:holds(id)) { 1 } else { 0 })
 }
 
+fn Evaluator.tested_constant(edit self, id: TermId) -> Constant? {
+  @terms.tested_constant(id) else @constant(id)
+}
+
 fn Evaluator.compare(edit self, relation: Relation, left: TermId, right: TermId) -> Bool {
   if relation is :within { return @is_within(left, right) }
-  match (relation, @constant(left), @constant(right)) {
+  match (relation, @tested_constant(left), @tested_constant(right)) {
     (:less, _, some(:number(limit))) => @passes(left, :below(limit))
     (:less, some(:number(limit)), _) => @passes(right, :above(limit))
     (:less, _, _) => @ask_about("<", [left, right])
@@ -220,7 +224,7 @@ fn Evaluator.compare(edit self, relation: Relation, left: TermId, right: TermId)
 
 // Tests a resolved term.
 fn Evaluator.passes(edit self, id: TermId, test: Test) -> Bool {
-  if @constant(id) is some(constant) { return constant.passes(test) }
+  if @tested_constant(id) is some(constant) { return constant.passes(test) }
 
   if @terms.get(id) is :length(container) { return @length_passes(container, test) }
   if @terms.get(id) is :list(_) | :chain(_) | :mapping(_) and test is :equals(_) { return false }

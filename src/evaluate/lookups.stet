@@ -77,7 +77,7 @@ fn Evaluator.look_up(edit self, lookup: Lookup) -> TermId? {
 }
 
 fn Evaluator.item_at(edit self, items: Items, index: TermId) -> Part? {
-  if @terms.get(index) is :number(number) {
+  if @terms.tested_constant(index) is some(:number(number)) {
     if not items.is_exact { return none }
     return items.parts.get(if number < 0 { items.parts.size + number } else { number })
   }
@@ -91,7 +91,8 @@ fn Evaluator.item_at(edit self, items: Items, index: TermId) -> Part? {
 
 fn Evaluator.are_equal(edit self, left: TermId, right: TermId) -> Bool {
   resolved = @resolve(left)
-  if (@terms.plain_constant(resolved), @terms.plain_constant(right)) is (some(ours), some(theirs)) {
+  if (@terms.tested_constant(resolved), @terms.tested_constant(right))
+      is (some(ours), some(theirs)) {
     return ours == theirs
   }
 

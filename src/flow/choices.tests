@@ -1,5 +1,5 @@
 // Tests of a value against named choices, such as `Status.NEW`.
-import ../helpers { messages_in }
+import ../helpers { gaps, listed, messages_in, sentences }
 import ../report { Report }
 
 fn report_on(file: Str, source: Str) -> Text {
@@ -203,4 +203,124 @@ test "imported names may be the same choice" {
     Words to quote: 26
 
     `
+}
+
+// The sentences of two tests in turn: "a" or "b" for the first, and then "c" or "d".
+fn outcomes(definitions: Str, first: Str, second: Str) -> Text {
+  sentences("{definitions}\ndef f(x): show(('a' if {first} else 'b') + ('c' if {second} else 'd'))")
+    .join(" ")
+}
+
+const exclusive = "ad bc bd"
+const same = "ac bd"
+const unlinked = "ac ad bc bd"
+
+test "a class's whole numbers are constants, however they're written" {
+  body = each(
+    "A = 1; B = 2; C = 2",
+    "A = -1; B = C = 0",
+    "A, B = range(2); C = 1",
+    "A, B = range(4, 6); C = A + 1",
+    "A, B, C = 1, 1 << 1, BASE * 2",
+    "A: int = 1; B: Final = 2; C = B",
+  )
+  source = "BASE = 1\nclass K: {body}"
+  expect outcomes(source, "x == K.A", "x == K.B") == exclusive
+  expect outcomes(source, "x == K.C", "K.B == x") == same
+}
+
+test "a class's number is linked with numbers that are written out" {
+  source = "class K: A = 0; B = 2"
+  expect outcomes(source, "x == K.B", "x == 2") == same
+  expect outcomes(source, "x == K.A", each("x", "x > K.B", "x is None", "x == 'a'")) == exclusive
+}
+
+test "a class is found where it's nested, inherited or given another name" {
+  source = `
+    class Outer:
+        class K: A = 1; B = 2
+        FIRST = K.A
+    class Heir(Outer.K): pass
+    Other = Heir
+    SECOND = Other.B
+    `
+  expect outcomes(source, "x == Outer.FIRST", each("x == Heir.B", "x == SECOND")) == exclusive
+  expect sentences("def f(x):\n  class K: A = 1; B = 2\n  if x == K.A and x == K.B: show('a')")
+    == []
+}
+
+test "a name that the file doesn't settle isn't linked" {
+  rest = each(
+    "def g(): K.B += 1",
+    "def g(k): k.B = 1",
+    "def g(): setattr(K, 'B', 1)",
+    "for name in names: setattr(K, name, 1)",
+    "def load(target, name): setattr(target, name, 1)\nload(K, name)",
+    "def g():\n  global K\n  K = other",
+    "from other import K",
+    "if c:\n  class K: A = 1; B = 1",
+  )
+  expect outcomes("class K: A = 1; B = 2\n{rest}", "x == K.A", "x == K.B") == unlinked
+}
+
+test "a number that a class's body doesn't settle isn't linked" {
+  rest = each(
+    "B = setting()",
+    "B = other.B",
+    "B = 2\n  if c: B = 1",
+    "if c: B = 2",
+    "B = True",
+    "B = 9 ** 9 ** 9",
+    "B = {"0 + ".repeat(2000)}1",
+    "B = 2\n  @classmethod\n  def load(cls, name): setattr(cls, name, 1)",
+  )
+  expect outcomes("class K:\n  A = 1\n  {rest}", "x == K.A", "x == K.B") == unlinked
+}
+
+test "a parameter with a class's name isn't that class" {
+  expect sentences("class K: A = 1; B = 2\ndef f(x, K):\n  if x == K.A and x == K.B: show('a')")
+    == ["a"]
+}
+
+test "through self, a number may be an instance's own or an heir's" {
+  method = "  def f(self, x):\n    if x == self.A and x == self.B: show('a')"
+  expect sentences("class K:\n  A = 1; B = 2\n{method}") == []
+  expect sentences("@dataclass\nclass K:\n  A = 1; B: ClassVar[int] = 2\n{method}") == []
+  expect sentences(
+    each(
+      "class K:\n  A = 1; B = 2\n{method}\nclass Heir(K): B = 1",
+      "class K:\n  A = 1; B = 2\n{method}\nclass Mixin: B = 1\nclass Heir(Mixin, K): pass",
+      "class K:\n  A = 1; B = 2\n{method}\n  def load(self, d): self.__dict__.update(d)",
+      "@dataclass\nclass K:\n  A = 1; B: int = 2\n{method}",
+      "class K:\n  A = 1; B = 2; state = A\n  def f(self):\n    if self.state == self.B: show('a')",
+    )
+  ) == ["a"]
+}
+
+test "a table's keys are choices, and the later of two names for one wins" {
+  expect sentences(`
+    class K: A = 0; B = 1; C = 1; LAST = -1
+    WORDS = {K.A: "a", K.B: "b", K.C: "c"}
+    def f(x):
+        show(WORDS.get(x, "-") + ("!" if x == K.B else "."))
+        show(WORDS[K.A] + ["d", "e", "f"][K.B] + ["d", "e", "f"][K.LAST])
+    `)
+    == ["-.", "a.", "aef", "c!"]
+}
+
+test "unknown code may replace a choice in an attribute, but not the choice itself" {
+  source = "class K: A = 1; B = 2; C = 3\n"
+  start = each("job.state = K.A", "job.state = K.A if c else K.B")
+  expect sentences("{source}{start}\nif job.state == K.C: show('a')") == []
+  expect sentences("{source}{start}\nwait()\nif job.state == K.C: show('a')") == ["a"]
+  expect sentences("{source}K.A.log()\nif x == K.A and x == K.B: show('a')") == []
+  expect sentences("{source}n = K.A\nn += (size, [])[0]\nif K.A == 1: show('a')") == ["a"]
+}
+
+test "a named number in a sentence is still a blank" {
+  source = "class K: MAX = 3\n"
+  expect sentences(source + `show(f"At most {K.MAX}, " + "or %d" % K.MAX)`)
+    == [`At most {K_MAX}, or {K_MAX}`]
+  expect listed(source + `show("Wow" + "o" * K.MAX)`) == [`Wow{K_MAX}`]
+  expect gaps(source + `show("Some text"[:K.MAX])`) == [:hidden_text]
 }

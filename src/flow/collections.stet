@@ -24,7 +24,7 @@ fn Walker.mapping(edit self, pairs: [(ExpressionId, ExpressionId)]) -> TermId {
   var entries = Map<Constant, (TermId, Part)>(), computed = List<(TermId, Part)>()
   for (key, value) in pairs {
     entry = (@value(key), @part(value))
-    if @terms.plain_constant(entry.0) is some(constant) {
+    if @terms.tested_constant(entry.0) is some(constant) {
       entries[constant] = entry
     } else {
       computed.push(entry)

@@ -12,6 +12,7 @@ fn Walker.reference(edit self, id: ExpressionId) -> TermId {
     @may_raise()
   }
 
+  if module.choices.get(id) is some(choice) { return @terms.add(:named(choice, 0)) }
   match module.expressions[id] {
     :text(literal) => @terms.add(:literal(literal))
     :number(number) => @terms.add(:number(number))

@@ -101,7 +101,7 @@ fn Walker.run_statement(edit self, statement: Statement) {
     }
     :extend(target, sum) => {
       value = @value(sum)
-      if @terms.get(value) is :chain(_) and @terms.plain_constant(@reference(target)) is none {
+      if @terms.get(value) is :chain(_) and @terms.tested_constant(@reference(target)) is none {
         @set_contents(@reference(target), value)
       } else {
         @assign(target, value)

@@ -18,7 +18,7 @@ fn Walker.allocate(edit self, value: TermId) -> TermId {
 
 // Every None is the same term, so a call on one that can't happen mustn't change them all.
 fn Walker.set_contents(edit self, object: TermId, value: TermId) {
-  if @terms.plain_constant(object) is none { @state.set(:contents(object), value) }
+  if @terms.tested_constant(object) is none { @state.set(:contents(object), value) }
 }
 
 fn Walker.set_attribute(edit self, object: TermId, name: Str, value: TermId) {
@@ -36,7 +36,13 @@ fn Walker.set_item(edit self, container: TermId, key: ExpressionId, value: TermI
 
 // From here on, conditions on the object have nothing to do with the earlier ones.
 fn Walker.forget(edit self, object: TermId, inputs: [TermId]) {
-  @set_contents(object, @unknown_from([@state.current(object)] + inputs))
+  if copy @terms.get(object) is :named(choice, _) {
+    // Its attributes may have changed, but it's still the same choice.
+    @state.set(:contents(object), @terms.add(:named(choice, @terms.fresh())))
+  } else {
+    @set_contents(object, @unknown_from([@state.current(object)] + inputs))
+  }
+
   @state.values.retain((place, _) => not (place is :attribute(owner, _) and owner == object))
 }
 
@@ -75,9 +81,15 @@ fn Walker.run_unknown_code(edit self, invocation: Invocation, is_result_unused: 
   })
 
   for place, reference in exposed {
-    if @terms.get(reference) is :nothing | :number(_) { @state.set(place, @terms.fresh()) }
+    if @is_flag(reference) { @state.set(place, @terms.fresh()) }
     @forget_store(reference)
   }
+}
+
+fn Walker.is_flag(self, value: TermId) -> Bool {
+  contents = @terms.contents(value)
+  @terms.get(value) is :nothing | :number(_)
+    or (contents.has_named_choice and not contents.has_text)
 }
 
 fn Walker.forget_store(edit self, reference: TermId) {
