@@ -2,21 +2,43 @@
 // answers that one variant assumes.
 
 // True and False are the numbers 1 and 0, as they are in Python's comparisons.
-pub type Constant = nothing | number(Int) | text(Text)
+// A member of an IntEnum is its number too.
+pub type Constant = nothing | number(Int) | text(Text) | member(EnumMember)
+
+// A plain member is true, and equals only itself. Any other may instead act as its number does, as
+// it would if its class's imported base turned out to be an IntEnum, or no enumeration at all.
+pub data EnumMember { enumeration: Int, number: Int, is_plain: Bool }
 
 pub type Test = truthy | equals(Constant) | below(Int) | above(Int)
 
 // Two questions have the same subject if they're about the same unchanged value.
 pub data Question { subject: Int, test: Test }
 
-pub fn Constant.passes(self, test: Test) -> Bool {
+// The number that the constant may be equal to.
+pub fn Constant.possible_number(self) -> Int? {
+  match self {
+    :number(number) => number
+    :member(member) if not member.is_plain => member.number
+    else => none
+  }
+}
+
+// Returns none if that isn't known. An enumeration may have an order of its own.
+pub fn Constant.passes(self, test: Test) -> Bool? {
   match test {
     :truthy => match self {
       :nothing => false
       :number(number) => number != 0
       :text(text) => not text.is_empty()
+      :member(member) => if member.is_plain { true } else { none }
     }
-    :equals(other) => self == other
+    :equals(other) if self == other => true
+    :equals(other) => if @possible_number() is some(number) and other.possible_number() == number {
+      none
+    } else {
+      false
+    }
+    :below(_) | :above(_) if self is :member(_) => none
     :below(limit) => self is :number(number) and number < limit
     :above(limit) => self is :number(number) and number > limit
   }
@@ -41,7 +63,7 @@ fn Answer.span(self) -> Span {
 
 fn Answer.rules_out(self, other: Answer) -> Bool {
   if @question.test is :equals(constant) and @is_yes {
-    return constant.passes(other.question.test) != other.is_yes
+    return constant.passes(other.question.test) == (not other.is_yes)
   }
 
   @span().high is some(high) and other.span().low is some(low) and high < low
@@ -54,10 +76,17 @@ fn contradict(first: Answer, second: Answer) -> Bool {
 }
 
 // A value at run time. A fraction lies between a whole number and the next one.
-spec type Actual = null | whole(Int) | fraction(Int) | string(Text) | object(Bool)
+spec type Actual =
+  | null
+  | whole(Int)
+  | fraction(Int)
+  | string(Text)
+  | object(Bool)
+  | enumerated(EnumMember, Bool)  // its class may decide whether it's true
 
 // Whether Python gives this answer for the value. It only compares a number's order with a number.
-spec fn python_gives(value: Actual, answer: Answer) -> Bool {
+// Of the enumerations that the file leaves in doubt, those in `numeric` really hold numbers.
+spec fn python_gives(value: Actual, answer: Answer, numeric: Set<Int>) -> Bool {
   match answer.question.test {
     :truthy => answer.is_yes == match value {
       :null => false
@@ -65,11 +94,17 @@ spec fn python_gives(value: Actual, answer: Answer) -> Bool {
       :fraction(_) => true
       :string(text) => text.size > 0
       :object(is_truthy) => is_truthy
+      :enumerated(member, is_truthy) => member.is_plain or is_truthy
     }
     :equals(constant) => answer.is_yes == match constant {
       :nothing => value is :null
       :number(other) => value is :whole(n) and n == other
       :text(other) => value is :string(text) and text == other
+      :member(other) => if not other.is_plain and numeric.has(other.enumeration) {
+        value is :whole(n) and n == other.number
+      } else {
+        value is :enumerated(member, _) and member == other
+      }
     }
     :below(limit) => value is :whole(n) | :fraction(n) and answer.is_yes == (n < limit)
     :above(limit) => match value {
@@ -81,10 +116,30 @@ spec fn python_gives(value: Actual, answer: Answer) -> Bool {
 }
 
 // No sentence is lost: the answers that a real value gives are never taken for a contradiction.
-pub proof fn real_answers_agree(value: Actual, first: Answer, second: Answer) {
-  claim if python_gives(value, first) and python_gives(value, second) {
+pub proof fn real_answers_agree(value: Actual, first: Answer, second: Answer, numeric: Set<Int>) {
+  claim if python_gives(value, first, numeric) and python_gives(value, second, numeric) {
     not contradict(first, second)
   }
+}
+
+// Whether the file settles that these are two different choices.
+spec fn are_different(first: Constant, second: Constant) -> Bool {
+  match (first, second) {
+    (:member(one), :member(two)) =>
+      one != two and (one.is_plain or two.is_plain or one.number != two.number)
+    (:member(member), :number(n)) | (:number(n), :member(member)) =>
+      member.is_plain or member.number != n
+    else => first != second
+  }
+}
+
+spec fn name_two_choices(first: Answer, second: Answer) -> Bool {
+  first.question.subject == second.question.subject
+    and first.is_yes
+    and second.is_yes
+    and first.question.test is :equals(one)
+    and second.question.test is :equals(two)
+    and are_different(one, two)
 }
 
 // The answers that are assumed so far, oldest first.
@@ -94,6 +149,11 @@ pub type Answers { pub readonly given: List<Answer> }
     every second in @given {
       if first.question == second.question { first.is_yes == second.is_yes }
     }
+  }
+
+  // No value is two different choices.
+  claim every first in @given {
+    every second in @given { not name_two_choices(first, second) }
   }
 
 pub fn Answers.new() -> Answers { Answers { given: [] } }

@@ -40,3 +40,13 @@ test "answers about other values don't matter, and an answer can be taken back" 
   answers.keep_first(1)
   expect answers.get(first) == true and answers.get(second) is none
 }
+
+test "a member that may be its number is only told apart from other numbers" {
+  plain = Test.equals(:member(EnumMember { enumeration: 1, number: 0, is_plain: true }))
+  doubtful = Test.equals(:member(EnumMember { enumeration: 2, number: 0, is_plain: false }))
+  expect not can_both_hold(plain, true, each(doubtful, :equals(:number(0))), true)
+  expect not can_both_hold(plain, true, :truthy, false)
+  expect not can_both_hold(doubtful, true, :equals(:number(1)), true)
+  expect can_both_hold(doubtful, true, each(Test.truthy, :equals(:number(0))), each(true, false))
+  expect can_both_hold(each(plain, doubtful), true, :above(0), each(true, false))
+}

@@ -6,20 +6,33 @@ None stands for anything that isn't known.
 import ast
 import builtins
 import operator
-from collections import Counter, namedtuple
+from collections import Counter, defaultdict, namedtuple
 
 from scopes import FUNCTIONS, bound_name
 
 # Something from outside the file, by its dotted name.
 Outside = namedtuple("Outside", "name")
 
-Choice = namedtuple("Choice", "value")
+# The `family` is a number for the class that the choice is an instance of, or 0 for Python's own.
+# The `kind` is "value" if it acts as its value does, "plain" if it equals only itself, or else
+# "uncertain". `bare` is what its attribute `value` gives.
+Choice = namedtuple("Choice", "value family kind bare", defaults=[0, "value", None])
 
 ARITHMETIC = {
     ast.Add: operator.add, ast.Sub: operator.sub, ast.Mult: operator.mul, ast.BitOr: operator.or_,
     ast.BitAnd: operator.and_, ast.LShift: operator.lshift, ast.Pow: operator.pow,
 }
 KNOWN_BASES = {*dir(builtins), "abc.ABC", "abc.ABCMeta"}
+ENUMERATIONS = {
+    "Enum": {"Enum"}, "ReprEnum": {"Enum"}, "IntEnum": {"Enum", "int"}, "Flag": {"Enum", "Flag"},
+    "IntFlag": {"Enum", "Flag", "int"}, "StrEnum": {"Enum", "StrEnum", "str"},
+}
+ENUMERATION_ROOTS = {"object"}.union(*ENUMERATIONS.values())
+
+# With these, an enumeration decides for itself which members are equal, or else how they act in
+# other tests. The decorator `dataclass` supplies an __eq__.
+OWN_EQUALITY = {"__eq__", "__ne__", "__new__", "_ignore_", "dataclass"}
+OWN_TESTS = {"__bool__", "__len__", "__index__", "__lt__", "__le__", "__gt__", "__ge__"}
 
 
 class Namespace:
@@ -28,7 +41,7 @@ class Namespace:
     def __init__(self, node, parent):
         self.node, self.parent, self.is_class = node, parent, isinstance(node, ast.ClassDef)
         self.body = node.body if isinstance(node.body, list) else [node.body]
-        self.bindings, self.values, self.definitions, self.attributes = Counter(), {}, [], []
+        self.bindings, self.values, self.definitions, self.reads = Counter(), {}, [], []
         if isinstance(node, FUNCTIONS):
             self.bindings.update(part.arg for part in ast.walk(node.args) if isinstance(part, ast.arg))
 
@@ -45,13 +58,43 @@ class Class:
             ancestor.heirs.append(self)
 
         # The bases that aren't in this file.
-        self.roots = {getattr(base, "name", None) for base in bases if base not in own_bases}
+        outside = [library_name(base) for base in bases if base not in own_bases]
+        self.roots = {root for name in outside for root in ENUMERATIONS.get(name, [name])}
+        self.overrides = {*space.bindings, *(last_name(getattr(node, "func", node)) for node in space.node.decorator_list)}
         self.attributes = {}
         for base in own_bases:
             self.roots |= base.roots
+            self.overrides |= base.overrides
             self.fields |= base.fields
             for name, value in base.attributes.items():
                 self.attributes[name] = value if self.attributes.get(name, value) == value else None
+        self.is_enumeration = "Enum" in self.roots
+        self.is_foreign = not self.roots <= KNOWN_BASES | ENUMERATION_ROOTS
+
+    def member(self, value, family):
+        """Returns the choice for a member of an enumeration, or of a class that may be one."""
+        if value is None or self.overrides & OWN_EQUALITY or ("Flag" in self.roots and value < 0):
+            return None
+        bare = None if "value" in self.overrides else Choice(value)
+        if not self.roots <= ENUMERATION_ROOTS or self.overrides & OWN_TESTS:
+            return None if "str" in self.roots else Choice(value, family, "uncertain", bare)
+        if "str" in self.roots:
+            return Choice(str(value), family, "value", bare and Choice(str(value)))
+        if "int" in self.roots:
+            return Choice(value, family, "value", bare)
+        return Choice(value, family, "uncertain" if "Flag" in self.roots and value == 0 else "plain", bare)
+
+    def automatic(self, name, earlier, pick):
+        """Returns what auto() gives. `pick` says which of the earlier numbers it counts on from."""
+        if self.is_foreign or "_generate_next_value_" in self.overrides:
+            return None
+        if "StrEnum" in self.roots:
+            return name.lower()
+        if None in earlier:
+            return None
+        if "Flag" in self.roots:
+            return whole(1 << max(earlier, default=0).bit_length())
+        return whole(pick(earlier or [0]) + 1)
 
 
 class Instance(namedtuple("Instance", "owner")):
@@ -62,13 +105,16 @@ class Instance(namedtuple("Instance", "owner")):
         is_same = all(heir.attributes.get(name) == value and name not in heir.fields for heir in self.owner.heirs)
 
         # In small letters, as in `count = 0`, it's only a default, which any file may replace.
-        return value if is_same and (name.isupper() or isinstance(value, Class)) else None
+        return value if is_same and (name.isupper() or self.owner.is_enumeration or isinstance(value, Class)) else None
 
 
 class Finder:
     def __init__(self, tree):
         self.spaces = {tree: Namespace(tree, None)}
-        self.declared, self.stored, self.passed, self.set_by_name = set(), set(), set(), []
+        self.declared, self.passed, self.set_by_name = set(), set(), []
+
+        # For each attribute that's assigned, the names of the objects that it's assigned in.
+        self.stored = defaultdict(set)
         pending = [self.spaces[tree]]
         while pending:
             pending += self.survey(pending.pop())
@@ -84,8 +130,8 @@ class Finder:
 
     def choices(self):
         """Returns the choice for each node that reads one."""
-        meanings = ((node, self.meaning(node, space)) for space in self.spaces.values() for node in space.attributes)
-        return {node: meaning for node, meaning in meanings if isinstance(meaning, Choice)}
+        meanings = ((node, self.meaning(node, space)) for space in self.spaces.values() for node in space.reads)
+        return {node: as_choice(meaning) for node, meaning in meanings if as_choice(meaning)}
 
     def survey(self, space):
         """Notes what a namespace defines, reads and changes. Returns those that are inside it."""
@@ -106,9 +152,11 @@ class Finder:
             space.bindings[name] += 1
         match node:
             case ast.Attribute(ctx=ast.Load()):
-                space.attributes.append(node)
+                space.reads.append(node)
+            case ast.Dict() if space.is_class:
+                space.reads += [key for key in node.keys if isinstance(key, ast.Name)]
             case ast.Attribute():
-                self.stored.add(node.attr)
+                self.stored[node.attr].add(last_name(node.value))
             case ast.Global() | ast.Nonlocal():
                 self.declared.update(node.names)
             case ast.Assign() | ast.AnnAssign() | ast.ClassDef() | ast.Import() | ast.ImportFrom():
@@ -117,8 +165,8 @@ class Finder:
                 self.passed.update(map(last_name, [*node.args, *(keyword.value for keyword in node.keywords)]))
 
         match attribute_setting(node):
-            case _, ast.Constant(value=name):
-                self.stored.add(name)
+            case target, ast.Constant(value=name):
+                self.stored[name].add(last_name(target))
             case target, _:
                 self.set_by_name.append((target, space))
 
@@ -171,13 +219,60 @@ class Finder:
         node = space.node
         bases = [*node.bases, *(keyword.value for keyword in node.keywords if keyword.arg == "metaclass")]
         defined = self.classes[space] = Class(space, [self.meaning(base, space.parent) for base in bases])
-        is_foreign = not defined.roots <= KNOWN_BASES
+        if defined.is_enumeration:
+            self.define_members(defined, len(self.classes))
+        else:
+            self.define_constants(defined, len(self.classes))
+        return defined
 
+    def define_members(self, defined, family):
+        # auto() counts on from the last number until Python 3.13, and from the highest after that.
+        space = defined.space
+        old, new = (self.member_values(defined, pick) for pick in (operator.itemgetter(-1), max))
+        has_same_aliases = len({*old.values()}) == len({*new.values()}) == len({*zip(old.values(), new.values())})
+
+        defined.attributes.update(dict.fromkeys(space.bindings))
+        for name, value in old.items():
+            member = defined.member(value, family)
+            if member and value != new[name]:
+                member = member._replace(bare=None) if has_same_aliases and member.kind == "plain" else None
+
+            # Python won't let a member be replaced, so another object's attribute doesn't matter.
+            if not self.stored.get(name, set()) & {space.node.name, "cls"}:
+                defined.attributes[name] = member
+
+    def member_values(self, defined, pick):
+        space, members, earlier = defined.space, {}, []
+        space.values = {}
+        for node in space.body:
+            if isinstance(node, (ast.Assign, ast.AnnAssign)):
+                for name, expression in assignments(node):
+                    if isinstance(expression, ast.Call) and library_name(self.meaning(expression.func, space)) == "auto":
+                        value = defined.automatic(name, earlier, pick)
+                    else:
+                        value = bare_value(self.meaning(expression, space))
+                    self.define(space, name, value)
+                    if is_member_name(name):
+                        members[name] = space.values.get(name)
+                        earlier.append(members[name])
+            elif not isinstance(node, (*FUNCTIONS, ast.Expr, ast.Pass)):
+                earlier.append(None)
+        return members
+
+    def define_constants(self, defined, family):
+        space, node = defined.space, defined.space.node
         self.define_all(space)
+
+        # An imported base may make it an enumeration, but in one of those a table would be a member.
+        tables = (ast.Dict, ast.List, ast.Set, ast.Tuple)
+        assigned = (pair for inner in node.body if isinstance(inner, ast.Assign) for pair in assignments(inner))
+        is_ordinary = not defined.is_foreign or any(
+            is_member_name(name) and isinstance(value, tables) for name, value in assigned
+        )
         for name in space.bindings:
             value = None if name in self.stored else space.values.get(name)
             if isinstance(value, int):
-                value = None if is_foreign else Choice(value)
+                value = Choice(value) if is_ordinary else defined.member(value, family)
             defined.attributes[name] = value
 
         lineage = {ancestor.space for ancestor in defined.lineage}
@@ -185,9 +280,8 @@ class Finder:
             defined.attributes = dict.fromkeys(defined.attributes)
         if lineage & self.open_instances:
             defined.fields.update(defined.attributes)
-        if is_foreign or node.decorator_list:
+        if defined.is_foreign or node.decorator_list:
             defined.fields.update(declared_fields(node))
-        return defined
 
     def meaning(self, node, space, depth=0):
         if depth > 100:
@@ -205,6 +299,8 @@ class Finder:
                         return owner.attributes.get(node.attr)
                     case Instance() as owner:
                         return owner.attribute(node.attr)
+                    case Choice(bare=bare) if node.attr == "value":
+                        return bare
             case ast.UnaryOp(op=ast.USub()):
                 return calculate(ast.Sub, 0, self.meaning(node.operand, space, depth + 1))
             case ast.BinOp():
@@ -224,11 +320,33 @@ def whole(number):
     return number if abs(number) < 2**63 else None
 
 
+def as_choice(meaning):
+    """Inside its class's body, a constant is still a bare number."""
+    if isinstance(meaning, int):
+        return Choice(meaning)
+    return meaning if isinstance(meaning, Choice) else None
+
+
+def bare_value(meaning):
+    if isinstance(meaning, Choice):
+        return meaning.value if meaning.kind == "value" else None
+    return meaning if isinstance(meaning, (int, str)) else None
+
+
 def calculate(kind, *operands):
-    left, right = (operand.value if isinstance(operand, Choice) else operand for operand in operands)
+    left, right = map(bare_value, operands)
     if kind in ARITHMETIC and isinstance(left, int) and isinstance(right, int):
         if kind not in (ast.LShift, ast.Pow) or 0 <= right < 63:
             return whole(ARITHMETIC[kind](left, right))
+
+
+def library_name(meaning):
+    """Leaves out the module `enum`, whose names may also have come by `from enum import *`."""
+    return meaning.name.removeprefix("enum.") if isinstance(meaning, Outside) else None
+
+
+def is_member_name(name):
+    return name and not name.startswith("__") and not (name.startswith("_") and name.endswith("_"))
 
 
 def last_name(node):

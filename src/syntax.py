@@ -7,8 +7,8 @@ import warnings
 from named_choices import Finder
 from scopes import SUBJECT, Scope, bound_name, own_nodes
 from stet import (
-    Arm, Attempt, Call, Clause, Comprehension, Constant, Expression, Field, Function, Literal, Loop,
-    Member, Module, Parameter, Statement, Unparsable, Variable,
+    Arm, Attempt, Call, Clause, Comprehension, Constant, EnumMember, Expression, Field, Function,
+    Literal, Loop, Member, Module, Parameter, Statement, Unparsable, Variable,
 )
 
 # The client's dubious escapes aren't this tool's business.
@@ -79,6 +79,12 @@ def defines(node, name):
     return any(bound_name(target) == name for target in getattr(node, "targets", [node]))
 
 
+def choice_constant(choice):
+    if choice.kind != "value":
+        return Constant.member(EnumMember(choice.family, choice.value, choice.kind == "plain"))
+    return Constant.text(choice.value) if isinstance(choice.value, str) else Constant.number(choice.value)
+
+
 def decorators(function):
     return {getattr(node, "id", None) for node in getattr(function, "decorator_list", [])}
 
@@ -129,7 +135,7 @@ class Converter:
         if isinstance(node, ast.Attribute) and isinstance(node.value, ast.Name):
             self.note_member(number, node.value.id, node.attr)
         if node in self.choice_nodes:
-            self.choices[number] = Constant.number(self.choice_nodes[node].value)
+            self.choices[number] = choice_constant(self.choice_nodes[node])
         return number
 
     def note_member(self, number, receiver, name):

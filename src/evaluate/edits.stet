@@ -40,6 +40,6 @@ fn Evaluator.bound(edit self, id: TermId) -> Int?? {
   match try @constant(@resolve(id)) {
     :nothing => some(none)
     :number(number) => some(some(number))
-    :text(_) => none
+    :text(_) | :member(_) => none
   }
 }

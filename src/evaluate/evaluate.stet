@@ -224,7 +224,9 @@ fn Evaluator.compare(edit self, relation: Relation, left: TermId, right: TermId)
 
 // Tests a resolved term.
 fn Evaluator.passes(edit self, id: TermId, test: Test) -> Bool {
-  if @tested_constant(id) is some(constant) { return constant.passes(test) }
+  if @tested_constant(id) is some(constant) and constant.passes(test) is some(known) {
+    return known
+  }
 
   if @terms.get(id) is :length(container) { return @length_passes(container, test) }
   if @terms.get(id) is :list(_) | :chain(_) | :mapping(_) and test is :equals(_) { return false }
@@ -236,7 +238,7 @@ fn Evaluator.passes(edit self, id: TermId, test: Test) -> Bool {
   }
 
   if @text(id) is some(phrase) {
-    if plain_text(phrase.units) is some(text) { return Constant.text(text).passes(test) }
+    if plain_text(phrase.units) is some(text) { return Constant.text(text).passes(test) == true }
     match test {
       :truthy => if not phrase.could_be("") { return true }
       :equals(:text(text)) => if not phrase.could_be(text) { return false }

@@ -77,7 +77,7 @@ fn Evaluator.look_up(edit self, lookup: Lookup) -> TermId? {
 }
 
 fn Evaluator.item_at(edit self, items: Items, index: TermId) -> Part? {
-  if @terms.tested_constant(index) is some(:number(number)) {
+  if @terms.tested_constant(index)?.possible_number() is some(number) {
     if not items.is_exact { return none }
     return items.parts.get(if number < 0 { items.parts.size + number } else { number })
   }
@@ -91,9 +91,9 @@ fn Evaluator.item_at(edit self, items: Items, index: TermId) -> Part? {
 
 fn Evaluator.are_equal(edit self, left: TermId, right: TermId) -> Bool {
   resolved = @resolve(left)
-  if (@terms.tested_constant(resolved), @terms.tested_constant(right))
-      is (some(ours), some(theirs)) {
-    return ours == theirs
+  if (@terms.tested_constant(resolved), @terms.tested_constant(right)) is (some(ours), some(theirs))
+      and ours.passes(:equals(theirs)) is some(known) {
+    return known
   }
 
   @decide(:equal(resolved, right))
@@ -120,6 +120,8 @@ fn Evaluator.length_passes(edit self, container: TermId, test: Test) -> Bool {
     :below(limit) => limit > 1 and not @is_longer(container, limit - 1)
     :equals(:number(size)) =>
       size > 0 and @is_longer(container, size - 1) and not @is_longer(container, size)
+    :equals(:member(member)) if not member.is_plain =>
+      @length_passes(container, :equals(:number(member.number)))
     :equals(_) => false
   }
 }

@@ -324,3 +324,93 @@ test "a named number in a sentence is still a blank" {
   expect listed(source + `show("Wow" + "o" * K.MAX)`) == [`Wow{K_MAX}`]
   expect gaps(source + `show("Some text"[:K.MAX])`) == [:hidden_text]
 }
+
+test "an enumeration's members are constants, numbered by hand or automatically" {
+  body = each(
+    "A = 0; B = 1; C = 1",
+    "A = auto(); B = auto(); C = B",
+    "A = auto(); B = C = auto()",
+    "A, B = auto(), auto(); _order_ = 'A B'; C = 2",
+    "A = 1; C = 2; B: int = 2",
+  )
+  base = each("Enum", "IntEnum", "Flag", "IntFlag", "int, Enum", "str, Enum", "Base")
+  source = "from enum import *\nclass Base(Enum): pass\nclass K({base}): {body}"
+  expect outcomes(source, "x == K.A", "x == K.B") == exclusive
+  expect outcomes(source, "x is K.C", "x is K.B") == same
+  expect outcomes(source, "x.value == K.A.value", "x.value == K.B.value") == exclusive
+}
+
+test "auto() gives what Python's does" {
+  imports = "import enum as e\nfrom enum import auto as new\n"
+  body = "A = 2; B = new(); C = e.auto()"
+  expect outcomes("{imports}class K(e.IntEnum): {body}", "x == K.C", "x == 4") == same
+  expect outcomes("{imports}class K(e.IntFlag): {body}", "x == K.C", "x == 8") == same
+  expect outcomes("{imports}class K(e.StrEnum): C = new()", "x == K.C", "x == 'c'") == same
+}
+
+test "members are only linked as every version of Python numbers them" {
+  expect outcomes("class K(Enum): A = 5; B = 1; C = auto()", "x == K.C", "x == K.A") == exclusive
+  expect outcomes("class K(Enum): A = 2; B = 1; C = auto()", "x == K.C", "x == K.A") == unlinked
+  expect outcomes("class K(IntEnum): A = 5; B = 1; C = auto()", "x == K.C", "x == 6") == unlinked
+}
+
+test "a plain member isn't its number, or another enumeration's member" {
+  source = "class K(Enum): A = 0\nclass L(Enum): A = 0\nclass N(IntEnum): A = 0"
+  expect outcomes(source, "x == K.A", each("x == 0", "x == L.A", "x == N.A", "not x")) == exclusive
+  expect outcomes(source, "x == N.A", "x == 0") == same
+  expect outcomes(source, "x == N.A", "x") == exclusive
+  expect outcomes("class K(Flag): A = 0", "x == K.A", "x").contains("ad")
+}
+
+test "an enumeration that makes or compares its own members isn't linked" {
+  source = each(
+    "class K(Enum):\n  A = 1; B = 2\n  def __eq__(self, other): return True",
+    "class Base(Enum):\n  def __new__(cls, n): pass\nclass K(Base): A = 1; B = 2",
+    "class K(Enum):\n  def _generate_next_value_(*_): return 1\n  A = auto(); B = auto()",
+    "class K(Enum): X = other(); A = 1; B = auto()",
+    "@dataclass(frozen=True)\nclass K(Enum): A = 1; B = 2",
+    "from base import Enum\nclass K(Enum): A = auto(); B = auto()",
+    "class K(Enum): A = 1; B = 2\nK.B = K.A",
+  )
+  expect outcomes(source, "x == K.A", "x == K.B") == unlinked
+}
+
+test "a member is linked though another object has an attribute of its name" {
+  source = "class K(Enum): new = 1; sent = 2\ndef send(order): order.sent = True"
+  expect outcomes(source, "x == K.new", "x == K.sent") == exclusive
+}
+
+test "a class with an imported base may or may not be an enumeration" {
+  source = "from db import Base\nclass K(Base): A = 0; B = 2\nclass L(Base): A = 0"
+  expect outcomes(source, "x == K.A", each("x == K.B", "x == 2", "x is None")) == exclusive
+  expect outcomes(source, "x == K.A", each("x == L.A", "x == 0", "x")) == unlinked
+  expect outcomes(source, "len(x) == K.B", "len(x) == K.A") == exclusive
+  expect sentences(`
+    class Order(models.Model):
+        NEW, SENT = range(2)
+        WORDS = {NEW: "new", SENT: "sent"}
+        def tell(self):
+            show(self.WORDS[self.status] + ("!" if self.status == self.SENT else "."))
+    `)
+    == ["new.", "sent!"]
+}
+
+test "variants come in the same order as for text constants" {
+  function = `
+    def describe(x): return {K.C: "c", K.A: "a"}.get(x, "other")
+    def f(x, y):
+        match y:
+            case K.B | K.C: text = "m"
+            case _: text = "n"
+        show(describe(x) + text + ("i" if x in (K.A, K.B) else "") + ("j" if y is K.C else ""))
+    `
+  numbered = each("K: A = 3; B = 2; C = 1", "K(Enum): A = auto(); B = auto(); C = auto()")
+  expect report_on("f.py", "class {numbered}\n{function}")
+    == report_on("f.py", "class K: A = 'a'; B = 'b'; C = 'c'\n{function}")
+}
+
+test "a member in a sentence is still a blank" {
+  source = "class K({each("Enum", "IntEnum", "StrEnum")}): A = auto()\n"
+  expect sentences(source + `show(f"It is {K.A}, {K.A.name} or {K.A.value}")`)
+    == [`It is {K_A}, {A_name} or {A_value}`]
+}
