@@ -18,8 +18,13 @@ pub fn expand(terms: Terms, occurrences: [Occurrence], limit: Limit) -> Expansio
   for occurrence in occurrences {
     if expansion.variants.has_overflowed { break }
     var evaluator = Evaluator.new(terms)
-    add_variants(edit evaluator, occurrence, edit expansion) catch _ {
-      expansion.gaps.add(:too_complex)
+    loop {
+      add_variants(edit evaluator, occurrence, edit expansion) catch e {
+        if e is Interruption.found_lookalike { continue }
+        expansion.gaps.add(:too_complex)
+      }
+
+      break
     }
   }
 

@@ -8,7 +8,7 @@ from named_choices import Finder
 from scopes import SUBJECT, Scope, bound_name, own_nodes
 from stet import (
     Arm, Attempt, Call, Clause, Comprehension, Constant, EnumMember, Expression, Field, Function,
-    Literal, Loop, Member, Module, Parameter, Statement, Unparsable, Variable,
+    Literal, Loop, Member, Module, NamedChoice, Parameter, Statement, Unparsable, Variable,
 )
 
 # The client's dubious escapes aren't this tool's business.
@@ -135,7 +135,8 @@ class Converter:
         if isinstance(node, ast.Attribute) and isinstance(node.value, ast.Name):
             self.note_member(number, node.value.id, node.attr)
         if node in self.choice_nodes:
-            self.choices[number] = choice_constant(self.choice_nodes[node])
+            choice = self.choice_nodes[node]
+            self.choices[number] = NamedChoice(choice_constant(choice), choice.family)
         return number
 
     def note_member(self, number, receiver, name):

@@ -18,7 +18,7 @@ pub data Module {
   variables: List<Variable>,
   functions: List<Function>,
   members: Map<ExpressionId, Member>,
-  choices: Map<ExpressionId, Constant>,  // for attributes such as `Status.NEW`
+  choices: Map<ExpressionId, NamedChoice>,  // for attributes such as `Status.NEW`
 }
 
 // `full_name` is the name that the variable was imported by, as in "ui.show", or else its own.
@@ -28,6 +28,9 @@ pub data Variable { name: Text, full_name: Text, owner: FunctionId, is_shared: B
 // What an attribute such as `self.TITLE` or `self.helper` means, if a class in the file defines it
 // and nothing in the file replaces it.
 pub data Member { variable: VariableId, takes_receiver: Bool }
+
+// `family` numbers the choice's enumeration, and is 0 for a class's whole number.
+pub data NamedChoice { constant: Constant, family: Int }
 
 // `rest` and `options` are the parameters written *args and **kwargs.
 pub data Function {

@@ -3,7 +3,7 @@
 import unicode
 import ./conditions { Constant }
 import ./str_methods { Method }
-import ./syntax { FunctionId, Literal }
+import ./syntax { FunctionId, Literal, NamedChoice }
 import ./templates { Style }
 
 pub type TermId = Size
@@ -30,7 +30,7 @@ pub type Term =
   | literal(Literal)
   | nothing
   | number(Int)
-  | named(Constant, Int)         // a named choice, numbered anew when its object is changed
+  | named(NamedChoice, Int)      // numbered anew when its object is changed
   | unknown(Int)                 // numbered, so that it equals no other term
   | derived(Text, List<TermId>)  // unknown, but the same whenever its operands are
   | attribute(TermId, Text)
@@ -80,7 +80,7 @@ fn Contents.as_text(self) -> Contents { Contents { ..self, has_text: true, nesti
 
 fn Contents.in_collection(self) -> Contents { Contents { ..self, nesting: @nesting + 1 } }
 
-pub type Terms { entries: Map<Term, Contents> }
+pub type Terms { entries: Map<Term, Contents>, pub readonly has_named_choices: Bool = false }
 
 pub fn Terms.new() -> Terms { Terms { entries: Map() } }
 
@@ -109,10 +109,11 @@ pub fn Terms.plain_constant(self, id: TermId) -> Constant? {
 
 // A named choice is a constant in a test, but no text is made from its value.
 pub fn Terms.tested_constant(self, id: TermId) -> Constant? {
-  if @get(id) is :named(constant, _) { constant } else { @plain_constant(id) }
+  if @get(id) is :named(choice, _) { choice.constant } else { @plain_constant(id) }
 }
 
 pub fn Terms.add(edit self, term: Term) -> TermId {
+  if term is :named(_, _) { @has_named_choices = true }
   @entries.position(term) else @entries.position_or_insert(term, @contents_of(term))
 }
 

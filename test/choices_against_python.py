@@ -2,11 +2,10 @@
 """Compares the built program with Python itself, on generated tests of a value against named choices.
 
 Each file defines some classes of choices, and a function that tests one value in several ways. The
-function is really run. No sentence may be missing that it shows for a choice that it mentions, or
+function is really run. No sentence may be missing that it shows for a choice that it tests for, or
 for a value that's none of them. If the file settles what its names stand for, no sentence may be
 listed that it shows for no value at all. An argument gives the number of files of each kind.
 """
-import contextlib
 import enum
 import os
 import random
@@ -21,6 +20,7 @@ warnings.simplefilter("ignore")
 
 NAMES = ["P", "Q", "R"]
 CLASSES = ["A", "B"]
+MEMBERS = [f"{owner}.{name}" for owner in CLASSES for name in NAMES]
 PLAIN = ["", "object"]
 ENUMERATIONS = ["Enum", "Enum", "enum.IntEnum", "int, Enum", "enum.Flag", "enum.IntFlag", "enum.StrEnum"]
 
@@ -41,7 +41,7 @@ CHANGES = ["$.P = $.Q", "setattr($, 'Q', $.R)", "for name in 'PR': setattr($, na
 class Writer:
     def __init__(self, seed, is_settled):
         self.random, self.is_settled = random.Random(seed), is_settled
-        self.mentioned, self.preamble = set(), []
+        self.tested, self.identities, self.preamble, self.hides_values = set(), set(), [], False
 
     def values(self, base):
         if base == "enum.StrEnum":
@@ -56,6 +56,7 @@ class Writer:
                 is_in_order = at < 2 or values[1] == "auto()"
                 if self.random.random() < 0.6 and (is_in_order or not self.is_settled):
                     values[at] = "auto()"
+                    self.hides_values |= not is_in_order
         return values
 
     def definition(self, name):
@@ -63,6 +64,7 @@ class Writer:
         body = [f"{member} = {value}" for member, value in zip(NAMES, self.values(base))]
         after = []
         if not self.is_settled and self.random.random() < 0.5:
+            self.hides_values |= base in ["Enum", *PLAIN]
             if base == "Enum":
                 body = self.random.choice(ODDITIES) + body
             elif base in PLAIN:
@@ -71,7 +73,7 @@ class Writer:
 
     def choice(self, owner=None):
         name = f"{owner or self.random.choice(CLASSES)}.{self.random.choice(NAMES)}"
-        self.mentioned.add(name)
+        self.tested.add(name)
         return name
 
     def condition(self):
@@ -81,7 +83,8 @@ class Writer:
             case 2:
                 return f"{self.choice()} == x"
             case 3 | 4:
-                return f"x {self.random.choice(['is', 'is not'])} {self.choice()}"
+                self.identities.add(name := self.choice())
+                return f"x {self.random.choice(['is', 'is not'])} {name}"
             case 5:
                 return f"x in ({self.choice()}, {self.choice()})"
             case 6:
@@ -90,12 +93,12 @@ class Writer:
                 return f"x not in {group}"
             case 7:
                 literal = self.random.choice(["0", "1", "'p'", "None"])
-                self.mentioned.add(literal)
+                self.tested.add(literal)
                 return f"x == {literal}"
-        return self.random.choice(["x", f"{self.choice()} == {self.choice()}", f"{self.choice()} is {self.choice()}"])
+        return "x"
 
     def piece(self):
-        match self.random.randrange(6):
+        match self.random.randrange(7):
             case 0:
                 cases = [f"    case {self.choice()}: text += '{letter}'" for letter in "mn"]
                 return ["match x:", *cases, "    case _: text += 'o'"]
@@ -106,6 +109,9 @@ class Writer:
                 return [f"text += {{{', '.join(entries)}}}.get(x, 'v')"]
             case 2:
                 return [f"if {self.condition()}: text += 'i'", f"elif {self.condition()}: text += 'j'"]
+            case 3:
+                test = self.random.choice([" == ", " is "]).join(self.random.choices(MEMBERS, k=2))
+                return [f"text += 'k' if {test} else 'l'"]
         return [f"text += 'y' if {self.condition()} else 'z'"]
 
     def source(self):
@@ -115,19 +121,19 @@ class Writer:
         return "\n".join([*imports, *classes, *self.preamble, "def f(x):", *("    " + line for line in body)]) + "\n"
 
 
-def really_shown(source, expressions):
+def really_shown(source, expressions, identities=()):
+    """Leaves out a value that equals one of the `identities` without being it."""
     shown = set()
     names = {"show": shown.add, "Nothing": Nothing}
     exec(source, names)
     for expression in expressions:
-        with contextlib.suppress(TypeError):
+        if not any(eval(f"{expression} == {name} and [{expression}][0] is not {name}", names) for name in identities):
             names["f"](eval(expression, names))
     return shown
 
 
 OUTSIDERS = ["object()", "Nothing()", "None", "99"]
 LOOKALIKES = [*(f"{kind}({number})" for kind in ("int", "float") for number in range(-1, 17)), "'p'", "'q'", "'r'"]
-MEMBERS = [f"{owner}.{name}" for owner in CLASSES for name in NAMES]
 
 
 def check(folder, count, is_settled):
@@ -141,7 +147,11 @@ def check(folder, count, is_settled):
     found, losing, inventing = listed(folder), 0, 0
     for path, source in sources.items():
         [variants] = found[path].values()
-        missing = really_shown(source, [*writers[path].mentioned, *OUTSIDERS]) - variants
+
+        # `is` and `==` are one test, unless the value is tested for a look-alike that the file settles.
+        writer = writers[path]
+        unseen = writer.identities if writer.hides_values else ()
+        missing = really_shown(source, [*writer.tested, *OUTSIDERS], unseen) - variants
         impossible = variants - really_shown(source, MEMBERS + LOOKALIKES + OUTSIDERS) if is_settled else set()
         if missing or impossible:
             print(f"{path}: missing {missing}, impossible {impossible}")

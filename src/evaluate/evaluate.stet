@@ -1,7 +1,7 @@
 // Works out terms. It makes a sentence from decisions about whole conditions, such as `a and b`,
 // and checks a decision against answers to single questions, such as `a`. When one of those is
 // missing, it stops and says which, so that the caller can try it both ways.
-part lookups, formatting, edits
+part choices, lookups, formatting, edits
 
 import ../blank_names { field_name }
 import ../conditions { Answers, Constant, Question, Test }
@@ -13,7 +13,12 @@ import ../terms { Carried, Filling, Lookup, Part, Relation, Slice, TermId, Terms
 pub type Condition = holds(TermId) | equal(TermId, TermId) | is_number(TermId, Int)
 pub data Decision { condition: Condition, is_true: Bool }
 
-pub type Interruption = undecided(Condition) | unanswered(Question) | python_raises | out_of_steps
+pub type Interruption =
+  | undecided(Condition)
+  | unanswered(Question)
+  | found_lookalike  // so decisions that were ruled out earlier may be possible
+  | python_raises
+  | out_of_steps
 
 // A reason why a message may have more sentences than are listed.
 pub table Gap       | reason: Str {
@@ -38,7 +43,8 @@ pub type Evaluator {
   decisions: Map<Condition, Bool>? = none,  // only while a sentence is being made
   truths: Map<TermId, Bool> = Map(),
   subjects: Map<(Text, List<Int>), Bool> = Map(),
-  slots_read: Map<TermId, Size> = Map(),  // for each round of a loop
+  spellings: Map<(Int, Constant), List<Spelling>> = Map(),  // for each subject
+  slots_read: Map<TermId, Size> = Map(),                    // for each round of a loop
   steps_left: Int = step_allowance,
 }
 
@@ -213,8 +219,8 @@ fn Evaluator.compare(edit self, relation: Relation, left: TermId, right: TermId)
     (:less, _, some(:number(limit))) => @passes(left, :below(limit))
     (:less, some(:number(limit)), _) => @passes(right, :above(limit))
     (:less, _, _) => @ask_about("<", [left, right])
-    (_, _, some(constant)) => @passes(left, :equals(constant))
-    (_, some(constant), _) => @passes(right, :equals(constant))
+    (_, _, some(constant)) => @equals_constant(relation, left, right, constant)
+    (_, some(constant), _) => @equals_constant(relation, right, left, constant)
     (_, none, none) => {
       sides = [@identity(left, identity_depth), @identity(right, identity_depth)]
       @ask(@subject(relation.name, sides.sorted()), :truthy)

@@ -414,3 +414,35 @@ test "a member in a sentence is still a blank" {
   expect sentences(source + `show(f"It is {K.A}, {K.A.name} or {K.A.value}")`)
     == [`It is {K_A}, {A_name} or {A_value}`]
 }
+
+test "equal members of different classes aren't the same object" {
+  source = "class K(IntEnum): A = 1\nclass L(IntEnum): A = 1\nclass N: A = 1"
+  expect outcomes(source, "x == K.A", each("x == L.A", "x == N.A", "x is K.A")) == same
+  expect outcomes(source, "x is K.A", each("x is L.A", "x is N.A", "x is True")) == exclusive
+  expect outcomes(source, "x is K.A", each("x == L.A", "x == 1")) == "ac bc bd"
+  expect outcomes(source, "K.A is L.A", "K.A == L.A") == "bc"
+  expect outcomes(source, "x is N.A", "x == 1") == same
+  expect outcomes("{source}\ny = K.A", "x is True", "x == 1") == same
+}
+
+test "a look-alike that's met late brings back what was ruled out" {
+  expect sentences(`
+    class K(IntEnum): A = 1
+    class L(IntEnum): A = 1
+    def f(x):
+        text = "one" if x == K.A else "other"
+        if x is K.A: text += " of K"
+        elif x is L.A: text += " of L"
+        show(text)
+    `)
+    == ["one", "one of K", "one of L", "other"]
+}
+
+test "a look-alike of another value changes nothing" {
+  expect sentences(`
+    class K(IntEnum): A = 1
+    class L(IntEnum): A = 1
+    if x == K.A and y == L.A and n == 1: show("a" if x is K.A else "b")
+    `)
+    == ["a"]
+}

@@ -1,0 +1,68 @@
+// Tests of a value against a constant, by `==` or by `is`.
+//
+// The two are one test, unless the value is also tested against a look-alike, as 1 and True are of
+// an IntEnum's first member. Then `is` asks for the value's class as well.
+part of evaluate
+
+// A family numbers a constant's class. Each enumeration's is higher than these.
+const builtin_family = 0
+const bool_family = -1
+
+// One way of testing for a constant.
+data Spelling { family: Int, is_named: Bool, is_identity: Bool }
+
+fn has_lookalikes(spellings: [Spelling]) -> Bool {
+  spellings.any(spelling => spelling.is_named)
+    and spellings.any(spelling => spelling.is_identity)
+    and spellings.any(spelling => spelling.family != spellings[0].family)
+}
+
+// Both terms are resolved, and `constant` is the value of `other`.
+fn Evaluator.equals_constant(
+  edit self,
+  relation: Relation,
+  id: TermId,
+  other: TermId,
+  constant: Constant,
+) -> Bool {
+  if not @terms.has_named_choices { return @passes(id, :equals(constant)) }
+
+  spelling = @spelling(other, is_identity: relation is :same)
+  needs_family = @note_spelling(id, constant, spelling) and spelling.is_identity
+  @passes(id, :equals(constant))
+    and (not needs_family or @is_of_family(id, spelling.family, constant))
+}
+
+// A number that's written out after `is` is True or False.
+fn Evaluator.spelling(self, id: TermId, is_identity: Bool) -> Spelling {
+  match @terms.get(id) {
+    :named(choice, _) => Spelling { family: choice.family, is_named: true, is_identity }
+    :number(_) if is_identity => Spelling { family: bool_family, is_named: false, is_identity }
+    else => Spelling { family: builtin_family, is_named: false, is_identity }
+  }
+}
+
+// Returns whether the value is tested against look-alikes of the constant.
+fn Evaluator.note_spelling(edit self, id: TermId, constant: Constant, spelling: Spelling) -> Bool {
+  if @terms.tested_constant(id) is not none {
+    return has_lookalikes([@spelling(id, is_identity: false), spelling])
+  }
+
+  bare = if constant.possible_number() is some(number) { Constant.number(number) } else { constant }
+  key = (@identity(id, identity_depth), bare)
+  edit spellings = @spellings.get_or_insert(key, [])
+  if has_lookalikes(spellings) { return true }
+  spellings.push_unique(spelling)
+  if has_lookalikes(spellings) { fail Interruption.found_lookalike }
+  false
+}
+
+// The value is equal to the constant, which is of that family.
+fn Evaluator.is_of_family(edit self, id: TermId, family: Int, constant: Constant) -> Bool {
+  known = @terms.tested_constant(id)
+
+  // A member that's in doubt may be a bare number, and so the same as another.
+  if constant is :member(_) or known is some(:member(_)) { return @ask_about("is {family}", [id]) }
+  known is none
+    and @ask(@subject("type", [@identity(id, identity_depth)]), :equals(:number(family)))
+}
