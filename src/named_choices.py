@@ -18,6 +18,9 @@ Outside = namedtuple("Outside", "name")
 # "uncertain". `bare` is what its attribute `value` gives.
 Choice = namedtuple("Choice", "value family kind bare", defaults=[0, "value", None])
 
+# A tuple, a list or a set. Each item is a Choice, or an ast.Constant.
+Group = namedtuple("Group", "items is_mutable")
+
 ARITHMETIC = {
     ast.Add: operator.add, ast.Sub: operator.sub, ast.Mult: operator.mul, ast.BitOr: operator.or_,
     ast.BitAnd: operator.and_, ast.LShift: operator.lshift, ast.Pow: operator.pow,
@@ -42,6 +45,7 @@ class Namespace:
         self.node, self.parent, self.is_class = node, parent, isinstance(node, ast.ClassDef)
         self.body = node.body if isinstance(node.body, list) else [node.body]
         self.bindings, self.values, self.definitions, self.reads = Counter(), {}, [], []
+        self.containers = []
         if isinstance(node, FUNCTIONS):
             self.bindings.update(part.arg for part in ast.walk(node.args) if isinstance(part, ast.arg))
 
@@ -113,6 +117,9 @@ class Finder:
         self.spaces = {tree: Namespace(tree, None)}
         self.declared, self.passed, self.set_by_name = set(), set(), []
 
+        # A list or a set may change if its name is ever used other than to look at its items.
+        self.looked_at, self.lent = set(), set()
+
         # For each attribute that's assigned, the names of the objects that it's assigned in.
         self.stored = defaultdict(set)
         pending = [self.spaces[tree]]
@@ -133,6 +140,14 @@ class Finder:
         meanings = ((node, self.meaning(node, space)) for space in self.spaces.values() for node in space.reads)
         return {node: as_choice(meaning) for node, meaning in meanings if as_choice(meaning)}
 
+    def groups(self):
+        """Returns the items for each node after `in` that names a group with choices in it."""
+        meanings = ((node, self.meaning(node, space)) for space in self.spaces.values() for node in space.containers)
+        return {
+            node: meaning.items for node, meaning in meanings
+            if isinstance(meaning, Group) and any(isinstance(item, Choice) for item in meaning.items)
+        }
+
     def survey(self, space):
         """Notes what a namespace defines, reads and changes. Returns those that are inside it."""
         pending, inner = space.body[::-1], []
@@ -150,6 +165,8 @@ class Finder:
     def note(self, node, space):
         if name := bound_name(node):
             space.bindings[name] += 1
+        if isinstance(node, (ast.Name, ast.Attribute)) and isinstance(node.ctx, ast.Load) and node not in self.looked_at:
+            self.lent.add(last_name(node))
         match node:
             case ast.Attribute(ctx=ast.Load()):
                 space.reads.append(node)
@@ -161,6 +178,16 @@ class Finder:
                 self.declared.update(node.names)
             case ast.Assign() | ast.AnnAssign() | ast.ClassDef() | ast.Import() | ast.ImportFrom():
                 space.definitions.append(node)
+            case ast.Compare(ops=[ast.In() | ast.NotIn()], comparators=[container]):
+                self.looked_at.add(container)
+                if isinstance(container, (ast.Name, ast.Attribute, ast.Call)):
+                    space.containers.append(container)
+            case ast.For(iter=items) | ast.comprehension(iter=items) | ast.Starred(value=items):
+                self.looked_at.add(items)
+            case ast.BinOp():
+                self.looked_at.update([node.left, node.right])
+            case ast.Call(func=ast.Name("len" | "sorted" | "frozenset" | "set" | "tuple" | "list"), args=[items]):
+                self.looked_at.add(items)
             case ast.Call():
                 self.passed.update(map(last_name, [*node.args, *(keyword.value for keyword in node.keywords)]))
 
@@ -207,7 +234,9 @@ class Finder:
                 yield node.name, self.define_class(self.spaces[node])
             case _:
                 for name, value in assignments(node):
-                    yield name, self.meaning(value, space)
+                    meaning = self.meaning(value, space)
+                    is_shared = name in self.lent or len(getattr(node, "targets", [])) > 1
+                    yield name, None if isinstance(meaning, Group) and meaning.is_mutable and is_shared else meaning
 
     def define_receiver(self, space):
         if isinstance(space.node, FUNCTIONS) and space.parent in self.classes:
@@ -305,7 +334,22 @@ class Finder:
                 return calculate(ast.Sub, 0, self.meaning(node.operand, space, depth + 1))
             case ast.BinOp():
                 operands = [self.meaning(operand, space, depth + 1) for operand in (node.left, node.right)]
+                if all(isinstance(operand, Group) for operand in operands) and type(node.op) in (ast.Add, ast.BitOr):
+                    return group_of(operands, operands[0].is_mutable)
                 return calculate(type(node.op), *operands)
+            case ast.Tuple(items) | ast.List(items) | ast.Set(items):
+                return group_of([self.items_of(item, space, depth + 1) for item in items], not isinstance(node, ast.Tuple))
+            case ast.Call(func=ast.Name("frozenset" | "set" | "tuple" | "list" as kind), args=[items]):
+                return group_of([self.meaning(items, space, depth + 1)], kind in ("set", "list"))
+
+    def items_of(self, node, space, depth):
+        """Returns the group of what an item that's written out adds to a list."""
+        if isinstance(node, ast.Starred):
+            return self.meaning(node.value, space, depth)
+        item = node if isinstance(node, ast.Constant) else self.meaning(node, space, depth)
+        if isinstance(item, int):
+            item = Choice(item) if space.is_class and isinstance(node, ast.Name) else ast.Constant(item)
+        return Group((item,), False) if isinstance(item, (Choice, ast.Constant)) else None
 
     def look_up(self, name, space):
         holder = space
@@ -347,6 +391,11 @@ def library_name(meaning):
 
 def is_member_name(name):
     return name and not name.startswith("__") and not (name.startswith("_") and name.endswith("_"))
+
+
+def group_of(parts, is_mutable):
+    if all(isinstance(part, Group) for part in parts):
+        return Group(tuple(dict.fromkeys(item for part in parts for item in part.items)), is_mutable)
 
 
 def last_name(node):

@@ -79,10 +79,12 @@ def defines(node, name):
     return any(bound_name(target) == name for target in getattr(node, "targets", [node]))
 
 
-def choice_constant(choice):
+def named_choice(choice):
     if choice.kind != "value":
-        return Constant.member(EnumMember(choice.family, choice.value, choice.kind == "plain"))
-    return Constant.text(choice.value) if isinstance(choice.value, str) else Constant.number(choice.value)
+        constant = Constant.member(EnumMember(choice.family, choice.value, choice.kind == "plain"))
+    else:
+        constant = (Constant.text if isinstance(choice.value, str) else Constant.number)(choice.value)
+    return NamedChoice(constant, choice.family)
 
 
 def decorators(function):
@@ -101,7 +103,8 @@ class Converter:
 
     def module(self, tree):
         self.scope = Scope(None, 0, tree.body)
-        self.classes, self.choice_nodes = Classes(tree, self.scope), Finder(tree).choices()
+        self.classes, finder = Classes(tree, self.scope), Finder(tree)
+        self.choice_nodes, self.group_nodes = finder.choices(), finder.groups()
         self.functions[0] = Function([], None, None, self.block(tree.body))
         variables = [Variable(*fields, at in self.shared) for at, fields in enumerate(self.variables)]
         return Module(self.expressions, self.statements, variables, self.functions, self.members, self.choices)
@@ -131,12 +134,20 @@ class Converter:
         return self.expression(ast.Name(name, ast.Store()))
 
     def expression(self, node):
+        if node in self.group_nodes:
+            return self.add(Expression.sequence([self.group_item(item) for item in self.group_nodes[node]]))
         number = self.add(self.convert_expression(node))
         if isinstance(node, ast.Attribute) and isinstance(node.value, ast.Name):
             self.note_member(number, node.value.id, node.attr)
         if node in self.choice_nodes:
-            choice = self.choice_nodes[node]
-            self.choices[number] = NamedChoice(choice_constant(choice), choice.family)
+            self.choices[number] = named_choice(self.choice_nodes[node])
+        return number
+
+    def group_item(self, item):
+        if isinstance(item, ast.Constant):
+            return self.expression(item)
+        number = self.unknown()
+        self.choices[number] = named_choice(item)
         return number
 
     def note_member(self, number, receiver, name):

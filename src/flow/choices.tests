@@ -446,3 +446,27 @@ test "a look-alike of another value changes nothing" {
     `)
     == ["a"]
 }
+
+test "membership of a named group is linked" {
+  group = each(
+    "G = (K.A, K.B, None)\nlog(G)",
+    "G = [K.A, K.B]\nfor k in G: log(len(G))",
+    "G = frozenset(\{K.A}) | \{K.B}",
+    "F = [K.A]\nG = [*F, K.B]",
+  )
+  source = "class K({each("Enum", "")}): A = 1; B = 2; C = 3\n{group}"
+  expect outcomes(source, "x in G", "x == K.C") == exclusive
+  expect outcomes(source, "x == K.B", "x not in G") == exclusive
+  expect outcomes("class K: A, B, C = range(3); G = (A, B)", "x in K.G", "x == K.C") == exclusive
+}
+
+test "a group that may be filled isn't" {
+  group = each(
+    "G = [K.A]\ndef add(k): G.append(k)",
+    "G = \{K.A}\ndef load(): fill(G)",
+    "G = H = [K.A]\ndef load(): fill(H)",
+    "G = (K.A, other)",
+    "G = (K.A,)\ndef add(k):\n  global G\n  G += (k,)",
+  )
+  expect outcomes("class K(Enum): A = 1; B = 2\n{group}", "x in G", "x == K.B") == unlinked
+}
