@@ -20,7 +20,7 @@ pub fn expand(terms: Terms, occurrences: [Occurrence], limit: Limit) -> Expansio
     var evaluator = Evaluator.new(terms)
     loop {
       add_variants(edit evaluator, occurrence, edit expansion) catch e {
-        if e is Interruption.found_lookalike { continue }
+        if e is Interruption.found_new_case { continue }
         expansion.gaps.add(:too_complex)
       }
 

@@ -53,7 +53,8 @@ fn Evaluator.note_spelling(edit self, id: TermId, constant: Constant, spelling: 
   edit spellings = @spellings.get_or_insert(key, [])
   if has_lookalikes(spellings) { return true }
   spellings.push_unique(spelling)
-  if has_lookalikes(spellings) { fail Interruption.found_lookalike }
+  is_untried_index = spelling.is_named and @untried_indexes.swap_remove(key)
+  if has_lookalikes(spellings) or is_untried_index { fail Interruption.found_new_case }
   false
 }
 
@@ -65,4 +66,19 @@ fn Evaluator.is_of_family(edit self, id: TermId, family: Int, constant: Constant
   if constant is :member(_) or known is some(:member(_)) { return @ask_about("is {family}", [id]) }
   known is none
     and @ask(@subject("type", [@identity(id, identity_depth)]), :equals(:number(family)))
+}
+
+// An index is only taken to count from the end if it's tested against a name for that number.
+fn Evaluator.picks(edit self, index: TermId, at: Size, size: Size) -> Bool {
+  if @passes(index, :equals(:number(at))) { return true }
+  if not @terms.has_named_choices { return false }
+
+  from_end = Constant.number(at - size)
+  key = (@identity(index, identity_depth), from_end)
+  if @spellings.get(key) is some(spellings) and spellings.any(spelling => spelling.is_named) {
+    return @passes(index, :equals(from_end))
+  }
+
+  @untried_indexes.add(key)
+  false
 }

@@ -10,13 +10,17 @@ import ../str_methods { Method, slice_range, slice_text }
 import ../templates { Segment, Slot, split_template }
 import ../terms { Carried, Filling, Lookup, Part, Relation, Slice, TermId, Terms }
 
-pub type Condition = holds(TermId) | equal(TermId, TermId) | is_number(TermId, Int)
+pub type Condition =
+  | holds(TermId)
+  | equal(TermId, TermId)
+  | picks(TermId, Size, Size)  // an index, a position and the size of the list
+
 pub data Decision { condition: Condition, is_true: Bool }
 
 pub type Interruption =
   | undecided(Condition)
   | unanswered(Question)
-  | found_lookalike  // so decisions that were ruled out earlier may be possible
+  | found_new_case  // so decisions that were ruled out earlier may be possible
   | python_raises
   | out_of_steps
 
@@ -44,7 +48,8 @@ pub type Evaluator {
   truths: Map<TermId, Bool> = Map(),
   subjects: Map<(Text, List<Int>), Bool> = Map(),
   spellings: Map<(Int, Constant), List<Spelling>> = Map(),  // for each subject
-  slots_read: Map<TermId, Size> = Map(),                    // for each round of a loop
+  untried_indexes: Set<(Int, Constant)> = Set(),
+  slots_read: Map<TermId, Size> = Map(),  // for each round of a loop
   steps_left: Int = step_allowance,
 }
 
@@ -76,7 +81,7 @@ fn Evaluator.decide(edit self, condition: Condition) -> Bool {
   match condition {
     :holds(id) => @is_true(id)
     :equal(left, right) => @compare(:equal, @resolve(left), @resolve(right))
-    :is_number(id, number) => @passes(@resolve(id), :equals(:number(number)))
+    :picks(index, at, size) => @picks(@resolve(index), at, size)
   }
 }
 

@@ -83,7 +83,7 @@ fn Evaluator.item_at(edit self, items: Items, index: TermId) -> Part? {
   }
 
   for at, part in items.parts {
-    if @decide(:is_number(index, at)) { return part }
+    if @decide(:picks(index, at, items.parts.size)) { return part }
   }
 
   none

@@ -470,3 +470,10 @@ test "a group that may be filled isn't" {
   )
   expect outcomes("class K(Enum): A = 1; B = 2\n{group}", "x in G", "x == K.B") == unlinked
 }
+
+test "a value that's a negative choice picks from the end of a list" {
+  last = each("class K(IntEnum): LAST = -1", "class K(Imported): LAST = -1", "class K: LAST = -1")
+  pick = `show(["a", "b"][x] + ("!" if x == K.LAST else "."))`
+  expect sentences("{last}\n{pick}") == ["a.", "b!", "b."]
+  expect sentences("{last}\nif x == K.LAST: show(['a', 'b'][x])") == ["b"]
+}
