@@ -21,6 +21,9 @@ Choice = namedtuple("Choice", "value family kind bare", defaults=[0, "value", No
 # A tuple, a list or a set. Each item is a Choice, or an ast.Constant.
 Group = namedtuple("Group", "items is_mutable")
 
+# The value of a member that's listed without one.
+AUTO = ast.Constant(None)
+
 ARITHMETIC = {
     ast.Add: operator.add, ast.Sub: operator.sub, ast.Mult: operator.mul, ast.BitOr: operator.or_,
     ast.BitAnd: operator.and_, ast.LShift: operator.lshift, ast.Pow: operator.pow,
@@ -129,7 +132,7 @@ class Finder:
 
         # A class's body runs where it's written, and a function's runs later.
         self.classes = {}
-        for space in self.spaces.values():
+        for space in [*self.spaces.values()]:
             if not space.is_class:
                 self.define_all(space)
         for space in self.spaces.values():
@@ -234,9 +237,19 @@ class Finder:
                 yield node.name, self.define_class(self.spaces[node])
             case _:
                 for name, value in assignments(node):
-                    meaning = self.meaning(value, space)
+                    meaning = self.enumeration_from_call(name, value, space) or self.meaning(value, space)
                     is_shared = name in self.lent or len(getattr(node, "targets", [])) > 1
                     yield name, None if isinstance(meaning, Group) and meaning.is_mutable and is_shared else meaning
+
+    def enumeration_from_call(self, name, node, space):
+        """Defines the class that a call such as Enum("Status", "NEW SENT") stands for."""
+        match node:
+            case ast.Call(func=base, args=[_, members], keywords=[]):
+                if library_name(self.meaning(base, space)) in ENUMERATIONS and (body := member_assignments(members)):
+                    definition = ast.ClassDef(name, [base], [], body, [])
+                    self.spaces[definition] = Namespace(definition, space)
+                    self.survey(self.spaces[definition])
+                    return self.define_class(self.spaces[definition])
 
     def define_receiver(self, space):
         if isinstance(space.node, FUNCTIONS) and space.parent in self.classes:
@@ -276,7 +289,7 @@ class Finder:
         for node in space.body:
             if isinstance(node, (ast.Assign, ast.AnnAssign)):
                 for name, expression in assignments(node):
-                    if isinstance(expression, ast.Call) and library_name(self.meaning(expression.func, space)) == "auto":
+                    if self.is_auto(expression, space):
                         value = defined.automatic(name, earlier, pick)
                     else:
                         value = bare_value(self.meaning(expression, space))
@@ -287,6 +300,9 @@ class Finder:
             elif not isinstance(node, (*FUNCTIONS, ast.Expr, ast.Pass)):
                 earlier.append(None)
         return members
+
+    def is_auto(self, node, space):
+        return node is AUTO or (isinstance(node, ast.Call) and library_name(self.meaning(node.func, space)) == "auto")
 
     def define_constants(self, defined, family):
         space, node = defined.space, defined.space.node
@@ -430,6 +446,21 @@ def assignments(node):
             case ast.Tuple() | ast.List(), _:
                 items = unpacked(value, len(target.elts))
                 yield from ((getattr(name, "id", None), item) for name, item in zip(target.elts, items))
+
+
+def member_assignments(node):
+    """Returns the body of a class with the members that a call lists, if all are written out."""
+    match node:
+        case ast.Constant(value=str(names)):
+            pairs = [(ast.Constant(name), AUTO) for name in names.replace(",", " ").split()]
+        case ast.Dict(keys, values):
+            pairs = [*zip(keys, values)]
+        case ast.List(items) | ast.Tuple(items):
+            pairs = [unpacked(item, 2) if isinstance(item, (ast.List, ast.Tuple)) else (item, AUTO) for item in items]
+        case _:
+            return None
+    if all(isinstance(name, ast.Constant) and isinstance(name.value, str) for name, _ in pairs):
+        return [ast.Assign([ast.Name(name.value, ast.Store())], value) for name, value in pairs]
 
 
 def unpacked(node, count):

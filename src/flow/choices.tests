@@ -477,3 +477,12 @@ test "a value that's a negative choice picks from the end of a list" {
   expect sentences("{last}\n{pick}") == ["a.", "b!", "b."]
   expect sentences("{last}\nif x == K.LAST: show(['a', 'b'][x])") == ["b"]
 }
+
+test "an enumeration may be made by a call" {
+  members = each("'A, B C'", "['A', 'B']", "\{'A': 1, 'B': 2}", "[('A', 1), ('B', 2)]")
+  source = "K = enum.IntEnum('K', {members})"
+  expect outcomes(source, "x == K.A", "x == K.B") == exclusive
+  expect outcomes(source, "x == K.B", "x == 2") == same
+  unsettled = each("names", "['A', 'B', *more]", "'A B', type=Odd", "\{'A': 1, 'B': setting}")
+  expect outcomes("K = Enum('K', {unsettled})", "x == K.A", "x == K.B") == unlinked
+}
