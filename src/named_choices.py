@@ -28,7 +28,7 @@ ARITHMETIC = {
     ast.Add: operator.add, ast.Sub: operator.sub, ast.Mult: operator.mul, ast.BitOr: operator.or_,
     ast.BitAnd: operator.and_, ast.LShift: operator.lshift, ast.Pow: operator.pow,
 }
-KNOWN_BASES = {*dir(builtins), "abc.ABC", "abc.ABCMeta"}
+KNOWN_BASES = {*dir(builtins), "abc.ABC"}
 ENUMERATIONS = {
     "Enum": {"Enum"}, "ReprEnum": {"Enum"}, "IntEnum": {"Enum", "int"}, "Flag": {"Enum", "Flag"},
     "IntFlag": {"Enum", "Flag", "int"}, "StrEnum": {"Enum", "StrEnum", "str"},
@@ -67,7 +67,8 @@ class Class:
         # The bases that aren't in this file.
         outside = [library_name(base) for base in bases if base not in own_bases]
         self.roots = {root for name in outside for root in ENUMERATIONS.get(name, [name])}
-        self.overrides = {*space.bindings, *(last_name(getattr(node, "func", node)) for node in space.node.decorator_list)}
+        decorators = [last_name(getattr(node, "func", node)) for node in space.node.decorator_list]
+        self.overrides = {*space.bindings, *decorators}
         self.attributes = {}
         for base in own_bases:
             self.roots |= base.roots
@@ -80,13 +81,15 @@ class Class:
 
     def member(self, value, family):
         """Returns the choice for a member of an enumeration, or of a class that may be one."""
-        if value is None or self.overrides & OWN_EQUALITY or ("Flag" in self.roots and value < 0):
+        if value is None or self.overrides & OWN_EQUALITY:
             return None
         bare = None if "value" in self.overrides else Choice(value)
         if not self.roots <= ENUMERATION_ROOTS or self.overrides & OWN_TESTS:
             return None if "str" in self.roots else Choice(value, family, "uncertain", bare)
         if "str" in self.roots:
             return Choice(str(value), family, "value", bare and Choice(str(value)))
+        if "Flag" in self.roots and value < 0:
+            return None
         if "int" in self.roots:
             return Choice(value, family, "value", bare)
         return Choice(value, family, "uncertain" if "Flag" in self.roots and value == 0 else "plain", bare)
@@ -97,7 +100,7 @@ class Class:
             return None
         if "StrEnum" in self.roots:
             return name.lower()
-        if None in earlier:
+        if not all(isinstance(value, int) for value in earlier):
             return None
         if "Flag" in self.roots:
             return whole(1 << max(earlier, default=0).bit_length())
@@ -181,6 +184,8 @@ class Finder:
                 self.declared.update(node.names)
             case ast.Assign() | ast.AnnAssign() | ast.ClassDef() | ast.Import() | ast.ImportFrom():
                 space.definitions.append(node)
+                if getattr(node, "decorator_list", None):
+                    self.passed.add(node.name)
             case ast.Compare(ops=[ast.In() | ast.NotIn()], comparators=[container]):
                 self.looked_at.add(container)
                 if isinstance(container, (ast.Name, ast.Attribute, ast.Call)):
@@ -204,10 +209,11 @@ class Finder:
         """Finds the classes and the instances that the file may give any attribute, as by setattr."""
         self.open_names, self.open_classes, self.open_instances = set(), set(), set()
         for target, space in self.set_by_name:
-            if last_name(target) == "self":
-                self.open_instances.add(space.enclosing_class())
-            elif any(last_name(part) in ("self", "cls") for part in ast.walk(target)):
-                self.open_classes.add(space.enclosing_class())
+            owner = space.enclosing_class()
+            if owner and last_name(target) == "self":
+                self.open_instances.add(owner)
+            elif owner and any(last_name(part) in ("self", "cls") for part in ast.walk(target)):
+                self.open_classes.add(owner)
             else:
                 self.open_names.add(last_name(target))
 
@@ -259,8 +265,12 @@ class Finder:
 
     def define_class(self, space):
         node = space.node
-        bases = [*node.bases, *(keyword.value for keyword in node.keywords if keyword.arg == "metaclass")]
-        defined = self.classes[space] = Class(space, [self.meaning(base, space.parent) for base in bases])
+        bases = [self.meaning(base, space.parent) for base in node.bases]
+
+        # A metaclass may do anything that an unknown base may.
+        if any(keyword.arg == "metaclass" and last_name(keyword.value) != "ABCMeta" for keyword in node.keywords):
+            bases.append(None)
+        defined = self.classes[space] = Class(space, bases)
         if defined.is_enumeration:
             self.define_members(defined, len(self.classes))
         else:
@@ -293,6 +303,8 @@ class Finder:
                         value = defined.automatic(name, earlier, pick)
                     else:
                         value = bare_value(self.meaning(expression, space))
+                    if isinstance(value, str) and "str" not in defined.roots:
+                        value = None
                     self.define(space, name, value)
                     if is_member_name(name):
                         members[name] = space.values.get(name)
@@ -354,7 +366,8 @@ class Finder:
                     return group_of(operands, operands[0].is_mutable)
                 return calculate(type(node.op), *operands)
             case ast.Tuple(items) | ast.List(items) | ast.Set(items):
-                return group_of([self.items_of(item, space, depth + 1) for item in items], not isinstance(node, ast.Tuple))
+                parts = [self.items_of(item, space, depth + 1) for item in items]
+                return group_of(parts, not isinstance(node, ast.Tuple))
             case ast.Call(func=ast.Name("frozenset" | "set" | "tuple" | "list" as kind), args=[items]):
                 return group_of([self.meaning(items, space, depth + 1)], kind in ("set", "list"))
 
@@ -443,9 +456,10 @@ def assignments(node):
             case ast.Name(), ast.expr():
                 yield target.id, value
                 value = ast.Name(target.id, ast.Load())
-            case ast.Tuple() | ast.List(), _:
-                items = unpacked(value, len(target.elts))
-                yield from ((getattr(name, "id", None), item) for name, item in zip(target.elts, items))
+            case (ast.Tuple(names) | ast.List(names)), _:
+                is_plain = all(isinstance(name, ast.Name) for name in names)
+                for name, item in zip(names, unpacked(value if is_plain else None, len(names))):
+                    yield getattr(name, "id", None), item
 
 
 def member_assignments(node):

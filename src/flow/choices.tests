@@ -486,3 +486,14 @@ test "an enumeration may be made by a call" {
   unsettled = each("names", "['A', 'B', *more]", "'A B', type=Odd", "\{'A': 1, 'B': setting}")
   expect outcomes("K = Enum('K', {unsettled})", "x == K.A", "x == K.B") == unlinked
 }
+
+test "a class that's put together in an odd way isn't linked" {
+  source = each(
+    "class K: A, *rest, B = range(5)",
+    "class S(StrEnum): T = auto()\nclass K(Flag): A = S.T; B = auto()",
+    "class K(StrEnum): A, x.y, B = auto(), auto(), auto()",
+    "def load(cls): setattr(cls, name, 1)\n@load\nclass K: A = 1; B = 2",
+  )
+  expect outcomes(source, "x == K.A", "x == K.B") == unlinked
+  expect outcomes("class M(type): pass\nclass K(metaclass=M): A = 0", "x == K.A", "x") == unlinked
+}
