@@ -41,6 +41,40 @@ OWN_EQUALITY = {"__eq__", "__ne__", "__new__", "_ignore_", "dataclass"}
 OWN_TESTS = {"__bool__", "__len__", "__index__", "__lt__", "__le__", "__gt__", "__ge__"}
 
 
+def find_choices(tree):
+    """Returns the choice for each node that reads one, and the items for each group after `in`."""
+    if not may_define_choices(tree):
+        return {}, {}
+    finder = Finder(tree)
+    return finder.choices(), finder.groups()
+
+
+def may_define_choices(tree):
+    """Most files define none, and it's quick to tell from their statements alone."""
+    pending = [tree]
+    while pending:
+        match node := pending.pop():
+            case ast.ClassDef(body=body) if any(map(may_give_number, body)):
+                return True
+            case ast.Assign(value=ast.Call(func=function)) if last_name(function) in ENUMERATIONS:
+                return True
+        for field in ("body", "orelse", "finalbody", "handlers", "cases"):
+            pending += getattr(node, field, [])
+    return False
+
+
+def may_give_number(node):
+    for name, value in assignments(node) if isinstance(node, (ast.Assign, ast.AnnAssign)) else ():
+        match value:
+            case _ if not name or name.endswith("__"):
+                pass
+            case ast.Constant(value=constant) if type(constant) is int:
+                return True
+            case ast.Name() | ast.Attribute() | ast.UnaryOp() | ast.BinOp() | ast.Call(args=[]):
+                return True
+    return False
+
+
 class Namespace:
     """The body of a file, a class or a function."""
 
@@ -142,12 +176,10 @@ class Finder:
             self.define_receiver(space)
 
     def choices(self):
-        """Returns the choice for each node that reads one."""
         meanings = ((node, self.meaning(node, space)) for space in self.spaces.values() for node in space.reads)
         return {node: as_choice(meaning) for node, meaning in meanings if as_choice(meaning)}
 
     def groups(self):
-        """Returns the items for each node after `in` that names a group with choices in it."""
         meanings = ((node, self.meaning(node, space)) for space in self.spaces.values() for node in space.containers)
         return {
             node: meaning.items for node, meaning in meanings
@@ -159,6 +191,13 @@ class Finder:
         pending, inner = space.body[::-1], []
         while pending:
             node = pending.pop()
+            if isinstance(node, (ast.Constant, ast.expr_context)):
+                continue
+            is_read = isinstance(node, (ast.Name, ast.Attribute)) and isinstance(node.ctx, ast.Load)
+            if is_read and node not in self.looked_at:
+                self.lent.add(last_name(node))
+            if is_read and isinstance(node, ast.Name):
+                continue
             self.note(node, space)
             children = [*ast.iter_child_nodes(node)]
             if isinstance(node, (*FUNCTIONS, ast.ClassDef)):
@@ -171,8 +210,6 @@ class Finder:
     def note(self, node, space):
         if name := bound_name(node):
             space.bindings[name] += 1
-        if isinstance(node, (ast.Name, ast.Attribute)) and isinstance(node.ctx, ast.Load) and node not in self.looked_at:
-            self.lent.add(last_name(node))
         match node:
             case ast.Attribute(ctx=ast.Load()):
                 space.reads.append(node)

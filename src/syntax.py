@@ -4,7 +4,7 @@ import re
 import sys
 import warnings
 
-from named_choices import Finder
+from named_choices import find_choices
 from scopes import SUBJECT, Scope, bound_name, own_nodes
 from stet import (
     Arm, Attempt, Call, Clause, Comprehension, Constant, EnumMember, Expression, Field, Function,
@@ -103,8 +103,8 @@ class Converter:
 
     def module(self, tree):
         self.scope = Scope(None, 0, tree.body)
-        self.classes, finder = Classes(tree, self.scope), Finder(tree)
-        self.choice_nodes, self.group_nodes = finder.choices(), finder.groups()
+        self.classes = Classes(tree, self.scope)
+        self.choice_nodes, self.group_nodes = find_choices(tree)
         self.functions[0] = Function([], None, None, self.block(tree.body))
         variables = [Variable(*fields, at in self.shared) for at, fields in enumerate(self.variables)]
         return Module(self.expressions, self.statements, variables, self.functions, self.members, self.choices)

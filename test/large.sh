@@ -22,6 +22,13 @@ with open("chain.py", "w") as file:
     file.write("if kind == 0: show('m0')\n")
     file.writelines(f"elif kind == {arm}: show('m{arm}')\n" for arm in range(1, 600))
 
+with open("choices.py", "w") as file:
+    file.write("class Kind(Enum):\n")
+    file.writelines(f"    K{at} = auto()\n" for at in range(10000))
+    file.write("def f(kind):\n    match kind:\n")
+    file.writelines(f"        case Kind.K{at}: text = 'm{at}'\n" for at in range(200))
+    file.write("    show(text + (' first' if kind is Kind.K0 else ''))\n")
+
 with open("flags.py", "w") as file:
     file.write("parts = []\n")
     file.writelines(f"if flag{at}: parts.append('w{at}')\n" for at in range(60))
@@ -36,6 +43,9 @@ grep -qx 'Words to quote: 260000' out
 
 "$PROGRAM" -d show chain.py > out
 grep -qx 'Words to quote: 600' out
+
+"$PROGRAM" -d show --max-variants 200 choices.py > out
+grep -qx 'Words to quote: 201' out
 
 "$PROGRAM" -d show --max-variants 10000 flags.py > out
 grep -qx 'Variants: 10000 different, of 10000 listed' out
