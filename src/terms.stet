@@ -80,7 +80,11 @@ fn Contents.as_text(self) -> Contents { Contents { ..self, has_text: true, nesti
 
 fn Contents.in_collection(self) -> Contents { Contents { ..self, nesting: @nesting + 1 } }
 
-pub type Terms { entries: Map<Term, Contents>, pub readonly has_named_choices: Bool = false }
+pub type Terms {
+  entries: Map<Term, Contents>,
+  pub readonly has_named_choices: Bool = false,
+  pub readonly named_numbers: Set<Int> = Set(),
+}
 
 pub fn Terms.new() -> Terms { Terms { entries: Map() } }
 
@@ -113,7 +117,11 @@ pub fn Terms.tested_constant(self, id: TermId) -> Constant? {
 }
 
 pub fn Terms.add(edit self, term: Term) -> TermId {
-  if term is :named(_, _) { @has_named_choices = true }
+  if term is :named(choice, _) {
+    @has_named_choices = true
+    if choice.constant.possible_number() is some(number) { @named_numbers.add(number) }
+  }
+
   @entries.position(term) else @entries.position_or_insert(term, @contents_of(term))
 }
 

@@ -69,14 +69,13 @@ fn Evaluator.is_of_family(edit self, id: TermId, family: Int, constant: Constant
 }
 
 // An index is only taken to count from the end if it's tested against a name for that number.
-fn Evaluator.picks(edit self, index: TermId, at: Size, size: Size) -> Bool {
+fn Evaluator.picks(edit self, index: TermId, at: Size, from_end: Int?) -> Bool {
   if @passes(index, :equals(:number(at))) { return true }
-  if not @terms.has_named_choices { return false }
 
-  from_end = Constant.number(at - size)
-  key = (@identity(index, identity_depth), from_end)
+  negative = Constant.number(from_end else return false)
+  key = (@identity(index, identity_depth), negative)
   if @spellings.get(key) is some(spellings) and spellings.any(spelling => spelling.is_named) {
-    return @passes(index, :equals(from_end))
+    return @passes(index, :equals(negative))
   }
 
   @untried_indexes.add(key)

@@ -13,7 +13,7 @@ import ../terms { Carried, Filling, Lookup, Part, Relation, Slice, TermId, Terms
 pub type Condition =
   | holds(TermId)
   | equal(TermId, TermId)
-  | picks(TermId, Size, Size)  // an index, a position and the size of the list
+  | picks(TermId, Size, Int?)  // an index, and a position from the start and from the end
 
 pub data Decision { condition: Condition, is_true: Bool }
 
@@ -81,7 +81,7 @@ fn Evaluator.decide(edit self, condition: Condition) -> Bool {
   match condition {
     :holds(id) => @is_true(id)
     :equal(left, right) => @compare(:equal, @resolve(left), @resolve(right))
-    :picks(index, at, size) => @picks(@resolve(index), at, size)
+    :picks(index, at, from_end) => @picks(@resolve(index), at, from_end)
   }
 }
 

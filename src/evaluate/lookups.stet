@@ -83,7 +83,10 @@ fn Evaluator.item_at(edit self, items: Items, index: TermId) -> Part? {
   }
 
   for at, part in items.parts {
-    if @decide(:picks(index, at, items.parts.size)) { return part }
+    // Without a position from the end, lists of different sizes share one decision.
+    negative = at - items.parts.size
+    from_end = if @terms.named_numbers.has(negative) { some(negative) } else { none }
+    if @decide(:picks(index, at, from_end)) { return part }
   }
 
   none
