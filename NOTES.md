@@ -1,12 +1,8 @@
 # Notes
 
 ## Open questions
-The spec is a short brief. These are the choices that most affect a quote.
-
-- **How many variants are too many?** More than 100 for one message, unless `--max-variants` says otherwise.
-- **Are two variants identical if only their blanks' names differ?** No. `Hello {name}` and `Hello {user}` are both counted, since a translator gets both. Identical variants are counted once across all messages and files.
-- **Is a condition that calls a function unchanged when it's tested again?** Only if the function plainly just asks, as `len`, `startswith` and `is_admin` do. Any other call, such as `confirm()`, may answer differently each time, so both answers are listed.
-- **Is a flag such as `DEBUG = False` a setting that might change?** No. It's taken at its word unless a function in the same file assigns it, so text that needs another value isn't counted. A whole call that's ruled out is listed as "never shown".
+- **May a bare 3 arrive where the code tests both `size == Size.LARGE` and `size is Size.LARGE`?** It's taken not to, so the two are one test, even for an IntEnum. The sentence that a bare 3 would get is only listed if the same value is also tested against 3, or against another class's name for 3.
+- **Is `count = 0` in a class a constant when it's read as `self.count`?** No. Through `self` or `cls`, only a name in capitals is one, since the others are usually defaults that other files replace. Read by the class's name, it's a constant.
 
 ## Rules that must always hold
 1. No variant needs one unchanged condition to be both true and false.
@@ -15,15 +11,19 @@ The spec is a short brief. These are the choices that most affect a quote.
 4. The client pays for identical variants once, and for every different one.
 5. A message that has more variants than are listed is marked as incomplete, and a file that was skipped is named.
 6. The client's code is only read, and never run or changed.
+7. No variant needs one unchanged value to be two different named choices.
+8. No sentence that can really be shown is lost by linking named choices.
 
 ## Other rules
 **Counting**
+- A message has too many variants if it has more than 100, unless `--max-variants` says otherwise.
+- Variants whose blanks have different names are different, so `Hello {name}` and `Hello {user}` are both counted. Identical variants are counted once across all messages and files.
 - A word is a run without spaces that has a letter or a digit. A blank by itself isn't one. Languages that are written without spaces get no special count.
 - An incomplete message's listed variants are counted, and it doesn't change the exit code.
 
 **Blanks and text**
 - A blank is named after its code: `user.name` is `{user_name}`, and `len(files)` is `{files_count}`. A template's named field keeps its name. Different values with one name get `_2`, `_3` and so on.
-- A number is always a blank, even if it's a constant. So is a joined list of plain values, unless the list is written out or there are words between its items.
+- A number is always a blank, even if it's a constant or a named choice. So is a joined list of plain values, unless the list is written out or there are words between its items.
 - Literal braces are doubled. The text report writes quotes, backslashes and control characters as escapes. The spreadsheet puts a `'` before text that could run as a formula.
 - Widths, alignments and precisions are dropped. `!r` and `%r` put single quotes around known text. String methods leave blanks alone.
 - A parameter's default is a variant if it has words in it.
@@ -31,15 +31,28 @@ The spec is a short brief. These are the choices that most affect a quote.
 
 **Conditions**
 - A condition changes when something in it is assigned, or when an object in it has a method called just for its effect, as in `user.reload()`, or by `pop` or `setdefault`.
-- Code in other files is taken to change nothing else, except that it may fill a list that has no text in it, or replace a number, a truth value or None in an attribute or in a global that a function assigns.
+- A call in a condition is unchanged only if it plainly just asks, as `len`, `startswith` and `is_admin` do. Any other, such as `confirm()`, may answer differently each time.
+- A constant flag such as `DEBUG = False` is believed unless a function in the same file assigns it. A whole call that it rules out is listed as "never shown".
+- Code in other files is taken to change nothing else, except that it may fill a list that has no text in it, or replace a number, a named choice, a truth value or None in an attribute or in a global that a function assigns.
 - Tests of one value against constants are linked two at a time, so `n == 1` excludes `n > 1`. A value may be a fraction or None. `a >= b` is taken as the opposite of `a < b`, which isn't so for NaN or sets.
 - Any call, lookup or operation in a `try` may raise, and any of its handlers may catch that.
 - A path on which Python would raise, for a missing key or a variable that was never set, makes no variant.
 
+**Named choices**
+- Two names for one value are one choice, and a value may be none of the names. Variants come in the same order as for text constants.
+- A class's whole number, or an IntEnum's member, is that number in any test. A plain enumeration's member is true, and equals nothing but itself. `Status.NEW.value` is its number.
+- A class with an imported base or a metaclass may be either kind. Its different numbers exclude each other, but they aren't linked with an equal number, with truth or with order. It's an ordinary class if its body has a table or a list.
+- A class's number isn't linked if the file assigns an attribute of that name in any object, or may do so by `setattr`. Through `self`, nor is one that an heir overrides, or a dataclass's field.
+- Python's versions differ on what `auto()` gives after numbers that are out of order. Such a member is only linked if that can't matter.
+- `status in ACTIVE` is linked if the group is a tuple or a frozenset, or is a list or a set whose items the file only looks at. Other files are taken not to fill it.
+- A choice that's looked up in a table by an unknown key, as in `NEXT[status]`, is an unknown value.
+- Tests of a flag's bits, as in `Access.READ in mode`, aren't linked with `mode == Access.WRITE`.
+- A named number isn't used to repeat or cut text, so `"-" * Box.WIDTH` is a blank.
+
 **Loops and functions**
 - A loop over a known list is followed item by item, up to 64 items across nested loops. Any other is followed for up to two rounds.
 - Every function is listed as if it could be called with any arguments, so `def warn(text): show("Warning: " + text)` gives `Warning: {text}`. A call in the same file adds the sentences that it completes, at its own line.
-- Recursive, decorated and generator functions aren't followed, and nor are calls with `*args` or `**options`, more than 8 deep, or after 500 statements of one call. A method or a class's constant isn't followed if the file overrides or assigns it.
+- Recursive, decorated and generator functions aren't followed, and nor are calls with `*args` or `**options`, more than 8 deep, or after 500 statements of one call. A method or a class's text constant isn't followed if the file overrides or assigns it.
 - A nested function or a lambda sees its outer variables as they are when the outer function ends.
 
 **Files**
