@@ -21,3 +21,10 @@ pub fn sentences(source: Str, display: Str = "show") -> List<Text> {
   expect messages_in(source, display).flat_map(message => message.gaps) == []
   listed(source, display)
 }
+
+// How many variants there are when `between` runs between two tests of the condition.
+pub fn combinations(condition: Str, between: Str) -> Int {
+  sentences(
+    "a = 'a' if {condition} else 'b'\n{between}\nshow(a + ('c' if {condition} else 'd'))"
+  ).size
+}

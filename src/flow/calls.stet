@@ -170,12 +170,16 @@ fn Walker.passed_on_text(edit self, invocation: Invocation) -> TermId? {
   }
 }
 
-const askers: List<Text> = [
-  "abs", "all", "any", "bool", "callable", "count", "endswith", "enumerate", "exists", "find",
-  "float", "get", "getattr", "getenv", "hasattr", "int", "isalpha", "isdigit", "isdir", "isfile",
-  "isinstance", "issubclass", "items", "join", "keys", "len", "lower", "max", "min", "range",
-  "repr", "reversed", "round", "sorted", "startswith", "strip", "sum", "type", "upper", "values",
-  "zip",
+// These ask about a number, a text or an object's class, none of which other code can change.
+const value_askers: List<Text> = [
+  "abs", "callable", "endswith", "float", "int", "isalpha", "isdigit", "isinstance", "issubclass",
+  "lower", "range", "round", "startswith", "strip", "type", "upper",
+]
+
+const askers: List<Text> = value_askers + [
+  "all", "any", "bool", "count", "enumerate", "exists", "find", "get", "getattr", "getenv",
+  "hasattr", "isdir", "isfile", "items", "join", "keys", "len", "max", "min", "repr", "reversed",
+  "sorted", "sum", "values", "zip",
 ]
 
 const asker_prefixes: List<Text> = ["is_", "has_", "can_", "should_", "needs_"]
@@ -187,6 +191,7 @@ fn only_asks(name: Str) -> Bool {
 
 fn Walker.stable_answer(edit self, invocation: Invocation) -> TermId {
   keywords = invocation.keywords.keys().join(",")
-  versions = invocation.references.map(reference => @load(:version(reference)))
+  changeable = if value_askers.has(invocation.last_name()) { [] } else { invocation.references }
+  versions = changeable.map(reference => @load(:version(reference)))
   @terms.add(:derived("({keywords})", invocation.sources() + versions))
 }

@@ -25,6 +25,8 @@ fn Walker.reference(edit self, id: ExpressionId) -> TermId {
       // A method that's stored, as in `add = items.append`, may be called unseen.
       owner = @reference(object)
       @forget_store(owner)
+      is_constant = name == name.upper_ascii()
+      if not is_constant { @note_attribute(owner, name) }
       @load(:attribute(owner, name))
     }
     :item(container, key) => @item(@value(container), @value(key))

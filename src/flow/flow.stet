@@ -1,6 +1,7 @@
 // Walks through a file's code without running it, keeping a term for each variable, and notes the
 // text and the conditions at each call of a display function.
-part states, expressions, collections, objects, formatting, calls, functions, loops, items, attempts
+part states, expressions, collections, objects, formatting, calls, unfollowed, functions
+part loops, items, attempts
 
 import ../blank_names { blank_name }
 import ../conditions { Constant }
@@ -42,6 +43,9 @@ type Walker {
   statements_left: Int = 0,  // for the outermost of those calls
   raised: List<State>? = none,  // where the innermost try statement may have been left
 
+  // The attributes of each object that this function, or one that it calls, has read or set.
+  used_attributes: Map<TermId, Set<Text>> = Map(),
+
   // What each variable holds when its function ends, which is what inner functions see.
   settled: Map<VariableId, TermId> = Map(),
 }
@@ -52,6 +56,7 @@ pub fn follow(module: Module, displays: [Display]) -> Findings {
   for function in 0..module.functions.size {
     walker.state = State {}
     walker.frame = Frame { function }
+    walker.used_attributes.clear()
     walker.bind_unknown_arguments(module.functions[function])
     walker.run_function(function)
     walker.settle(function)

@@ -1,4 +1,4 @@
-// Changes to objects: their attributes, their items, and what unknown code may do to them.
+// Changes to objects: their attributes and their items.
 //
 // A variable holds a reference, which is the term that its object had at first. What the object
 // holds now is kept under that, so a change is seen through every name for it.
@@ -22,6 +22,7 @@ fn Walker.set_contents(edit self, object: TermId, value: TermId) {
 }
 
 fn Walker.set_attribute(edit self, object: TermId, name: Str, value: TermId) {
+  @note_attribute(object, name)
   @state.set(:attribute(object, name), value)
   @state.set(:version(object), @terms.fresh())
 }
@@ -36,14 +37,13 @@ fn Walker.set_item(edit self, container: TermId, key: ExpressionId, value: TermI
 
 // From here on, conditions on the object have nothing to do with the earlier ones.
 fn Walker.forget(edit self, object: TermId, inputs: [TermId]) {
+  @unsettle_attributes(object)
   if copy @terms.get(object) is :named(choice, _) {
     // Its attributes may have changed, but it's still the same choice.
     @state.set(:contents(object), @terms.add(:named(choice, @terms.fresh())))
   } else {
     @set_contents(object, @unknown_from([@state.current(object)] + inputs))
   }
-
-  @state.values.retain((place, _) => not (place is :attribute(owner, _) and owner == object))
 }
 
 // Returns whether the call was one that adds to a list in a known way.
@@ -60,43 +60,4 @@ fn Walker.grow_list(edit self, invocation: Invocation) -> Bool {
 
   @set_contents(invocation.references[0], @terms.add(:chain(lists)))
   true
-}
-
-const changers: List<Text> = ["pop", "popitem", "popleft", "setdefault"]
-
-// A method that's called only for its effect is taken to change its object. Any code may also fill
-// an empty list that it's given, or set a flag that it can reach.
-fn Walker.run_unknown_code(edit self, invocation: Invocation, is_result_unused: Bool) {
-  if invocation.receiver is some(receiver)
-      and not @terms.is_text(receiver.term)
-      and (is_result_unused or changers.has(invocation.last_name())) {
-    @forget(invocation.references[0], invocation.inputs())
-  }
-
-  for reference in invocation.references { @forget_store(reference) }
-  exposed = @state.values.filter((place, _) => match place {
-    :attribute(_, _) => true
-    :variable(id) => @module.variables[id].is_shared
-    else => false
-  })
-
-  for place, reference in exposed {
-    if @is_flag(reference) { @state.set(place, @terms.fresh()) }
-    @forget_store(reference)
-  }
-}
-
-fn Walker.is_flag(self, value: TermId) -> Bool {
-  contents = @terms.contents(value)
-  @terms.get(value) is :nothing | :number(_)
-    or (contents.has_named_choice and not contents.has_text)
-}
-
-fn Walker.forget_store(edit self, reference: TermId) {
-  if @is_store(@state.current(reference)) { @forget(reference, []) }
-}
-
-// A list or a dict with no text in it is most likely there to be filled.
-fn Walker.is_store(self, value: TermId) -> Bool {
-  @terms.is_collection(value) and not @terms.has_text(value)
 }

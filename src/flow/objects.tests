@@ -1,11 +1,4 @@
-import ../helpers { gaps, sentences }
-
-// How many variants there are when `between` runs between two tests of the condition.
-fn combinations(condition: Str, between: Str) -> Int {
-  sentences(
-    "a = 'a' if {condition} else 'b'\n{between}\nshow(a + ('c' if {condition} else 'd'))"
-  ).size
-}
+import ../helpers { combinations, gaps, sentences }
 
 test "a list is built up under conditions" {
   expect sentences(`
@@ -54,8 +47,7 @@ test "a change to an object unlinks its conditions" {
 }
 
 test "other code leaves them linked" {
-  expect combinations("u.admin", each("u.name = x", "log(u)", "n = u.full_name()", "u.log.info(1)"))
-    == 2
+  expect combinations("u.admin", each("u.name = x", "log(u)", "u.log.info(1)")) == 2
   expect combinations("d['a']", "d['b'] = x") == 2
 }
 

@@ -1,0 +1,104 @@
+// What a call may change, if its code isn't followed. Where that can't be told, it's taken to make
+// the change, since listing a sentence too many does less harm than losing one.
+part of flow
+
+const changers: List<Text> = ["pop", "popitem", "popleft", "setdefault"]
+
+// Python's own functions and methods that leave alone what they're given, and the usual ones for
+// logging. The askers do too.
+const readers: List<Text> = [
+  "capitalize", "casefold", "copy", "critical", "debug", "decode", "deepcopy", "dict", "dumps",
+  "encode", "error", "exception", "format", "frozenset", "group", "hash", "id", "index", "info",
+  "isoformat", "list", "log", "lstrip", "partition", "print", "replace", "rpartition", "rsplit",
+  "rstrip", "set", "split", "splitlines", "strftime", "title", "tuple", "warn", "warning",
+]
+
+// A method may change its object's attributes, and one that's called only for its effect is taken
+// to change the object itself.
+fn Walker.run_unknown_code(edit self, invocation: Invocation, is_result_unused: Bool) {
+  @unsettle_flags_and_stores(invocation)
+  if invocation.receiver is some(receiver) and not @terms.is_text(receiver.term) {
+    if is_result_unused or changers.has(invocation.last_name()) {
+      @forget(invocation.references[0], invocation.inputs())
+    } else if not readers.has(invocation.last_name()) {
+      @hand_over(invocation.references[0])
+    }
+  }
+}
+
+// Any code may fill an empty list that it's given, or set a flag that it can reach.
+fn Walker.unsettle_flags_and_stores(edit self, invocation: Invocation) {
+  for reference in invocation.references { @forget_store(reference) }
+  exposed = @state.values.filter((place, _) => match place {
+    :attribute(_, _) => true
+    :variable(id) => @module.variables[id].is_shared
+    else => false
+  })
+
+  for place, reference in exposed {
+    if @is_flag(reference) { @state.set(place, @terms.fresh()) }
+    @forget_store(reference)
+  }
+}
+
+// The object is still the same one, but what's in it may have changed.
+fn Walker.hand_over(edit self, object: TermId) {
+  @unsettle_attributes(object)
+  @state.set(:version(object), @terms.fresh())
+}
+
+// An attribute that the code hasn't used yet has no earlier test to be confused with.
+fn Walker.note_attribute(edit self, object: TermId, name: Str) {
+  @used_attributes.get_or_insert(object, Set()).add(name)
+}
+
+fn Walker.unsettle_attributes(edit self, object: TermId) {
+  var visited = Map<TermId, Bool>()
+  _ = @unsettle_below(object, edit visited) catch TooDeep(_) { false }
+}
+
+// Gives new values to the object's attributes, and to theirs. Returns whether any has text.
+fn Walker.unsettle_below(edit self, object: TermId, edit visited: Map<TermId, Bool>) -> Bool {
+  max_depth 200
+
+  if visited.get(object) is some(has_text) { return has_text }
+  visited[object] = false
+  var has_text = false
+  for name in @used_attributes.get(object)?.keys() else [] {
+    place = Place.attribute(object, name)
+    reference = @load(place)
+    if @unsettle_below(reference, edit visited) {
+      // Its text is kept under this reference, and would be lost with it.
+      @state.set(place, reference)
+      has_text = true
+    } else if @terms.get(reference) is not :function(_) {
+      value = @perhaps_replaced(@state.current(reference))
+      @state.set(place, @allocate(value))
+      has_text = has_text or @terms.has_text(value)
+    }
+  }
+
+  visited[object] = has_text
+  has_text
+}
+
+// Text may just as well have been left alone, so it's still listed.
+fn Walker.perhaps_replaced(edit self, value: TermId) -> TermId {
+  if not @terms.has_text(value) { return @unknown_from([value]) }
+  @terms.choice(@terms.fresh(), value, @terms.fresh())
+}
+
+fn Walker.is_flag(self, value: TermId) -> Bool {
+  contents = @terms.contents(value)
+  @terms.get(value) is :nothing | :number(_)
+    or (contents.has_named_choice and not contents.has_text)
+}
+
+fn Walker.forget_store(edit self, reference: TermId) {
+  if @is_store(@state.current(reference)) { @forget(reference, []) }
+}
+
+// A list or a dict with no text in it is most likely there to be filled.
+fn Walker.is_store(self, value: TermId) -> Bool {
+  @terms.is_collection(value) and not @terms.has_text(value)
+}

@@ -1,0 +1,68 @@
+import ../helpers { combinations, gaps, listed, sentences }
+
+test "an order that was new may be sent after a call that isn't followed" {
+  status = each(
+    "class Status(Enum): NEW = auto(); SENT = auto()",
+    "class Status: NEW = 1; SENT = 2",
+    "class Status: NEW = 'new'; SENT = 'sent'",
+  )
+  expect sentences(
+    status + "\n" + `
+      def tell(order):
+          if order.status == Status.NEW:
+              receipt = order.send()
+              if order.status == Status.SENT:
+                  show("Your order is on its way.")
+      `
+  ) == ["Your order is on its way."]
+}
+
+test "a method may change what's in its object, even if its result is used" {
+  condition = each("u.admin", "u.role.level > 1", "u.is_admin()", "is_admin(u)", "u.get('admin')")
+  call = each("n = u.full_name()", "if u.promote(): pass", "v = u; n = v.promote()")
+  expect combinations(condition, call) == 4
+}
+
+test "it may change an object that's reached through an attribute" {
+  expect sentences("p = o.payment\nif p.due:\n  r = o.send()\n  if not p.due: show('a')") == ["a"]
+  expect sentences("found = []\no.found = found\no.search()\nif found: show('a')") == ["a"]
+}
+
+test "it can't make the object another one, or change a constant" {
+  condition =
+    each("u", "u is None", "u == 1", "u.startswith('a')", "isinstance(u, T)", "x == u.LIMIT")
+  expect combinations(condition, "n = u.describe()") == 2
+  expect sentences("was = o.due\nif o.due:\n  r = o.send()\n  if not was: show('a')") == []
+}
+
+test "tests on one side of the call are still linked with each other" {
+  expect sentences(`
+    before = ("a" if u.admin else "b") + ("c" if u.admin else "d")
+    n = u.promote()
+    show(before + ("e" if u.admin else "f") + ("g" if u.admin else "h"))
+    `)
+    == ["aceg", "acfh", "bdeg", "bdfh"]
+  expect sentences("a = u.admin\nif c: n = u.promote()\nif a and not u.admin and not c: show('a')")
+    == []
+}
+
+test "a method that only reads changes nothing" {
+  expect combinations("u.year > 1", each("n = u.strftime(f)", "n = u.is_late()")) == 2
+}
+
+test "text in an attribute may be replaced, or left alone" {
+  call = each("r = o.send()", "o.send()")
+  expect sentences("o.status = 'new'\n{call}\nif o.status == 'sent': show('a')") == ["a"]
+  expect sentences("o.status = 'new'\n{call}\nshow('It is ' + o.status)")
+    == ["It is new", `It is {o_status}`]
+  expect sentences("o.form.title = 'Hi'\n{call}\nshow(o.form.title + '!')")
+    == ["Hi!", `{form_title}!`]
+
+  list = "o.parts = ['a', 'b']\n{call}\nshow('+'.join(o.parts) + '!')"
+  expect listed(list) == ["a+b!", `{o_parts}!`] and gaps(list) == [:hidden_text]
+}
+
+test "objects that hold each other, or a long chain of them, don't take forever" {
+  expect combinations("u.admin", "u.boss = v; v.boss = u; n = v.promote()") == 4
+  expect combinations("u.admin", "v = u\n" + "v = v.boss\n".repeat(500) + "n = u.promote()") == 4
+}
