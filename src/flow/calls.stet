@@ -90,6 +90,7 @@ fn Walker.call(edit self, id: ExpressionId, call: Call, is_result_unused: Bool =
   if @format_call(invocation) is some(text) { return text }
   if @method_call(invocation) is some(text) { return text }
   if invocation.name == "locals" { return @locals() }
+  if invocation.name == "super" and @own_object() is some(object) { return object }
   if only_asks(invocation.last_name()) { return @stable_answer(invocation) }
   if @grow_list(invocation) { return @terms.add(:nothing) }
 
@@ -104,7 +105,10 @@ fn Walker.own_call(
   invocation: Invocation,
   is_result_unused: Bool,
 ) -> TermId {
+  was_asking = replace(edit @is_asking, @is_asking or only_asks(invocation.last_name()))
   result = @follow_call(id, call, invocation)
+  @is_asking = was_asking
+
   if result is some(text) and @terms.has_text(text) { return text }
   if only_asks(invocation.last_name()) { return @stable_answer(invocation) }
   if result is some(value) { return value }

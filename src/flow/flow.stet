@@ -38,6 +38,7 @@ type Walker {
   frame: Frame = Frame { function: 0 },
   repetitions: Int = 1,  // how many times the loops around here are walked
   is_rehearsing: Bool = false,
+  is_asking: Bool = false,  // inside a call that plainly just asks
   defaults: Map<VariableId, List<TermId>> = Map(),  // from each time a function was defined
   callers: List<Caller> = [],  // outermost first
   statements_left: Int = 0,  // for the outermost of those calls

@@ -13,17 +13,34 @@ const readers: List<Text> = [
   "rstrip", "set", "split", "splitlines", "strftime", "title", "tuple", "warn", "warning",
 ]
 
-// A method may change its object's attributes, and one that's called only for its effect is taken
-// to change the object itself.
+// A call may change what's in the objects that it's given. A method that's called only for its
+// effect is taken to change the object itself.
 fn Walker.run_unknown_code(edit self, invocation: Invocation, is_result_unused: Bool) {
   @unsettle_flags_and_stores(invocation)
-  if invocation.receiver is some(receiver) and not @terms.is_text(receiver.term) {
-    if is_result_unused or changers.has(invocation.last_name()) {
-      @forget(invocation.references[0], invocation.inputs())
-    } else if not readers.has(invocation.last_name()) {
-      @hand_over(invocation.references[0])
-    }
+  if invocation.receiver is some(receiver)
+      and not @terms.is_text(receiver.term)
+      and (is_result_unused or changers.has(invocation.last_name())) {
+    @forget(invocation.references[0], invocation.inputs())
   }
+
+  if @is_asking or readers.has(invocation.last_name()) { return }
+  items = invocation.inputs().flat_map(input => @written_items(input))
+  for object in invocation.references + items { @hand_over(object) }
+}
+
+// The items of a list or a dict that's written out, as in `send_all([order])`.
+fn Walker.written_items(self, value: TermId) -> List<TermId> {
+  match @terms.get(value) {
+    :list(items) => items.map(item => item.term)
+    :mapping(entries) => entries.map(((_, item)) => item.term)
+    else => []
+  }
+}
+
+// What `super()` stands for, which is the method's own object.
+fn Walker.own_object(edit self) -> TermId? {
+  parameter = try @module.functions[@frame.function].parameters.first()
+  @load(:variable(parameter.variable))
 }
 
 // Any code may fill an empty list that it's given, or set a flag that it can reach.
@@ -43,6 +60,7 @@ fn Walker.unsettle_flags_and_stores(edit self, invocation: Invocation) {
 
 // The object is still the same one, but what's in it may have changed.
 fn Walker.hand_over(edit self, object: TermId) {
+  if @terms.is_text(object) or @terms.plain_constant(object) is not none { return }
   @unsettle_attributes(object)
   @state.set(:version(object), @terms.fresh())
 }

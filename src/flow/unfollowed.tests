@@ -66,3 +66,29 @@ test "objects that hold each other, or a long chain of them, don't take forever"
   expect combinations("u.admin", "u.boss = v; v.boss = u; n = v.promote()") == 4
   expect combinations("u.admin", "v = u\n" + "v = v.boss\n".repeat(500) + "n = u.promote()") == 4
 }
+
+test "a call may change what's in an object that it's given" {
+  call = each(
+    "promote(u)",
+    "n = staff.promote(user=u)",
+    "promote_all([v, u])",
+    "promote(\{'user': u})",
+    "setattr(u, name, 1)",
+    "@logged\ndef promote(v): v.admin = True\npromote(u)",
+  )
+  expect combinations(each("u.admin", "is_admin(u)"), call) == 4
+  expect sentences(`
+    def save(self):
+        if self.is_new:
+            result = super().save()
+            if not self.is_new: show("Created")
+    `)
+    == ["Created"]
+}
+
+test "a number, a flag or a text is the same after it's passed to a call" {
+  condition = each("n", "n == 1", "n > 1", "n in (1, 2)", "n.lower() == 'a'", "int(n) == 1")
+  expect combinations(condition, each("track(n)", "m = money(n)")) == 2
+  expect combinations(each("u.admin", "is_admin(u, 'x', 1)"), "promote(v, u.id, 'x', 1)") == 2
+  expect sentences(`t = f"{n} of "; track(n); show(t + f"{n}")`) == [`{n} of {n}`]
+}
