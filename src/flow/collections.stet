@@ -74,6 +74,7 @@ fn Walker.unpack(edit self, targets: [ExpressionId], value: TermId) {
 fn Walker.collection_call(edit self, invocation: Invocation) -> TermId? {
   match (invocation.name[..], invocation.arguments[..]) {
     ("len", [container]) => {
+      @note_container(invocation.references[0])
       length = @terms.add(:length(container.term))
       return @terms.choice(container.term, length, @terms.add(:number(0)))
     }

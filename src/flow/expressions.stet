@@ -29,10 +29,14 @@ fn Walker.reference(edit self, id: ExpressionId) -> TermId {
       if not is_constant { @note_attribute(owner, name) }
       @load(:attribute(owner, name))
     }
-    :item(container, key) => @item(@value(container), @value(key))
+    :item(container, key) => @item(@container(container).term, @value(key))
     :sum(addends) => @sum(@parts(addends))
     :interpolation(fields) => @terms.add(:concatenation(fields.map(field => @field(field))))
-    :operation(operator, operands) => @operation(operator, @parts(operands))
+    :operation(operator, operands) => if operator is "in" | "not in" {
+      @operation(operator, [@part(operands[0]), @container(operands[1])])
+    } else {
+      @operation(operator, @parts(operands))
+    }
     :conditional(test, yes, no) => @conditional(@value(test), yes, no)
     :both(left, right) => @conditional(@value(left), right, none)
     :either(left, right) => @conditional(@value(left), none, right)
@@ -53,6 +57,12 @@ fn Walker.reference(edit self, id: ExpressionId) -> TermId {
 
 fn Walker.part(edit self, id: ExpressionId) -> Part {
   Part { name: blank_name(@module, id), term: @value(id) }
+}
+
+fn Walker.container(edit self, id: ExpressionId) -> Part {
+  reference = @reference(id)
+  @note_container(reference)
+  Part { name: blank_name(@module, id), term: @state.current(reference) }
 }
 
 fn Walker.parts(edit self, ids: [ExpressionId]) -> List<Part> { ids.map(id => @part(id)) }

@@ -47,6 +47,9 @@ type Walker {
   // The attributes of each object that this function, or one that it calls, has read or set.
   used_attributes: Map<TermId, Set<Text>> = Map(),
 
+  // Likewise the objects whose items or length it has used, and whether it has stored an item.
+  used_containers: Map<TermId, Bool> = Map(),
+
   // What each variable holds when its function ends, which is what inner functions see.
   settled: Map<VariableId, TermId> = Map(),
 }
@@ -58,6 +61,7 @@ pub fn follow(module: Module, displays: [Display]) -> Findings {
     walker.state = State {}
     walker.frame = Frame { function }
     walker.used_attributes.clear()
+    walker.used_containers.clear()
     walker.bind_unknown_arguments(module.functions[function])
     walker.run_function(function)
     walker.settle(function)

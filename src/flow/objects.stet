@@ -28,6 +28,8 @@ fn Walker.set_attribute(edit self, object: TermId, name: Str, value: TermId) {
 }
 
 fn Walker.set_item(edit self, container: TermId, key: ExpressionId, value: TermId) {
+  @note_container(container, is_stored_in: true)
+
   // A slice is an unknown key.
   if @module.expressions[key] is :unknown(_) { return @forget(container, [value]) }
   stored = Term.stored(@state.current(container), @value(key), @state.current(value))

@@ -62,7 +62,22 @@ fn Walker.unsettle_flags_and_stores(edit self, invocation: Invocation) {
 fn Walker.hand_over(edit self, object: TermId) {
   if @terms.is_text(object) or @terms.plain_constant(object) is not none { return }
   @unsettle_attributes(object)
+  @unsettle_items(object)
   @state.set(:version(object), @terms.fresh())
+}
+
+// A list or a table of text is believed, unless the code itself stores items in it.
+fn Walker.unsettle_items(edit self, object: TermId) {
+  is_stored_in = @used_containers.get(object) else return
+  contents = @state.current(object)
+  if is_stored_in or not @terms.has_text(contents) {
+    @set_contents(object, @perhaps_replaced(contents))
+  }
+}
+
+// Until its items or its length are used, a value may as well be a flag, which no call can change.
+fn Walker.note_container(edit self, object: TermId, is_stored_in: Bool = false) {
+  @used_containers[object] = is_stored_in or @used_containers.get(object) == true
 }
 
 // An attribute that the code hasn't used yet has no earlier test to be confused with.

@@ -92,3 +92,16 @@ test "a number, a flag or a text is the same after it's passed to a call" {
   expect combinations(each("u.admin", "is_admin(u, 'x', 1)"), "promote(v, u.id, 'x', 1)") == 2
   expect sentences(`t = f"{n} of "; track(n); show(t + f"{n}")`) == [`{n} of {n}`]
 }
+
+test "a call may change the items of a list or a table" {
+  condition = each("d['sent']", "d[0].sent", "len(d) == 1", "x in d", "d.get('sent')")
+  expect combinations(condition, each("send(d)", "r = d.send()")) == 4
+  expect combinations(condition, each("print(d)", "e = d.copy()", "send(d['id'])")) == 2
+  expect sentences("if len(q) == 1:\n  drain(q)\n  if not q: show('a')") == ["a"]
+}
+
+test "text that's stored in a table may be replaced, but a table that's written out is believed" {
+  expect sentences("d['status'] = 'new'\nsend(d)\nif d['status'] == 'sent': show('a')") == ["a"]
+  expect combinations("d['sent']", "d['note'] = 'Thank you'\nsend(d)") == 4
+  expect sentences("WORDS = \{1: 'a'}\nt = WORDS[1]\ncheck(WORDS)\nshow(t + WORDS[1])") == ["aa"]
+}
