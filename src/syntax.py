@@ -99,14 +99,17 @@ def runs_when_called(function):
 class Converter:
     def __init__(self):
         self.expressions, self.statements, self.variables, self.functions = [], [], [], [None]
-        self.shared, self.members, self.choices, self.current_class = set(), {}, {}, None
+        self.shared, self.reassigned = set(), set()
+        self.members, self.choices, self.current_class = {}, {}, None
 
     def module(self, tree):
         self.scope = Scope(None, 0, tree.body)
         self.classes = Classes(tree, self.scope)
         self.choice_nodes, self.group_nodes = find_choices(tree)
         self.functions[0] = Function([], None, None, self.block(tree.body))
-        variables = [Variable(*fields, at in self.shared) for at, fields in enumerate(self.variables)]
+        variables = [
+            Variable(*fields, at in self.shared, at in self.reassigned) for at, fields in enumerate(self.variables)
+        ]
         return Module(self.expressions, self.statements, variables, self.functions, self.members, self.choices)
 
     def variable(self, name, holder=None):
@@ -119,6 +122,8 @@ class Converter:
     def note_change(self, node):
         if isinstance(node, ast.Name) and self.scope.holder(node.id).function != self.scope.function:
             self.shared.add(self.variable(node.id))
+            if not isinstance(node.ctx, ast.Load):
+                self.reassigned.add(self.variable(node.id))
 
     def add(self, expression):
         self.expressions.append(expression)

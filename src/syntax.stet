@@ -22,8 +22,15 @@ pub data Module {
 }
 
 // `full_name` is the name that the variable was imported by, as in "ui.show", or else its own.
-// It `is_shared` if a function other than its owner changes it.
-pub data Variable { name: Text, full_name: Text, owner: FunctionId, is_shared: Bool }
+// It `is_shared` if a function other than its owner changes it, and `is_reassigned` if that's by
+// assigning to the variable itself.
+pub data Variable {
+  name: Text,
+  full_name: Text,
+  owner: FunctionId,
+  is_shared: Bool,
+  is_reassigned: Bool,
+}
 
 // What an attribute such as `self.TITLE` or `self.helper` means, if a class in the file defines it
 // and nothing in the file replaces it.

@@ -18,7 +18,10 @@ fn Walker.reference(edit self, id: ExpressionId) -> TermId {
     :number(number) => @terms.add(:number(number))
     :singleton(none) => @terms.add(:nothing)
     :singleton(some(is_true)) => @terms.add(:number(if is_true { 1 } else { 0 }))
-    :variable(variable) => @load(:variable(variable))
+    :variable(variable) => {
+      @note_variable(variable)
+      @load(:variable(variable))
+    }
     :attribute(object, name) => {
       if @member(id) is some(member) and @terms.has_text(member) { return member }
 

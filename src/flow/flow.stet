@@ -50,6 +50,9 @@ type Walker {
   // Likewise the objects whose items or length it has used, and whether it has stored an item.
   used_containers: Map<TermId, Bool> = Map(),
 
+  // Likewise the variables that it has used, of those that any call might assign.
+  used_globals: Set<VariableId> = Set(),
+
   // What each variable holds when its function ends, which is what inner functions see.
   settled: Map<VariableId, TermId> = Map(),
 }
@@ -62,6 +65,7 @@ pub fn follow(module: Module, displays: [Display]) -> Findings {
     walker.frame = Frame { function }
     walker.used_attributes.clear()
     walker.used_containers.clear()
+    walker.used_globals.clear()
     walker.bind_unknown_arguments(module.functions[function])
     walker.run_function(function)
     walker.settle(function)
@@ -148,7 +152,10 @@ fn Walker.run_branch(edit self, arms: [Arm], otherwise: Block) {
 fn Walker.assign(edit self, target: ExpressionId, value: TermId) {
   module = @module
   match module.expressions[target] {
-    :variable(id) => @state.set(:variable(id), value)
+    :variable(id) => {
+      @note_variable(id)
+      @state.set(:variable(id), value)
+    }
     :sequence(targets) => @unpack(targets, @state.current(value))
     :attribute(object, name) => @set_attribute(@reference(object), name, value)
     :item(container, key) => @set_item(@reference(container), key, value)

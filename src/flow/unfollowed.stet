@@ -26,6 +26,10 @@ fn Walker.run_unknown_code(edit self, invocation: Invocation, is_result_unused: 
   if @is_asking or readers.has(invocation.last_name()) { return }
   items = invocation.inputs().flat_map(input => @written_items(input))
   for object in invocation.references + items { @hand_over(object) }
+  for variable in copy @used_globals {
+    place = Place.variable(variable)
+    @state.set(place, @allocate(@perhaps_replaced(@held(place))))
+  }
 }
 
 // The items of a list or a dict that's written out, as in `send_all([order])`.
@@ -78,6 +82,10 @@ fn Walker.unsettle_items(edit self, object: TermId) {
 // Until its items or its length are used, a value may as well be a flag, which no call can change.
 fn Walker.note_container(edit self, object: TermId, is_stored_in: Bool = false) {
   @used_containers[object] = is_stored_in or @used_containers.get(object) == true
+}
+
+fn Walker.note_variable(edit self, variable: VariableId) {
+  if @module.variables[variable].is_reassigned { @used_globals.add(variable) }
 }
 
 // An attribute that the code hasn't used yet has no earlier test to be confused with.

@@ -105,3 +105,14 @@ test "text that's stored in a table may be replaced, but a table that's written 
   expect combinations("d['sent']", "d['note'] = 'Thank you'\nsend(d)") == 4
   expect sentences("WORDS = \{1: 'a'}\nt = WORDS[1]\ncheck(WORDS)\nshow(t + WORDS[1])") == ["aa"]
 }
+
+test "a call may reach a function that assigns a global" {
+  advance = "@logged\ndef advance():\n  global state\n  state = 'sent'\n"
+  tell = each(
+    "def f():\n  if state == 'new':\n    advance()\n    if state == 'sent': show('a')",
+    "state = 'new'\nadvance()\nif state == 'sent': show('a')",
+  )
+  expect sentences(advance + tell) == ["a"]
+  expect combinations("state == 'new'", "{advance}print(1)") == 2
+  expect combinations("state == 'new'", "def reload(): state.reload()\nwait()") == 2
+}
