@@ -16,6 +16,7 @@ const readers: List<Text> = [
 // A call may change what's in the objects that it's given. A method that's called only for its
 // effect is taken to change the object itself.
 fn Walker.run_unknown_code(edit self, invocation: Invocation, is_result_unused: Bool) {
+  items = invocation.inputs().flat_map(input => @written_items(input))
   @unsettle_flags_and_stores(invocation)
   if invocation.receiver is some(receiver)
       and not @terms.is_text(receiver.term)
@@ -24,7 +25,6 @@ fn Walker.run_unknown_code(edit self, invocation: Invocation, is_result_unused: 
   }
 
   if @is_asking or readers.has(invocation.last_name()) { return }
-  items = invocation.inputs().flat_map(input => @written_items(input))
   for object in invocation.references + items { @hand_over(object) }
   for variable in copy @used_globals {
     place = Place.variable(variable)
@@ -32,13 +32,18 @@ fn Walker.run_unknown_code(edit self, invocation: Invocation, is_result_unused: 
   }
 }
 
-// The items of a list or a dict that's written out, as in `send_all([order])`.
+// References to the items of a list or a dict that's written out, as in `send_all([order])`.
 fn Walker.written_items(self, value: TermId) -> List<TermId> {
-  match @terms.get(value) {
-    :list(items) => items.map(item => item.term)
-    :mapping(entries) => entries.map(((_, item)) => item.term)
-    else => []
+  items = match @terms.get(value) {
+    :list(parts) => parts.map(part => part.term)
+    :mapping(entries) => entries.map(((_, part)) => part.term)
+    else => return []
   }
+
+  // An object that had been changed went in as what it held then.
+  items + @state.values.filter_map((place, held) => {
+    if place is :contents(object) and items.has(held) { object } else { none }
+  })
 }
 
 // What `super()` stands for, which is the method's own object.
@@ -74,7 +79,7 @@ fn Walker.hand_over(edit self, object: TermId) {
 fn Walker.unsettle_items(edit self, object: TermId) {
   is_stored_in = @used_containers.get(object) else return
   contents = @state.current(object)
-  if is_stored_in or not @terms.has_text(contents) {
+  if (is_stored_in or not @terms.has_text(contents)) and not @is_nameless(object) {
     @set_contents(object, @perhaps_replaced(contents))
   }
 }
@@ -136,7 +141,12 @@ fn Walker.is_flag(self, value: TermId) -> Bool {
 }
 
 fn Walker.forget_store(edit self, reference: TermId) {
-  if @is_store(@state.current(reference)) { @forget(reference, []) }
+  if @is_store(@state.current(reference)) and not @is_nameless(reference) { @forget(reference, []) }
+}
+
+// A list or a dict that's written out on the spot has a term that stands for every equal one.
+fn Walker.is_nameless(self, reference: TermId) -> Bool {
+  @terms.get(reference) is :list(_) | :mapping(_)
 }
 
 // A list or a dict with no text in it is most likely there to be filled.

@@ -116,3 +116,9 @@ test "a call may reach a function that assigns a global" {
   expect combinations("state == 'new'", "{advance}print(1)") == 2
   expect combinations("state == 'new'", "def reload(): state.reload()\nwait()") == 2
 }
+
+test "a list that's written out in a call changes its items, and no other list" {
+  expect combinations("u.admin", "u.reload()\nif u.admin: return\npromote_all([u])") == 4
+  expect sentences("d['n'] = 1\nsend_all([d])\nif d['n'] == 2: show('a')") == ["a"]
+  expect combinations("n in (1, 2)", "track((1, 2))") == 2
+}
