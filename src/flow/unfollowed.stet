@@ -24,8 +24,16 @@ fn Walker.run_unknown_code(edit self, invocation: Invocation, is_result_unused: 
     @forget(invocation.references[0], invocation.inputs())
   }
 
-  if @is_asking or readers.has(invocation.last_name()) { return }
-  for object in invocation.references + items { @hand_over(object) }
+  if not @is_asking and not readers.has(invocation.last_name()) {
+    for object in invocation.references + items { @hand_over(object) }
+    @unsettle_globals()
+  }
+
+  // It may make its changes, and then raise.
+  @may_raise()
+}
+
+fn Walker.unsettle_globals(edit self) {
   for variable in copy @used_globals {
     place = Place.variable(variable)
     @state.set(place, @allocate(@perhaps_replaced(@held(place))))

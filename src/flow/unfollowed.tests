@@ -122,3 +122,11 @@ test "a list that's written out in a call changes its items, and no other list" 
   expect sentences("d['n'] = 1\nsend_all([d])\nif d['n'] == 2: show('a')") == ["a"]
   expect combinations("n in (1, 2)", "track((1, 2))") == 2
 }
+
+test "a call may change something before it raises" {
+  call = each("o.send()", "r = o.send()", "send(o)")
+  expect sentences("if o.due:\n  try: {call}\n  except OSError:\n    if not o.due: show('a')")
+    == ["a"]
+  expect sentences("found = []\ntry: search(found)\nexcept OSError:\n  if found: show('a')")
+    == ["a"]
+}
