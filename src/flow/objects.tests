@@ -69,3 +69,17 @@ test "unknown code may fill an empty list, or set a flag" {
 test "a list of text that's changed in an unknown way is marked" {
   expect gaps(`p = ["b", "a"]; p.sort(); show("Got " + ", ".join(p))`) == [:hidden_text]
 }
+
+test "an object keeps its changes on the branch where its variable isn't given another" {
+  text = each("o.text", "o.form.title")
+  expect sentences("o = load()\n{text} = 'Hi'\nif c: o = p\nif not c: show({text} + '!')")
+    == ["Hi!"]
+  expect sentences(`
+    def f(o):
+        if o.due:
+            r = o.send()
+            if c: o = p
+            if not c and not o.due: show("a")
+    `)
+    == ["a"]
+}

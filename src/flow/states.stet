@@ -132,7 +132,45 @@ fn Walker.merged_value(
   // Where there's no text to lose, a variable that one side never set is simply the other's.
   if @is_unbound(first, place) and not @terms.has_text(second.current(two)) { return two }
   if @is_unbound(second, place) and not @terms.has_text(first.current(one)) { return one }
-  @allocate(@terms.choice(is_first, first.current(one), second.current(two)))
+  @merged_object(is_first, first, one, second, two, max_merge_depth)
+}
+
+// How far into `a.b.c` to carry an object's changes, when a variable may be one of two objects.
+const max_merge_depth = 3
+
+// Returns a reference to one object or the other, with the attributes that each has by now.
+fn Walker.merged_object(
+  edit self,
+  is_first: TermId,
+  first: State,
+  one: TermId,
+  second: State,
+  two: TermId,
+  depth: Int,
+) -> TermId {
+  merged = @allocate(@terms.choice(is_first, first.current(one), second.current(two)))
+  if one == two or depth == 0 { return merged }
+  names = @changed_attributes(first, one, depth) + @changed_attributes(second, two, depth)
+  for name in Set.of(names) {
+    in_first = @stored_in(first, :attribute(one, name))
+    in_second = @stored_in(second, :attribute(two, name))
+    value = @merged_object(is_first, first, in_first, second, in_second, depth - 1)
+    @note_attribute(merged, name)
+    @state.set(:attribute(merged, name), value)
+  }
+
+  merged
+}
+
+// Those that have a new value, or whose own attributes do.
+fn Walker.changed_attributes(edit self, state: State, object: TermId, depth: Int) -> List<Text> {
+  if depth == 0 { return [] }
+  names = @used_attributes.get(object)?.keys() else return []
+  names.filter(name => {
+    place = Place.attribute(object, name)
+    state.values.has(place)
+      or not @changed_attributes(state, @stored_in(state, place), depth - 1).is_empty()
+  })
 }
 
 fn Walker.stored_in(edit self, state: State, place: Place) -> TermId {
