@@ -33,6 +33,7 @@
 - A condition changes when something in it is assigned, or when an object in it has a method called just for its effect, as in `user.reload()`, or by `pop` or `setdefault`.
 - A call that isn't followed may change the attributes and items of its object and its arguments, as in `receipt = order.send()` or `send(order)`, unless it plainly just asks, reads or logs. Each is still the same object, and an attribute in capitals that's only read is a constant. Text that was stored in one is then listed both as it was and as a blank, but a list or a table of text that no item was assigned to is believed.
 - Such a call may also assign a variable that a function of the file assigns through `global` or `nonlocal`.
+- Different parameters, attributes and items are taken to hold different objects, unless the function assigns one from another.
 - A call in a condition is unchanged only if it plainly just asks, as `len`, `startswith` and `is_admin` do. Any other, such as `confirm()`, may answer differently each time.
 - A constant flag such as `DEBUG = False` is believed unless a function in the same file assigns it. A whole call that it rules out is listed as "never shown".
 - Code in other files is taken to change nothing else, except that it may fill a list that has no text in it, or replace a number, a named choice, a truth value or None in an attribute or in a global that a function assigns.

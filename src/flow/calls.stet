@@ -196,6 +196,7 @@ fn only_asks(name: Str) -> Bool {
 fn Walker.stable_answer(edit self, invocation: Invocation) -> TermId {
   keywords = invocation.keywords.keys().join(",")
   changeable = if value_askers.has(invocation.last_name()) { [] } else { invocation.references }
+  @used.asked_about.extend(changeable)
   versions = changeable.map(reference => @load(:version(reference)))
   @terms.add(:derived("({keywords})", invocation.sources() + versions))
 }

@@ -148,5 +148,7 @@ fn Walker.conditional(
   after_true = replace(edit @state, rest)
   if_false = if no is some(id) { @value(id) } else { condition }
   @merge(after_true)
-  @terms.choice(condition, if_true, if_false)
+  merged = @terms.choice(condition, if_true, if_false)
+  @note_merge(merged, [if_true, if_false])
+  merged
 }

@@ -1,7 +1,7 @@
 // Walks through a file's code without running it, keeping a term for each variable, and notes the
 // text and the conditions at each call of a display function.
 part states, expressions, collections, objects, formatting, calls, unfollowed, functions
-part loops, items, attempts
+part aliases, loops, items, attempts
 
 import ../blank_names { blank_name }
 import ../conditions { Constant }
@@ -43,15 +43,7 @@ type Walker {
   callers: List<Caller> = [],  // outermost first
   statements_left: Int = 0,  // for the outermost of those calls
   raised: List<State>? = none,  // where the innermost try statement may have been left
-
-  // The attributes of each object that this function, or one that it calls, has read or set.
-  used_attributes: Map<TermId, Set<Text>> = Map(),
-
-  // Likewise the objects whose items or length it has used, and whether it has stored an item.
-  used_containers: Map<TermId, Bool> = Map(),
-
-  // Likewise the variables that it has used, of those that any call might assign.
-  used_globals: Set<VariableId> = Set(),
+  used: Used = Used {},
 
   // What each variable holds when its function ends, which is what inner functions see.
   settled: Map<VariableId, TermId> = Map(),
@@ -63,9 +55,7 @@ pub fn follow(module: Module, displays: [Display]) -> Findings {
   for function in 0..module.functions.size {
     walker.state = State {}
     walker.frame = Frame { function }
-    walker.used_attributes.clear()
-    walker.used_containers.clear()
-    walker.used_globals.clear()
+    walker.used = Used {}
     walker.bind_unknown_arguments(module.functions[function])
     walker.run_function(function)
     walker.settle(function)

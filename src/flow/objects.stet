@@ -23,12 +23,14 @@ fn Walker.set_contents(edit self, object: TermId, value: TermId) {
 
 fn Walker.set_attribute(edit self, object: TermId, name: Str, value: TermId) {
   @note_attribute(object, name)
+  @unsettle_aliased_attribute(object, name)
   @state.set(:attribute(object, name), value)
   @state.set(:version(object), @terms.fresh())
 }
 
 fn Walker.set_item(edit self, container: TermId, key: ExpressionId, value: TermId) {
   @note_container(container, is_stored_in: true)
+  @unsettle_aliased_items(container)
 
   // A slice is an unknown key.
   if @module.expressions[key] is :unknown(_) { return @forget(container, [value]) }
@@ -60,6 +62,7 @@ fn Walker.grow_list(edit self, invocation: Invocation) -> Bool {
     else => return false
   }
 
+  @unsettle_aliased_items(invocation.references[0])
   @set_contents(invocation.references[0], @terms.add(:chain(lists)))
   true
 }

@@ -149,6 +149,7 @@ fn Walker.merged_object(
   depth: Int,
 ) -> TermId {
   merged = @allocate(@terms.choice(is_first, first.current(one), second.current(two)))
+  @note_merge(merged, [one, two])
   if one == two or depth == 0 { return merged }
   names = @changed_attributes(first, one, depth) + @changed_attributes(second, two, depth)
   for name in Set.of(names) {
@@ -165,7 +166,7 @@ fn Walker.merged_object(
 // Those that have a new value, or whose own attributes do.
 fn Walker.changed_attributes(edit self, state: State, object: TermId, depth: Int) -> List<Text> {
   if depth == 0 { return [] }
-  names = @used_attributes.get(object)?.keys() else return []
+  names = @used.attributes.get(object)?.keys() else return []
   names.filter(name => {
     place = Place.attribute(object, name)
     state.values.has(place)

@@ -2,6 +2,17 @@
 // the change, since listing a sentence too many does less harm than losing one.
 part of flow
 
+// What the function that's being walked, or one that it calls, has used so far. A call needn't
+// change anything else, since that has no earlier test to be confused with.
+type Used {
+  attributes: Map<TermId, Set<Text>> = Map(),  // for each object
+  containers: Map<TermId, Bool> = Map(),       // and whether an item was stored in it
+  asked_about: Set<TermId> = Set(),            // by a call such as `is_late(order)`
+  globals: Set<VariableId> = Set(),            // of those that any call might assign
+  sources: Map<TermId, Set<TermId>> = Map(),   // the objects that a merged reference may be
+  merges: Map<TermId, Set<TermId>> = Map(),    // the other way round
+}
+
 const changers: List<Text> = ["pop", "popitem", "popleft", "setdefault"]
 
 // Python's own functions and methods that leave alone what they're given, and the usual ones for
@@ -34,10 +45,11 @@ fn Walker.run_unknown_code(edit self, invocation: Invocation, is_result_unused: 
 }
 
 fn Walker.unsettle_globals(edit self) {
-  for variable in copy @used_globals {
-    place = Place.variable(variable)
-    @state.set(place, @allocate(@perhaps_replaced(@held(place))))
-  }
+  for variable in copy @used.globals { @unsettle(:variable(variable)) }
+}
+
+fn Walker.unsettle(edit self, place: Place) {
+  @state.set(place, @allocate(@perhaps_replaced(@held(place))))
 }
 
 // References to the items of a list or a dict that's written out, as in `send_all([order])`.
@@ -78,14 +90,20 @@ fn Walker.unsettle_flags_and_stores(edit self, invocation: Invocation) {
 // The object is still the same one, but what's in it may have changed.
 fn Walker.hand_over(edit self, object: TermId) {
   if @terms.is_text(object) or @terms.plain_constant(object) is not none { return }
-  @unsettle_attributes(object)
-  @unsettle_items(object)
-  @state.set(:version(object), @terms.fresh())
+  for alias in [object] + @aliases(object) {
+    @unsettle_attributes(alias)
+    @unsettle_items(alias)
+    @unsettle_answers(alias)
+  }
+}
+
+fn Walker.unsettle_answers(edit self, object: TermId) {
+  if @used.asked_about.has(object) { @state.set(:version(object), @terms.fresh()) }
 }
 
 // A list or a table of text is believed, unless the code itself stores items in it.
 fn Walker.unsettle_items(edit self, object: TermId) {
-  is_stored_in = @used_containers.get(object) else return
+  is_stored_in = @used.containers.get(object) else return
   contents = @state.current(object)
   if (is_stored_in or not @terms.has_text(contents)) and not @is_nameless(object) {
     @set_contents(object, @perhaps_replaced(contents))
@@ -94,16 +112,15 @@ fn Walker.unsettle_items(edit self, object: TermId) {
 
 // Until its items or its length are used, a value may as well be a flag, which no call can change.
 fn Walker.note_container(edit self, object: TermId, is_stored_in: Bool = false) {
-  @used_containers[object] = is_stored_in or @used_containers.get(object) == true
+  @used.containers[object] = is_stored_in or @used.containers.get(object) == true
 }
 
 fn Walker.note_variable(edit self, variable: VariableId) {
-  if @module.variables[variable].is_reassigned { @used_globals.add(variable) }
+  if @module.variables[variable].is_reassigned { @used.globals.add(variable) }
 }
 
-// An attribute that the code hasn't used yet has no earlier test to be confused with.
 fn Walker.note_attribute(edit self, object: TermId, name: Str) {
-  @used_attributes.get_or_insert(object, Set()).add(name)
+  @used.attributes.get_or_insert(object, Set()).add(name)
 }
 
 fn Walker.unsettle_attributes(edit self, object: TermId) {
@@ -118,7 +135,7 @@ fn Walker.unsettle_below(edit self, object: TermId, edit visited: Map<TermId, Bo
   if visited.get(object) is some(has_text) { return has_text }
   visited[object] = false
   var has_text = false
-  for name in @used_attributes.get(object)?.keys() else [] {
+  for name in @used.attributes.get(object)?.keys() else [] {
     place = Place.attribute(object, name)
     reference = @load(place)
     if @unsettle_below(reference, edit visited) {
@@ -126,9 +143,8 @@ fn Walker.unsettle_below(edit self, object: TermId, edit visited: Map<TermId, Bo
       @state.set(place, reference)
       has_text = true
     } else if @terms.get(reference) is not :function(_) {
-      value = @perhaps_replaced(@state.current(reference))
-      @state.set(place, @allocate(value))
-      has_text = has_text or @terms.has_text(value)
+      @unsettle(place)
+      has_text = has_text or @terms.has_text(@held(place))
     }
   }
 
