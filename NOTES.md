@@ -38,6 +38,7 @@
 - A constant flag such as `DEBUG = False` is believed unless a function in the same file assigns it. A whole call that it rules out is listed as "never shown".
 - Code in other files is taken to change nothing else, except that it may fill a list that has no text in it, or replace a number, a named choice, a truth value or None in an attribute or in a global that a function assigns.
 - Tests of one value against constants are linked two at a time, so `n == 1` excludes `n > 1`. A value may be a fraction or None. `a >= b` is taken as the opposite of `a < b`, which isn't so for NaN or sets.
+- An unknown index only counts from the end of a list if it's tested for being that negative number. Two keys of a table that's written out are taken to differ, unless the file settles that they don't.
 - Any call, lookup or operation in a `try` may raise, and any of its handlers may catch that.
 - A path on which Python would raise, for a missing key or a variable that was never set, makes no variant.
 

@@ -83,7 +83,7 @@ fn Contents.in_collection(self) -> Contents { Contents { ..self, nesting: @nesti
 pub type Terms {
   entries: Map<Term, Contents>,
   pub readonly has_named_choices: Bool = false,
-  pub readonly named_numbers: Set<Int> = Set(),
+  pub readonly tested_numbers: Set<Int> = Set(),  // those that are named, or compared for equality
 }
 
 pub fn Terms.new() -> Terms { Terms { entries: Map() } }
@@ -119,7 +119,14 @@ pub fn Terms.tested_constant(self, id: TermId) -> Constant? {
 pub fn Terms.add(edit self, term: Term) -> TermId {
   if term is :named(choice, _) {
     @has_named_choices = true
-    if choice.constant.possible_number() is some(number) { @named_numbers.add(number) }
+    if choice.constant.possible_number() is some(number) { @tested_numbers.add(number) }
+  }
+
+  if term is :comparison(:equal | :within, left, right) {
+    sides = if @get(right) is :list(items) { items.map(item => item.term) } else { [left, right] }
+    for side in sides {
+      if @plain_constant(side) is some(:number(number)) { @tested_numbers.add(number) }
+    }
   }
 
   @entries.position(term) else @entries.position_or_insert(term, @contents_of(term))

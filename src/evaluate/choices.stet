@@ -25,7 +25,8 @@ fn Evaluator.equals_constant(
   other: TermId,
   constant: Constant,
 ) -> Bool {
-  if not @terms.has_named_choices { return @passes(id, :equals(constant)) }
+  is_negative = constant is :number(number) and number < 0
+  if not @terms.has_named_choices and not is_negative { return @passes(id, :equals(constant)) }
 
   spelling = @spelling(other, is_identity: relation is :same)
   needs_family = @note_spelling(id, constant, spelling) and spelling.is_identity
@@ -53,7 +54,7 @@ fn Evaluator.note_spelling(edit self, id: TermId, constant: Constant, spelling: 
   edit spellings = @spellings.get_or_insert(key, [])
   if has_lookalikes(spellings) { return true }
   spellings.push_unique(spelling)
-  is_untried_index = spelling.is_named and @untried_indexes.swap_remove(key)
+  is_untried_index = @untried_indexes.swap_remove(key)
   if has_lookalikes(spellings) or is_untried_index { fail Interruption.found_new_case }
   false
 }
@@ -68,15 +69,13 @@ fn Evaluator.is_of_family(edit self, id: TermId, family: Int, constant: Constant
     and @ask(@subject("type", [@identity(id, identity_depth)]), :equals(:number(family)))
 }
 
-// An index is only taken to count from the end if it's tested against a name for that number.
+// An index is only taken to count from the end if it's tested against that number.
 fn Evaluator.picks(edit self, index: TermId, at: Size, from_end: Int?) -> Bool {
   if @passes(index, :equals(:number(at))) { return true }
 
   negative = Constant.number(from_end else return false)
   key = (@identity(index, identity_depth), negative)
-  if @spellings.get(key) is some(spellings) and spellings.any(spelling => spelling.is_named) {
-    return @passes(index, :equals(negative))
-  }
+  if @spellings.has(key) { return @passes(index, :equals(negative)) }
 
   @untried_indexes.add(key)
   false

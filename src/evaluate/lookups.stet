@@ -85,7 +85,7 @@ fn Evaluator.item_at(edit self, items: Items, index: TermId) -> Part? {
   for at, part in items.parts {
     // Without a position from the end, lists of different sizes share one decision.
     negative = at - items.parts.size
-    from_end = if @terms.named_numbers.has(negative) { some(negative) } else { none }
+    from_end = if @terms.tested_numbers.has(negative) { some(negative) } else { none }
     if @decide(:picks(index, at, from_end)) { return part }
   }
 

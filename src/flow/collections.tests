@@ -46,3 +46,9 @@ test "emptiness, length and membership are linked" {
 test "a whole list of text in a blank is marked" {
   expect gaps(`show(f"Pick from {['red', 'green']}")`) == [:hidden_text]
 }
+
+test "an index that's tested against a negative number picks from the end" {
+  test = each("x == -1", "-1 == x", "x in (-1, 5)")
+  expect sentences("if {test}: show(['a', 'b'][x])") == ["b"]
+  expect sentences("show(['a', 'b'][x] + ('!' if {test} else '.'))") == ["a.", "b!", "b."]
+}
