@@ -3,17 +3,19 @@
 
 Each function is really run with every combination of its arguments. Without loops or exceptions,
 the program has to list exactly the sentences that were shown. With them, it has to list every one
-of those or mark the message as incomplete. An argument gives the number of functions of each kind.
+of those or mark the message as incomplete. The same goes for the lines that each sentence's text came
+from. An argument gives the number of functions of each kind.
 """
 import contextlib
 import itertools
-import json
 import os
 import random
 import re
-import subprocess
 import sys
 import types
+
+from reports import listed
+from traced import run_traced
 
 HELPERS = """
 WORDS = {0: "zero", 1: "one ", 2: " two"}
@@ -49,7 +51,7 @@ class Writer:
         makers = {
             "C": lambda: self.condition(depth - 1),
             "T": lambda: self.text(depth - 1),
-            "L": lambda: repr(self.random.choice(["", "a", " b", "c ", "D,  e", "\tf\n"])),
+            "L": lambda: repr(self.random.choice(["", "a", " b", "c ", "D,  e", "\tf\n", " - 7", "é\u00a0g"])),
             "F": lambda: self.random.choice(["a", "b", "c"]),
             "V": lambda: self.random.choice(["s", "t", "box.text"]),
             "K": lambda: self.random.choice("012"),
@@ -112,7 +114,7 @@ class TooLong(Exception):
 
 
 def really_shown(source, is_exact):
-    """Returns the sentences that were shown on each line."""
+    """Returns the sentences that were shown on each line, and the lines that their text came from."""
     shown, luck = {}, random.Random(0)
 
     def may_fail():
@@ -120,9 +122,12 @@ def really_shown(source, is_exact):
             raise KeyError()
 
     def show(text):
-        shown.setdefault(sys._getframe(1).f_lineno, set()).add(text.replace(NAME, "{name}"))
+        line, sentence = sys._getframe(1).f_lineno, str.replace(text, NAME, "{name}")
+        shown.setdefault(line, {}).setdefault(sentence, {line}).update(text.lines)
 
     def watch(frame, event, _):
+        if frame.f_globals is not names:
+            return None
         local = frame.f_locals
         texts = [local.get("s", ""), local.get("t", ""), getattr(local.get("box"), "text", ""), *local.get("parts", [])]
         if sum(map(len, texts)) > 10_000:
@@ -130,7 +135,7 @@ def really_shown(source, is_exact):
         return watch
 
     names = {"show": show, "may_fail": may_fail, "coin": lambda: luck.random() < 0.5}
-    exec(source, names)
+    run_traced(source, names)
     flags, numbers = [False, True], [0, 0.5, 1, 1.5, 2, 3, 4, -1, Nothing()]
     for a, b, c, is_on, n, _ in itertools.product(flags, flags, flags, flags, numbers, range(1 if is_exact else 3)):
         box = types.SimpleNamespace(on=is_on)
@@ -141,23 +146,10 @@ def really_shown(source, is_exact):
     return shown
 
 
-def listed(folder):
-    """Returns the variants, and None if the message is incomplete, for each file and line."""
-    command = [os.environ["PROGRAM"], "--display", "show", "--max-variants", "300", folder]
-    report, found = subprocess.run(command, check=True, capture_output=True, text=True).stdout, {}
-    for line in report.splitlines():
-        if heading := re.fullmatch(r"(\S+):(\d+): show", line):
-            variants = found.setdefault(heading[1], {}).setdefault(int(heading[2]), set())
-        elif line.startswith('  "'):
-            variants.add(json.JSONDecoder().raw_decode(line.lstrip())[0])
-        elif line.startswith("  INCOMPLETE"):
-            variants.add(None)
-    return found
-
-
-def is_listed(text, variants):
+def is_listed(text, lines, variants):
     """A list with no literal text in it is a blank, and here it's always an empty one."""
-    return any(text == re.sub(r"\{parts[_\d]*\}", "", variant) for variant in variants)
+    matches = [variants[variant] for variant in variants if text == re.sub(r"\{parts[_\d]*\}", "", variant)]
+    return lines <= set().union(*matches)
 
 
 def check(folder, count, is_exact):
@@ -171,11 +163,13 @@ def check(folder, count, is_exact):
     for path, source in sources.items():
         shown = really_shown(source, is_exact)
         for line in found[path].keys() | shown.keys():
-            variants, real = found[path].get(line, set()), shown.get(line, set())
+            variants, real = found[path].get(line, {}), shown.get(line, {})
             complete += None not in variants
-            is_covered = None in variants or all(is_listed(text, variants) for text in real)
+            is_covered = None in variants or all(is_listed(text, real[text], variants) for text in real)
             if not (variants == real if is_exact else is_covered):
-                print(f"{path}:{line}: missing {real - variants}, extra {variants - real if is_exact else ''}")
+                for text in real.keys() | variants.keys():
+                    if real.get(text) != variants.get(text):
+                        print(f"{path}:{line}: {text!r} is from lines {real.get(text)}, not {variants.get(text)}")
                 wrong += 1
 
     # Marking everything as incomplete mustn't pass.

@@ -12,7 +12,7 @@ import random
 import sys
 import types
 
-from against_python import listed
+from reports import listed
 
 NAMES = ["Status.NEW", "Status.SENT"]
 CLASSES = [
@@ -148,7 +148,7 @@ def check(folder, count, is_exact):
 
     found, wrong = listed(folder), 0
     for path, source in sources.items():
-        [variants], real = found[path].values(), really_shown(source)
+        [variants], real = map(set, found[path].values()), really_shown(source)
         missing, extra = real - variants, variants - real if is_exact else variants & {None}
         if missing or extra:
             print(f"{path}: missing {missing}, extra {extra}")

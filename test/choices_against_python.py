@@ -13,7 +13,8 @@ import sys
 import types
 import warnings
 
-from against_python import Nothing, listed
+from against_python import Nothing
+from reports import listed
 
 # Python warns of an auto() that its later versions number differently.
 warnings.simplefilter("ignore")
@@ -146,7 +147,7 @@ def check(folder, count, is_settled):
 
     found, losing, inventing = listed(folder), 0, 0
     for path, source in sources.items():
-        [variants] = found[path].values()
+        [variants] = map(set, found[path].values())
 
         # `is` and `==` are one test, unless the value is tested for a look-alike that the file settles.
         writer = writers[path]
