@@ -181,4 +181,8 @@ pub fn Answers.assume(edit self, answer: Answer) -> Bool {
 }
 
 // Takes back all but the oldest `count` answers.
-pub fn Answers.keep_first(edit self, count: Size) { @given.truncate(count) }
+pub fn Answers.keep_first(edit self, count: Size) {
+  claim @given == (old @given)[..min(count, old @given.size)]
+
+  @given.truncate(count)
+}

@@ -69,6 +69,15 @@ fn add_variant(
   decisions: [Decision],
   edit expansion: Expansion,
 ) {
+  // A sentence that's made is listed, and whatever may be missing from it is reported.
+  claim if succeeds {
+    any Evaluator.sentence returned made {
+      expansion.variants.by_text.has(made.template()) or expansion.variants.has_overflowed
+    }
+  }
+
+  claim if succeeds { expansion.gaps.has_all(evaluator.gaps) }
+
   sentence = evaluator.sentence(text, decisions)
   if expansion.variants.add(sentence) { evaluator.renew_steps() }
   expansion.gaps.add_all(evaluator.gaps)

@@ -1,4 +1,6 @@
 // Text with blanks in it, which is what a message is put together from.
+part proofs/phrase
+
 import unicode
 
 // Two blanks have the same `value` if the code fills them with the same thing.
@@ -10,6 +12,8 @@ pub type Unit = char(Char) | blank(Blank)
 pub data Phrase { units: List<Unit> = [], lines: List<Int> = [] }
 
 pub fn Phrase.literal(text: Str, take lines: List<Int>) -> Phrase {
+  claim result.units == text.char_list().map(char => Unit.char(char))
+
   Phrase { units: text.char_list().map(char => Unit.char(char)), lines }
 }
 
@@ -48,38 +52,105 @@ pub fn Phrase.could_be(self, text: Str) -> Bool {
   true
 }
 
-// Writes each blank as {name} and doubles each literal brace, as Python's templates do. Different
-// values that have one name become {name}, {name_2} and so on.
+// What a unit looks like in a template.
+spec fn written(unit: Unit, names: Map<Blank, Text>) -> [u8] {
+  match unit {
+    :char(char) => if char == '{' or char == '}' { "{char}{char}".bytes } else { "{char}".bytes }
+    :blank(blank) => "\{{names.get(blank) else ""}}".bytes
+  }
+}
+
+// Writes each blank as {name} and doubles each literal brace, as Python's templates do.
 pub fn Phrase.template(self) -> Text {
-  var text = "", names = Map<Blank, Text>(), taken = Set<Text>()
-  for unit in @units {
+  // Each unit is written once, in order, with nothing between them.
+  claim @blank_names() returns _
+  claim result.bytes == @units.flat_map(unit => written(unit, @blank_names()))
+
+  names = @blank_names()
+  var text = ""
+  for at, unit in @units {
+    invariant text.bytes == @units[..at].flat_map(done => written(done, names))
+
     match unit {
       :char('{') => text.add(`{{`)
       :char('}') => text.add(`}}`)
       :char(char) => text.push_char(char)
-      :blank(blank) => {
-        name = names.get_or_insert_by(blank, () => take_name(edit taken, blank.name))
-        text.add("\{{name}}")
-      }
+      :blank(blank) => text.add("\{{names[blank]}}")
     }
   }
 
   text
 }
 
-fn take_name(edit taken: Set<Text>, wanted: Str) -> Text {
+// Different values that have one name become {name}, {name_2} and so on.
+fn Phrase.blank_names(self) -> Map<Blank, Text> {
+  claim every unit in @units {
+    if unit is :blank(blank) { result.has(blank) }
+  }
+
+  claim every blank, name in result { name.starts_with(blank.name) }
+
+  // A translator can tell any two values apart.
+  claim every first, one in result {
+    every second, two in result { first == second or one != two }
+  }
+
+  var names = Map<Blank, Text>(), taken = Set<Text>()
+  for unit in @units {
+    invariant every _, name in names { taken.has(name) }
+
+    :blank(blank) = unit else continue
+    if names.has(blank) { continue }
+    name = free_name(taken, blank.name)
+    taken.add(name)
+    names[blank] = name
+  }
+
+  names
+}
+
+fn free_name(taken: Set<Text>, wanted: Str) -> Text {
+  claim not taken.has(result) and result.starts_with(wanted)
+  claim taken.has(wanted) or result == wanted
+
   var name: Text = wanted, number = 1
   while taken.has(name) {
     number += 1
     name = "{wanted}_{number}"
   }
 
-  taken.add(name)
   name
+}
+
+// Text without braces comes out exactly as it went in.
+pub proof fn literal_is_kept(text: Str) {
+  require not text.char_list().has('{'), not text.char_list().has('}')
+  claim Phrase.literal(text, []).template() == text
+
+  phrase = Phrase.literal(text, [])
+  unicode.utf8_round_trips_text(text.bytes)
+  chars_are_encoded(text.char_list(), phrase.blank_names())
+}
+
+spec fn is_space(unit: Unit) -> Bool { unit is :char(char) and char.is_space() }
+
+spec fn is_letter_or_digit(unit: Unit) -> Bool {
+  unit is :char(char) and (unicode.is_letter(char) or unicode.is_digit(char))
+}
+
+// Counts as a reader would, at the first letter or digit since each space.
+spec fn words_read(units: [Unit], is_counted: Bool) -> Int {
+  first = units.first() else return 0
+  if is_space(first) { return words_read(units[1..], false) }
+  if is_counted or not is_letter_or_digit(first) { return words_read(units[1..], is_counted) }
+  1 + words_read(units[1..], true)
 }
 
 // A word is a run without spaces that has a letter or a digit, so a lone blank or dash isn't one.
 pub fn Phrase.word_count(self) -> Size {
+  claim result == words_read(@units, false)
+
+  proof words_are_runs(@units)
   @units.split_where(unit => unit is :char(char) and char.is_space()).count(run => {
     run.any(unit => unit is :char(char) and (unicode.is_letter(char) or unicode.is_digit(char)))
   })

@@ -23,10 +23,24 @@ pub fn Variants.new(limit: Limit) -> Variants {
 // Returns whether the list grew. An identical variant only adds its source lines.
 pub fn Variants.add(edit self, phrase: Phrase) -> Bool {
   claim @by_text.has(phrase.template()) or @has_overflowed
+  claim result == (@by_text.size > old @by_text.size)
 
-  text = phrase.template()
-  was_added = @make_room(text, phrase.word_count())
-  if edit @by_text.get(text) is some(details) { details.lines.extend(phrase.lines) }
+  // What's listed is this phrase, with its own word count and its lines.
+  claim if result {
+    @by_text.get(phrase.template())?.words == phrase.word_count()
+  }
+
+  claim if @by_text.get(phrase.template()) is some(details) {
+    every line in phrase.lines { details.lines.has(line) }
+  }
+
+  // The earlier variants stay, and so do their counts.
+  claim every text, details in old @by_text { @by_text.get(text)?.words == details.words }
+  claim every text, _ in @by_text { (old @by_text).has(text) or text == phrase.template() }
+
+  template = phrase.template()
+  was_added = @make_room(template, phrase.word_count())
+  if edit @by_text.get(template) is some(details) { details.lines.extend(phrase.lines) }
   was_added
 }
 
