@@ -18,6 +18,12 @@ pub fn Quote.add(edit self, text: Str, charge: Charge) -> Location? {
     @charges.has(other) == ((old @charges).has(other) or other == text)
   }
 
+  // The first charge for a sentence stands.
+  claim @charges.get(text) == ((old @charges).get(text) else charge)
+  claim every other: Text {
+    other == text or @charges.get(other) == (old @charges).get(other)
+  }
+
   if @charges.get(text) is some(earlier) { return earlier.location }
   @charges[text] = charge
   @words += charge.words

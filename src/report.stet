@@ -1,27 +1,78 @@
 // What the project manager gets: each message's variants, and the totals for the quote.
 import csv
-import ./messages { Message }
+import ./messages { Message, Variant }
 import ./quote { Charge, Location, Quote }
 
 // For each variant, `repeats` has where an identical one was counted, if one was.
 type Entry { file: Text, message: Message, repeats: List<Location?> }
+  claim @repeats.size == @message.variants.size
 
 pub data Skipped { file: Text, reason: Text }
 
+// The words of the variants that aren't shown as counted elsewhere.
+spec fn words_shown(variants: [Variant], repeats: [Location?]) -> Int {
+  range_list(0, variants.size)
+    .sum(at => if repeats.get(at) is some(none) { variants[at].words } else { 0 })
+}
+
 pub type Report { entries: List<Entry>, quote: Quote, pub readonly skipped: List<Skipped> }
+  // Every variant that's listed is charged for.
+  claim every entry in @entries {
+    every variant in entry.message.variants { @quote.charges.has(variant.text) }
+  }
+
+  // The client pays for nothing else, and only for the words that the variant has.
+  claim every text, charge in @quote.charges {
+    any entry in @entries {
+      any variant in entry.message.variants {
+        variant.text == text and variant.words == charge.words
+      }
+    }
+  }
+
+  // The counts beside the variants add up to the total.
+  claim @quote.words == @entries.sum(entry => words_shown(entry.message.variants, entry.repeats))
+
+pub spec fn Report.messages(self) -> List<Message> { @entries.map(entry => entry.message) }
 
 pub fn Report.new() -> Report { Report { entries: [], quote: Quote.new(), skipped: [] } }
 
 pub fn Report.add(edit self, file: Str, take message: Message) {
-  location = Location { file, line: message.line }
-  repeats = message.variants.map(variant => {
-    @quote.add(variant.text, Charge { words: variant.words, location })
-  })
+  claim @messages() == (old self).messages() + [old message]
+  claim @skipped == old @skipped
 
+  repeats = charge_for(edit @quote, message.variants, Location { file, line: message.line })
   @entries.push(Entry { file, message, repeats })
 }
 
-pub fn Report.skip(edit self, file: Str, reason: Str) { @skipped.push(Skipped { file, reason }) }
+// Returns where each variant was counted before, if it was.
+fn charge_for(edit quote: Quote, variants: [Variant], location: Location) -> List<Location?> {
+  claim result.size == variants.size
+  claim quote.words == old quote.words + words_shown(variants, result)
+  claim every variant in variants { quote.charges.has(variant.text) }
+  claim every text, _ in old quote.charges { quote.charges.has(text) }
+  claim every text, charge in quote.charges {
+    (old quote.charges).get(text) == charge
+      or any variant in variants { variant.text == text and variant.words == charge.words }
+  }
+
+  var repeats = List<Location?>()
+  for at, variant in variants {
+    invariant repeats.size == at
+    invariant quote.words == old quote.words + words_shown(variants[..at], repeats)
+
+    repeats.push(quote.add(variant.text, Charge { words: variant.words, location }))
+  }
+
+  repeats
+}
+
+pub fn Report.skip(edit self, file: Str, reason: Str) {
+  claim @skipped == old @skipped + [Skipped { file, reason }]
+  claim @messages() == (old self).messages()
+
+  @skipped.push(Skipped { file, reason })
+}
 
 pub fn Report.has_call_of(self, display: Str) -> Bool {
   @entries.any(entry => entry.message.display == display)
@@ -68,7 +119,18 @@ fn Report.incomplete_count(self) -> Int {
 
 fn Report.is_complete(self) -> Bool { @incomplete_count() == 0 and @skipped.is_empty() }
 
+// A message may have more sentences than are listed, or a file wasn't counted.
+spec fn Report.may_be_short(self) -> Bool {
+  @skipped.size > 0 or any entry in @entries { entry.message.gaps.size > 0 }
+}
+
 pub fn Report.totals(self) -> Text {
+  claim if @may_be_short() {
+    result.ends_with("\nWords to quote: at least {@quote.words}\n")
+  } else {
+    result.ends_with("\nWords to quote: {@quote.words}\n")
+  }
+
   listed = @entries.sum(entry => entry.message.variants.size)
   at_least = if @is_complete() { "" } else { "at least " }
   """
