@@ -79,33 +79,55 @@ pub fn Report.has_call_of(self, display: Str) -> Bool {
 }
 
 pub fn Report.as_text(self) -> Text {
+  // Every message and every skipped file is printed, and the totals come last.
+  claim result.bytes
+    == @entries.flat_map(entry => "{entry.as_text()}\n".bytes)
+      + @skipped.flat_map(skipped => skipped.as_text().bytes)
+      + @totals().bytes
+
   var text = ""
   for entry in @entries { text.add("{entry.as_text()}\n") }
-  for skipped in @skipped {
-    text.add("SKIPPED {printable(skipped.file)}: {printable(skipped.reason)}\n\n")
-  }
-
+  for skipped in @skipped { text.add(skipped.as_text()) }
   text + @totals()
 }
 
+fn Skipped.as_text(self) -> Text { "SKIPPED {printable(@file)}: {printable(@reason)}\n\n" }
+
 fn Entry.as_text(self) -> Text {
-  var text = "{printable(@file)}:{@message.line}: {@message.display}\n"
-  for at, variant in @message.variants {
-    count = if @repeats[at] is some(first) {
-      "counted at {printable(first.file)}:{first.line}"
-    } else {
-      variant.words.with_noun("word", "words")
-    }
+  // Each variant has a row, and so has each note.
+  claim result.bytes
+    == @heading().bytes
+      + range_list(0, @repeats.size)
+        .flat_map(at => variant_row(@message.variants[at], @repeats[at]).bytes)
+      + @notes().flat_map(note => "  {note}\n".bytes)
 
-    noun = if variant.lines.size == 1 { "line" } else { "lines" }
-    text.add("  {quoted(variant.text)}  ({count}; {noun} {line_list(variant.lines)})\n")
-  }
-
+  var text = @heading()
+  for at, variant in @message.variants { text.add(variant_row(variant, @repeats[at])) }
   for note in @notes() { text.add("  {note}\n") }
   text
 }
 
+fn Entry.heading(self) -> Text { "{printable(@file)}:{@message.line}: {@message.display}\n" }
+
+fn variant_row(variant: Variant, repeat: Location?) -> Text {
+  claim result.starts_with("  {quoted(variant.text)}  (")
+  claim if repeat is none {
+    result.starts_with("  {quoted(variant.text)}  ({variant.words.with_noun("word", "words")};")
+  }
+
+  count = if repeat is some(first) {
+    "counted at {printable(first.file)}:{first.line}"
+  } else {
+    variant.words.with_noun("word", "words")
+  }
+
+  noun = if variant.lines.size == 1 { "line" } else { "lines" }
+  "  {quoted(variant.text)}  ({count}; {noun} {line_list(variant.lines)})\n"
+}
+
 fn Entry.notes(self) -> List<Text> {
+  claim (@message.gaps.size > 0) == result.any(note => note.starts_with("INCOMPLETE"))
+
   if @message.variants.is_empty() and @message.gaps.is_empty() {
     return ["never shown: the conditions that lead here can't all hold"]
   }
@@ -160,6 +182,12 @@ pub fn Report.as_csv(self) -> Text {
 }
 
 fn Entry.rows(self) -> List<List<Text>> {
+  claim result.size == max(@repeats.size, 1)
+  claim every at, variant in @message.variants {
+    result[at].get(3) == variant.text
+      and result[at].get(4) == "{if @repeats[at] is none { variant.words } else { 0 }}"
+  }
+
   place: List<Text> = [@file, "{@message.line}", @message.display]
   var rows = List<List<Text>>()
   for at, variant in @message.variants {
@@ -177,25 +205,45 @@ fn Entry.rows(self) -> List<List<Text>> {
 
 fn line_list(lines: [Int]) -> Text { lines.map(line => "{line}").join(", ") }
 
+// How a character looks between quotes. Only those that couldn't be read there are changed.
+spec fn escaped(char: Char) -> [u8] {
+  match char {
+    '"' => `\"`.bytes
+    '\\' => `\\`.bytes
+    '\n' => `\n`.bytes
+    '\r' => `\r`.bytes
+    '\t' => `\t`.bytes
+    else => if char.is_unsafe_to_print() { "\\u{Int(char).hex(4)}".bytes } else { "{char}".bytes }
+  }
+}
+
 // Quotes show the spaces at either end.
 fn quoted(text: Str) -> Text {
-  "\"{printable(text.replace(`\`, `\\`).replace(`"`, `\"`))}\""
+  claim result.bytes == ['"'] + text.char_list().flat_map(char => escaped(char)) + ['"']
+
+  var shown = "\""
+  for char in text.char_list() {
+    if char is '"' | '\\' { shown.add("\\{char}") } else { add_printable(edit shown, char) }
+  }
+
+  shown + "\""
+}
+
+fn printable(text: Str) -> Text {
+  var shown = ""
+  for char in text.chars { add_printable(edit shown, char) }
+  shown
 }
 
 // The client's text mustn't be able to steer the terminal, or pass for a line of the report.
-fn printable(text: Str) -> Text {
-  var shown = ""
-  for char in text.chars {
-    match char {
-      '\n' => shown.add(`\n`)
-      '\r' => shown.add(`\r`)
-      '\t' => shown.add(`\t`)
-      _ if char.is_unsafe_to_print() => shown.add("\\u{Int(char).hex(4)}")
-      else => shown.push_char(char)
-    }
+fn add_printable(edit shown: Text, char: Char) {
+  match char {
+    '\n' => shown.add(`\n`)
+    '\r' => shown.add(`\r`)
+    '\t' => shown.add(`\t`)
+    _ if char.is_unsafe_to_print() => shown.add("\\u{Int(char).hex(4)}")
+    else => shown.push_char(char)
   }
-
-  shown
 }
 
 expect quoted(" a\"\\\n\u{1b}é ") == `" a\"\\\n\u001bé "`
