@@ -13,34 +13,99 @@ pub data Variant { text: Text, words: Size, lines: List<Int> }
 // A message is incomplete if it has gaps. With no gaps and no variants, it's never shown.
 pub data Message { line: Int, display: Text, variants: List<Variant>, gaps: List<Gap> }
 
-pub fn find_messages(source: [u8], displays: [Display], limit: Limit) -> List<Message> {
-  findings = flow.follow(Syntax.parse(source), displays)
-  var messages = List<Message>(), listed = Map<Showing, Listed>()
-  for site in findings.sites.keys().sorted_by(site => site.depth) {
-    edit earlier = listed.get_or_insert(site.showing, Listed {})
-    occurrences =
-      findings.sites[site].filter(occurrence => not earlier.terms.has(occurrence.text.term))
-    var message = message_at(site, expand(findings.terms, occurrences, limit))
-    if site.caller is none and not message.variants.is_empty() {
-      earlier.terms.extend(occurrences.map(occurrence => occurrence.text.term))
-    }
-
-    // A caller gets a message only for what it adds to the function's own.
-    message.variants.retain(variant => not earlier.texts.has(variant.text))
-    is_news =
-      not message.variants.is_empty() or (not message.gaps.is_empty() and not earlier.is_incomplete)
-    earlier.texts.extend(message.variants.map(variant => variant.text))
-    if site.caller is none { earlier.is_incomplete = not message.gaps.is_empty() }
-    if site.caller is none or is_news { messages.push(message) }
+// Some message has this variant, with the display call among its lines.
+spec fn lists(messages: [Message], showing: Showing, text: Str) -> Bool {
+  any message in messages {
+    any variant in message.variants { variant.text == text and variant.lines.has(showing.line) }
   }
-
-  messages.sorted_by(message => message.line)
 }
 
-// What has been listed so far for one argument of a display call.
-type Listed { terms: Set<TermId> = Set(), texts: Set<Text> = Set(), is_incomplete: Bool = false }
+spec fn has_incomplete(messages: [Message]) -> Bool {
+  any message in messages { message.gaps.size > 0 }
+}
+
+// Each variant is listed, and if any may be missing then some message says so.
+spec fn accounts_for(messages: [Message], showing: Showing, expansion: Expansion) -> Bool {
+  (every text, _ in expansion.variants.by_text { lists(messages, showing, text) })
+    and (expansion.gaps.size == 0 or has_incomplete(messages))
+}
+
+pub fn find_messages(source: [u8], displays: [Display], limit: Limit) -> List<Message> {
+  // Every display call that's found is expanded, and nothing that comes of that is dropped.
+  claim if succeeds {
+    any flow.follow returned found { Listing.add.calls.size == found.sites.size }
+  }
+
+  claim before Listing.add(_, _, given) {
+    last expand.expand returned made and identical(made, given)
+  }
+
+  claim if succeeds {
+    every Listing.add(_, site, expansion) returned _ {
+      accounts_for(result, site.showing, expansion)
+    }
+  }
+
+  findings = flow.follow(Syntax.parse(source), displays)
+  var listing = Listing {}, expanded = Map<Showing, Set<TermId>>()
+  for at, site in findings.sites.keys().sorted_by(site => site.depth) {
+    invariant Listing.add.calls.size == at
+    invariant every Listing.add(_, earlier, made) returned _ {
+      accounts_for(listing.messages, earlier.showing, made)
+    }
+
+    // Text that the function makes by itself is the same for any caller.
+    edit own_terms = expanded.get_or_insert(site.showing, Set())
+    occurrences = findings.sites[site].filter(occurrence => not own_terms.has(occurrence.text.term))
+    expansion = expand(findings.terms, occurrences, limit)
+    if site.caller is none and not expansion.variants.by_text.is_empty() {
+      own_terms.extend(occurrences.map(occurrence => occurrence.text.term))
+    }
+
+    listing.add(site, expansion)
+  }
+
+  listing.messages.sorted_by(message => message.line)
+}
+
+// The messages so far, and what they have for each argument of a display call.
+type Listing {
+  messages: List<Message> = [],
+  texts: Set<(Showing, Text)> = Set(),
+  incomplete: Set<Showing> = Set(),
+}
+  claim every listed in @texts { lists(@messages, listed.0, listed.1) }
+  claim @incomplete.size == 0 or has_incomplete(@messages)
+
+fn Listing.add(edit self, site: Site, expansion: Expansion) {
+  claim (old @messages).is_prefix_of(@messages)
+  claim accounts_for(@messages, site.showing, expansion)
+
+  // A display call is reported at its own line, with its own gaps, even if it's never shown.
+  claim if site.caller is none {
+    @messages.get(old @messages.size) is some(own)
+      and own.line == site.showing.line
+      and every gap: Gap { own.gaps.has(gap) == expansion.gaps.has(gap) }
+  }
+
+  // A caller gets a message only for what it adds to the function's own.
+  var message = message_at(site, expansion)
+  message.variants.retain(variant => not @texts.has((site.showing, variant.text)))
+  is_incomplete = not message.gaps.is_empty()
+  is_news = not message.variants.is_empty() or (is_incomplete and not @incomplete.has(site.showing))
+  if site.caller is not none and not is_news { return }
+
+  @texts.extend(message.variants.map(variant => (site.showing, variant.text)))
+  if site.caller is none and is_incomplete { @incomplete.add(site.showing) }
+  @messages.push(message)
+}
 
 fn message_at(site: Site, expansion: Expansion) -> Message {
+  claim result.variants.map(variant => (variant.text, variant.words))
+    == expansion.variants.by_text.map((text, details) => (text, details.words))
+  claim every variant in result.variants { variant.lines.has(site.showing.line) }
+  claim every gap: Gap { result.gaps.has(gap) == expansion.gaps.has(gap) }
+
   line = site.caller?.line else site.showing.line
   variants = expansion.variants.by_text.map((text, details) => {
     lines = details.lines.union(Set.of([line, site.showing.line])).keys().sorted()

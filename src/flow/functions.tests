@@ -118,3 +118,9 @@ test "a default is worked out where its function is defined" {
     == ["a!", "b!", `{w}!`]
   expect sentences("def now(t=now()): return 'a'\ndef f(): show(now())") == ["a"]
 }
+
+test "a caller is marked if its text can't be followed, though it adds no variant" {
+  messages = messages_in("def warn(text): show('Warning: ' + text)\nwarn(wrap('disk is full'))")
+  expect messages.map(message => (message.line, message.variants.size, message.gaps))
+    == [(1, 1, []), (2, 0, [:hidden_text])]
+}
