@@ -14,11 +14,24 @@ pub data Expansion { variants: Variants, gaps: Set<Gap> }
 pub fn expand(terms: Terms, occurrences: [Occurrence], limit: Limit) -> Expansion {
   claim if result.variants.has_overflowed { result.gaps.has(:too_many_variants) }
 
+  // A message is only complete if the search for each way of reaching it ran to its end.
+  claim result.gaps.size > 0 or every occurrence in occurrences {
+    any add_variants(_, searched, _) returned _ { searched == occurrence }
+  }
+
   var expansion = Expansion { variants: Variants.new(limit), gaps: Set() }
-  for occurrence in occurrences {
+  for at, occurrence in occurrences {
+    invariant expansion.gaps.size > 0 or every done in occurrences[..at] {
+      any add_variants(_, searched, _) returned _ { searched == done }
+    }
+
     if expansion.variants.has_overflowed { break }
     var evaluator = Evaluator.new(terms)
     loop {
+      invariant expansion.gaps.size > 0 or every done in occurrences[..at] {
+        any add_variants(_, searched, _) returned _ { searched == done }
+      }
+
       add_variants(edit evaluator, occurrence, edit expansion) catch e {
         if e is Interruption.found_new_case { continue }
         expansion.gaps.add(:too_complex)
@@ -35,6 +48,7 @@ pub fn expand(terms: Terms, occurrences: [Occurrence], limit: Limit) -> Expansio
 fn add_variants(edit evaluator: Evaluator, occurrence: Occurrence, edit expansion: Expansion) {
   // A variant is only made from decisions that were just found to be possible together.
   claim before add_variant(_, _, chosen, _) { last is_possible(_, chosen) returned true }
+  claim expansion.gaps.size >= old expansion.gaps.size
 
   var decisions = occurrence.guard.map(id => Decision { condition: :holds(id), is_true: true })
 
@@ -77,6 +91,7 @@ fn add_variant(
   }
 
   claim if succeeds { expansion.gaps.has_all(evaluator.gaps) }
+  claim expansion.gaps.size >= old expansion.gaps.size
 
   sentence = evaluator.sentence(text, decisions)
   if expansion.variants.add(sentence) { evaluator.renew_steps() }

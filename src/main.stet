@@ -52,15 +52,26 @@ fn is_own_code(folder: Str) -> Bool {
 }
 
 fn Survey.add_file(edit self, path: Path, name: Str) {
+  // All of a file's messages go into the report, or else the file is named as skipped.
+  claim (any find_messages returned found {
+    @report.messages() == (old @report).messages() + found
+  }) or (@report.skipped.size > old @report.skipped.size and @report.skipped.last()?.file == name)
+
   source = io.read(path) catch e { return @report.skip(name, "{e.reason}") }
   found = find_messages(source, @displays, @limit) catch e { return @report.skip(name, e.reason) }
-  for message in take found { @report.add(name, message) }
+  spec all = found
+  for at, message in take found {
+    invariant @report.messages() == (old @report).messages() + all[..at]
+
+    @report.add(name, message)
+  }
 }
 
 fn warn(message: Str) { io.print_error("{program}: {message}") }
 
 fn main() -> u8 {
   claim never uses files except [files.read]
+  claim never uses programs
 
   options = cli.read<Options>(program) catch e { return cli.report(e) }
   var survey = Survey { displays: [], limit: options.max_variants, report: Report.new() }
