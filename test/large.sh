@@ -29,6 +29,12 @@ with open("choices.py", "w") as file:
     file.writelines(f"        case Kind.K{at}: text = 'm{at}'\n" for at in range(200))
     file.write("    show(text + (' first' if kind is Kind.K0 else ''))\n")
 
+with open("calls.py", "w") as file:
+    file.write("def f(self, job):\n    text = 'Ready' if self.ok else 'Waiting'\n")
+    for at in range(300):
+        file.write(f"    self.part{at} = Part(self)\n    if job.step{at % 20}: job = run(job)\n")
+    file.write("    show(text + (' and done' if self.ok else ' and failed'))\n")
+
 with open("flags.py", "w") as file:
     file.write("parts = []\n")
     file.writelines(f"if flag{at}: parts.append('w{at}')\n" for at in range(60))
@@ -46,6 +52,9 @@ grep -qx 'Words to quote: 600' out
 
 "$PROGRAM" -d show --max-variants 200 choices.py > out
 grep -qx 'Words to quote: 201' out
+
+"$PROGRAM" -d show calls.py > out
+grep -qx 'Words to quote: 12' out
 
 "$PROGRAM" -d show --max-variants 10000 flags.py > out
 grep -qx 'Variants: 10000 different, of 10000 listed' out

@@ -19,7 +19,14 @@ fn Walker.aliases(edit self, object: TermId, depth: Int = max_merge_depth) -> Li
     for alias in @aliases(owner, depth - 1) { found.add(@load(:attribute(alias, name))) }
   }
 
-  aliases = found.keys().filter(alias => alias != object)
+  if found.size == 1 { return [] }
+
+  // A variable that's assigned again and again leaves behind references that nothing holds.
+  held = Set.of(@state.values.values())
+  aliases = found.keys().filter(alias => {
+    alias != object and (held.has(alias) or @terms.get(alias) is not :unknown(_) | :choice(_, _, _))
+  })
+
   for alias in aliases {
     for name in @used.attributes.get(object)?.keys() else [] { @note_attribute(alias, name) }
     if @used.containers.has(object) { @note_container(alias) }
