@@ -2,6 +2,7 @@
 // keeping the combinations that can really occur together.
 import ./conditions { Answer }
 import ./evaluate/evaluate { Decision, Evaluator, Gap, Interruption }
+import ./phrase { Phrase }
 import ./terms { Part, TermId, Terms }
 import ./variants { Limit, Variants }
 
@@ -11,8 +12,20 @@ pub data Occurrence { guard: List<TermId>, text: Part }
 // The message is complete if there are no gaps.
 pub data Expansion { variants: Variants, gaps: Set<Gap> }
 
+spec fn has_listed(variants: Variants, made: Phrase) -> Bool {
+  variants.has_overflowed or variants.by_text.has(made.template())
+}
+
+spec fn keeps(before: Variants, after: Variants) -> Bool {
+  (not before.has_overflowed or after.has_overflowed)
+    and every text, _ in before.by_text { after.by_text.has(text) }
+}
+
 pub fn expand(terms: Terms, occurrences: [Occurrence], limit: Limit) -> Expansion {
   claim if result.variants.has_overflowed { result.gaps.has(:too_many_variants) }
+
+  // Each sentence that's made is still listed at the end, unless the list is full.
+  claim every Evaluator.sentence returned made { has_listed(result.variants, made) }
 
   // A message is only complete if the search for each way of reaching it ran to its end.
   claim result.gaps.size > 0 or every occurrence in occurrences {
@@ -21,6 +34,7 @@ pub fn expand(terms: Terms, occurrences: [Occurrence], limit: Limit) -> Expansio
 
   var expansion = Expansion { variants: Variants.new(limit), gaps: Set() }
   for at, occurrence in occurrences {
+    invariant every Evaluator.sentence returned made { has_listed(expansion.variants, made) }
     invariant expansion.gaps.size > 0 or every done in occurrences[..at] {
       any add_variants(_, searched, _) returned _ { searched == done }
     }
@@ -28,6 +42,7 @@ pub fn expand(terms: Terms, occurrences: [Occurrence], limit: Limit) -> Expansio
     if expansion.variants.has_overflowed { break }
     var evaluator = Evaluator.new(terms)
     loop {
+      invariant every Evaluator.sentence returned made { has_listed(expansion.variants, made) }
       invariant expansion.gaps.size > 0 or every done in occurrences[..at] {
         any add_variants(_, searched, _) returned _ { searched == done }
       }
@@ -48,6 +63,8 @@ pub fn expand(terms: Terms, occurrences: [Occurrence], limit: Limit) -> Expansio
 fn add_variants(edit evaluator: Evaluator, occurrence: Occurrence, edit expansion: Expansion) {
   // A variant is only made from decisions that were just found to be possible together.
   claim before add_variant(_, _, chosen, _) { last is_possible(_, chosen) returned true }
+  claim every Evaluator.sentence returned made { has_listed(expansion.variants, made) }
+  claim keeps(old expansion.variants, expansion.variants)
   claim expansion.gaps.size >= old expansion.gaps.size
 
   var decisions = occurrence.guard.map(id => Decision { condition: :holds(id), is_true: true })
@@ -55,6 +72,9 @@ fn add_variants(edit evaluator: Evaluator, occurrence: Occurrence, edit expansio
   // Each decision that's still to be tried, with the number that come before it.
   var untried = List<(Size, Decision)>()
   loop {
+    invariant every Evaluator.sentence returned made { has_listed(expansion.variants, made) }
+    invariant keeps(old expansion.variants, expansion.variants)
+
     if is_possible(edit evaluator, decisions) {
       add_variant(edit evaluator, occurrence.text, decisions, edit expansion) catch e {
         match e {
@@ -84,13 +104,9 @@ fn add_variant(
   edit expansion: Expansion,
 ) {
   // A sentence that's made is listed, and whatever may be missing from it is reported.
-  claim if succeeds {
-    any Evaluator.sentence returned made {
-      expansion.variants.by_text.has(made.template()) or expansion.variants.has_overflowed
-    }
-  }
-
   claim if succeeds { expansion.gaps.has_all(evaluator.gaps) }
+  claim every Evaluator.sentence returned made { has_listed(expansion.variants, made) }
+  claim keeps(old expansion.variants, expansion.variants)
   claim expansion.gaps.size >= old expansion.gaps.size
 
   sentence = evaluator.sentence(text, decisions)

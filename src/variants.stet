@@ -23,6 +23,7 @@ pub fn Variants.new(limit: Limit) -> Variants {
 // Returns whether the list grew. An identical variant only adds its source lines.
 pub fn Variants.add(edit self, phrase: Phrase) -> Bool {
   claim @by_text.has(phrase.template()) or @has_overflowed
+  claim @has_overflowed or not old @has_overflowed
   claim result == (@by_text.size > old @by_text.size)
 
   // What's listed is this phrase, with its own word count and its lines.
