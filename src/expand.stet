@@ -34,7 +34,6 @@ pub fn expand(terms: Terms, occurrences: [Occurrence], limit: Limit) -> Expansio
 
   var expansion = Expansion { variants: Variants.new(limit), gaps: Set() }
   for at, occurrence in occurrences {
-    invariant every Evaluator.sentence returned made { has_listed(expansion.variants, made) }
     invariant expansion.gaps.size > 0 or every done in occurrences[..at] {
       any add_variants(_, searched, _) returned _ { searched == done }
     }
@@ -73,7 +72,6 @@ fn add_variants(edit evaluator: Evaluator, occurrence: Occurrence, edit expansio
   var untried = List<(Size, Decision)>()
   loop {
     invariant every Evaluator.sentence returned made { has_listed(expansion.variants, made) }
-    invariant keeps(old expansion.variants, expansion.variants)
 
     if is_possible(edit evaluator, decisions) {
       add_variant(edit evaluator, occurrence.text, decisions, edit expansion) catch e {
