@@ -15,14 +15,18 @@ type Used {
 
 const changers: List<Text> = ["pop", "popitem", "popleft", "setdefault"]
 
+const reading_builtins: List<Text> = ["dict", "frozenset", "hash", "id", "list", "set", "tuple"]
+
 // Python's own functions and methods that leave alone what they're given, and the usual ones for
 // logging. The askers do too.
 const readers: List<Text> = [
-  "capitalize", "casefold", "copy", "critical", "debug", "decode", "deepcopy", "dict", "dumps",
-  "encode", "error", "exception", "format", "frozenset", "group", "hash", "id", "index", "info",
-  "isoformat", "list", "log", "lstrip", "partition", "print", "replace", "rpartition", "rsplit",
-  "rstrip", "set", "split", "splitlines", "strftime", "title", "tuple", "warn", "warning",
+  "capitalize", "casefold", "copy", "critical", "debug", "decode", "deepcopy", "dumps", "encode",
+  "error", "exception", "format", "group", "index", "info", "isoformat", "log", "lstrip",
+  "partition", "print", "replace", "rpartition", "rsplit", "rstrip", "split", "splitlines",
+  "strftime", "title", "warn", "warning",
 ]
+
+fn Invocation.only_reads(self) -> Bool { reading_builtins.has(@name) or readers.has(@last_name()) }
 
 // A call may change what's in the objects that it's given. A method that's called only for its
 // effect is taken to change the object itself.
@@ -35,7 +39,7 @@ fn Walker.run_unknown_code(edit self, invocation: Invocation, is_result_unused: 
     @forget(invocation.references[0], invocation.inputs())
   }
 
-  if not @is_asking and not readers.has(invocation.last_name()) {
+  if not @is_asking and not invocation.only_reads() {
     for object in invocation.references + items { @hand_over(object) }
     @unsettle_globals()
   }
@@ -146,6 +150,10 @@ fn Walker.unsettle_below(edit self, object: TermId, edit visited: Map<TermId, Bo
       @unsettle(place)
       has_text = has_text or @terms.has_text(@held(place))
     }
+
+    // A variable may hold what was in the attribute.
+    @unsettle_items(reference)
+    @unsettle_answers(reference)
   }
 
   visited[object] = has_text

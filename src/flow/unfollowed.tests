@@ -24,7 +24,8 @@ test "a method may change what's in its object, even if its result is used" {
 }
 
 test "it may change an object that's reached through an attribute" {
-  expect sentences("p = o.payment\nif p.due:\n  r = o.send()\n  if not p.due: show('a')") == ["a"]
+  due = each("p.due", "p['due']", "is_due(p)")
+  expect sentences("p = o.payment\nif {due}:\n  r = o.send()\n  if not {due}: show('a')") == ["a"]
   expect sentences("found = []\no.found = found\no.search()\nif found: show('a')") == ["a"]
 }
 
@@ -47,7 +48,8 @@ test "tests on one side of the call are still linked with each other" {
 }
 
 test "a method that only reads changes nothing" {
-  expect combinations("u.year > 1", each("n = u.strftime(f)", "n = u.is_late()")) == 2
+  expect combinations("u.year > 1", each("n = u.strftime(f)", "n = u.is_late()", "n = set(u)")) == 2
+  expect combinations("u.year > 1", "n = u.set(year=2)") == 4
 }
 
 test "text in an attribute may be replaced, or left alone" {
