@@ -113,6 +113,8 @@ fn variant_row(variant: Variant, repeat: Location?) -> Text {
   claim result.starts_with("  {quoted(variant.text)}  (")
   claim if repeat is none {
     result.starts_with("  {quoted(variant.text)}  ({variant.words.with_noun("word", "words")};")
+  } else {
+    result.starts_with("  {quoted(variant.text)}  (counted at ")
   }
 
   count = if repeat is some(first) {
