@@ -1,6 +1,8 @@
 # Notes
 
 ## Open questions
+- **Does a call that isn't followed change what it's given?** Rules 1 and 2 pull apart here, since nothing tells `order.send()` from `user.full_name()`. It's taken to, so that no sentence is lost. Tests of `user.is_admin` on the two sides of `user.full_name()` are then listed both ways, and the quote may include a sentence that's never shown.
+- **May such a call empty a value that's only tested for truth, as in `if queue:`, `drain(queue)`, `if not queue:`?** It's taken not to, since the value may as well be a flag, so that sentence is lost. It may if the function has used the value's length or items before the call.
 - **May a bare 3 arrive where the code tests both `size == Size.LARGE` and `size is Size.LARGE`?** It's taken not to, so the two are one test, even for an IntEnum. The sentence that a bare 3 would get is only listed if the same value is also tested against 3, or against another class's name for 3.
 - **Is `count = 0` in a class a constant when it's read as `self.count`?** No. Through `self` or `cls`, only a name in capitals is one, since the others are usually defaults that other files replace. Read by the class's name, it's a constant.
 
@@ -32,11 +34,12 @@
 **Conditions**
 - A condition changes when something in it is assigned, or when an object in it has a method called just for its effect, as in `user.reload()`, or by `pop` or `setdefault`.
 - A call that isn't followed may change the attributes and items of its object and its arguments, as in `receipt = order.send()` or `send(order)`, unless it plainly just asks, reads or logs. Each is still the same object, and an attribute in capitals that's only read is a constant. Text that was stored in one is then listed both as it was and as a blank, but a list or a table of text that no item was assigned to is believed.
-- Such a call may also assign a variable that a function of the file assigns through `global` or `nonlocal`.
+- Whether it only reads or logs goes by its name, as for `print`, `log`, `info`, `split` and `strftime`. A display function changes nothing.
+- Any other such call may also assign a variable that a function of the file assigns through `global` or `nonlocal`.
 - Different parameters, attributes and items are taken to hold different objects, unless the function assigns one from another.
 - A call in a condition is unchanged only if it plainly just asks, as `len`, `startswith` and `is_admin` do. Any other, such as `confirm()`, may answer differently each time.
 - A constant flag such as `DEBUG = False` is believed unless a function in the same file assigns it. A whole call that it rules out is listed as "never shown".
-- Code in other files is taken to change nothing else, except that it may fill a list that has no text in it, or replace a number, a named choice, a truth value or None in an attribute or in a global that a function assigns.
+- Code in other files is taken to change nothing else, such as an object that it isn't given, except that it may fill a list that has no text in it, or replace a number, a named choice, a truth value or None in an attribute or in a global that a function assigns.
 - Tests of one value against constants are linked two at a time, so `n == 1` excludes `n > 1`. A value may be a fraction or None. `a >= b` is taken as the opposite of `a < b`, which isn't so for NaN or sets.
 - An unknown index only counts from the end of a list if it's tested for being that negative number. Two keys of a table that's written out are taken to differ, unless the file settles that they don't.
 - Any call, lookup or operation in a `try` may raise, and any of its handlers may catch that.
