@@ -1,4 +1,6 @@
-import ./syntax { Literal }
+import ./displays { Display }
+import ./flow/flow
+import ./syntax { Literal, Syntax }
 
 fn Terms.word(edit self, text: Str, line: Int = 1) -> TermId {
   @add(:literal(Literal { text, first_line: line, last_line: line }))
@@ -74,4 +76,20 @@ test "a search that finds nothing new for too long says so" {
   text = Part { name: "dots", term: terms.add(:concatenation(parts)) }
   expansion = expand(terms, [Occurrence { guard: [], text }], 100)
   expect expansion.texts() == [".".repeat(60)] and expansion.gaps.keys() == [:too_complex]
+}
+
+// The pieces of each variant of the file's one message. Its literals are numbered from 1.
+fn pieces_shown(source: Str) -> List<List<Int>> {
+  findings = flow.follow(Syntax.parse(source), [Display { name: "show", arguments: [:usual] }])
+  expansion = expand(findings.terms, findings.sites.value_at(0), 100)
+  expansion.variants.by_text.map((_, details) => details.pieces.keys().sorted())
+}
+
+test "a variant has the pieces of which some text is left in it" {
+  expect pieces_shown(`show("cat" + ("" if n == 1 else "s"))`) == [[1], [1, 3]]
+  expect pieces_shown(`show("cat" + "s"[:n != 1])`) == [[1, 2], [1]]
+  expect pieces_shown(`show(("cats" + ", ")[:-3].upper())`) == [[1]]
+  expect pieces_shown(`show(("it " + "is").replace("is", "was"))`) == [[1, 3]]
+  expect pieces_shown(`show("%s" % "a" + "{0}!".format("b", "c"))`) == [[2, 3, 4]]
+  expect pieces_shown("t = 'a'\nshow(t if c else 'a')") == [[1, 2]]
 }

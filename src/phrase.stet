@@ -6,15 +6,21 @@ import unicode
 // Two blanks have the same `value` if the code fills them with the same thing.
 pub data Blank { name: Text, value: Int }
 
-pub type Unit = char(Char) | blank(Blank)
+// Numbers a literal in the file. The same text on the same lines is one piece.
+pub type Piece = Int
+
+// For text that Python adds, such as the space between print's arguments.
+pub const supplied_piece: Piece = 0
+
+pub type Unit = char(Char, Piece) | blank(Blank)
 
 // `lines` has the source lines of the literal text, in any order.
 pub data Phrase { units: List<Unit> = [], lines: List<Int> = [] }
 
-pub fn Phrase.literal(text: Str, take lines: List<Int>) -> Phrase {
-  claim result.units == text.char_list().map(char => Unit.char(char))
+pub fn Phrase.literal(text: Str, take lines: List<Int>, piece: Piece) -> Phrase {
+  claim result.units == text.char_list().map(char => Unit.char(char, piece))
 
-  Phrase { units: text.char_list().map(char => Unit.char(char)), lines }
+  Phrase { units: text.char_list().map(char => Unit.char(char, piece)), lines }
 }
 
 pub fn Phrase.blank(name: Str, value: Int) -> Phrase {
@@ -30,11 +36,42 @@ pub fn Phrase.add(edit self, other: Phrase) {
   @lines.extend(other.lines)
 }
 
+// The pieces that have a character in the phrase, however it was cut or filled in.
+pub fn Phrase.pieces(self) -> Set<Piece> {
+  claim every piece: Piece {
+    result.has(piece) == @units.any(unit => unit is :char(_, source) and source == piece)
+  }
+
+  var pieces = Set<Piece>(), latest: Piece? = none
+  for unit in @units {
+    :char(_, piece) = unit else continue
+    if latest != piece { pieces.add(piece) }
+    latest = piece
+  }
+
+  pieces
+}
+
+// Whether the two say the same, whichever pieces they come from.
+pub fn are_alike(first: [Unit], second: [Unit]) -> Bool {
+  if first.size != second.size { return false }
+  for at, unit in first {
+    is_alike = match (unit, second[at]) {
+      (:char(one, _), :char(two, _)) => one == two
+      (one, two) => one == two
+    }
+
+    if not is_alike { return false }
+  }
+
+  true
+}
+
 // Returns none if there's a blank.
 pub fn plain_text(units: [Unit]) -> Text? {
   var text = ""
   for unit in units {
-    :char(char) = unit else return none
+    :char(char, _) = unit else return none
     text.push_char(char)
   }
 
@@ -45,7 +82,7 @@ pub fn plain_text(units: [Unit]) -> Text? {
 pub fn Phrase.could_be(self, text: Str) -> Bool {
   var rest = text.char_list().reversed()
   for unit in @units {
-    :char(char) = unit else continue
+    :char(char, _) = unit else continue
     rest.truncate(rest.find_last_where(next => next == char) else return false)
   }
 
@@ -55,7 +92,7 @@ pub fn Phrase.could_be(self, text: Str) -> Bool {
 // What a unit looks like in a template.
 spec fn written(unit: Unit, names: Map<Blank, Text>) -> [u8] {
   match unit {
-    :char(char) => if char == '{' or char == '}' { "{char}{char}".bytes } else { "{char}".bytes }
+    :char(char, _) => if char == '{' or char == '}' { "{char}{char}".bytes } else { "{char}".bytes }
     :blank(blank) => "\{{names.get(blank) else ""}}".bytes
   }
 }
@@ -72,9 +109,9 @@ pub fn Phrase.template(self) -> Text {
     invariant text.bytes == @units[..at].flat_map(done => written(done, names))
 
     match unit {
-      :char('{') => text.add(`{{`)
-      :char('}') => text.add(`}}`)
-      :char(char) => text.push_char(char)
+      :char('{', _) => text.add(`{{`)
+      :char('}', _) => text.add(`}}`)
+      :char(char, _) => text.push_char(char)
       :blank(blank) => text.add("\{{names[blank]}}")
     }
   }
@@ -123,19 +160,19 @@ fn free_name(taken: Set<Text>, wanted: Str) -> Text {
 }
 
 // Text without braces comes out exactly as it went in.
-pub proof fn literal_is_kept(text: Str) {
+pub proof fn literal_is_kept(text: Str, piece: Piece) {
   require not text.char_list().has('{'), not text.char_list().has('}')
-  claim Phrase.literal(text, []).template() == text
+  claim Phrase.literal(text, [], piece).template() == text
 
-  phrase = Phrase.literal(text, [])
+  phrase = Phrase.literal(text, [], piece)
   unicode.utf8_round_trips_text(text.bytes)
-  chars_are_encoded(text.char_list(), phrase.blank_names())
+  chars_are_encoded(text.char_list(), piece, phrase.blank_names())
 }
 
-spec fn is_space(unit: Unit) -> Bool { unit is :char(char) and char.is_space() }
+spec fn is_space(unit: Unit) -> Bool { unit is :char(char, _) and char.is_space() }
 
 spec fn is_letter_or_digit(unit: Unit) -> Bool {
-  unit is :char(char) and (unicode.is_letter(char) or unicode.is_digit(char))
+  unit is :char(char, _) and (unicode.is_letter(char) or unicode.is_digit(char))
 }
 
 // Counts as a reader would, at the first letter or digit since each space.
@@ -151,7 +188,7 @@ pub fn Phrase.word_count(self) -> Size {
   claim result == words_read(@units, false)
 
   proof words_are_runs(@units)
-  @units.split_where(unit => unit is :char(char) and char.is_space()).count(run => {
-    run.any(unit => unit is :char(char) and (unicode.is_letter(char) or unicode.is_digit(char)))
+  @units.split_where(unit => unit is :char(char, _) and char.is_space()).count(run => {
+    run.any(unit => unit is :char(char, _) and (unicode.is_letter(char) or unicode.is_digit(char)))
   })
 }

@@ -1,4 +1,4 @@
-fn text(literal: Str) -> Phrase { Phrase.literal(literal, []) }
+fn text(literal: Str) -> Phrase { Phrase.literal(literal, [], 1) }
 
 fn joined(parts: [Phrase]) -> Phrase {
   var whole = Phrase {}

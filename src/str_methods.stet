@@ -1,7 +1,7 @@
 // Python's string methods, on text that has blanks in it. A blank is never changed, and is taken
 // to hold something.
 import unicode
-import ./phrase { Phrase, Unit, plain_text }
+import ./phrase { Phrase, Unit, are_alike, plain_text }
 
 pub type Method =
   | upper
@@ -26,11 +26,15 @@ pub fn Method.apply(self, units: [Unit], arguments: [Phrase]) -> List<Unit>? {
     }
     (:removeprefix, [prefix]) => {
       size = prefix.units.size
-      copy if units.first_items(size) == prefix.units { units[size..] } else { units }
+      copy if are_alike(units.first_items(size), prefix.units) { units[size..] } else { units }
     }
     (:removesuffix, [suffix]) => {
       size = suffix.units.size
-      copy if units.last_items(size) == suffix.units { units[..units.size - size] } else { units }
+      copy if are_alike(units.last_items(size), suffix.units) {
+        units[..units.size - size]
+      } else {
+        units
+      }
     }
     (:replace, [from, to]) if not (try plain_text(from.units)).is_empty() =>
       replaced(units, from.units, to.units)
@@ -41,20 +45,20 @@ pub fn Method.apply(self, units: [Unit], arguments: [Phrase]) -> List<Unit>? {
 fn Method.change_case(self, units: [Unit]) -> List<Unit> {
   var changed = List<Unit>()
   for at, unit in units {
-    :char(char) = unit else {
+    :char(char, piece) = unit else {
       changed.push(unit)
       continue
     }
 
-    starts_word =
-      at == 0 or (self is :title and units[at - 1] is :char(last) and not unicode.is_letter(last))
+    starts_word = at == 0
+      or (self is :title and units[at - 1] is :char(last, _) and not unicode.is_letter(last))
     text = match self {
       :upper => unicode.upper("{char}")
       :capitalize | :title if starts_word => "{unicode.title_char(char)}"
       else => unicode.lower("{char}")
     }
 
-    changed.append(Phrase.literal(text, []).units)
+    changed.append(Phrase.literal(text, [], piece).units)
   }
 
   changed
@@ -62,11 +66,11 @@ fn Method.change_case(self, units: [Unit]) -> List<Unit> {
 
 fn Method.trim(self, units: [Unit], is_stripped: fn(Char) -> Bool) -> List<Unit> {
   var rest = units
-  while self is not :rstrip and rest.first() is some(:char(char)) and is_stripped(char) {
+  while self is not :rstrip and rest.first() is some(:char(char, _)) and is_stripped(char) {
     rest = rest[1..]
   }
 
-  while self is not :lstrip and rest.last() is some(:char(char)) and is_stripped(char) {
+  while self is not :lstrip and rest.last() is some(:char(char, _)) and is_stripped(char) {
     rest = rest[..rest.size - 1]
   }
 
@@ -76,7 +80,7 @@ fn Method.trim(self, units: [Unit], is_stripped: fn(Char) -> Bool) -> List<Unit>
 fn replaced(units: [Unit], from: [Unit], to: [Unit]) -> List<Unit> {
   var result = List<Unit>(), rest = units
   while rest.first() is some(first) {
-    is_match = rest.first_items(from.size) == from
+    is_match = are_alike(rest.first_items(from.size), from)
     if is_match { result.extend(to) } else { result.push(first) }
     rest = rest[if is_match { from.size } else { 1 }..]
   }

@@ -100,7 +100,7 @@ class Converter:
     def __init__(self):
         self.expressions, self.statements, self.variables, self.functions = [], [], [], [None]
         self.shared, self.reassigned = set(), set()
-        self.members, self.choices, self.current_class = {}, {}, None
+        self.members, self.choices, self.pieces, self.current_class = {}, {}, {}, None
 
     def module(self, tree):
         self.scope = Scope(None, 0, tree.body)
@@ -171,7 +171,8 @@ class Converter:
             case ast.Constant(value=None | True | False):
                 return Expression.singleton(node.value)
             case ast.Constant(value=str()):
-                return Expression.text(Literal(valid(node.value), node.lineno, node.end_lineno))
+                fields = valid(node.value), node.lineno, node.end_lineno
+                return Expression.text(Literal(*fields, self.pieces.setdefault(fields, len(self.pieces) + 1)))
             case ast.Constant(value=int()) if node.value < 2**63:
                 return Expression.number(node.value)
             case ast.Constant():

@@ -4,6 +4,7 @@
 // Nodes refer to each other by position, because a deeply nested value can't cross the port, and a
 // long elif chain nests deeply.
 import ./conditions { Constant }
+import ./phrase { Piece, supplied_piece }
 
 pub type ExpressionId = Size
 pub type StatementId = Size
@@ -71,7 +72,7 @@ pub type Expression =
   | function(FunctionId)
   | unknown(List<ExpressionId>)  // a new value each time, made from these
 
-pub data Literal { text: Text, first_line: Int, last_line: Int }
+pub data Literal { text: Text, first_line: Int, last_line: Int, piece: Piece = supplied_piece }
 pub data Field { value: ExpressionId, is_quoted: Bool }
 
 // Arguments written **options have an empty keyword.

@@ -12,9 +12,13 @@ fn variables(source: Str, name: Str) -> List<Variable> {
 
 test "a literal has its exact text and its lines" {
   expect literals("\nx = (' a\\t'\n  'b ')")
-    == [Literal { text: " a\tb ", first_line: 2, last_line: 3 }]
+    == [Literal { text: " a\tb ", first_line: 2, last_line: 3, piece: 1 }]
   expect literals(concat(["# coding: latin-1\n'", [0xe9], "'"]))[0].text == "é"
   expect literals(`'\ud800'`)[0].text == "\u{fffd}"
+}
+
+test "each literal is a piece, but the same text on one line is one" {
+  expect literals("'a', 'b', 'a'\n'a'").map(literal => literal.piece) == [1, 2, 1, 3]
 }
 
 test "names are resolved by Python's rules of scope" {

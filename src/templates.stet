@@ -16,9 +16,9 @@ pub fn split_template(style: Style, units: [Unit]) -> List<Segment>? {
   var reader = Reader { rest: units }, segments = List<Segment>()
   while reader.next() is some(unit) {
     segments.push(match (style, unit) {
-      (:percent, :char('%')) if not reader.eat('%') => :slot(try reader.percent_slot())
-      (:braces, :char('{')) if not reader.eat('{') => :slot(try reader.brace_slot())
-      (:braces, :char('}')) if not reader.eat('}') => return none
+      (:percent, :char('%', _)) if not reader.eat('%') => :slot(try reader.percent_slot())
+      (:braces, :char('{', _)) if not reader.eat('{') => :slot(try reader.brace_slot())
+      (:braces, :char('}', _)) if not reader.eat('}') => return none
       else => :unit(unit)
     })
   }
@@ -36,14 +36,14 @@ fn Reader.next(edit self) -> Unit? {
 }
 
 fn Reader.eat(edit self, wanted: Char) -> Bool {
-  is_next = @rest.first() == :char(wanted)
+  is_next = @rest.first() is some(:char(char, _)) and char == wanted
   if is_next { @rest = @rest[1..] }
   is_next
 }
 
 // Reads up to the first of the characters. It returns none if there's none, or a blank comes first.
 fn Reader.read_until(edit self, ends: [Char]) -> Text? {
-  size = try @rest.find_where(unit => unit is :char(char) and ends.has(char))
+  size = try @rest.find_where(unit => unit is :char(char, _) and ends.has(char))
   text = try plain_text(@rest[..size])
   @rest = @rest[size..]
   text
@@ -63,7 +63,7 @@ fn Reader.percent_slot(edit self) -> Slot? {
 
   loop {
     // A blank here is a computed width.
-    :char(char) = try @next() else continue
+    :char(char, _) = try @next() else continue
     match char {
       '0'..='9' | '#' | '-' | '+' | ' ' | '.' | 'h' | 'l' | 'L' => {}
       '*' => _ = @next_position()
@@ -93,8 +93,8 @@ fn Reader.brace_slot(edit self) -> Slot? {
   var depth = 1
   while depth > 0 {
     match try @next() {
-      :char('{') => if @eat('}') { _ = @next_position() } else { depth += 1 }
-      :char('}') => depth -= 1
+      :char('{', _) => if @eat('}') { _ = @next_position() } else { depth += 1 }
+      :char('}', _) => depth -= 1
       else => {}
     }
   }

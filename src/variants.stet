@@ -1,9 +1,9 @@
 // The different sentences that one message can be.
-import ./phrase { Phrase }
+import ./phrase { Phrase, Piece }
 
 pub type Limit = Int where it >= 1, "must be at least 1"
 
-pub data Details { words: Size, lines: Set<Int> }
+pub data Details { words: Size, lines: Set<Int>, pieces: Set<Piece> }
 
 // Keyed by their text, so no two are identical.
 pub type Variants {
@@ -20,13 +20,13 @@ pub fn Variants.new(limit: Limit) -> Variants {
   Variants { limit, by_text: Map(), has_overflowed: false }
 }
 
-// Returns whether the list grew. An identical variant only adds its source lines.
+// Returns whether the list grew. An identical variant only adds its lines and its pieces.
 pub fn Variants.add(edit self, phrase: Phrase) -> Bool {
   claim @by_text.has(phrase.template()) or @has_overflowed
   claim @has_overflowed or not old @has_overflowed
   claim result == (@by_text.size > old @by_text.size)
 
-  // What's listed is this phrase, with its own word count and its lines.
+  // What's listed is this phrase, with its own word count, its lines and its pieces.
   claim if result {
     @by_text.get(phrase.template())?.words == phrase.word_count()
   }
@@ -35,13 +35,21 @@ pub fn Variants.add(edit self, phrase: Phrase) -> Bool {
     every line in phrase.lines { details.lines.has(line) }
   }
 
+  claim if @by_text.get(phrase.template()) is some(details) {
+    details.pieces.has_all(phrase.pieces())
+  }
+
   // The earlier variants stay, and so do their counts.
   claim every text, details in old @by_text { @by_text.get(text)?.words == details.words }
   claim every text, _ in @by_text { (old @by_text).has(text) or text == phrase.template() }
 
   template = phrase.template()
   was_added = @make_room(template, phrase.word_count())
-  if edit @by_text.get(template) is some(details) { details.lines.extend(phrase.lines) }
+  if edit @by_text.get(template) is some(details) {
+    details.lines.extend(phrase.lines)
+    details.pieces.add_all(phrase.pieces())
+  }
+
   was_added
 }
 
@@ -62,6 +70,6 @@ fn Variants.make_room(edit self, text: Str, words: Size) -> Bool {
     return false
   }
 
-  @by_text[text] = Details { words, lines: Set() }
+  @by_text[text] = Details { words, lines: Set(), pieces: Set() }
   true
 }

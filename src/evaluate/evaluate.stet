@@ -5,7 +5,7 @@ part choices, lookups, formatting, edits
 
 import ../blank_names { field_name }
 import ../conditions { Answers, Constant, Question, Test }
-import ../phrase { Phrase, Unit, plain_text }
+import ../phrase { Phrase, Unit, plain_text, supplied_piece }
 import ../str_methods { Method, slice_range, slice_text }
 import ../templates { Segment, Slot, split_template }
 import ../terms { Carried, Filling, Lookup, Part, Relation, Slice, TermId, Terms }
@@ -153,7 +153,7 @@ fn Evaluator.text(edit self, id: TermId) -> Phrase? {
   match terms.get(id) {
     :literal(literal) => {
       @spend(literal.text.size + 1)
-      Phrase.literal(literal.text, literal.lines())
+      Phrase.literal(literal.text, literal.lines(), literal.piece)
     }
     :concatenation(parts) => @concatenate(parts)
     :unbound => fail Interruption.python_raises

@@ -46,7 +46,8 @@ fn Evaluator.fill_slot(edit self, filling: Filling, slot: Slot, arguments: List<
   if not slot.path.is_empty() { return @blank(field_name(part.name + slot.path), part.term) }
   text = @phrase(part)
   if not slot.is_quoted or text.units is [:blank(_)] { return text }
-  Phrase { ..text, units: [Unit.char('\'')] + text.units + [Unit.char('\'')] }
+  quote = Unit.char('\'', supplied_piece)
+  Phrase { ..text, units: [quote] + text.units + [quote] }
 }
 
 fn Evaluator.keyword_argument(edit self, filling: Filling, keyword: Str) -> Part? {

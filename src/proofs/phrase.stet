@@ -1,12 +1,12 @@
 // Lemmas for the claims in phrase.stet.
 part of phrase
 
-proof fn chars_are_encoded(chars: [Char], names: Map<Blank, Text>) {
+proof fn chars_are_encoded(chars: [Char], piece: Piece, names: Map<Blank, Text>) {
   require not chars.has('{'), not chars.has('}')
-  claim chars.map(char => Unit.char(char)).flat_map(unit => written(unit, names))
+  claim chars.map(char => Unit.char(char, piece)).flat_map(unit => written(unit, names))
     == unicode.utf8_of_chars(chars.map(char => Int(u32(char))))
 
-  if chars.size > 0 { chars_are_encoded(chars[..chars.size - 1], names) }
+  if chars.size > 0 { chars_are_encoded(chars[..chars.size - 1], piece, names) }
 }
 
 proof fn run_is_one_word(units: [Unit], end: Int, is_counted: Bool) {
