@@ -1,7 +1,7 @@
 // Lists a message's variants, by deciding each condition that its text depends on both ways, and
 // keeping the combinations that can really occur together.
 import ./conditions { Answer }
-import ./evaluate/evaluate { Decision, Evaluator, Gap, Interruption }
+import ./evaluate/evaluate { Decision, Evaluator, Gap, Interruption, Route }
 import ./phrase { Phrase }
 import ./terms { Part, TermId, Terms }
 import ./variants { Limit, Variants }
@@ -111,6 +111,56 @@ fn add_variant(
   if expansion.variants.add(sentence) { evaluator.renew_steps() }
   expansion.gaps.add_all(evaluator.gaps)
   if sentence.units is [:blank(_)] and evaluator.gaps.is_empty() { expansion.gaps.add(:no_text) }
+}
+
+pub type Search = found(Phrase) | absent | too_complex
+
+// Looks for a variant that has a literal in it, or a value as a blank. It may be any of the
+// message's variants, however many there are.
+pub fn find_variant(terms: Terms, occurrences: [Occurrence], wanted: TermId) -> Search {
+  for occurrence in occurrences {
+    route = Route.new(terms, occurrence.text.term, wanted)
+    var evaluator = Evaluator.new(terms)
+    loop {
+      found = search_route(edit evaluator, occurrence, route) catch e {
+        if e is Interruption.found_new_case { continue }
+        return :too_complex
+      }
+
+      if found is some(sentence) { return :found(sentence) }
+      break
+    }
+  }
+
+  :absent
+}
+
+fn search_route(edit evaluator: Evaluator, occurrence: Occurrence, route: Route) -> Phrase? {
+  claim before Evaluator.sentence_by(_, _, _, chosen) { last is_possible(_, chosen) returned true }
+
+  var decisions = occurrence.guard.map(id => Decision { condition: :holds(id), is_true: true })
+  var untried = List<(Size, Decision)>()
+  loop {
+    if is_possible(edit evaluator, decisions) {
+      found = evaluator.sentence_by(route, occurrence.text, decisions) catch e {
+        match e {
+          Interruption.undecided(condition) => for is_true in [false, true] {
+            untried.push((decisions.size, Decision { condition, is_true }))
+          }
+          Interruption.python_raises => {}
+          else => fail e
+        }
+
+        none
+      }
+
+      if found is not none { return found }
+    }
+
+    (depth, decision) = try untried.pop()
+    decisions.truncate(depth)
+    decisions.push(decision)
+  }
 }
 
 // Whether one consistent set of answers bears out all the decisions. Most of them have nothing to

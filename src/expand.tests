@@ -93,3 +93,28 @@ test "a variant has the pieces of which some text is left in it" {
   expect pieces_shown(`show("%s" % "a" + "{0}!".format("b", "c"))`) == [[2, 3, 4]]
   expect pieces_shown("t = 'a'\nshow(t if c else 'a')") == [[1, 2]]
 }
+
+test "a variant with a given value in it is found among more than could be listed" {
+  var terms = Terms.new()
+  (x, name, other) = (terms.fresh(), terms.fresh(), terms.fresh())
+  letters = terms.letters(List.filled_by(60, _ => terms.fresh()))
+  blank = Part { name: "name", term: terms.choice(x, other, name) }
+  text = Part { name: "text", term: terms.add(:concatenation([blank, letters])) }
+
+  expect find_variant(terms, [Occurrence { guard: [], text }], name) is :found(sentence)
+    and sentence.template() == `{name}` + "a".repeat(60)
+  expect find_variant(terms, [Occurrence { guard: [x], text }], name) is :absent
+  expect find_variant(terms, [Occurrence { guard: [], text }], x) is :absent
+}
+
+test "a literal is found only if some of it is shown" {
+  source = `show("cat" + "s"[:n != 1] + "{0}".format("!", "?") + ("x" if 0 else ""))`
+  findings = flow.follow(Syntax.parse(source), [Display { name: "show", arguments: [:usual] }])
+  (terms, occurrences) = (findings.terms, findings.sites.value_at(0))
+  shown = terms.with_ingredients([occurrences[0].text.term]).filter_map(id => {
+    :literal(literal) = terms.get(id) else return none
+    if find_variant(terms, occurrences, id) is :found(_) { literal.text } else { none }
+  })
+
+  expect shown.sorted() == ["!", "cat", "s"]
+}

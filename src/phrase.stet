@@ -3,8 +3,9 @@ part proofs/phrase
 
 import unicode
 
-// Two blanks have the same `value` if the code fills them with the same thing.
-pub data Blank { name: Text, value: Int }
+// Two blanks have the same `value` if the code fills them with the same thing. One that `is_part`
+// is only an item or an attribute of that, as in a template's field {0.name}.
+pub data Blank { name: Text, value: Int, is_part: Bool = false }
 
 // Numbers a literal in the file. The same text on the same lines is one piece.
 pub type Piece = Int
@@ -23,8 +24,8 @@ pub fn Phrase.literal(text: Str, take lines: List<Int>, piece: Piece) -> Phrase 
   Phrase { units: text.char_list().map(char => Unit.char(char, piece)), lines }
 }
 
-pub fn Phrase.blank(name: Str, value: Int) -> Phrase {
-  Phrase { units: [:blank(Blank { name, value })] }
+pub fn Phrase.blank(name: Str, value: Int, is_part: Bool = false) -> Phrase {
+  Phrase { units: [:blank(Blank { name, value, is_part })] }
 }
 
 pub fn Phrase.add(edit self, other: Phrase) {

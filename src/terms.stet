@@ -227,6 +227,32 @@ fn Term.operands(self) -> List<TermId> {
   }
 }
 
+// The operands whose text or value may come out as they are, unlike a condition or a summand.
+pub fn Term.ingredients(self) -> List<TermId> {
+  match self {
+    :choice(_, yes, no) => [yes, no]
+    :derived(_, _)
+      | :attribute(_, _)
+      | :negation(_)
+      | :conjunction(_)
+      | :comparison(_, _, _)
+      | :length(_) => []
+    else => @operands()
+  }
+}
+
+// The terms themselves, and all that may go into them.
+pub fn Terms.with_ingredients(self, ids: [TermId]) -> Set<TermId> {
+  var found = Set.of(ids), pending = found.keys()
+  while pending.pop() is some(id) {
+    for ingredient in @get(id).ingredients() {
+      if found.add(ingredient) { pending.push(ingredient) }
+    }
+  }
+
+  found
+}
+
 // Whether `end` uses any of the heads, other than by simply being `own` on some branch.
 pub fn Terms.builds_on(self, end: TermId, own: TermId, heads: [TermId]) -> Bool {
   oldest = heads.min() else return false

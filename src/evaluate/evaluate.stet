@@ -1,7 +1,7 @@
 // Works out terms. It makes a sentence from decisions about whole conditions, such as `a and b`,
 // and checks a decision against answers to single questions, such as `a`. When one of those is
 // missing, it stops and says which, so that the caller can try it both ways.
-part choices, lookups, formatting, edits
+part choices, lookups, formatting, edits, routes
 
 import ../blank_names { field_name }
 import ../conditions { Answers, Constant, Question, Test }
@@ -140,11 +140,11 @@ fn Evaluator.phrase(edit self, part: Part) -> Phrase {
   @text(id) else @blank(part.name, id)
 }
 
-fn Evaluator.blank(edit self, name: Str, id: TermId) -> Phrase {
+fn Evaluator.blank(edit self, name: Str, id: TermId, is_part: Bool = false) -> Phrase {
   @spend(1)
   contents = @terms.contents(id)
   if contents.hides_text or contents.has_words { @gaps.add(:hidden_text) }
-  Phrase.blank(name, id)
+  Phrase.blank(name, id, is_part)
 }
 
 // Returns the text of a resolved term, if it's known to be text.

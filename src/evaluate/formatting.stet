@@ -36,14 +36,17 @@ fn Evaluator.fill_slot(edit self, filling: Filling, slot: Slot, arguments: List<
   given = filling.positional
   part = match slot.key {
     :position(at) => {
-      known = arguments else return @blank("{given.name}_{i128(at) + 1}", given.term)
+      known = arguments else return @blank("{given.name}_{i128(at) + 1}", given.term, is_part: true)
       copy try known.get(at)
     }
     :keyword(name) => @keyword_argument(filling, name)
-      else return Phrase.blank(field_name(name), try filling.named.last())
+      else return Phrase.blank(field_name(name), try filling.named.last(), is_part: true)
   }
 
-  if not slot.path.is_empty() { return @blank(field_name(part.name + slot.path), part.term) }
+  if not slot.path.is_empty() {
+    return @blank(field_name(part.name + slot.path), part.term, is_part: true)
+  }
+
   text = @phrase(part)
   if not slot.is_quoted or text.units is [:blank(_)] { return text }
   quote = Unit.char('\'', supplied_piece)
