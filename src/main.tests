@@ -98,3 +98,158 @@ test "a spreadsheet has a row for each variant, and runs none as a formula" with
     expect result.exit_code == 1 and result.stderr.contains("Words to quote: at least 10\n")
   })
 }
+
+fn expect_report(file: Str, source: Str, report: Str) {
+  scenarios.run(main, autostart: false, files: [(file, source.bytes)], () => {
+    expect run_command("-d show {file}") == CommandResult { stdout: report }
+  })
+}
+
+test "a call that fetches a blank leaves a plural's tests linked" with scenarios {
+  source = `
+    from helpers import format_names
+
+    def tell(files):
+        head = "This file" if len(files) == 1 else "These files"
+        names = format_names(files)
+        show(head + (" is" if len(files) == 1 else " are") + " locked: " + names)
+    `
+  report = `
+    locks.py:6: show
+      "This file is locked: {names}"  (4 words; lines 4, 6)
+      "These files are locked: {names}"  (4 words; lines 4, 6)
+
+    Messages: 1 (0 incomplete)
+    Variants: 2 different, of 2 listed
+    Words to quote: 8
+
+    `
+  expect_report("locks.py", source, report)
+}
+
+test "a method that fetches a blank leaves its object's tests linked" with scenarios {
+  source = `
+    def tell(user):
+        title = "Mr" if user.is_male else "Ms"
+        name = user.full_name()
+        show(f"{title} {name} changed " + ("his" if user.is_male else "her") + " password.")
+    `
+  report = `
+    account.py:4: show
+      "Mr {name} changed his password."  (4 words; lines 2, 4)
+      "Ms {name} changed her password."  (4 words; lines 2, 4)
+
+    Messages: 1 (0 incomplete)
+    Variants: 2 different, of 2 listed
+    Words to quote: 8
+
+    `
+  expect_report("account.py", source, report)
+}
+
+test "so does a call that's written inside the message" with scenarios {
+  source = `
+    def tell(cart):
+        text = "One item" if cart.count == 1 else "Some items"
+        text += f" worth {cart.total()} "
+        show(text + ("is" if cart.count == 1 else "are") + " here.")
+    `
+  report = `
+    cart.py:4: show
+      "One item worth {cart_total} is here."  (5 words; lines 2, 3, 4)
+      "Some items worth {cart_total} are here."  (5 words; lines 2, 3, 4)
+
+    Messages: 1 (0 incomplete)
+    Variants: 2 different, of 2 listed
+    Words to quote: 10
+
+    `
+  expect_report("cart.py", source, report)
+}
+
+test "but not if the message could then never be shown" with scenarios {
+  source = `
+    def tell(order):
+        if order.status == "new":
+            receipt = order.send()
+            if order.status == "sent":
+                show(f"Your order is on its way, with receipt {receipt}.")
+    `
+  report = `
+    order.py:5: show
+      "Your order is on its way, with receipt {receipt}."  (8 words; line 5)
+
+    Messages: 1 (0 incomplete)
+    Variants: 1 different, of 1 listed
+    Words to quote: 8
+
+    `
+  expect_report("order.py", source, report)
+}
+
+test "nor if a piece of its text would be dropped" with scenarios {
+  source = `
+    def tell(form):
+        if not form.ok:
+            fixes = form.repair()
+            show(f"After {fixes} fixes, the form is " + ("now valid." if form.ok else "still wrong."))
+    `
+  report = `
+    form.py:4: show
+      "After {fixes} fixes, the form is now valid."  (7 words; line 4)
+      "After {fixes} fixes, the form is still wrong."  (7 words; line 4)
+
+    Messages: 1 (0 incomplete)
+    Variants: 2 different, of 2 listed
+    Words to quote: 14
+
+    `
+  expect_report("form.py", source, report)
+}
+
+test "a call whose result isn't a blank may still change its object" with scenarios {
+  source = `
+    def tell(door):
+        was = "open" if door.is_open else "shut"
+        name = door.label()
+        ok = door.operate()
+        show(f"{name} was {was}, and is " + ("open." if door.is_open else "shut."))
+    `
+  report = `
+    door.py:5: show
+      "{name} was open, and is open."  (5 words; lines 2, 5)
+      "{name} was open, and is shut."  (5 words; lines 2, 5)
+      "{name} was shut, and is open."  (5 words; lines 2, 5)
+      "{name} was shut, and is shut."  (5 words; lines 2, 5)
+
+    Messages: 1 (0 incomplete)
+    Variants: 4 different, of 4 listed
+    Words to quote: 20
+
+    `
+  expect_report("door.py", source, report)
+}
+
+test "a blank in one variant is enough for all of them" with scenarios {
+  source = `
+    class Tabs(Window):
+        def tell(self, verbose):
+            head = "This tab" if self.count == 1 else "These tabs"
+            title = self.get_title()
+            text = head + (" closes" if self.count == 1 else " close")
+            show(text + (f" with {title}." if verbose else " now."))
+    `
+  report = `
+    tabs.py:6: show
+      "This tab closes with {title}."  (4 words; lines 3, 5, 6)
+      "This tab closes now."  (4 words; lines 3, 5, 6)
+      "These tabs close with {title}."  (4 words; lines 3, 5, 6)
+      "These tabs close now."  (4 words; lines 3, 5, 6)
+
+    Messages: 1 (0 incomplete)
+    Variants: 4 different, of 4 listed
+    Words to quote: 16
+
+    `
+  expect_report("tabs.py", source, report)
+}
