@@ -1,7 +1,7 @@
 // Lists a message's variants, by deciding each condition that its text depends on both ways, and
 // keeping the combinations that can really occur together.
 import ./conditions { Answer }
-import ./evaluate/evaluate { Decision, Evaluator, Gap, Interruption, Route }
+import ./evaluate/evaluate { Decision, Evaluator, Example, Gap, Interruption, Route }
 import ./phrase { Phrase }
 import ./terms { Part, TermId, Terms }
 import ./variants { Limit, Variants }
@@ -113,36 +113,41 @@ fn add_variant(
   if sentence.units is [:blank(_)] and evaluator.gaps.is_empty() { expansion.gaps.add(:no_text) }
 }
 
-pub type Search = found(Phrase) | absent | too_complex
+// It `is_exhaustive` unless the search had too many combinations to try.
+pub data Examples { sentences: List<Phrase>, found: Set<TermId>, is_exhaustive: Bool }
 
-// Looks for a variant that has a literal in it, or a value as a blank. It may be any of the
-// message's variants, however many there are.
-pub fn find_variant(terms: Terms, occurrences: [Occurrence], wanted: TermId) -> Search {
+// Finds which of the wanted terms are in some variant, as literal text or as a blank, however many
+// variants there are. Each that's found is in one of the sentences.
+pub fn find_examples(terms: Terms, occurrences: [Occurrence], wanted: Set<TermId>) -> Examples {
+  var examples = Examples { sentences: [], found: Set(), is_exhaustive: true }
   for occurrence in occurrences {
-    route = Route.new(terms, occurrence.text.term, wanted)
     var evaluator = Evaluator.new(terms)
-    loop {
-      found = search_route(edit evaluator, occurrence, route) catch e {
+    while not examples.found.has_all(wanted) {
+      route = Route.new(terms, occurrence.text.term, wanted.difference(examples.found))
+      next = search_route(edit evaluator, occurrence, route) catch e {
         if e is Interruption.found_new_case { continue }
-        return :too_complex
+        examples.is_exhaustive = false
+        none
       }
 
-      if found is some(sentence) { return :found(sentence) }
-      break
+      example = next else break
+      examples.sentences.push(example.sentence)
+      examples.found.add_all(example.ends)
+      evaluator.renew_steps()
     }
   }
 
-  :absent
+  examples
 }
 
-fn search_route(edit evaluator: Evaluator, occurrence: Occurrence, route: Route) -> Phrase? {
-  claim before Evaluator.sentence_by(_, _, _, chosen) { last is_possible(_, chosen) returned true }
+fn search_route(edit evaluator: Evaluator, occurrence: Occurrence, route: Route) -> Example? {
+  claim before Evaluator.example(_, _, _, chosen) { last is_possible(_, chosen) returned true }
 
   var decisions = occurrence.guard.map(id => Decision { condition: :holds(id), is_true: true })
   var untried = List<(Size, Decision)>()
   loop {
     if is_possible(edit evaluator, decisions) {
-      found = evaluator.sentence_by(route, occurrence.text, decisions) catch e {
+      found = evaluator.example(route, occurrence.text, decisions) catch e {
         match e {
           Interruption.undecided(condition) => for is_true in [false, true] {
             untried.push((decisions.size, Decision { condition, is_true }))

@@ -101,20 +101,23 @@ test "a variant with a given value in it is found among more than could be liste
   blank = Part { name: "name", term: terms.choice(x, other, name) }
   text = Part { name: "text", term: terms.add(:concatenation([blank, letters])) }
 
-  expect find_variant(terms, [Occurrence { guard: [], text }], name) is :found(sentence)
-    and sentence.template() == `{name}` + "a".repeat(60)
-  expect find_variant(terms, [Occurrence { guard: [x], text }], name) is :absent
-  expect find_variant(terms, [Occurrence { guard: [], text }], x) is :absent
+  examples = find_examples(terms, [Occurrence { guard: [], text }], Set.of([name, x]))
+  expect examples.found.keys() == [name] and examples.is_exhaustive
+  expect examples.sentences.map(sentence => sentence.template()) == [`{name}` + "a".repeat(60)]
+
+  guarded = find_examples(terms, [Occurrence { guard: [x], text }], Set.of([name]))
+  expect guarded.found.is_empty() and guarded.is_exhaustive
 }
 
 test "a literal is found only if some of it is shown" {
   source = `show("cat" + "s"[:n != 1] + "{0}".format("!", "?") + ("x" if 0 else ""))`
   findings = flow.follow(Syntax.parse(source), [Display { name: "show", arguments: [:usual] }])
   (terms, occurrences) = (findings.terms, findings.sites.value_at(0))
-  shown = terms.with_ingredients([occurrences[0].text.term]).filter_map(id => {
-    :literal(literal) = terms.get(id) else return none
-    if find_variant(terms, occurrences, id) is :found(_) { literal.text } else { none }
-  })
+  all = terms.with_ingredients([occurrences[0].text.term])
+  shown = find_examples(terms, occurrences, all.filter(id => terms.get(id) is :literal(_))).found
+    .filter_map(id => {
+      if terms.get(id) is :literal(literal) { literal.text } else { none }
+    })
 
   expect shown.sorted() == ["!", "cat", "s"]
 }

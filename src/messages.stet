@@ -1,4 +1,5 @@
 // Finds the messages in one file, with their variants.
+import ./blank_calls { Linker }
 import ./displays { Display }
 import ./evaluate/evaluate { Gap }
 import ./expand { Expansion, expand }
@@ -37,7 +38,7 @@ pub fn find_messages(source: [u8], displays: [Display], limit: Limit) -> List<Me
   }
 
   claim before Listing.add(_, _, given) {
-    last expand.expand returned made and identical(made, given)
+    last Linker.link returned made and identical(made, given)
   }
 
   claim if succeeds {
@@ -46,7 +47,9 @@ pub fn find_messages(source: [u8], displays: [Display], limit: Limit) -> List<Me
     }
   }
 
-  findings = flow.follow(Syntax.parse(source), displays)
+  module = Syntax.parse(source)
+  findings = flow.follow(module, displays)
+  linker = Linker { module, displays, findings, limit }
   var listing = Listing {}, expanded = Map<Showing, Set<TermId>>()
   for at, site in findings.sites.keys().sorted_by(site => site.depth) {
     invariant Listing.add.calls.size == at
@@ -57,7 +60,7 @@ pub fn find_messages(source: [u8], displays: [Display], limit: Limit) -> List<Me
     // Text that the function makes by itself is the same for any caller.
     edit own_terms = expanded.get_or_insert(site.showing, Set())
     occurrences = findings.sites[site].filter(occurrence => not own_terms.has(occurrence.text.term))
-    expansion = expand(findings.terms, occurrences, limit)
+    expansion = linker.link(site, occurrences, expand(findings.terms, occurrences, limit))
     if site.caller is none and not expansion.variants.by_text.is_empty() {
       own_terms.extend(occurrences.map(occurrence => occurrence.text.term))
     }

@@ -106,7 +106,7 @@ class Converter:
         self.scope = Scope(None, 0, tree.body)
         self.classes = Classes(tree, self.scope)
         self.choice_nodes, self.group_nodes = find_choices(tree)
-        self.functions[0] = Function([], None, None, self.block(tree.body))
+        self.functions[0] = Function(None, [], None, None, self.block(tree.body))
         variables = [
             Variable(*fields, at in self.shared, at in self.reassigned) for at, fields in enumerate(self.variables)
         ]
@@ -269,7 +269,7 @@ class Converter:
             for parameter, default in zip(named, defaults)
         ]
         rest, options = (parameter and self.variable(parameter.arg) for parameter in leftovers)
-        self.functions[number] = Function(parameters, rest, options, self.block(body))
+        self.functions[number] = Function(outer.function, parameters, rest, options, self.block(body))
         self.scope = outer
         return Expression.function(number)
 

@@ -94,8 +94,8 @@ fn Walker.call(edit self, id: ExpressionId, call: Call, is_result_unused: Bool =
   if only_asks(invocation.last_name()) { return @stable_answer(invocation) }
   if @grow_list(invocation) { return @terms.add(:nothing) }
 
-  @run_unknown_code(invocation, is_result_unused)
-  if invocation.name == "input" { @terms.fresh() } else { @unknown_from(invocation.sources()) }
+  sources = if invocation.name == "input" { [] } else { invocation.sources() }
+  @unfollowed_call(id, invocation, is_result_unused, @unknown_from(sources))
 }
 
 fn Walker.own_call(
@@ -113,8 +113,7 @@ fn Walker.own_call(
   if only_asks(invocation.last_name()) { return @stable_answer(invocation) }
   if result is some(value) { return value }
 
-  @run_unknown_code(invocation, is_result_unused)
-  @terms.fresh_with_hidden_text()
+  @unfollowed_call(id, invocation, is_result_unused, @terms.fresh_with_hidden_text())
 }
 
 // Returns whether this is a call of a display function.
@@ -126,7 +125,14 @@ fn Walker.note_displays(edit self, id: ExpressionId, call: Call, invocation: Inv
   for display in matching {
     for argument in display.arguments {
       text = @shown_text(invocation, argument) else continue
-      showing = Showing { line: call.line, call: id, display: display.name, argument }
+      showing = Showing {
+        function: @frame.function,
+        line: call.line,
+        call: id,
+        display: display.name,
+        argument,
+      }
+
       site = Site { showing, caller: @callers.first(), depth: @callers.size }
       edit occurrences = @sites.get_or_insert(site, [])
       if @state.is_live and not @is_rehearsing {

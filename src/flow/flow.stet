@@ -14,8 +14,14 @@ import ../syntax {
 }
 import ../terms { Carried, Filling, Lookup, Part, Relation, Slice, Term, TermId, Terms }
 
-// An argument of a display call.
-pub data Showing { line: Int, call: ExpressionId, display: Text, argument: Argument }
+// An argument of a display call, which is inside `function`.
+pub data Showing {
+  function: FunctionId,
+  line: Int,
+  call: ExpressionId,
+  display: Text,
+  argument: Argument,
+}
 
 // A call of one of the file's own functions, made from inside `function`.
 pub data Caller { function: FunctionId, line: Int, call: ExpressionId }
@@ -23,8 +29,16 @@ pub data Caller { function: FunctionId, line: Int, call: ExpressionId }
 // A showing, as it's reached in its own function, or else through `depth` calls from `caller`.
 pub data Site { showing: Showing, caller: Caller?, depth: Size }
 
-// A site in code that can't be reached has no occurrences.
-pub data Findings { terms: Terms, sites: Map<Site, List<Occurrence>> }
+// A call that isn't followed, after the calls of the file's own functions that lead to it.
+pub type CallPath = List<ExpressionId>
+
+// A site in code that can't be reached has no occurrences. `results` has the calls whose result a
+// term may be.
+pub data Findings {
+  terms: Terms,
+  sites: Map<Site, List<Occurrence>>,
+  results: Map<TermId, Set<CallPath>>,
+}
 
 // The function that's being walked, and the states in which it has returned so far.
 type Frame { function: FunctionId, returns: List<State> = [], loops: List<LoopExits> = [] }
@@ -32,8 +46,10 @@ type Frame { function: FunctionId, returns: List<State> = [], loops: List<LoopEx
 type Walker {
   module: read Module,
   displays: [Display],
+  idle_calls: Set<CallPath>,  // these change nothing
   terms: Terms,
   sites: Map<Site, List<Occurrence>> = Map(),
+  results: Map<TermId, Set<CallPath>> = Map(),
   state: State = State {},
   frame: Frame = Frame { function: 0 },
   repetitions: Int = 1,  // how many times the loops around here are walked
@@ -51,8 +67,35 @@ type Walker {
 
 // Any function may be called from another file, so each is walked with unknown arguments.
 pub fn follow(module: Module, displays: [Display]) -> Findings {
-  var walker = Walker { module, displays, terms: Terms.new() }
-  for function in 0..module.functions.size {
+  walk(module, displays, List.filled_by(module.functions.size, function => function), Set())
+}
+
+// Walks just the functions that these sites depend on, with some calls changing nothing.
+pub fn follow_again(
+  module: Module,
+  displays: [Display],
+  sites: [Site],
+  idle_calls: Set<CallPath>,
+) -> Findings {
+  var functions = Set<FunctionId>()
+  for site in sites {
+    var next: FunctionId? = site.caller?.function else site.showing.function
+    while next is some(function) and functions.add(function) {
+      next = module.functions[function].outer
+    }
+  }
+
+  walk(module, displays, functions.keys().sorted(), idle_calls)
+}
+
+fn walk(
+  module: Module,
+  displays: [Display],
+  functions: [FunctionId],
+  take idle_calls: Set<CallPath>,
+) -> Findings {
+  var walker = Walker { module, displays, idle_calls, terms: Terms.new() }
+  for function in functions {
     walker.state = State {}
     walker.frame = Frame { function }
     walker.used = Used {}
@@ -61,7 +104,7 @@ pub fn follow(module: Module, displays: [Display]) -> Findings {
     walker.settle(function)
   }
 
-  Findings { terms: take walker.terms, sites: take walker.sites }
+  Findings { terms: take walker.terms, sites: take walker.sites, results: take walker.results }
 }
 
 // Leaves the state as it is when the function returns, in whichever way.

@@ -28,6 +28,20 @@ const readers: List<Text> = [
 
 fn Invocation.only_reads(self) -> Bool { reading_builtins.has(@name) or readers.has(@last_name()) }
 
+// Returns `result`, which stands for whatever the call gives back.
+fn Walker.unfollowed_call(
+  edit self,
+  id: ExpressionId,
+  invocation: Invocation,
+  is_result_unused: Bool,
+  result: TermId,
+) -> TermId {
+  path = @callers.map(caller => caller.call) + [id]
+  if not @idle_calls.has(path) { @run_unknown_code(invocation, is_result_unused) }
+  @results[result] = Set.of([path])
+  result
+}
+
 // A call may change what's in the objects that it's given. A method that's called only for its
 // effect is taken to change the object itself.
 fn Walker.run_unknown_code(edit self, invocation: Invocation, is_result_unused: Bool) {
