@@ -42,6 +42,23 @@ test "the result may reach its blank in any way that's followed" {
   expect combinations("def name(*rest): pass\nn = name(u, *more)", "n") == 2
 }
 
+test "a result is still a blank after other code may have changed it" {
+  expect combinations("n = names(u)\nn.sort()", "n") == 2
+  expect combinations("n = names(u)\nif len(n) > 9: store(n)", "n") == 2
+  expect combinations("u.cached = u.name() if c else u.login()\nm = u.total()", "u.cached + m") == 2
+}
+
+test "a result may be shown in a later round of a loop" {
+  expect sentences(`
+    a = "a" if u.admin else "b"
+    n = u.name()
+    for row in rows:
+        show(a + ("c" if u.admin else "d") + n)
+        n = u.next_name()
+    `)
+    == [`ac{n}`, `bd{n}`]
+}
+
 test "a result that's only tested, passed on or taken apart isn't a blank" {
   blank =
     each(`n.id`, `"{0.id}".format(n)`, `money(n)`, `str(n + 1)`, `"{0}".format(x, n)`, `(n, x)[1]`)

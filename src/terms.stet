@@ -243,10 +243,19 @@ pub fn Term.ingredients(self) -> List<TermId> {
 
 // The terms themselves, and all that may go into them.
 pub fn Terms.with_ingredients(self, ids: [TermId]) -> Set<TermId> {
+  @reached(ids, term => term.ingredients())
+}
+
+// The term itself, and all that it may be if it's a choice.
+pub fn Terms.with_branches(self, id: TermId) -> Set<TermId> {
+  @reached([id], term => if term is :choice(_, yes, no) { [yes, no] } else { [] })
+}
+
+fn Terms.reached(self, ids: [TermId], next: fn(Term) -> List<TermId>) -> Set<TermId> {
   var found = Set.of(ids), pending = found.keys()
   while pending.pop() is some(id) {
-    for ingredient in @get(id).ingredients() {
-      if found.add(ingredient) { pending.push(ingredient) }
+    for operand in next(@get(id)) {
+      if found.add(operand) { pending.push(operand) }
     }
   }
 

@@ -69,7 +69,12 @@ fn Walker.run_any_number(edit self, repeat: Loop, items: TermId?) {
     }
   }
 
+  starts =
+    changes.filter_map((place, has_text) => if has_text { none } else { (place, @held(place)) })
   goes_on = @run_any_round(repeat, items)
+
+  // What one round leaves in a place, another may start with.
+  for (place, start) in starts { @pass_on_results(@held(place), start) }
   finished.push(@split(goes_on))
   if has_two_rounds {
     round = @terms.fresh()
@@ -143,5 +148,5 @@ fn Walker.carry(edit self, place: Place, round: TermId, slot: Size, is_unbounded
 // A count or a flag may be anything by the time that a round starts.
 fn Walker.blur(edit self, place: Place) {
   if place is :contents(object) { return @forget(object, []) }
-  @state.set(place, @unknown_from([@held(place)]))
+  @state.set(place, @changed_value(@held(place)))
 }

@@ -46,7 +46,7 @@ fn Walker.forget(edit self, object: TermId, inputs: [TermId]) {
     // Its attributes may have changed, but it's still the same choice.
     @state.set(:contents(object), @terms.add(:named(choice, @terms.fresh())))
   } else {
-    @set_contents(object, @unknown_from([@state.current(object)] + inputs))
+    @set_contents(object, @changed_value(@state.current(object), inputs))
   }
 }
 

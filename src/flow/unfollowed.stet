@@ -42,6 +42,21 @@ fn Walker.unfollowed_call(
   result
 }
 
+// `later` stands for a value that may have changed, and so may still be what `earlier` was.
+fn Walker.pass_on_results(edit self, earlier: TermId, later: TermId) {
+  for id in @terms.with_branches(earlier) {
+    calls = copy @results.get(id) else continue
+    @results.get_or_insert(later, Set()).add_all(calls)
+  }
+}
+
+// A new value that equals no other, for one that may have changed.
+fn Walker.changed_value(edit self, value: TermId, inputs: [TermId] = []) -> TermId {
+  changed = @unknown_from([value] + inputs)
+  @pass_on_results(value, changed)
+  changed
+}
+
 // A call may change what's in the objects that it's given. A method that's called only for its
 // effect is taken to change the object itself.
 fn Walker.run_unknown_code(edit self, invocation: Invocation, is_result_unused: Bool) {
@@ -176,7 +191,7 @@ fn Walker.unsettle_below(edit self, object: TermId, edit visited: Map<TermId, Bo
 
 // Text may just as well have been left alone, so it's still listed.
 fn Walker.perhaps_replaced(edit self, value: TermId) -> TermId {
-  if not @terms.has_text(value) { return @unknown_from([value]) }
+  if not @terms.has_text(value) { return @changed_value(value) }
   @terms.choice(@terms.fresh(), value, @terms.fresh())
 }
 
