@@ -123,3 +123,50 @@ test "one piece that would be dropped keeps the changes of every call" {
     "n + m + ('y' if f.ok else 'z')",
   ) == 8
 }
+
+const tell = `
+  def tell(u, is_named=True):
+      a = "a" if u.admin else "b"
+      n = u.name()
+      show(a + ("c" if u.admin else "d") + (n if is_named else ""))
+
+  `
+
+test "a caller doesn't bring back what was ruled out for the function that it calls" {
+  caller = each(
+    "tell(v)",
+    "if v.admin: tell(v)",
+    "tell(v, is_named=False)",
+    "def relay(w): tell(w)\nif v.admin: relay(v)",
+  )
+  expect sentences(tell + caller) == ["ac", `ac{n}`, "bd", `bd{n}`]
+}
+
+test "the sentences that a caller completes are linked too" {
+  source = `
+    def warn(text): show("!" + text)
+    def tell(u): warn(("a" if u.admin else "b") + u.name() + ("c" if u.admin else "d"))
+    if v.admin: tell(v)
+    `
+  expect sentences(source) == [`!a{u_name}c`, `!b{u_name}d`, `!{text}`]
+}
+
+test "what's ruled out for one caller is still listed for another" {
+  source = `
+    def warn(text): show("!" + text)
+    def tell(u):
+        a, n = "a" if u.admin else "b", u.name()
+        warn(a + n + ("c" if u.admin else "d"))
+    def other(n): warn("a" + n + "d")
+    `
+  expect sentences(source) == [`!a{n}c`, `!a{n}d`, `!b{n}d`, `!{text}`]
+}
+
+test "a caller's own message doesn't lose a piece" {
+  source = `
+    def fix(f, who): show(who + f.fix() + (" valid" if f.ok else " wrong"))
+    if not form.ok: fix(form, "Form ")
+    `
+  expect sentences(source)
+    == [`Form {f_fix} valid`, `Form {f_fix} wrong`, `{who}{f_fix} valid`, `{who}{f_fix} wrong`]
+}

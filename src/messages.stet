@@ -1,5 +1,5 @@
 // Finds the messages in one file, with their variants.
-import ./blank_calls { Linker }
+import ./blank_calls { Linked, Linker }
 import ./displays { Display }
 import ./evaluate/evaluate { Gap }
 import ./expand { Expansion, expand }
@@ -25,10 +25,11 @@ spec fn has_incomplete(messages: [Message]) -> Bool {
   any message in messages { message.gaps.size > 0 }
 }
 
-// Each variant is listed, and if any may be missing then some message says so.
-spec fn accounts_for(messages: [Message], showing: Showing, expansion: Expansion) -> Bool {
-  (every text, _ in expansion.variants.by_text { lists(messages, showing, text) })
-    and (expansion.gaps.size == 0 or has_incomplete(messages))
+// Each variant is listed or was ruled out, and if any may be missing then some message says so.
+spec fn accounts_for(messages: [Message], showing: Showing, linked: Linked) -> Bool {
+  (every text, _ in linked.expansion.variants.by_text {
+    linked.ruled_out.has(text) or lists(messages, showing, text)
+  }) and (linked.expansion.gaps.size == 0 or has_incomplete(messages))
 }
 
 pub fn find_messages(source: [u8], displays: [Display], limit: Limit) -> List<Message> {
@@ -42,14 +43,12 @@ pub fn find_messages(source: [u8], displays: [Display], limit: Limit) -> List<Me
   }
 
   claim if succeeds {
-    every Listing.add(_, site, expansion) returned _ {
-      accounts_for(result, site.showing, expansion)
-    }
+    every Listing.add(_, site, linked) returned _ { accounts_for(result, site.showing, linked) }
   }
 
   module = Syntax.parse(source)
   findings = flow.follow(module, displays)
-  linker = Linker { module, displays, findings, limit }
+  var linker = Linker { module, displays, findings, limit }
   var listing = Listing {}, expanded = Map<Showing, Set<TermId>>()
   for at, site in findings.sites.keys().sorted_by(site => site.depth) {
     invariant Listing.add.calls.size == at
@@ -60,12 +59,12 @@ pub fn find_messages(source: [u8], displays: [Display], limit: Limit) -> List<Me
     // Text that the function makes by itself is the same for any caller.
     edit own_terms = expanded.get_or_insert(site.showing, Set())
     occurrences = findings.sites[site].filter(occurrence => not own_terms.has(occurrence.text.term))
-    expansion = linker.link(site, occurrences, expand(findings.terms, occurrences, limit))
-    if site.caller is none and not expansion.variants.by_text.is_empty() {
+    linked = linker.link(site, occurrences, expand(findings.terms, occurrences, limit))
+    if site.caller is none and not linked.expansion.variants.by_text.is_empty() {
       own_terms.extend(occurrences.map(occurrence => occurrence.text.term))
     }
 
-    listing.add(site, expansion)
+    listing.add(site, linked)
   }
 
   listing.messages.sorted_by(message => message.line)
@@ -80,20 +79,23 @@ type Listing {
   claim every listed in @texts { lists(@messages, listed.0, listed.1) }
   claim @incomplete.size == 0 or has_incomplete(@messages)
 
-fn Listing.add(edit self, site: Site, expansion: Expansion) {
+fn Listing.add(edit self, site: Site, linked: Linked) {
   claim (old @messages).is_prefix_of(@messages)
-  claim accounts_for(@messages, site.showing, expansion)
+  claim accounts_for(@messages, site.showing, linked)
 
   // A display call is reported at its own line, with its own gaps, even if it's never shown.
   claim if site.caller is none {
     @messages.get(old @messages.size) is some(own)
       and own.line == site.showing.line
-      and every gap: Gap { own.gaps.has(gap) == expansion.gaps.has(gap) }
+      and every gap: Gap { own.gaps.has(gap) == linked.expansion.gaps.has(gap) }
   }
 
   // A caller gets a message only for what it adds to the function's own.
-  var message = message_at(site, expansion)
-  message.variants.retain(variant => not @texts.has((site.showing, variant.text)))
+  var message = message_at(site, linked.expansion)
+  message.variants.retain(variant => {
+    not @texts.has((site.showing, variant.text)) and not linked.ruled_out.has(variant.text)
+  })
+
   is_incomplete = not message.gaps.is_empty()
   is_news = not message.variants.is_empty() or (is_incomplete and not @incomplete.has(site.showing))
   if site.caller is not none and not is_news { return }

@@ -134,6 +134,11 @@ fn Walker.note_displays(edit self, id: ExpressionId, call: Call, invocation: Inv
       }
 
       site = Site { showing, caller: @callers.first(), depth: @callers.size }
+      if site.depth > 0 {
+        inner = Site { showing, caller: @callers.get(1), depth: site.depth - 1 }
+        @inner_sites.get_or_insert(site, Set()).add(inner)
+      }
+
       edit occurrences = @sites.get_or_insert(site, [])
       if @state.is_live and not @is_rehearsing {
         occurrences.push_unique(Occurrence { guard: @state.guard, text })

@@ -33,11 +33,12 @@ pub data Site { showing: Showing, caller: Caller?, depth: Size }
 pub type CallPath = List<ExpressionId>
 
 // A site in code that can't be reached has no occurrences. `results` has the calls whose result a
-// term may be.
+// term may be. `inner_sites` has those of the function that a site's caller calls.
 pub data Findings {
   terms: Terms,
   sites: Map<Site, List<Occurrence>>,
   results: Map<TermId, Set<CallPath>>,
+  inner_sites: Map<Site, Set<Site>>,
 }
 
 // The function that's being walked, and the states in which it has returned so far.
@@ -50,6 +51,7 @@ type Walker {
   terms: Terms,
   sites: Map<Site, List<Occurrence>> = Map(),
   results: Map<TermId, Set<CallPath>> = Map(),
+  inner_sites: Map<Site, Set<Site>> = Map(),
   state: State = State {},
   frame: Frame = Frame { function: 0 },
   repetitions: Int = 1,  // how many times the loops around here are walked
@@ -104,7 +106,12 @@ fn walk(
     walker.settle(function)
   }
 
-  Findings { terms: take walker.terms, sites: take walker.sites, results: take walker.results }
+  Findings {
+    terms: take walker.terms,
+    sites: take walker.sites,
+    results: take walker.results,
+    inner_sites: take walker.inner_sites,
+  }
 }
 
 // Leaves the state as it is when the function returns, in whichever way.
