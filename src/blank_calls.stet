@@ -37,7 +37,7 @@ pub fn Linker.link(
   var history = @inner_history(site)
   ruled_out = history.ruled_out
   added = changing.variants.by_text.filter((text, _) => not history.made.has(text))
-  expansion = @without_changes(site, occurrences, added) else changing
+  expansion = @without_changes(site, occurrences, added, changing.is_cut_short()) else changing
 
   for text, _ in added {
     history.made.add(text)
@@ -59,19 +59,48 @@ fn Linker.inner_history(self, site: Site) -> History {
   all
 }
 
-// Returns none if no call fills a blank, or if some of the text in `listed` would be lost.
+// Returns none if no call fills a blank, or if some text would be lost. That may be text in
+// `listed`, or if the list `is_cut_short`, in the variants that didn't get into it.
 fn Linker.without_changes(
   self,
   site: Site,
   occurrences: [Occurrence],
   listed: Map<Text, Details>,
+  is_cut_short: Bool,
 ) -> Expansion? {
   calls = @blank_calls(occurrences)
   if calls.is_empty() { return none }
 
   idle = flow.follow_again(@module, @displays, [site], calls)
-  linked = expand(idle.terms, idle.sites.get(site) else [], @limit)
-  if loses_text(listed, linked.variants.by_text) { none } else { linked }
+  linked = expand_keeping(idle.terms, idle.sites.get(site) else [], @limit, pieces_of(listed))
+  if loses_text(listed, linked.variants.by_text) { return none }
+  if is_cut_short and not linked.is_cut_short() and @may_have_more(occurrences, linked) {
+    return none
+  }
+
+  linked
+}
+
+// If there's no room for every variant, those that have these pieces come first.
+fn expand_keeping(
+  terms: Terms,
+  occurrences: [Occurrence],
+  limit: Limit,
+  pieces: Set<Piece>,
+) -> Expansion {
+  plain = expand(terms, occurrences, limit)
+  if not plain.is_cut_short() or pieces_of(plain.variants.by_text).has_all(pieces) { return plain }
+
+  wanted = literals(terms, occurrences, piece => pieces.has(piece))
+  expand(terms, occurrences, limit, first: find_examples(terms, occurrences, wanted).sentences)
+}
+
+// Whether the calls' changes may give a variant with a piece that `linked` lacks.
+fn Linker.may_have_more(self, occurrences: [Occurrence], linked: Expansion) -> Bool {
+  (terms, kept) = (@findings.terms, pieces_of(linked.variants.by_text))
+  others = literals(terms, occurrences, piece => not kept.has(piece))
+  examples = find_examples(terms, occurrences, others)
+  not examples.found.is_empty() or not examples.is_exhaustive
 }
 
 // The calls whose result is a blank in some variant.
@@ -88,6 +117,12 @@ fn Linker.blank_calls(self, occurrences: [Occurrence]) -> Set<CallPath> {
 
 fn ingredients(terms: Terms, occurrences: [Occurrence]) -> Set<TermId> {
   terms.with_ingredients(occurrences.map(occurrence => occurrence.text.term))
+}
+
+fn literals(terms: Terms, occurrences: [Occurrence], is_wanted: fn(Piece) -> Bool) -> Set<TermId> {
+  ingredients(terms, occurrences).filter(id => {
+    terms.get(id) is :literal(literal) and not literal.text.is_empty() and is_wanted(literal.piece)
+  })
 }
 
 fn loses_text(before: Map<Text, Details>, after: Map<Text, Details>) -> Bool {

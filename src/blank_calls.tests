@@ -170,3 +170,31 @@ test "a caller's own message doesn't lose a piece" {
   expect sentences(source)
     == [`Form {f_fix} valid`, `Form {f_fix} wrong`, `{who}{f_fix} valid`, `{who}{f_fix} wrong`]
 }
+
+// Eight independent choices, which make more variants than are listed.
+const crowd = List.filled_by(8, at => "('x' if f{at} else 'y')").join(" + ")
+
+test "a message that only had too many variants because of such calls is complete" {
+  tests = List.filled_by(40, at => "('a' if u.admin else 'b') + u.name{at}()").join(" + ")
+  expect sentences("show({tests} + ('never' if 0 else ''))").size == 2
+}
+
+test "a blank counts even if it's only in variants that there was no room for" {
+  source = "a = 'a' if u.admin else 'b'\nn = u.name()\n"
+    + "show(('' if brief else n) + {crowd} + a + ('c' if u.admin else 'd'))"
+  expect listed(source).all(text => text.ends_with("ac") or text.ends_with("bd"))
+  expect listed(source).size == 100 and gaps(source) == [:too_many_variants]
+}
+
+test "a piece counts even if it's only in variants that there was no room for" {
+  tests = List.filled_by(8, at => "('a' if u.admin else 'b') + u.name{at}()").join(" + ")
+  source = "if not f.ok: show(f.fix() + (' wrong' if not f.ok else ' valid') + {tests})"
+  expect gaps(source) == [:too_many_variants]
+}
+
+test "a list that's still too long keeps its pieces, and has no contradiction" {
+  source = "a = 'a' if u.admin else 'b'\nshow(a + u.name() + {crowd} + ('c' if u.admin else 'd'))"
+  expect listed(source).all(text => text.starts_with("a") == text.ends_with("c"))
+  expect listed(source).any(text => text.ends_with("d"))
+  expect listed(source).size == 100 and gaps(source) == [:too_many_variants]
+}

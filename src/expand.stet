@@ -12,6 +12,10 @@ pub data Occurrence { guard: List<TermId>, text: Part }
 // The message is complete if there are no gaps.
 pub data Expansion { variants: Variants, gaps: Set<Gap> }
 
+pub fn Expansion.is_cut_short(self) -> Bool {
+  @gaps.has(:too_many_variants) or @gaps.has(:too_complex)
+}
+
 spec fn has_listed(variants: Variants, made: Phrase) -> Bool {
   variants.has_overflowed or variants.by_text.has(made.template())
 }
@@ -21,7 +25,13 @@ spec fn keeps(before: Variants, after: Variants) -> Bool {
     and every text, _ in before.by_text { after.by_text.has(text) }
 }
 
-pub fn expand(terms: Terms, occurrences: [Occurrence], limit: Limit) -> Expansion {
+// `first` has variants that are already known, and mustn't be crowded out by the rest.
+pub fn expand(
+  terms: Terms,
+  occurrences: [Occurrence],
+  limit: Limit,
+  first: [Phrase] = [],
+) -> Expansion {
   claim if result.variants.has_overflowed { result.gaps.has(:too_many_variants) }
 
   // Each sentence that's made is still listed at the end, unless the list is full.
@@ -33,6 +43,7 @@ pub fn expand(terms: Terms, occurrences: [Occurrence], limit: Limit) -> Expansio
   }
 
   var expansion = Expansion { variants: Variants.new(limit), gaps: Set() }
+  for sentence in first { _ = expansion.variants.add(sentence) }
   for at, occurrence in occurrences {
     invariant expansion.gaps.size > 0 or every done in occurrences[..at] {
       any add_variants(_, searched, _) returned _ { searched == done }

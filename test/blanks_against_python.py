@@ -3,8 +3,8 @@
 
 Each generated function is really run twice over. First each call may leave any status behind. Then
 those whose results were shown as blanks change nothing. The second set of sentences has to be listed
-exactly, unless it's empty or lacks a piece of text, and then the first. An argument gives the number
-of files.
+exactly, unless it's empty or lacks a piece of text, and then the first. With room for only a few
+variants, a message has to be the same, or else be marked. An argument gives the number of files.
 """
 import itertools
 import os
@@ -127,7 +127,7 @@ def check(folder, count):
         with open(path, "w") as file:
             file.write(source)
 
-    found, wrong, kinds = listed(folder), 0, {}
+    found, cramped, wrong, kinds = listed(folder), listed(folder, limit=3), 0, {}
     for path, source in sources.items():
         [variants], (kind, real) = map(set, found[path].values()), due(source)
         kinds[kind] = kinds.get(kind, 0) + 1
@@ -136,6 +136,9 @@ def check(folder, count):
         is_marked = any(re.fullmatch(r"\{\w+\}", sentence) for sentence in real)
         if variants != real | ({None} if is_marked else set()):
             print(f"{path}, {kind}: missing {real - variants}, extra {variants - real}")
+            wrong += 1
+        elif not any(None in few or set(few) == real for few in cramped[path].values()):
+            print(f"{path}, {kind}: with little room, it has only {cramped[path]}")
             wrong += 1
 
     print(f"{folder}: of {count} files, {wrong} are wrong: {kinds}")

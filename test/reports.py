@@ -11,12 +11,12 @@ def word_count(variant):
     return sum(any(char.isalpha() or char.isdecimal() for char in run) for run in literal.split())
 
 
-def listed(folder):
+def listed(folder, limit=300):
     """Returns each variant's source lines, for each file and line. An incomplete message also has None.
 
     It checks the words that are charged for each variant, and the totals.
     """
-    command = [os.environ["PROGRAM"], "--display", "show", "--max-variants", "300", folder]
+    command = [os.environ["PROGRAM"], "--display", "show", "--max-variants", str(limit), folder]
     report = subprocess.run(command, check=True, capture_output=True, text=True).stdout
     *messages, totals = report.split("\n\n")
     found, first_places, listed_count, incomplete_count = {}, {}, 0, 0
