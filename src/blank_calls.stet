@@ -11,18 +11,32 @@ import ./syntax { Module }
 import ./terms { TermId, Terms }
 import ./variants { Details, Limit }
 
-// `findings` are those with every call making its changes.
-pub data Linker {
+// `findings` are those with every call making its changes. In `all_idle`, none does whose result
+// may go into any message.
+pub type Linker {
   module: read Module,
   displays: [Display],
   findings: read Findings,
+  all_idle: Findings,
   limit: Limit,
   histories: Map<Site, History> = Map(),
 }
 
+pub fn Linker.new(module: Module, displays: [Display], findings: Findings, limit: Limit) -> Linker {
+  var sites = List<Site>(), calls = Set<CallPath>()
+  for site, occurrences in findings.sites {
+    results = results_in(findings, occurrences)
+    if not results.is_empty() { sites.push(site) }
+    calls.add_all(calls_behind(findings, results))
+  }
+
+  all_idle = flow.follow_again(module, displays, sites, calls)
+  Linker { module, displays, findings, all_idle, limit }
+}
+
 // The variants that a site and its inner sites have if every call makes its changes, and those of
 // them that were then ruled out.
-pub data History { made: Set<Text> = Set(), ruled_out: Set<Text> = Set() }
+type History { made: Set<Text> = Set(), ruled_out: Set<Text> = Set() }
 
 // A caller's message is only what it adds, so it mustn't bring back what's been ruled out.
 pub data Linked { expansion: Expansion, ruled_out: Set<Text> }
@@ -37,7 +51,7 @@ pub fn Linker.link(
   var history = @inner_history(site)
   ruled_out = history.ruled_out
   added = changing.variants.by_text.filter((text, _) => not history.made.has(text))
-  expansion = @without_changes(site, occurrences, added, changing.is_cut_short()) else changing
+  expansion = @without_changes(site, occurrences, changing, added) else changing
 
   for text, _ in added {
     history.made.add(text)
@@ -59,22 +73,28 @@ fn Linker.inner_history(self, site: Site) -> History {
   all
 }
 
-// Returns none if no call fills a blank, or if some text would be lost. That may be text in
-// `listed`, or if the list `is_cut_short`, in the variants that didn't get into it.
+// Returns none if the calls that fill blanks make no difference, or if some text would be lost.
+// That may be text in `listed`, or in the variants that didn't get into `changing`.
 fn Linker.without_changes(
   self,
   site: Site,
   occurrences: [Occurrence],
+  changing: Expansion,
   listed: Map<Text, Details>,
-  is_cut_short: Bool,
 ) -> Expansion? {
-  calls = @blank_calls(occurrences)
+  results = results_in(@findings, occurrences)
+  if results.is_empty() { return none }
+
+  // Most messages are the same whatever the calls do, and needn't have a walk of their own.
+  if expand(@all_idle.terms, @all_idle.sites.get(site) else [], @limit) == changing { return none }
+
+  calls = calls_behind(@findings, find_examples(@findings.terms, occurrences, results).found)
   if calls.is_empty() { return none }
 
   idle = flow.follow_again(@module, @displays, [site], calls)
   linked = expand_keeping(idle.terms, idle.sites.get(site) else [], @limit, pieces_of(listed))
   if loses_text(listed, linked.variants.by_text) { return none }
-  if is_cut_short and not linked.is_cut_short() and @may_have_more(occurrences, linked) {
+  if changing.is_cut_short() and not linked.is_cut_short() and @may_have_more(occurrences, linked) {
     return none
   }
 
@@ -103,15 +123,14 @@ fn Linker.may_have_more(self, occurrences: [Occurrence], linked: Expansion) -> B
   not examples.found.is_empty() or not examples.is_exhaustive
 }
 
-// The calls whose result is a blank in some variant.
-fn Linker.blank_calls(self, occurrences: [Occurrence]) -> Set<CallPath> {
-  terms = @findings.terms
-  results = ingredients(terms, occurrences).filter(id => @findings.results.has(id))
-  var calls = Set<CallPath>()
-  for id in find_examples(terms, occurrences, results).found {
-    calls.add_all(@findings.results[id])
-  }
+// The calls' results that may go into the message.
+fn results_in(findings: Findings, occurrences: [Occurrence]) -> Set<TermId> {
+  ingredients(findings.terms, occurrences).filter(id => findings.results.has(id))
+}
 
+fn calls_behind(findings: Findings, results: Set<TermId>) -> Set<CallPath> {
+  var calls = Set<CallPath>()
+  for id in results { calls.add_all(findings.results[id]) }
   calls
 }
 

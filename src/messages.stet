@@ -48,7 +48,7 @@ pub fn find_messages(source: [u8], displays: [Display], limit: Limit) -> List<Me
 
   module = Syntax.parse(source)
   findings = flow.follow(module, displays)
-  var linker = Linker { module, displays, findings, limit }
+  var linker = Linker.new(module, displays, findings, limit)
   var listing = Listing {}, expanded = Map<Showing, Set<TermId>>()
   for at, site in findings.sites.keys().sorted_by(site => site.depth) {
     invariant Listing.add.calls.size == at

@@ -35,6 +35,14 @@ with open("calls.py", "w") as file:
         file.write(f"    self.part{at} = Part(self)\n    if job.step{at % 20}: job = run(job)\n")
     file.write("    show(text + (' and done' if self.ok else ' and failed'))\n")
 
+with open("totals.py", "w") as file:
+    file.write("def f(cart):\n    if cart.is_open: pass\n")
+    file.writelines(f"    show('Total {at}: ' + cart.total())\n" for at in range(3000))
+    file.write("def g(cart):\n")
+    for at in range(300):
+        file.write(f"    head = 'Item {at}' if cart.count == 1 else 'Items {at}'\n")
+        file.write("    show(f'{head} at {cart.total()} ' + ('is' if cart.count == 1 else 'are'))\n")
+
 with open("flags.py", "w") as file:
     file.write("parts = []\n")
     file.writelines(f"if flag{at}: parts.append('w{at}')\n" for at in range(60))
@@ -55,6 +63,10 @@ grep -qx 'Words to quote: 201' out
 
 "$PROGRAM" -d show calls.py > out
 grep -qx 'Words to quote: 12' out
+
+# f's messages have 2 words each, and g's have two variants of 4.
+"$PROGRAM" -d show totals.py > out
+grep -qx 'Words to quote: 8400' out
 
 "$PROGRAM" -d show --max-variants 10000 flags.py > out
 grep -qx 'Variants: 10000 different, of 10000 listed' out
