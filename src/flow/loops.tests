@@ -115,3 +115,13 @@ test "deeply nested loops end, and say that they're cut short" {
   expect gaps(nested_loops(20, "t += 'a'")) == [:too_complex]
   expect gaps(nested_loops(7, "if x.late: t = 'a'")).has(:built_in_loop)
 }
+
+test "a loop that stores text in each object of a chain ends" {
+  expect sentences(`
+    while node:
+        node.label = "Seen"
+        show(node.label)
+        node = node.next
+    `)
+    == ["Seen"]
+}
