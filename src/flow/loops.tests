@@ -125,3 +125,12 @@ test "a loop that stores text in each object of a chain ends" {
     `)
     == ["Seen"]
 }
+
+test "a loop ends wherever it stores text, and however it moves from one object to another" {
+  store =
+    each("v.t = 'a'", "v.p.t += 'a'", "v['t'] = 'a'", "v.parts.append('a')", "u.t = v.t + 'a'")
+  move = each("v = v.next", "v = v[0]", "if v.ok: v = u", "u, v = v, u.next", "v = v.get('next')")
+  body = each("{store}\n  {move}", "{move}\n  {store}")
+  expect sentences("u.t = 'b'\n{each("while v:", "for x in xs:")}\n  {body}\nshow('Done')")
+    == ["Done"]
+}
