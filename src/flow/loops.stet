@@ -116,7 +116,7 @@ fn Walker.rehearse(edit self, repeat: Loop, items: TermId?) -> Map<Place, Bool> 
   @state.written = Set()
 
   // Text that reaches a place in one round may go on to another in the next.
-  var changes = Map<Place, Bool>(), is_spreading = true
+  var changes = Map<Place, Bool>(), is_spreading = true, first_late: TermId? = none
   while is_spreading {
     is_spreading = false
     _ = @run_any_round(repeat, items)
@@ -125,9 +125,14 @@ fn Walker.rehearse(edit self, repeat: Loop, items: TermId?) -> Map<Place, Bool> 
       if place.object() is some(object) and @terms.is_made_since(object, first_new) { continue }
       had_text = changes.get(place) else @terms.has_text(@held_in(state, place))
       has_text = had_text or @terms.has_text(@held(place))
-      is_spreading = is_spreading or has_text != had_text
       changes[place] = has_text
+
+      // Each later round may reach one more object, as `node = node.next` does, without end.
+      is_late = (place.object(), first_late) is (some(object), some(first)) and object > first
+      is_spreading = is_spreading or (has_text != had_text and not is_late)
     }
+
+    first_late = first_late else @terms.fresh()
   }
 
   @is_rehearsing = false
