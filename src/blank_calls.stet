@@ -41,6 +41,15 @@ type History { made: Set<Text> = Set(), ruled_out: Set<Text> = Set() }
 // A caller's message is only what it adds, so it mustn't bring back what's been ruled out.
 pub data Linked { expansion: Expansion, ruled_out: Set<Text> }
 
+spec fn has_piece(variants: Map<Text, Details>, piece: Piece) -> Bool {
+  any _, details in variants { details.pieces.has(piece) }
+}
+
+// There's still a variant, and each of this one's pieces is in one.
+spec fn has_text_of(variants: Map<Text, Details>, variant: Details) -> Bool {
+  variants.size > 0 and every piece in variant.pieces { has_piece(variants, piece) }
+}
+
 // `changing` has the variants if every call makes its changes. Inner sites have to come first.
 pub fn Linker.link(
   edit self,
@@ -48,6 +57,23 @@ pub fn Linker.link(
   occurrences: [Occurrence],
   take changing: Expansion,
 ) -> Linked {
+  // The message loses none of its text, and doesn't become one that's never shown. A caller's
+  // message doesn't have the variants that come from the function that it calls.
+  claim any Linker.inner_history returned inner {
+    result.ruled_out == inner.ruled_out and every text, variant in changing.variants.by_text {
+      inner.made.has(text) or has_text_of(result.expansion.variants.by_text, variant)
+    }
+  }
+
+  claim @findings.inner_sites.has(site) or result.ruled_out.size == 0
+  claim @findings.inner_sites.has(site) or every _, variant in changing.variants.by_text {
+    has_text_of(result.expansion.variants.by_text, variant)
+  }
+
+  // What's listed is the whole outcome of one search, with its gaps.
+  claim identical(result.expansion, changing)
+    or any expand.expand returned made { identical(made, result.expansion) }
+
   var history = @inner_history(site)
   ruled_out = history.ruled_out
   added = changing.variants.by_text.filter((text, _) => not history.made.has(text))
@@ -63,6 +89,8 @@ pub fn Linker.link(
 }
 
 fn Linker.inner_history(self, site: Site) -> History {
+  claim @findings.inner_sites.has(site) or (result.made.size == 0 and result.ruled_out.size == 0)
+
   var all = History {}
   for inner in @findings.inner_sites.get(site) else return all {
     history = @histories.get(inner) else continue
@@ -82,6 +110,14 @@ fn Linker.without_changes(
   changing: Expansion,
   listed: Map<Text, Details>,
 ) -> Expansion? {
+  claim if result is some(kept) {
+    every _, variant in listed { has_text_of(kept.variants.by_text, variant) }
+  }
+
+  claim if result is some(kept) {
+    any expand.expand returned made { identical(made, kept) }
+  }
+
   results = results_in(@findings, occurrences)
   if results.is_empty() { return none }
 
@@ -108,6 +144,8 @@ fn expand_keeping(
   limit: Limit,
   pieces: Set<Piece>,
 ) -> Expansion {
+  claim any expand.expand returned made { identical(made, result) }
+
   plain = expand(terms, occurrences, limit)
   if not plain.is_cut_short() or pieces_of(plain.variants.by_text).has_all(pieces) { return plain }
 
@@ -149,6 +187,8 @@ fn loses_text(before: Map<Text, Details>, after: Map<Text, Details>) -> Bool {
 }
 
 fn pieces_of(variants: Map<Text, Details>) -> Set<Piece> {
+  claim every piece: Piece { result.has(piece) == has_piece(variants, piece) }
+
   var pieces = Set<Piece>()
   for _, details in variants { pieces.add_all(details.pieces) }
   pieces

@@ -38,6 +38,10 @@ pub fn find_messages(source: [u8], displays: [Display], limit: Limit) -> List<Me
     any flow.follow returned found { Listing.add.calls.size == found.sites.size }
   }
 
+  claim before Linker.link(_, _, _, given) {
+    last expand.expand returned made and identical(made, given)
+  }
+
   claim before Listing.add(_, _, given) {
     last Linker.link returned made and identical(made, given)
   }

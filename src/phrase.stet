@@ -44,7 +44,12 @@ pub fn Phrase.pieces(self) -> Set<Piece> {
   }
 
   var pieces = Set<Piece>(), latest: Piece? = none
-  for unit in @units {
+  for at, unit in @units {
+    invariant if latest is some(last) { pieces.has(last) }
+    invariant every seen: Piece {
+      pieces.has(seen) == @units[..at].any(done => done is :char(_, source) and source == seen)
+    }
+
     :char(_, piece) = unit else continue
     if latest != piece { pieces.add(piece) }
     latest = piece

@@ -35,8 +35,12 @@ pub fn Variants.add(edit self, phrase: Phrase) -> Bool {
     every line in phrase.lines { details.lines.has(line) }
   }
 
-  claim if @by_text.get(phrase.template()) is some(details) {
-    details.pieces.has_all(phrase.pieces())
+  claim every text, details in @by_text {
+    every piece: Piece {
+      details.pieces.has(piece)
+        == (((old @by_text).get(text) is some(earlier) and earlier.pieces.has(piece))
+          or (text == phrase.template() and phrase.pieces().has(piece)))
+    }
   }
 
   // The earlier variants stay, and so do their counts.
