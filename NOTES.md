@@ -1,20 +1,19 @@
 # Notes
 
 ## Open questions
-- **Does a call that isn't followed change what it's given?** Rules 1 and 2 pull apart here, since nothing tells `order.send()` from `user.full_name()`. It's taken to, so that no sentence is lost. Tests of `user.is_admin` on the two sides of `user.full_name()` are then listed both ways, and the quote may include a sentence that's never shown.
-- **May such a call empty a value that's only tested for truth, as in `if queue:`, `drain(queue)`, `if not queue:`?** It's taken not to, since the value may as well be a flag, so that sentence is lost. It may if the function has used the value's length or items before the call.
-- **May a bare 3 arrive where the code tests both `size == Size.LARGE` and `size is Size.LARGE`?** It's taken not to, so the two are one test, even for an IntEnum. The sentence that a bare 3 would get is only listed if the same value is also tested against 3, or against another class's name for 3.
-- **Is `count = 0` in a class a constant when it's read as `self.count`?** No. Through `self` or `cls`, only a name in capitals is one, since the others are usually defaults that other files replace. Read by the class's name, it's a constant.
+- **Should a call that fills a blank still fill an empty list that it's given?** It's taken not to, since it changes nothing. So after `errors = []` and `count = check(form, errors)`, the message `f"{count} problems: " + ", ".join(errors)` is listed as `{count} problems: `, without its blank `{errors}`. The exception doesn't apply, since no literal text is dropped.
+- **Is a call's result a blank if something else is made from it first, as in `money(cart.total())`, `user.full_name().title()` or `receipt.id`?** It's taken not to be, so that call may still change what it's given, and the quote may include a sentence that's never shown.
 
 ## Rules that must always hold
-1. No variant needs one unchanged condition to be both true and false.
-2. No sentence is left out because two conditions were wrongly thought to exclude each other.
+1. No variant needs one unchanged condition to be both true and false. A call that isn't followed changes nothing for a message in which its result is a blank, in any variant, unless rule 9 needs it to.
+2. No sentence is left out because two conditions were wrongly thought to exclude each other, except that a call that both changes its object and fills a blank can hide a combination of words.
 3. Literal text keeps its exact order and spacing.
 4. The client pays for identical variants once, and for every different one.
 5. A message that has more variants than are listed is marked as incomplete, and a file that was skipped is named.
 6. The client's code is only read, and never run or changed.
 7. No variant needs one unchanged value to be two different named choices.
-8. No sentence that can really be shown is lost by linking named choices.
+8. No sentence that can really be shown is lost by linking named choices, with the same exception as rule 2.
+9. Taking a call to change nothing never drops a piece of literal text from a message altogether, or makes it "never shown". Where it would, the message is listed with all its calls making their changes.
 
 ## Other rules
 **Counting**
@@ -32,9 +31,10 @@
 - Each display call is a message of its own, even after `print(..., end="")`. A display function is recognized by its own or imported name, and not through a variable that holds it.
 
 **Conditions**
-- A condition changes when something in it is assigned, or when an object in it has a method called just for its effect, as in `user.reload()`, or by `pop` or `setdefault`.
-- A call that isn't followed may change the attributes and items of its object and its arguments, as in `receipt = order.send()` or `send(order)`, unless it plainly just asks, reads or logs. Each is still the same object, and an attribute in capitals that's only read is a constant. Text that was stored in one is then listed both as it was and as a blank, but a list or a table of text that no item was assigned to is believed.
-- Whether it only reads or logs goes by its name, as for `print`, `log`, `info`, `split` and `strftime`. A display function changes nothing.
+- A condition changes when something in it is assigned, or when an object in it has a method called just for its effect, as in `user.reload()`, or by a `pop` or a `setdefault` that doesn't fill one of the message's blanks.
+- A call that isn't followed, and doesn't fill one of the message's blanks, may change the attributes and items of its object and its arguments, as in `receipt = order.send()` or `send(order)`, unless it plainly just asks, reads or logs. Each is still the same object, and an attribute in capitals that's only read is a constant. Text that was stored in one is then listed both as it was and as a blank, but a list or a table of text that no item was assigned to is believed.
+- A value that's only tested for truth isn't emptied by a call, as in `if queue:`, `drain(queue)`, `if not queue:`, since it may as well be a flag. It may be if the function has used its length or its items before the call.
+- Whether a call only reads or logs goes by its name, as for `print`, `log`, `info`, `split` and `strftime`. A display function changes nothing.
 - Any other such call may also assign a variable that a function of the file assigns through `global` or `nonlocal`.
 - Different parameters, attributes and items are taken to hold different objects, unless the function assigns one from another.
 - A call in a condition is unchanged only if it plainly just asks, as `len`, `startswith` and `is_admin` do. Any other, such as `confirm()`, may answer differently each time.
@@ -45,7 +45,16 @@
 - Any call, lookup or operation in a `try` may raise, and any of its handlers may catch that.
 - A path on which Python would raise, for a missing key or a variable that was never set, makes no variant.
 
+**Calls that fill blanks**
+- Such a call doesn't assign a global, fill a list or replace a flag either. For another message in the same function, it's like any other call.
+- A call in one of the file's own functions is judged separately for each place that calls that function.
+- A piece of literal text is one string in the source, and is dropped if none of its characters is left in any variant. The same string on another line is another piece, but not on the same line. An empty string isn't one.
+- A caller's message is judged by the variants that it adds, and doesn't bring back one that was ruled out for the function that it calls.
+- Blanks and pieces count even in variants that there's no room to list. If a message still has too many variants, those that are needed to keep its listed pieces come first. If they don't fit, or there are too many combinations to tell, the calls make their changes.
+
 **Named choices**
+- Equality and identity with a named choice are one test, even for an IntEnum. The sentence that a bare 3 would get from `size == Size.LARGE` and `size is Size.LARGE` is only listed if the same value is also tested against 3, or against another class's name for 3.
+- Through `self` or `cls`, only a name in capitals is a constant, since the others are usually defaults that other files replace. Read by the class's name, `count = 0` is one too.
 - Two names for one value are one choice, and a value may be none of the names. Variants come in the same order as for text constants.
 - A class's whole number, or an IntEnum's member, is that number in any test. A plain enumeration's member is true, and equals nothing but itself. `Status.NEW.value` is its number.
 - A class with an imported base or a metaclass may be either kind. Its different numbers exclude each other, but they aren't linked with an equal number, with truth or with order. It's an ordinary class if its body has a table or a list.

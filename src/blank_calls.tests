@@ -198,3 +198,8 @@ test "a list that's still too long keeps its pieces, and has no contradiction" {
   expect listed(source).any(text => text.ends_with("d"))
   expect listed(source).size == 100 and gaps(source) == [:too_many_variants]
 }
+
+test "a call that fills a blank doesn't fill a list" {
+  source = "errors = []\nn = check(form, errors)\nshow(n + ': ' + ', '.join(errors))"
+  expect sentences(source) == [`{n}: `]
+}
