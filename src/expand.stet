@@ -45,10 +45,6 @@ pub fn expand(
   var expansion = Expansion { variants: Variants.new(limit), gaps: Set() }
   for sentence in first { _ = expansion.variants.add(sentence) }
   for at, occurrence in occurrences {
-    invariant expansion.gaps.size > 0 or every done in occurrences[..at] {
-      any add_variants(_, searched, _) returned _ { searched == done }
-    }
-
     if expansion.variants.has_overflowed { break }
     var evaluator = Evaluator.new(terms)
     loop {

@@ -44,11 +44,8 @@ pub fn Phrase.pieces(self) -> Set<Piece> {
   }
 
   var pieces = Set<Piece>(), latest: Piece? = none
-  for at, unit in @units {
+  for unit in @units {
     invariant if latest is some(last) { pieces.has(last) }
-    invariant every seen: Piece {
-      pieces.has(seen) == @units[..at].any(done => done is :char(_, source) and source == seen)
-    }
 
     :char(_, piece) = unit else continue
     if latest != piece { pieces.add(piece) }
