@@ -82,6 +82,8 @@ fn Contents.in_collection(self) -> Contents { Contents { ..self, nesting: @nesti
 
 pub type Terms {
   entries: Map<Term, Contents>,
+  by_form: Map<(Text, List<TermId>), TermId> = Map(),
+  originals: Map<TermId, TermId> = Map(),  // for each term that repeats an older one
   pub readonly has_named_choices: Bool = false,
   pub readonly tested_numbers: Set<Int> = Set(),  // those that are named, or compared for equality
 }
@@ -129,8 +131,26 @@ pub fn Terms.add(edit self, term: Term) -> TermId {
     }
   }
 
-  @entries.position(term) else @entries.position_or_insert(term, @contents_of(term))
+  // These operands are never shown, so it doesn't matter which line their text is on.
+  @insert(match term {
+    :derived(name, ids) => :derived(name, ids.map(id => @original(id)))
+    :comparison(relation, left, right) => :comparison(relation, @original(left), @original(right))
+    :lookup(lookup) => :lookup(Lookup { ..lookup, key: @original(lookup.key) })
+    else => term
+  })
 }
+
+fn Terms.insert(edit self, term: Term) -> TermId {
+  if @entries.position(term) is some(id) { return id }
+  id = @entries.position_or_insert(term, @contents_of(term))
+  form = (term.form() else return id, term.operands().map(operand => @original(operand)))
+  original = @by_form.get_or_insert(form, id)
+  if original != id { @originals[id] = original }
+  id
+}
+
+// The first term that makes its value in the same way, though perhaps from text on other lines.
+pub fn Terms.original(self, id: TermId) -> TermId { @originals.get(id) else id }
 
 fn Terms.contents_of(self, term: Term) -> Contents {
   match term {
@@ -206,6 +226,38 @@ pub fn Terms.are_opposite(self, first: TermId, second: TermId) -> Bool {
 
 pub fn Terms.conjunction(edit self, conditions: [TermId]) -> TermId {
   if conditions is [only] { only } else { @add(:conjunction(copy conditions)) }
+}
+
+// All that a value depends on apart from the operands. It's none if no other term can repeat it.
+fn Term.form(self) -> Text? {
+  match self {
+    :literal(literal) => "'{literal.text}"
+    :attribute(_, name) => ".{name}"
+    :lookup(lookup) => if lookup.fallback is none { "item" } else { "get" }
+    :filled(filling) => filling.style.name
+    :edited(method, _, _) => method.name
+    :choice(_, _, _) => "choice"
+    :negation(_) => "negation"
+    :conjunction(_) => "conjunction"
+    :concatenation(_) => "concatenation"
+    :list(_) => "list"
+    :chain(_) => "chain"
+    :mapping(_) => "mapping"
+    :stored(_, _, _) => "stored"
+    :repeated(_, _) => "repeated"
+    :slice(_) => "slice"
+    :length(_) => "length"
+    :join(_, _) => "join"
+    :nothing
+      | :number(_)
+      | :named(_, _)
+      | :unknown(_)
+      | :derived(_, _)
+      | :comparison(_, _, _)
+      | :function(_)
+      | :carried(_)
+      | :unbound => none
+  }
 }
 
 fn Term.operands(self) -> List<TermId> {

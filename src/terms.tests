@@ -1,4 +1,4 @@
-import ./helpers { combinations, sentences }
+import ./helpers { combinations, listed, sentences }
 
 test "a condition with text in it is the same one on another line" {
   expect sentences(`
@@ -35,7 +35,7 @@ table Step  | code: Str {
   asked     | "is_in($, ('a', 'b'))"
   compared  | "flags[$ == 'a']"
   joined    | "os.path.exists($ + '.txt')"
-  filled    | "rows[f'id-\{$}']"
+  filled    | "rows['id-%s' % ($,)]"
 }
 
 fn written(steps: [Step]) -> Text {
@@ -50,7 +50,7 @@ test "the same code gives the same value on any line, and other code doesn't" (
 ) {
   (value, other) = (written(steps), written(others))
   expect combinations(value, "pass") == 2
-  expect sentences("a = {value}\nt = '-' + a\na = {value}\nshow(t + a)") == [`-{a}{a}`]
+  expect listed("a = {value}\nt = '-' + a\na = {value}\nshow(t + a)") == [`-{a}{a}`]
   expect sentences("if {value}.due:\n  {value}.due = y\n  if not {value}.due: show('a')") == ["a"]
   expect sentences("if {value}:\n  if not {other}: show('a')").is_empty() == (value == other)
 }

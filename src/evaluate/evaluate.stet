@@ -265,8 +265,8 @@ fn Evaluator.passes(edit self, id: TermId, test: Test) -> Bool {
 fn Evaluator.identity(edit self, id: TermId, depth: Int) -> Int {
   max_depth 3000
 
-  if depth <= 0 { return id }
   terms = @terms
+  if depth <= 0 { return terms.original(id) }
   resolved = @resolve(id)
   match terms.get(resolved) {
     :derived(name, operands) =>
@@ -274,8 +274,7 @@ fn Evaluator.identity(edit self, id: TermId, depth: Int) -> Int {
     :lookup(lookup) if lookup.fallback is none =>
       @subject("[]", [lookup.container, lookup.key].map(operand => @identity(operand, depth - 1)))
     :attribute(object, name) => @subject(".{name}", [@identity(object, depth - 1)])
-    :literal(literal) => @subject("'{literal.text}", [])
-    else => resolved
+    else => terms.original(resolved)
   }
 }
 
