@@ -83,3 +83,13 @@ test "an object keeps its changes on the branch where its variable isn't given a
     `)
     == ["a"]
 }
+
+test "a cart that was empty may not be after an item is added to its list" {
+  expect sentences(`
+    def add(cart, item):
+        if cart.is_empty():
+            cart.items.append(item)
+            if not cart.is_empty(): show("Your first item")
+    `)
+    == ["Your first item"]
+}
