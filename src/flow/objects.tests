@@ -93,3 +93,33 @@ test "a cart that was empty may not be after an item is added to its list" {
     `)
     == ["Your first item"]
 }
+
+// Code that makes `p` a part of `o`, and then changes it.
+fn change_to_part() -> Text {
+  reach = each(
+    "p = o.a\n",
+    "p = o['a'].b\n",
+    "p = o.get('a')\n",
+    "p, q = o.pair\n",
+    "p = o.a if c else q\n",
+    "for p in o: ",
+    "for k, p in o.rows.items(): ",
+  )
+  reach + each("p.x = y", "p[k] = y", "p.append(y)", "p += [y]", "p.reload()", "r = mend(p)")
+}
+
+test "a change to any part of an object may change what it answers" {
+  expect combinations(each("o.is_valid()", "has_room(o)"), change_to_part()) == 4
+}
+
+test "reading a part, or changing something else, leaves the answers linked" {
+  between = each("n = o.a.b", "o.log.info(1)", "print(o.a)", "p.a.x = y", "mend(p.a)")
+  expect combinations(each("o.is_valid()", "has_room(o)"), between) == 2
+  expect combinations(each("o.get('k')", "len(o)", "o.b"), each("o['a'].x = y", "mend(o.a)")) == 2
+}
+
+test "an object that's stored in another becomes a part of it" {
+  store = each("o.a = p", "o['a'] = p")
+  expect sentences("{store}\nif o.is_valid():\n  p.x = y\n  if not o.is_valid(): show('a')")
+    == ["a"]
+}
