@@ -206,8 +206,14 @@ fn only_asks(name: Str) -> Bool {
 
 fn Walker.stable_answer(edit self, invocation: Invocation) -> TermId {
   keywords = invocation.keywords.keys().join(",")
-  changeable = if value_askers.has(invocation.last_name()) { [] } else { invocation.references }
-  @used.asked_about.extend(changeable)
-  versions = changeable.map(reference => @load(:version(reference)))
-  @terms.add(:derived("({keywords})", invocation.sources() + versions))
+  objects = if value_askers.has(invocation.last_name()) { [] } else { invocation.references }
+
+  // Python's own askers don't look inside the items that they find.
+  insides = if askers.has(invocation.last_name()) { [] } else { objects.map(id => @insides(id)) }
+  @used.has_asked_about_insides = @used.has_asked_about_insides or not insides.is_empty()
+  @used.asked_about.extend(objects + insides)
+  versions = (objects + insides).map(reference => @load(:version(reference)))
+  answer = @terms.add(:derived("({keywords})", invocation.sources() + versions))
+  for object in objects { @note_part(answer, object) }
+  answer
 }

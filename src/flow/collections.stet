@@ -51,7 +51,9 @@ fn Walker.item(edit self, container: TermId, key: TermId) -> TermId {
     source = before
   }
 
-  @terms.add(:lookup(Lookup { container: source, key, fallback: none }))
+  found = @terms.add(:lookup(Lookup { container: source, key, fallback: none }))
+  @note_part(found, container)
+  found
 }
 
 // Assigns to `a, b` or `a, *rest`.

@@ -30,7 +30,9 @@ fn Walker.reference(edit self, id: ExpressionId) -> TermId {
       @forget_store(owner)
       is_constant = name == name.upper_ascii()
       if not is_constant { @note_attribute(owner, name) }
-      @load(:attribute(owner, name))
+      part = @load(:attribute(owner, name))
+      @note_part(part, owner)
+      part
     }
     :item(container, key) => @item(@container(container).term, @value(key))
     :sum(addends) => @sum(@parts(addends))

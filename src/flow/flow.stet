@@ -1,7 +1,7 @@
 // Walks through a file's code without running it, keeping a term for each variable, and notes the
 // text and the conditions at each call of a display function.
 part states, expressions, collections, objects, formatting, calls, unfollowed, functions
-part aliases, loops, items, attempts
+part aliases, wholes, loops, items, attempts
 
 import ../blank_names { blank_name }
 import ../conditions { Constant }
@@ -156,7 +156,9 @@ fn Walker.run_statement(edit self, statement: Statement) {
     :extend(target, sum) => {
       value = @value(sum)
       if @terms.get(value) is :chain(_) and @terms.tested_constant(@reference(target)) is none {
-        @set_contents(@reference(target), value)
+        list = @reference(target)
+        @unsettle_wholes(list)
+        @set_contents(list, value)
       } else {
         @assign(target, value)
       }

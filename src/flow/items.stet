@@ -30,7 +30,10 @@ fn Walker.any_item(edit self, list: TermId) -> TermId {
   is_known = @terms.has_text(list)
     and @terms.is_collection(list)
     and @terms.get(list) is not :stored(_, _, _)
-  if is_known { @item(list, @terms.fresh()) } else { @unknown_from([list]) }
+  if is_known { return @item(list, @terms.fresh()) }
+  item = @unknown_from([list])
+  @note_part(item, list)
+  item
 }
 
 // Returns none unless all the items are known, and there's room to walk a body for each.

@@ -18,11 +18,15 @@ fn Walker.allocate(edit self, value: TermId) -> TermId {
 
 // Every None is the same term, so a call on one that can't happen mustn't change them all.
 fn Walker.set_contents(edit self, object: TermId, value: TermId) {
-  if @terms.tested_constant(object) is none { @state.set(:contents(object), value) }
+  if @terms.tested_constant(object) is not none { return }
+  @note_part(value, object)
+  @state.set(:contents(object), value)
 }
 
 fn Walker.set_attribute(edit self, object: TermId, name: Str, value: TermId) {
   @note_attribute(object, name)
+  @note_part(value, object)
+  @unsettle_wholes(object)
   @unsettle_aliased_attribute(object, name)
   @state.set(:attribute(object, name), value)
   @state.set(:version(object), @terms.fresh())
@@ -30,6 +34,8 @@ fn Walker.set_attribute(edit self, object: TermId, name: Str, value: TermId) {
 
 fn Walker.set_item(edit self, container: TermId, key: ExpressionId, value: TermId) {
   @note_container(container, is_stored_in: true)
+  @note_part(value, container)
+  @unsettle_wholes(container)
   @unsettle_aliased_items(container)
 
   // A slice is an unknown key.
@@ -62,6 +68,7 @@ fn Walker.grow_list(edit self, invocation: Invocation) -> Bool {
     else => return false
   }
 
+  @unsettle_wholes(invocation.references[0])
   @unsettle_aliased_items(invocation.references[0])
   @set_contents(invocation.references[0], @terms.add(:chain(lists)))
   true

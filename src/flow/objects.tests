@@ -105,7 +105,15 @@ fn change_to_part() -> Text {
     "for p in o: ",
     "for k, p in o.rows.items(): ",
   )
-  reach + each("p.x = y", "p[k] = y", "p.append(y)", "p += [y]", "p.reload()", "r = mend(p)")
+  reach + each(
+    "p.x = y",
+    "p[k] = y",
+    "p.append(y)",
+    "p += [y]",
+    "p.reload()",
+    "r = p.mend()",
+    "mend(p, p.x)",
+  )
 }
 
 test "a change to any part of an object may change what it answers" {

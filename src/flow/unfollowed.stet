@@ -11,6 +11,8 @@ type Used {
   globals: Set<VariableId> = Set(),            // of those that any call might assign
   sources: Map<TermId, Set<TermId>> = Map(),   // the objects that a merged reference may be
   merges: Map<TermId, Set<TermId>> = Map(),    // the other way round
+  wholes: Map<TermId, Set<TermId>> = Map(),    // the objects that each has been found in
+  has_asked_about_insides: Bool = false,
 }
 
 const changers: List<Text> = ["pop", "popitem", "popleft", "setdefault"]
@@ -69,7 +71,16 @@ fn Walker.run_unknown_code(edit self, invocation: Invocation, is_result_unused: 
   }
 
   if not @is_asking and not invocation.only_reads() {
-    for object in invocation.references + items { @hand_over(object) }
+    for at, object in invocation.references + items {
+      // An argument such as `user.id` may as well be a number, until it's used as an object.
+      is_receiver = at == 0 and invocation.receiver is not none
+      if is_receiver or @used.attributes.has(object) or @used.containers.has(object) {
+        @unsettle_wholes(object)
+      }
+
+      @hand_over(object)
+    }
+
     @unsettle_globals()
   }
 
