@@ -125,3 +125,23 @@ test "a caller is marked if its text can't be followed, though it adds no varian
   expect messages.map(message => (message.line, message.variants.size, message.gaps))
     == [(1, 1, []), (2, 0, [:hidden_text])]
 }
+
+test "a helper that only asks is linked to the test that it makes" {
+  expect sentences(`
+    def is_plural(n): return n != 1
+    show(("files" if is_plural(n) else "file") + (" is" if n == 1 else " are"))
+    `)
+    == ["file is", "files are"]
+}
+
+test "a helper that only asks answers anew when what it reads has changed" {
+  expect sentences(`
+    def is_open(): return door == "open"
+    def enter():
+        global door
+        if not is_open():
+            door = "open"
+            if is_open(): show("Opened")
+    `)
+    == ["Opened"]
+}
