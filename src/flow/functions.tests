@@ -145,3 +145,44 @@ test "a helper that only asks answers anew when what it reads has changed" {
     `)
     == ["Opened"]
 }
+
+// What's listed when a helper's answer is tested, and then something else is.
+fn listed_with_helper(name: Str, body: Str, between: Str, second: Str) -> List<Text> {
+  sentences(
+    """
+      def NAME(o): {body}
+      def f(o):
+        global mode
+        a = 'a' if NAME(o) else 'b'
+        {between}
+        show(a + ('c' if {second} else 'd'))
+      """.replace("NAME", name)
+  )
+}
+
+test "what's known of a helper's answer doesn't depend on its name" {
+  body = each(
+    "return o.n != 1",
+    "return mode == 'x' and o.n > 1",
+    "\n  if o.n == 1: return False\n  return mode",
+  )
+  between = each("pass", "mode = other", "o.n = m", "o.name = m", "o.reload()")
+  second = each("NAME(o)", "o.n == 1", "mode == 'x'")
+  expect listed_with_helper(each("is_so", "count"), body, between, second)
+    == listed_with_helper("check", body, between, second)
+}
+
+test "an answer that isn't all followed is the same until what it reads has changed" {
+  body = each("return mode and poll(o)", "\n  for x in o:\n    if x.late: return mode")
+  expect listed_with_helper("is_so", body, "pass", "NAME(o)").size == 2
+  expect listed_with_helper("is_so", body, each("mode = other", "o.n = m"), "NAME(o)").size == 4
+}
+
+test "a constant answer may be one that other files override" {
+  expect sentences(`
+    class User:
+        def is_admin(self): return False
+        def greet(self): show("Hello, boss" if self.is_admin() else "Hello")
+    `)
+    == ["Hello", "Hello, boss"]
+}
