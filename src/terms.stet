@@ -347,3 +347,29 @@ pub fn Terms.is_made_since(self, id: TermId, first_new: TermId) -> Bool {
 
   false
 }
+
+// The largest parts of a value that hold nothing which was made up after `first_new`. Walking the
+// same code again gives the same ones, in the same order.
+pub fn Terms.parts_known_before(self, id: TermId, first_new: TermId) -> List<TermId> {
+  var made_up = Set<TermId>()
+
+  // A term's operands are older than it is.
+  for part in first_new..=id {
+    term = @get(part)
+    if term is :unknown(_) or term.operands().any(operand => made_up.has(operand)) {
+      made_up.add(part)
+    }
+  }
+
+  var known = List<TermId>(), pending: List<TermId> = [id]
+  var opened = Set<TermId>()
+  while pending.pop() is some(part) {
+    if not made_up.has(part) {
+      known.push(part)
+    } else if opened.add(part) {
+      pending.append(@get(part).operands())
+    }
+  }
+
+  known
+}

@@ -106,11 +106,22 @@ fn Walker.own_call(
   is_result_unused: Bool,
 ) -> TermId {
   was_asking = replace(edit @is_asking, @is_asking or only_asks(invocation.last_name()))
+  first_new = @terms.fresh()
   result = @follow_call(id, call, invocation)
   @is_asking = was_asking
 
   if result is some(text) and @terms.has_text(text) { return text }
-  if only_asks(invocation.last_name()) { return @stable_answer(invocation) }
+  if only_asks(invocation.last_name()) {
+    known = if result is some(value) { @terms.parts_known_before(value, first_new) } else { [] }
+
+    // A constant answer is usually a default, which a class in another file overrides.
+    if known is [whole] and whole == result and @terms.plain_constant(whole) is none {
+      return whole
+    }
+
+    return @stable_answer(invocation, known)
+  }
+
   if result is some(value) { return value }
 
   @unfollowed_call(id, invocation, is_result_unused, @terms.fresh_with_hidden_text())
@@ -204,7 +215,8 @@ fn only_asks(name: Str) -> Bool {
   askers.has(name) or asker_prefixes.any(prefix => name.trim_chars("_").starts_with(prefix))
 }
 
-fn Walker.stable_answer(edit self, invocation: Invocation) -> TermId {
+// `known` has any other values that the answer depends on.
+fn Walker.stable_answer(edit self, invocation: Invocation, known: [TermId] = []) -> TermId {
   keywords = invocation.keywords.keys().join(",")
   objects = if value_askers.has(invocation.last_name()) { [] } else { invocation.references }
 
@@ -213,7 +225,7 @@ fn Walker.stable_answer(edit self, invocation: Invocation) -> TermId {
   @used.has_asked_about_insides = @used.has_asked_about_insides or not insides.is_empty()
   @used.asked_about.extend(objects + insides)
   versions = (objects + insides).map(reference => @load(:version(reference)))
-  answer = @terms.add(:derived("({keywords})", invocation.sources() + versions))
+  answer = @terms.add(:derived("({keywords})", invocation.sources() + versions + known))
   for object in objects { @note_part(answer, object) }
   answer
 }
