@@ -29,3 +29,11 @@ test "deeply nested comprehensions end" {
   expect gaps("show({"['a b' for x in ".repeat(40)}y{"]".repeat(40)})") == [:hidden_text]
   expect gaps("show({"['a b' + str(".repeat(30)}y{") for x in y]".repeat(30)})") == [:hidden_text]
 }
+
+test "a question about all of a list's items is the same when it's asked again" {
+  expect sentences(`
+    head = "Some" if any(row.late for row in rows) else "None"
+    show(head + (" are late." if any(row.late for row in rows) else " is late."))
+    `)
+    == ["None is late.", "Some are late."]
+}
