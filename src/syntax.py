@@ -218,7 +218,7 @@ class Converter:
             case ast.Dict() if None not in node.keys:
                 return Expression.mapping(list(zip(self.each(node.keys), self.each(node.values))))
             case ast.ListComp() | ast.SetComp() | ast.GeneratorExp():
-                return self.comprehension(node.elt, node.generators)
+                return self.comprehension(node.elt, node.generators, isinstance(node, ast.SetComp))
             case ast.DictComp():
                 pairs = self.comprehension(ast.Tuple([node.key, node.value]), node.generators)
                 return Expression.unknown([self.add(pairs)])
@@ -243,14 +243,14 @@ class Converter:
             return Field(self.expression(part.value), part.conversion in (ord("r"), ord("a")))
         return Field(self.expression(part), False)
 
-    def comprehension(self, element, generators):
+    def comprehension(self, element, generators, is_set=False):
         outer, clauses = self.scope, []
         first_items = self.expression(generators[0].iter)
         self.scope = Scope(outer, outer.function, [generator.target for generator in generators])
         for generator in generators:
             items = self.expression(generator.iter) if clauses else first_items
             clauses.append(Clause(self.expression(generator.target), items, self.each(generator.ifs)))
-        converted = Comprehension(self.expression(element), clauses)
+        converted = Comprehension(self.expression(element), clauses, is_set)
         self.scope = outer
         return Expression.comprehension(converted)
 

@@ -84,7 +84,7 @@ pub data Call {
   line: Int,
 }
 
-pub data Comprehension { element: ExpressionId, clauses: List<Clause> }
+pub data Comprehension { element: ExpressionId, clauses: List<Clause>, is_set: Bool }
 pub data Clause { target: ExpressionId, items: ExpressionId, filters: List<ExpressionId> }
 
 pub type Statement =

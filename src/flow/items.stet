@@ -27,13 +27,14 @@ fn Walker.dict_view(edit self, view: Str, dict: TermId) -> TermId? {
 }
 
 fn Walker.any_item(edit self, list: TermId) -> TermId {
-  is_known = @terms.has_text(list)
-    and @terms.is_collection(list)
-    and @terms.get(list) is not :stored(_, _, _)
-  if is_known { return @item(list, @terms.fresh()) }
+  if @has_known_text(list) { return @item(list, @terms.fresh()) }
   item = @unknown_from([list])
   @note_part(item, list)
   item
+}
+
+fn Walker.has_known_text(self, list: TermId) -> Bool {
+  @terms.has_text(list) and @terms.is_collection(list) and @terms.get(list) is not :stored(_, _, _)
 }
 
 // Returns none unless all the items are known, and there's room to walk a body for each.
@@ -87,7 +88,16 @@ fn Walker.comprehension(edit self, comprehension: Comprehension) -> TermId {
 
   outer = @repetitions
   has_room = @make_room_for(2)
-  first = @element(comprehension, [source], @any_item(source))
+  version = @version_of_everything()
+  item = if comprehension.clauses is [clause] and not @has_known_text(source) {
+    // It's the same term each time, so that the same comprehension is too.
+    @terms.add(:derived("each {blank_name(@module, clause.target)}", [source, version]))
+  } else {
+    @any_item(source)
+  }
+
+  @note_part(item, source)
+  first = @element(comprehension, [source], item)
   has_words = @terms.contents(first.term).has_words
   second = if has_words and has_room {
     @element(comprehension, [source], @any_item(source))
@@ -97,8 +107,18 @@ fn Walker.comprehension(edit self, comprehension: Comprehension) -> TermId {
 
   @repetitions = outer
 
+  if has_words { return @open_ended(first, second) }
+
   // With no words in it, it's just a list of values.
-  if has_words { @open_ended(first, second) } else { @terms.fresh() }
+  if comprehension.clauses.size > 1 { return @unknown_from([first.term]) }
+  @terms.add(:derived(if comprehension.is_set { "set of" } else { "list of" }, [
+    first.term,
+    version,
+  ]))
+}
+
+fn Walker.is_comprehension(self, value: TermId) -> Bool {
+  @terms.get(value) is :derived(name, _) and name is "set of" | "list of"
 }
 
 // Returns a list that has the element if the conditions and the filters hold, and is otherwise

@@ -10,7 +10,7 @@ fn State.current(self, reference: TermId) -> TermId {
 
 // Equal lists are the same term, so each needs a reference of its own before it can be changed.
 fn Walker.allocate(edit self, value: TermId) -> TermId {
-  if not @terms.is_collection(value) { return value }
+  if not @terms.is_collection(value) and not @is_comprehension(value) { return value }
   reference = @terms.fresh()
   @state.set(:contents(reference), value)
   reference

@@ -82,6 +82,7 @@ fn Walker.run_unknown_code(edit self, invocation: Invocation, is_result_unused: 
     }
 
     @unsettle_globals()
+    @unsettle_answers(@everything())
   }
 
   // It may make its changes, and then raise.
@@ -218,7 +219,7 @@ fn Walker.forget_store(edit self, reference: TermId) {
 
 // A list or a dict that's written out on the spot has a term that stands for every equal one.
 fn Walker.is_nameless(self, reference: TermId) -> Bool {
-  @terms.get(reference) is :list(_) | :mapping(_)
+  @terms.get(reference) is :list(_) | :mapping(_) or @is_comprehension(reference)
 }
 
 // A list or a dict with no text in it is most likely there to be filled.
