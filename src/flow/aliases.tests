@@ -35,3 +35,14 @@ test "text that was stored in either may be replaced" {
     `)
     == ["a"]
 }
+
+test "text that's added to one of two lists is in that list" {
+  expect sentences(`
+    def f(fatal):
+        errors, warnings = [], []
+        target = errors if fatal else warnings
+        target.append("disk full")
+        if errors: show("Failed: " + ", ".join(errors))
+    `)
+    == ["Failed: disk full"]
+}
