@@ -1,0 +1,97 @@
+#!/usr/bin/env python3
+"""Compares the built program with Python itself, on every combination of a few ways to write one thing.
+
+Each source has a function `f`, which is really run with every combination of its family's arguments.
+The program has to list exactly the sentences that it shows, and mark no message.
+"""
+import itertools
+import os
+import re
+import sys
+
+from reports import listed
+
+FLAGS = [False, True]
+
+
+def sources(template, **choices):
+    """Fills in the template's $names in every way. A choice's later lines are indented to match."""
+    for picks in itertools.product(*choices.values()):
+        source = template
+        for name, pick in zip(choices, picks):
+            source = re.sub(
+                rf"^( *)(.*)\${name}\b", lambda at: at[1] + at[2] + pick.replace("\n", "\n" + at[1]), source, flags=re.M
+            )
+        yield source
+
+
+def lists_with_two_names():
+    template = """
+def same(items): return items
+def pick(flag, first, second):
+    if flag: return first
+    return second
+def f(a, b):
+    x, y = $start
+    $naming
+    $change
+    show("x: " + " ".join(x) + ("." if x else "!"))
+    show("y: " + " ".join(y))
+    show("z: " + " ".join(z))
+"""
+    return [FLAGS, FLAGS], sources(
+        template,
+        start=["[], []", "['p'], ['q']", "[], ['q']"],
+        naming=[
+            "z = x", "z = x if a else y", "z = y\nif a: z = x", "z = x or y", "z = same(x)", "z = pick(a, x, y)",
+            "z = x if a else ['r']", "z = x if a else y if b else []", "z = list(x)",
+        ],
+        change=["z.append('n')", "z += ['n']", "if b: z.insert(0, 'n')", "z.clear()", "x.extend(['n'])"],
+    )
+
+
+FAMILIES = [lists_with_two_names]
+
+
+def really_shown(source, arguments):
+    shown = {}
+    names = {"show": lambda text: shown.setdefault(sys._getframe(1).f_lineno, set()).add(text)}
+    exec(source, names)
+    for values in itertools.product(*arguments):
+        names["f"](*values)
+    return shown
+
+
+def fits(variant, text):
+    """A blank holds a number, or else the sign that the arguments have in place of a name."""
+    pattern = r"(§|(?<!\d)\d+(?!\d))".join(map(re.escape, re.split(r"\{\w+\}", variant)))
+    return re.fullmatch(pattern, text) is not None
+
+
+def check(family):
+    folder, (arguments, made) = family.__name__, family()
+    os.mkdir(folder)
+    paths = {f"{folder}/{at}.py": source for at, source in enumerate(made)}
+    for path, source in paths.items():
+        with open(path, "w") as file:
+            file.write(source)
+
+    found, wrong = listed(folder), 0
+    for path, source in paths.items():
+        shown, faults = really_shown(source, arguments), []
+        for line in found[path].keys() | shown.keys():
+            variants, real = set(found[path].get(line, {})), shown.get(line, set())
+            faults += [f"line {line} is marked"] * (None in variants)
+            variants.discard(None)
+            faults += [f"{text!r} is missing" for text in real if not any(fits(one, text) for one in variants)]
+            faults += [f"{one!r} is never shown" for one in variants if not any(fits(one, text) for text in real)]
+        if faults and wrong < 3:
+            print(f"{path}: {'; '.join(faults)}{source}")
+        wrong += bool(faults)
+
+    print(f"{folder}: {wrong} of {len(paths)} wrong")
+    return wrong == 0
+
+
+if __name__ == "__main__":
+    sys.exit(not all([check(family) for family in FAMILIES]))
