@@ -1,14 +1,22 @@
 // After `x = a if c else b`, a change through `x` may be a change to `a`, and the other way round.
 part of flow
 
-fn Walker.note_merge(edit self, merged: TermId, sides: [TermId]) {
-  if @terms.is_text(merged) { return }
-  for side in sides {
-    if side == merged or @terms.tested_constant(side) is not none { continue }
+// A reference that's to one object if the condition holds, and otherwise to the other.
+data Merge { condition: TermId, one: TermId, two: TermId }
+
+// Returns a reference for a merged value.
+fn Walker.merged_reference(edit self, value: TermId, merge: Merge) -> TermId {
+  merged = @allocate(value)
+  if @terms.is_text(merged) { return merged }
+  if merged != value { @used.merged_lists[merged] = merge }
+  for side in [merge.one, merge.two] {
+    if side == merged or @terms.tested_constant(side) is not none or @is_nameless(side) { continue }
     if @used.containers.get(side) == true { @note_container(merged, is_stored_in: true) }
     @used.sources.get_or_insert(merged, Set()).add(side)
     @used.merges.get_or_insert(side, Set()).add(merged)
   }
+
+  merged
 }
 
 // The other references that may be to the same object, which is about to change. What the code has
@@ -54,9 +62,46 @@ fn Walker.unsettle_aliased_attribute(edit self, object: TermId, name: Str) {
   }
 }
 
-fn Walker.unsettle_aliased_items(edit self, object: TermId) {
+// Gives a list or a table its new contents, under every name that it may have.
+fn Walker.change_items(edit self, object: TermId, contents: TermId) {
+  @unsettle_wholes(object)
   for alias in @aliases(object) {
-    @unsettle_items(alias)
+    if not @share_contents(object, alias, contents) { @unsettle_items(alias) }
     @unsettle_answers(alias)
   }
+
+  @set_contents(object, contents)
+}
+
+// Returns false unless both are lists or tables that the code has built.
+fn Walker.share_contents(edit self, object: TermId, alias: TermId, contents: TermId) -> Bool {
+  earlier = @state.current(alias)
+  if not @terms.is_collection(earlier) or not @terms.is_collection(@state.current(object)) {
+    return false
+  }
+
+  var found = Map<(TermId, TermId), TermId>()
+  is_same = @same_list(object, alias, edit found) catch TooDeep(_) { @terms.fresh() }
+  @set_contents(alias, @terms.choice(is_same, contents, earlier))
+  true
+}
+
+// The condition on which two references are to one list.
+fn Walker.same_list(
+  edit self,
+  first: TermId,
+  second: TermId,
+  edit found: Map<(TermId, TermId), TermId>,
+) -> TermId {
+  max_depth 200
+
+  if first == second { return @terms.add(:number(1)) }
+  (older, newer) = (min(first, second), max(first, second))
+  if found.get((older, newer)) is some(known) { return known }
+  (merged, other) = if @used.merged_lists.has(newer) { (newer, older) } else { (older, newer) }
+  merge = copy @used.merged_lists.get(merged) else return @terms.add(:number(0))
+  if_one = @same_list(merge.one, other, edit found)
+  is_same = @terms.choice(merge.condition, if_one, @same_list(merge.two, other, edit found))
+  found[(older, newer)] = is_same
+  is_same
 }

@@ -105,26 +105,24 @@ fn Walker.own_call(
   invocation: Invocation,
   is_result_unused: Bool,
 ) -> TermId {
-  was_asking = replace(edit @is_asking, @is_asking or only_asks(invocation.last_name()))
+  is_asker = only_asks(invocation.last_name())
+  was_asking = replace(edit @is_asking, @is_asking or is_asker)
   first_new = @terms.fresh()
-  result = @follow_call(id, call, invocation)
+  followed = @follow_call(id, call, invocation)
   @is_asking = was_asking
 
-  if result is some(text) and @terms.has_text(text) { return text }
-  if only_asks(invocation.last_name()) {
-    known = if result is some(value) { @terms.parts_known_before(value, first_new) } else { [] }
-
-    // A constant answer is usually a default, which a class in another file overrides.
-    if known is [whole] and whole == result and @terms.plain_constant(whole) is none {
-      return whole
-    }
-
-    return @stable_answer(invocation, known)
+  result = followed else {
+    if is_asker { return @stable_answer(invocation) }
+    return @unfollowed_call(id, invocation, is_result_unused, @terms.fresh_with_hidden_text())
   }
 
-  if result is some(value) { return value }
+  value = @state.current(result)
+  if not is_asker or @terms.has_text(value) { return result }
 
-  @unfollowed_call(id, invocation, is_result_unused, @terms.fresh_with_hidden_text())
+  // A constant answer is usually a default, which a class in another file overrides.
+  known = @terms.parts_known_before(value, first_new)
+  is_exact = known == [value] and @terms.plain_constant(value) is none
+  if is_exact { result } else { @stable_answer(invocation, known) }
 }
 
 // Returns whether this is a call of a display function.

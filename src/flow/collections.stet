@@ -80,8 +80,13 @@ fn Walker.collection_call(edit self, invocation: Invocation) -> TermId? {
       length = @terms.add(:length(container.term))
       return @terms.choice(container.term, length, @terms.add(:number(0)))
     }
-    ("list" | "tuple", [items]) if @terms.is_collection(items.term) =>
-      return @terms.add(:chain([items]))
+    ("list" | "tuple", [items]) if @terms.is_collection(items.term) => return if @terms.get(
+      items.term
+    ) is :list(_) {
+      items.term
+    } else {
+      @terms.add(:chain([items]))
+    }
     ("filter", [test, items]) if @terms.get(test.term) is :nothing => return @true_items(items.term)
     ("enumerate", [items]) if invocation.keywords.is_empty() => return @numbered_items(items.term)
     ("bool", [value]) => return @terms.add(:negation(@terms.add(:negation(value.term))))

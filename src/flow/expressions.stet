@@ -42,9 +42,9 @@ fn Walker.reference(edit self, id: ExpressionId) -> TermId {
     } else {
       @operation(operator, @parts(operands))
     }
-    :conditional(test, yes, no) => @conditional(@value(test), yes, no)
-    :both(left, right) => @conditional(@value(left), right, none)
-    :either(left, right) => @conditional(@value(left), none, right)
+    :conditional(test, yes, no) => @conditional(@reference(test), yes, no)
+    :both(left, right) => @conditional(@reference(left), right, none)
+    :either(left, right) => @conditional(@reference(left), none, right)
     :call(call) => @call(id, call)
     :spread(items) => @terms.add(:derived("*", [@value(items)]))
     :binding(target, expression) => {
@@ -138,19 +138,15 @@ fn Walker.operation(edit self, operator: Str, operands: [Part]) -> TermId {
   }
 }
 
-// A side that's missing has the condition's own value, as in `a and b` or `a or b`.
-fn Walker.conditional(
-  edit self,
-  condition: TermId,
-  yes: ExpressionId?,
-  no: ExpressionId?,
-) -> TermId {
+// A side that's missing is the very object that's tested, as in `a and b` or `a or b`.
+fn Walker.conditional(edit self, tested: TermId, yes: ExpressionId?, no: ExpressionId?) -> TermId {
+  condition = @state.current(tested)
   rest = @split(condition)
-  if_true = if yes is some(id) { @value(id) } else { condition }
+  one = if yes is some(id) { @reference(id) } else { tested }
+  if_true = @state.current(one)
   after_true = replace(edit @state, rest)
-  if_false = if no is some(id) { @value(id) } else { condition }
+  two = if no is some(id) { @reference(id) } else { tested }
+  if_false = @state.current(two)
   @merge(after_true)
-  merged = @terms.choice(condition, if_true, if_false)
-  @note_merge(merged, [if_true, if_false])
-  merged
+  @merged_reference(@terms.choice(condition, if_true, if_false), Merge { condition, one, two })
 }

@@ -156,16 +156,14 @@ fn Walker.run_statement(edit self, statement: Statement) {
     :extend(target, sum) => {
       value = @value(sum)
       if @terms.get(value) is :chain(_) and @terms.tested_constant(@reference(target)) is none {
-        list = @reference(target)
-        @unsettle_wholes(list)
-        @set_contents(list, value)
+        @change_items(@reference(target), value)
       } else {
         @assign(target, value)
       }
     }
     :branch(arms, otherwise) => @run_branch(arms, otherwise)
     :give_back(expression) => {
-      @state.set(:result, @value(expression))
+      @state.set(:result, @reference(expression))
       @frame.returns.push(@state.leave())
     }
     :throw => {

@@ -18,7 +18,7 @@ fn Walker.define(edit self, function: FunctionId) -> TermId {
   @terms.add(:function(function))
 }
 
-// Returns none if the call isn't followed.
+// Returns a reference to the result, or none if the call isn't followed.
 fn Walker.follow_call(edit self, id: ExpressionId, call: Call, invocation: Invocation) -> TermId? {
   :function(function) = copy @terms.get(invocation.callee) else return none
   if @callers.is_empty() { @statements_left = max_statements_per_call }
@@ -53,7 +53,7 @@ fn Walker.follow_call(edit self, id: ExpressionId, call: Call, invocation: Invoc
   }
 
   @state = returned
-  result = @held(:result)
+  result = @load(:result)
   @drop_locals(function, first_new, result)
   result
 }

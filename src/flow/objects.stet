@@ -35,13 +35,14 @@ fn Walker.set_attribute(edit self, object: TermId, name: Str, value: TermId) {
 fn Walker.set_item(edit self, container: TermId, key: ExpressionId, value: TermId) {
   @note_container(container, is_stored_in: true)
   @note_part(value, container)
-  @unsettle_wholes(container)
-  @unsettle_aliased_items(container)
 
   // A slice is an unknown key.
-  if @module.expressions[key] is :unknown(_) { return @forget(container, [value]) }
+  if @module.expressions[key] is :unknown(_) {
+    return @change_items(container, @changed_value(@state.current(container), [value]))
+  }
+
   stored = Term.stored(@state.current(container), @value(key), @state.current(value))
-  @set_contents(container, @terms.add(stored))
+  @change_items(container, @terms.add(stored))
   @forget_store(value)
 }
 
@@ -52,7 +53,12 @@ fn Walker.forget(edit self, object: TermId, inputs: [TermId]) {
     // Its attributes may have changed, but it's still the same choice.
     @state.set(:contents(object), @terms.add(:named(choice, @terms.fresh())))
   } else {
-    @set_contents(object, @changed_value(@state.current(object), inputs))
+    contents = @changed_value(@state.current(object), inputs)
+    if @terms.is_collection(@state.current(object)) {
+      for alias in @aliases(object) { _ = @share_contents(object, alias, contents) }
+    }
+
+    @set_contents(object, contents)
   }
 }
 
@@ -68,8 +74,9 @@ fn Walker.grow_list(edit self, invocation: Invocation) -> Bool {
     else => return false
   }
 
-  @unsettle_wholes(invocation.references[0])
-  @unsettle_aliased_items(invocation.references[0])
-  @set_contents(invocation.references[0], @terms.add(:chain(lists)))
+  @change_items(
+    invocation.references[0],
+    @terms.add(if lists.is_empty() { :list([]) } else { :chain(lists) }),
+  )
   true
 }

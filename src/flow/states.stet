@@ -148,8 +148,8 @@ fn Walker.merged_object(
   two: TermId,
   depth: Int,
 ) -> TermId {
-  merged = @allocate(@terms.choice(is_first, first.current(one), second.current(two)))
-  @note_merge(merged, [one, two])
+  either = @terms.choice(is_first, first.current(one), second.current(two))
+  merged = @merged_reference(either, Merge { condition: is_first, one, two })
   if one == two or depth == 0 { return merged }
   names = @changed_attributes(first, one, depth) + @changed_attributes(second, two, depth)
   for name in Set.of(names) {

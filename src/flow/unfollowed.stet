@@ -11,7 +11,8 @@ type Used {
   globals: Set<VariableId> = Set(),            // of those that any call might assign
   sources: Map<TermId, Set<TermId>> = Map(),   // the objects that a merged reference may be
   merges: Map<TermId, Set<TermId>> = Map(),    // the other way round
-  wholes: Map<TermId, Set<TermId>> = Map(),    // the objects that each has been found in
+  merged_lists: Map<TermId, Merge> = Map(),
+  wholes: Map<TermId, Set<TermId>> = Map(),  // the objects that each has been found in
   has_asked_about_insides: Bool = false,
 }
 
