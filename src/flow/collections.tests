@@ -52,3 +52,12 @@ test "an index that's tested against a negative number picks from the end" {
   expect sentences("if {test}: show(['a', 'b'][x])") == ["b"]
   expect sentences("show(['a', 'b'][x] + ('!' if {test} else '.'))") == ["a.", "b!", "b."]
 }
+
+test "a number in a table of text is still a number" {
+  expect sentences(`
+    item = {"name": "Apple", "stock": 3}
+    total = item["stock"] + 1
+    if total == 4: show(f"{total} left, or {item['stock'] * 2} halves")
+    `)
+    == [`{total} left, or {item_stock} halves`]
+}
