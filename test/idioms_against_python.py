@@ -50,7 +50,30 @@ def f(a, b):
     )
 
 
-FAMILIES = [lists_with_two_names]
+def numbers_among_text():
+    template = """
+def f(a, n):
+    $reading
+    total = $arithmetic
+    show(f"{word}: {total}")
+    if total == 2: show("A pair")
+"""
+    return [FLAGS, range(3)], sources(
+        template,
+        reading=[
+            "row = {'word': 'one', 'size': n}\nword, size = row['word'], row['size']",
+            "row = {'word': 'one'}\nrow['size'] = n\nword, size = row['word'], row.get('size')",
+            "word, size = ('one', n) if a else ('two', n)",
+            "word, size = [('one', n), ('two', n)][a]",
+            "rows = {0: {'word': 'one', 'size': n}, 1: {'word': 'two', 'size': n}}\n"
+            "word, size = rows[a]['word'], rows[a]['size']",
+            "row = {'word': 'one', 'size': n}\nif a: row['word'] = 'two'\nword, size = row['word'], row['size']",
+        ],
+        arithmetic=["size + 1", "size + size", "size * 2", "2 * size", "size % 3"],
+    )
+
+
+FAMILIES = [lists_with_two_names, numbers_among_text]
 
 
 def really_shown(source, arguments):

@@ -61,3 +61,7 @@ test "a number in a table of text is still a number" {
     `)
     == [`{total} left, or {item_stock} halves`]
 }
+
+test "text can't be added to a number, so such a sum is a number" {
+  expect sentences("job['state'] = 'busy'\nn = job[key] + 1\nif n == 3: show('a')") == ["a"]
+}
