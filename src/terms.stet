@@ -174,8 +174,7 @@ fn Terms.contents_of(self, term: Term) -> Contents {
     :mapping(entries) => @part_contents(entries.map(((_, value)) => value)).in_collection()
     :stored(container, _, value) => @contents(container).merged(@contents(value).in_collection())
     :lookup(lookup) => {
-      all = @contents(lookup.container)
-      item = Contents { ..all, nesting: max(all.nesting - 1, 0) }
+      item = @item_contents(lookup)
       if lookup.fallback is some(fallback) { item.merged(@contents(fallback)) } else { item }
     }
 
@@ -192,6 +191,59 @@ fn Terms.contents_of(self, term: Term) -> Contents {
       | :conjunction(_)
       | :comparison(_, _, _) => Contents {}
   }
+}
+
+// A table of text may have a number under one of its keys.
+fn Terms.item_contents(self, lookup: Lookup) -> Contents {
+  all = @contents(lookup.container)
+  if all.has_text and @plain_constant(lookup.key) is not none {
+    found = @candidates(lookup) catch TooDeep(_) { none }
+    if found is some(items) and not items.is_empty() { return @merged_contents(items.keys()) }
+  }
+
+  Contents { ..all, nesting: max(all.nesting - 1, 0) }
+}
+
+// All that the key may find, on any branch. Returns none unless the container is written out.
+fn Terms.candidates(self, lookup: Lookup) -> Set<TermId>? {
+  max_depth 8
+
+  wanted = @plain_constant(lookup.key)
+  var found = Set<TermId>(), containers = Set.of([lookup.container]), pending = containers.keys()
+  while pending.pop() is some(container) {
+    var others = List<TermId>()
+    match @get(container) {
+      :choice(_, yes, no) => others = [yes, no]
+      :lookup(outer) if outer.fallback is none => others = (try @candidates(outer)).keys()
+      :stored(before, key, value) => {
+        if @may_be_key(key, wanted) { found.add(value) }
+        others = [before]
+      }
+      :mapping(entries) => for (key, value) in entries {
+        if @may_be_key(key, wanted) { found.add(value.term) }
+      }
+      :list(items) => if wanted is some(:number(at)) {
+        if items.get(if at < 0 { items.size + at } else { at }) is some(item) {
+          found.add(item.term)
+        }
+      } else {
+        found.extend(items.map(item => item.term))
+      }
+      else => return none
+    }
+
+    for other in others {
+      if containers.add(other) { pending.push(other) }
+    }
+  }
+
+  found
+}
+
+// A position in a list may also be counted from its end, so only text keys are told apart.
+fn Terms.may_be_key(self, key: TermId, wanted: Constant?) -> Bool {
+  :literal(literal) = @get(key) else return true
+  wanted is none or wanted == Constant.text(literal.text)
 }
 
 fn Terms.merged_contents(self, ids: [TermId]) -> Contents {

@@ -94,9 +94,10 @@ fn Walker.field(edit self, field: Field) -> Part {
 }
 
 fn Walker.sum(edit self, addends: [Part]) -> TermId {
-  if addends.any(addend => @terms.is_text(addend.term)) {
+  has_number = addends.any(addend => @terms.get(addend.term) is :number(_))
+  if not has_number and addends.any(addend => @terms.is_text(addend.term)) {
     @terms.add(:concatenation(copy addends))
-  } else if addends.any(addend => @terms.is_collection(addend.term)) {
+  } else if not has_number and addends.any(addend => @terms.is_collection(addend.term)) {
     @terms.add(:chain(copy addends))
   } else {
     @terms.add(:derived("+", addends.map(addend => addend.term)))
