@@ -134,3 +134,12 @@ test "a loop ends wherever it stores text, and however it moves from one object 
   expect sentences("u.t = 'b'\n{each("while v:", "for x in xs:")}\n  {body}\nshow('Done')")
     == ["Done"]
 }
+
+test "a loop over a table that may have grown goes through its keys" {
+  expect sentences(`
+    prices = {"apples": "cheap"}
+    if in_season: prices["figs"] = "dear"
+    for fruit in prices: show("Buy " + fruit)
+    `)
+    == ["Buy apples", "Buy figs"]
+}
