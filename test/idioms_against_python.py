@@ -73,7 +73,28 @@ def f(a, n):
     )
 
 
-FAMILIES = [lists_with_two_names, numbers_among_text]
+def items_and_keys():
+    template = """
+def f(a):
+    $making
+    $going
+"""
+    return [FLAGS], sources(
+        template,
+        making=[
+            "x = {'k': 'v', 'l': 'w'}", "x = {'k': 1, 'l': 2} if a else {'m': 3, 'n': 4}",
+            "x = {'k': 'v', 'l': 'w'}\nif a: x['m'] = 'u'", "x = {'k': 'v'}\nx['l'] = 'w'\nx['k'] = 'u'",
+            "x = {}\nx['k'] = 1\nx['l'] = 2", "x = [{'k': 'v', 'l': 'w'}, {'m': 'u', 'n': 't'}][a]",
+            "x = ['k', 'l'] if a else {'m': 'u', 'n': 't'}", "x = ['k', 'l'] if a else ['m', 'n']",
+        ],
+        going=[
+            "for key in x: show(f'Key {key}')", "[show(f'Key {key}') for key in x]",
+            "first, second, *_ = x\nshow(f'{first} and {second}')", "show('Keys ' + ' '.join(x))",
+        ],
+    )
+
+
+FAMILIES = [lists_with_two_names, numbers_among_text, items_and_keys]
 
 
 def really_shown(source, arguments):
