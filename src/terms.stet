@@ -43,6 +43,7 @@ pub type Term =
   | chain(List<Part>)  // lists, one after another
   | mapping(List<(TermId, Part)>)
   | stored(TermId, TermId, TermId)  // a container, after a key is given a value
+  | keys(TermId)                    // a table's, or else a list's items
   | lookup(Lookup)
   | filled(Filling)
   | edited(Method, Part, List<Part>)
@@ -61,6 +62,8 @@ pub data Contents {
   has_words: Bool = false,
   has_spaces: Bool = false,
   has_named_choice: Bool = false,
+  has_table: Bool = false,
+  has_text_keys: Bool = false,
   hides_text: Bool = false,
   nesting: Size = 0,
 }
@@ -71,6 +74,8 @@ fn Contents.merged(self, other: Contents) -> Contents {
     has_words: @has_words or other.has_words,
     has_spaces: @has_spaces or other.has_spaces,
     has_named_choice: @has_named_choice or other.has_named_choice,
+    has_table: @has_table or other.has_table,
+    has_text_keys: @has_text_keys or other.has_text_keys,
     hides_text: @hides_text or other.hides_text,
     nesting: max(@nesting, other.nesting),
   }
@@ -99,6 +104,18 @@ pub fn Terms.has_text(self, id: TermId) -> Bool { @contents(id).has_text }
 pub fn Terms.is_collection(self, id: TermId) -> Bool { @contents(id).nesting > 0 }
 
 pub fn Terms.is_text(self, id: TermId) -> Bool { @has_text(id) and not @is_collection(id) }
+
+pub fn Terms.may_be_table(self, id: TermId) -> Bool {
+  if not @contents(id).has_table { return false }
+  @with_branches(id).any(branch => match @get(branch) {
+    :choice(_, _, _) | :list(_) | :chain(_) => false
+    :lookup(lookup)
+      if lookup.fallback is none
+        and (@candidates(lookup) catch TooDeep(_) { none }) is some(items) =>
+          items.any(item => @contents(item).has_table)
+    else => @is_collection(branch)
+  })
+}
 
 pub fn Terms.is_truth_value(self, id: TermId) -> Bool {
   @get(id) is :negation(_) | :conjunction(_) | :comparison(_, _, _)
@@ -171,8 +188,15 @@ fn Terms.contents_of(self, term: Term) -> Contents {
     :slice(slice) => @contents(slice.whole)
     :list(items) => @part_contents(items).in_collection()
     :chain(lists) => @part_contents(lists).merged(Contents { nesting: 1 })
-    :mapping(entries) => @part_contents(entries.map(((_, value)) => value)).in_collection()
-    :stored(container, _, value) => @contents(container).merged(@contents(value).in_collection())
+    :mapping(entries) => @part_contents(entries.map(((_, value)) => value))
+      .in_collection()
+      .merged(@key_contents(entries.map(((key, _)) => key)))
+    :stored(container, key, value) =>
+      @contents(container).merged(@contents(value).in_collection()).merged(@key_contents([key]))
+    :keys(container) => {
+      all = @contents(container)
+      all.merged(Contents { has_text: all.has_text_keys, has_words: all.has_text_keys })
+    }
     :lookup(lookup) => {
       item = @item_contents(lookup)
       if lookup.fallback is some(fallback) { item.merged(@contents(fallback)) } else { item }
@@ -191,6 +215,10 @@ fn Terms.contents_of(self, term: Term) -> Contents {
       | :conjunction(_)
       | :comparison(_, _, _) => Contents {}
   }
+}
+
+fn Terms.key_contents(self, keys: [TermId]) -> Contents {
+  Contents { has_table: true, has_text_keys: keys.any(key => @has_text(key)) }
 }
 
 // A table of text may have a number under one of its keys.
@@ -299,6 +327,7 @@ fn Term.form(self) -> Text? {
     :repeated(_, _) => "repeated"
     :slice(_) => "slice"
     :length(_) => "length"
+    :keys(_) => "keys"
     :join(_, _) => "join"
     :nothing
       | :number(_)
@@ -315,7 +344,7 @@ fn Term.form(self) -> Text? {
 fn Term.operands(self) -> List<TermId> {
   match self {
     :literal(_) | :nothing | :number(_) | :named(_, _) | :unknown(_) | :unbound | :function(_) => []
-    :negation(id) | :length(id) | :attribute(id, _) => [id]
+    :negation(id) | :length(id) | :keys(id) | :attribute(id, _) => [id]
     :carried(carried) => [carried.value]
     :derived(_, ids) | :conjunction(ids) => ids
     :comparison(_, first, second) => [first, second]

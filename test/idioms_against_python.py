@@ -65,6 +65,7 @@ def f(a, n):
             "row = {'word': 'one'}\nrow['size'] = n\nword, size = row['word'], row.get('size')",
             "word, size = ('one', n) if a else ('two', n)",
             "word, size = [('one', n), ('two', n)][a]",
+            "word, size = {False: ('one', n), True: ('two', n)}[a]",
             "rows = {0: {'word': 'one', 'size': n}, 1: {'word': 'two', 'size': n}}\n"
             "word, size = rows[a]['word'], rows[a]['size']",
             "row = {'word': 'one', 'size': n}\nif a: row['word'] = 'two'\nword, size = row['word'], row['size']",

@@ -190,6 +190,7 @@ fn Evaluator.is_true(edit self, id: TermId) -> Bool {
     :list(items) => not items.is_empty()
     :chain(lists) => lists.reversed().any(list => @is_true(list.term))
     :stored(_, _, _) => true
+    :keys(container) => @is_true(container)
     :mapping(entries) => not entries.is_empty()
     else => @passes(resolved, :truthy)
   }

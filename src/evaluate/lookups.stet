@@ -19,6 +19,7 @@ fn Evaluator.items(edit self, id: TermId) -> Items? {
       Items { parts, is_exact: true }
     }
     :slice(slice) => @sliced_items(slice)
+    :keys(container) => @keys(container) else @items(container)
     :chain(lists) => {
       var all = Items { parts: [], is_exact: true }
       for list in lists {
@@ -37,6 +38,25 @@ fn Evaluator.items(edit self, id: TermId) -> Items? {
     }
     else => none
   }
+}
+
+// Returns none unless it's a table that was written out.
+fn Evaluator.keys(edit self, id: TermId) -> Items? {
+  terms = @terms
+  var added = List<TermId>(), container = @resolve_in_round(id)
+  while terms.get(container) is :stored(before, key, _) {
+    added.push(key)
+    container = @resolve_in_round(before)
+  }
+
+  :mapping(entries) = terms.get(container) else return none
+  @spend(entries.size * (added.size + 1) + added.size * added.size)
+  var keys = entries.map(((key, _)) => key)
+  for key in reverse added {
+    if not keys.any(earlier => @are_equal(key, earlier)) { keys.push(key) }
+  }
+
+  Items { parts: keys.map(key => Part { name: "key", term: key }), is_exact: true }
 }
 
 fn Evaluator.join(edit self, separator: Part, list: Part) -> Phrase {

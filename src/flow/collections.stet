@@ -99,7 +99,7 @@ fn Walker.collection_call(edit self, invocation: Invocation) -> TermId? {
   receiver = try invocation.receiver
   match (invocation.last_name(), invocation.arguments[..]) {
     ("keys" | "values" | "items", []) => @dict_view(invocation.last_name(), receiver.term)
-    ("join", [items]) => @join(receiver, items)
+    ("join", [items]) => @join(receiver, Part { ..items, term: @gone_through(items.term) })
     ("get", [key, ..]) if @terms.is_collection(receiver.term) => {
       fallback = invocation.arguments.get(1)?.term else @terms.add(:nothing)
       @terms.add(:lookup(Lookup { container: receiver.term, key: key.term, fallback }))

@@ -196,7 +196,7 @@ fn Walker.assign(edit self, target: ExpressionId, value: TermId) {
       @note_variable(id)
       @state.set(:variable(id), value)
     }
-    :sequence(targets) => @unpack(targets, @state.current(value))
+    :sequence(targets) => @unpack(targets, @gone_through(@state.current(value)))
     :attribute(object, name) => @set_attribute(@reference(object), name, value)
     :item(container, key) => @set_item(@reference(container), key, value)
     else => {}

@@ -4,10 +4,15 @@ part of flow
 // An item that's in a list whenever all its conditions hold.
 type KnownItem { conditions: List<TermId>, part: Part }
 
+fn Walker.iterated(edit self, source: ExpressionId) -> TermId { @gone_through(@value(source)) }
+
 // Going through a dict gives its keys.
-fn Walker.iterated(edit self, source: ExpressionId) -> TermId {
-  value = @value(source)
-  @dict_view("keys", value) else value
+fn Walker.gone_through(edit self, value: TermId) -> TermId {
+  if @dict_view("keys", value) is some(keys) { return keys }
+  if not @terms.may_be_table(value) { return value }
+  keys = @terms.add(:keys(value))
+  @note_part(keys, value)
+  keys
 }
 
 fn Walker.dict_view(edit self, view: Str, dict: TermId) -> TermId? {
@@ -34,7 +39,7 @@ fn Walker.any_item(edit self, list: TermId) -> TermId {
 }
 
 fn Walker.has_known_text(self, list: TermId) -> Bool {
-  @terms.has_text(list) and @terms.is_collection(list) and @terms.get(list) is not :stored(_, _, _)
+  @terms.has_text(list) and @terms.is_collection(list)
 }
 
 // Returns none unless all the items are known, and there's room to walk a body for each.
