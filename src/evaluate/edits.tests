@@ -34,3 +34,8 @@ test "an edit whose outcome isn't known is marked" {
   ) == [:hidden_text]
   expect gaps(`show("a" * 9223372036854775807)`) == [:too_complex]
 }
+
+test "a name that's put together and trimmed may be empty" {
+  expect sentences(`show("Hello " + (f"{first} {last}".strip() or "stranger"))`)
+    == ["Hello stranger", `Hello {first} {last}`]
+}
