@@ -95,7 +95,26 @@ def f(a):
     )
 
 
-FAMILIES = [lists_with_two_names, numbers_among_text, items_and_keys]
+def edits_beside_blanks():
+    template = """
+def f(x, y):
+    text = $edited
+    if $test: show("Yes")
+    else: show("No")
+"""
+    values = ["", " ", "-", "a", "b", "ab"]
+    return [values, values], sources(
+        template,
+        edited=[
+            "f'{x} {y}'.strip()", "(x + '-' + y).strip('-')", "f'{x}-{y}'.lstrip('-')", "f'{x}-{y}'.rstrip('-')",
+            "f'{x}-{y}'.removeprefix('-')", "f'{x}-{y}'.removesuffix('-')", "f'{x}-{y}'.replace('a-', '')",
+            "('%s' % f'{x} {y}'.strip()).lower()", "f'{x}!{y}'.strip()", "f'{x}!{y}'.replace('-', '')",
+        ],
+        test=["text", "text == ''", "text == 'b'", "text + '.' == 'b.'"],
+    )
+
+
+FAMILIES = [lists_with_two_names, numbers_among_text, items_and_keys, edits_beside_blanks]
 
 
 def really_shown(source, arguments):
