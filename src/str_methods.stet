@@ -42,6 +42,13 @@ pub fn Method.apply(self, units: [Unit], arguments: [Phrase]) -> List<Unit>? {
   }
 }
 
+// Whether the method may remove a character, given the right text in the blanks around it.
+pub fn Method.may_remove(self, char: Char, arguments: [Phrase]) -> Bool {
+  if self is :upper | :lower | :capitalize | :title { return false }
+  sought = arguments.first() else return char.is_space()
+  plain_text(sought.units)?.char_list().has(char) else true
+}
+
 fn Method.change_case(self, units: [Unit]) -> List<Unit> {
   var changed = List<Unit>()
   for at, unit in units {

@@ -9,6 +9,16 @@ fn Evaluator.edited_text(edit self, method: Method, text: Part, arguments: [Part
   @spend(before.units.size * (given.get(1)?.units.size else 1))
   var after = Phrase { units: try method.apply(before.units, given), lines: before.lines }
   if given is [_, replacement] { after.lines.extend(replacement.lines) }
+
+  // A sentence takes a blank to hold something. A test mustn't, or it would rule sentences out.
+  if @decisions is none and plain_text(before.units) is none {
+    for edit unit in after.units {
+      if unit is :char(char, _) and method.may_remove(char, given) {
+        unit = :blank(Blank { name: text.name, value: text.term })
+      }
+    }
+  }
+
   after
 }
 

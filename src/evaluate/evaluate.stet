@@ -5,7 +5,7 @@ part choices, lookups, formatting, edits, routes
 
 import ../blank_names { field_name }
 import ../conditions { Answers, Constant, Question, Test }
-import ../phrase { Phrase, Unit, plain_text, supplied_piece }
+import ../phrase { Blank, Phrase, Unit, plain_text, supplied_piece }
 import ../str_methods { Method, slice_range, slice_text }
 import ../templates { Segment, Slot, split_template }
 import ../terms { Carried, Filling, Lookup, Part, Relation, Slice, TermId, Terms }
