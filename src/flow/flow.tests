@@ -159,3 +159,14 @@ test "a match statement is linked like the tests that it stands for" {
     `)
     == [`All {count}`, "Dot", "None", "One! (1)", `{sides} sides`]
 }
+
+test "zero isn't False, and None isn't an empty list" {
+  expect sentences(`
+    if found is False: show("Search failed")
+    elif found == 0: show("No results")
+    match rows:
+        case []: show("Empty")
+        case None: show("Missing")
+    `)
+    == ["Empty", "Missing", "No results", "Search failed"]
+}
