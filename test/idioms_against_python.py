@@ -114,7 +114,25 @@ def f(x, y):
     )
 
 
-FAMILIES = [lists_with_two_names, numbers_among_text, items_and_keys, edits_beside_blanks]
+def tests_that_look_alike():
+    template = """
+def f(x):
+    match x:
+        case $first: text = "A"
+        case _: text = "B"
+    match x:
+        case $second: show(text + "C")
+        case _: show(text + "D")
+"""
+    tests = ["x", "x is True", "x is False", "x == 0", "x == 1", "x in (0, 5)", "x is None", "x == ''"]
+    cases = ["True", "False", "None", "0", "''", "[]", "[_]", *(f"_ if {test}" for test in tests)]
+    values = [None, False, True, 0, 1, 2, 5, "", "a", [], [0], [0, 0], {}]
+    return [values], sources(template, first=cases, second=cases)
+
+
+FAMILIES = [
+    lists_with_two_names, numbers_among_text, items_and_keys, edits_beside_blanks, tests_that_look_alike,
+]
 
 
 def really_shown(source, arguments):

@@ -170,3 +170,8 @@ test "zero isn't False, and None isn't an empty list" {
     `)
     == ["Empty", "Missing", "No results", "Search failed"]
 }
+
+test "True is one constant, whether it's tested by is, by == or as a key" {
+  test = each("x == True", "\{True: 'y', False: ''}.get(x)", "x in (True,)")
+  expect sentences("show(('a' if x is True else 'b') + ('c' if {test} else 'd'))") == ["ac", "bd"]
+}
