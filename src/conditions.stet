@@ -9,7 +9,8 @@ pub type Constant = nothing | number(Int) | text(Text) | member(EnumMember)
 // it would if its class's imported base turned out to be an IntEnum, or no enumeration at all.
 pub data EnumMember { enumeration: Int, number: Int, is_plain: Bool }
 
-pub type Test = truthy | equals(Constant) | below(Int) | above(Int)
+// `is_sequence` is what a pattern such as `[]` asks for, and no text passes it.
+pub type Test = truthy | equals(Constant) | below(Int) | above(Int) | is_sequence
 
 // Two questions have the same subject if they're about the same unchanged value.
 pub data Question { subject: Int, test: Test }
@@ -41,6 +42,7 @@ pub fn Constant.passes(self, test: Test) -> Bool? {
     :below(_) | :above(_) if self is :member(_) => none
     :below(limit) => self is :number(number) and number < limit
     :above(limit) => self is :number(number) and number > limit
+    :is_sequence => false
   }
 }
 
@@ -57,7 +59,7 @@ fn Answer.span(self) -> Span {
     (:above(limit), true) => Span { low: 2 * i128(limit) + 1 }
     (:above(limit), false) => Span { high: 2 * i128(limit) }
     (:truthy, false) => Span { low: 0, high: 0 }
-    (:truthy, true) | (:equals(_), _) => Span {}
+    (:truthy, true) | (:equals(_) | :is_sequence, _) => Span {}
   }
 }
 
@@ -81,6 +83,7 @@ spec type Actual =
   | whole(Int)
   | fraction(Int)
   | string(Text)
+  | sequence(Bool)
   | object(Bool)
   | enumerated(EnumMember, Bool)  // its class may decide whether it's true
 
@@ -93,7 +96,7 @@ spec fn python_gives(value: Actual, answer: Answer, numeric: Set<Int>) -> Bool {
       :whole(n) => n != 0
       :fraction(_) => true
       :string(text) => text.size > 0
-      :object(is_truthy) => is_truthy
+      :sequence(is_truthy) | :object(is_truthy) => is_truthy
       :enumerated(member, is_truthy) => member.is_plain or is_truthy
     }
     :equals(constant) => answer.is_yes == match constant {
@@ -112,6 +115,7 @@ spec fn python_gives(value: Actual, answer: Answer, numeric: Set<Int>) -> Bool {
       :fraction(floor) => answer.is_yes == (floor >= limit)
       else => false
     }
+    :is_sequence => answer.is_yes == (value is :sequence(_))
   }
 }
 

@@ -15,10 +15,15 @@ from stet import (
 warnings.simplefilter("ignore")
 sys.setrecursionlimit(3000)
 
+
+class IsSequence(ast.unaryop):
+    """The test that a pattern such as `[x]` makes first."""
+
+
 OPERATORS = {
     ast.Mod: "%", ast.Mult: "*", ast.Not: "not", ast.Eq: "==", ast.NotEq: "!=", ast.Lt: "<",
     ast.LtE: "<=", ast.Gt: ">", ast.GtE: ">=", ast.Is: "is", ast.IsNot: "is not", ast.In: "in",
-    ast.NotIn: "not in",
+    ast.NotIn: "not in", IsSequence: "is sequence",
 }
 
 
@@ -416,7 +421,7 @@ def pattern_test(pattern, subject):
         case ast.MatchSequence(patterns=items) if not any(isinstance(item, ast.MatchStar) for item in items):
             size = ast.Compare(call_node("len", [subject], pattern), [ast.Eq()], [ast.Constant(len(items))])
             parts = [ast.Subscript(subject, ast.Constant(at), ast.Load()) for at in range(len(items))]
-            return all_of([size, *map(pattern_test, items, parts)])
+            return all_of([ast.UnaryOp(IsSequence(), subject), size, *map(pattern_test, items, parts)])
         case ast.MatchClass(patterns=[]):
             parts = [ast.Attribute(subject, name) for name in pattern.kwd_attrs]
             is_instance = call_node("isinstance", [subject, pattern.cls], pattern)

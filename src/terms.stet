@@ -29,6 +29,7 @@ pub data Carried { value: TermId, round: TermId, slot: Size, is_unbounded: Bool 
 pub type Term =
   | literal(Literal)
   | nothing
+  | truth(Bool)
   | number(Int)
   | named(NamedChoice, Int)      // numbered anew when its object is changed
   | unknown(Int)                 // numbered, so that it equals no other term
@@ -88,9 +89,9 @@ fn Contents.in_collection(self) -> Contents { Contents { ..self, nesting: @nesti
 pub type Terms {
   entries: Map<Term, Contents>,
   by_form: Map<(Text, List<TermId>), TermId> = Map(),
-  originals: Map<TermId, TermId> = Map(),  // for each term that repeats an older one
-  pub readonly has_named_choices: Bool = false,
-  pub readonly tested_numbers: Set<Int> = Set(),  // those that are named, or compared for equality
+  originals: Map<TermId, TermId> = Map(),          // for each term that repeats an older one
+  pub readonly may_have_lookalikes: Bool = false,  // as 1 and True are, which only `is` tells apart
+  pub readonly tested_numbers: Set<Int> = Set(),   // those that are named, or compared for equality
 }
 
 pub fn Terms.new() -> Terms { Terms { entries: Map() } }
@@ -125,6 +126,7 @@ pub fn Terms.plain_constant(self, id: TermId) -> Constant? {
   match @get(id) {
     :literal(literal) => :text(literal.text)
     :nothing => :nothing
+    :truth(is_true) => :number(if is_true { 1 } else { 0 })
     :number(number) => :number(number)
     else => none
   }
@@ -137,8 +139,12 @@ pub fn Terms.tested_constant(self, id: TermId) -> Constant? {
 
 pub fn Terms.add(edit self, term: Term) -> TermId {
   if term is :named(choice, _) {
-    @has_named_choices = true
+    @may_have_lookalikes = true
     if choice.constant.possible_number() is some(number) { @tested_numbers.add(number) }
+  }
+
+  if term is :comparison(:same, _, right) and @get(right) is not :nothing {
+    @may_have_lookalikes = true
   }
 
   if term is :comparison(:equal | :within, left, right) {
@@ -208,6 +214,7 @@ fn Terms.contents_of(self, term: Term) -> Contents {
     :nothing
       | :unbound
       | :function(_)
+      | :truth(_)
       | :number(_)
       | :length(_)
       | :unknown(_)
@@ -330,6 +337,7 @@ fn Term.form(self) -> Text? {
     :keys(_) => "keys"
     :join(_, _) => "join"
     :nothing
+      | :truth(_)
       | :number(_)
       | :named(_, _)
       | :unknown(_)
@@ -343,7 +351,14 @@ fn Term.form(self) -> Text? {
 
 fn Term.operands(self) -> List<TermId> {
   match self {
-    :literal(_) | :nothing | :number(_) | :named(_, _) | :unknown(_) | :unbound | :function(_) => []
+    :literal(_)
+      | :nothing
+      | :truth(_)
+      | :number(_)
+      | :named(_, _)
+      | :unknown(_)
+      | :unbound
+      | :function(_) => []
     :negation(id) | :length(id) | :keys(id) | :attribute(id, _) => [id]
     :carried(carried) => [carried.value]
     :derived(_, ids) | :conjunction(ids) => ids

@@ -1,7 +1,7 @@
 // Tests of a value against a constant, by `==` or by `is`.
 //
-// The two are one test, unless the value is also tested against a look-alike, as 1 and True are of
-// an IntEnum's first member. Then `is` asks for the value's class as well.
+// The two are one test, unless the value is also tested against a look-alike, as 1, True and an
+// IntEnum's first member are of each other. Then `is` asks for the value's class as well.
 part of evaluate
 
 // A family numbers a constant's class. Each enumeration's is higher than these.
@@ -9,11 +9,10 @@ const builtin_family = 0
 const bool_family = -1
 
 // One way of testing for a constant.
-data Spelling { family: Int, is_named: Bool, is_identity: Bool }
+data Spelling { family: Int, is_identity: Bool }
 
 fn has_lookalikes(spellings: [Spelling]) -> Bool {
-  spellings.any(spelling => spelling.is_named)
-    and spellings.any(spelling => spelling.is_identity)
+  spellings.any(spelling => spelling.is_identity)
     and spellings.any(spelling => spelling.family != spellings[0].family)
 }
 
@@ -26,7 +25,7 @@ fn Evaluator.equals_constant(
   constant: Constant,
 ) -> Bool {
   is_negative = constant is :number(number) and number < 0
-  if not @terms.has_named_choices and not is_negative { return @passes(id, :equals(constant)) }
+  if not @terms.may_have_lookalikes and not is_negative { return @passes(id, :equals(constant)) }
 
   spelling = @spelling(other, is_identity: relation is :same)
   needs_family = @note_spelling(id, constant, spelling) and spelling.is_identity
@@ -34,12 +33,11 @@ fn Evaluator.equals_constant(
     and (not needs_family or @is_of_family(id, spelling.family, constant))
 }
 
-// A number that's written out after `is` is True or False.
 fn Evaluator.spelling(self, id: TermId, is_identity: Bool) -> Spelling {
   match @terms.get(id) {
-    :named(choice, _) => Spelling { family: choice.family, is_named: true, is_identity }
-    :number(_) if is_identity => Spelling { family: bool_family, is_named: false, is_identity }
-    else => Spelling { family: builtin_family, is_named: false, is_identity }
+    :named(choice, _) => Spelling { family: choice.family, is_identity }
+    :truth(_) => Spelling { family: bool_family, is_identity }
+    else => Spelling { family: builtin_family, is_identity }
   }
 }
 

@@ -180,6 +180,7 @@ fn Evaluator.is_true(edit self, id: TermId) -> Bool {
   resolved = @resolve_in_round(id)
   truth = match terms.get(resolved) {
     :carried(carried) => @is_true(@enter_earlier_round(carried, is_read_whole: false))
+    :derived(name, [subject]) if name == "is sequence" => @passes(@resolve(subject), :is_sequence)
     :negation(inner) => not @is_true(inner)
     :conjunction(conditions) => conditions.all(condition => @is_true(condition))
     :comparison(relation, left, right) => @compare(relation, @resolve(left), @resolve(right))
@@ -242,6 +243,7 @@ fn Evaluator.passes(edit self, id: TermId, test: Test) -> Bool {
 
   if @terms.get(id) is :length(container) { return @length_passes(container, test) }
   if @terms.get(id) is :list(_) | :chain(_) | :mapping(_) and test is :equals(_) { return false }
+  if @terms.get(id) is :list(_) | :chain(_) and test is :is_sequence { return true }
 
   // These are decided without making the text, which might depend on many conditions.
   if @terms.get(id) is :concatenation(_) and test is :equals(wanted) {

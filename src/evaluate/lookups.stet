@@ -145,7 +145,7 @@ fn Evaluator.length_passes(edit self, container: TermId, test: Test) -> Bool {
       size > 0 and @is_longer(container, size - 1) and not @is_longer(container, size)
     :equals(:member(member)) if not member.is_plain =>
       @length_passes(container, :equals(:number(member.number)))
-    :equals(_) => false
+    :equals(_) | :is_sequence => false
   }
 }
 

@@ -95,11 +95,11 @@ fn Walker.same_list(
 ) -> TermId {
   max_depth 200
 
-  if first == second { return @terms.add(:number(1)) }
+  if first == second { return @terms.add(:truth(true)) }
   (older, newer) = (min(first, second), max(first, second))
   if found.get((older, newer)) is some(known) { return known }
   (merged, other) = if @used.merged_lists.has(newer) { (newer, older) } else { (older, newer) }
-  merge = copy @used.merged_lists.get(merged) else return @terms.add(:number(0))
+  merge = copy @used.merged_lists.get(merged) else return @terms.add(:truth(false))
   if_one = @same_list(merge.one, other, edit found)
   is_same = @terms.choice(merge.condition, if_one, @same_list(merge.two, other, edit found))
   found[(older, newer)] = is_same

@@ -422,7 +422,7 @@ test "equal members of different classes aren't the same object" {
   expect outcomes(source, "x is K.A", each("x == L.A", "x == 1")) == "ac bc bd"
   expect outcomes(source, "K.A is L.A", "K.A == L.A") == "bc"
   expect outcomes(source, "x is N.A", "x == 1") == same
-  expect outcomes("{source}\ny = K.A", "x is True", "x == 1") == same
+  expect outcomes("{source}\ny = K.A", "x is True", "x == 1") == "ac bc bd"
 }
 
 test "a look-alike that's met late brings back what was ruled out" {

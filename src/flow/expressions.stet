@@ -17,7 +17,7 @@ fn Walker.reference(edit self, id: ExpressionId) -> TermId {
     :text(literal) => @terms.add(:literal(literal))
     :number(number) => @terms.add(:number(number))
     :singleton(none) => @terms.add(:nothing)
-    :singleton(some(is_true)) => @terms.add(:number(if is_true { 1 } else { 0 }))
+    :singleton(some(is_true)) => @terms.add(:truth(is_true))
     :variable(variable) => {
       @note_variable(variable)
       @load(:variable(variable))

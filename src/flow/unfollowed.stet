@@ -210,7 +210,7 @@ fn Walker.perhaps_replaced(edit self, value: TermId) -> TermId {
 
 fn Walker.is_flag(self, value: TermId) -> Bool {
   contents = @terms.contents(value)
-  @terms.get(value) is :nothing | :number(_)
+  @terms.get(value) is :nothing | :truth(_) | :number(_)
     or (contents.has_named_choice and not contents.has_text)
 }
 
