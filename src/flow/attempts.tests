@@ -69,3 +69,15 @@ test "deeply nested cleanups end" {
     List.filled_by(60, level => "{" ".repeat(level)}try: work()\n{" ".repeat(level)}finally:\n")
   expect sentences(levels.join("") + " ".repeat(60) + "show('a')") == ["a"]
 }
+
+test "what a cleanup does is seen after a return" {
+  expect sentences(`
+    def save(job):
+        job.state = "busy"
+        try: return job.size
+        finally: job.state = "done"
+    save(job)
+    show("The job is " + job.state)
+    `)
+    == ["The job is done"]
+}
