@@ -130,8 +130,35 @@ def f(x):
     return [values], sources(template, first=cases, second=cases)
 
 
+def ways_out_of_a_cleanup():
+    template = """
+def word(): return "w"
+def work(a, b, steps):
+    for step in ("1", "2"):
+        try:
+            steps.append(step)
+            if a: $first
+            try:
+                if b: $second
+                steps.append("on")
+            finally:
+                steps.append(word())
+        finally:
+            $cleanup
+    return "end"
+def f(a, b):
+    steps = []
+    result = work(a, b, steps)
+    show(" ".join(steps) + ": " + result)
+"""
+    exits = ["pass", "return 'early'", "break", "continue"]
+    cleanups = ["steps.append('z')", "steps.append('z')\nif b: return 'late'"]
+    return [FLAGS, FLAGS], sources(template, first=exits, second=exits, cleanup=cleanups)
+
+
 FAMILIES = [
     lists_with_two_names, numbers_among_text, items_and_keys, edits_beside_blanks, tests_that_look_alike,
+    ways_out_of_a_cleanup,
 ]
 
 
