@@ -152,7 +152,7 @@ def f(a, b):
     show(" ".join(steps) + ": " + result)
 """
     exits = ["pass", "return 'early'", "break", "continue"]
-    cleanups = ["steps.append('z')", "steps.append('z')\nif b: return 'late'"]
+    cleanups = ["steps.append('z')", "if b: steps.append('z')"]
     return [FLAGS, FLAGS], sources(template, first=exits, second=exits, cleanup=cleanups)
 
 

@@ -31,38 +31,65 @@ fn Walker.run_attempt(edit self, attempt: Attempt) {
     ends.push(@state.leave())
   }
 
-  if edit @raised is some(outer) { outer.extend(uncaught) }
-  if attempt.cleanup.is_empty() { return @merge_all(ends) }
+  if attempt.cleanup.is_empty() {
+    if edit @raised is some(outer) { outer.extend(uncaught) }
+    return @merge_all(ends)
+  }
 
-  // Only the normal path goes on after the cleanup. If there's no room to walk it twice, all do.
-  @merge_all(uncaught + @frame.exits_since(earlier_exits))
+  var exits = @frame.take_exits(earlier_exits)
+  exits.push(Exit { way: :raising, states: uncaught })
+  exits.push(Exit { way: :going_on, states: ends })
+  exits.retain(exit => exit.states.any(state => state.is_live))
+  @run_cleanup(attempt.cleanup, exits)
+}
+
+type Way = returning | breaking | continuing | raising | going_on
+type Exit { way: Way, states: List<State> }
+
+// Each way out passes through the cleanup. If there's no room to walk it for each, they share a
+// walk.
+fn Walker.run_cleanup(edit self, cleanup: Block, exits: [Exit]) {
   repetitions = @repetitions
-  if @make_room_for(2) {
-    @run(attempt.cleanup)
-    @may_raise()
-    @state.is_live = false
+  if exits.size > 1 and @make_room_for(exits.size) {
+    for at, _ in exits { @run_cleanup(cleanup, exits[at..at + 1]) }
+    @repetitions = repetitions
+    return
   }
 
-  @merge_all(ends)
-  @run(attempt.cleanup)
-  @repetitions = repetitions
-}
+  for exit in exits { @merge_all(exit.states) }
+  result = @state.values.get(:result)
+  @run(cleanup)
 
-// The returns, the breaks and the continues that are waiting to be merged.
-fn Frame.exits(self) -> List<[State]> {
-  if @loops.last() is some(last) {
-    [@returns[..], last.breaks[..], last.continues[..]]
-  } else {
-    [@returns[..]]
+  // A call in the cleanup has a result of its own.
+  if result is some(value) { @state.set(:result, value) }
+  cleaned = @state.leave()
+  for exit in exits {
+    @state = cleaned
+    match exit.way {
+      :returning => @frame.returns.push(@state.leave())
+      :breaking | :continuing => @exit_round(is_break: exit.way is :breaking)
+      :raising => {
+        @may_raise()
+        @state.is_live = false
+      }
+      :going_on => {}
+    }
   }
 }
 
-fn Frame.exit_counts(self) -> List<Size> { @exits().map(states => states.size) }
+// How many returns, breaks and continues are waiting to be merged.
+fn Frame.exit_counts(self) -> (Size, Size, Size) {
+  (@returns.size, @loops.last()?.breaks.size else 0, @loops.last()?.continues.size else 0)
+}
 
-fn Frame.exits_since(self, counts: [Size]) -> List<State> {
-  var since = List<State>()
-  for kind, states in @exits() { since.extend(states[counts[kind]..]) }
-  since
+fn Frame.take_exits(edit self, earlier: (Size, Size, Size)) -> List<Exit> {
+  var exits: List<Exit> = [Exit { way: :returning, states: @returns.split_off(earlier.0) }]
+  if edit @loops.last() is some(last) {
+    exits.push(Exit { way: :breaking, states: last.breaks.split_off(earlier.1) })
+    exits.push(Exit { way: :continuing, states: last.continues.split_off(earlier.2) })
+  }
+
+  exits
 }
 
 // Runs the block, and returns the states in which it may raise.

@@ -81,3 +81,16 @@ test "what a cleanup does is seen after a return" {
     `)
     == ["The job is done"]
 }
+
+test "a cleanup's own return replaces the one that it's run for" {
+  expect sentences(`
+    def word(a, b):
+        try:
+            if a: return "early"
+        finally:
+            if b: return "late"
+        return "end"
+    show(word(a, b) + ("!" if b else "."))
+    `)
+    == ["early.", "end.", "late!"]
+}
