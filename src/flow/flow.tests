@@ -175,3 +175,24 @@ test "True is one constant, whether it's tested by is, by == or as a key" {
   test = each("x == True", "\{True: 'y', False: ''}.get(x)", "x in (True,)")
   expect sentences("show(('a' if x is True else 'b') + ('c' if {test} else 'd'))") == ["ac", "bd"]
 }
+
+test "a flag that the file sets before it exits isn't a constant" {
+  expect sentences(`
+    VERBOSE = False
+    def on_click():
+        if VERBOSE: show("Clicked")
+    if __name__ == "__main__":
+        VERBOSE = "-v" in sys.argv
+        sys.exit(app.run(on_click))
+    `)
+    == ["Clicked"]
+}
+
+test "nor is a setting that a function changes inside a table" {
+  expect listed(`
+    SETTINGS = {"ui": {"title": "Shop", "formal": False}}
+    def be_formal(): SETTINGS["ui"]["formal"] = True
+    def greet(): show("Good day" if SETTINGS["ui"]["formal"] else "Hi")
+    `)
+    == ["Good day", "Hi"]
+}
