@@ -196,3 +196,33 @@ test "nor is a setting that a function changes inside a table" {
     `)
     == ["Good day", "Hi"]
 }
+
+test "a function sees a value that was set on any way to the end of the code around it" {
+  ending = each("pass", "sys.exit(run())", "raise SystemExit(run())", "stop()", "while True: run()")
+  code = "def stop(): sys.exit()\nON = False\ndef f():\n  if ON: show('a')\n"
+    + "if c:\n  ON = True\n  {ending}"
+  expect sentences(each(code, "def main():\n  " + code.replace("\n", "\n  "))) == ["a"]
+}
+
+test "a table isn't believed if any function changes it, however deep or in whatever way" {
+  change = each(
+    "$['b'] = 'y'",
+    "$['a']['b'] = 'y'",
+    "$['a'].update(more)",
+    "del $['a']['n']",
+    "return $.setdefault('b', 'y')",
+    "on_click(lambda: $['a'].clear())",
+  )
+  functions = "def change(self): {change}\ndef f(self): show('Now ' + $['a']['n'])"
+  source = each(
+    "T = \{'a': \{'n': 'x'}}\n" + functions.replace("$", "T"),
+    "class C:\n  T = \{'a': \{'n': 'x'}}\n  "
+      + functions.replace("$", "self.T").replace("\n", "\n  "),
+  )
+  expect listed(source) == ["Now x", `Now {n}`] and gaps(source) == [:hidden_text]
+  expect sentences(
+    source
+      .replace(change.replace("$", "self.T"), "pass")
+      .replace(change.replace("$", "T"), "return T.get(k)")
+  ) == ["Now x"]
+}
