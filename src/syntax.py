@@ -26,6 +26,11 @@ OPERATORS = {
     ast.NotIn: "not in", IsSequence: "is sequence",
 }
 
+# These change a list or a table even where their result is used, as in a lambda.
+CHANGERS = {
+    "add", "append", "clear", "discard", "extend", "insert", "pop", "popitem", "remove", "setdefault", "update",
+}
+
 
 def parse(source):
     try:
@@ -125,7 +130,12 @@ class Converter:
         return holder.variables[name]
 
     def note_change(self, node):
-        if isinstance(node, ast.Name) and self.scope.holder(node.id).function != self.scope.function:
+        while isinstance(node, ast.Subscript):
+            node = node.value
+        if isinstance(node, ast.Attribute):
+            holders = [scope for scope in self.classes.scopes.values() if node.attr in scope.names]
+            self.shared.update(self.variable(node.attr, scope) for scope in holders)
+        elif isinstance(node, ast.Name) and self.scope.holder(node.id).function != self.scope.function:
             self.shared.add(self.variable(node.id))
             if not isinstance(node.ctx, ast.Load):
                 self.reassigned.add(self.variable(node.id))
@@ -214,6 +224,8 @@ class Converter:
             case ast.JoinedStr():
                 return Expression.interpolation([self.field(part) for part in node.values])
             case ast.Call():
+                if isinstance(node.func, ast.Attribute) and node.func.attr in CHANGERS:
+                    self.note_change(node.func.value)
                 keywords = [(keyword.arg or "", self.expression(keyword.value)) for keyword in node.keywords]
                 return Expression.call(Call(self.expression(node.func), self.each(node.args), keywords, node.lineno))
             case ast.List() | ast.Tuple() | ast.Set():

@@ -42,7 +42,12 @@ pub data Findings {
 }
 
 // The function that's being walked, and the states in which it has returned so far.
-type Frame { function: FunctionId, returns: List<State> = [], loops: List<LoopExits> = [] }
+type Frame {
+  function: FunctionId,
+  returns: List<State> = [],
+  loops: List<LoopExits> = [],
+  has_inner_function: Bool = false,
+}
 
 type Walker {
   module: read Module,
@@ -125,13 +130,16 @@ fn Walker.run_function(edit self, function: FunctionId) {
 }
 
 fn Walker.settle(edit self, function: FunctionId) {
-  for place, reference in @state.values {
+  for place, reference in copy @state.values {
     :variable(id) = place else continue
     variable = @module.variables[id]
 
     value = @state.current(reference)
-    if variable.owner == function and not variable.is_shared and not @is_store(value) {
+    if variable.owner != function or variable.is_reassigned or @is_store(value) { continue }
+    if not variable.is_shared {
       @settled[id] = value
+    } else if @terms.has_text(value) {
+      @settled[id] = @terms.choice(@terms.fresh(), value, @unknown_from([value]))
     }
   }
 }
@@ -139,7 +147,18 @@ fn Walker.settle(edit self, function: FunctionId) {
 fn Walker.run(edit self, block: Block) {
   module = @module
   if not @callers.is_empty() { @statements_left -= block.size }
-  for id in block { @run_statement(module.statements[id]) }
+  for id in block {
+    was_live = @state.is_live
+    @run_statement(module.statements[id])
+    if was_live and module.statements[id] is :evaluate(_) | :assign(_, _) | :throw { @note_stop() }
+  }
+}
+
+// An inner function may have run by the time that its outer one exits or raises.
+fn Walker.note_stop(edit self) {
+  if not @state.is_live and @frame.has_inner_function and @callers.is_empty() {
+    @frame.returns.push(State { ..@state, is_live: true })
+  }
 }
 
 fn Walker.run_statement(edit self, statement: Statement) {

@@ -8,6 +8,7 @@ const max_statements_per_call = 500
 // Python works out a parameter's default where the function is defined.
 fn Walker.define(edit self, function: FunctionId) -> TermId {
   module = @module
+  @frame.has_inner_function = true
   for parameter in module.functions[function].parameters {
     value = @value(parameter.default else continue)
     edit values = @defaults.get_or_insert(parameter.variable, [])
