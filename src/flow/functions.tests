@@ -186,3 +186,12 @@ test "a constant answer may be one that other files override" {
     `)
     == ["Hello", "Hello, boss"]
 }
+
+test "words that come from a decorated function mark the message" {
+  expect gaps(`
+    @cache
+    def amount(n): return "one file" if n == 1 else "many files"
+    show("You have " + amount(n))
+    `)
+    == [:hidden_text]
+}
