@@ -195,3 +195,23 @@ test "words that come from a decorated function mark the message" {
     `)
     == [:hidden_text]
 }
+
+test "however one of the file's functions is reached, its words are listed or marked" {
+  source = each(
+    "@cache\ndef g(): return $\nt = g()",
+    "def g(): yield $\nt = ', '.join(g())",
+    "def g(): yield from [$]\nfor t in g(): pass",
+    "def g(): return $\nt = (g if c else h)()",
+    "def g(): return $\nt = \{1: g}[k]()",
+    "def g(x): return $\nt = ' '.join(map(g, xs))",
+    "class C:\n  def g(self): return $\nt = cart.g()",
+    "class C:\n  @property\n  def g(self): return $\nt = cart.g",
+    "class C:\n  def g(self): return $\n  def h(self): return self.item.g()\nt = cart.h().upper()",
+    "class C:\n  def g(self): return n\nclass D(C):\n  def g(self): return $\nt = self.g()",
+  ) + "\nshow('Got ' + t)"
+  expect gaps("NOUN = 'files'\n" + source.replace("$", each("'files'", "f'\{n} ' + NOUN")))
+    == [:hidden_text]
+
+  // A function that gives no words fills a plain blank.
+  expect gaps(source.replace("$", "row['size'] + 1")) == []
+}
