@@ -16,6 +16,10 @@ warnings.simplefilter("ignore")
 sys.setrecursionlimit(3000)
 
 
+class Unknown(ast.expr):
+    _fields = ("inputs",)
+
+
 class IsSequence(ast.unaryop):
     """The test that a pattern such as `[x]` makes first."""
 
@@ -116,7 +120,7 @@ class Converter:
         self.scope = Scope(None, 0, tree.body)
         self.classes = Classes(tree, self.scope)
         self.choice_nodes, self.group_nodes = find_choices(tree)
-        self.functions[0] = Function(None, [], None, None, self.block(tree.body))
+        self.functions[0] = Function(None, None, [], None, None, self.block(tree.body))
         variables = [
             Variable(*fields, at in self.shared, at in self.reassigned) for at, fields in enumerate(self.variables)
         ]
@@ -243,6 +247,8 @@ class Converter:
                 return Expression.binding(*self.each([node.target, node.value]))
             case ast.Await():
                 return self.convert_expression(node.value)
+            case ast.Yield() | ast.YieldFrom():
+                return Expression.unknown([self.add(Expression.operation("yield", self.each([node.value])))])
             case ast.Lambda():
                 return self.function(node.args, [ast.Return(node.body)])
         return Expression.unknown(self.each(child_expressions(node)))
@@ -271,7 +277,7 @@ class Converter:
         self.scope = outer
         return Expression.comprehension(converted)
 
-    def function(self, signature, body):
+    def function(self, signature, body, method_name=None):
         positional = signature.posonlyargs + signature.args
         named = positional + signature.kwonlyargs
         leftovers = [signature.vararg, signature.kwarg]
@@ -286,7 +292,7 @@ class Converter:
             for parameter, default in zip(named, defaults)
         ]
         rest, options = (parameter and self.variable(parameter.arg) for parameter in leftovers)
-        self.functions[number] = Function(outer.function, parameters, rest, options, self.block(body))
+        self.functions[number] = Function(method_name, outer.function, parameters, rest, options, self.block(body))
         self.scope = outer
         return Expression.function(number)
 
@@ -354,8 +360,10 @@ class Converter:
                 for inner in match_as_if(node):
                     yield from self.convert_statement(inner)
             case ast.FunctionDef() | ast.AsyncFunctionDef():
-                value = self.add(self.function(node.args, node.body))
-                yield Statement.assign([self.target(node.name)], value if runs_when_called(node) else self.unknown())
+                value = self.add(self.function(node.args, node.body, node.name if self.scope.is_class else None))
+                if not runs_when_called(node):
+                    value = self.add(Expression.unknown([value]))
+                yield Statement.assign([self.target(node.name)], value)
             case ast.ClassDef():
                 outer, outer_class, self.current_class = self.scope, self.current_class, node
                 self.scope = self.classes.scopes.get(node) or Scope(outer, outer.function, node.body, is_class=True)
@@ -379,7 +387,7 @@ class Converter:
 
 def unknown_node(*inputs):
     """Makes an expression that's converted to an unknown value."""
-    return ast.Yield(ast.Tuple(list(inputs)))
+    return Unknown(ast.Tuple(list(inputs)))
 
 
 def assignment(name, value):

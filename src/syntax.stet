@@ -42,6 +42,7 @@ pub data NamedChoice { constant: Constant, family: Int }
 
 // `rest` and `options` are the parameters written *args and **kwargs.
 pub data Function {
+  method_name: Text?,
   outer: FunctionId?,
   parameters: List<Parameter>,
   rest: VariableId?,

@@ -86,7 +86,12 @@ fn Contents.as_text(self) -> Contents { Contents { ..self, has_text: true, nesti
 
 fn Contents.in_collection(self) -> Contents { Contents { ..self, nesting: @nesting + 1 } }
 
+// The file's functions that may give back words, and the names of those that are methods. Where one
+// isn't followed, what comes from it hides text.
+pub data Worded { functions: Set<FunctionId> = Set(), methods: Set<Text> = Set() }
+
 pub type Terms {
+  worded: Worded,
   entries: Map<Term, Contents>,
   by_form: Map<(Text, List<TermId>), TermId> = Map(),
   originals: Map<TermId, TermId> = Map(),          // for each term that repeats an older one
@@ -94,7 +99,7 @@ pub type Terms {
   pub readonly tested_numbers: Set<Int> = Set(),   // those that are named, or compared for equality
 }
 
-pub fn Terms.new() -> Terms { Terms { entries: Map() } }
+pub fn Terms.new(take worded: Worded = Worded {}) -> Terms { Terms { worded, entries: Map() } }
 
 pub fn Terms.get(self, id: TermId) -> read Term { @entries.key_at(id) }
 
@@ -209,11 +214,13 @@ fn Terms.contents_of(self, term: Term) -> Contents {
     }
 
     // An object that was given a phrase, such as a window's title, doesn't have it in every field.
-    :attribute(object, _) => Contents { hides_text: @contents(object).has_words }
+    :attribute(object, name) => Contents {
+      hides_text: @contents(object).has_words or @worded.methods.has(name),
+    }
+    :function(function) => Contents { hides_text: @worded.functions.has(function) }
     :derived(_, operands) => Contents { hides_text: operands.any(id => @has_phrase(id)) }
     :nothing
       | :unbound
-      | :function(_)
       | :truth(_)
       | :number(_)
       | :length(_)

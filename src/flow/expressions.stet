@@ -134,6 +134,10 @@ fn Walker.operation(edit self, operator: Str, operands: [Part]) -> TermId {
     "*" if @terms.is_text(ids[1]) => @terms.add(:repeated(operands[1], ids[0]))
     "slice" if @terms.has_text(ids[0]) and @terms.get(ids[3]) is :nothing =>
       @terms.add(:slice(Slice { whole: ids[0], from: ids[1], to: ids[2] }))
+    "yield" => {
+      @note_given(@frame.function, ids[0])
+      ids[0]
+    }
     "not" => @terms.add(:negation(ids[0]))
     else => @terms.add(:derived(operator, ids))
   }

@@ -12,7 +12,7 @@ import ../syntax {
   Arm, Attempt, Block, Call, Comprehension, ExpressionId, Field, Function, FunctionId, Literal,
   Loop, Module, Statement, VariableId,
 }
-import ../terms { Carried, Filling, Lookup, Part, Relation, Slice, Term, TermId, Terms }
+import ../terms { Carried, Filling, Lookup, Part, Relation, Slice, Term, TermId, Terms, Worded }
 
 // An argument of a display call, which is inside `function`.
 pub data Showing {
@@ -39,6 +39,7 @@ pub data Findings {
   sites: Map<Site, List<Occurrence>>,
   results: Map<TermId, Set<CallPath>>,
   inner_sites: Map<Site, Set<Site>>,
+  worded: Worded,
 }
 
 // The function that's being walked, and the states in which it has returned so far.
@@ -57,6 +58,7 @@ type Walker {
   sites: Map<Site, List<Occurrence>> = Map(),
   results: Map<TermId, Set<CallPath>> = Map(),
   inner_sites: Map<Site, Set<Site>> = Map(),
+  worded: Worded,
   state: State = State {},
   frame: Frame = Frame { function: 0 },
   repetitions: Int = 1,  // how many times the loops around here are walked
@@ -74,7 +76,15 @@ type Walker {
 
 // Any function may be called from another file, so each is walked with unknown arguments.
 pub fn follow(module: Module, displays: [Display]) -> Findings {
-  walk(module, displays, List.filled_by(module.functions.size, function => function), Set())
+  functions: List<FunctionId> = List.filled_by(module.functions.size, function => function)
+
+  // A function may be called before it's walked, and found to give words.
+  var worded = Worded {}
+  loop {
+    findings = walk(module, displays, functions, worded, Set())
+    if findings.sites.is_empty() or findings.worded == worded { return findings }
+    worded = findings.worded
+  }
 }
 
 // Walks just the functions that these sites depend on, with some calls changing nothing.
@@ -82,6 +92,7 @@ pub fn follow_again(
   module: Module,
   displays: [Display],
   sites: [Site],
+  worded: Worded,
   idle_calls: Set<CallPath>,
 ) -> Findings {
   var functions = Set<FunctionId>()
@@ -92,22 +103,24 @@ pub fn follow_again(
     }
   }
 
-  walk(module, displays, functions.keys().sorted(), idle_calls)
+  walk(module, displays, functions.keys().sorted(), worded, idle_calls)
 }
 
 fn walk(
   module: Module,
   displays: [Display],
   functions: [FunctionId],
+  worded: Worded,
   take idle_calls: Set<CallPath>,
 ) -> Findings {
-  var walker = Walker { module, displays, idle_calls, terms: Terms.new() }
+  var walker = Walker { module, displays, idle_calls, worded, terms: Terms.new(worded) }
   for function in functions {
     walker.state = State {}
     walker.frame = Frame { function }
     walker.used = Used {}
     walker.bind_unknown_arguments(module.functions[function])
     walker.run_function(function)
+    walker.note_given(function, walker.held(:result))
     walker.settle(function)
   }
 
@@ -116,6 +129,7 @@ fn walk(
     sites: take walker.sites,
     results: take walker.results,
     inner_sites: take walker.inner_sites,
+    worded: take walker.worded,
   }
 }
 

@@ -19,6 +19,13 @@ fn Walker.define(edit self, function: FunctionId) -> TermId {
   @terms.add(:function(function))
 }
 
+fn Walker.note_given(edit self, function: FunctionId, value: TermId) {
+  contents = @terms.contents(value)
+  if not contents.has_words and not contents.hides_text { return }
+  @worded.functions.add(function)
+  if @module.functions[function].method_name is some(name) { @worded.methods.add(name) }
+}
+
 // Returns a reference to the result, or none if the call isn't followed.
 fn Walker.follow_call(edit self, id: ExpressionId, call: Call, invocation: Invocation) -> TermId? {
   :function(function) = copy @terms.get(invocation.callee) else return none
