@@ -143,3 +143,12 @@ test "a loop over a table that may have grown goes through its keys" {
     `)
     == ["Buy apples", "Buy figs"]
 }
+
+test "words that are the keys of a changed table mark the message" {
+  expect gaps(`
+    counts = {"apples": 0, "figs": 0}
+    counts[fruit] += 1
+    for name, count in counts.items(): show(f"{count} {name} sold")
+    `)
+    == [:hidden_text]
+}
