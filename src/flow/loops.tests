@@ -152,3 +152,11 @@ test "words that are the keys of a changed table mark the message" {
     `)
     == [:hidden_text]
 }
+
+test "however a table's keys are read, they're listed or marked" {
+  table = each("\{'figs': 0}", "\{'figs': 0} if c else \{}", "\{'figs': 0}\nd[k] = 1")
+  keys = each("d", "d.keys()", "list(d)", "sorted(d)", "[*d]", "[k for k, n in d.items()]")
+  source = "d = {table}\nfor key in {keys}: show('Buy ' + key)"
+  expect listed(source).has("Buy figs") or gaps(source).has(:hidden_text)
+  expect sentences("d = {table}\nshow(f'\{sum(d.values())} of \{len(d)}, \{d.get(k)}')").size == 1
+}
