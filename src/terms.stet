@@ -214,8 +214,10 @@ fn Terms.contents_of(self, term: Term) -> Contents {
     }
 
     // An object that was given a phrase, such as a window's title, doesn't have it in every field.
-    :attribute(object, name) => Contents {
-      hides_text: @contents(object).has_words or @worded.methods.has(name),
+    :attribute(object, name) => {
+      owner = @contents(object)
+      gives_keys = owner.has_text_keys and name == "items"
+      Contents { hides_text: owner.has_words or gives_keys or @worded.methods.has(name) }
     }
     :function(function) => Contents { hides_text: @worded.functions.has(function) }
     :derived(_, operands) => Contents { hides_text: operands.any(id => @has_phrase(id)) }

@@ -9,10 +9,18 @@ fn Walker.sequence(edit self, ids: [ExpressionId]) -> TermId {
   }
 
   lists = ids.map(id => {
-    if module.expressions[id] is :spread(items) { @part(items) } else { @list_of(@part(id)) }
+    if module.expressions[id] is :spread(items) {
+      @spread_items(items)
+    } else {
+      @list_of(@part(id))
+    }
   })
 
   @terms.add(:chain(lists))
+}
+
+fn Walker.spread_items(edit self, id: ExpressionId) -> Part {
+  Part { name: blank_name(@module, id), term: @iterated(id) }
 }
 
 fn Walker.list_of(edit self, item: Part) -> Part {
@@ -80,6 +88,11 @@ fn Walker.collection_call(edit self, invocation: Invocation) -> TermId? {
       length = @terms.add(:length(container.term))
       return @terms.choice(container.term, length, @terms.add(:number(0)))
     }
+    ("list" | "tuple" | "sorted", [items]) if @terms.may_be_table(items.term) => {
+      keys = @gone_through(items.term)
+      if invocation.name != "sorted" { return keys }
+      return @terms.add(:derived("sorted", [keys] + invocation.inputs()))
+    }
     ("list" | "tuple", [items]) if @terms.is_collection(items.term) => return if @terms.get(
       items.term
     ) is :list(_) {
@@ -98,6 +111,7 @@ fn Walker.collection_call(edit self, invocation: Invocation) -> TermId? {
 
   receiver = try invocation.receiver
   match (invocation.last_name(), invocation.arguments[..]) {
+    ("keys", []) if @terms.may_be_table(receiver.term) => @gone_through(receiver.term)
     ("keys" | "values" | "items", []) => @dict_view(invocation.last_name(), receiver.term)
     ("join", [items]) => @join(receiver, Part { ..items, term: @gone_through(items.term) })
     ("get", [key, ..]) if @terms.is_collection(receiver.term) => {
