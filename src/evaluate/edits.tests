@@ -39,3 +39,7 @@ test "a name that's put together and trimmed may be empty" {
   expect sentences(`show("Hello " + (f"{first} {last}".strip() or "stranger"))`)
     == ["Hello stranger", `Hello {first} {last}`]
 }
+
+test "a Greek word that's put in small letters ends in a final sigma" {
+  expect sentences(`show("ΝΕΟΣ ΧΡΗΣΤΗΣ".capitalize())`) == ["Νεος χρηστης"]
+}
