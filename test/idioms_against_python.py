@@ -156,9 +156,15 @@ def f(a, b):
     return [FLAGS, FLAGS], sources(template, first=exits, second=exits, cleanup=cleanups)
 
 
+def changes_of_case():
+    texts = map("".join, itertools.product("aΣΟ中1 ", repeat=3))
+    shows = "".join(f"    show({text!r}.$method())\n" for text in texts)
+    return [], sources(f"\ndef f():\n{shows}", method=["upper", "lower", "capitalize", "title"])
+
+
 FAMILIES = [
     lists_with_two_names, numbers_among_text, items_and_keys, edits_beside_blanks, tests_that_look_alike,
-    ways_out_of_a_cleanup,
+    ways_out_of_a_cleanup, changes_of_case,
 ]
 
 
