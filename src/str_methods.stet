@@ -57,11 +57,13 @@ fn Method.change_case(self, units: [Unit]) -> List<Unit> {
       continue
     }
 
-    starts_word = at == 0
-      or (self is :title and units[at - 1] is :char(last, _) and not unicode.is_letter(last))
+    follows_letter = at > 0 and may_have_case(units[at - 1])
+    ends_word = follows_letter and not (units.get(at + 1) is some(next) and may_have_case(next))
+    starts_word = at == 0 or (self is :title and not follows_letter)
     text = match self {
       :upper => unicode.upper("{char}")
       :capitalize | :title if starts_word => "{unicode.title_char(char)}"
+      _ if char == 'Σ' and ends_word => "ς"
       else => unicode.lower("{char}")
     }
 
@@ -69,6 +71,11 @@ fn Method.change_case(self, units: [Unit]) -> List<Unit> {
   }
 
   changed
+}
+
+fn may_have_case(unit: Unit) -> Bool {
+  :char(char, _) = unit else return true
+  unicode.is_upper(char) or unicode.is_lower(char)
 }
 
 fn Method.trim(self, units: [Unit], is_stripped: fn(Char) -> Bool) -> List<Unit> {
