@@ -49,3 +49,12 @@ test "no template makes it panic" (template: Text) {
   expect gaps("show('{hex}' % (a, b)); show('{hex}'.format(a, b=b))")
     .all(gap => gap is :hidden_text | :no_text)
 }
+
+test "a template that's filled from two tables has the text of both" {
+  expect sentences(`show("{who} {did}".format(**{"who": "The team"}, **{"did": "won"}))`)
+    == ["The team won"]
+}
+
+test "print's separator may be None, which is a space" {
+  expect sentences(`print("Well", "done", sep=None)`, "print") == ["Well done"]
+}
