@@ -58,3 +58,11 @@ test "a template that's filled from two tables has the text of both" {
 test "print's separator may be None, which is a space" {
   expect sentences(`print("Well", "done", sep=None)`, "print") == ["Well done"]
 }
+
+test "a keyword's text is listed or marked, wherever it comes among the others" {
+  given = each("a='x y'", "**\{'a': 'x y'}")
+  others = each("b=n", "**\{'b': n}", "**more", "**more, **most")
+  arguments = each("{given}, {others}", "{others}, {given}")
+  expect sentences("show('<\{a}>'.format({arguments}))") == ["<x y>"]
+  expect gaps("show('Got ' + wrap({arguments}))") == [:hidden_text]
+}
