@@ -230,8 +230,10 @@ class Converter:
             case ast.Call():
                 if isinstance(node.func, ast.Attribute) and node.func.attr in CHANGERS:
                     self.note_change(node.func.value)
-                keywords = [(keyword.arg or "", self.expression(keyword.value)) for keyword in node.keywords]
-                return Expression.call(Call(self.expression(node.func), self.each(node.args), keywords, node.lineno))
+                keywords = [(keyword.arg, self.expression(keyword.value)) for keyword in node.keywords if keyword.arg]
+                options = self.each(keyword.value for keyword in node.keywords if not keyword.arg)
+                callee, arguments = self.expression(node.func), self.each(node.args)
+                return Expression.call(Call(callee, arguments, keywords, options, node.lineno))
             case ast.List() | ast.Tuple() | ast.Set():
                 return Expression.sequence(self.each(node.elts))
             case ast.Starred():

@@ -77,11 +77,11 @@ pub type Expression =
 pub data Literal { text: Text, first_line: Int, last_line: Int, piece: Piece = supplied_piece }
 pub data Field { value: ExpressionId, is_quoted: Bool }
 
-// Arguments written **options have an empty keyword.
 pub data Call {
   callee: ExpressionId,
   arguments: List<ExpressionId>,
   keywords: List<(Text, ExpressionId)>,
+  options: List<ExpressionId>,  // those written **options
   line: Int,
 }
 

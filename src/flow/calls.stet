@@ -10,7 +10,9 @@ type Invocation {
   arguments: List<Part>,
   spread: Size?,  // the position of the first *args
   keywords: Map<Text, Part>,
-  references: List<TermId>,  // to the receiver, the arguments and the keywords, in that order
+  options: List<Part>,  // those written **options
+  // to the receiver, the arguments, the keywords and the options, in that order
+  references: List<TermId>,
 }
 
 fn Invocation.last_name(self) -> Str {
@@ -18,8 +20,10 @@ fn Invocation.last_name(self) -> Str {
   after else before
 }
 
+fn Invocation.has_keywords(self) -> Bool { not @keywords.is_empty() or not @options.is_empty() }
+
 fn Invocation.inputs(self) -> List<TermId> {
-  @arguments.map(part => part.term) + @keywords.map((_, part) => part.term)
+  (@arguments + @keywords.values() + @options).map(part => part.term)
 }
 
 // What the result may be made from. Only a string method is taken to pass on its receiver.
@@ -55,6 +59,7 @@ fn Walker.invocation(edit self, call: Call) -> Invocation {
 
   arguments = call.arguments.map(id => @operand(id, edit references))
   keywords = Map.of(call.keywords, ((keyword, id)) => (keyword, @operand(id, edit references)))
+  options = call.options.map(id => @operand(id, edit references))
   spread = call.arguments.find_where(id => module.expressions[id] is :spread(_))
   name = dotted_name(module, call.callee)
   spelling = if module.expressions[call.callee] is :variable(id) {
@@ -63,7 +68,7 @@ fn Walker.invocation(edit self, call: Call) -> Invocation {
     name
   }
 
-  Invocation { name, spelling, callee, receiver, arguments, spread, keywords, references }
+  Invocation { name, spelling, callee, receiver, arguments, spread, keywords, options, references }
 }
 
 fn Walker.operand(edit self, id: ExpressionId, edit references: List<TermId>) -> Part {
@@ -166,11 +171,16 @@ fn Walker.shown_text(edit self, invocation: Invocation, argument: Argument) -> P
       else keywords.get("msg")
       else keywords.get("text")
       else arguments.first()
-      else keywords.values().first()
+      else (keywords.values() + invocation.options).first()
     :position(position) => arguments.get(min(position - 1, invocation.spread else position))
-    :keyword(keyword) => keywords.get(keyword) else keywords.get("")
+    :keyword(keyword) => keywords.get(keyword) else invocation.options.last()
     :joined => {
-      separator = keywords.get("sep") else @supplied(" ")
+      separator = if keywords.get("sep") is some(given) and @terms.get(given.term) is not :nothing {
+        copy given
+      } else {
+        @supplied(" ")
+      }
+
       var parts: List<Part> = [try arguments.first()]
       for part in arguments[1..] { parts.extend([separator, part]) }
       Part { name: "text", term: @terms.add(:concatenation(parts)) }
@@ -215,7 +225,7 @@ fn only_asks(name: Str) -> Bool {
 
 // `known` has any other values that the answer depends on.
 fn Walker.stable_answer(edit self, invocation: Invocation, known: [TermId] = []) -> TermId {
-  keywords = invocation.keywords.keys().join(",")
+  keywords = (invocation.keywords.keys() + invocation.options.map(_ => "**")).join(",")
   objects = if value_askers.has(invocation.last_name()) { [] } else { invocation.references }
 
   // Python's own askers don't look inside the items that they find.

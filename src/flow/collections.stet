@@ -101,7 +101,7 @@ fn Walker.collection_call(edit self, invocation: Invocation) -> TermId? {
       @terms.add(:chain([items]))
     }
     ("filter", [test, items]) if @terms.get(test.term) is :nothing => return @true_items(items.term)
-    ("enumerate", [items]) if invocation.keywords.is_empty() => return @numbered_items(items.term)
+    ("enumerate", [items]) if not invocation.has_keywords() => return @numbered_items(items.term)
     ("bool", [value]) => return @terms.add(:negation(@terms.add(:negation(value.term))))
     ("int", [value]) if @terms.is_truth_value(value.term) => return value.term
     ("random.choice", [items]) if @terms.has_text(items.term) =>

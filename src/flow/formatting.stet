@@ -34,10 +34,7 @@ fn Walker.format_call(edit self, invocation: Invocation) -> TermId? {
 
 // The keywords that are written out, and then any **options.
 fn Walker.keyword_sources(edit self, invocation: Invocation) -> List<TermId> {
-  written = invocation.keywords.filter((keyword, _) => not keyword.is_empty())
-  var sources: List<TermId> = [@keyword_mapping(written)]
-  if invocation.keywords.get("") is some(options) { sources.push(options.term) }
-  sources
+  [@keyword_mapping(invocation.keywords)] + invocation.options.map(options => options.term)
 }
 
 fn Walker.keyword_mapping(edit self, keywords: Map<Text, Part>) -> TermId {
@@ -62,6 +59,6 @@ fn Walker.locals(edit self) -> TermId {
 fn Walker.method_call(edit self, invocation: Invocation) -> TermId? {
   text = try invocation.receiver
   method = try Method.from_name(invocation.last_name())
-  if not @terms.is_text(text.term) or not invocation.keywords.is_empty() { return none }
+  if not @terms.is_text(text.term) or invocation.has_keywords() { return none }
   @terms.add(:edited(method, text, invocation.arguments))
 }

@@ -86,7 +86,7 @@ fn Walker.bindings(
   invocation: Invocation,
   takes_receiver: Bool,
 ) -> Map<VariableId, TermId>? {
-  if invocation.spread is not none or invocation.keywords.has("") { return none }
+  if invocation.spread is not none or not invocation.options.is_empty() { return none }
   references = invocation.references[..]
   first_keyword = references.size - invocation.keywords.size
   var positional =
