@@ -21,6 +21,12 @@ spec fn lists(messages: [Message], showing: Showing, text: Str) -> Bool {
   }
 }
 
+spec fn was_made(variant: Variant, expansion: Expansion) -> Bool {
+  any text, details in expansion.variants.by_text {
+    variant.text == text and variant.words == details.words
+  }
+}
+
 spec fn has_incomplete(messages: [Message]) -> Bool {
   any message in messages { message.gaps.size > 0 }
 }
@@ -87,6 +93,12 @@ fn Listing.add(edit self, site: Site, linked: Linked) {
   claim (old @messages).is_prefix_of(@messages)
   claim accounts_for(@messages, site.showing, linked)
 
+  // Nothing is listed but what the search made, with its own word count.
+  claim @messages.size <= old @messages.size + 1
+  claim if @messages.get(old @messages.size) is some(added) {
+    every variant in added.variants { was_made(variant, linked.expansion) }
+  }
+
   // A display call is reported at its own line, with its own gaps, even if it's never shown.
   claim if site.caller is none {
     @messages.get(old @messages.size) is some(own)
@@ -112,6 +124,7 @@ fn Listing.add(edit self, site: Site, linked: Linked) {
 fn message_at(site: Site, expansion: Expansion) -> Message {
   claim result.variants.map(variant => (variant.text, variant.words))
     == expansion.variants.by_text.map((text, details) => (text, details.words))
+  claim every variant in result.variants { was_made(variant, expansion) }
   claim every variant in result.variants { variant.lines.has(site.showing.line) }
   claim every gap: Gap { result.gaps.has(gap) == expansion.gaps.has(gap) }
 
