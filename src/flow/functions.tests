@@ -215,3 +215,9 @@ test "however one of the file's functions is reached, its words are listed or ma
   // A function that gives no words fills a plain blank.
   expect gaps(source.replace("$", "row['size'] + 1")) == []
 }
+
+test "a helper that only asks answers anew after any change to what it's given" {
+  body = each("return bool(o)", "return o.size > 5")
+  between = each("drain(o)", "r = o.drain()", "o.other = m", "o.items.append(m)")
+  expect listed_with_helper("is_so", body, between, "NAME(o)").size == 4
+}

@@ -78,3 +78,8 @@ test "two comprehensions make two lists, however alike they are" {
   made = "[r for r in rows if r.late]"
   expect sentences("a = {made}\nb = {made}\na.append(x)\nif not b: show('a')") == ["a"]
 }
+
+test "it's a new one after any wait, too" {
+  wait = each("await done", "yield", "with lock: pass", "for r in rows: r.join()")
+  expect combinations(each(questions_about_items), wait) == 4
+}

@@ -132,3 +132,8 @@ test "a call may change something before it raises" {
   expect sentences("found = []\ntry: search(found)\nexcept OSError:\n  if found: show('a')")
     == ["a"]
 }
+
+test "a method that's called just for its effect has one, whatever its name" {
+  call = each("t.join()", "t.get()", "t.is_valid()", "await t.join()")
+  expect combinations(each("t.errors", "t.is_alive()"), call) == 4
+}
