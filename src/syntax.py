@@ -247,8 +247,10 @@ class Converter:
                 return Expression.unknown([self.add(pairs)])
             case ast.NamedExpr():
                 return Expression.binding(*self.each([node.target, node.value]))
-            case ast.Await():
+            case ast.Await(value=ast.Call()):
                 return self.convert_expression(node.value)
+            case ast.Await():
+                return Expression.operation("await", self.each([node.value]))
             case ast.Yield() | ast.YieldFrom():
                 return Expression.unknown([self.add(Expression.operation("yield", self.each([node.value])))])
             case ast.Lambda():

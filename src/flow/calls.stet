@@ -96,7 +96,11 @@ fn Walker.call(edit self, id: ExpressionId, call: Call, is_result_unused: Bool =
   if @method_call(invocation) is some(text) { return text }
   if invocation.name == "locals" { return @locals() }
   if invocation.name == "super" and @own_object() is some(object) { return object }
-  if only_asks(invocation.last_name()) { return @stable_answer(invocation) }
+
+  // A thread's `join()` and a queue's `get()` aren't the methods of a text and a table.
+  is_wait = is_result_unused and invocation.last_name() is "join" | "get"
+  if only_asks(invocation.last_name()) and not is_wait { return @stable_answer(invocation) }
+
   if @grow_list(invocation) { return @terms.add(:nothing) }
 
   sources = if invocation.name == "input" { [] } else { invocation.sources() }
@@ -126,8 +130,12 @@ fn Walker.own_call(
 
   // A constant answer is usually a default, which a class in another file overrides.
   known = @terms.parts_known_before(value, first_new)
-  is_exact = known == [value] and @terms.plain_constant(value) is none
-  if is_exact { result } else { @stable_answer(invocation, known) }
+  answer = @stable_answer(invocation, known)
+  if known != [value] or @terms.plain_constant(value) is not none { return answer }
+
+  // If it seems the same after a change to what it's given, a property may have hidden the change.
+  first_answer = @used.first_answers.get_or_insert((invocation.callee, value), answer)
+  if first_answer == answer { result } else { answer }
 }
 
 // Returns whether this is a call of a display function.

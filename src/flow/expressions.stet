@@ -54,7 +54,11 @@ fn Walker.reference(edit self, id: ExpressionId) -> TermId {
     }
     :sequence(items) => @sequence(items)
     :mapping(pairs) => @mapping(pairs)
-    :unknown(inputs) => @unknown_from(inputs.map(input => @value(input)))
+    :unknown(inputs) => {
+      // Other code may run here, as it does at a `with` or a `yield`.
+      @unsettle_answers(@everything())
+      @unknown_from(inputs.map(input => @value(input)))
+    }
     :comprehension(comprehension) => @comprehension(comprehension)
     :function(function) => @define(function)
   }
@@ -134,6 +138,10 @@ fn Walker.operation(edit self, operator: Str, operands: [Part]) -> TermId {
     "*" if @terms.is_text(ids[1]) => @terms.add(:repeated(operands[1], ids[0]))
     "slice" if @terms.has_text(ids[0]) and @terms.get(ids[3]) is :nothing =>
       @terms.add(:slice(Slice { whole: ids[0], from: ids[1], to: ids[2] }))
+    "await" => {
+      @unsettle_answers(@everything())
+      ids[0]
+    }
     "yield" => {
       @note_given(@frame.function, ids[0])
       ids[0]

@@ -166,7 +166,7 @@ test "what's known of a helper's answer doesn't depend on its name" {
     "return mode == 'x' and o.n > 1",
     "\n  if o.n == 1: return False\n  return mode",
   )
-  between = each("pass", "mode = other", "o.n = m", "o.name = m", "o.reload()")
+  between = each("pass", "mode = other", "o.n = m", "p.n = m", "o.reload()")
   second = each("NAME(o)", "o.n == 1", "mode == 'x'")
   expect listed_with_helper(each("is_so", "count"), body, between, second)
     == listed_with_helper("check", body, between, second)

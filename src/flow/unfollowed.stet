@@ -12,7 +12,8 @@ type Used {
   sources: Map<TermId, Set<TermId>> = Map(),   // the objects that a merged reference may be
   merges: Map<TermId, Set<TermId>> = Map(),    // the other way round
   merged_lists: Map<TermId, Merge> = Map(),
-  wholes: Map<TermId, Set<TermId>> = Map(),  // the objects that each has been found in
+  wholes: Map<TermId, Set<TermId>> = Map(),              // the objects that each has been found in
+  first_answers: Map<(TermId, TermId), TermId> = Map(),  // for each helper and what it returned
   has_asked_about_insides: Bool = false,
 }
 

@@ -133,7 +133,7 @@ test "a call may change something before it raises" {
     == ["a"]
 }
 
-test "a method that's called just for its effect has one, whatever its name" {
-  call = each("t.join()", "t.get()", "t.is_valid()", "await t.join()")
+test "a join or a get that's called just for its effect has one" {
+  call = each("t.join()", "t.get()", "await t.join()")
   expect combinations(each("t.errors", "t.is_alive()"), call) == 4
 }
