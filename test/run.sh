@@ -28,3 +28,9 @@ code=0
 test "$code" = 1
 grep -q '^SKIPPED app/link.py' out
 if grep -q secret out; then exit 1; fi
+
+# A report that can't be written says so, and has an exit code of its own.
+code=0
+"$PROGRAM" --display show app/shop.py > /dev/full 2> err || code=$?
+test "$code" = 3
+grep -q '^reassemble: the output is incomplete' err
