@@ -91,7 +91,7 @@ fn main() -> u8 {
 
   report = survey.report
   io.with_stdout(add => add(if options.csv { report.as_csv() } else { report.as_text() })) catch e {
-    return io.report(3, "{program}: the output is incomplete: {e}")
+    return io.report(3, "{system.unquoted_line(program)}: the output is incomplete: {e}")
   }
 
   if options.csv { io.print_error(report.totals().trim_end()) }
