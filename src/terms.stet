@@ -115,10 +115,10 @@ pub fn Terms.may_be_table(self, id: TermId) -> Bool {
   if not @contents(id).has_table { return false }
   @with_branches(id).any(branch => match @get(branch) {
     :choice(_, _, _) | :list(_) | :chain(_) => false
-    :lookup(lookup)
-      if lookup.fallback is none
-        and (@candidates(lookup) catch TooDeep(_) { none }) is some(items) =>
-          items.any(item => @contents(item).has_table)
+    :lookup(lookup) if lookup.fallback is none => {
+      found = @candidates(lookup) catch TooDeep(_) { none }
+      found?.any(item => @contents(item).has_table) else @is_collection(branch)
+    }
     else => @is_collection(branch)
   })
 }

@@ -10,9 +10,8 @@ type Invocation {
   arguments: List<Part>,
   spread: Size?,  // the position of the first *args
   keywords: Map<Text, Part>,
-  options: List<Part>,  // those written **options
-  // to the receiver, the arguments, the keywords and the options, in that order
-  references: List<TermId>,
+  options: List<Part>,       // those written **options
+  references: List<TermId>,  // to the receiver and all of those, in that order
 }
 
 fn Invocation.last_name(self) -> Str {

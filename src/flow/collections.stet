@@ -93,12 +93,9 @@ fn Walker.collection_call(edit self, invocation: Invocation) -> TermId? {
       if invocation.name != "sorted" { return keys }
       return @terms.add(:derived("sorted", [keys] + invocation.inputs()))
     }
-    ("list" | "tuple", [items]) if @terms.is_collection(items.term) => return if @terms.get(
-      items.term
-    ) is :list(_) {
-      items.term
-    } else {
-      @terms.add(:chain([items]))
+    ("list" | "tuple", [items]) if @terms.is_collection(items.term) => {
+      if @terms.get(items.term) is :list(_) { return items.term }
+      return @terms.add(:chain([items]))
     }
     ("filter", [test, items]) if @terms.get(test.term) is :nothing => return @true_items(items.term)
     ("enumerate", [items]) if not invocation.has_keywords() => return @numbered_items(items.term)

@@ -116,10 +116,8 @@ fn Walker.comprehension(edit self, comprehension: Comprehension) -> TermId {
 
   // With no words in it, it's just a list of values.
   if comprehension.clauses.size > 1 { return @unknown_from([first.term]) }
-  @terms.add(:derived(if comprehension.is_set { "set of" } else { "list of" }, [
-    first.term,
-    version,
-  ]))
+  name = if comprehension.is_set { "set of" } else { "list of" }
+  @terms.add(:derived(name, [first.term, version]))
 }
 
 fn Walker.is_comprehension(self, value: TermId) -> Bool {
