@@ -3,6 +3,16 @@
 ## Open questions
 - **Should a call that fills a blank still fill an empty list that it's given?** It's taken not to, since it changes nothing. So after `errors = []` and `count = check(form, errors)`, the message `f"{count} problems: " + ", ".join(errors)` is listed as `{count} problems: `, without its blank `{errors}`. The exception doesn't apply, since no literal text is dropped.
 - **Is a call's result a blank if something else is made from it first, as in `money(cart.total())`, `user.full_name().title()` or `receipt.id`?** It's taken not to be, so that call may still change what it's given, and the quote may include a sentence that's never shown.
+- **Should a lone word that goes through code that isn't followed mark its message?** It's taken for a key, so `"Status: " + bold("failed")` and `"Hello " + user.get("name", "stranger")` are plain blanks, and the word isn't quoted for. The same goes for a whole phrase in a language that's written without spaces. Marking them would mark most messages that look something up.
+- **Should text that one function stores, and another shows, mark its message?** After `self.label = "Save file"` in `__init__`, another method's `show(self.label + "?")` is `{label}?`, with no mark. So is a global that a function assigns.
+- **Does every `get` plainly just ask?** It's taken to, as a table's does, unless its result is unused. So a message that needs a second `requests.get(url)` or `queue.get()` to answer differently is "never shown". Otherwise, every repeated `settings.get(key)` would be unlinked.
+- **Is print's `end` part of its message?** It's taken to be layout, so `print("Done", end="!\n")` is listed as `Done`.
+- **Are these known gaps in rule 2 worth closing?** Each can lose a sentence with no mark, and needs more than a small change.
+  - A list that's inside another list or a table is a copy, as in `groups[level].append(text)` and then `groups["errors"]`, or `for parts in (a, b): parts.append(text)`.
+  - A loop's item isn't any numbered one, as in `for row in rows: row.late = False` between two tests of `rows[0].late`.
+  - A property is an attribute, so `self.items.append(x)` doesn't change `self.is_empty`. Nor does a `yield`, a `with` or an `await` without a call change one.
+  - A tuple or a set is a list, so `len({a, b})` is always 2, and `+=` changes a tuple under its other names. `|=` doesn't change a table under its other names.
+  - A value that's true has an item to loop over, which isn't so for a cursor or a generator.
 
 ## Rules that must always hold
 1. No variant needs one unchanged condition to be both true and false. A call that isn't followed changes nothing for a message in which its result is a blank, in any variant, unless rule 9 needs it to.
@@ -27,6 +37,8 @@
 - A number is always a blank, even if it's a constant or a named choice. So is a joined list of plain values, unless the list is written out or there are words between its items.
 - Literal braces are doubled. The text report writes quotes, backslashes and control characters as escapes. The spreadsheet puts a `'` before text that could run as a formula.
 - Widths, alignments and precisions are dropped. `!r` and `%r` put single quotes around known text. String methods leave blanks alone.
+- A method or a property that isn't followed marks its blank if any of the file's classes has one of that name that may give words. A table or a list of text that a function changes is listed in the file's other functions both as it's written and as a marked blank.
+- An enumeration's member whose value is written as text stands for that text.
 - A parameter's default is a variant if it has words in it.
 - Each display call is a message of its own, even after `print(..., end="")`. A display function is recognized by its own or imported name, and not through a variable that holds it.
 
@@ -38,6 +50,10 @@
 - Any other such call may also assign a variable that a function of the file assigns through `global` or `nonlocal`.
 - Different parameters, attributes and items are taken to hold different objects, unless the function assigns one from another.
 - A call in a condition is unchanged only if it plainly just asks, as `len`, `startswith` and `is_admin` do. Any other, such as `confirm()`, may answer differently each time.
+- An answer such as `cart.is_empty()` also changes when a part of its object does, as by `cart.items.append(x)`. A part that's only passed to a call, as in `fill(cart.items)`, may as well be a number, until the function has used it as an object.
+- A comprehension with one `for` is unchanged until any object is changed, or any call or wait may have changed one. Its variable has to have the same name.
+- Tests of known text by `startswith`, `endswith`, `in` or `len` are listed with both answers.
+- `x is True` and `x == True` are one test, unless the same value is also tested against 1. So it is for False and 0.
 - A constant flag such as `DEBUG = False` is believed unless a function in the same file assigns it. A whole call that it rules out is listed as "never shown".
 - Code in other files is taken to change nothing else, such as an object that it isn't given, except that it may fill a list that has no text in it, or replace a number, a named choice, a truth value or None in an attribute or in a global that a function assigns.
 - Tests of one value against constants are linked two at a time, so `n == 1` excludes `n > 1`. A value may be a fraction or None. `a >= b` is taken as the opposite of `a < b`, which isn't so for NaN or sets.
@@ -69,7 +85,7 @@
 - A loop over a known list is followed item by item, up to 64 items across nested loops. Any other is followed for up to two rounds.
 - Every function is listed as if it could be called with any arguments, so `def warn(text): show("Warning: " + text)` gives `Warning: {text}`. A call in the same file adds the sentences that it completes, at its own line.
 - Recursive, decorated and generator functions aren't followed, and nor are calls with `*args` or `**options`, more than 8 deep, or after 500 statements of one call. A method or a class's text constant isn't followed if the file overrides or assigns it.
-- A nested function or a lambda sees its outer variables as they are when the outer function ends.
+- A nested function or a lambda sees its outer variables as they are when the outer function ends, in whichever way, including an exit or a raise after the nested one is defined.
 
 **Files**
 - A folder is searched for .py and .pyw files, apart from hidden folders, site-packages, node_modules and links to folders. A link to a file outside the folder is skipped and named.
