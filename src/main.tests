@@ -253,3 +253,32 @@ test "a blank in one variant is enough for all of them" with scenarios {
     `
   expect_report("tabs.py", source, report)
 }
+
+test "+= leaves a tuple alone, and |= changes a table under all its names" with scenarios {
+  source = `
+    def sign():
+        short = ("Thank you",)
+        long = short
+        long += ("come again",)
+        show(", ".join(short))
+
+    def label():
+        labels = {"ok": "All is well"}
+        mine = labels
+        mine |= {"ok": "All is fine"}
+        show(labels["ok"])
+    `
+  report = `
+    inplace.py:5: show
+      "Thank you"  (2 words; lines 2, 5)
+
+    inplace.py:11: show
+      "All is fine"  (3 words; lines 10, 11)
+
+    Messages: 2 (0 incomplete)
+    Variants: 2 different, of 2 listed
+    Words to quote: 5
+
+    `
+  expect_report("inplace.py", source, report)
+}
