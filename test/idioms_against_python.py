@@ -50,6 +50,50 @@ def f(a, b):
     )
 
 
+def sums_in_place():
+    template = """
+PAIR = ("p", "q")
+def pack(*words): return words
+def grow(items): items += ("n",)
+def f(a, b):
+    x = $making
+    y = x
+    $change
+    show("x: " + " ".join(x))
+    show("y: " + " ".join(y))
+"""
+    return [FLAGS, FLAGS], sources(
+        template,
+        making=[
+            "['p']", "('p',)", "PAIR", "PAIR[:1]", "['p', 'q'][1:]", "PAIR + ('r',)", "list(PAIR)", "tuple(['p'])",
+            "[*PAIR]", "(*['p'], 'q')", "[w for w in PAIR]", "tuple(w for w in PAIR)", "pack('p')",
+            "('p',) if a else ['q']", "[('p',), ['q']][a]", "[*{'p': 'q'}.items()][0]",
+        ],
+        change=["y += ('n',)", "if b: y += PAIR", "y += tuple(['n'])", "y += y", "grow(y)", "y += PAIR\nx += ('m',)"],
+    )
+
+
+def tables_with_two_names():
+    template = """
+def update(table, more): table |= more
+def f(a, b):
+    x, y = {"k": "p", "l": "q"}, {"k": "r"}
+    $naming
+    $change
+    show("x: " + x["k"] + x["l"] + x.get("m", "-"))
+    show("y: " + y["k"] + y.get("m", "-"))
+    show("z: " + z["k"])
+"""
+    return [FLAGS, FLAGS], sources(
+        template,
+        naming=["z = x", "z = x if a else y", "z = y\nif a: z = x", "z = {'k': 's'}"],
+        change=[
+            "z |= {'k': 'n'}", "x |= {'m': 'n', 'k': 'o'}", "if b: z |= {'m': 'n'}", "z |= {'k': 'n'} if b else {}",
+            "z |= y", "y['m'] = 'n'\nz |= y", "update(z, {'k': 'n'})",
+        ],
+    )
+
+
 def numbers_among_text():
     template = """
 def f(a, n):
@@ -163,8 +207,8 @@ def changes_of_case():
 
 
 FAMILIES = [
-    lists_with_two_names, numbers_among_text, items_and_keys, edits_beside_blanks, tests_that_look_alike,
-    ways_out_of_a_cleanup, changes_of_case,
+    lists_with_two_names, sums_in_place, tables_with_two_names, numbers_among_text, items_and_keys,
+    edits_beside_blanks, tests_that_look_alike, ways_out_of_a_cleanup, changes_of_case,
 ]
 
 

@@ -1,4 +1,4 @@
-import ../helpers { combinations, gaps, sentences }
+import ../helpers { combinations, gaps, listed, sentences }
 
 test "a list is built up under conditions" {
   expect sentences(`
@@ -130,4 +130,26 @@ test "an object that's stored in another becomes a part of it" {
   store = each("o.a = p", "o['a'] = p")
   expect sentences("{store}\nif o.is_valid():\n  p.x = y\n  if not o.is_valid(): show('a')")
     == ["a"]
+}
+
+test "any other operator in place changes a list, a set or a table under all its names" {
+  (start, change) = each(
+    ("['a']", "*= n"),
+    ("\{'a'}", "|= \{'b'}"),
+    ("\{'a'}", "-= other"),
+    ("\{'a'}", "&= other"),
+    ("\{'a': 'b'}", "|= other"),
+  )
+  source = "x = {start}\ny = x\ny {change}\nshow('Got ' + ' '.join(x))"
+  expect listed(source).has("Got a") and gaps(source) == [:hidden_text]
+}
+
+test "it makes a new tuple, number or text" {
+  expect sentences("x = ('a',)\ny = x\ny *= n\nshow('Got ' + ' '.join(x))") == ["Got a"]
+  expect combinations("x == 1", "y = x\ny {each("|= 1", "|= z", "*= 2", "-= 1", "+= z")}") == 2
+}
+
+test "a value from elsewhere that's given a tuple may be a tuple or a list" {
+  expect sentences("def f(x):\n  y = x\n  y += ('a',)\n  show('Got ' + ' '.join(x))")
+    == [`Got {x}`, `Got {y} a`]
 }
