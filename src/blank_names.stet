@@ -27,7 +27,7 @@ fn name_of(module: Module, id: ExpressionId) -> Text? {
         else => argument else name_of(module, call.callee)
       }
     }
-    :sum(operands) | :operation(_, operands) | :sequence(operands) | :unknown(operands) =>
+    :sum(operands) | :operation(_, operands) | :sequence(operands, _) | :unknown(operands) =>
       first_name(module, operands)
     :conditional(_, first, second)
       | :either(first, second)

@@ -8,7 +8,7 @@ from named_choices import find_choices
 from scopes import SUBJECT, Scope, bound_name, own_nodes
 from stet import (
     Arm, Attempt, Call, Clause, Comprehension, Constant, EnumMember, Expression, Field, Function,
-    Literal, Loop, Member, Module, NamedChoice, Parameter, Statement, Unparsable, Variable,
+    Kind, Literal, Loop, Member, Module, NamedChoice, Parameter, Statement, Unparsable, Variable,
 )
 
 # The client's dubious escapes aren't this tool's business.
@@ -29,6 +29,8 @@ OPERATORS = {
     ast.LtE: "<=", ast.Gt: ">", ast.GtE: ">=", ast.Is: "is", ast.IsNot: "is not", ast.In: "in",
     ast.NotIn: "not in", IsSequence: "is sequence",
 }
+
+KINDS = {ast.Tuple: Kind.tuple, ast.Set: Kind.set, ast.SetComp: Kind.set}
 
 # These change a list or a table even where their result is used, as in a lambda.
 CHANGERS = {
@@ -54,6 +56,10 @@ def valid(text):
 
 def operator(node):
     return OPERATORS.get(type(node), type(node).__name__)
+
+
+def kind(node):
+    return KINDS.get(type(node), Kind.list)
 
 
 class Classes:
@@ -159,7 +165,7 @@ class Converter:
 
     def expression(self, node):
         if node in self.group_nodes:
-            return self.add(Expression.sequence([self.group_item(item) for item in self.group_nodes[node]]))
+            return self.add(Expression.sequence([self.group_item(item) for item in self.group_nodes[node]], Kind.tuple))
         number = self.add(self.convert_expression(node))
         if isinstance(node, ast.Attribute) and isinstance(node.value, ast.Name):
             self.note_member(number, node.value.id, node.attr)
@@ -235,15 +241,15 @@ class Converter:
                 callee, arguments = self.expression(node.func), self.each(node.args)
                 return Expression.call(Call(callee, arguments, keywords, options, node.lineno))
             case ast.List() | ast.Tuple() | ast.Set():
-                return Expression.sequence(self.each(node.elts))
+                return Expression.sequence(self.each(node.elts), kind(node))
             case ast.Starred():
                 return Expression.spread(self.expression(node.value))
             case ast.Dict() if None not in node.keys:
                 return Expression.mapping(list(zip(self.each(node.keys), self.each(node.values))))
             case ast.ListComp() | ast.SetComp() | ast.GeneratorExp():
-                return self.comprehension(node.elt, node.generators, isinstance(node, ast.SetComp))
+                return self.comprehension(node.elt, node.generators, kind(node))
             case ast.DictComp():
-                pairs = self.comprehension(ast.Tuple([node.key, node.value]), node.generators)
+                pairs = self.comprehension(ast.Tuple([node.key, node.value]), node.generators, Kind.list)
                 return Expression.unknown([self.add(pairs)])
             case ast.NamedExpr():
                 return Expression.binding(*self.each([node.target, node.value]))
@@ -270,14 +276,14 @@ class Converter:
             return Field(self.expression(part.value), part.conversion in (ord("r"), ord("a")))
         return Field(self.expression(part), False)
 
-    def comprehension(self, element, generators, is_set=False):
+    def comprehension(self, element, generators, made):
         outer, clauses = self.scope, []
         first_items = self.expression(generators[0].iter)
         self.scope = Scope(outer, outer.function, [generator.target for generator in generators])
         for generator in generators:
             items = self.expression(generator.iter) if clauses else first_items
             clauses.append(Clause(self.expression(generator.target), items, self.each(generator.ifs)))
-        converted = Comprehension(self.expression(element), clauses, is_set)
+        converted = Comprehension(self.expression(element), clauses, made)
         self.scope = outer
         return Expression.comprehension(converted)
 
@@ -321,10 +327,7 @@ class Converter:
                     yield Statement.assign(self.each([node.target]), self.expression(node.value))
             case ast.AugAssign():
                 value = self.expression(ast.BinOp(node.target, node.op, node.value))
-                if isinstance(node.op, ast.Add):
-                    yield Statement.extend(self.expression(node.target), value)
-                else:
-                    yield Statement.assign(self.each([node.target]), value)
+                yield Statement.update(self.expression(node.target), value)
             case ast.Delete():
                 for target in node.targets:
                     if isinstance(target, ast.Subscript):

@@ -66,13 +66,15 @@ pub type Expression =
   | both(ExpressionId, ExpressionId)
   | either(ExpressionId, ExpressionId)
   | call(Call)
-  | sequence(List<ExpressionId>)  // a list, a tuple or a set
-  | spread(ExpressionId)          // *items
+  | sequence(List<ExpressionId>, Kind)
+  | spread(ExpressionId)  // *items
   | mapping(List<(ExpressionId, ExpressionId)>)
   | comprehension(Comprehension)
   | binding(ExpressionId, ExpressionId)  // target := value
   | function(FunctionId)
   | unknown(List<ExpressionId>)  // a new value each time, made from these
+
+pub type Kind = list | tuple | set
 
 pub data Literal { text: Text, first_line: Int, last_line: Int, piece: Piece = supplied_piece }
 pub data Field { value: ExpressionId, is_quoted: Bool }
@@ -85,13 +87,13 @@ pub data Call {
   line: Int,
 }
 
-pub data Comprehension { element: ExpressionId, clauses: List<Clause>, is_set: Bool }
+pub data Comprehension { element: ExpressionId, clauses: List<Clause>, kind: Kind }
 pub data Clause { target: ExpressionId, items: ExpressionId, filters: List<ExpressionId> }
 
 pub type Statement =
   | evaluate(ExpressionId)
   | assign(List<ExpressionId>, ExpressionId)
-  | extend(ExpressionId, ExpressionId)  // a += b, as a and a + b
+  | update(ExpressionId, ExpressionId)  // a += b, as a and a + b, or the same with another operator
   | branch(List<Arm>, Block)            // if and each elif, and then else
   | repeat(Loop)
   | attempt(Attempt)

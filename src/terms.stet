@@ -3,7 +3,7 @@
 import unicode
 import ./conditions { Constant }
 import ./str_methods { Method }
-import ./syntax { FunctionId, Literal, NamedChoice }
+import ./syntax { FunctionId, Kind, Literal, NamedChoice }
 import ./templates { Style }
 
 pub type TermId = Size
@@ -40,8 +40,8 @@ pub type Term =
   | conjunction(List<TermId>)
   | comparison(Relation, TermId, TermId)
   | concatenation(List<Part>)
-  | list(List<Part>)
-  | chain(List<Part>)  // lists, one after another
+  | list(List<Part>, Kind)
+  | chain(List<Part>, Kind?)  // lists, one after another, and by default of the first one's kind
   | mapping(List<(TermId, Part)>)
   | stored(TermId, TermId, TermId)  // a container, after a key is given a value
   | keys(TermId)                    // a table's, or else a list's items
@@ -58,6 +58,7 @@ pub type Term =
 
 // What a term may hold, on any of its branches. It `hides_text` if a phrase went into it through
 // code that isn't followed. `nesting` is 1 for a list or a dict, 2 for a list of lists, and so on.
+// It only has a `kind` if that's the same on every branch.
 pub data Contents {
   has_text: Bool = false,
   has_words: Bool = false,
@@ -67,6 +68,7 @@ pub data Contents {
   has_text_keys: Bool = false,
   hides_text: Bool = false,
   nesting: Size = 0,
+  kind: Kind? = none,
 }
 
 fn Contents.merged(self, other: Contents) -> Contents {
@@ -109,12 +111,14 @@ pub fn Terms.has_text(self, id: TermId) -> Bool { @contents(id).has_text }
 
 pub fn Terms.is_collection(self, id: TermId) -> Bool { @contents(id).nesting > 0 }
 
+pub fn Terms.kind(self, id: TermId) -> Kind? { @contents(id).kind }
+
 pub fn Terms.is_text(self, id: TermId) -> Bool { @has_text(id) and not @is_collection(id) }
 
 pub fn Terms.may_be_table(self, id: TermId) -> Bool {
   if not @contents(id).has_table { return false }
   @with_branches(id).any(branch => match @get(branch) {
-    :choice(_, _, _) | :list(_) | :chain(_) => false
+    :choice(_, _, _) | :list(_, _) | :chain(_, _) => false
     :lookup(lookup) if lookup.fallback is none => {
       found = @candidates(lookup) catch TooDeep(_) { none }
       found?.any(item => @contents(item).has_table) else @is_collection(branch)
@@ -153,7 +157,12 @@ pub fn Terms.add(edit self, term: Term) -> TermId {
   }
 
   if term is :comparison(:equal | :within, left, right) {
-    sides = if @get(right) is :list(items) { items.map(item => item.term) } else { [left, right] }
+    sides = if @get(right) is :list(items, _) {
+      items.map(item => item.term)
+    } else {
+      [left, right]
+    }
+
     for side in sides {
       if @plain_constant(side) is some(:number(number)) { @tested_numbers.add(number) }
     }
@@ -170,7 +179,7 @@ pub fn Terms.add(edit self, term: Term) -> TermId {
 
 fn Terms.insert(edit self, term: Term) -> TermId {
   if @entries.position(term) is some(id) { return id }
-  id = @entries.position_or_insert(term, @contents_of(term))
+  id = @entries.position_or_insert(term, Contents { ..@contents_of(term), kind: @kind_of(term) })
   form = (term.form() else return id, term.operands().map(operand => @original(operand)))
   original = @by_form.get_or_insert(form, id)
   if original != id { @originals[id] = original }
@@ -197,8 +206,8 @@ fn Terms.contents_of(self, term: Term) -> Contents {
     :repeated(text, _) => @contents(text.term)
     :carried(carried) => Contents { ..@contents(carried.value), has_text: true }
     :slice(slice) => @contents(slice.whole)
-    :list(items) => @part_contents(items).in_collection()
-    :chain(lists) => @part_contents(lists).merged(Contents { nesting: 1 })
+    :list(items, _) => @part_contents(items).in_collection()
+    :chain(lists, _) => @part_contents(lists).merged(Contents { nesting: 1 })
     :mapping(entries) => @part_contents(entries.map(((_, value)) => value))
       .in_collection()
       .merged(@key_contents(entries.map(((key, _)) => key)))
@@ -230,6 +239,17 @@ fn Terms.contents_of(self, term: Term) -> Contents {
       | :negation(_)
       | :conjunction(_)
       | :comparison(_, _, _) => Contents {}
+  }
+}
+
+fn Terms.kind_of(self, term: Term) -> Kind? {
+  match term {
+    :list(_, kind) | :chain(_, some(kind)) => kind
+    :chain(lists, none) => @kind(lists[0].term)
+    :choice(_, yes, no) if @kind(yes) == @kind(no) => @kind(yes)
+    :slice(slice) => @kind(slice.whole)
+    :carried(carried) => @kind(carried.value)
+    else => none
   }
 }
 
@@ -266,7 +286,7 @@ fn Terms.candidates(self, lookup: Lookup) -> Set<TermId>? {
       :mapping(entries) => for (key, value) in entries {
         if @may_be_key(key, wanted) { found.add(value.term) }
       }
-      :list(items) => if wanted is some(:number(at)) {
+      :list(items, _) => if wanted is some(:number(at)) {
         if items.get(if at < 0 { items.size + at } else { at }) is some(item) {
           found.add(item.term)
         }
@@ -312,6 +332,10 @@ pub fn Terms.fresh_with_hidden_text(edit self) -> TermId {
   @entries.position_or_insert(:unknown(@entries.size), Contents { hides_text: true })
 }
 
+pub fn Terms.list(edit self, parts: [Part], kind: Kind = :list) -> TermId {
+  @add(:list(copy parts, kind))
+}
+
 pub fn Terms.choice(edit self, condition: TermId, yes: TermId, no: TermId) -> TermId {
   if yes == no { yes } else { @add(:choice(condition, yes, no)) }
 }
@@ -336,8 +360,8 @@ fn Term.form(self) -> Text? {
     :negation(_) => "negation"
     :conjunction(_) => "conjunction"
     :concatenation(_) => "concatenation"
-    :list(_) => "list"
-    :chain(_) => "chain"
+    :list(_, kind) => kind.name
+    :chain(_, kind) => "chain {kind?.name else ""}"
     :mapping(_) => "mapping"
     :stored(_, _, _) => "stored"
     :repeated(_, _) => "repeated"
@@ -373,7 +397,7 @@ fn Term.operands(self) -> List<TermId> {
     :derived(_, ids) | :conjunction(ids) => ids
     :comparison(_, first, second) => [first, second]
     :choice(first, second, third) | :stored(first, second, third) => [first, second, third]
-    :concatenation(parts) | :list(parts) | :chain(parts) => parts.map(part => part.term)
+    :concatenation(parts) | :list(parts, _) | :chain(parts, _) => parts.map(part => part.term)
     :mapping(entries) => entries.map(((key, _)) => key) + entries.map(((_, value)) => value.term)
     :lookup(lookup) => [lookup.container, lookup.key, lookup.fallback else lookup.key]
     :filled(filling) => [filling.template, filling.positional.term] + filling.named

@@ -181,6 +181,7 @@ fn Evaluator.is_true(edit self, id: TermId) -> Bool {
   truth = match terms.get(resolved) {
     :carried(carried) => @is_true(@enter_earlier_round(carried, is_read_whole: false))
     :derived(name, [subject]) if name == "is sequence" => @passes(@resolve(subject), :is_sequence)
+    :derived(name, [subject]) if name == "is tuple" => @is_tuple(subject)
     :negation(inner) => not @is_true(inner)
     :conjunction(conditions) => conditions.all(condition => @is_true(condition))
     :comparison(relation, left, right) => @compare(relation, @resolve(left), @resolve(right))
@@ -188,8 +189,8 @@ fn Evaluator.is_true(edit self, id: TermId) -> Bool {
     // Going from the end usually finds some text without asking about all that came before it.
     :concatenation(parts) => parts.any(part => @is_plainly_text(part.term))
       or parts.reversed().any(part => @adds_text(part.term))
-    :list(items) => not items.is_empty()
-    :chain(lists) => lists.reversed().any(list => @is_true(list.term))
+    :list(items, _) => not items.is_empty()
+    :chain(lists, _) => lists.reversed().any(list => @is_true(list.term))
     :stored(_, _, _) => true
     :keys(container) => @is_true(container)
     :mapping(entries) => not entries.is_empty()
@@ -242,8 +243,11 @@ fn Evaluator.passes(edit self, id: TermId, test: Test) -> Bool {
   }
 
   if @terms.get(id) is :length(container) { return @length_passes(container, test) }
-  if @terms.get(id) is :list(_) | :chain(_) | :mapping(_) and test is :equals(_) { return false }
-  if @terms.get(id) is :list(_) | :chain(_) and test is :is_sequence { return true }
+  if @terms.get(id) is :list(_, _) | :chain(_, _) | :mapping(_) and test is :equals(_) {
+    return false
+  }
+
+  if @terms.get(id) is :list(_, _) | :chain(_, _) and test is :is_sequence { return true }
 
   // These are decided without making the text, which might depend on many conditions.
   if @terms.get(id) is :concatenation(_) and test is :equals(wanted) {

@@ -14,13 +14,13 @@ fn Evaluator.items(edit self, id: TermId) -> Items? {
       earlier = try @items(@enter_earlier_round(carried, is_read_whole: true))
       Items { ..earlier, may_be_longer: earlier.may_be_longer or carried.is_unbounded }
     }
-    :list(parts) => {
+    :list(parts, _) => {
       @spend(parts.size)
       Items { parts, is_exact: true }
     }
     :slice(slice) => @sliced_items(slice)
     :keys(container) => @keys(container) else @items(container)
-    :chain(lists) => {
+    :chain(lists, _) => {
       var all = Items { parts: [], is_exact: true }
       for list in lists {
         more = @items(list.term) else Items { parts: [list], is_exact: false }
@@ -37,6 +37,20 @@ fn Evaluator.items(edit self, id: TermId) -> Items? {
       all
     }
     else => none
+  }
+}
+
+fn Evaluator.is_tuple(edit self, id: TermId) -> Bool {
+  max_depth 3000
+
+  terms = @terms
+  resolved = @resolve(id)
+  if terms.kind(resolved) is some(kind) { return kind is :tuple }
+  match terms.get(resolved) {
+    :chain(lists, _) => @is_tuple(lists[0].term)
+    :slice(slice) => @is_tuple(slice.whole)
+    :keys(_) => false
+    else => @ask_about("is tuple", [resolved])
   }
 }
 

@@ -2,10 +2,10 @@
 part of flow
 
 // [a, *rest, b] is a chain of [a], rest and [b].
-fn Walker.sequence(edit self, ids: [ExpressionId]) -> TermId {
+fn Walker.sequence(edit self, ids: [ExpressionId], kind: Kind) -> TermId {
   module = @module
   if not ids.any(id => module.expressions[id] is :spread(_)) {
-    return @terms.add(:list(@parts(ids)))
+    return @terms.list(@parts(ids), kind)
   }
 
   lists = ids.map(id => {
@@ -16,7 +16,7 @@ fn Walker.sequence(edit self, ids: [ExpressionId]) -> TermId {
     }
   })
 
-  @terms.add(:chain(lists))
+  @terms.add(:chain(lists, kind))
 }
 
 fn Walker.spread_items(edit self, id: ExpressionId) -> Part {
@@ -24,7 +24,7 @@ fn Walker.spread_items(edit self, id: ExpressionId) -> Part {
 }
 
 fn Walker.list_of(edit self, item: Part) -> Part {
-  Part { name: item.name, term: @terms.add(:list([item])) }
+  Part { name: item.name, term: @terms.list([item]) }
 }
 
 // When a key is written twice, the later value wins.
@@ -71,7 +71,7 @@ fn Walker.unpack(edit self, targets: [ExpressionId], value: TermId) {
   for at, target in targets {
     if module.expressions[target] is :spread(rest) {
       @assign(rest, @unknown_from([value]))
-    } else if @terms.get(value) is :list(parts) and parts.size == targets.size {
+    } else if @terms.get(value) is :list(parts, _) and parts.size == targets.size {
       @assign(target, @allocate(parts[at].term))
     } else {
       index = if at < star { at } else { at - targets.size }
@@ -90,13 +90,14 @@ fn Walker.collection_call(edit self, invocation: Invocation) -> TermId? {
     }
     ("list" | "tuple" | "sorted", [items]) if @terms.may_be_table(items.term) => {
       keys = @gone_through(items.term)
-      if invocation.name != "sorted" { return keys }
+      if invocation.name != "sorted" {
+        return @converted(Part { ..items, term: keys }, invocation.name)
+      }
+
       return @terms.add(:derived("sorted", [keys] + invocation.inputs()))
     }
-    ("list" | "tuple", [items]) if @terms.is_collection(items.term) => {
-      if @terms.get(items.term) is :list(_) { return items.term }
-      return @terms.add(:chain([items]))
-    }
+    ("list" | "tuple", [items]) if @terms.is_collection(items.term) =>
+      return @converted(items, invocation.name)
     ("filter", [test, items]) if @terms.get(test.term) is :nothing => return @true_items(items.term)
     ("enumerate", [items]) if not invocation.has_keywords() => return @numbered_items(items.term)
     ("bool", [value]) => return @terms.add(:negation(@terms.add(:negation(value.term))))
@@ -119,9 +120,19 @@ fn Walker.collection_call(edit self, invocation: Invocation) -> TermId? {
   }
 }
 
+// list(items) or tuple(items)
+fn Walker.converted(edit self, items: Part, function: Str) -> TermId {
+  kind: Kind = if function == "tuple" { :tuple } else { :list }
+  match copy @terms.get(items.term) {
+    :list(parts, _) => @terms.list(parts, kind)
+    :keys(_) if kind is :list => items.term
+    else => @terms.add(:chain([items], kind))
+  }
+}
+
 // A list of names or numbers is one blank, unless it's written out or there are words between them.
 fn Walker.join(edit self, separator: Part, items: Part) -> TermId? {
-  is_spelled_out = @terms.has_text(separator.term) and @terms.get(items.term) is :list(_)
+  is_spelled_out = @terms.has_text(separator.term) and @terms.get(items.term) is :list(_, _)
   has_text = @terms.has_text(items.term) and @terms.is_collection(items.term)
   if has_text or is_spelled_out { return @terms.add(:join(separator, items)) }
   if not @terms.is_text(separator.term) or not @terms.contents(separator.term).has_words {

@@ -52,7 +52,7 @@ fn Walker.reference(edit self, id: ExpressionId) -> TermId {
       @assign(target, value)
       value
     }
-    :sequence(items) => @sequence(items)
+    :sequence(items, kind) => @sequence(items, kind)
     :mapping(pairs) => @mapping(pairs)
     :unknown(inputs) => {
       // Other code may run here, as it does at a `with` or a `yield`.
@@ -102,7 +102,7 @@ fn Walker.sum(edit self, addends: [Part]) -> TermId {
   if not has_number and addends.any(addend => @terms.is_text(addend.term)) {
     @terms.add(:concatenation(copy addends))
   } else if not has_number and addends.any(addend => @terms.is_collection(addend.term)) {
-    @terms.add(:chain(copy addends))
+    @terms.add(:chain(copy addends, none))
   } else {
     @terms.add(:derived("+", addends.map(addend => addend.term)))
   }

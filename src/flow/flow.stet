@@ -1,7 +1,7 @@
 // Walks through a file's code without running it, keeping a term for each variable, and notes the
 // text and the conditions at each call of a display function.
 part states, expressions, collections, objects, formatting, calls, unfollowed, functions
-part aliases, wholes, loops, items, attempts
+part aliases, wholes, updates, loops, items, attempts
 
 import ../blank_names { blank_name }
 import ../conditions { Constant }
@@ -9,8 +9,8 @@ import ../displays { Argument, Display }
 import ../expand { Occurrence }
 import ../str_methods { Method }
 import ../syntax {
-  Arm, Attempt, Block, Call, Comprehension, ExpressionId, Field, Function, FunctionId, Literal,
-  Loop, Module, Statement, VariableId,
+  Arm, Attempt, Block, Call, Comprehension, ExpressionId, Field, Function, FunctionId, Kind,
+  Literal, Loop, Module, Statement, VariableId,
 }
 import ../terms { Carried, Filling, Lookup, Part, Relation, Slice, Term, TermId, Terms, Worded }
 
@@ -186,14 +186,7 @@ fn Walker.run_statement(edit self, statement: Statement) {
       value = @allocate(@reference(expression))
       for target in targets { @assign(target, value) }
     }
-    :extend(target, sum) => {
-      value = @value(sum)
-      if @terms.get(value) is :chain(_) and @terms.tested_constant(@reference(target)) is none {
-        @change_items(@reference(target), value)
-      } else {
-        @assign(target, value)
-      }
-    }
+    :update(target, expression) => @update(target, expression)
     :branch(arms, otherwise) => @run_branch(arms, otherwise)
     :give_back(expression) => {
       @state.set(:result, @reference(expression))
@@ -229,7 +222,7 @@ fn Walker.assign(edit self, target: ExpressionId, value: TermId) {
       @note_variable(id)
       @state.set(:variable(id), value)
     }
-    :sequence(targets) => @unpack(targets, @gone_through(@state.current(value)))
+    :sequence(targets, _) => @unpack(targets, @gone_through(@state.current(value)))
     :attribute(object, name) => @set_attribute(@reference(object), name, value)
     :item(container, key) => @set_item(@reference(container), key, value)
     else => {}

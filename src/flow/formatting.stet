@@ -23,7 +23,7 @@ fn Walker.format_call(edit self, invocation: Invocation) -> TermId? {
   positional = Part {
     name: invocation.arguments.last()?.name else "value",
     term: if invocation.spread is none {
-      @terms.add(:list(invocation.arguments))
+      @terms.list(invocation.arguments)
     } else {
       @unknown_from(invocation.inputs())
     },

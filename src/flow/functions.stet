@@ -106,7 +106,7 @@ fn Walker.bindings(
   }
 
   if function.rest is some(rest) {
-    bindings[rest] = @terms.add(:list(copy invocation.arguments.last_items(positional.size)))
+    bindings[rest] = @terms.list(invocation.arguments.last_items(positional.size), :tuple)
   }
 
   if function.options is some(options) { bindings[options] = @keyword_mapping(keywords) }

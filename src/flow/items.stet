@@ -23,12 +23,12 @@ fn Walker.dict_view(edit self, view: Str, dict: TermId) -> TermId? {
     parts.push(match view {
       "keys" => key_part
       "values" => value
-      "items" => Part { name: "item", term: @terms.add(:list([key_part, value])) }
+      "items" => Part { name: "item", term: @terms.list([key_part, value], :tuple) }
       else => return none
     })
   }
 
-  if parts.is_empty() { none } else { @terms.add(:list(parts)) }
+  if parts.is_empty() { none } else { @terms.list(parts) }
 }
 
 fn Walker.any_item(edit self, list: TermId) -> TermId {
@@ -59,8 +59,8 @@ fn Walker.find_items(
   if found.get(list) is some(items) { return items }
   var items = List<KnownItem>()
   match copy @terms.get(list) {
-    :list(parts) => items = parts.map(part => KnownItem { conditions: [], part })
-    :chain(lists) => for part in lists { items.append(try @find_items(part.term, edit found)) }
+    :list(parts, _) => items = parts.map(part => KnownItem { conditions: [], part })
+    :chain(lists, _) => for part in lists { items.append(try @find_items(part.term, edit found)) }
     :choice(condition, yes, no) => {
       (if_true, if_false) = (try @find_items(yes, edit found), try @find_items(no, edit found))
       while if_true.get(items.size) is some(next) and if_false.get(items.size) == next {
@@ -88,7 +88,7 @@ fn Walker.comprehension(edit self, comprehension: Comprehension) -> TermId {
     outer = replace(edit @repetitions, @repetitions * max(known.size, 1))
     lists = known.map(item => @element(comprehension, item.conditions, item.part.term))
     @repetitions = outer
-    return @terms.add(:chain(lists))
+    return @terms.add(:chain(lists, comprehension.kind))
   }
 
   outer = @repetitions
@@ -116,7 +116,7 @@ fn Walker.comprehension(edit self, comprehension: Comprehension) -> TermId {
 
   // With no words in it, it's just a list of values.
   if comprehension.clauses.size > 1 { return @unknown_from([first.term]) }
-  name = if comprehension.is_set { "set of" } else { "list of" }
+  name = if comprehension.kind is :set { "set of" } else { "list of" }
   @terms.add(:derived(name, [first.term, version]))
 }
 
@@ -150,10 +150,7 @@ fn Walker.element(
 fn Walker.list_if(edit self, conditions: [TermId], item: Part) -> Part {
   list = @list_of(item)
   if conditions.is_empty() { return list }
-  Part {
-    ..list,
-    term: @terms.choice(@terms.conjunction(conditions), list.term, @terms.add(:list([]))),
-  }
+  Part { ..list, term: @terms.choice(@terms.conjunction(conditions), list.term, @terms.list([])) }
 }
 
 // A list that has the first list's items, perhaps the second's, and perhaps more that aren't
@@ -166,25 +163,25 @@ fn Walker.open_ended(edit self, first: Part, second: Part) -> TermId {
     is_unbounded: true,
   }))
 
-  rest = @terms.choice(@terms.fresh(), @terms.add(:list([])), more)
-  @terms.add(:chain([first, Part { ..second, term: rest }]))
+  rest = @terms.choice(@terms.fresh(), @terms.list([]), more)
+  @terms.add(:chain([first, Part { ..second, term: rest }], :list))
 }
 
 // filter(None, items)
 fn Walker.true_items(edit self, list: TermId) -> TermId? {
   lists =
     (try @known_items(list)).map(item => @list_if(item.conditions + [item.part.term], item.part))
-  @terms.add(:chain(lists))
+  @terms.add(:chain(lists, :list))
 }
 
 // enumerate(items)
 fn Walker.numbered_items(edit self, list: TermId) -> TermId? {
-  :list(parts) = copy @terms.get(list) else return none
+  :list(parts, _) = copy @terms.get(list) else return none
   var pairs = List<Part>()
   for at, part in parts {
     number = Part { name: "number", term: @terms.add(:number(at)) }
-    pairs.push(Part { ..part, term: @terms.add(:list([number, part])) })
+    pairs.push(Part { ..part, term: @terms.list([number, part], :tuple) })
   }
 
-  @terms.add(:list(pairs))
+  @terms.list(pairs)
 }

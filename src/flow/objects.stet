@@ -76,7 +76,11 @@ fn Walker.grow_list(edit self, invocation: Invocation) -> Bool {
 
   @change_items(
     invocation.references[0],
-    @terms.add(if lists.is_empty() { :list([]) } else { :chain(lists) }),
+    if lists.is_empty() {
+      @terms.list([], @terms.kind(list.term) else :list)
+    } else {
+      @terms.add(:chain(lists, none))
+    },
   )
   true
 }

@@ -150,6 +150,6 @@ test "it makes a new tuple, number or text" {
 }
 
 test "a value from elsewhere that's given a tuple may be a tuple or a list" {
-  expect sentences("def f(x):\n  y = x\n  y += ('a',)\n  show('Got ' + ' '.join(x))")
+  expect listed("def f(x):\n  y = x\n  y += ('a',)\n  show('Got ' + ' '.join(x))")
     == [`Got {x}`, `Got {y} a`]
 }

@@ -61,6 +61,12 @@ fn Walker.changed_value(edit self, value: TermId, inputs: [TermId] = []) -> Term
   changed
 }
 
+// Its text is still listed, and so is a blank, which is marked if any words may be in it.
+fn Walker.perhaps_changed(edit self, value: TermId, inputs: [TermId]) -> TermId {
+  changed = @changed_value(value, inputs)
+  if @terms.has_text(value) { @terms.choice(@terms.fresh(), value, changed) } else { changed }
+}
+
 // A call may change what's in the objects that it's given. A method that's called only for its
 // effect is taken to change the object itself.
 fn Walker.run_unknown_code(edit self, invocation: Invocation, is_result_unused: Bool) {
@@ -102,7 +108,7 @@ fn Walker.unsettle(edit self, place: Place) {
 // References to the items of a list or a dict that's written out, as in `send_all([order])`.
 fn Walker.written_items(self, value: TermId) -> List<TermId> {
   items = match @terms.get(value) {
-    :list(parts) => parts.map(part => part.term)
+    :list(parts, _) => parts.map(part => part.term)
     :mapping(entries) => entries.map(((_, part)) => part.term)
     else => return []
   }
@@ -221,7 +227,7 @@ fn Walker.forget_store(edit self, reference: TermId) {
 
 // A list or a dict that's written out on the spot has a term that stands for every equal one.
 fn Walker.is_nameless(self, reference: TermId) -> Bool {
-  @terms.get(reference) is :list(_) | :mapping(_) or @is_comprehension(reference)
+  @terms.get(reference) is :list(_, _) | :mapping(_) or @is_comprehension(reference)
 }
 
 // A list or a dict with no text in it is most likely there to be filled.
