@@ -65,3 +65,8 @@ test "a number in a table of text is still a number" {
 test "text can't be added to a number, so such a sum is a number" {
   expect sentences("job['state'] = 'busy'\nn = job[key] + 1\nif n == 3: show('a')") == ["a"]
 }
+
+test "a set's items may be equal" {
+  expect sentences(`if len({old, new}) == 1: show("Nothing has changed.")`)
+    == ["Nothing has changed."]
+}
