@@ -94,6 +94,27 @@ def f(a, b):
     )
 
 
+def sets_with_equal_items():
+    template = """
+def f(a, b):
+    $making
+    $counting
+    show(("one" if size == 1 else "two" if size == 2 else "more") + (" same" if a == b else " other"))
+"""
+    return [range(4), range(4)], sources(
+        template,
+        making=[
+            "x = {a, b}", "x = {a, a}", "x = {1, 2, 1}", "x = {*(a, b)}", "x = {n for n in (a, b)}",
+            "x = {a}\nx.add(b)", "x = {'p'}\nif a == b: x.add('p')\nelse: x.add('q')", "x = {a, b} if a else {b}",
+            "x = [a, b]", "x = (a, a)",
+        ],
+        counting=[
+            "size = len(x)", "size = len(list(x))", "size = len([*x, 0])", "size = len([n for n in x])",
+            "y = []\nfor n in x: y.append(n)\nsize = len(y)",
+        ],
+    )
+
+
 def numbers_among_text():
     template = """
 def f(a, n):
@@ -207,8 +228,8 @@ def changes_of_case():
 
 
 FAMILIES = [
-    lists_with_two_names, sums_in_place, tables_with_two_names, numbers_among_text, items_and_keys,
-    edits_beside_blanks, tests_that_look_alike, ways_out_of_a_cleanup, changes_of_case,
+    lists_with_two_names, sums_in_place, tables_with_two_names, sets_with_equal_items, numbers_among_text,
+    items_and_keys, edits_beside_blanks, tests_that_look_alike, ways_out_of_a_cleanup, changes_of_case,
 ]
 
 
