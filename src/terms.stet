@@ -146,6 +146,11 @@ pub fn Terms.tested_constant(self, id: TermId) -> Constant? {
   if @get(id) is :named(choice, _) { choice.constant } else { @plain_constant(id) }
 }
 
+pub fn Terms.may_be_equal(self, first: TermId, second: TermId) -> Bool {
+  (some(one), some(two)) = (@tested_constant(first), @tested_constant(second)) else return true
+  one.passes(:equals(two)) != false
+}
+
 pub fn Terms.add(edit self, term: Term) -> TermId {
   if term is :named(choice, _) {
     @may_have_lookalikes = true

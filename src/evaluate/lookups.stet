@@ -5,25 +5,29 @@ part of evaluate
 // It `may_be_longer` if more rounds of a loop could add to it.
 type Items { parts: List<Part>, is_exact: Bool, may_be_longer: Bool = false }
 
-fn Evaluator.items(edit self, id: TermId) -> Items? {
+// A set's items may be equal, which is only looked into if it `needs_each_once`.
+fn Evaluator.items(edit self, id: TermId, needs_each_once: Bool = false) -> Items? {
   max_depth 3000
 
   terms = @terms
-  match terms.get(@resolve_in_round(id)) {
+  resolved = @resolve_in_round(id)
+  is_set = terms.kind(resolved) == :set
+  var found: Items = match terms.get(resolved) {
     :carried(carried) => {
-      earlier = try @items(@enter_earlier_round(carried, is_read_whole: true))
+      earlier = try @items(@enter_earlier_round(carried, is_read_whole: true), needs_each_once)
       Items { ..earlier, may_be_longer: earlier.may_be_longer or carried.is_unbounded }
     }
     :list(parts, _) => {
       @spend(parts.size)
       Items { parts, is_exact: true }
     }
-    :slice(slice) => @sliced_items(slice)
-    :keys(container) => @keys(container) else @items(container)
+    :slice(slice) => try @sliced_items(slice)
+    :keys(container) => try (@keys(container) else @items(container, needs_each_once))
     :chain(lists, _) => {
       var all = Items { parts: [], is_exact: true }
       for list in lists {
-        more = @items(list.term) else Items { parts: [list], is_exact: false }
+        more = @items(list.term, needs_each_once and not is_set)
+          else Items { parts: [list], is_exact: false }
         if all.parts.is_empty() {
           all.parts = take more.parts
         } else {
@@ -36,8 +40,27 @@ fn Evaluator.items(edit self, id: TermId) -> Items? {
 
       all
     }
-    else => none
+    else => return none
   }
+
+  if needs_each_once and is_set and found.is_exact { found.parts = @each_once(found.parts) }
+
+  found
+}
+
+// Plain constants are told apart by their values, since a set of them may be long.
+fn Evaluator.each_once(edit self, parts: [Part]) -> List<Part> {
+  var kept = List<Part>(), others = List<Part>(), constants = Set<Constant>()
+  for part in parts {
+    constant = @terms.plain_constant(part.term)
+    if constant is some(known) and not constants.add(known) { continue }
+    rivals = if constant is none { kept[..] } else { others[..] }
+    if rivals.any(earlier => @are_equal(earlier.term, part.term)) { continue }
+    kept.push(part)
+    if constant is none { others.push(part) }
+  }
+
+  kept
 }
 
 fn Evaluator.is_tuple(edit self, id: TermId) -> Bool {
@@ -74,7 +97,7 @@ fn Evaluator.keys(edit self, id: TermId) -> Items? {
 }
 
 fn Evaluator.join(edit self, separator: Part, list: Part) -> Phrase {
-  items = @items(list.term) else return @blank(list.name, list.term)
+  items = @items(list.term, needs_each_once: true) else return @blank(list.name, list.term)
   var whole = Phrase {}
   for at, item in items.parts {
     if at > 0 { whole.add(@phrase(separator)) }
@@ -128,6 +151,7 @@ fn Evaluator.item_at(edit self, items: Items, index: TermId) -> Part? {
 
 fn Evaluator.are_equal(edit self, left: TermId, right: TermId) -> Bool {
   resolved = @resolve(left)
+  if resolved == right { return true }
   if (@terms.tested_constant(resolved), @terms.tested_constant(right)) is (some(ours), some(theirs))
       and ours.passes(:equals(theirs)) is some(known) {
     return known
@@ -166,7 +190,7 @@ fn Evaluator.length_passes(edit self, container: TermId, test: Test) -> Bool {
 // The container isn't empty.
 fn Evaluator.is_longer(edit self, container: TermId, size: Int) -> Bool {
   if size <= 0 { return true }
-  if @items(container) is some(items) and items.is_exact {
+  if @items(container, needs_each_once: true) is some(items) and items.is_exact {
     if items.parts.size > size { return true }
     if not items.may_be_longer { return false }
   }

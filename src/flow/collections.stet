@@ -124,7 +124,7 @@ fn Walker.collection_call(edit self, invocation: Invocation) -> TermId? {
 fn Walker.converted(edit self, items: Part, function: Str) -> TermId {
   kind: Kind = if function == "tuple" { :tuple } else { :list }
   match copy @terms.get(items.term) {
-    :list(parts, _) => @terms.list(parts, kind)
+    :list(parts, :list | :tuple) => @terms.list(parts, kind)
     :keys(_) if kind is :list => items.term
     else => @terms.add(:chain([items], kind))
   }

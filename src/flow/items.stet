@@ -44,25 +44,30 @@ fn Walker.has_known_text(self, list: TermId) -> Bool {
 
 // Returns none unless all the items are known, and there's room to walk a body for each.
 fn Walker.known_items(edit self, list: TermId) -> List<KnownItem>? {
-  var found = Map<TermId, List<KnownItem>>()
-  items = try (@find_items(list, edit found) catch TooDeep(_) { none })
+  var found = Map<(TermId, Bool), List<KnownItem>>()
+  items = try (@find_items(list, false, edit found) catch TooDeep(_) { none })
   if @repetitions * items.size <= max_repetitions { items } else { none }
 }
 
 fn Walker.find_items(
   edit self,
   list: TermId,
-  edit found: Map<TermId, List<KnownItem>>,
+  is_in_set: Bool,
+  edit found: Map<(TermId, Bool), List<KnownItem>>,
 ) -> List<KnownItem>? {
   max_depth 200
 
-  if found.get(list) is some(items) { return items }
+  if found.get((list, is_in_set)) is some(items) { return items }
+  is_set = is_in_set or @terms.kind(list) == :set
   var items = List<KnownItem>()
   match copy @terms.get(list) {
     :list(parts, _) => items = parts.map(part => KnownItem { conditions: [], part })
-    :chain(lists, _) => for part in lists { items.append(try @find_items(part.term, edit found)) }
+    :chain(lists, _) => for part in lists {
+      items.append(try @find_items(part.term, is_set, edit found))
+    }
     :choice(condition, yes, no) => {
-      (if_true, if_false) = (try @find_items(yes, edit found), try @find_items(no, edit found))
+      (if_true, if_false) =
+        (try @find_items(yes, is_set, edit found), try @find_items(no, is_set, edit found))
       while if_true.get(items.size) is some(next) and if_false.get(items.size) == next {
         items.push(next)
       }
@@ -78,7 +83,25 @@ fn Walker.find_items(
   }
 
   if items.size > max_repetitions { return none }
-  found[list] = items
+  if is_set and not is_in_set { items = @each_once(items) }
+  found[(list, is_in_set)] = items
+  items
+}
+
+// A set only has an item if it has no earlier one that's equal.
+fn Walker.each_once(edit self, take items: List<KnownItem>) -> List<KnownItem> {
+  for at in reverse 0..items.size {
+    term = items[at].part.term
+    for earlier in copy items[..at] {
+      if not @terms.may_be_equal(earlier.part.term, term) { continue }
+
+      // Unlike `==`, `in` takes any value to be equal to itself.
+      is_equal = @terms.add(:comparison(:within, term, @terms.list([earlier.part])))
+      is_repeat = @terms.conjunction(earlier.conditions + [is_equal])
+      items[at].conditions.push(@terms.add(:negation(is_repeat)))
+    }
+  }
+
   items
 }
 
