@@ -282,3 +282,64 @@ test "+= leaves a tuple alone, and |= changes a table under all its names" with 
     `
   expect_report("inplace.py", source, report)
 }
+
+test "a get that is assigned a second time has a new answer" with scenarios {
+  source = `
+    def fetch(session, url):
+        reply = session.get(url)
+        if not reply.ok:
+            reply = session.get(url)
+            if reply.ok:
+                show("It worked on the second try.")
+
+    def take(queue):
+        first = queue.get()
+        second = queue.get()
+        if first is None and second is not None:
+            show("Only the second job came.")
+    `
+  report = `
+    retry.py:6: show
+      "It worked on the second try."  (6 words; line 6)
+
+    retry.py:12: show
+      "Only the second job came."  (5 words; line 12)
+
+    Messages: 2 (0 incomplete)
+    Variants: 2 different, of 2 listed
+    Words to quote: 11
+
+    `
+  expect_report("retry.py", source, report)
+}
+
+test "every other get is linked, even across two calls of one helper" with scenarios {
+  source = `
+    def greet(settings):
+        formal = settings.get("formal")
+        text = "Good day" if formal else "Hi"
+        show(text + (", sir." if settings.get("formal") else ", mate."))
+
+    def pick(settings, yes, no):
+        formal = settings.get("formal")
+        return yes if formal else no
+
+    def leave(settings):
+        show(pick(settings, "Goodbye", "Bye") + pick(settings, ", sir.", ", mate."))
+    `
+  report = `
+    settings.py:4: show
+      "Good day, sir."  (3 words; lines 3, 4)
+      "Hi, mate."  (2 words; lines 3, 4)
+
+    settings.py:11: show
+      "Goodbye, sir."  (2 words; line 11)
+      "Bye, mate."  (2 words; line 11)
+
+    Messages: 2 (0 incomplete)
+    Variants: 4 different, of 4 listed
+    Words to quote: 9
+
+    `
+  expect_report("settings.py", source, report)
+}
