@@ -1,0 +1,2 @@
+// A `get` that is tried again.
+part of flow
