@@ -111,6 +111,27 @@ def decorators(function):
     return {getattr(node, "id", None) for node in getattr(function, "decorator_list", [])}
 
 
+def assigned_values(tree):
+    """Returns the expressions whose values the file assigns just as they are."""
+    found, pending = set(), []
+    for node in ast.walk(tree):
+        if isinstance(node, ast.Assign):
+            pending += [(target, node.value) for target in node.targets]
+        elif isinstance(node, (ast.AnnAssign, ast.NamedExpr)):
+            pending.append((node.target, node.value))
+    while pending:
+        target, value = pending.pop()
+        found.add(value)
+        match value:
+            case ast.Await(value=last) | ast.BoolOp(values=[*_, last]):
+                pending.append((target, last))
+            case ast.IfExp():
+                pending += [(target, value.body), (target, value.orelse)]
+            case ast.Tuple() | ast.List() if isinstance(target, (ast.Tuple, ast.List)):
+                pending += zip(target.elts, value.elts)
+    return found
+
+
 def runs_when_called(function):
     is_generator = any(isinstance(node, (ast.Yield, ast.YieldFrom)) for node in own_nodes(function.body))
     return not is_generator and decorators(function) <= {"staticmethod", "classmethod"}
@@ -126,6 +147,7 @@ class Converter:
         self.scope = Scope(None, 0, tree.body)
         self.classes = Classes(tree, self.scope)
         self.choice_nodes, self.group_nodes = find_choices(tree)
+        self.assigned = assigned_values(tree)
         self.functions[0] = Function(None, None, [], None, None, self.block(tree.body))
         variables = [
             Variable(*fields, at in self.shared, at in self.reassigned) for at, fields in enumerate(self.variables)
@@ -239,7 +261,7 @@ class Converter:
                 keywords = [(keyword.arg, self.expression(keyword.value)) for keyword in node.keywords if keyword.arg]
                 options = self.each(keyword.value for keyword in node.keywords if not keyword.arg)
                 callee, arguments = self.expression(node.func), self.each(node.args)
-                return Expression.call(Call(callee, arguments, keywords, options, node.lineno))
+                return Expression.call(Call(callee, arguments, keywords, options, node.lineno, node in self.assigned))
             case ast.List() | ast.Tuple() | ast.Set():
                 return Expression.sequence(self.each(node.elts), kind(node))
             case ast.Starred():

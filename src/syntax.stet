@@ -85,6 +85,7 @@ pub data Call {
   keywords: List<(Text, ExpressionId)>,
   options: List<ExpressionId>,  // those written **options
   line: Int,
+  is_assigned: Bool,  // its result is, just as it comes
 }
 
 pub data Comprehension { element: ExpressionId, clauses: List<Clause>, kind: Kind }

@@ -50,7 +50,10 @@ test "the same code gives the same value on any line, and other code doesn't" (
 ) {
   (value, other) = (written(steps), written(others))
   expect combinations(value, "pass") == 2
-  expect listed("a = {value}\nt = '-' + a\na = {value}\nshow(t + a)") == [`-{a}{a}`]
+
+  // A get that's assigned again has a new answer.
+  twice = if value.ends_with(".get('k')") { `-{a}{a_2}` } else { `-{a}{a}` }
+  expect listed("a = {value}\nt = '-' + a\na = {value}\nshow(t + a)") == [twice]
   expect sentences("if {value}.due:\n  {value}.due = y\n  if not {value}.due: show('a')") == ["a"]
   expect sentences("if {value}:\n  if not {other}: show('a')").is_empty() == (value == other)
 }

@@ -12,6 +12,7 @@ type Invocation {
   keywords: Map<Text, Part>,
   options: List<Part>,       // those written **options
   references: List<TermId>,  // to the receiver and all of those, in that order
+  is_assigned: Bool,
 }
 
 fn Invocation.last_name(self) -> Str {
@@ -67,7 +68,18 @@ fn Walker.invocation(edit self, call: Call) -> Invocation {
     name
   }
 
-  Invocation { name, spelling, callee, receiver, arguments, spread, keywords, options, references }
+  Invocation {
+    name,
+    spelling,
+    callee,
+    receiver,
+    arguments,
+    spread,
+    keywords,
+    options,
+    references,
+    is_assigned: call.is_assigned,
+  }
 }
 
 fn Walker.operand(edit self, id: ExpressionId, edit references: List<TermId>) -> Part {
@@ -240,7 +252,8 @@ fn Walker.stable_answer(edit self, invocation: Invocation, known: [TermId] = [])
   @used.has_asked_about_insides = @used.has_asked_about_insides or not insides.is_empty()
   @used.asked_about.extend(objects + insides)
   versions = (objects + insides).map(reference => @load(:version(reference)))
-  answer = @terms.add(:derived("({keywords})", invocation.sources() + versions + known))
+  attempt = if invocation.last_name() == "get" { [@attempt_at(invocation)] } else { List<TermId>() }
+  answer = @terms.add(:derived("({keywords})", invocation.sources() + versions + known + attempt))
   for object in objects { @note_part(answer, object) }
   answer
 }

@@ -69,9 +69,12 @@ fn Walker.follow_call(edit self, id: ExpressionId, call: Call, invocation: Invoc
 // What only the callee could reach would slow down every later fork and merge.
 fn Walker.drop_locals(edit self, function: FunctionId, first_new: TermId, result: TermId?) {
   module = @module
-  @state.drop(
-    place => place is :result or (place is :variable(id) and module.variables[id].owner == function)
-  )
+  @state.drop(place => match place {
+    :variable(id) => module.variables[id].owner == function
+    :is_assigned(owner, _) => owner == function
+    else => place is :result
+  })
+
   reachable = Set.of(@state.values.values())
   @state.drop(place => {
     object = place.object() else return false

@@ -1,2 +1,44 @@
-// A `get` that is tried again.
+// A `get` may read a table, or fetch something. It's taken to fetch, and so to have a new answer,
+// when one run of a function assigns its result again.
 part of flow
+
+// How many choices between objects or arguments are looked into, to tell which `get` this is.
+const max_get_choices = 3
+
+// Returns a term that's the same for as long as the `get` isn't tried again.
+fn Walker.attempt_at(edit self, invocation: Invocation) -> TermId {
+  source = if invocation.receiver is none { invocation.callee } else { invocation.references[0] }
+  @attempt_with([source] + invocation.inputs(), invocation.is_assigned, [], max_get_choices)
+}
+
+// The `get` has these operands if the conditions hold.
+fn Walker.attempt_with(
+  edit self,
+  operands: [TermId],
+  is_assigned: Bool,
+  conditions: [TermId],
+  choices_left: Int,
+) -> TermId {
+  for at, operand in operands {
+    :choice(condition, yes, no) = copy @terms.get(operand) else continue
+    if choices_left <= 0 { break }
+    sides = [(condition, yes), (@terms.add(:negation(condition)), no)].map(((test, side)) => {
+      var chosen = copy operands
+      chosen[at] = side
+      @attempt_with(chosen, is_assigned, conditions + [test], choices_left - 1)
+    })
+
+    return @terms.choice(condition, sides[0], sides[1])
+  }
+
+  get = @terms.add(:derived("get", copy operands))
+  if is_assigned {
+    place = Place.is_assigned(@frame.function, get)
+    (is_this_get, was_assigned) = (@terms.conjunction(conditions), @load(place))
+    is_retry = @terms.conjunction([is_this_get, was_assigned])
+    @state.set(:attempt(get), @terms.choice(is_retry, @terms.fresh(), @load(:attempt(get))))
+    @state.set(place, @terms.choice(is_this_get, @terms.add(:truth(true)), was_assigned))
+  }
+
+  @load(:attempt(get))
+}

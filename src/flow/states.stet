@@ -1,17 +1,24 @@
 // What's known at one point in the code, and how that forks and joins.
 part of flow
 
-// Somewhere that holds a value. Each TermId is a reference to an object.
+// Somewhere that holds a value. Each TermId is a reference to an object, or else stands for a
+// `get`.
 type Place =
   | variable(VariableId)
   | attribute(TermId, Text)
   | contents(TermId)
-  | version(TermId)  // changes whenever one of the object's attributes does
-  | result           // what the current function returns
+  | version(TermId)                  // changes whenever one of the object's attributes does
+  | attempt(TermId)                  // changes whenever this `get` is tried again
+  | is_assigned(FunctionId, TermId)  // whether this run of the function has assigned that `get`
+  | result                           // what the current function returns
 
 fn Place.object(self) -> TermId? {
   match self {
-    :attribute(object, _) | :contents(object) | :version(object) => object
+    :attribute(object, _)
+      | :contents(object)
+      | :version(object)
+      | :attempt(object)
+      | :is_assigned(_, object) => object
     :variable(_) | :result => none
   }
 }
@@ -73,7 +80,8 @@ fn Walker.initial_value(edit self, place: Place, owner_contents: TermId?) -> Ter
     :variable(id) => @settled.get(id) else @terms.add(:derived("variable {id}", []))
     :attribute(object, name) => @terms.add(:attribute(owner_contents else object, name))
     :contents(object) | :version(object) => object
-    :result => @terms.add(:nothing)
+    :is_assigned(_, _) => @terms.add(:truth(false))
+    :attempt(_) | :result => @terms.add(:nothing)
   }
 }
 
@@ -127,7 +135,9 @@ fn Walker.merged_value(
   second: State,
 ) -> TermId {
   (one, two) = (@stored_in(first, place), @stored_in(second, place))
-  if one == two or place is :contents(_) | :version(_) { return @terms.choice(is_first, one, two) }
+  if one == two or place is :contents(_) | :version(_) | :attempt(_) | :is_assigned(_, _) {
+    return @terms.choice(is_first, one, two)
+  }
 
   // Where there's no text to lose, a variable that one side never set is simply the other's.
   if @is_unbound(first, place) and not @terms.has_text(second.current(two)) { return two }
