@@ -343,3 +343,37 @@ test "every other get is linked, even across two calls of one helper" with scena
     `
   expect_report("settings.py", source, report)
 }
+
+test "a property is asked anew after a change to its object, and is otherwise linked"
+    with scenarios {
+  source = `
+    class Cart:
+        @property
+        def is_full(self):
+            return len(self.items) >= self.limit
+
+        def add(self, item):
+            if not self.is_full:
+                self.items.append(item)
+                if self.is_full:
+                    show("Your cart is now full.")
+
+        def describe(self):
+            text = "The cart is full" if self.is_full else "The cart has room"
+            show(text + (", so pay." if self.is_full else ", so shop."))
+    `
+  report = `
+    cart.py:10: show
+      "Your cart is now full."  (5 words; line 10)
+
+    cart.py:14: show
+      "The cart is full, so pay."  (6 words; lines 13, 14)
+      "The cart has room, so shop."  (6 words; lines 13, 14)
+
+    Messages: 2 (0 incomplete)
+    Variants: 3 different, of 3 listed
+    Words to quote: 17
+
+    `
+  expect_report("cart.py", source, report)
+}
