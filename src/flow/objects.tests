@@ -153,3 +153,53 @@ test "a value from elsewhere that's given a tuple may be a tuple or a list" {
   expect listed("def f(x):\n  y = x\n  y += ('a',)\n  show('Got ' + ' '.join(x))")
     == [`Got {x}`, `Got {y} a`]
 }
+
+test "a property is asked anew exactly when a method would be" {
+  definition = each(
+    "class C:\n  @property\n  def full(self): return self.n > 1",
+    "def make():\n  class C:\n    full = property(lambda self: self.n > 1)",
+    "class C(Base):\n  @Base.full.setter\n  def full(self, value): pass",
+  )
+  between = each(
+    "pass",
+    "o.n = m",
+    "o.items.append(m)",
+    "o.rows[k].late = m",
+    "o.reload()",
+    "r = mend(o)",
+    "mend(o.a)",
+    "print(o)",
+    "p.n = m",
+    "await done",
+    "x = o if c else p\nx.n = m",
+    "for row in o.rows: row.late = m",
+  )
+  expect combinations("o.full", "{definition}\n{between}") == combinations("o.is_full()", between)
+}
+
+const cart = "class Cart:\n  @property\n  def size(self): return len(self.items)\n"
+
+test "a property keeps its answer on a branch that changes nothing, and in a variable" {
+  expect sentences(
+    "{cart}if o.size:\n  if c: o.items.pop()\n  if not o.size: show('a' if c else 'b')"
+  ) == ["a"]
+  expect sentences("{cart}was = o.size\nif was:\n  o.items.pop()\n  if not was: show('a')") == []
+}
+
+test "what's assigned to a property may not be what it gives back" {
+  expect sentences("{cart}o.size = 9\nif o.size == 5: show('a')") == ["a"]
+  expect sentences("{cart}o.size = 'big'\nshow('It is ' + o.size)")
+    == ["It is big", `It is {o_size}`]
+}
+
+test "a plain attribute or a cached property isn't asked anew" {
+  definition = each("full = None", "@cached_property\n  def full(self): return self.n > 1")
+  expect combinations("o.full", "class C:\n  {definition}\no.items.append(m)") == 2
+}
+
+test "text that's put in what a property gives is still listed" {
+  expect listed("{cart}o.size.name = 'big'\no.size.end = '!'\nshow(o.size.name + o.size.end)")
+    .has("big!")
+  expect listed("{cart}o.size.append('big')\nshow(' '.join(o.size))")
+    .any(text => text.ends_with(" big"))
+}
