@@ -32,6 +32,9 @@ OPERATORS = {
 
 KINDS = {ast.Tuple: Kind.tuple, ast.Set: Kind.set, ast.SetComp: Kind.set}
 
+# A cached property isn't one of these, since it keeps its first answer.
+PROPERTY_MAKERS = {"property", "abstractproperty", "getter", "setter", "deleter"}
+
 # These change a list or a table even where their result is used, as in a lambda.
 CHANGERS = {
     "add", "append", "clear", "discard", "extend", "insert", "pop", "popitem", "remove", "setdefault", "update",
@@ -111,6 +114,21 @@ def decorators(function):
     return {getattr(node, "id", None) for node in getattr(function, "decorator_list", [])}
 
 
+def makes_property(node):
+    return getattr(node, "id", getattr(node, "attr", None)) in PROPERTY_MAKERS
+
+
+def properties(tree):
+    found = set()
+    for node in (node for owner in ast.walk(tree) if isinstance(owner, ast.ClassDef) for node in own_nodes(owner.body)):
+        match node:
+            case ast.FunctionDef() | ast.AsyncFunctionDef() if any(map(makes_property, node.decorator_list)):
+                found.add(node.name)
+            case ast.Assign(value=ast.Call()) | ast.AnnAssign(value=ast.Call()) if makes_property(node.value.func):
+                found.update(filter(None, map(bound_name, getattr(node, "targets", None) or [node.target])))
+    return found
+
+
 def assigned_values(tree):
     """Returns the expressions whose values the file assigns just as they are."""
     found, pending = set(), []
@@ -152,7 +170,9 @@ class Converter:
         variables = [
             Variable(*fields, at in self.shared, at in self.reassigned) for at, fields in enumerate(self.variables)
         ]
-        return Module(self.expressions, self.statements, variables, self.functions, self.members, self.choices)
+        return Module(
+            self.expressions, self.statements, variables, self.functions, self.members, self.choices, properties(tree)
+        )
 
     def variable(self, name, holder=None):
         holder = holder or self.scope.holder(name)

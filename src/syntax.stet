@@ -20,6 +20,7 @@ pub data Module {
   functions: List<Function>,
   members: Map<ExpressionId, Member>,
   choices: Map<ExpressionId, NamedChoice>,  // for attributes such as `Status.NEW`
+  properties: Set<Text>,                    // those that any of its classes defines
 }
 
 // `full_name` is the name that the variable was imported by, as in "ui.show", or else its own.

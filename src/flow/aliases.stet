@@ -71,6 +71,7 @@ fn Walker.change_items(edit self, object: TermId, contents: TermId) {
   }
 
   @set_contents(object, contents)
+  if copy @used.behind_properties.get(object) is some(stored) { @set_contents(stored, contents) }
 }
 
 // Returns false unless both are lists or tables that the code has built.

@@ -248,10 +248,7 @@ fn Walker.stable_answer(edit self, invocation: Invocation, known: [TermId] = [])
   objects = if value_askers.has(invocation.last_name()) { [] } else { invocation.references }
 
   // Python's own askers don't look inside the items that they find.
-  insides = if askers.has(invocation.last_name()) { [] } else { objects.map(id => @insides(id)) }
-  @used.has_asked_about_insides = @used.has_asked_about_insides or not insides.is_empty()
-  @used.asked_about.extend(objects + insides)
-  versions = (objects + insides).map(reference => @load(:version(reference)))
+  versions = @versions(objects, looks_inside: not askers.has(invocation.last_name()))
   attempt = if invocation.last_name() == "get" { [@attempt_at(invocation)] } else { List<TermId>() }
   answer = @terms.add(:derived("({keywords})", invocation.sources() + versions + known + attempt))
   for object in objects { @note_part(answer, object) }

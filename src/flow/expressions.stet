@@ -32,7 +32,7 @@ fn Walker.reference(edit self, id: ExpressionId) -> TermId {
       if not is_constant { @note_attribute(owner, name) }
       part = @load(:attribute(owner, name))
       @note_part(part, owner)
-      part
+      if module.properties.has(name) { @property(owner, part) } else { part }
     }
     :item(container, key) => @item(@container(container).term, @value(key))
     :sum(addends) => @sum(@parts(addends))

@@ -30,6 +30,9 @@ fn Walker.set_attribute(edit self, object: TermId, name: Str, value: TermId) {
   @unsettle_aliased_attribute(object, name)
   @state.set(:attribute(object, name), value)
   @state.set(:version(object), @terms.fresh())
+  if copy @used.behind_properties.get(object) is some(stored) {
+    @set_attribute(stored, name, value)
+  }
 }
 
 fn Walker.set_item(edit self, container: TermId, key: ExpressionId, value: TermId) {

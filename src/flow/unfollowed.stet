@@ -14,6 +14,7 @@ type Used {
   merged_lists: Map<TermId, Merge> = Map(),
   wholes: Map<TermId, Set<TermId>> = Map(),              // the objects that each has been found in
   first_answers: Map<(TermId, TermId), TermId> = Map(),  // for each helper and what it returned
+  behind_properties: Map<TermId, TermId> = Map(),        // where a change to each answer is kept
   has_asked_about_insides: Bool = false,
 }
 
