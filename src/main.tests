@@ -377,3 +377,45 @@ test "a property is asked anew after a change to its object, and is otherwise li
     `
   expect_report("cart.py", source, report)
 }
+
+test "text that one function stores and another shows marks its message" with scenarios {
+  source = `
+    STATUS = ""
+
+    def fail():
+        global STATUS
+        STATUS = "The upload has failed"
+
+    def report():
+        show("Status: " + STATUS)
+
+    class Dialog:
+        def __init__(self, name):
+            self.action = "save the file"
+            self.name = name
+
+        def ask(self):
+            show("Do you want to " + self.action + "?")
+
+        def greet(self):
+            show("Hello " + self.name)
+    `
+  report = `
+    stored.py:8: show
+      "Status: {STATUS}"  (1 word; line 8)
+      INCOMPLETE: some of its text passes through code that isn't followed
+
+    stored.py:16: show
+      "Do you want to {action}?"  (4 words; line 16)
+      INCOMPLETE: some of its text passes through code that isn't followed
+
+    stored.py:19: show
+      "Hello {name}"  (1 word; line 19)
+
+    Messages: 3 (2 incomplete)
+    Variants: 3 different, of 3 listed
+    Words to quote: at least 6
+
+    `
+  expect_report("stored.py", source, report)
+}
