@@ -1,0 +1,2 @@
+// Text that is stored.
+part of flow

@@ -1,0 +1,66 @@
+import ../helpers { gaps, listed, sentences }
+
+// Ways to store the text `$` as `label`, each with the code that reads it back.
+const stores: List<(Text, Text)> = [
+  ("def put(o): o.label = $", "p.label"),
+  ("def put(o): o.n, o.form.label = 1, $", "p.label"),
+  ("def put(o):\n  o.label += $\n  raise Error()", "p.label"),
+  ("def put(o): setattr(o, 'label', $)", "p.label"),
+  ("def put(o): o.label = o.other\ndef fill(o): o.other = $", "p.label"),
+  ("class C:\n  label = $", "p.label"),
+  ("class C:\n  label: str = $", "getattr(p, 'label')"),
+  ("class C:\n  def put(self): self.label = $", "'\{0.label}'.format(p)"),
+  ("def put(o): o.label = $", "p.label.split(':')[0].upper()"),
+  ("def put():\n  global label\n  label = $", "label"),
+  ("label = None\ndef put():\n  global label\n  if c: label = $", "label"),
+]
+
+test "stored text marks the blank that it may fill, wherever it's stored and read" {
+  (store, reading) = each(stores)
+  shower = "def tell(p): show(f\"Got \{{reading}}\")\n"
+  source = each("{store}\n{shower}", "{shower}{store}")
+  plain = sentences(source.replace("$", each("'failed'", "name", "3")))
+  with_text =
+    source.replace("$", each("'a b'", "f'\{n} files'", "_('a b') if c else n", "bold('a b')"))
+  expect gaps(with_text) == [:hidden_text]
+  expect listed(with_text) == plain
+}
+
+test "so does a stored table of text, however its items are read" {
+  reading = each("o.labels[k]", "o.labels.get(k)", "', '.join(o.labels.copy().values())")
+  expect gaps("def put(o): o.labels = \{1: 'a b'}\ndef tell(o): show('Got ' + {reading})")
+    == [:hidden_text]
+}
+
+test "it may come back after a call, in place of whatever was there" {
+  name = each("o.label", "label")
+  start =
+    "@logged\ndef put(o):\n  global label\n  {name} = 'a b'\n{name} = {each("None", "''", "n")}\n"
+  expect sentences("{start}show(f'Got \{{name}}')").size == 1
+  shown = "show(f'Got \{{name}}')"
+  expect gaps(start + each("put(o)\n{shown}", "for x in xs:\n  {shown}\n  put(o)"))
+    .has(:hidden_text)
+}
+
+test "a nested function's variable is marked as a global is" {
+  expect gaps(`
+    def outer():
+        label = None
+        def put():
+            nonlocal label
+            label = "a b"
+        def tell(): show(f"Got {label}")
+    `)
+    == [:hidden_text]
+}
+
+test "other blanks, and text that's followed, aren't marked" {
+  expect sentences(`
+    def put(o):
+        label = "c d"
+        o.label, o.window = "a b", Window("My app")
+        show(o.label + "!")
+    def tell(o): show(f"{label} {o.name} {o.window.width} {o.window.get()} {len(o.label)}")
+    `).size
+    == 2
+}
