@@ -178,7 +178,7 @@ class Converter:
         holder = holder or self.scope.holder(name)
         if name not in holder.variables:
             holder.variables[name] = len(self.variables)
-            self.variables.append((name, holder.imports.get(name, name), holder.function))
+            self.variables.append((name, holder.imports.get(name, name), holder.function, holder.is_class))
         return holder.variables[name]
 
     def note_change(self, node):

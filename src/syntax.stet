@@ -25,11 +25,12 @@ pub data Module {
 
 // `full_name` is the name that the variable was imported by, as in "ui.show", or else its own.
 // It `is_shared` if a function other than its owner changes it, and `is_reassigned` if that's by
-// assigning to the variable itself.
+// assigning to the variable itself. One in a class's body `is_attribute`.
 pub data Variable {
   name: Text,
   full_name: Text,
   owner: FunctionId,
+  is_attribute: Bool,
   is_shared: Bool,
   is_reassigned: Bool,
 }

@@ -3,7 +3,7 @@
 import unicode
 import ./conditions { Constant }
 import ./str_methods { Method }
-import ./syntax { FunctionId, Kind, Literal, NamedChoice }
+import ./syntax { FunctionId, Kind, Literal, NamedChoice, VariableId }
 import ./templates { Style }
 
 pub type TermId = Size
@@ -52,6 +52,7 @@ pub type Term =
   | slice(Slice)
   | function(FunctionId)
   | carried(Carried)
+  | held(Holder)      // whatever another function has left there
   | unbound           // a variable that was never set
   | length(TermId)    // of something that isn't empty
   | join(Part, Part)  // the separator comes first
@@ -89,8 +90,21 @@ fn Contents.as_text(self) -> Contents { Contents { ..self, has_text: true, nesti
 fn Contents.in_collection(self) -> Contents { Contents { ..self, nesting: @nesting + 1 } }
 
 // The file's functions that may give back words, and the names of those that are methods. Where one
-// isn't followed, what comes from it hides text.
-pub data Worded { functions: Set<FunctionId> = Set(), methods: Set<Text> = Set() }
+// isn't followed, what comes from it hides text. So does what comes from one of the `holders`.
+pub data Worded {
+  functions: Set<FunctionId> = Set(),
+  methods: Set<Text> = Set(),
+  holders: Set<Holder> = Set(),
+}
+
+// Somewhere that one function may leave text for another. An attribute goes by its name alone.
+pub type Holder = attribute(Text) | variable(VariableId)
+
+// These give back some of their text, list or table.
+const passing_methods: List<Text> = [
+  "center", "copy", "get", "items", "ljust", "partition", "pop", "popitem", "popleft", "rjust",
+  "rpartition", "rsplit", "setdefault", "split", "splitlines", "values",
+]
 
 pub type Terms {
   worded: Worded,
@@ -231,9 +245,15 @@ fn Terms.contents_of(self, term: Term) -> Contents {
     :attribute(object, name) => {
       owner = @contents(object)
       gives_keys = owner.has_text_keys and name == "items"
-      Contents { hides_text: owner.has_words or gives_keys or @worded.methods.has(name) }
+      is_passed_on = owner.has_words or (owner.hides_text and passing_methods.has(name))
+      has_own_words = @worded.methods.has(name) or @is_worded(:attribute(name))
+      Contents { hides_text: is_passed_on or gives_keys or has_own_words }
     }
+    :held(holder) => Contents { hides_text: @is_worded(holder) }
     :function(function) => Contents { hides_text: @worded.functions.has(function) }
+    :derived(name, [stored, ..]) if name == "property" => Contents {
+      hides_text: @has_phrase(stored),
+    }
     :derived(_, operands) => Contents { hides_text: operands.any(id => @has_phrase(id)) }
     :nothing
       | :unbound
@@ -331,6 +351,8 @@ pub fn Terms.has_phrase(self, id: TermId) -> Bool {
   contents.hides_text or (contents.has_words and (contents.has_spaces or contents.nesting > 0))
 }
 
+pub fn Terms.is_worded(self, holder: Holder) -> Bool { @worded.holders.has(holder) }
+
 pub fn Terms.fresh(edit self) -> TermId { @add(:unknown(@entries.size)) }
 
 pub fn Terms.fresh_with_hidden_text(edit self) -> TermId {
@@ -383,6 +405,7 @@ fn Term.form(self) -> Text? {
       | :comparison(_, _, _)
       | :function(_)
       | :carried(_)
+      | :held(_)
       | :unbound => none
   }
 }
@@ -395,6 +418,7 @@ fn Term.operands(self) -> List<TermId> {
       | :number(_)
       | :named(_, _)
       | :unknown(_)
+      | :held(_)
       | :unbound
       | :function(_) => []
     :negation(id) | :length(id) | :keys(id) | :attribute(id, _) => [id]

@@ -44,6 +44,10 @@ fn Evaluator.fill_slot(edit self, filling: Filling, slot: Slot, arguments: List<
   }
 
   if not slot.path.is_empty() {
+    if slot.path.cut_last('.').1 is some(name) and @terms.is_worded(:attribute(name.cut('[').0)) {
+      @gaps.add(:hidden_text)
+    }
+
     return @blank(field_name(part.name + slot.path), part.term, is_part: true)
   }
 

@@ -108,6 +108,14 @@ fn Walker.call(edit self, id: ExpressionId, call: Call, is_result_unused: Bool =
   if invocation.name == "locals" { return @locals() }
   if invocation.name == "super" and @own_object() is some(object) { return object }
 
+  if @named_attribute(invocation) is some(holder) {
+    if invocation.name == "getattr" {
+      return @stable_answer(invocation, [@terms.add(:held(holder))])
+    }
+
+    if invocation.references.get(2) is some(value) { @note_stored(holder, value) }
+  }
+
   // A thread's `join()` and a queue's `get()` aren't the methods of a text and a table.
   is_wait = is_result_unused and invocation.last_name() is "join" | "get"
   if only_asks(invocation.last_name()) and not is_wait { return @stable_answer(invocation) }

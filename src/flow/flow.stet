@@ -12,7 +12,9 @@ import ../syntax {
   Arm, Attempt, Block, Call, Comprehension, ExpressionId, Field, Function, FunctionId, Kind,
   Literal, Loop, Module, Statement, VariableId,
 }
-import ../terms { Carried, Filling, Lookup, Part, Relation, Slice, Term, TermId, Terms, Worded }
+import ../terms {
+  Carried, Filling, Holder, Lookup, Part, Relation, Slice, Term, TermId, Terms, Worded,
+}
 
 // An argument of a display call, which is inside `function`.
 pub data Showing {
@@ -220,6 +222,7 @@ fn Walker.assign(edit self, target: ExpressionId, value: TermId) {
   match module.expressions[target] {
     :variable(id) => {
       @note_variable(id)
+      @note_assigned(id, value)
       @state.set(:variable(id), value)
     }
     :sequence(targets, _) => @unpack(targets, @gone_through(@state.current(value)))

@@ -60,7 +60,9 @@ test "other blanks, and text that's followed, aren't marked" {
         label = "c d"
         o.label, o.window = "a b", Window("My app")
         show(o.label + "!")
-    def tell(o): show(f"{label} {o.name} {o.window.width} {o.window.get()} {len(o.label)}")
+    class Window:
+        size = property(measure)
+    def tell(o): show(f"{label} {o.name} {o.window.width} {o.window.size} {len(o.label)}")
     `).size
     == 2
 }

@@ -153,5 +153,5 @@ fn Walker.carry(edit self, place: Place, round: TermId, slot: Size, is_unbounded
 // A count or a flag may be anything by the time that a round starts.
 fn Walker.blur(edit self, place: Place) {
   if place is :contents(object) { return @forget(object, []) }
-  @state.set(place, @changed_value(@held(place)))
+  @state.set(place, @changed_value(@held(place), @left_in(place)))
 }

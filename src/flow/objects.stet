@@ -25,6 +25,7 @@ fn Walker.set_contents(edit self, object: TermId, value: TermId) {
 
 fn Walker.set_attribute(edit self, object: TermId, name: Str, value: TermId) {
   @note_attribute(object, name)
+  @note_stored(:attribute(name), value)
   @note_part(value, object)
   @unsettle_wholes(object)
   @unsettle_aliased_attribute(object, name)

@@ -77,7 +77,7 @@ fn Walker.is_unbound(self, state: State, place: Place) -> Bool {
 // What a place holds before the code that's being walked stores anything there.
 fn Walker.initial_value(edit self, place: Place, owner_contents: TermId?) -> TermId {
   match place {
-    :variable(id) => @settled.get(id) else @terms.add(:derived("variable {id}", []))
+    :variable(id) => @settled.get(id) else @terms.add(:held(:variable(id)))
     :attribute(object, name) => @terms.add(:attribute(owner_contents else object, name))
     :contents(object) | :version(object) => object
     :is_assigned(_, _) => @terms.add(:truth(false))

@@ -103,7 +103,7 @@ fn Walker.unsettle_globals(edit self) {
 }
 
 fn Walker.unsettle(edit self, place: Place) {
-  @state.set(place, @allocate(@perhaps_replaced(@held(place))))
+  @state.set(place, @allocate(@perhaps_replaced(@held(place), @left_in(place))))
 }
 
 // References to the items of a list or a dict that's written out, as in `send_all([order])`.
@@ -136,7 +136,7 @@ fn Walker.unsettle_flags_and_stores(edit self, invocation: Invocation) {
   })
 
   for place, reference in exposed {
-    if @is_flag(reference) { @state.set(place, @terms.fresh()) }
+    if @is_flag(reference) { @state.set(place, @unknown_from(@left_in(place))) }
     @forget_store(reference)
   }
 }
@@ -211,9 +211,9 @@ fn Walker.unsettle_below(edit self, object: TermId, edit visited: Map<TermId, Bo
 }
 
 // Text may just as well have been left alone, so it's still listed.
-fn Walker.perhaps_replaced(edit self, value: TermId) -> TermId {
-  if not @terms.has_text(value) { return @changed_value(value) }
-  @terms.choice(@terms.fresh(), value, @terms.fresh())
+fn Walker.perhaps_replaced(edit self, value: TermId, inputs: [TermId] = []) -> TermId {
+  if not @terms.has_text(value) { return @changed_value(value, inputs) }
+  @terms.choice(@terms.fresh(), value, @unknown_from(inputs))
 }
 
 fn Walker.is_flag(self, value: TermId) -> Bool {
