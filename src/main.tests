@@ -419,3 +419,68 @@ test "text that one function stores and another shows marks its message" with sc
     `
   expect_report("stored.py", source, report)
 }
+
+test "text that's added to a list in a table is listed" with scenarios {
+  source = `
+    def save(strict):
+        groups = {"errors": [], "warnings": []}
+        level = "errors" if strict else "warnings"
+        groups[level].append("the name is missing")
+        if groups["errors"]:
+            show("Can't save: " + ", ".join(groups["errors"]))
+        else:
+            show("Saved, but " + ", ".join(groups["warnings"]))
+    `
+  report = `
+    groups.py:6: show
+      "Can't save: the name is missing"  (6 words; lines 4, 6)
+
+    groups.py:8: show
+      "Saved, but the name is missing"  (6 words; lines 4, 8)
+
+    Messages: 2 (0 incomplete)
+    Variants: 2 different, of 2 listed
+    Words to quote: 12
+
+    `
+  expect_report("groups.py", source, report)
+}
+
+test "a list is one list however it's reached, and a copy is another" with scenarios {
+  source = `
+    def greet():
+        formal = ["Dear friend"]
+        casual = ["Hi"]
+        for parts in (formal, casual):
+            parts.append("welcome back")
+        show(", ".join(formal))
+
+    def check():
+        errors = []
+        result = {"errors": errors}
+        errors.append("the date is wrong")
+        show("Problems: " + ", ".join(result["errors"]))
+
+    def copied():
+        first = ["Good morning"]
+        result = {"lines": list(first)}
+        first.append("and goodbye")
+        show(" ".join(result["lines"]))
+    `
+  report = `
+    shared.py:6: show
+      "Dear friend, welcome back"  (4 words; lines 2, 5, 6)
+
+    shared.py:12: show
+      "Problems: the date is wrong"  (5 words; lines 11, 12)
+
+    shared.py:18: show
+      "Good morning"  (2 words; lines 15, 18)
+
+    Messages: 3 (0 incomplete)
+    Variants: 3 different, of 3 listed
+    Words to quote: 11
+
+    `
+  expect_report("shared.py", source, report)
+}
