@@ -50,6 +50,49 @@ def f(a, b):
     )
 
 
+def lists_inside_others():
+    template = """
+def pack(*lists): return lists
+def name(**lists): return lists
+def make():
+    first, second = ["p"], []
+    return [first, second]
+def add(items): items.append("n")
+def f(a, b):
+    x, y = $start
+    $holding
+    $change
+    show("x: " + " ".join(x) + ("." if x else "!"))
+    show("y: " + " ".join(y) + ("." if a else "!"))
+    show("first: " + " ".join(t[i]) + ("." if t[i] else "!"))
+    show("second: " + " ".join(t[j]) + ("." if b else "!"))
+"""
+    return [FLAGS, FLAGS], sources(
+        template,
+        start=["[], []", "['p'], ['q']"],
+        holding=[
+            *(f"i, j = 0, 1\n{making}" for making in [
+                "t = [x, y]", "t = x, y", "t = [[], ['r']]", "t = [list(x), y + []]", "t = [x, x]", "t = list((x, y))",
+                "t = [x, y] if a else [y, x]", "t = [x]\nt.append(y)", "t = [y]\nt.insert(0, x)", "t = [x] + [y]",
+                "t = [v for v in (x, y)]", "t = [x if a else y, y]", "t = pack(x, y)", "t = make()\nx = t[0]",
+                "t = [[x, y], [y, x]][b]", "t = [x, x]\nt[1] = y",
+            ]),
+            *(f"i, j = 'i', 'j'\n{making}" for making in [
+                "t = {'i': x, 'j': y}", "t = {}\nt['i'] = x\nt['j'] = y", "t = name(i=x, j=y)",
+                "t = {'i': x, 'j': []}\nif b: t['j'] = y", "t = {'in': {'i': x, 'j': y}}['in']",
+                "t = {'i': []}\nt |= {'i': x, 'j': y}",
+            ]),
+        ],
+        change=[
+            "x.append('n')", "t[i].append('n')", "t[i if a else j].append('n')", "if b: t[j].extend(['n'])",
+            "z = t[i if b else j]\nx.append('m')\nz += ['n']", "add(t[j])", "z = t[i]\nz.clear()",
+            "z = list(t[i])\nz.append('n')", "for z in (t[i], y): z.append('n')",
+            "for _, z in [(1, t[j]), (2, x)]: add(z)", "[add(z) for z in (x, t[j])]",
+            "z, w = (t[i], y) if b else (y, x)\nz.append('n')", "{1: t[i]}.get(a, y).append('n')",
+        ],
+    )
+
+
 def sums_in_place():
     template = """
 PAIR = ("p", "q")
@@ -228,8 +271,8 @@ def changes_of_case():
 
 
 FAMILIES = [
-    lists_with_two_names, sums_in_place, tables_with_two_names, sets_with_equal_items, numbers_among_text,
-    items_and_keys, edits_beside_blanks, tests_that_look_alike, ways_out_of_a_cleanup, changes_of_case,
+    lists_with_two_names, lists_inside_others, sums_in_place, tables_with_two_names, sets_with_equal_items,
+    numbers_among_text, items_and_keys, edits_beside_blanks, tests_that_look_alike, ways_out_of_a_cleanup, changes_of_case,
 ]
 
 

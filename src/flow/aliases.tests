@@ -1,4 +1,4 @@
-import ../helpers { sentences }
+import ../helpers { gaps, listed, sentences }
 
 // Whether `before.STATE` can be true ahead of the change, and false after it.
 fn can_change(state: Str, tested: Str, change: Str) -> Bool {
@@ -45,4 +45,45 @@ test "text that's added to one of two lists is in that list" {
         if errors: show("Failed: " + ", ".join(errors))
     `)
     == ["Failed: disk full"]
+}
+
+test "a list from elsewhere is one list too, under any name or in a table" {
+  naming =
+    each("y = x", "y = x if c else z", "y = x or []", "t = \{'k': x}\n  y = t['k']", "y, = [x]")
+  expect listed("def f(x, z):\n  {naming}\n  y.append('a')\n  show(' '.join(x))")
+    .any(text => text.ends_with(" a"))
+}
+
+test "a file's list is one list in each function, under any name or in a table" {
+  change =
+    each("y = X\n  y.append('b')", "y = T['k']\n  y.append('b')", "for y in T.values(): y += ['b']")
+  expect listed("X = ['a']\nT = \{'k': X}\ndef f():\n  {change}\n  show(' '.join(X))").has("a b")
+}
+
+test "other code may fill an empty list that's inside what it's given, or what it can reach" {
+  (holding, call) = each(
+    ("t = \{'k': found, 'title': 'a b'}", "search(t)"),
+    ("t = [(1, found)]", "search(t)"),
+    ("o.t = \{'k': found, 'title': 'a b'}", "search()"),
+    ("t[k] = found", "search()"),
+  )
+  expect sentences("found = []\n{holding}\n{call}\nif found: show('a')") == ["a"]
+  expect sentences("found = []\n{holding}\nif found: show('a')") == []
+}
+
+test "adding to a list in a table changes only the tests that may look at that list" {
+  table = each("t = \{'k': x, 'j': y}", "t = \{}\nt['k'] = x\nt['j'] = y", "t['k'] = x\nt['j'] = y")
+  start = "x = []\n{table}\n"
+  condition = each("len(t) > 2", "key in t", "t['j']", "t['j'].late", "len(t['j']) == 1")
+  expect sentences("{start}if {condition}:\n  t['k'].append('a')\n  if not {condition}: show('a')")
+    == []
+  expect sentences("{start}if not any(t.values()):\n  x.append(n)\n  if any(t.values()): show('a')")
+    == ["a"]
+}
+
+test "lists of lists that grow in a loop are marked, and one that holds itself ends" {
+  grow = each("t[k].append('a')", "t.append(x)\n  x.append('a')", "t[0].append('a')")
+  shown = "for v in t: show('Got ' + ' '.join(v))"
+  expect gaps("x = []\nt = [x, []]\nfor k in ks:\n  {grow}\n{shown}").has(:built_in_loop)
+  expect sentences("x = ['a']\nx.append(x)\nx[1][1].append('b')\nshow(x[2] + x[1][2])") == ["bb"]
 }
