@@ -8,13 +8,16 @@ import ./templates { Style }
 
 pub type TermId = Size
 
-// A term that goes into a sentence, with the name of its blank should it not be text.
-pub data Part { name: Text, term: TermId }
+// A term that goes into a sentence, with the name of its blank should it not be text. An item of a
+// list or a table also has a reference to its `object`, and `term` is what that held at the time.
+pub data Part { name: Text, term: TermId, object: TermId? = none }
+
+pub fn Part.reference(self) -> TermId { @object else @term }
 
 pub type Relation = equal | same | less | within
 
 // With no fallback, a missing key is an error.
-pub data Lookup { container: TermId, key: TermId, fallback: TermId? }
+pub data Lookup { container: TermId, key: TermId, fallback: Part? }
 
 // `named` has the dicts in which a field's name is looked up. After %, `positional` may be a tuple
 // or a single value.
@@ -43,9 +46,10 @@ pub type Term =
   | list(List<Part>, Kind)
   | chain(List<Part>, Kind?)  // lists, one after another, and by default of the first one's kind
   | mapping(List<(TermId, Part)>)
-  | stored(TermId, TermId, TermId)  // a container, after a key is given a value
-  | keys(TermId)                    // a table's, or else a list's items
+  | stored(TermId, TermId, Part)  // a container, after a key is given a value
+  | keys(TermId)                  // a table's, or else a list's items
   | lookup(Lookup)
+  | finds(TermId, TermId)  // whether a lookup's item is this very object
   | filled(Filling)
   | edited(Method, Part, List<Part>)
   | repeated(Part, TermId)
@@ -65,6 +69,7 @@ pub data Contents {
   has_words: Bool = false,
   has_spaces: Bool = false,
   has_named_choice: Bool = false,
+  has_objects: Bool = false,
   has_table: Bool = false,
   has_text_keys: Bool = false,
   hides_text: Bool = false,
@@ -78,6 +83,7 @@ fn Contents.merged(self, other: Contents) -> Contents {
     has_words: @has_words or other.has_words,
     has_spaces: @has_spaces or other.has_spaces,
     has_named_choice: @has_named_choice or other.has_named_choice,
+    has_objects: @has_objects or other.has_objects,
     has_table: @has_table or other.has_table,
     has_text_keys: @has_text_keys or other.has_text_keys,
     hides_text: @hides_text or other.hides_text,
@@ -85,7 +91,9 @@ fn Contents.merged(self, other: Contents) -> Contents {
   }
 }
 
-fn Contents.as_text(self) -> Contents { Contents { ..self, has_text: true, nesting: 0 } }
+fn Contents.as_text(self) -> Contents {
+  Contents { ..self, has_text: true, has_objects: false, nesting: 0 }
+}
 
 fn Contents.in_collection(self) -> Contents { Contents { ..self, nesting: @nesting + 1 } }
 
@@ -127,6 +135,10 @@ pub fn Terms.is_collection(self, id: TermId) -> Bool { @contents(id).nesting > 0
 
 pub fn Terms.kind(self, id: TermId) -> Kind? { @contents(id).kind }
 
+pub fn Terms.holds_lists(self, id: TermId) -> Bool {
+  @contents(id).has_objects and @contents(id).nesting > 1
+}
+
 pub fn Terms.is_text(self, id: TermId) -> Bool { @has_text(id) and not @is_collection(id) }
 
 pub fn Terms.may_be_table(self, id: TermId) -> Bool {
@@ -134,8 +146,12 @@ pub fn Terms.may_be_table(self, id: TermId) -> Bool {
   @with_branches(id).any(branch => match @get(branch) {
     :choice(_, _, _) | :list(_, _) | :chain(_, _) => false
     :lookup(lookup) if lookup.fallback is none => {
-      found = @candidates(lookup) catch TooDeep(_) { none }
-      found?.any(item => @contents(item).has_table) else @is_collection(branch)
+      found = @candidates(lookup.container, lookup.key)
+      if found.is_written_out {
+        @part_contents(found.items).has_table
+      } else {
+        @is_collection(branch)
+      }
     }
     else => @is_collection(branch)
   })
@@ -230,15 +246,16 @@ fn Terms.contents_of(self, term: Term) -> Contents {
     :mapping(entries) => @part_contents(entries.map(((_, value)) => value))
       .in_collection()
       .merged(@key_contents(entries.map(((key, _)) => key)))
-    :stored(container, key, value) =>
-      @contents(container).merged(@contents(value).in_collection()).merged(@key_contents([key]))
+    :stored(container, key, value) => @contents(container)
+      .merged(@part_contents([value]).in_collection())
+      .merged(@key_contents([key]))
     :keys(container) => {
       all = @contents(container)
       all.merged(Contents { has_text: all.has_text_keys, has_words: all.has_text_keys })
     }
     :lookup(lookup) => {
       item = @item_contents(lookup)
-      if lookup.fallback is some(fallback) { item.merged(@contents(fallback)) } else { item }
+      if lookup.fallback is some(fallback) { item.merged(@contents(fallback.term)) } else { item }
     }
 
     // An object that was given a phrase, such as a window's title, doesn't have it in every field.
@@ -260,6 +277,7 @@ fn Terms.contents_of(self, term: Term) -> Contents {
       | :truth(_)
       | :number(_)
       | :length(_)
+      | :finds(_, _)
       | :unknown(_)
       | :negation(_)
       | :conjunction(_)
@@ -286,43 +304,79 @@ fn Terms.key_contents(self, keys: [TermId]) -> Contents {
 fn Terms.item_contents(self, lookup: Lookup) -> Contents {
   all = @contents(lookup.container)
   if all.has_text and @plain_constant(lookup.key) is not none {
-    found = @candidates(lookup) catch TooDeep(_) { none }
-    if found is some(items) and not items.is_empty() { return @merged_contents(items.keys()) }
+    found = @candidates(lookup.container, lookup.key)
+    if found.is_written_out and not found.items.is_empty() {
+      return @merged_contents(found.items.map(item => item.term))
+    }
   }
 
-  Contents { ..all, nesting: max(all.nesting - 1, 0) }
+  Contents {
+    ..all,
+    has_objects: all.has_objects and all.nesting > 1,
+    nesting: max(all.nesting - 1, 0),
+  }
 }
 
-// All that the key may find, on any branch. Returns none unless the container is written out.
-fn Terms.candidates(self, lookup: Lookup) -> Set<TermId>? {
-  max_depth 8
+// What a key may find in a container, on any branch. That's one of the `items`, or else something
+// in one of the containers that are `unknown`. A list that's been added to or cut isn't written
+// out.
+pub data Candidates {
+  items: List<Part> = [],
+  unknown: List<TermId> = [],
+  is_written_out: Bool = true,
+}
 
-  wanted = @plain_constant(lookup.key)
-  var found = Set<TermId>(), containers = Set.of([lookup.container]), pending = containers.keys()
-  while pending.pop() is some(container) {
-    var others = List<TermId>()
-    match @get(container) {
+// How many lookups, one inside the other, are looked through.
+const max_lookup_depth = 8
+
+// With no key, these are all the container's items.
+pub fn Terms.candidates(
+  self,
+  container: TermId,
+  key: TermId?,
+  depth: Int = max_lookup_depth,
+) -> Candidates {
+  var found = Candidates {}
+  var pending: List<(TermId, Constant?)> = [
+    (container, if key is some(id) { @plain_constant(id) } else { none }),
+  ]
+  var seen = Set.of(pending)
+  while pending.pop() is some((id, wanted)) {
+    var others = List<TermId>(), are_moved = false
+    match @get(id) {
       :choice(_, yes, no) => others = [yes, no]
-      :lookup(outer) if outer.fallback is none => others = (try @candidates(outer)).keys()
-      :stored(before, key, value) => {
-        if @may_be_key(key, wanted) { found.add(value) }
+      :lookup(outer) if depth > 0 => {
+        holders = @candidates(outer.container, outer.key, depth - 1)
+        others = holders.items.map(item => item.term)
+        if outer.fallback is some(fallback) { others.push(fallback.term) }
+        if not holders.unknown.is_empty() { found.unknown.push(id) }
+        if not holders.is_written_out or outer.fallback is not none { found.is_written_out = false }
+      }
+      :stored(before, stored_key, value) => {
+        if @may_be_key(stored_key, wanted) { found.items.push(value) }
         others = [before]
       }
-      :mapping(entries) => for (key, value) in entries {
-        if @may_be_key(key, wanted) { found.add(value.term) }
+      :mapping(entries) => for (entry_key, value) in entries {
+        if @may_be_key(entry_key, wanted) { found.items.push(value) }
       }
       :list(items, _) => if wanted is some(:number(at)) {
         if items.get(if at < 0 { items.size + at } else { at }) is some(item) {
-          found.add(item.term)
+          found.items.push(item)
         }
       } else {
-        found.extend(items.map(item => item.term))
+        found.items.extend(items)
       }
-      else => return none
+      :chain(lists, _) => (others, are_moved) = (lists.map(list => list.term), true)
+      :slice(slice) => (others, are_moved) = ([slice.whole], true)
+      :carried(carried) => (others, are_moved) = ([carried.value], true)
+      :keys(whole) => (others, are_moved) = ([whole], true)
+      else => found.unknown.push(id)
     }
 
+    if are_moved or not found.unknown.is_empty() { found.is_written_out = false }
     for other in others {
-      if containers.add(other) { pending.push(other) }
+      next = (other, if are_moved and wanted is some(:number(_)) { none } else { wanted })
+      if seen.add(next) { pending.push(next) }
     }
   }
 
@@ -342,7 +396,8 @@ fn Terms.merged_contents(self, ids: [TermId]) -> Contents {
 }
 
 fn Terms.part_contents(self, parts: [Part]) -> Contents {
-  @merged_contents(parts.map(part => part.term))
+  has_objects = parts.any(part => part.object is not none)
+  @merged_contents(parts.map(part => part.term)).merged(Contents { has_objects })
 }
 
 // A lone word is far more often a key or a code than something to translate.
@@ -405,6 +460,7 @@ fn Term.form(self) -> Text? {
       | :comparison(_, _, _)
       | :function(_)
       | :carried(_)
+      | :finds(_, _)
       | :held(_)
       | :unbound => none
   }
@@ -424,11 +480,12 @@ fn Term.operands(self) -> List<TermId> {
     :negation(id) | :length(id) | :keys(id) | :attribute(id, _) => [id]
     :carried(carried) => [carried.value]
     :derived(_, ids) | :conjunction(ids) => ids
-    :comparison(_, first, second) => [first, second]
-    :choice(first, second, third) | :stored(first, second, third) => [first, second, third]
+    :comparison(_, first, second) | :finds(first, second) => [first, second]
+    :choice(first, second, third) => [first, second, third]
+    :stored(container, key, value) => [container, key, value.term]
     :concatenation(parts) | :list(parts, _) | :chain(parts, _) => parts.map(part => part.term)
     :mapping(entries) => entries.map(((key, _)) => key) + entries.map(((_, value)) => value.term)
-    :lookup(lookup) => [lookup.container, lookup.key, lookup.fallback else lookup.key]
+    :lookup(lookup) => [lookup.container, lookup.key, lookup.fallback?.term else lookup.key]
     :filled(filling) => [filling.template, filling.positional.term] + filling.named
     :edited(_, text, arguments) => [text.term] + arguments.map(part => part.term)
     :repeated(text, count) => [text.term, count]
@@ -446,6 +503,7 @@ pub fn Term.ingredients(self) -> List<TermId> {
       | :negation(_)
       | :conjunction(_)
       | :comparison(_, _, _)
+      | :finds(_, _)
       | :length(_) => []
     else => @operands()
   }
@@ -475,11 +533,13 @@ fn Terms.reached(self, ids: [TermId], next: fn(Term) -> List<TermId>) -> Set<Ter
 // Whether `end` uses any of the heads, other than by simply being `own` on some branch.
 pub fn Terms.builds_on(self, end: TermId, own: TermId, heads: [TermId]) -> Bool {
   oldest = heads.min() else return false
+  rounds = Set.of(heads.map(head => @round_of(head)))
   var pending: List<(TermId, Bool)> = [(end, true)], seen = Set<(TermId, Bool)>()
   while pending.pop() is some((id, is_whole)) {
     // A term's operands are older than it is.
-    if id < oldest or (is_whole and id == own) or seen.has((id, is_whole)) { continue }
-    if heads.has(id) { return true }
+    if id < oldest or seen.has((id, is_whole)) { continue }
+    if is_whole and @round_of(id) == @round_of(own) { continue }
+    if rounds.has(@round_of(id)) { return true }
     seen.add((id, is_whole))
     match @get(id) {
       :choice(condition, yes, no) =>
@@ -490,6 +550,11 @@ pub fn Terms.builds_on(self, end: TermId, own: TermId, heads: [TermId]) -> Bool 
   }
 
   false
+}
+
+// A head has a round of its own, which it keeps when the lists inside it change.
+fn Terms.round_of(self, id: TermId) -> TermId? {
+  if @get(id) is :carried(carried) { carried.round } else { none }
 }
 
 // Whether a value comes from one that was made up after `first_new`, so that code which doesn't

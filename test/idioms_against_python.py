@@ -62,10 +62,10 @@ def f(a, b):
     x, y = $start
     $holding
     $change
-    show("x: " + " ".join(x) + ("." if x else "!"))
-    show("y: " + " ".join(y) + ("." if a else "!"))
-    show("first: " + " ".join(t[i]) + ("." if t[i] else "!"))
-    show("second: " + " ".join(t[j]) + ("." if b else "!"))
+    show("x: " + " ".join(x) if x else "no x")
+    show(("y: " + " ".join(y) if y else "no y") + ("." if a else "!"))
+    show("first: " + " ".join(t[i]) if t[i] else "no first")
+    show(("second: " + " ".join(t[j]) if t[j] else "no second") + ("." if b else "!"))
 """
     return [FLAGS, FLAGS], sources(
         template,
@@ -88,7 +88,7 @@ def f(a, b):
             "z = t[i if b else j]\nx.append('m')\nz += ['n']", "add(t[j])", "z = t[i]\nz.clear()",
             "z = list(t[i])\nz.append('n')", "for z in (t[i], y): z.append('n')",
             "for _, z in [(1, t[j]), (2, x)]: add(z)", "[add(z) for z in (x, t[j])]",
-            "z, w = (t[i], y) if b else (y, x)\nz.append('n')", "{1: t[i]}.get(a, y).append('n')",
+            "z, w = (t[i], y) if b else (y, x)\nz.append('n')", "{1: t[i]}.get(bool(a), y).append('n')",
         ],
     )
 

@@ -125,7 +125,7 @@ fn Evaluator.step(edit self, id: TermId) -> TermId? {
   terms = @terms
   match terms.get(id) {
     :choice(condition, yes, no) => if @decide(:holds(condition)) { yes } else { no }
-    :lookup(lookup) => @look_up(lookup)
+    :lookup(lookup) => @look_up(lookup)?.term
     :carried(carried) => @enter_earlier_round(carried, is_read_whole: true)
     :unbound => fail Interruption.python_raises
     else => none
@@ -182,6 +182,7 @@ fn Evaluator.is_true(edit self, id: TermId) -> Bool {
     :carried(carried) => @is_true(@enter_earlier_round(carried, is_read_whole: false))
     :derived(name, [subject]) if name == "is sequence" => @passes(@resolve(subject), :is_sequence)
     :derived(name, [subject]) if name == "is tuple" => @is_tuple(subject)
+    :finds(lookup, object) => @finds(lookup, object)
     :negation(inner) => not @is_true(inner)
     :conjunction(conditions) => conditions.all(condition => @is_true(condition))
     :comparison(relation, left, right) => @compare(relation, @resolve(left), @resolve(right))

@@ -107,11 +107,12 @@ fn Evaluator.join(edit self, separator: Part, list: Part) -> Phrase {
   whole
 }
 
-// Returns none if the item isn't known. An unknown key may find any item of a table of text.
-fn Evaluator.look_up(edit self, lookup: Lookup) -> TermId? {
+// Returns none if the item isn't known. An unknown key may find any item of a table of text, or of
+// lists.
+fn Evaluator.look_up(edit self, lookup: Lookup) -> Part? {
   terms = @terms
-  has_text = terms.has_text(lookup.container)
-  if not has_text and terms.plain_constant(lookup.key) is none { return none }
+  is_followed = terms.has_text(lookup.container) or terms.holds_lists(lookup.container)
+  if not is_followed and terms.plain_constant(lookup.key) is none { return none }
 
   var container = @resolve(lookup.container)
   while terms.get(container) is :stored(before, key, value) {
@@ -121,16 +122,25 @@ fn Evaluator.look_up(edit self, lookup: Lookup) -> TermId? {
 
   if terms.get(container) is :mapping(entries) {
     for (key, value) in entries {
-      if @are_equal(lookup.key, key) { return value.term }
+      if @are_equal(lookup.key, key) { return value }
     }
   } else {
     items = try @items(container)
-    if @item_at(items, @resolve(lookup.key)) is some(item) { return item.term }
+    if @item_at(items, @resolve(lookup.key)) is some(item) { return item }
     if not items.is_exact { return none }
   }
 
-  if not has_text { return none }
+  if not is_followed { return none }
   lookup.fallback else fail Interruption.python_raises
+}
+
+fn Evaluator.finds(edit self, id: TermId, object: TermId) -> Bool {
+  terms = @terms
+  if terms.get(id) is :lookup(lookup) and @look_up(lookup) is some(item) {
+    return item.object == object
+  }
+
+  @ask_about("is {object}", [id])
 }
 
 fn Evaluator.item_at(edit self, items: Items, index: TermId) -> Part? {

@@ -1,22 +1,38 @@
 // After `x = a if c else b`, a change through `x` may be a change to `a`, and the other way round.
 part of flow
 
-// A reference that's to one object if the condition holds, and otherwise to the other.
-data Merge { condition: TermId, one: TermId, two: TermId }
+// A merged reference is to this object if the condition holds, and then to none of its other sides.
+data Side { condition: TermId, object: TermId }
 
-// Returns a reference for a merged value.
-fn Walker.merged_reference(edit self, value: TermId, merge: Merge) -> TermId {
+// Returns a reference for a value that's one object's if the condition holds, or else the other's.
+fn Walker.merged_reference(
+  edit self,
+  value: TermId,
+  condition: TermId,
+  one: TermId,
+  two: TermId,
+) -> TermId {
   merged = @allocate(value)
   if @terms.is_text(merged) { return merged }
-  if merged != value { @used.merged_lists[merged] = merge }
-  for side in [merge.one, merge.two] {
-    if side == merged or @terms.tested_constant(side) is not none or @is_nameless(side) { continue }
-    if @used.containers.get(side) == true { @note_container(merged, is_stored_in: true) }
-    @used.sources.get_or_insert(merged, Set()).add(side)
-    @used.merges.get_or_insert(side, Set()).add(merged)
+  opposite = @terms.add(:negation(condition))
+  @note_sides(merged, [Side { condition, object: one }, Side { condition: opposite, object: two }])
+  merged
+}
+
+fn Walker.note_sides(edit self, merged: TermId, all: [Side]) {
+  sides = all.filter(side => {
+    side.object != merged
+      and @terms.tested_constant(side.object) is none
+      and not @is_nameless(side.object)
+  })
+
+  for side in sides {
+    if @used.containers.get(side.object) == true { @note_container(merged, is_stored_in: true) }
+    @used.sources.get_or_insert(merged, Set()).add(side.object)
+    @used.merges.get_or_insert(side.object, Set()).add(merged)
   }
 
-  merged
+  if not all.any(side => side.object == merged) { @used.sides[merged] = sides }
 }
 
 // The other references that may be to the same object, which is about to change. What the code has
@@ -32,7 +48,11 @@ fn Walker.aliases(edit self, object: TermId, depth: Int = max_merge_depth) -> Li
   // A variable that's assigned again and again leaves behind references that nothing holds.
   held = Set.of(@state.values.values())
   aliases = found.keys().filter(alias => {
-    alias != object and (held.has(alias) or @terms.get(alias) is not :unknown(_) | :choice(_, _, _))
+    alias != object
+      and (held.has(alias)
+        or @inner.has(alias)
+        or @settled.has(:contents(alias))
+        or @terms.get(alias) is not :unknown(_) | :choice(_, _, _))
   })
 
   for alias in aliases {
@@ -74,35 +94,35 @@ fn Walker.change_items(edit self, object: TermId, contents: TermId) {
   if copy @used.behind_properties.get(object) is some(stored) { @set_contents(stored, contents) }
 }
 
-// Returns false unless both are lists or tables that the code has built.
+// Returns false if it isn't known when the two references are to the same object.
 fn Walker.share_contents(edit self, object: TermId, alias: TermId, contents: TermId) -> Bool {
-  earlier = @state.current(alias)
-  if not @terms.is_collection(earlier) or not @terms.is_collection(@state.current(object)) {
-    return false
-  }
-
-  var found = Map<(TermId, TermId), TermId>()
-  is_same = @same_list(object, alias, edit found) catch TooDeep(_) { @terms.fresh() }
-  @set_contents(alias, @terms.choice(is_same, contents, earlier))
+  var found = Map<(TermId, TermId), TermId?>()
+  is_same =
+    (@same_list(object, alias, edit found) catch TooDeep(_) { @terms.fresh() }) else return false
+  @set_contents(alias, @terms.choice(is_same, contents, @current(alias)))
   true
 }
 
-// The condition on which two references are to one list.
+// The condition on which two references are to one list. It's none if no merge makes them so.
 fn Walker.same_list(
   edit self,
   first: TermId,
   second: TermId,
-  edit found: Map<(TermId, TermId), TermId>,
-) -> TermId {
+  edit found: Map<(TermId, TermId), TermId?>,
+) -> TermId? {
   max_depth 200
 
   if first == second { return @terms.add(:truth(true)) }
   (older, newer) = (min(first, second), max(first, second))
   if found.get((older, newer)) is some(known) { return known }
-  (merged, other) = if @used.merged_lists.has(newer) { (newer, older) } else { (older, newer) }
-  merge = copy @used.merged_lists.get(merged) else return @terms.add(:truth(false))
-  if_one = @same_list(merge.one, other, edit found)
-  is_same = @terms.choice(merge.condition, if_one, @same_list(merge.two, other, edit found))
+  (merged, other) = if @used.sides.has(newer) { (newer, older) } else { (older, newer) }
+  sides = copy try @used.sides.get(merged)
+  var is_same: TermId? = none
+  for side in reverse sides {
+    if_side = @same_list(side.object, other, edit found) else continue
+    is_same = @terms.choice(side.condition, if_side, is_same else @terms.add(:truth(false)))
+  }
+
   found[(older, newer)] = is_same
   is_same
 }

@@ -85,7 +85,7 @@ fn Walker.invocation(edit self, call: Call) -> Invocation {
 fn Walker.operand(edit self, id: ExpressionId, edit references: List<TermId>) -> Part {
   reference = @reference(id)
   references.push(reference)
-  Part { name: blank_name(@module, id), term: @state.current(reference) }
+  Part { name: blank_name(@module, id), term: @current(reference) }
 }
 
 fn Walker.call(edit self, id: ExpressionId, call: Call, is_result_unused: Bool = false) -> TermId {
@@ -144,7 +144,7 @@ fn Walker.own_call(
     return @unfollowed_call(id, invocation, is_result_unused, @terms.fresh_with_hidden_text())
   }
 
-  value = @state.current(result)
+  value = @current(result)
   if not is_asker or @terms.has_text(value) { return result }
 
   // A constant answer is usually a default, which a class in another file overrides.

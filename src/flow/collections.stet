@@ -5,14 +5,14 @@ part of flow
 fn Walker.sequence(edit self, ids: [ExpressionId], kind: Kind) -> TermId {
   module = @module
   if not ids.any(id => module.expressions[id] is :spread(_)) {
-    return @terms.list(@parts(ids), kind)
+    return @terms.list(ids.map(id => @listed_item(id)), kind)
   }
 
   lists = ids.map(id => {
     if module.expressions[id] is :spread(items) {
       @spread_items(items)
     } else {
-      @list_of(@part(id))
+      @list_of(@listed_item(id))
     }
   })
 
@@ -31,7 +31,7 @@ fn Walker.list_of(edit self, item: Part) -> Part {
 fn Walker.mapping(edit self, pairs: [(ExpressionId, ExpressionId)]) -> TermId {
   var entries = Map<Constant, (TermId, Part)>(), computed = List<(TermId, Part)>()
   for (key, value) in pairs {
-    entry = (@value(key), @part(value))
+    entry = (@value(key), @listed_item(value))
     if @terms.tested_constant(entry.0) is some(constant) {
       entries[constant] = entry
     } else {
@@ -59,7 +59,7 @@ fn Walker.item(edit self, container: TermId, key: TermId) -> TermId {
     source = before
   }
 
-  found = @terms.add(:lookup(Lookup { container: source, key, fallback: none }))
+  found = @look_up(Lookup { container: source, key, fallback: none })
   @note_part(found, container)
   found
 }
@@ -72,7 +72,7 @@ fn Walker.unpack(edit self, targets: [ExpressionId], value: TermId) {
     if module.expressions[target] is :spread(rest) {
       @assign(rest, @unknown_from([value]))
     } else if @terms.get(value) is :list(parts, _) and parts.size == targets.size {
-      @assign(target, @allocate(parts[at].term))
+      @assign(target, @allocate(parts[at].reference()))
     } else {
       index = if at < star { at } else { at - targets.size }
       @assign(target, @allocate(@item(value, @terms.add(:number(index)))))
@@ -83,10 +83,11 @@ fn Walker.unpack(edit self, targets: [ExpressionId], value: TermId) {
 // Returns none unless the call is one that reads a list or a dict in a known way.
 fn Walker.collection_call(edit self, invocation: Invocation) -> TermId? {
   match (invocation.name[..], invocation.arguments[..]) {
-    ("len", [container]) => {
+    ("len", [_]) => {
       @note_container(invocation.references[0])
-      length = @terms.add(:length(container.term))
-      return @terms.choice(container.term, length, @terms.add(:number(0)))
+      container = @outline(invocation.references[0])
+      length = @terms.add(:length(container))
+      return @terms.choice(container, length, @terms.add(:number(0)))
     }
     ("list" | "tuple" | "sorted", [items]) if @terms.may_be_table(items.term) => {
       keys = @gone_through(items.term)
@@ -113,8 +114,17 @@ fn Walker.collection_call(edit self, invocation: Invocation) -> TermId? {
     ("keys" | "values" | "items", []) => @dict_view(invocation.last_name(), receiver.term)
     ("join", [items]) => @join(receiver, Part { ..items, term: @gone_through(items.term) })
     ("get", [key, ..]) if @terms.is_collection(receiver.term) => {
-      fallback = invocation.arguments.get(1)?.term else @terms.add(:nothing)
-      @terms.add(:lookup(Lookup { container: receiver.term, key: key.term, fallback }))
+      given = if invocation.arguments.size > 1 {
+        invocation.references[2]
+      } else {
+        @terms.add(:nothing)
+      }
+
+      @look_up(Lookup {
+        container: receiver.term,
+        key: key.term,
+        fallback: @as_item("default", given),
+      })
     }
     else => none
   }

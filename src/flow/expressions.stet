@@ -3,7 +3,7 @@ part of flow
 
 fn Walker.value(edit self, id: ExpressionId) -> TermId {
   reference = @reference(id)
-  @state.current(reference)
+  @current(reference)
 }
 
 fn Walker.reference(edit self, id: ExpressionId) -> TermId {
@@ -34,11 +34,18 @@ fn Walker.reference(edit self, id: ExpressionId) -> TermId {
       @note_part(part, owner)
       if module.properties.has(name) { @property(owner, part) } else { part }
     }
-    :item(container, key) => @item(@container(container).term, @value(key))
+    :item(container, key) => @item(@current(@container(container)), @value(key))
     :sum(addends) => @sum(@parts(addends))
     :interpolation(fields) => @terms.add(:concatenation(fields.map(field => @field(field))))
     :operation(operator, operands) => if operator is "in" | "not in" {
-      @operation(operator, [@part(operands[0]), @container(operands[1])])
+      (wanted, container) = (@part(operands[0]), @container(operands[1]))
+      term = if @terms.is_collection(wanted.term) {
+        @current(container)
+      } else {
+        @outline(container)
+      }
+
+      @operation(operator, [wanted, Part { name: "container", term }])
     } else {
       @operation(operator, @parts(operands))
     }
@@ -68,10 +75,10 @@ fn Walker.part(edit self, id: ExpressionId) -> Part {
   Part { name: blank_name(@module, id), term: @value(id) }
 }
 
-fn Walker.container(edit self, id: ExpressionId) -> Part {
+fn Walker.container(edit self, id: ExpressionId) -> TermId {
   reference = @reference(id)
   @note_container(reference)
-  Part { name: blank_name(@module, id), term: @state.current(reference) }
+  reference
 }
 
 fn Walker.parts(edit self, ids: [ExpressionId]) -> List<Part> { ids.map(id => @part(id)) }
@@ -153,13 +160,13 @@ fn Walker.operation(edit self, operator: Str, operands: [Part]) -> TermId {
 
 // A side that's missing is the very object that's tested, as in `a and b` or `a or b`.
 fn Walker.conditional(edit self, tested: TermId, yes: ExpressionId?, no: ExpressionId?) -> TermId {
-  condition = @state.current(tested)
+  condition = @current(tested)
   rest = @split(condition)
   one = if yes is some(id) { @reference(id) } else { tested }
-  if_true = @state.current(one)
+  if_true = @current(one)
   after_true = replace(edit @state, rest)
   two = if no is some(id) { @reference(id) } else { tested }
-  if_false = @state.current(two)
+  if_false = @current(two)
   @merge(after_true)
-  @merged_reference(@terms.choice(condition, if_true, if_false), Merge { condition, one, two })
+  @merged_reference(@terms.choice(condition, if_true, if_false), condition, one, two)
 }

@@ -1,7 +1,7 @@
 // Walks through a file's code without running it, keeping a term for each variable, and notes the
 // text and the conditions at each call of a display function.
 part states, expressions, collections, objects, formatting, calls, unfollowed, functions
-part aliases, wholes, updates, retries, holders, loops, items, attempts
+part aliases, wholes, updates, retries, holders, inner, loops, items, attempts
 
 import ../blank_names { blank_name }
 import ../conditions { Constant }
@@ -72,8 +72,11 @@ type Walker {
   raised: List<State>? = none,  // where the innermost try statement may have been left
   used: Used = Used {},
 
-  // What each variable holds when its function ends, which is what inner functions see.
-  settled: Map<VariableId, TermId> = Map(),
+  inner: Set<TermId> = Set(),  // the objects that have been put in a list or a table
+  has_changed_inner: Bool = false,
+
+  // What each variable and object holds when its function ends, which is what inner functions see.
+  settled: Map<Place, TermId> = Map(),
 }
 
 // Any function may be called from another file, so each is walked with unknown arguments.
@@ -120,10 +123,11 @@ fn walk(
     walker.state = State {}
     walker.frame = Frame { function }
     walker.used = Used {}
+    first_new = walker.terms.fresh()
     walker.bind_unknown_arguments(module.functions[function])
     walker.run_function(function)
     walker.note_given(function, walker.held(:result))
-    walker.settle(function)
+    walker.settle(function, first_new)
   }
 
   Findings {
@@ -145,17 +149,21 @@ fn Walker.run_function(edit self, function: FunctionId) {
   @frame = caller
 }
 
-fn Walker.settle(edit self, function: FunctionId) {
+fn Walker.settle(edit self, function: FunctionId, first_new: TermId) {
   for place, reference in copy @state.values {
+    if place is :contents(object) and object > first_new and @terms.get(object) is :unknown(_) {
+      @settled[place] = @current(object)
+    }
+
     :variable(id) = place else continue
     variable = @module.variables[id]
 
-    value = @state.current(reference)
+    value = @current(reference)
     if variable.owner != function or variable.is_reassigned or @is_store(value) { continue }
     if not variable.is_shared {
-      @settled[id] = value
+      @settled[place] = if @terms.is_collection(value) { reference } else { value }
     } else if @terms.has_text(value) {
-      @settled[id] = @terms.choice(@terms.fresh(), value, @unknown_from([value]))
+      @settled[place] = @lasting(@terms.choice(@terms.fresh(), value, @unknown_from([value])))
     }
   }
 }
@@ -225,7 +233,7 @@ fn Walker.assign(edit self, target: ExpressionId, value: TermId) {
       @note_assigned(id, value)
       @state.set(:variable(id), value)
     }
-    :sequence(targets, _) => @unpack(targets, @gone_through(@state.current(value)))
+    :sequence(targets, _) => @unpack(targets, @gone_through(@current(value)))
     :attribute(object, name) => @set_attribute(@reference(object), name, value)
     :item(container, key) => @set_item(@reference(container), key, value)
     else => {}

@@ -48,7 +48,7 @@ fn Walker.locals(edit self) -> TermId {
     :variable(id) = place else continue
     variable = copy @module.variables[id]
     if variable.owner != @frame.function { continue }
-    part = Part { name: variable.name, term: @state.current(@state.values[place]) }
+    part = Part { name: variable.name, term: @current(@state.values[place]) }
     entries.push((@supplied(variable.name).term, part))
   }
 

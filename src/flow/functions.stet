@@ -78,7 +78,10 @@ fn Walker.drop_locals(edit self, function: FunctionId, first_new: TermId, result
   reachable = Set.of(@state.values.values())
   @state.drop(place => {
     object = place.object() else return false
-    @terms.is_made_since(object, first_new) and object != result and not reachable.has(object)
+    @terms.is_made_since(object, first_new)
+      and object != result
+      and not reachable.has(object)
+      and not @inner.has(object)
   })
 }
 
@@ -109,10 +112,23 @@ fn Walker.bindings(
   }
 
   if function.rest is some(rest) {
-    bindings[rest] = @terms.list(invocation.arguments.last_items(positional.size), :tuple)
+    parts = invocation.arguments.last_items(positional.size)
+    bindings[rest] = @terms.list(
+      List.filled_by(parts.size, at => @as_item(parts[at].name, positional[at])),
+      :tuple,
+    )
   }
 
-  if function.options is some(options) { bindings[options] = @keyword_mapping(keywords) }
+  if function.options is some(options) {
+    for at, (keyword, part) in invocation.keywords.into_list() {
+      if keywords.has(keyword) {
+        keywords[keyword] = @as_item(part.name, references[first_keyword + at])
+      }
+    }
+
+    bindings[options] = @keyword_mapping(keywords)
+  }
+
   bindings
 }
 

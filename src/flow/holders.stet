@@ -3,7 +3,7 @@
 part of flow
 
 fn Walker.note_stored(edit self, holder: Holder, reference: TermId) {
-  if @terms.has_phrase(@state.current(reference)) { @worded.holders.add(holder) }
+  if @terms.has_phrase(@current(reference)) { @worded.holders.add(holder) }
 }
 
 fn Walker.note_assigned(edit self, id: VariableId, reference: TermId) {

@@ -32,7 +32,7 @@ fn Walker.dict_view(edit self, view: Str, dict: TermId) -> TermId? {
 }
 
 fn Walker.any_item(edit self, list: TermId) -> TermId {
-  if @has_known_text(list) { return @item(list, @terms.fresh()) }
+  if @has_known_text(list) or @terms.holds_lists(list) { return @item(list, @terms.fresh()) }
   item = @unknown_from([list])
   @note_part(item, list)
   item
@@ -109,7 +109,7 @@ fn Walker.comprehension(edit self, comprehension: Comprehension) -> TermId {
   source = @iterated(comprehension.clauses[0].items)
   if comprehension.clauses.size == 1 and @known_items(source) is some(known) {
     outer = replace(edit @repetitions, @repetitions * max(known.size, 1))
-    lists = known.map(item => @element(comprehension, item.conditions, item.part.term))
+    lists = known.map(item => @element(comprehension, item.conditions, item.part.reference()))
     @repetitions = outer
     return @terms.add(:chain(lists, comprehension.kind))
   }
@@ -165,7 +165,7 @@ fn Walker.element(
     }
   }
 
-  element = @part(comprehension.element)
+  element = @listed_item(comprehension.element)
   @merge_all(skipped)
   @list_if(conditions, element)
 }

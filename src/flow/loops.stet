@@ -46,7 +46,7 @@ fn Walker.run_each(edit self, repeat: Loop, items: [KnownItem]) {
   outer = replace(edit @repetitions, @repetitions * max(items.size, 1))
   for item in items {
     skipped = item.conditions.map(condition => @split(condition))
-    @run_round(repeat, item.part.term)
+    @run_round(repeat, item.part.reference())
     @merge_all(skipped)
   }
 
@@ -146,6 +146,7 @@ fn Walker.rehearse(edit self, repeat: Loop, items: TermId?) -> Map<Place, Bool> 
 fn Walker.carry(edit self, place: Place, round: TermId, slot: Size, is_unbounded: Bool) -> TermId {
   value = if @is_unbound(@state, place) { @terms.add(:unbound) } else { @held(place) }
   head = @terms.add(:carried(Carried { value, round, slot, is_unbounded }))
+  if place is :contents(object) { @note_change(object) }
   @state.set(place, if place is :contents(_) { head } else { @allocate(head) })
   head
 }

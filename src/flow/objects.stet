@@ -4,13 +4,22 @@
 // holds now is kept under that, so a change is seen through every name for it.
 part of flow
 
-fn State.current(self, reference: TermId) -> TermId {
-  @values.get(:contents(reference)) else reference
+fn Walker.current(edit self, reference: TermId) -> TermId {
+  @refreshed(@contents_in(@state, reference))
+}
+
+// The lists inside the object may have changed since.
+fn Walker.contents_in(self, state: State, reference: TermId) -> TermId {
+  state.values.get(:contents(reference)) else @settled.get(:contents(reference)) else reference
 }
 
 // Equal lists are the same term, so each needs a reference of its own before it can be changed.
+fn Walker.needs_reference(self, value: TermId) -> Bool {
+  @terms.is_collection(value) or @is_comprehension(value)
+}
+
 fn Walker.allocate(edit self, value: TermId) -> TermId {
-  if not @terms.is_collection(value) and not @is_comprehension(value) { return value }
+  if not @needs_reference(value) { return value }
   reference = @terms.fresh()
   @state.set(:contents(reference), value)
   reference
@@ -20,6 +29,7 @@ fn Walker.allocate(edit self, value: TermId) -> TermId {
 fn Walker.set_contents(edit self, object: TermId, value: TermId) {
   if @terms.tested_constant(object) is not none { return }
   @note_part(value, object)
+  @note_change(object)
   @state.set(:contents(object), value)
 }
 
@@ -42,12 +52,17 @@ fn Walker.set_item(edit self, container: TermId, key: ExpressionId, value: TermI
 
   // A slice is an unknown key.
   if @module.expressions[key] is :unknown(_) {
-    return @change_items(container, @changed_value(@state.current(container), [value]))
+    return @change_items(container, @changed_value(@current(container), [value]))
   }
 
-  stored = Term.stored(@state.current(container), @value(key), @state.current(value))
-  @change_items(container, @terms.add(stored))
-  @forget_store(value)
+  key_term = @value(key)
+  before = @current(container)
+  item = @as_item("value", value)
+  if @is_store(item.term) and not @terms.candidates(before, none).unknown.is_empty() {
+    @used.exposed.add(value)
+  }
+
+  @change_items(container, @terms.add(:stored(before, key_term, item)))
 }
 
 // From here on, conditions on the object have nothing to do with the earlier ones.
@@ -57,8 +72,8 @@ fn Walker.forget(edit self, object: TermId, inputs: [TermId]) {
     // Its attributes may have changed, but it's still the same choice.
     @state.set(:contents(object), @terms.add(:named(choice, @terms.fresh())))
   } else {
-    contents = @changed_value(@state.current(object), inputs)
-    if @terms.is_collection(@state.current(object)) {
+    contents = @changed_value(@current(object), inputs)
+    if @terms.is_collection(@current(object)) {
       for alias in @aliases(object) { _ = @share_contents(object, alias, contents) }
     }
 
@@ -68,12 +83,19 @@ fn Walker.forget(edit self, object: TermId, inputs: [TermId]) {
 
 // Returns whether the call was one that adds to a list in a known way.
 fn Walker.grow_list(edit self, invocation: Invocation) -> Bool {
-  list = invocation.receiver else return false
+  receiver = invocation.receiver else return false
+
+  // Working out the arguments may have added to it.
+  list = Part { ..receiver, term: @current(invocation.references[0]) }
+  added = invocation.references[invocation.arguments.size]
   lists: List<Part> = match (invocation.last_name(), invocation.arguments[..]) {
-    ("append", [item]) => [list, @list_of(item)]
+    ("append", [item]) => [list, @list_of(@as_item(item.name, added))]
     ("add", [item]) if @terms.is_collection(list.term) => [list, @list_of(item)]
     ("extend", [items]) => [list, items]
-    ("insert", [index, item]) if @terms.get(index.term) == :number(0) => [@list_of(item), list]
+    ("insert", [index, item]) if @terms.get(index.term) == :number(0) => [
+      @list_of(@as_item(item.name, added)),
+      list,
+    ]
     ("clear", []) if @terms.is_collection(list.term) => []
     else => return false
   }

@@ -48,23 +48,19 @@ fn State.leave(edit self) -> State {
   left
 }
 
-// For an attribute, this is what its object holds now.
-fn State.owner_contents(self, place: Place) -> TermId? {
-  if place is :attribute(object, _) { @current(object) } else { none }
-}
-
 fn Walker.load(edit self, place: Place) -> TermId {
-  @state.values.get(place) else @initial_value(place, @state.owner_contents(place))
+  if @state.values.get(place) is some(value) { return value }
+  @initial_value(place, if place is :attribute(object, _) { @current(object) } else { none })
 }
 
 fn Walker.held(edit self, place: Place) -> TermId {
   stored = @load(place)
-  if place is :contents(_) { stored } else { @state.current(stored) }
+  if place is :contents(_) { @refreshed(stored) } else { @current(stored) }
 }
 
 fn Walker.held_in(edit self, state: State, place: Place) -> TermId {
   stored = @stored_in(state, place)
-  if place is :contents(_) { stored } else { state.current(stored) }
+  if place is :contents(_) { stored } else { @contents_in(state, stored) }
 }
 
 // Reading a local variable before it's set is an error in Python.
@@ -74,12 +70,14 @@ fn Walker.is_unbound(self, state: State, place: Place) -> Bool {
   variable.owner == @frame.function and not variable.is_shared and not state.values.has(place)
 }
 
-// What a place holds before the code that's being walked stores anything there.
+// What a place holds before the code that's being walked stores anything there. An attribute comes
+// from what its object holds now.
 fn Walker.initial_value(edit self, place: Place, owner_contents: TermId?) -> TermId {
   match place {
-    :variable(id) => @settled.get(id) else @terms.add(:held(:variable(id)))
+    :variable(id) => @settled.get(place) else @terms.add(:held(:variable(id)))
     :attribute(object, name) => @terms.add(:attribute(owner_contents else object, name))
-    :contents(object) | :version(object) => object
+    :contents(object) => @settled.get(place) else object
+    :version(object) => object
     :is_assigned(_, _) => @terms.add(:truth(false))
     :attempt(_) | :result => @terms.add(:nothing)
   }
@@ -140,8 +138,8 @@ fn Walker.merged_value(
   }
 
   // Where there's no text to lose, a variable that one side never set is simply the other's.
-  if @is_unbound(first, place) and not @terms.has_text(second.current(two)) { return two }
-  if @is_unbound(second, place) and not @terms.has_text(first.current(one)) { return one }
+  if @is_unbound(first, place) and not @terms.has_text(@contents_in(second, two)) { return two }
+  if @is_unbound(second, place) and not @terms.has_text(@contents_in(first, one)) { return one }
   @merged_object(is_first, first, one, second, two, max_merge_depth)
 }
 
@@ -158,8 +156,8 @@ fn Walker.merged_object(
   two: TermId,
   depth: Int,
 ) -> TermId {
-  either = @terms.choice(is_first, first.current(one), second.current(two))
-  merged = @merged_reference(either, Merge { condition: is_first, one, two })
+  either = @terms.choice(is_first, @contents_in(first, one), @contents_in(second, two))
+  merged = @merged_reference(either, is_first, one, two)
   if one == two or depth == 0 { return merged }
   names = @changed_attributes(first, one, depth) + @changed_attributes(second, two, depth)
   for name in Set.of(names) {
@@ -186,7 +184,11 @@ fn Walker.changed_attributes(edit self, state: State, object: TermId, depth: Int
 
 fn Walker.stored_in(edit self, state: State, place: Place) -> TermId {
   if @is_unbound(state, place) { return @terms.add(:unbound) }
-  state.values.get(place) else @initial_value(place, state.owner_contents(place))
+  if state.values.get(place) is some(value) { return value }
+  @initial_value(
+    place,
+    if place is :attribute(object, _) { @contents_in(state, object) } else { none },
+  )
 }
 
 // Returns a condition that's true when the path is the other one.

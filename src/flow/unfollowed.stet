@@ -6,15 +6,16 @@ part of flow
 // change anything else, since that has no earlier test to be confused with.
 type Used {
   attributes: Map<TermId, Set<Text>> = Map(),  // for each object
-  containers: Map<TermId, Bool> = Map(),       // and whether an item was stored in it
-  asked_about: Set<TermId> = Set(),            // by a call such as `is_late(order)`
-  globals: Set<VariableId> = Set(),            // of those that any call might assign
-  sources: Map<TermId, Set<TermId>> = Map(),   // the objects that a merged reference may be
-  merges: Map<TermId, Set<TermId>> = Map(),    // the other way round
-  merged_lists: Map<TermId, Merge> = Map(),
-  wholes: Map<TermId, Set<TermId>> = Map(),              // the objects that each has been found in
+  containers: Map<TermId, Bool> = Map(),  // and whether an item was stored in it
+  asked_about: Set<TermId> = Set(),  // by a call such as `is_late(order)`
+  globals: Set<VariableId> = Set(),  // of those that any call might assign
+  sources: Map<TermId, Set<TermId>> = Map(),  // the objects that a merged reference may be
+  merges: Map<TermId, Set<TermId>> = Map(),  // the other way round
+  sides: Map<TermId, List<Side>> = Map(),  // when it's each of them
+  exposed: Set<TermId> = Set(),  // lists that were stored in a table from elsewhere
+  wholes: Map<TermId, Set<TermId>> = Map(),  // the objects that each has been found in
   first_answers: Map<(TermId, TermId), TermId> = Map(),  // for each helper and what it returned
-  behind_properties: Map<TermId, TermId> = Map(),        // where a change to each answer is kept
+  behind_properties: Map<TermId, TermId> = Map(),  // where a change to each answer is kept
   has_asked_about_insides: Bool = false,
 }
 
@@ -108,16 +109,11 @@ fn Walker.unsettle(edit self, place: Place) {
 
 // References to the items of a list or a dict that's written out, as in `send_all([order])`.
 fn Walker.written_items(self, value: TermId) -> List<TermId> {
-  items = match @terms.get(value) {
-    :list(parts, _) => parts.map(part => part.term)
-    :mapping(entries) => entries.map(((_, part)) => part.term)
-    else => return []
+  match @terms.get(value) {
+    :list(parts, _) => parts.map(part => part.reference())
+    :mapping(entries) => entries.map(((_, part)) => part.reference())
+    else => []
   }
-
-  // An object that had been changed went in as what it held then.
-  items + @state.values.filter_map((place, held) => {
-    if place is :contents(object) and items.has(held) { object } else { none }
-  })
 }
 
 // What `super()` stands for, which is the method's own object.
@@ -128,7 +124,7 @@ fn Walker.own_object(edit self) -> TermId? {
 
 // Any code may fill an empty list that it's given, or set a flag that it can reach.
 fn Walker.unsettle_flags_and_stores(edit self, invocation: Invocation) {
-  for reference in invocation.references { @forget_store(reference) }
+  for reference in invocation.references + @used.exposed.keys() { @forget_store(reference) }
   exposed = @state.values.filter((place, _) => match place {
     :attribute(_, _) => true
     :variable(id) => @module.variables[id].is_shared
@@ -158,7 +154,7 @@ fn Walker.unsettle_answers(edit self, object: TermId) {
 // A list or a table of text is believed, unless the code itself stores items in it.
 fn Walker.unsettle_items(edit self, object: TermId) {
   is_stored_in = @used.containers.get(object) else return
-  contents = @state.current(object)
+  contents = @current(object)
   if (is_stored_in or not @terms.has_text(contents)) and not @is_nameless(object) {
     @set_contents(object, @perhaps_replaced(contents))
   }
@@ -223,7 +219,11 @@ fn Walker.is_flag(self, value: TermId) -> Bool {
 }
 
 fn Walker.forget_store(edit self, reference: TermId) {
-  if @is_store(@state.current(reference)) and not @is_nameless(reference) { @forget(reference, []) }
+  stores =
+    ([reference] + @inner_lists(@current(reference))).filter(list => @is_store(@current(list)))
+  for store in stores {
+    if not @is_nameless(store) { @forget(store, []) }
+  }
 }
 
 // A list or a dict that's written out on the spot has a term that stands for every equal one.

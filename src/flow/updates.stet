@@ -10,7 +10,7 @@ fn Walker.update(edit self, target: ExpressionId, expression: ExpressionId) {
   @may_raise()
   object = @reference(target)
   (before, operand) =
-    (Part { name: blank_name(module, target), term: @state.current(object) }, @part(right))
+    (Part { name: blank_name(module, target), term: @current(object) }, @part(right))
   is_union = operator == "BitOr"
   if is_union and (@terms.may_be_table(before.term) or @terms.may_be_table(operand.term)) {
     @note_container(object, is_stored_in: true)
@@ -61,7 +61,7 @@ fn Walker.with_entries(
   var united = table
   match copy @terms.get(other) {
     :mapping(entries) => for (key, value) in entries {
-      united = @terms.add(:stored(united, key, value.term))
+      united = @terms.add(:stored(united, key, value))
     }
     :stored(before, key, value) =>
       united = @terms.add(:stored(@with_entries(table, before, edit found), key, value))

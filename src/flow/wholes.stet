@@ -22,7 +22,7 @@ fn Walker.versions(edit self, objects: [TermId], looks_inside: Bool) -> List<Ter
 // and it may well give back the text that was put there.
 fn Walker.property(edit self, owner: TermId, stored: TermId) -> TermId {
   var answer = @terms.add(:derived("property", [stored] + @versions([owner], looks_inside: true)))
-  if @terms.has_text(@state.current(stored))
+  if @terms.has_text(@current(stored))
       or not @changed_attributes(@state, stored, max_merge_depth).is_empty() {
     is_kept = @terms.add(:derived("is kept", [answer]))
     answer = @merged_object(is_kept, @state, stored, @state, answer, max_merge_depth)
