@@ -484,3 +484,31 @@ test "a list is one list however it's reached, and a copy is another" with scena
     `
   expect_report("shared.py", source, report)
 }
+
+test "a set's items may be equal, and a loop's item may be any of a list's" with scenarios {
+  source = `
+    def compare(old, new):
+        if len({old, new}) == 1:
+            show("Nothing has changed.")
+
+    def settle(rows):
+        if rows[0].late:
+            for row in rows:
+                row.late = False
+            if not rows[0].late:
+                show("The first row is settled.")
+    `
+  report = `
+    small.py:3: show
+      "Nothing has changed."  (3 words; line 3)
+
+    small.py:10: show
+      "The first row is settled."  (5 words; line 10)
+
+    Messages: 2 (0 incomplete)
+    Variants: 2 different, of 2 listed
+    Words to quote: 8
+
+    `
+  expect_report("small.py", source, report)
+}
