@@ -1,0 +1,2 @@
+// Where.
+part of flow
