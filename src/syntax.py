@@ -292,7 +292,7 @@ class Converter:
                 return self.comprehension(node.elt, node.generators, kind(node))
             case ast.DictComp():
                 pairs = self.comprehension(ast.Tuple([node.key, node.value]), node.generators, Kind.list)
-                return Expression.unknown([self.add(pairs)])
+                return Expression.unknown([self.add(Expression.operation("values of pairs", [self.add(pairs)]))])
             case ast.NamedExpr():
                 return Expression.binding(*self.each([node.target, node.value]))
             case ast.Await(value=ast.Call()):

@@ -146,7 +146,7 @@ pub fn Terms.may_be_table(self, id: TermId) -> Bool {
   @with_branches(id).any(branch => match @get(branch) {
     :choice(_, _, _) | :list(_, _) | :chain(_, _) => false
     :lookup(lookup) if lookup.fallback is none => {
-      found = @candidates(lookup.container, lookup.key)
+      found = @candidates(lookup.container, @plain_constant(lookup.key))
       if found.is_written_out {
         @part_contents(found.items).has_table
       } else {
@@ -304,7 +304,7 @@ fn Terms.key_contents(self, keys: [TermId]) -> Contents {
 fn Terms.item_contents(self, lookup: Lookup) -> Contents {
   all = @contents(lookup.container)
   if all.has_text and @plain_constant(lookup.key) is not none {
-    found = @candidates(lookup.container, lookup.key)
+    found = @candidates(lookup.container, @plain_constant(lookup.key))
     if found.is_written_out and not found.items.is_empty() {
       return @merged_contents(found.items.map(item => item.term))
     }
@@ -333,20 +333,17 @@ const max_lookup_depth = 8
 pub fn Terms.candidates(
   self,
   container: TermId,
-  key: TermId?,
+  key: Constant?,
   depth: Int = max_lookup_depth,
 ) -> Candidates {
-  var found = Candidates {}
-  var pending: List<(TermId, Constant?)> = [
-    (container, if key is some(id) { @plain_constant(id) } else { none }),
-  ]
+  var found = Candidates {}, pending: List<(TermId, Constant?)> = [(container, key)]
   var seen = Set.of(pending)
   while pending.pop() is some((id, wanted)) {
     var others = List<TermId>(), are_moved = false
     match @get(id) {
       :choice(_, yes, no) => others = [yes, no]
       :lookup(outer) if depth > 0 => {
-        holders = @candidates(outer.container, outer.key, depth - 1)
+        holders = @candidates(outer.container, @plain_constant(outer.key), depth - 1)
         others = holders.items.map(item => item.term)
         if outer.fallback is some(fallback) { others.push(fallback.term) }
         if not holders.unknown.is_empty() { found.unknown.push(id) }

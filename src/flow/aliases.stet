@@ -38,12 +38,12 @@ fn Walker.note_sides(edit self, merged: TermId, all: [Side]) {
 // The other references that may be to the same object, which is about to change. What the code has
 // used through this one, it may have used of theirs.
 fn Walker.aliases(edit self, object: TermId, depth: Int = max_merge_depth) -> List<TermId> {
-  var found = reached(@used.merges, reached(@used.sources, Set.of([object])))
+  var found = reached(@used.merges, @possible_aliases(object))
   if depth > 0 and copy @terms.get(object) is :attribute(owner, name) {
     for alias in @aliases(owner, depth - 1) { found.add(@load(:attribute(alias, name))) }
   }
 
-  if found.size == 1 { return [] }
+  if found.size <= 1 { return [] }
 
   // A variable that's assigned again and again leaves behind references that nothing holds.
   held = Set.of(@state.values.values())
@@ -56,6 +56,7 @@ fn Walker.aliases(edit self, object: TermId, depth: Int = max_merge_depth) -> Li
   })
 
   for alias in aliases {
+    if @used.keys_read.has(alias) { continue }
     for name in @used.attributes.get(object)?.keys() else [] { @note_attribute(alias, name) }
     if @used.containers.has(object) { @note_container(alias) }
   }
@@ -77,16 +78,17 @@ fn reached(links: Map<TermId, Set<TermId>>, take found: Set<TermId>) -> Set<Term
 
 fn Walker.unsettle_aliased_attribute(edit self, object: TermId, name: Str) {
   for alias in @aliases(object) {
-    @unsettle(:attribute(alias, name))
+    if @used.attributes.get(alias)?.has(name) == true { @unsettle(:attribute(alias, name)) }
     @unsettle_answers(alias)
   }
 }
 
-// Gives a list or a table its new contents, under every name that it may have.
-fn Walker.change_items(edit self, object: TermId, contents: TermId) {
+// Gives a list or a table its new contents, under every name that it may have. With a `key`, only
+// that item is new.
+fn Walker.change_items(edit self, object: TermId, contents: TermId, key: Constant? = none) {
   @unsettle_wholes(object)
   for alias in @aliases(object) {
-    if not @share_contents(object, alias, contents) { @unsettle_items(alias) }
+    if not @share_contents(object, alias, contents) { @unsettle_contents(alias, key) }
     @unsettle_answers(alias)
   }
 
@@ -101,6 +103,21 @@ fn Walker.share_contents(edit self, object: TermId, alias: TermId, contents: Ter
     (@same_list(object, alias, edit found) catch TooDeep(_) { @terms.fresh() }) else return false
   @set_contents(alias, @terms.choice(is_same, contents, @current(alias)))
   true
+}
+
+// An item that only other keys were read from has no earlier test to be confused with.
+fn Walker.unsettle_contents(edit self, alias: TermId, key: Constant? = none) {
+  is_unread = key is some(:text(_))
+    and @used.keys_read.get(alias) is some(keys)
+    and not keys.has(key)
+    and not keys.has(none)
+  earlier = @current(alias)
+  if not is_unread and @may_change(earlier) { @set_contents(alias, @perhaps_changed(earlier, [])) }
+}
+
+fn Walker.note_key(edit self, container: TermId, key: Constant?) {
+  @note_container(container)
+  if edit @used.keys_read.get(container) is some(keys) { keys.add(key) }
 }
 
 // The condition on which two references are to one list. It's none if no merge makes them so.

@@ -118,12 +118,19 @@ fn Walker.call(edit self, id: ExpressionId, call: Call, is_result_unused: Bool =
 
   // A thread's `join()` and a queue's `get()` aren't the methods of a text and a table.
   is_wait = is_result_unused and invocation.last_name() is "join" | "get"
-  if only_asks(invocation.last_name()) and not is_wait { return @stable_answer(invocation) }
+  if only_asks(invocation.last_name()) and not is_wait {
+    return @with_origins(invocation, @stable_answer(invocation))
+  }
 
   if @grow_list(invocation) { return @terms.add(:nothing) }
 
   sources = if invocation.name == "input" { [] } else { invocation.sources() }
-  @unfollowed_call(id, invocation, is_result_unused, @unknown_from(sources))
+  @unfollowed_call(
+    id,
+    invocation,
+    is_result_unused,
+    @with_origins(invocation, @unknown_from(sources)),
+  )
 }
 
 fn Walker.own_call(

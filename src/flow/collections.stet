@@ -70,7 +70,7 @@ fn Walker.unpack(edit self, targets: [ExpressionId], value: TermId) {
   star = targets.find_where(target => module.expressions[target] is :spread(_)) else targets.size
   for at, target in targets {
     if module.expressions[target] is :spread(rest) {
-      @assign(rest, @unknown_from([value]))
+      @assign(rest, @with_items_of(@unknown_from([value]), [value]))
     } else if @terms.get(value) is :list(parts, _) and parts.size == targets.size {
       @assign(target, @allocate(parts[at].reference()))
     } else {
@@ -84,7 +84,7 @@ fn Walker.unpack(edit self, targets: [ExpressionId], value: TermId) {
 fn Walker.collection_call(edit self, invocation: Invocation) -> TermId? {
   match (invocation.name[..], invocation.arguments[..]) {
     ("len", [_]) => {
-      @note_container(invocation.references[0])
+      @note_key(invocation.references[0], none)
       container = @outline(invocation.references[0])
       length = @terms.add(:length(container))
       return @terms.choice(container, length, @terms.add(:number(0)))
@@ -95,7 +95,7 @@ fn Walker.collection_call(edit self, invocation: Invocation) -> TermId? {
         return @converted(Part { ..items, term: keys }, invocation.name)
       }
 
-      return @terms.add(:derived("sorted", [keys] + invocation.inputs()))
+      return @with_items_of(@terms.add(:derived("sorted", [keys] + invocation.inputs())), [keys])
     }
     ("list" | "tuple", [items]) if @terms.is_collection(items.term) =>
       return @converted(items, invocation.name)

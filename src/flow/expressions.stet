@@ -34,11 +34,16 @@ fn Walker.reference(edit self, id: ExpressionId) -> TermId {
       @note_part(part, owner)
       if module.properties.has(name) { @property(owner, part) } else { part }
     }
-    :item(container, key) => @item(@current(@container(container)), @value(key))
+    :item(container, key) => {
+      (object, key_term) = (@reference(container), @value(key))
+      @note_key(object, @terms.plain_constant(key_term))
+      @item(@current(object), key_term)
+    }
     :sum(addends) => @sum(@parts(addends))
     :interpolation(fields) => @terms.add(:concatenation(fields.map(field => @field(field))))
     :operation(operator, operands) => if operator is "in" | "not in" {
-      (wanted, container) = (@part(operands[0]), @container(operands[1]))
+      (wanted, container) = (@part(operands[0]), @reference(operands[1]))
+      @note_key(container, @terms.plain_constant(wanted.term))
       term = if @terms.is_collection(wanted.term) {
         @current(container)
       } else {
@@ -53,7 +58,7 @@ fn Walker.reference(edit self, id: ExpressionId) -> TermId {
     :both(left, right) => @conditional(@reference(left), right, none)
     :either(left, right) => @conditional(@reference(left), none, right)
     :call(call) => @call(id, call)
-    :spread(items) => @terms.add(:derived("*", [@value(items)]))
+    :spread(items) => @made_from("*", [@value(items)])
     :binding(target, expression) => {
       value = @allocate(@reference(expression))
       @assign(target, value)
@@ -64,7 +69,11 @@ fn Walker.reference(edit self, id: ExpressionId) -> TermId {
     :unknown(inputs) => {
       // Other code may run here, as it does at a `with` or a `yield`.
       @unsettle_answers(@everything())
-      @unknown_from(inputs.map(input => @value(input)))
+      items = inputs.map(input => @listed_item(input))
+      values = items.map(item => item.term)
+
+      // It may be a table such as `{**others, key: item}`.
+      @with_items_of(@unknown_from(values), values + [@terms.list(items)])
     }
     :comprehension(comprehension) => @comprehension(comprehension)
     :function(function) => @define(function)
@@ -73,12 +82,6 @@ fn Walker.reference(edit self, id: ExpressionId) -> TermId {
 
 fn Walker.part(edit self, id: ExpressionId) -> Part {
   Part { name: blank_name(@module, id), term: @value(id) }
-}
-
-fn Walker.container(edit self, id: ExpressionId) -> TermId {
-  reference = @reference(id)
-  @note_container(reference)
-  reference
 }
 
 fn Walker.parts(edit self, ids: [ExpressionId]) -> List<Part> { ids.map(id => @part(id)) }
@@ -111,8 +114,13 @@ fn Walker.sum(edit self, addends: [Part]) -> TermId {
   } else if not has_number and addends.any(addend => @terms.is_collection(addend.term)) {
     @terms.add(:chain(copy addends, none))
   } else {
-    @terms.add(:derived("+", addends.map(addend => addend.term)))
+    @made_from("+", addends.map(addend => addend.term))
   }
+}
+
+// The result of an operator that keeps its operands' items, should they be containers.
+fn Walker.made_from(edit self, operator: Str, operands: [TermId]) -> TermId {
+  @with_items_of(@terms.add(:derived(operator, copy operands)), operands)
 }
 
 // Each comparison, as one of the relations. `a >= b` is `not a < b`.
@@ -154,6 +162,9 @@ fn Walker.operation(edit self, operator: Str, operands: [Part]) -> TermId {
       ids[0]
     }
     "not" => @terms.add(:negation(ids[0]))
+    "values of pairs" =>
+      @with_items_of(@terms.add(:derived(operator, ids)), [@values_of_pairs(ids[0])])
+    "slice" | "*" | "BitOr" => @made_from(operator, ids)
     else => @terms.add(:derived(operator, ids))
   }
 }

@@ -74,6 +74,7 @@ type Walker {
 
   inner: Set<TermId> = Set(),  // the objects that have been put in a list or a table
   has_changed_inner: Bool = false,
+  origins: Map<TermId, Set<Origin>> = Map(),
 
   // What each variable and object holds when its function ends, which is what inner functions see.
   settled: Map<Place, TermId> = Map(),

@@ -17,7 +17,7 @@ fn Walker.as_item(edit self, name: Str, reference: TermId) -> Part {
     return Part { name, term }
   }
 
-  object = if term == reference { @lasting(term) } else { reference }
+  object = if @needs_reference(reference) { @lasting(term) } else { reference }
   @inner.add(object)
   Part { name, term, object }
 }
@@ -27,6 +27,7 @@ fn Walker.lasting(edit self, value: TermId) -> TermId {
   if not @needs_reference(value) { return value }
   reference = @terms.fresh()
   @settled[:contents(reference)] = value
+  @note_allocated(reference, value)
   reference
 }
 
@@ -41,18 +42,23 @@ fn Walker.outline(self, reference: TermId) -> TermId { @contents_in(@state, refe
 fn Walker.look_up(edit self, lookup: Lookup) -> TermId {
   if @certain_item(lookup)?.object is some(object) { return object }
   found = @terms.add(:lookup(lookup))
-  if not @terms.is_collection(found) { return found }
+  if not @terms.is_collection(found) { return @indexed(found) }
 
-  var items = @terms.candidates(lookup.container, lookup.key).items
+  key = @terms.plain_constant(lookup.key)
+  found_in = @terms.candidates(lookup.container, key)
+  var items = found_in.items
   if lookup.fallback is some(item) { items.push(item) }
   objects = Set.of(items.filter_map(item => item.object))
-  if objects.is_empty() { return found }
+  if objects.is_empty() { return @indexed(found) }
 
-  merged = @allocate(found)
+  merged = @terms.fresh()
+  @state.set(:contents(merged), found)
   sides =
     objects.keys().map(object => Side { condition: @terms.add(:finds(found, object)), object })
   @note_sides(merged, sides)
-  merged
+  if found_in.unknown.is_empty() { return merged }
+  for container in found_in.unknown { @note_origin(merged, :item(container, :key(key))) }
+  @indexed(merged)
 }
 
 // Returns none unless the key finds the same item on every branch.

@@ -31,11 +31,12 @@ fn Walker.dict_view(edit self, view: Str, dict: TermId) -> TermId? {
   if parts.is_empty() { none } else { @terms.list(parts) }
 }
 
-fn Walker.any_item(edit self, list: TermId) -> TermId {
+fn Walker.any_item(edit self, list: TermId, loop_id: TermId? = none) -> TermId {
   if @has_known_text(list) or @terms.holds_lists(list) { return @item(list, @terms.fresh()) }
   item = @unknown_from([list])
   @note_part(item, list)
-  item
+  @note_origin(item, :item(list, if loop_id is some(id) { :round(id, item) } else { :key(none) }))
+  @indexed(item)
 }
 
 fn Walker.has_known_text(self, list: TermId) -> Bool {
@@ -119,7 +120,9 @@ fn Walker.comprehension(edit self, comprehension: Comprehension) -> TermId {
   version = @version_of_everything()
   item = if comprehension.clauses is [clause] and not @has_known_text(source) {
     // It's the same term each time, so that the same comprehension is too.
-    @terms.add(:derived("each {blank_name(@module, clause.target)}", [source, version]))
+    some_item = @terms.add(:derived("each {blank_name(@module, clause.target)}", [source, version]))
+    @note_origin(some_item, :item(source, :key(none)))
+    some_item
   } else {
     @any_item(source)
   }
@@ -138,9 +141,12 @@ fn Walker.comprehension(edit self, comprehension: Comprehension) -> TermId {
   if has_words { return @open_ended(first, second) }
 
   // With no words in it, it's just a list of values.
-  if comprehension.clauses.size > 1 { return @unknown_from([first.term]) }
+  if comprehension.clauses.size > 1 {
+    return @with_items_of(@unknown_from([first.term]), [first.term])
+  }
+
   name = if comprehension.kind is :set { "set of" } else { "list of" }
-  @terms.add(:derived(name, [first.term, version]))
+  @with_items_of(@terms.add(:derived(name, [first.term, version])), [first.term])
 }
 
 fn Walker.is_comprehension(self, value: TermId) -> Bool {

@@ -13,10 +13,11 @@ fn Walker.make_room_for(edit self, times: Int) -> Bool {
   has_room
 }
 
-type LoopExits { breaks: List<State> = [], continues: List<State> = [] }
+type LoopExits { id: TermId, breaks: List<State> = [], continues: List<State> = [] }
 
 fn Walker.run_loop(edit self, repeat: Loop) {
-  @frame.loops.push(LoopExits {})
+  id = @terms.fresh()
+  @frame.loops.push(LoopExits { id })
   items = if repeat.target is none { none } else { some(@iterated(repeat.source)) }
   if items is some(list) and @known_items(list) is some(known) {
     @run_each(repeat, known)
@@ -95,7 +96,7 @@ fn Walker.run_any_number(edit self, repeat: Loop, items: TermId?) {
 // Returns the condition for another round.
 fn Walker.run_any_round(edit self, repeat: Loop, items: TermId?) -> TermId {
   if items is some(list) {
-    @run_round(repeat, @any_item(list))
+    @run_round(repeat, @any_item(list, @frame.loops.last()?.id))
     return @terms.fresh()
   }
 
@@ -126,6 +127,8 @@ fn Walker.rehearse(edit self, repeat: Loop, items: TermId?) -> Map<Place, Bool> 
       had_text = changes.get(place) else @terms.has_text(@held_in(state, place))
       has_text = had_text or @terms.has_text(@held(place))
       changes[place] = has_text
+      left = @load(place)
+      @used.left_by_rounds.get_or_insert(place, Set()).add(left)
 
       // Each later round may reach one more object, as `node = node.next` does, without end.
       is_late = (place.object(), first_late) is (some(object), some(first)) and object > first
@@ -146,13 +149,28 @@ fn Walker.rehearse(edit self, repeat: Loop, items: TermId?) -> Map<Place, Bool> 
 fn Walker.carry(edit self, place: Place, round: TermId, slot: Size, is_unbounded: Bool) -> TermId {
   value = if @is_unbound(@state, place) { @terms.add(:unbound) } else { @held(place) }
   head = @terms.add(:carried(Carried { value, round, slot, is_unbounded }))
-  if place is :contents(object) { @note_change(object) }
-  @state.set(place, if place is :contents(_) { head } else { @allocate(head) })
+  if place is :contents(object) {
+    @note_change(object)
+    @state.set(place, head)
+  } else {
+    (earlier, reference) = (@load(place), @allocate(head))
+    if reference != head {
+      @note_sides(reference, [Side { condition: @terms.add(:truth(true)), object: earlier }])
+    }
+
+    @state.set(place, reference)
+  }
+
   head
 }
 
 // A count or a flag may be anything by the time that a round starts.
 fn Walker.blur(edit self, place: Place) {
   if place is :contents(object) { return @forget(object, []) }
-  @state.set(place, @changed_value(@held(place), @left_in(place)))
+  blurred = @changed_value(@held(place), @left_in(place))
+  for earlier in [@load(place)] + (@used.left_by_rounds.get(place)?.keys() else []) {
+    @note_origin(blurred, :same(earlier))
+  }
+
+  @state.set(place, blurred)
 }

@@ -22,6 +22,7 @@ fn Walker.allocate(edit self, value: TermId) -> TermId {
   if not @needs_reference(value) { return value }
   reference = @terms.fresh()
   @state.set(:contents(reference), value)
+  @note_allocated(reference, value)
   reference
 }
 
@@ -52,29 +53,36 @@ fn Walker.set_item(edit self, container: TermId, key: ExpressionId, value: TermI
 
   // A slice is an unknown key.
   if @module.expressions[key] is :unknown(_) {
-    return @change_items(container, @changed_value(@current(container), [value]))
+    changed = @changed_value(@current(container), [value])
+    return @change_items(container, @with_items_of(changed, [value]))
   }
 
   key_term = @value(key)
+  @note_key(container, @terms.plain_constant(key_term))
   before = @current(container)
   item = @as_item("value", value)
   if @is_store(item.term) and not @terms.candidates(before, none).unknown.is_empty() {
     @used.exposed.add(value)
   }
 
-  @change_items(container, @terms.add(:stored(before, key_term, item)))
+  @change_items(
+    container,
+    @terms.add(:stored(before, key_term, item)),
+    @terms.plain_constant(key_term),
+  )
 }
 
-// From here on, conditions on the object have nothing to do with the earlier ones.
-fn Walker.forget(edit self, object: TermId, inputs: [TermId]) {
+// From here on, conditions on the object have nothing to do with the earlier ones. If it
+// `is_changed` by the code right here, that goes for whatever may be the same object too.
+fn Walker.forget(edit self, object: TermId, inputs: [TermId], is_changed: Bool = false) {
   @unsettle_attributes(object)
   if copy @terms.get(object) is :named(choice, _) {
     // Its attributes may have changed, but it's still the same choice.
     @state.set(:contents(object), @terms.add(:named(choice, @terms.fresh())))
   } else {
     contents = @changed_value(@current(object), inputs)
-    if @terms.is_collection(@current(object)) {
-      for alias in @aliases(object) { _ = @share_contents(object, alias, contents) }
+    for alias in @aliases(object) {
+      if not @share_contents(object, alias, contents) and is_changed { @unsettle_contents(alias) }
     }
 
     @set_contents(object, contents)

@@ -16,6 +16,9 @@ type Used {
   wholes: Map<TermId, Set<TermId>> = Map(),  // the objects that each has been found in
   first_answers: Map<(TermId, TermId), TermId> = Map(),  // for each helper and what it returned
   behind_properties: Map<TermId, TermId> = Map(),  // where a change to each answer is kept
+  items: Map<TermId, Set<(List<Step>, TermId)>> = Map(),  // those found in each root, and how
+  keys_read: Map<TermId, Set<Constant?>> = Map(),  // from each of those items
+  left_by_rounds: Map<Place, Set<TermId>> = Map(),  // as each loop was rehearsed
   has_asked_about_insides: Bool = false,
 }
 
@@ -60,12 +63,12 @@ fn Walker.pass_on_results(edit self, earlier: TermId, later: TermId) {
 fn Walker.changed_value(edit self, value: TermId, inputs: [TermId] = []) -> TermId {
   changed = @unknown_from([value] + inputs)
   @pass_on_results(value, changed)
-  changed
+  @with_items_of(changed, [value])
 }
 
 // Its text is still listed, and so is a blank, which is marked if any words may be in it.
 fn Walker.perhaps_changed(edit self, value: TermId, inputs: [TermId]) -> TermId {
-  changed = @changed_value(value, inputs)
+  changed = @with_items_of(@changed_value(value, inputs), inputs)
   if @terms.has_text(value) { @terms.choice(@terms.fresh(), value, changed) } else { changed }
 }
 
@@ -77,7 +80,7 @@ fn Walker.run_unknown_code(edit self, invocation: Invocation, is_result_unused: 
   if invocation.receiver is some(receiver)
       and not @terms.is_text(receiver.term)
       and (is_result_unused or changers.has(invocation.last_name())) {
-    @forget(invocation.references[0], invocation.inputs())
+    @forget(invocation.references[0], invocation.inputs(), is_changed: true)
   }
 
   if not @is_asking and not invocation.only_reads() {
@@ -209,7 +212,7 @@ fn Walker.unsettle_below(edit self, object: TermId, edit visited: Map<TermId, Bo
 // Text may just as well have been left alone, so it's still listed.
 fn Walker.perhaps_replaced(edit self, value: TermId, inputs: [TermId] = []) -> TermId {
   if not @terms.has_text(value) { return @changed_value(value, inputs) }
-  @terms.choice(@terms.fresh(), value, @unknown_from(inputs))
+  @terms.choice(@terms.fresh(), value, @with_items_of(@unknown_from(inputs), [value]))
 }
 
 fn Walker.is_flag(self, value: TermId) -> Bool {
