@@ -1,4 +1,4 @@
-import ../helpers { sentences }
+import ../helpers { gaps, sentences }
 
 // Each has `row` be an item of `rows`, for the statement that follows.
 const ways_to_an_item: List<Text> = [
@@ -61,4 +61,22 @@ test "it's the same the other way round, and for an item from an earlier round" 
     "rows[0].late",
     "last = None\n  for row in rows:\n    if last: last.late = x\n    last = row",
   )
+}
+
+test "text that's added under an unknown key of a table from elsewhere marks the other keys" {
+  expect gaps(`
+    def save(groups, level):
+        groups[level].append("the name is missing")
+        show("Can't save: " + ", ".join(groups["errors"]))
+    `)
+    == [:hidden_text]
+}
+
+test "text that one function adds to a list marks it in another" {
+  expect gaps(`
+    class Form:
+        def check(self): self.errors.append("the name is missing")
+        def tell(self): show("Can't save: " + ", ".join(self.errors))
+    `)
+    == [:hidden_text]
 }
