@@ -56,6 +56,7 @@ pub type Term =
   | slice(Slice)
   | function(FunctionId)
   | carried(Carried)
+  | hiding(TermId)    // the same, though text that isn't listed may have been added to it
   | held(Holder)      // whatever another function has left there
   | unbound           // a variable that was never set
   | length(TermId)    // of something that isn't empty
@@ -266,6 +267,7 @@ fn Terms.contents_of(self, term: Term) -> Contents {
       has_own_words = @worded.methods.has(name) or @is_worded(:attribute(name))
       Contents { hides_text: is_passed_on or gives_keys or has_own_words }
     }
+    :hiding(value) => Contents { ..@contents(value), hides_text: true }
     :held(holder) => Contents { hides_text: @is_worded(holder) }
     :function(function) => Contents { hides_text: @worded.functions.has(function) }
     :derived(name, [stored, ..]) if name == "property" => Contents {
@@ -291,6 +293,7 @@ fn Terms.kind_of(self, term: Term) -> Kind? {
     :chain(lists, none) => @kind(lists[0].term)
     :choice(_, yes, no) if @kind(yes) == @kind(no) => @kind(yes)
     :slice(slice) => @kind(slice.whole)
+    :hiding(value) => @kind(value)
     :carried(carried) => @kind(carried.value)
     else => none
   }
@@ -342,6 +345,7 @@ pub fn Terms.candidates(
     var others = List<TermId>(), are_moved = false
     match @get(id) {
       :choice(_, yes, no) => others = [yes, no]
+      :hiding(value) => others = [value]
       :lookup(outer) if depth > 0 => {
         holders = @candidates(outer.container, @plain_constant(outer.key), depth - 1)
         others = holders.items.map(item => item.term)
@@ -447,6 +451,7 @@ fn Term.form(self) -> Text? {
     :slice(_) => "slice"
     :length(_) => "length"
     :keys(_) => "keys"
+    :hiding(_) => "hiding"
     :join(_, _) => "join"
     :nothing
       | :truth(_)
@@ -474,7 +479,7 @@ fn Term.operands(self) -> List<TermId> {
       | :held(_)
       | :unbound
       | :function(_) => []
-    :negation(id) | :length(id) | :keys(id) | :attribute(id, _) => [id]
+    :negation(id) | :length(id) | :keys(id) | :hiding(id) | :attribute(id, _) => [id]
     :carried(carried) => [carried.value]
     :derived(_, ids) | :conjunction(ids) => ids
     :comparison(_, first, second) | :finds(first, second) => [first, second]

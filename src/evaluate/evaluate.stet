@@ -127,6 +127,10 @@ fn Evaluator.step(edit self, id: TermId) -> TermId? {
     :choice(condition, yes, no) => if @decide(:holds(condition)) { yes } else { no }
     :lookup(lookup) => @look_up(lookup)?.term
     :carried(carried) => @enter_earlier_round(carried, is_read_whole: true)
+    :hiding(value) => {
+      @gaps.add(:hidden_text)
+      value
+    }
     :unbound => fail Interruption.python_raises
     else => none
   }

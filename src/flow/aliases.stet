@@ -93,6 +93,7 @@ fn Walker.change_items(edit self, object: TermId, contents: TermId, key: Constan
   }
 
   @set_contents(object, contents)
+  if key is not some(:text(_)) { @note_new_items(object, contents) }
   if copy @used.behind_properties.get(object) is some(stored) { @set_contents(stored, contents) }
 }
 

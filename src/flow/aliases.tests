@@ -85,6 +85,6 @@ test "lists of lists that grow in a loop are marked, and one that holds itself e
   grow = each("t[k].append('a')", "t.append(x)\n  x.append('a')", "t[0].append('a')")
   shown = "for v in t: show('Got ' + ' '.join(v))"
   expect gaps("x = []\nt = [x, []]\nfor k in ks:\n  {grow}\n{shown}").has(:built_in_loop)
-  expect sentences("x = ['a']\nx.append(x)\nx[1][1].append('b')\nshow('%s%s' % (x[2], x[1][2]))")
+  expect listed("x = ['a']\nx.append(x)\nx[1][1].append('b')\nshow('%s%s' % (x[2], x[1][2]))")
     == ["bb"]
 }

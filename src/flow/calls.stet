@@ -85,7 +85,7 @@ fn Walker.invocation(edit self, call: Call) -> Invocation {
 fn Walker.operand(edit self, id: ExpressionId, edit references: List<TermId>) -> Part {
   reference = @reference(id)
   references.push(reference)
-  Part { name: blank_name(@module, id), term: @current(reference) }
+  Part { name: blank_name(@module, id), term: @whole(reference) }
 }
 
 fn Walker.call(edit self, id: ExpressionId, call: Call, is_result_unused: Bool = false) -> TermId {

@@ -58,7 +58,7 @@ fn Walker.reference(edit self, id: ExpressionId) -> TermId {
     :both(left, right) => @conditional(@reference(left), right, none)
     :either(left, right) => @conditional(@reference(left), none, right)
     :call(call) => @call(id, call)
-    :spread(items) => @made_from("*", [@value(items)])
+    :spread(items) => @made_from("*", [@part(items).term])
     :binding(target, expression) => {
       value = @allocate(@reference(expression))
       @assign(target, value)
@@ -81,7 +81,7 @@ fn Walker.reference(edit self, id: ExpressionId) -> TermId {
 }
 
 fn Walker.part(edit self, id: ExpressionId) -> Part {
-  Part { name: blank_name(@module, id), term: @value(id) }
+  Part { name: blank_name(@module, id), term: @whole(@reference(id)) }
 }
 
 fn Walker.parts(edit self, ids: [ExpressionId]) -> List<Part> { ids.map(id => @part(id)) }

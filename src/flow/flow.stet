@@ -1,7 +1,7 @@
 // Walks through a file's code without running it, keeping a term for each variable, and notes the
 // text and the conditions at each call of a display function.
 part states, expressions, collections, objects, formatting, calls, unfollowed, functions
-part aliases, wholes, updates, retries, holders, inner, origins, loops, items, attempts
+part aliases, wholes, updates, retries, holders, inner, origins, additions, loops, items, attempts
 
 import ../blank_names { blank_name }
 import ../conditions { Constant }

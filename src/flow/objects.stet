@@ -5,7 +5,8 @@
 part of flow
 
 fn Walker.current(edit self, reference: TermId) -> TermId {
-  @refreshed(@contents_in(@state, reference))
+  value = @refreshed(@contents_in(@state, reference))
+  if @may_have_grown(reference) { @terms.add(:hiding(value)) } else { value }
 }
 
 // The lists inside the object may have changed since.
@@ -53,23 +54,22 @@ fn Walker.set_item(edit self, container: TermId, key: ExpressionId, value: TermI
 
   // A slice is an unknown key.
   if @module.expressions[key] is :unknown(_) {
-    changed = @changed_value(@current(container), [value])
+    changed = @changed_value(@current(container), [@current(value)])
     return @change_items(container, @with_items_of(changed, [value]))
   }
 
   key_term = @value(key)
-  @note_key(container, @terms.plain_constant(key_term))
-  before = @current(container)
-  item = @as_item("value", value)
+  constant = @terms.plain_constant(key_term)
+  (before, item) = (@current(container), @as_item("value", value))
+  @note_key(container, constant)
   if @is_store(item.term) and not @terms.candidates(before, none).unknown.is_empty() {
     @used.exposed.add(value)
   }
 
-  @change_items(
-    container,
-    @terms.add(:stored(before, key_term, item)),
-    @terms.plain_constant(key_term),
-  )
+  @change_items(container, @terms.add(:stored(before, key_term, item)), constant)
+  if constant is some(:text(_)) and item.object is some(object) {
+    @note_addition(container, object, has_words: false)
+  }
 }
 
 // From here on, conditions on the object have nothing to do with the earlier ones. If it

@@ -46,7 +46,7 @@ fn Walker.note_allocated(edit self, reference: TermId, value: TermId) {
 fn Walker.indexed(edit self, item: TermId) -> TermId {
   if @terms.is_text(item) or @used.keys_read.has(item) { return item }
   @used.keys_read[item] = Set()
-  for path in @paths(item) {
+  for path in @paths(Path { root: item, steps: [] }) {
     if path.root != item {
       @used.items.get_or_insert(path.root, Set()).add((path.steps, item))
     }
@@ -58,7 +58,7 @@ fn Walker.indexed(edit self, item: TermId) -> TermId {
 // The references so far that may be to the same object, because of where each came from.
 fn Walker.possible_aliases(self, object: TermId) -> Set<TermId> {
   var found = Set<TermId>()
-  for path in @paths(object) {
+  for path in @paths(Path { root: object, steps: [] }) {
     if path.steps.is_empty() and not @is_nameless(path.root) { found.add(path.root) }
     for (steps, item) in @used.items.get(path.root) else continue {
       if steps.size == path.steps.size and may_lead_to(steps, path.steps) { found.add(item) }
@@ -73,9 +73,10 @@ fn Walker.possible_aliases(self, object: TermId) -> Set<TermId> {
 const max_path_steps = 8
 const max_paths_per_root = 16
 
-// Every way that there may be to the object.
-fn Walker.paths(self, object: TermId) -> List<Path> {
-  var found = List<Path>(), pending: List<Path> = [Path { root: object, steps: [] }]
+// Every way that there may be to the same object. If it `leaves_sides`, that's apart from the
+// objects that a merged reference is known to stand for.
+fn Walker.paths(self, start: Path, leaves_sides: Bool = false) -> List<Path> {
+  var found = List<Path>(), pending: List<Path> = [start]
   var seen = Set<Path>(), counts = Map<TermId, Int>()
   while pending.pop() is some(next) {
     var path = next
@@ -89,6 +90,10 @@ fn Walker.paths(self, object: TermId) -> List<Path> {
 
     counts.increment(path.root)
     pending.append(@paths_behind(path))
+    if not (leaves_sides and path == start) and @used.sources.get(path.root) is some(sources) {
+      for root in sources { pending.push(Path { ..path, root }) }
+    }
+
     if path.steps.is_empty() or not @terms.is_collection(path.root) { found.push(path) }
   }
 
@@ -98,7 +103,7 @@ fn Walker.paths(self, object: TermId) -> List<Path> {
 // Other ways to the same object, which start one step further back.
 fn Walker.paths_behind(self, path: Path) -> List<Path> {
   (root, steps) = (path.root, path.steps)
-  var behind = (@used.sources.get(root)?.keys() else []).map(source => Path { root: source, steps })
+  var behind = List<Path>()
   for origin in @origins.get(root)?.keys() else [] {
     match origin {
       :same(other) => behind.push(Path { root: other, steps })
@@ -142,10 +147,18 @@ table Giving  | names: List<Text> {
   any_item    | ["choice", "max", "min", "next"]
 }
 
+fn Invocation.giving(self) -> Giving? {
+  Giving.all.first_where(giving => giving.names.has(@last_name()))
+}
+
 // Returns the result of a call that isn't followed, having noted where it may be from.
 fn Walker.with_origins(edit self, invocation: Invocation, result: TermId) -> TermId {
   name = invocation.last_name()
-  giving = Giving.all.first_where(giving => giving.names.has(name)) else return result
+  if name == "fromkeys" and invocation.references is [_, _, item] {
+    return @with_items_of(result, [@terms.list([@as_item("value", item)])])
+  }
+
+  giving = invocation.giving() else return result
   first_argument = if invocation.receiver is none { 0 } else { 1 }
   given = invocation.references[first_argument..first_argument + invocation.arguments.size]
   containers = if given.is_empty() {

@@ -19,6 +19,8 @@ type Used {
   items: Map<TermId, Set<(List<Step>, TermId)>> = Map(),  // those found in each root, and how
   keys_read: Map<TermId, Set<Constant?>> = Map(),  // from each of those items
   left_by_rounds: Map<Place, Set<TermId>> = Map(),  // as each loop was rehearsed
+  additions: Map<TermId, Set<Addition>> = Map(),  // for each root
+  given_lists: Map<TermId, List<TermId>> = Map(),  // to the call that had each result
   has_asked_about_insides: Bool = false,
 }
 
@@ -46,6 +48,11 @@ fn Walker.unfollowed_call(
   result: TermId,
 ) -> TermId {
   path = @callers.map(caller => caller.call) + [id]
+  if not invocation.only_reads() and invocation.giving() is none {
+    @used.given_lists[result] =
+      invocation.references.filter(list => @terms.is_collection(@outline(list)))
+  }
+
   if not @idle_calls.has(path) { @run_unknown_code(invocation, is_result_unused) }
   @results[result] = Set.of([path])
   result
@@ -81,6 +88,7 @@ fn Walker.run_unknown_code(edit self, invocation: Invocation, is_result_unused: 
       and not @terms.is_text(receiver.term)
       and (is_result_unused or changers.has(invocation.last_name())) {
     @forget(invocation.references[0], invocation.inputs(), is_changed: true)
+    @note_adder(invocation)
   }
 
   if not @is_asking and not invocation.only_reads() {
