@@ -106,8 +106,9 @@ pub data Worded {
   holders: Set<Holder> = Set(),
 }
 
-// Somewhere that one function may leave text for another. An attribute goes by its name alone.
-pub type Holder = attribute(Text) | variable(VariableId)
+// Somewhere that one function may leave text for another. An attribute goes by its name alone, and
+// a table's entry by its key.
+pub type Holder = attribute(Text) | entry(Text) | variable(VariableId)
 
 // These give back some of their text, list or table.
 const passing_methods: List<Text> = [
@@ -313,8 +314,10 @@ fn Terms.item_contents(self, lookup: Lookup) -> Contents {
     }
   }
 
+  is_stored = @plain_constant(lookup.key) is some(:text(key)) and @is_worded(:entry(key))
   Contents {
     ..all,
+    hides_text: all.hides_text or is_stored,
     has_objects: all.has_objects and all.nesting > 1,
     nesting: max(all.nesting - 1, 0),
   }

@@ -52,7 +52,7 @@ fn Walker.note_adder(edit self, invocation: Invocation) {
 fn Walker.has_words(edit self, addition: Addition) -> Bool {
   if addition.has_words { return true }
   added = @refreshed(@outline(addition.added))
-  @terms.is_collection(added) and @terms.has_phrase(added)
+  @terms.has_phrase(added) and (@terms.is_collection(added) or @used.additions.has(addition.added))
 }
 
 // Whether words may have been added to this object, other than those that its contents have.

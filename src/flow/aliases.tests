@@ -55,9 +55,14 @@ test "a list from elsewhere is one list too, under any name or in a table" {
 }
 
 test "a file's list is one list in each function, under any name or in a table" {
-  change =
-    each("y = X\n  y.append('b')", "y = T['k']\n  y.append('b')", "for y in T.values(): y += ['b']")
-  expect listed("X = ['a']\nT = \{'k': X}\ndef f():\n  {change}\n  show(' '.join(X))").has("a b")
+  start = "X = ['a']\nT = \{'k': X}\ndef f():\n  "
+  end = "\n  show('Got ' + ' '.join(X))"
+  expect listed("{start}y = {each("X", "T['k']")}\n  y.append('b'){end}").has("Got a b")
+  expect gaps("{start}for y in T.values(): y += ['b']{end}").has(:hidden_text)
+}
+
+test "what one function does to a file's list isn't taken for granted in the next" {
+  expect listed("X = ['a']\ndef f():\n  y = X\n  y.clear()\ndef g(): show(' '.join(X))").has("a")
 }
 
 test "other code may fill an empty list that's inside what it's given, or what it can reach" {

@@ -264,8 +264,8 @@ fn Walker.stable_answer(edit self, invocation: Invocation, known: [TermId] = [])
 
   // Python's own askers don't look inside the items that they find.
   versions = @versions(objects, looks_inside: not askers.has(invocation.last_name()))
-  attempt = if invocation.last_name() == "get" { [@attempt_at(invocation)] } else { List<TermId>() }
-  answer = @terms.add(:derived("({keywords})", invocation.sources() + versions + known + attempt))
+  others = if invocation.last_name() == "get" { @get_inputs(invocation) } else { List<TermId>() }
+  answer = @terms.add(:derived("({keywords})", invocation.sources() + versions + known + others))
   for object in objects { @note_part(answer, object) }
   answer
 }

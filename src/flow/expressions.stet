@@ -20,10 +20,15 @@ fn Walker.reference(edit self, id: ExpressionId) -> TermId {
     :singleton(some(is_true)) => @terms.add(:truth(is_true))
     :variable(variable) => {
       @note_variable(variable)
-      @load(:variable(variable))
+      reference = @load(:variable(variable))
+      if module.variables[variable].owner != @frame.function {
+        @note_read(:variable(variable), reference)
+      }
+
+      reference
     }
     :attribute(object, name) => {
-      if @member(id) is some(member) and @terms.has_text(member) { return member }
+      if @member(id) is some(member) and @terms.has_text(@current(member)) { return member }
 
       // A method that's stored, as in `add = items.append`, may be called unseen.
       owner = @reference(object)
@@ -32,7 +37,9 @@ fn Walker.reference(edit self, id: ExpressionId) -> TermId {
       if not is_constant { @note_attribute(owner, name) }
       part = @load(:attribute(owner, name))
       @note_part(part, owner)
-      if module.properties.has(name) { @property(owner, part) } else { part }
+      found = if module.properties.has(name) { @property(owner, part) } else { part }
+      @note_read(:attribute(name), found)
+      found
     }
     :item(container, key) => {
       (object, key_term) = (@reference(container), @value(key))

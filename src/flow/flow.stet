@@ -74,6 +74,7 @@ type Walker {
 
   inner: Set<TermId> = Set(),  // the objects that have been put in a list or a table
   has_changed_inner: Bool = false,
+  sharing: Sharing = Sharing {},
   origins: Map<TermId, Set<Origin>> = Map(),
 
   // What each variable and object holds when its function ends, which is what inner functions see.
@@ -127,9 +128,12 @@ fn walk(
     first_new = walker.terms.fresh()
     walker.bind_unknown_arguments(module.functions[function])
     walker.run_function(function)
-    walker.note_given(function, walker.held(:result))
+    walker.note_result(function)
     walker.settle(function, first_new)
+    walker.share_lists(function)
   }
+
+  walker.worded.holders.add_all(walker.sharing.grown_holders(module))
 
   Findings {
     terms: take walker.terms,
@@ -151,21 +155,45 @@ fn Walker.run_function(edit self, function: FunctionId) {
 }
 
 fn Walker.settle(edit self, function: FunctionId, first_new: TermId) {
-  for place, reference in copy @state.values {
-    if place is :contents(object) and object > first_new and @terms.get(object) is :unknown(_) {
+  places = @state.values.keys()
+  for place in places {
+    if place is :contents(object) and @is_own(object, first_new) {
       @settled[place] = @current(object)
     }
+  }
 
-    :variable(id) = place else continue
-    variable = @module.variables[id]
-
-    value = @current(reference)
-    if variable.owner != function or variable.is_reassigned or @is_store(value) { continue }
-    if not variable.is_shared {
-      @settled[place] = if @terms.is_collection(value) { reference } else { value }
-    } else if @terms.has_text(value) {
-      @settled[place] = @lasting(@terms.choice(@terms.fresh(), value, @unknown_from([value])))
+  for place in places {
+    if place is :variable(id) and @module.variables[id].owner == function {
+      @settle_variable(id, first_new)
     }
+  }
+}
+
+// What a function does to another's list isn't passed on, since it may never be called.
+fn Walker.is_own(self, object: TermId, first_new: TermId) -> Bool {
+  object > first_new and @terms.get(object) is :unknown(_)
+}
+
+fn Walker.settle_variable(edit self, id: VariableId, first_new: TermId) {
+  module = @module
+  (variable, place) = (module.variables[id], Place.variable(id))
+  reference = @load(place)
+  var value = @current(reference)
+  is_list = @terms.is_collection(value)
+  if is_list { @used.stored.add((:variable(id), reference)) }
+  if variable.is_reassigned or @is_store(value) { return }
+  if variable.is_shared or @terms.is_worded(:variable(id)) {
+    if not @terms.has_text(value) { return }
+    value = @terms.choice(@terms.fresh(), value, @unknown_from([value] + @left_in(place)))
+  }
+
+  if is_list and @is_own(reference, first_new) {
+    @settled[:contents(reference)] = value
+    @settled[place] = reference
+  } else {
+    lasting = @lasting(value)
+    if is_list { @note_origin(lasting, :same(reference)) }
+    @settled[place] = lasting
   }
 }
 

@@ -19,6 +19,15 @@ fn Walker.define(edit self, function: FunctionId) -> TermId {
   @terms.add(:function(function))
 }
 
+// What a property returns is in effect stored under its name.
+fn Walker.note_result(edit self, function: FunctionId) {
+  module = @module
+  @note_given(function, @held(:result))
+  if module.functions[function].method_name is some(name) and module.properties.has(name) {
+    @used.stored.add((:attribute(name), @load(:result)))
+  }
+}
+
 fn Walker.note_given(edit self, function: FunctionId, value: TermId) {
   contents = @terms.contents(value)
   if not contents.has_words and not contents.hides_text { return }
@@ -150,7 +159,7 @@ fn Walker.bind_unknown_arguments(edit self, function: Function) {
   }
 }
 
-// Returns what a class in this file gives to an attribute such as `self.TITLE`.
+// Returns a reference to what a class in this file gives to an attribute such as `self.TITLE`.
 fn Walker.member(edit self, attribute: ExpressionId) -> TermId? {
-  @held(:variable((try @module.members.get(attribute)).variable))
+  @load(:variable((try @module.members.get(attribute)).variable))
 }

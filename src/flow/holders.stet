@@ -2,7 +2,20 @@
 // walked by itself, so the text isn't listed there, but the blank that stands for it is marked.
 part of flow
 
+// An object that's in a holder, at the end of these steps from some root. If it `is_read` from
+// there, it may be a list that another function built, and put in other holders too.
+data Link { holder: Holder, steps: List<Step>, is_read: Bool = false }
+
+// Which holders have which lists, and which lists get words, in all the functions together.
+type Sharing {
+  links: Map<TermId, Set<Link>> = Map(),    // for each root
+  roots: Map<Holder, Set<TermId>> = Map(),  // of all that's stored in each holder
+  list_holders: Set<Holder> = Set(),        // those that are given a list or a table
+  grown: Set<(Path, FunctionId)> = Set(),   // with the function that adds the words
+}
+
 fn Walker.note_stored(edit self, holder: Holder, reference: TermId) {
+  @used.stored.add((holder, reference))
   if @terms.has_phrase(@current(reference)) { @worded.holders.add(holder) }
 }
 
@@ -14,6 +27,57 @@ fn Walker.note_assigned(edit self, id: VariableId, reference: TermId) {
   } else if variable.owner != @frame.function {
     @note_stored(:variable(id), reference)
   }
+}
+
+fn Walker.note_read(edit self, holder: Holder, reference: TermId) {
+  if not @may_change(reference) { return }
+  is_read = not @terms.is_collection(@outline(reference))
+  @sharing.links.get_or_insert(reference, Set()).add(Link { holder, steps: [], is_read })
+}
+
+// A function has ended, so its lists are in their holders for good.
+fn Walker.share_lists(edit self, function: FunctionId) {
+  for (holder, reference) in copy @used.stored {
+    if @terms.is_collection(@outline(reference)) { @sharing.list_holders.add(holder) }
+    for path in @paths(Path { root: reference, steps: [] }) + @paths_inside(reference) {
+      @sharing.links.get_or_insert(path.root, Set()).add(Link { holder, steps: path.steps })
+      @sharing.roots.get_or_insert(holder, Set()).add(path.root)
+    }
+  }
+
+  for root, additions in copy @used.additions {
+    for addition in additions {
+      if @has_words(addition) {
+        @sharing.grown.add((Path { root, steps: addition.steps }, function))
+      }
+    }
+  }
+}
+
+// The holders of the lists that get words. A variable's own function lists those that it adds.
+fn Sharing.grown_holders(self, module: Module) -> Set<Holder> {
+  var found = Set<Holder>(), passed_through = Set<Holder>()
+  for (path, function) in @grown {
+    for link in @links.get(path.root) else continue {
+      is_own = link.holder is :variable(id) and module.variables[id].owner == function
+      if is_own or not may_lead_to(link.steps, path.steps) { continue }
+      found.add(link.holder)
+      if link.is_read { passed_through.add(link.holder) }
+    }
+  }
+
+  var pending = passed_through.keys()
+  while pending.pop() is some(holder) {
+    for root in @roots.get(holder) else continue {
+      for link in @links.get(root) else continue {
+        if not @list_holders.has(link.holder) { continue }
+        found.add(link.holder)
+        if link.is_read and passed_through.add(link.holder) { pending.push(link.holder) }
+      }
+    }
+  }
+
+  found
 }
 
 // Whatever other functions may leave in a place, as inputs for its next value.

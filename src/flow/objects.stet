@@ -62,13 +62,17 @@ fn Walker.set_item(edit self, container: TermId, key: ExpressionId, value: TermI
   constant = @terms.plain_constant(key_term)
   (before, item) = (@current(container), @as_item("value", value))
   @note_key(container, constant)
-  if @is_store(item.term) and not @terms.candidates(before, none).unknown.is_empty() {
-    @used.exposed.add(value)
-  }
+  is_text = @terms.has_phrase(item.term) and not @terms.is_collection(item.term)
+  is_from_elsewhere =
+    (is_text or @is_store(item.term)) and not @terms.candidates(before, constant).unknown.is_empty()
+  if is_from_elsewhere and not is_text { @used.exposed.add(value) }
 
   @change_items(container, @terms.add(:stored(before, key_term, item)), constant)
-  if constant is some(:text(_)) and item.object is some(object) {
-    @note_addition(container, object, has_words: false)
+  :text(name) = (constant else return) else return
+  if is_text and is_from_elsewhere {
+    @worded.holders.add(:entry(name))
+  } else if is_text or item.object is not none {
+    @note_addition(container, item.reference(), has_words: is_text)
   }
 }
 

@@ -5,13 +5,21 @@ part of flow
 // How many choices between objects or arguments are looked into, to tell which `get` this is.
 const max_get_choices = 3
 
-// Returns a term that's the same for as long as the `get` isn't tried again.
-fn Walker.attempt_at(edit self, invocation: Invocation) -> TermId {
+// What a `get`'s answer depends on, besides its operands: which try it is, and what other functions
+// store under its key.
+fn Walker.get_inputs(edit self, invocation: Invocation) -> List<TermId> {
   source = if invocation.receiver is none { invocation.callee } else { invocation.references[0] }
-  @attempt_with([source] + invocation.inputs(), invocation.is_assigned, [], max_get_choices)
+  attempt =
+    @attempt_with([source] + invocation.inputs(), invocation.is_assigned, [], max_get_choices)
+  if invocation.arguments is [key, ..] and @terms.plain_constant(key.term) is some(:text(name)) {
+    return [attempt, @terms.add(:held(:entry(name)))]
+  }
+
+  [attempt]
 }
 
-// The `get` has these operands if the conditions hold.
+// Returns a term that's the same until the `get` is tried again. It has these operands if the
+// conditions hold.
 fn Walker.attempt_with(
   edit self,
   operands: [TermId],

@@ -21,6 +21,7 @@ type Used {
   left_by_rounds: Map<Place, Set<TermId>> = Map(),  // as each loop was rehearsed
   additions: Map<TermId, Set<Addition>> = Map(),  // for each root
   given_lists: Map<TermId, List<TermId>> = Map(),  // to the call that had each result
+  stored: Set<(Holder, TermId)> = Set(),
   has_asked_about_insides: Bool = false,
 }
 
@@ -144,7 +145,7 @@ fn Walker.unsettle_flags_and_stores(edit self, invocation: Invocation) {
 
   for place, reference in exposed {
     if @is_flag(reference) { @state.set(place, @unknown_from(@left_in(place))) }
-    @forget_store(reference)
+    @forget_store(reference, @left_in(place))
   }
 }
 
@@ -229,11 +230,11 @@ fn Walker.is_flag(self, value: TermId) -> Bool {
     or (contents.has_named_choice and not contents.has_text)
 }
 
-fn Walker.forget_store(edit self, reference: TermId) {
+fn Walker.forget_store(edit self, reference: TermId, inputs: [TermId] = []) {
   stores =
     ([reference] + @inner_lists(@current(reference))).filter(list => @is_store(@current(list)))
   for store in stores {
-    if not @is_nameless(store) { @forget(store, []) }
+    if not @is_nameless(store) { @forget(store, inputs) }
   }
 }
 
