@@ -117,7 +117,7 @@ const passing_methods: List<Text> = [
 ]
 
 pub type Terms {
-  worded: Worded,
+  pub worded: Worded,
   entries: Map<Term, Contents>,
   by_form: Map<(Text, List<TermId>), TermId> = Map(),
   originals: Map<TermId, TermId> = Map(),          // for each term that repeats an older one
@@ -330,6 +330,7 @@ pub data Candidates {
   items: List<Part> = [],
   unknown: List<TermId> = [],
   is_written_out: Bool = true,
+  is_moved: Bool = false,  // from the positions that they had in those
 }
 
 // How many lookups, one inside the other, are looked through.
@@ -377,6 +378,7 @@ pub fn Terms.candidates(
       else => found.unknown.push(id)
     }
 
+    found.is_moved = found.is_moved or are_moved
     if are_moved or not found.unknown.is_empty() { found.is_written_out = false }
     for other in others {
       next = (other, if are_moved and wanted is some(:number(_)) { none } else { wanted })
@@ -411,6 +413,15 @@ pub fn Terms.has_phrase(self, id: TermId) -> Bool {
 }
 
 pub fn Terms.is_worded(self, holder: Holder) -> Bool { @worded.holders.has(holder) }
+
+// Whether a term was made before what it comes from was known to give words.
+pub fn Terms.has_missed_words(self) -> Bool {
+  @entries.any((term, contents) => {
+    term is :attribute(_, _) | :held(_) | :function(_) | :lookup(_)
+      and not contents.hides_text
+      and @contents_of(term).hides_text
+  })
+}
 
 pub fn Terms.fresh(edit self) -> TermId { @add(:unknown(@entries.size)) }
 

@@ -7,12 +7,12 @@ part of flow
 data Addition { steps: List<Step>, object: TermId, side: TermId, added: TermId, has_words: Bool }
 
 fn Walker.note_addition(edit self, object: TermId, added: TermId, has_words: Bool) {
-  for side in reached(@used.sources, Set.of([object])) {
-    var paths = @paths(Path { root: side, steps: [] }, leaves_sides: true)
+  for side in @with_sides(object) {
+    var paths = @own_paths(side)
 
     // A call may give back a list that it was given, or one that's inside that.
     for list in paths.flat_map(path => @used.given_lists.get(path.root) else []) {
-      paths.append(@paths(Path { root: list, steps: [] }) + @paths_inside(list))
+      paths.append(@paths(list) + @paths_inside(list))
     }
 
     for path in paths {
@@ -25,9 +25,7 @@ fn Walker.note_addition(edit self, object: TermId, added: TermId, has_words: Boo
 // The object has just been given these contents, by a change that's followed.
 fn Walker.note_new_items(edit self, object: TermId, contents: TermId) {
   has_words = @terms.has_phrase(contents)
-  if has_words or @terms.contents(contents).has_objects {
-    @note_addition(object, object, has_words)
-  }
+  if has_words or @terms.holds_lists(contents) { @note_addition(object, object, has_words) }
 }
 
 // The same, for a method that isn't followed, but may put what it's given in a container.
@@ -51,42 +49,64 @@ fn Walker.note_adder(edit self, invocation: Invocation) {
 
 fn Walker.has_words(edit self, addition: Addition) -> Bool {
   if addition.has_words { return true }
-  added = @refreshed(@outline(addition.added))
+  added = @known_contents(addition.added)
   @terms.has_phrase(added) and (@terms.is_collection(added) or @used.additions.has(addition.added))
 }
 
 // Whether words may have been added to this object, other than those that its contents have.
 fn Walker.may_have_grown(edit self, reference: TermId) -> Bool {
   if @used.additions.is_empty() { return false }
-  sides = reached(@used.sources, Set.of([reference]))
+  sides = @with_sides(reference)
   for side in sides {
-    for path in @paths(Path { root: side, steps: [] }, leaves_sides: true) {
-      additions = (@used.additions.get(path.root) else continue).filter(addition => {
-        addition.side != side
-          and addition.steps.size == path.steps.size
-          and may_lead_to(path.steps, addition.steps)
-          and not (sides.has(addition.object)
-            and reached(@used.sources, Set.of([addition.object])).has(side))
-      })
-
-      if additions.keys().any(addition => @has_words(addition)) { return true }
+    for addition in @additions_at(@own_paths(side), is_inside: false) {
+      is_in_contents = addition.side == side
+        or (sides.has(addition.object) and @with_sides(addition.object).has(side))
+      if not is_in_contents and @has_words(addition) { return true }
     }
   }
 
   false
 }
 
-// The ways to all that's inside an object, or else to a container from elsewhere that it's in.
-fn Walker.paths_inside(self, object: TermId) -> List<Path> {
-  var found = List<Path>(), seen = Set.of([object]), pending = seen.keys()
-  while pending.pop() is some(root) {
-    for path in @paths(Path { root, steps: [:key(none)] }) {
-      if path.steps.is_empty() and seen.add(path.root) { pending.push(path.root) }
-      if path.root != root or root == object { found.push(path) }
+// Those that may be to an object at the end of one of the paths, or else `is_inside` one.
+fn Walker.additions_at(edit self, paths: [Path], is_inside: Bool) -> List<Addition> {
+  any_item = @path_to_any_item()
+  var found = List<Addition>()
+  if paths.has(any_item) {
+    for root, additions in @used.additions {
+      found.extend(
+        additions.keys().filter(
+          addition => root == any_item.root or @is_item(Path { root, steps: addition.steps })
+        )
+      )
+    }
+  } else if @used.additions.get(any_item.root) is some(additions)
+      and paths.any(path => @is_item(path)) {
+    found = additions.keys()
+  }
+
+  for path in paths {
+    for addition in @used.additions.get(path.root) else continue {
+      if may_lead_to(path.steps, addition.steps)
+          and (is_inside or addition.steps.size == path.steps.size) {
+        found.push(addition)
+      }
     }
   }
 
   found
+}
+
+// The ways to all that's inside an object, or else to a container from elsewhere that it's in.
+fn Walker.paths_inside(edit self, object: TermId) -> List<Path> {
+  var found = Set<Path>(), pending: List<TermId> = [object]
+  while pending.pop() is some(container) {
+    for path in @item_paths(@outline(container), :key(none)) {
+      if found.add(path) and path.steps.is_empty() { pending.push(path.root) }
+    }
+  }
+
+  found.keys()
 }
 
 // An object's value, for a blank or a call, either of which may show all that's inside it.
@@ -96,12 +116,6 @@ fn Walker.whole(edit self, reference: TermId) -> TermId {
     return value
   }
 
-  for path in @paths_inside(reference) {
-    additions = (@used.additions.get(path.root) else continue).filter(
-      addition => may_lead_to(path.steps, addition.steps)
-    )
-    if additions.keys().any(addition => @has_words(addition)) { return @terms.add(:hiding(value)) }
-  }
-
-  value
+  additions = @additions_at(@paths_inside(reference), is_inside: true)
+  if additions.any(addition => @has_words(addition)) { @terms.add(:hiding(value)) } else { value }
 }

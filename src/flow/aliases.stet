@@ -38,7 +38,8 @@ fn Walker.note_sides(edit self, merged: TermId, all: [Side]) {
 // The other references that may be to the same object, which is about to change. What the code has
 // used through this one, it may have used of theirs.
 fn Walker.aliases(edit self, object: TermId, depth: Int = max_merge_depth) -> List<TermId> {
-  var found = reached(@used.merges, @possible_aliases(object))
+  possible = @possible_aliases(object)
+  var found = reached(@used.merges, possible)
   if depth > 0 and copy @terms.get(object) is :attribute(owner, name) {
     for alias in @aliases(owner, depth - 1) { found.add(@load(:attribute(alias, name))) }
   }

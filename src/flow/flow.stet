@@ -41,7 +41,6 @@ pub data Findings {
   sites: Map<Site, List<Occurrence>>,
   results: Map<TermId, Set<CallPath>>,
   inner_sites: Map<Site, Set<Site>>,
-  worded: Worded,
 }
 
 // The function that's being walked, and the states in which it has returned so far.
@@ -60,7 +59,6 @@ type Walker {
   sites: Map<Site, List<Occurrence>> = Map(),
   results: Map<TermId, Set<CallPath>> = Map(),
   inner_sites: Map<Site, Set<Site>> = Map(),
-  worded: Worded,
   state: State = State {},
   frame: Frame = Frame { function: 0 },
   repetitions: Int = 1,  // how many times the loops around here are walked
@@ -85,12 +83,12 @@ type Walker {
 pub fn follow(module: Module, displays: [Display]) -> Findings {
   functions: List<FunctionId> = List.filled_by(module.functions.size, function => function)
 
-  // A function may be called before it's walked, and found to give words.
+  // A function may be called, or an attribute read, before the walk finds that it gives words.
   var worded = Worded {}
   loop {
     findings = walk(module, displays, functions, worded, Set())
-    if findings.sites.is_empty() or findings.worded == worded { return findings }
-    worded = findings.worded
+    if findings.sites.is_empty() or not findings.terms.has_missed_words() { return findings }
+    worded = findings.terms.worded
   }
 }
 
@@ -120,7 +118,7 @@ fn walk(
   worded: Worded,
   take idle_calls: Set<CallPath>,
 ) -> Findings {
-  var walker = Walker { module, displays, idle_calls, worded, terms: Terms.new(worded) }
+  var walker = Walker { module, displays, idle_calls, terms: Terms.new(worded) }
   for function in functions {
     walker.state = State {}
     walker.frame = Frame { function }
@@ -133,14 +131,13 @@ fn walk(
     walker.share_lists(function)
   }
 
-  walker.worded.holders.add_all(walker.sharing.grown_holders(module))
+  walker.terms.worded.holders.add_all(walker.sharing.grown_holders(module))
 
   Findings {
     terms: take walker.terms,
     sites: take walker.sites,
     results: take walker.results,
     inner_sites: take walker.inner_sites,
-    worded: take walker.worded,
   }
 }
 
@@ -182,9 +179,10 @@ fn Walker.settle_variable(edit self, id: VariableId, first_new: TermId) {
   is_list = @terms.is_collection(value)
   if is_list { @used.stored.add((:variable(id), reference)) }
   if variable.is_reassigned or @is_store(value) { return }
-  if variable.is_shared or @terms.is_worded(:variable(id)) {
+  added = @left_in(place)
+  if variable.is_shared or added.any(term => @terms.has_phrase(term)) {
     if not @terms.has_text(value) { return }
-    value = @terms.choice(@terms.fresh(), value, @unknown_from([value] + @left_in(place)))
+    value = @terms.choice(@terms.fresh(), value, @unknown_from([value] + added))
   }
 
   if is_list and @is_own(reference, first_new) {

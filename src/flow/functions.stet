@@ -31,8 +31,8 @@ fn Walker.note_result(edit self, function: FunctionId) {
 fn Walker.note_given(edit self, function: FunctionId, value: TermId) {
   contents = @terms.contents(value)
   if not contents.has_words and not contents.hides_text { return }
-  @worded.functions.add(function)
-  if @module.functions[function].method_name is some(name) { @worded.methods.add(name) }
+  @terms.worded.functions.add(function)
+  if @module.functions[function].method_name is some(name) { @terms.worded.methods.add(name) }
 }
 
 // Returns a reference to the result, or none if the call isn't followed.
@@ -84,14 +84,31 @@ fn Walker.drop_locals(edit self, function: FunctionId, first_new: TermId, result
     else => place is :result
   })
 
-  reachable = Set.of(@state.values.values())
-  @state.drop(place => {
-    object = place.object() else return false
-    @terms.is_made_since(object, first_new)
-      and object != result
-      and not reachable.has(object)
-      and not @inner.has(object)
+  var reachable = Set.of(@state.values.values())
+  if result is some(reference) { reachable.add(reference) }
+  var gone = Set.of(@state.values.keys().filter_map(place => place.object())).filter(object => {
+    @terms.is_made_since(object, first_new) and not reachable.has(object)
   })
+
+  // An object is also kept by a list or a table that is.
+  if gone.any(object => @inner.has(object)) {
+    var pending = @state.values.filter_map((place, value) => {
+      if value < first_new or (place.object() is some(object) and gone.has(object)) {
+        none
+      } else {
+        value
+      }
+    })
+
+    if result is some(reference) { pending.push(reference) }
+    while not pending.is_empty() {
+      kept = @inner_objects(pending).filter(object => gone.has(object))
+      gone = gone.difference(Set.of(kept))
+      pending = kept.map(object => @outline(object))
+    }
+  }
+
+  @state.drop(place => place.object() is some(object) and gone.has(object))
 }
 
 // Matches arguments to parameters as Python does. It returns none if that can't be done.

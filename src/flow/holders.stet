@@ -16,7 +16,7 @@ type Sharing {
 
 fn Walker.note_stored(edit self, holder: Holder, reference: TermId) {
   @used.stored.add((holder, reference))
-  if @terms.has_phrase(@current(reference)) { @worded.holders.add(holder) }
+  if @terms.has_phrase(@current(reference)) { @terms.worded.holders.add(holder) }
 }
 
 fn Walker.note_assigned(edit self, id: VariableId, reference: TermId) {
@@ -39,7 +39,7 @@ fn Walker.note_read(edit self, holder: Holder, reference: TermId) {
 fn Walker.share_lists(edit self, function: FunctionId) {
   for (holder, reference) in copy @used.stored {
     if @terms.is_collection(@outline(reference)) { @sharing.list_holders.add(holder) }
-    for path in @paths(Path { root: reference, steps: [] }) + @paths_inside(reference) {
+    for path in @paths(reference) + @paths_inside(reference) {
       @sharing.links.get_or_insert(path.root, Set()).add(Link { holder, steps: path.steps })
       @sharing.roots.get_or_insert(holder, Set()).add(path.root)
     }

@@ -76,13 +76,13 @@ fn Walker.certain_item(self, lookup: Lookup) -> read Part? {
   }
 }
 
-// The lists and tables that a value holds, however deep.
-fn Walker.inner_lists(self, value: TermId) -> List<TermId> {
-  var found = Set<TermId>(), seen = Set<TermId>(), pending: List<TermId> = [value]
+// The objects that the values hold, however deep.
+fn Walker.inner_objects(self, take values: List<TermId>) -> List<TermId> {
+  var found = Set<TermId>(), seen = Set<TermId>(), pending = values
   while pending.pop() is some(container) {
-    if not @terms.holds_lists(container) or not seen.add(container) { continue }
+    if not @terms.contents(container).has_objects or not seen.add(container) { continue }
     for item in @terms.candidates(container, none).items {
-      if item.object is some(object) and @terms.is_collection(item.term) { found.add(object) }
+      if item.object is some(object) { found.add(object) }
       pending.push(item.term)
     }
   }

@@ -127,8 +127,7 @@ fn Walker.rehearse(edit self, repeat: Loop, items: TermId?) -> Map<Place, Bool> 
       had_text = changes.get(place) else @terms.has_text(@held_in(state, place))
       has_text = had_text or @terms.has_text(@held(place))
       changes[place] = has_text
-      left = @load(place)
-      @used.left_by_rounds.get_or_insert(place, Set()).add(left)
+      @used.left_by_round[place] = @load(place)
 
       // Each later round may reach one more object, as `node = node.next` does, without end.
       is_late = (place.object(), first_late) is (some(object), some(first)) and object > first
@@ -168,9 +167,8 @@ fn Walker.carry(edit self, place: Place, round: TermId, slot: Size, is_unbounded
 fn Walker.blur(edit self, place: Place) {
   if place is :contents(object) { return @forget(object, []) }
   blurred = @changed_value(@held(place), @left_in(place))
-  for earlier in [@load(place)] + (@used.left_by_rounds.get(place)?.keys() else []) {
-    @note_origin(blurred, :same(earlier))
-  }
+  @note_origin(blurred, :same(@load(place)))
+  if copy @used.left_by_round.get(place) is some(left) { @note_origin(blurred, :same(left)) }
 
   @state.set(place, blurred)
 }

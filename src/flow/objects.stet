@@ -5,9 +5,11 @@
 part of flow
 
 fn Walker.current(edit self, reference: TermId) -> TermId {
-  value = @refreshed(@contents_in(@state, reference))
+  value = @known_contents(reference)
   if @may_have_grown(reference) { @terms.add(:hiding(value)) } else { value }
 }
+
+fn Walker.known_contents(edit self, reference: TermId) -> TermId { @refreshed(@outline(reference)) }
 
 // The lists inside the object may have changed since.
 fn Walker.contents_in(self, state: State, reference: TermId) -> TermId {
@@ -70,8 +72,8 @@ fn Walker.set_item(edit self, container: TermId, key: ExpressionId, value: TermI
   @change_items(container, @terms.add(:stored(before, key_term, item)), constant)
   :text(name) = (constant else return) else return
   if is_text and is_from_elsewhere {
-    @worded.holders.add(:entry(name))
-  } else if is_text or item.object is not none {
+    @terms.worded.holders.add(:entry(name))
+  } else if is_text or @terms.is_collection(item.term) {
     @note_addition(container, item.reference(), has_words: is_text)
   }
 }
@@ -85,8 +87,15 @@ fn Walker.forget(edit self, object: TermId, inputs: [TermId], is_changed: Bool =
     @state.set(:contents(object), @terms.add(:named(choice, @terms.fresh())))
   } else {
     contents = @changed_value(@current(object), inputs)
-    for alias in @aliases(object) {
-      if not @share_contents(object, alias, contents) and is_changed { @unsettle_contents(alias) }
+    if @terms.is_collection(@current(object)) or (is_changed and @terms.has_phrase(contents)) {
+      for alias in @aliases(object) {
+        if not is_changed and not @terms.is_collection(@outline(alias)) { continue }
+        if not @share_contents(object, alias, contents) and is_changed { @unsettle_contents(alias) }
+      }
+    } else if is_changed {
+      for alias in @possible_aliases(object) {
+        if alias != object and @used.keys_read.has(alias) { @unsettle_contents(alias) }
+      }
     }
 
     @set_contents(object, contents)

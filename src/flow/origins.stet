@@ -28,7 +28,13 @@ fn may_lead_to(steps: [Step], others: [Step]) -> Bool {
 }
 
 fn Walker.note_origin(edit self, object: TermId, origin: Origin) {
-  @origins.get_or_insert(object, Set()).add(origin)
+  is_new = @origins.get_or_insert(object, Set()).add(origin)
+
+  // Equal values are one term, so the same code may give one a second origin.
+  if is_new and (@used.paths.has(object) or @used.supplies.has(object)) {
+    @used.paths.clear()
+    @used.supplies.clear()
+  }
 }
 
 // Returns `made`.
@@ -46,8 +52,9 @@ fn Walker.note_allocated(edit self, reference: TermId, value: TermId) {
 fn Walker.indexed(edit self, item: TermId) -> TermId {
   if @terms.is_text(item) or @used.keys_read.has(item) { return item }
   @used.keys_read[item] = Set()
-  for path in @paths(Path { root: item, steps: [] }) {
-    if path.root != item {
+  any_item = @path_to_any_item()
+  for path in @paths(item) {
+    if path.root != item and path != any_item {
       @used.items.get_or_insert(path.root, Set()).add((path.steps, item))
     }
   }
@@ -56,9 +63,11 @@ fn Walker.indexed(edit self, item: TermId) -> TermId {
 }
 
 // The references so far that may be to the same object, because of where each came from.
-fn Walker.possible_aliases(self, object: TermId) -> Set<TermId> {
+fn Walker.possible_aliases(edit self, object: TermId) -> Set<TermId> {
   var found = Set<TermId>()
-  for path in @paths(Path { root: object, steps: [] }) {
+  any_item = @path_to_any_item()
+  for path in @paths(object) {
+    if path == any_item { continue }
     if path.steps.is_empty() and not @is_nameless(path.root) { found.add(path.root) }
     for (steps, item) in @used.items.get(path.root) else continue {
       if steps.size == path.steps.size and may_lead_to(steps, path.steps) { found.add(item) }
@@ -68,71 +77,157 @@ fn Walker.possible_aliases(self, object: TermId) -> Set<TermId> {
   found
 }
 
-// An object that's deeper than this isn't looked for, and past this many ways from one container,
-// its keys aren't told apart.
-const max_path_steps = 8
-const max_paths_per_root = 16
+// The reference itself, and each object that it's known to stand for on some branch.
+fn Walker.with_sides(self, reference: TermId) -> Set<TermId> {
+  reached(@used.sources, Set.of([reference]))
+}
 
-// Every way that there may be to the same object. If it `leaves_sides`, that's apart from the
-// objects that a merged reference is known to stand for.
-fn Walker.paths(self, start: Path, leaves_sides: Bool = false) -> List<Path> {
-  var found = List<Path>(), pending: List<Path> = [start]
-  var seen = Set<Path>(), counts = Map<TermId, Int>()
-  while pending.pop() is some(next) {
-    var path = next
-    if (counts.get(path.root) else 0) >= max_paths_per_root {
-      path.steps = path.steps.map(_ => Step.key(none))
+// Every way that there may be to the object.
+fn Walker.paths(edit self, object: TermId) -> List<Path> {
+  @with_sides(object).keys().flat_map(side => @own_paths(side))
+}
+
+// The same, apart from those to the sides of a merged reference.
+fn Walker.own_paths(edit self, object: TermId) -> List<Path> {
+  if not @may_change(object) { return [] }
+  own = Path { root: object, steps: [] }
+  if not @origins.has(object) and @terms.get(object) is not :lookup(_) { return [own] }
+  @traced_paths(own) catch TooDeep(_) { [own, @path_to_any_item()] }
+}
+
+// An object isn't looked for any deeper than this. With more paths than that, it may be any item.
+const max_path_steps = 4
+const max_paths = 24
+
+fn Walker.path_to_any_item(edit self) -> Path { Path { root: @everything(), steps: [] } }
+
+fn Walker.is_item(self, path: Path) -> Bool {
+  not path.steps.is_empty() or @inner.has(path.root) or @used.keys_read.has(path.root)
+}
+
+fn Walker.traced_paths(edit self, own: Path) -> List<Path> {
+  max_depth 1000
+
+  object = own.root
+  if @used.paths.get(object) is some(known) { return known }
+
+  // A container may hold itself.
+  @used.paths[object] = [own]
+  var found = Set.of([own])
+  for origin in @origins.get(object)?.keys() else [] {
+    match origin {
+      :same(other) => found.extend(@paths(other))
+      :item(container, step) => found.extend(@item_paths(container, step))
+      :items(_) => {}
     }
+  }
 
-    if path.steps.size > max_path_steps or not @may_change(path.root) or not seen.add(path) {
-      continue
+  if copy @terms.get(object) is :lookup(lookup) {
+    found.extend(@item_paths(lookup.container, :key(@terms.plain_constant(lookup.key))))
+    if lookup.fallback is some(item) { found.extend(@paths(item.reference())) }
+  }
+
+  any_item = @path_to_any_item()
+  if found.size > max_paths or found.has(any_item) {
+    found.retain(
+      path => path == own or (not @is_item(path) and @terms.is_collection(@outline(path.root)))
+    )
+    found.add(any_item)
+  }
+
+  @used.paths[object] = found.keys()
+  found.keys()
+}
+
+// Where a container's items may be from: the objects that were `written` in some lists and tables,
+// or the insides of containers from `elsewhere`. With each is whether positions may have moved.
+type Supply {
+  written: Set<(TermId, Bool)> = Set(),
+  elsewhere: Set<(Path, Bool)> = Set(),
+  is_any_item: Bool = false,
+}
+
+fn Supply.add(edit self, other: Supply, is_moved: Bool) {
+  for (value, was_moved) in other.written { @written.add((value, is_moved or was_moved)) }
+  for (path, was_moved) in other.elsewhere { @elsewhere.add((path, is_moved or was_moved)) }
+  @note_size(other.is_any_item)
+}
+
+fn Supply.note_size(edit self, is_any_item: Bool) {
+  if is_any_item or @is_any_item or @written.size + @elsewhere.size > max_paths {
+    self = Supply { is_any_item: true }
+  }
+}
+
+fn Step.after(self, is_moved: Bool) -> Step {
+  if is_moved and self is :key(some(:number(_))) { :key(none) } else { self }
+}
+
+// The ways to what one step finds in a container.
+fn Walker.item_paths(edit self, container: TermId, step: Step) -> List<Path> {
+  supply = @supply(container) catch TooDeep(_) { Supply { is_any_item: true } }
+  if supply.is_any_item { return [@path_to_any_item()] }
+  var found = List<Path>()
+  for (path, is_moved) in supply.elsewhere {
+    if path.steps.size < max_path_steps {
+      found.push(Path { ..path, steps: path.steps + [step.after(is_moved)] })
     }
+  }
 
-    counts.increment(path.root)
-    pending.append(@paths_behind(path))
-    if not (leaves_sides and path == start) and @used.sources.get(path.root) is some(sources) {
-      for root in sources { pending.push(Path { ..path, root }) }
+  for (value, is_moved) in supply.written {
+    for item in @terms.candidates(
+      value,
+      if step.after(is_moved) is :key(key) { key } else { none },
+    ).items {
+      if item.object is not none or @terms.contents(item.term).has_objects {
+        found.append(@paths(item.reference()))
+      }
     }
-
-    if path.steps.is_empty() or not @terms.is_collection(path.root) { found.push(path) }
   }
 
   found
 }
 
-// Other ways to the same object, which start one step further back.
-fn Walker.paths_behind(self, path: Path) -> List<Path> {
-  (root, steps) = (path.root, path.steps)
-  var behind = List<Path>()
-  for origin in @origins.get(root)?.keys() else [] {
-    match origin {
-      :same(other) => behind.push(Path { root: other, steps })
-      :item(container, step) => behind.push(Path { root: container, steps: [step] + steps })
-      :items(container) => if steps is [first, ..] {
-        moved = if first is :key(some(:number(_))) { Step.key(none) } else { first }
-        behind.push(Path { root: container, steps: [moved] + steps[1..] })
+fn Walker.supply(edit self, container: TermId) -> Supply {
+  max_depth 3000
+
+  if @used.supplies.get(container) is some(known) { return known }
+  @used.supplies[container] = Supply {}
+  var supply = Supply {}
+  found = @terms.candidates(container, none)
+  if @terms.contents(container).has_objects and not found.items.is_empty() {
+    supply.written.add((container, false))
+  }
+
+  for other in found.unknown {
+    if supply.is_any_item { break }
+    if other != container { supply.add(@supply(other), found.is_moved) }
+  }
+
+  if found.unknown.has(container) {
+    for origin in @origins.get(container)?.keys() else [] {
+      if origin is :items(other) { supply.add(@supply(other), is_moved: true) }
+    }
+
+    // A copy or a later state of a container from elsewhere goes by that one's paths.
+    any_item = @path_to_any_item()
+    is_copy = not supply.elsewhere.is_empty()
+    for path in @paths(container) {
+      supply.note_size(path == any_item)
+      if supply.is_any_item { break }
+      if path.root == container and is_copy { continue }
+      if not @terms.is_collection(path.root) or @terms.get(path.root) is :lookup(_) {
+        supply.elsewhere.add((path, false))
+      }
+
+      if path.steps.is_empty() and path.root != container {
+        supply.add(@supply(@outline(path.root)), is_moved: false)
       }
     }
   }
 
-  if @terms.get(root) is :lookup(lookup) {
-    step = Step.key(@terms.plain_constant(lookup.key))
-    behind.push(Path { root: lookup.container, steps: [step] + steps })
-    if lookup.fallback is some(item) { behind.push(Path { root: item.reference(), steps }) }
-  }
-
-  [first, ..] = steps else return behind
-  contents = @outline(root)
-  if contents != root { behind.push(Path { root: contents, steps }) }
-  if @terms.get(root) is :lookup(_) { return behind }
-
-  found = @terms.candidates(root, if first is :key(key) { key } else { none })
-  for item in found.items {
-    behind.push(Path { root: item.reference(), steps: copy steps[1..] })
-  }
-
-  for container in found.unknown { behind.push(Path { root: container, steps }) }
-  behind
+  @used.supplies[container] = supply
+  supply
 }
 
 fn Walker.may_change(self, value: TermId) -> Bool {
@@ -171,7 +266,7 @@ fn Walker.with_origins(edit self, invocation: Invocation, result: TermId) -> Ter
   match giving {
     :items => @with_items_of(result, values + @entries_given(invocation))
     :pairs => {
-      var pair = values.map(value => Part { name: "item", term: @some_item(value) })
+      var pair = values.map(value => @as_item("item", @some_item(value)))
       if name != "zip" {
         pair = [Part { name: "key", term: @terms.fresh() }] + pair.first_items(1)
       }
@@ -221,7 +316,7 @@ fn Walker.entries_given(edit self, invocation: Invocation) -> List<TermId> {
 fn Walker.values_of_pairs(edit self, pairs: TermId) -> TermId {
   value = @terms.fresh()
   @note_origin(value, :item(@some_item(pairs), :key(:number(1))))
-  @terms.list([Part { name: "value", term: value }])
+  @terms.list([@as_item("value", value)])
 }
 
 // A reference that only serves as a step on a path.

@@ -18,10 +18,12 @@ type Used {
   behind_properties: Map<TermId, TermId> = Map(),  // where a change to each answer is kept
   items: Map<TermId, Set<(List<Step>, TermId)>> = Map(),  // those found in each root, and how
   keys_read: Map<TermId, Set<Constant?>> = Map(),  // from each of those items
-  left_by_rounds: Map<Place, Set<TermId>> = Map(),  // as each loop was rehearsed
+  left_by_round: Map<Place, TermId> = Map(),  // when the latest loop was rehearsed
   additions: Map<TermId, Set<Addition>> = Map(),  // for each root
   given_lists: Map<TermId, List<TermId>> = Map(),  // to the call that had each result
   stored: Set<(Holder, TermId)> = Set(),
+  paths: Map<TermId, List<Path>> = Map(),
+  supplies: Map<TermId, Supply> = Map(),
   has_asked_about_insides: Bool = false,
 }
 
@@ -231,8 +233,10 @@ fn Walker.is_flag(self, value: TermId) -> Bool {
 }
 
 fn Walker.forget_store(edit self, reference: TermId, inputs: [TermId] = []) {
-  stores =
-    ([reference] + @inner_lists(@current(reference))).filter(list => @is_store(@current(list)))
+  if not @terms.is_collection(@outline(reference)) { return }
+  value = @known_contents(reference)
+  inner = if @terms.holds_lists(value) { @inner_objects([value]) } else { [] }
+  stores = ([reference] + inner).filter(object => @is_store(@known_contents(object)))
   for store in stores {
     if not @is_nameless(store) { @forget(store, inputs) }
   }
