@@ -43,6 +43,13 @@ with open("totals.py", "w") as file:
         file.write(f"    head = 'Item {at}' if cart.count == 1 else 'Items {at}'\n")
         file.write("    show(f'{head} at {cart.total()} ' + ('is' if cart.count == 1 else 'are'))\n")
 
+with open("inner.py", "w") as file:
+    file.write("def f(level):\n    rows, groups = [], {'errors': [], 'warnings': []}\n")
+    for at in range(300):
+        file.write(f"    rows.append(['Row {at}'])\n    rows[-1].append('done')\n")
+        file.write(f"    if flag{at}: groups[level].append('Fault {at}')\n")
+    file.write("    show(' '.join(rows[3]) + (' badly' if groups['errors'] else ''))\n")
+
 with open("flags.py", "w") as file:
     file.write("parts = []\n")
     file.writelines(f"if flag{at}: parts.append('w{at}')\n" for at in range(60))
@@ -67,6 +74,9 @@ grep -qx 'Words to quote: 12' out
 # f's messages have 2 words each, and g's have two variants of 4.
 "$PROGRAM" -d show totals.py > out
 grep -qx 'Words to quote: 8400' out
+
+"$PROGRAM" -d show inner.py > out
+grep -qx 'Words to quote: 7' out
 
 "$PROGRAM" -d show --max-variants 10000 flags.py > out
 grep -qx 'Variants: 10000 different, of 10000 listed' out

@@ -72,6 +72,9 @@ fn Walker.certain_item(self, lookup: Lookup) -> read Part? {
       (try entries.first_where(((entry_key, _)) => terms.original(entry_key) == key)).1
     :list(items, :list | :tuple) if terms.get(key) is :number(at) =>
       items.get(if at < 0 { items.size + at } else { at })
+    :chain([.., last], _)
+      if terms.get(key) == :number(-1) and terms.get(last.term) is :list(items, :list | :tuple) =>
+        items.last()
     else => none
   }
 }
