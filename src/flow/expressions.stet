@@ -38,7 +38,12 @@ fn Walker.reference(edit self, id: ExpressionId) -> TermId {
       part = @load(:attribute(owner, name))
       @note_part(part, owner)
       found = if module.properties.has(name) { @property(owner, part) } else { part }
-      @note_read(:attribute(name), found)
+
+      // What's added to this is a folder, and mustn't mark `os.path` and every other `path`.
+      if not (name == "path" and dotted_name(module, id) == "sys.path") {
+        @note_read(:attribute(name), found)
+      }
+
       found
     }
     :item(container, key) => {

@@ -66,3 +66,11 @@ test "other blanks, and text that's followed, aren't marked" {
     `).size
     == 2
 }
+
+test "a folder that's added to Python's search path marks no other path" {
+  expect sentences(`
+    sys.path.insert(0, "lib")
+    def tell(job): show("Saved " + os.path.join(job.path, job.name))
+    `).size
+    == 1
+}
