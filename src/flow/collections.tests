@@ -70,3 +70,8 @@ test "a set's items may be equal" {
   expect sentences(`if len({old, new}) == 1: show("Nothing has changed.")`)
     == ["Nothing has changed."]
 }
+
+test "a truth value can't pick from a list whose positions aren't known" {
+  expect gaps("x = ['a', 'b c']\nx[0] = 'd'\nx.append('e')\nif n: show('Got ' + x[bool(n)])")
+    == [:hidden_text]
+}

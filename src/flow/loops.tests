@@ -160,3 +160,9 @@ test "however a table's keys are read, they're listed or marked" {
   expect listed(source).has("Buy figs") or gaps(source).has(:hidden_text)
   expect sentences("d = {table}\nshow(f'\{sum(d.values())} of \{len(d)}, \{d.get(k)}')").size == 1
 }
+
+test "text that a loop adds to a list from elsewhere is listed under its other names" {
+  adding = each("x += ['a b']", "(x if c else y).append('a b')")
+  source = "def f(t):\n  x = t['k']\n  for row in rows: {adding}\n  show(' '.join(t['k']))"
+  expect listed(source).any(text => text.ends_with(" a b"))
+}
