@@ -27,7 +27,13 @@ pub data Slice { whole: TermId, from: TermId, to: TermId }
 
 // Text that a variable brings into a round of a loop. Two rounds may not be enough to show all that
 // it can be, if it `is_unbounded`, or if a message reads two slots of one round.
-pub data Carried { value: TermId, round: TermId, slot: Size, is_unbounded: Bool }
+pub data Carried {
+  value: TermId,
+  round: TermId,
+  slot: Size,
+  is_unbounded: Bool,
+  is_list: Bool = false,  // even if nothing says so of its first value
+}
 
 pub type Term =
   | literal(Literal)
@@ -241,7 +247,8 @@ fn Terms.contents_of(self, term: Term) -> Contents {
       @merged_contents([filling.template, filling.positional.term] + filling.named).as_text()
     :edited(_, text, arguments) => @part_contents([text] + arguments).as_text()
     :repeated(text, _) => @contents(text.term)
-    :carried(carried) => Contents { ..@contents(carried.value), has_text: true }
+    :carried(carried) => @contents(carried.value)
+      .merged(Contents { has_text: true, nesting: if carried.is_list { 1 } else { 0 } })
     :slice(slice) => @contents(slice.whole)
     :list(items, _) => @part_contents(items).in_collection()
     :chain(lists, _) => @part_contents(lists).merged(Contents { nesting: 1 })

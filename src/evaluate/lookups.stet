@@ -149,6 +149,8 @@ fn Evaluator.item_at(edit self, items: Items, index: TermId) -> Part? {
     return items.parts.get(if number < 0 { items.parts.size + number } else { number })
   }
 
+  if not items.is_exact and @terms.is_truth_value(index) { return none }
+
   for at, part in items.parts {
     // Without a position from the end, lists of different sizes share one decision.
     negative = at - items.parts.size

@@ -125,9 +125,10 @@ fn Walker.rehearse(edit self, repeat: Loop, items: TermId?) -> Map<Place, Bool> 
     for place in @state.written?.keys() else [] {
       if place.object() is some(object) and @terms.is_made_since(object, first_new) { continue }
       had_text = changes.get(place) else @terms.has_text(@held_in(state, place))
-      has_text = had_text or @terms.has_text(@held(place))
+      held = @held(place)
+      has_text = had_text or @terms.has_text(held)
       changes[place] = has_text
-      @used.left_by_round[place] = @load(place)
+      @used.left_by_round[place] = Part { name: "value", term: held, object: @load(place) }
 
       // Each later round may reach one more object, as `node = node.next` does, without end.
       is_late = (place.object(), first_late) is (some(object), some(first)) and object > first
@@ -147,7 +148,8 @@ fn Walker.rehearse(edit self, repeat: Loop, items: TermId?) -> Map<Place, Bool> 
 // Marks the text in a place as having come from an earlier round.
 fn Walker.carry(edit self, place: Place, round: TermId, slot: Size, is_unbounded: Bool) -> TermId {
   value = if @is_unbound(@state, place) { @terms.add(:unbound) } else { @held(place) }
-  head = @terms.add(:carried(Carried { value, round, slot, is_unbounded }))
+  is_list = @used.left_by_round.get(place) is some(left) and @terms.is_collection(left.term)
+  head = @terms.add(:carried(Carried { value, round, slot, is_unbounded, is_list }))
   if place is :contents(object) {
     @note_change(object)
     @state.set(place, head)
@@ -168,7 +170,9 @@ fn Walker.blur(edit self, place: Place) {
   if place is :contents(object) { return @forget(object, []) }
   blurred = @changed_value(@held(place), @left_in(place))
   @note_origin(blurred, :same(@load(place)))
-  if copy @used.left_by_round.get(place) is some(left) { @note_origin(blurred, :same(left)) }
+  if copy @used.left_by_round.get(place) is some(left) {
+    @note_origin(blurred, :same(left.reference()))
+  }
 
   @state.set(place, blurred)
 }

@@ -18,7 +18,7 @@ type Used {
   behind_properties: Map<TermId, TermId> = Map(),  // where a change to each answer is kept
   items: Map<TermId, Set<(List<Step>, TermId)>> = Map(),  // those found in each root, and how
   keys_read: Map<TermId, Set<Constant?>> = Map(),  // from each of those items
-  left_by_round: Map<Place, TermId> = Map(),  // when the latest loop was rehearsed
+  left_by_round: Map<Place, Part> = Map(),  // when the latest loop was rehearsed
   additions: Map<TermId, Set<Addition>> = Map(),  // for each root
   given_lists: Map<TermId, List<TermId>> = Map(),  // to the call that had each result
   stored: Set<(Holder, TermId)> = Set(),
