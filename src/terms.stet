@@ -32,7 +32,7 @@ pub data Carried {
   round: TermId,
   slot: Size,
   is_unbounded: Bool,
-  is_list: Bool = false,  // even if nothing says so of its first value
+  nesting: Size = 0,  // in later rounds, if that's more than in the first
 }
 
 pub type Term =
@@ -247,8 +247,8 @@ fn Terms.contents_of(self, term: Term) -> Contents {
       @merged_contents([filling.template, filling.positional.term] + filling.named).as_text()
     :edited(_, text, arguments) => @part_contents([text] + arguments).as_text()
     :repeated(text, _) => @contents(text.term)
-    :carried(carried) => @contents(carried.value)
-      .merged(Contents { has_text: true, nesting: if carried.is_list { 1 } else { 0 } })
+    :carried(carried) =>
+      @contents(carried.value).merged(Contents { has_text: true, nesting: carried.nesting })
     :slice(slice) => @contents(slice.whole)
     :list(items, _) => @part_contents(items).in_collection()
     :chain(lists, _) => @part_contents(lists).merged(Contents { nesting: 1 })

@@ -55,7 +55,7 @@ fn Walker.has_words(edit self, addition: Addition) -> Bool {
 
 // Whether words may have been added to this object, other than those that its contents have.
 fn Walker.may_have_grown(edit self, reference: TermId) -> Bool {
-  if @used.additions.is_empty() { return false }
+  if @used.additions.is_empty() or not @may_change(@outline(reference)) { return false }
   sides = @with_sides(reference)
   for side in sides {
     for addition in @additions_at(@own_paths(side), is_inside: false) {

@@ -38,7 +38,7 @@ fn Walker.note_sides(edit self, merged: TermId, all: [Side]) {
 // The other references that may be to the same object, which is about to change. What the code has
 // used through this one, it may have used of theirs.
 fn Walker.aliases(edit self, object: TermId, depth: Int = max_merge_depth) -> List<TermId> {
-  possible = @possible_aliases(object)
+  possible = @with_sides(object).union(@possible_aliases(object))
   var found = reached(@used.merges, possible)
   if depth > 0 and copy @terms.get(object) is :attribute(owner, name) {
     for alias in @aliases(owner, depth - 1) { found.add(@load(:attribute(alias, name))) }
@@ -88,14 +88,24 @@ fn Walker.unsettle_aliased_attribute(edit self, object: TermId, name: Str) {
 // that item is new.
 fn Walker.change_items(edit self, object: TermId, contents: TermId, key: Constant? = none) {
   @unsettle_wholes(object)
-  for alias in @aliases(object) {
-    if not @share_contents(object, alias, contents) { @unsettle_contents(alias, key) }
-    @unsettle_answers(alias)
-  }
+  @change_aliases(object, contents, key)
 
   @set_contents(object, contents)
   if key is not some(:text(_)) { @note_new_items(object, contents) }
   if copy @used.behind_properties.get(object) is some(stored) { @set_contents(stored, contents) }
+}
+
+// An alias may be the same object on one branch for certain, and perhaps on another too.
+fn Walker.change_aliases(edit self, object: TermId, contents: TermId, key: Constant?) {
+  possible = @possible_aliases(object)
+  unsure = reached(@used.merges, possible)
+  for alias in @aliases(object) {
+    if not @share_contents(object, alias, contents) or unsure.has(alias) {
+      @unsettle_contents(alias, contents, key)
+    }
+
+    @unsettle_answers(alias)
+  }
 }
 
 // Returns false if it isn't known when the two references are to the same object.
@@ -108,13 +118,15 @@ fn Walker.share_contents(edit self, object: TermId, alias: TermId, contents: Ter
 }
 
 // An item that only other keys were read from has no earlier test to be confused with.
-fn Walker.unsettle_contents(edit self, alias: TermId, key: Constant? = none) {
+fn Walker.unsettle_contents(edit self, alias: TermId, contents: TermId, key: Constant?) {
   is_unread = key is some(:text(_))
     and @used.keys_read.get(alias) is some(keys)
     and not keys.has(key)
     and not keys.has(none)
   earlier = @current(alias)
-  if not is_unread and @may_change(earlier) { @set_contents(alias, @perhaps_changed(earlier, [])) }
+  if is_unread or not @may_change(earlier) { return }
+  changed = @with_items_of(@changed_value(earlier), [contents])
+  @set_contents(alias, @keeping_text(earlier, changed))
 }
 
 fn Walker.note_key(edit self, container: TermId, key: Constant?) {

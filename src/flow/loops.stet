@@ -148,8 +148,13 @@ fn Walker.rehearse(edit self, repeat: Loop, items: TermId?) -> Map<Place, Bool> 
 // Marks the text in a place as having come from an earlier round.
 fn Walker.carry(edit self, place: Place, round: TermId, slot: Size, is_unbounded: Bool) -> TermId {
   value = if @is_unbound(@state, place) { @terms.add(:unbound) } else { @held(place) }
-  is_list = @used.left_by_round.get(place) is some(left) and @terms.is_collection(left.term)
-  head = @terms.add(:carried(Carried { value, round, slot, is_unbounded, is_list }))
+  nesting = if @used.left_by_round.get(place) is some(left) {
+    @terms.contents(left.term).nesting
+  } else {
+    0
+  }
+
+  head = @terms.add(:carried(Carried { value, round, slot, is_unbounded, nesting }))
   if place is :contents(object) {
     @note_change(object)
     @state.set(place, head)

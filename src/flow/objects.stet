@@ -84,22 +84,24 @@ fn Walker.forget(edit self, object: TermId, inputs: [TermId], is_changed: Bool =
   @unsettle_attributes(object)
   if copy @terms.get(object) is :named(choice, _) {
     // Its attributes may have changed, but it's still the same choice.
-    @state.set(:contents(object), @terms.add(:named(choice, @terms.fresh())))
-  } else {
-    contents = @changed_value(@current(object), inputs)
-    if @terms.is_collection(@current(object)) or (is_changed and @terms.has_phrase(contents)) {
-      for alias in @aliases(object) {
-        if not is_changed and not @terms.is_collection(@outline(alias)) { continue }
-        if not @share_contents(object, alias, contents) and is_changed { @unsettle_contents(alias) }
-      }
-    } else if is_changed {
-      for alias in @possible_aliases(object) {
-        if alias != object and @used.keys_read.has(alias) { @unsettle_contents(alias) }
-      }
-    }
-
-    @set_contents(object, contents)
+    return @state.set(:contents(object), @terms.add(:named(choice, @terms.fresh())))
   }
+
+  earlier = @current(object)
+  contents = @changed_value(earlier, inputs)
+  if is_changed and (@terms.is_collection(earlier) or @terms.has_phrase(contents)) {
+    @change_aliases(object, contents, key: none)
+  } else if is_changed {
+    for alias in @possible_aliases(object) {
+      if @used.keys_read.has(alias) { @unsettle_contents(alias, contents, key: none) }
+    }
+  } else if @terms.is_collection(earlier) {
+    for alias in @aliases(object) {
+      if @terms.is_collection(@outline(alias)) { _ = @share_contents(object, alias, contents) }
+    }
+  }
+
+  @set_contents(object, contents)
 }
 
 // Returns whether the call was one that adds to a list in a known way.

@@ -53,7 +53,7 @@ fn Walker.indexed(edit self, item: TermId) -> TermId {
   if @terms.is_text(item) or @used.keys_read.has(item) { return item }
   @used.keys_read[item] = Set()
   any_item = @path_to_any_item()
-  for path in @paths(item) {
+  for path in @own_paths(item) {
     if path.root != item and path != any_item {
       @used.items.get_or_insert(path.root, Set()).add((path.steps, item))
     }
@@ -62,15 +62,24 @@ fn Walker.indexed(edit self, item: TermId) -> TermId {
   item
 }
 
-// The references so far that may be to the same object, because of where each came from.
+// The other references so far that may be to the same object, because of where each came from.
 fn Walker.possible_aliases(edit self, object: TermId) -> Set<TermId> {
   var found = Set<TermId>()
   any_item = @path_to_any_item()
-  for path in @paths(object) {
-    if path == any_item { continue }
-    if path.steps.is_empty() and not @is_nameless(path.root) { found.add(path.root) }
-    for (steps, item) in @used.items.get(path.root) else continue {
-      if steps.size == path.steps.size and may_lead_to(steps, path.steps) { found.add(item) }
+  for side in @with_sides(object) {
+    for path in @own_paths(side) {
+      if path.steps.is_empty()
+          and path.root != side
+          and path != any_item
+          and not @is_nameless(path.root) {
+        found.add(path.root)
+      }
+
+      for (steps, item) in @used.items.get(path.root) else continue {
+        if item != side and steps.size == path.steps.size and may_lead_to(steps, path.steps) {
+          found.add(item)
+        }
+      }
     }
   }
 
@@ -89,9 +98,11 @@ fn Walker.paths(edit self, object: TermId) -> List<Path> {
 
 // The same, apart from those to the sides of a merged reference.
 fn Walker.own_paths(edit self, object: TermId) -> List<Path> {
-  if not @may_change(object) { return [] }
+  // An item of a table that has some text in it may still be a list.
+  is_lookup = @terms.get(object) is :lookup(_)
+  if not is_lookup and not @may_change(object) { return [] }
   own = Path { root: object, steps: [] }
-  if not @origins.has(object) and @terms.get(object) is not :lookup(_) { return [own] }
+  if not is_lookup and not @origins.has(object) { return [own] }
   @traced_paths(own) catch TooDeep(_) { [own, @path_to_any_item()] }
 }
 
@@ -130,7 +141,7 @@ fn Walker.traced_paths(edit self, own: Path) -> List<Path> {
   any_item = @path_to_any_item()
   if found.size > max_paths or found.has(any_item) {
     found.retain(
-      path => path == own or (not @is_item(path) and @terms.is_collection(@outline(path.root)))
+      path => path == own or (path.steps.is_empty() and @terms.is_collection(@outline(path.root)))
     )
     found.add(any_item)
   }

@@ -78,7 +78,10 @@ fn Walker.changed_value(edit self, value: TermId, inputs: [TermId] = []) -> Term
 
 // Its text is still listed, and so is a blank, which is marked if any words may be in it.
 fn Walker.perhaps_changed(edit self, value: TermId, inputs: [TermId]) -> TermId {
-  changed = @with_items_of(@changed_value(value, inputs), inputs)
+  @keeping_text(value, @with_items_of(@changed_value(value, inputs), inputs))
+}
+
+fn Walker.keeping_text(edit self, value: TermId, changed: TermId) -> TermId {
   if @terms.has_text(value) { @terms.choice(@terms.fresh(), value, changed) } else { changed }
 }
 
