@@ -75,3 +75,9 @@ test "a truth value can't pick from a list whose positions aren't known" {
   expect gaps("x = ['a', 'b c']\nx[0] = 'd'\nx.append('e')\nif n: show('Got ' + x[bool(n)])")
     == [:hidden_text]
 }
+
+test "two copies of one list are two lists, however alike they are" {
+  made = each("sorted(x)", "x[:]", "[n] * 3", "list(x)", "x.copy()", "x + [n]")
+  expect sentences("a = {made}\nb = {made}\na.append('a b')\nshow('Got ' + ' '.join(b))")
+    .all(text => not text.contains("a b"))
+}
