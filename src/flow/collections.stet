@@ -95,7 +95,7 @@ fn Walker.collection_call(edit self, invocation: Invocation) -> TermId? {
         return @converted(Part { ..items, term: keys }, invocation.name)
       }
 
-      return @with_items_of(@terms.add(:derived("sorted", [keys] + invocation.inputs())), [keys])
+      return @copy_of(@terms.add(:derived("sorted", [keys] + invocation.inputs())), [keys])
     }
     ("list" | "tuple", [items]) if @terms.is_collection(items.term) =>
       return @converted(items, invocation.name)

@@ -132,7 +132,13 @@ fn Walker.sum(edit self, addends: [Part]) -> TermId {
 
 // The result of an operator that keeps its operands' items, should they be containers.
 fn Walker.made_from(edit self, operator: Str, operands: [TermId]) -> TermId {
-  @with_items_of(@terms.add(:derived(operator, copy operands)), operands)
+  made = @terms.add(:derived(operator, copy operands))
+  is_whole_slice = operator == "slice" and operands[1..].all(bound => @terms.get(bound) is :nothing)
+  if is_whole_slice or operands.any(operand => @terms.is_collection(operand)) {
+    @copy_of(made, operands)
+  } else {
+    @with_items_of(made, operands)
+  }
 }
 
 // Each comparison, as one of the relations. `a >= b` is `not a < b`.

@@ -73,6 +73,7 @@ type Walker {
   inner: Set<TermId> = Set(),  // the objects that have been put in a list or a table
   has_changed_inner: Bool = false,
   sharing: Sharing = Sharing {},
+  copies: Set<TermId> = Set(),  // derived terms that are a new list each time they're worked out
   origins: Map<TermId, Set<Origin>> = Map(),
 
   // What each variable and object holds when its function ends, which is what inner functions see.

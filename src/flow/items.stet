@@ -146,11 +146,7 @@ fn Walker.comprehension(edit self, comprehension: Comprehension) -> TermId {
   }
 
   name = if comprehension.kind is :set { "set of" } else { "list of" }
-  @with_items_of(@terms.add(:derived(name, [first.term, version])), [first.term])
-}
-
-fn Walker.is_comprehension(self, value: TermId) -> Bool {
-  @terms.get(value) is :derived(name, _) and name is "set of" | "list of"
+  @copy_of(@terms.add(:derived(name, [first.term, version])), [first.term])
 }
 
 // Returns a list that has the element if the conditions and the filters hold, and is otherwise

@@ -18,7 +18,7 @@ fn Walker.contents_in(self, state: State, reference: TermId) -> TermId {
 
 // Equal lists are the same term, so each needs a reference of its own before it can be changed.
 fn Walker.needs_reference(self, value: TermId) -> Bool {
-  @terms.is_collection(value) or @is_comprehension(value)
+  @terms.is_collection(value) or @copies.has(value)
 }
 
 fn Walker.allocate(edit self, value: TermId) -> TermId {

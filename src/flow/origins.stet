@@ -43,6 +43,12 @@ fn Walker.with_items_of(edit self, made: TermId, containers: [TermId]) -> TermId
   made
 }
 
+// Returns `made`, which is a new container each time.
+fn Walker.copy_of(edit self, made: TermId, containers: [TermId]) -> TermId {
+  if @terms.get(made) is :derived(_, _) { @copies.add(made) }
+  @with_items_of(made, containers)
+}
+
 // A lookup is a value and an object at once, and its new reference is to the same object.
 fn Walker.note_allocated(edit self, reference: TermId, value: TermId) {
   if @terms.get(value) is :lookup(_) { @note_origin(reference, :same(value)) }
@@ -275,7 +281,7 @@ fn Walker.with_origins(edit self, invocation: Invocation, result: TermId) -> Ter
 
   values = containers.map(container => @outline(container))
   match giving {
-    :items => @with_items_of(result, values + @entries_given(invocation))
+    :items => @copy_of(result, values + @entries_given(invocation))
     :pairs => {
       var pair = values.map(value => @as_item("item", @some_item(value)))
       if name != "zip" {

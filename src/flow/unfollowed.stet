@@ -247,7 +247,7 @@ fn Walker.forget_store(edit self, reference: TermId, inputs: [TermId] = []) {
 
 // A list or a dict that's written out on the spot has a term that stands for every equal one.
 fn Walker.is_nameless(self, reference: TermId) -> Bool {
-  @terms.get(reference) is :list(_, _) | :mapping(_) or @is_comprehension(reference)
+  @terms.get(reference) is :list(_, _) | :mapping(_) or @copies.has(reference)
 }
 
 // A list or a dict with no text in it is most likely there to be filled.
