@@ -177,6 +177,7 @@ fn Walker.blur(edit self, place: Place) {
   @note_origin(blurred, :same(@load(place)))
   if copy @used.left_by_round.get(place) is some(left) {
     @note_origin(blurred, :same(left.reference()))
+    @note_origin(blurred, :items(left.term))
   }
 
   @state.set(place, blurred)

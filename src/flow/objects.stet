@@ -6,7 +6,16 @@ part of flow
 
 fn Walker.current(edit self, reference: TermId) -> TermId {
   value = @known_contents(reference)
-  if @may_have_grown(reference) { @terms.add(:hiding(value)) } else { value }
+  if not @may_have_grown(reference) { return value }
+  marked = @terms.add(:hiding(value))
+  if not @is_store(value) { return marked }
+
+  // It may not be empty any more.
+  @terms.choice(
+    @terms.add(:derived("is unchanged", [reference])),
+    marked,
+    @terms.add(:derived("grown", [marked])),
+  )
 }
 
 fn Walker.known_contents(edit self, reference: TermId) -> TermId { @refreshed(@outline(reference)) }
@@ -93,7 +102,9 @@ fn Walker.forget(edit self, object: TermId, inputs: [TermId], is_changed: Bool =
     @change_aliases(object, contents, key: none)
   } else if is_changed {
     for alias in @possible_aliases(object) {
-      if @used.keys_read.has(alias) { @unsettle_contents(alias, contents, key: none) }
+      if @used.keys_read.has(alias) or @terms.is_collection(@outline(alias)) {
+        @unsettle_contents(alias, contents, key: none)
+      }
     }
   } else if @terms.is_collection(earlier) {
     for alias in @aliases(object) {
