@@ -89,8 +89,29 @@ def f(a, b):
             "z = list(t[i])\nz.append('n')", "for z in (t[i], y): z.append('n')",
             "for _, z in [(1, t[j]), (2, x)]: add(z)", "[add(z) for z in (x, t[j])]",
             "z, w = (t[i], y) if b else (y, x)\nz.append('n')", "{1: t[i]}.get(bool(a), y).append('n')",
+            "for _, z in enumerate([t[i], y]): add(z)", "for z in filter(None, [t[i], y]): add(z)",
+            "for _, z in {1: t[i]}.items(): add(z)", "for z in {1: t[i]}.values(): add(z)",
         ],
     )
+
+
+def lists_made_when_needed():
+    template = """
+def f(a, b):
+    t = $start
+    k = "i" if a else "j"
+    $first
+    k = "i" if b else "j"
+    $second
+    if "i" in t: show("i: " + " ".join(t["i"]) + ("." if a else "!"))
+    if t.get("j"): show("j: " + " ".join(t["j"]))
+"""
+    ways = [
+        "t.setdefault(k, []).append(W)", "z = t.setdefault(k, ['r'])\nz += [W]", "t[k] = t.get(k, []) + [W]",
+        "if k not in t: t[k] = []\nt[k].append(W)",
+    ]
+    first, second = ([way.replace("W", word) for way in ways] for word in ["'m'", "'n'"])
+    return [FLAGS, FLAGS], sources(template, start=["{}", "{'i': ['p']}", "{'j': []}"], first=first, second=second)
 
 
 def sums_in_place():
@@ -271,8 +292,8 @@ def changes_of_case():
 
 
 FAMILIES = [
-    lists_with_two_names, lists_inside_others, sums_in_place, tables_with_two_names, sets_with_equal_items,
-    numbers_among_text, items_and_keys, edits_beside_blanks, tests_that_look_alike, ways_out_of_a_cleanup, changes_of_case,
+    lists_with_two_names, lists_inside_others, lists_made_when_needed, sums_in_place, tables_with_two_names,
+    sets_with_equal_items, numbers_among_text, items_and_keys, edits_beside_blanks, tests_that_look_alike, ways_out_of_a_cleanup, changes_of_case,
 ]
 
 
