@@ -111,7 +111,9 @@ fn Evaluator.join(edit self, separator: Part, list: Part) -> Phrase {
 // lists.
 fn Evaluator.look_up(edit self, lookup: Lookup) -> Part? {
   terms = @terms
-  is_followed = terms.has_text(lookup.container) or terms.holds_lists(lookup.container)
+  is_followed = terms.has_text(lookup.container)
+    or terms.holds_lists(lookup.container)
+    or (lookup.fallback is some(item) and terms.is_collection(item.term))
   if not is_followed and terms.plain_constant(lookup.key) is none { return none }
 
   var container = @resolve(lookup.container)
@@ -174,8 +176,15 @@ fn Evaluator.are_equal(edit self, left: TermId, right: TermId) -> Bool {
 
 fn Evaluator.is_within(edit self, wanted: TermId, container: TermId) -> Bool {
   terms = @terms
-  if terms.get(container) is :mapping(entries) {
-    return entries.any(((key, _)) => @are_equal(wanted, key))
+  var added = List<TermId>(), first = container
+  while terms.get(first) is :stored(before, key, _) {
+    added.push(key)
+    first = @resolve(before)
+  }
+
+  if terms.get(first) is :mapping(entries) {
+    return added.any(key => @are_equal(wanted, key))
+      or entries.any(((key, _)) => @are_equal(wanted, key))
   }
 
   if @items(container) is some(items) and items.is_exact {

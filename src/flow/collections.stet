@@ -113,6 +113,15 @@ fn Walker.collection_call(edit self, invocation: Invocation) -> TermId? {
     ("keys", []) if @terms.may_be_table(receiver.term) => @gone_through(receiver.term)
     ("keys" | "values" | "items", []) => @dict_view(invocation.last_name(), receiver.term)
     ("join", [items]) => @join(receiver, Part { ..items, term: @gone_through(items.term) })
+    ("setdefault", [key, default])
+        if @terms.may_be_table(receiver.term) and @terms.is_collection(default.term) => {
+      table = invocation.references[0]
+      has_key =
+        @split(@terms.add(:negation(@terms.add(:comparison(:within, key.term, @outline(table))))))
+      @store(table, key.term, invocation.references[2])
+      @merge(has_key)
+      @item(@current(table), key.term)
+    }
     ("get", [key, ..]) if @terms.is_collection(receiver.term) => {
       given = if invocation.arguments.size > 1 {
         invocation.references[2]

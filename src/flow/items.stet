@@ -205,7 +205,7 @@ fn Walker.numbered_items(edit self, list: TermId) -> TermId? {
   var pairs = List<Part>()
   for at, part in parts {
     number = Part { name: "number", term: @terms.add(:number(at)) }
-    pairs.push(Part { ..part, term: @terms.list([number, part], :tuple) })
+    pairs.push(Part { name: part.name, term: @terms.list([number, part], :tuple) })
   }
 
   @terms.list(pairs)

@@ -60,17 +60,19 @@ fn Walker.set_attribute(edit self, object: TermId, name: Str, value: TermId) {
 }
 
 fn Walker.set_item(edit self, container: TermId, key: ExpressionId, value: TermId) {
+  // A slice is an unknown key.
+  if @module.expressions[key] is not :unknown(_) { return @store(container, @value(key), value) }
+
   @note_container(container, is_stored_in: true)
   @note_part(value, container)
+  items = @current(value)
+  @change_items(container, @with_items_of(@changed_value(@current(container), [items]), [items]))
+}
 
-  // A slice is an unknown key.
-  if @module.expressions[key] is :unknown(_) {
-    changed = @changed_value(@current(container), [@current(value)])
-    return @change_items(container, @with_items_of(changed, [value]))
-  }
-
-  key_term = @value(key)
-  constant = @terms.plain_constant(key_term)
+fn Walker.store(edit self, container: TermId, key: TermId, value: TermId) {
+  @note_container(container, is_stored_in: true)
+  @note_part(value, container)
+  constant = @terms.plain_constant(key)
   (before, item) = (@current(container), @as_item("value", value))
   @note_key(container, constant)
   is_text = @terms.has_phrase(item.term) and not @terms.is_collection(item.term)
@@ -78,7 +80,7 @@ fn Walker.set_item(edit self, container: TermId, key: ExpressionId, value: TermI
     (is_text or @is_store(item.term)) and not @terms.candidates(before, constant).unknown.is_empty()
   if is_from_elsewhere and not is_text { @used.exposed.add(value) }
 
-  @change_items(container, @terms.add(:stored(before, key_term, item)), constant)
+  @change_items(container, @terms.add(:stored(before, key, item)), constant)
   :text(name) = (constant else return) else return
   if is_text and is_from_elsewhere {
     @terms.worded.holders.add(:entry(name))
