@@ -1,18 +1,9 @@
 # Notes
 
 ## Open questions
-- **Should a call that fills a blank still fill an empty list that it's given?** It's taken not to, since it changes nothing. So after `errors = []` and `count = check(form, errors)`, the message `f"{count} problems: " + ", ".join(errors)` is listed as `{count} problems: `, without its blank `{errors}`. The exception doesn't apply, since no literal text is dropped.
-- **Is a call's result a blank if something else is made from it first, as in `money(cart.total())`, `user.full_name().title()` or `receipt.id`?** It's taken not to be, so that call may still change what it's given, and the quote may include a sentence that's never shown.
-- **Should a lone word that goes through code that isn't followed mark its message?** It's taken for a key, so `"Status: " + bold("failed")` and `"Hello " + user.get("name", "stranger")` are plain blanks, and the word isn't quoted for. The same goes for a whole phrase in a language that's written without spaces. Marking them would mark most messages that look something up.
-- **Should text that one function stores, and another shows, mark its message?** After `self.label = "Save file"` in `__init__`, another method's `show(self.label + "?")` is `{label}?`, with no mark. So is a global that a function assigns.
-- **Does every `get` plainly just ask?** It's taken to, as a table's does, unless its result is unused. So a message that needs a second `requests.get(url)` or `queue.get()` to answer differently is "never shown". Otherwise, every repeated `settings.get(key)` would be unlinked.
-- **Is print's `end` part of its message?** It's taken to be layout, so `print("Done", end="!\n")` is listed as `Done`.
-- **Are these known gaps in rule 2 worth closing?** Each can lose a sentence with no mark, and needs more than a small change.
-  - A list that's inside another list or a table is a copy, as in `groups[level].append(text)` and then `groups["errors"]`, or `for parts in (a, b): parts.append(text)`.
-  - A loop's item isn't any numbered one, as in `for row in rows: row.late = False` between two tests of `rows[0].late`.
-  - A property is an attribute, so `self.items.append(x)` doesn't change `self.is_empty`. Nor does a `yield`, a `with` or an `await` without a call change one.
-  - A tuple or a set is a list, so `len({a, b})` is always 2, and `+=` changes a tuple under its other names. `|=` doesn't change a table under its other names.
-  - A value that's true has an item to loop over, which isn't so for a cursor or a generator.
+- **Should a global's first text mark its blank, if functions only assign it other values?** The ticket names text that a function assigns. So after `STATUS = "Not started"` at the top, and `STATUS = code` in a function, `"Status: " + STATUS` is `Status: {STATUS}`, with no mark.
+- **Is what comes from a phrase text, when it's stored?** It's taken to be, since `self.label = bold("Save the file")` is. So `self.total = db.query("select sum(n) from sales")` marks `{total}` in the other methods too, as it does in its own.
+- **Does `job = queue.get() or spare` assign the result of the `get`?** It's taken only to test it, so two such lines are linked.
 
 ## Rules that must always hold
 1. No variant needs one unchanged condition to be both true and false. A call that isn't followed changes nothing for a message in which its result is a blank, in any variant, unless rule 9 needs it to.
@@ -24,6 +15,7 @@
 7. No variant needs one unchanged value to be two different named choices.
 8. No sentence that can really be shown is lost by linking named choices, with the same exception as rule 2.
 9. Taking a call to change nothing never drops a piece of literal text from a message altogether, or makes it "never shown". Where it would, the message is listed with all its calls making their changes.
+10. Text that the followed code adds to a list is listed wherever that list is shown, or else the message is marked, whichever name, table or list it's reached through.
 
 ## Other rules
 **Counting**
@@ -38,6 +30,8 @@
 - Literal braces are doubled. The text report writes quotes, backslashes and control characters as escapes. The spreadsheet puts a `'` before text that could run as a formula.
 - Widths, alignments and precisions are dropped. `!r` and `%r` put single quotes around known text. String methods leave blanks alone.
 - A method or a property that isn't followed marks its blank if any of the file's classes has one of that name that may give words. A table or a list of text that a function changes is listed in the file's other functions both as it's written and as a marked blank.
+- Stored text marks the blank of a `nonlocal` variable as it does a global's. A class's body and `setattr` assign attributes too. Text that's stored under a text key of a table from elsewhere marks that key's blanks in every table.
+- Adding any word to a list in a global or an attribute marks its blanks, even in the function that adds it. `sys.path` is the exception.
 - An enumeration's member whose value is written as text stands for that text.
 - A parameter's default is a variant if it has words in it.
 - Each display call is a message of its own, even after `print(..., end="")`. A display function is recognized by its own or imported name, and not through a variable that holds it.
@@ -48,7 +42,14 @@
 - A value that's only tested for truth isn't emptied by a call, as in `if queue:`, `drain(queue)`, `if not queue:`, since it may as well be a flag. It may be if the function has used its length or its items before the call.
 - Whether a call only reads or logs goes by its name, as for `print`, `log`, `info`, `split` and `strftime`. A display function changes nothing.
 - Any other such call may also assign a variable that a function of the file assigns through `global` or `nonlocal`.
-- Different parameters, attributes and items are taken to hold different objects, unless the function assigns one from another.
+- Different parameters and attributes are taken to hold different objects, unless the function assigns one from another. Two items of one container may be the same object, unless their keys are different constants or they're from two rounds of one loop. Items more than four containers deep aren't compared.
+- An item that may have come from more than 24 places is marked by any words that are added to an item. Another change through it may not be seen by the conditions on the others.
+- A call that isn't followed may give back a list that it was given, or one that's inside that. Adding words to its result marks them.
+- A value from elsewhere that's given a tuple by `+=` may be a tuple or a list. Any other operator in place, such as `*=` or a set's `|=`, leaves a list listed both as it was and as a marked blank.
+- A set has each of its equal items once, in its length, a join and a loop.
+- A `get` is assigned by `=` or `:=`, also after `await`, as one of several values, as a branch of a conditional expression, or as the last operand of `and` or `or`. Each round of a loop assigns it again. A table that's written out always gives the same answer.
+- A cached property is a plain attribute. Text that's assigned to a property is listed both as it was and as a blank.
+- A `yield`, a `with` or an `await` without a call doesn't change a plain attribute. A value that's true has an item to loop over.
 - A call in a condition is unchanged only if it plainly just asks, as `len`, `startswith` and `is_admin` do. Any other, such as `confirm()`, may answer differently each time.
 - An answer such as `cart.is_empty()` also changes when a part of its object does, as by `cart.items.append(x)`. A part that's only passed to a call, as in `fill(cart.items)`, may as well be a number, until the function has used it as an object.
 - A comprehension with one `for` is unchanged until any object is changed, or any call or wait may have changed one. Its variable has to have the same name.
@@ -63,6 +64,7 @@
 
 **Calls that fill blanks**
 - Such a call doesn't assign a global, fill a list or replace a flag either. For another message in the same function, it's like any other call.
+- A call's result isn't a blank if something else is made from it first, as in `money(cart.total())`.
 - A call in one of the file's own functions is judged separately for each place that calls that function.
 - A piece of literal text is one string in the source, and is dropped if none of its characters is left in any variant. The same string on another line is another piece, but not on the same line. An empty string isn't one.
 - A caller's message is judged by the variants that it adds, and doesn't bring back one that was ruled out for the function that it calls.
