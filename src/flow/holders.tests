@@ -74,3 +74,21 @@ test "a folder that's added to Python's search path marks no other path" {
     `).size
     == 1
 }
+
+test "a call may reach a function that adds words to one of its caller's lists" {
+  adding = each("parts.append('b c')", "mine = parts; mine += ['b c']")
+  start = "def f():\n  parts = {each("[]", "['a']")}\n  def add(): {adding}\n"
+  end = "  show('Got ' + ' '.join(parts))"
+  expect gaps("{start}  run(add)\n{end}") == [:hidden_text]
+  expect gaps(start + end) == []
+}
+
+test "words that are added to an item of very many possible tables mark each of them" {
+  tables = List.filled_by(30, at => "o.t{at}").join(", ")
+  expect gaps("""
+    def make(o): o.t7 = \{}
+    def put(o): ChainMap({tables})[k].append('a b')
+    def tell(o): show('Got ' + ' '.join(o.t7['k']))
+    """)
+    == [:hidden_text]
+}
