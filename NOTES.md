@@ -41,13 +41,13 @@
 - A call that isn't followed, and doesn't fill one of the message's blanks, may change the attributes and items of its object and its arguments, as in `receipt = order.send()` or `send(order)`, unless it plainly just asks, reads or logs. Each is still the same object, and an attribute in capitals that's only read is a constant. Text that was stored in one is then listed both as it was and as a blank, but a list or a table of text that no item was assigned to is believed.
 - A value that's only tested for truth isn't emptied by a call, as in `if queue:`, `drain(queue)`, `if not queue:`, since it may as well be a flag. It may be if the function has used its length or its items before the call.
 - Whether a call only reads or logs goes by its name, as for `print`, `log`, `info`, `split` and `strftime`. A display function changes nothing.
-- Any other such call may also assign a variable that a function of the file assigns through `global` or `nonlocal`.
+- Any other such call may also assign a variable that a function of the file assigns through `global` or `nonlocal`, or add to a variable's list that one adds words to.
 - Different parameters and attributes are taken to hold different objects, unless the function assigns one from another. Two items of one container may be the same object, unless their keys are different constants or they're from two rounds of one loop. Items more than four containers deep aren't compared.
 - An item that may have come from more than 24 places is marked by any words that are added to an item. Another change through it may not be seen by the conditions on the others.
 - A call that isn't followed may give back a list that it was given, or one that's inside that. Adding words to its result marks them.
 - A value from elsewhere that's given a tuple by `+=` may be a tuple or a list. Any other operator in place, such as `*=` or a set's `|=`, leaves a list listed both as it was and as a marked blank.
 - A set has each of its equal items once, in its length, a join and a loop.
-- A `get` is assigned by `=` or `:=`, also after `await`, as one of several values, as a branch of a conditional expression, or as the last operand of `and` or `or`. Each round of a loop assigns it again. A table that's written out always gives the same answer.
+- A `get` is assigned by `=` or `:=`, also after `await`, as one of several values, as a branch of a conditional expression, or as the last operand of `and` or `or`. Each round of a loop assigns it again. A table that the code builds or stores items in always gives the same answer.
 - A cached property is a plain attribute. Text that's assigned to a property is listed both as it was and as a blank.
 - A `yield`, a `with` or an `await` without a call doesn't change a plain attribute. A value that's true has an item to loop over.
 - A call in a condition is unchanged only if it plainly just asks, as `len`, `startswith` and `is_admin` do. Any other, such as `confirm()`, may answer differently each time.

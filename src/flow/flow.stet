@@ -179,8 +179,8 @@ fn Walker.settle_variable(edit self, id: VariableId, first_new: TermId) {
   var value = @current(reference)
   is_list = @terms.is_collection(value)
   if is_list { @used.stored.add((:variable(id), reference)) }
-  if variable.is_reassigned or @is_store(value) { return }
   added = @left_in(place)
+  if variable.is_reassigned or @is_store(value) { return }
   if variable.is_shared or added.any(term => @terms.has_phrase(term)) {
     if not @terms.has_text(value) { return }
     value = @terms.choice(@terms.fresh(), value, @unknown_from([value] + added))

@@ -11,6 +11,7 @@ type Sharing {
   links: Map<TermId, Set<Link>> = Map(),    // for each root
   roots: Map<Holder, Set<TermId>> = Map(),  // of all that's stored in each holder
   list_holders: Set<Holder> = Set(),        // those that are given a list or a table
+  may_grow: Set<Holder> = Set(),            // those read by a function that adds words to any item
   grown: Set<(Path, FunctionId)> = Set(),   // with the function that adds the words
 }
 
@@ -31,6 +32,7 @@ fn Walker.note_assigned(edit self, id: VariableId, reference: TermId) {
 
 fn Walker.note_read(edit self, holder: Holder, reference: TermId) {
   if not @may_change(reference) { return }
+  @used.holders_read.add(holder)
   is_read = not @terms.is_collection(@outline(reference))
   @sharing.links.get_or_insert(reference, Set()).add(Link { holder, steps: [], is_read })
 }
@@ -47,16 +49,17 @@ fn Walker.share_lists(edit self, function: FunctionId) {
 
   for root, additions in copy @used.additions {
     for addition in additions {
-      if @has_words(addition) {
-        @sharing.grown.add((Path { root, steps: addition.steps }, function))
-      }
+      if not @has_words(addition) { continue }
+      @sharing.grown.add((Path { root, steps: addition.steps }, function))
+      if root == @everything() { @sharing.may_grow.add_all(@used.holders_read) }
     }
   }
 }
 
 // The holders of the lists that get words. A variable's own function lists those that it adds.
 fn Sharing.grown_holders(self, module: Module) -> Set<Holder> {
-  var found = Set<Holder>(), passed_through = Set<Holder>()
+  var found = @may_grow.intersection(@list_holders)
+  var passed_through = copy found
   for (path, function) in @grown {
     for link in @links.get(path.root) else continue {
       is_own = link.holder is :variable(id) and module.variables[id].owner == function
@@ -78,6 +81,18 @@ fn Sharing.grown_holders(self, module: Module) -> Set<Holder> {
   }
 
   found
+}
+
+// A call may reach a function that adds words to the list in one of these variables.
+fn Walker.unsettle_grown_lists(edit self) {
+  grown =
+    @state.values.filter((place, _) => place is :variable(id) and @terms.is_worded(:variable(id)))
+  for place, reference in grown {
+    list = @current(reference)
+    if @terms.is_collection(list) {
+      @change_items(reference, @perhaps_changed(list, @left_in(place)))
+    }
+  }
 }
 
 // Whatever other functions may leave in a place, as inputs for its next value.

@@ -22,6 +22,7 @@ type Used {
   additions: Map<TermId, Set<Addition>> = Map(),  // for each root
   given_lists: Map<TermId, List<TermId>> = Map(),  // to the call that had each result
   stored: Set<(Holder, TermId)> = Set(),
+  holders_read: Set<Holder> = Set(),
   paths: Map<TermId, List<Path>> = Map(),
   supplies: Map<TermId, Supply> = Map(),
   has_asked_about_insides: Bool = false,
@@ -109,6 +110,7 @@ fn Walker.run_unknown_code(edit self, invocation: Invocation, is_result_unused: 
     }
 
     @unsettle_globals()
+    @unsettle_grown_lists()
     @unsettle_answers(@everything())
   }
 
