@@ -45,7 +45,9 @@ FORMS = {
     "E": (["$V", "[]", "[$W]"], ["$L", "$L", "list($L)", "$L + [$W]"], []),
     "T": (["t", "u"] * 2, ["{'i': $E, 'j': $E}", "wrap($E)", "(t if $C else u)"], ["dict($T)", "$T.copy()", "{**$T}"]),
     "R": (
-        ["r"] * 3 + ["g[$K]"], ["[$E, $E]", "pair($E, $E)", "list($R)"], ["sorted($R)", "list($T.values())", "$R[::-1]"],
+        ["r"] * 3 + ["g[$K]"],
+        ["[$E, $E]", "pair($E, $E)", "list($R)"],
+        ["sorted($R)", "list($T.values())", "$R[::-1]"],
     ),
     "S": (
         ["$L.append($W)"] * 4 + ["$V = $E"] * 2 + [

@@ -293,7 +293,8 @@ def changes_of_case():
 
 FAMILIES = [
     lists_with_two_names, lists_inside_others, lists_made_when_needed, sums_in_place, tables_with_two_names,
-    sets_with_equal_items, numbers_among_text, items_and_keys, edits_beside_blanks, tests_that_look_alike, ways_out_of_a_cleanup, changes_of_case,
+    sets_with_equal_items, numbers_among_text, items_and_keys, edits_beside_blanks, tests_that_look_alike,
+    ways_out_of_a_cleanup, changes_of_case,
 ]
 
 

@@ -45,7 +45,8 @@ def f(a):
         "t = given\nx = t['i']", "t = {'i': x, 'j': y}", "t = given if a else {'i': y}\nx = given['i']",
         "t = {**given}\nx = given['i']", "t = {'j': y}\nif a: t['i'] = x\nelse: t.update(i=x)",
         *(f"x, y = {start}\n{making}" for start in ["[], []", "['p'], ['q']"] for making in [
-            "t = {'i': x, 'j': y}", "t = dict(i=x, j=y)", "t = dict([('i', x), ('j', y)])", "t = dict(zip('ij', (x, y)))",
+            "t = {'i': x, 'j': y}", "t = dict(i=x, j=y)", "t = dict([('i', x), ('j', y)])",
+            "t = dict(zip('ij', (x, y)))",
             "t = {'i': x, 'j': y}.copy()", "t = {'i': x} | {'j': y}", "t = {'j': y, **{'i': x}}",
             "t = {n: v for n, v in [('i', x), ('j', y)]}", "t = dict.fromkeys('ij', x)", "t = {}\nt.setdefault('i', x)",
             "t = defaultdict(list)\nt['i'] = x", "t = {'i': x, 'j': y}\nt.pop('j')",
@@ -134,8 +135,9 @@ def f(a):
         template,
         start=["[]", "['p']"],
         reaching=[
-            "z = X\n", "z = T[k]\n", "for z in T.values():\n   ", "z = self.x\n", "z = self.t.get(k)\n", "z = self.view\n",
-            "for z in (X, self.x):\n   ", "z = self.x = []\n", "z = self.t[k] = []\n", "z = T['i'] = []\n",
+            "z = X\n", "z = T[k]\n", "for z in T.values():\n   ", "z = self.x\n", "z = self.t.get(k)\n",
+            "z = self.view\n", "for z in (X, self.x):\n   ", "z = self.x = []\n", "z = self.t[k] = []\n",
+            "z = T['i'] = []\n",
         ],
     )
 

@@ -29,22 +29,7 @@ fn Walker.reference(edit self, id: ExpressionId) -> TermId {
     }
     :attribute(object, name) => {
       if @member(id) is some(member) and @terms.has_text(@current(member)) { return member }
-
-      // A method that's stored, as in `add = items.append`, may be called unseen.
-      owner = @reference(object)
-      @forget_store(owner)
-      is_constant = name == name.upper_ascii()
-      if not is_constant { @note_attribute(owner, name) }
-      part = @load(:attribute(owner, name))
-      @note_part(part, owner)
-      found = if module.properties.has(name) { @property(owner, part) } else { part }
-
-      // What's added to this is a folder, and mustn't mark `os.path` and every other `path`.
-      if not (name == "path" and dotted_name(module, id) == "sys.path") {
-        @note_read(:attribute(name), found)
-      }
-
-      found
+      @attribute(id, @reference(object), name)
     }
     :item(container, key) => {
       (object, key_term) = (@reference(container), @value(key))
@@ -54,15 +39,7 @@ fn Walker.reference(edit self, id: ExpressionId) -> TermId {
     :sum(addends) => @sum(@parts(addends))
     :interpolation(fields) => @terms.add(:concatenation(fields.map(field => @field(field))))
     :operation(operator, operands) => if operator is "in" | "not in" {
-      (wanted, container) = (@part(operands[0]), @reference(operands[1]))
-      @note_key(container, @terms.plain_constant(wanted.term))
-      term = if @terms.is_collection(wanted.term) {
-        @current(container)
-      } else {
-        @outline(container)
-      }
-
-      @operation(operator, [wanted, Part { name: "container", term }])
+      @membership(operator, @part(operands[0]), @reference(operands[1]))
     } else {
       @operation(operator, @parts(operands))
     }
@@ -90,6 +67,28 @@ fn Walker.reference(edit self, id: ExpressionId) -> TermId {
     :comprehension(comprehension) => @comprehension(comprehension)
     :function(function) => @define(function)
   }
+}
+
+fn Walker.attribute(edit self, id: ExpressionId, owner: TermId, name: Str) -> TermId {
+  // A method that's stored, as in `add = items.append`, may be called unseen.
+  @forget_store(owner)
+  is_constant = name == name.upper_ascii()
+  if not is_constant { @note_attribute(owner, name) }
+  part = @load(:attribute(owner, name))
+  @note_part(part, owner)
+  found = if @module.properties.has(name) { @property(owner, part) } else { part }
+
+  // What's added to Python's search path is a folder, and mustn't mark every other `path`.
+  is_search_path = name == "path" and dotted_name(@module, id) == "sys.path"
+  if not is_search_path { @note_read(:attribute(name), found) }
+  found
+}
+
+// Only a list can be found because of a change to a list inside the container.
+fn Walker.membership(edit self, operator: Str, wanted: Part, container: TermId) -> TermId {
+  @note_key(container, @terms.plain_constant(wanted.term))
+  term = if @terms.is_collection(wanted.term) { @current(container) } else { @outline(container) }
+  @operation(operator, [wanted, Part { name: "container", term }])
 }
 
 fn Walker.part(edit self, id: ExpressionId) -> Part {

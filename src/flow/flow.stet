@@ -1,7 +1,18 @@
 // Walks through a file's code without running it, keeping a term for each variable, and notes the
 // text and the conditions at each call of a display function.
 part states, expressions, collections, objects, formatting, calls, unfollowed, functions
-part aliases, wholes, updates, retries, holders, inner, origins, additions, loops, items, attempts
+part aliases
+part wholes
+part updates
+part retries
+part holders
+part inner
+part origins
+part builtins
+part additions
+part loops
+part items
+part attempts
 
 import ../blank_names { blank_name }
 import ../conditions { Constant }

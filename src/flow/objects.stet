@@ -4,6 +4,7 @@
 // holds now is kept under that, so a change is seen through every name for it.
 part of flow
 
+// What the object holds now. That's marked if words may have been added to it some other way.
 fn Walker.current(edit self, reference: TermId) -> TermId {
   value = @known_contents(reference)
   if not @may_have_grown(reference) { return value }
@@ -18,6 +19,7 @@ fn Walker.current(edit self, reference: TermId) -> TermId {
   )
 }
 
+// The same, but never marked.
 fn Walker.known_contents(edit self, reference: TermId) -> TermId { @refreshed(@outline(reference)) }
 
 // The lists inside the object may have changed since.
@@ -81,7 +83,9 @@ fn Walker.store(edit self, container: TermId, key: TermId, value: TermId) {
   if is_from_elsewhere and not is_text { @used.exposed.add(value) }
 
   @change_items(container, @terms.add(:stored(before, key, item)), constant)
-  :text(name) = (constant else return) else return
+
+  // Text under such a key says nothing of the table's other entries.
+  some(:text(name)) = constant else return
   if is_text and is_from_elsewhere {
     @terms.worded.holders.add(:entry(name))
   } else if is_text or @terms.is_collection(item.term) {

@@ -21,9 +21,9 @@ type Used {
   left_by_round: Map<Place, Part> = Map(),  // when the latest loop was rehearsed
   additions: Map<TermId, Set<Addition>> = Map(),  // for each root
   given_lists: Map<TermId, List<TermId>> = Map(),  // to the call that had each result
-  stored: Set<(Holder, TermId)> = Set(),
+  stored: Set<(Holder, TermId)> = Set(),  // each holder, with what was put in it
   holders_read: Set<Holder> = Set(),
-  paths: Map<TermId, List<Path>> = Map(),
+  paths: Map<TermId, List<Path>> = Map(),  // these two keep what's been worked out
   supplies: Map<TermId, Supply> = Map(),
   has_asked_about_insides: Bool = false,
 }
