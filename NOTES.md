@@ -1,9 +1,9 @@
 # Notes
 
 ## Open questions
-- **Should a global's first text mark its blank, if functions only assign it other values?** The ticket names text that a function assigns. So after `STATUS = "Not started"` at the top, and `STATUS = code` in a function, `"Status: " + STATUS` is `Status: {STATUS}`, with no mark.
-- **Is what comes from a phrase text, when it's stored?** It's taken to be, since `self.label = bold("Save the file")` is. So `self.total = db.query("select sum(n) from sales")` marks `{total}` in the other methods too, as it does in its own.
-- **Does `job = queue.get() or spare` assign the result of the `get`?** It's taken only to test it, so two such lines are linked.
+- **Is a setting still one condition under all of its names, once a function assigns it?** It's taken to be, as the ticket says, though in Python `from settings import TRIAL` keeps the old value. So `if TRIAL and not settings.TRIAL:` is "never shown", unless that function made the change. Any other name that's imported at the top of a file, and that a function assigns, may differ from its original, by rule 2.
+- **Is a True, False or None inside an imported table a setting?** Only a name at the top of a file is taken to be. So `FEATURES["trial"]` is believed if the table also has text, and so is a flag that only its own file's functions read.
+- **Should a `nonlocal` variable's first text mark its blank, as a global's does?** The ticket names globals, and keeps other reports as they are. So it doesn't.
 
 ## Rules that must always hold
 1. No variant needs one unchanged condition to be both true and false. A call that isn't followed changes nothing for a message in which its result is a blank, in any variant, unless rule 9 needs it to.
@@ -11,11 +11,13 @@
 3. Literal text keeps its exact order and spacing.
 4. The client pays for identical variants once, and for every different one.
 5. A message that has more variants than are listed is marked as incomplete, and a file that was skipped is named.
-6. The client's code is only read, and never run or changed.
+6. The client's code is only read, and never run or changed, even when it's imported.
 7. No variant needs one unchanged value to be two different named choices.
 8. No sentence that can really be shown is lost by linking named choices, with the same exception as rule 2.
 9. Taking a call to change nothing never drops a piece of literal text from a message altogether, or makes it "never shown". Where it would, the message is listed with all its calls making their changes.
 10. Text that the followed code adds to a list is listed wherever that list is shown, or else the message is marked, whichever name, table or list it's reached through.
+11. With `--root`, a message has the same sentences whether its text, tables, functions and named choices are in its own file or imported. The exceptions are the names of blanks, settings, and the rules that go by an attribute's name alone.
+12. A file's sentences don't depend on which other files under the roots are named, or in what order.
 
 ## Other rules
 **Counting**
@@ -30,7 +32,7 @@
 - Literal braces are doubled. The text report writes quotes, backslashes and control characters as escapes. The spreadsheet puts a `'` before text that could run as a formula.
 - Widths, alignments and precisions are dropped. `!r` and `%r` put single quotes around known text. String methods leave blanks alone.
 - A method or a property that isn't followed marks its blank if any of the file's classes has one of that name that may give words. A table or a list of text that a function changes is listed in the file's other functions both as it's written and as a marked blank.
-- Stored text marks the blank of a `nonlocal` variable as it does a global's. A class's body and `setattr` assign attributes too. Text that's stored under a text key of a table from elsewhere marks that key's blanks in every table.
+- A global that a function assigns is marked by its first text too. Text that a function stores marks the blank of a `nonlocal` variable as it does a global's. A class's body and `setattr` assign attributes too. Text that's stored under a text key of a table from elsewhere marks that key's blanks in every table.
 - Adding any word to a list in a global or an attribute marks its blanks, even in the function that adds it. `sys.path` is the exception.
 - An enumeration's member whose value is written as text stands for that text.
 - A parameter's default is a variant if it has words in it.
@@ -55,8 +57,8 @@
 - A comprehension with one `for` is unchanged until any object is changed, or any call or wait may have changed one. Its variable has to have the same name.
 - Tests of known text by `startswith`, `endswith`, `in` or `len` are listed with both answers.
 - `x is True` and `x == True` are one test, unless the same value is also tested against 1. So it is for False and 0.
-- A constant flag such as `DEBUG = False` is believed unless a function in the same file assigns it. A whole call that it rules out is listed as "never shown".
-- Code in other files is taken to change nothing else, such as an object that it isn't given, except that it may fill a list that has no text in it, or replace a number, a named choice, a truth value or None in an attribute or in a global that a function assigns.
+- A constant flag such as `DEBUG = False` is believed unless a function assigns it. With `--root`, it isn't if another file reads or assigns it. A whole call that it rules out is listed as "never shown".
+- Code that isn't followed is taken to change nothing else, such as an object that it isn't given, except that it may fill a list that has no text in it, or replace a number, a named choice, a truth value or None in an attribute or in a global that a function assigns.
 - Tests of one value against constants are linked two at a time, so `n == 1` excludes `n > 1`. A value may be a fraction or None. `a >= b` is taken as the opposite of `a < b`, which isn't so for NaN or sets.
 - An unknown index only counts from the end of a list if it's tested for being that negative number. Two keys of a table that's written out are taken to differ, unless the file settles that they don't.
 - Any call, lookup or operation in a `try` may raise, and any of its handlers may catch that.
@@ -78,17 +80,27 @@
 - A class with an imported base or a metaclass may be either kind. Its different numbers exclude each other, but they aren't linked with an equal number, with truth or with order. It's an ordinary class if its body has a table or a list.
 - A class's number isn't linked if the file assigns an attribute of that name in any object, or may do so by `setattr`. Through `self`, nor is one that an heir overrides, or a dataclass's field.
 - Python's versions differ on what `auto()` gives after numbers that are out of order. Such a member is only linked if that can't matter.
-- `status in ACTIVE` is linked if the group is a tuple or a frozenset, or is a list or a set whose items the file only looks at. Other files are taken not to fill it.
+- `status in ACTIVE` is linked if the group is a tuple or a frozenset, or is a list or a set whose items the file only looks at. Without `--root`, other files are taken not to fill it.
 - A choice that's looked up in a table by an unknown key, as in `NEXT[status]`, is an unknown value.
 - Tests of a flag's bits, as in `Access.READ in mode`, aren't linked with `mode == Access.WRITE`.
 - A named number isn't used to repeat or cut text, so `"-" * Box.WIDTH` is a blank.
 
 **Loops and functions**
 - A loop over a known list is followed item by item, up to 64 items across nested loops. Any other is followed for up to two rounds.
-- Every function is listed as if it could be called with any arguments, so `def warn(text): show("Warning: " + text)` gives `Warning: {text}`. A call in the same file adds the sentences that it completes, at its own line.
-- Recursive, decorated and generator functions aren't followed, and nor are calls with `*args` or `**options`, more than 8 deep, or after 500 statements of one call. A method or a class's text constant isn't followed if the file overrides or assigns it.
+- Every function is listed as if it could be called with any arguments, so `def warn(text): show("Warning: " + text)` gives `Warning: {text}`. A call that's followed adds the sentences that it completes, at its own line.
+- Recursive, decorated and generator functions aren't followed, and nor are calls with `*args` or `**options`, more than 8 deep, or after 500 statements of one call. A method or a class's text constant isn't followed if an heir overrides it, or the file assigns it.
 - A nested function or a lambda sees its outer variables as they are when the outer function ends, in whichever way, including an exit or a raise after the nested one is defined.
 
 **Files**
 - A folder is searched for .py and .pyw files, apart from hidden folders, site-packages, node_modules and links to folders. A link to a file outside the folder is skipped and named.
 - The syntax that's accepted is that of the Python that the program was built with.
+
+**Imports, with `--root`**
+- A file that's named or found twice is reported once. A link to a file is that file. Skipped files that aren't named come after those that are.
+- A named file that's outside the roots can't be imported, and its relative imports aren't followed. What it reads and changes counts as any other file's does.
+- A relative import looks in its own root first. An import of a skipped file is a blank, and doesn't go on to the next root.
+- Where a name may come from several imports, as in `try` and `except ImportError`, each is listed. If the name is a class, its text is marked and its choices aren't linked. A `*` from a file that no root has is taken to replace nothing.
+- A module that's passed to a function, kept in a table or read by a name that isn't written out marks what comes from it, if it has any text.
+- `setattr` on a module or a class assigns that name. If the name isn't written out, it may assign any but a function's or a class's.
+- A rule that goes by an attribute's name looks at the message's file, and at the file whose code reads the attribute. Through `self` or a class's name, it also looks at the files of the bases and heirs that define it.
+- Calls in different files each list the sentences that they complete, even if those are the same. A call is marked for a reason that the function's own message doesn't have, or for text that it passes and that isn't followed, even if it adds no sentence.
