@@ -27,6 +27,18 @@ fn Walker.note_assigned(edit self, id: VariableId, reference: TermId) {
     @note_stored(:attribute(variable.name), reference)
   } else if variable.owner != @frame.function {
     @note_stored(:variable(id), reference)
+  } else {
+    @note_first_text(id, @outline(reference))
+  }
+}
+
+// If functions assign a global, it may still have the text that the top level gave it.
+fn Walker.note_first_text(edit self, id: VariableId, value: TermId) {
+  module = @module
+  variable = module.variables[id]
+  is_global = module.functions[variable.owner].outer is none
+  if is_global and variable.is_reassigned and @terms.has_phrase(value) {
+    @terms.worded.holders.add(:variable(id))
   }
 }
 

@@ -42,6 +42,15 @@ test "it may come back after a call, in place of whatever was there" {
     .has(:hidden_text)
 }
 
+test "a global's first text marks its blank, even if functions only assign it other values" {
+  first = each("label = $", "label = $\nput(1)", "label = []\nlabel.append($)", "if c: label = $")
+  source =
+    "def put(code):\n  global label\n  label = code\n{first}\ndef tell(): show(f'Got \{label}')"
+  expect gaps(source.replace("$", "'a b'")) == [:hidden_text]
+  expect listed(source.replace("$", "'a b'")) == ["Got \{label}"]
+  expect sentences(source.replace("$", each("None", "''", "name"))) == ["Got \{label}"]
+}
+
 test "a nested function's variable is marked as a global is" {
   expect gaps(`
     def outer():
