@@ -39,7 +39,8 @@ test "identical variants are one, with the lines of both" {
   var terms = Terms.new()
   term = terms.choice(terms.fresh(), terms.word("Done", 4), terms.word("Done", 6))
   expansion = expand(terms, [Occurrence { guard: [], text: Part { name: "text", term } }], 1)
-  expect expansion.gaps.is_empty() and expansion.variants.by_text["Done"].lines == Set.of([4, 6])
+  expect expansion.gaps.is_empty()
+    and expansion.variants.by_text["Done"].lines.map(line => line.number).sorted() == [4, 6]
 }
 
 test "a long guard isn't tried in every combination" {

@@ -63,7 +63,7 @@ fn Survey.add_file(edit self, path: Path, name: Str) {
   for at, message in take found {
     invariant @report.messages() == (old @report).messages() + all[..at]
 
-    @report.add(name, message)
+    @report.add([name], message)
   }
 }
 

@@ -4,15 +4,16 @@ import ./displays { Display }
 import ./evaluate/evaluate { Gap }
 import ./expand { Expansion, expand }
 import ./flow/flow { Showing, Site }
+import ./phrase { Line }
 import ./terms { TermId }
 import ./syntax { Syntax }
 import ./variants { Limit }
 
 // `lines` has the display call's line and those of the literal text, in order.
-pub data Variant { text: Text, words: Size, lines: List<Int> }
+pub data Variant { text: Text, words: Size, lines: List<Line> }
 
 // A message is incomplete if it has gaps. With no gaps and no variants, it's never shown.
-pub data Message { line: Int, display: Text, variants: List<Variant>, gaps: List<Gap> }
+pub data Message { line: Line, display: Text, variants: List<Variant>, gaps: List<Gap> }
 
 // Some message has this variant, with the display call among its lines.
 spec fn lists(messages: [Message], showing: Showing, text: Str) -> Bool {
@@ -77,7 +78,7 @@ pub fn find_messages(source: [u8], displays: [Display], limit: Limit) -> List<Me
     listing.add(site, linked)
   }
 
-  listing.messages.sorted_by(message => message.line)
+  listing.messages.sorted_by(message => message.line.number)
 }
 
 // The messages so far, and what they have for each argument of a display call.
@@ -130,7 +131,8 @@ fn message_at(site: Site, expansion: Expansion) -> Message {
 
   line = site.caller?.line else site.showing.line
   variants = expansion.variants.by_text.map((text, details) => {
-    lines = details.lines.union(Set.of([line, site.showing.line])).keys().sorted()
+    lines =
+      details.lines.union(Set.of([line, site.showing.line])).keys().sorted_by(one => one.number)
     Variant { text, words: details.words, lines }
   })
 

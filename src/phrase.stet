@@ -7,7 +7,7 @@ import unicode
 // is only an item or an attribute of that, as in a template's field {0.name}.
 pub data Blank { name: Text, value: Int, is_part: Bool = false }
 
-// Numbers a literal in the file. The same text on the same lines is one piece.
+// Numbers a literal in the code. The same text on the same lines is one piece.
 pub type Piece = Int
 
 // For text that Python adds, such as the space between print's arguments.
@@ -15,10 +15,15 @@ pub const supplied_piece: Piece = 0
 
 pub type Unit = char(Char, Piece) | blank(Blank)
 
-// `lines` has the source lines of the literal text, in any order.
-pub data Phrase { units: List<Unit> = [], lines: List<Int> = [] }
+// Numbers one of the files that are read together.
+pub type FileId = Size
 
-pub fn Phrase.literal(text: Str, take lines: List<Int>, piece: Piece) -> Phrase {
+pub data Line { file: FileId = 0, number: Int }
+
+// `lines` has the source lines of the literal text, in any order.
+pub data Phrase { units: List<Unit> = [], lines: List<Line> = [] }
+
+pub fn Phrase.literal(text: Str, take lines: List<Line>, piece: Piece) -> Phrase {
   claim result.units == text.char_list().map(char => Unit.char(char, piece))
 
   Phrase { units: text.char_list().map(char => Unit.char(char, piece)), lines }

@@ -1,10 +1,12 @@
 // What the project manager gets: each message's variants, and the totals for the quote.
 import csv
 import ./messages { Message, Variant }
+import ./phrase { FileId, Line }
 import ./quote { Charge, Location, Quote }
 
-// For each variant, `repeats` has where an identical one was counted, if one was.
-type Entry { file: Text, message: Message, repeats: List<Location?> }
+// For each variant, `repeats` has where an identical one was counted, if one was. `others`
+// names the other files that their lines are in.
+type Entry { file: Text, others: Map<FileId, Text>, message: Message, repeats: List<Location?> }
   claim @repeats.size == @message.variants.size
 
 pub data Skipped { file: Text, reason: Text }
@@ -37,12 +39,21 @@ pub spec fn Report.messages(self) -> List<Message> { @entries.map(entry => entry
 
 pub fn Report.new() -> Report { Report { entries: [], quote: Quote.new(), skipped: [] } }
 
-pub fn Report.add(edit self, file: Str, take message: Message) {
+// `names` has the name of each file that the message was read with.
+pub fn Report.add(edit self, names: [Text], take message: Message) {
   claim @messages() == (old self).messages() + [old message]
   claim @skipped == old @skipped
 
-  repeats = charge_for(edit @quote, message.variants, Location { file, line: message.line })
-  @entries.push(Entry { file, message, repeats })
+  file = names[message.line.file]
+  repeats = charge_for(edit @quote, message.variants, Location { file, line: message.line.number })
+  @entries.push(Entry { file, others: other_files(message, names), message, repeats })
+}
+
+// In order of name.
+fn other_files(message: Message, names: [Text]) -> Map<FileId, Text> {
+  var files = Set.of(message.variants.flat_map(variant => variant.lines.map(line => line.file)))
+  files.swap_remove(message.line.file)
+  Map.of(files.keys().sorted_by(file => names[file][..]), file => (file, copy names[file]))
 }
 
 // Returns where each variant was counted before, if it was.
@@ -98,18 +109,20 @@ fn Entry.as_text(self) -> Text {
   claim result.bytes
     == @heading().bytes
       + range_list(0, @repeats.size)
-        .flat_map(at => variant_row(@message.variants[at], @repeats[at]).bytes)
+        .flat_map(at => @variant_row(@message.variants[at], @repeats[at]).bytes)
       + @notes().flat_map(note => "  {note}\n".bytes)
 
   var text = @heading()
-  for at, variant in @message.variants { text.add(variant_row(variant, @repeats[at])) }
+  for at, variant in @message.variants { text.add(@variant_row(variant, @repeats[at])) }
   for note in @notes() { text.add("  {note}\n") }
   text
 }
 
-fn Entry.heading(self) -> Text { "{printable(@file)}:{@message.line}: {@message.display}\n" }
+fn Entry.heading(self) -> Text {
+  "{printable(@file)}:{@message.line.number}: {@message.display}\n"
+}
 
-fn variant_row(variant: Variant, repeat: Location?) -> Text {
+fn Entry.variant_row(self, variant: Variant, repeat: Location?) -> Text {
   claim result.starts_with("  {quoted(variant.text)}  (")
   claim if repeat is none {
     result.starts_with("  {quoted(variant.text)}  ({variant.words.with_noun("word", "words")};")
@@ -123,8 +136,8 @@ fn variant_row(variant: Variant, repeat: Location?) -> Text {
     variant.words.with_noun("word", "words")
   }
 
-  noun = if variant.lines.size == 1 { "line" } else { "lines" }
-  "  {quoted(variant.text)}  ({count}; {noun} {line_list(variant.lines)})\n"
+  noun = if lines_in(@message.line.file, variant.lines).size == 1 { "line" } else { "lines" }
+  "  {quoted(variant.text)}  ({count}; {noun} {printable(@line_list(variant.lines))})\n"
 }
 
 fn Entry.notes(self) -> List<Text> {
@@ -190,7 +203,7 @@ fn Entry.rows(self) -> List<List<Text>> {
       and result[at].get(4) == "{if @repeats[at] is none { variant.words } else { 0 }}"
   }
 
-  place: List<Text> = [@file, "{@message.line}", @message.display]
+  place: List<Text> = [@file, "{@message.line.number}", @message.display]
   var rows = List<List<Text>>()
   for at, variant in @message.variants {
     (words, notes) = match @repeats[at] {
@@ -198,14 +211,27 @@ fn Entry.rows(self) -> List<List<Text>> {
       none => (variant.words, @notes())
     }
 
-    rows.push(place + [variant.text, "{words}", line_list(variant.lines), notes.join("; ")])
+    rows.push(place + [variant.text, "{words}", @line_list(variant.lines), notes.join("; ")])
   }
 
   if rows.is_empty() { rows.push(place + ["", "0", "", @notes().join("; ")]) }
   rows
 }
 
-fn line_list(lines: [Int]) -> Text { lines.map(line => "{line}").join(", ") }
+// The message's own file comes first, as in "7; app/base.py:2, 6".
+fn Entry.line_list(self, lines: [Line]) -> Text {
+  var text = lines_in(@message.line.file, lines).join(", ")
+  for file, name in @others {
+    numbers = lines_in(file, lines)
+    if not numbers.is_empty() { text.add("; {name}:{numbers.join(", ")}") }
+  }
+
+  text
+}
+
+fn lines_in(file: FileId, lines: [Line]) -> List<Text> {
+  lines.filter(line => line.file == file).map(line => "{line.number}")
+}
 
 // How a character looks between quotes. Only those that couldn't be read there are changed.
 spec fn escaped(char: Char) -> [u8] {
@@ -249,3 +275,18 @@ fn add_printable(edit shown: Text, char: Char) {
 }
 
 expect quoted(" a\"\\\n\u{1b}é ") == `" a\"\\\n\u001bé "`
+
+test "a message's own lines come first, and then each other file's, in order of name" {
+  lines = [(0, 2), (2, 3), (0, 6), (1, 7)].map(((file, number)) => Line { file, number })
+  variants = [Variant { text: "a", words: 1, lines }]
+  var report = Report.new()
+  report.add(["z\n.py", "m.py", "b.py"], Message {
+    line: lines[3],
+    display: "show",
+    variants,
+    gaps: [],
+  })
+
+  expect report.as_text().contains(`"a"  (1 word; line 7; b.py:3; z\n.py:2, 6)`)
+  expect report.as_csv().contains("\"7; b.py:3; z\n.py:2, 6\"")
+}

@@ -8,7 +8,7 @@ from named_choices import find_choices
 from scopes import SUBJECT, Scope, bound_name, own_nodes
 from stet import (
     Arm, Attempt, Call, Clause, Comprehension, Constant, EnumMember, Expression, Field, Function,
-    Kind, Literal, Loop, Member, Module, NamedChoice, Parameter, Statement, Unparsable, Variable,
+    Kind, Line, Literal, Loop, Member, Module, NamedChoice, Parameter, Statement, Unparsable, Variable,
 )
 
 # The client's dubious escapes aren't this tool's business.
@@ -239,7 +239,7 @@ class Converter:
                 return Expression.singleton(node.value)
             case ast.Constant(value=str()):
                 fields = valid(node.value), node.lineno, node.end_lineno
-                return Expression.text(Literal(*fields, self.pieces.setdefault(fields, len(self.pieces) + 1)))
+                return Expression.text(Literal(*fields, self.pieces.setdefault(fields, len(self.pieces) + 1), 0))
             case ast.Constant(value=int()) if node.value < 2**63:
                 return Expression.number(node.value)
             case ast.Constant():
@@ -281,7 +281,8 @@ class Converter:
                 keywords = [(keyword.arg, self.expression(keyword.value)) for keyword in node.keywords if keyword.arg]
                 options = self.each(keyword.value for keyword in node.keywords if not keyword.arg)
                 callee, arguments = self.expression(node.func), self.each(node.args)
-                return Expression.call(Call(callee, arguments, keywords, options, node.lineno, node in self.assigned))
+                line = Line(0, node.lineno)
+                return Expression.call(Call(callee, arguments, keywords, options, line, node in self.assigned))
             case ast.List() | ast.Tuple() | ast.Set():
                 return Expression.sequence(self.each(node.elts), kind(node))
             case ast.Starred():

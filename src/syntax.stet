@@ -4,7 +4,7 @@
 // Nodes refer to each other by position, because a deeply nested value can't cross the port, and a
 // long elif chain nests deeply.
 import ./conditions { Constant }
-import ./phrase { Piece, supplied_piece }
+import ./phrase { FileId, Line, Piece, supplied_piece }
 
 pub type ExpressionId = Size
 pub type StatementId = Size
@@ -78,7 +78,14 @@ pub type Expression =
 
 pub type Kind = list | tuple | set
 
-pub data Literal { text: Text, first_line: Int, last_line: Int, piece: Piece = supplied_piece }
+pub data Literal {
+  text: Text,
+  first_line: Int,
+  last_line: Int,
+  piece: Piece = supplied_piece,
+  file: FileId = 0,
+}
+
 pub data Field { value: ExpressionId, is_quoted: Bool }
 
 pub data Call {
@@ -86,7 +93,7 @@ pub data Call {
   arguments: List<ExpressionId>,
   keywords: List<(Text, ExpressionId)>,
   options: List<ExpressionId>,  // those written **options
-  line: Int,
+  line: Line,
   is_assigned: Bool,  // its result is, just as it comes
 }
 
@@ -111,8 +118,11 @@ pub data Arm { test: ExpressionId, body: Block }
 pub data Loop { target: ExpressionId?, source: ExpressionId, body: Block, otherwise: Block }
 pub data Attempt { body: Block, handlers: List<Block>, otherwise: Block, cleanup: Block }
 
-pub fn Literal.lines(self) -> List<Int> {
-  List.filled_by(@last_line - @first_line + 1, offset => @first_line + offset)
+pub fn Literal.lines(self) -> List<Line> {
+  List.filled_by(@last_line - @first_line + 1, offset => Line {
+    file: @file,
+    number: @first_line + offset,
+  })
 }
 
 pub data Unparsable { reason: Text }

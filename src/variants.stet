@@ -1,9 +1,9 @@
 // The different sentences that one message can be.
-import ./phrase { Phrase, Piece }
+import ./phrase { Line, Phrase, Piece }
 
 pub type Limit = Int where it >= 1, "must be at least 1"
 
-pub data Details { words: Size, lines: Set<Int>, pieces: Set<Piece> }
+pub data Details { words: Size, lines: Set<Line>, pieces: Set<Piece> }
 
 // Keyed by their text, so no two are identical.
 pub type Variants {

@@ -4,7 +4,7 @@ import ../report { Report }
 
 fn report_on(file: Str, source: Str) -> Text {
   var report = Report.new()
-  for message in messages_in(source) { report.add(file, message) }
+  for message in messages_in(source) { report.add([file], message) }
   report.as_text()
 }
 

@@ -18,6 +18,7 @@ import ../blank_names { blank_name }
 import ../conditions { Constant }
 import ../displays { Argument, Display }
 import ../expand { Occurrence }
+import ../phrase { Line }
 import ../str_methods { Method }
 import ../syntax {
   Arm, Attempt, Block, Call, Comprehension, ExpressionId, Field, Function, FunctionId, Kind,
@@ -30,14 +31,14 @@ import ../terms {
 // An argument of a display call, which is inside `function`.
 pub data Showing {
   function: FunctionId,
-  line: Int,
+  line: Line,
   call: ExpressionId,
   display: Text,
   argument: Argument,
 }
 
 // A call of one of the file's own functions, made from inside `function`.
-pub data Caller { function: FunctionId, line: Int, call: ExpressionId }
+pub data Caller { function: FunctionId, line: Line, call: ExpressionId }
 
 // A showing, as it's reached in its own function, or else through `depth` calls from `caller`.
 pub data Site { showing: Showing, caller: Caller?, depth: Size }

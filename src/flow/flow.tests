@@ -106,7 +106,8 @@ test "functions see the file's constants, unless another function changes them" 
 
 test "a variant has the lines of its text and of the call" {
   [message] = messages_in("a = ('x'\n  'y')\nif c:\n  a += 'z'\nshow(a)") else panic("one call")
-  expect message.variants.map(variant => variant.lines) == [[1, 2, 4, 5], [1, 2, 5]]
+  expect message.variants.map(variant => variant.lines.map(line => line.number))
+    == [[1, 2, 4, 5], [1, 2, 5]]
 }
 
 test "the named arguments of the named functions are the messages" {

@@ -34,9 +34,10 @@ test "a wrapper's sentence is listed where it's called, once" {
     def main():
         check()
     `)
-  expect messages.map(message => (message.line, message.variants.map(variant => variant.text)))
-    == [(2, [`Warning: {text}`]), (4, ["Warning: disk is full"])]
-  expect messages[1].variants[0].lines == [2, 4]
+  expect messages.map(
+    message => (message.line.number, message.variants.map(variant => variant.text))
+  ) == [(2, [`Warning: {text}`]), (4, ["Warning: disk is full"])]
+  expect messages[1].variants[0].lines.map(line => line.number) == [2, 4]
 }
 
 test "a default with words is a variant" {
@@ -122,7 +123,7 @@ test "a default is worked out where its function is defined" {
 
 test "a caller is marked if its text can't be followed, though it adds no variant" {
   messages = messages_in("def warn(text): show('Warning: ' + text)\nwarn(wrap('disk is full'))")
-  expect messages.map(message => (message.line, message.variants.size, message.gaps))
+  expect messages.map(message => (message.line.number, message.variants.size, message.gaps))
     == [(1, 1, []), (2, 0, [:hidden_text])]
 }
 
