@@ -2,9 +2,15 @@
 import ./displays { Display }
 import ./evaluate/evaluate { Gap }
 import ./messages { Message, find_messages }
+import ./syntax { Syntax }
 
 pub fn messages_in(source: Str, display: Str = "show") -> List<Message> {
-  find_messages(source, [Display.parse(display) else panic("a test names a valid display")], 100)
+  find_messages(
+    Syntax.parse(source),
+    0,
+    [Display.parse(display) else panic("a test names a valid display")],
+    100,
+  )
 }
 
 // Every variant, even of an incomplete message, sorted.

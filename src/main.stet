@@ -1,4 +1,4 @@
-// reassemble --display NAME PATH...
+// reassemble --display NAME [--root FOLDER] PATH...
 //
 // Lists the whole sentences that Python code glues together, with a word count for a quote.
 import cli
@@ -6,13 +6,17 @@ import io
 import system
 import ./displays { Display }
 import ./messages { find_messages }
+import ./phrase { FileId }
 import ./report { Report }
+import ./sources { Found, Project }
+import ./syntax { Module, Syntax }
 import ./variants { Limit }
 
 // Lists the whole sentences that Python code builds from pieces, and counts their words.
 data Options {
   paths: Paths,               // Python files, or folders to search for them
   displays: Names,            // a function that shows text, as NAME or NAME:ARGUMENT,...
+  roots: List<cli.File>,      // a folder where imports begin, so that they are followed
   csv: Bool,                  // write a spreadsheet, with the totals on standard error
   max_variants: Limit = 100,  // the most variants to list for one message
 }
@@ -21,49 +25,65 @@ type Paths = List<cli.File> where it.size > 0
 type Names = List<Text> where it.size > 0, "is required"
 
 Options is cli.Cli {
-  paths as "PATH", displays as "-d --display NAME", max_variants as "--max-variants N"
+  paths as "PATH",
+  displays as "-d --display NAME",
+  roots as "--root FOLDER",
+  max_variants as "--max-variants N"
 }
 
 const program = "reassemble"
 
 type Survey { displays: List<Display>, limit: Limit, report: Report }
 
-fn Survey.add_path(edit self, path: Path, name: Str) {
-  if io.stat(path)?.kind != :folder { return @add_file(path, name) }
+fn Survey.add_alone(edit self, found: Found) {
+  // The file's messages are added, or else it's named as skipped.
+  claim Survey.add_messages returned _ or @has_skipped(found.name, old @report.skipped.size)
 
-  folder = name.trim_suffix("/")
-  entries = io.walk(
-    path,
-    enter: below => is_own_code(below),
-    on_failure: (below, e) => @report.skip("{folder}/{below}", "{e.reason}"),
-  )
-  for entry in entries {
-    if entry.stat.kind is :file | :link
-        and (entry.name.ends_with(".py") or entry.name.ends_with(".pyw")) {
-      @add_file(entry.path, "{folder}/{entry.name}")
+  match found.contents {
+    :code(code) => {
+      module = Syntax.parse(code) catch e { return @report.skip(found.name, e.reason) }
+      @add_messages(module, 0, [found.name])
+    }
+    :unreadable(reason) => @report.skip(found.name, reason)
+  }
+}
+
+spec fn Survey.has_skipped(self, name: Str, earlier: Size) -> Bool {
+  @report.skipped.size > earlier and @report.skipped.last()?.file == name
+}
+
+fn Survey.add_project(edit self, project: Project) {
+  module = Syntax.link(project.sources)
+  for file in project.named { @add_linked(project, module, file) }
+  for file, _ in module.files {
+    if not project.named.has(file) and project.problem(module, file) is some(reason) {
+      @report.skip(project.names[file], reason)
     }
   }
 }
 
-// Hidden folders and installed packages aren't the client's to translate.
-fn is_own_code(folder: Str) -> Bool {
-  not folder.split('/')
-    .any(name => name.starts_with(".") or name is "site-packages" | "node_modules")
+fn Survey.add_linked(edit self, project: Project, module: Module, file: FileId) {
+  // The file's messages are added, or else it's named as skipped.
+  claim Survey.add_messages(file: file) returned _
+    or @has_skipped(project.names[file], old @report.skipped.size)
+
+  if project.problem(module, file) is some(reason) {
+    return @report.skip(project.names[file], reason)
+  }
+
+  @add_messages(module, file, project.names)
 }
 
-fn Survey.add_file(edit self, path: Path, name: Str) {
-  // All of a file's messages go into the report, or else the file is named as skipped.
-  claim (any find_messages returned found {
-    @report.messages() == (old @report).messages() + found
-  }) or (@report.skipped.size > old @report.skipped.size and @report.skipped.last()?.file == name)
+fn Survey.add_messages(edit self, module: Module, file: FileId, names: [Text]) {
+  // All of a file's messages go into the report.
+  claim any find_messages returned found { @report.messages() == (old @report).messages() + found }
 
-  source = io.read(path) catch e { return @report.skip(name, "{e.reason}") }
-  found = find_messages(source, @displays, @limit) catch e { return @report.skip(name, e.reason) }
+  found = find_messages(module, file, @displays, @limit)
   spec all = found
   for at, message in take found {
     invariant @report.messages() == (old @report).messages() + all[..at]
 
-    @report.add([name], message)
+    @report.add(names, message)
   }
 }
 
@@ -83,10 +103,16 @@ fn main() -> u8 {
     )
   }
 
-  for path in options.paths {
-    survey.add_path(path.path(), path.text()) catch e {
-      survey.report.skip(path.text(), "{e.reason}")
+  for root in options.roots {
+    if not (sources.is_folder(root) catch _ { false }) {
+      return cli.report(cli.invalid(program, "--root takes a folder, and {root} isn't one"))
     }
+  }
+
+  if options.roots.is_empty() {
+    for path in options.paths { sources.search(path, found => survey.add_alone(found)) }
+  } else {
+    survey.add_project(Project.gather(options.roots, options.paths))
   }
 
   report = survey.report

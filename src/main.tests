@@ -80,6 +80,40 @@ test "a misspelled display is pointed out, and bad options are refused" with sce
   })
 }
 
+test "a root has to be a folder" with scenarios {
+  with_tool(() => {
+    for root in ["nowhere", "odd.py"] {
+      result = run_command("-d show --root app --root {root} app")
+      expect result.exit_code == 2 and result.stdout == "" and result.stderr.contains("--root")
+    }
+  })
+}
+
+test "only named files are quoted, each once by its first name, and any other may be skipped"
+    with scenarios {
+  report = `
+    app//inbox.py:3: show
+      "You have 1 message"  (4 words; lines 2, 3)
+      "You have {n} messages"  (3 words; lines 2, 3)
+
+    SKIPPED gone.py: no such file or folder
+
+    SKIPPED ./broken.py: line 1: '(' was never closed
+
+    Messages: 1 (0 incomplete)
+    Variants: 2 different, of 2 listed
+    Words to quote: at least 7
+
+    `
+  with_tool(() => {
+    result = run_command(
+      "-d show --root . --root app --root . app//inbox.py gone.py ./app/inbox.py gone.py"
+    )
+    expect result.stdout == report and result.exit_code == 1
+    expect run_command("-d show --root . broken.py .").stdout.count("SKIPPED") == 1
+  })
+}
+
 test "a spreadsheet has a row for each variant, and runs none as a formula" with scenarios {
   rows = `
     File,Line,Display,Variant,Words to quote,Source lines,Notes

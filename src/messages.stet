@@ -4,9 +4,9 @@ import ./displays { Display }
 import ./evaluate/evaluate { Gap }
 import ./expand { Expansion, expand }
 import ./flow/flow { Showing, Site }
-import ./phrase { Line }
+import ./phrase { FileId, Line }
 import ./terms { TermId }
-import ./syntax { Syntax }
+import ./syntax { Module }
 import ./variants { Limit }
 
 // `lines` has the display call's line and those of the literal text, in order.
@@ -39,11 +39,14 @@ spec fn accounts_for(messages: [Message], showing: Showing, linked: Linked) -> B
   }) and (linked.expansion.gaps.size == 0 or has_incomplete(messages))
 }
 
-pub fn find_messages(source: [u8], displays: [Display], limit: Limit) -> List<Message> {
+pub fn find_messages(
+  module: Module,
+  file: FileId,
+  displays: [Display],
+  limit: Limit,
+) -> List<Message> {
   // Every display call that's found is expanded, and nothing that comes of that is dropped.
-  claim if succeeds {
-    any flow.follow returned found { Listing.add.calls.size == found.sites.size }
-  }
+  claim any flow.follow returned found { Listing.add.calls.size == found.sites.size }
 
   claim before Linker.link(_, _, _, given) {
     last expand.expand returned made and identical(made, given)
@@ -53,12 +56,9 @@ pub fn find_messages(source: [u8], displays: [Display], limit: Limit) -> List<Me
     last Linker.link returned made and identical(made, given)
   }
 
-  claim if succeeds {
-    every Listing.add(_, site, linked) returned _ { accounts_for(result, site.showing, linked) }
-  }
+  claim every Listing.add(_, site, linked) returned _ { accounts_for(result, site.showing, linked) }
 
-  module = Syntax.parse(source)
-  findings = flow.follow(module, displays)
+  findings = flow.follow(module, file, displays)
   var linker = Linker.new(module, displays, findings, limit)
   var listing = Listing {}, expanded = Map<Showing, Set<TermId>>()
   for at, site in findings.sites.keys().sorted_by(site => site.depth) {

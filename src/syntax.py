@@ -7,7 +7,7 @@ import warnings
 from named_choices import find_choices
 from scopes import SUBJECT, Scope, bound_name, own_nodes
 from stet import (
-    Arm, Attempt, Call, Clause, Comprehension, Constant, EnumMember, Expression, Field, Function,
+    Arm, Attempt, Call, Clause, Comprehension, Constant, EnumMember, Expression, Field, File, Function,
     Kind, Line, Literal, Loop, Member, Module, NamedChoice, Parameter, Statement, Unparsable, Variable,
 )
 
@@ -41,15 +41,34 @@ CHANGERS = {
 }
 
 
+TOO_DEEP = "it's nested too deeply to parse"
+
+
 def parse(source):
-    try:
-        return Converter().module(ast.parse(source))
-    except SyntaxError as error:
-        raise Unparsable(valid(f"line {error.lineno}: {error.msg}" if error.lineno else error.msg))
-    except ValueError as error:
-        raise Unparsable(valid(str(error)))
-    except (RecursionError, MemoryError):
-        raise Unparsable("it's nested too deeply to parse")
+    module = Converter([Unit(0, source)]).module()
+    if problem := module.files[0].problem:
+        raise Unparsable(problem)
+    return module
+
+
+def link(sources):
+    return Converter([Unit(number, source.code) for number, source in enumerate(sources)]).module()
+
+
+class Unit:
+    """One file. It has no statements if it has a problem."""
+
+    def __init__(self, number, code):
+        self.number, self.tree, self.problem = number, ast.Module([], []), None
+        try:
+            self.tree = ast.parse(code)
+        except SyntaxError as error:
+            self.problem = valid(f"line {error.lineno}: {error.msg}" if error.lineno else error.msg)
+        except ValueError as error:
+            self.problem = valid(str(error))
+        except (RecursionError, MemoryError):
+            self.problem = TOO_DEEP
+        self.scope = Scope(None, number, self.tree.body)
 
 
 def valid(text):
@@ -71,7 +90,7 @@ class Classes:
     def __init__(self, tree, top):
         nodes = [node for node in tree.body if isinstance(node, ast.ClassDef)]
         self.by_name = {node.name: node for node in nodes}
-        self.scopes = {node: Scope(top, 0, node.body, is_class=True) for node in nodes}
+        self.scopes = {node: Scope(top, top.function, node.body, is_class=True) for node in nodes}
         self.stored = {
             node.attr for node in ast.walk(tree)
             if isinstance(node, ast.Attribute) and not isinstance(node.ctx, ast.Load)
@@ -156,23 +175,32 @@ def runs_when_called(function):
 
 
 class Converter:
-    def __init__(self):
-        self.expressions, self.statements, self.variables, self.functions = [], [], [], [None]
+    def __init__(self, units):
+        self.units = units
+        self.expressions, self.statements, self.variables, self.functions = [], [], [], [None] * len(units)
         self.shared, self.reassigned = set(), set()
-        self.members, self.choices, self.pieces, self.current_class = {}, {}, {}, None
+        self.members, self.choices, self.pieces = {}, {}, {}
 
-    def module(self, tree):
-        self.scope = Scope(None, 0, tree.body)
-        self.classes = Classes(tree, self.scope)
-        self.choice_nodes, self.group_nodes = find_choices(tree)
-        self.assigned = assigned_values(tree)
-        self.functions[0] = Function(None, None, [], None, None, self.block(tree.body))
+    def module(self):
+        files = [self.file(unit) for unit in self.units]
         variables = [
             Variable(*fields, at in self.shared, at in self.reassigned) for at, fields in enumerate(self.variables)
         ]
-        return Module(
-            self.expressions, self.statements, variables, self.functions, self.members, self.choices, properties(tree)
-        )
+        return Module(files, self.expressions, self.statements, variables, self.functions, self.members, self.choices)
+
+    def file(self, unit):
+        self.unit, self.scope, self.current_class = unit, unit.scope, None
+        first_function = len(self.functions)
+        try:
+            self.classes = Classes(unit.tree, self.scope)
+            self.choice_nodes, self.group_nodes = find_choices(unit.tree)
+            self.assigned = assigned_values(unit.tree)
+            body = self.block(unit.tree.body)
+        except (RecursionError, MemoryError):
+            unit.problem, body = TOO_DEEP, []
+            del self.functions[first_function:]
+        self.functions[unit.number] = Function(unit.number, None, None, [], None, None, body)
+        return File(unit.problem, [unit.number, *range(first_function, len(self.functions))], properties(unit.tree))
 
     def variable(self, name, holder=None):
         holder = holder or self.scope.holder(name)
@@ -239,7 +267,8 @@ class Converter:
                 return Expression.singleton(node.value)
             case ast.Constant(value=str()):
                 fields = valid(node.value), node.lineno, node.end_lineno
-                return Expression.text(Literal(*fields, self.pieces.setdefault(fields, len(self.pieces) + 1), 0))
+                piece = self.pieces.setdefault((self.unit, fields), len(self.pieces) + 1)
+                return Expression.text(Literal(*fields, piece, self.unit.number))
             case ast.Constant(value=int()) if node.value < 2**63:
                 return Expression.number(node.value)
             case ast.Constant():
@@ -281,7 +310,7 @@ class Converter:
                 keywords = [(keyword.arg, self.expression(keyword.value)) for keyword in node.keywords if keyword.arg]
                 options = self.each(keyword.value for keyword in node.keywords if not keyword.arg)
                 callee, arguments = self.expression(node.func), self.each(node.args)
-                line = Line(0, node.lineno)
+                line = Line(self.unit.number, node.lineno)
                 return Expression.call(Call(callee, arguments, keywords, options, line, node in self.assigned))
             case ast.List() | ast.Tuple() | ast.Set():
                 return Expression.sequence(self.each(node.elts), kind(node))
@@ -345,7 +374,8 @@ class Converter:
             for parameter, default in zip(named, defaults)
         ]
         rest, options = (parameter and self.variable(parameter.arg) for parameter in leftovers)
-        self.functions[number] = Function(method_name, outer.function, parameters, rest, options, self.block(body))
+        block = self.block(body)
+        self.functions[number] = Function(self.unit.number, method_name, outer.function, parameters, rest, options, block)
         self.scope = outer
         return Expression.function(number)
 

@@ -1,5 +1,5 @@
-// A Python file, reduced to the forms that matter for following text. syntax.py answers the port
-// with Python's ast module, and never runs the file.
+// Python files, reduced to the forms that matter for following text. syntax.py answers the port
+// with Python's ast module, and never runs them.
 //
 // Nodes refer to each other by position, because a deeply nested value can't cross the port, and a
 // long elif chain nests deeply.
@@ -12,15 +12,23 @@ pub type VariableId = Size
 pub type FunctionId = Size
 pub type Block = List<StatementId>
 
-// Function 0 is the file's top level, and each other comes after the one that it's inside.
+// One file, or several that may import each other. The first functions are their top levels, in the
+// same order, and each other comes after the one that it's inside.
 pub data Module {
+  files: List<File>,
   expressions: List<Expression>,
   statements: List<Statement>,
   variables: List<Variable>,
   functions: List<Function>,
   members: Map<ExpressionId, Member>,
   choices: Map<ExpressionId, NamedChoice>,  // for attributes such as `Status.NEW`
-  properties: Set<Text>,                    // those that any of its classes defines
+}
+
+// A file with a `problem` couldn't be parsed, and has no code.
+pub data File {
+  problem: Text?,
+  functions: List<FunctionId>,  // its top level comes first
+  properties: Set<Text>,        // those that any of its classes defines
 }
 
 // `full_name` is the name that the variable was imported by, as in "ui.show", or else its own.
@@ -44,6 +52,7 @@ pub data NamedChoice { constant: Constant, family: Int }
 
 // `rest` and `options` are the parameters written *args and **kwargs.
 pub data Function {
+  file: FileId,
   method_name: Text?,
   outer: FunctionId?,
   parameters: List<Parameter>,
@@ -127,6 +136,12 @@ pub fn Literal.lines(self) -> List<Line> {
 
 pub data Unparsable { reason: Text }
 
+// A file has a path, as in "shop/strings.py", from each root that it's under. Roots count from 0.
+pub data Source { code: List<u8>, paths: List<RootedPath> }
+pub data RootedPath { root: Size, path: Text }
+
 pub port Syntax {
+  // Reads a file by itself.
   parse(source: [u8]) readonly -> Module fails Unparsable
+  link(sources: [Source]) readonly -> Module
 }

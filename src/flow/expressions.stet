@@ -76,7 +76,7 @@ fn Walker.attribute(edit self, id: ExpressionId, owner: TermId, name: Str) -> Te
   if not is_constant { @note_attribute(owner, name) }
   part = @load(:attribute(owner, name))
   @note_part(part, owner)
-  found = if @module.properties.has(name) { @property(owner, part) } else { part }
+  found = if @current_file().properties.has(name) { @property(owner, part) } else { part }
 
   // What's added to Python's search path is a folder, and mustn't mark every other `path`.
   is_search_path = name == "path" and dotted_name(@module, id) == "sys.path"

@@ -18,10 +18,10 @@ import ../blank_names { blank_name }
 import ../conditions { Constant }
 import ../displays { Argument, Display }
 import ../expand { Occurrence }
-import ../phrase { Line }
+import ../phrase { FileId, Line }
 import ../str_methods { Method }
 import ../syntax {
-  Arm, Attempt, Block, Call, Comprehension, ExpressionId, Field, Function, FunctionId, Kind,
+  Arm, Attempt, Block, Call, Comprehension, ExpressionId, Field, File, Function, FunctionId, Kind,
   Literal, Loop, Module, Statement, VariableId,
 }
 import ../terms {
@@ -93,8 +93,8 @@ type Walker {
 }
 
 // Any function may be called from another file, so each is walked with unknown arguments.
-pub fn follow(module: Module, displays: [Display]) -> Findings {
-  functions: List<FunctionId> = List.filled_by(module.functions.size, function => function)
+pub fn follow(module: Module, file: FileId, displays: [Display]) -> Findings {
+  functions = module.files[file].functions
 
   // A function may be called, or an attribute read, before the walk finds that it gives words.
   var worded = Worded {}
@@ -153,6 +153,9 @@ fn walk(
     inner_sites: take walker.inner_sites,
   }
 }
+
+// The one whose code is being walked.
+fn Walker.current_file(self) -> read File { @module.files[@module.functions[@frame.function].file] }
 
 // Leaves the state as it is when the function returns, in whichever way.
 fn Walker.run_function(edit self, function: FunctionId) {

@@ -23,7 +23,7 @@ fn Walker.define(edit self, function: FunctionId) -> TermId {
 fn Walker.note_result(edit self, function: FunctionId) {
   module = @module
   @note_given(function, @held(:result))
-  if module.functions[function].method_name is some(name) and module.properties.has(name) {
+  if module.functions[function].method_name is some(name) and @current_file().properties.has(name) {
     @used.stored.add((:attribute(name), @load(:result)))
   }
 }
