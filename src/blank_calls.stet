@@ -30,7 +30,7 @@ pub fn Linker.new(module: Module, displays: [Display], findings: Findings, limit
     calls.add_all(calls_behind(findings, results))
   }
 
-  all_idle = flow.follow_again(module, displays, sites, findings.terms.worded, calls)
+  all_idle = flow.follow_again(module, displays, sites, findings, calls)
   Linker { module, displays, findings, all_idle, limit }
 }
 
@@ -127,7 +127,7 @@ fn Linker.without_changes(
   calls = calls_behind(@findings, find_examples(@findings.terms, occurrences, results).found)
   if calls.is_empty() { return none }
 
-  idle = flow.follow_again(@module, @displays, [site], @findings.terms.worded, calls)
+  idle = flow.follow_again(@module, @displays, [site], @findings, calls)
   linked = expand_keeping(idle.terms, idle.sites.get(site) else [], @limit, pieces_of(listed))
   if loses_text(listed, linked.variants.by_text) { return none }
   if changing.is_cut_short() and not linked.is_cut_short() and @may_have_more(occurrences, linked) {

@@ -2,7 +2,7 @@
 import ./displays { Display }
 import ./evaluate/evaluate { Gap }
 import ./messages { Message, find_messages }
-import ./syntax { Syntax }
+import ./syntax { RootedPath, Source, Syntax }
 
 pub fn messages_in(source: Str, display: Str = "show") -> List<Message> {
   find_messages(
@@ -33,4 +33,31 @@ pub fn combinations(condition: Str, between: Str) -> Int {
   sentences(
     "a = 'a' if {condition} else 'b'\n{between}\nshow(a + ('c' if {condition} else 'd'))"
   ).size
+}
+
+// Several files under one root, each after a line such as "# shop/strings.py". Returns the messages
+// of the first.
+pub fn messages_across(files: Str, display: Str = "show") -> List<Message> {
+  var sources = List<Source>()
+  for line in files.lines() {
+    if line.strip_prefix("# ") is some(path) {
+      sources.push(Source { code: [], paths: [RootedPath { root: 0, path }] })
+    } else {
+      sources[sources.size - 1].code.extend("{line}\n")
+    }
+  }
+
+  module = Syntax.link(sources)
+  expect module.files.all(file => file.problem is none)
+  find_messages(module, 0, [Display.parse(display) else panic("a test names a valid display")], 100)
+}
+
+// Every variant of the first file's messages, sorted, with "INCOMPLETE" for each that's marked.
+pub fn across(files: Str, display: Str = "show") -> List<Text> {
+  messages_across(files, display)
+    .flat_map(message => {
+      mark: List<Text> = if message.gaps.is_empty() { [] } else { ["INCOMPLETE"] }
+      message.variants.map(variant => variant.text) + mark
+    })
+    .sorted()
 }

@@ -129,7 +129,7 @@ fn message_at(site: Site, expansion: Expansion) -> Message {
   claim every variant in result.variants { variant.lines.has(site.showing.line) }
   claim every gap: Gap { result.gaps.has(gap) == expansion.gaps.has(gap) }
 
-  line = site.caller?.line else site.showing.line
+  line = site.line()
   variants = expansion.variants.by_text.map((text, details) => {
     lines =
       details.lines.union(Set.of([line, site.showing.line])).keys().sorted_by(one => one.number)

@@ -4,11 +4,13 @@ import re
 import sys
 import warnings
 
+from imports import Imports, Slot
 from named_choices import find_choices
 from scopes import SUBJECT, Scope, bound_name, own_nodes
+from stages import Planner
 from stet import (
     Arm, Attempt, Call, Clause, Comprehension, Constant, EnumMember, Expression, Field, File, Function,
-    Kind, Line, Literal, Loop, Member, Module, NamedChoice, Parameter, Statement, Unparsable, Variable,
+    Kind, Line, Literal, Loop, Member, Module, NamedChoice, Parameter, Stage, Statement, Unparsable, Variable,
 )
 
 # The client's dubious escapes aren't this tool's business.
@@ -32,6 +34,9 @@ OPERATORS = {
 
 KINDS = {ast.Tuple: Kind.tuple, ast.Set: Kind.set, ast.SetComp: Kind.set}
 
+# The statements that may give a variable a function.
+DEFINITIONS = (ast.FunctionDef, ast.AsyncFunctionDef, ast.Assign, ast.AnnAssign, ast.ImportFrom)
+
 # A cached property isn't one of these, since it keeps its first answer.
 PROPERTY_MAKERS = {"property", "abstractproperty", "getter", "setter", "deleter"}
 
@@ -41,25 +46,23 @@ CHANGERS = {
 }
 
 
-TOO_DEEP = "it's nested too deeply to parse"
-
-
 def parse(source):
-    module = Converter([Unit(0, source)]).module()
+    module = Converter([Unit(0, source, [])], Imports([])).module()
     if problem := module.files[0].problem:
         raise Unparsable(problem)
     return module
 
 
 def link(sources):
-    return Converter([Unit(number, source.code) for number, source in enumerate(sources)]).module()
+    units = [Unit(number, source.code, source.paths) for number, source in enumerate(sources)]
+    return Converter(units, Imports(units)).module()
 
 
 class Unit:
     """One file. It has no statements if it has a problem."""
 
-    def __init__(self, number, code):
-        self.number, self.tree, self.problem = number, ast.Module([], []), None
+    def __init__(self, number, code, paths):
+        self.number, self.paths, self.tree, self.problem = number, paths, ast.Module([], []), None
         try:
             self.tree = ast.parse(code)
         except SyntaxError as error:
@@ -67,8 +70,11 @@ class Unit:
         except ValueError as error:
             self.problem = valid(str(error))
         except (RecursionError, MemoryError):
-            self.problem = TOO_DEEP
+            self.give_up()
         self.scope = Scope(None, number, self.tree.body)
+
+    def give_up(self):
+        self.tree, self.problem = ast.Module([], []), "it's nested too deeply to parse"
 
 
 def valid(text):
@@ -175,32 +181,40 @@ def runs_when_called(function):
 
 
 class Converter:
-    def __init__(self, units):
-        self.units = units
+    def __init__(self, units, imports):
+        self.units, self.imports, self.planner = units, imports, Planner(len(units))
         self.expressions, self.statements, self.variables, self.functions = [], [], [], [None] * len(units)
         self.shared, self.reassigned = set(), set()
-        self.members, self.choices, self.pieces = {}, {}, {}
+        self.members, self.choices, self.pieces, self.links = {}, {}, {}, {}
 
     def module(self):
-        files = [self.file(unit) for unit in self.units]
+        functions = [self.file(unit) for unit in self.units]
+        needs, stages = self.planner.plan()
+        files = [File(unit.problem, functions[at], needs[at], properties(unit.tree)) for at, unit in enumerate(self.units)]
         variables = [
             Variable(*fields, at in self.shared, at in self.reassigned) for at, fields in enumerate(self.variables)
         ]
-        return Module(files, self.expressions, self.statements, variables, self.functions, self.members, self.choices)
+        return Module(
+            files, [Stage(*stage) for stage in stages], self.expressions, self.statements, variables, self.functions,
+            self.members, self.choices, self.links,
+        )
 
     def file(self, unit):
+        """Returns the file's functions."""
         self.unit, self.scope, self.current_class = unit, unit.scope, None
+        self.functions[unit.number] = Function(unit.number, None, None, [], None, None, [])
         first_function = len(self.functions)
         try:
             self.classes = Classes(unit.tree, self.scope)
             self.choice_nodes, self.group_nodes = find_choices(unit.tree)
             self.assigned = assigned_values(unit.tree)
-            body = self.block(unit.tree.body)
+            for node in unit.tree.body:
+                self.planner.end_step(unit.number, self.block([node]))
         except (RecursionError, MemoryError):
-            unit.problem, body = TOO_DEEP, []
+            unit.give_up()
+            self.planner.steps[unit.number].clear()
             del self.functions[first_function:]
-        self.functions[unit.number] = Function(unit.number, None, None, [], None, None, body)
-        return File(unit.problem, [unit.number, *range(first_function, len(self.functions))], properties(unit.tree))
+        return [*range(first_function, len(self.functions))]
 
     def variable(self, name, holder=None):
         holder = holder or self.scope.holder(name)
@@ -208,6 +222,23 @@ class Converter:
             holder.variables[name] = len(self.variables)
             self.variables.append((name, holder.imports.get(name, name), holder.function, holder.is_class))
         return holder.variables[name]
+
+    def is_top_level(self, scope):
+        return scope.function < len(self.units)
+
+    def used_variable(self, name, holder=None, is_written=False):
+        """The same, for code that reads or writes it right here."""
+        holder = holder or self.scope.holder(name)
+        variable = self.variable(name, holder)
+        if self.imports.units and self.is_top_level(holder):
+            self.planner.mention(self.unit.number, variable, holder.function, self.is_top_level(self.scope), is_written)
+        return variable
+
+    def imported(self, source):
+        """Makes an expression for a Slot or a Package."""
+        if isinstance(source, Slot):
+            return self.add(Expression.variable(self.used_variable(source.name, source.scope)))
+        return self.unknown()
 
     def note_change(self, node):
         while isinstance(node, ast.Subscript):
@@ -219,6 +250,8 @@ class Converter:
             self.shared.add(self.variable(node.id))
             if not isinstance(node.ctx, ast.Load):
                 self.reassigned.add(self.variable(node.id))
+        elif isinstance(node, ast.Name):
+            self.used_variable(node.id, is_written=True)
 
     def add(self, expression):
         self.expressions.append(expression)
@@ -236,7 +269,11 @@ class Converter:
     def expression(self, node):
         if node in self.group_nodes:
             return self.add(Expression.sequence([self.group_item(item) for item in self.group_nodes[node]], Kind.tuple))
+        link = self.imported(self.imports.links[node]) if node in self.imports.links else None
         number = self.add(self.convert_expression(node))
+        if link is not None:
+            self.links[number] = link
+            return number
         if isinstance(node, ast.Attribute) and isinstance(node.value, ast.Name):
             self.note_member(number, node.value.id, node.attr)
         if node in self.choice_nodes:
@@ -257,7 +294,7 @@ class Converter:
             if definition:
                 kinds = decorators(definition)
                 takes_receiver = "classmethod" in kinds or (receiver == "self" and "staticmethod" not in kinds)
-                self.members[number] = Member(self.variable(name, scope), takes_receiver)
+                self.members[number] = Member(self.used_variable(name, scope), takes_receiver)
 
     def convert_expression(self, node):
         match node:
@@ -278,7 +315,7 @@ class Converter:
             case ast.Name():
                 if not isinstance(node.ctx, ast.Load):
                     self.note_change(node)
-                return Expression.variable(self.variable(node.id))
+                return Expression.variable(self.used_variable(node.id))
             case ast.Attribute():
                 return Expression.attribute(self.expression(node.value), node.attr)
             case ast.Subscript(slice=ast.Slice() as span, ctx=ast.Load()):
@@ -386,6 +423,7 @@ class Converter:
 
     def convert_statement(self, node):
         """Yields the statements that stand for one of Python's."""
+        mark = self.planner.mark(self.unit.number)
         for decorator in getattr(node, "decorator_list", []):
             yield Statement.assign([], self.expression(decorator))
         match node:
@@ -409,8 +447,7 @@ class Converter:
                     else:
                         yield Statement.assign(self.each([target]), self.unknown())
             case ast.Import() | ast.ImportFrom():
-                for alias in node.names:
-                    yield Statement.assign([self.target(bound_name(alias))], self.unknown())
+                yield from self.convert_import(node)
             case ast.If():
                 arms, rest = [], [node]
                 while len(rest) == 1 and isinstance(rest[0], ast.If):
@@ -463,6 +500,17 @@ class Converter:
                 yield Statement.leave_loop
             case ast.Continue():
                 yield Statement.next_round
+        if isinstance(node, DEFINITIONS):
+            self.planner.end_definition(self.unit.number, mark)
+
+    def convert_import(self, node):
+        copies = self.imports.copies.get(node, {})
+        for alias in node.names:
+            # Any import may raise, whether or not it's followed.
+            name = bound_name(alias)
+            yield Statement.assign([] if name in copies else [self.target(name)], self.unknown())
+        for name, source in copies.items():
+            yield Statement.assign([self.target(name)], self.imported(self.imports.variable_for(source)))
 
 
 def unknown_node(*inputs):

@@ -16,18 +16,25 @@ pub type Block = List<StatementId>
 // same order, and each other comes after the one that it's inside.
 pub data Module {
   files: List<File>,
+  stages: List<Stage>,
   expressions: List<Expression>,
   statements: List<Statement>,
   variables: List<Variable>,
   functions: List<Function>,
   members: Map<ExpressionId, Member>,
   choices: Map<ExpressionId, NamedChoice>,  // for attributes such as `Status.NEW`
+  links: Map<ExpressionId, ExpressionId>,   // what each imported name or attribute stands for
 }
+
+// The top levels have their code here. Each is in one piece, unless files read each other's
+// globals.
+pub data Stage { file: FileId, block: Block, is_last: Bool }
 
 // A file with a `problem` couldn't be parsed, and has no code.
 pub data File {
   problem: Text?,
-  functions: List<FunctionId>,  // its top level comes first
+  functions: List<FunctionId>,  // apart from its top level
+  needs: Set<FileId>,           // those whose globals its code may come to read, including itself
   properties: Set<Text>,        // those that any of its classes defines
 }
 

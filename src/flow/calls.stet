@@ -45,7 +45,8 @@ fn dotted_name(module: Module, id: ExpressionId) -> Text {
 fn Walker.invocation(edit self, call: Call) -> Invocation {
   module = @module
   var references = List<TermId>(), receiver: Part? = none
-  callee = if module.expressions[call.callee] is :attribute(object, name) {
+  callee = if module.expressions[call.callee] is :attribute(object, name)
+      and not module.links.has(call.callee) {
     receiver = @operand(object, edit references)
     method = @member(call.callee)
     if method is some(known) and @terms.get(known) is :function(_) {

@@ -8,6 +8,7 @@ fn Walker.value(edit self, id: ExpressionId) -> TermId {
 
 fn Walker.reference(edit self, id: ExpressionId) -> TermId {
   module = @module
+  if module.links.get(id) is some(link) { return @reference(link) }
   if module.expressions[id] is :attribute(_, _) | :item(_, _) | :operation(_, _) | :unknown(_) {
     @may_raise()
   }

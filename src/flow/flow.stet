@@ -13,6 +13,7 @@ part additions
 part loops
 part items
 part attempts
+part files
 
 import ../blank_names { blank_name }
 import ../conditions { Constant }
@@ -22,7 +23,7 @@ import ../phrase { FileId, Line }
 import ../str_methods { Method }
 import ../syntax {
   Arm, Attempt, Block, Call, Comprehension, ExpressionId, Field, File, Function, FunctionId, Kind,
-  Literal, Loop, Module, Statement, VariableId,
+  Literal, Loop, Module, Stage, Statement, VariableId,
 }
 import ../terms {
   Carried, Filling, Holder, Lookup, Part, Relation, Slice, Term, TermId, Terms, Worded,
@@ -43,12 +44,16 @@ pub data Caller { function: FunctionId, line: Line, call: ExpressionId }
 // A showing, as it's reached in its own function, or else through `depth` calls from `caller`.
 pub data Site { showing: Showing, caller: Caller?, depth: Size }
 
+// Where the site is reported.
+pub fn Site.line(self) -> Line { @caller?.line else @showing.line }
+
 // A call that isn't followed, after the calls of the file's own functions that lead to it.
 pub type CallPath = List<ExpressionId>
 
 // A site in code that can't be reached has no occurrences. `results` has the calls whose result a
 // term may be. `inner_sites` has those of the function that a site's caller calls.
 pub data Findings {
+  file: FileId,
   terms: Terms,
   sites: Map<Site, List<Occurrence>>,
   results: Map<TermId, Set<CallPath>>,
@@ -65,6 +70,7 @@ type Frame {
 
 type Walker {
   module: read Module,
+  file: FileId,  // the one whose messages are wanted
   displays: [Display],
   idle_calls: Set<CallPath>,  // these change nothing
   terms: Terms,
@@ -90,6 +96,8 @@ type Walker {
 
   // What each variable and object holds when its function ends, which is what inner functions see.
   settled: Map<Place, TermId> = Map(),
+  paused: Map<FileId, Paused> = Map(),
+  started: Set<FileId> = Set(),  // the top levels that have been walked, and the one being walked
 }
 
 // Any function may be called from another file, so each is walked with unknown arguments.
@@ -99,7 +107,7 @@ pub fn follow(module: Module, file: FileId, displays: [Display]) -> Findings {
   // A function may be called, or an attribute read, before the walk finds that it gives words.
   var worded = Worded {}
   loop {
-    findings = walk(module, displays, functions, worded, Set())
+    findings = walk(module, file, displays, some(functions), worded, Set())
     if findings.sites.is_empty() or not findings.terms.has_missed_words() { return findings }
     worded = findings.terms.worded
   }
@@ -110,48 +118,69 @@ pub fn follow_again(
   module: Module,
   displays: [Display],
   sites: [Site],
-  worded: Worded,
+  earlier: Findings,
   idle_calls: Set<CallPath>,
 ) -> Findings {
+  functions = if sites.is_empty() { none } else { some(functions_around(module, sites)) }
+  walk(module, earlier.file, displays, functions, earlier.terms.worded, idle_calls)
+}
+
+// Outer ones come first. Top levels aren't listed.
+fn functions_around(module: Module, sites: [Site]) -> List<FunctionId> {
   var functions = Set<FunctionId>()
   for site in sites {
-    var next: FunctionId? = site.caller?.function else site.showing.function
-    while next is some(function) and functions.add(function) {
-      next = module.functions[function].outer
+    var function = site.caller?.function else site.showing.function
+    while module.functions[function].outer is some(outer) and functions.add(function) {
+      function = outer
     }
   }
 
-  walk(module, displays, functions.keys().sorted(), worded, idle_calls)
+  functions.keys().sorted()
 }
 
+// Walks the top levels and then these functions, or else nothing at all.
 fn walk(
   module: Module,
+  file: FileId,
   displays: [Display],
-  functions: [FunctionId],
+  functions: List<FunctionId>?,
   worded: Worded,
   take idle_calls: Set<CallPath>,
 ) -> Findings {
-  var walker = Walker { module, displays, idle_calls, terms: Terms.new(worded) }
-  for function in functions {
-    walker.state = State {}
-    walker.frame = Frame { function }
-    walker.used = Used {}
-    first_new = walker.terms.fresh()
-    walker.bind_unknown_arguments(module.functions[function])
-    walker.run_function(function)
-    walker.note_result(function)
-    walker.settle(function, first_new)
-    walker.share_lists(function)
+  var walker = Walker { module, file, displays, idle_calls, terms: Terms.new(worded) }
+  if functions is some(wanted) {
+    walker.walk_top_levels()
+    for function in wanted { walker.walk_function(function) }
   }
 
   walker.terms.worded.holders.add_all(walker.sharing.grown_holders(module))
+  walker.sites.retain((site, _) => site.line().file == file)
 
   Findings {
+    file,
     terms: take walker.terms,
     sites: take walker.sites,
     results: take walker.results,
     inner_sites: take walker.inner_sites,
   }
+}
+
+fn Walker.walk_function(edit self, function: FunctionId) {
+  module = @module
+  first_new = @begin(function)
+  @bind_unknown_arguments(module.functions[function])
+  @run_function(function)
+  @note_result(function)
+  @settle(function, first_new)
+  @share_lists(function)
+}
+
+// Returns a term that's older than any which the function makes.
+fn Walker.begin(edit self, function: FunctionId) -> TermId {
+  @state = State {}
+  @frame = Frame { function }
+  @used = Used {}
+  @terms.fresh()
 }
 
 // The one whose code is being walked.
@@ -162,9 +191,13 @@ fn Walker.run_function(edit self, function: FunctionId) {
   module = @module
   caller = replace(edit @frame, Frame { function })
   @run(module.functions[function].body)
+  @reach_end()
+  @frame = caller
+}
+
+fn Walker.reach_end(edit self) {
   @state.set(:result, @terms.add(:nothing))
   @merge_all(replace(edit @frame.returns, []))
-  @frame = caller
 }
 
 fn Walker.settle(edit self, function: FunctionId, first_new: TermId) {
@@ -271,7 +304,7 @@ fn Walker.run_branch(edit self, arms: [Arm], otherwise: Block) {
 
 fn Walker.assign(edit self, target: ExpressionId, value: TermId) {
   module = @module
-  match module.expressions[target] {
+  match module.expressions[module.links.get(target) else target] {
     :variable(id) => {
       @note_variable(id)
       @note_assigned(id, value)

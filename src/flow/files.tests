@@ -1,0 +1,100 @@
+import ../helpers { across }
+
+// Ways for shop/main.py to import `TEXT` from shop/strings.py, each with how it's then written.
+const ways: List<(Text, Text)> = [
+  ("import shop.strings", "shop.strings.TEXT"),
+  ("import shop.strings as s", "s.TEXT"),
+  ("from shop import strings", "strings.TEXT"),
+  ("from shop.strings import TEXT as T", "T"),
+  ("from . import strings", "strings.TEXT"),
+  ("from ..shop.strings import TEXT", "TEXT"),
+  ("from passer import WORDS", "WORDS"),
+  ("import passer", "passer.WORDS"),
+  ("import passer", "passer.strings.TEXT"),
+]
+
+test "imported text is followed, however it's imported" {
+  (line, name) = each(ways)
+  shown = "show('Got ' + {name})"
+  main = each("{line}\n{shown}", "def f(): {shown}\n{line}", "def f():\n  {line}\n  {shown}")
+  package = each("", "\n# shop/__init__.py", "\n# shop/__init__.py\nfrom . import strings")
+  expect across("""
+    # shop/main.py
+    {main}
+    # shop/strings.py
+    TEXT = 'a b'
+    # passer.py
+    from shop import strings
+    from shop.strings import TEXT as WORDS{package}
+    """)
+    == ["Got a b"]
+}
+
+test "a package comes before a file, and its own name before one of its files" {
+  main =
+    "# main.py\nfrom shop import strings\nshow(strings.TEXT)\n# shop/strings.py\nTEXT = 'file'\n"
+  expect across("{main}# shop/strings/__init__.py\nTEXT = 'package'") == ["package"]
+  expect across(`
+    # main.py
+    from shop import greet
+    show(greet)
+    # shop/__init__.py
+    from .greet import greet
+    # shop/greet.py
+    greet = "Hello"
+    `)
+    == ["Hello"]
+}
+
+test "what no root has is a blank with its usual name, and so is a number" {
+  line = each(
+    "import vendor as s",
+    "from .. import strings as s",
+    "import strings as s",
+    "import shop as s",
+  )
+  expect across("# main.py\n{line}\nshow(f'Got \{s.N} \{s.M}')\n# strings.py\nN = 3\n# shop/a.py")
+    == [`Got {s_N} {s_M}`]
+}
+
+test "equal names stay apart, and the latest import or assignment wins" {
+  expect across(`
+    # main.py
+    import a
+    from a import TEXT
+    show(TEXT + "1")
+    from b import TEXT
+    show(TEXT + "2" + a.TEXT)
+    TEXT += "c"
+    def f(a): show(TEXT + a.TEXT + "".join(a for a in ["3"]))
+    # a.py
+    TEXT = "a"
+    # b.py
+    TEXT = "b"
+    `)
+    == ["a1", "b2a", `bc{a_TEXT}3`]
+}
+
+test "a condition at the top of one file is linked with its tests in another" {
+  expect across(`
+    # main.py
+    import strings
+    def f(): show(strings.HELLO + (", sir" if strings.formal else ", mate"))
+    # strings.py
+    formal = ask()
+    HELLO = "Good day" if formal else "Hi"
+    `)
+    == ["Good day, sir", "Hi, mate"]
+}
+
+test "files may read each other's globals as they start" {
+  a = "# a.py\nx = ask()\nA = 'a' if x else 'b'\nimport b\nC = b.B + ('c' if x else 'd')\n"
+  b = "# b.py\nimport a\nB = a.A + '-'\ndef later(): return a.C\n"
+  main = "# main.py\nimport a, b\nshow({each("a.C", "b.later()")})\n"
+  expect across(main + each(a + b, b + a)) == ["a-c", "b-d"]
+}
+
+test "a global that no order of the files has set is marked" {
+  expect across("# a.py\nimport b\nA = b.B + ' a'\nshow(A)\n# b.py\nimport a\nB = a.A + ' b'")
+    .has("INCOMPLETE")
+}

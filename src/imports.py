@@ -1,0 +1,248 @@
+"""Works out what each name means when files import each other. It never runs them."""
+import ast
+import math
+from collections import defaultdict, namedtuple
+
+from scopes import FUNCTIONS, Scope, bound_name
+
+# A module, which is looked for in these roots. A folder without an __init__.py has no unit.
+Package = namedtuple("Package", "roots parts unit")
+
+# A variable. It's a global if its scope has no parent.
+Slot = namedtuple("Slot", "scope name")
+
+# What `from package import name` gives.
+Imported = namedtuple("Imported", "package name")
+
+# One place where a variable is given a value. That's a Package, an Imported, an expression, or else
+# None. `at` numbers the file's statement, and is infinite in a function. It `is_certain` if it
+# always runs with the file.
+Binding = namedtuple("Binding", "value node scope at is_certain")
+
+# A name may be one of these packages, or have the value that was made in one of the `origins`.
+# `slots` has those, and each variable that passes the value on.
+Meaning = namedtuple("Meaning", "packages origins slots")
+
+DEFINITIONS = (ast.Import, ast.ImportFrom, ast.Assign, ast.AnnAssign, ast.ClassDef, *FUNCTIONS)
+COMPREHENSIONS = (ast.ListComp, ast.SetComp, ast.DictComp, ast.GeneratorExp)
+UNKNOWN = Meaning((), (None,), ())
+
+
+class Imports:
+    """With no units, it follows nothing."""
+
+    def __init__(self, units):
+        self.units = units
+        self.files = {(found.root, *found.path.split("/")): unit for unit in units for found in unit.paths}
+        self.folders = {path[:end] for path in self.files for end in range(1, len(path))}
+        self.roots = tuple(sorted({path[0] for path in self.files}))
+        self.bindings, self.uses = defaultdict(list), defaultdict(list)
+        self.members, self.known, self.originals = {}, {}, {}
+
+        # The Meaning of each name or attribute that may come from an import.
+        self.meanings = {}
+
+        # The Slot or Package that such a node stands for, if it isn't the variable that it names.
+        self.links = {}
+
+        # For each import statement, the Slot or Package that it has to copy to each variable.
+        self.copies = defaultdict(dict)
+
+        for step in (self.survey, self.resolve, self.link):
+            for unit in units:
+                try:
+                    step(unit)
+                except RecursionError:
+                    unit.give_up()
+
+    def unit_of(self, slot):
+        """Returns the file that has a global, or None for any other variable."""
+        return self.units[slot.scope.function] if slot and not slot.scope.parent else None
+
+    def find(self, roots, parts):
+        for root in roots:
+            paths = [(root, *parts, "__init__.py"), (root, *parts[:-1], f"{parts[-1]}.py" if parts else None)]
+            if unit := self.files.get(paths[0]) or self.files.get(paths[1]):
+                return Package(roots, parts, None if unit.problem else unit)
+        if any((root, *parts) in self.folders for root in roots):
+            return Package(roots, parts, None)
+
+    def package_of(self, node, unit):
+        """Returns the module that a `from` statement names."""
+        parts = tuple(node.module.split(".")) if node.module else ()
+        if not node.level:
+            return self.find(self.roots, parts)
+        for found in unit.paths:
+            *folders, _ = found.path.split("/")
+            if node.level - 1 <= len(folders):
+                start = tuple(folders[: len(folders) - node.level + 1])
+                others = (root for root in self.roots if start and root != found.root)
+                if package := self.find((found.root, *others), start + parts):
+                    return package
+
+    def survey(self, unit):
+        """Notes where the file's variables are given values, and where its names are used."""
+        for number, statement in enumerate(unit.tree.body):
+            values, uses = {}, []
+            pending = [(statement, unit.scope, number)]
+            while pending:
+                node, scope, at = pending.pop()
+                if isinstance(node, (ast.Name, ast.Attribute)):
+                    uses.append((node, scope, at))
+                for name, value, is_whole in self.bound_by(node, unit, values):
+                    is_certain = is_whole is statement and isinstance(statement, DEFINITIONS)
+                    slot = Slot(scope.holder(name), name)
+                    self.bindings[slot].append(Binding(value, node, scope, at, is_certain))
+                pending += children(node, scope, at)
+
+            # An attribute's owner comes before it.
+            self.uses[unit] += reversed(uses)
+
+    def bound_by(self, node, unit, values):
+        """Yields each name that a node binds, with its value and its statement, if those are plain."""
+        match node:
+            case ast.Import():
+                for alias in node.names:
+                    name = alias.name if alias.asname else bound_name(alias)
+                    yield bound_name(alias), self.find(self.roots, tuple(name.split("."))), node
+            case ast.ImportFrom():
+                package = self.package_of(node, unit)
+                for alias in node.names:
+                    yield bound_name(alias), package and Imported(package, alias.name), node
+            case ast.Assign() | ast.AnnAssign():
+                values.update(dict.fromkeys(getattr(node, "targets", None) or [node.target], node))
+            case ast.Name() if node in values:
+                if values[node].value:
+                    yield node.id, values[node].value, values[node]
+            case ast.arg():
+                yield node.arg, None, node
+            case _ if not isinstance(node, ast.alias) and (name := bound_name(node)):
+                yield name, None, node
+
+    def member(self, package, name):
+        """Returns the Slot or the Package that's an attribute of a module."""
+        key = package, name
+        if key not in self.members:
+            # A package's own `from . import name` finds its file of that name.
+            child = self.members[key] = self.find(package.roots, (*package.parts, name))
+            if package.unit:
+                slot = Slot(package.unit.scope, name)
+                if not child or (self.bindings[slot] and self.trace(self.bindings[slot], slot).origins):
+                    self.members[key] = slot
+        return self.members[key]
+
+    def source(self, binding):
+        """Returns the Slot or the Package that a binding imports."""
+        if isinstance(binding.value, Imported):
+            return self.member(*binding.value)
+        return binding.value if isinstance(binding.value, Package) else None
+
+    def live(self, slot, at):
+        """Returns the bindings that may have given a variable the value that it has at a statement."""
+        bindings = self.bindings[slot]
+        last = max((binding.at for binding in bindings if binding.is_certain and binding.at < at), default=0)
+        return [
+            binding for binding in bindings
+            if binding.at == math.inf or last <= binding.at < at or (binding.at == at and not binding.is_certain)
+        ]
+
+    def trace(self, bindings, slot):
+        """Returns the Meaning that some of a variable's bindings give it."""
+        packages, origins, slots = {}, {}, {slot: None}
+        pending = [(slot, bindings)]
+        while pending:
+            current, bindings = pending.pop()
+            if not bindings:
+                origins[current] = None
+            for binding in bindings:
+                source = self.source(binding)
+                if isinstance(source, Package):
+                    packages[source] = None
+                elif not source:
+                    origins[current] = None
+                elif source not in slots:
+                    slots[source] = None
+                    pending.append((source, self.live(source, math.inf)))
+        return Meaning(tuple(packages), tuple(origins), tuple(slots))
+
+    def meaning_of(self, target, at=math.inf):
+        if not isinstance(target, Slot):
+            return Meaning((target,), (), ()) if target else UNKNOWN
+        if not any(isinstance(binding.value, (Imported, Package)) for binding in self.bindings[target]):
+            return Meaning((), (target,), (target,))
+        if (target, at) not in self.known:
+            self.known[target, at] = self.trace(self.live(target, at), target)
+        return self.known[target, at]
+
+    def only_package(self, node):
+        meaning = self.meanings.get(node, UNKNOWN)
+        return meaning.packages[0] if len(meaning.packages) == 1 and not meaning.origins else None
+
+    def resolve(self, unit):
+        for node, scope, at in self.uses[unit]:
+            if isinstance(node, ast.Name):
+                slot = Slot(scope.holder(node.id), node.id)
+                if (meaning := self.meaning_of(slot, at)).origins != (slot,):
+                    self.meanings[node] = meaning
+            elif package := self.only_package(node.value):
+                self.meanings[node] = self.meaning_of(self.member(package, node.attr))
+
+    def link(self, unit):
+        for node, scope, _ in self.uses[unit]:
+            if isinstance(node, ast.Name):
+                slot = Slot(scope.holder(node.id), node.id)
+                if (original := self.variable_for(slot)) != slot:
+                    self.links[node] = original
+            elif (package := self.only_package(node.value)) and (target := self.member(package, node.attr)):
+                self.links[node] = self.variable_for(target)
+
+    def variable_for(self, wanted):
+        """Returns the variable that has a name's value, and has the imports copy what that needs."""
+        pending = [wanted]
+        while pending:
+            slot = pending.pop()
+            if isinstance(slot, Slot) and slot not in self.originals:
+                original = self.originals[slot] = self.original(slot)
+                if original != slot:
+                    pending.append(original)
+                    continue
+                for binding in self.bindings[slot]:
+                    if source := self.source(binding):
+                        self.copies[binding.node][slot.name] = source
+                        pending.append(source)
+        return self.originals.get(wanted, wanted)
+
+    def original(self, slot):
+        """A global that's only ever another file's global is the same variable, whichever runs first."""
+        ends, seen, pending = set(), {slot}, [slot]
+        while pending:
+            current = pending.pop()
+            sources = {*map(self.source, self.bindings[current])}
+            if self.unit_of(current) and sources and all(isinstance(source, Slot) for source in sources):
+                pending += sources - seen
+                seen |= sources
+            else:
+                ends.add(current)
+        return ends.pop() if len(ends) == 1 else slot
+
+
+def children(node, scope, at):
+    """Returns the nodes inside one, each with its scope and the number of the statement that runs it."""
+    inner, later, inside = scope, at, []
+    if isinstance(node, FUNCTIONS):
+        signature = node.args
+        parameters = [*signature.posonlyargs, *signature.args, *signature.kwonlyargs, signature.vararg, signature.kwarg]
+        body = node.body if isinstance(node.body, list) else [node.body]
+        inner, later = Scope(scope, None, body, [parameter.arg for parameter in parameters if parameter]), math.inf
+        inside = [*parameters, *body]
+        outside = [*getattr(node, "decorator_list", []), *signature.defaults, *signature.kw_defaults]
+    elif isinstance(node, ast.ClassDef):
+        inner, inside = Scope(scope, None, node.body, is_class=True), node.body
+        outside = [*node.decorator_list, *node.bases, *node.keywords]
+    elif isinstance(node, COMPREHENSIONS):
+        inner, outside = Scope(scope, None, [clause.target for clause in node.generators]), [node.generators[0].iter]
+        inside = [child for child in ast.iter_child_nodes(node) if not isinstance(child, ast.comprehension)]
+        inside += (part for clause in node.generators for part in ast.iter_child_nodes(clause) if part not in outside)
+    else:
+        outside = [child for child in ast.iter_child_nodes(node) if not isinstance(child, ast.expr_context)]
+    return [(child, scope, at) for child in outside if child] + [(child, inner, later) for child in inside if child]
