@@ -196,6 +196,21 @@ class Imports:
             elif (package := self.only_package(node.value)) and (target := self.member(package, node.attr)):
                 self.links[node] = self.variable_for(target)
 
+    def names(self, node):
+        """Returns the dotted names that an imported value has, in each file that it passes through."""
+        owners = self.names(node.value) if isinstance(node, ast.Attribute) and self.meanings else []
+        meaning = self.meanings.get(node, UNKNOWN)
+        return [
+            *(f"{owner}.{node.attr}" for owner in owners),
+            *(".".join(package.parts) for package in meaning.packages),
+            *(name for slot in meaning.slots for name in self.names_of(slot)),
+        ]
+
+    def names_of(self, slot):
+        yield slot.scope.imports.get(slot.name, slot.name)
+        for found in unit.paths if (unit := self.unit_of(slot)) else ():
+            yield ".".join([*found.path.removesuffix(".py").removesuffix("/__init__").split("/"), slot.name])
+
     def variable_for(self, wanted):
         """Returns the variable that has a name's value, and has the imports copy what that needs."""
         pending = [wanted]

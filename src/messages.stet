@@ -4,6 +4,7 @@ import ./displays { Display }
 import ./evaluate/evaluate { Gap }
 import ./expand { Expansion, expand }
 import ./flow/flow { Showing, Site }
+import ./other_files { Elsewhere, OtherFiles }
 import ./phrase { FileId, Line }
 import ./terms { TermId }
 import ./syntax { Module }
@@ -32,11 +33,17 @@ spec fn has_incomplete(messages: [Message]) -> Bool {
   any message in messages { message.gaps.size > 0 }
 }
 
-// Each variant is listed or was ruled out, and if any may be missing then some message says so.
-spec fn accounts_for(messages: [Message], showing: Showing, linked: Linked) -> Bool {
+// Each variant is listed, was ruled out or is another file's. If any may be missing then some
+// message says so, or another file's has each of the same marks.
+spec fn accounts_for(
+  messages: [Message],
+  showing: Showing,
+  linked: Linked,
+  elsewhere: Elsewhere,
+) -> Bool {
   (every text, _ in linked.expansion.variants.by_text {
-    linked.ruled_out.has(text) or lists(messages, showing, text)
-  }) and (linked.expansion.gaps.size == 0 or has_incomplete(messages))
+    linked.ruled_out.has(text) or elsewhere.texts.has(text) or lists(messages, showing, text)
+  }) and (elsewhere.gaps.has_all(linked.expansion.gaps) or has_incomplete(messages))
 }
 
 pub fn find_messages(
@@ -46,25 +53,39 @@ pub fn find_messages(
   limit: Limit,
 ) -> List<Message> {
   // Every display call that's found is expanded, and nothing that comes of that is dropped.
-  claim any flow.follow returned found { Listing.add.calls.size == found.sites.size }
+  claim any flow.follow returned found {
+    Listing.add.calls.size + OtherFiles.add.calls.size == found.sites.size
+  }
+
+  // Only the file's own messages are listed, and none of them is left to another file.
+  claim before Listing.add(_, site, _, _) { site.line().file == file }
+  claim before OtherFiles.add(_, site, _) { site.line().file != file }
 
   claim before Linker.link(_, _, _, given) {
     last expand.expand returned made and identical(made, given)
   }
 
-  claim before Listing.add(_, _, given) {
+  claim before Listing.add(_, _, given, _) {
     last Linker.link returned made and identical(made, given)
   }
 
-  claim every Listing.add(_, site, linked) returned _ { accounts_for(result, site.showing, linked) }
+  claim before Listing.add(_, site, _, given) {
+    last OtherFiles.behind(_, site) returned made and identical(made, given)
+  }
+
+  claim every Listing.add(_, site, linked, elsewhere) returned _ {
+    accounts_for(result, site.showing, linked, elsewhere)
+  }
 
   findings = flow.follow(module, file, displays)
   var linker = Linker.new(module, displays, findings, limit)
-  var listing = Listing {}, expanded = Map<Showing, Set<TermId>>()
+  var listing = Listing {}
+  var others = OtherFiles.new(findings)
+  var expanded = Map<Showing, Set<TermId>>()
   for at, site in findings.sites.keys().sorted_by(site => site.depth) {
-    invariant Listing.add.calls.size == at
-    invariant every Listing.add(_, earlier, made) returned _ {
-      accounts_for(listing.messages, earlier.showing, made)
+    invariant Listing.add.calls.size + OtherFiles.add.calls.size == at
+    invariant every Listing.add(_, earlier, made, elsewhere) returned _ {
+      accounts_for(listing.messages, earlier.showing, made, elsewhere)
     }
 
     // Text that the function makes by itself is the same for any caller.
@@ -75,7 +96,11 @@ pub fn find_messages(
       own_terms.extend(occurrences.map(occurrence => occurrence.text.term))
     }
 
-    listing.add(site, linked)
+    if site.line().file == file {
+      listing.add(site, linked, others.behind(site))
+    } else {
+      others.add(site, linked.expansion)
+    }
   }
 
   listing.messages.sorted_by(message => message.line.number)
@@ -90,9 +115,9 @@ type Listing {
   claim every listed in @texts { lists(@messages, listed.0, listed.1) }
   claim @incomplete.size == 0 or has_incomplete(@messages)
 
-fn Listing.add(edit self, site: Site, linked: Linked) {
+fn Listing.add(edit self, site: Site, linked: Linked, elsewhere: Elsewhere) {
   claim (old @messages).is_prefix_of(@messages)
-  claim accounts_for(@messages, site.showing, linked)
+  claim accounts_for(@messages, site.showing, linked, elsewhere)
 
   // Nothing is listed but what the search made, with its own word count.
   claim @messages.size <= old @messages.size + 1
@@ -110,11 +135,15 @@ fn Listing.add(edit self, site: Site, linked: Linked) {
   // A caller gets a message only for what it adds to the function's own.
   var message = message_at(site, linked.expansion)
   message.variants.retain(variant => {
-    not @texts.has((site.showing, variant.text)) and not linked.ruled_out.has(variant.text)
+    not @texts.has((site.showing, variant.text))
+      and not linked.ruled_out.has(variant.text)
+      and not elsewhere.texts.has(variant.text)
   })
 
   is_incomplete = not message.gaps.is_empty()
-  is_news = not message.variants.is_empty() or (is_incomplete and not @incomplete.has(site.showing))
+  has_new_mark =
+    not elsewhere.gaps.has_all(linked.expansion.gaps) and not @incomplete.has(site.showing)
+  is_news = not message.variants.is_empty() or has_new_mark
   if site.caller is not none and not is_news { return }
 
   @texts.extend(message.variants.map(variant => (site.showing, variant.text)))

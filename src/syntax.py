@@ -347,8 +347,8 @@ class Converter:
                 keywords = [(keyword.arg, self.expression(keyword.value)) for keyword in node.keywords if keyword.arg]
                 options = self.each(keyword.value for keyword in node.keywords if not keyword.arg)
                 callee, arguments = self.expression(node.func), self.each(node.args)
-                line = Line(self.unit.number, node.lineno)
-                return Expression.call(Call(callee, arguments, keywords, options, line, node in self.assigned))
+                line, names = Line(self.unit.number, node.lineno), self.imports.names(node.func)
+                return Expression.call(Call(callee, arguments, keywords, options, line, node in self.assigned, names))
             case ast.List() | ast.Tuple() | ast.Set():
                 return Expression.sequence(self.each(node.elts), kind(node))
             case ast.Starred():

@@ -111,6 +111,8 @@ pub data Call {
   options: List<ExpressionId>,  // those written **options
   line: Line,
   is_assigned: Bool,  // its result is, just as it comes
+  // if the callee is imported, its dotted names here and in the files it came by
+  names: List<Text>,
 }
 
 pub data Comprehension { element: ExpressionId, clauses: List<Clause>, kind: Kind }

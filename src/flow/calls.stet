@@ -62,7 +62,7 @@ fn Walker.invocation(edit self, call: Call) -> Invocation {
   keywords = Map.of(call.keywords, ((keyword, id)) => (keyword, @operand(id, edit references)))
   options = call.options.map(id => @operand(id, edit references))
   spread = call.arguments.find_where(id => module.expressions[id] is :spread(_))
-  name = dotted_name(module, call.callee)
+  name = dotted_name(module, module.links.get(call.callee) else call.callee)
   spelling = if module.expressions[call.callee] is :variable(id) {
     module.variables[id].name
   } else {
@@ -169,7 +169,9 @@ fn Walker.own_call(
 fn Walker.note_displays(edit self, id: ExpressionId, call: Call, invocation: Invocation) -> Bool {
   displays = @displays
   matching = displays.filter(
-    display => display.matches(invocation.name) or display.matches(invocation.spelling)
+    display => display.matches(invocation.name)
+      or display.matches(invocation.spelling)
+      or call.names.any(name => display.matches(name))
   )
   for display in matching {
     for argument in display.arguments {
@@ -186,6 +188,11 @@ fn Walker.note_displays(edit self, id: ExpressionId, call: Call, invocation: Inv
       if site.depth > 0 {
         inner = Site { showing, caller: @callers.get(1), depth: site.depth - 1 }
         @inner_sites.get_or_insert(site, Set()).add(inner)
+      }
+
+      // A callback's site has no such chain back to the display call's own.
+      if site.line().file != call.line.file {
+        @inner_sites.get_or_insert(site, Set()).add(Site { showing, caller: none, depth: 0 })
       }
 
       edit occurrences = @sites.get_or_insert(site, [])

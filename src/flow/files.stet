@@ -47,3 +47,20 @@ fn Walker.unsettled_value(edit self, id: VariableId) -> TermId {
     held
   }
 }
+
+// A call only lists what it adds to the function's own messages, so those are needed too, whichever
+// file they're in. No other site of another file is kept.
+fn Walker.add_inner_sites(edit self) {
+  module = @module
+  var latest = @sites.keys().filter(site => site.line().file == @file)
+  var wanted = Set.of(latest), walked = Set.of(module.files[@file].functions)
+  while not latest.is_empty() {
+    latest = latest.flat_map(site => @inner_sites.get(site)?.keys() else [])
+    latest.retain(site => wanted.add(site))
+    for function in functions_around(module, latest) {
+      if walked.add(function) { @walk_function(function) }
+    }
+  }
+
+  @sites.retain((site, _) => wanted.has(site))
+}

@@ -1,4 +1,4 @@
-import ../helpers { across }
+import ../helpers { across, messages_across }
 
 // Ways for shop/main.py to import `TEXT` from shop/strings.py, each with how it's then written.
 const ways: List<(Text, Text)> = [
@@ -97,4 +97,60 @@ test "files may read each other's globals as they start" {
 test "a global that no order of the files has set is marked" {
   expect across("# a.py\nimport b\nA = b.B + ' a'\nshow(A)\n# b.py\nimport a\nB = a.A + ' b'")
     .has("INCOMPLETE")
+}
+
+const ui = `
+  # ui.py
+  def warn(text):
+      show("Warning: " + text)
+      show("Please call us.")
+  def fail(): warn("it failed")
+  def say(text): show(text)
+  def tag(text): show(bold("Take note") + ": " + text)
+  def run(callback): callback("now")
+  `
+
+test "a call lists the sentences that it completes, and not the other file's own" {
+  main = "# main.py\nimport ui\n"
+  expect across("{main}ui.warn('it broke')\nui.warn('it broke')\n{ui}") == ["Warning: it broke"]
+  expect messages_across("{main}ui.fail()\nui.warn(reason)\nui.say(reason)\nui.tag(x)\n{ui}") == []
+  expect across("{main}ui.fail()\nui.warn('it failed')\n{ui}") == ["Warning: it failed"]
+  expect across("{main}def go(t): show('Go ' + t)\nui.run(go)\n{ui}") == ["Go now", `Go {t}`]
+  expect across("{main}ui.run(ui.warn)\n{ui}") == ["Warning: now"]
+}
+
+test "a call is marked for text of its own that isn't followed, since the other file may not be quoted" {
+  expect across("# main.py\nimport ui\nui.{each("warn", "say", "tag")}(bold('it broke'))\n{ui}")
+    == ["INCOMPLETE"]
+}
+
+test "a call that fills a blank in another file's function changes nothing there" {
+  expect across(`
+    # main.py
+    from ui import tell
+    def f(user): tell(user, "password")
+    # ui.py
+    def tell(user, thing):
+        title = "Mr" if user.is_male else "Ms"
+        show(f"{title} {user.name()} lost " + ("his " if user.is_male else "her ") + thing)
+    `)
+    == [`Mr {user_name} lost his password`, `Ms {user_name} lost her password`]
+}
+
+test "a display function and gettext are known by any name that they're passed on by" {
+  (line, name) =
+    each([("from kit import say", "say"), ("import kit", "kit.say"), ("import kit", "kit.u.show")])
+  expect across(
+    """
+      # main.py
+      {line}
+      from kit import t
+      {name}(t('a b'))
+      # kit.py
+      import ui as u
+      from ui import show as say
+      from gettext import gettext as t{each("", "\n# ui.py\ndef show(text): pass")}
+      """,
+    each("show", "ui.show"),
+  ) == ["a b"]
 }

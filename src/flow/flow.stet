@@ -38,7 +38,7 @@ pub data Showing {
   argument: Argument,
 }
 
-// A call of one of the file's own functions, made from inside `function`.
+// A call that's followed, made from inside `function`.
 pub data Caller { function: FunctionId, line: Line, call: ExpressionId }
 
 // A showing, as it's reached in its own function, or else through `depth` calls from `caller`.
@@ -47,17 +47,19 @@ pub data Site { showing: Showing, caller: Caller?, depth: Size }
 // Where the site is reported.
 pub fn Site.line(self) -> Line { @caller?.line else @showing.line }
 
-// A call that isn't followed, after the calls of the file's own functions that lead to it.
+// A call that isn't followed, after the followed calls that lead to it.
 pub type CallPath = List<ExpressionId>
 
 // A site in code that can't be reached has no occurrences. `results` has the calls whose result a
-// term may be. `inner_sites` has those of the function that a site's caller calls.
+// term may be. `inner_sites` has those of the function that a site's caller calls. The
+// only sites in other files are those inner ones.
 pub data Findings {
   file: FileId,
   terms: Terms,
   sites: Map<Site, List<Occurrence>>,
   results: Map<TermId, Set<CallPath>>,
   inner_sites: Map<Site, Set<Site>>,
+  given_hidden_text: Set<Caller>,  // calls with an argument whose text isn't followed
 }
 
 // The function that's being walked, and the states in which it has returned so far.
@@ -72,11 +74,12 @@ type Walker {
   module: read Module,
   file: FileId,  // the one whose messages are wanted
   displays: [Display],
-  idle_calls: Set<CallPath>,  // these change nothing
+  idle_calls: Set<CallPath> = Set(),  // these change nothing
   terms: Terms,
   sites: Map<Site, List<Occurrence>> = Map(),
   results: Map<TermId, Set<CallPath>> = Map(),
   inner_sites: Map<Site, Set<Site>> = Map(),
+  given_hidden_text: Set<Caller> = Set(),
   state: State = State {},
   frame: Frame = Frame { function: 0 },
   repetitions: Int = 1,  // how many times the loops around here are walked
@@ -102,14 +105,18 @@ type Walker {
 
 // Any function may be called from another file, so each is walked with unknown arguments.
 pub fn follow(module: Module, file: FileId, displays: [Display]) -> Findings {
-  functions = module.files[file].functions
-
   // A function may be called, or an attribute read, before the walk finds that it gives words.
   var worded = Worded {}
   loop {
-    findings = walk(module, file, displays, some(functions), worded, Set())
-    if findings.sites.is_empty() or not findings.terms.has_missed_words() { return findings }
-    worded = findings.terms.worded
+    var walker = Walker { module, file, displays, terms: Terms.new(worded) }
+    walker.walk(module.files[file].functions)
+    if not walker.sites.any((site, _) => site.line().file == file)
+        or not walker.terms.has_missed_words() {
+      walker.add_inner_sites()
+      return walker.into_findings()
+    }
+
+    worded = walker.terms.worded
   }
 }
 
@@ -119,10 +126,12 @@ pub fn follow_again(
   displays: [Display],
   sites: [Site],
   earlier: Findings,
-  idle_calls: Set<CallPath>,
+  take idle_calls: Set<CallPath>,
 ) -> Findings {
-  functions = if sites.is_empty() { none } else { some(functions_around(module, sites)) }
-  walk(module, earlier.file, displays, functions, earlier.terms.worded, idle_calls)
+  terms = Terms.new(earlier.terms.worded)
+  var walker = Walker { module, file: earlier.file, displays, idle_calls, terms }
+  if not sites.is_empty() { walker.walk(functions_around(module, sites)) }
+  walker.into_findings()
 }
 
 // Outer ones come first. Top levels aren't listed.
@@ -138,30 +147,20 @@ fn functions_around(module: Module, sites: [Site]) -> List<FunctionId> {
   functions.keys().sorted()
 }
 
-// Walks the top levels and then these functions, or else nothing at all.
-fn walk(
-  module: Module,
-  file: FileId,
-  displays: [Display],
-  functions: List<FunctionId>?,
-  worded: Worded,
-  take idle_calls: Set<CallPath>,
-) -> Findings {
-  var walker = Walker { module, file, displays, idle_calls, terms: Terms.new(worded) }
-  if functions is some(wanted) {
-    walker.walk_top_levels()
-    for function in wanted { walker.walk_function(function) }
-  }
+fn Walker.walk(edit self, functions: [FunctionId]) {
+  @walk_top_levels()
+  for function in functions { @walk_function(function) }
+  @terms.worded.holders.add_all(@sharing.grown_holders(@module))
+}
 
-  walker.terms.worded.holders.add_all(walker.sharing.grown_holders(module))
-  walker.sites.retain((site, _) => site.line().file == file)
-
+fn Walker.into_findings(take self) -> Findings {
   Findings {
-    file,
-    terms: take walker.terms,
-    sites: take walker.sites,
-    results: take walker.results,
-    inner_sites: take walker.inner_sites,
+    file: @file,
+    terms: take @terms,
+    sites: take @sites,
+    results: take @results,
+    inner_sites: take @inner_sites,
+    given_hidden_text: take @given_hidden_text,
   }
 }
 

@@ -1,4 +1,4 @@
-// Calls of the file's own functions, whose bodies are walked in place with the caller's arguments.
+// Calls of the client's functions, whose bodies are walked in place with the caller's arguments.
 part of flow
 
 // Past these, a call is treated as unknown code, and a blank that it fills is marked.
@@ -39,7 +39,7 @@ fn Walker.note_given(edit self, function: FunctionId, value: TermId) {
 fn Walker.follow_call(edit self, id: ExpressionId, call: Call, invocation: Invocation) -> TermId? {
   :function(function) = copy @terms.get(invocation.callee) else return none
   if @callers.is_empty() { @statements_left = max_statements_per_call }
-  is_running = @frame.function == function or @callers.any(caller => caller.function == function)
+  is_running = @frame.function == function or @callers.any(outer => outer.function == function)
   if is_running or @callers.size == max_call_depth or @statements_left <= 0 { return none }
 
   module = @module
@@ -49,7 +49,12 @@ fn Walker.follow_call(edit self, id: ExpressionId, call: Call, invocation: Invoc
   (before, first_new) = (@state, @terms.fresh())
   for variable, reference in bindings { @state.set(:variable(variable), @allocate(reference)) }
 
-  @callers.push(Caller { function: @frame.function, line: call.line, call: id })
+  caller = Caller { function: @frame.function, line: call.line, call: id }
+  if @callers.is_empty() and invocation.inputs().any(input => @terms.contents(input).hides_text) {
+    @given_hidden_text.add(caller)
+  }
+
+  @callers.push(caller)
   outer_raised = replace(edit @raised, @raised.map(_ => List<State>()))
   @run_function(function)
   raised = replace(edit @raised, outer_raised) else []
