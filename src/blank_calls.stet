@@ -5,7 +5,7 @@
 // every call making its changes, and its function is then walked again without theirs.
 import ./displays { Display }
 import ./expand { Expansion, Occurrence, expand, find_examples }
-import ./flow/flow { CallPath, Findings, Site }
+import ./flow/flow { CallPath, Findings, Known, Site }
 import ./phrase { Piece }
 import ./syntax { Module }
 import ./terms { TermId, Terms }
@@ -16,13 +16,20 @@ import ./variants { Details, Limit }
 pub type Linker {
   module: read Module,
   displays: [Display],
+  known: read Known,
   findings: read Findings,
   all_idle: Findings,
   limit: Limit,
   histories: Map<Site, History> = Map(),
 }
 
-pub fn Linker.new(module: Module, displays: [Display], findings: Findings, limit: Limit) -> Linker {
+pub fn Linker.new(
+  module: Module,
+  displays: [Display],
+  known: Known,
+  findings: Findings,
+  limit: Limit,
+) -> Linker {
   var sites = List<Site>(), calls = Set<CallPath>()
   for site, occurrences in findings.sites {
     results = results_in(findings, occurrences)
@@ -30,8 +37,8 @@ pub fn Linker.new(module: Module, displays: [Display], findings: Findings, limit
     calls.add_all(calls_behind(findings, results))
   }
 
-  all_idle = flow.follow_again(module, displays, sites, findings, calls)
-  Linker { module, displays, findings, all_idle, limit }
+  all_idle = flow.follow_again(module, displays, known, sites, findings, calls)
+  Linker { module, displays, known, findings, all_idle, limit }
 }
 
 // The variants that a site and its inner sites have if every call makes its changes, and those of
@@ -127,7 +134,7 @@ fn Linker.without_changes(
   calls = calls_behind(@findings, find_examples(@findings.terms, occurrences, results).found)
   if calls.is_empty() { return none }
 
-  idle = flow.follow_again(@module, @displays, [site], @findings, calls)
+  idle = flow.follow_again(@module, @displays, @known, [site], @findings, calls)
   linked = expand_keeping(idle.terms, idle.sites.get(site) else [], @limit, pieces_of(listed))
   if loses_text(listed, linked.variants.by_text) { return none }
   if changing.is_cut_short() and not linked.is_cut_short() and @may_have_more(occurrences, linked) {

@@ -1,6 +1,7 @@
 // Runs Python source through everything but the report, with `show` as the display function.
 import ./displays { Display }
 import ./evaluate/evaluate { Gap }
+import ./flow/flow { Known }
 import ./messages { Message, find_messages }
 import ./syntax { RootedPath, Source, Syntax }
 
@@ -9,6 +10,7 @@ pub fn messages_in(source: Str, display: Str = "show") -> List<Message> {
     Syntax.parse(source),
     0,
     [Display.parse(display) else panic("a test names a valid display")],
+    Known.nothing(),
     100,
   )
 }
@@ -49,7 +51,8 @@ pub fn messages_across(files: Str, display: Str = "show") -> List<Message> {
 
   module = Syntax.link(sources)
   expect module.files.all(file => file.problem is none)
-  find_messages(module, 0, [Display.parse(display) else panic("a test names a valid display")], 100)
+  displays = [Display.parse(display) else panic("a test names a valid display")]
+  find_messages(module, 0, displays, Known.about(module, displays), 100)
 }
 
 // Every variant of the first file's messages, sorted, with "INCOMPLETE" for each that's marked.

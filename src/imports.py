@@ -17,7 +17,7 @@ Imported = namedtuple("Imported", "package name")
 # One place where a variable is given a value. That's a Package, an Imported, an expression, or else
 # None. `at` numbers the file's statement, and is infinite in a function. It `is_certain` if it
 # always runs with the file.
-Binding = namedtuple("Binding", "value node scope at is_certain")
+Binding = namedtuple("Binding", "value node at is_certain")
 
 # A name may be one of these packages, or have the value that was made in one of the `origins`.
 # `slots` has those, and each variable that passes the value on.
@@ -47,6 +47,9 @@ class Imports:
 
         # For each import statement, the Slot or Package that it has to copy to each variable.
         self.copies = defaultdict(dict)
+
+        # The globals that are assigned by a function or by another file.
+        self.reassigned = set()
 
         for step in (self.survey, self.resolve, self.link):
             for unit in units:
@@ -92,7 +95,9 @@ class Imports:
                 for name, value, is_whole in self.bound_by(node, unit, values):
                     is_certain = is_whole is statement and isinstance(statement, DEFINITIONS)
                     slot = Slot(scope.holder(name), name)
-                    self.bindings[slot].append(Binding(value, node, scope, at, is_certain))
+                    self.bindings[slot].append(Binding(value, node, at, is_certain))
+                    if at == math.inf and self.unit_of(slot):
+                        self.reassigned.add(slot)
                 pending += children(node, scope, at)
 
             # An attribute's owner comes before it.
@@ -185,7 +190,10 @@ class Imports:
                 if (meaning := self.meaning_of(slot, at)).origins != (slot,):
                     self.meanings[node] = meaning
             elif package := self.only_package(node.value):
-                self.meanings[node] = self.meaning_of(self.member(package, node.attr))
+                target = self.member(package, node.attr)
+                self.meanings[node] = self.meaning_of(target)
+                if isinstance(target, Slot) and not isinstance(node.ctx, ast.Load):
+                    self.reassigned.add(target)
 
     def link(self, unit):
         for node, scope, _ in self.uses[unit]:
@@ -228,11 +236,13 @@ class Imports:
         return self.originals.get(wanted, wanted)
 
     def original(self, slot):
-        """A global that's only ever another file's global is the same variable, whichever runs first."""
+        """A global that's only ever another file's is the same variable, unless either may be assigned."""
         ends, seen, pending = set(), {slot}, [slot]
         while pending:
             current = pending.pop()
             sources = {*map(self.source, self.bindings[current])}
+            if current in self.reassigned:
+                return slot
             if self.unit_of(current) and sources and all(isinstance(source, Slot) for source in sources):
                 pending += sources - seen
                 seen |= sources

@@ -5,6 +5,7 @@ import cli
 import io
 import system
 import ./displays { Display }
+import ./flow/flow { Known }
 import ./messages { find_messages }
 import ./phrase { FileId }
 import ./report { Report }
@@ -42,7 +43,7 @@ fn Survey.add_alone(edit self, found: Found) {
   match found.contents {
     :code(code) => {
       module = Syntax.parse(code) catch e { return @report.skip(found.name, e.reason) }
-      @add_messages(module, 0, [found.name])
+      @add_messages(module, Known.nothing(), 0, [found.name])
     }
     :unreadable(reason) => @report.skip(found.name, reason)
   }
@@ -54,7 +55,8 @@ spec fn Survey.has_skipped(self, name: Str, earlier: Size) -> Bool {
 
 fn Survey.add_project(edit self, project: Project) {
   module = Syntax.link(project.sources)
-  for file in project.named { @add_linked(project, module, file) }
+  known = Known.about(module, @displays)
+  for file in project.named { @add_linked(project, module, known, file) }
   for file, _ in module.files {
     if not project.named.has(file) and project.problem(module, file) is some(reason) {
       @report.skip(project.names[file], reason)
@@ -62,7 +64,7 @@ fn Survey.add_project(edit self, project: Project) {
   }
 }
 
-fn Survey.add_linked(edit self, project: Project, module: Module, file: FileId) {
+fn Survey.add_linked(edit self, project: Project, module: Module, known: Known, file: FileId) {
   // The file's messages are added, or else it's named as skipped.
   claim Survey.add_messages(file: file) returned _
     or @has_skipped(project.names[file], old @report.skipped.size)
@@ -71,14 +73,14 @@ fn Survey.add_linked(edit self, project: Project, module: Module, file: FileId) 
     return @report.skip(project.names[file], reason)
   }
 
-  @add_messages(module, file, project.names)
+  @add_messages(module, known, file, project.names)
 }
 
-fn Survey.add_messages(edit self, module: Module, file: FileId, names: [Text]) {
+fn Survey.add_messages(edit self, module: Module, known: Known, file: FileId, names: [Text]) {
   // All of a file's messages go into the report.
   claim any find_messages returned found { @report.messages() == (old @report).messages() + found }
 
-  found = find_messages(module, file, @displays, @limit)
+  found = find_messages(module, file, @displays, known, @limit)
   spec all = found
   for at, message in take found {
     invariant @report.messages() == (old @report).messages() + all[..at]

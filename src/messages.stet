@@ -3,7 +3,7 @@ import ./blank_calls { Linked, Linker }
 import ./displays { Display }
 import ./evaluate/evaluate { Gap }
 import ./expand { Expansion, expand }
-import ./flow/flow { Showing, Site }
+import ./flow/flow { Known, Showing, Site }
 import ./other_files { Elsewhere, OtherFiles }
 import ./phrase { FileId, Line }
 import ./terms { TermId }
@@ -50,6 +50,7 @@ pub fn find_messages(
   module: Module,
   file: FileId,
   displays: [Display],
+  known: Known,
   limit: Limit,
 ) -> List<Message> {
   // Every display call that's found is expanded, and nothing that comes of that is dropped.
@@ -77,8 +78,8 @@ pub fn find_messages(
     accounts_for(result, site.showing, linked, elsewhere)
   }
 
-  findings = flow.follow(module, file, displays)
-  var linker = Linker.new(module, displays, findings, limit)
+  findings = flow.follow(module, file, displays, known)
+  var linker = Linker.new(module, displays, known, findings, limit)
   var listing = Listing {}
   var others = OtherFiles.new(findings)
   var expanded = Map<Showing, Set<TermId>>()

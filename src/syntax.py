@@ -189,6 +189,9 @@ class Converter:
 
     def module(self):
         functions = [self.file(unit) for unit in self.units]
+        for slot in self.imports.reassigned:
+            self.shared.add(self.variable(slot.name, slot.scope))
+            self.reassigned.add(self.variable(slot.name, slot.scope))
         needs, stages = self.planner.plan()
         files = [File(unit.problem, functions[at], needs[at], properties(unit.tree)) for at, unit in enumerate(self.units)]
         variables = [
@@ -243,6 +246,9 @@ class Converter:
     def note_change(self, node):
         while isinstance(node, ast.Subscript):
             node = node.value
+        if node in self.imports.meanings and isinstance(node.ctx, ast.Load):
+            imported = (slot for slot in self.imports.meanings[node].origins if self.imports.unit_of(slot))
+            self.shared.update(self.variable(slot.name, slot.scope) for slot in imported)
         if isinstance(node, ast.Attribute):
             holders = [scope for scope in self.classes.scopes.values() if node.attr in scope.names]
             self.shared.update(self.variable(node.attr, scope) for scope in holders)
@@ -252,6 +258,10 @@ class Converter:
                 self.reassigned.add(self.variable(node.id))
         elif isinstance(node, ast.Name):
             self.used_variable(node.id, is_written=True)
+
+    def note_method_call(self, callee):
+        if callee not in self.imports.links:
+            self.note_change(callee.value)
 
     def add(self, expression):
         self.expressions.append(expression)
@@ -343,7 +353,7 @@ class Converter:
                 return Expression.interpolation([self.field(part) for part in node.values])
             case ast.Call():
                 if isinstance(node.func, ast.Attribute) and node.func.attr in CHANGERS:
-                    self.note_change(node.func.value)
+                    self.note_method_call(node.func)
                 keywords = [(keyword.arg, self.expression(keyword.value)) for keyword in node.keywords if keyword.arg]
                 options = self.each(keyword.value for keyword in node.keywords if not keyword.arg)
                 callee, arguments = self.expression(node.func), self.each(node.args)
@@ -429,7 +439,7 @@ class Converter:
         match node:
             case ast.Expr():
                 if isinstance(node.value, ast.Call) and isinstance(node.value.func, ast.Attribute):
-                    self.note_change(node.value.func.value)
+                    self.note_method_call(node.value.func)
                 yield Statement.evaluate(self.expression(node.value))
             case ast.Assign():
                 yield Statement.assign(self.each(node.targets), self.expression(node.value))
@@ -510,7 +520,12 @@ class Converter:
             name = bound_name(alias)
             yield Statement.assign([] if name in copies else [self.target(name)], self.unknown())
         for name, source in copies.items():
-            yield Statement.assign([self.target(name)], self.imported(self.imports.variable_for(source)))
+            source = self.imports.variable_for(source)
+            value = self.imported(source)
+            if source in self.imports.reassigned and self.is_top_level(self.scope):
+                # It keeps the value that the original had then, which may have been replaced since.
+                value = self.add(Expression.conditional(self.unknown(), value, self.add(Expression.unknown([value]))))
+            yield Statement.assign([self.target(name)], value)
 
 
 def unknown_node(*inputs):

@@ -436,6 +436,13 @@ pub fn Terms.fresh_with_hidden_text(edit self) -> TermId {
   @entries.position_or_insert(:unknown(@entries.size), Contents { hides_text: true })
 }
 
+// Only for a value that's read from outside the code that's followed. Any other is left alone.
+pub fn Terms.hide_text_in(edit self, id: TermId) {
+  if @get(id) is :attribute(_, _) | :lookup(_) | :derived(_, _) and not @has_text(id) {
+    @entries.value_at(id).hides_text = true
+  }
+}
+
 pub fn Terms.list(edit self, parts: [Part], kind: Kind = :list) -> TermId {
   @add(:list(copy parts, kind))
 }

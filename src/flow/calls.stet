@@ -52,7 +52,7 @@ fn Walker.invocation(edit self, call: Call) -> Invocation {
     if method is some(known) and @terms.get(known) is :function(_) {
       known
     } else {
-      @load(:attribute(references[0], name))
+      @read_by_name(:attribute(name), @load(:attribute(references[0], name)))
     }
   } else {
     @value(call.callee)
@@ -111,7 +111,7 @@ fn Walker.call(edit self, id: ExpressionId, call: Call, is_result_unused: Bool =
 
   if @named_attribute(invocation) is some(holder) {
     if invocation.name == "getattr" {
-      return @stable_answer(invocation, [@terms.add(:held(holder))])
+      return @read_by_name(holder, @stable_answer(invocation, [@terms.add(:held(holder))]))
     }
 
     if invocation.references.get(2) is some(value) { @note_stored(holder, value) }
@@ -275,5 +275,5 @@ fn Walker.stable_answer(edit self, invocation: Invocation, known: [TermId] = [])
   others = if invocation.last_name() == "get" { @get_inputs(invocation) } else { List<TermId>() }
   answer = @terms.add(:derived("({keywords})", invocation.sources() + versions + known + others))
   for object in objects { @note_part(answer, object) }
-  answer
+  @read_by_name(@entry_got(invocation) else return answer, answer)
 }

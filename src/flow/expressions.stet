@@ -35,7 +35,9 @@ fn Walker.reference(edit self, id: ExpressionId) -> TermId {
     :item(container, key) => {
       (object, key_term) = (@reference(container), @value(key))
       @note_key(object, @terms.plain_constant(key_term))
-      @item(@current(object), key_term)
+      item = @item(@current(object), key_term)
+      some(:text(name)) = @terms.plain_constant(key_term) else return item
+      @read_by_name(:entry(name), item)
     }
     :sum(addends) => @sum(@parts(addends))
     :interpolation(fields) => @terms.add(:concatenation(fields.map(field => @field(field))))
@@ -75,7 +77,7 @@ fn Walker.attribute(edit self, id: ExpressionId, owner: TermId, name: Str) -> Te
   @forget_store(owner)
   is_constant = name == name.upper_ascii()
   if not is_constant { @note_attribute(owner, name) }
-  part = @load(:attribute(owner, name))
+  part = @read_by_name(:attribute(name), @load(:attribute(owner, name)))
   @note_part(part, owner)
   found = if @current_file().properties.has(name) { @property(owner, part) } else { part }
 

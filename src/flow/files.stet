@@ -28,6 +28,7 @@ fn Walker.run_stage(edit self, stage: Stage) {
 fn Walker.resume(edit self, file: FileId) -> TermId? {
   Paused { state, frame, used, first_new } = try @paused.swap_remove(file)
   (@state, @frame, @used) = (state, frame, used)
+  @is_elsewhere = file != @file
   for place, _ in @state.values {
     if place is :variable(id) and @module.variables[id].owner == file {
       @settled.swap_remove(place)

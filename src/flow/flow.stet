@@ -14,6 +14,7 @@ part loops
 part items
 part attempts
 part files
+part known
 
 import ../blank_names { blank_name }
 import ../conditions { Constant }
@@ -74,6 +75,7 @@ type Walker {
   module: read Module,
   file: FileId,  // the one whose messages are wanted
   displays: [Display],
+  known: read Known,
   idle_calls: Set<CallPath> = Set(),  // these change nothing
   terms: Terms,
   sites: Map<Site, List<Occurrence>> = Map(),
@@ -82,7 +84,8 @@ type Walker {
   given_hidden_text: Set<Caller> = Set(),
   state: State = State {},
   frame: Frame = Frame { function: 0 },
-  repetitions: Int = 1,  // how many times the loops around here are walked
+  repetitions: Int = 1,        // how many times the loops around here are walked
+  is_elsewhere: Bool = false,  // the walk began at another file's function or top level
   is_rehearsing: Bool = false,
   is_asking: Bool = false,  // inside a call that plainly just asks
   defaults: Map<VariableId, List<TermId>> = Map(),  // from each time a function was defined
@@ -93,7 +96,7 @@ type Walker {
 
   inner: Set<TermId> = Set(),  // the objects that have been put in a list or a table
   has_changed_inner: Bool = false,
-  sharing: Sharing = Sharing {},
+  sharing: Sharing,
   copies: Set<TermId> = Set(),  // derived terms that are a new list each time they're worked out
   origins: Map<TermId, Set<Origin>> = Map(),
 
@@ -103,12 +106,23 @@ type Walker {
   started: Set<FileId> = Set(),  // the top levels that have been walked, and the one being walked
 }
 
+fn Walker.new(
+  module: Module,
+  file: FileId,
+  displays: [Display],
+  known: Known,
+  take worded: Worded,
+) -> Walker {
+  sharing = Sharing { list_holders: known.lists, passed_through: known.passed_through }
+  Walker { module, file, displays, known, terms: Terms.new(worded), sharing }
+}
+
 // Any function may be called from another file, so each is walked with unknown arguments.
-pub fn follow(module: Module, file: FileId, displays: [Display]) -> Findings {
+pub fn follow(module: Module, file: FileId, displays: [Display], known: Known) -> Findings {
   // A function may be called, or an attribute read, before the walk finds that it gives words.
-  var worded = Worded {}
+  var worded = known.worded_for(file)
   loop {
-    var walker = Walker { module, file, displays, terms: Terms.new(worded) }
+    var walker = Walker.new(module, file, displays, known, worded)
     walker.walk(module.files[file].functions)
     if not walker.sites.any((site, _) => site.line().file == file)
         or not walker.terms.has_missed_words() {
@@ -124,12 +138,13 @@ pub fn follow(module: Module, file: FileId, displays: [Display]) -> Findings {
 pub fn follow_again(
   module: Module,
   displays: [Display],
+  known: Known,
   sites: [Site],
   earlier: Findings,
   take idle_calls: Set<CallPath>,
 ) -> Findings {
-  terms = Terms.new(earlier.terms.worded)
-  var walker = Walker { module, file: earlier.file, displays, idle_calls, terms }
+  var walker = Walker.new(module, earlier.file, displays, known, earlier.terms.worded)
+  walker.idle_calls = idle_calls
   if not sites.is_empty() { walker.walk(functions_around(module, sites)) }
   walker.into_findings()
 }
@@ -179,6 +194,7 @@ fn Walker.begin(edit self, function: FunctionId) -> TermId {
   @state = State {}
   @frame = Frame { function }
   @used = Used {}
+  @is_elsewhere = @module.functions[function].file != @file
   @terms.fresh()
 }
 

@@ -13,11 +13,12 @@ type Sharing {
   list_holders: Set<Holder> = Set(),        // those that are given a list or a table
   may_grow: Set<Holder> = Set(),            // those read by a function that adds words to any item
   grown: Set<(Path, FunctionId)> = Set(),   // with the function that adds the words
+  passed_through: Set<Holder> = Set(),      // those that a list from elsewhere gets words through
 }
 
 fn Walker.note_stored(edit self, holder: Holder, reference: TermId) {
   @used.stored.add((holder, reference))
-  if @terms.has_phrase(@current(reference)) { @terms.worded.holders.add(holder) }
+  if @terms.has_phrase(@current(reference)) { @note_words(holder) }
 }
 
 fn Walker.note_assigned(edit self, id: VariableId, reference: TermId) {
@@ -38,7 +39,7 @@ fn Walker.note_first_text(edit self, id: VariableId, value: TermId) {
   variable = module.variables[id]
   is_global = module.functions[variable.owner].outer is none
   if is_global and variable.is_reassigned and @terms.has_phrase(value) {
-    @terms.worded.holders.add(:variable(id))
+    @note_words(:variable(id))
   }
 }
 
@@ -59,6 +60,7 @@ fn Walker.share_lists(edit self, function: FunctionId) {
     }
   }
 
+  if @is_elsewhere { return }
   for root, additions in copy @used.additions {
     for addition in additions {
       if not @has_words(addition) { continue }
@@ -69,25 +71,25 @@ fn Walker.share_lists(edit self, function: FunctionId) {
 }
 
 // The holders of the lists that get words. A variable's own function lists those that it adds.
-fn Sharing.grown_holders(self, module: Module) -> Set<Holder> {
+fn Sharing.grown_holders(edit self, module: Module) -> Set<Holder> {
   var found = @may_grow.intersection(@list_holders)
-  var passed_through = copy found
+  @passed_through.add_all(found)
   for (path, function) in @grown {
     for link in @links.get(path.root) else continue {
       is_own = link.holder is :variable(id) and module.variables[id].owner == function
       if is_own or not may_lead_to(link.steps, path.steps) { continue }
       found.add(link.holder)
-      if link.is_read { passed_through.add(link.holder) }
+      if link.is_read { @passed_through.add(link.holder) }
     }
   }
 
-  var pending = passed_through.keys()
+  var pending = @passed_through.keys()
   while pending.pop() is some(holder) {
     for root in @roots.get(holder) else continue {
       for link in @links.get(root) else continue {
         if not @list_holders.has(link.holder) { continue }
         found.add(link.holder)
-        if link.is_read and passed_through.add(link.holder) { pending.push(link.holder) }
+        if link.is_read and @passed_through.add(link.holder) { pending.push(link.holder) }
       }
     }
   }
@@ -110,6 +112,7 @@ fn Walker.unsettle_grown_lists(edit self) {
 // Whatever other functions may leave in a place, as inputs for its next value.
 fn Walker.left_in(edit self, place: Place) -> List<TermId> {
   match place {
+    :attribute(_, name) if @is_worded_there(:attribute(name)) => [@terms.fresh_with_hidden_text()]
     :attribute(_, name) => [@terms.add(:held(:attribute(name)))]
     :variable(id) => [@terms.add(:held(:variable(id)))]
     else => []

@@ -87,7 +87,7 @@ fn Walker.store(edit self, container: TermId, key: TermId, value: TermId) {
   // Text under such a key says nothing of the table's other entries.
   some(:text(name)) = constant else return
   if is_text and is_from_elsewhere {
-    @terms.worded.holders.add(:entry(name))
+    @note_words(:entry(name))
   } else if is_text or @terms.is_collection(item.term) {
     @note_addition(container, item.reference(), has_words: is_text)
   }

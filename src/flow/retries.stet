@@ -11,11 +11,14 @@ fn Walker.get_inputs(edit self, invocation: Invocation) -> List<TermId> {
   source = if invocation.receiver is none { invocation.callee } else { invocation.references[0] }
   attempt =
     @attempt_with([source] + invocation.inputs(), invocation.is_assigned, [], max_get_choices)
-  if invocation.arguments is [key, ..] and @terms.plain_constant(key.term) is some(:text(name)) {
-    return [attempt, @terms.add(:held(:entry(name)))]
-  }
+  [attempt, @terms.add(:held(@entry_got(invocation) else return [attempt]))]
+}
 
-  [attempt]
+// The entry that a `get` reads, if its key is text.
+fn Walker.entry_got(self, invocation: Invocation) -> Holder? {
+  if invocation.last_name() != "get" { return none }
+  :text(name) = try @terms.plain_constant((try invocation.arguments.first()).term) else return none
+  :entry(name)
 }
 
 // Returns a term that's the same until the `get` is tried again. It has these operands if the

@@ -1,0 +1,102 @@
+// What each file's walk has to be told of the others: which of their functions give words, and
+// which globals get some. Every file is walked for that, so it doesn't matter which are quoted.
+part of flow
+
+// The rules that go by a name alone are kept apart, in `by_name`, for each file. `lists` and
+// `passed_through` are the variables among those of a Sharing.
+pub type Known {
+  everywhere: Worded = Worded {},
+  by_name: Map<FileId, Worded> = Map(),
+  lists: Set<Holder> = Set(),
+  passed_through: Set<Holder> = Set(),
+}
+
+// For a file that's read by itself.
+pub fn Known.nothing() -> Known { Known {} }
+
+pub fn Known.about(module: Module, displays: [Display]) -> Known {
+  var known = Known {}
+  order = module.stages.filter_map(stage => if stage.is_last { stage.file } else { none })
+  var stale = Set.of(order)
+  while not stale.is_empty() {
+    for file in order {
+      if not stale.swap_remove(file) { continue }
+      var walker = Walker.new(module, file, displays, known, known.worded_for(file))
+      walker.walk(module.files[file].functions)
+      is_done = not walker.terms.has_missed_words()
+      (worded, sharing) = (copy walker.terms.worded, copy walker.sharing)
+      changed = known.learn(module, file, worded, sharing)
+      if not is_done { stale.add(file) }
+      for other in order {
+        if other != file and module.files[other].needs.has_any(changed) { stale.add(other) }
+      }
+    }
+  }
+
+  known
+}
+
+fn Known.worded_for(self, file: FileId) -> Worded {
+  var worded = @by_name.get(file) else Worded {}
+  worded.functions.add_all(@everywhere.functions)
+  worded.holders.add_all(@everywhere.holders)
+  worded
+}
+
+// Returns the files that something new is known about.
+fn Known.learn(
+  edit self,
+  module: Module,
+  file: FileId,
+  worded: Worded,
+  sharing: Sharing,
+) -> Set<FileId> {
+  var changed = Set<FileId>()
+  for function in worded.functions {
+    if @everywhere.functions.add(function) { changed.add(module.functions[function].file) }
+  }
+
+  changed.add_all(add_variables(edit @everywhere.holders, worded.holders, module))
+  changed.add_all(add_variables(edit @lists, sharing.list_holders, module))
+  changed.add_all(add_variables(edit @passed_through, sharing.passed_through, module))
+
+  holders = worded.holders.filter(holder => holder is not :variable(_))
+  by_name = Worded { methods: worded.methods, holders }
+  if by_name != (@by_name.get(file) else Worded {}) { changed.add(file) }
+  @by_name[file] = by_name
+  changed
+}
+
+// Returns the files of those that are new.
+fn add_variables(edit known: Set<Holder>, found: Set<Holder>, module: Module) -> Set<FileId> {
+  var files = Set<FileId>()
+  for holder in found {
+    if holder is :variable(id) and known.add(holder) {
+      files.add(module.functions[module.variables[id].owner].file)
+    }
+  }
+
+  files
+}
+
+fn Known.gives_words(self, file: FileId, holder: Holder) -> Bool {
+  worded = @by_name.get(file) else return false
+  worded.holders.has(holder) or (holder is :attribute(name) and worded.methods.has(name))
+}
+
+// Another file's own code has been surveyed already, and its names say nothing of this file's.
+fn Walker.note_words(edit self, holder: Holder) {
+  if not @is_elsewhere { @terms.worded.holders.add(holder) }
+}
+
+// Code in another file goes by that file's names, as well as this one's.
+fn Walker.is_worded_there(self, holder: Holder) -> Bool {
+  file = @module.functions[@frame.function].file
+  file != @file and @known.gives_words(file, holder)
+}
+
+// Returns the value, which was read from the holder.
+fn Walker.read_by_name(edit self, holder: Holder, value: TermId) -> TermId {
+  if @is_worded_there(holder) { @terms.hide_text_in(value) }
+  value
+}

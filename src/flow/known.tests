@@ -1,0 +1,114 @@
+import ../helpers { across, listed, gaps }
+
+// What the same code gives in one file.
+fn together(source: Str) -> List<Text> {
+  mark: List<Text> = if gaps(source).is_empty() { [] } else { ["INCOMPLETE"] }
+  (listed(source) + mark).sorted()
+}
+
+// A global `X`, a change to it and a way to read it.
+const changes: List<(Text, Text, Text)> = [
+  ("'Good day'", "@X = 'Hello there'", "@X"),
+  ("'Good day'", "@X = code", "@X"),
+  ("'Good day'", "del @X", "@X"),
+  ("''", "@X += ' and more'", "@X"),
+  ("\{'a': 'b c'}", "@X['d'] = 'e f'", "@X[k]"),
+  ("\{'a': 'b c'}", "@X.update(more)", "@X[k]"),
+  ("\{}", "@X['d'] = 'e f'", "@X[k]"),
+  ("[]", "@X.append('e f')", "', '.join(@X)"),
+  ("['a b']", "mine = @X; mine.append('e f')", "', '.join(@X)"),
+  ("[]", "add(@X)", "', '.join(@X)"),
+  ("1", "@X = 2", "('one' if @X == 1 else 'more')"),
+]
+
+test "a change from another file counts as one by a function of the name's own" {
+  (first, change, reading) = each(changes)
+  (adder, shown) = ("def add(items): items.append('e f')", "def tell(k): show('Got ' + {reading})")
+  changer = each("def change():\n  {change}", change).replace("@", "strings.")
+  (line, prefix) = each([("import strings", "strings."), ("from strings import X", "")])
+  apart = across("""
+    # main.py
+    {line}
+    {shown.replace("@", prefix)}
+    # strings.py
+    X = {first}
+    # brand.py
+    import strings
+    {adder}
+    {changer}
+    """)
+  one_file = "X = {first}\n{adder}\ndef change():\n  global X\n  {change}\n{shown}"
+  expect apart.map(text => text.replace("strings_", "")) == together(one_file.replace("@", ""))
+}
+
+test "the name's own file is marked too, but not if another only rebinds its own name for it" {
+  own = "# strings.py\nX = ['a b']\ndef f(): show('Got ' + X[0])\n# other.py\n"
+  expect across(
+    own + each(
+      "from strings import X\nX.pop()",
+      "from strings import X\nX += ['c d']",
+      "def f():\n  from strings import X\n  X[0] = y",
+    )
+  ).has("INCOMPLETE")
+  expect across(own + each("from strings import X\nX = 1", "def f(strings): strings.X = 1"))
+    == ["Got a b"]
+}
+
+test "a list is marked if it gets words under another global's name, in a third file" {
+  expect across(`
+    # a.py
+    ERRORS = []
+    def f(): show("Got " + ", ".join(ERRORS))
+    # b.py
+    import a, c
+    def start(): c.CURRENT = a.ERRORS
+    # c.py
+    CURRENT = None
+    # d.py
+    import c
+    def add(): c.CURRENT.append("a b")
+    `)
+    .has("INCOMPLETE")
+}
+
+test "a name that's imported keeps its value when the original is assigned" {
+  state = "\n# state.py\ncount = 0\ndef add():\n  global count\n  count += 1"
+  expect across(
+    "# main.py\nimport state\nfrom state import count\ndef f():\n  if count != state.count: show('New'){state}"
+  ) == ["New"]
+}
+
+test "a function of another file that isn't followed marks its blank, if it may give words" {
+  files = `
+    # main.py
+    import a
+    show("Got " + a.first())
+    # a.py
+    import b
+    @cached
+    def first(): return b.second()
+    # b.py
+    import a
+    def second(): return a.third() or third()
+    @cached
+    def third(): return $
+    `
+  expect across(files.replace("$", "'a b'")) == [`Got {a_first}`, "INCOMPLETE"]
+  expect across(files.replace("$", "3")) == [`Got {a_first}`]
+}
+
+test "rules that go by a name look at the file whose code reads it, and at no third" {
+  reading = each("o.label", "o.describe()", "o['key']", "o.get('key')", "getattr(o, 'label')")
+  other = """
+    # other.py
+    class C:
+        label = 'a b'
+        def describe(self): return 'a b'
+    def put(o): o['key'] = 'a b'
+    def read(o): return 'Got ' + {reading}
+    """
+  expect across("# main.py\nimport other\ndef f(p): show(other.read(p))\n{other}").has("INCOMPLETE")
+  expect not across(
+    "# main.py\nimport other\ndef f(p, o):\n  other.read(p)\n  show('Got ' + {reading})\n{other}"
+  ).has("INCOMPLETE")
+}
