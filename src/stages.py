@@ -1,4 +1,4 @@
-"""Works out which files' top levels each file depends on, and the order to walk them in.
+"""Works out the order in which to walk the files' top levels.
 
 A statement comes after those that set the globals which it may read. So where files import each
 other, their top levels are walked a piece at a time.
@@ -35,8 +35,7 @@ class Planner:
     """Only variables of top levels count, including those of their classes."""
 
     def __init__(self, count):
-        self.steps = [[] for _ in range(count)]
-        self.owners = {}
+        self.steps, self.owners = [[] for _ in range(count)], {}
 
         # How many steps of its file have to run before each variable is set for good.
         self.ready = defaultdict(int)
@@ -44,40 +43,39 @@ class Planner:
         # The variables that are named in what each one is assigned, such as a function's body.
         self.leads = defaultdict(set)
 
-        # All that each file names, in order, and what the current step reads and writes.
-        self.mentions, self.reads, self.writes = [[] for _ in range(count)], set(), []
+        # What the current step names, in order, and what it reads and writes as it runs.
+        self.mentions, self.reads, self.writes = [], set(), []
 
     def mention(self, file, variable, owner, is_run, is_written=False):
         self.owners[variable] = owner
-        self.mentions[file].append(variable)
+        self.mentions.append(variable)
         if is_run:
             self.reads.add(variable)
         if is_run and is_written and owner == file:
             self.writes.append(variable)
             self.ready[variable] = len(self.steps[file]) + 1
 
-    def mark(self, file):
-        return len(self.mentions[file]), len(self.writes)
+    def mark(self):
+        return len(self.mentions), len(self.writes)
 
-    def end_definition(self, file, mark):
+    def end_definition(self, mark):
         for variable in self.writes[mark[1] :]:
-            self.leads[variable].update(self.mentions[file][mark[0] :])
+            self.leads[variable].update(self.mentions[mark[0] :])
 
     def end_step(self, file, block):
         self.steps[file].append(Step(block, self.reads))
-        self.reads, self.writes = set(), []
+        self.mentions, self.reads, self.writes = [], set(), []
 
     def files_of(self, variables):
         return {self.owners[variable] for variable in reached(variables, self.leads)}
 
     def plan(self):
-        """Returns the files that each one needs, and the stages as (file, block, is_last)."""
+        """Returns the stages, as (file, block, is_last)."""
         files = range(len(self.steps))
         at_top = {file: self.files_of(set().union(*(step.reads for step in self.steps[file]))) for file in files}
-        needs = [reached({file, *self.files_of(self.mentions[file])}, at_top) for file in files]
 
         self.done, self.running, self.stages = [0 for _ in files], set(), []
-        for file in postorder(postorder(files, lambda file: sorted(needs[file])), lambda file: sorted(at_top[file])):
+        for file in postorder(files, lambda file: sorted(at_top[file])):
             stack = [self.advance(file, len(self.steps[file]), at_top)]
             while stack:
                 if wanted := next(stack[-1], None):
@@ -85,7 +83,7 @@ class Planner:
                 else:
                     stack.pop()
             self.add(file, [], is_last=True)
-        return needs, self.stages
+        return self.stages
 
     def advance(self, file, end, at_top):
         """Adds a file's steps up to `end`. It yields each (file, end) that has to come first."""

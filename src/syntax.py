@@ -1,5 +1,6 @@
 """The Python side of syntax.stet. It parses source code, and never runs it."""
 import ast
+import gc
 import re
 import sys
 import warnings
@@ -16,6 +17,9 @@ from stet import (
 # The client's dubious escapes aren't this tool's business.
 warnings.simplefilter("ignore")
 sys.setrecursionlimit(3000)
+
+# Nearly all that's made is kept until its call returns, so looking for garbage often is a waste.
+gc.set_threshold(500_000)
 
 
 class Unknown(ast.expr):
@@ -192,14 +196,13 @@ class Converter:
         for slot in self.imports.reassigned:
             self.shared.add(self.variable(slot.name, slot.scope))
             self.reassigned.add(self.variable(slot.name, slot.scope))
-        needs, stages = self.planner.plan()
-        files = [File(unit.problem, functions[at], needs[at], properties(unit.tree)) for at, unit in enumerate(self.units)]
+        files = [File(unit.problem, functions[at], properties(unit.tree)) for at, unit in enumerate(self.units)]
         variables = [
             Variable(*fields, at in self.shared, at in self.reassigned) for at, fields in enumerate(self.variables)
         ]
         return Module(
-            files, [Stage(*stage) for stage in stages], self.expressions, self.statements, variables, self.functions,
-            self.members, self.choices, self.links,
+            files, [Stage(*stage) for stage in self.planner.plan()], self.expressions, self.statements, variables,
+            self.functions, self.members, self.choices, self.links,
         )
 
     def file(self, unit):
@@ -433,7 +436,7 @@ class Converter:
 
     def convert_statement(self, node):
         """Yields the statements that stand for one of Python's."""
-        mark = self.planner.mark(self.unit.number)
+        mark = self.planner.mark()
         for decorator in getattr(node, "decorator_list", []):
             yield Statement.assign([], self.expression(decorator))
         match node:
@@ -511,7 +514,7 @@ class Converter:
             case ast.Continue():
                 yield Statement.next_round
         if isinstance(node, DEFINITIONS):
-            self.planner.end_definition(self.unit.number, mark)
+            self.planner.end_definition(mark)
 
     def convert_import(self, node):
         copies = self.imports.copies.get(node, {})

@@ -34,7 +34,6 @@ pub data Stage { file: FileId, block: Block, is_last: Bool }
 pub data File {
   problem: Text?,
   functions: List<FunctionId>,  // apart from its top level
-  needs: Set<FileId>,           // those whose globals its code may come to read, including itself
   properties: Set<Text>,        // those that any of its classes defines
 }
 

@@ -122,20 +122,52 @@ const passing_methods: List<Text> = [
   "rpartition", "rsplit", "setdefault", "split", "splitlines", "values",
 ]
 
+type Layer {
+  entries: Map<Term, Contents> = Map(),
+  by_form: Map<(Text, List<TermId>), TermId> = Map(),
+  originals: Map<TermId, TermId> = Map(),  // for each term that repeats an older one
+}
+
+// The `base` has the oldest terms, and is shared with other walks.
 pub type Terms {
   pub worded: Worded,
-  entries: Map<Term, Contents>,
-  by_form: Map<(Text, List<TermId>), TermId> = Map(),
-  originals: Map<TermId, TermId> = Map(),          // for each term that repeats an older one
+  base: Frozen<Layer>,
+  own: Layer = Layer {},
+  first_own: TermId = 0,
+  hiding: Set<TermId> = Set(),                     // those in the base that only hide text here
   pub readonly may_have_lookalikes: Bool = false,  // as 1 and True are, which only `is` tells apart
   pub readonly tested_numbers: Set<Int> = Set(),   // those that are named, or compared for equality
 }
 
-pub fn Terms.new(take worded: Worded = Worded {}) -> Terms { Terms { worded, entries: Map() } }
+pub fn Terms.new(take worded: Worded = Worded {}) -> Terms {
+  Terms { worded, base: Frozen.of(Layer {}) }
+}
 
-pub fn Terms.get(self, id: TermId) -> read Term { @entries.key_at(id) }
+// Returns the same terms, which are now cheap to copy.
+pub fn Terms.into_base(take self) -> Terms {
+  require @first_own == 0
 
-pub fn Terms.contents(self, id: TermId) -> Contents { @entries.value_at(id) }
+  first_own = @size()
+  Terms {
+    worded: Worded {},
+    base: Frozen.of(take @own),
+    first_own,
+    may_have_lookalikes: @may_have_lookalikes,
+    tested_numbers: take @tested_numbers,
+  }
+}
+
+fn Terms.size(self) -> Size { @first_own + @own.entries.size }
+
+pub fn Terms.get(self, id: TermId) -> read Term {
+  if id < @first_own { @base.entries.key_at(id) } else { @own.entries.key_at(id - @first_own) }
+}
+
+pub fn Terms.contents(self, id: TermId) -> Contents {
+  if id >= @first_own { return @own.entries.value_at(id - @first_own) }
+  contents = @base.entries.value_at(id)
+  Contents { ..contents, hides_text: contents.hides_text or @hiding.has(id) }
+}
 
 pub fn Terms.has_text(self, id: TermId) -> Bool { @contents(id).has_text }
 
@@ -221,16 +253,27 @@ pub fn Terms.add(edit self, term: Term) -> TermId {
 }
 
 fn Terms.insert(edit self, term: Term) -> TermId {
-  if @entries.position(term) is some(id) { return id }
-  id = @entries.position_or_insert(term, Contents { ..@contents_of(term), kind: @kind_of(term) })
+  if @own.entries.position(term) is some(at) { return @first_own + at }
+  if @first_own > 0 and @base.entries.position(term) is some(id) {
+    if term.may_gain_words() and @contents_of(term).hides_text { @hiding.add(id) }
+    return id
+  }
+
+  id = @push(term, Contents { ..@contents_of(term), kind: @kind_of(term) })
   form = (term.form() else return id, term.operands().map(operand => @original(operand)))
-  original = @by_form.get_or_insert(form, id)
-  if original != id { @originals[id] = original }
+  original = @base.by_form.get(form) else @own.by_form.get_or_insert(form, id)
+  if original != id { @own.originals[id] = original }
   id
 }
 
+fn Terms.push(edit self, term: Term, contents: Contents) -> TermId {
+  @first_own + @own.entries.position_or_insert(term, contents)
+}
+
 // The first term that makes its value in the same way, though perhaps from text on other lines.
-pub fn Terms.original(self, id: TermId) -> TermId { @originals.get(id) else id }
+pub fn Terms.original(self, id: TermId) -> TermId {
+  (if id < @first_own { @base.originals.get(id) } else { @own.originals.get(id) }) else id
+}
 
 fn Terms.contents_of(self, term: Term) -> Contents {
   match term {
@@ -423,23 +466,28 @@ pub fn Terms.is_worded(self, holder: Holder) -> Bool { @worded.holders.has(holde
 
 // Whether a term was made before what it comes from was known to give words.
 pub fn Terms.has_missed_words(self) -> Bool {
-  @entries.any((term, contents) => {
-    term is :attribute(_, _) | :held(_) | :function(_) | :lookup(_)
-      and not contents.hides_text
-      and @contents_of(term).hides_text
+  @own.entries.any((term, contents) => {
+    term.may_gain_words() and not contents.hides_text and @contents_of(term).hides_text
   })
 }
 
-pub fn Terms.fresh(edit self) -> TermId { @add(:unknown(@entries.size)) }
+fn Term.may_gain_words(self) -> Bool {
+  self is :attribute(_, _) | :held(_) | :function(_) | :lookup(_)
+}
+
+pub fn Terms.fresh(edit self) -> TermId { @push(:unknown(@size()), Contents {}) }
 
 pub fn Terms.fresh_with_hidden_text(edit self) -> TermId {
-  @entries.position_or_insert(:unknown(@entries.size), Contents { hides_text: true })
+  @push(:unknown(@size()), Contents { hides_text: true })
 }
 
 // Only for a value that's read from outside the code that's followed. Any other is left alone.
 pub fn Terms.hide_text_in(edit self, id: TermId) {
-  if @get(id) is :attribute(_, _) | :lookup(_) | :derived(_, _) and not @has_text(id) {
-    @entries.value_at(id).hides_text = true
+  if @get(id) is not :attribute(_, _) | :lookup(_) | :derived(_, _) or @has_text(id) { return }
+  if id < @first_own {
+    @hiding.add(id)
+  } else {
+    @own.entries.value_at(id - @first_own).hides_text = true
   }
 }
 

@@ -38,13 +38,25 @@ fn Walker.note_sides(edit self, merged: TermId, all: [Side]) {
 // The other references that may be to the same object, which is about to change. What the code has
 // used through this one, it may have used of theirs.
 fn Walker.aliases(edit self, object: TermId, depth: Int = max_merge_depth) -> List<TermId> {
+  var searched = Set<TermId>()
+  @new_aliases(object, depth, edit searched)
+}
+
+// The same, apart from those that are found through references that were `searched` before.
+fn Walker.new_aliases(
+  edit self,
+  object: TermId,
+  depth: Int,
+  edit searched: Set<TermId>,
+) -> List<TermId> {
   possible = @with_sides(object).union(@possible_aliases(object))
-  var found = reached(@used.merges, possible)
+  var found = reached(@used.merges, possible.difference(searched), apart_from: searched)
+  searched.add_all(found)
   if depth > 0 and copy @terms.get(object) is :attribute(owner, name) {
     for alias in @aliases(owner, depth - 1) { found.add(@load(:attribute(alias, name))) }
   }
 
-  if found.size <= 1 { return [] }
+  if found.all(alias => alias == object) { return [] }
 
   // A variable that's assigned again and again leaves behind references that nothing holds.
   held = Set.of(@state.values.values())
@@ -65,12 +77,15 @@ fn Walker.aliases(edit self, object: TermId, depth: Int = max_merge_depth) -> Li
   aliases
 }
 
-fn reached(links: Map<TermId, Set<TermId>>, take found: Set<TermId>) -> Set<TermId> {
+fn reached(
+  links: Map<TermId, Set<TermId>>,
+  take found: Set<TermId>,
+  apart_from: Set<TermId> = Set(),
+) -> Set<TermId> {
   var pending = found.keys()
   while pending.pop() is some(id) {
     for next in links.get(id) else continue {
-      if not found.has(next) { pending.push(next) }
-      found.add(next)
+      if not apart_from.has(next) and found.add(next) { pending.push(next) }
     }
   }
 

@@ -1,34 +1,108 @@
-// Code in other files. A file's functions are walked after the top levels of all that they need.
+// Code in other files. All the top levels are walked once, and each file's walk goes on from there.
 part of flow
+
+// What a Walker has after the top levels. `files_read` has the files that each of them read.
+// Another Walker starts with copies of these, but only looks at the `origins`, of which there are
+// many.
+type TopLevels {
+  terms: Terms = Terms.new(),
+  settled: Map<Place, TermId> = Map(),
+  defaults: Map<VariableId, List<TermId>> = Map(),
+  results: Map<TermId, Set<CallPath>> = Map(),
+  inner: Set<TermId> = Set(),
+  has_changed_inner: Bool = false,
+  copies: Set<TermId> = Set(),
+  origins: Map<TermId, Set<Origin>> = Map(),
+  sharing: Sharing = Sharing {},
+  files_read: Map<FileId, Set<FileId>> = Map(),
+}
+
+// `known` mustn't have any top levels yet.
+fn TopLevels.of(module: Module, displays: [Display], known: Known) -> TopLevels {
+  var walker = Walker.new(module, none, displays, known, known.everywhere)
+  walker.walk_top_levels(Set.of(List.filled_by(module.files.size, file => file)))
+  kept = walker.terms.with_ingredients(
+    walker.settled.values() + walker.defaults.values().flat_map(values => values)
+  )
+  walker.results.retain((result, _) => kept.has(result))
+  TopLevels {
+    terms: (take walker.terms).into_base(),
+    settled: take walker.settled,
+    defaults: take walker.defaults,
+    results: take walker.results,
+    inner: take walker.inner,
+    has_changed_inner: walker.has_changed_inner,
+    copies: take walker.copies,
+    origins: take walker.origins,
+    sharing: walker.sharing.of_variables(),
+    files_read: take walker.files_read,
+  }
+}
+
+// With no file, it's only for the top levels.
+fn Walker.new(
+  module: Module,
+  file: FileId?,
+  displays: [Display],
+  known: Known,
+  take worded: Worded,
+) -> Walker {
+  start = known.top_levels
+  var walker = Walker {
+    module,
+    file,
+    displays,
+    known,
+    terms: start.terms,
+    settled: start.settled,
+    defaults: start.defaults,
+    results: start.results,
+    inner: start.inner,
+    has_changed_inner: start.has_changed_inner,
+    copies: start.copies,
+    sharing: start.sharing,
+  }
+
+  walker.terms.worded = worded
+  walker.sharing.list_holders.add_all(known.lists)
+  walker.sharing.passed_through.add_all(known.passed_through)
+  walker
+}
 
 // A top level that waits for another file's, which reads some of its globals.
 type Paused { state: State, frame: Frame, used: Used, first_new: TermId }
 
-fn Walker.walk_top_levels(edit self) {
+// Any earlier walk of these files is forgotten.
+fn Walker.walk_top_levels(edit self, files: Set<FileId>) {
   module = @module
-  needs = module.files[@file].needs
+  @settled.retain((place, _) => not (place is :variable(id) and files.has(file_of(module, id))))
+  @defaults.retain((parameter, _) => not files.has(file_of(module, parameter)))
+  @waiting = files
   for stage in module.stages {
-    if needs.has(stage.file) { @run_stage(stage) }
+    if files.has(stage.file) { @run_stage(stage) }
   }
+}
+
+fn file_of(module: Module, variable: VariableId) -> FileId {
+  module.functions[module.variables[variable].owner].file
 }
 
 fn Walker.run_stage(edit self, stage: Stage) {
   first_new = @resume(stage.file) else @begin(stage.file)
-  @started.add(stage.file)
+  @waiting.swap_remove(stage.file)
   @run(stage.block)
   if stage.is_last { @reach_end() }
   @settle(stage.file, first_new)
   if stage.is_last { return @share_lists(stage.file) }
 
-  @started.swap_remove(stage.file)
+  @waiting.add(stage.file)
   used = replace(edit @used, Used {})
   @paused[stage.file] = Paused { state: @state, frame: @frame, used, first_new }
 }
 
 fn Walker.resume(edit self, file: FileId) -> TermId? {
   Paused { state, frame, used, first_new } = try @paused.swap_remove(file)
-  (@state, @frame, @used) = (state, frame, used)
-  @is_elsewhere = file != @file
+  (@state, @frame, @used, @starting_file) = (state, frame, used, file)
   for place, _ in @state.values {
     if place is :variable(id) and @module.variables[id].owner == file {
       @settled.swap_remove(place)
@@ -38,23 +112,27 @@ fn Walker.resume(edit self, file: FileId) -> TermId? {
   first_new
 }
 
-// Whatever other code has left in a variable. A global whose file hasn't got that far may be text.
-fn Walker.unsettled_value(edit self, id: VariableId) -> TermId {
+// Whether the function or the top level that's being walked is in some other file than the walk's.
+fn Walker.is_elsewhere(self) -> Bool { @file != @starting_file }
+
+fn Walker.note_file_read(edit self, file: FileId) {
+  if file != @starting_file { @files_read.get_or_insert(@starting_file, Set()).add(file) }
+}
+
+// What other code has left in a variable. A global whose file hasn't got that far may be text.
+fn Walker.outer_value(edit self, id: VariableId) -> TermId {
+  @note_file_read(file_of(@module, id))
+  if @settled.get(:variable(id)) is some(value) { return value }
   held = @terms.add(:held(:variable(id)))
-  owner = @module.variables[id].owner
-  if owner < @module.files.size and not @started.has(owner) {
-    @terms.add(:hiding(held))
-  } else {
-    held
-  }
+  if @waiting.has(@module.variables[id].owner) { @terms.add(:hiding(held)) } else { held }
 }
 
 // A call only lists what it adds to the function's own messages, so those are needed too, whichever
 // file they're in. No other site of another file is kept.
-fn Walker.add_inner_sites(edit self) {
+fn Walker.add_inner_sites(edit self, file: FileId) {
   module = @module
-  var latest = @sites.keys().filter(site => site.line().file == @file)
-  var wanted = Set.of(latest), walked = Set.of(module.files[@file].functions)
+  var latest = @sites.keys().filter(site => site.line().file == file)
+  var wanted = Set.of(latest), walked = Set.of(module.files[file].functions)
   while not latest.is_empty() {
     latest = latest.flat_map(site => @inner_sites.get(site)?.keys() else [])
     latest.retain(site => wanted.add(site))

@@ -73,7 +73,7 @@ type Frame {
 
 type Walker {
   module: read Module,
-  file: FileId,  // the one whose messages are wanted
+  file: FileId?,  // the one whose messages are wanted
   displays: [Display],
   known: read Known,
   idle_calls: Set<CallPath> = Set(),  // these change nothing
@@ -84,8 +84,7 @@ type Walker {
   given_hidden_text: Set<Caller> = Set(),
   state: State = State {},
   frame: Frame = Frame { function: 0 },
-  repetitions: Int = 1,        // how many times the loops around here are walked
-  is_elsewhere: Bool = false,  // the walk began at another file's function or top level
+  repetitions: Int = 1,  // how many times the loops around here are walked
   is_rehearsing: Bool = false,
   is_asking: Bool = false,  // inside a call that plainly just asks
   defaults: Map<VariableId, List<TermId>> = Map(),  // from each time a function was defined
@@ -103,18 +102,9 @@ type Walker {
   // What each variable and object holds when its function ends, which is what inner functions see.
   settled: Map<Place, TermId> = Map(),
   paused: Map<FileId, Paused> = Map(),
-  started: Set<FileId> = Set(),  // the top levels that have been walked, and the one being walked
-}
-
-fn Walker.new(
-  module: Module,
-  file: FileId,
-  displays: [Display],
-  known: Known,
-  take worded: Worded,
-) -> Walker {
-  sharing = Sharing { list_holders: known.lists, passed_through: known.passed_through }
-  Walker { module, file, displays, known, terms: Terms.new(worded), sharing }
+  waiting: Set<FileId> = Set(),  // the other top levels that haven't ended yet
+  starting_file: FileId = 0,  // that of the outermost function that's being walked
+  files_read: Map<FileId, Set<FileId>> = Map(),  // for each of those
 }
 
 // Any function may be called from another file, so each is walked with unknown arguments.
@@ -123,11 +113,11 @@ pub fn follow(module: Module, file: FileId, displays: [Display], known: Known) -
   var worded = known.worded_for(file)
   loop {
     var walker = Walker.new(module, file, displays, known, worded)
-    walker.walk(module.files[file].functions)
+    walker.walk(known.with_dependents(file, Set.of([file])), module.files[file].functions)
     if not walker.sites.any((site, _) => site.line().file == file)
         or not walker.terms.has_missed_words() {
-      walker.add_inner_sites()
-      return walker.into_findings()
+      walker.add_inner_sites(file)
+      return walker.into_findings(file)
     }
 
     worded = walker.terms.worded
@@ -144,9 +134,17 @@ pub fn follow_again(
   take idle_calls: Set<CallPath>,
 ) -> Findings {
   var walker = Walker.new(module, earlier.file, displays, known, earlier.terms.worded)
+  var files = Set.of([earlier.file])
+  for path in idle_calls {
+    if module.expressions[path[0]] is :call(call) { files.add(call.line.file) }
+  }
+
   walker.idle_calls = idle_calls
-  if not sites.is_empty() { walker.walk(functions_around(module, sites)) }
-  walker.into_findings()
+  if not sites.is_empty() {
+    walker.walk(known.with_dependents(earlier.file, files), functions_around(module, sites))
+  }
+
+  walker.into_findings(earlier.file)
 }
 
 // Outer ones come first. Top levels aren't listed.
@@ -162,15 +160,15 @@ fn functions_around(module: Module, sites: [Site]) -> List<FunctionId> {
   functions.keys().sorted()
 }
 
-fn Walker.walk(edit self, functions: [FunctionId]) {
-  @walk_top_levels()
+fn Walker.walk(edit self, top_levels: Set<FileId>, functions: [FunctionId]) {
+  @walk_top_levels(top_levels)
   for function in functions { @walk_function(function) }
   @terms.worded.holders.add_all(@sharing.grown_holders(@module))
 }
 
-fn Walker.into_findings(take self) -> Findings {
+fn Walker.into_findings(take self, file: FileId) -> Findings {
   Findings {
-    file: @file,
+    file,
     terms: take @terms,
     sites: take @sites,
     results: take @results,
@@ -194,7 +192,7 @@ fn Walker.begin(edit self, function: FunctionId) -> TermId {
   @state = State {}
   @frame = Frame { function }
   @used = Used {}
-  @is_elsewhere = @module.functions[function].file != @file
+  @starting_file = @module.functions[function].file
   @terms.fresh()
 }
 

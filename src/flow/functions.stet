@@ -30,7 +30,7 @@ fn Walker.note_result(edit self, function: FunctionId) {
 
 fn Walker.note_given(edit self, function: FunctionId, value: TermId) {
   contents = @terms.contents(value)
-  if @is_elsewhere or (not contents.has_words and not contents.hides_text) { return }
+  if @is_elsewhere() or (not contents.has_words and not contents.hides_text) { return }
   @terms.worded.functions.add(function)
   if @module.functions[function].method_name is some(name) { @terms.worded.methods.add(name) }
 }

@@ -16,6 +16,17 @@ type Sharing {
   passed_through: Set<Holder> = Set(),      // those that a list from elsewhere gets words through
 }
 
+// The part that holds in every file.
+fn Sharing.of_variables(self) -> Sharing {
+  var links = Map<TermId, Set<Link>>()
+  for root, all in @links {
+    kept = all.filter(link => link.holder is :variable(_))
+    if not kept.is_empty() { links[root] = kept }
+  }
+
+  Sharing { links, roots: @roots.filter((holder, _) => holder is :variable(_)) }
+}
+
 fn Walker.note_stored(edit self, holder: Holder, reference: TermId) {
   @used.stored.add((holder, reference))
   if @terms.has_phrase(@current(reference)) { @note_words(holder) }
@@ -27,6 +38,7 @@ fn Walker.note_assigned(edit self, id: VariableId, reference: TermId) {
   if variable.is_attribute {
     @note_stored(:attribute(variable.name), reference)
   } else if variable.owner != @frame.function {
+    @note_file_read(file_of(module, id))
     @note_stored(:variable(id), reference)
   } else {
     @note_first_text(id, @outline(reference))
@@ -60,7 +72,7 @@ fn Walker.share_lists(edit self, function: FunctionId) {
     }
   }
 
-  if @is_elsewhere { return }
+  if @is_elsewhere() { return }
   for root, additions in copy @used.additions {
     for addition in additions {
       if not @has_words(addition) { continue }

@@ -9,31 +9,52 @@ pub type Known {
   by_name: Map<FileId, Worded> = Map(),
   lists: Set<Holder> = Set(),
   passed_through: Set<Holder> = Set(),
+  top_levels: TopLevels = TopLevels {},
+  // by each file's walk, or by those files' top levels
+  files_read: Map<FileId, Set<FileId>> = Map(),
 }
 
 // For a file that's read by itself.
 pub fn Known.nothing() -> Known { Known {} }
 
+// A file is walked again until nothing new is found out about it, or about any that it reads.
 pub fn Known.about(module: Module, displays: [Display]) -> Known {
   var known = Known {}
-  order = module.stages.filter_map(stage => if stage.is_last { stage.file } else { none })
-  var stale = Set.of(order)
+  var stale: List<FileId> =
+    module.stages.filter_map(stage => if stage.is_last { stage.file } else { none })
+  all = copy stale
   while not stale.is_empty() {
-    for file in order {
-      if not stale.swap_remove(file) { continue }
-      var walker = Walker.new(module, file, displays, known, known.worded_for(file))
-      walker.walk(module.files[file].functions)
-      is_done = not walker.terms.has_missed_words()
-      (worded, sharing) = (copy walker.terms.worded, copy walker.sharing)
-      changed = known.learn(module, file, worded, sharing)
-      if not is_done { stale.add(file) }
-      for other in order {
-        if other != file and module.files[other].needs.has_any(changed) { stale.add(other) }
-      }
-    }
+    known.top_levels = TopLevels {}
+    known.top_levels = TopLevels.of(module, displays, known)
+    var changed = Set<FileId>()
+    for file in stale { changed.add_all(known.survey(module, file, displays)) }
+    stale = all.filter(file => changed.has(file) or known.files_read[file].has_any(changed))
   }
 
   known
+}
+
+// Returns the files that something new is known about.
+fn Known.survey(edit self, module: Module, file: FileId, displays: [Display]) -> Set<FileId> {
+  var walker = Walker.new(module, file, displays, self, @worded_for(file))
+  walker.walk(Set.of([file]), module.files[file].functions)
+  read = reached(@top_levels.files_read, walker.files_read.get(file) else Set())
+  (worded, sharing) = (take walker.terms.worded, take walker.sharing)
+  @files_read[file] = read
+  @learn(module, file, worded, sharing)
+}
+
+// A top level that's walked again has new values, and so those that read it have to be too. Only
+// the ones that `reader` reads are listed.
+fn Known.with_dependents(self, reader: FileId, take files: Set<FileId>) -> Set<FileId> {
+  var read_by = Map<FileId, Set<FileId>>()
+  for file in @files_read.get(reader) else return files {
+    for read in @top_levels.files_read.get(file) else continue {
+      read_by.get_or_insert(read, Set()).add(file)
+    }
+  }
+
+  reached(read_by, files)
 }
 
 fn Known.worded_for(self, file: FileId) -> Worded {
@@ -43,7 +64,6 @@ fn Known.worded_for(self, file: FileId) -> Worded {
   worded
 }
 
-// Returns the files that something new is known about.
 fn Known.learn(
   edit self,
   module: Module,
@@ -71,9 +91,7 @@ fn Known.learn(
 fn add_variables(edit known: Set<Holder>, found: Set<Holder>, module: Module) -> Set<FileId> {
   var files = Set<FileId>()
   for holder in found {
-    if holder is :variable(id) and known.add(holder) {
-      files.add(module.functions[module.variables[id].owner].file)
-    }
+    if holder is :variable(id) and known.add(holder) { files.add(file_of(module, id)) }
   }
 
   files
@@ -86,13 +104,13 @@ fn Known.gives_words(self, file: FileId, holder: Holder) -> Bool {
 
 // Another file's own code has been surveyed already, and its names say nothing of this file's.
 fn Walker.note_words(edit self, holder: Holder) {
-  if not @is_elsewhere { @terms.worded.holders.add(holder) }
+  if not @is_elsewhere() { @terms.worded.holders.add(holder) }
 }
 
 // Code in another file goes by that file's names, as well as this one's.
 fn Walker.is_worded_there(self, holder: Holder) -> Bool {
   file = @module.functions[@frame.function].file
-  file != @file and @known.gives_words(file, holder)
+  @file != file and @known.gives_words(file, holder)
 }
 
 // Returns the value, which was read from the holder.

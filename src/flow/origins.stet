@@ -28,13 +28,18 @@ fn may_lead_to(steps: [Step], others: [Step]) -> Bool {
 }
 
 fn Walker.note_origin(edit self, object: TermId, origin: Origin) {
-  is_new = @origins.get_or_insert(object, Set()).add(origin)
+  is_new = @known.top_levels.origins.get(object)?.has(origin) != true
+    and @origins.get_or_insert(object, Set()).add(origin)
 
   // Equal values are one term, so the same code may give one a second origin.
   if is_new and (@used.paths.has(object) or @used.supplies.has(object)) {
     @used.paths.clear()
     @used.supplies.clear()
   }
+}
+
+fn Walker.origins_of(self, object: TermId) -> List<Origin> {
+  (@known.top_levels.origins.get(object)?.keys() else []) + (@origins.get(object)?.keys() else [])
 }
 
 // Returns `made`.
@@ -108,7 +113,10 @@ fn Walker.own_paths(edit self, object: TermId) -> List<Path> {
   is_lookup = @terms.get(object) is :lookup(_)
   if not is_lookup and not @may_change(object) { return [] }
   own = Path { root: object, steps: [] }
-  if not is_lookup and not @origins.has(object) { return [own] }
+  if not is_lookup and not @origins.has(object) and not @known.top_levels.origins.has(object) {
+    return [own]
+  }
+
   @traced_paths(own) catch TooDeep(_) { [own, @path_to_any_item()] }
 }
 
@@ -131,7 +139,7 @@ fn Walker.traced_paths(edit self, own: Path) -> List<Path> {
   // A container may hold itself.
   @used.paths[object] = [own]
   var found = Set.of([own])
-  for origin in @origins.get(object)?.keys() else [] {
+  for origin in @origins_of(object) {
     match origin {
       :same(other) => found.extend(@paths(other))
       :item(container, step) => found.extend(@item_paths(container, step))
@@ -220,7 +228,7 @@ fn Walker.supply(edit self, container: TermId) -> Supply {
   }
 
   if found.unknown.has(container) {
-    for origin in @origins.get(container)?.keys() else [] {
+    for origin in @origins_of(container) {
       if origin is :items(other) { supply.add(@supply(other), is_moved: true) }
     }
 

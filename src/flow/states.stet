@@ -74,7 +74,7 @@ fn Walker.is_unbound(self, state: State, place: Place) -> Bool {
 // from what its object holds now.
 fn Walker.initial_value(edit self, place: Place, owner_contents: TermId?) -> TermId {
   match place {
-    :variable(id) => @settled.get(place) else @unsettled_value(id)
+    :variable(id) => @outer_value(id)
     :attribute(object, name) => @terms.add(:attribute(owner_contents else object, name))
     :contents(object) => @settled.get(place) else object
     :version(object) => object

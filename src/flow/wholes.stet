@@ -46,8 +46,13 @@ fn Walker.unsettle_wholes(edit self, part: TermId) {
   @unsettle_answers(@everything())
   if not @used.has_asked_about_insides { return }
   var found = Set.of([part]), pending: List<TermId> = [part]
+
+  // Objects that have been used in the same way have nothing new to pass on to an alias.
+  var searches = Map<(List<Text>, Bool), Set<TermId>>()
   while pending.pop() is some(object) {
-    for alias in [object] + @aliases(object) {
+    usage = (@used.attributes.get(object)?.keys() else [], @used.containers.has(object))
+    edit searched = searches.get_or_insert(usage, Set())
+    for alias in [object] + @new_aliases(object, max_merge_depth, edit searched) {
       @unsettle_answers(@insides(alias))
       for whole in @used.wholes.get(alias) else continue {
         if found.add(whole) { pending.push(whole) }
