@@ -51,12 +51,16 @@ class Imports:
         # The globals that are assigned by a function or by another file.
         self.reassigned = set()
 
+        # The globals that another file reads.
+        self.read_elsewhere = set()
+
         for step in (self.survey, self.resolve, self.link):
             for unit in units:
                 try:
                     step(unit)
                 except RecursionError:
                     unit.give_up()
+        self.find_settings()
 
     def unit_of(self, slot):
         """Returns the file that has a global, or None for any other variable."""
@@ -192,8 +196,8 @@ class Imports:
             elif package := self.only_package(node.value):
                 target = self.member(package, node.attr)
                 self.meanings[node] = self.meaning_of(target)
-                if isinstance(target, Slot) and not isinstance(node.ctx, ast.Load):
-                    self.reassigned.add(target)
+                if isinstance(target, Slot):
+                    (self.read_elsewhere if isinstance(node.ctx, ast.Load) else self.reassigned).add(target)
 
     def link(self, unit):
         for node, scope, _ in self.uses[unit]:
@@ -203,6 +207,22 @@ class Imports:
                     self.links[node] = original
             elif (package := self.only_package(node.value)) and (target := self.member(package, node.attr)):
                 self.links[node] = self.variable_for(target)
+
+    def find_settings(self):
+        """An import reads a global. After `LOUD = not QUIET`, whatever reads the first reads both."""
+        bindings = [binding for found in [*self.bindings.values()] for binding in found]
+        pending = [*self.read_elsewhere, *(slot for slot in map(self.source, bindings) if isinstance(slot, Slot))]
+        self.read_elsewhere = set()
+        while pending:
+            if (slot := pending.pop()) not in self.read_elsewhere:
+                self.read_elsewhere.add(slot)
+                values = (binding.value for binding in self.bindings[slot] if binding.at < math.inf)
+                pending += (Slot(slot.scope, name) for value in values for name in tested_names(value))
+
+    def may_be_replaced(self, slot):
+        """Whether an imported copy may differ from its original. A setting is one under all its names."""
+        values = (binding.value for binding in self.bindings[slot] if binding.at < math.inf)
+        return slot in self.reassigned and not any(is_constant(value, None, True, False) for value in values)
 
     def names(self, node):
         """Returns the dotted names that an imported value has, in each file that it passes through."""
@@ -249,6 +269,24 @@ class Imports:
             else:
                 ends.add(current)
         return ends.pop() if len(ends) == 1 else slot
+
+
+def is_constant(node, *values):
+    return isinstance(node, ast.Constant) and any(node.value is value for value in values)
+
+
+def tested_names(node):
+    """Lists the names in an expression that has nothing but `and`, `or` and `not` around them."""
+    names, pending = [], [node]
+    while pending:
+        match pending.pop():
+            case ast.Name(name):
+                names.append(name)
+            case ast.UnaryOp(ast.Not(), operand):
+                pending.append(operand)
+            case ast.BoolOp(values=operands):
+                pending += operands
+    return names
 
 
 def children(node, scope, at):

@@ -197,8 +197,10 @@ class Converter:
             self.shared.add(self.variable(slot.name, slot.scope))
             self.reassigned.add(self.variable(slot.name, slot.scope))
         files = [File(unit.problem, functions[at], properties(unit.tree)) for at, unit in enumerate(self.units)]
+        read = {self.variable(slot.name, slot.scope) for slot in self.imports.read_elsewhere}
         variables = [
-            Variable(*fields, at in self.shared, at in self.reassigned) for at, fields in enumerate(self.variables)
+            Variable(*fields, at in self.shared, at in self.reassigned, at in read)
+            for at, fields in enumerate(self.variables)
         ]
         return Module(
             files, [Stage(*stage) for stage in self.planner.plan()], self.expressions, self.statements, variables,
@@ -525,7 +527,7 @@ class Converter:
         for name, source in copies.items():
             source = self.imports.variable_for(source)
             value = self.imported(source)
-            if source in self.imports.reassigned and self.is_top_level(self.scope):
+            if self.imports.may_be_replaced(source) and self.is_top_level(self.scope):
                 # It keeps the value that the original had then, which may have been replaced since.
                 value = self.add(Expression.conditional(self.unknown(), value, self.add(Expression.unknown([value]))))
             yield Statement.assign([self.target(name)], value)

@@ -47,6 +47,7 @@ pub data Variable {
   is_attribute: Bool,
   is_shared: Bool,
   is_reassigned: Bool,
+  is_read_elsewhere: Bool,  // by another file
 }
 
 // What an attribute such as `self.TITLE` or `self.helper` means, if a class in the file defines it

@@ -127,6 +127,14 @@ fn Walker.outer_value(edit self, id: VariableId) -> TermId {
   if @waiting.has(@module.variables[id].owner) { @terms.add(:hiding(held)) } else { held }
 }
 
+// A True, False or None that another file reads may differ between installations.
+fn Walker.is_setting(self, id: VariableId, value: TermId) -> Bool {
+  variable = @module.variables[id]
+  variable.is_read_elsewhere
+    and variable.owner == @frame.function
+    and @terms.get(value) is :truth(_) | :nothing
+}
+
 // A call only lists what it adds to the function's own messages, so those are needed too, whichever
 // file they're in. No other site of another file is kept.
 fn Walker.add_inner_sites(edit self, file: FileId) {

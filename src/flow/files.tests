@@ -154,3 +154,58 @@ test "a display function and gettext are known by any name that they're passed o
     each("show", "ui.show"),
   ) == ["a b"]
 }
+
+test "a setting is one unknown condition, under all of its names" {
+  first = each(
+    "TRIAL = False",
+    "TRIAL = True",
+    "TRIAL = None",
+    "N, TRIAL = 1, False",
+    "_PAID = True\nTRIAL = not _PAID",
+  )
+  name = each("T", "settings.TRIAL", "kit.TRIAL", "kit.FREE", "EDITION == 'trial'")
+  expect across("""
+    # main.py
+    import kit, settings
+    from settings import TRIAL as T, EDITION
+    def f(): show(settings.verb() + (' for free' if {name} else ' now'))
+    # kit.py
+    from settings import TRIAL
+    FREE = TRIAL
+    # settings.py
+    {first}
+    EDITION = 'trial' if TRIAL else 'full'
+    def verb(): return 'Try it' if TRIAL else 'Use it'
+    """)
+    == ["Try it for free", "Use it now"]
+}
+
+test "a setting isn't believed in its own file either, though a number, a text or an unread flag is" {
+  own = `
+    # settings.py
+    DEBUG, QUIET, LEVEL, MODE = False, False, 0, "a"
+    if DEBUG: show("Debug")
+    if QUIET or LEVEL or MODE == "b": show("Never")
+    # main.py
+    import settings
+    `
+  expect across("{own}\nprint(settings.DEBUG, settings.LEVEL, settings.MODE)") == ["Debug"]
+  expect across("{own}\nfrom settings import DEBUG") == ["Debug"]
+  expect across(own) == []
+}
+
+test "a setting that a function assigns is still one condition" {
+  expect across(`
+    # main.py
+    import settings
+    from settings import TRIAL
+    def start(): settings.TRIAL = True
+    def f(): show(("a" if TRIAL else "b") + ("c" if settings.TRIAL else "d"))
+    def g():
+        settings.TRIAL = True
+        if not TRIAL: show("Kept")
+    # settings.py
+    TRIAL = False
+    `)
+    == ["Kept", "ac", "bd"]
+}

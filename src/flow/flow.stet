@@ -321,7 +321,7 @@ fn Walker.assign(edit self, target: ExpressionId, value: TermId) {
     :variable(id) => {
       @note_variable(id)
       @note_assigned(id, value)
-      @state.set(:variable(id), value)
+      @state.set(:variable(id), if @is_setting(id, value) { @terms.fresh() } else { value })
     }
     :sequence(targets, _) => @unpack(targets, @gone_through(@current(value)))
     :attribute(object, name) => @set_attribute(@reference(object), name, value)
