@@ -3,6 +3,8 @@ import ast
 import math
 from collections import defaultdict, namedtuple
 
+from exports import Exports, find_exports
+from named_choices import unpacked
 from scopes import FUNCTIONS, Scope, bound_name
 
 # A module, which is looked for in these roots. A folder without an __init__.py has no unit.
@@ -11,8 +13,8 @@ Package = namedtuple("Package", "roots parts unit")
 # A variable. It's a global if its scope has no parent.
 Slot = namedtuple("Slot", "scope name")
 
-# What `from package import name` gives.
-Imported = namedtuple("Imported", "package name")
+# What `from package import name` gives. A `*` isn't always sure to give the name.
+Imported = namedtuple("Imported", "package name is_sure", defaults=[True])
 
 # One place where a variable is given a value. That's a Package, an Imported, an expression, or else
 # None. `at` numbers the file's statement, and is infinite in a function. It `is_certain` if it
@@ -36,8 +38,8 @@ class Imports:
         self.files = {(found.root, *found.path.split("/")): unit for unit in units for found in unit.paths}
         self.folders = {path[:end] for path in self.files for end in range(1, len(path))}
         self.roots = tuple(sorted({path[0] for path in self.files}))
-        self.bindings, self.uses = defaultdict(list), defaultdict(list)
-        self.members, self.known, self.originals = {}, {}, {}
+        self.written, self.stars, self.uses = defaultdict(list), defaultdict(list), defaultdict(list)
+        self.bindings, self.members, self.known, self.originals = {}, {}, {}, {}
 
         # The Meaning of each name or attribute that may come from an import.
         self.meanings = {}
@@ -45,7 +47,7 @@ class Imports:
         # The Slot or Package that such a node stands for, if it isn't the variable that it names.
         self.links = {}
 
-        # For each import statement, the Slot or Package that it has to copy to each variable.
+        # For each import statement, the Binding of each variable that it has to copy a value to.
         self.copies = defaultdict(dict)
 
         # The globals that are assigned by a function or by another file.
@@ -54,7 +56,10 @@ class Imports:
         # The globals that another file reads.
         self.read_elsewhere = set()
 
-        for step in (self.survey, self.resolve, self.link):
+        for unit in units:
+            self.survey(unit)
+        self.exports = self.find_exports()
+        for step in (self.resolve, self.link):
             for unit in units:
                 try:
                     step(unit)
@@ -99,7 +104,9 @@ class Imports:
                 for name, value, is_whole in self.bound_by(node, unit, values):
                     is_certain = is_whole is statement and isinstance(statement, DEFINITIONS)
                     slot = Slot(scope.holder(name), name)
-                    self.bindings[slot].append(Binding(value, node, at, is_certain))
+                    if name == "*" and not (value and value.package.unit):
+                        continue
+                    (self.stars[unit] if name == "*" else self.written[slot]).append(Binding(value, node, at, is_certain))
                     if at == math.inf and self.unit_of(slot):
                         self.reassigned.add(slot)
                 pending += children(node, scope, at)
@@ -119,14 +126,42 @@ class Imports:
                 for alias in node.names:
                     yield bound_name(alias), package and Imported(package, alias.name), node
             case ast.Assign() | ast.AnnAssign():
-                values.update(dict.fromkeys(getattr(node, "targets", None) or [node.target], node))
+                pending = [(target, node.value) for target in getattr(node, "targets", None) or [node.target]]
+                while pending:
+                    target, value = pending.pop()
+                    values[target] = value, node
+                    if isinstance(target, (ast.Tuple, ast.List)):
+                        pending += zip(target.elts, unpacked(value, len(target.elts)))
             case ast.Name() if node in values:
-                if values[node].value:
-                    yield node.id, values[node].value, values[node]
+                # An annotation by itself binds nothing.
+                if values[node][1].value:
+                    yield node.id, *values[node]
             case ast.arg():
                 yield node.arg, None, node
             case _ if not isinstance(node, ast.alias) and (name := bound_name(node)):
                 yield name, None, node
+
+    def find_exports(self):
+        own = defaultdict(lambda: Exports(set(), set()))
+        for slot, bindings in self.written.items():
+            if unit := self.unit_of(slot):
+                own[unit].possible.add(slot.name)
+                is_deleted = any(isinstance(getattr(binding.node, "ctx", None), ast.Del) for binding in bindings)
+                if any(binding.is_certain for binding in bindings) and not is_deleted:
+                    own[unit].certain.add(slot.name)
+        stars = {unit: [(star.value.package.unit, star.is_certain) for star in self.stars[unit]] for unit in self.stars}
+        return find_exports(own, stars)
+
+    def bindings_of(self, slot):
+        """A `*` may give thousands of names, so it's only looked into for those that are used."""
+        if slot not in self.bindings:
+            self.bindings[slot] = [*self.written.get(slot, ())]
+            for star in self.stars.get(self.unit_of(slot), ()):
+                exports = self.exports[star.value.package.unit]
+                if slot.name in exports.possible:
+                    value = Imported(star.value.package, slot.name, slot.name in exports.certain)
+                    self.bindings[slot].append(star._replace(value=value, is_certain=star.is_certain and value.is_sure))
+        return self.bindings[slot]
 
     def member(self, package, name):
         """Returns the Slot or the Package that's an attribute of a module."""
@@ -136,19 +171,19 @@ class Imports:
             child = self.members[key] = self.find(package.roots, (*package.parts, name))
             if package.unit:
                 slot = Slot(package.unit.scope, name)
-                if not child or (self.bindings[slot] and self.trace(self.bindings[slot], slot).origins):
+                if not child or (self.bindings_of(slot) and self.trace(self.bindings_of(slot), slot).origins):
                     self.members[key] = slot
         return self.members[key]
 
     def source(self, binding):
         """Returns the Slot or the Package that a binding imports."""
         if isinstance(binding.value, Imported):
-            return self.member(*binding.value)
+            return self.member(binding.value.package, binding.value.name)
         return binding.value if isinstance(binding.value, Package) else None
 
     def live(self, slot, at):
         """Returns the bindings that may have given a variable the value that it has at a statement."""
-        bindings = self.bindings[slot]
+        bindings = self.bindings_of(slot)
         last = max((binding.at for binding in bindings if binding.is_certain and binding.at < at), default=0)
         return [
             binding for binding in bindings
@@ -177,7 +212,7 @@ class Imports:
     def meaning_of(self, target, at=math.inf):
         if not isinstance(target, Slot):
             return Meaning((target,), (), ()) if target else UNKNOWN
-        if not any(isinstance(binding.value, (Imported, Package)) for binding in self.bindings[target]):
+        if not any(isinstance(binding.value, (Imported, Package)) for binding in self.bindings_of(target)):
             return Meaning((), (target,), (target,))
         if (target, at) not in self.known:
             self.known[target, at] = self.trace(self.live(target, at), target)
@@ -210,19 +245,20 @@ class Imports:
 
     def find_settings(self):
         """An import reads a global. After `LOUD = not QUIET`, whatever reads the first reads both."""
-        bindings = [binding for found in [*self.bindings.values()] for binding in found]
+        bindings = [binding for found in [*self.written.values(), *self.bindings.values()] for binding in found]
         pending = [*self.read_elsewhere, *(slot for slot in map(self.source, bindings) if isinstance(slot, Slot))]
         self.read_elsewhere = set()
         while pending:
             if (slot := pending.pop()) not in self.read_elsewhere:
                 self.read_elsewhere.add(slot)
-                values = (binding.value for binding in self.bindings[slot] if binding.at < math.inf)
+                values = (binding.value for binding in self.bindings_of(slot) if binding.at < math.inf)
                 pending += (Slot(slot.scope, name) for value in values for name in tested_names(value))
 
     def may_be_replaced(self, slot):
         """Whether an imported copy may differ from its original. A setting is one under all its names."""
-        values = (binding.value for binding in self.bindings[slot] if binding.at < math.inf)
-        return slot in self.reassigned and not any(is_constant(value, None, True, False) for value in values)
+        return slot in self.reassigned and not any(
+            binding.at < math.inf and is_constant(binding.value, None, True, False) for binding in self.bindings_of(slot)
+        )
 
     def names(self, node):
         """Returns the dotted names that an imported value has, in each file that it passes through."""
@@ -249,18 +285,21 @@ class Imports:
                 if original != slot:
                     pending.append(original)
                     continue
-                for binding in self.bindings[slot]:
-                    if source := self.source(binding):
-                        self.copies[binding.node][slot.name] = source
+                for binding in self.bindings_of(slot):
+                    # Files that take each other's names may give one its own back.
+                    if (source := self.source(binding)) and self.original(source) != slot:
+                        self.copies[binding.node][slot.name] = binding
                         pending.append(source)
         return self.originals.get(wanted, wanted)
 
     def original(self, slot):
         """A global that's only ever another file's is the same variable, unless either may be assigned."""
+        if not isinstance(slot, Slot):
+            return slot
         ends, seen, pending = set(), {slot}, [slot]
         while pending:
             current = pending.pop()
-            sources = {*map(self.source, self.bindings[current])}
+            sources = {*map(self.source, self.bindings_of(current))}
             if current in self.reassigned:
                 return slot
             if self.unit_of(current) and sources and all(isinstance(source, Slot) for source in sources):

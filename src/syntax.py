@@ -524,13 +524,17 @@ class Converter:
             # Any import may raise, whether or not it's followed.
             name = bound_name(alias)
             yield Statement.assign([] if name in copies else [self.target(name)], self.unknown())
-        for name, source in copies.items():
-            source = self.imports.variable_for(source)
+        for name, binding in copies.items():
+            source = self.imports.variable_for(self.imports.source(binding))
             value = self.imported(source)
             if self.imports.may_be_replaced(source) and self.is_top_level(self.scope):
                 # It keeps the value that the original had then, which may have been replaced since.
                 value = self.add(Expression.conditional(self.unknown(), value, self.add(Expression.unknown([value]))))
-            yield Statement.assign([self.target(name)], value)
+            copy = Statement.assign([self.target(name)], value)
+            if not getattr(binding.value, "is_sure", True):
+                self.statements.append(copy)
+                copy = Statement.branch([Arm(self.unknown(), [len(self.statements) - 1])], [])
+            yield copy
 
 
 def unknown_node(*inputs):

@@ -9,6 +9,7 @@ const ways: List<(Text, Text)> = [
   ("from . import strings", "strings.TEXT"),
   ("from ..shop.strings import TEXT", "TEXT"),
   ("from passer import WORDS", "WORDS"),
+  ("from passer import *", "WORDS"),
   ("import passer", "passer.WORDS"),
   ("import passer", "passer.strings.TEXT"),
 ]
@@ -16,7 +17,11 @@ const ways: List<(Text, Text)> = [
 test "imported text is followed, however it's imported" {
   (line, name) = each(ways)
   shown = "show('Got ' + {name})"
-  main = each("{line}\n{shown}", "def f(): {shown}\n{line}", "def f():\n  {line}\n  {shown}")
+  main = each(
+    "{line}\n{shown}",
+    "def f(): {shown}\n{line}",
+    "def f():\n  {line.replace("*", name)}\n  {shown}",
+  )
   package = each("", "\n# shop/__init__.py", "\n# shop/__init__.py\nfrom . import strings")
   expect across("""
     # shop/main.py
@@ -208,4 +213,38 @@ test "a setting that a function assigns is still one condition" {
     TRIAL = False
     `)
     == ["Kept", "ac", "bd"]
+}
+
+fn starred(kit: Str) -> List<Text> {
+  across("""
+    # main.py
+    A, B, _C = 'a', 'b', 'c'
+    from kit import *
+    def f(): show(A + B + _C)
+    # kit.py
+    from more import *
+    {kit}
+    # more.py
+    from kit import *
+    A = 'A'
+    """)
+}
+
+test "a star gives the names in `__all__`, or else the public ones" {
+  all = each("B = 'B'\n_C = 'C'\n", "B, _C = 'B', 'C'\n")
+  expect starred(all) == ["ABc"]
+  expect starred("{all}__all__ = []") == ["abc"]
+  listing = each(
+    "= ('B', '_C')",
+    "= ['B'] + ['_C']",
+    "= ['B']\n__all__ += ['_C']",
+    "= ['B']\n__all__.append('_C')",
+  )
+  expect starred("{all}__all__ {listing}") == ["aBC"]
+}
+
+test "each possibility is listed if the code doesn't settle what a star gives" {
+  expect starred("if x: B = 'B'") == ["ABc", "Abc"]
+  expect starred("B = 'B'\n__all__ = {each("names()", "['A']\nif x: __all__ += ['B']")}")
+    == ["ABc", "Abc", "aBc", "abc"]
 }
