@@ -4,7 +4,7 @@ import math
 from collections import defaultdict, namedtuple
 
 from exports import Exports, find_exports
-from named_choices import unpacked
+from named_choices import attribute_setting, unpacked
 from scopes import FUNCTIONS, Scope, bound_name
 
 # A module, which is looked for in these roots. A folder without an __init__.py has no unit.
@@ -25,8 +25,13 @@ Binding = namedtuple("Binding", "value node at is_certain")
 # `slots` has those, and each variable that passes the value on.
 Meaning = namedtuple("Meaning", "packages origins slots")
 
+# An attribute of one of several modules. Each of the `targets` is a Package, with the Slot or the
+# Package that it has there. The owner `may_be_other` than any of those.
+Alternatives = namedtuple("Alternatives", "targets may_be_other")
+
 DEFINITIONS = (ast.Import, ast.ImportFrom, ast.Assign, ast.AnnAssign, ast.ClassDef, *FUNCTIONS)
 COMPREHENSIONS = (ast.ListComp, ast.SetComp, ast.DictComp, ast.GeneratorExp)
+MAY_BE_IMPORTED = (Imported, Package, ast.Name, ast.Attribute, ast.IfExp, ast.BoolOp)
 UNKNOWN = Meaning((), (None,), ())
 
 
@@ -39,13 +44,16 @@ class Imports:
         self.folders = {path[:end] for path in self.files for end in range(1, len(path))}
         self.roots = tuple(sorted({path[0] for path in self.files}))
         self.written, self.stars, self.uses = defaultdict(list), defaultdict(list), defaultdict(list)
-        self.bindings, self.members, self.known, self.originals = {}, {}, {}, {}
+        self.places, self.bindings, self.members, self.known, self.originals = {}, {}, {}, {}, {}
 
         # The Meaning of each name or attribute that may come from an import.
         self.meanings = {}
 
-        # The Slot or Package that such a node stands for, if it isn't the variable that it names.
+        # The Slot, Package or Alternatives that such a node stands for, unless it's the variable it names.
         self.links = {}
+
+        # The attribute that a call of `getattr` or `setattr` names. Its name is None if that's unknown.
+        self.accesses = {}
 
         # For each import statement, the Binding of each variable that it has to copy a value to.
         self.copies = defaultdict(dict)
@@ -99,8 +107,13 @@ class Imports:
             pending = [(statement, unit.scope, number)]
             while pending:
                 node, scope, at = pending.pop()
+                if isinstance(node, ast.Name):
+                    self.places[node] = Slot(scope.holder(node.id), node.id), at
                 if isinstance(node, (ast.Name, ast.Attribute)):
-                    uses.append((node, scope, at))
+                    uses.append(node)
+                if isinstance(node, (ast.Call, ast.Subscript, ast.Attribute)) and (attribute := accessed(node)):
+                    self.accesses[node] = attribute
+                    uses.append(attribute)
                 for name, value, is_whole in self.bound_by(node, unit, values):
                     is_certain = is_whole is statement and isinstance(statement, DEFINITIONS)
                     slot = Slot(scope.holder(name), name)
@@ -192,7 +205,7 @@ class Imports:
 
     def trace(self, bindings, slot):
         """Returns the Meaning that some of a variable's bindings give it."""
-        packages, origins, slots = {}, {}, {slot: None}
+        packages, origins, empty, slots = {}, {}, {}, {slot: None}
         pending = [(slot, bindings)]
         while pending:
             current, bindings = pending.pop()
@@ -202,46 +215,81 @@ class Imports:
                 source = self.source(binding)
                 if isinstance(source, Package):
                     packages[source] = None
-                elif not source:
-                    origins[current] = None
-                elif source not in slots:
+                elif source and source not in slots:
                     slots[source] = None
                     pending.append((source, self.live(source, math.inf)))
-        return Meaning(tuple(packages), tuple(origins), tuple(slots))
+                for value in () if source else branches(binding.value):
+                    meaning = self.meaning(value)
+                    packages.update(dict.fromkeys(meaning.packages))
+                    if meaning.origins or not meaning.packages:
+                        (empty if is_constant(value, None) else origins)[current] = None
+
+        # Nothing is read from a module that's None.
+        return Meaning(tuple(packages), tuple(origins if packages else origins | empty), tuple(slots))
 
     def meaning_of(self, target, at=math.inf):
         if not isinstance(target, Slot):
             return Meaning((target,), (), ()) if target else UNKNOWN
-        if not any(isinstance(binding.value, (Imported, Package)) for binding in self.bindings_of(target)):
-            return Meaning((), (target,), (target,))
-        if (target, at) not in self.known:
-            self.known[target, at] = self.trace(self.live(target, at), target)
-        return self.known[target, at]
+        key = target, at
+        if key not in self.known:
+            self.known[key] = Meaning((), (target,), (target,))
+            if any(isinstance(binding.value, MAY_BE_IMPORTED) for binding in self.bindings_of(target)):
+                self.known[key] = self.trace(self.live(target, at), target)
+        return self.known[key]
 
-    def only_package(self, node):
-        meaning = self.meanings.get(node, UNKNOWN)
-        return meaning.packages[0] if len(meaning.packages) == 1 and not meaning.origins else None
+    def meaning(self, node):
+        if node in self.meanings:
+            return self.meanings[node]
+        if node in self.places:
+            return self.meaning_of(*self.places[node])
+        if not isinstance(node, ast.Attribute) or not (found := self.alternatives(node)).targets:
+            return UNKNOWN
+        meanings = [self.meaning_of(target) for _, target in found.targets] + [UNKNOWN] * found.may_be_other
+        return Meaning(*(tuple(dict.fromkeys(item for part in parts for item in part)) for parts in zip(*meanings)))
+
+    def alternatives(self, attribute):
+        owner = self.meaning(attribute.value)
+        members = [(package, attribute.attr and self.member(package, attribute.attr)) for package in owner.packages]
+        targets = [(package, target) for package, target in members if target]
+        return Alternatives(targets, bool(owner.origins) or len(targets) < len(members))
 
     def resolve(self, unit):
-        for node, scope, at in self.uses[unit]:
-            if isinstance(node, ast.Name):
-                slot = Slot(scope.holder(node.id), node.id)
-                if (meaning := self.meaning_of(slot, at)).origins != (slot,):
+        for node in self.uses[unit]:
+            meaning = self.meaning(node)
+            if node in self.places:
+                if meaning.packages or meaning.origins != (self.places[node][0],):
                     self.meanings[node] = meaning
-            elif package := self.only_package(node.value):
-                target = self.member(package, node.attr)
-                self.meanings[node] = self.meaning_of(target)
-                if isinstance(target, Slot):
-                    (self.read_elsewhere if isinstance(node.ctx, ast.Load) else self.reassigned).add(target)
+            elif node.attr is None:
+                self.reassigned.update(slot for package in self.meaning(node.value).packages for slot in self.data_of(package))
+            elif meaning is not UNKNOWN:
+                self.meanings[node] = meaning
+                targets = (target for _, target in self.alternatives(node).targets if isinstance(target, Slot))
+                (self.read_elsewhere if isinstance(node.ctx, ast.Load) else self.reassigned).update(targets)
+
+    def data_of(self, package):
+        """Lists the globals that a module assigns, which leaves out its functions, classes and imports."""
+        slots = (Slot(package.unit.scope, name) for name in package.unit.scope.names) if package.unit else ()
+        return [slot for slot in slots if any(isinstance(binding.node, ast.Name) for binding in self.bindings_of(slot))]
 
     def link(self, unit):
-        for node, scope, _ in self.uses[unit]:
-            if isinstance(node, ast.Name):
-                slot = Slot(scope.holder(node.id), node.id)
+        for node in self.uses[unit]:
+            if node in self.places:
+                slot = self.places[node][0]
                 if (original := self.variable_for(slot)) != slot:
                     self.links[node] = original
-            elif (package := self.only_package(node.value)) and (target := self.member(package, node.attr)):
-                self.links[node] = self.variable_for(target)
+            elif node in self.meanings:
+                found = self.alternatives(node)
+                targets = [(package, self.variable_for(target)) for package, target in found.targets]
+                is_settled = len({target for _, target in targets}) == 1 and not found.may_be_other
+                self.links[node] = targets[0][1] if is_settled else found._replace(targets=targets)
+
+    def is_defined(self, node):
+        meaning = self.meanings[node]
+        return all(origin and any(binding.is_certain for binding in self.bindings_of(origin)) for origin in meaning.origins)
+
+    def is_unsettled(self, node):
+        """Whether the code doesn't settle which import a name comes from."""
+        return len(self.meanings.get(node, UNKNOWN).origins) > 1
 
     def find_settings(self):
         """An import reads a global. After `LOUD = not QUIET`, whatever reads the first reads both."""
@@ -308,6 +356,31 @@ class Imports:
             else:
                 ends.add(current)
         return ends.pop() if len(ends) == 1 else slot
+
+
+def accessed(node):
+    match node:
+        case ast.Call(ast.Name("getattr"), [owner, ast.Constant(str(name)), *_]):
+            return ast.Attribute(owner, name, ast.Load())
+    match attribute_setting(node):
+        case owner, ast.Constant(str(name)):
+            return ast.Attribute(owner, name, ast.Store())
+        case owner, _:
+            return ast.Attribute(owner, None, ast.Store())
+
+
+def branches(value):
+    """Lists what an expression may give just as it is."""
+    found, pending = [], [value]
+    while pending:
+        match value := pending.pop():
+            case ast.IfExp():
+                pending += [value.orelse, value.body]
+            case ast.BoolOp():
+                pending += reversed(value.values)
+            case _:
+                found.append(value)
+    return found
 
 
 def is_constant(node, *values):

@@ -5,7 +5,7 @@ import re
 import sys
 import warnings
 
-from imports import Imports, Slot
+from imports import Alternatives, Imports, Slot
 from named_choices import find_choices
 from scopes import SUBJECT, Scope, bound_name, own_nodes
 from stages import Planner
@@ -246,7 +246,29 @@ class Converter:
         """Makes an expression for a Slot or a Package."""
         if isinstance(source, Slot):
             return self.add(Expression.variable(self.used_variable(source.name, source.scope)))
-        return self.unknown()
+        return self.add(Expression.module(source.unit.number)) if source.unit else self.unknown()
+
+    def linked(self, node):
+        """Makes the expression that an imported name or attribute stands for."""
+        link = self.imports.links[node]
+        if not isinstance(link, Alternatives):
+            return self.imported(link)
+        owner, targets = self.expression(node.value), [*link.targets]
+        rest = self.add(Expression.attribute(owner, node.attr)) if link.may_be_other else self.imported(targets.pop()[1])
+        for package, target in reversed(targets):
+            is_package = self.add(Expression.operation("==", [owner, self.imported(package)]))
+            rest = self.add(Expression.conditional(is_package, self.imported(target), rest))
+        return rest
+
+    def linked_call(self, call):
+        """The same, for `getattr` or `setattr` on a module."""
+        attribute = self.imports.accesses[call]
+        value, others = self.linked(attribute), self.each(call.args[2:])
+        if isinstance(attribute.ctx, ast.Store):
+            return self.add(Expression.binding(value, others[0]))
+        if others and not self.imports.is_defined(attribute):
+            return self.add(Expression.conditional(self.unknown(), value, others[0]))
+        return value
 
     def note_change(self, node):
         while isinstance(node, ast.Subscript):
@@ -284,7 +306,9 @@ class Converter:
     def expression(self, node):
         if node in self.group_nodes:
             return self.add(Expression.sequence([self.group_item(item) for item in self.group_nodes[node]], Kind.tuple))
-        link = self.imported(self.imports.links[node]) if node in self.imports.links else None
+        link = self.linked(node) if node in self.imports.links else None
+        if isinstance(node, ast.Call) and self.imports.accesses.get(node) in self.imports.links:
+            link = self.linked_call(node)
         number = self.add(self.convert_expression(node))
         if link is not None:
             self.links[number] = link
@@ -362,8 +386,9 @@ class Converter:
                 keywords = [(keyword.arg, self.expression(keyword.value)) for keyword in node.keywords if keyword.arg]
                 options = self.each(keyword.value for keyword in node.keywords if not keyword.arg)
                 callee, arguments = self.expression(node.func), self.each(node.args)
-                line, names = Line(self.unit.number, node.lineno), self.imports.names(node.func)
-                return Expression.call(Call(callee, arguments, keywords, options, line, node in self.assigned, names))
+                line = Line(self.unit.number, node.lineno)
+                imported = self.imports.names(node.func), self.imports.is_unsettled(node.func)
+                return Expression.call(Call(callee, arguments, keywords, options, line, node in self.assigned, *imported))
             case ast.List() | ast.Tuple() | ast.Set():
                 return Expression.sequence(self.each(node.elts), kind(node))
             case ast.Starred():

@@ -90,6 +90,7 @@ pub type Expression =
   | comprehension(Comprehension)
   | binding(ExpressionId, ExpressionId)  // target := value
   | function(FunctionId)
+  | module(FileId)
   | unknown(List<ExpressionId>)  // a new value each time, made from these
 
 pub type Kind = list | tuple | set
@@ -113,6 +114,7 @@ pub data Call {
   is_assigned: Bool,  // its result is, just as it comes
   // if the callee is imported, its dotted names here and in the files it came by
   names: List<Text>,
+  is_unsettled: Bool,  // the callee may come from any of several imports
 }
 
 pub data Comprehension { element: ExpressionId, clauses: List<Clause>, kind: Kind }

@@ -1,7 +1,8 @@
 // A term says how a value is made, with every branch still in it. Equal terms share one id, which
 // is how a condition is recognized when it's tested again.
 import unicode
-import ./conditions { Constant }
+import ./conditions { Constant, EnumMember }
+import ./phrase { FileId }
 import ./str_methods { Method }
 import ./syntax { FunctionId, Kind, Literal, NamedChoice, VariableId }
 import ./templates { Style }
@@ -61,6 +62,7 @@ pub type Term =
   | repeated(Part, TermId)
   | slice(Slice)
   | function(FunctionId)
+  | module(FileId)
   | carried(Carried)
   | hiding(TermId)    // the same, though text that isn't listed may have been added to it
   | held(Holder)      // whatever another function has left there
@@ -213,8 +215,15 @@ pub fn Terms.plain_constant(self, id: TermId) -> Constant? {
 
 // A named choice is a constant in a test, but no text is made from its value.
 pub fn Terms.tested_constant(self, id: TermId) -> Constant? {
-  if @get(id) is :named(choice, _) { choice.constant } else { @plain_constant(id) }
+  match @get(id) {
+    :named(choice, _) => choice.constant
+    :module(file) => :member(EnumMember { enumeration: modules, number: file, is_plain: true })
+    else => @plain_constant(id)
+  }
 }
+
+// Modules compare as the members of an enumeration do, and no other has this number.
+const modules = -1
 
 pub fn Terms.may_be_equal(self, first: TermId, second: TermId) -> Bool {
   (some(one), some(two)) = (@tested_constant(first), @tested_constant(second)) else return true
@@ -318,6 +327,9 @@ fn Terms.contents_of(self, term: Term) -> Contents {
       has_own_words = @worded.methods.has(name) or @is_worded(:attribute(name))
       Contents { hides_text: is_passed_on or gives_keys or has_own_words }
     }
+
+    // What's read from a module is only a term of its own where the module is named.
+    :module(_) => Contents { has_words: true, has_spaces: true }
     :hiding(value) => Contents { ..@contents(value), hides_text: true }
     :held(holder) => Contents { hides_text: @is_worded(holder) }
     :function(function) => Contents { hides_text: @worded.functions.has(function) }
@@ -537,6 +549,7 @@ fn Term.form(self) -> Text? {
       | :derived(_, _)
       | :comparison(_, _, _)
       | :function(_)
+      | :module(_)
       | :carried(_)
       | :finds(_, _)
       | :held(_)
@@ -554,6 +567,7 @@ fn Term.operands(self) -> List<TermId> {
       | :unknown(_)
       | :held(_)
       | :unbound
+      | :module(_)
       | :function(_) => []
     :negation(id) | :length(id) | :keys(id) | :hiding(id) | :attribute(id, _) => [id]
     :carried(carried) => [carried.value]

@@ -101,7 +101,28 @@ fn Walker.call(edit self, id: ExpressionId, call: Call, is_result_unused: Bool =
   if is_display { return @terms.fresh() }
 
   if @passed_on_text(invocation) is some(text) { return text }
-  if is_own { return @own_call(id, call, invocation, is_result_unused) }
+  @call_value(id, call, invocation, is_result_unused)
+}
+
+// Any call but one that's known by its name alone to show text or pass it on.
+fn Walker.call_value(
+  edit self,
+  id: ExpressionId,
+  call: Call,
+  invocation: Invocation,
+  is_result_unused: Bool,
+) -> TermId {
+  match copy @terms.get(invocation.callee) {
+    :function(_) => return @own_call(id, call, invocation, is_result_unused)
+    :choice(condition, yes, no) if call.is_unsettled => return @either_way(
+      condition,
+      (edit walker, is_true) => {
+        callee = if is_true { yes } else { no }
+        walker.call_value(id, call, Invocation { ..copy invocation, callee }, is_result_unused)
+      },
+    )
+    else => {}
+  }
 
   if @collection_call(invocation) is some(result) { return result }
   if @format_call(invocation) is some(text) { return text }

@@ -69,6 +69,7 @@ fn Walker.reference(edit self, id: ExpressionId) -> TermId {
     }
     :comprehension(comprehension) => @comprehension(comprehension)
     :function(function) => @define(function)
+    :module(file) => @terms.add(:module(file))
   }
 }
 
@@ -191,12 +192,22 @@ fn Walker.operation(edit self, operator: Str, operands: [Part]) -> TermId {
 
 // A side that's missing is the very object that's tested, as in `a and b` or `a or b`.
 fn Walker.conditional(edit self, tested: TermId, yes: ExpressionId?, no: ExpressionId?) -> TermId {
-  condition = @current(tested)
+  @either_way(@current(tested), (edit walker, is_true) => {
+    walker.reference((if is_true { yes } else { no }) else return tested)
+  })
+}
+
+// Works out a reference with the condition true, and another with it false, and merges the two.
+fn Walker.either_way(
+  edit self,
+  condition: TermId,
+  side: fn(edit Walker, Bool) -> TermId,
+) -> TermId {
   rest = @split(condition)
-  one = if yes is some(id) { @reference(id) } else { tested }
+  one = side(edit self, true)
   if_true = @current(one)
   after_true = replace(edit @state, rest)
-  two = if no is some(id) { @reference(id) } else { tested }
+  two = side(edit self, false)
   if_false = @current(two)
   @merge(after_true)
   @merged_reference(@terms.choice(condition, if_true, if_false), condition, one, two)

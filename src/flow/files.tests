@@ -248,3 +248,62 @@ test "each possibility is listed if the code doesn't settle what a star gives" {
   expect starred("B = 'B'\n__all__ = {each("names()", "['A']\nif x: __all__ += ['B']")}")
     == ["ABc", "Abc", "aBc", "abc"]
 }
+
+const languages = `
+  # de.py
+  HELLO, BYE = "Guten Tag", "Bis bald"
+  def ask(what): show("Bitte " + what)
+  # en.py
+  HELLO, BYE = "Good day", "See you"
+  def ask(what): show("Please " + what)
+  `
+
+// Ways to import one language or the other, each with what then comes before its names.
+const either_language: List<(Text, Text)> = [
+  ("if german: import de as s\nelse: import en as s", "s."),
+  ("import de, en\ns = de if german else en", "s."),
+  ("try: import de as s\nexcept ImportError: import en as s", "s."),
+  ("try: from de import *\nexcept ImportError: from en import *", ""),
+  ("from en import *\nif german: from de import HELLO, BYE, ask", ""),
+]
+
+test "each import that a name may come from is listed, and its names go together" {
+  (choice, s) = each(either_language)
+  (line, passer) = each([(choice, ""), ("from passer import *", choice)])
+  main = "# main.py\n{line}\ndef f():\n  show({s}HELLO + '! ' + {s}BYE)\n  {s}ask('wait')"
+  expect across("{main}\n# passer.py\n{passer}\n{languages}")
+    == ["Bitte wait", "Good day! See you", "Guten Tag! Bis bald", "Please wait"]
+}
+
+test "a fallback for an import is listed too" {
+  expect across(
+    "# main.py\ntry: from en import BYE\nexcept ImportError: BYE = 'Bye'\nshow(BYE)\n{languages}"
+  ) == ["Bye", "See you"]
+  expect across(
+    "# main.py\ntry: import en\nexcept ImportError: en = None\nif en: show(en.BYE)\n{languages}"
+  ) == ["See you"]
+  expect across(
+    "# main.py\ntry: from vendor import BYE\nexcept ImportError: from en import BYE\nshow(BYE + '!')\n{languages}"
+  ) == ["See you!", `{BYE}!`]
+}
+
+test "a module that's used as a value marks what comes from it" {
+  reading = each("getattr(en, key)", "\{1: en, 2: de}[key].BYE", "bye(en)", "vars(en)[key]")
+  expect across(
+    "# main.py\nimport de, en\ndef bye(s): return s.BYE\nshow({reading} + '!')\n{languages}"
+  ).has("INCOMPLETE")
+}
+
+test "`getattr` and `setattr` read and assign a module's names" {
+  main = "# main.py\nimport en\n"
+  expect across("{main}show(getattr(en, 'BYE', 'Bye') + getattr(en, 'END', '!'))\n{languages}")
+    == ["See you!", `See you{en}`]
+  change = each(
+    "setattr(en, 'BYE', x)",
+    "setattr(en, key, x)",
+    "vars(en).update(x)",
+    "s = en if x else y\ns.BYE = 1",
+  )
+  expect across("{main}def f(): show(en.BYE + '!')\n# other.py\nimport en\n{change}\n{languages}")
+    .has("INCOMPLETE")
+}

@@ -279,7 +279,8 @@ fn Walker.run_statement(edit self, statement: Statement) {
   module = @module
   match statement {
     :evaluate(expression) => match module.expressions[expression] {
-      :call(call) => _ = @call(expression, call, is_result_unused: true)
+      :call(call) if not module.links.has(expression) =>
+        _ = @call(expression, call, is_result_unused: true)
       else => _ = @value(expression)
     }
     :assign(targets, expression) => {
@@ -326,6 +327,13 @@ fn Walker.assign(edit self, target: ExpressionId, value: TermId) {
     :sequence(targets, _) => @unpack(targets, @gone_through(@current(value)))
     :attribute(object, name) => @set_attribute(@reference(object), name, value)
     :item(container, key) => @set_item(@reference(container), key, value)
+    :conditional(test, yes, no) => {
+      rest = @split(@value(test))
+      @assign(yes, value)
+      assigned = replace(edit @state, rest)
+      @assign(no, value)
+      @merge(assigned)
+    }
     else => {}
   }
 }
