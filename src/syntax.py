@@ -5,6 +5,7 @@ import re
 import sys
 import warnings
 
+from classes import Classes
 from imports import Alternatives, Imports, Slot
 from named_choices import find_choices
 from scopes import SUBJECT, Scope, bound_name, own_nodes
@@ -94,43 +95,6 @@ def kind(node):
     return KINDS.get(type(node), Kind.list)
 
 
-class Classes:
-    """The classes at the top of a file, and what each one's attributes mean."""
-
-    def __init__(self, tree, top):
-        nodes = [node for node in tree.body if isinstance(node, ast.ClassDef)]
-        self.by_name = {node.name: node for node in nodes}
-        self.scopes = {node: Scope(top, top.function, node.body, is_class=True) for node in nodes}
-        self.stored = {
-            node.attr for node in ast.walk(tree)
-            if isinstance(node, ast.Attribute) and not isinstance(node.ctx, ast.Load)
-        }
-
-        # A class's lineage is itself and then its bases, which are defined before it.
-        self.lineages, self.heirs = {}, {node: [] for node in nodes}
-        for node in nodes:
-            bases = [self.by_name.get(base.id) for base in node.bases if isinstance(base, ast.Name)]
-            ancestors = dict.fromkeys(ancestor for base in bases for ancestor in self.lineages.get(base, []))
-            self.lineages[node] = [node, *ancestors]
-            for ancestor in ancestors:
-                self.heirs[ancestor].append(node)
-
-    def find(self, owner, name):
-        """Returns the scope and the statement that define an attribute, if nothing may replace it."""
-        if name in self.stored or any(name in self.scopes[heir].names for heir in self.heirs[owner]):
-            return None, None
-        for ancestor in self.lineages[owner]:
-            if name in self.scopes[ancestor].names:
-                definition = next((node for node in ancestor.body if defines(node, name)), None)
-                return self.scopes[ancestor], definition
-        return None, None
-
-
-def defines(node, name):
-    """An annotated name doesn't count, since a dataclass's field has only its default there."""
-    return any(bound_name(target) == name for target in getattr(node, "targets", [node]))
-
-
 def named_choice(choice):
     if choice.kind != "value":
         constant = Constant.member(EnumMember(choice.family, choice.value, choice.kind == "plain"))
@@ -190,6 +154,10 @@ class Converter:
         self.expressions, self.statements, self.variables, self.functions = [], [], [], [None] * len(units)
         self.shared, self.reassigned = set(), set()
         self.members, self.choices, self.pieces, self.links = {}, {}, {}, {}
+        self.classes = Classes(units, imports)
+
+        # Each attribute that's read with other files at hand, with its file and its class.
+        self.attributes = {}
 
     def module(self):
         functions = [self.file(unit) for unit in self.units]
@@ -202,18 +170,22 @@ class Converter:
             Variable(*fields, at in self.shared, at in self.reassigned, at in read)
             for at, fields in enumerate(self.variables)
         ]
+        relatives = {
+            number: sorted(unit.number for unit in units)
+            for number, place in self.attributes.items() if (units := self.classes.relatives(*place))
+        }
         return Module(
             files, [Stage(*stage) for stage in self.planner.plan()], self.expressions, self.statements, variables,
-            self.functions, self.members, self.choices, self.links,
+            self.functions, self.members, self.choices, self.links, relatives,
         )
 
     def file(self, unit):
         """Returns the file's functions."""
         self.unit, self.scope, self.current_class = unit, unit.scope, None
         self.functions[unit.number] = Function(unit.number, None, None, [], None, None, [])
+        self.own_classes = [node for node in unit.tree.body if isinstance(node, ast.ClassDef)]
         first_function = len(self.functions)
         try:
-            self.classes = Classes(unit.tree, self.scope)
             self.choice_nodes, self.group_nodes = find_choices(unit.tree)
             self.assigned = assigned_values(unit.tree)
             for node in unit.tree.body:
@@ -277,8 +249,9 @@ class Converter:
             imported = (slot for slot in self.imports.meanings[node].origins if self.imports.unit_of(slot))
             self.shared.update(self.variable(slot.name, slot.scope) for slot in imported)
         if isinstance(node, ast.Attribute):
-            holders = [scope for scope in self.classes.scopes.values() if node.attr in scope.names]
-            self.shared.update(self.variable(node.attr, scope) for scope in holders)
+            owners = self.own_classes + self.classes.note_change(node, self.unit, self.current_class)
+            holders = (self.classes.scopes[owner] for owner in owners)
+            self.shared.update(self.variable(node.attr, scope) for scope in holders if node.attr in scope.names)
         elif isinstance(node, ast.Name) and self.scope.holder(node.id).function != self.scope.function:
             self.shared.add(self.variable(node.id))
             if not isinstance(node.ctx, ast.Load):
@@ -313,8 +286,8 @@ class Converter:
         if link is not None:
             self.links[number] = link
             return number
-        if isinstance(node, ast.Attribute) and isinstance(node.value, ast.Name):
-            self.note_member(number, node.value.id, node.attr)
+        if isinstance(node, ast.Attribute):
+            self.note_member(number, node)
         if node in self.choice_nodes:
             self.choices[number] = named_choice(self.choice_nodes[node])
         return number
@@ -326,14 +299,16 @@ class Converter:
         self.choices[number] = named_choice(item)
         return number
 
-    def note_member(self, number, receiver, name):
-        owner = self.current_class if receiver in ("self", "cls") else self.classes.by_name.get(receiver)
-        if owner in self.classes.scopes:
-            scope, definition = self.classes.find(owner, name)
+    def note_member(self, number, attribute):
+        if self.imports.units:
+            self.attributes[number] = attribute, self.unit, self.current_class
+        owners, is_certain = self.classes.owners(attribute.value, self.unit, self.current_class)
+        if owners and is_certain:
+            scope, definition = self.classes.find(owners[0], attribute.attr, self.unit)
             if definition:
-                kinds = decorators(definition)
-                takes_receiver = "classmethod" in kinds or (receiver == "self" and "staticmethod" not in kinds)
-                self.members[number] = Member(self.used_variable(name, scope), takes_receiver)
+                kinds, is_self = decorators(definition), getattr(attribute.value, "id", None) == "self"
+                takes_receiver = "classmethod" in kinds or (is_self and "staticmethod" not in kinds)
+                self.members[number] = Member(self.used_variable(attribute.attr, scope), takes_receiver)
 
     def convert_expression(self, node):
         match node:

@@ -24,6 +24,8 @@ pub data Module {
   members: Map<ExpressionId, Member>,
   choices: Map<ExpressionId, NamedChoice>,  // for attributes such as `Status.NEW`
   links: Map<ExpressionId, ExpressionId>,   // what each imported name or attribute stands for
+  // the other files that a class's attribute may be from
+  relatives: Map<ExpressionId, List<FileId>>,
 }
 
 // The top levels have their code here. Each is in one piece, unless files read each other's
@@ -50,8 +52,8 @@ pub data Variable {
   is_read_elsewhere: Bool,  // by another file
 }
 
-// What an attribute such as `self.TITLE` or `self.helper` means, if a class in the file defines it
-// and nothing in the file replaces it.
+// What an attribute such as `self.TITLE` or `self.helper` means, if a class defines it and nothing
+// replaces it.
 pub data Member { variable: VariableId, takes_receiver: Bool }
 
 // `family` numbers the choice's enumeration, and is 0 for a class's whole number.

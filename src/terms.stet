@@ -112,6 +112,7 @@ pub data Worded {
   functions: Set<FunctionId> = Set(),
   methods: Set<Text> = Set(),
   holders: Set<Holder> = Set(),
+  properties: Set<Text> = Set(),  // of other files, whether or not they give words
 }
 
 // Somewhere that one function may leave text for another. An attribute goes by its name alone, and

@@ -52,7 +52,7 @@ fn Walker.invocation(edit self, call: Call) -> Invocation {
     if method is some(known) and @terms.get(known) is :function(_) {
       known
     } else {
-      @read_by_name(:attribute(name), @load(:attribute(references[0], name)))
+      @read_by_name(:attribute(name), @load(:attribute(references[0], name)), call.callee)
     }
   } else {
     @value(call.callee)

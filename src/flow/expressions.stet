@@ -78,9 +78,9 @@ fn Walker.attribute(edit self, id: ExpressionId, owner: TermId, name: Str) -> Te
   @forget_store(owner)
   is_constant = name == name.upper_ascii()
   if not is_constant { @note_attribute(owner, name) }
-  part = @read_by_name(:attribute(name), @load(:attribute(owner, name)))
+  part = @read_by_name(:attribute(name), @load(:attribute(owner, name)), id)
   @note_part(part, owner)
-  found = if @current_file().properties.has(name) { @property(owner, part) } else { part }
+  found = if @is_property(id, name) { @property(owner, part) } else { part }
 
   // What's added to Python's search path is a folder, and mustn't mark every other `path`.
   is_search_path = name == "path" and dotted_name(@module, id) == "sys.path"

@@ -23,7 +23,7 @@ import ../expand { Occurrence }
 import ../phrase { FileId, Line }
 import ../str_methods { Method }
 import ../syntax {
-  Arm, Attempt, Block, Call, Comprehension, ExpressionId, Field, File, Function, FunctionId, Kind,
+  Arm, Attempt, Block, Call, Comprehension, ExpressionId, Field, Function, FunctionId, Kind,
   Literal, Loop, Module, Stage, Statement, VariableId,
 }
 import ../terms {
@@ -195,9 +195,6 @@ fn Walker.begin(edit self, function: FunctionId) -> TermId {
   @starting_file = @module.functions[function].file
   @terms.fresh()
 }
-
-// The one whose code is being walked.
-fn Walker.current_file(self) -> read File { @module.files[@module.functions[@frame.function].file] }
 
 // Leaves the state as it is when the function returns, in whichever way.
 fn Walker.run_function(edit self, function: FunctionId) {

@@ -23,7 +23,8 @@ fn Walker.define(edit self, function: FunctionId) -> TermId {
 fn Walker.note_result(edit self, function: FunctionId) {
   module = @module
   @note_given(function, @held(:result))
-  if module.functions[function].method_name is some(name) and @current_file().properties.has(name) {
+  if module.functions[function].method_name is some(name)
+      and module.files[@starting_file].properties.has(name) {
     @used.stored.add((:attribute(name), @load(:result)))
   }
 }
@@ -181,7 +182,7 @@ fn Walker.bind_unknown_arguments(edit self, function: Function) {
   }
 }
 
-// Returns a reference to what a class in this file gives to an attribute such as `self.TITLE`.
+// Returns a reference to what a class gives to an attribute such as `self.TITLE`.
 fn Walker.member(edit self, attribute: ExpressionId) -> TermId? {
   @load(:variable((try @module.members.get(attribute)).variable))
 }

@@ -81,7 +81,7 @@ fn Known.learn(
   changed.add_all(add_variables(edit @passed_through, sharing.passed_through, module))
 
   holders = worded.holders.filter(holder => holder is not :variable(_))
-  by_name = Worded { methods: worded.methods, holders }
+  by_name = Worded { methods: worded.methods, holders, properties: worded.properties }
   if by_name != (@by_name.get(file) else Worded {}) { changed.add(file) }
   @by_name[file] = by_name
   changed
@@ -107,14 +107,41 @@ fn Walker.note_words(edit self, holder: Holder) {
   if not @is_elsewhere() { @terms.worded.holders.add(holder) }
 }
 
-// Code in another file goes by that file's names, as well as this one's.
-fn Walker.is_worded_there(self, holder: Holder) -> Bool {
-  file = @module.functions[@frame.function].file
-  @file != file and @known.gives_words(file, holder)
+// The other files whose names count here: the one whose code this is, and an attribute's relatives.
+fn Walker.naming_files(edit self, attribute: ExpressionId?) -> List<FileId> {
+  module = @module
+  var files = List<FileId>()
+  if attribute is some(id) and module.relatives.get(id) is some(relatives) {
+    files.extend(relatives)
+  }
+
+  for file in files { @note_file_read(file) }
+  current = module.functions[@frame.function].file
+  if @file != current { files.push(current) }
+  files
+}
+
+fn Walker.is_worded_there(edit self, holder: Holder, attribute: ExpressionId? = none) -> Bool {
+  @naming_files(attribute).any(file => @known.gives_words(file, holder))
 }
 
 // Returns the value, which was read from the holder.
-fn Walker.read_by_name(edit self, holder: Holder, value: TermId) -> TermId {
-  if @is_worded_there(holder) { @terms.hide_text_in(value) }
+fn Walker.read_by_name(
+  edit self,
+  holder: Holder,
+  value: TermId,
+  attribute: ExpressionId? = none,
+) -> TermId {
+  if @is_worded_there(holder, attribute) { @terms.hide_text_in(value) }
   value
+}
+
+// Once another file's property has been read, it's one here too, so that its tests are linked.
+fn Walker.is_property(edit self, attribute: ExpressionId, name: Str) -> Bool {
+  module = @module
+  if @file is some(own) and module.files[own].properties.has(name) { return true }
+  if @terms.worded.properties.has(name) { return true }
+  is_foreign = @naming_files(attribute).any(file => module.files[file].properties.has(name))
+  if is_foreign and not @is_elsewhere() { @terms.worded.properties.add(name) }
+  is_foreign
 }

@@ -112,3 +112,77 @@ test "rules that go by a name look at the file whose code reads it, and at no th
     "# main.py\nimport other\ndef f(p, o):\n  other.read(p)\n  show('Got ' + {reading})\n{other}"
   ).has("INCOMPLETE")
 }
+
+const screen = `
+  # base.py
+  class Screen:
+      NOUN = None
+      PLACE = "the till"
+      class Words:
+          FULL = "it is full"
+      def fail(self, why): show(self.PLACE + ": " + why)
+      def noun(self): return self.NOUN
+      @staticmethod
+      def tag(): return "Take note"
+      @property
+      def full(self): return len(self.items) > 9
+  def is_full(s): return s.full
+  `
+
+// The messages of an heir with this method.
+fn heir(body: Str, others: Str = "") -> List<Text> {
+  start = each(
+    "from base import Screen\nclass Own(Screen)",
+    "import base\nclass Own(base.Screen)",
+    "from base import Screen\nclass Screen(Screen)",
+  )
+  across("# main.py\n{start}:\n  def f(self):\n    {body}\n{screen}\n{others}")
+}
+
+test "an imported class's constants and methods are followed, by its name or in an heir" {
+  expect heir("self.fail(self.tag())") == ["the till: Take note"]
+  expect across("# main.py\nimport base\nshow(base.Screen.PLACE + base.Screen.tag())\n{screen}")
+    == ["the tillTake note"]
+}
+
+test "those that aren't followed mark their blanks, as they would in one file" {
+  expect heir("show('Got ' + {each("super().tag()", "self.Words.FULL")})").has("INCOMPLETE")
+}
+
+test "an heir or an assignment in a third file replaces a constant, but not another object's attribute" {
+  third = "# third.py\nfrom base import Screen\n"
+  change = each(
+    "class A(Screen): $ = 'a b'",
+    "class A(Screen):\n  def g(self): self.$ = 'a b'",
+    "Screen.$ = 'a b'",
+    "setattr(Screen, '$', 'a b')",
+  )
+  name = each("PLACE", "NOUN")
+  own = "{screen}\ndef f(): show('Got ' + Screen.{name})\n{third}"
+  expect across(own + change.replace("$", name)).has("INCOMPLETE")
+  expect across("{screen}\n{third}def g(o): o.PLACE = 'a b'") == [`the till: {why}`]
+}
+
+test "an heir's own method or constant overrides its base's" {
+  expect across("{screen}\n# a.py\nimport base\nclass A(base.Screen): PLACE = ''")
+    == ["INCOMPLETE", `{PLACE}: {why}`]
+  expect heir(
+    "show('Got ' + self.noun())",
+    "# a.py\nimport base\nclass A(base.Screen): NOUN = 'a b'",
+  ).has("INCOMPLETE")
+}
+
+test "a base that may come from several imports isn't believed" {
+  main = "# main.py\ntry: from a import Screen\nexcept ImportError: from base import Screen\n"
+  reading =
+    each("show('At ' + Screen.PLACE)", "class A(Screen):\n  def f(self): show('At ' + self.PLACE)")
+  expect across("{main}{reading}\n{screen}\n# a.py\nclass Screen: PLACE = 'home'").has("INCOMPLETE")
+}
+
+test "an imported base's property is asked anew after a change, and is otherwise linked" {
+  expect heir("if not self.full:\n      self.items.append(1)\n      if self.full: show('Full')")
+    == ["Full"]
+  expect across(
+    "# main.py\nfrom base import is_full as full\ndef f(s): show(('a' if s.full else 'b') + ('c' if full(s) else 'd'))\n{screen}"
+  ) == ["ac", "bd"]
+}
