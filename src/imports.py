@@ -5,7 +5,7 @@ from collections import defaultdict, namedtuple
 
 from exports import Exports, find_exports
 from named_choices import attribute_setting, unpacked
-from scopes import FUNCTIONS, Scope, bound_name
+from scopes import FUNCTIONS, Scope, bound_name, for_each
 
 # A module, which is looked for in these roots. A folder without an __init__.py has no unit.
 Package = namedtuple("Package", "roots parts unit")
@@ -67,12 +67,8 @@ class Imports:
         for unit in units:
             self.survey(unit)
         self.exports = self.find_exports()
-        for step in (self.resolve, self.link):
-            for unit in units:
-                try:
-                    step(unit)
-                except RecursionError:
-                    unit.give_up()
+        for_each(units, self.resolve)
+        for_each(units, self.link)
         self.find_settings()
 
     def unit_of(self, slot):

@@ -1,6 +1,6 @@
-"""Works out which attributes in a file, such as Status.NEW, are named choices, and their values.
+"""Works out which attributes in the files, such as Status.NEW, are named choices, and their values.
 
-It only goes by what the file settles. A name has a meaning if it's given a value just once, and
+It only goes by what the code settles. A name has a meaning if it's given a value just once, and
 None stands for anything that isn't known.
 """
 import ast
@@ -8,9 +8,10 @@ import builtins
 import operator
 from collections import Counter, defaultdict, namedtuple
 
-from scopes import FUNCTIONS, bound_name
+from scopes import FUNCTIONS, bound_name, for_each
+from stages import postorder
 
-# Something from outside the file, by its dotted name.
+# Something from outside the files, by its dotted name.
 Outside = namedtuple("Outside", "name")
 
 # The `family` is a number for the class that the choice is an instance of, or 0 for Python's own.
@@ -41,12 +42,32 @@ OWN_EQUALITY = {"__eq__", "__ne__", "__new__", "_ignore_", "dataclass"}
 OWN_TESTS = {"__bool__", "__len__", "__index__", "__lt__", "__le__", "__gt__", "__ge__"}
 
 
-def find_choices(tree):
-    """Returns the choice for each node that reads one, and the items for each group after `in`."""
-    if not may_define_choices(tree):
-        return {}, {}
-    finder = Finder(tree)
-    return finder.choices(), finder.groups()
+def find_choices(units, imports, changers):
+    """Returns the choice for each node that reads one, and the items for each group after `in`.
+
+    `changers` has each attribute that another file assigns, after its class's file and name.
+    """
+    choices, groups, finders, classes = {}, {}, {}, {}
+    if not any(may_define_choices(unit.tree) for unit in units):
+        return choices, groups
+
+    finders.update((unit, Finder(unit.tree, imports, finders, classes)) for unit in units)
+    for slot in imports.reassigned:
+        finders[imports.unit_of(slot)].declared.add(slot.name)
+    for unit, owner, name in changers:
+        finders[unit].stored[name].add(owner)
+    sources = {unit: dict.fromkeys(finders[unit].note_imported(imports.uses[unit])) for unit in units}
+    for finder in finders.values():
+        finder.find_open_classes()
+
+    # What a class's constant is through `self` depends on all of its heirs.
+    order = postorder(units, sources.get)
+    for_each(order, lambda unit: finders[unit].define_top_level())
+    for_each(order, lambda unit: finders[unit].define_functions())
+    for_each(order, lambda unit: finders[unit].define_receivers())
+    for_each(order, lambda unit: choices.update(finders[unit].choices()))
+    for_each(order, lambda unit: groups.update(finders[unit].groups()))
+    return choices, groups
 
 
 def may_define_choices(tree):
@@ -98,7 +119,7 @@ class Class:
         for ancestor in self.lineage:
             ancestor.heirs.append(self)
 
-        # The bases that aren't in this file.
+        # The bases that aren't in these files.
         outside = [library_name(base) for base in bases if base not in own_bases]
         self.roots = {root for name in outside for root in ENUMERATIONS.get(name, [name])}
         decorators = [last_name(getattr(node, "func", node)) for node in space.node.decorator_list]
@@ -153,8 +174,12 @@ class Instance(namedtuple("Instance", "owner")):
 
 
 class Finder:
-    def __init__(self, tree):
-        self.spaces = {tree: Namespace(tree, None)}
+    """For one file. It shares `finders` and `classes` with the others."""
+
+    def __init__(self, tree, imports, finders, classes):
+        self.imports, self.finders, self.classes = imports, finders, classes
+        self.top = Namespace(tree, None)
+        self.spaces, self.open_names = {tree: self.top}, set()
         self.declared, self.passed, self.set_by_name = set(), set(), []
 
         # A list or a set may change if its name is ever used other than to look at its items.
@@ -162,16 +187,49 @@ class Finder:
 
         # For each attribute that's assigned, the names of the objects that it's assigned in.
         self.stored = defaultdict(set)
-        pending = [self.spaces[tree]]
+        pending = [self.top]
         while pending:
             pending += self.survey(pending.pop())
-        self.find_open_classes()
+        self.waiting, self.is_defining = iter(self.top.definitions), False
 
+    def note_imported(self, uses):
+        """Tells other files what this one may do to their classes and lists, and yields those files."""
+        for node in uses:
+            root, meanings = node, self.imports.meanings
+            while root not in meanings and isinstance(root, ast.Attribute):
+                root = root.value
+            for origin in meanings[root].origins if root in meanings else ():
+                if unit := self.imports.unit_of(origin):
+                    yield unit
+                    self.finders[unit].note_use(node, node in self.looked_at, {root: origin.name})
+
+    def note_use(self, node, is_looked_at, names):
+        """`names` has this file's name for what the other one imports."""
+        if isinstance(node.ctx, ast.Load):
+            self.lent.update([] if is_looked_at else [names.get(node) or node.attr])
+        elif node not in names:
+            owners = self.stored[node.attr] if node.attr else self.open_names
+            owners.add(names.get(node.value) or last_name(node.value))
+
+    def define_top_level(self, wanted=None):
+        """Another file may need a name before this one has ended, as when they import each other."""
+        if self.is_defining:
+            return
+        self.is_defining = True
+        try:
+            while wanted not in self.top.values and (node := next(self.waiting, None)):
+                for name, value in self.defined_by(node, self.top):
+                    self.define(self.top, name, value)
+        finally:
+            self.is_defining = False
+
+    def define_functions(self):
         # A class's body runs where it's written, and a function's runs later.
-        self.classes = {}
         for space in [*self.spaces.values()]:
-            if not space.is_class:
+            if isinstance(space.node, FUNCTIONS):
                 self.define_all(space)
+
+    def define_receivers(self):
         for space in self.spaces.values():
             self.define_receiver(space)
 
@@ -244,7 +302,7 @@ class Finder:
 
     def find_open_classes(self):
         """Finds the classes and the instances that the file may give any attribute, as by setattr."""
-        self.open_names, self.open_classes, self.open_instances = set(), set(), set()
+        self.open_classes, self.open_instances = set(), set()
         for target, space in self.set_by_name:
             owner = space.enclosing_class()
             if owner and last_name(target) == "self":
@@ -380,6 +438,8 @@ class Finder:
     def meaning(self, node, space, depth=0):
         if depth > 100:
             return None
+        if node in self.imports.meanings and not self.imports.meanings[node].packages:
+            return self.imported(self.imports.meanings[node].origins)
         match node:
             case ast.Constant(value=int(number)) if not isinstance(number, bool):
                 return whole(number)
@@ -389,6 +449,8 @@ class Finder:
                 match self.meaning(node.value, space, depth + 1):
                     case Outside(name):
                         return Outside(f"{name}.{node.attr}")
+                    case (Class() as owner) | Instance(owner) if node.attr in self.stored and not owner.is_enumeration:
+                        return None
                     case Class() as owner:
                         return owner.attributes.get(node.attr)
                     case Instance() as owner:
@@ -407,6 +469,12 @@ class Finder:
                 return group_of(parts, not isinstance(node, ast.Tuple))
             case ast.Call(func=ast.Name("frozenset" | "set" | "tuple" | "list" as kind), args=[items]):
                 return group_of([self.meaning(items, space, depth + 1)], kind in ("set", "list"))
+
+    def imported(self, origins):
+        if len(origins) == 1 and (unit := self.imports.unit_of(origins[0])):
+            finder = self.finders[unit]
+            finder.define_top_level(origins[0].name)
+            return finder.look_up(origins[0].name, finder.top)
 
     def items_of(self, node, space, depth):
         """Returns the group of what an item that's written out adds to a list."""

@@ -58,3 +58,12 @@ class Scope:
                 break
             scope = scope.parent
         return scope
+
+
+def for_each(units, step):
+    """A file that's too deep for the step is skipped."""
+    for unit in units:
+        try:
+            step(unit)
+        except RecursionError:
+            unit.give_up()

@@ -155,6 +155,8 @@ class Converter:
         self.shared, self.reassigned = set(), set()
         self.members, self.choices, self.pieces, self.links = {}, {}, {}, {}
         self.classes = Classes(units, imports)
+        changers = [(self.classes.units[owner], owner.name, name) for owner, name in self.classes.changers]
+        self.choice_nodes, self.group_nodes = find_choices(units, imports, changers)
 
         # Each attribute that's read with other files at hand, with its file and its class.
         self.attributes = {}
@@ -186,7 +188,6 @@ class Converter:
         self.own_classes = [node for node in unit.tree.body if isinstance(node, ast.ClassDef)]
         first_function = len(self.functions)
         try:
-            self.choice_nodes, self.group_nodes = find_choices(unit.tree)
             self.assigned = assigned_values(unit.tree)
             for node in unit.tree.body:
                 self.planner.end_step(unit.number, self.block([node]))

@@ -307,3 +307,76 @@ test "`getattr` and `setattr` read and assign a module's names" {
   expect across("{main}def f(): show(en.BYE + '!')\n# other.py\nimport en\n{change}\n{languages}")
     .has("INCOMPLETE")
 }
+
+// How many of the four pairs of answers are listed for two tests, with these files after main.py.
+fn pairs(line: Str, first: Str, second: Str, files: Str) -> Int {
+  across(
+    "# main.py\n{line}\ndef f(k): show(('a' if {first} else 'b') + ('c' if {second} else 'd'))\n{files}"
+  ).size
+}
+
+const models = `
+  # models.py
+  from base import Base, Enum, auto, FIRST
+  class Kind(Base):
+      A = auto()
+      B = auto()
+  class Other(Enum):
+      A = 1
+  class Size:
+      A = FIRST
+      B = FIRST + 1
+  OPEN = [Kind.A]
+  def is_b(k): return k is Kind.B
+  # base.py
+  from enum import Enum, auto
+  import models
+  FIRST = 1
+  class Base(Enum): pass
+  `
+
+test "imported choices are linked, and two enumerations stay apart" {
+  (line, m) = each([("import models", "models."), ("from models import *", "")])
+  family = m + each("Kind", "Size")
+  expect pairs(line, "k == {family}.A", "k == {family}.B", models) == 3
+  expect pairs(line, "k in {m}OPEN", "{m}is_b(k)", models) == 3
+  expect pairs(
+    "{line}\nimport enum\nclass Own(enum.Enum): A = 1",
+    "k is {m}{each("Kind", "Other")}.A",
+    "k is Own.A",
+    models,
+  ) == 3
+}
+
+test "they aren't if any file may replace them, or the import isn't settled" {
+  change = each(
+    "models.Size.A = n",
+    "models.Size = other",
+    "setattr(models.Size, name, n)",
+    "from models import Size as S\ndef g(): S.B += 1",
+  )
+  expect pairs(
+    "import models",
+    "k == models.Size.A",
+    "k == models.Size.B",
+    "{models}\n# third.py\nimport models\n{change}",
+  ) == 4
+  expect pairs(
+    "from models import *",
+    "k in OPEN",
+    "k is Kind.B",
+    "{models}\n# third.py\nimport models\nmodels.OPEN.append(k)",
+  ) == 4
+  expect pairs(
+    "try: from vendor import Size\nexcept ImportError: from models import Size",
+    "k == Size.A",
+    "k == Size.B",
+    models,
+  ) == 4
+}
+
+test "through `self`, an heir in another file may replace a choice" {
+  base = "# a.py\nclass A:\n  N = 1\n  def f(self):\n    if self.N == 2: show('Two')\n# b.py\nimport a\nclass B(a.A):\n  "
+  expect across(base + each("N = 2", "def g(self): self.N = 2")) == ["Two"]
+  expect across("{base}M = 2") == []
+}
