@@ -180,7 +180,7 @@ class Imports:
             child = self.members[key] = self.find(package.roots, (*package.parts, name))
             if package.unit:
                 slot = Slot(package.unit.scope, name)
-                if not child or (self.bindings_of(slot) and self.trace(self.bindings_of(slot), slot).origins):
+                if not child or (self.bindings_of(slot) and self.trace_by(slot, self.bindings_of).origins):
                     self.members[key] = slot
         return self.members[key]
 
@@ -199,12 +199,16 @@ class Imports:
             if binding.at == math.inf or last <= binding.at < at or (binding.at == at and not binding.is_certain)
         ]
 
-    def trace(self, bindings, slot):
-        """Returns the Meaning that some of a variable's bindings give it."""
+    def trace(self, slot, at=math.inf):
+        """Returns a variable's Meaning. If the latest imports go round in a circle, an earlier one gave it."""
+        meaning = self.trace_by(slot, lambda current: self.live(current, at if current == slot else math.inf))
+        return meaning if meaning.packages or meaning.origins else self.trace_by(slot, self.bindings_of)
+
+    def trace_by(self, slot, bindings_of):
         packages, origins, empty, slots = {}, {}, {}, {slot: None}
-        pending = [(slot, bindings)]
+        pending = [slot]
         while pending:
-            current, bindings = pending.pop()
+            bindings = bindings_of(current := pending.pop())
             if not bindings:
                 origins[current] = None
             for binding in bindings:
@@ -213,7 +217,7 @@ class Imports:
                     packages[source] = None
                 elif source and source not in slots:
                     slots[source] = None
-                    pending.append((source, self.live(source, math.inf)))
+                    pending.append(source)
                 for value in () if source else branches(binding.value):
                     meaning = self.meaning(value)
                     packages.update(dict.fromkeys(meaning.packages))
@@ -230,7 +234,7 @@ class Imports:
         if key not in self.known:
             self.known[key] = Meaning((), (target,), (target,))
             if any(isinstance(binding.value, MAY_BE_IMPORTED) for binding in self.bindings_of(target)):
-                self.known[key] = self.trace(self.live(target, at), target)
+                self.known[key] = self.trace(target, at)
         return self.known[key]
 
     def meaning(self, node):

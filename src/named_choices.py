@@ -471,10 +471,14 @@ class Finder:
                 return group_of([self.meaning(items, space, depth + 1)], kind in ("set", "list"))
 
     def imported(self, origins):
-        if len(origins) == 1 and (unit := self.imports.unit_of(origins[0])):
-            finder = self.finders[unit]
-            finder.define_top_level(origins[0].name)
-            return finder.look_up(origins[0].name, finder.top)
+        """Two files may pass on the same thing from outside, such as `Enum`."""
+        meanings = set()
+        for origin in origins:
+            if not (unit := self.imports.unit_of(origin)):
+                return None
+            self.finders[unit].define_top_level(origin.name)
+            meanings.add(self.finders[unit].look_up(origin.name, self.finders[unit].top))
+        return meanings.pop() if len(meanings) == 1 else None
 
     def items_of(self, node, space, depth):
         """Returns the group of what an item that's written out adds to a list."""

@@ -5,8 +5,9 @@ other, their top levels are walked a piece at a time.
 """
 from collections import defaultdict, namedtuple
 
-# One statement at the top of a file, with the variables that it reads as it runs.
-Step = namedtuple("Step", "block reads")
+# One statement at the top of a file, with the variables that it reads itself. If it `has_call`, it may
+# also read all that those lead to. One that `is_import` takes whatever is there by then.
+Step = namedtuple("Step", "block reads has_call is_import")
 
 
 def postorder(starts, following):
@@ -44,16 +45,17 @@ class Planner:
         self.leads = defaultdict(set)
 
         # What the current step names, in order, and what it reads and writes as it runs.
-        self.mentions, self.reads, self.writes = [], set(), []
+        self.mentions, self.reads, self.writes, self.has_call = [], set(), [], False
 
-    def mention(self, file, variable, owner, is_run, is_written=False):
+    def read(self, variable, owner, is_run):
         self.owners[variable] = owner
         self.mentions.append(variable)
         if is_run:
             self.reads.add(variable)
-        if is_run and is_written and owner == file:
-            self.writes.append(variable)
-            self.ready[variable] = len(self.steps[file]) + 1
+
+    def write(self, variable, file):
+        self.writes.append(variable)
+        self.ready[variable] = len(self.steps[file]) + 1
 
     def mark(self):
         return len(self.mentions), len(self.writes)
@@ -62,21 +64,25 @@ class Planner:
         for variable in self.writes[mark[1] :]:
             self.leads[variable].update(self.mentions[mark[0] :])
 
-    def end_step(self, file, block):
-        self.steps[file].append(Step(block, self.reads))
-        self.mentions, self.reads, self.writes = [], set(), []
+    def end_step(self, file, block, is_import):
+        self.steps[file].append(Step(block, self.reads, self.has_call, is_import))
+        self.mentions, self.reads, self.writes, self.has_call = [], set(), [], False
 
-    def files_of(self, variables):
-        return {self.owners[variable] for variable in reached(variables, self.leads)}
+    def all_reads(self, step):
+        return sorted(step.reads) + sorted(reached(step.reads, self.leads) - step.reads if step.has_call else ())
+
+    def files_read(self, steps):
+        called = reached(set().union(*(step.reads for step in steps if step.has_call)), self.leads)
+        return {self.owners[variable] for variable in called.union(*(step.reads for step in steps))}
 
     def plan(self):
         """Returns the stages, as (file, block, is_last)."""
         files = range(len(self.steps))
-        at_top = {file: self.files_of(set().union(*(step.reads for step in self.steps[file]))) for file in files}
+        at_top = [self.files_read(steps) for steps in self.steps]
 
         self.done, self.running, self.stages = [0 for _ in files], set(), []
         for file in postorder(files, lambda file: sorted(at_top[file])):
-            stack = [self.advance(file, len(self.steps[file]), at_top)]
+            stack = [self.advance(file, len(self.steps[file]), at_top, can_wait=False)]
             while stack:
                 if wanted := next(stack[-1], None):
                     stack.append(self.advance(*wanted, at_top))
@@ -85,15 +91,22 @@ class Planner:
             self.add(file, [], is_last=True)
         return self.stages
 
-    def advance(self, file, end, at_top):
-        """Adds a file's steps up to `end`. It yields each (file, end) that has to come first."""
+    def advance(self, file, end, at_top, can_wait=True):
+        """Adds a file's steps up to `end`. It yields each (file, end) that has to come first.
+
+        If it `can_wait`, it stops at a step that needs a variable which can't be set yet. The file
+        that asked for it may well not read what it asked for.
+        """
         self.running.add(file)
-        unfinished = {other for other in at_top[file] if self.done[other] < len(self.steps[other])} - self.running
+        unfinished = {other for other in at_top[file] - {file} if self.done[other] < len(self.steps[other])}
         for step in self.steps[file][self.done[file] : end]:
-            for variable in sorted(reached(step.reads, self.leads)) if unfinished else ():
-                owner = self.owners[variable]
-                if owner in unfinished and self.done[owner] < self.ready[variable]:
-                    yield owner, self.ready[variable]
+            for variable in self.all_reads(step) if unfinished else ():
+                owner, ready = self.owners[variable], self.ready[variable]
+                if owner in unfinished and self.done[owner] < ready and owner not in self.running:
+                    yield owner, ready
+                is_missing = owner in unfinished and self.done[owner] < ready
+                if is_missing and can_wait and variable in step.reads and not step.is_import:
+                    return self.running.remove(file)
             self.add(file, step.block)
             self.done[file] += 1
         self.running.remove(file)

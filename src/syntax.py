@@ -190,7 +190,7 @@ class Converter:
         try:
             self.assigned = assigned_values(unit.tree)
             for node in unit.tree.body:
-                self.planner.end_step(unit.number, self.block([node]))
+                self.planner.end_step(unit.number, self.block([node]), isinstance(node, ast.ImportFrom))
         except (RecursionError, MemoryError):
             unit.give_up()
             self.planner.steps[unit.number].clear()
@@ -207,18 +207,16 @@ class Converter:
     def is_top_level(self, scope):
         return scope.function < len(self.units)
 
-    def used_variable(self, name, holder=None, is_written=False):
-        """The same, for code that reads or writes it right here."""
+    def read_variable(self, name, holder=None):
         holder = holder or self.scope.holder(name)
-        variable = self.variable(name, holder)
         if self.imports.units and self.is_top_level(holder):
-            self.planner.mention(self.unit.number, variable, holder.function, self.is_top_level(self.scope), is_written)
-        return variable
+            self.planner.read(self.variable(name, holder), holder.function, self.is_top_level(self.scope))
+        return self.variable(name, holder)
 
     def imported(self, source):
         """Makes an expression for a Slot or a Package."""
         if isinstance(source, Slot):
-            return self.add(Expression.variable(self.used_variable(source.name, source.scope)))
+            return self.add(Expression.variable(self.read_variable(source.name, source.scope)))
         return self.add(Expression.module(source.unit.number)) if source.unit else self.unknown()
 
     def linked(self, node):
@@ -257,8 +255,8 @@ class Converter:
             self.shared.add(self.variable(node.id))
             if not isinstance(node.ctx, ast.Load):
                 self.reassigned.add(self.variable(node.id))
-        elif isinstance(node, ast.Name):
-            self.used_variable(node.id, is_written=True)
+        elif isinstance(node, ast.Name) and self.is_top_level(self.scope):
+            self.planner.write(self.variable(node.id), self.unit.number)
 
     def note_method_call(self, callee):
         if callee not in self.imports.links:
@@ -309,7 +307,7 @@ class Converter:
             if definition:
                 kinds, is_self = decorators(definition), getattr(attribute.value, "id", None) == "self"
                 takes_receiver = "classmethod" in kinds or (is_self and "staticmethod" not in kinds)
-                self.members[number] = Member(self.used_variable(attribute.attr, scope), takes_receiver)
+                self.members[number] = Member(self.read_variable(attribute.attr, scope), takes_receiver)
 
     def convert_expression(self, node):
         match node:
@@ -328,9 +326,10 @@ class Converter:
             case ast.UnaryOp(op=ast.USub(), operand=ast.Constant(value=int(value))) if value < 2**63:
                 return Expression.number(-value)
             case ast.Name():
-                if not isinstance(node.ctx, ast.Load):
-                    self.note_change(node)
-                return Expression.variable(self.used_variable(node.id))
+                if isinstance(node.ctx, ast.Load):
+                    return Expression.variable(self.read_variable(node.id))
+                self.note_change(node)
+                return Expression.variable(self.variable(node.id))
             case ast.Attribute():
                 return Expression.attribute(self.expression(node.value), node.attr)
             case ast.Subscript(slice=ast.Slice() as span, ctx=ast.Load()):
@@ -357,6 +356,7 @@ class Converter:
             case ast.JoinedStr():
                 return Expression.interpolation([self.field(part) for part in node.values])
             case ast.Call():
+                self.planner.has_call |= self.is_top_level(self.scope)
                 if isinstance(node.func, ast.Attribute) and node.func.attr in CHANGERS:
                     self.note_method_call(node.func)
                 keywords = [(keyword.arg, self.expression(keyword.value)) for keyword in node.keywords if keyword.arg]

@@ -11,12 +11,13 @@ def word_count(variant):
     return sum(any(char.isalpha() or char.isdecimal() for char in run) for run in literal.split())
 
 
-def listed(folder, limit=300):
+def listed(folder, limit=300, others=()):
     """Returns each variant's source lines, for each file and line. An incomplete message also has None.
 
-    It checks the words that are charged for each variant, and the totals.
+    It checks the words that are charged for each variant, and the totals. `others` has any more
+    arguments. Lines in other files are given by their numbers alone.
     """
-    command = [os.environ["PROGRAM"], "--display", "show", "--max-variants", str(limit), folder]
+    command = [os.environ["PROGRAM"], "--display", "show", "--max-variants", str(limit), folder, *others]
     report = subprocess.run(command, check=True, capture_output=True, text=True).stdout
     *messages, totals = report.split("\n\n")
     found, first_places, listed_count, incomplete_count = {}, {}, 0, 0
@@ -32,7 +33,7 @@ def listed(folder, limit=300):
             due = f"counted at {first_places[text]}" if text in first_places else f"{words} word{'s' * (words != 1)}"
             assert charge == due, f"{place}: {row} should say {due}"
             first_places.setdefault(text, place)
-            variants.setdefault(text, set()).update(map(int, lines.split(", ")))
+            variants.setdefault(text, set()).update(map(int, re.split(r", |; \S+:", lines)))
 
         listed_count += len(rows_with_text)
         if any(row.startswith("  INCOMPLETE") for row in rows):

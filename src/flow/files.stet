@@ -35,8 +35,26 @@ fn TopLevels.of(module: Module, displays: [Display], known: Known) -> TopLevels 
     copies: take walker.copies,
     origins: take walker.origins,
     sharing: walker.sharing.of_variables(),
-    files_read: take walker.files_read,
+    files_read: Map.of(
+      walker.subjects.into_list(),
+      ((file, used)) => (file, Set.of(used.map(subject => subject.file(module)))),
+    ),
   }
+}
+
+// The globals and the parameters that have, or default to, a value which hides text.
+fn TopLevels.hiding_text(self) -> Set<VariableId> {
+  var found = Set<VariableId>()
+  for place, reference in @settled {
+    value = @settled.get(:contents(reference)) else reference
+    if place is :variable(id) and @terms.contents(value).hides_text { found.add(id) }
+  }
+
+  for parameter, values in @defaults {
+    if values.any(value => @terms.contents(value).hides_text) { found.add(parameter) }
+  }
+
+  found
 }
 
 // With no file, it's only for the top levels.
@@ -115,16 +133,23 @@ fn Walker.resume(edit self, file: FileId) -> TermId? {
 // Whether the function or the top level that's being walked is in some other file than the walk's.
 fn Walker.is_elsewhere(self) -> Bool { @file != @starting_file }
 
-fn Walker.note_file_read(edit self, file: FileId) {
-  if file != @starting_file { @files_read.get_or_insert(@starting_file, Set()).add(file) }
-}
-
 // What other code has left in a variable. A global whose file hasn't got that far may be text.
 fn Walker.outer_value(edit self, id: VariableId) -> TermId {
-  @note_file_read(file_of(@module, id))
+  @note_subject(subject_of(@module, id))
   if @settled.get(:variable(id)) is some(value) { return value }
   held = @terms.add(:held(:variable(id)))
-  if @waiting.has(@module.variables[id].owner) { @terms.add(:hiding(held)) } else { held }
+  owner = @module.variables[id].owner
+  is_early = @waiting.has(owner) and @paused.get(owner)?.state.values.has(:variable(id)) != true
+  if is_early { @terms.add(:hiding(held)) } else { held }
+}
+
+// Another file's list that has no text yet is only known by the global that holds it.
+fn Walker.is_imported_list(self, reference: TermId) -> Bool {
+  @with_sides(reference).any(side => {
+    @terms.get(side) is :held(:variable(id))
+      and file_of(@module, id) != @starting_file
+      and @known.lists.has(:variable(id))
+  })
 }
 
 // A True, False or None that another file reads may differ between installations.

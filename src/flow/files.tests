@@ -380,3 +380,9 @@ test "through `self`, an heir in another file may replace a choice" {
   expect across(base + each("N = 2", "def g(self): self.N = 2")) == ["Two"]
   expect across("{base}M = 2") == []
 }
+
+test "a function that's only passed on doesn't hold up the file that it reads" {
+  a = "# a.py\nimport b\ndef later(): return b.B\nregister(later)\nA = 'a'\n"
+  b = "# b.py\nimport a\nB = a.A + 'b'\n"
+  expect across("# main.py\nimport b\nshow(b.B)\n" + each(a + b, b + a)) == ["ab"]
+}

@@ -16,6 +16,7 @@ part attempts
 part files
 part known
 
+import parallel
 import ../blank_names { blank_name }
 import ../conditions { Constant }
 import ../displays { Argument, Display }
@@ -104,7 +105,7 @@ type Walker {
   paused: Map<FileId, Paused> = Map(),
   waiting: Set<FileId> = Set(),  // the other top levels that haven't ended yet
   starting_file: FileId = 0,  // that of the outermost function that's being walked
-  files_read: Map<FileId, Set<FileId>> = Map(),  // for each of those
+  subjects: Map<FileId, Set<Subject>> = Map(),  // what the code from each of those has gone by
 }
 
 // Any function may be called from another file, so each is walked with unknown arguments.
@@ -236,7 +237,7 @@ fn Walker.settle_variable(edit self, id: VariableId, first_new: TermId) {
   reference = @load(place)
   var value = @current(reference)
   is_list = @terms.is_collection(value)
-  if is_list { @used.stored.add((:variable(id), reference)) }
+  if is_list or @is_imported_list(reference) { @used.stored.add((:variable(id), reference)) }
   @note_first_text(id, value)
   added = @left_in(place)
   if variable.is_reassigned or @is_store(value) { return }

@@ -9,6 +9,7 @@ const max_statements_per_call = 500
 fn Walker.define(edit self, function: FunctionId) -> TermId {
   module = @module
   @frame.has_inner_function = true
+  @note_subject(:function(function))
   for parameter in module.functions[function].parameters {
     value = @value(parameter.default else continue)
     edit values = @defaults.get_or_insert(parameter.variable, [])
@@ -44,6 +45,7 @@ fn Walker.follow_call(edit self, id: ExpressionId, call: Call, invocation: Invoc
   if is_running or @callers.size == max_call_depth or @statements_left <= 0 { return none }
 
   module = @module
+  @note_subject(:function(function))
   member = module.members.get(call.callee)
   bindings =
     try @bindings(module.functions[function], invocation, member?.takes_receiver else false)

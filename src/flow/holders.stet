@@ -38,7 +38,7 @@ fn Walker.note_assigned(edit self, id: VariableId, reference: TermId) {
   if variable.is_attribute {
     @note_stored(:attribute(variable.name), reference)
   } else if variable.owner != @frame.function {
-    @note_file_read(file_of(module, id))
+    @note_subject(subject_of(module, id))
     @note_stored(:variable(id), reference)
   } else {
     @note_first_text(id, @outline(reference))

@@ -17,31 +17,76 @@ pub type Known {
 // For a file that's read by itself.
 pub fn Known.nothing() -> Known { Known {} }
 
-// A file is walked again until nothing new is found out about it, or about any that it reads.
+// Something that a walk may depend on. A function stands for its own variables too.
+type Subject = function(FunctionId) | global(VariableId) | name(FileId, Holder)
+
+fn subject_of(module: Module, variable: VariableId) -> Subject {
+  owner = module.variables[variable].owner
+  if module.functions[owner].outer is none { :global(variable) } else { :function(owner) }
+}
+
+fn Subject.file(self, module: Module) -> FileId {
+  match self {
+    :function(function) => module.functions[function].file
+    :global(variable) => file_of(module, variable)
+    :name(file, _) => file
+  }
+}
+
+// What one walk of a file found out, and what it went by in other files.
+type Survey {
+  worded: Worded,
+  lists: Set<Holder>,
+  passed_through: Set<Holder>,
+  subjects: Set<Subject>,
+}
+
+// A file is walked again until nothing new is found out about it, or about anything it went by.
 pub fn Known.about(module: Module, displays: [Display]) -> Known {
-  var known = Known {}
-  var stale: List<FileId> =
-    module.stages.filter_map(stage => if stage.is_last { stage.file } else { none })
-  all = copy stale
-  while not stale.is_empty() {
-    known.top_levels = TopLevels {}
+  var known = Known {}, subjects = Map<FileId, Set<Subject>>(), news = Set<Subject>()
+  files: List<FileId> = List.filled_by(module.files.size, file => file)
+  loop {
+    earlier = replace(edit known.top_levels, TopLevels {}).hiding_text()
     known.top_levels = TopLevels.of(module, displays, known)
-    var changed = Set<FileId>()
-    for file in stale { changed.add_all(known.survey(module, file, displays)) }
-    stale = all.filter(file => changed.has(file) or known.files_read[file].has_any(changed))
+    for variable in known.top_levels.hiding_text().difference(earlier) {
+      news.add(subject_of(module, variable))
+    }
+
+    changed = Set.of(news.map(subject => subject.file(module)))
+    stale = files.filter(file => changed.has(file) or subjects.get(file)?.has_any(news) != false)
+    if stale.is_empty() { break }
+
+    news.clear()
+    surveys = parallel.map(stale, file => survey(module, file, displays, known))
+    for at, found in take surveys {
+      news.add_all(known.learn(module, stale[at], found))
+      subjects[stale[at]] = take found.subjects
+    }
+  }
+
+  for file, used in subjects {
+    read = Set.of(used.map(subject => subject.file(module)))
+    known.files_read[file] = reached(known.top_levels.files_read, read)
   }
 
   known
 }
 
-// Returns the files that something new is known about.
-fn Known.survey(edit self, module: Module, file: FileId, displays: [Display]) -> Set<FileId> {
-  var walker = Walker.new(module, file, displays, self, @worded_for(file))
+fn survey(module: Module, file: FileId, displays: [Display], known: Known) -> Survey {
+  var walker = Walker.new(module, file, displays, known, known.worded_for(file))
   walker.walk(Set.of([file]), module.files[file].functions)
-  read = reached(@top_levels.files_read, walker.files_read.get(file) else Set())
-  (worded, sharing) = (take walker.terms.worded, take walker.sharing)
-  @files_read[file] = read
-  @learn(module, file, worded, sharing)
+  Survey {
+    worded: take walker.terms.worded,
+    lists: take walker.sharing.list_holders,
+    passed_through: take walker.sharing.passed_through,
+    subjects: walker.subjects.swap_remove(file) else Set(),
+  }
+}
+
+fn Walker.note_subject(edit self, subject: Subject) {
+  if subject.file(@module) != @starting_file {
+    @subjects.get_or_insert(@starting_file, Set()).add(subject)
+  }
 }
 
 // A top level that's walked again has new values, and so those that read it have to be too. Only
@@ -64,37 +109,41 @@ fn Known.worded_for(self, file: FileId) -> Worded {
   worded
 }
 
-fn Known.learn(
-  edit self,
-  module: Module,
-  file: FileId,
-  worded: Worded,
-  sharing: Sharing,
-) -> Set<FileId> {
-  var changed = Set<FileId>()
-  for function in worded.functions {
-    if @everywhere.functions.add(function) { changed.add(module.functions[function].file) }
+// Returns what there's something new about.
+fn Known.learn(edit self, module: Module, file: FileId, found: Survey) -> Set<Subject> {
+  var news = Set<Subject>()
+  for function in found.worded.functions {
+    if @everywhere.functions.add(function) { news.add(:function(function)) }
   }
 
-  changed.add_all(add_variables(edit @everywhere.holders, worded.holders, module))
-  changed.add_all(add_variables(edit @lists, sharing.list_holders, module))
-  changed.add_all(add_variables(edit @passed_through, sharing.passed_through, module))
+  news.extend(add_variables(edit @everywhere.holders, found.worded.holders, module))
+  news.extend(add_variables(edit @lists, found.lists, module))
+  news.extend(add_variables(edit @passed_through, found.passed_through, module))
 
-  holders = worded.holders.filter(holder => holder is not :variable(_))
-  by_name = Worded { methods: worded.methods, holders, properties: worded.properties }
-  if by_name != (@by_name.get(file) else Worded {}) { changed.add(file) }
-  @by_name[file] = by_name
-  changed
+  edit own = @by_name.get_or_insert(file, Worded {})
+  for holder in found.worded.holders {
+    if holder is not :variable(_) and own.holders.add(holder) { news.add(:name(file, holder)) }
+  }
+
+  for name in found.worded.methods {
+    if own.methods.add(name) { news.add(:name(file, :attribute(name))) }
+  }
+
+  for name in found.worded.properties {
+    if own.properties.add(name) { news.add(:name(file, :attribute(name))) }
+  }
+
+  news
 }
 
-// Returns the files of those that are new.
-fn add_variables(edit known: Set<Holder>, found: Set<Holder>, module: Module) -> Set<FileId> {
-  var files = Set<FileId>()
+// Returns those that are new.
+fn add_variables(edit known: Set<Holder>, found: Set<Holder>, module: Module) -> List<Subject> {
+  var news = List<Subject>()
   for holder in found {
-    if holder is :variable(id) and known.add(holder) { files.add(file_of(module, id)) }
+    if holder is :variable(id) and known.add(holder) { news.push(subject_of(module, id)) }
   }
 
-  files
+  news
 }
 
 fn Known.gives_words(self, file: FileId, holder: Holder) -> Bool {
@@ -108,21 +157,22 @@ fn Walker.note_words(edit self, holder: Holder) {
 }
 
 // The other files whose names count here: the one whose code this is, and an attribute's relatives.
-fn Walker.naming_files(edit self, attribute: ExpressionId?) -> List<FileId> {
+fn Walker.naming_files(self, attribute: ExpressionId?) -> List<FileId> {
   module = @module
   var files = List<FileId>()
   if attribute is some(id) and module.relatives.get(id) is some(relatives) {
     files.extend(relatives)
   }
 
-  for file in files { @note_file_read(file) }
   current = module.functions[@frame.function].file
   if @file != current { files.push(current) }
   files
 }
 
 fn Walker.is_worded_there(edit self, holder: Holder, attribute: ExpressionId? = none) -> Bool {
-  @naming_files(attribute).any(file => @known.gives_words(file, holder))
+  files = @naming_files(attribute)
+  for file in files { @note_subject(:name(file, holder)) }
+  files.any(file => @known.gives_words(file, holder))
 }
 
 // Returns the value, which was read from the holder.

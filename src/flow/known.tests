@@ -71,6 +71,19 @@ test "a list is marked if it gets words under another global's name, in a third 
     .has("INCOMPLETE")
 }
 
+test "so is an empty one that another file gives a second name" {
+  expect across(`
+    # a.py
+    ERRORS = []
+    def f(): show("Got " + ", ".join(ERRORS))
+    # b.py
+    import a
+    MINE = a.ERRORS
+    def add(): MINE.append("a b")
+    `)
+    .has("INCOMPLETE")
+}
+
 test "a name that's imported keeps its value when the original is assigned" {
   state = "\n# state.py\ncount = 0\ndef add():\n  global count\n  count += 1"
   expect across(
