@@ -37,17 +37,25 @@ pub fn combinations(condition: Str, between: Str) -> Int {
   ).size
 }
 
-// Several files under one root, each after a line such as "# shop/strings.py". Returns the messages
-// of the first.
-pub fn messages_across(files: Str, display: Str = "show") -> List<Message> {
-  var sources = List<Source>()
+// The path and the code of several files, each of which comes after a line such as "# shop/a.py".
+pub fn sections_of(files: Str) -> List<(Text, Text)> {
+  var sections = List<(Text, Text)>()
   for line in files.lines() {
     if line.strip_prefix("# ") is some(path) {
-      sources.push(Source { code: [], paths: [RootedPath { root: 0, path }] })
+      sections.push((path, ""))
     } else {
-      sources[sources.size - 1].code.extend("{line}\n")
+      sections[sections.size - 1].1.add("{line}\n")
     }
   }
+
+  sections
+}
+
+// The files are all under one root. Returns the messages of the first.
+pub fn messages_across(files: Str, display: Str = "show") -> List<Message> {
+  sources = sections_of(files).map(((path, code)) => {
+    Source { code: copy code.bytes, paths: [RootedPath { root: 0, path }] }
+  })
 
   module = Syntax.link(sources)
   expect module.files.all(file => file.problem is none)

@@ -3,10 +3,11 @@
 // Lists the whole sentences that Python code glues together, with a word count for a quote.
 import cli
 import io
+import parallel
 import system
 import ./displays { Display }
 import ./flow/flow { Known }
-import ./messages { find_messages }
+import ./messages { Message, find_messages }
 import ./phrase { FileId }
 import ./report { Report }
 import ./sources { Found, Project }
@@ -37,26 +38,34 @@ const program = "reassemble"
 type Survey { displays: List<Display>, limit: Limit, report: Report }
 
 fn Survey.add_alone(edit self, found: Found) {
-  // The file's messages are added, or else it's named as skipped.
-  claim Survey.add_messages returned _ or @has_skipped(found.name, old @report.skipped.size)
+  // All of a file's messages go into the report, or else the file is named as skipped.
+  claim (any find_messages returned messages { @has_added(old self, messages) })
+    or @has_skipped(old self, found.name)
 
   match found.contents {
     :code(code) => {
       module = Syntax.parse(code) catch e { return @report.skip(found.name, e.reason) }
-      @add_messages(module, Known.nothing(), 0, [found.name])
+      @add_messages([found.name], find_messages(module, 0, @displays, Known.nothing(), @limit))
     }
     :unreadable(reason) => @report.skip(found.name, reason)
   }
 }
 
-spec fn Survey.has_skipped(self, name: Str, earlier: Size) -> Bool {
-  @report.skipped.size > earlier and @report.skipped.last()?.file == name
+spec fn Survey.has_added(self, earlier: Survey, messages: List<Message>) -> Bool {
+  @report.messages() == earlier.report.messages() + messages
+}
+
+spec fn Survey.has_skipped(self, earlier: Survey, name: Str) -> Bool {
+  @report.skipped.size > earlier.report.skipped.size and @report.skipped.last()?.file == name
 }
 
 fn Survey.add_project(edit self, project: Project) {
   module = Syntax.link(project.sources)
   known = Known.about(module, @displays)
-  for file in project.named { @add_linked(project, module, known, file) }
+  named = project.named.keys()
+  found = parallel.map(named, file => find_messages(module, file, @displays, known, @limit))
+  for at, messages in take found { @add_linked(project, module, named[at], messages) }
+
   for file, _ in module.files {
     if not project.named.has(file) and project.problem(module, file) is some(reason) {
       @report.skip(project.names[file], reason)
@@ -64,26 +73,27 @@ fn Survey.add_project(edit self, project: Project) {
   }
 }
 
-fn Survey.add_linked(edit self, project: Project, module: Module, known: Known, file: FileId) {
-  // The file's messages are added, or else it's named as skipped.
-  claim Survey.add_messages(file: file) returned _
-    or @has_skipped(project.names[file], old @report.skipped.size)
+fn Survey.add_linked(
+  edit self,
+  project: Project,
+  module: Module,
+  file: FileId,
+  take messages: List<Message>,
+) {
+  // The same goes for a file that's read with others.
+  claim @has_added(old self, old messages) or @has_skipped(old self, project.names[file])
 
-  if project.problem(module, file) is some(reason) {
-    return @report.skip(project.names[file], reason)
+  match project.problem(module, file) {
+    some(reason) => @report.skip(project.names[file], reason)
+    none => @add_messages(project.names, messages)
   }
-
-  @add_messages(module, known, file, project.names)
 }
 
-fn Survey.add_messages(edit self, module: Module, known: Known, file: FileId, names: [Text]) {
-  // All of a file's messages go into the report.
-  claim any find_messages returned found { @report.messages() == (old @report).messages() + found }
+fn Survey.add_messages(edit self, names: [Text], take messages: List<Message>) {
+  claim @has_added(old self, old messages)
 
-  found = find_messages(module, file, @displays, known, @limit)
-  spec all = found
-  for at, message in take found {
-    invariant @report.messages() == (old @report).messages() + all[..at]
+  for at, message in take messages {
+    invariant @report.messages() == (old @report).messages() + (old messages)[..at]
 
     @report.add(names, message)
   }

@@ -1,5 +1,6 @@
 // Finds and reads the client's files.
 import cli
+import file_details
 import io
 import ./phrase { FileId }
 import ./syntax { Module, RootedPath, Source }
@@ -15,58 +16,52 @@ pub fn is_folder(given: cli.File) -> Bool { io.stat(given.path())?.kind == :fold
 // Visits the file that's given, or else each Python file in the folder.
 pub fn search(given: cli.File, visit: fn(Found)) {
   (path, name) = (given.path(), given.text())
-  identity = real_path(path) else name
 
   // A folder that can't be searched is reported as a file that can't be read.
   var failures = List<(Text, Text)>()
   entries = {
-    if not is_folder(given) {
-      return visit(Found { name, below: "", identity, contents: read(path) })
-    }
-
+    if not is_folder(given) { return visit(Found.at(path, name, "", read(path))) }
     io.walk(
       path,
       enter: below => is_own_code(below),
       on_failure: (below, e) => failures.push((below, "{e.reason}")),
     )
   } catch e {
-    return visit(Found { name, below: "", identity, contents: :unreadable("{e.reason}") })
+    return visit(Found.at(path, name, "", :unreadable("{e.reason}")))
   }
 
   folder = name.trim_suffix("/")
   for (below, reason) in failures {
-    visit(Found {
-      name: "{folder}/{below}",
-      below,
-      identity: "{identity}/{below}",
-      contents: :unreadable(reason),
-    })
+    inner = entries.first_where(entry => entry.name == below)?.path else path
+    visit(Found.at(inner, "{folder}/{below}", below, :unreadable(reason)))
   }
 
   for entry in entries {
     below = entry.name
     if entry.stat.kind is :file | :link and (below.ends_with(".py") or below.ends_with(".pyw")) {
-      contents = read(entry.path)
-
-      // A link that leaves the folder can't be read, and mustn't stand for a file that can.
-      target = if contents is :code(_) { real_path(entry.path) } else { none }
-      visit(Found {
-        name: "{folder}/{below}",
-        below,
-        identity: target else "{identity}/{below}",
-        contents,
-      })
+      visit(Found.at(entry.path, "{folder}/{below}", below, read(entry.path)))
     }
   }
 }
 
-fn read(path: Path) -> Contents {
-  :code(io.read(path) catch e { return :unreadable("{e.reason}") })
+// A link that can't be read is known by itself, and not by where it leads, which may be readable.
+fn Found.at(path: Path, name: Str, below: Str, take contents: Contents) -> Found {
+  identity = {
+    if contents is :code(_) {
+      io.real_path(path)
+    } else {
+      file_details.metadata(path, follow: false).map(own => "{own.device} {own.inode}") else name
+    }
+  } catch _ {
+    // It's just gone, or can't be looked at, so its name is all that there is.
+    copy name
+  }
+
+  Found { name, below, identity, contents }
 }
 
-// If this fails then so does reading, which gives the reason.
-fn real_path(path: Path) -> Text? {
-  io.real_path(path) catch _ { return none }
+fn read(path: Path) -> Contents {
+  :code(io.read(path) catch e { return :unreadable("{e.reason}") })
 }
 
 // Hidden folders and installed packages aren't the client's to translate.
