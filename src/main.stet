@@ -60,11 +60,22 @@ spec fn Survey.has_skipped(self, earlier: Survey, name: Str) -> Bool {
 }
 
 fn Survey.add_project(edit self, project: Project) {
+  // Each named file is added once, with the messages that were found for it.
+  claim Survey.add_linked.calls.size == project.named.size
+  claim before Survey.add_linked(_, _, module, file, messages) {
+    last Known.about returned known and project.named.has(file)
+      and messages == find_messages(module, file, old @displays, known, old @limit)
+  }
+
   module = Syntax.link(project.sources)
   known = Known.about(module, @displays)
   named = project.named.keys()
   found = parallel.map(named, file => find_messages(module, file, @displays, known, @limit))
-  for at, messages in take found { @add_linked(project, module, named[at], messages) }
+  for at, messages in take found {
+    invariant Survey.add_linked.calls.size == at
+
+    @add_linked(project, module, named[at], messages)
+  }
 
   for file, _ in module.files {
     if not project.named.has(file) and project.problem(module, file) is some(reason) {

@@ -18,6 +18,25 @@ def f{function}(n, is_late):
     show(text)
 """)
 
+# Each file's text, helper and class build on the previous file's, and it takes names from others.
+os.mkdir("linked")
+for module in range(400):
+    before, after = max(module - 1, 0), (module + 1) % 400
+    with open(f"linked/m{module}.py", "w") as file:
+        file.write(f"import m{before} as _before, m{after} as _after\n")
+        file.writelines(f"from m{other} import *\n" for other in range(max(module - 3, 0), module))
+        file.write(f"NAME{module} = {f'NAME{before}' if module else repr('The shop')}\nTRIAL{module} = False\n")
+        file.write(f"def tail(n): return {'_before.tail(n)' if module else repr('a b')}\n")
+        file.write(f"class Screen({'_before.Screen' if module else ''}):\n")
+        file.write(f"    def warn{module}(self, text): show('Warning {module}: ' + text)\n")
+        file.write(f"    def f(self): self.warn{before}('step {module} failed')\n")
+        for function in range(25):
+            file.write(f"""
+def count{function}(n): return "one item" if n == 1 else f"{{n}} items"
+def tell{module}_{function}(n):
+    show(NAME{module} + " {module}-{function} has " + _after.count{function}(n) + (" free" if _after.TRIAL{after} else ""))
+""")
+
 with open("chain.py", "w") as file:
     file.write("if kind == 0: show('m0')\n")
     file.writelines(f"elif kind == {arm}: show('m{arm}')\n" for arm in range(1, 600))
@@ -61,6 +80,11 @@ END
 grep -qx 'Messages: 10000 (0 incomplete)' out
 grep -qx 'Variants: 40000 different, of 40000 listed' out
 grep -qx 'Words to quote: 260000' out
+
+# Each function has variants of 5, 6, 6 and 7 words, and each class has one of 2 and one of 5.
+"$PROGRAM" -d show --root linked linked > out
+grep -qx 'Messages: 10800 (0 incomplete)' out
+grep -qx 'Words to quote: 242800' out
 
 "$PROGRAM" -d show chain.py > out
 grep -qx 'Words to quote: 600' out
