@@ -63,7 +63,8 @@ fn Survey.add_project(edit self, project: Project) {
   // Each named file is added once, with the messages that were found for it.
   claim Survey.add_linked.calls.size == project.named.size
   claim before Survey.add_linked(_, _, module, file, messages) {
-    last Known.about returned known and project.named.has(file)
+    last Known.about returned known
+      and project.named.has(file)
       and messages == find_messages(module, file, old @displays, known, old @limit)
   }
 
