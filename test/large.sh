@@ -69,6 +69,11 @@ with open("inner.py", "w") as file:
         file.write(f"    if flag{at}: groups[level].append('Fault {at}')\n")
     file.write("    show(' '.join(rows[3]) + (' badly' if groups['errors'] else ''))\n")
 
+with open("attempt.py", "w") as file:
+    file.write("library = load()\ntry:\n")
+    file.writelines(f"    library.f{at}.types = [pointer(library.T{at})]\n" for at in range(200))
+    file.write("except AttributeError:\n    show('The library is too old')\n")
+
 with open("flags.py", "w") as file:
     file.write("parts = []\n")
     file.writelines(f"if flag{at}: parts.append('w{at}')\n" for at in range(60))
@@ -101,6 +106,9 @@ grep -qx 'Words to quote: 8400' out
 
 "$PROGRAM" -d show inner.py > out
 grep -qx 'Words to quote: 7' out
+
+"$PROGRAM" -d show attempt.py > out
+grep -qx 'Words to quote: 5' out
 
 "$PROGRAM" -d show --max-variants 10000 flags.py > out
 grep -qx 'Variants: 10000 different, of 10000 listed' out

@@ -93,7 +93,23 @@ fn Walker.split(edit self, condition: TermId) -> State {
 
 // The latest come first, since they parted from the current state last.
 fn Walker.merge_all(edit self, take others: List<State>) {
-  while others.pop() is some(other) { @merge(other) }
+  if others.is_empty() { return }
+  first_new = @terms.fresh()
+  while others.pop() is some(other) {
+    @merge(other)
+    @drop_unheld(first_new)
+  }
+}
+
+// Each merge replaces the objects that the last one made, which would slow down all the rest.
+fn Walker.drop_unheld(edit self, first_new: TermId) {
+  held = Set.of(@state.values.values().filter(value => value > first_new))
+  terms = @terms
+  @state.drop(place => {
+    place.object() is some(object)
+      and terms.is_made_since(object, first_new)
+      and not held.has(object)
+  })
 }
 
 // Makes the current state stand for both itself and `other`.
