@@ -3,9 +3,11 @@ import ast
 import math
 from collections import defaultdict, namedtuple
 
+from classes import is_store
 from exports import Exports, find_exports
 from named_choices import attribute_setting, unpacked
 from scopes import FUNCTIONS, Scope, bound_name, for_each
+from stages import reached
 
 # A module, which is looked for in these roots. A folder without an __init__.py has no unit.
 Package = namedtuple("Package", "roots parts unit")
@@ -13,8 +15,9 @@ Package = namedtuple("Package", "roots parts unit")
 # A variable. It's a global if its scope has no parent.
 Slot = namedtuple("Slot", "scope name")
 
-# What `from package import name` gives. A `*` isn't always sure to give the name.
-Imported = namedtuple("Imported", "package name is_sure", defaults=[True])
+# What `from package import name` gives. A `*` isn't always sure to give the name, and may have a
+# `shortcut` to the Slot that the package only passes on.
+Imported = namedtuple("Imported", "package name is_sure shortcut", defaults=[True, None])
 
 # One place where a variable is given a value. That's a Package, an Imported, an expression, or else
 # None. `at` numbers the file's statement, and is infinite in a function. It `is_certain` if it
@@ -67,6 +70,12 @@ class Imports:
         for unit in units:
             self.survey(unit)
         self.exports = self.find_exports()
+        self.givers = self.find_givers()
+
+        # The files whose names each one takes by `*`, however many files pass them on.
+        starred = {unit: {star.value.package.unit for star in stars} for unit, stars in self.stars.items()}
+        self.starred = {unit: reached([unit], starred) for unit in units}
+
         for_each(units, self.resolve)
         for_each(units, self.link)
         self.find_settings()
@@ -161,14 +170,30 @@ class Imports:
         stars = {unit: [(star.value.package.unit, star.is_certain) for star in self.stars[unit]] for unit in self.stars}
         return find_exports(own, stars)
 
+    def find_givers(self):
+        """Returns the files with a global of each name, unless a module may get one in some other way."""
+        givers = defaultdict(set)
+        for slot in filter(self.unit_of, self.written):
+            givers[slot.name].add(self.unit_of(slot))
+        others = {node.attr for uses in self.uses.values() for node in uses if is_store(node)}
+        others.update(part.removesuffix(".py") for path in self.files for part in path[1:])
+        return {name: units for name, units in givers.items() if name not in others}
+
+    def shortcut(self, slot, source):
+        """Where files take each other's names, every one of them would be searched for each name."""
+        if self.unit_of(slot) in self.starred[source]:
+            givers = self.givers.get(slot.name, set()) & self.starred[source]
+            return Slot(givers.pop().scope, slot.name) if len(givers) == 1 else None
+
     def bindings_of(self, slot):
         """A `*` may give thousands of names, so it's only looked into for those that are used."""
         if slot not in self.bindings:
             self.bindings[slot] = [*self.written.get(slot, ())]
             for star in self.stars.get(self.unit_of(slot), ()):
-                exports = self.exports[star.value.package.unit]
+                package = star.value.package
+                exports = self.exports[package.unit]
                 if slot.name in exports.possible:
-                    value = Imported(star.value.package, slot.name, slot.name in exports.certain)
+                    value = Imported(package, slot.name, slot.name in exports.certain, self.shortcut(slot, package.unit))
                     self.bindings[slot].append(star._replace(value=value, is_certain=star.is_certain and value.is_sure))
         return self.bindings[slot]
 
@@ -187,7 +212,7 @@ class Imports:
     def source(self, binding):
         """Returns the Slot or the Package that a binding imports."""
         if isinstance(binding.value, Imported):
-            return self.member(binding.value.package, binding.value.name)
+            return binding.value.shortcut or self.member(binding.value.package, binding.value.name)
         return binding.value if isinstance(binding.value, Package) else None
 
     def live(self, slot, at):
@@ -320,6 +345,9 @@ class Imports:
 
     def names_of(self, slot):
         yield slot.scope.imports.get(slot.name, slot.name)
+        for binding in self.bindings_of(slot):
+            if isinstance(binding.value, Imported) and binding.value.shortcut:
+                yield ".".join([*binding.value.package.parts, slot.name])
         for found in unit.paths if (unit := self.unit_of(slot)) else ():
             yield ".".join([*found.path.removesuffix(".py").removesuffix("/__init__").split("/"), slot.name])
 

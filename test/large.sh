@@ -37,6 +37,17 @@ def tell{module}_{function}(n):
     show(NAME{module} + " {module}-{function} has " + _after.count{function}(n) + (" free" if _after.TRIAL{after} else ""))
 """)
 
+# Every file takes every other's names, by way of one file.
+os.mkdir("starred")
+with open("starred/common.py", "w") as file:
+    file.writelines(f"from m{module} import *\n" for module in range(300))
+for module in range(300):
+    with open(f"starred/m{module}.py", "w") as file:
+        file.write("from common import *\n")
+        for at in range(10):
+            file.write(f"TEXT{module}_{at} = 'Step {module}-{at}'\n")
+            file.write(f"def tell{module}_{at}(): show(TEXT{(module + 7 * at) % 300}_{at} + ' failed')\n")
+
 with open("chain.py", "w") as file:
     file.write("if kind == 0: show('m0')\n")
     file.writelines(f"elif kind == {arm}: show('m{arm}')\n" for arm in range(1, 600))
@@ -90,6 +101,9 @@ grep -qx 'Words to quote: 260000' out
 "$PROGRAM" -d show --root linked linked > out
 grep -qx 'Messages: 10800 (0 incomplete)' out
 grep -qx 'Words to quote: 242800' out
+
+"$PROGRAM" -d show --root starred starred > out
+grep -qx 'Words to quote: 9000' out
 
 "$PROGRAM" -d show chain.py > out
 grep -qx 'Words to quote: 600' out

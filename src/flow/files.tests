@@ -249,6 +249,24 @@ test "each possibility is listed if the code doesn't settle what a star gives" {
     == ["ABc", "Abc", "aBc", "abc"]
 }
 
+test "files that take each other's names keep `__all__`, assignments and a display's name" {
+  files = `
+    # main.py
+    from kit import *
+    def f(): show(A + B)
+    # kit.py
+    from main import *
+    from ui import *
+    # ui.py
+    from kit import *
+    __all__ = ["A", "show"]
+    A, B = "a b", "c d"
+    def show(text): pass
+    `
+  expect across(files, each("kit.show", "ui.show")) == [`a b{B}`]
+  expect across("{files}\n# other.py\nimport kit\nkit.A = 'e f'").has("INCOMPLETE")
+}
+
 const languages = `
   # de.py
   HELLO, BYE = "Guten Tag", "Bis bald"
