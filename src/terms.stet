@@ -612,6 +612,34 @@ pub fn Terms.with_branches(self, id: TermId) -> Set<TermId> {
   @reached([id], term => if term is :choice(_, yes, no) { [yes, no] } else { [] })
 }
 
+// Returns when a choice has its first value, that value, and what it is otherwise. The last doesn't
+// have the value on any branch, however many led to it.
+pub fn Terms.split_first_branch(edit self, choice: TermId) -> (TermId, TermId, TermId) {
+  var first = choice
+  while @get(first) is :choice(_, yes, _) { first = yes }
+
+  // A term's operands are older than it is.
+  var is_first = Map<TermId, TermId>(), rest = Map<TermId, TermId>()
+  for id in @with_branches(choice).keys().sorted() {
+    if copy @get(id) is :choice(condition, yes, no) {
+      is_first[id] = @choice(condition, is_first[yes], is_first[no])
+      (one, two) = (rest[yes], rest[no])
+      rest[id] = if one == first {
+        two
+      } else if two == first {
+        one
+      } else {
+        @choice(condition, one, two)
+      }
+    } else {
+      is_first[id] = @add(:truth(id == first))
+      rest[id] = id
+    }
+  }
+
+  (is_first[choice], first, rest[choice])
+}
+
 fn Terms.reached(self, ids: [TermId], next: fn(Term) -> List<TermId>) -> Set<TermId> {
   var found = Set.of(ids), pending = found.keys()
   while pending.pop() is some(id) {

@@ -114,13 +114,13 @@ fn Walker.call_value(
 ) -> TermId {
   match copy @terms.get(invocation.callee) {
     :function(_) => return @own_call(id, call, invocation, is_result_unused)
-    :choice(condition, yes, no) if call.is_unsettled => return @either_way(
-      condition,
-      (edit walker, is_true) => {
-        callee = if is_true { yes } else { no }
+    :choice(_, _, _) if call.is_unsettled => {
+      (is_first, first, rest) = @terms.split_first_branch(invocation.callee)
+      return @either_way(is_first, (edit walker, is_true) => {
+        callee = if is_true { first } else { rest }
         walker.call_value(id, call, Invocation { ..copy invocation, callee }, is_result_unused)
-      },
-    )
+      })
+    }
     else => {}
   }
 

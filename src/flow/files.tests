@@ -305,6 +305,17 @@ test "a fallback for an import is listed too" {
   ) == ["See you!", `{BYE}!`]
 }
 
+test "a function is called once, however many fallbacks lead to it" {
+  last = each(4, 40)
+  var files = "# main.py\nfrom m0 import ask\nask('wait')\n"
+  for at in 0..last {
+    files.add("# m{at}.py\ntry: from m{at + 1} import ask\nexcept: from m{at + 2} import ask\n")
+  }
+
+  files.add("# m{last}.py\nfrom de import ask\n# m{last + 1}.py\nfrom en import ask\n{languages}")
+  expect across(files) == ["Bitte wait", "Please wait"]
+}
+
 test "a module that's used as a value marks what comes from it" {
   reading = each("getattr(en, key)", "\{1: en, 2: de}[key].BYE", "bye(en)", "vars(en)[key]")
   expect across(
