@@ -79,9 +79,14 @@ class Classes:
             if name in self.stored[self.units[ancestor]]:
                 break
             if name in self.scopes[ancestor].names:
-                definition = next((node for node in ancestor.body if defines(node, name)), None)
+                definition = next((node for node in ancestor.body if self.defines(node, name)), None)
                 return self.scopes[ancestor], None if ancestor in self.doubtful[owner] else definition
         return None, None
+
+    def defines(self, node, name):
+        """An annotated name doesn't count, since a dataclass's field has only its default there."""
+        is_imported = name in self.imports.copies.get(node, ())
+        return is_imported or any(bound_name(target) == name for target in getattr(node, "targets", [node]))
 
     def relatives(self, attribute, unit, current):
         """Returns the other files that may give a value to a class's attribute, or to one inside that."""
@@ -108,8 +113,3 @@ def is_own_object(node):
 
 def is_super(node):
     return isinstance(node, ast.Call) and getattr(node.func, "id", None) == "super"
-
-
-def defines(node, name):
-    """An annotated name doesn't count, since a dataclass's field has only its default there."""
-    return any(bound_name(target) == name for target in getattr(node, "targets", [node]))

@@ -78,6 +78,11 @@ class Imports:
 
         for_each(units, self.resolve)
         for_each(units, self.link)
+
+        # What a class's body imports is read as an attribute, and not by its name.
+        for slot in self.written:
+            if slot.scope.is_class:
+                self.variable_for(slot)
         self.find_settings()
 
     def unit_of(self, slot):

@@ -158,6 +158,18 @@ test "an imported class's constants and methods are followed, by its name or in 
     == ["the tillTake note"]
 }
 
+test "what a class's body imports is one of its constants" {
+  expect across(`
+    # main.py
+    class Screen:
+        from strings import TITLE
+        def f(self): show("At " + self.TITLE)
+    # strings.py
+    TITLE = "the shop"
+    `)
+    == ["At the shop"]
+}
+
 test "those that aren't followed mark their blanks, as they would in one file" {
   expect heir("show('Got ' + {each("super().tag()", "self.Words.FULL")})").has("INCOMPLETE")
 }
