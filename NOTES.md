@@ -67,7 +67,7 @@
 **Calls that fill blanks**
 - Such a call doesn't assign a global, fill a list or replace a flag either. For another message in the same function, it's like any other call.
 - A call's result isn't a blank if something else is made from it first, as in `money(cart.total())`.
-- A call in one of the file's own functions is judged separately for each place that calls that function.
+- A call in a function that's followed is judged separately for each place that calls that function.
 - A piece of literal text is one string in the source, and is dropped if none of its characters is left in any variant. The same string on another line is another piece, but not on the same line. An empty string isn't one.
 - A caller's message is judged by the variants that it adds, and doesn't bring back one that was ruled out for the function that it calls.
 - Blanks and pieces count even in variants that there's no room to list. If a message still has too many variants, those that are needed to keep its listed pieces come first. If they don't fit, or there are too many combinations to tell, the calls make their changes.
@@ -77,7 +77,7 @@
 - Through `self` or `cls`, only a name in capitals is a constant, since the others are usually defaults that other files replace. Read by the class's name, `count = 0` is one too.
 - Two names for one value are one choice, and a value may be none of the names. Variants come in the same order as for text constants.
 - A class's whole number, or an IntEnum's member, is that number in any test. A plain enumeration's member is true, and equals nothing but itself. `Status.NEW.value` is its number.
-- A class with an imported base or a metaclass may be either kind. Its different numbers exclude each other, but they aren't linked with an equal number, with truth or with order. It's an ordinary class if its body has a table or a list.
+- A class with a metaclass, or a base from an import that isn't followed, may be either kind. Its different numbers exclude each other, but they aren't linked with an equal number, with truth or with order. It's an ordinary class if its body has a table or a list.
 - A class's number isn't linked if the file assigns an attribute of that name in any object, or may do so by `setattr`. Through `self`, nor is one that an heir overrides, or a dataclass's field.
 - Python's versions differ on what `auto()` gives after numbers that are out of order. Such a member is only linked if that can't matter.
 - `status in ACTIVE` is linked if the group is a tuple or a frozenset, or is a list or a set whose items the file only looks at. Without `--root`, other files are taken not to fill it.
