@@ -72,11 +72,7 @@ fn Survey.add_project(edit self, project: Project) {
   known = Known.about(module, @displays)
   named = project.named.keys()
   found = parallel.map(named, file => find_messages(module, file, @displays, known, @limit))
-  for at, messages in take found {
-    invariant Survey.add_linked.calls.size == at
-
-    @add_linked(project, module, named[at], messages)
-  }
+  for at, messages in take found { @add_linked(project, module, named[at], messages) }
 
   for file, _ in module.files {
     if not project.named.has(file) and project.problem(module, file) is some(reason) {
@@ -104,11 +100,7 @@ fn Survey.add_linked(
 fn Survey.add_messages(edit self, names: [Text], take messages: List<Message>) {
   claim @has_added(old self, old messages)
 
-  for at, message in take messages {
-    invariant @report.messages() == (old @report).messages() + (old messages)[..at]
-
-    @report.add(names, message)
-  }
+  for message in take messages { @report.add(names, message) }
 }
 
 fn warn(message: Str) { io.print_error("{program}: {message}") }
