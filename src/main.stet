@@ -62,6 +62,10 @@ spec fn Survey.has_skipped(self, earlier: Survey, name: Str) -> Bool {
 fn Survey.add_project(edit self, project: Project) {
   // Each named file is added once, with the messages that were found for it.
   claim Survey.add_linked.calls.size == project.named.size
+  claim every file in project.named {
+    any Survey.add_linked(_, _, _, added, _) returned _ { added == file }
+  }
+
   claim before Survey.add_linked(_, _, module, file, messages) {
     last Known.about returned known
       and project.named.has(file)
