@@ -238,7 +238,7 @@ fn Walker.settle_variable(edit self, id: VariableId, first_new: TermId) {
   var value = @current(reference)
   is_list = @terms.is_collection(value)
   if is_list or @is_imported_list(reference) { @used.stored.add((:variable(id), reference)) }
-  @note_first_text(id, value)
+  if is_list or @used.given_objects.has(id) { @note_first_text(id, value) }
   added = @left_in(place)
   if variable.is_reassigned or @is_store(value) { return }
   if variable.is_shared or added.any(term => @terms.has_phrase(term)) {

@@ -40,8 +40,9 @@ fn Walker.note_assigned(edit self, id: VariableId, reference: TermId) {
   } else if variable.owner != @frame.function {
     @note_subject(subject_of(module, id))
     @note_stored(:variable(id), reference)
-  } else {
+  } else if variable.is_reassigned {
     @note_first_text(id, @outline(reference))
+    if @may_change(reference) { @used.given_objects.add(id) }
   }
 }
 

@@ -51,6 +51,13 @@ test "a global's first text marks its blank, even if functions only assign it ot
   expect sentences(source.replace("$", each("None", "''", "name"))) == ["Got \{label}"]
 }
 
+test "a flag has no first text, even if the top level goes on to add words to some list" {
+  start = "flag = None\ndef put(code):\n  global flag\n  flag = code\n"
+  steps = "for row in rows: put(row[0])\n" + "for key in keys: node = node[key]\n".repeat(30)
+  expect sentences("{start}{steps}node.append('a b')\ndef tell(): show(f'Got \{flag}')")
+    == ["Got \{flag}"]
+}
+
 test "a nested function's variable is marked as a global is" {
   expect gaps(`
     def outer():

@@ -9,6 +9,7 @@ type Used {
   containers: Map<TermId, Bool> = Map(),  // and whether an item was stored in it
   asked_about: Set<TermId> = Set(),  // by a call such as `is_late(order)`
   globals: Set<VariableId> = Set(),  // of those that any call might assign
+  given_objects: Set<VariableId> = Set(),  // those of them that were given what may be a list
   sources: Map<TermId, Set<TermId>> = Map(),  // the objects that a merged reference may be
   merges: Map<TermId, Set<TermId>> = Map(),  // the other way round
   sides: Map<TermId, List<Side>> = Map(),  // when it's each of them
