@@ -1,9 +1,7 @@
 # Notes
 
 ## Open questions
-- **Is a setting still one condition under all of its names, once a function assigns it?** It's taken to be, as the ticket says, though in Python `from settings import TRIAL` keeps the old value. So `if TRIAL and not settings.TRIAL:` is "never shown", unless that function made the change. Any other name that's imported at the top of a file, and that a function assigns, may differ from its original, by rule 2.
-- **Is a True, False or None inside an imported table a setting?** Only a name at the top of a file is taken to be. So `FEATURES["trial"]` is believed if the table also has text, and so is a flag that only its own file's functions read.
-- **Should a `nonlocal` variable's first text mark its blank, as a global's does?** The ticket names globals, and keeps other reports as they are. So it doesn't.
+None.
 
 ## Rules that must always hold
 1. No variant needs one unchanged condition to be both true and false. A call that isn't followed changes nothing for a message in which its result is a blank, in any variant, unless rule 9 needs it to.
@@ -100,6 +98,7 @@
 - A named file that's outside the roots can't be imported, and its relative imports aren't followed. What it reads and changes counts as any other file's does.
 - A relative import looks in its own root first. An import of a skipped file is a blank, and doesn't go on to the next root.
 - Where a name may come from several imports, as in `try` and `except ImportError`, each is listed. If the name is a class, its text is marked and its choices aren't linked. A `*` from a file that no root has is taken to replace nothing.
+- A name that's imported at the top of a file, and that a function assigns, may differ from its original, unless it's a setting.
 - A module that's passed to a function, kept in a table or read by a name that isn't written out marks what comes from it, if it has any text.
 - `setattr` on a module or a class assigns that name. If the name isn't written out, it may assign any but a function's or a class's.
 - A rule that goes by an attribute's name looks at the message's file, and at the file whose code reads the attribute. Through `self` or a class's name, it also looks at the files of the bases and heirs that define it.
