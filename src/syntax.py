@@ -12,7 +12,8 @@ from scopes import SUBJECT, Scope, bound_name, own_nodes
 from stages import Planner
 from stet import (
     Arm, Attempt, Call, Clause, Comprehension, Constant, EnumMember, Expression, Field, File, Function,
-    Kind, Line, Literal, Loop, Member, Module, NamedChoice, Parameter, Stage, Statement, Unparsable, Variable,
+    Kind, Line, Literal, Loop, Member, Module, NamedChoice, Parameter, Receiver, Stage, Statement, Unparsable,
+    Variable,
 )
 
 # The client's dubious escapes aren't this tool's business.
@@ -107,6 +108,12 @@ def decorators(function):
     return {getattr(node, "id", None) for node in getattr(function, "decorator_list", [])}
 
 
+def receiver_of(function):
+    if "staticmethod" in decorators(function):
+        return Receiver.nothing
+    return Receiver.its_class if "classmethod" in decorators(function) else Receiver.instance
+
+
 def makes_property(node):
     return getattr(node, "id", getattr(node, "attr", None)) in PROPERTY_MAKERS
 
@@ -161,12 +168,18 @@ class Converter:
         # Each attribute that's read with other files at hand, with its file and its class.
         self.attributes = {}
 
+        # The class that each expression is, if any, and the scope of every class.
+        self.class_values, self.class_scopes = {}, {}
+
     def module(self):
         functions = [self.file(unit) for unit in self.units]
         for slot in self.imports.reassigned:
             self.shared.add(self.variable(slot.name, slot.scope))
             self.reassigned.add(self.variable(slot.name, slot.scope))
-        files = [File(unit.problem, functions[at], properties(unit.tree)) for at, unit in enumerate(self.units)]
+        files = [
+            File(unit.problem, bool(unit.paths), functions[at], properties(unit.tree)) for at, unit in enumerate(self.units)
+        ]
+        classes = {number: self.constructors(node) for number, node in self.class_values.items()}
         read = {self.variable(slot.name, slot.scope) for slot in self.imports.read_elsewhere}
         variables = [
             Variable(*fields, at in self.shared, at in self.reassigned, at in read)
@@ -178,15 +191,28 @@ class Converter:
         }
         return Module(
             files, [Stage(*stage) for stage in self.planner.plan()], self.expressions, self.statements, variables,
-            self.functions, self.members, self.choices, self.links, relatives,
+            self.functions, self.members, self.choices, self.links, relatives, classes,
         )
+
+    def constructors(self, node):
+        """Returns the variable of a class's `__init__`, or else those of its bases."""
+        scope, slots = self.class_scopes[node], []
+        if "__init__" in scope.names:
+            return [self.variable("__init__", scope)]
+        for written in node.bases:
+            base = written.value if isinstance(written, ast.Subscript) else written
+            if base in self.imports.meanings:
+                slots += filter(self.imports.unit_of, self.imports.meanings[base].origins)
+            elif isinstance(base, ast.Name):
+                slots.append(Slot(scope.parent.holder(base.id), base.id))
+        return [self.variable(slot.name, slot.scope) for slot in slots]
 
     def file(self, unit):
         """Returns the file's functions."""
         self.unit, self.scope, self.current_class = unit, unit.scope, None
-        self.functions[unit.number] = Function(unit.number, None, None, [], None, None, [])
+        self.functions[unit.number] = Function(unit.number, None, Receiver.nothing, None, [], None, None, [])
         self.own_classes = [node for node in unit.tree.body if isinstance(node, ast.ClassDef)]
-        first_function = len(self.functions)
+        first_function, first_statement = len(self.functions), len(self.statements)
         try:
             self.assigned = assigned_values(unit.tree)
             for node in unit.tree.body:
@@ -194,7 +220,7 @@ class Converter:
         except (RecursionError, MemoryError):
             unit.give_up()
             self.planner.steps[unit.number].clear()
-            del self.functions[first_function:]
+            del self.functions[first_function:], self.statements[first_statement:]
         return [*range(first_function, len(self.functions))]
 
     def variable(self, name, holder=None):
@@ -287,6 +313,8 @@ class Converter:
             return number
         if isinstance(node, ast.Attribute):
             self.note_member(number, node)
+        if isinstance(node, ast.Name) and node.id == "cls" and self.current_class:
+            self.class_values[number] = self.current_class
         if node in self.choice_nodes:
             self.choices[number] = named_choice(self.choice_nodes[node])
         return number
@@ -412,7 +440,7 @@ class Converter:
         self.scope = outer
         return Expression.comprehension(converted)
 
-    def function(self, signature, body, method_name=None):
+    def function(self, signature, body, method_name=None, receiver=Receiver.instance):
         positional = signature.posonlyargs + signature.args
         named = positional + signature.kwonlyargs
         leftovers = [signature.vararg, signature.kwarg]
@@ -428,7 +456,9 @@ class Converter:
         ]
         rest, options = (parameter and self.variable(parameter.arg) for parameter in leftovers)
         block = self.block(body)
-        self.functions[number] = Function(self.unit.number, method_name, outer.function, parameters, rest, options, block)
+        self.functions[number] = Function(
+            self.unit.number, method_name, receiver, outer.function, parameters, rest, options, block
+        )
         self.scope = outer
         return Expression.function(number)
 
@@ -493,17 +523,21 @@ class Converter:
                 for inner in match_as_if(node):
                     yield from self.convert_statement(inner)
             case ast.FunctionDef() | ast.AsyncFunctionDef():
-                value = self.add(self.function(node.args, node.body, node.name if self.scope.is_class else None))
+                method_name = node.name if self.scope.is_class else None
+                value = self.add(self.function(node.args, node.body, method_name, receiver_of(node)))
                 if not runs_when_called(node):
                     value = self.add(Expression.unknown([value]))
                 yield Statement.assign([self.target(node.name)], value)
             case ast.ClassDef():
                 outer, outer_class, self.current_class = self.scope, self.current_class, node
                 self.scope = self.classes.scopes.get(node) or Scope(outer, outer.function, node.body, is_class=True)
+                self.class_scopes[node] = self.scope
                 for inner in node.body:
                     yield from self.convert_statement(inner)
                 self.scope, self.current_class = outer, outer_class
-                yield Statement.assign([self.target(node.name)], self.unknown())
+                value = self.unknown()
+                self.class_values[value] = node
+                yield Statement.assign([self.target(node.name)], value)
             case ast.Return():
                 yield Statement.give_back(self.expression(node.value))
             case ast.Raise():

@@ -26,6 +26,12 @@ pub data Module {
   links: Map<ExpressionId, ExpressionId>,   // what each imported name or attribute stands for
   // the other files that a class's attribute may be from
   relatives: Map<ExpressionId, List<FileId>>,
+  // for each class, and each `cls` inside one, the variable of its `__init__` or else of each base
+  classes: Map<ExpressionId, List<VariableId>>,
+}
+
+pub fn Module.file_of(self, variable: VariableId) -> FileId {
+  @functions[@variables[variable].owner].file
 }
 
 // The top levels have their code here. Each is in one piece, unless files read each other's
@@ -35,6 +41,7 @@ pub data Stage { file: FileId, block: Block, is_last: Bool }
 // A file with a `problem` couldn't be parsed, and has no code.
 pub data File {
   problem: Text?,
+  is_under_root: Bool,
   functions: List<FunctionId>,  // apart from its top level
   properties: Set<Text>,        // those that any of its classes defines
 }
@@ -63,12 +70,16 @@ pub data NamedChoice { constant: Constant, family: Int }
 pub data Function {
   file: FileId,
   method_name: Text?,
+  receiver: Receiver,
   outer: FunctionId?,
   parameters: List<Parameter>,
   rest: VariableId?,
   options: VariableId?,
   body: Block,
 }
+
+// What a function's first parameter is given, if it's called as a method.
+pub type Receiver = instance | its_class | nothing
 
 pub data Parameter { variable: VariableId, default: ExpressionId?, is_positional: Bool }
 

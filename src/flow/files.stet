@@ -93,16 +93,12 @@ type Paused { state: State, frame: Frame, used: Used, first_new: TermId }
 // Any earlier walk of these files is forgotten.
 fn Walker.walk_top_levels(edit self, files: Set<FileId>) {
   module = @module
-  @settled.retain((place, _) => not (place is :variable(id) and files.has(file_of(module, id))))
-  @defaults.retain((parameter, _) => not files.has(file_of(module, parameter)))
+  @settled.retain((place, _) => not (place is :variable(id) and files.has(module.file_of(id))))
+  @defaults.retain((parameter, _) => not files.has(module.file_of(parameter)))
   @waiting = files
   for stage in module.stages {
     if files.has(stage.file) { @run_stage(stage) }
   }
-}
-
-fn file_of(module: Module, variable: VariableId) -> FileId {
-  module.functions[module.variables[variable].owner].file
 }
 
 fn Walker.run_stage(edit self, stage: Stage) {
@@ -147,7 +143,7 @@ fn Walker.outer_value(edit self, id: VariableId) -> TermId {
 fn Walker.is_imported_list(self, reference: TermId) -> Bool {
   @with_sides(reference).any(side => {
     @terms.get(side) is :held(:variable(id))
-      and file_of(@module, id) != @starting_file
+      and @module.file_of(id) != @starting_file
       and @known.lists.has(:variable(id))
   })
 }

@@ -28,7 +28,7 @@ fn subject_of(module: Module, variable: VariableId) -> Subject {
 fn Subject.file(self, module: Module) -> FileId {
   match self {
     :function(function) => module.functions[function].file
-    :global(variable) => file_of(module, variable)
+    :global(variable) => module.file_of(variable)
     :name(file, _) => file
   }
 }
