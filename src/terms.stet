@@ -1,11 +1,13 @@
 // A term says how a value is made, with every branch still in it. Equal terms share one id, which
 // is how a condition is recognized when it's tested again.
+part tracing
+
 import unicode
 import ./conditions { Constant, EnumMember }
-import ./phrase { FileId }
+import ./phrase { FileId, Phrase }
 import ./str_methods { Method }
 import ./syntax { FunctionId, Kind, Literal, NamedChoice, VariableId }
-import ./templates { Style }
+import ./templates { Style, split_template }
 
 pub type TermId = Size
 
@@ -137,9 +139,10 @@ pub type Terms {
   base: Frozen<Layer>,
   own: Layer = Layer {},
   first_own: TermId = 0,
-  hiding: Set<TermId> = Set(),                     // those in the base that only hide text here
+  hiding: Set<TermId> = Set(),  // those in the base that only hide text here
+  hidden_inputs: Map<TermId, List<TermId>> = Map(),  // the phrases that went into each unknown
   pub readonly may_have_lookalikes: Bool = false,  // as 1 and True are, which only `is` tells apart
-  pub readonly tested_numbers: Set<Int> = Set(),   // those that are named, or compared for equality
+  pub readonly tested_numbers: Set<Int> = Set(),  // those that are named, or compared for equality
 }
 
 pub fn Terms.new(take worded: Worded = Worded {}) -> Terms {
@@ -320,13 +323,9 @@ fn Terms.contents_of(self, term: Term) -> Contents {
       if lookup.fallback is some(fallback) { item.merged(@contents(fallback.term)) } else { item }
     }
 
-    // An object that was given a phrase, such as a window's title, doesn't have it in every field.
     :attribute(object, name) => {
-      owner = @contents(object)
-      gives_keys = owner.has_text_keys and name == "items"
-      is_passed_on = owner.has_words or (owner.hides_text and passing_methods.has(name))
       has_own_words = @worded.methods.has(name) or @is_worded(:attribute(name))
-      Contents { hides_text: is_passed_on or gives_keys or has_own_words }
+      Contents { hides_text: @passes_on(object, name) or has_own_words }
     }
 
     // What's read from a module is only a term of its own where the module is named.
@@ -349,6 +348,13 @@ fn Terms.contents_of(self, term: Term) -> Contents {
       | :conjunction(_)
       | :comparison(_, _, _) => Contents {}
   }
+}
+
+// An object that was given a phrase, such as a window's title, doesn't have it in every field.
+fn Terms.passes_on(self, object: TermId, attribute: Str) -> Bool {
+  owner = @contents(object)
+  gives_keys = owner.has_text_keys and attribute == "items"
+  owner.has_words or (owner.hides_text and passing_methods.has(attribute)) or gives_keys
 }
 
 fn Terms.kind_of(self, term: Term) -> Kind? {
@@ -395,6 +401,8 @@ pub data Candidates {
   is_written_out: Bool = true,
   is_moved: Bool = false,  // from the positions that they had in those
 }
+
+pub fn Candidates.terms(self) -> List<TermId> { @items.map(item => item.term) + @unknown }
 
 // How many lookups, one inside the other, are looked through.
 const max_lookup_depth = 8
@@ -490,8 +498,11 @@ fn Term.may_gain_words(self) -> Bool {
 
 pub fn Terms.fresh(edit self) -> TermId { @push(:unknown(@size()), Contents {}) }
 
-pub fn Terms.fresh_with_hidden_text(edit self) -> TermId {
-  @push(:unknown(@size()), Contents { hides_text: true })
+pub fn Terms.fresh_with_hidden_text(edit self, inputs: [TermId] = []) -> TermId {
+  id = @push(:unknown(@size()), Contents { hides_text: true })
+  phrases = inputs.filter(input => @has_phrase(input))
+  if not phrases.is_empty() { @hidden_inputs[id] = phrases }
+  id
 }
 
 // Only for a value that's read from outside the code that's followed. Any other is left alone.
@@ -604,12 +615,12 @@ pub fn Term.ingredients(self) -> List<TermId> {
 
 // The terms themselves, and all that may go into them.
 pub fn Terms.with_ingredients(self, ids: [TermId]) -> Set<TermId> {
-  @reached(ids, term => term.ingredients())
+  @reached(ids, id => @get(id).ingredients())
 }
 
 // The term itself, and all that it may be if it's a choice.
 pub fn Terms.with_branches(self, id: TermId) -> Set<TermId> {
-  @reached([id], term => if term is :choice(_, yes, no) { [yes, no] } else { [] })
+  @reached([id], branch => if @get(branch) is :choice(_, yes, no) { [yes, no] } else { [] })
 }
 
 // Returns when a choice has its first value, that value, and what it is otherwise. The last doesn't
@@ -640,10 +651,10 @@ pub fn Terms.split_first_branch(edit self, choice: TermId) -> (TermId, TermId, T
   (is_first[choice], first, rest[choice])
 }
 
-fn Terms.reached(self, ids: [TermId], next: fn(Term) -> List<TermId>) -> Set<TermId> {
+fn Terms.reached(self, ids: [TermId], next: fn(TermId) -> List<TermId>) -> Set<TermId> {
   var found = Set.of(ids), pending = found.keys()
   while pending.pop() is some(id) {
-    for operand in next(@get(id)) {
+    for operand in next(id) {
       if found.add(operand) { pending.push(operand) }
     }
   }

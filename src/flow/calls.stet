@@ -170,7 +170,8 @@ fn Walker.own_call(
 
   result = followed else {
     if is_asker { return @stable_answer(invocation) }
-    return @unfollowed_call(id, invocation, is_result_unused, @terms.fresh_with_hidden_text())
+    unknown = @terms.fresh_with_hidden_text(invocation.inputs())
+    return @unfollowed_call(id, invocation, is_result_unused, unknown)
   }
 
   value = @current(result)

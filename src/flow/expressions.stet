@@ -104,7 +104,7 @@ fn Walker.parts(edit self, ids: [ExpressionId]) -> List<Part> { ids.map(id => @p
 // A new value that equals no other, though the text of its inputs may be in it.
 fn Walker.unknown_from(edit self, inputs: [TermId]) -> TermId {
   if inputs.any(input => @terms.has_phrase(input)) {
-    @terms.fresh_with_hidden_text()
+    @terms.fresh_with_hidden_text(inputs)
   } else {
     @terms.fresh()
   }

@@ -1,0 +1,87 @@
+// Traces words back to where they come from, even through code that isn't followed.
+part of terms
+
+// The literals and the hidden texts that the values' words are in. Each is given as its original.
+pub fn Terms.texts_in(self, values: [TermId]) -> Set<TermId> {
+  parts =
+    @reached(values, id => if @get(id).ingredients().is_empty() { [] } else { @suppliers(id) })
+  texts = parts.filter(id => match @get(id) {
+    :hiding(_) | :lookup(_) => @contents(id).hides_text
+    else => @may_have_words(id) and @get(id).ingredients().is_empty()
+  })
+
+  Set.of(texts.map(id => @original(id)))
+}
+
+// The values themselves, and all that their words may come from.
+pub fn Terms.with_suppliers(self, values: [TermId]) -> Set<TermId> {
+  @reached(values, id => @suppliers(id))
+}
+
+// Returns the condition on which one of the texts goes into the value, or none if none ever does.
+pub fn Terms.when_carrying(edit self, value: TermId, texts: Set<TermId>) -> TermId? {
+  (always, not_at_all) = (@add(:truth(true)), @add(:truth(false)))
+  var conditions = Map<TermId, TermId>()
+
+  // A term's suppliers are older than it is.
+  for id in @with_suppliers([value]).keys().sorted() {
+    var condition = not_at_all
+    if texts.has(@original(id)) {
+      condition = always
+    } else if copy @get(id) is :choice(test, yes, no) {
+      condition =
+        @choice(test, conditions.get(yes) else not_at_all, conditions.get(no) else not_at_all)
+    } else {
+      for supplier in @suppliers(id) {
+        other = conditions.get(supplier) else continue
+        condition = if condition == not_at_all or other == always {
+          other
+        } else {
+          @choice(other, always, condition)
+        }
+      }
+    }
+
+    if condition != not_at_all { conditions[id] = condition }
+  }
+
+  conditions.get(value)
+}
+
+fn Terms.may_have_words(self, id: TermId) -> Bool {
+  @contents(id).has_words or @contents(id).hides_text
+}
+
+// The terms whose words may go straight into this one. A condition's or a key's don't.
+fn Terms.suppliers(self, id: TermId) -> List<TermId> {
+  if not @may_have_words(id) { return [] }
+  match @get(id) {
+    :unknown(_) => @hidden_inputs.get(id) else []
+    :derived(_, operands) => operands
+    :attribute(object, name) => if @passes_on(object, name) { [object] } else { [] }
+    :slice(slice) => [slice.whole]
+    :lookup(lookup) => {
+      var found = @candidates(lookup.container, @plain_constant(lookup.key))
+      if lookup.fallback is some(fallback) { found.items.push(fallback) }
+      found.terms()
+    }
+    :filled(filling) => [filling.template] + @field_values(filling)
+    else => @get(id).ingredients()
+  }
+}
+
+// A template may only use some of a table, as it does of `locals()`.
+fn Terms.field_values(self, filling: Filling) -> List<TermId> {
+  given: List<TermId> = [filling.positional.term] + filling.named
+  :literal(template) = @get(filling.template) else return given
+  units = Phrase.literal(template.text, [], template.piece).units
+  segments = split_template(filling.style, units) else return given
+  names = segments.filter_map(segment => {
+    if segment is :slot(slot) and slot.key is :keyword(name) { Constant.text(name) } else { none }
+  })
+
+  given.flat_map(source => {
+    if names.is_empty() or @get(source) is not :mapping(_) { return [source] }
+    names.flat_map(name => @candidates(source, name).terms())
+  })
+}
