@@ -175,6 +175,20 @@ fn search_route(edit evaluator: Evaluator, occurrence: Occurrence, route: Route)
   }
 }
 
+// Returns false only if the conditions certainly can't all hold.
+pub fn may_hold(terms: Terms, conditions: [TermId]) -> Bool {
+  var evaluator = Evaluator.new(terms)
+  decisions = conditions.map(id => Decision { condition: :holds(id), is_true: true })
+  loop {
+    can_hold = is_possible(edit evaluator, decisions) catch e {
+      if e is Interruption.found_new_case { continue }
+      true
+    }
+
+    return can_hold or evaluator.gaps.has(:built_in_loop)
+  }
+}
+
 // Whether one consistent set of answers bears out all the decisions. Most of them have nothing to
 // do with each other, so they're satisfied one by one, and only those that clash are searched
 // together.

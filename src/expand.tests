@@ -79,14 +79,14 @@ test "a search that finds nothing new for too long says so" {
   expect expansion.texts() == [".".repeat(60)] and expansion.gaps.keys() == [:too_complex]
 }
 
+fn findings_in(source: Str) -> flow.Findings {
+  module = Syntax.parse(source)
+  flow.follow(module, 0, [Display { name: "show", arguments: [:usual] }], flow.Known.new(module))
+}
+
 // The pieces of each variant of the file's one message. Its literals are numbered from 1.
 fn pieces_shown(source: Str) -> List<List<Int>> {
-  findings = flow.follow(
-    Syntax.parse(source),
-    0,
-    [Display { name: "show", arguments: [:usual] }],
-    flow.Known.nothing(),
-  )
+  findings = findings_in(source)
   expansion = expand(findings.terms, findings.sites.value_at(0), 100)
   expansion.variants.by_text.map((_, details) => details.pieces.keys().sorted())
 }
@@ -117,12 +117,7 @@ test "a variant with a given value in it is found among more than could be liste
 
 test "a literal is found only if some of it is shown" {
   source = `show("cat" + "s"[:n != 1] + "{0}".format("!", "?") + ("x" if 0 else ""))`
-  findings = flow.follow(
-    Syntax.parse(source),
-    0,
-    [Display { name: "show", arguments: [:usual] }],
-    flow.Known.nothing(),
-  )
+  findings = findings_in(source)
   (terms, occurrences) = (findings.terms, findings.sites.value_at(0))
   all = terms.with_ingredients([occurrences[0].text.term])
   shown = find_examples(terms, occurrences, all.filter(id => terms.get(id) is :literal(_))).found

@@ -6,11 +6,12 @@ import ./messages { Message, find_messages }
 import ./syntax { RootedPath, Source, Syntax }
 
 pub fn messages_in(source: Str, display: Str = "show") -> List<Message> {
+  module = Syntax.parse(source)
   find_messages(
-    Syntax.parse(source),
+    module,
     0,
     [Display.parse(display) else panic("a test names a valid display")],
-    Known.nothing(),
+    Known.new(module),
     100,
   )
 }

@@ -45,7 +45,7 @@ fn Survey.add_alone(edit self, found: Found) {
   match found.contents {
     :code(code) => {
       module = Syntax.parse(code) catch e { return @report.skip(found.name, e.reason) }
-      @add_messages([found.name], find_messages(module, 0, @displays, Known.nothing(), @limit))
+      @add_messages([found.name], find_messages(module, 0, @displays, Known.new(module), @limit))
     }
     :unreadable(reason) => @report.skip(found.name, reason)
   }

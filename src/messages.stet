@@ -3,7 +3,7 @@ import ./blank_calls { Linked, Linker }
 import ./displays { Display }
 import ./evaluate/evaluate { Gap }
 import ./expand { Expansion, expand }
-import ./flow/flow { Known, Showing, Site }
+import ./flow/flow { Handover, Known, Showing, Site }
 import ./other_files { Elsewhere, OtherFiles }
 import ./phrase { FileId, Line }
 import ./terms { TermId }
@@ -104,7 +104,12 @@ pub fn find_messages(
     }
   }
 
-  listing.messages.sorted_by(message => message.line.number)
+  marks = flow.find_handovers(module, displays, known, findings).map(handover => mark(handover))
+  (listing.messages + marks).sorted_by(message => message.line.number)
+}
+
+fn mark(handover: Handover) -> Message {
+  Message { line: handover.line, display: handover.display, variants: [], gaps: [:hidden_text] }
 }
 
 // The messages so far, and what they have for each argument of a display call.

@@ -78,6 +78,10 @@ pub data Function {
   body: Block,
 }
 
+pub fn Function.all_parameters(self) -> List<VariableId> {
+  @parameters.map(parameter => parameter.variable) + [@rest, @options].filter_map(one => one)
+}
+
 // What a function's first parameter is given, if it's called as a method.
 pub type Receiver = instance | its_class | nothing
 

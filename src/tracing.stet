@@ -13,9 +13,9 @@ pub fn Terms.texts_in(self, values: [TermId]) -> Set<TermId> {
   Set.of(texts.map(id => @original(id)))
 }
 
-// The values themselves, and all that their words may come from.
-pub fn Terms.with_suppliers(self, values: [TermId]) -> Set<TermId> {
-  @reached(values, id => @suppliers(id))
+// The originals of the values, and of all that their words may come from.
+pub fn Terms.sources_of(self, values: [TermId]) -> Set<TermId> {
+  Set.of(@reached(values, id => @suppliers(id)).map(id => @original(id)))
 }
 
 // Returns the condition on which one of the texts goes into the value, or none if none ever does.
@@ -24,7 +24,7 @@ pub fn Terms.when_carrying(edit self, value: TermId, texts: Set<TermId>) -> Term
   var conditions = Map<TermId, TermId>()
 
   // A term's suppliers are older than it is.
-  for id in @with_suppliers([value]).keys().sorted() {
+  for id in @reached([value], term => @suppliers(term)).keys().sorted() {
     var condition = not_at_all
     if texts.has(@original(id)) {
       condition = always
@@ -46,6 +46,21 @@ pub fn Terms.when_carrying(edit self, value: TermId, texts: Set<TermId>) -> Term
   }
 
   conditions.get(value)
+}
+
+// What a value may have been before anything was added to it, or stored in it.
+pub fn Terms.first_forms(self, value: TermId) -> Set<TermId> {
+  @reached([value], id => @earlier_forms(id)).filter(id => @earlier_forms(id).is_empty())
+}
+
+fn Terms.earlier_forms(self, id: TermId) -> List<TermId> {
+  match @get(id) {
+    :choice(_, yes, no) => [yes, no]
+    :chain([first, ..], none) => [first.term]
+    :stored(before, _, _) | :hiding(before) => [before]
+    :carried(carried) => [carried.value]
+    else => []
+  }
 }
 
 fn Terms.may_have_words(self, id: TermId) -> Bool {

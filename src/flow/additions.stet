@@ -7,6 +7,7 @@ part of flow
 data Addition { steps: List<Step>, object: TermId, side: TermId, added: TermId, has_words: Bool }
 
 fn Walker.note_addition(edit self, object: TermId, added: TermId, has_words: Bool) {
+  if has_words { @used.added_words.add(@outline(added)) }
   for side in @with_sides(object) {
     var paths = @own_paths(side)
 

@@ -6,6 +6,7 @@ type Invocation {
   name: Text,
   spelling: Text,  // the same, unless the function was imported by its own name
   callee: TermId,
+  imports: TermId? = none,  // the choice of callees, if each is being called in turn
   receiver: Part?,
   arguments: List<Part>,
   spread: Size?,  // the position of the first *args
@@ -116,14 +117,21 @@ fn Walker.call_value(
     :function(_) => return @own_call(id, call, invocation, is_result_unused)
     :choice(_, _, _) if call.is_unsettled => {
       (is_first, first, rest) = @terms.split_first_branch(invocation.callee)
+      imports = invocation.imports else invocation.callee
       return @either_way(is_first, (edit walker, is_true) => {
         callee = if is_true { first } else { rest }
-        walker.call_value(id, call, Invocation { ..copy invocation, callee }, is_result_unused)
+        walker.call_value(
+          id,
+          call,
+          Invocation { ..copy invocation, callee, imports },
+          is_result_unused,
+        )
       })
     }
     else => {}
   }
 
+  @note_handover(id, call, invocation)
   if @collection_call(invocation) is some(result) { return result }
   if @format_call(invocation) is some(text) { return text }
   if @method_call(invocation) is some(text) { return text }

@@ -15,17 +15,20 @@ part items
 part attempts
 part files
 part known
+part handovers
+part arguments
 
 import parallel
 import ../blank_names { blank_name }
+import ../callees { Callee, Callees }
 import ../conditions { Constant }
 import ../displays { Argument, Display }
-import ../expand { Occurrence }
+import ../expand { Occurrence, may_hold }
 import ../phrase { FileId, Line }
 import ../str_methods { Method }
 import ../syntax {
   Arm, Attempt, Block, Call, Comprehension, ExpressionId, Field, Function, FunctionId, Kind,
-  Literal, Loop, Module, Stage, Statement, VariableId,
+  Literal, Loop, Module, Parameter, Stage, Statement, VariableId,
 }
 import ../terms {
   Carried, Filling, Holder, Lookup, Part, Relation, Slice, Term, TermId, Terms, Worded,
@@ -49,6 +52,9 @@ pub data Site { showing: Showing, caller: Caller?, depth: Size }
 // Where the site is reported.
 pub fn Site.line(self) -> Line { @caller?.line else @showing.line }
 
+// The function whose walk finds the site.
+fn Site.function(self) -> FunctionId { @caller?.function else @showing.function }
+
 // A call that isn't followed, after the followed calls that lead to it.
 pub type CallPath = List<ExpressionId>
 
@@ -62,6 +68,8 @@ pub data Findings {
   results: Map<TermId, Set<CallPath>>,
   inner_sites: Map<Site, Set<Site>>,
   given_hidden_text: Set<Caller>,  // calls with an argument whose text isn't followed
+  // the callees that get text and aren't followed, each with the functions whose walks found that
+  given_text: Map<ExpressionId, Set<FunctionId>>,
 }
 
 // The function that's being walked, and the states in which it has returned so far.
@@ -83,6 +91,8 @@ type Walker {
   results: Map<TermId, Set<CallPath>> = Map(),
   inner_sites: Map<Site, Set<Site>> = Map(),
   given_hidden_text: Set<Caller> = Set(),
+  given_text: Map<ExpressionId, Set<FunctionId>> = Map(),
+  search: HandoverSearch? = none,
   state: State = State {},
   frame: Frame = Frame { function: 0 },
   repetitions: Int = 1,  // how many times the loops around here are walked
@@ -148,11 +158,15 @@ pub fn follow_again(
   walker.into_findings(earlier.file)
 }
 
-// Outer ones come first. Top levels aren't listed.
 fn functions_around(module: Module, sites: [Site]) -> List<FunctionId> {
+  with_outer_functions(module, sites.map(site => site.function()))
+}
+
+// Outer ones come first. Top levels aren't listed.
+fn with_outer_functions(module: Module, inner: [FunctionId]) -> List<FunctionId> {
   var functions = Set<FunctionId>()
-  for site in sites {
-    var function = site.caller?.function else site.showing.function
+  for start in inner {
+    var function = start
     while module.functions[function].outer is some(outer) and functions.add(function) {
       function = outer
     }
@@ -175,6 +189,7 @@ fn Walker.into_findings(take self, file: FileId) -> Findings {
     results: take @results,
     inner_sites: take @inner_sites,
     given_hidden_text: take @given_hidden_text,
+    given_text: take @given_text,
   }
 }
 

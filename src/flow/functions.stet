@@ -42,13 +42,20 @@ fn Walker.follow_call(edit self, id: ExpressionId, call: Call, invocation: Invoc
   :function(function) = copy @terms.get(invocation.callee) else return none
   if @callers.is_empty() { @statements_left = max_statements_per_call }
   is_running = @frame.function == function or @callers.any(outer => outer.function == function)
-  if is_running or @callers.size == max_call_depth or @statements_left <= 0 { return none }
+  if is_running or @callers.size == max_call_depth or @statements_left <= 0 {
+    @note_handover(id, call, invocation)
+    return none
+  }
 
   module = @module
   @note_subject(:function(function))
   member = module.members.get(call.callee)
-  bindings =
-    try @bindings(module.functions[function], invocation, member?.takes_receiver else false)
+  takes_receiver = member?.takes_receiver else false
+  bindings = @bindings(module.functions[function], invocation, takes_receiver) else {
+    @note_handover(id, call, invocation)
+    return none
+  }
+
   (before, first_new) = (@state, @terms.fresh())
   for variable, reference in bindings { @state.set(:variable(variable), @allocate(reference)) }
 
@@ -57,6 +64,7 @@ fn Walker.follow_call(edit self, id: ExpressionId, call: Call, invocation: Invoc
     @given_hidden_text.add(caller)
   }
 
+  if @callers.is_empty() { @note_outer_texts(call, invocation) }
   @callers.push(caller)
   outer_raised = replace(edit @raised, @raised.map(_ => List<State>()))
   @run_function(function)
@@ -71,9 +79,10 @@ fn Walker.follow_call(edit self, id: ExpressionId, call: Call, invocation: Invoc
     @may_raise()
   }
 
-  // A method that only raises is there to be overridden.
+  // A method that only raises is there to be overridden, though what it shows has been listed.
   if member is not none and before.is_live and not returned.is_live {
     @state = before
+    if @search?.shown.has(function) != true { @note_handover(id, call, invocation) }
     return none
   }
 

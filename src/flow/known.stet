@@ -5,6 +5,8 @@ part of flow
 // The rules that go by a name alone are kept apart, in `by_name`, for each file. `lists` and
 // `passed_through` are the variables among those of a Sharing.
 pub type Known {
+  callees: Callees,
+  showing: Set<FunctionId> = Set(),  // the functions that reach a display call
   everywhere: Worded = Worded {},
   by_name: Map<FileId, Worded> = Map(),
   lists: Set<Holder> = Set(),
@@ -14,8 +16,8 @@ pub type Known {
   files_read: Map<FileId, Set<FileId>> = Map(),
 }
 
-// For a file that's read by itself.
-pub fn Known.nothing() -> Known { Known {} }
+// This is enough for a file that's read by itself.
+pub fn Known.new(module: Module) -> Known { Known { callees: Callees.new(module) } }
 
 // Something that a walk may depend on. A function stands for its own variables too.
 type Subject = function(FunctionId) | global(VariableId) | name(FileId, Holder)
@@ -35,6 +37,7 @@ fn Subject.file(self, module: Module) -> FileId {
 
 // What one walk of a file found out, and what it went by in other files.
 type Survey {
+  showing: Set<FunctionId>,
   worded: Worded,
   lists: Set<Holder>,
   passed_through: Set<Holder>,
@@ -43,7 +46,7 @@ type Survey {
 
 // A file is walked again until nothing new is found out about it, or about anything it went by.
 pub fn Known.about(module: Module, displays: [Display]) -> Known {
-  var known = Known {}, subjects = Map<FileId, Set<Subject>>(), news = Set<Subject>()
+  var known = Known.new(module), subjects = Map<FileId, Set<Subject>>(), news = Set<Subject>()
   files: List<FileId> = List.filled_by(module.files.size, file => file)
   loop {
     earlier = replace(edit known.top_levels, TopLevels {}).hiding_text()
@@ -76,6 +79,7 @@ fn survey(module: Module, file: FileId, displays: [Display], known: Known) -> Su
   var walker = Walker.new(module, file, displays, known, known.worded_for(file))
   walker.walk(Set.of([file]), module.files[file].functions)
   Survey {
+    showing: showing_functions(walker.sites),
     worded: take walker.terms.worded,
     lists: take walker.sharing.list_holders,
     passed_through: take walker.sharing.passed_through,
@@ -111,6 +115,7 @@ fn Known.worded_for(self, file: FileId) -> Worded {
 
 // Returns what there's something new about.
 fn Known.learn(edit self, module: Module, file: FileId, found: Survey) -> Set<Subject> {
+  @showing.add_all(found.showing)
   var news = Set<Subject>()
   for function in found.worded.functions {
     if @everywhere.functions.add(function) { news.add(:function(function)) }

@@ -21,6 +21,7 @@ type Used {
   keys_read: Map<TermId, Set<Constant?>> = Map(),  // from each of those items
   left_by_round: Map<Place, Part> = Map(),  // when the latest loop was rehearsed
   additions: Map<TermId, Set<Addition>> = Map(),  // for each root
+  added_words: Set<TermId> = Set(),  // what those that have words held at the time
   given_lists: Map<TermId, List<TermId>> = Map(),  // to the call that had each result
   stored: Set<(Holder, TermId)> = Set(),  // each holder, with what was put in it
   holders_read: Set<Holder> = Set(),
