@@ -48,6 +48,18 @@ for module in range(300):
             file.write(f"TEXT{module}_{at} = 'Step {module}-{at}'\n")
             file.write(f"def tell{module}_{at}(): show(TEXT{(module + 7 * at) % 300}_{at} + ' failed')\n")
 
+# Every file has a method of one name. Half of the calls hand it text that it shows.
+os.mkdir("helped")
+for module in range(200):
+    with open(f"helped/m{module}.py", "w") as file:
+        file.write(f"class Dialogs:\n    def oops(self, why, note=None): show('Fault {module}: ' + why)\n")
+        for at in range(20):
+            file.write(f"def f{at}(ui, error):\n    ui.oops('step {at} failed')\n    ui.oops(error, 'in step {at}')\n")
+
+with open("handed.py", "w") as file:
+    file.write("class Dialogs:\n    def oops(self, why): show('Fault: ' + why)\ndef f(ui, job):\n")
+    file.writelines(f"    if job.step == {at}: ui.oops('step {at} failed')\n" for at in range(1000))
+
 with open("chain.py", "w") as file:
     file.write("if kind == 0: show('m0')\n")
     file.writelines(f"elif kind == {arm}: show('m{arm}')\n" for arm in range(1, 600))
@@ -104,6 +116,12 @@ grep -qx 'Words to quote: 242800' out
 
 "$PROGRAM" -d show --root starred starred > out
 grep -qx 'Words to quote: 9000' out
+
+"$PROGRAM" -d show --root helped helped > out
+grep -qx 'Messages: 4200 (4000 incomplete)' out
+
+"$PROGRAM" -d show handed.py > out
+grep -qx 'Messages: 1001 (1000 incomplete)' out
 
 "$PROGRAM" -d show chain.py > out
 grep -qx 'Words to quote: 600' out

@@ -68,8 +68,7 @@ pub data Findings {
   results: Map<TermId, Set<CallPath>>,
   inner_sites: Map<Site, Set<Site>>,
   given_hidden_text: Set<Caller>,  // calls with an argument whose text isn't followed
-  // the callees that get text and aren't followed, each with the functions whose walks found that
-  given_text: Map<ExpressionId, Set<FunctionId>>,
+  given_text: Set<GivenText>,
 }
 
 // The function that's being walked, and the states in which it has returned so far.
@@ -91,7 +90,7 @@ type Walker {
   results: Map<TermId, Set<CallPath>> = Map(),
   inner_sites: Map<Site, Set<Site>> = Map(),
   given_hidden_text: Set<Caller> = Set(),
-  given_text: Map<ExpressionId, Set<FunctionId>> = Map(),
+  given_text: Set<GivenText> = Set(),
   search: HandoverSearch? = none,
   state: State = State {},
   frame: Frame = Frame { function: 0 },
@@ -101,6 +100,7 @@ type Walker {
   defaults: Map<VariableId, List<TermId>> = Map(),  // from each time a function was defined
   callers: List<Caller> = [],  // outermost first
   statements_left: Int = 0,  // for the outermost of those calls
+  outer_phrases: List<TermId> = [],  // its arguments that have text
   raised: List<State>? = none,  // where the innermost try statement may have been left
   used: Used = Used {},
 

@@ -60,11 +60,13 @@ fn Walker.follow_call(edit self, id: ExpressionId, call: Call, invocation: Invoc
   for variable, reference in bindings { @state.set(:variable(variable), @allocate(reference)) }
 
   caller = Caller { function: @frame.function, line: call.line, call: id }
-  if @callers.is_empty() and invocation.inputs().any(input => @terms.contents(input).hides_text) {
-    @given_hidden_text.add(caller)
+  if @callers.is_empty() {
+    @outer_phrases = invocation.inputs().filter(input => @terms.has_phrase(input))
+    if @outer_phrases.any(phrase => @terms.contents(phrase).hides_text) {
+      @given_hidden_text.add(caller)
+    }
   }
 
-  if @callers.is_empty() { @note_outer_texts(call, invocation) }
   @callers.push(caller)
   outer_raised = replace(edit @raised, @raised.map(_ => List<State>()))
   @run_function(function)

@@ -8,12 +8,18 @@ part of flow
 // A call that passes text which isn't listed, and a display function that the text may reach.
 pub data Handover { line: Line, call: ExpressionId, display: Text }
 
+// The walk of `function` came to a call that passes text and isn't followed. Unless it `is_direct`,
+// that was inside a call that is.
+pub data GivenText { callee: ExpressionId, function: FunctionId, is_direct: Bool }
+
+// For each function, the parameters that it may show, each with a display function that may get it.
+type ShownParameters = Map<FunctionId, Set<(VariableId, Text)>>
+
 type HandoverSearch {
   helpers: Map<ExpressionId, List<Callee>>,  // for each call's callee
-  // each parameter, with a display that may get it
-  shown: Map<FunctionId, Set<(VariableId, Text)>>,
-  outer_texts: Set<TermId> = Set(),  // those passed by the outermost call that's being followed
-  found: Set<(Handover, ExpressionId)> = Set(),  // each with the call that isn't followed
+  shown: ShownParameters,
+  is_direct: Bool = true,  // or else it's for the calls inside those that are followed
+  found: Set<Handover> = Set(),
 }
 
 pub fn find_handovers(
@@ -25,9 +31,9 @@ pub fn find_handovers(
   file = findings.file
   showing = showing_functions(findings.sites)
   var helpers = Map<ExpressionId, List<Callee>>()
-  for callee, _ in findings.given_text {
+  for callee in Set.of(findings.given_text.map(given => given.callee)) {
     possible = known.callees.of(module, file, callee)
-      .filter(one => { showing.has(one.function) or known.showing.has(one.function) })
+      .filter(one => showing.has(one.function) or known.showing.has(one.function))
 
     if not possible.is_empty() { helpers[callee] = possible }
   }
@@ -36,25 +42,26 @@ pub fn find_handovers(
   var walker = Walker.new(module, file, displays, known, findings.terms.worded)
   top_levels = known.with_dependents(file, Set.of([file]))
   walker.walk_top_levels(top_levels)
-  shown = walker.shown_parameters(helpers)
+  var search = HandoverSearch { shown: walker.shown_parameters(helpers), helpers }
 
-  var callers = Set<FunctionId>()
-  for callee, possible in helpers {
-    if possible.any(one => shown.has(one.function)) { callers.add_all(findings.given_text[callee]) }
+  // A call's own mark comes first, since it stands for those of its callers in this file.
+  for is_direct in [true, false] {
+    var callers = Set<FunctionId>()
+    for given in findings.given_text {
+      possible = search.helpers.get(given.callee) else continue
+      if given.is_direct == is_direct and possible.any(one => search.shown.has(one.function)) {
+        callers.add(given.function)
+      }
+    }
+
+    search.is_direct = is_direct
+    walker.search = search
+    if callers.has(file) { walker.walk_top_levels(top_levels) }
+    for function in with_outer_functions(module, callers.keys()) { walker.walk_function(function) }
+    search = walker.search.take() else panic("a walk leaves the search in its place")
   }
 
-  walker.search = HandoverSearch { helpers, shown }
-  walker.walk(top_levels, with_outer_functions(module, callers.keys()))
-  found = walker.search?.found else panic("the walk leaves it there")
-
-  // As with a display call, a call's own mark stands for those of its callers in the same file.
-  kept = found.filter(((handover, inner)) => {
-    :call(call) = module.expressions[inner] else panic("only calls are found")
-    handover.call == inner
-      or not found.has((Handover { ..handover, line: call.line, call: inner }, inner))
-  })
-
-  Set.of(kept.map(((handover, _)) => handover)).keys()
+  search.found.keys()
 }
 
 // The functions that reach a display call, directly or through calls that are followed.
@@ -63,12 +70,9 @@ fn showing_functions(sites: Map<Site, List<Occurrence>>) -> Set<FunctionId> {
 }
 
 // Each helper is first tried with some text for every parameter, which spares most calls a try.
-fn Walker.shown_parameters(
-  edit self,
-  helpers: Map<ExpressionId, List<Callee>>,
-) -> Map<FunctionId, Set<(VariableId, Text)>> {
+fn Walker.shown_parameters(edit self, helpers: Map<ExpressionId, List<Callee>>) -> ShownParameters {
   module = @module
-  var functions = Set<FunctionId>(), shown = Map<FunctionId, Set<(VariableId, Text)>>()
+  var functions = Set<FunctionId>(), shown: ShownParameters = Map()
   for _, possible in helpers { functions.extend(possible.map(one => one.function)) }
   outers = functions.filter_map(function => module.functions[function].outer)
   for outer in with_outer_functions(module, outers) { @walk_function(outer) }
@@ -79,8 +83,10 @@ fn Walker.shown_parameters(
       (variable, @supplied("text for parameter {variable}").term)
     })
 
-    for (display, occurrence) in @try_helper(function, samples) {
-      sources = @terms.sources_of([occurrence.text.term] + @used.added_words.keys())
+    trial = @try_helper(function, samples)
+    added = @terms.sources_of(trial.added)
+    for (display, occurrence) in trial.shown {
+      sources = @terms.sources_of([occurrence.text.term]).union(added)
       for variable, sample in samples {
         if sources.has(@terms.original(sample)) {
           shown.get_or_insert(function, Set()).add((variable, display))
@@ -95,11 +101,13 @@ fn Walker.shown_parameters(
 // For a call that isn't followed.
 fn Walker.note_handover(edit self, id: ExpressionId, call: Call, invocation: Invocation) {
   if not @state.is_live or @is_rehearsing or @is_elsewhere() { return }
+  is_direct = @callers.is_empty()
+  if not is_direct and @outer_phrases.is_empty() { return }
   if not invocation.inputs().any(input => @terms.has_phrase(input)) { return }
   caller = @callers.first() else Caller { function: @frame.function, line: call.line, call: id }
-  @given_text.get_or_insert(call.callee, Set()).add(caller.function)
+  @given_text.add(GivenText { callee: call.callee, function: caller.function, is_direct })
 
-  if @search?.helpers.has(call.callee) != true { return }
+  if @search?.is_direct != is_direct or @search?.helpers.has(call.callee) != true { return }
   if invocation.receiver is some(receiver) and @is_builtin(receiver.term) { return }
 
   // A helper's own calls aren't searched while it's tried.
@@ -108,22 +116,19 @@ fn Walker.note_handover(edit self, id: ExpressionId, call: Call, invocation: Inv
   var texts = @texts_passed(passed)
 
   // Any other text is found when the function that it comes from is walked.
-  if not @callers.is_empty() {
-    texts = search.outer_texts.intersection(@terms.sources_of(texts.keys()))
+  if not is_direct {
+    texts = @terms.texts_in(@outer_phrases).intersection(@terms.sources_of(texts.keys()))
   }
 
   for helper in search.helpers[call.callee] {
     if texts.is_empty() or not @may_be_calling(invocation, helper.function) { continue }
-    for (variable, display) in search.shown.get(helper.function) else continue {
-      handover = (Handover { line: caller.line, call: caller.call, display }, id)
-      if search.found.has(handover) { continue }
-      bindings = @possible_bindings(helper, passed)
-      if not @terms.has_phrase(bindings.get(variable) else continue) { continue }
-      for reached in @displays_reached(helper.function, bindings, texts) {
-        search.found.add((Handover { ..handover.0, display: reached }, id))
-      }
+    unmarked = (search.shown.get(helper.function) else continue).filter(((_, display)) => {
+      not search.found.has(Handover { line: call.line, call: id, display })
+        and not search.found.has(Handover { line: caller.line, call: caller.call, display })
+    })
 
-      break
+    for display in @displays_reached(helper, passed, texts, unmarked) {
+      search.found.add(Handover { line: caller.line, call: caller.call, display })
     }
   }
 
@@ -140,13 +145,6 @@ fn Walker.may_be_calling(self, invocation: Invocation, function: FunctionId) -> 
   not @terms.with_branches(imports).any(callee => @terms.get(callee) == :function(function))
 }
 
-// A call that's followed may pass text on to one that isn't.
-fn Walker.note_outer_texts(edit self, call: Call, invocation: Invocation) {
-  if @search is none { return }
-  texts = @texts_passed(@passed(call, invocation))
-  if edit @search is some(search) { search.outer_texts = texts }
-}
-
 // Whether it's a text, a list or a table that the code has made, and so has none of the client's
 // methods. Any object may have an `append`.
 fn Walker.is_builtin(self, value: TermId) -> Bool {
@@ -155,37 +153,47 @@ fn Walker.is_builtin(self, value: TermId) -> Bool {
   })
 }
 
+// Only looks for the display functions in `shown`.
 fn Walker.displays_reached(
   edit self,
-  function: FunctionId,
-  bindings: Map<VariableId, TermId>,
+  helper: Callee,
+  passed: Passed,
   texts: Set<TermId>,
+  shown: Set<(VariableId, Text)>,
 ) -> Set<Text> {
-  var displays = Set<Text>()
-  for (display, occurrence) in @try_helper(function, bindings) {
-    if displays.has(display) { continue }
-    is_shown = @when_shown(occurrence.text.term, texts) else continue
+  var wanted = Set<Text>(), displays = Set<Text>()
+  if shown.is_empty() { return displays }
+  bindings = @possible_bindings(helper, passed)
+  for (variable, display) in shown {
+    if @terms.sources_of([bindings[variable]]).has_any(texts) { wanted.add(display) }
+  }
+
+  if wanted.is_empty() { return displays }
+  trial = @try_helper(helper.function, bindings)
+  for (display, occurrence) in trial.shown {
+    if not wanted.has(display) or displays.has(display) { continue }
+    is_shown = @when_shown(occurrence.text.term, texts, trial.added) else continue
     if may_hold(@terms, occurrence.guard + [is_shown]) { displays.add(display) }
   }
 
   displays
 }
 
-// Returns what the function would show if it were called here, and leaves the state as it was.
-fn Walker.try_helper(
-  edit self,
-  function: FunctionId,
-  bindings: Map<VariableId, TermId>,
-) -> List<(Text, Occurrence)> {
+// What a helper gave to each display function, and the words that it added to lists.
+type Trial { shown: List<(Text, Occurrence)>, added: List<TermId> }
+
+// Walks the function as if it were called here, and then puts everything back as it was.
+fn Walker.try_helper(edit self, function: FunctionId, bindings: Map<VariableId, TermId>) -> Trial {
   module = @module
-  (state, raised, statements_left) = (@state, @raised.take(), @statements_left)
+  (state, used, raised, statements_left) = (@state, @used, @raised.take(), @statements_left)
   (callers, repetitions) = (replace(edit @callers, []), replace(edit @repetitions, 1))
   @sites.clear()
   @used.added_words.clear()
   @bind_unknown_arguments(module.functions[function])
   for variable, value in bindings { @state.set(:variable(variable), @allocate(value)) }
   @run_function(function)
-  (@state, @raised, @statements_left) = (state, raised, statements_left)
+  added = @used.added_words.keys()
+  (@state, @used, @raised, @statements_left) = (state, used, raised, statements_left)
   (@callers, @repetitions) = (callers, repetitions)
 
   var shown = List<(Text, Occurrence)>()
@@ -193,15 +201,13 @@ fn Walker.try_helper(
     for occurrence in occurrences { shown.push((site.showing.display, occurrence)) }
   }
 
-  shown
+  Trial { shown, added }
 }
 
 // Text that's added to one list may be in any other that's marked as having grown.
-fn Walker.when_shown(edit self, value: TermId, texts: Set<TermId>) -> TermId? {
+fn Walker.when_shown(edit self, value: TermId, texts: Set<TermId>, added: [TermId]) -> TermId? {
   has_grown_list = @terms.sources_of([value]).any(id => @terms.get(id) is :hiding(_))
-  if has_grown_list and @terms.sources_of(@used.added_words.keys()).has_any(texts) {
-    return @terms.add(:truth(true))
-  }
+  if has_grown_list and @terms.sources_of(added).has_any(texts) { return @terms.add(:truth(true)) }
 
   @terms.when_carrying(value, texts)
 }
