@@ -59,6 +59,7 @@ fn Terms.earlier_forms(self, id: TermId) -> List<TermId> {
     :chain([first, ..], none) => [first.term]
     :stored(before, _, _) | :hiding(before) => [before]
     :carried(carried) => [carried.value]
+    :lookup(lookup) => @findable(lookup)
     else => []
   }
 }
@@ -75,14 +76,17 @@ fn Terms.suppliers(self, id: TermId) -> List<TermId> {
     :derived(_, operands) => operands
     :attribute(object, name) => if @passes_on(object, name) { [object] } else { [] }
     :slice(slice) => [slice.whole]
-    :lookup(lookup) => {
-      var found = @candidates(lookup.container, @plain_constant(lookup.key))
-      if lookup.fallback is some(fallback) { found.items.push(fallback) }
-      found.terms()
-    }
+    :lookup(lookup) => @findable(lookup)
     :filled(filling) => [filling.template] + @field_values(filling)
     else => @get(id).ingredients()
   }
+}
+
+// The items that a lookup may find, and the unknown containers that it may find one in.
+fn Terms.findable(self, lookup: Lookup) -> List<TermId> {
+  var found = @candidates(lookup.container, @plain_constant(lookup.key))
+  if lookup.fallback is some(fallback) { found.items.push(fallback) }
+  found.terms()
 }
 
 // A template may only use some of a table, as it does of `locals()`.

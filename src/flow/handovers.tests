@@ -175,3 +175,8 @@ test "trying a helper changes no sentence" {
 test "a helper doesn't show what it hands to a second call that isn't followed" {
   expect marked(dialogs + "@logged\ndef f(t): show('A'); d.oops(t)\nf('a b')") == []
 }
+
+test "an object that's kept beside some text isn't taken for text" {
+  expect marked(dialogs + "t = \{'title': 'c d', 'ui': d}\nt[k].oops('a b')") == [4]
+  expect marked(dialogs + "l = [(d, 'a b') for d in all]\nfor d, why in l: d.oops(why)") == [4]
+}
