@@ -65,10 +65,11 @@ fn Terms.earlier_forms(self, id: TermId) -> List<TermId> {
 }
 
 fn Terms.may_have_words(self, id: TermId) -> Bool {
-  @contents(id).has_words or @contents(id).hides_text
+  contents = @contents(id)
+  contents.has_words or contents.hides_text or contents.has_text_keys
 }
 
-// The terms whose words may go straight into this one. A condition's or a key's don't.
+// The terms whose words may go straight into this one. A condition's don't.
 fn Terms.suppliers(self, id: TermId) -> List<TermId> {
   if not @may_have_words(id) { return [] }
   match @get(id) {
@@ -76,6 +77,7 @@ fn Terms.suppliers(self, id: TermId) -> List<TermId> {
     :derived(_, operands) => operands
     :attribute(object, name) => if @passes_on(object, name) { [object] } else { [] }
     :slice(slice) => [slice.whole]
+    :lookup(lookup) if @get(lookup.container) is :keys(_) => [lookup.container]
     :lookup(lookup) => @findable(lookup)
     :filled(filling) => [filling.template] + @field_values(filling)
     else => @get(id).ingredients()

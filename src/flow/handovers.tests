@@ -77,6 +77,7 @@ test "a helper may take its text in *args, **options, a list or a table" {
     ("f(t, **all): show(t.format(**all))", "x, why='a b'"),
     ("f(all): [show(one) for one in all]", "['a b']"),
     ("f(all): show(all['why'][0])", "\{'why': lines}"),
+    ("f(t): d = \{}; d[t] = 1; [show(k) for k in d]", "'a b'"),
     ("f(all): [show(v) for k, v in all.items()]", "\{'why': 'a b'}"),
   )
   expect marked("@logged\ndef {helper}\ndef g(): lines = ['a b']; f({arguments})") == [3]
