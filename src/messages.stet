@@ -33,6 +33,15 @@ spec fn has_incomplete(messages: [Message]) -> Bool {
   any message in messages { message.gaps.size > 0 }
 }
 
+spec fn has_mark(messages: [Message], handover: Handover) -> Bool {
+  any message in messages {
+    message.line == handover.line
+      and message.display == handover.display
+      and message.variants.size == 0
+      and message.gaps.has(:hidden_text)
+  }
+}
+
 // Each variant is listed, was ruled out or is another file's. If any may be missing then some
 // message says so, or another file's has each of the same marks.
 spec fn accounts_for(
@@ -76,6 +85,11 @@ pub fn find_messages(
 
   claim every Listing.add(_, site, linked, elsewhere) returned _ {
     accounts_for(result, site.showing, linked, elsewhere)
+  }
+
+  // Each call that's found to hand text to a helper is marked at its line, and adds no words.
+  claim any flow.find_handovers returned found {
+    every handover in found { has_mark(result, handover) }
   }
 
   findings = flow.follow(module, file, displays, known)
