@@ -1,7 +1,8 @@
 # Notes
 
 ## Open questions
-None.
+- **Should text be marked if it takes two calls that aren't followed to be shown,** as when `dialogs.oops(why)` calls `self.screen.tell(why)`? The ticket's rule says "directly or through calls that are followed", so it isn't, and the total can still look exact.
+- **Where does the mark go if a followed call passes its text on to one that isn't,** as when `fail("no ink left")` calls `dialogs.oops(why)`? It goes on the `fail` line, since the text is there and the other line's file may not be quoted.
 
 ## Rules that must always hold
 1. No variant needs one unchanged condition to be both true and false. A call that isn't followed changes nothing for a message in which its result is a blank, in any variant, unless rule 9 needs it to.
@@ -16,6 +17,8 @@ None.
 10. Text that the followed code adds to a list is listed wherever that list is shown, or else the message is marked, whichever name, table or list it's reached through.
 11. With `--root`, a message has the same sentences whether its text, tables, functions and named choices are in its own file or imported. The exceptions are the names of blanks, settings, and the rules that go by an attribute's name alone.
 12. A file's sentences don't depend on which other files under the roots are named, or in what order.
+13. Text that's handed to a helper which shows it, directly or through calls that are followed, is listed or marked, within README.md's limits.
+14. A call's mark doesn't depend on whether the helper's file is quoted.
 
 ## Other rules
 **Counting**
@@ -88,6 +91,14 @@ None.
 - Every function is listed as if it could be called with any arguments, so `def warn(text): show("Warning: " + text)` gives `Warning: {text}`. A call that's followed adds the sentences that it completes, at its own line.
 - Recursive, decorated and generator functions aren't followed, and nor are calls with `*args` or `**options`, more than 8 deep, or after 500 statements of one call. A method or a class's text constant isn't followed if an heir overrides it, or the file assigns it.
 - A nested function or a lambda sees its outer variables as they are when the outer function ends, in whichever way, including an exit or a raise after the nested one is defined.
+
+**Text that's handed to a helper**
+- A name may be any function that it's ever assigned, unless the code settles which it is at the call. Calling a class, or `cls`, may be calling its own `__init__`, or else any base's.
+- `x.name(...)` is a method call unless `x` is a module under a root, or a text, a list or a table that the code made. So `subprocess.run(...)` is one. The methods of a named file outside the roots only count in that file.
+- The arguments needn't fit the helper's parameters, since a decorator may change them. Text in `*args` or `**options` may be for any parameter that the code doesn't rule out.
+- A call isn't marked if it can't be reached, or if its other arguments or a believed flag keep the text from being shown.
+- A followed call that passes text on to a call that isn't followed gets no mark if that call is in the same file and has one of its own.
+- A call's marks come in the order that the helpers reach the display functions, after any other messages of its line.
 
 **Files**
 - A folder is searched for .py and .pyw files, apart from hidden folders, site-packages, node_modules and links to folders. A link to a file outside the folder is skipped and named.
