@@ -1,8 +1,7 @@
 # Notes
 
 ## Open questions
-- **Should text be marked if it takes two calls that aren't followed to be shown,** as when `dialogs.oops(why)` calls `self.screen.tell(why)`? The ticket's rule says "directly or through calls that are followed", so it isn't, and the total can still look exact.
-- **Where does the mark go if a followed call passes its text on to one that isn't,** as when `fail("no ink left")` calls `dialogs.oops(why)`? It goes on the `fail` line, since the text is there and the other line's file may not be quoted.
+None.
 
 ## Rules that must always hold
 1. No variant needs one unchanged condition to be both true and false. A call that isn't followed changes nothing for a message in which its result is a blank, in any variant, unless rule 9 needs it to.
