@@ -36,7 +36,13 @@ fn name_of(module: Module, id: ExpressionId) -> Text? {
     :spread(items) => name_of(module, items)
     :comprehension(comprehension) => name_of(module, comprehension.clauses[0].items)
     :number(_) => "number"
-    :text(_) | :singleton(_) | :interpolation(_) | :mapping(_) | :function(_) | :module(_) => none
+    :text(_)
+      | :singleton(_)
+      | :interpolation(_)
+      | :mapping(_)
+      | :function(_)
+      | :module(_)
+      | :caught => none
   }
 }
 

@@ -28,6 +28,10 @@ class Unknown(ast.expr):
     _fields = ("inputs",)
 
 
+class Caught(ast.expr):
+    """What `except ... as` gives its name."""
+
+
 class IsSequence(ast.unaryop):
     """The test that a pattern such as `[x]` makes first."""
 
@@ -414,6 +418,8 @@ class Converter:
                 return Expression.unknown([self.add(Expression.operation("yield", self.each([node.value])))])
             case ast.Lambda():
                 return self.function(node.args, [ast.Return(node.body)])
+            case Caught():
+                return Expression.caught
         return Expression.unknown(self.each(child_expressions(node)))
 
     def chain(self, link, operands):
@@ -582,7 +588,7 @@ def assignment(name, value):
 
 
 def handler_body(handler):
-    return [assignment(handler.name, unknown_node()), *handler.body] if handler.name else handler.body
+    return [assignment(handler.name, Caught()), *handler.body] if handler.name else handler.body
 
 
 def is_suppress(node):

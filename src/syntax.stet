@@ -108,6 +108,7 @@ pub type Expression =
   | binding(ExpressionId, ExpressionId)  // target := value
   | function(FunctionId)
   | module(FileId)
+  | caught                       // what `except ... as` gives its name
   | unknown(List<ExpressionId>)  // a new value each time, made from these
 
 pub type Kind = list | tuple | set

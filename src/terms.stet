@@ -1,6 +1,6 @@
 // A term says how a value is made, with every branch still in it. Equal terms share one id, which
 // is how a condition is recognized when it's tested again.
-part tracing
+part tracing, errors
 
 import unicode
 import ./conditions { Constant, EnumMember }
@@ -73,8 +73,9 @@ pub type Term =
   | join(Part, Part)  // the separator comes first
 
 // What a term may hold, on any of its branches. It `hides_text` if a phrase went into it through
-// code that isn't followed. `nesting` is 1 for a list or a dict, 2 for a list of lists, and so on.
-// It only has a `kind` if that's the same on every branch.
+// code that isn't followed, and `has_error` if a caught error or its wording did. `nesting` is 1
+// for a list or a dict, 2 for a list of lists, and so on. It only has a `kind` if that's the same
+// on every branch.
 pub data Contents {
   has_text: Bool = false,
   has_words: Bool = false,
@@ -84,6 +85,7 @@ pub data Contents {
   has_table: Bool = false,
   has_text_keys: Bool = false,
   hides_text: Bool = false,
+  has_error: Bool = false,
   nesting: Size = 0,
   kind: Kind? = none,
 }
@@ -98,8 +100,16 @@ fn Contents.merged(self, other: Contents) -> Contents {
     has_table: @has_table or other.has_table,
     has_text_keys: @has_text_keys or other.has_text_keys,
     hides_text: @hides_text or other.hides_text,
+    has_error: @has_error or other.has_error,
     nesting: max(@nesting, other.nesting),
   }
+}
+
+pub fn Contents.is_hiding(self) -> Bool { @hides_text or @has_error }
+
+// A lone word is far more often a key or a code than something to translate.
+pub fn Contents.has_own_phrase(self) -> Bool {
+  @hides_text or (@has_words and (@has_spaces or @nesting > 0))
 }
 
 fn Contents.as_text(self) -> Contents {
@@ -139,7 +149,7 @@ pub type Terms {
   base: Frozen<Layer>,
   own: Layer = Layer {},
   first_own: TermId = 0,
-  hiding: Set<TermId> = Set(),  // those in the base that only hide text here
+  changed: Map<TermId, Contents> = Map(),  // for those in the base that hide more here
   hidden_inputs: Map<TermId, List<TermId>> = Map(),  // the phrases that went into each unknown
   pub readonly may_have_lookalikes: Bool = false,  // as 1 and True are, which only `is` tells apart
   pub readonly tested_numbers: Set<Int> = Set(),  // those that are named, or compared for equality
@@ -171,8 +181,16 @@ pub fn Terms.get(self, id: TermId) -> read Term {
 
 pub fn Terms.contents(self, id: TermId) -> Contents {
   if id >= @first_own { return @own.entries.value_at(id - @first_own) }
-  contents = @base.entries.value_at(id)
-  Contents { ..contents, hides_text: contents.hides_text or @hiding.has(id) }
+  @changed.get(id) else @base.entries.value_at(id)
+}
+
+fn Terms.add_contents(edit self, id: TermId, more: Contents) {
+  contents = Contents { ..@contents(id).merged(more), kind: @kind(id) }
+  if id < @first_own {
+    @changed[id] = contents
+  } else {
+    @own.entries.value_at(id - @first_own) = contents
+  }
 }
 
 pub fn Terms.has_text(self, id: TermId) -> Bool { @contents(id).has_text }
@@ -268,7 +286,10 @@ pub fn Terms.add(edit self, term: Term) -> TermId {
 fn Terms.insert(edit self, term: Term) -> TermId {
   if @own.entries.position(term) is some(at) { return @first_own + at }
   if @first_own > 0 and @base.entries.position(term) is some(id) {
-    if term.may_gain_words() and @contents_of(term).hides_text { @hiding.add(id) }
+    if term.may_gain_words() and @contents_of(term).hides_text {
+      @add_contents(id, Contents { hides_text: true })
+    }
+
     return id
   }
 
@@ -325,7 +346,10 @@ fn Terms.contents_of(self, term: Term) -> Contents {
 
     :attribute(object, name) => {
       has_own_words = @worded.methods.has(name) or @is_worded(:attribute(name))
-      Contents { hides_text: @passes_on(object, name) or has_own_words }
+      Contents {
+        hides_text: @passes_on(object, name) or has_own_words,
+        has_error: @attribute_has_error(object, name),
+      }
     }
 
     // What's read from a module is only a term of its own where the module is named.
@@ -333,10 +357,8 @@ fn Terms.contents_of(self, term: Term) -> Contents {
     :hiding(value) => Contents { ..@contents(value), hides_text: true }
     :held(holder) => Contents { hides_text: @is_worded(holder) }
     :function(function) => Contents { hides_text: @worded.functions.has(function) }
-    :derived(name, [stored, ..]) if name == "property" => Contents {
-      hides_text: @has_phrase(stored),
-    }
-    :derived(_, operands) => Contents { hides_text: operands.any(id => @has_phrase(id)) }
+    :derived(name, [stored, ..]) if name == "property" => @hidden_in([stored])
+    :derived(_, operands) => @hidden_in(operands)
     :nothing
       | :unbound
       | :truth(_)
@@ -477,10 +499,17 @@ fn Terms.part_contents(self, parts: [Part]) -> Contents {
   @merged_contents(parts.map(part => part.term)).merged(Contents { has_objects })
 }
 
-// A lone word is far more often a key or a code than something to translate.
 pub fn Terms.has_phrase(self, id: TermId) -> Bool {
   contents = @contents(id)
-  contents.hides_text or (contents.has_words and (contents.has_spaces or contents.nesting > 0))
+  contents.has_own_phrase() or contents.has_error
+}
+
+// What's in a value that code which isn't followed makes from these.
+pub fn Terms.hidden_in(self, inputs: [TermId]) -> Contents {
+  Contents {
+    hides_text: inputs.any(id => @contents(id).has_own_phrase()),
+    has_error: inputs.any(id => @has_error(id)),
+  }
 }
 
 pub fn Terms.is_worded(self, holder: Holder) -> Bool { @worded.holders.has(holder) }
@@ -499,7 +528,11 @@ fn Term.may_gain_words(self) -> Bool {
 pub fn Terms.fresh(edit self) -> TermId { @push(:unknown(@size()), Contents {}) }
 
 pub fn Terms.fresh_with_hidden_text(edit self, inputs: [TermId] = []) -> TermId {
-  id = @push(:unknown(@size()), Contents { hides_text: true })
+  @fresh_from(inputs, Contents { ..@hidden_in(inputs), hides_text: true })
+}
+
+pub fn Terms.fresh_from(edit self, inputs: [TermId], contents: Contents) -> TermId {
+  id = @push(:unknown(@size()), contents)
   phrases = inputs.filter(input => @has_phrase(input))
   if not phrases.is_empty() { @hidden_inputs[id] = phrases }
   id
@@ -508,11 +541,7 @@ pub fn Terms.fresh_with_hidden_text(edit self, inputs: [TermId] = []) -> TermId 
 // Only for a value that's read from outside the code that's followed. Any other is left alone.
 pub fn Terms.hide_text_in(edit self, id: TermId) {
   if @get(id) is not :attribute(_, _) | :lookup(_) | :derived(_, _) or @has_text(id) { return }
-  if id < @first_own {
-    @hiding.add(id)
-  } else {
-    @own.entries.value_at(id - @first_own).hides_text = true
-  }
+  @add_contents(id, Contents { hides_text: true })
 }
 
 pub fn Terms.list(edit self, parts: [Part], kind: Kind = :list) -> TermId {

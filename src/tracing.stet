@@ -6,7 +6,7 @@ pub fn Terms.texts_in(self, values: [TermId]) -> Set<TermId> {
   parts =
     @reached(values, id => if @get(id).ingredients().is_empty() { [] } else { @suppliers(id) })
   texts = parts.filter(id => match @get(id) {
-    :hiding(_) | :lookup(_) => @contents(id).hides_text
+    :hiding(_) | :lookup(_) => @contents(id).is_hiding()
     else => @may_have_words(id) and @get(id).ingredients().is_empty()
   })
 
@@ -66,7 +66,7 @@ fn Terms.earlier_forms(self, id: TermId) -> List<TermId> {
 
 fn Terms.may_have_words(self, id: TermId) -> Bool {
   contents = @contents(id)
-  contents.has_words or contents.hides_text or contents.has_text_keys
+  contents.has_words or contents.is_hiding() or contents.has_text_keys
 }
 
 // The terms whose words may go straight into this one. A condition's don't.
@@ -75,7 +75,12 @@ fn Terms.suppliers(self, id: TermId) -> List<TermId> {
   match @get(id) {
     :unknown(_) => @hidden_inputs.get(id) else []
     :derived(_, operands) => operands
-    :attribute(object, name) => if @passes_on(object, name) { [object] } else { [] }
+    :attribute(object, name) => if @passes_on(object, name)
+        or (@has_error(id) and @has_error(object)) {
+      [object]
+    } else {
+      []
+    }
     :slice(slice) => [slice.whole]
     :lookup(lookup) if @get(lookup.container) is :keys(_) => [lookup.container]
     :lookup(lookup) => @findable(lookup)

@@ -147,7 +147,7 @@ fn Evaluator.phrase(edit self, part: Part) -> Phrase {
 fn Evaluator.blank(edit self, name: Str, id: TermId, is_part: Bool = false) -> Phrase {
   @spend(1)
   contents = @terms.contents(id)
-  if contents.hides_text or contents.has_words { @gaps.add(:hidden_text) }
+  if contents.is_hiding() or contents.has_words { @gaps.add(:hidden_text) }
   Phrase.blank(name, id, is_part)
 }
 

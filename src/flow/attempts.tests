@@ -1,7 +1,7 @@
-import ../helpers { sentences }
+import ../helpers { gaps, listed, sentences }
 
 test "a handler sees the text as it was wherever the body may raise" {
-  expect sentences(`
+  source = `
     step = "start"
     try:
         step = "read"
@@ -13,8 +13,10 @@ test "a handler sees the text as it was wherever the body may raise" {
         show(f"Couldn't {step}: {step_error}")
     else:
         show("At the " + step)
-    `)
+    `
+  expect listed(source)
     == ["At the end", `Couldn't read: {step_error}`, `Couldn't write: {step_error}`]
+  expect gaps(source) == [:hidden_text]
 }
 
 test "what a handler sets stays together" {

@@ -59,6 +59,7 @@ fn Walker.invocation(edit self, call: Call) -> Invocation {
     @value(call.callee)
   }
 
+  @terms.note_called(callee)
   arguments = call.arguments.map(id => @operand(id, edit references))
   keywords = Map.of(call.keywords, ((keyword, id)) => (keyword, @operand(id, edit references)))
   options = call.options.map(id => @operand(id, edit references))

@@ -9,7 +9,11 @@ fn Walker.value(edit self, id: ExpressionId) -> TermId {
 fn Walker.reference(edit self, id: ExpressionId) -> TermId {
   module = @module
   if module.links.get(id) is some(link) { return @reference(link) }
-  if module.expressions[id] is :attribute(_, _) | :item(_, _) | :operation(_, _) | :unknown(_) {
+  if module.expressions[id] is :attribute(_, _)
+      | :item(_, _)
+      | :operation(_, _)
+      | :unknown(_)
+      | :caught {
     @may_raise()
   }
 
@@ -67,6 +71,10 @@ fn Walker.reference(edit self, id: ExpressionId) -> TermId {
       // It may be a table such as `{**others, key: item}`.
       @with_items_of(@unknown_from(values), values + [@terms.list(items)])
     }
+    :caught => {
+      @unsettle_answers(@everything())
+      @terms.with_error(@terms.fresh())
+    }
     :comprehension(comprehension) => @comprehension(comprehension)
     :function(function) => @define(function)
     :module(file) => @terms.add(:module(file))
@@ -103,11 +111,7 @@ fn Walker.parts(edit self, ids: [ExpressionId]) -> List<Part> { ids.map(id => @p
 
 // A new value that equals no other, though the text of its inputs may be in it.
 fn Walker.unknown_from(edit self, inputs: [TermId]) -> TermId {
-  if inputs.any(input => @terms.has_phrase(input)) {
-    @terms.fresh_with_hidden_text(inputs)
-  } else {
-    @terms.fresh()
-  }
+  @terms.fresh_from(inputs, @terms.hidden_in(inputs))
 }
 
 // Text that Python supplies, and so is on no line of the file.

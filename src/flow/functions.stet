@@ -62,7 +62,7 @@ fn Walker.follow_call(edit self, id: ExpressionId, call: Call, invocation: Invoc
   caller = Caller { function: @frame.function, line: call.line, call: id }
   if @callers.is_empty() {
     @outer_phrases = invocation.inputs().filter(input => @terms.has_phrase(input))
-    if @outer_phrases.any(phrase => @terms.contents(phrase).hides_text) {
+    if @outer_phrases.any(phrase => @terms.contents(phrase).is_hiding()) {
       @given_hidden_text.add(caller)
     }
   }
