@@ -28,5 +28,5 @@ pub fn Terms.note_called(edit self, method: TermId) {
 }
 
 fn Terms.attribute_has_error(self, object: TermId, name: Str) -> Bool {
-  @has_error(object) and wording_attributes.has(name)
+  (@has_error(object) and wording_attributes.has(name)) or @held_in(:attribute(name)).has_error
 }

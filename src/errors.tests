@@ -1,4 +1,4 @@
-import ./helpers { gaps }
+import ./helpers { gaps, listed }
 
 // Whether the one message in a handler for `e` is marked.
 fn is_marked(handler: Str) -> Bool {
@@ -36,4 +36,52 @@ test "an error keeps its wording when other code may change it" {
 
 test "only an error has wording in its message" {
   expect not is_marked("record(e)\nshow('It says ' + send('some words').message)")
+}
+
+// Each way for `keep` to leave an error for `tell`, and how that reads it.
+const keepers: List<(Text, Text)> = [
+  ("job.failure = e", "job.failure"),
+  ("global last; last = e", "last"),
+  ("job['failure'] = e", "job['failure']"),
+  ("job.failures.append(e)", "job.failures[0]"),
+  ("failures.append(e)", "failures.pop()"),
+  ("return e", "job.keep()"),
+]
+
+test "an error that one function keeps is an error in another" {
+  (keeping, reading) = keepers[each(0..keepers.size)]
+  (part, is_wording) = each(("", true), (".message", true), (".args[0]", true), (".errno", false))
+  source = """
+    failures = []
+    def tell(job): show('Failed: %s' % {reading}{part})
+    class Job:
+      def keep(job):
+        try: work()
+        except Fault as e: {keeping}
+    """
+  expect (gaps(source) == [:hidden_text]) == is_wording
+}
+
+test "a kept error doesn't make another attribute an error" {
+  expect gaps(`
+    def keep(job):
+        job.dialog = Dialog("some words")
+        try: work()
+        except Fault as e: job.failure = e
+    def tell(job): show("It says " + job.dialog.message)
+    `)
+    == []
+}
+
+test "an error that another function may add to a list adds no sentence" {
+  source = `
+    failures = [str(first)]
+    @logged
+    def load():
+        try: work()
+        except Fault as e: failures.append(str(e))
+    load()
+    show("Failed: " + ", ".join(failures))
+    `
+  expect listed(source) == [`Failed: {first}`] and gaps(source) == [:hidden_text]
 }

@@ -66,11 +66,11 @@ pub type Term =
   | function(FunctionId)
   | module(FileId)
   | carried(Carried)
-  | hiding(TermId)    // the same, though text that isn't listed may have been added to it
-  | held(Holder)      // whatever another function has left there
-  | unbound           // a variable that was never set
-  | length(TermId)    // of something that isn't empty
-  | join(Part, Part)  // the separator comes first
+  | hiding(TermId, Contents)  // the same, though text that isn't listed may have been added to it
+  | held(Holder)              // whatever another function has left there
+  | unbound                   // a variable that was never set
+  | length(TermId)            // of something that isn't empty
+  | join(Part, Part)          // the separator comes first
 
 // What a term may hold, on any of its branches. It `hides_text` if a phrase went into it through
 // code that isn't followed, and `has_error` if a caught error or its wording did. `nesting` is 1
@@ -90,7 +90,7 @@ pub data Contents {
   kind: Kind? = none,
 }
 
-fn Contents.merged(self, other: Contents) -> Contents {
+pub fn Contents.merged(self, other: Contents) -> Contents {
   Contents {
     has_text: @has_text or other.has_text,
     has_words: @has_words or other.has_words,
@@ -120,10 +120,13 @@ fn Contents.in_collection(self) -> Contents { Contents { ..self, nesting: @nesti
 
 // The file's functions that may give back words, and the names of those that are methods. Where one
 // isn't followed, what comes from it hides text. So does what comes from one of the `holders`.
+// The same goes for caught errors, where a method counts as an attribute.
 pub data Worded {
   functions: Set<FunctionId> = Set(),
   methods: Set<Text> = Set(),
   holders: Set<Holder> = Set(),
+  error_functions: Set<FunctionId> = Set(),
+  error_holders: Set<Holder> = Set(),
   properties: Set<Text> = Set(),  // of other files, whether or not they give words
 }
 
@@ -286,10 +289,7 @@ pub fn Terms.add(edit self, term: Term) -> TermId {
 fn Terms.insert(edit self, term: Term) -> TermId {
   if @own.entries.position(term) is some(at) { return @first_own + at }
   if @first_own > 0 and @base.entries.position(term) is some(id) {
-    if term.may_gain_words() and @contents_of(term).hides_text {
-      @add_contents(id, Contents { hides_text: true })
-    }
-
+    if @has_gained_words(term, @contents(id)) { @add_contents(id, @contents_of(term)) }
     return id
   }
 
@@ -345,7 +345,7 @@ fn Terms.contents_of(self, term: Term) -> Contents {
     }
 
     :attribute(object, name) => {
-      has_own_words = @worded.methods.has(name) or @is_worded(:attribute(name))
+      has_own_words = @worded.methods.has(name) or @held_in(:attribute(name)).hides_text
       Contents {
         hides_text: @passes_on(object, name) or has_own_words,
         has_error: @attribute_has_error(object, name),
@@ -354,9 +354,12 @@ fn Terms.contents_of(self, term: Term) -> Contents {
 
     // What's read from a module is only a term of its own where the module is named.
     :module(_) => Contents { has_words: true, has_spaces: true }
-    :hiding(value) => Contents { ..@contents(value), hides_text: true }
-    :held(holder) => Contents { hides_text: @is_worded(holder) }
-    :function(function) => Contents { hides_text: @worded.functions.has(function) }
+    :hiding(value, added) => @contents(value).merged(added)
+    :held(holder) => @held_in(holder)
+    :function(function) => Contents {
+      hides_text: @worded.functions.has(function),
+      has_error: @worded.error_functions.has(function),
+    }
     :derived(name, [stored, ..]) if name == "property" => @hidden_in([stored])
     :derived(_, operands) => @hidden_in(operands)
     :nothing
@@ -385,7 +388,7 @@ fn Terms.kind_of(self, term: Term) -> Kind? {
     :chain(lists, none) => @kind(lists[0].term)
     :choice(_, yes, no) if @kind(yes) == @kind(no) => @kind(yes)
     :slice(slice) => @kind(slice.whole)
-    :hiding(value) => @kind(value)
+    :hiding(value, _) => @kind(value)
     :carried(carried) => @kind(carried.value)
     else => none
   }
@@ -405,10 +408,14 @@ fn Terms.item_contents(self, lookup: Lookup) -> Contents {
     }
   }
 
-  is_stored = @plain_constant(lookup.key) is some(:text(key)) and @is_worded(:entry(key))
+  stored = if @plain_constant(lookup.key) is some(:text(key)) {
+    @held_in(:entry(key))
+  } else {
+    Contents {}
+  }
+
   Contents {
-    ..all,
-    hides_text: all.hides_text or is_stored,
+    ..all.merged(stored),
     has_objects: all.has_objects and all.nesting > 1,
     nesting: max(all.nesting - 1, 0),
   }
@@ -442,7 +449,7 @@ pub fn Terms.candidates(
     var others = List<TermId>(), are_moved = false
     match @get(id) {
       :choice(_, yes, no) => others = [yes, no]
-      :hiding(value) => others = [value]
+      :hiding(value, _) => others = [value]
       :lookup(outer) if depth > 0 => {
         holders = @candidates(outer.container, @plain_constant(outer.key), depth - 1)
         others = holders.items.map(item => item.term)
@@ -512,17 +519,20 @@ pub fn Terms.hidden_in(self, inputs: [TermId]) -> Contents {
   }
 }
 
-pub fn Terms.is_worded(self, holder: Holder) -> Bool { @worded.holders.has(holder) }
+// What other functions may have left there.
+pub fn Terms.held_in(self, holder: Holder) -> Contents {
+  Contents { hides_text: @worded.holders.has(holder), has_error: @worded.error_holders.has(holder) }
+}
 
 // Whether a term was made before what it comes from was known to give words.
 pub fn Terms.has_missed_words(self) -> Bool {
-  @own.entries.any((term, contents) => {
-    term.may_gain_words() and not contents.hides_text and @contents_of(term).hides_text
-  })
+  @own.entries.any((term, contents) => @has_gained_words(term, contents))
 }
 
-fn Term.may_gain_words(self) -> Bool {
-  self is :attribute(_, _) | :held(_) | :function(_) | :lookup(_)
+fn Terms.has_gained_words(self, term: Term, before: Contents) -> Bool {
+  if term is not :attribute(_, _) | :held(_) | :function(_) | :lookup(_) { return false }
+  now = @contents_of(term)
+  (now.hides_text and not before.hides_text) or (now.has_error and not before.has_error)
 }
 
 pub fn Terms.fresh(edit self) -> TermId { @push(:unknown(@size()), Contents {}) }
@@ -539,9 +549,9 @@ pub fn Terms.fresh_from(edit self, inputs: [TermId], contents: Contents) -> Term
 }
 
 // Only for a value that's read from outside the code that's followed. Any other is left alone.
-pub fn Terms.hide_text_in(edit self, id: TermId) {
+pub fn Terms.hide_in(edit self, id: TermId, hidden: Contents) {
   if @get(id) is not :attribute(_, _) | :lookup(_) | :derived(_, _) or @has_text(id) { return }
-  @add_contents(id, Contents { hides_text: true })
+  @add_contents(id, hidden)
 }
 
 pub fn Terms.list(edit self, parts: [Part], kind: Kind = :list) -> TermId {
@@ -580,7 +590,7 @@ fn Term.form(self) -> Text? {
     :slice(_) => "slice"
     :length(_) => "length"
     :keys(_) => "keys"
-    :hiding(_) => "hiding"
+    :hiding(_, _) => "hiding"
     :join(_, _) => "join"
     :nothing
       | :truth(_)
@@ -610,7 +620,7 @@ fn Term.operands(self) -> List<TermId> {
       | :unbound
       | :module(_)
       | :function(_) => []
-    :negation(id) | :length(id) | :keys(id) | :hiding(id) | :attribute(id, _) => [id]
+    :negation(id) | :length(id) | :keys(id) | :hiding(id, _) | :attribute(id, _) => [id]
     :carried(carried) => [carried.value]
     :derived(_, ids) | :conjunction(ids) => ids
     :comparison(_, first, second) | :finds(first, second) => [first, second]

@@ -6,7 +6,7 @@ pub fn Terms.texts_in(self, values: [TermId]) -> Set<TermId> {
   parts =
     @reached(values, id => if @get(id).ingredients().is_empty() { [] } else { @suppliers(id) })
   texts = parts.filter(id => match @get(id) {
-    :hiding(_) | :lookup(_) => @contents(id).is_hiding()
+    :hiding(_, _) | :lookup(_) => @contents(id).is_hiding()
     else => @may_have_words(id) and @get(id).ingredients().is_empty()
   })
 
@@ -57,7 +57,7 @@ fn Terms.earlier_forms(self, id: TermId) -> List<TermId> {
   match @get(id) {
     :choice(_, yes, no) => [yes, no]
     :chain([first, ..], none) => [first.term]
-    :stored(before, _, _) | :hiding(before) => [before]
+    :stored(before, _, _) | :hiding(before, _) => [before]
     :carried(carried) => [carried.value]
     :lookup(lookup) => @findable(lookup)
     else => []

@@ -51,9 +51,9 @@ SHOWING = [
 # These are only for the error itself.
 FIELDS = ["show('Failed: {0.filename}'.format(X))", "show('{0}: {it.message}'.format(name, it=X))"]
 
-# Each has its helpers, and the body of `f`, in which `~` is the helpers' module. A line that begins with
-# `!` catches an error, and `$kept` is what's kept of it. `$shown` shows what has got to `got`. `#` is the
-# program's number, since a method's name counts in all the files under the root.
+# Each has its helpers, any class of the caller's, and the body of `f`. `~` is the helpers' module. A line
+# that begins with `!` catches an error, and `$kept` is what's kept of it. `$shown` shows what has got to
+# `got`. `#` is the program's number, since a method's name counts in all the files under the root.
 ROUTES = [
     ("", "!got = $kept; $shown"),
     ("", "!record(e); e.add_note(name); got = $kept; $shown"),
@@ -96,18 +96,23 @@ ROUTES = [
     ),
     ("fails = True\n!last = $kept", "got = ~last; $shown"),
     ("kept = []\n@same\ndef attempt(fails):\n    !kept.append($kept)", "~attempt(fails)\nfor got in ~kept: $shown"),
-    ("kept = {}\n@same\ndef attempt(fails):\n    !kept['why'] = $kept", "~attempt(fails)\nif fails: got = ~kept['why']; $shown"),
+    (
+        "kept = {}\n@same\ndef attempt(fails):\n    !kept['why'] = $kept\ndef tell(name): got = kept['why']; $shown",
+        "~attempt(fails)\nif fails: ~tell(name)",
+    ),
     (
         "kept = []\ndef attempt(fails):\n    !kept.append($kept)\nname = same(1)\nattempt(True); record()\nfor got in kept: $shown",
         "pass",
     ),
     (
-        "class A:\n    def attempt#(self, fails):\n        self.why = None\n        !self.why = $kept",
-        "class B(~A):\n    def tell#(self):\n        got = self.why\n        if got is not None: $shown\nb = B(); b.attempt#(fails); b.tell#()",
+        "class A:\n    why = None\n    def attempt#(self, fails):\n        !self.why = $kept",
+        "class B(~A):\n    def tell#(self, name):\n        got = self.why\n        if got is not None: $shown",
+        "b = B(); b.attempt#(fails); b.tell#(name)",
     ),
     (
-        "class A:\n    def __init__(self): self.kept = []\n    def attempt#(self, fails):\n        !self.kept.append($kept)",
-        "class B(~A):\n    def tell#(self):\n        for got in self.kept: $shown\nb = B(); b.attempt#(fails); b.tell#()",
+        "class A:\n    kept = None\n    def __init__(self): self.kept = []\n    def attempt#(self, fails):\n        !self.kept.append($kept)",
+        "class B(~A):\n    def tell#(self, name):\n        for got in self.kept: $shown",
+        "b = B(); b.attempt#(fails); b.tell#(name)",
     ),
     ("", "class A:\n    def attempt#(self):\n        !return $kept\ngot = A().attempt#()\nif got is not None: $shown"),
 ]
@@ -124,7 +129,7 @@ class Order(list):
 class Program:
     def __init__(self, number):
         luck, self.number = random.Random(number), number
-        helpers, body = ROUTES[number % len(ROUTES)]
+        helpers, *classes, body = ROUTES[number % len(ROUTES)]
         part, showing = luck.choice(PARTS), luck.choice(SHOWING)
 
         # Wording that the code supplies would be marked by the rules for any text.
@@ -139,7 +144,7 @@ class Program:
             return source.replace("$kept", kept)
 
         self.helpers = code(helpers)
-        caller = code("def f(fails, name, n, order):\n" + re.sub("(?m)^", "    ", body))
+        caller = code("\n".join(classes) + "\ndef f(fails, name, n, order):\n" + re.sub("(?m)^", "    ", body))
         self.files = {
             f"together/p{number}.py": self.helpers + caller.replace("~", ""),
             f"apart/ui{number}.py": self.helpers,

@@ -127,7 +127,7 @@ fn Evaluator.step(edit self, id: TermId) -> TermId? {
     :choice(condition, yes, no) => if @decide(:holds(condition)) { yes } else { no }
     :lookup(lookup) => @look_up(lookup)?.term
     :carried(carried) => @enter_earlier_round(carried, is_read_whole: true)
-    :hiding(value) => {
+    :hiding(value, _) => {
       @gaps.add(:hidden_text)
       value
     }

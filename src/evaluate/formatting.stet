@@ -44,7 +44,8 @@ fn Evaluator.fill_slot(edit self, filling: Filling, slot: Slot, arguments: List<
   }
 
   if not slot.path.is_empty() {
-    if slot.path.cut_last('.').1 is some(name) and @terms.is_worded(:attribute(name.cut('[').0)) {
+    if slot.path.cut_last('.').1 is some(name)
+        and @terms.held_in(:attribute(name.cut('[').0)).is_hiding() {
       @gaps.add(:hidden_text)
     }
 

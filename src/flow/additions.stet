@@ -2,12 +2,12 @@
 // be the list, or hold it, is marked from then on.
 part of flow
 
-// A change through `object`, to the `side` of it that these steps lead to. If it has no words yet,
-// it may still be given some, through a list that's inside what was `added`.
-data Addition { steps: List<Step>, object: TermId, side: TermId, added: TermId, has_words: Bool }
+// A change through `object`, to the `side` of it that these steps lead to. If it has no `words`
+// yet, it may still be given some, through a list that's inside what was `added`.
+data Addition { steps: List<Step>, object: TermId, side: TermId, added: TermId, words: Contents }
 
-fn Walker.note_addition(edit self, object: TermId, added: TermId, has_words: Bool) {
-  if has_words { @used.added_words.add(@outline(added)) }
+fn Walker.note_addition(edit self, object: TermId, added: TermId, words: Contents) {
+  if words.is_hiding() { @used.added_words.add(@outline(added)) }
   for side in @with_sides(object) {
     var paths = @own_paths(side)
 
@@ -17,7 +17,7 @@ fn Walker.note_addition(edit self, object: TermId, added: TermId, has_words: Boo
     }
 
     for path in paths {
-      addition = Addition { steps: path.steps, object, side, added, has_words }
+      addition = Addition { steps: path.steps, object, side, added, words }
       @used.additions.get_or_insert(path.root, Set()).add(addition)
     }
   }
@@ -25,8 +25,8 @@ fn Walker.note_addition(edit self, object: TermId, added: TermId, has_words: Boo
 
 // The object has just been given these contents, by a change that's followed.
 fn Walker.note_new_items(edit self, object: TermId, contents: TermId) {
-  has_words = @terms.has_phrase(contents)
-  if has_words or @terms.holds_lists(contents) { @note_addition(object, object, has_words) }
+  words = @terms.hidden_in([contents])
+  if words.is_hiding() or @terms.holds_lists(contents) { @note_addition(object, object, words) }
 }
 
 // The same, for a method that isn't followed, but may put what it's given in a container.
@@ -48,25 +48,31 @@ fn Walker.note_adder(edit self, invocation: Invocation) {
   @note_new_items(object, @outline(object))
 }
 
-fn Walker.has_words(edit self, addition: Addition) -> Bool {
-  if addition.has_words { return true }
+fn Walker.added_by(edit self, addition: Addition) -> Contents {
+  if addition.words.hides_text { return addition.words }
   added = @known_contents(addition.added)
-  @terms.has_phrase(added) and (@terms.is_collection(added) or @used.additions.has(addition.added))
+  if not @terms.is_collection(added) and not @used.additions.has(addition.added) {
+    return addition.words
+  }
+
+  addition.words.merged(@terms.hidden_in([added]))
 }
 
-// Whether words may have been added to this object, other than those that its contents have.
-fn Walker.may_have_grown(edit self, reference: TermId) -> Bool {
-  if @used.additions.is_empty() or not @may_change(@outline(reference)) { return false }
+// What may have been added to this object, other than what its contents have.
+fn Walker.added_to(edit self, reference: TermId) -> Contents {
+  var added = Contents {}
+  if @used.additions.is_empty() or not @may_change(@outline(reference)) { return added }
   sides = @with_sides(reference)
   for side in sides {
     for addition in @additions_at(@own_paths(side), is_inside: false) {
+      if added.is_hiding() and not addition.words.has_error { continue }
       is_in_contents = addition.side == side
         or (sides.has(addition.object) and @with_sides(addition.object).has(side))
-      if not is_in_contents and @has_words(addition) { return true }
+      if not is_in_contents { added = added.merged(@added_by(addition)) }
     }
   }
 
-  false
+  added
 }
 
 // Those that may be to an object at the end of one of the paths, or else `is_inside` one.
@@ -113,10 +119,18 @@ fn Walker.paths_inside(edit self, object: TermId) -> List<Path> {
 // An object's value, for a blank or a call, either of which may show all that's inside it.
 fn Walker.whole(edit self, reference: TermId) -> TermId {
   value = @current(reference)
-  if @used.additions.is_empty() or @terms.has_phrase(value) or not @may_change(value) {
+  if @used.additions.is_empty()
+      or @terms.contents(value).has_own_phrase()
+      or not @may_change(value) {
     return value
   }
 
-  additions = @additions_at(@paths_inside(reference), is_inside: true)
-  if additions.any(addition => @has_words(addition)) { @terms.add(:hiding(value)) } else { value }
+  var added = Contents {}
+  for addition in @additions_at(@paths_inside(reference), is_inside: true) {
+    added = added.merged(@added_by(addition))
+    if added.hides_text { break }
+  }
+
+  is_new = added.hides_text or (added.has_error and not @terms.has_error(value))
+  if is_new { @terms.add(:hiding(value, added)) } else { value }
 }

@@ -43,15 +43,19 @@ fn TopLevels.of(module: Module, displays: [Display], known: Known) -> TopLevels 
 }
 
 // The globals and the parameters that have, or default to, a value which hides text.
-fn TopLevels.hiding_text(self) -> Set<VariableId> {
-  var found = Set<VariableId>()
+fn TopLevels.hiding_text(self) -> Set<(VariableId, Contents)> {
+  var found = Set<(VariableId, Contents)>()
   for place, reference in @settled {
     value = @settled.get(:contents(reference)) else reference
-    if place is :variable(id) and @terms.contents(value).hides_text { found.add(id) }
+    if place is :variable(id) and @terms.contents(value).is_hiding() {
+      found.add((id, @terms.hidden_in([value])))
+    }
   }
 
   for parameter, values in @defaults {
-    if values.any(value => @terms.contents(value).hides_text) { found.add(parameter) }
+    if values.any(value => @terms.contents(value).is_hiding()) {
+      found.add((parameter, @terms.hidden_in(values)))
+    }
   }
 
   found
@@ -83,7 +87,8 @@ fn Walker.new(
 
   walker.terms.worded = worded
   walker.sharing.list_holders.add_all(known.lists)
-  walker.sharing.passed_through.add_all(known.passed_through)
+  walker.sharing.words.passed_through.add_all(known.passed_through)
+  walker.sharing.errors.passed_through.add_all(known.errors_through)
   walker
 }
 
@@ -136,7 +141,7 @@ fn Walker.outer_value(edit self, id: VariableId) -> TermId {
   held = @terms.add(:held(:variable(id)))
   owner = @module.variables[id].owner
   is_early = @waiting.has(owner) and @paused.get(owner)?.state.values.has(:variable(id)) != true
-  if is_early { @terms.add(:hiding(held)) } else { held }
+  if is_early { @terms.add(:hiding(held, Contents { hides_text: true })) } else { held }
 }
 
 // Another file's list that has no text yet is only known by the global that holds it.

@@ -415,3 +415,18 @@ test "a function that's only passed on doesn't hold up the file that it reads" {
   b = "# b.py\nimport a\nB = a.A + 'b'\n"
   expect across("# main.py\nimport b\nshow(b.B)\n" + each(a + b, b + a)) == ["ab"]
 }
+
+test "the walk ends if an attribute is read here before another file's code reads it" {
+  expect across(`
+    # main.py
+    import ui
+    def f(x):
+        split = x.label.split
+        ui.peek(x)
+        show("Done")
+    # ui.py
+    def peek(x): return x.label
+    def put(x): x.label = "some words"
+    `)
+    == ["Done"]
+}

@@ -31,7 +31,7 @@ import ../syntax {
   Literal, Loop, Module, Parameter, Stage, Statement, VariableId,
 }
 import ../terms {
-  Carried, Filling, Holder, Lookup, Part, Relation, Slice, Term, TermId, Terms, Worded,
+  Carried, Contents, Filling, Holder, Lookup, Part, Relation, Slice, Term, TermId, Terms, Worded,
 }
 
 // An argument of a display call, which is inside `function`.
@@ -126,6 +126,7 @@ pub fn follow(module: Module, file: FileId, displays: [Display], known: Known) -
     var walker = Walker.new(module, file, displays, known, worded)
     walker.walk(known.with_dependents(file, Set.of([file])), module.files[file].functions)
     if not walker.sites.any((site, _) => site.line().file == file)
+        or walker.terms.worded == worded
         or not walker.terms.has_missed_words() {
       walker.add_inner_sites(file)
       return walker.into_findings(file)
@@ -178,7 +179,7 @@ fn with_outer_functions(module: Module, inner: [FunctionId]) -> List<FunctionId>
 fn Walker.walk(edit self, top_levels: Set<FileId>, functions: [FunctionId]) {
   @walk_top_levels(top_levels)
   for function in functions { @walk_function(function) }
-  @terms.worded.holders.add_all(@sharing.grown_holders(@module))
+  @sharing.add_grown_holders(@module, edit @terms.worded)
 }
 
 fn Walker.into_findings(take self, file: FileId) -> Findings {
@@ -256,9 +257,12 @@ fn Walker.settle_variable(edit self, id: VariableId, first_new: TermId) {
   if is_list or @used.given_objects.has(id) { @note_first_text(id, value) }
   added = @left_in(place)
   if variable.is_reassigned or @is_store(value) { return }
-  if variable.is_shared or added.any(term => @terms.has_phrase(term)) {
+  hidden = @terms.hidden_in(added)
+  if variable.is_shared or hidden.hides_text {
     if not @terms.has_text(value) { return }
     value = @terms.choice(@terms.fresh(), value, @unknown_from([value] + added))
+  } else if hidden.has_error {
+    value = @terms.add(:hiding(value, hidden))
   }
 
   if is_list and @is_own(reference, first_new) {

@@ -32,9 +32,18 @@ fn Walker.note_result(edit self, function: FunctionId) {
 
 fn Walker.note_given(edit self, function: FunctionId, value: TermId) {
   contents = @terms.contents(value)
-  if @is_elsewhere() or (not contents.has_words and not contents.hides_text) { return }
-  @terms.worded.functions.add(function)
-  if @module.functions[function].method_name is some(name) { @terms.worded.methods.add(name) }
+  if @is_elsewhere() { return }
+  module = @module
+  method_name = module.functions[function].method_name
+  if contents.has_words or contents.hides_text {
+    @terms.worded.functions.add(function)
+    if method_name is some(name) { @terms.worded.methods.add(name) }
+  }
+
+  if contents.has_error {
+    @terms.worded.error_functions.add(function)
+    if method_name is some(name) { @terms.worded.error_holders.add(:attribute(name)) }
+  }
 }
 
 // Returns a reference to the result, or none if the call isn't followed.

@@ -206,7 +206,7 @@ fn Walker.try_helper(edit self, function: FunctionId, bindings: Map<VariableId, 
 
 // Text that's added to one list may be in any other that's marked as having grown.
 fn Walker.when_shown(edit self, value: TermId, texts: Set<TermId>, added: [TermId]) -> TermId? {
-  has_grown_list = @terms.sources_of([value]).any(id => @terms.get(id) is :hiding(_))
+  has_grown_list = @terms.sources_of([value]).any(id => @terms.get(id) is :hiding(_, _))
   if has_grown_list and @terms.sources_of(added).has_any(texts) { return @terms.add(:truth(true)) }
 
   @terms.when_carrying(value, texts)

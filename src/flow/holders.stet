@@ -11,9 +11,20 @@ type Sharing {
   links: Map<TermId, Set<Link>> = Map(),    // for each root
   roots: Map<Holder, Set<TermId>> = Map(),  // of all that's stored in each holder
   list_holders: Set<Holder> = Set(),        // those that are given a list or a table
-  may_grow: Set<Holder> = Set(),            // those read by a function that adds words to any item
-  grown: Set<(Path, FunctionId)> = Set(),   // with the function that adds the words
-  passed_through: Set<Holder> = Set(),      // those that a list from elsewhere gets words through
+  words: Growth = Growth {},
+  errors: Growth = Growth {},
+}
+
+// The lists that get words, or else those that get caught errors.
+type Growth {
+  may_grow: Set<Holder> = Set(),           // those read by a function that adds words to any item
+  grown: Set<(Path, FunctionId)> = Set(),  // with the function that adds the words
+  passed_through: Set<Holder> = Set(),     // those that a list from elsewhere gets words through
+}
+
+fn Growth.add(edit self, path: Path, function: FunctionId, may_grow: Set<Holder>) {
+  @grown.add((copy path, function))
+  @may_grow.add_all(may_grow)
 }
 
 // The part that holds in every file.
@@ -29,7 +40,7 @@ fn Sharing.of_variables(self) -> Sharing {
 
 fn Walker.note_stored(edit self, holder: Holder, reference: TermId) {
   @used.stored.add((holder, reference))
-  if @terms.has_phrase(@current(reference)) { @note_words(holder) }
+  @note_words(holder, @current(reference))
 }
 
 fn Walker.note_assigned(edit self, id: VariableId, reference: TermId) {
@@ -51,9 +62,7 @@ fn Walker.note_first_text(edit self, id: VariableId, value: TermId) {
   module = @module
   variable = module.variables[id]
   is_global = module.functions[variable.owner].outer is none
-  if is_global and variable.is_reassigned and @terms.has_phrase(value) {
-    @note_words(:variable(id))
-  }
+  if is_global and variable.is_reassigned { @note_words(:variable(id), value) }
 }
 
 fn Walker.note_read(edit self, holder: Holder, reference: TermId) {
@@ -76,19 +85,29 @@ fn Walker.share_lists(edit self, function: FunctionId) {
   if @is_elsewhere() { return }
   for root, additions in copy @used.additions {
     for addition in additions {
-      if not @has_words(addition) { continue }
-      @sharing.grown.add((Path { root, steps: addition.steps }, function))
-      if root == @everything() { @sharing.may_grow.add_all(@used.holders_read) }
+      added = @added_by(addition)
+      if not added.is_hiding() { continue }
+      path = Path { root, steps: addition.steps }
+      may_grow = if root == @everything() { copy @used.holders_read } else { Set<Holder>() }
+      if added.hides_text { @sharing.words.add(path, function, may_grow) }
+      if added.has_error { @sharing.errors.add(path, function, may_grow) }
     }
   }
 }
 
-// The holders of the lists that get words. A variable's own function lists those that it adds.
-fn Sharing.grown_holders(edit self, module: Module) -> Set<Holder> {
-  var found = @may_grow.intersection(@list_holders)
+fn Sharing.add_grown_holders(edit self, module: Module, edit worded: Worded) {
+  var words = copy @words, errors = copy @errors
+  worded.holders.add_all(words.holders(self, module))
+  worded.error_holders.add_all(errors.holders(self, module))
+  (@words, @errors) = (words, errors)
+}
+
+// The holders of the lists. A variable's own function lists what it adds.
+fn Growth.holders(edit self, sharing: Sharing, module: Module) -> Set<Holder> {
+  var found = @may_grow.intersection(sharing.list_holders)
   @passed_through.add_all(found)
   for (path, function) in @grown {
-    for link in @links.get(path.root) else continue {
+    for link in sharing.links.get(path.root) else continue {
       is_own = link.holder is :variable(id) and module.variables[id].owner == function
       if is_own or not may_lead_to(link.steps, path.steps) { continue }
       found.add(link.holder)
@@ -98,9 +117,9 @@ fn Sharing.grown_holders(edit self, module: Module) -> Set<Holder> {
 
   var pending = @passed_through.keys()
   while pending.pop() is some(holder) {
-    for root in @roots.get(holder) else continue {
-      for link in @links.get(root) else continue {
-        if not @list_holders.has(link.holder) { continue }
+    for root in sharing.roots.get(holder) else continue {
+      for link in sharing.links.get(root) else continue {
+        if not sharing.list_holders.has(link.holder) { continue }
         found.add(link.holder)
         if link.is_read and @passed_through.add(link.holder) { pending.push(link.holder) }
       }
@@ -112,12 +131,17 @@ fn Sharing.grown_holders(edit self, module: Module) -> Set<Holder> {
 
 // A call may reach a function that adds words to the list in one of these variables.
 fn Walker.unsettle_grown_lists(edit self) {
-  grown =
-    @state.values.filter((place, _) => place is :variable(id) and @terms.is_worded(:variable(id)))
+  grown = @state.values.filter(
+    (place, _) => place is :variable(id) and @terms.held_in(:variable(id)).is_hiding()
+  )
   for place, reference in grown {
     list = @current(reference)
-    if @terms.is_collection(list) {
-      @change_items(reference, @perhaps_changed(list, @left_in(place)))
+    if not @terms.is_collection(list) { continue }
+    added = @left_in(place)
+    if @terms.hidden_in(added).hides_text or @is_store(list) {
+      @change_items(reference, @perhaps_changed(list, added))
+    } else if @terms.get(list) is not :hiding(_, _) {
+      @set_contents(reference, @terms.add(:hiding(list, @terms.hidden_in(added))))
     }
   }
 }
@@ -125,8 +149,11 @@ fn Walker.unsettle_grown_lists(edit self) {
 // Whatever other functions may leave in a place, as inputs for its next value.
 fn Walker.left_in(edit self, place: Place) -> List<TermId> {
   match place {
-    :attribute(_, name) if @is_worded_there(:attribute(name)) => [@terms.fresh_with_hidden_text()]
-    :attribute(_, name) => [@terms.add(:held(:attribute(name)))]
+    :attribute(_, name) => {
+      held: List<TermId> = [@terms.add(:held(:attribute(name)))]
+      there = @held_there(:attribute(name))
+      if there.is_hiding() { held + [@terms.fresh_from([], there)] } else { held }
+    }
     :variable(id) => [@terms.add(:held(:variable(id)))]
     else => []
   }

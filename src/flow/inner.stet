@@ -132,7 +132,7 @@ fn Walker.refreshed_below(
       no = @refreshed_below(no, levels, edit found)
     }
     :slice(slice) => slice.whole = @refreshed_below(slice.whole, levels, edit found)
-    :keys(whole) | :hiding(whole) => whole = @refreshed_below(whole, levels, edit found)
+    :keys(whole) | :hiding(whole, _) => whole = @refreshed_below(whole, levels, edit found)
     :carried(carried) => carried.value = @refreshed_below(carried.value, levels, edit found)
     :lookup(lookup) => {
       lookup.container = @refreshed_below(lookup.container, levels + 1, edit found)

@@ -2,8 +2,8 @@
 // which globals get some. Every file is walked for that, so it doesn't matter which are quoted.
 part of flow
 
-// The rules that go by a name alone are kept apart, in `by_name`, for each file. `lists` and
-// `passed_through` are the variables among those of a Sharing.
+// The rules that go by a name alone are kept apart, in `by_name`, for each file. `lists`,
+// `passed_through` and `errors_through` are the variables among those of a Sharing.
 pub type Known {
   callees: Callees,
   showing: Set<FunctionId> = Set(),  // the functions that reach a display call
@@ -11,6 +11,7 @@ pub type Known {
   by_name: Map<FileId, Worded> = Map(),
   lists: Set<Holder> = Set(),
   passed_through: Set<Holder> = Set(),
+  errors_through: Set<Holder> = Set(),
   top_levels: TopLevels = TopLevels {},
   // by each file's walk, or by those files' top levels
   files_read: Map<FileId, Set<FileId>> = Map(),
@@ -41,6 +42,7 @@ type Survey {
   worded: Worded,
   lists: Set<Holder>,
   passed_through: Set<Holder>,
+  errors_through: Set<Holder>,
   subjects: Set<Subject>,
 }
 
@@ -51,7 +53,7 @@ pub fn Known.about(module: Module, displays: [Display]) -> Known {
   loop {
     earlier = replace(edit known.top_levels, TopLevels {}).hiding_text()
     known.top_levels = TopLevels.of(module, displays, known)
-    for variable in known.top_levels.hiding_text().difference(earlier) {
+    for (variable, _) in known.top_levels.hiding_text().difference(earlier) {
       news.add(subject_of(module, variable))
     }
 
@@ -82,7 +84,8 @@ fn survey(module: Module, file: FileId, displays: [Display], known: Known) -> Su
     showing: showing_functions(walker.sites),
     worded: take walker.terms.worded,
     lists: take walker.sharing.list_holders,
-    passed_through: take walker.sharing.passed_through,
+    passed_through: take walker.sharing.words.passed_through,
+    errors_through: take walker.sharing.errors.passed_through,
     subjects: walker.subjects.swap_remove(file) else Set(),
   }
 }
@@ -110,6 +113,8 @@ fn Known.worded_for(self, file: FileId) -> Worded {
   var worded = @by_name.get(file) else Worded {}
   worded.functions.add_all(@everywhere.functions)
   worded.holders.add_all(@everywhere.holders)
+  worded.error_functions.add_all(@everywhere.error_functions)
+  worded.error_holders.add_all(@everywhere.error_holders)
   worded
 }
 
@@ -121,13 +126,25 @@ fn Known.learn(edit self, module: Module, file: FileId, found: Survey) -> Set<Su
     if @everywhere.functions.add(function) { news.add(:function(function)) }
   }
 
+  for function in found.worded.error_functions {
+    if @everywhere.error_functions.add(function) { news.add(:function(function)) }
+  }
+
   news.extend(add_variables(edit @everywhere.holders, found.worded.holders, module))
+  news.extend(add_variables(edit @everywhere.error_holders, found.worded.error_holders, module))
   news.extend(add_variables(edit @lists, found.lists, module))
   news.extend(add_variables(edit @passed_through, found.passed_through, module))
+  news.extend(add_variables(edit @errors_through, found.errors_through, module))
 
   edit own = @by_name.get_or_insert(file, Worded {})
   for holder in found.worded.holders {
     if holder is not :variable(_) and own.holders.add(holder) { news.add(:name(file, holder)) }
+  }
+
+  for holder in found.worded.error_holders {
+    if holder is not :variable(_) and own.error_holders.add(holder) {
+      news.add(:name(file, holder))
+    }
   }
 
   for name in found.worded.methods {
@@ -151,14 +168,21 @@ fn add_variables(edit known: Set<Holder>, found: Set<Holder>, module: Module) ->
   news
 }
 
-fn Known.gives_words(self, file: FileId, holder: Holder) -> Bool {
-  worded = @by_name.get(file) else return false
-  worded.holders.has(holder) or (holder is :attribute(name) and worded.methods.has(name))
+fn Known.held_in(self, file: FileId, holder: Holder) -> Contents {
+  worded = @by_name.get(file) else return Contents {}
+  Contents {
+    hides_text: worded.holders.has(holder)
+      or (holder is :attribute(name) and worded.methods.has(name)),
+    has_error: worded.error_holders.has(holder),
+  }
 }
 
 // Another file's own code has been surveyed already, and its names say nothing of this file's.
-fn Walker.note_words(edit self, holder: Holder) {
-  if not @is_elsewhere() { @terms.worded.holders.add(holder) }
+fn Walker.note_words(edit self, holder: Holder, value: TermId) {
+  if @is_elsewhere() { return }
+  stored = @terms.hidden_in([value])
+  if stored.hides_text { @terms.worded.holders.add(holder) }
+  if stored.has_error { @terms.worded.error_holders.add(holder) }
 }
 
 // The other files whose names count here: the one whose code this is, and an attribute's relatives.
@@ -174,10 +198,14 @@ fn Walker.naming_files(self, attribute: ExpressionId?) -> List<FileId> {
   files
 }
 
-fn Walker.is_worded_there(edit self, holder: Holder, attribute: ExpressionId? = none) -> Bool {
-  files = @naming_files(attribute)
-  for file in files { @note_subject(:name(file, holder)) }
-  files.any(file => @known.gives_words(file, holder))
+fn Walker.held_there(edit self, holder: Holder, attribute: ExpressionId? = none) -> Contents {
+  var held = Contents {}
+  for file in @naming_files(attribute) {
+    @note_subject(:name(file, holder))
+    held = held.merged(@known.held_in(file, holder))
+  }
+
+  held
 }
 
 // Returns the value, which was read from the holder.
@@ -187,7 +215,8 @@ fn Walker.read_by_name(
   value: TermId,
   attribute: ExpressionId? = none,
 ) -> TermId {
-  if @is_worded_there(holder, attribute) { @terms.hide_text_in(value) }
+  there = @held_there(holder, attribute)
+  if there.is_hiding() { @terms.hide_in(value, there) }
   value
 }
 

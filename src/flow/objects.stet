@@ -7,8 +7,9 @@ part of flow
 // What the object holds now. That's marked if words may have been added to it some other way.
 fn Walker.current(edit self, reference: TermId) -> TermId {
   value = @known_contents(reference)
-  if not @may_have_grown(reference) { return value }
-  marked = @terms.add(:hiding(value))
+  added = @added_to(reference)
+  if not added.is_hiding() { return value }
+  marked = @terms.add(:hiding(value, added))
   if not @is_store(value) { return marked }
 
   // It may not be empty any more.
@@ -87,9 +88,10 @@ fn Walker.store(edit self, container: TermId, key: TermId, value: TermId) {
   // Text under such a key says nothing of the table's other entries.
   some(:text(name)) = constant else return
   if is_text and is_from_elsewhere {
-    @note_words(:entry(name))
+    @note_words(:entry(name), item.term)
   } else if is_text or @terms.is_collection(item.term) {
-    @note_addition(container, item.reference(), has_words: is_text)
+    words = if is_text { @terms.hidden_in([item.term]) } else { Contents {} }
+    @note_addition(container, item.reference(), words)
   }
 }
 
@@ -104,7 +106,7 @@ fn Walker.forget(edit self, object: TermId, inputs: [TermId], is_changed: Bool =
 
   earlier = @current(object)
   contents = @changed_value(earlier, inputs)
-  if is_changed and (@terms.is_collection(earlier) or @terms.has_phrase(contents)) {
+  if is_changed and (@terms.is_collection(earlier) or @terms.contents(contents).hides_text) {
     @change_aliases(object, contents, key: none)
   } else if is_changed {
     for alias in @possible_aliases(object) {
