@@ -85,3 +85,29 @@ test "an error that another function may add to a list adds no sentence" {
     `
   expect listed(source) == [`Failed: {first}`] and gaps(source) == [:hidden_text]
 }
+
+test "an error is marked in a loop's later rounds" {
+  expect gaps(`
+    last = before = None
+    for job in jobs:
+        show(f"Earlier: {before}")
+        before = last
+        try: work(job)
+        except Fault as e: last = e
+    `)
+    == [:hidden_text]
+}
+
+test "an error may be a table's key" {
+  expect is_marked("counts = dict()\ncounts[e.message] = n\nshow('Failed: %r' % (counts,))")
+}
+
+test "a helper may show any part of an error's wording" {
+  expect gaps(`
+    class Dialogs:
+        def oops(self, why): show("Oops, " + why.message.encode().decode())
+    try: work()
+    except Fault as e: dialogs.oops(e)
+    `)
+    == [:hidden_text]
+}

@@ -84,6 +84,7 @@ pub data Contents {
   has_objects: Bool = false,
   has_table: Bool = false,
   has_text_keys: Bool = false,
+  has_error_keys: Bool = false,
   hides_text: Bool = false,
   has_error: Bool = false,
   nesting: Size = 0,
@@ -99,6 +100,7 @@ pub fn Contents.merged(self, other: Contents) -> Contents {
     has_objects: @has_objects or other.has_objects,
     has_table: @has_table or other.has_table,
     has_text_keys: @has_text_keys or other.has_text_keys,
+    has_error_keys: @has_error_keys or other.has_error_keys,
     hides_text: @hides_text or other.hides_text,
     has_error: @has_error or other.has_error,
     nesting: max(@nesting, other.nesting),
@@ -395,7 +397,13 @@ fn Terms.kind_of(self, term: Term) -> Kind? {
 }
 
 fn Terms.key_contents(self, keys: [TermId]) -> Contents {
-  Contents { has_table: true, has_text_keys: keys.any(key => @has_text(key)) }
+  has_error = keys.any(key => @has_error(key))
+  Contents {
+    has_table: true,
+    has_text_keys: keys.any(key => @has_text(key)),
+    has_error,
+    has_error_keys: has_error,
+  }
 }
 
 // A table of text may have a number under one of its keys.

@@ -10,7 +10,7 @@ pub data Handover { line: Line, call: ExpressionId, display: Text }
 
 // The walk of `function` came to a call that passes text and isn't followed. Unless it `is_direct`,
 // that was inside a call that is.
-pub data GivenText { callee: ExpressionId, function: FunctionId, is_direct: Bool }
+pub data GivenText { callee: ExpressionId, function: FunctionId, is_direct: Bool, has_error: Bool }
 
 // For each function, the parameters that it may show, each with a display function that may get it.
 type ShownParameters = Map<FunctionId, Set<(VariableId, Text)>>
@@ -42,7 +42,8 @@ pub fn find_handovers(
   var walker = Walker.new(module, file, displays, known, findings.terms.worded)
   top_levels = known.with_dependents(file, Set.of([file]))
   walker.walk_top_levels(top_levels)
-  var search = HandoverSearch { shown: walker.shown_parameters(helpers), helpers }
+  has_error = findings.given_text.any(given => given.has_error and helpers.has(given.callee))
+  var search = HandoverSearch { shown: walker.shown_parameters(helpers, has_error), helpers }
 
   // A call's own mark comes first, since it stands for those of its callers in this file.
   for is_direct in [true, false] {
@@ -70,7 +71,12 @@ fn showing_functions(sites: Map<Site, List<Occurrence>>) -> Set<FunctionId> {
 }
 
 // Each helper is first tried with some text for every parameter, which spares most calls a try.
-fn Walker.shown_parameters(edit self, helpers: Map<ExpressionId, List<Callee>>) -> ShownParameters {
+// That text is an error too, if any call may pass one.
+fn Walker.shown_parameters(
+  edit self,
+  helpers: Map<ExpressionId, List<Callee>>,
+  has_error: Bool,
+) -> ShownParameters {
   module = @module
   var functions = Set<FunctionId>(), shown: ShownParameters = Map()
   for _, possible in helpers { functions.extend(possible.map(one => one.function)) }
@@ -80,7 +86,8 @@ fn Walker.shown_parameters(edit self, helpers: Map<ExpressionId, List<Callee>>) 
   for function in functions {
     _ = @begin(function)
     samples = Map.of(module.functions[function].all_parameters(), variable => {
-      (variable, @supplied("text for parameter {variable}").term)
+      sample = @supplied("text for parameter {variable}").term
+      (variable, if has_error { @terms.with_error(sample) } else { sample })
     })
 
     trial = @try_helper(function, samples)
@@ -105,7 +112,13 @@ fn Walker.note_handover(edit self, id: ExpressionId, call: Call, invocation: Inv
   if not is_direct and @outer_phrases.is_empty() { return }
   if not invocation.inputs().any(input => @terms.has_phrase(input)) { return }
   caller = @callers.first() else Caller { function: @frame.function, line: call.line, call: id }
-  @given_text.add(GivenText { callee: call.callee, function: caller.function, is_direct })
+  has_error = @terms.hidden_in(invocation.inputs()).has_error
+  @given_text.add(GivenText {
+    callee: call.callee,
+    function: caller.function,
+    is_direct,
+    has_error,
+  })
 
   if @search?.is_direct != is_direct or @search?.helpers.has(call.callee) != true { return }
   if invocation.receiver is some(receiver) and @is_builtin(receiver.term) { return }

@@ -118,6 +118,7 @@ fn Walker.rehearse(edit self, repeat: Loop, items: TermId?) -> Map<Place, Bool> 
 
   // Text that reaches a place in one round may go on to another in the next.
   var changes = Map<Place, Bool>(), is_spreading = true, first_late: TermId? = none
+  var with_errors = Set<Place>()
   while is_spreading {
     is_spreading = false
     _ = @run_any_round(repeat, items)
@@ -127,12 +128,13 @@ fn Walker.rehearse(edit self, repeat: Loop, items: TermId?) -> Map<Place, Bool> 
       had_text = changes.get(place) else @terms.has_text(@held_in(state, place))
       held = @held(place)
       has_text = had_text or @terms.has_text(held)
+      is_new_error = @terms.has_error(held) and with_errors.add(place)
       changes[place] = has_text
       @used.left_by_round[place] = Part { name: "value", term: held, object: @load(place) }
 
       // Each later round may reach one more object, as `node = node.next` does, without end.
       is_late = (place.object(), first_late) is (some(object), some(first)) and object > first
-      is_spreading = is_spreading or (has_text != had_text and not is_late)
+      is_spreading = is_spreading or ((has_text != had_text or is_new_error) and not is_late)
     }
 
     first_late = first_late else @terms.fresh()
@@ -172,8 +174,9 @@ fn Walker.carry(edit self, place: Place, round: TermId, slot: Size, is_unbounded
 
 // A count or a flag may be anything by the time that a round starts.
 fn Walker.blur(edit self, place: Place) {
-  if place is :contents(object) { return @forget(object, []) }
-  blurred = @changed_value(@held(place), @left_in(place))
+  errors = @errors_from_round(place)
+  if place is :contents(object) { return @forget(object, errors) }
+  blurred = @changed_value(@held(place), @left_in(place) + errors)
   @note_origin(blurred, :same(@load(place)))
   if copy @used.left_by_round.get(place) is some(left) {
     @note_origin(blurred, :same(left.reference()))
@@ -181,4 +184,14 @@ fn Walker.blur(edit self, place: Place) {
   }
 
   @state.set(place, blurred)
+}
+
+// Any error that one round leaves in a place is there for the next, whatever the conditions were.
+fn Walker.errors_from_round(edit self, place: Place) -> List<TermId> {
+  left = @used.left_by_round.get(place)?.term else return []
+  if @terms.has_error(left) {
+    [@terms.fresh_from([left], Contents { has_error: true })]
+  } else {
+    []
+  }
 }
