@@ -27,6 +27,8 @@ pub fn Terms.note_called(edit self, method: TermId) {
   }
 }
 
+pub fn is_wording(attribute: Str) -> Bool { wording_attributes.has(attribute) }
+
 fn Terms.attribute_has_error(self, object: TermId, name: Str) -> Bool {
-  (@has_error(object) and wording_attributes.has(name)) or @held_in(:attribute(name)).has_error
+  (@has_error(object) and is_wording(name)) or @held_in(:attribute(name)).has_error
 }

@@ -41,6 +41,7 @@ test "only an error has wording in its message" {
 // Each way for `keep` to leave an error for `tell`, and how that reads it.
 const keepers: List<(Text, Text)> = [
   ("job.failure = e", "job.failure"),
+  ("job.failure = e", "getattr(job, 'failure', None)"),
   ("global last; last = e", "last"),
   ("job['failure'] = e", "job['failure']"),
   ("job.failures.append(e)", "job.failures[0]"),
@@ -110,4 +111,25 @@ test "a helper may show any part of an error's wording" {
     except Fault as e: dialogs.oops(e)
     `)
     == [:hidden_text]
+}
+
+test "asking about an error doesn't show its wording" {
+  part =
+    each("type(e)", "isinstance(e, OSError)", "hasattr(e, 'message')", "getattr(e, 'errno', 0)")
+  expect not is_marked("show('Failed: %s' % {part})")
+  shown = each("getattr(e, 'message', 0)", "getattr(e, 'reason', e)", "getattr(e, name)")
+  expect is_marked("show('Failed: %s' % {shown})")
+}
+
+test "an object only takes in an error if it's used like a container" {
+  expect not is_marked("{each("job.fail(e)", "job.log(str(e))")}\nshow('Not saved: %s' % job)")
+  expect not is_marked("job.fail('it said %s' % e)\nshow('Not saved: %s' % job.message)")
+  expect is_marked("{each("job.add_problem(e)", "job.put(e)")}\nshow('Not saved: %s' % job)")
+  expect is_marked("out.write(str(e))\nshow('Not saved: ' + out.getvalue())")
+}
+
+test "an error's name is forgotten after its handler, unless an inner function may read it" {
+  start = "def f(e):\n  try: work()\n  except Fault as e:"
+  expect gaps("{start} record(e)\n  show('Last code: %s' % e)") == []
+  expect gaps("{start} run(lambda: show('Failed: %s' % e))") == [:hidden_text]
 }

@@ -363,6 +363,10 @@ fn Terms.contents_of(self, term: Term) -> Contents {
       has_error: @worded.error_functions.has(function),
     }
     :derived(name, [stored, ..]) if name == "property" => @hidden_in([stored])
+    :derived(name, operands) if name == "about" => Contents {
+      ..@hidden_in(operands),
+      has_error: false,
+    }
     :derived(_, operands) => @hidden_in(operands)
     :nothing
       | :unbound

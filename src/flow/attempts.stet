@@ -28,6 +28,7 @@ fn Walker.run_attempt(edit self, attempt: Attempt) {
   for handler in attempt.handlers {
     @state = caught
     uncaught.append(@run_protected(handler))
+    @forget_caught(handler)
     ends.push(@state.leave())
   }
 

@@ -305,7 +305,8 @@ fn Walker.stable_answer(edit self, invocation: Invocation, known: [TermId] = [])
   // Python's own askers don't look inside the items that they find.
   versions = @versions(objects, looks_inside: not askers.has(invocation.last_name()))
   others = if invocation.last_name() == "get" { @get_inputs(invocation) } else { List<TermId>() }
-  answer = @terms.add(:derived("({keywords})", invocation.sources() + versions + known + others))
+  name = if @asks_past_wording(invocation, known) { "about" } else { "({keywords})" }
+  answer = @terms.add(:derived(name, invocation.sources() + versions + known + others))
   for object in objects { @note_part(answer, object) }
   @read_by_name(@entry_got(invocation) else return answer, answer)
 }

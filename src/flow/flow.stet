@@ -17,6 +17,7 @@ part files
 part known
 part handovers
 part arguments
+part handlers
 
 import parallel
 import ../blank_names { blank_name }
@@ -32,6 +33,7 @@ import ../syntax {
 }
 import ../terms {
   Carried, Contents, Filling, Holder, Lookup, Part, Relation, Slice, Term, TermId, Terms, Worded,
+  is_wording,
 }
 
 // An argument of a display call, which is inside `function`.

@@ -96,7 +96,7 @@ fn Walker.run_unknown_code(edit self, invocation: Invocation, is_result_unused: 
   if invocation.receiver is some(receiver)
       and not @terms.is_text(receiver.term)
       and (is_result_unused or changers.has(invocation.last_name())) {
-    @forget(invocation.references[0], invocation.inputs(), is_changed: true)
+    @forget(invocation.references[0], @kept_inputs(invocation), is_changed: true)
     @note_adder(invocation)
   }
 

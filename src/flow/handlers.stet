@@ -1,0 +1,36 @@
+// What code may do with a caught error, without that putting its wording in a message.
+part of flow
+
+// Whether it's a call such as `type(e)` or `getattr(e, "errno")`, which leaves out the wording.
+fn Walker.asks_past_wording(self, invocation: Invocation, known: [TermId]) -> Bool {
+  if invocation.arguments.is_empty() or invocation.has_keywords() { return false }
+  if @terms.hidden_in(copy invocation.inputs()[1..] + known).has_error { return false }
+  invocation.name is "type" | "isinstance" | "hasattr"
+    or (@named_attribute(invocation) is some(:attribute(name)) and not is_wording(name))
+}
+
+const keeper_prefixes: List<Text> = [
+  "add", "append", "extend", "insert", "push", "put", "set", "update", "write",
+]
+
+// What a method that isn't followed may leave in its object. Errors are passed around just to be
+// logged or handled, so one only counts if the object is a container, or is used like one.
+fn Walker.kept_inputs(edit self, invocation: Invocation) -> List<TermId> {
+  is_keeper = @terms.is_collection(@outline(invocation.references[0]))
+    or keeper_prefixes.any(prefix => invocation.last_name().trim_chars("_").starts_with(prefix))
+  invocation.inputs().map(input => {
+    if is_keeper or not @terms.has_error(input) { return input }
+    @terms.fresh_from([input], Contents { hides_text: @terms.contents(input).has_own_phrase() })
+  })
+}
+
+// Python forgets the error's name when its handler ends. An inner function may have read it by
+// then.
+fn Walker.forget_caught(edit self, handler: Block) {
+  module = @module
+  :assign([target], value) = module.statements[handler.first() else return] else return
+  (:variable(id), :caught) = (module.expressions[target], module.expressions[value]) else return
+  held = @held(:variable(id))
+  if @frame.has_inner_function or @terms.has_text(held) or not @terms.has_error(held) { return }
+  @state.set(:variable(id), @terms.fresh())
+}
