@@ -133,3 +133,32 @@ test "an error's name is forgotten after its handler, unless an inner function m
   expect gaps("{start} record(e)\n  show('Last code: %s' % e)") == []
   expect gaps("{start} run(lambda: show('Failed: %s' % e))") == [:hidden_text]
 }
+
+test "a template's field only shows an error's wording if it leads there" {
+  expect is_marked("show('Failed: \{0{each("", ".message", ".args[0]")}\}'.format(e))")
+  expect not is_marked("show('Failed: \{0{each(".errno", ".reply.message")}\}'.format(e))")
+  expect is_marked("row['why'] = e\nshow('Failed: %(why)s' % row)")
+  expect not is_marked("row['why'] = e\nshow('See %(name)s' % row)")
+}
+
+test "a value is only marked on the branches where it's an error" {
+  start = `
+    def attempt():
+        try: return True, work()
+        except Fault as e: return False, e
+    ok, result = attempt()
+    `
+  expect gaps("{start}\nif ok: show('Saved %s' % result{each("", ".message")})") == []
+  expect gaps("{start}\nif ok: show(result)") == [:no_text]
+  expect gaps("{start}\nif not ok: show(result)") == [:hidden_text]
+}
+
+test "a helper that only shows another attribute doesn't mark its call" {
+  expect gaps(`
+    class Dialogs:
+        def oops(self, why): show("Can't open {0.filename}".format(why))
+    try: work()
+    except Fault as e: dialogs.oops(e)
+    `)
+    == []
+}

@@ -117,7 +117,22 @@ fn add_variant(
   sentence = evaluator.sentence(text, decisions)
   if expansion.variants.add(sentence) { evaluator.renew_steps() }
   expansion.gaps.add_all(evaluator.gaps)
-  if sentence.units is [:blank(_)] and evaluator.gaps.is_empty() { expansion.gaps.add(:no_text) }
+  if shows_error(evaluator, decisions) {
+    expansion.gaps.add(:hidden_text)
+  } else if sentence.units is [:blank(_)] and evaluator.gaps.is_empty() {
+    expansion.gaps.add(:no_text)
+  }
+}
+
+// A blank may only have an error on a branch that the sentence rules out. That's asked in a search
+// of its own, so that it can't cost the message a variant.
+fn shows_error(evaluator: Evaluator, decisions: [Decision]) -> Bool {
+  evaluator.errors.any(id => {
+    may_be_borne_out(
+      evaluator.terms,
+      copy decisions + [Decision { condition: :has_error(id), is_true: true }],
+    )
+  })
 }
 
 // It `is_exhaustive` unless the search had too many combinations to try.
@@ -177,8 +192,11 @@ fn search_route(edit evaluator: Evaluator, occurrence: Occurrence, route: Route)
 
 // Returns false only if the conditions certainly can't all hold.
 pub fn may_hold(terms: Terms, conditions: [TermId]) -> Bool {
+  may_be_borne_out(terms, conditions.map(id => Decision { condition: :holds(id), is_true: true }))
+}
+
+fn may_be_borne_out(terms: Terms, decisions: [Decision]) -> Bool {
   var evaluator = Evaluator.new(terms)
-  decisions = conditions.map(id => Decision { condition: :holds(id), is_true: true })
   loop {
     can_hold = is_possible(edit evaluator, decisions) catch e {
       if e is Interruption.found_new_case { continue }

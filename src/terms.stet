@@ -109,6 +109,8 @@ pub fn Contents.merged(self, other: Contents) -> Contents {
 
 pub fn Contents.is_hiding(self) -> Bool { @hides_text or @has_error }
 
+pub fn Contents.is_only_error(self) -> Bool { @has_error and not @has_words and not @hides_text }
+
 // A lone word is far more often a key or a code than something to translate.
 pub fn Contents.has_own_phrase(self) -> Bool {
   @hides_text or (@has_words and (@has_spaces or @nesting > 0))
@@ -156,6 +158,7 @@ pub type Terms {
   first_own: TermId = 0,
   changed: Map<TermId, Contents> = Map(),  // for those in the base that hide more here
   hidden_inputs: Map<TermId, List<TermId>> = Map(),  // the phrases that went into each unknown
+  error_sources: Set<TermId> = Set(),  // those that have an error whatever they're made from
   pub readonly may_have_lookalikes: Bool = false,  // as 1 and True are, which only `is` tells apart
   pub readonly tested_numbers: Set<Int> = Set(),  // those that are named, or compared for equality
 }
@@ -420,14 +423,8 @@ fn Terms.item_contents(self, lookup: Lookup) -> Contents {
     }
   }
 
-  stored = if @plain_constant(lookup.key) is some(:text(key)) {
-    @held_in(:entry(key))
-  } else {
-    Contents {}
-  }
-
   Contents {
-    ..all.merged(stored),
+    ..all.merged(@held_under(lookup.key)),
     has_objects: all.has_objects and all.nesting > 1,
     nesting: max(all.nesting - 1, 0),
   }
@@ -536,6 +533,10 @@ pub fn Terms.held_in(self, holder: Holder) -> Contents {
   Contents { hides_text: @worded.holders.has(holder), has_error: @worded.error_holders.has(holder) }
 }
 
+fn Terms.held_under(self, key: TermId) -> Contents {
+  if @plain_constant(key) is some(:text(name)) { @held_in(:entry(name)) } else { Contents {} }
+}
+
 // Whether a term was made before what it comes from was known to give words.
 pub fn Terms.has_missed_words(self) -> Bool {
   @own.entries.any((term, contents) => @has_gained_words(term, contents))
@@ -564,6 +565,7 @@ pub fn Terms.fresh_from(edit self, inputs: [TermId], contents: Contents) -> Term
 pub fn Terms.hide_in(edit self, id: TermId, hidden: Contents) {
   if @get(id) is not :attribute(_, _) | :lookup(_) | :derived(_, _) or @has_text(id) { return }
   @add_contents(id, hidden)
+  if hidden.has_error { @error_sources.add(id) }
 }
 
 pub fn Terms.list(edit self, parts: [Part], kind: Kind = :list) -> TermId {

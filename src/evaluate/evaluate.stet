@@ -14,6 +14,7 @@ pub type Condition =
   | holds(TermId)
   | equal(TermId, TermId)
   | picks(TermId, Size, Int?)  // an index, and a position from the start and from the end
+  | has_error(TermId)
 
 pub data Decision { condition: Condition, is_true: Bool }
 
@@ -41,10 +42,11 @@ const step_allowance = 3_000_000
 const identity_depth = 3
 
 pub type Evaluator {
-  terms: read Terms,
+  pub readonly terms: read Terms,
   pub answers: Answers,
   pub readonly gaps: Set<Gap> = Set(),
-  decisions: Map<Condition, Bool>? = none,  // only while a sentence is being made
+  pub readonly errors: Set<TermId> = Set(),  // the sentence's values that have one on some branch
+  decisions: Map<Condition, Bool>? = none,   // only while a sentence is being made
   truths: Map<TermId, Bool> = Map(),
   subjects: Map<(Text, List<Int>), Bool> = Map(),
   spellings: Map<(Int, Constant), List<Spelling>> = Map(),  // for each subject
@@ -62,6 +64,7 @@ pub fn Evaluator.renew_steps(edit self) { @steps_left = step_allowance }
 pub fn Evaluator.sentence(edit self, text: Part, decisions: [Decision]) -> Phrase {
   @decisions = Map.of(decisions, decision => (decision.condition, decision.is_true))
   @gaps.clear()
+  @errors.clear()
   @phrase(text)
 }
 
@@ -82,7 +85,27 @@ fn Evaluator.decide(edit self, condition: Condition) -> Bool {
     :holds(id) => @is_true(id)
     :equal(left, right) => @compare(:equal, @resolve(left), @resolve(right))
     :picks(index, at, from_end) => @picks(@resolve(index), at, from_end)
+    :has_error(id) => @has_error(id)
   }
+}
+
+// Whether a caught error goes into the value, on the branches that are taken.
+fn Evaluator.has_error(edit self, value: TermId) -> Bool {
+  terms = @terms
+  var pending: List<TermId> = [value], seen = Set<TermId>()
+  while pending.pop() is some(id) {
+    if not terms.has_error(id) or not seen.add(id) { continue }
+    if terms.get(id) is not :hiding(_, _) and @step(id) is some(next) {
+      pending.push(next)
+      continue
+    }
+
+    suppliers = terms.error_suppliers(id)
+    if suppliers.is_empty() { return true }
+    pending.append(suppliers)
+  }
+
+  false
 }
 
 fn Evaluator.spend(edit self, steps: Int) {
@@ -144,10 +167,20 @@ fn Evaluator.phrase(edit self, part: Part) -> Phrase {
   @text(id) else @blank(part.name, id)
 }
 
-fn Evaluator.blank(edit self, name: Str, id: TermId, is_part: Bool = false) -> Phrase {
+fn Evaluator.blank(
+  edit self,
+  name: Str,
+  id: TermId,
+  is_part: Bool = false,
+  path: Str = "",
+) -> Phrase {
   @spend(1)
   contents = @terms.contents(id)
-  if contents.is_hiding() or contents.has_words { @gaps.add(:hidden_text) }
+  if contents.hides_text or contents.has_words { @gaps.add(:hidden_text) }
+  if contents.has_error and @terms.path_has_error(is_from_error: true, path: path) {
+    @errors.add(id)
+  }
+
   Phrase.blank(name, id, is_part)
 }
 

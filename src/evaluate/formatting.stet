@@ -44,12 +44,13 @@ fn Evaluator.fill_slot(edit self, filling: Filling, slot: Slot, arguments: List<
   }
 
   if not slot.path.is_empty() {
-    if slot.path.cut_last('.').1 is some(name)
-        and @terms.held_in(:attribute(name.cut('[').0)).is_hiding() {
+    is_worded = slot.path.cut_last('.').1 is some(name)
+      and @terms.held_in(:attribute(name.cut('[').0)).hides_text
+    if is_worded or @terms.path_has_error(is_from_error: false, path: slot.path) {
       @gaps.add(:hidden_text)
     }
 
-    return @blank(field_name(part.name + slot.path), part.term, is_part: true)
+    return @blank(field_name(part.name + slot.path), part.term, is_part: true, path: slot.path)
   }
 
   text = @phrase(part)
@@ -63,7 +64,14 @@ fn Evaluator.keyword_argument(edit self, filling: Filling, keyword: Str) -> Part
   for source in filling.named {
     dict = if terms.is_collection(source) { @resolve(source) } else { source }
     :mapping(entries) = terms.get(dict) else {
-      if terms.has_phrase(dict) { @gaps.add(:hidden_text) }
+      if terms.contents(dict).has_own_phrase() or terms.held_in(:entry(keyword)).has_error {
+        @gaps.add(:hidden_text)
+      }
+
+      if terms.has_error(dict) {
+        @errors.extend(terms.candidates(dict, Constant.text(keyword)).terms())
+      }
+
       continue
     }
 

@@ -24,7 +24,7 @@ import ../blank_names { blank_name }
 import ../callees { Callee, Callees }
 import ../conditions { Constant }
 import ../displays { Argument, Display }
-import ../expand { Occurrence, may_hold }
+import ../expand { Occurrence, expand, may_hold }
 import ../phrase { FileId, Line }
 import ../str_methods { Method }
 import ../syntax {

@@ -182,14 +182,26 @@ fn Walker.displays_reached(
   }
 
   if wanted.is_empty() { return displays }
+  are_errors = texts.all(text => @terms.contents(text).is_only_error())
   trial = @try_helper(helper.function, bindings)
   for (display, occurrence) in trial.shown {
     if not wanted.has(display) or displays.has(display) { continue }
     is_shown = @when_shown(occurrence.text.term, texts, trial.added) else continue
-    if may_hold(@terms, occurrence.guard + [is_shown]) { displays.add(display) }
+    if may_hold(@terms, occurrence.guard + [is_shown])
+        and (not are_errors or @would_be_marked(occurrence)) {
+      displays.add(display)
+    }
   }
 
   displays
+}
+
+// With more variants than this, a helper's message is taken to show the error.
+const max_tried_variants = 20
+
+// An error can go into a message without its wording, as it does in "{0.errno}".
+fn Walker.would_be_marked(self, occurrence: Occurrence) -> Bool {
+  expand(@terms, [occurrence], max_tried_variants).gaps.any(gap => gap is not :no_text)
 }
 
 // What a helper gave to each display function, and the words that it added to lists.

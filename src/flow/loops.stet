@@ -190,7 +190,7 @@ fn Walker.blur(edit self, place: Place) {
 fn Walker.errors_from_round(edit self, place: Place) -> List<TermId> {
   left = @used.left_by_round.get(place)?.term else return []
   if @terms.has_error(left) {
-    [@terms.fresh_from([left], Contents { has_error: true })]
+    [@terms.with_error(@terms.fresh_from([left], Contents {}))]
   } else {
     []
   }
