@@ -19,6 +19,14 @@ pub fn Terms.with_error(edit self, id: TermId) -> TermId {
   id
 }
 
+// A new value may be `other` instead, and has its errors whatever the conditions on those were.
+pub fn Terms.add_errors_of(edit self, id: TermId, other: TermId) {
+  if not @has_error(other) { return }
+  @add_contents(id, Contents {}.with_spots(@contents(other).spots()))
+  @hidden_inputs.get_or_insert(id, []).push(other)
+  @error_sources.add(id)
+}
+
 // An attribute such as `items` is an ordinary blank, unless it's called.
 pub fn Terms.note_called(edit self, method: TermId) {
   if copy @get(method) is :attribute(object, name)

@@ -162,3 +162,32 @@ test "a helper that only shows another attribute doesn't mark its call" {
     `)
     == []
 }
+
+// Each way to collect errors in a loop, and to go through them as `name` and `error`.
+const collectors: List<(Text, Text, Text)> = [
+  ("[]", "failed.append((job, e))", "name, error in failed"),
+  ("[]", "failed.append((job, e))", "name, error in sorted(failed)"),
+  ("[]", "failed.append(e.args[0])", "name, error in enumerate(failed, 1)"),
+  ("\{\}", "failed[job] = e", "name, error in sorted(failed.items())"),
+  ("\{\}", "failed[e] = job", "error, name in failed.items()"),
+]
+
+test "what's collected beside an error isn't marked" {
+  (start, adding, reading) = collectors[each(0..collectors.size)]
+  source = """
+    failed = {start}
+    for job in jobs:
+      try: work(job)
+      except Fault as e: {adding}
+    for {reading}:
+    """
+  expect gaps("{source} show('See %s' % name)") == []
+  expect gaps("{source} show('See %s' % error)") == [:hidden_text]
+}
+
+test "going through a dict doesn't give its errors, but going through a list does" {
+  reading =
+    each("', '.join(failed)", "', '.join(sorted(failed))", "', '.join(f'\{x\}' for x in failed)")
+  expect not is_marked("failed = \{\}\nfailed[job] = e\nshow('See ' + {reading})")
+  expect is_marked("failed = [None] * n\nfailed[job] = e\nshow('See ' + {reading})")
+}

@@ -1,6 +1,6 @@
 // A term says how a value is made, with every branch still in it. Equal terms share one id, which
 // is how a condition is recognized when it's tested again.
-part tracing, errors
+part tracing, errors, error_spots
 
 import unicode
 import ./conditions { Constant, EnumMember }
@@ -74,8 +74,8 @@ pub type Term =
 
 // What a term may hold, on any of its branches. It `hides_text` if a phrase went into it through
 // code that isn't followed, and `has_error` if a caught error or its wording did. `nesting` is 1
-// for a list or a dict, 2 for a list of lists, and so on. It only has a `kind` if that's the same
-// on every branch.
+// for a list or a dict, 2 for a list of lists, and so on. It only has a `kind`, or `is_dict`, if
+// that's the same on every branch.
 pub data Contents {
   has_text: Bool = false,
   has_words: Bool = false,
@@ -84,11 +84,12 @@ pub data Contents {
   has_objects: Bool = false,
   has_table: Bool = false,
   has_text_keys: Bool = false,
-  has_error_keys: Bool = false,
   hides_text: Bool = false,
   has_error: Bool = false,
+  error_spots: Spots = Spots {},
   nesting: Size = 0,
   kind: Kind? = none,
+  is_dict: Bool = false,
 }
 
 pub fn Contents.merged(self, other: Contents) -> Contents {
@@ -100,11 +101,9 @@ pub fn Contents.merged(self, other: Contents) -> Contents {
     has_objects: @has_objects or other.has_objects,
     has_table: @has_table or other.has_table,
     has_text_keys: @has_text_keys or other.has_text_keys,
-    has_error_keys: @has_error_keys or other.has_error_keys,
     hides_text: @hides_text or other.hides_text,
-    has_error: @has_error or other.has_error,
     nesting: max(@nesting, other.nesting),
-  }
+  }.with_spots(@spots().union(other.spots()))
 }
 
 pub fn Contents.is_hiding(self) -> Bool { @hides_text or @has_error }
@@ -117,10 +116,15 @@ pub fn Contents.has_own_phrase(self) -> Bool {
 }
 
 fn Contents.as_text(self) -> Contents {
-  Contents { ..self, has_text: true, has_objects: false, nesting: 0 }
+  Contents { ..self, has_text: true, has_objects: false, error_spots: Spots {}, nesting: 0 }
 }
 
-fn Contents.in_collection(self) -> Contents { Contents { ..self, nesting: @nesting + 1 } }
+fn Contents.in_collection(self) -> Contents {
+  Contents { ..self, nesting: @nesting + 1 }.with_spots(@spots().in_collection())
+}
+
+// For when positions may have moved.
+fn Contents.moved(self) -> Contents { @with_spots(@spots().listed()) }
 
 // The file's functions that may give back words, and the names of those that are methods. Where one
 // isn't followed, what comes from it hides text. So does what comes from one of the `holders`.
@@ -193,7 +197,11 @@ pub fn Terms.contents(self, id: TermId) -> Contents {
 }
 
 fn Terms.add_contents(edit self, id: TermId, more: Contents) {
-  contents = Contents { ..@contents(id).merged(more), kind: @kind(id) }
+  before = @contents(id)
+  @set_contents(id, Contents { ..before.merged(more), kind: before.kind, is_dict: before.is_dict })
+}
+
+fn Terms.set_contents(edit self, id: TermId, contents: Contents) {
   if id < @first_own {
     @changed[id] = contents
   } else {
@@ -298,7 +306,7 @@ fn Terms.insert(edit self, term: Term) -> TermId {
     return id
   }
 
-  id = @push(term, Contents { ..@contents_of(term), kind: @kind_of(term) })
+  id = @push(term, Contents { ..@contents_of(term), kind: @kind_of(term), is_dict: @is_dict(term) })
   form = (term.form() else return id, term.operands().map(operand => @original(operand)))
   original = @base.by_form.get(form) else @own.by_form.get_or_insert(form, id)
   if original != id { @own.originals[id] = original }
@@ -328,12 +336,13 @@ fn Terms.contents_of(self, term: Term) -> Contents {
     :filled(filling) =>
       @merged_contents([filling.template, filling.positional.term] + filling.named).as_text()
     :edited(_, text, arguments) => @part_contents([text] + arguments).as_text()
-    :repeated(text, _) => @contents(text.term)
+    :repeated(text, _) => @contents(text.term).moved()
     :carried(carried) =>
       @contents(carried.value).merged(Contents { has_text: true, nesting: carried.nesting })
-    :slice(slice) => @contents(slice.whole)
+    :slice(slice) => @contents(slice.whole).moved()
+    :list(items, :tuple) => @part_contents(items).in_collection().with_spots(@tuple_spots(items))
     :list(items, _) => @part_contents(items).in_collection()
-    :chain(lists, _) => @part_contents(lists).merged(Contents { nesting: 1 })
+    :chain(lists, _) => @part_contents(lists).merged(Contents { nesting: 1 }).moved()
     :mapping(entries) => @part_contents(entries.map(((_, value)) => value))
       .in_collection()
       .merged(@key_contents(entries.map(((key, _)) => key)))
@@ -343,6 +352,7 @@ fn Terms.contents_of(self, term: Term) -> Contents {
     :keys(container) => {
       all = @contents(container)
       all.merged(Contents { has_text: all.has_text_keys, has_words: all.has_text_keys })
+        .with_spots(all.spots_gone_through())
     }
     :lookup(lookup) => {
       item = @item_contents(lookup)
@@ -403,14 +413,21 @@ fn Terms.kind_of(self, term: Term) -> Kind? {
   }
 }
 
-fn Terms.key_contents(self, keys: [TermId]) -> Contents {
-  has_error = keys.any(key => @has_error(key))
-  Contents {
-    has_table: true,
-    has_text_keys: keys.any(key => @has_text(key)),
-    has_error,
-    has_error_keys: has_error,
+fn Terms.is_dict(self, term: Term) -> Bool {
+  match term {
+    :mapping(_) => true
+    :stored(before, _, _) | :hiding(before, _) => @contents(before).is_dict
+    :carried(carried) => @contents(carried.value).is_dict
+    :choice(_, yes, no) => @contents(yes).is_dict and @contents(no).is_dict
+    else => false
   }
+}
+
+fn Terms.key_contents(self, keys: [TermId]) -> Contents {
+  Contents { has_table: true, has_text_keys: keys.any(key => @has_text(key)) }.with_spots(Spots {
+    ..no_spots,
+    keys: keys.any(key => @has_error(key)),
+  })
 }
 
 // A table of text may have a number under one of its keys.
@@ -424,7 +441,8 @@ fn Terms.item_contents(self, lookup: Lookup) -> Contents {
   }
 
   Contents {
-    ..all.merged(@held_under(lookup.key)),
+    ..all.with_spots(all.spots().of_item(@plain_constant(lookup.key)))
+      .merged(@held_under(lookup.key)),
     has_objects: all.has_objects and all.nesting > 1,
     nesting: max(all.nesting - 1, 0),
   }

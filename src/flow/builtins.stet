@@ -21,6 +21,7 @@ fn Invocation.giving(self) -> Giving? {
 // Returns the result of a call that isn't followed, having noted where it may be from.
 fn Walker.with_origins(edit self, invocation: Invocation, result: TermId) -> TermId {
   name = invocation.last_name()
+  @place_errors(invocation, result)
   if name == "fromkeys" and invocation.references is [_, _, item] {
     return @with_items_of(result, [@terms.list([@as_item("value", item)])])
   }

@@ -95,7 +95,8 @@ fn Walker.collection_call(edit self, invocation: Invocation) -> TermId? {
         return @converted(Part { ..items, term: keys }, invocation.name)
       }
 
-      return @copy_of(@terms.add(:derived("sorted", [keys] + invocation.inputs())), [keys])
+      sorted = @terms.add(:derived("sorted", [keys] + invocation.inputs()))
+      return @copy_of(@terms.as_view(sorted, :listed, items.term), [keys])
     }
     ("list" | "tuple", [items]) if @terms.is_collection(items.term) =>
       return @converted(items, invocation.name)

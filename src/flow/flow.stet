@@ -32,8 +32,8 @@ import ../syntax {
   Literal, Loop, Module, Parameter, Stage, Statement, VariableId,
 }
 import ../terms {
-  Carried, Contents, Filling, Holder, Lookup, Part, Relation, Slice, Term, TermId, Terms, Worded,
-  is_wording,
+  Carried, Contents, Filling, Holder, Lookup, Part, Relation, Slice, Term, TermId, Terms, View,
+  Worded, is_wording,
 }
 
 // An argument of a display call, which is inside `function`.

@@ -24,6 +24,25 @@ fn Walker.kept_inputs(edit self, invocation: Invocation) -> List<TermId> {
   })
 }
 
+// Python's own ways of going through a container leave each error in its place.
+fn Walker.place_errors(edit self, invocation: Invocation, result: TermId) {
+  receiver = invocation.receiver?.term
+  name = invocation.last_name()
+  (view, container): (View, TermId) = match (receiver, invocation.arguments[..]) {
+    (some(table), []) if name == "items" and @terms.has_error(table) => (:pairs, table)
+    (some(text), [items])
+      if name == "join"
+        and not @terms.has_error(invocation.callee)
+        and not @terms.has_error(text) => (:joined, items.term)
+    (none, [items, ..]) if name == "enumerate" => (:numbered, items.term)
+    (none, [items]) if name is "list" | "reversed" | "set" | "sorted" | "tuple" =>
+      (:listed, items.term)
+    else => return
+  }
+
+  _ = @terms.as_view(result, view, container)
+}
+
 // Python forgets the error's name when its handler ends. An inner function may have read it by
 // then.
 fn Walker.forget_caught(edit self, handler: Block) {

@@ -33,7 +33,7 @@ fn Walker.dict_view(edit self, view: Str, dict: TermId) -> TermId? {
 
 fn Walker.any_item(edit self, list: TermId, loop_id: TermId? = none) -> TermId {
   if @has_known_text(list) or @terms.holds_lists(list) { return @item(list, @terms.fresh()) }
-  item = @unknown_from([list])
+  item = @terms.as_view(@unknown_from([list]), :item, list)
   @note_part(item, list)
   @note_origin(item, :item(list, if loop_id is some(id) { :round(id, item) } else { :key(none) }))
   @indexed(item)
@@ -121,6 +121,7 @@ fn Walker.comprehension(edit self, comprehension: Comprehension) -> TermId {
   item = if comprehension.clauses is [clause] and not @has_known_text(source) {
     // It's the same term each time, so that the same comprehension is too.
     some_item = @terms.add(:derived("each {blank_name(@module, clause.target)}", [source, version]))
+    _ = @terms.as_view(some_item, :item, source)
     @note_origin(some_item, :item(source, :key(none)))
     some_item
   } else {

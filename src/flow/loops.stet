@@ -174,24 +174,22 @@ fn Walker.carry(edit self, place: Place, round: TermId, slot: Size, is_unbounded
 
 // A count or a flag may be anything by the time that a round starts.
 fn Walker.blur(edit self, place: Place) {
-  errors = @errors_from_round(place)
-  if place is :contents(object) { return @forget(object, errors) }
-  blurred = @changed_value(@held(place), @left_in(place) + errors)
+  if place is :contents(object) {
+    @forget(object, [])
+    if @used.left_by_round.get(place)?.term is some(left) {
+      @terms.add_errors_of(@outline(object), left)
+    }
+
+    return
+  }
+
+  blurred = @changed_value(@held(place), @left_in(place))
   @note_origin(blurred, :same(@load(place)))
   if copy @used.left_by_round.get(place) is some(left) {
     @note_origin(blurred, :same(left.reference()))
     @note_origin(blurred, :items(left.term))
+    @terms.add_errors_of(blurred, left.term)
   }
 
   @state.set(place, blurred)
-}
-
-// Any error that one round leaves in a place is there for the next, whatever the conditions were.
-fn Walker.errors_from_round(edit self, place: Place) -> List<TermId> {
-  left = @used.left_by_round.get(place)?.term else return []
-  if @terms.has_error(left) {
-    [@terms.with_error(@terms.fresh_from([left], Contents {}))]
-  } else {
-    []
-  }
 }
