@@ -65,11 +65,14 @@ fn Walker.added_to(edit self, reference: TermId) -> Contents {
   sides = @with_sides(reference)
   for side in sides {
     for addition in @additions_at(@own_paths(side), is_inside: false) {
-      if added.is_hiding() and not addition.words.has_error { continue }
+      if added.hides_text and not addition.words.has_error { continue }
       is_in_contents = addition.side == side
         or (sides.has(addition.object) and @with_sides(addition.object).has(side))
       if not is_in_contents { added = added.merged(@added_by(addition)) }
     }
+
+    // It's marked anyway, and looking through the other sides for an error can take long.
+    if added.hides_text { break }
   }
 
   added

@@ -128,7 +128,9 @@ fn Walker.rehearse(edit self, repeat: Loop, items: TermId?) -> Map<Place, Bool> 
       had_text = changes.get(place) else @terms.has_text(@held_in(state, place))
       held = @held(place)
       has_text = had_text or @terms.has_text(held)
-      is_new_error = @terms.has_error(held) and with_errors.add(place)
+      is_new_error = @terms.contents(held).is_only_error()
+        and not @terms.has_error(@held_in(state, place))
+        and with_errors.add(place)
       changes[place] = has_text
       @used.left_by_round[place] = Part { name: "value", term: held, object: @load(place) }
 
