@@ -191,3 +191,20 @@ test "going through a dict doesn't give its errors, but going through a list doe
   expect not is_marked("failed = \{\}\nfailed[job] = e\nshow('See ' + {reading})")
   expect is_marked("failed = [None] * n\nfailed[job] = e\nshow('See ' + {reading})")
 }
+
+test "handing an error to one helper doesn't make errors of another's arguments" {
+  expect gaps(`
+    class Pipe:
+        def oops(self, why): show("Oops")
+        def open(self, name): self.name = name
+        def send(self, line): show("Sent %s" % (line and self.name.encode()))
+        def fill(self, name):
+            self.name = name
+            show("Filled")
+    try: work()
+    except Fault as e: pipe.oops(e)
+    pipe.fill("a b")
+    def send(pipe): pipe.send(pipe.name.encode() if pipe.is_open else "a b")
+    `)
+    == []
+}

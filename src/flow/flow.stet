@@ -98,6 +98,7 @@ type Walker {
   frame: Frame = Frame { function: 0 },
   repetitions: Int = 1,  // how many times the loops around here are walked
   is_rehearsing: Bool = false,
+  is_trying: Bool = false,  // a helper that may not really be called
   is_asking: Bool = false,  // inside a call that plainly just asks
   defaults: Map<VariableId, List<TermId>> = Map(),  // from each time a function was defined
   callers: List<Caller> = [],  // outermost first

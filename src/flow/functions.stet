@@ -40,7 +40,7 @@ fn Walker.note_given(edit self, function: FunctionId, value: TermId) {
     if method_name is some(name) { @terms.worded.methods.add(name) }
   }
 
-  if contents.has_error {
+  if contents.has_error and not @is_trying {
     @terms.worded.error_functions.add(function)
     if method_name is some(name) { @terms.worded.error_holders.add(:attribute(name)) }
   }

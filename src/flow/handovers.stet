@@ -216,7 +216,9 @@ fn Walker.try_helper(edit self, function: FunctionId, bindings: Map<VariableId, 
   @used.added_words.clear()
   @bind_unknown_arguments(module.functions[function])
   for variable, value in bindings { @state.set(:variable(variable), @allocate(value)) }
+  @is_trying = true
   @run_function(function)
+  @is_trying = false
   added = @used.added_words.keys()
   (@state, @used, @raised, @statements_left) = (state, used, raised, statements_left)
   (@callers, @repetitions) = (callers, repetitions)

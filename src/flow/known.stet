@@ -182,7 +182,7 @@ fn Walker.note_words(edit self, holder: Holder, value: TermId) {
   if @is_elsewhere() { return }
   stored = @terms.hidden_in([value])
   if stored.hides_text { @terms.worded.holders.add(holder) }
-  if stored.has_error { @terms.worded.error_holders.add(holder) }
+  if stored.has_error and not @is_trying { @terms.worded.error_holders.add(holder) }
 }
 
 // The other files whose names count here: the one whose code this is, and an attribute's relatives.
