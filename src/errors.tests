@@ -208,3 +208,10 @@ test "handing an error to one helper doesn't make errors of another's arguments"
     `)
     == []
 }
+
+test "an error in a loop doesn't keep a later call from being followed" {
+  padding = "    n = 0\n".repeat(each(100, 150, 200))
+  source = "def word(): return 'done'\ndef f():\n  for job in jobs:\n{padding}    try: work()\n    except Fault CATCH\n  return word()\nshow('It is ' + f())"
+  expect listed(source.replace("CATCH", "as e: last = e"))
+    == listed(source.replace("CATCH", ": last = 0"))
+}

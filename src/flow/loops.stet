@@ -118,10 +118,14 @@ fn Walker.rehearse(edit self, repeat: Loop, items: TermId?) -> Map<Place, Bool> 
 
   // Text that reaches a place in one round may go on to another in the next.
   var changes = Map<Place, Bool>(), is_spreading = true, first_late: TermId? = none
-  var with_errors = Set<Place>()
-  while is_spreading {
-    is_spreading = false
+  var with_errors = Set<Place>(), are_errors_spreading = false
+  while is_spreading or are_errors_spreading {
+    statements_left = @statements_left
     _ = @run_any_round(repeat, items)
+
+    // So may an error. A round that's only for those mustn't keep a later call from being followed.
+    if not is_spreading { @statements_left = statements_left }
+    (is_spreading, are_errors_spreading) = (false, false)
     if not @state.is_live { break }
     for place in @state.written?.keys() else [] {
       if place.object() is some(object) and @terms.is_made_since(object, first_new) { continue }
@@ -136,7 +140,8 @@ fn Walker.rehearse(edit self, repeat: Loop, items: TermId?) -> Map<Place, Bool> 
 
       // Each later round may reach one more object, as `node = node.next` does, without end.
       is_late = (place.object(), first_late) is (some(object), some(first)) and object > first
-      is_spreading = is_spreading or ((has_text != had_text or is_new_error) and not is_late)
+      is_spreading = is_spreading or (has_text != had_text and not is_late)
+      are_errors_spreading = are_errors_spreading or (is_new_error and not is_late)
     }
 
     first_late = first_late else @terms.fresh()
