@@ -118,40 +118,54 @@ fn Walker.rehearse(edit self, repeat: Loop, items: TermId?) -> Map<Place, Bool> 
 
   // Text that reaches a place in one round may go on to another in the next.
   var changes = Map<Place, Bool>(), is_spreading = true, first_late: TermId? = none
-  var with_errors = Set<Place>(), are_errors_spreading = false
-  while is_spreading or are_errors_spreading {
-    statements_left = @statements_left
+  while is_spreading {
+    is_spreading = false
     _ = @run_any_round(repeat, items)
-
-    // So may an error. A round that's only for those mustn't keep a later call from being followed.
-    if not is_spreading { @statements_left = statements_left }
-    (is_spreading, are_errors_spreading) = (false, false)
     if not @state.is_live { break }
     for place in @state.written?.keys() else [] {
       if place.object() is some(object) and @terms.is_made_since(object, first_new) { continue }
       had_text = changes.get(place) else @terms.has_text(@held_in(state, place))
       held = @held(place)
       has_text = had_text or @terms.has_text(held)
-      is_new_error = @terms.contents(held).is_only_error()
-        and not @terms.has_error(@held_in(state, place))
-        and with_errors.add(place)
       changes[place] = has_text
       @used.left_by_round[place] = Part { name: "value", term: held, object: @load(place) }
 
       // Each later round may reach one more object, as `node = node.next` does, without end.
       is_late = (place.object(), first_late) is (some(object), some(first)) and object > first
       is_spreading = is_spreading or (has_text != had_text and not is_late)
-      are_errors_spreading = are_errors_spreading or (is_new_error and not is_late)
     }
 
     first_late = first_late else @terms.fresh()
   }
 
+  @spread_errors(repeat, items, changes.keys(), state)
   @is_rehearsing = false
   @state = state
   @frame = frame
   @raised = raised
   changes
+}
+
+// An error may go on from one place to another too. These rounds leave nothing else behind, so that
+// they change no sentence.
+fn Walker.spread_errors(edit self, repeat: Loop, items: TermId?, places: [Place], start: State) {
+  var is_spreading = @state.is_live and places.any(place => {
+    @terms.contents(@held(place)).is_only_error() and not @terms.has_error(@held_in(start, place))
+  })
+
+  while is_spreading {
+    (used, statements_left) = (@used, @statements_left)
+    _ = @run_any_round(repeat, items)
+    (@used, @statements_left, is_spreading) = (used, statements_left, false)
+    if not @state.is_live { return }
+    for place in places {
+      held = @held(place)
+      edit left = @used.left_by_round[place]
+      if @terms.has_error(held) and not @terms.has_error(left.term) {
+        (left.term, is_spreading) = (held, true)
+      }
+    }
+  }
 }
 
 // Marks the text in a place as having come from an earlier round.
