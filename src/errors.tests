@@ -215,3 +215,7 @@ test "an error in a loop doesn't keep a later call from being followed" {
   expect listed(source.replace("CATCH", "as e: last = e"))
     == listed(source.replace("CATCH", ": last = 0"))
 }
+
+test "an error that's put in an object is in it under every name" {
+  expect is_marked("kept = first if a else second\nfirst.update(why=e)\nshow('Failed: %r' % kept)")
+}

@@ -138,7 +138,7 @@ fn Walker.unsettle_grown_lists(edit self) {
     list = @current(reference)
     if not @terms.is_collection(list) { continue }
     added = @left_in(place)
-    if @terms.hidden_in(added).hides_text or @is_store(list) {
+    if @terms.hidden_in(added).hides_text {
       @change_items(reference, @perhaps_changed(list, added))
     } else if @terms.get(list) is not :hiding(_, _) {
       @set_contents(reference, @terms.add(:hiding(list, @terms.hidden_in(added))))

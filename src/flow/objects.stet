@@ -106,7 +106,8 @@ fn Walker.forget(edit self, object: TermId, inputs: [TermId], is_changed: Bool =
 
   earlier = @current(object)
   contents = @changed_value(earlier, inputs)
-  if is_changed and (@terms.is_collection(earlier) or @terms.contents(contents).hides_text) {
+  has_new_words = @terms.contents(contents).hides_text or @terms.hidden_in(inputs).has_error
+  if is_changed and (@terms.is_collection(earlier) or has_new_words) {
     @change_aliases(object, contents, key: none)
   } else if is_changed {
     for alias in @possible_aliases(object) {
