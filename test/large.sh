@@ -97,6 +97,15 @@ with open("attempt.py", "w") as file:
     file.writelines(f"    library.f{at}.types = [pointer(library.T{at})]\n" for at in range(200))
     file.write("except AttributeError:\n    show('The library is too old')\n")
 
+with open("errors.py", "w") as file:
+    file.write("class Dialogs:\n    def oops(self, why): show('Fault: %s' % why.message)\n")
+    file.write("def f(jobs):\n    last, failed = None, []\n    for job in jobs:\n")
+    for at in range(100):
+        file.write(f"        try: job.step{at}()\n        except OSError as e: last = e; failed.append((job, e))\n")
+    file.write("    show('Last: %s' % last)\n    for job, _ in failed: show('See %s' % job)\n")
+    for at in range(1000):
+        file.write(f"def g{at}(ui):\n    try: work()\n    except OSError as e: ui.oops(e); show('Code {at}: %d' % e.errno)\n")
+
 with open("flags.py", "w") as file:
     file.write("parts = []\n")
     file.writelines(f"if flag{at}: parts.append('w{at}')\n" for at in range(60))
@@ -141,6 +150,10 @@ grep -qx 'Words to quote: 7' out
 
 "$PROGRAM" -d show attempt.py > out
 grep -qx 'Words to quote: 5' out
+
+# The calls of oops are marked, and both of f's messages. Its `job` may be from more than 24 places.
+"$PROGRAM" -d show errors.py > out
+grep -qx 'Messages: 2003 (1002 incomplete)' out
 
 "$PROGRAM" -d show --max-variants 10000 flags.py > out
 grep -qx 'Variants: 10000 different, of 10000 listed' out
