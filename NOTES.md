@@ -1,7 +1,7 @@
 # Notes
 
 ## Open questions
-None.
+- **Does an object have an error's wording once it's passed to a method that isn't followed,** as in `order.fail(error)` and then `show(f"Not saved: {order}")`? The code can't tell, so it goes by the method's name. It does after `add`, `put` and the like, and otherwise it doesn't. So `report.note(error)` can leave a total looking exact, where the same call with text is marked.
 
 ## Rules that must always hold
 1. No variant needs one unchanged condition to be both true and false. A call that isn't followed changes nothing for a message in which its result is a blank, in any variant, unless rule 9 needs it to.
@@ -18,6 +18,8 @@ None.
 12. A file's sentences don't depend on which other files under the roots are named, or in what order.
 13. Text that's handed to a helper which shows it, directly or through calls that are followed, is listed or marked, within README.md's limits.
 14. A call's mark doesn't depend on whether the helper's file is quoted.
+15. A quote never looks exact when a message shows a caught error's wording, within README.md's limits.
+16. Catching an error marks no message that doesn't show it, within those limits.
 
 ## Other rules
 **Counting**
@@ -98,6 +100,13 @@ None.
 - A call isn't marked if it can't be reached, or if its other arguments or a believed flag keep the text from being shown.
 - A followed call that passes text on to a call that isn't followed gets no mark if that call is in the same file and has one of its own.
 - A call's marks come in the order that the helpers reach the display functions, after any other messages of its line.
+
+**Caught errors**
+- The `args` and `message` of anything that an error went into count as its wording, as in `wrap(error).message`.
+- `type`, `isinstance`, `hasattr`, and `getattr` with another attribute's name, don't give its wording. Nor does a template's field such as `{0.errno}`.
+- A method that isn't followed keeps an error in its object if that's a list or a table, or if the method's name begins with `add`, `append`, `extend`, `insert`, `push`, `put`, `set`, `update` or `write`.
+- A value that's only an error on some branches is only marked on those. Within a function and those that it follows, an error doesn't mark the other fields of its tuple, or the keys of a dict that began as `{}`.
+- An error's name means nothing after its handler runs to the end, unless the function has defined another by then.
 
 **Files**
 - A folder is searched for .py and .pyw files, apart from hidden folders, site-packages, node_modules and links to folders. A link to a file outside the folder is skipped and named.
