@@ -1,7 +1,7 @@
 # Notes
 
 ## Open questions
-- **Does an object have an error's wording once it's passed to a method that isn't followed,** as in `order.fail(error)` and then `show(f"Not saved: {order}")`? The code can't tell, so it goes by the method's name. It does after `add`, `put` and the like, and otherwise it doesn't. So `report.note(error)` can leave a total looking exact, where the same call with text is marked.
+- **Should `--words-only` leave out an incomplete message that lists no words,** such as `"{error}"`, or a call's mark with no variant? It stays, since the text that isn't listed may have words, and rules 5, 10, 13 and 15 need its mark. That includes a lone blank, as in `show(text)`, whose mark may stand for a caller's. So rows such as `print(total)` and `print("-" * width)` still have to be deleted by hand.
 
 ## Rules that must always hold
 1. No variant needs one unchanged condition to be both true and false. A call that isn't followed changes nothing for a message in which its result is a blank, in any variant, unless rule 9 needs it to.
@@ -20,6 +20,8 @@
 14. A call's mark doesn't depend on whether the helper's file is quoted.
 15. A quote never looks exact when a message shows a caught error's wording, within README.md's limits.
 16. Catching an error marks no message that doesn't show it, within those limits.
+17. With `--words-only`, every variant that has a word is still listed, with the same source lines, and is charged the same.
+18. Without `--words-only`, no message is left out for having no words.
 
 ## Other rules
 **Counting**
@@ -27,6 +29,7 @@
 - Variants whose blanks have different names are different, so `Hello {name}` and `Hello {user}` are both counted. Identical variants are counted once across all messages and files.
 - A word is a run without spaces that has a letter or a digit. A blank by itself isn't one. Languages that are written without spaces get no special count.
 - An incomplete message's listed variants are counted, and it doesn't change the exit code.
+- `--words-only` judges a message by the variants that it lists without the option. So a caller that only adds variants with no words is left out, and a variant that goes with one message isn't moved to a later caller's.
 
 **Blanks and text**
 - A blank is named after its code: `user.name` is `{user_name}`, and `len(files)` is `{files_count}`. A template's named field keeps its name. Different values with one name get `_2`, `_3` and so on.
