@@ -9,7 +9,7 @@ import ./displays { Display }
 import ./flow/flow { Known }
 import ./messages { Message, find_messages }
 import ./phrase { FileId }
-import ./report { Report }
+import ./report { Report, belongs }
 import ./sources { Found, Project }
 import ./syntax { Module, Syntax }
 import ./variants { Limit }
@@ -20,6 +20,7 @@ data Options {
   displays: Names,            // a function that shows text, as NAME or NAME:ARGUMENT,...
   roots: List<cli.File>,      // a folder where imports begin, so that they are followed
   csv: Bool,                  // write a spreadsheet, with the totals on standard error
+  words_only: Bool,           // leave out the messages that have nothing to translate
   max_variants: Limit = 100,  // the most variants to list for one message
 }
 
@@ -38,7 +39,7 @@ const program = "reassemble"
 type Survey { displays: List<Display>, limit: Limit, report: Report }
 
 fn Survey.add_alone(edit self, found: Found) {
-  // All of a file's messages go into the report, or else the file is named as skipped.
+  // All of a file's messages that belong in the report go into it, or else it's named as skipped.
   claim (any find_messages returned messages { @has_added(old self, messages) })
     or @has_skipped(old self, found.name)
 
@@ -52,7 +53,8 @@ fn Survey.add_alone(edit self, found: Found) {
 }
 
 spec fn Survey.has_added(self, earlier: Survey, messages: List<Message>) -> Bool {
-  @report.messages() == earlier.report.messages() + messages
+  kept = messages.filter(message => belongs(message, earlier.report.is_words_only))
+  @report.messages() == earlier.report.messages() + kept
 }
 
 spec fn Survey.has_skipped(self, earlier: Survey, name: Str) -> Bool {
@@ -114,7 +116,12 @@ fn main() -> u8 {
   claim never uses programs
 
   options = cli.read<Options>(program) catch e { return cli.report(e) }
-  var survey = Survey { displays: [], limit: options.max_variants, report: Report.new() }
+  var survey = Survey {
+    displays: [],
+    limit: options.max_variants,
+    report: Report.new(options.words_only),
+  }
+
   for name in options.displays {
     survey.displays.push(
       Display.parse(name) else return cli.report(

@@ -1288,3 +1288,272 @@ test "naming an error's class lists the wording that's raised" with scenarios {
     `
   expect_linked_report("-d ValueError -d Overdrawn bank.py", files, report)
 }
+
+fn expect_result(arguments: Str, files: Str, expected: CommandResult) {
+  sections = helpers.sections_of(files)
+  scenarios.run(main, autostart: false, files: sections.map(x => (x.0[..], x.1.bytes)), () => {
+    expect run_command(arguments) == expected
+  })
+}
+
+const receipt = `
+  # receipt.py
+  def receipt(item, price):
+      print("=" * 12)
+      print("Thank you for your order")
+      print(f"{item}: {price}")
+      print("24/7")
+  `
+
+test "--words-only leaves out the messages that have no words" with scenarios {
+  report = `
+    receipt.py:3: print
+      "Thank you for your order"  (5 words; line 3)
+
+    receipt.py:5: print
+      "24/7"  (1 word; line 5)
+
+    Left out: 2 with no words
+    Messages: 2 (0 incomplete)
+    Variants: 2 different, of 2 listed
+    Words to quote: 6
+
+    `
+  expect_result("-d print --words-only receipt.py", receipt, CommandResult { stdout: report })
+}
+
+test "it leaves them out of a spreadsheet too" with scenarios {
+  rows = `
+    File,Line,Display,Variant,Words to quote,Source lines,Notes
+    receipt.py,3,print,Thank you for your order,5,3,
+    receipt.py,5,print,24/7,1,5,
+
+    `
+  totals = `
+    Left out: 2 with no words
+    Messages: 2 (0 incomplete)
+    Variants: 2 different, of 2 listed
+    Words to quote: 6
+
+    `
+  stdout = "\u{feff}" + rows.replace("\n", "\r\n")
+  expect_result("-d print --words-only --csv receipt.py", receipt, CommandResult {
+    stdout,
+    stderr: totals,
+  })
+}
+
+test "a message with any word stays whole, and a repeat is counted at one that stays"
+    with scenarios {
+  files = `
+    # stock.py
+    def stock(item, count):
+        show(f"({item})")
+        show(f"({item})" if count else f"{item} is sold out")
+        show(f"{item} is sold out")
+        show(f"({item})")
+    `
+  report = `
+    stock.py:3: show
+      "({item})"  (0 words; line 3)
+      "{item} is sold out"  (3 words; line 3)
+
+    stock.py:4: show
+      "{item} is sold out"  (counted at stock.py:3; line 4)
+
+    Left out: 2 with no words
+    Messages: 2 (0 incomplete)
+    Variants: 2 different, of 3 listed
+    Words to quote: 3
+
+    `
+  expect_result("-d show --words-only stock.py", files, CommandResult { stdout: report })
+}
+
+test "a helper's message may go while its caller's stays" with scenarios {
+  files = `
+    # rows.py
+    def row(label, value):
+        show(f"{label}: {value}")
+
+    def totals(order):
+        row("Amount due", order.total)
+        row("#", order.number)
+    `
+  report = `
+    rows.py:5: show
+      "Amount due: {value}"  (2 words; lines 2, 5)
+
+    Left out: 2 with no words
+    Messages: 1 (0 incomplete)
+    Variants: 1 different, of 1 listed
+    Words to quote: 2
+
+    `
+  expect_result("-d show --words-only rows.py", files, CommandResult { stdout: report })
+}
+
+test "one argument of a call may go while another stays" with scenarios {
+  files = `
+    # ask.py
+    def confirm(name):
+        ask("***", f"Delete {name}?")
+    `
+  report = `
+    ask.py:2: ask
+      "Delete {name}?"  (1 word; line 2)
+
+    Left out: 1 with no words
+    Messages: 1 (0 incomplete)
+    Variants: 1 different, of 1 listed
+    Words to quote: 1
+
+    `
+  expect_result("-d ask:1,2 --words-only ask.py", files, CommandResult { stdout: report })
+}
+
+test "a message that's never shown stays" with scenarios {
+  files = `
+    # debug.py
+    DEBUG = False
+
+    def start():
+        if DEBUG:
+            show("Tracing is on")
+        show("Ready")
+    `
+  report = `
+    debug.py:5: show
+      never shown: the conditions that lead here can't all hold
+
+    debug.py:6: show
+      "Ready"  (1 word; line 6)
+
+    Left out: 0 with no words
+    Messages: 2 (0 incomplete)
+    Variants: 1 different, of 1 listed
+    Words to quote: 1
+
+    `
+  expect_result("-d show --words-only debug.py", files, CommandResult { stdout: report })
+}
+
+const ruled_lines = `
+  # lines.py
+  def rule(is_double):
+      show("====" if is_double else "----")
+  `
+
+test "a display whose messages were all left out isn't pointed out" with scenarios {
+  report = `
+    Left out: 1 with no words
+    Messages: 0 (0 incomplete)
+    Variants: 0 different, of 0 listed
+    Words to quote: 0
+
+    `
+  expect_result("-d show --words-only lines.py", ruled_lines, CommandResult { stdout: report })
+}
+
+test "without --words-only, nothing is left out" with scenarios {
+  report = `
+    lines.py:2: show
+      "===="  (0 words; line 2)
+      "----"  (0 words; line 2)
+
+    Messages: 1 (0 incomplete)
+    Variants: 2 different, of 2 listed
+    Words to quote: 0
+
+    `
+  expect_result("-d show lines.py", ruled_lines, CommandResult { stdout: report })
+}
+
+test "a message stays if its words may be among the variants that aren't listed" with scenarios {
+  files = `
+    # stock.py
+    show("-" if count else "Sold out")
+    `
+  report = `
+    stock.py:1: show
+      "-"  (0 words; line 1)
+      INCOMPLETE: it has more variants than the limit
+
+    Left out: 0 with no words
+    Messages: 1 (1 incomplete)
+    Variants: 1 different, of 1 listed
+    Words to quote: at least 0
+
+    `
+  expect_linked_report("--words-only --max-variants 1 stock.py", files, report)
+}
+
+test "a mark stays, even if it has no variant or stands for a caller's error" with scenarios {
+  files = `
+    # till.py
+    def say(error):
+        show(error)
+
+    class Dialogs:
+        def oops(self, why):
+            show(f"({why})")
+
+    def pay(ui):
+        try:
+            ui.oops("there is no ink")
+        except OSError as error:
+            say(error)
+            show(f"[{error}]")
+    `
+  report = `
+    till.py:2: show
+      "{error}"  (0 words; line 2)
+      INCOMPLETE: its text comes from somewhere that isn't followed
+
+    till.py:10: show
+      INCOMPLETE: some of its text passes through code that isn't followed
+
+    till.py:13: show
+      "[{error}]"  (0 words; line 13)
+      INCOMPLETE: some of its text passes through code that isn't followed
+
+    Left out: 1 with no words
+    Messages: 3 (3 incomplete)
+    Variants: 2 different, of 2 listed
+    Words to quote: at least 0
+
+    `
+  expect_linked_report("--words-only till.py", files, report)
+}
+
+test "--words-only follows imports, and still names a skipped file and a misspelled display"
+    with scenarios {
+  files = `
+    # app/main.py
+    from rows import row
+    row("#", number)
+    row("Amount due", total)
+    # app/rows.py
+    def row(label, value):
+        show(f"{label}: {value}")
+    `
+  stdout = `
+    app/main.py:3: show
+      "Amount due: {value}"  (2 words; line 3; app/rows.py:2)
+
+    SKIPPED gone.py: no such file or folder
+
+    Left out: 1 with no words
+    Messages: 1 (0 incomplete)
+    Variants: 1 different, of 1 listed
+    Words to quote: at least 2
+
+    `
+  stderr = `
+    reassemble: found no message for shwo
+    reassemble: skipped gone.py: no such file or folder
+
+    `
+  arguments = "-d show -d shwo --words-only --root app app/main.py gone.py"
+  expect_result(arguments, files, CommandResult { exit_code: 1, stdout, stderr })
+}

@@ -17,7 +17,14 @@ spec fn words_shown(variants: [Variant], repeats: [Location?]) -> Int {
     .sum(at => if repeats.get(at) is some(none) { variants[at].words } else { 0 })
 }
 
-pub type Report { entries: List<Entry>, quote: Quote, pub readonly skipped: List<Skipped> }
+// `left_out` has the display function of each message that was left out for having no words.
+pub type Report {
+  pub readonly is_words_only: Bool,
+  entries: List<Entry>,
+  left_out: List<Text>,
+  quote: Quote,
+  pub readonly skipped: List<Skipped>,
+}
   // Every variant that's listed is charged for.
   claim every entry in @entries {
     every variant in entry.message.variants { @quote.charges.has(variant.text) }
@@ -37,16 +44,42 @@ pub type Report { entries: List<Entry>, quote: Quote, pub readonly skipped: List
 
 pub spec fn Report.messages(self) -> List<Message> { @entries.map(entry => entry.message) }
 
-pub fn Report.new() -> Report { Report { entries: [], quote: Quote.new(), skipped: [] } }
+// The message is shown, all of its variants are known, and none of them has a word.
+spec fn is_wordless(message: Message) -> Bool {
+  message.variants.size > 0
+    and message.gaps.size == 0
+    and every variant in message.variants { variant.words == 0 }
+}
+
+pub spec fn belongs(message: Message, is_words_only: Bool) -> Bool {
+  not (is_words_only and is_wordless(message))
+}
+
+pub fn Report.new(is_words_only: Bool = false) -> Report {
+  Report { is_words_only, entries: [], left_out: [], quote: Quote.new(), skipped: [] }
+}
 
 // `names` has the name of each file that the message was read with.
 pub fn Report.add(edit self, names: [Text], take message: Message) {
-  claim @messages() == (old self).messages() + [old message]
-  claim @skipped == old @skipped
+  claim if belongs(old message, @is_words_only) {
+    @messages() == (old self).messages() + [old message] and @left_out == old @left_out
+  } else {
+    @messages() == (old self).messages() and @left_out == old @left_out + [(old message).display]
+  }
+
+  claim @skipped == old @skipped and @is_words_only == old @is_words_only
+
+  if @is_words_only and has_nothing_to_translate(message) { return @left_out.push(message.display) }
 
   file = names[message.line.file]
   repeats = charge_for(edit @quote, message.variants, Location { file, line: message.line.number })
   @entries.push(Entry { file, others: other_files(message, names), message, repeats })
+}
+
+// An incomplete message may have words that aren't listed, and so may one that's never shown.
+fn has_nothing_to_translate(message: Message) -> Bool {
+  if message.variants.is_empty() or not message.gaps.is_empty() { return false }
+  message.variants.all(variant => variant.words == 0)
 }
 
 // In order of name.
@@ -86,7 +119,7 @@ pub fn Report.skip(edit self, file: Str, reason: Str) {
 }
 
 pub fn Report.has_call_of(self, display: Str) -> Bool {
-  @entries.any(entry => entry.message.display == display)
+  @entries.any(entry => entry.message.display == display) or @left_out.has(display)
 }
 
 pub fn Report.as_text(self) -> Text {
@@ -170,8 +203,9 @@ pub fn Report.totals(self) -> Text {
 
   listed = @entries.sum(entry => entry.message.variants.size)
   at_least = if @is_complete() { "" } else { "at least " }
+  left_out: Text = if @is_words_only { "Left out: {@left_out.size} with no words\n" } else { "" }
   """
-    Messages: {@entries.size} ({@incomplete_count()} incomplete)
+    {left_out}Messages: {@entries.size} ({@incomplete_count()} incomplete)
     Variants: {@quote.charges.size} different, of {listed} listed
     Words to quote: {at_least}{@quote.words}
 
