@@ -106,6 +106,9 @@ with open("errors.py", "w") as file:
     for at in range(1000):
         file.write(f"def g{at}(ui):\n    try: work()\n    except OSError as e: ui.oops(e); show('Code {at}: %d' % e.errno)\n")
 
+with open("ruled.py", "w") as file:
+    file.writelines(f"def f{at}(a, b):\n    show(f'{{a}}: {{b}}')\n    show('Row {at}')\n" for at in range(5000))
+
 with open("flags.py", "w") as file:
     file.write("parts = []\n")
     file.writelines(f"if flag{at}: parts.append('w{at}')\n" for at in range(60))
@@ -154,6 +157,10 @@ grep -qx 'Words to quote: 5' out
 # The calls of oops are marked, and both of f's messages. Its `job` may be from more than 24 places.
 "$PROGRAM" -d show errors.py > out
 grep -qx 'Messages: 2003 (1002 incomplete)' out
+
+"$PROGRAM" -d show --words-only ruled.py > out
+grep -qx 'Left out: 5000 with no words' out
+grep -qx 'Words to quote: 10000' out
 
 "$PROGRAM" -d show --max-variants 10000 flags.py > out
 grep -qx 'Variants: 10000 different, of 10000 listed' out

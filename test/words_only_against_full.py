@@ -1,0 +1,74 @@
+#!/usr/bin/env python3
+"""Compares --words-only with deleting messages from the full report by hand.
+
+The programs are those of files_against_one.py, but their text is drawn from a few scraps, most of
+which have no word. The two reports have to match exactly. An argument gives the number of programs.
+"""
+import os
+import re
+import subprocess
+import sys
+
+from files_against_one import Writer
+from reports import word_count
+
+SCRAPS = ["", " ", "-", "== ==", ": ", "{{}}", "…", "#", "7", "no ink"]
+VARIANT = re.compile(r'^  "(.*)"  \([^;]+; (.+)\)$', re.MULTILINE)
+
+
+class ScrapWriter(Writer):
+    def something(self, kind, depth):
+        return repr(self.random.choice(SCRAPS)) if kind == "L" else super().something(kind, depth)
+
+
+def by_hand(report):
+    *messages, totals = report.split("\n\n")
+    kept, first_places, listed_count = [], {}, 0
+    for message in messages:
+        heading, *rows = message.split("\n")
+        variants = VARIANT.findall(message)
+        notes = rows[len(variants):]
+        if not notes and not any(word_count(text) for text, _ in variants):
+            continue
+
+        # Only a row with no words may change, since its first place may be gone.
+        for at, (text, lines) in enumerate(variants):
+            if word_count(text) == 0:
+                charge = f"counted at {first_places[text]}" if text in first_places else "0 words"
+                rows[at] = f'  "{text}"  ({charge}; {lines})'
+            first_places.setdefault(text, heading.removesuffix(": show"))
+        listed_count += len(variants)
+        kept.append("\n".join([heading, *rows]) + "\n\n")
+
+    # No mark is lost, and the quote stays as it was.
+    counts, _, quote = totals.splitlines()
+    assert 0 < len(kept) < len(messages), "the programs should have messages of both kinds"
+    return "".join(kept) + (
+        f"Left out: {len(messages) - len(kept)} with no words\n"
+        f"Messages: {len(kept)} {counts[counts.index('('):]}\n"
+        f"Variants: {len(first_places)} different, of {listed_count} listed\n"
+        f"{quote}\n"
+    )
+
+
+def run(arguments):
+    command = [os.environ["PROGRAM"], "--display", "show", *arguments.split()]
+    return subprocess.run(command, check=True, capture_output=True, encoding="utf-8").stdout
+
+
+def main(count):
+    for writer in map(ScrapWriter, range(count)):
+        for path, source in {f"together/{writer.package}.py": writer.together(), **writer.apart()}.items():
+            os.makedirs(os.path.dirname(path), exist_ok=True)
+            with open(path, "w", encoding="utf-8") as file:
+                file.write(source)
+
+    for arguments in ["together", "together --max-variants 1", "apart --root apart"]:
+        expected, found = by_hand(run(arguments)), run(f"{arguments} --words-only")
+        for due, line in zip(expected.split("\n"), found.split("\n"), strict=True):
+            assert line == due, f"{arguments}: {line} should be {due}"
+        print(f"{arguments}:", *found.splitlines()[-4:], sep="\n  ")
+
+
+if __name__ == "__main__":
+    main(int(sys.argv[1]) if len(sys.argv) > 1 else 200)
