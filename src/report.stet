@@ -69,6 +69,13 @@ pub fn Report.add(edit self, names: [Text], take message: Message) {
 
   claim @skipped == old @skipped and @is_words_only == old @is_words_only
 
+  // Whatever is left out, no word goes uncharged, and a quote that may be short never looks exact.
+  claim every variant in (old message).variants {
+    variant.words == 0 or @quote.charges.has(variant.text)
+  }
+
+  claim @may_be_short() == ((old self).may_be_short() or (old message).gaps.size > 0)
+
   if @is_words_only and has_nothing_to_translate(message) { return @left_out.push(message.display) }
 
   file = names[message.line.file]
@@ -195,6 +202,12 @@ spec fn Report.may_be_short(self) -> Bool {
 }
 
 pub fn Report.totals(self) -> Text {
+  claim if @is_words_only {
+    result.starts_with("Left out: {@left_out.size} with no words\n")
+  } else {
+    result.starts_with("Messages: ")
+  }
+
   claim if @may_be_short() {
     result.ends_with("\nWords to quote: at least {@quote.words}\n")
   } else {
