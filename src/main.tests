@@ -1557,3 +1557,33 @@ test "--words-only follows imports, and still names a skipped file and a misspel
   arguments = "-d show -d shwo --words-only --root app app/main.py gone.py"
   expect_result(arguments, files, CommandResult { exit_code: 1, stdout, stderr })
 }
+
+test "a client's own translation helper is quoted by its sentences" with scenarios {
+  files = `
+    # texts.py
+    TEXTS = {"saved": "Your file was saved to the server"}
+
+    def tr(key):
+        return TEXTS[key]
+
+    def _(text):
+        return load_catalog()[text]
+
+    def done():
+        show(tr("saved") + ".")
+        show(_("Come back soon") + "!")
+    `
+  report = `
+    texts.py:10: show
+      "Your file was saved to the server."  (7 words; lines 1, 10)
+
+    texts.py:11: show
+      "Come back soon!"  (3 words; line 11)
+
+    Messages: 2 (0 incomplete)
+    Variants: 2 different, of 2 listed
+    Words to quote: 10
+
+    `
+  expect_linked_report("texts.py", files, report)
+}
