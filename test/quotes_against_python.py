@@ -1,0 +1,160 @@
+#!/usr/bin/env python3
+"""Compares the built program with Python itself, to catch a wrong quote that looks exact.
+
+Each source has a function `f`, which is really run with every combination of its family's arguments.
+Every sentence that it shows has to be listed, or else one of the calls that led there has to be marked.
+A line that ends in `# exact` has to list just the sentences that it shows, and have no mark.
+
+A source with a line `---` is tried as one file, and again as two. `~` is then the first one's module.
+"""
+import copy
+import itertools
+import os
+import sys
+import traceback
+import types
+
+from idioms_against_python import FLAGS, fits, sources
+from reports import listed
+
+# What the programs can use, and the built program can't see.
+UNSEEN = {"same": lambda value: value, "Widget": type("Widget", (), {"tr": lambda self, text: text})}
+
+
+def own_translation_helpers():
+    function = """
+TEXTS = {"saved": "Your file was saved", "done": "Finished"}
+def look_up(key): return TEXTS[key]
+$helper
+---
+def f(): show(~$name("saved") + ".")
+"""
+    method = """
+class Translator:
+    TEXTS = {"saved": "Your file was saved"}
+    $helper
+translator = Translator()
+---
+class Screen(~Translator):
+    def tell(self): show($owner.$name("saved") + ".")
+def f(): Screen().tell()
+"""
+    functions = [
+        "def $name(key): return TEXTS.get(key, key)", "$name = lambda key: TEXTS[key]", "$name = look_up",
+        "@same\ndef $name(key): return look_up(key)", "$name = same(look_up)", "def $name(key): return TEXTS['done']",
+        "def ugettext(key): return TEXTS[key]\ndef $name(key): return ugettext(key)",
+        "if same(1):\n    def $name(key): return TEXTS[key]\nelse:\n    def $name(key): return key",
+        "class A:\n    def find(self, key): return TEXTS[key]\n$name = A().find",
+        "def make(): return lambda key: TEXTS[key]\n$name = make()",
+        "def start():\n    global $name\n    $name = look_up\nstart()",
+    ]
+    methods = [
+        "def $name(self, key): return self.TEXTS[key]", "@classmethod\ndef $name(cls, key): return cls.TEXTS[key]",
+        "def __init__(self): self.texts = {'saved': 'It was saved'}\ndef $name(self, key): return self.texts[key]",
+        "def __init__(self): self.$name = lambda key: self.TEXTS[key]",
+    ]
+    return [], [
+        *sources(function, helper=functions, name=["tr", "_", "gettext"]),
+        *sources(method, helper=methods, owner=["self", "~translator"], name=["tr", "_"]),
+    ]
+
+
+def other_translation_helpers():
+    template = """
+import gettext
+class Unrelated:
+    def tr(self, key): return "Other words"
+$helper
+---
+class Screen(Widget):
+    def tell(self): show(self.tr("Open a file") + ".")  # exact
+def f():
+    Screen().tell()
+    show(~_("Come back soon") + "!")  # exact
+"""
+    helpers = [
+        "def _(text): return text", "def _(text): return same(text)", "_ = gettext.gettext", "_ = same",
+        "from gettext import gettext as _", "@same\ndef _(text): return gettext.gettext(text)",
+        "_ = gettext.translation('my app', languages=['de'], fallback=True).gettext",
+    ]
+    return [], sources(template, helper=helpers)
+
+
+FAMILIES = [
+    own_translation_helpers, other_translation_helpers,
+]
+
+
+def really_shown(files, arguments):
+    """Returns each sentence, with the places of the calls that led to it. The innermost comes last."""
+    shown = set()
+
+    def show(text):
+        shown.add((text, tuple((at.filename, at.lineno) for at in traceback.extract_stack() if at.filename in files)))
+
+    for path, source in files.items():
+        module = types.ModuleType(os.path.basename(path).removesuffix(".py"))
+        sys.modules[module.__name__] = module
+        vars(module).update(UNSEEN, show=show)
+        exec(compile(source, path, "exec"), vars(module))
+    for values in itertools.product(*arguments):
+        module.f(*copy.deepcopy(values))
+    return shown
+
+
+def faults_in(files, arguments, found):
+    def variants_at(path, line):
+        return found.get(path, {}).get(line, {})
+
+    shown = really_shown(files, arguments)
+    assert shown, f"{files} shows nothing"
+    for text, places in shown:
+        variants = [variant for place in places for variant in variants_at(*place)]
+        if None not in variants and not any(fits(variant, text) for variant in variants):
+            yield f"{text!r} is missing"
+
+    for path, source in files.items():
+        for line, code in enumerate(source.split("\n"), 1):
+            real = [text for text, places in shown if places[-1] == (path, line)]
+            for variant in variants_at(path, line) if code.endswith("# exact") else ():
+                if variant is None:
+                    yield f"line {line} is marked"
+                elif not any(fits(variant, text) for text in real):
+                    yield f"{variant!r} is never shown"
+
+
+def written(files):
+    for path, source in files.items():
+        os.makedirs(os.path.dirname(path), exist_ok=True)
+        with open(path, "w") as file:
+            file.write(source)
+    return files
+
+
+def check(family):
+    folder, (arguments, made) = family.__name__, family()
+    made = [*made]
+    singles = [written({f"{folder}/p{at}.py": source.replace("---", "").replace("~", "")}) for at, source in enumerate(made)]
+    found = listed(folder)
+    trials = [(files, found) for files in singles]
+
+    # Each has a root of its own, since a method's name counts in all the files under one.
+    for at, source in enumerate(made):
+        if "---" in source:
+            root, (helpers, caller) = f"{folder}{at}", source.split("---")
+            files = written({f"{root}/ui.py": helpers, f"{root}/p.py": "import ui" + caller.replace("~", "ui.")})
+            trials.append((files, listed(root, others=["--root", root])))
+
+    wrong = 0
+    for files, found in trials:
+        faults = sorted({*faults_in(files, arguments, found)})
+        if faults and wrong < 3:
+            print(f"{[*files][-1]}: {'; '.join(faults)}", *files.values(), sep="")
+        wrong += bool(faults)
+
+    print(f"{folder}: {wrong} of {len(trials)} wrong")
+    return wrong == 0
+
+
+if __name__ == "__main__":
+    sys.exit(not all([check(family) for family in FAMILIES]))
