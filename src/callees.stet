@@ -10,6 +10,7 @@ pub data Callee { function: FunctionId, takes_receiver: Bool }
 pub type Callees {
   values: Map<VariableId, List<ExpressionId>> = Map(),
   attributes: Map<Text, Set<VariableId>> = Map(),  // the variables of each name in classes' bodies
+  stored: Map<Text, List<ExpressionId>> = Map(),   // in any object's attribute of each name
 }
 
 pub fn Callees.new(module: Module) -> Callees {
@@ -17,6 +18,10 @@ pub fn Callees.new(module: Module) -> Callees {
   for statement in module.statements {
     :assign(targets, value) = statement else continue
     for target in targets {
+      if module.expressions[target] is :attribute(_, name) {
+        callees.stored.get_or_insert(name, []).push(value)
+      }
+
       :variable(id) = module.expressions[module.links.get(target) else target] else continue
       callees.values.get_or_insert(id, []).push(value)
       variable = module.variables[id]
@@ -48,6 +53,29 @@ pub fn Callees.of(self, module: Module, file: FileId, callee: ExpressionId) -> L
   }
 
   found.keys().sorted_by(one => one.function)
+}
+
+// The functions that the callee may stand for in a looser way, as `look_up` after
+// `_ = partial(look_up, language)` or `self.tr = look_up`.
+pub fn Callees.behind(
+  self,
+  module: Module,
+  file: FileId,
+  callee: ExpressionId,
+) -> List<FunctionId> {
+  var values = List<ExpressionId>()
+  for (id, _) in @meanings(module, file, callee, is_called: false) {
+    match module.expressions[id] {
+      :call(call) => values.extend(call.arguments)
+      :attribute(_, name) => values.extend(@stored.get(name) else continue)
+      else => {}
+    }
+  }
+
+  values
+    .flat_map(value => @of(module, file, value))
+    .map(one => one.function)
+    .filter(function => counts_in(module, module.functions[function].file, file))
 }
 
 // Each answer that's possible. In `Base.warn(self, text)`, the owner is a class.
@@ -116,8 +144,11 @@ fn Callees.assigned_to(
 }
 
 fn Callees.attributes_named(self, module: Module, file: FileId, name: Str) -> List<VariableId> {
-  (@attributes.get(name)?.keys() else []).filter(variable => {
-    home = module.file_of(variable)
-    home == file or module.files[home].is_under_root
-  })
+  (@attributes.get(name)?.keys() else []).filter(
+    variable => counts_in(module, module.file_of(variable), file)
+  )
+}
+
+fn counts_in(module: Module, home: FileId, file: FileId) -> Bool {
+  home == file or module.files[home].is_under_root
 }

@@ -15,7 +15,7 @@ class Classes:
         self.stored = {unit: {node.attr for node in ast.walk(unit.tree) if is_store(node)} for unit in units}
 
         # A class's lineage is itself and then its bases. Its `doubtful` ones may not be its bases at all.
-        self.lineages, self.doubtful, self.heirs = {}, defaultdict(set), defaultdict(list)
+        self.lineages, self.doubtful, self.heirs, self.families = {}, defaultdict(set), defaultdict(list), {}
         bases = {node: [*self.bases(node)] for node in self.units}
         for node in postorder(self.units, lambda heir: [base for base, _ in bases[heir]]):
             ancestors = {}
@@ -88,6 +88,21 @@ class Classes:
         is_imported = name in self.imports.copies.get(node, ())
         return is_imported or any(bound_name(target) == name for target in getattr(node, "targets", [node]))
 
+    def family(self, owner):
+        """Returns the classes that an instance of this one may take an attribute from."""
+        if owner not in self.families:
+            self.families[owner] = {base for heir in [owner, *self.heirs[owner]] for base in self.lineages[heir]}
+        return self.families[owner]
+
+    def is_from_outside(self, node, current):
+        """Whether it's an attribute of `self` that only a base from outside these files can supply."""
+        if not isinstance(node, ast.Attribute) or not is_own_object(node.value) or current not in self.units:
+            return False
+        return not any(
+            node.attr in self.scopes[member].names or node.attr in self.stored[self.units[member]]
+            for member in self.family(current)
+        )
+
     def relatives(self, attribute, unit, current):
         """Returns the other files that may give a value to a class's attribute, or to one inside that."""
         while not (owners := self.owners(attribute.value, unit, current)[0]) and not is_super(attribute.value):
@@ -96,7 +111,7 @@ class Classes:
         if is_super(attribute.value) and current in self.units:
             owners = [current]
 
-        family = {base for owner in owners for heir in [owner, *self.heirs[owner]] for base in self.lineages[heir]}
+        family = set().union(*map(self.family, owners))
         found = {self.units[owner] for owner in owners}
         found.update(self.units[member] for member in family if attribute.attr in self.scopes[member].names)
         found.update(changer for member in family for changer in self.changers.get((member, attribute.attr), ()))

@@ -396,7 +396,10 @@ class Converter:
                 callee, arguments = self.expression(node.func), self.each(node.args)
                 line = Line(self.unit.number, node.lineno)
                 imported = self.imports.names(node.func), self.imports.is_unsettled(node.func)
-                return Expression.call(Call(callee, arguments, keywords, options, line, node in self.assigned, *imported))
+                is_from_outside = self.classes.is_from_outside(node.func, self.current_class)
+                return Expression.call(
+                    Call(callee, arguments, keywords, options, line, node in self.assigned, *imported, is_from_outside)
+                )
             case ast.List() | ast.Tuple() | ast.Set():
                 return Expression.sequence(self.each(node.elts), kind(node))
             case ast.Starred():

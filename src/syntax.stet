@@ -132,7 +132,8 @@ pub data Call {
   is_assigned: Bool,  // its result is, just as it comes
   // if the callee is imported, its dotted names here and in the files it came by
   names: List<Text>,
-  is_unsettled: Bool,  // the callee may come from any of several imports
+  is_unsettled: Bool,     // the callee may come from any of several imports
+  is_from_outside: Bool,  // it's a method of `self` or `cls` that none of the classes supplies
 }
 
 pub data Comprehension { element: ExpressionId, clauses: List<Clause>, kind: Kind }

@@ -92,7 +92,7 @@ fn Walker.operand(edit self, id: ExpressionId, edit references: List<TermId>) ->
 }
 
 fn Walker.call(edit self, id: ExpressionId, call: Call, is_result_unused: Bool = false) -> TermId {
-  invocation = @invocation(call)
+  var invocation = @invocation(call)
   @may_raise()
   is_display = @note_displays(id, call, invocation)
   is_own = @terms.get(invocation.callee) is :function(_)
@@ -102,7 +102,16 @@ fn Walker.call(edit self, id: ExpressionId, call: Call, is_result_unused: Bool =
 
   if is_display { return @terms.fresh() }
 
-  if @passed_on_text(invocation) is some(text) { return text }
+  if invocation.last_name() == "str"
+      and invocation.receiver is none
+      and invocation.arguments is [value] {
+    return @terms.add(:concatenation([value]))
+  }
+
+  if @translated_text(invocation) is some(text) {
+    invocation.callee = @own_translator(call, invocation) else return text
+  }
+
   @call_value(id, call, invocation, is_result_unused)
 }
 
@@ -259,22 +268,6 @@ fn Walker.shown_text(edit self, invocation: Invocation, argument: Argument) -> P
       for part in arguments[1..] { parts.extend([separator, part]) }
       Part { name: "text", term: @terms.add(:concatenation(parts)) }
     }
-  }
-}
-
-// str, and the functions of gettext and its relatives, give back the text that they're given.
-fn Walker.passed_on_text(edit self, invocation: Invocation) -> TermId? {
-  name = if invocation.spelling == "_" { "_" } else { invocation.last_name() }
-  match (name, invocation.arguments[..]) {
-    ("str", [value]) if invocation.receiver is none => @terms.add(:concatenation([value]))
-    ("_" | "gettext" | "gettext_lazy" | "ugettext" | "tr", [text])
-      | ("pgettext" | "pgettext_lazy" | "dgettext", [_, text]) => text.term
-    ("ngettext" | "ngettext_lazy" | "ungettext", [one, many, count])
-        | ("npgettext" | "dngettext", [_, one, many, count]) => {
-      is_one = @terms.add(:comparison(:equal, count.term, @terms.add(:number(1))))
-      @terms.choice(is_one, one.term, many.term)
-    }
-    else => none
   }
 }
 

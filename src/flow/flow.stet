@@ -18,6 +18,7 @@ part known
 part handovers
 part arguments
 part handlers
+part translations
 
 import parallel
 import ../blank_names { blank_name }
