@@ -1587,3 +1587,76 @@ test "a client's own translation helper is quoted by its sentences" with scenari
     `
   expect_linked_report("texts.py", files, report)
 }
+
+test "a mixin overrides text, and a class's name finds the base that supplies it" with scenarios {
+  files = `
+    # dialogs.py
+    class Dialog:
+        TITLE = "Please note"
+        def open(self):
+            show(self.TITLE + "!")
+
+    class Urgent:
+        TITLE = "Act at once"
+
+    class Alarm(Urgent, Dialog):
+        pass
+
+    class Page:
+        HINT = "Read this first"
+
+    class Modal(Page):
+        pass
+
+    class Form(Page):
+        HINT = "Fill in each field"
+
+    class Signup(Modal, Form):
+        pass
+
+    Alarm().open()
+    show(Signup.HINT + ".")
+    `
+  report = `
+    dialogs.py:4: show
+      "{TITLE}!"  (0 words; line 4)
+      INCOMPLETE: some of its text passes through code that isn't followed
+
+    dialogs.py:25: show
+      "Fill in each field."  (4 words; lines 19, 25)
+
+    Messages: 2 (1 incomplete)
+    Variants: 2 different, of 2 listed
+    Words to quote: at least 4
+
+    `
+  expect_linked_report("dialogs.py", files, report)
+}
+
+test "a list's item is the same from either end" with scenarios {
+  files = `
+    # steps.py
+    def unpack():
+        steps = ["Open the box", "wait"]
+        steps[1] = "call us"
+        show("Finally " + steps[-1])
+
+    def repack():
+        steps = ["Close the box", "wait"]
+        steps[-1] = "post it back"
+        show("Then " + steps[1])
+    `
+  report = `
+    steps.py:4: show
+      "Finally call us"  (3 words; lines 3, 4)
+
+    steps.py:9: show
+      "Then post it back"  (4 words; lines 8, 9)
+
+    Messages: 2 (0 incomplete)
+    Variants: 2 different, of 2 listed
+    Words to quote: 7
+
+    `
+  expect_linked_report("steps.py", files, report)
+}
