@@ -360,7 +360,7 @@ class Finder:
 
     def define_class(self, space):
         node = space.node
-        bases = [self.meaning(base, space.parent) for base in node.bases]
+        bases = [self.base(base, space.parent) for base in node.bases]
 
         # A metaclass may do anything that an unknown base may.
         if any(keyword.arg == "metaclass" and last_name(keyword.value) != "ABCMeta" for keyword in node.keywords):
@@ -371,6 +371,10 @@ class Finder:
         else:
             self.define_constants(defined, len(self.classes))
         return defined
+
+    def base(self, node, space):
+        generic = isinstance(node, ast.Subscript) and self.meaning(node.value, space)
+        return generic if isinstance(generic, Class) else self.meaning(node, space)
 
     def define_members(self, defined, family):
         # auto() counts on from the last number until Python 3.13, and from the highest after that.

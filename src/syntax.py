@@ -164,7 +164,7 @@ class Converter:
         self.units, self.imports, self.planner = units, imports, Planner(len(units))
         self.expressions, self.statements, self.variables, self.functions = [], [], [], [None] * len(units)
         self.shared, self.reassigned = set(), set()
-        self.members, self.choices, self.pieces, self.links = {}, {}, {}, {}
+        self.members, self.overridden, self.choices, self.pieces, self.links = {}, {}, {}, {}, {}
         self.classes = Classes(units, imports)
         changers = [(self.classes.units[owner], owner.name, name) for owner, name in self.classes.changers]
         self.choice_nodes, self.group_nodes = find_choices(units, imports, changers)
@@ -195,7 +195,7 @@ class Converter:
         }
         return Module(
             files, [Stage(*stage) for stage in self.planner.plan()], self.expressions, self.statements, variables,
-            self.functions, self.members, self.choices, self.links, relatives, classes,
+            self.functions, self.members, self.overridden, self.choices, self.links, relatives, classes,
         )
 
     def constructors(self, node):
@@ -334,12 +334,14 @@ class Converter:
         if self.imports.units:
             self.attributes[number] = attribute, self.unit, self.current_class
         owners, is_certain = self.classes.owners(attribute.value, self.unit, self.current_class)
-        if owners and is_certain:
-            scope, definition = self.classes.find(owners[0], attribute.attr, self.unit)
-            if definition:
-                kinds, is_self = decorators(definition), getattr(attribute.value, "id", None) == "self"
-                takes_receiver = "classmethod" in kinds or (is_self and "staticmethod" not in kinds)
-                self.members[number] = Member(self.read_variable(attribute.attr, scope), takes_receiver)
+        if owners and is_certain and (found := self.classes.find(owners[0], attribute, self.unit)):
+            kinds, is_self = decorators(found.statement), getattr(attribute.value, "id", None) == "self"
+            takes_receiver = "classmethod" in kinds or (is_self and "staticmethod" not in kinds)
+            variable = self.read_variable(attribute.attr, found.scope)
+            if found.is_overridden:
+                self.overridden[number] = variable
+            else:
+                self.members[number] = Member(variable, takes_receiver)
 
     def convert_expression(self, node):
         match node:

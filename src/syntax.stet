@@ -22,6 +22,8 @@ pub data Module {
   variables: List<Variable>,
   functions: List<Function>,
   members: Map<ExpressionId, Member>,
+  // what each would mean, but for an override that isn't a plain heir's or a plain assignment
+  overridden: Map<ExpressionId, VariableId>,
   choices: Map<ExpressionId, NamedChoice>,  // for attributes such as `Status.NEW`
   links: Map<ExpressionId, ExpressionId>,   // what each imported name or attribute stands for
   // the other files that a class's attribute may be from

@@ -19,6 +19,7 @@ part handovers
 part arguments
 part handlers
 part translations
+part overrides
 
 import parallel
 import ../blank_names { blank_name }
