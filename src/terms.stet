@@ -586,6 +586,10 @@ pub fn Terms.hide_in(edit self, id: TermId, hidden: Contents) {
   if hidden.has_error { @error_sources.add(id) }
 }
 
+pub fn Terms.note_dict(edit self, id: TermId) {
+  @set_contents(id, Contents { ..@contents(id), is_dict: true })
+}
+
 pub fn Terms.list(edit self, parts: [Part], kind: Kind = :list) -> TermId {
   @add(:list(copy parts, kind))
 }

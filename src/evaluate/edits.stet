@@ -40,9 +40,9 @@ fn Evaluator.sliced_text(edit self, slice: Slice) -> Phrase? {
 
 fn Evaluator.sliced_items(edit self, slice: Slice) -> Items? {
   whole = try @items(slice.whole)
-  if not whole.is_exact { return none }
+  if not whole.is_exact() { return none }
   (start, end) = slice_range(whole.parts.size, try @bound(slice.from), try @bound(slice.to))
-  Items { parts: copy whole.parts[start..end], is_exact: true }
+  Items { parts: copy whole.parts[start..end] }
 }
 
 // The inner none is a bound that was left out.

@@ -1,7 +1,7 @@
 // Works out terms. It makes a sentence from decisions about whole conditions, such as `a and b`,
 // and checks a decision against answers to single questions, such as `a`. When one of those is
 // missing, it stops and says which, so that the caller can try it both ways.
-part choices, lookups, formatting, edits, routes
+part choices, lookups, ends, formatting, edits, routes
 
 import ../blank_names { field_name }
 import ../conditions { Answers, Constant, Question, Test }
@@ -14,6 +14,7 @@ pub type Condition =
   | holds(TermId)
   | equal(TermId, TermId)
   | picks(TermId, Size, Int?)  // an index, and a position from the start and from the end
+  | has_size(TermId, Int)
   | has_error(TermId)
 
 pub data Decision { condition: Condition, is_true: Bool }
@@ -85,6 +86,7 @@ fn Evaluator.decide(edit self, condition: Condition) -> Bool {
     :holds(id) => @is_true(id)
     :equal(left, right) => @compare(:equal, @resolve(left), @resolve(right))
     :picks(index, at, from_end) => @picks(@resolve(index), at, from_end)
+    :has_size(list, size) => @is_true(list) and @length_passes(list, :equals(:number(size)))
     :has_error(id) => @has_error(id)
   }
 }

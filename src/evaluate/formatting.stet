@@ -23,7 +23,7 @@ fn Evaluator.fill(edit self, filling: Filling) -> Phrase? {
 fn Evaluator.positional_arguments(edit self, filling: Filling, segments: [Segment]) -> List<Part>? {
   given = filling.positional
   items = if @terms.is_collection(given.term) { @items(given.term) } else { none }
-  parts = if items is some(known) and known.is_exact { some(known.parts) } else { none }
+  parts = if items is some(known) and known.is_exact() { some(known.parts) } else { none }
   if filling.style is :braces { return parts }
 
   // After %, a single field takes the whole value, unless that's a tuple of one.

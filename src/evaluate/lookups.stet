@@ -1,9 +1,11 @@
 // Lists and dicts: their items, their length, and what a key finds in them.
 part of evaluate
 
-// If an unknown list was added, it's one of the parts, and the count isn't exact.
+// Each of the `unknown_lists` that was added is one of the parts, and then the count isn't exact.
 // It `may_be_longer` if more rounds of a loop could add to it.
-type Items { parts: List<Part>, is_exact: Bool, may_be_longer: Bool = false }
+type Items { parts: List<Part>, unknown_lists: Int = 0, may_be_longer: Bool = false }
+
+fn Items.is_exact(self) -> Bool { @unknown_lists == 0 }
 
 // A set's items may be equal, which is only looked into if it `needs_each_once`.
 fn Evaluator.items(edit self, id: TermId, needs_each_once: Bool = false) -> Items? {
@@ -19,22 +21,22 @@ fn Evaluator.items(edit self, id: TermId, needs_each_once: Bool = false) -> Item
     }
     :list(parts, _) => {
       @spend(parts.size)
-      Items { parts, is_exact: true }
+      Items { parts }
     }
     :slice(slice) => try @sliced_items(slice)
     :keys(container) => try (@keys(container) else @items(container, needs_each_once))
     :chain(lists, _) => {
-      var all = Items { parts: [], is_exact: true }
+      var all = Items { parts: [] }
       for list in lists {
         more = @items(list.term, needs_each_once and not is_set)
-          else Items { parts: [list], is_exact: false }
+          else Items { parts: [list], unknown_lists: 1 }
         if all.parts.is_empty() {
           all.parts = take more.parts
         } else {
           all.parts.append(take more.parts)
         }
 
-        all.is_exact = all.is_exact and more.is_exact
+        all.unknown_lists += more.unknown_lists
         all.may_be_longer = all.may_be_longer or more.may_be_longer
       }
 
@@ -43,7 +45,7 @@ fn Evaluator.items(edit self, id: TermId, needs_each_once: Bool = false) -> Item
     else => return none
   }
 
-  if needs_each_once and is_set and found.is_exact { found.parts = @each_once(found.parts) }
+  if needs_each_once and is_set and found.is_exact() { found.parts = @each_once(found.parts) }
 
   found
 }
@@ -93,7 +95,7 @@ fn Evaluator.keys(edit self, id: TermId) -> Items? {
     if not keys.any(earlier => @are_equal(key, earlier)) { keys.push(key) }
   }
 
-  Items { parts: keys.map(key => Part { name: "key", term: key }), is_exact: true }
+  Items { parts: keys.map(key => Part { name: "key", term: key }) }
 }
 
 fn Evaluator.join(edit self, separator: Part, list: Part) -> Phrase {
@@ -116,9 +118,16 @@ fn Evaluator.look_up(edit self, lookup: Lookup) -> Part? {
     or (lookup.fallback is some(item) and terms.is_collection(item.term))
   if not is_followed and terms.plain_constant(lookup.key) is none { return none }
 
-  var container = @resolve(lookup.container)
+  var container = @resolve(lookup.container), list: TermId? = none
   while terms.get(container) is :stored(before, key, value) {
     if @are_equal(lookup.key, key) { return value }
+    if not terms.contents(before).is_dict
+        and @opposite_indexes(lookup.key, key) is some((number, other)) {
+      first = list else @before_stores(before)
+      if @is_same_item(first, number, other) { return value }
+      list = first
+    }
+
     container = @resolve(before)
   }
 
@@ -129,7 +138,7 @@ fn Evaluator.look_up(edit self, lookup: Lookup) -> Part? {
   } else {
     items = try @items(container)
     if @item_at(items, @resolve(lookup.key)) is some(item) { return item }
-    if not items.is_exact { return none }
+    if not items.is_exact() { return none }
   }
 
   if not is_followed { return none }
@@ -147,17 +156,14 @@ fn Evaluator.finds(edit self, id: TermId, object: TermId) -> Bool {
 
 fn Evaluator.item_at(edit self, items: Items, index: TermId) -> Part? {
   if @terms.tested_constant(index)?.possible_number() is some(number) {
-    if not items.is_exact { return none }
+    if not items.is_exact() { return none }
     return items.parts.get(if number < 0 { items.parts.size + number } else { number })
   }
 
-  if not items.is_exact and @terms.is_truth_value(index) { return none }
+  if not items.is_exact() and @terms.is_truth_value(index) { return none }
 
   for at, part in items.parts {
-    // Without a position from the end, lists of different sizes share one decision.
-    negative = at - items.parts.size
-    from_end = if @terms.tested_numbers.has(negative) { some(negative) } else { none }
-    if @decide(:picks(index, at, from_end)) { return part }
+    if @is_position(index, at, items.parts.size) { return part }
   }
 
   none
@@ -187,7 +193,7 @@ fn Evaluator.is_within(edit self, wanted: TermId, container: TermId) -> Bool {
       or entries.any(((key, _)) => @are_equal(wanted, key))
   }
 
-  if @items(container) is some(items) and items.is_exact {
+  if @items(container) is some(items) and items.is_exact() {
     return items.parts.any(part => @are_equal(wanted, part.term))
   }
 
@@ -211,7 +217,7 @@ fn Evaluator.length_passes(edit self, container: TermId, test: Test) -> Bool {
 // The container isn't empty.
 fn Evaluator.is_longer(edit self, container: TermId, size: Int) -> Bool {
   if size <= 0 { return true }
-  if @items(container, needs_each_once: true) is some(items) and items.is_exact {
+  if @items(container, needs_each_once: true) is some(items) and items.is_exact() {
     if items.parts.size > size { return true }
     if not items.may_be_longer { return false }
   }

@@ -22,6 +22,7 @@ fn Invocation.giving(self) -> Giving? {
 fn Walker.with_origins(edit self, invocation: Invocation, result: TermId) -> TermId {
   name = invocation.last_name()
   @place_errors(invocation, result)
+  if name is "Counter" | "OrderedDict" | "defaultdict" | "dict" { @terms.note_dict(result) }
   if name == "fromkeys" and invocation.references is [_, _, item] {
     return @with_items_of(result, [@terms.list([@as_item("value", item)])])
   }

@@ -81,3 +81,17 @@ test "two copies of one list are two lists, however alike they are" {
   expect sentences("a = {made}\nb = {made}\na.append('a b')\nshow('Got ' + ' '.join(b))")
     .all(text => not text.contains("a b"))
 }
+
+test "an item that's stored from one end of a list may be read from the other" {
+  steps = "steps = ['open', 'wait']\n"
+  expect sentences(steps + "steps[-1] = 'call'\nshow(steps[i])") == ["call", "open"]
+  expect sentences(steps + "steps[i] = 'call'\nif i == 1: show(steps[-1])") == ["call"]
+  expect sentences(steps + "steps[1] = 'call'\nif i == -1: show(steps[i])") == ["call"]
+  expect sentences("if len(steps) == 2: steps[1] = 'call'; show(steps[-1])") == ["call"]
+  expect sentences("s = ['a', 'b'] + rest\ns[0] = 'c'\ns[-1] = 'd'\nshow(s[0])") == ["c"]
+}
+
+test "a table's keys don't count from its end" {
+  table = each("\{}", "dict()", "defaultdict(str)")
+  expect sentences("d = {table}\nd[1] = 'up'\nd[-1] = 'down'\nshow(d[1])") == ["up"]
+}
