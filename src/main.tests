@@ -1660,3 +1660,77 @@ test "a list's item is the same from either end" with scenarios {
     `
   expect_linked_report("steps.py", files, report)
 }
+
+test "a call inside a list or a table at the top of the file is marked" with scenarios {
+  files = `
+    # menu.py
+    MENU = [dict(title="Open a file"), dict(title="Save the file")]
+    HELP = {"open": tidy("Opens a file")}
+
+    def menu():
+        for item in MENU:
+            show(f"- {item['title']}")
+
+    def explain(topic):
+        hint = HELP[topic]
+        show(f"Help: {hint}")
+    `
+  report = `
+    menu.py:6: show
+      "- {item_title}"  (0 words; line 6)
+      INCOMPLETE: some of its text passes through code that isn't followed
+
+    menu.py:10: show
+      "Help: {hint}"  (1 word; line 10)
+      INCOMPLETE: some of its text passes through code that isn't followed
+
+    Left out: 0 with no words
+    Messages: 2 (2 incomplete)
+    Variants: 2 different, of 2 listed
+    Words to quote: at least 1
+
+    `
+  expect_linked_report("--words-only menu.py", files, report)
+}
+
+test "text is marked in a loop's next round, and when a method gives it back" with scenarios {
+  files = `
+    # jobs.py
+    import io
+
+    def watch(job):
+        note = job.note
+        while job.busy():
+            show("Status: " + note)
+            note = wrap("still working on it")
+
+    def fail():
+        why = "the disk is full"
+        reason = why.encode().decode()
+        show("Oops, " + reason)
+
+    def report():
+        out = io.StringIO()
+        out.write("Your report is ready")
+        show("News: " + out.getvalue())
+    `
+  report = `
+    jobs.py:6: show
+      "Status: {note}"  (1 word; line 6)
+      INCOMPLETE: some of its text passes through code that isn't followed
+
+    jobs.py:12: show
+      "Oops, {reason}"  (1 word; line 12)
+      INCOMPLETE: some of its text passes through code that isn't followed
+
+    jobs.py:17: show
+      "News: {out_getvalue}"  (1 word; line 17)
+      INCOMPLETE: some of its text passes through code that isn't followed
+
+    Messages: 3 (3 incomplete)
+    Variants: 3 different, of 3 listed
+    Words to quote: at least 3
+
+    `
+  expect_linked_report("jobs.py", files, report)
+}
