@@ -586,6 +586,11 @@ pub fn Terms.hide_in(edit self, id: TermId, hidden: Contents) {
   if hidden.has_error { @error_sources.add(id) }
 }
 
+// The value may have the others' phrases, though they aren't listed.
+pub fn Terms.add_phrases_of(edit self, id: TermId, others: [TermId]) {
+  @add_contents(id, Contents { ..@hidden_in(others), has_error: false })
+}
+
 pub fn Terms.note_dict(edit self, id: TermId) {
   @set_contents(id, Contents { ..@contents(id), is_dict: true })
 }

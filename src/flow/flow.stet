@@ -261,10 +261,11 @@ fn Walker.settle_variable(edit self, id: VariableId, first_new: TermId) {
   if is_list or @is_imported_list(reference) { @used.stored.add((:variable(id), reference)) }
   if is_list or @used.given_objects.has(id) { @note_first_text(id, value) }
   added = @left_in(place)
-  if variable.is_reassigned or @is_store(value) { return }
+  if variable.is_reassigned { return }
+  if @is_store(value) { return @settle_hidden_text(id, value) }
   hidden = @terms.hidden_in(added)
   if variable.is_shared or hidden.hides_text {
-    if not @terms.has_text(value) { return }
+    if not @terms.has_text(value) { return @settle_hidden_text(id, value) }
     value = @terms.choice(@terms.fresh(), value, @unknown_from([value] + added))
   } else if hidden.has_error {
     value = @terms.add(:hiding(value, hidden))
@@ -278,6 +279,22 @@ fn Walker.settle_variable(edit self, id: VariableId, first_new: TermId) {
     if is_list { @note_origin(lasting, :same(reference)) }
     @settled[place] = lasting
   }
+}
+
+// Other functions can't go by this value, but any text that it hides may still be there.
+fn Walker.settle_hidden_text(edit self, id: VariableId, value: TermId) {
+  // A table's own contents leave out its keys.
+  parts = if @terms.contents(value).has_table {
+    @terms.with_ingredients([value]).keys()
+  } else {
+    [value]
+  }
+
+  hiding = parts.filter(part => @terms.contents(part).hides_text)
+  if hiding.is_empty() { return }
+  held = @terms.add(:held(:variable(id)))
+  @terms.add_phrases_of(held, hiding)
+  @settled[:variable(id)] = held
 }
 
 fn Walker.run(edit self, block: Block) {

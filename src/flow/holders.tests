@@ -108,3 +108,11 @@ test "words that are added to an item of very many possible tables mark each of 
     """)
     == [:hidden_text]
 }
+
+test "a list from an outer scope is only marked if a phrase went into it" {
+  reader = "\ndef f():\n  for item in MENU: show('- ' + item)"
+  expect gaps("MENU = [tidy('Open a file')]" + reader) == [:hidden_text]
+  expect gaps(each("MENU = [tidy('open')]", "MENU = [tidy(3)]", "MENU = []") + reader) == []
+  expect gaps("def g():\n  menu = [tidy('a b')]\n  return lambda: show('- ' + menu[0])")
+    == [:hidden_text]
+}
