@@ -1,6 +1,6 @@
 // A term says how a value is made, with every branch still in it. Equal terms share one id, which
 // is how a condition is recognized when it's tested again.
-part tracing, errors, error_spots
+part tracing, errors, error_spots, hidden_phrases
 
 import unicode
 import ./conditions { Constant, EnumMember }
@@ -160,8 +160,10 @@ pub type Terms {
   base: Frozen<Layer>,
   own: Layer = Layer {},
   first_own: TermId = 0,
-  changed: Map<TermId, Contents> = Map(),  // for those in the base that hide more here
+  changed: Map<TermId, Contents> = Map(),            // for those in the base that hide more here
   hidden_inputs: Map<TermId, List<TermId>> = Map(),  // the phrases that went into each unknown
+  // for each table that only hides text under some keys
+  phrase_keys: Map<TermId, Set<Text>> = Map(),
   error_sources: Set<TermId> = Set(),  // those that have an error whatever they're made from
   pub readonly may_have_lookalikes: Bool = false,  // as 1 and True are, which only `is` tells apart
   pub readonly tested_numbers: Set<Int> = Set(),  // those that are named, or compared for equality
@@ -432,7 +434,8 @@ fn Terms.key_contents(self, keys: [TermId]) -> Contents {
 
 // A table of text may have a number under one of its keys.
 fn Terms.item_contents(self, lookup: Lookup) -> Contents {
-  all = @contents(lookup.container)
+  var all = @contents(lookup.container)
+  if all.hides_text and @misses_phrases(lookup) { all.hides_text = false }
   if all.has_text and @plain_constant(lookup.key) is not none {
     found = @candidates(lookup.container, @plain_constant(lookup.key))
     if found.is_written_out and not found.items.is_empty() {
@@ -584,11 +587,6 @@ pub fn Terms.hide_in(edit self, id: TermId, hidden: Contents) {
   if @get(id) is not :attribute(_, _) | :lookup(_) | :derived(_, _) or @has_text(id) { return }
   @add_contents(id, hidden)
   if hidden.has_error { @error_sources.add(id) }
-}
-
-// The value may have the others' phrases, though they aren't listed.
-pub fn Terms.add_phrases_of(edit self, id: TermId, others: [TermId]) {
-  @add_contents(id, Contents { ..@hidden_in(others), has_error: false })
 }
 
 pub fn Terms.note_dict(edit self, id: TermId) {

@@ -193,7 +193,8 @@ def f(name, given):
     notes, table = [name], {"note": name, "id": name}
     $loop
         show(f"Status: {$read}")
-        show(f"Job {name} {given['id']}")  # exact
+        show(f"Job {name}")  # exact
+        show(f"Job {given['id']}")$exact
         $step
 """
     routes = [
@@ -204,9 +205,12 @@ def f(name, given):
         ("given['note']", "given['note'] = a; a = $text"), ("given[same('note')]", "given['note'] = $text"),
     ]
     loops = ["for _ in same(range(5)):", "n = 0\nwhile (n := n + 1) < 6:"]
+
+    # Literal text that a loop stores in a table from elsewhere marks its other entries too.
+    texts = [("same('still busy')", "  # exact"), ("'still busy'", "")]
     return [["§"], [{"note": "§", "id": 1}]], [
-        source for read, step in routes
-        for source in sources(template, read=[read], step=[step], loop=loops, text=["same('still busy')", "'still busy'"])
+        source for read, step in routes for text, exact in texts
+        for source in sources(template, read=[read], step=[step], loop=loops, text=[text], exact=[exact])
     ]
 
 

@@ -56,33 +56,42 @@ fn Walker.run_each(edit self, repeat: Loop, items: [KnownItem]) {
 
 fn Walker.run_any_number(edit self, repeat: Loop, items: TermId?) {
   var finished: List<State> = [@split(items else @value(repeat.source))]
-  changes = if @is_rehearsing { Map<Place, Bool>() } else { @rehearse(repeat, items) }
+  changes = if @is_rehearsing { Map<Place, Change>() } else { @rehearse(repeat, items) }
   outer = @repetitions
-  has_two_rounds = changes.any((_, has_text) => has_text) and @make_room_for(2)
+  has_two_rounds = changes.any((_, change) => change.has_text) and @make_room_for(2)
 
   // Each head has a round of its own, since reading several in the first round misses nothing.
   var heads = Map<Place, TermId>()
-  for place, has_text in changes {
-    if has_text {
-      heads[place] = @carry(place, @terms.fresh(), 0, not has_two_rounds)
+  for place, change in changes {
+    if change.has_text {
+      heads[place] = @carry(place, change, @terms.fresh(), 0, not has_two_rounds)
     } else {
-      @blur(place)
+      @blur(place, change)
     }
   }
 
-  starts =
-    changes.filter_map((place, has_text) => if has_text { none } else { (place, @held(place)) })
+  starts = changes.filter_map((place, change) => if change.has_text {
+    none
+  } else {
+    (place, @held(place))
+  })
+
+  worded = @places_with_phrases()
   goes_on = @run_any_round(repeat, items)
 
   // What one round leaves in a place, another may start with.
   for (place, start) in starts { @pass_on_results(@held(place), start) }
   finished.push(@split(goes_on))
+  if @is_rehearsing { finished.append(@more_rounds(repeat, items, worded)) }
   if has_two_rounds {
     round = @terms.fresh()
     ends = heads.map((place, head) => @terms.builds_on(@held(place), head, heads.values()))
-    for slot, (place, _) in heads.into_list() { _ = @carry(place, round, slot, ends[slot]) }
-    for place, has_text in changes {
-      if not has_text { @blur(place) }
+    for slot, (place, _) in heads.into_list() {
+      _ = @carry(place, changes[place], round, slot, ends[slot])
+    }
+
+    for place, change in changes {
+      if not change.has_text { @blur(place, change) }
     }
 
     finished.push(@split(@run_any_round(repeat, items)))
@@ -109,36 +118,51 @@ fn Walker.run_any_round(edit self, repeat: Loop, items: TermId?) -> TermId {
   if after == before and @terms.plain_constant(after) is none { @terms.fresh() } else { after }
 }
 
-// Walks the body just to learn which places a round changes for the next, and whether they hold
-// text.
-fn Walker.rehearse(edit self, repeat: Loop, items: TermId?) -> Map<Place, Bool> {
+// What a round may find in a place. The `samples` of that have any phrase which can get there.
+type Change { has_text: Bool, samples: List<TermId> }
+
+// Returns whether the value brings a phrase to the place.
+fn Change.note(edit self, terms: Terms, value: TermId) -> Bool {
+  before = terms.phrases_in(@samples)
+  @samples.push(value)
+  terms.phrases_in(@samples) != before
+}
+
+// Walks the body just to learn which places a round changes for the next.
+fn Walker.rehearse(edit self, repeat: Loop, items: TermId?) -> Map<Place, Change> {
   (state, frame, raised, first_new) = (@state, @frame, @raised, @terms.fresh())
   @is_rehearsing = true
   @state.written = Set()
 
   // Text that reaches a place in one round may go on to another in the next.
-  var changes = Map<Place, Bool>(), is_spreading = true, first_late: TermId? = none
+  var changes = Map<Place, Change>(), first_late: TermId? = none
+  var is_spreading = true, has_new_phrase = false
   while is_spreading {
-    is_spreading = false
+    (is_spreading, has_new_phrase) = (false, false)
     _ = @run_any_round(repeat, items)
     if not @state.is_live { break }
     for place in @state.written?.keys() else [] {
       if place.object() is some(object) and @terms.is_made_since(object, first_new) { continue }
-      had_text = changes.get(place) else @terms.has_text(@held_in(state, place))
-      held = @held(place)
-      has_text = had_text or @terms.has_text(held)
-      changes[place] = has_text
+      (start, held) = (@held_in(state, place), @held(place))
+      edit change =
+        changes.get_or_insert(place, Change { has_text: @terms.has_text(start), samples: [start] })
+      has_new_text = not change.has_text and @terms.has_text(held)
+      if has_new_text { change.has_text = true }
+      if change.note(@terms, held) { has_new_phrase = true }
       @used.left_by_round[place] = Part { name: "value", term: held, object: @load(place) }
 
       // Each later round may reach one more object, as `node = node.next` does, without end.
       is_late = (place.object(), first_late) is (some(object), some(first)) and object > first
-      is_spreading = is_spreading or (has_text != had_text and not is_late)
+      is_spreading = is_spreading or (has_new_text and not is_late)
     }
 
     first_late = first_late else @terms.fresh()
   }
 
-  @spread_errors(repeat, items, changes.keys(), state)
+  if @state.is_live and (has_new_phrase or @has_new_error(changes.keys(), state)) {
+    @spread_hidden_text(repeat, items, edit changes)
+  }
+
   @is_rehearsing = false
   @state = state
   @frame = frame
@@ -146,20 +170,29 @@ fn Walker.rehearse(edit self, repeat: Loop, items: TermId?) -> Map<Place, Bool> 
   changes
 }
 
-// An error may go on from one place to another too. These rounds leave nothing else behind, so that
-// they change no sentence.
-fn Walker.spread_errors(edit self, repeat: Loop, items: TermId?, places: [Place], start: State) {
-  var is_spreading = @state.is_live and places.any(place => {
+fn Walker.has_new_error(edit self, places: [Place], start: State) -> Bool {
+  places.any(place => {
     @terms.contents(@held(place)).is_only_error() and not @terms.has_error(@held_in(start, place))
   })
+}
 
+// An error or a phrase may go on from one place to another too. These rounds leave nothing else
+// behind, so that they change no sentence.
+fn Walker.spread_hidden_text(
+  edit self,
+  repeat: Loop,
+  items: TermId?,
+  edit changes: Map<Place, Change>,
+) {
+  var is_spreading = true
   while is_spreading {
     (used, statements_left) = (@used, @statements_left)
     _ = @run_any_round(repeat, items)
     (@used, @statements_left, is_spreading) = (used, statements_left, false)
     if not @state.is_live { return }
-    for place in places {
+    for place, edit change in changes {
       held = @held(place)
+      if change.note(@terms, held) { is_spreading = true }
       edit left = @used.left_by_round[place]
       if @terms.has_error(held) and not @terms.has_error(left.term) {
         (left.term, is_spreading) = (held, true)
@@ -168,8 +201,41 @@ fn Walker.spread_errors(edit self, repeat: Loop, items: TermId?, places: [Place]
   }
 }
 
+// A loop inside one that's being rehearsed goes round while phrases reach more places. Returns the
+// states in which it ends.
+fn Walker.more_rounds(
+  edit self,
+  repeat: Loop,
+  items: TermId?,
+  take worded: Set<Place>,
+) -> List<State> {
+  var finished = List<State>()
+  statements_left = @statements_left
+  while @state.is_live and not worded.has_all(@places_with_phrases()) and @make_room_for(2) {
+    worded.add_all(@places_with_phrases())
+    finished.push(@split(@run_any_round(repeat, items)))
+  }
+
+  @statements_left = statements_left
+  finished
+}
+
+// Of those that a rehearsal has written.
+fn Walker.places_with_phrases(self) -> Set<Place> {
+  (@state.written else return Set()).filter(place => {
+    @state.values.get(place) is some(value) and @terms.contents(@outline(value)).has_own_phrase()
+  })
+}
+
 // Marks the text in a place as having come from an earlier round.
-fn Walker.carry(edit self, place: Place, round: TermId, slot: Size, is_unbounded: Bool) -> TermId {
+fn Walker.carry(
+  edit self,
+  place: Place,
+  change: Change,
+  round: TermId,
+  slot: Size,
+  is_unbounded: Bool,
+) -> TermId {
   value = if @is_unbound(@state, place) { @terms.add(:unbound) } else { @held(place) }
   nesting = if @used.left_by_round.get(place) is some(left) {
     @terms.contents(left.term).nesting
@@ -178,6 +244,10 @@ fn Walker.carry(edit self, place: Place, round: TermId, slot: Size, is_unbounded
   }
 
   head = @terms.add(:carried(Carried { value, round, slot, is_unbounded, nesting }))
+  if is_unbounded and not @terms.contents(head).has_own_phrase() {
+    @terms.add_phrases_of(head, change.samples)
+  }
+
   if place is :contents(object) {
     @note_change(object)
     @state.set(place, head)
@@ -194,9 +264,12 @@ fn Walker.carry(edit self, place: Place, round: TermId, slot: Size, is_unbounded
 }
 
 // A count or a flag may be anything by the time that a round starts.
-fn Walker.blur(edit self, place: Place) {
+fn Walker.blur(edit self, place: Place, change: Change) {
   if place is :contents(object) {
+    earlier = @current(object)
     @forget(object, [])
+    @terms.add_phrases_of(@outline(object), change.samples)
+    @terms.note_phrase_keys(@outline(object), [earlier] + change.samples)
     if @used.left_by_round.get(place)?.term is some(left) {
       @terms.add_errors_of(@outline(object), left)
     }
@@ -205,6 +278,7 @@ fn Walker.blur(edit self, place: Place) {
   }
 
   blurred = @changed_value(@held(place), @left_in(place))
+  @terms.add_phrases_of(blurred, change.samples)
   @note_origin(blurred, :same(@load(place)))
   if copy @used.left_by_round.get(place) is some(left) {
     @note_origin(blurred, :same(left.reference()))

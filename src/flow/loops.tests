@@ -166,3 +166,12 @@ test "text that a loop adds to a list from elsewhere is listed under its other n
   source = "def f(t):\n  x = t['k']\n  for row in rows: {adding}\n  show(' '.join(t['k']))"
   expect listed(source).any(text => text.ends_with(" a b"))
 }
+
+test "a later round is only marked for a phrase that can get there" {
+  watch = "note = job.note\nwhile job.busy():\n  show('Status: ' + note)\n  "
+  expect gaps(watch + "note = wrap('still working')") == [:hidden_text]
+  expect gaps(
+    watch
+      + each("note = wrap('busy')", "other = wrap('a b')", "note = wrap('a b'); note = job.note")
+  ) == []
+}

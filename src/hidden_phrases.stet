@@ -1,0 +1,46 @@
+// Phrases that a value may have, though it isn't made from them by code that's followed.
+part of terms
+
+// The same as `hidden_in`, apart from caught errors.
+pub fn Terms.phrases_in(self, values: [TermId]) -> Contents {
+  Contents { ..@hidden_in(values), has_error: false }
+}
+
+// The value may be any of the others instead.
+pub fn Terms.add_phrases_of(edit self, id: TermId, others: [TermId]) {
+  sources = others.filter(other => @phrases_in([other]) != Contents {})
+  if sources.is_empty() { return }
+  @add_contents(id, @phrases_in(sources))
+  @hidden_inputs.get_or_insert(id, []).append(sources)
+}
+
+// A loop that stores a phrase in `job["note"]` doesn't put one in `job["id"]`. The unknown table
+// may be any of the others.
+pub fn Terms.note_phrase_keys(edit self, table: TermId, others: [TermId]) {
+  if not @contents(table).hides_text { return }
+  var keys = Set<Text>()
+  for id in @reached(others, other => @earlier_forms(other)) {
+    if not @contents(id).has_own_phrase() { continue }
+    match @get(id) {
+      :choice(_, _, _) => {}
+      :stored(_, key, value) => if @contents(value.term).has_own_phrase() {
+        :literal(literal) = @get(key) else return
+        keys.add(literal.text)
+      }
+      else => keys.add_all(@phrase_keys.get(id) else return)
+    }
+  }
+
+  @phrase_keys[table] = keys
+}
+
+// Whether it looks in such a table by another key, and can find no phrase elsewhere.
+fn Terms.misses_phrases(self, lookup: Lookup) -> Bool {
+  if @phrase_keys.is_empty() { return false }
+  :literal(key) = @get(lookup.key) else return false
+  found = @candidates(lookup.container, Constant.text(key.text))
+  worded = found.terms().filter(id => @contents(id).has_own_phrase())
+  not worded.is_empty()
+    and worded.all(id => found.unknown.has(id) and @phrase_keys.get(id)?.has(key.text) == false)
+    and not @with_ingredients([lookup.container]).any(id => @get(id) is :hiding(_, _))
+}
