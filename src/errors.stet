@@ -27,15 +27,6 @@ pub fn Terms.add_errors_of(edit self, id: TermId, other: TermId) {
   @error_sources.add(id)
 }
 
-// An attribute such as `items` is an ordinary blank, unless it's called.
-pub fn Terms.note_called(edit self, method: TermId) {
-  if copy @get(method) is :attribute(object, name)
-      and @has_error(object)
-      and (passing_methods.has(name) or wording_methods.has(name)) {
-    @add_contents(method, Contents { has_error: true })
-  }
-}
-
 pub fn is_wording(attribute: Str) -> Bool { wording_attributes.has(attribute) }
 
 fn Terms.attribute_has_error(self, object: TermId, name: Str) -> Bool {

@@ -14,6 +14,26 @@ pub fn Terms.add_phrases_of(edit self, id: TermId, others: [TermId]) {
   @hidden_inputs.get_or_insert(id, []).append(sources)
 }
 
+// An attribute such as `items` is an ordinary blank, unless it's called.
+pub fn Terms.note_called(edit self, method: TermId) {
+  :attribute(object, name) = copy @get(method) else return
+  gives_phrase = @contents(object).gives_phrase()
+  given = Contents {
+    hides_text: gives_phrase,
+    keeps_text: gives_phrase,
+    has_error: @has_error(object) and (passing_methods.has(name) or wording_methods.has(name)),
+  }
+
+  if given.is_hiding() { @add_contents(method, given) }
+}
+
+// A constant, or a list that's written out, is one term with every equal one, and so is left alone.
+pub fn Terms.note_kept(edit self, id: TermId) {
+  if @tested_constant(id) is none and not @is_collection(id) and @get(id) is not :unbound {
+    @add_contents(id, Contents { keeps_text: true })
+  }
+}
+
 // A loop that stores a phrase in `job["note"]` doesn't put one in `job["id"]`. The unknown table
 // may be any of the others.
 pub fn Terms.note_phrase_keys(edit self, table: TermId, others: [TermId]) {

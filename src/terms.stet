@@ -73,7 +73,8 @@ pub type Term =
   | join(Part, Part)          // the separator comes first
 
 // What a term may hold, on any of its branches. It `hides_text` if a phrase went into it through
-// code that isn't followed, and `has_error` if a caught error or its wording did. `nesting` is 1
+// code that isn't followed, and `has_error` if a caught error or its wording did. It `keeps_text`
+// if its methods may give a phrase back. `nesting` is 1
 // for a list or a dict, 2 for a list of lists, and so on. It only has a `kind`, or `is_dict`, if
 // that's the same on every branch.
 pub data Contents {
@@ -85,6 +86,7 @@ pub data Contents {
   has_table: Bool = false,
   has_text_keys: Bool = false,
   hides_text: Bool = false,
+  keeps_text: Bool = false,
   has_error: Bool = false,
   error_spots: Spots = Spots {},
   nesting: Size = 0,
@@ -102,6 +104,7 @@ pub fn Contents.merged(self, other: Contents) -> Contents {
     has_table: @has_table or other.has_table,
     has_text_keys: @has_text_keys or other.has_text_keys,
     hides_text: @hides_text or other.hides_text,
+    keeps_text: @keeps_text or other.keeps_text,
     nesting: max(@nesting, other.nesting),
   }.with_spots(@spots().union(other.spots()))
 }
@@ -111,9 +114,11 @@ pub fn Contents.is_hiding(self) -> Bool { @hides_text or @has_error }
 pub fn Contents.is_only_error(self) -> Bool { @has_error and not @has_words and not @hides_text }
 
 // A lone word is far more often a key or a code than something to translate.
-pub fn Contents.has_own_phrase(self) -> Bool {
-  @hides_text or (@has_words and (@has_spaces or @nesting > 0))
-}
+fn Contents.has_written_phrase(self) -> Bool { @has_words and (@has_spaces or @nesting > 0) }
+
+pub fn Contents.has_own_phrase(self) -> Bool { @hides_text or @has_written_phrase() }
+
+pub fn Contents.gives_phrase(self) -> Bool { @keeps_text or @has_written_phrase() }
 
 fn Contents.as_text(self) -> Contents {
   Contents { ..self, has_text: true, has_objects: false, error_spots: Spots {}, nesting: 0 }
@@ -128,11 +133,13 @@ fn Contents.moved(self) -> Contents { @with_spots(@spots().listed()) }
 
 // The file's functions that may give back words, and the names of those that are methods. Where one
 // isn't followed, what comes from it hides text. So does what comes from one of the `holders`.
-// The same goes for caught errors, where a method counts as an attribute.
+// The same goes for caught errors, where a method counts as an attribute. The `keepers` are the
+// holders whose objects keep text.
 pub data Worded {
   functions: Set<FunctionId> = Set(),
   methods: Set<Text> = Set(),
   holders: Set<Holder> = Set(),
+  keepers: Set<Holder> = Set(),
   error_functions: Set<FunctionId> = Set(),
   error_holders: Set<Holder> = Set(),
   properties: Set<Text> = Set(),  // of other files, whether or not they give words
@@ -362,9 +369,13 @@ fn Terms.contents_of(self, term: Term) -> Contents {
     }
 
     :attribute(object, name) => {
-      has_own_words = @worded.methods.has(name) or @held_in(:attribute(name)).hides_text
+      (held, is_worded) = (@held_in(:attribute(name)), @worded.methods.has(name))
+      is_passed_on = @passes_on(object, name)
       Contents {
-        hides_text: @passes_on(object, name) or has_own_words,
+        hides_text: held.hides_text or is_worded or is_passed_on,
+        keeps_text: held.keeps_text
+          or is_worded
+          or (is_passed_on and @contents(object).gives_phrase()),
         has_error: @attribute_has_error(object, name),
       }
     }
@@ -375,6 +386,7 @@ fn Terms.contents_of(self, term: Term) -> Contents {
     :held(holder) => @held_in(holder)
     :function(function) => Contents {
       hides_text: @worded.functions.has(function),
+      keeps_text: @worded.functions.has(function),
       has_error: @worded.error_functions.has(function),
     }
     :derived(name, [stored, ..]) if name == "property" => @hidden_in([stored])
@@ -435,7 +447,10 @@ fn Terms.key_contents(self, keys: [TermId]) -> Contents {
 // A table of text may have a number under one of its keys.
 fn Terms.item_contents(self, lookup: Lookup) -> Contents {
   var all = @contents(lookup.container)
-  if all.hides_text and @misses_phrases(lookup) { all.hides_text = false }
+  if all.hides_text and @misses_phrases(lookup) {
+    (all.hides_text, all.keeps_text) = (false, false)
+  }
+
   if all.has_text and @plain_constant(lookup.key) is not none {
     found = @candidates(lookup.container, @plain_constant(lookup.key))
     if found.is_written_out and not found.items.is_empty() {
@@ -545,13 +560,18 @@ pub fn Terms.has_phrase(self, id: TermId) -> Bool {
 pub fn Terms.hidden_in(self, inputs: [TermId]) -> Contents {
   Contents {
     hides_text: inputs.any(id => @contents(id).has_own_phrase()),
+    keeps_text: inputs.any(id => @contents(id).gives_phrase()),
     has_error: inputs.any(id => @has_error(id)),
   }
 }
 
 // What other functions may have left there.
 pub fn Terms.held_in(self, holder: Holder) -> Contents {
-  Contents { hides_text: @worded.holders.has(holder), has_error: @worded.error_holders.has(holder) }
+  Contents {
+    hides_text: @worded.holders.has(holder),
+    keeps_text: @worded.keepers.has(holder),
+    has_error: @worded.error_holders.has(holder),
+  }
 }
 
 fn Terms.held_under(self, key: TermId) -> Contents {
@@ -566,13 +586,15 @@ pub fn Terms.has_missed_words(self) -> Bool {
 fn Terms.has_gained_words(self, term: Term, before: Contents) -> Bool {
   if term is not :attribute(_, _) | :held(_) | :function(_) | :lookup(_) { return false }
   now = @contents_of(term)
-  (now.hides_text and not before.hides_text) or (now.has_error and not before.has_error)
+  (now.hides_text and not before.hides_text)
+    or (now.keeps_text and not before.keeps_text)
+    or (now.has_error and not before.has_error)
 }
 
 pub fn Terms.fresh(edit self) -> TermId { @push(:unknown(@size()), Contents {}) }
 
 pub fn Terms.fresh_with_hidden_text(edit self, inputs: [TermId] = []) -> TermId {
-  @fresh_from(inputs, Contents { ..@hidden_in(inputs), hides_text: true })
+  @fresh_from(inputs, Contents { ..@hidden_in(inputs), hides_text: true, keeps_text: true })
 }
 
 pub fn Terms.fresh_from(edit self, inputs: [TermId], contents: Contents) -> TermId {

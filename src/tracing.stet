@@ -76,6 +76,7 @@ fn Terms.suppliers(self, id: TermId) -> List<TermId> {
     :unknown(_) => @hidden_inputs.get(id) else []
     :derived(_, operands) => operands
     :attribute(object, name) => if @passes_on(object, name)
+        or (@contents(id).keeps_text and @contents(object).keeps_text)
         or (@has_error(id) and @has_error(object)) {
       [object]
     } else {

@@ -232,7 +232,7 @@ def f(name, order):
         ("", "out = io.StringIO(); n = out.write('all is well'); out.seek(0); got = out.read()"),
         ("", "with io.StringIO() as out: out.writelines(['all is well']); got = out.getvalue()"),
         ("", "out = io.StringIO()\nfor _ in same('xy'): got = out.getvalue(); out.write('all is well')"),
-        ("", "out = io.StringIO(); (out if name else order).write('all is well'); got = out.getvalue()"),
+        ("", "out = io.StringIO(); (out if name else same(0)).write('all is well'); got = out.getvalue()"),
         ("", "jobs = queue.Queue(); jobs.put('all is well'); got = jobs.get_nowait()"),
         ("", "fill = string.Template('Hello there').substitute; got = fill()"),
         ("HELLO = string.Template('Hello there')", "got = ~HELLO.substitute()"),

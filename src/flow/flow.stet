@@ -20,6 +20,7 @@ part arguments
 part handlers
 part translations
 part overrides
+part keepers
 
 import parallel
 import ../blank_names { blank_name }

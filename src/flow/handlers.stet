@@ -9,21 +9,6 @@ fn Walker.asks_past_wording(self, invocation: Invocation, known: [TermId]) -> Bo
     or (@named_attribute(invocation) is some(:attribute(name)) and not is_wording(name))
 }
 
-const keeper_prefixes: List<Text> = [
-  "add", "append", "extend", "insert", "push", "put", "set", "update", "write",
-]
-
-// What a method that isn't followed may leave in its object. Errors are passed around just to be
-// logged or handled, so one only counts if the object is a container, or is used like one.
-fn Walker.kept_inputs(edit self, invocation: Invocation) -> List<TermId> {
-  is_keeper = @terms.is_collection(@outline(invocation.references[0]))
-    or keeper_prefixes.any(prefix => invocation.last_name().trim_chars("_").starts_with(prefix))
-  invocation.inputs().map(input => {
-    if is_keeper or not @terms.has_error(input) { return input }
-    @terms.fresh_from([input], Contents { hides_text: @terms.contents(input).has_own_phrase() })
-  })
-}
-
 // Python's own ways of going through a container leave each error in its place.
 fn Walker.place_errors(edit self, invocation: Invocation, result: TermId) {
   receiver = invocation.receiver?.term

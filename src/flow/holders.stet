@@ -83,6 +83,7 @@ fn Walker.share_lists(edit self, function: FunctionId) {
   }
 
   if @is_elsewhere() { return }
+  @share_keepers()
   for root, additions in copy @used.additions {
     for addition in additions {
       added = @added_by(addition)
@@ -97,7 +98,9 @@ fn Walker.share_lists(edit self, function: FunctionId) {
 
 fn Sharing.add_grown_holders(edit self, module: Module, edit worded: Worded) {
   var words = copy @words, errors = copy @errors
-  worded.holders.add_all(words.holders(self, module))
+  grown = words.holders(self, module)
+  worded.holders.add_all(grown)
+  worded.keepers.add_all(grown)
   worded.error_holders.add_all(errors.holders(self, module))
   (@words, @errors) = (words, errors)
 }
@@ -152,7 +155,7 @@ fn Walker.left_in(edit self, place: Place) -> List<TermId> {
     :attribute(_, name) => {
       held: List<TermId> = [@terms.add(:held(:attribute(name)))]
       there = @held_there(:attribute(name))
-      if there.is_hiding() { held + [@terms.fresh_from([], there)] } else { held }
+      if there != Contents {} { held + [@terms.fresh_from([], there)] } else { held }
     }
     :variable(id) => [@terms.add(:held(:variable(id)))]
     else => []

@@ -113,6 +113,7 @@ fn Known.worded_for(self, file: FileId) -> Worded {
   var worded = @by_name.get(file) else Worded {}
   worded.functions.add_all(@everywhere.functions)
   worded.holders.add_all(@everywhere.holders)
+  worded.keepers.add_all(@everywhere.keepers)
   worded.error_functions.add_all(@everywhere.error_functions)
   worded.error_holders.add_all(@everywhere.error_holders)
   worded
@@ -131,21 +132,16 @@ fn Known.learn(edit self, module: Module, file: FileId, found: Survey) -> Set<Su
   }
 
   news.extend(add_variables(edit @everywhere.holders, found.worded.holders, module))
+  news.extend(add_variables(edit @everywhere.keepers, found.worded.keepers, module))
   news.extend(add_variables(edit @everywhere.error_holders, found.worded.error_holders, module))
   news.extend(add_variables(edit @lists, found.lists, module))
   news.extend(add_variables(edit @passed_through, found.passed_through, module))
   news.extend(add_variables(edit @errors_through, found.errors_through, module))
 
   edit own = @by_name.get_or_insert(file, Worded {})
-  for holder in found.worded.holders {
-    if holder is not :variable(_) and own.holders.add(holder) { news.add(:name(file, holder)) }
-  }
-
-  for holder in found.worded.error_holders {
-    if holder is not :variable(_) and own.error_holders.add(holder) {
-      news.add(:name(file, holder))
-    }
-  }
+  news.extend(add_names(edit own.holders, found.worded.holders, file))
+  news.extend(add_names(edit own.keepers, found.worded.keepers, file))
+  news.extend(add_names(edit own.error_holders, found.worded.error_holders, file))
 
   for name in found.worded.methods {
     if own.methods.add(name) { news.add(:name(file, :attribute(name))) }
@@ -168,11 +164,22 @@ fn add_variables(edit known: Set<Holder>, found: Set<Holder>, module: Module) ->
   news
 }
 
+// The same, for the holders that go by a name in one file.
+fn add_names(edit known: Set<Holder>, found: Set<Holder>, file: FileId) -> List<Subject> {
+  var news = List<Subject>()
+  for holder in found {
+    if holder is not :variable(_) and known.add(holder) { news.push(:name(file, holder)) }
+  }
+
+  news
+}
+
 fn Known.held_in(self, file: FileId, holder: Holder) -> Contents {
   worded = @by_name.get(file) else return Contents {}
+  is_worded = holder is :attribute(name) and worded.methods.has(name)
   Contents {
-    hides_text: worded.holders.has(holder)
-      or (holder is :attribute(name) and worded.methods.has(name)),
+    hides_text: worded.holders.has(holder) or is_worded,
+    keeps_text: worded.keepers.has(holder) or is_worded,
     has_error: worded.error_holders.has(holder),
   }
 }
@@ -182,6 +189,7 @@ fn Walker.note_words(edit self, holder: Holder, value: TermId) {
   if @is_elsewhere() { return }
   stored = @terms.hidden_in([value])
   if stored.hides_text { @terms.worded.holders.add(holder) }
+  if stored.keeps_text and not @is_trying { @terms.worded.keepers.add(holder) }
   if stored.has_error and not @is_trying { @terms.worded.error_holders.add(holder) }
 }
 
@@ -216,7 +224,7 @@ fn Walker.read_by_name(
   attribute: ExpressionId? = none,
 ) -> TermId {
   there = @held_there(holder, attribute)
-  if there.is_hiding() { @terms.hide_in(value, there) }
+  if there != Contents {} { @terms.hide_in(value, there) }
   value
 }
 

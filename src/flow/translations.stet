@@ -40,7 +40,7 @@ fn Walker.may_give_own_wording(edit self, call: Call, invocation: Invocation) ->
   // A method's object may have been made from its table.
   if not named.is_empty()
       and invocation.receiver is some(receiver)
-      and @terms.contents(receiver.term).hides_text {
+      and @terms.contents(receiver.term).keeps_text {
     return true
   }
 

@@ -25,6 +25,7 @@ type Used {
   given_lists: Map<TermId, List<TermId>> = Map(),  // to the call that had each result
   stored: Set<(Holder, TermId)> = Set(),  // each holder, with what was put in it
   holders_read: Set<Holder> = Set(),
+  keepers: Set<TermId> = Set(),            // the objects that were given a phrase to keep
   paths: Map<TermId, List<Path>> = Map(),  // these two keep what's been worked out
   supplies: Map<TermId, Supply> = Map(),
   has_asked_about_insides: Bool = false,
@@ -59,6 +60,7 @@ fn Walker.unfollowed_call(
       invocation.references.filter(list => @terms.is_collection(@outline(list)))
   }
 
+  @note_keeper(invocation, is_result_unused)
   if not @idle_calls.has(path) { @run_unknown_code(invocation, is_result_unused) }
   @results[result] = Set.of([path])
   result

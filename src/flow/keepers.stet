@@ -1,0 +1,53 @@
+// Objects that keep what their methods are given, as a StringIO does, though that code isn't
+// followed.
+part of flow
+
+const keeper_prefixes: List<Text> = [
+  "add", "append", "extend", "insert", "push", "put", "set", "update", "write",
+]
+
+// Whether the method's object is a container, or is used like one.
+fn Walker.is_keeper(self, invocation: Invocation) -> Bool {
+  @terms.is_collection(@outline(invocation.references[0]))
+    or keeper_prefixes.any(prefix => invocation.last_name().trim_chars("_").starts_with(prefix))
+}
+
+// What a method that isn't followed may leave in its object. Unless that's a keeper, it gets no
+// error, and a phrase only marks the object itself. Both are passed around just to be logged or
+// handled.
+fn Walker.kept_inputs(edit self, invocation: Invocation) -> List<TermId> {
+  is_keeper = @is_keeper(invocation)
+  invocation.inputs().map(input => {
+    contents = @terms.contents(input)
+    if is_keeper or not (contents.has_error or contents.gives_phrase()) { return input }
+    @terms.fresh_from([input], Contents { hides_text: contents.has_own_phrase() })
+  })
+}
+
+fn Walker.note_keeper(edit self, invocation: Invocation, is_result_unused: Bool) {
+  if invocation.receiver is none
+      or not @terms.hidden_in(invocation.inputs()).keeps_text
+      or not @is_keeper(invocation) {
+    return
+  }
+
+  // What's written to `sys.stderr` mustn't mark every other `stderr`.
+  object = invocation.references[0]
+  if not invocation.name.starts_with("sys.") { @used.keepers.add(object) }
+
+  // Otherwise the object is about to get new contents, which have the phrase.
+  if not is_result_unused {
+    for side in @with_sides(object) { @terms.note_kept(@outline(side)) }
+  }
+}
+
+// A function has ended, and others may find its keepers in their holders.
+fn Walker.share_keepers(edit self) {
+  for object in copy @used.keepers {
+    for path in @paths(object) {
+      for link in @sharing.links.get(path.root) else continue {
+        if may_lead_to(link.steps, path.steps) { @terms.worded.keepers.add(link.holder) }
+      }
+    }
+  }
+}
