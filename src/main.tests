@@ -1734,3 +1734,44 @@ test "text is marked in a loop's next round, and when a method gives it back" wi
     `
   expect_linked_report("jobs.py", files, report)
 }
+
+test "a value is marked where an enumeration has phrases" with scenarios {
+  files = `
+    # orders.py
+    from enum import Enum
+
+    class Status(Enum):
+        NEW = "waiting for payment"
+        SENT = "on its way"
+
+    def tell(order):
+        show(f"Your order is {order.status.value}.")
+        show(f"Its number is {order.number}.")
+    # sizes.py
+    from enum import Enum
+
+    class Size(Enum):
+        SMALL = 1
+        LARGE = 2
+
+    def tell(box):
+        show(f"Your box is size {box.size.value}.")
+    `
+  report = `
+    orders.py:8: show
+      "Your order is {status_value}."  (3 words; line 8)
+      INCOMPLETE: some of its text passes through code that isn't followed
+
+    orders.py:9: show
+      "Its number is {order_number}."  (3 words; line 9)
+
+    sizes.py:8: show
+      "Your box is size {size_value}."  (4 words; line 8)
+
+    Messages: 3 (1 incomplete)
+    Variants: 3 different, of 3 listed
+    Words to quote: at least 10
+
+    `
+  expect_linked_report("orders.py sizes.py", files, report)
+}
