@@ -11,6 +11,7 @@ import contextlib
 import copy
 import itertools
 import os
+import re
 import sys
 import traceback
 import types
@@ -257,9 +258,44 @@ def f(name, order):
     return [["§"], [order]], [source for top, body in routes for source in sources(template, top=[top], body=[body])]
 
 
+def enumerations():
+    template = """
+import enum
+from enum import Enum, Enum as Choices
+WAITING = "waiting for payment"
+$definition
+ALL = list(Status)
+def parse(name): return Status[name]
+---
+$imports
+def f():
+    for status in $members:
+        show("Your order is " + $wording)
+        show(f"Its code has {len(status.name)} letters")  # exact
+"""
+    kinds = [
+        ("class Status(Enum): NEW = 'on its way'", "status.value"), ("class Status(Choices): NEW = WAITING", "status._value_"),
+        ("class Status(enum.Enum): NEW = same(WAITING)", "'{0.value}'.format(status)"),
+        ("class Base(Enum): pass\nif same(1):\n    class Status(Base): NEW = 1, WAITING", "status.value[1]"),
+        ("class Status(str, Enum): NEW = WAITING", "status"), ("class Status(enum.StrEnum): NEW = WAITING", "status.upper()"),
+        ("Status = Enum('Status', {'NEW': WAITING})", "status.value"),
+        ("class Status(Enum):\n    NEW = WAITING\n    def __str__(self): return self.value", "str(status)"),
+        ("class Status(Enum):\n    NEW = WAITING\n    def words(self): return self.value", "status.words()"),
+        ("class Status(Enum):\n    NEW = 1, WAITING\n    def __init__(self, code, text): self.label = text", "status.label"),
+    ]
+    members = [
+        "~Status", "[~Status['NEW']]", "~Status.__members__.values()", "[getattr(~Status, same('NEW'))]", "reversed(~Status)",
+    ]
+    return [], [
+        source for definition, wording in kinds
+        for imports, ways in [("", members), ("from ui import ALL, parse", ["ALL", "[parse('NEW')]"])]
+        for source in sources(template, definition=[definition], wording=[wording], imports=[imports], members=ways)
+    ]
+
+
 FAMILIES = [
     own_translation_helpers, other_translation_helpers, overrides, suppliers, items_from_either_end,
-    calls_inside_constants, later_rounds, text_from_methods,
+    calls_inside_constants, later_rounds, text_from_methods, enumerations,
 ]
 
 
@@ -312,7 +348,8 @@ def written(files):
 def check(family):
     folder, (arguments, made) = family.__name__, family()
     made = [*made]
-    singles = [written({f"{folder}/p{at}.py": source.replace("---", "").replace("~", "")}) for at, source in enumerate(made)]
+    joined = [re.sub("---|~|from ui import .*", "", source) for source in made]
+    singles = [written({f"{folder}/p{at}.py": source}) for at, source in enumerate(joined)]
     found = listed(folder)
     trials = [(files, found) for files in singles]
 
@@ -320,7 +357,8 @@ def check(family):
     for at, source in enumerate(made):
         if "---" in source:
             root, (helpers, caller) = f"{folder}{at}", source.split("---")
-            files = written({f"{root}/ui.py": helpers, f"{root}/p.py": "import ui" + caller.replace("~", "ui.")})
+            caller = "import ui" * ("~" in caller) + caller.replace("~", "ui.")
+            files = written({f"{root}/ui.py": helpers, f"{root}/p.py": caller})
             trials.append((files, listed(root, others=["--root", root])))
 
     wrong = 0
