@@ -60,7 +60,7 @@ class Classes:
 
     def find_lineages(self):
         """A class's lineage is itself and then all that may be its bases, in Python's order."""
-        self.lineages, self.heirs, self.families = {}, defaultdict(list), {}
+        self.lineages, self.outside_bases, self.heirs, self.families = {}, {}, defaultdict(list), {}
 
         # Those that it's `certain` to have, and those that it has by `plain` names at the top of a file.
         self.certain, self.plain = ({node: {node} for node in self.units} for _ in range(2))
@@ -76,6 +76,7 @@ class Classes:
             inherited = merged([orders.get(base, [base]) for base, *_ in bases[node]])
             orders[node] = [node, *(base for base in inherited if base is not node)]
             self.lineages[node] = [base for base in orders[node] if base in self.units]
+            self.outside_bases[node] = [base for base in orders[node] if base not in self.units]
             for ancestor in self.lineages[node][1:]:
                 self.heirs[ancestor].append(node)
 

@@ -34,6 +34,18 @@ pub fn Terms.note_kept(edit self, id: TermId) {
   }
 }
 
+// The enumeration's members have phrases in this attribute.
+pub fn Terms.note_members(edit self, class: TermId, attribute: Str, is_text: Bool) {
+  @member_attributes.add(attribute)
+  @add_contents(class, Contents { has_members: true, hides_text: is_text, keeps_text: is_text })
+}
+
+pub fn Terms.is_members_wording(self, object: TermId, attribute: Str) -> Bool {
+  owner = @contents(object)
+  is_table = attribute is "__members__" | "_member_map_" | "_value2member_map_"
+  owner.has_members and (@member_attributes.has(attribute) or (is_table and owner.hides_text))
+}
+
 // A loop that stores a phrase in `job["note"]` doesn't put one in `job["id"]`. The unknown table
 // may be any of the others.
 pub fn Terms.note_phrase_keys(edit self, table: TermId, others: [TermId]) {

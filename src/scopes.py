@@ -49,6 +49,9 @@ class Scope:
                 self.imports.update((bound_name(alias), package + alias.name) for alias in node.names)
         self.names -= self.globals | nonlocals
 
+    def top(self):
+        return self.parent.top() if self.parent else self
+
     def holder(self, name):
         """Returns the scope whose variable a name means here."""
         scope, is_global = self, False

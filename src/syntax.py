@@ -6,12 +6,13 @@ import sys
 import warnings
 
 from classes import Classes
+from enumerations import imported_names, members_of_call, members_of_class
 from imports import Alternatives, Imports, Slot
 from named_choices import find_choices
 from scopes import SUBJECT, Scope, bound_name, own_nodes
 from stages import Planner
 from stet import (
-    Arm, Attempt, Call, Clause, Comprehension, Constant, EnumMember, Expression, Field, File, Function,
+    Arm, Attempt, Call, Clause, Comprehension, Constant, EnumMember, Enumeration, Expression, Field, File, Function,
     Kind, Line, Literal, Loop, Member, Module, NamedChoice, Parameter, Receiver, Stage, Statement, Unparsable,
     Variable,
 )
@@ -175,13 +176,19 @@ class Converter:
         # The class that each expression is, if any, and the scope of every class.
         self.class_values, self.class_scopes = {}, {}
 
+        # The members' attributes, for each (file, global) that has enumerations, and for (file, None).
+        self.enumerations, self.member_attributes = {}, {}
+
     def module(self):
         functions = [self.file(unit) for unit in self.units]
         for slot in self.imports.reassigned:
             self.shared.add(self.variable(slot.name, slot.scope))
             self.reassigned.add(self.variable(slot.name, slot.scope))
+        names = {name for _, name in self.member_attributes if name}
+        imported = imported_names(self.imports, names) if names else {}
         files = [
-            File(unit.problem, bool(unit.paths), functions[at], properties(unit.tree)) for at, unit in enumerate(self.units)
+            File(unit.problem, bool(unit.paths), functions[at], properties(unit.tree), self.attributes_for(unit, imported))
+            for at, unit in enumerate(self.units)
         ]
         classes = {number: self.constructors(node) for number, node in self.class_values.items()}
         read = {self.variable(slot.name, slot.scope) for slot in self.imports.read_elsewhere}
@@ -195,8 +202,21 @@ class Converter:
         }
         return Module(
             files, [Stage(*stage) for stage in self.planner.plan()], self.expressions, self.statements, variables,
-            self.functions, self.members, self.overridden, self.choices, self.links, relatives, classes,
+            self.functions, self.members, self.overridden, self.choices, self.links, relatives, classes, self.enumerations,
         )
+
+    def attributes_for(self, unit, imported):
+        sources = [(unit, None), *imported.get(unit, ())]
+        return sorted({attribute for source in sources for attribute in self.member_attributes.get(source, ())})
+
+    def note_enumeration(self, number, members, name):
+        """`name` is the global that other files would import it by. Its values are read in the current scope."""
+        attributes = []
+        for attribute, values in members.values.items():
+            attributes.append((self.variable(attribute, Scope(None, self.unit.number, [])), self.each(values)))
+        self.enumerations[number] = Enumeration(attributes, members.is_text)
+        for key in name, None:
+            self.member_attributes.setdefault((self.unit, key), []).extend(variable for variable, _ in attributes)
 
     def constructors(self, node):
         """Returns the variable of a class's `__init__`, or else those of its bases."""
@@ -489,7 +509,10 @@ class Converter:
                     self.note_method_call(node.value.func)
                 yield Statement.evaluate(self.expression(node.value))
             case ast.Assign():
-                yield Statement.assign(self.each(node.targets), self.expression(node.value))
+                targets, value = self.each(node.targets), self.expression(node.value)
+                if members := members_of_call(node.value):
+                    self.note_enumeration(value, members, bound_name(node.targets[0]))
+                yield Statement.assign(targets, value)
             case ast.AnnAssign():
                 if node.value:
                     yield Statement.assign(self.each([node.target]), self.expression(node.value))
@@ -545,8 +568,10 @@ class Converter:
                 self.class_scopes[node] = self.scope
                 for inner in node.body:
                     yield from self.convert_statement(inner)
-                self.scope, self.current_class = outer, outer_class
                 value = self.unknown()
+                if members := members_of_class(node, self.classes):
+                    self.note_enumeration(value, members, (*self.classes.homes[node], node)[1].name)
+                self.scope, self.current_class = outer, outer_class
                 self.class_values[value] = node
                 yield Statement.assign([self.target(node.name)], value)
             case ast.Return():

@@ -30,6 +30,7 @@ pub data Module {
   relatives: Map<ExpressionId, List<FileId>>,
   // for each class, and each `cls` inside one, the variable of its `__init__` or else of each base
   classes: Map<ExpressionId, List<VariableId>>,
+  enumerations: Map<ExpressionId, Enumeration>,  // for each value that's assigned, and is one
 }
 
 pub fn Module.file_of(self, variable: VariableId) -> FileId {
@@ -44,9 +45,14 @@ pub data Stage { file: FileId, block: Block, is_last: Bool }
 pub data File {
   problem: Text?,
   is_under_root: Bool,
-  functions: List<FunctionId>,  // apart from its top level
-  properties: Set<Text>,        // those that any of its classes defines
+  functions: List<FunctionId>,          // apart from its top level
+  properties: Set<Text>,                // those that any of its classes defines
+  member_attributes: List<VariableId>,  // of the enumerations that it defines or imports
 }
+
+// Each of its members' `attributes` is a global that no code reads, with the values that it may
+// give. If it `is_text`, a member shows its value itself.
+pub data Enumeration { attributes: List<(VariableId, List<ExpressionId>)>, is_text: Bool }
 
 // `full_name` is the name that the variable was imported by, as in "ui.show", or else its own.
 // It `is_shared` if a function other than its owner changes it, and `is_reassigned` if that's by

@@ -87,6 +87,7 @@ pub data Contents {
   has_text_keys: Bool = false,
   hides_text: Bool = false,
   keeps_text: Bool = false,
+  has_members: Bool = false,  // it comes from an enumeration that has phrases
   has_error: Bool = false,
   error_spots: Spots = Spots {},
   nesting: Size = 0,
@@ -105,6 +106,7 @@ pub fn Contents.merged(self, other: Contents) -> Contents {
     has_text_keys: @has_text_keys or other.has_text_keys,
     hides_text: @hides_text or other.hides_text,
     keeps_text: @keeps_text or other.keeps_text,
+    has_members: @has_members or other.has_members,
     nesting: max(@nesting, other.nesting),
   }.with_spots(@spots().union(other.spots()))
 }
@@ -172,6 +174,7 @@ pub type Terms {
   // for each table that only hides text under some keys
   phrase_keys: Map<TermId, Set<Text>> = Map(),
   error_sources: Set<TermId> = Set(),  // those that have an error whatever they're made from
+  member_attributes: Set<Text> = Set(),  // those that give any enumeration's phrases
   pub readonly may_have_lookalikes: Bool = false,  // as 1 and True are, which only `is` tells apart
   pub readonly tested_numbers: Set<Int> = Set(),  // those that are named, or compared for equality
 }
@@ -189,6 +192,7 @@ pub fn Terms.into_base(take self) -> Terms {
     worded: Worded {},
     base: Frozen.of(take @own),
     first_own,
+    member_attributes: take @member_attributes,
     may_have_lookalikes: @may_have_lookalikes,
     tested_numbers: take @tested_numbers,
   }
@@ -369,13 +373,15 @@ fn Terms.contents_of(self, term: Term) -> Contents {
     }
 
     :attribute(object, name) => {
-      (held, is_worded) = (@held_in(:attribute(name)), @worded.methods.has(name))
+      held = @held_in(:attribute(name))
+      is_worded = @worded.methods.has(name) or @is_members_wording(object, name)
       is_passed_on = @passes_on(object, name)
       Contents {
         hides_text: held.hides_text or is_worded or is_passed_on,
         keeps_text: held.keeps_text
           or is_worded
           or (is_passed_on and @contents(object).gives_phrase()),
+        has_members: @contents(object).has_members,
         has_error: @attribute_has_error(object, name),
       }
     }
@@ -561,6 +567,7 @@ pub fn Terms.hidden_in(self, inputs: [TermId]) -> Contents {
   Contents {
     hides_text: inputs.any(id => @contents(id).has_own_phrase()),
     keeps_text: inputs.any(id => @contents(id).gives_phrase()),
+    has_members: inputs.any(id => @contents(id).has_members),
     has_error: inputs.any(id => @has_error(id)),
   }
 }

@@ -45,7 +45,8 @@ fn Evaluator.fill_slot(edit self, filling: Filling, slot: Slot, arguments: List<
 
   if not slot.path.is_empty() {
     is_worded = slot.path.cut_last('.').1 is some(name)
-      and @terms.held_in(:attribute(name.cut('[').0)).hides_text
+      and (@terms.held_in(:attribute(name.cut('[').0)).hides_text
+        or @terms.is_members_wording(part.term, name.cut('[').0))
     if is_worded or @terms.path_has_error(is_from_error: false, path: slot.path) {
       @gaps.add(:hidden_text)
     }

@@ -21,6 +21,7 @@ part handlers
 part translations
 part overrides
 part keepers
+part enumerations
 
 import parallel
 import ../blank_names { blank_name }
@@ -31,8 +32,8 @@ import ../expand { Occurrence, expand, may_hold }
 import ../phrase { FileId, Line }
 import ../str_methods { Method }
 import ../syntax {
-  Arm, Attempt, Block, Call, Comprehension, ExpressionId, Field, Function, FunctionId, Kind,
-  Literal, Loop, Module, Parameter, Stage, Statement, VariableId,
+  Arm, Attempt, Block, Call, Comprehension, Enumeration, ExpressionId, Field, Function, FunctionId,
+  Kind, Literal, Loop, Module, Parameter, Stage, Statement, VariableId,
 }
 import ../terms {
   Carried, Contents, Filling, Holder, Lookup, Part, Relation, Slice, Term, TermId, Terms, View,
@@ -186,6 +187,7 @@ fn Walker.walk(edit self, top_levels: Set<FileId>, functions: [FunctionId]) {
   @walk_top_levels(top_levels)
   for function in functions { @walk_function(function) }
   @sharing.add_grown_holders(@module, edit @terms.worded)
+  @mark_member_attributes()
 }
 
 fn Walker.into_findings(take self, file: FileId) -> Findings {
@@ -291,7 +293,8 @@ fn Walker.settle_hidden_text(edit self, id: VariableId, value: TermId) {
     [value]
   }
 
-  hiding = parts.filter(part => @terms.contents(part).hides_text)
+  hiding =
+    parts.filter(part => @terms.contents(part).hides_text or @terms.contents(part).has_members)
   if hiding.is_empty() { return }
   held = @terms.add(:held(:variable(id)))
   @terms.add_phrases_of(held, hiding)
@@ -325,6 +328,7 @@ fn Walker.run_statement(edit self, statement: Statement) {
     }
     :assign(targets, expression) => {
       value = @allocate(@reference(expression))
+      if module.enumerations.get(expression) is some(found) { @define_enumeration(found, value) }
       for target in targets { @assign(target, value) }
     }
     :update(target, expression) => @update(target, expression)
