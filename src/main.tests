@@ -1775,3 +1775,57 @@ test "a value is marked where an enumeration has phrases" with scenarios {
     `
   expect_linked_report("orders.py sizes.py", files, report)
 }
+
+test "a repeated pattern, or a repeated test that only reads, has one answer" with scenarios {
+  files = `
+    # events.py
+    def tell(event):
+        match event:
+            case {"count": 1}: subject = "The file"
+            case _: subject = "The files"
+        match event:
+            case {"count": 1}: verb = "is"
+            case _: verb = "are"
+        show(f"{subject} {verb} gone")
+
+    def tags(names):
+        subject = "This tag" if len(set(names)) == 1 else "These tags"
+        verb = "is" if len(set(names)) == 1 else "are"
+        show(f"{subject} {verb} new")
+    `
+  report = `
+    events.py:8: show
+      "The file is gone"  (4 words; lines 3, 6, 8)
+      "The files are gone"  (4 words; lines 4, 7, 8)
+
+    events.py:13: show
+      "This tag is new"  (4 words; lines 11, 12, 13)
+      "These tags are new"  (4 words; lines 11, 12, 13)
+
+    Messages: 2 (0 incomplete)
+    Variants: 4 different, of 4 listed
+    Words to quote: 16
+
+    `
+  expect_linked_report("events.py", files, report)
+}
+
+test "a value isn't both less and greater than another" with scenarios {
+  files = `
+    # score.py
+    def score(new, old):
+        show("Your score" + (" went up" if new > old else "") + (" went down" if new < old else ""))
+    `
+  report = `
+    score.py:2: show
+      "Your score went up"  (4 words; line 2)
+      "Your score went down"  (4 words; line 2)
+      "Your score"  (2 words; line 2)
+
+    Messages: 1 (0 incomplete)
+    Variants: 3 different, of 3 listed
+    Words to quote: 10
+
+    `
+  expect_linked_report("score.py", files, report)
+}
