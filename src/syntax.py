@@ -33,14 +33,16 @@ class Caught(ast.expr):
     """What `except ... as` gives its name."""
 
 
-class IsSequence(ast.unaryop):
-    """The test that a pattern such as `[x]` makes first."""
+class PatternStep(ast.expr):
+    """An operation that a pattern makes, and that Python has no expression for."""
+
+    _fields = ("operator", "operand")
 
 
 OPERATORS = {
     ast.Mod: "%", ast.Mult: "*", ast.Not: "not", ast.Eq: "==", ast.NotEq: "!=", ast.Lt: "<",
     ast.LtE: "<=", ast.Gt: ">", ast.GtE: ">=", ast.Is: "is", ast.IsNot: "is not", ast.In: "in",
-    ast.NotIn: "not in", IsSequence: "is sequence",
+    ast.NotIn: "not in",
 }
 
 KINDS = {ast.Tuple: Kind.tuple, ast.Set: Kind.set, ast.SetComp: Kind.set}
@@ -445,6 +447,8 @@ class Converter:
                 return self.function(node.args, [ast.Return(node.body)])
             case Caught():
                 return Expression.caught
+            case PatternStep():
+                return Expression.operation(node.operator, self.each([node.operand]))
         return Expression.unknown(self.each(child_expressions(node)))
 
     def chain(self, link, operands):
@@ -664,13 +668,44 @@ def pattern_test(pattern, subject):
         case ast.MatchSequence(patterns=items) if not any(isinstance(item, ast.MatchStar) for item in items):
             size = ast.Compare(call_node("len", [subject], pattern), [ast.Eq()], [ast.Constant(len(items))])
             parts = [ast.Subscript(subject, ast.Constant(at), ast.Load()) for at in range(len(items))]
-            return all_of([ast.UnaryOp(IsSequence(), subject), size, *map(pattern_test, items, parts)])
+            return all_of([PatternStep("is sequence", subject), size, *map(pattern_test, items, parts)])
+        case ast.MatchSequence():
+            return starred_test(pattern, PatternStep("snapshot", subject))
+        case ast.MatchMapping():
+            return table_test(pattern, PatternStep("snapshot", subject))
+        case ast.MatchClass(cls, [_, *_] as items) if isinstance(subject, ast.Subscript):
+            fields = PatternStep("fields", subject)
+            parts = [PatternStep(f"field {at} of {ast.dump(cls)}", fields) for at in range(len(items))]
+            by_keyword = ast.copy_location(ast.MatchClass(cls, [], pattern.kwd_attrs, pattern.kwd_patterns), pattern)
+            return all_of([pattern_test(by_keyword, subject), *map(pattern_test, items, parts)])
         case ast.MatchClass(patterns=[]):
             parts = [ast.Attribute(subject, name) for name in pattern.kwd_attrs]
             is_instance = call_node("isinstance", [subject, pattern.cls], pattern)
             return all_of([is_instance, *map(pattern_test, pattern.kwd_patterns, parts)])
     names = filter(None, map(bound_name, ast.walk(pattern)))
     return all_of([unknown_node(), *(capture(name, unknown_node(subject)) for name in names)])
+
+
+def starred_test(pattern, items):
+    star = next(at for at, inner in enumerate(pattern.patterns) if isinstance(inner, ast.MatchStar))
+    size = len(pattern.patterns)
+    is_long_enough = ast.Compare(call_node("len", [items], pattern), [ast.GtE()], [ast.Constant(size - 1)])
+    tests = [PatternStep("is sequence", items), is_long_enough]
+    for at, inner in enumerate(pattern.patterns):
+        if at != star:
+            tests.append(pattern_test(inner, ast.Subscript(items, ast.Constant(at if at < star else at - size), ast.Load())))
+        elif inner.name:
+            tests.append(capture(inner.name, PatternStep(f"rest at {star} of {size}", items)))
+    return all_of(tests)
+
+
+def table_test(pattern, table):
+    tests = [PatternStep("is table", table)]
+    for key, inner in zip(pattern.keys, pattern.patterns):
+        tests += [ast.Compare(key, [ast.In()], [table]), pattern_test(inner, ast.Subscript(table, key, ast.Load()))]
+    if pattern.rest:
+        tests.append(capture(pattern.rest, PatternStep(f"rest without {[*map(ast.dump, pattern.keys)]}", table)))
+    return all_of(tests)
 
 
 def child_expressions(node):

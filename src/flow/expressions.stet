@@ -46,6 +46,8 @@ fn Walker.reference(edit self, id: ExpressionId) -> TermId {
     }
     :sum(addends) => @sum(@parts(addends))
     :interpolation(fields) => @terms.add(:concatenation(fields.map(field => @field(field))))
+    :operation("snapshot", [object]) => @snapshot(@reference(object), looks_inside: false)
+    :operation("fields", [object]) => @snapshot(@reference(object), looks_inside: true)
     :operation(operator, operands) => if operator is "in" | "not in" {
       @membership(operator, @part(operands[0]), @reference(operands[1]))
     } else {
@@ -191,6 +193,7 @@ fn Walker.operation(edit self, operator: Str, operands: [Part]) -> TermId {
     "values of pairs" =>
       @with_items_of(@terms.add(:derived(operator, ids)), [@values_of_pairs(ids[0])])
     "slice" | "*" | "BitOr" => @made_from(operator, ids)
+    _ if operator.starts_with("rest ") => @copy_of(@terms.add(:derived(operator, ids)), ids)
     else => @terms.add(:derived(operator, ids))
   }
 }

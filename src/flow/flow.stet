@@ -22,6 +22,7 @@ part translations
 part overrides
 part keepers
 part enumerations
+part readings
 
 import parallel
 import ../blank_names { blank_name }
