@@ -8,7 +8,7 @@ import warnings
 from classes import Classes
 from enumerations import imported_names, members_of_call, members_of_class
 from imports import Alternatives, Imports, Slot
-from named_choices import find_choices
+from named_choices import find_choices, last_name
 from scopes import SUBJECT, Scope, bound_name, own_nodes
 from stages import Planner
 from stet import (
@@ -56,6 +56,12 @@ PROPERTY_MAKERS = {"property", "abstractproperty", "getter", "setter", "deleter"
 # These change a list or a table even where their result is used, as in a lambda.
 CHANGERS = {
     "add", "append", "clear", "discard", "extend", "insert", "pop", "popitem", "remove", "setdefault", "update",
+}
+
+# What these make can only be gone through once. A generator expression counts as `iter`.
+ITERATOR_MAKERS = {
+    "DictReader", "chain", "cursor", "enumerate", "execute", "filter", "finditer", "iglob", "islice", "iter", "iterdir",
+    "map", "open", "reader", "reversed", "scandir", "walk", "zip",
 }
 
 
@@ -157,9 +163,8 @@ def assigned_values(tree):
     return found
 
 
-def runs_when_called(function):
-    is_generator = any(isinstance(node, (ast.Yield, ast.YieldFrom)) for node in own_nodes(function.body))
-    return not is_generator and decorators(function) <= {"staticmethod", "classmethod"}
+def is_generator(function):
+    return any(isinstance(node, (ast.Yield, ast.YieldFrom)) for node in own_nodes(function.body))
 
 
 class Converter:
@@ -180,6 +185,9 @@ class Converter:
 
         # The members' attributes, for each (file, global) that has enumerations, and for (file, None).
         self.enumerations, self.member_attributes = {}, {}
+
+        # The (file, name) of what makes each assigned value, and of each generator. Under a root, its file is None.
+        self.makers, self.generators = {}, set()
 
     def module(self):
         functions = [self.file(unit) for unit in self.units]
@@ -202,9 +210,14 @@ class Converter:
             number: sorted(unit.number for unit in units)
             for number, place in self.attributes.items() if (units := self.classes.relatives(*place))
         }
+        iterators = {
+            number for number, (unit, maker) in self.makers.items()
+            if maker in ITERATOR_MAKERS or (unit, maker) in self.generators or (None, maker) in self.generators
+        }
         return Module(
             files, [Stage(*stage) for stage in self.planner.plan()], self.expressions, self.statements, variables,
-            self.functions, self.members, self.overridden, self.choices, self.links, relatives, classes, self.enumerations,
+            self.functions, self.members, self.overridden, self.choices, self.links, relatives, classes, iterators,
+            self.enumerations,
         )
 
     def attributes_for(self, unit, imported):
@@ -343,6 +356,11 @@ class Converter:
             self.class_values[number] = self.current_class
         if node in self.choice_nodes:
             self.choices[number] = named_choice(self.choice_nodes[node])
+        return number
+
+    def made_by(self, node, number):
+        if isinstance(node, (ast.Call, ast.GeneratorExp)):
+            self.makers[number] = self.unit, last_name(node.func) if isinstance(node, ast.Call) else "iter"
         return number
 
     def group_item(self, item):
@@ -513,13 +531,13 @@ class Converter:
                     self.note_method_call(node.value.func)
                 yield Statement.evaluate(self.expression(node.value))
             case ast.Assign():
-                targets, value = self.each(node.targets), self.expression(node.value)
+                targets, value = self.each(node.targets), self.made_by(node.value, self.expression(node.value))
                 if members := members_of_call(node.value):
                     self.note_enumeration(value, members, bound_name(node.targets[0]))
                 yield Statement.assign(targets, value)
             case ast.AnnAssign():
                 if node.value:
-                    yield Statement.assign(self.each([node.target]), self.expression(node.value))
+                    yield Statement.assign(self.each([node.target]), self.made_by(node.value, self.expression(node.value)))
             case ast.AugAssign():
                 value = self.expression(ast.BinOp(node.target, node.op, node.value))
                 yield Statement.update(self.expression(node.target), value)
@@ -551,7 +569,7 @@ class Converter:
             case ast.With() | ast.AsyncWith():
                 for item in node.items:
                     targets = self.each([item.optional_vars] if item.optional_vars else [])
-                    yield Statement.assign(targets, self.unknown([item.context_expr]))
+                    yield Statement.assign(targets, self.made_by(item.context_expr, self.unknown([item.context_expr])))
                 if any(is_suppress(item.context_expr) for item in node.items):
                     yield Statement.attempt(Attempt(self.block(node.body), [[]], [], []))
                 else:
@@ -563,7 +581,9 @@ class Converter:
             case ast.FunctionDef() | ast.AsyncFunctionDef():
                 method_name = node.name if self.scope.is_class else None
                 value = self.add(self.function(node.args, node.body, method_name, receiver_of(node)))
-                if not runs_when_called(node):
+                if is_lazy := is_generator(node):
+                    self.generators.add((None if self.unit.paths else self.unit, node.name))
+                if is_lazy or decorators(node) - {"staticmethod", "classmethod"}:
                     value = self.add(Expression.unknown([value]))
                 yield Statement.assign([self.target(node.name)], value)
             case ast.ClassDef():

@@ -30,6 +30,7 @@ pub data Module {
   relatives: Map<ExpressionId, List<FileId>>,
   // for each class, and each `cls` inside one, the variable of its `__init__` or else of each base
   classes: Map<ExpressionId, List<VariableId>>,
+  iterators: Set<ExpressionId>,  // the values that are assigned, and are plainly those
   enumerations: Map<ExpressionId, Enumeration>,  // for each value that's assigned, and is one
 }
 

@@ -320,10 +320,15 @@ fn Terms.insert(edit self, term: Term) -> TermId {
   }
 
   id = @push(term, Contents { ..@contents_of(term), kind: @kind_of(term), is_dict: @is_dict(term) })
-  form = (term.form() else return id, term.operands().map(operand => @original(operand)))
+  if term.form() is some(name) { @note_form(id, name, term.operands()) }
+  id
+}
+
+// In a test, the new term is the same as any earlier one of this form.
+pub fn Terms.note_form(edit self, id: TermId, name: Str, operands: [TermId]) {
+  form: (Text, List<TermId>) = (name, operands.map(operand => @original(operand)))
   original = @base.by_form.get(form) else @own.by_form.get_or_insert(form, id)
   if original != id { @own.originals[id] = original }
-  id
 }
 
 fn Terms.push(edit self, term: Term, contents: Contents) -> TermId {

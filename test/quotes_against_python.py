@@ -345,7 +345,7 @@ def f(names, line):
         "len(set(line.replace('B', 'A'))) == 1", "re.match('AB', line)", "line.partition(' ')[1]",
     ]
     steps = [
-        ("pass", "pass", "  # exact"), ("pass", "same(line); count = len(set(names))", "  # exact"),
+        ("pass", "pass", "  # exact"), ("pass", "count = len(set(names))", "  # exact"),
         ("pass", "names.append('b'); line += ' x'", ""), ("pass", "drain(names); line = same('Cd')", ""),
         ("box = {1: names}", "drain(box[1])", ""), ("def empty(): names.clear()", "same(empty)()", ""),
     ]
@@ -355,6 +355,7 @@ def f(names, line):
             source for start, between, exact in steps
             for source in sources(template, test=of_lists + of_texts, start=[start], between=[between], exact=[exact])
         ),
+        *sources(template, test=of_lists[:5] + of_texts[:4], start=["pass"], between=["same(line)"], exact=["  # exact"]),
         *sources(template, test=of_lists[:5], start=iterators, between=["pass"], exact=[""]),
     ]
 

@@ -23,6 +23,8 @@ fn Invocation.last_name(self) -> Str {
 
 fn Invocation.has_keywords(self) -> Bool { not @keywords.is_empty() or not @options.is_empty() }
 
+fn Invocation.keyword_names(self) -> Text { (@keywords.keys() + @options.map(_ => "**")).join(",") }
+
 fn Invocation.inputs(self) -> List<TermId> {
   (@arguments + @keywords.values() + @options).map(part => part.term)
 }
@@ -164,6 +166,7 @@ fn Walker.call_value(
   }
 
   if @grow_list(invocation) { return @terms.add(:nothing) }
+  if not is_result_unused and @reading_call(call, invocation) is some(result) { return result }
 
   sources = if invocation.name == "input" { [] } else { invocation.sources() }
   @unfollowed_call(
@@ -293,13 +296,17 @@ fn only_asks(name: Str) -> Bool {
 
 // `known` has any other values that the answer depends on.
 fn Walker.stable_answer(edit self, invocation: Invocation, known: [TermId] = []) -> TermId {
-  keywords = (invocation.keywords.keys() + invocation.options.map(_ => "**")).join(",")
   objects = if value_askers.has(invocation.last_name()) { [] } else { invocation.references }
 
   // Python's own askers don't look inside the items that they find.
   versions = @versions(objects, looks_inside: not askers.has(invocation.last_name()))
   others = if invocation.last_name() == "get" { @get_inputs(invocation) } else { List<TermId>() }
-  name = if @asks_past_wording(invocation, known) { "about" } else { "({keywords})" }
+  name = if @asks_past_wording(invocation, known) {
+    "about"
+  } else {
+    "({invocation.keyword_names()})"
+  }
+
   answer = @terms.add(:derived(name, invocation.sources() + versions + known + others))
   for object in objects { @note_part(answer, object) }
   @read_by_name(@entry_got(invocation) else return answer, answer)

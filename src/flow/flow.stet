@@ -115,7 +115,8 @@ type Walker {
   inner: Set<TermId> = Set(),  // the objects that have been put in a list or a table
   has_changed_inner: Bool = false,
   sharing: Sharing,
-  copies: Set<TermId> = Set(),  // derived terms that are a new list each time they're worked out
+  copies: Set<TermId> = Set(),     // derived terms that are a new list each time they're worked out
+  iterators: Set<TermId> = Set(),  // reading one uses it up
   origins: Map<TermId, Set<Origin>> = Map(),
 
   // What each variable and object holds when its function ends, which is what inner functions see.
@@ -330,6 +331,7 @@ fn Walker.run_statement(edit self, statement: Statement) {
     :assign(targets, expression) => {
       value = @allocate(@reference(expression))
       if module.enumerations.get(expression) is some(found) { @define_enumeration(found, value) }
+      if module.iterators.has(expression) { @iterators.extend([value, @outline(value)]) }
       for target in targets { @assign(target, value) }
     }
     :update(target, expression) => @update(target, expression)

@@ -115,7 +115,11 @@ fn Walker.run_any_round(edit self, repeat: Loop, items: TermId?) -> TermId {
   after = @value(repeat.source)
 
   // A loop that seems to wait forever is waiting for something outside it.
-  if after == before and @terms.plain_constant(after) is none { @terms.fresh() } else { after }
+  if @terms.original(after) == @terms.original(before) and @terms.plain_constant(after) is none {
+    @terms.fresh()
+  } else {
+    after
+  }
 }
 
 // What a round may find in a place. The `samples` of that have any phrase which can get there.

@@ -25,7 +25,8 @@ type Used {
   given_lists: Map<TermId, List<TermId>> = Map(),  // to the call that had each result
   stored: Set<(Holder, TermId)> = Set(),  // each holder, with what was put in it
   holders_read: Set<Holder> = Set(),
-  keepers: Set<TermId> = Set(),            // the objects that were given a phrase to keep
+  readings: Map<TermId, TermId> = Map(),  // the first list that each call such as `set(names)` made
+  keepers: Set<TermId> = Set(),  // the objects that were given a phrase to keep
   paths: Map<TermId, List<Path>> = Map(),  // these two keep what's been worked out
   supplies: Map<TermId, Supply> = Map(),
   has_asked_about_insides: Bool = false,
@@ -177,7 +178,11 @@ fn Walker.unsettle_answers(edit self, object: TermId) {
 
 // A list or a table of text is believed, unless the code itself stores items in it.
 fn Walker.unsettle_items(edit self, object: TermId) {
-  is_stored_in = @used.containers.get(object) else return
+  is_stored_in = @used.containers.get(object) else {
+    // If it was made by reading a value, it may now differ from the next one that is.
+    return @used.readings.retain((_, first) => first != object)
+  }
+
   contents = @current(object)
   if (is_stored_in or not @terms.has_text(contents)) and not @is_nameless(object) {
     @set_contents(object, @perhaps_replaced(contents))
