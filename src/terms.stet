@@ -17,7 +17,8 @@ pub data Part { name: Text, term: TermId, object: TermId? = none }
 
 pub fn Part.reference(self) -> TermId { @object else @term }
 
-pub type Relation = equal | same | less | within
+// `not_at_least` is the same as `less`, except that it can hold both ways round, for sets or NaN.
+pub type Relation = equal | same | less | not_at_least | within
 
 // With no fallback, a missing key is an error.
 pub data Lookup { container: TermId, key: TermId, fallback: Part? }

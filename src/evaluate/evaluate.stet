@@ -1,7 +1,7 @@
 // Works out terms. It makes a sentence from decisions about whole conditions, such as `a and b`,
 // and checks a decision against answers to single questions, such as `a`. When one of those is
 // missing, it stops and says which, so that the caller can try it both ways.
-part choices, lookups, ends, formatting, edits, routes
+part choices, orders, lookups, ends, formatting, edits, routes
 
 import ../blank_names { field_name }
 import ../conditions { Answers, Constant, Question, Test }
@@ -264,11 +264,12 @@ fn Evaluator.tested_constant(edit self, id: TermId) -> Constant? {
 fn Evaluator.compare(edit self, relation: Relation, left: TermId, right: TermId) -> Bool {
   if relation is :within { return @is_within(left, right) }
   match (relation, @tested_constant(left), @tested_constant(right)) {
-    (:less, _, some(:number(limit))) => @passes(left, :below(limit))
-    (:less, some(:number(limit)), _) => @passes(right, :above(limit))
-    (:less, _, _) => @ask_about("<", [left, right])
+    (:less | :not_at_least, _, some(:number(limit))) => @passes(left, :below(limit))
+    (:less | :not_at_least, some(:number(limit)), _) => @passes(right, :above(limit))
+    (:less | :not_at_least, _, _) => @is_below(relation, left, right)
     (_, _, some(constant)) => @equals_constant(relation, left, right, constant)
     (_, some(constant), _) => @equals_constant(relation, right, left, constant)
+    (:equal, none, none) => @has_order(left, right, :equal)
     (_, none, none) => {
       sides = [@identity(left, identity_depth), @identity(right, identity_depth)]
       @ask(@subject(relation.name, sides.sorted()), :truthy)

@@ -151,7 +151,7 @@ fn Walker.made_from(edit self, operator: Str, operands: [TermId]) -> TermId {
   }
 }
 
-// Each comparison, as one of the relations. `a >= b` is `not a < b`.
+// Each comparison, as one of the relations.
 table comparison(operator: Str) -> (Relation, Bool, Bool)? {
   //                     swapped, negated
   "=="     => (:equal, false, false)
@@ -159,9 +159,9 @@ table comparison(operator: Str) -> (Relation, Bool, Bool)? {
   "is"     => (:same, false, false)
   "is not" => (:same, false, true)
   "<"      => (:less, false, false)
-  ">="     => (:less, false, true)
+  ">="     => (:not_at_least, false, true)
   ">"      => (:less, true, false)
-  "<="     => (:less, true, true)
+  "<="     => (:not_at_least, true, true)
   "in"     => (:within, false, false)
   "not in" => (:within, false, true)
   else     => none
