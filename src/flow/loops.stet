@@ -55,8 +55,34 @@ fn Walker.run_each(edit self, repeat: Loop, items: [KnownItem]) {
 }
 
 fn Walker.run_any_number(edit self, repeat: Loop, items: TermId?) {
-  var finished: List<State> = [@split(items else @value(repeat.source))]
-  changes = if @is_rehearsing { Map<Place, Change>() } else { @rehearse(repeat, items) }
+  skipped = @split(items else @value(repeat.source))
+  var changes = if @is_rehearsing { Map<Place, Change>() } else { @rehearse(repeat, items) }
+  (state, frame, raised, statements_left) = (@state, @frame, @raised, @statements_left)
+  left = changes.map((place, _) => (place, @used.left_by_round[place]))
+  var rounds = @run_rounds(repeat, items, edit changes)
+
+  // A phrase may go on to one more place in each round. That's rare, and so isn't rehearsed.
+  while rounds.has_new_phrase {
+    (@state, @frame, @raised, @statements_left) =
+      (copy state, copy frame, copy raised, statements_left)
+    for (place, part) in left { @used.left_by_round[place] = part }
+    rounds = @run_rounds(repeat, items, edit changes)
+  }
+
+  @state.is_live = false
+  @merge_all([skipped] + take rounds.finished)
+}
+
+// The states in which a loop ends, and whether it took a phrase to a place that wasn't known to get
+// one.
+type Rounds { finished: List<State>, has_new_phrase: Bool }
+
+fn Walker.run_rounds(
+  edit self,
+  repeat: Loop,
+  items: TermId?,
+  edit changes: Map<Place, Change>,
+) -> Rounds {
   outer = @repetitions
   has_two_rounds = changes.any((_, change) => change.has_text) and @make_room_for(2)
 
@@ -76,13 +102,11 @@ fn Walker.run_any_number(edit self, repeat: Loop, items: TermId?) {
     (place, @held(place))
   })
 
-  worded = @places_with_phrases()
   goes_on = @run_any_round(repeat, items)
 
   // What one round leaves in a place, another may start with.
   for (place, start) in starts { @pass_on_results(@held(place), start) }
-  finished.push(@split(goes_on))
-  if @is_rehearsing { finished.append(@more_rounds(repeat, items, worded)) }
+  var rounds = Rounds { finished: [@split(goes_on)], has_new_phrase: @note_samples(edit changes) }
   if has_two_rounds {
     round = @terms.fresh()
     ends = heads.map((place, head) => @terms.builds_on(@held(place), head, heads.values()))
@@ -94,12 +118,12 @@ fn Walker.run_any_number(edit self, repeat: Loop, items: TermId?) {
       if not change.has_text { @blur(place, change) }
     }
 
-    finished.push(@split(@run_any_round(repeat, items)))
+    rounds.finished.push(@split(@run_any_round(repeat, items)))
+    if @note_samples(edit changes) { rounds.has_new_phrase = true }
   }
 
-  @state.is_live = false
-  @merge_all(finished)
   @repetitions = outer
+  rounds
 }
 
 // Returns the condition for another round.
@@ -125,11 +149,19 @@ fn Walker.run_any_round(edit self, repeat: Loop, items: TermId?) -> TermId {
 // What a round may find in a place. The `samples` of that have any phrase which can get there.
 type Change { has_text: Bool, samples: List<TermId> }
 
-// Returns whether the value brings a phrase to the place.
-fn Change.note(edit self, terms: Terms, value: TermId) -> Bool {
-  before = terms.phrases_in(@samples)
-  @samples.push(value)
-  terms.phrases_in(@samples) != before
+// A round has ended. Returns whether it brought a phrase to any place.
+fn Walker.note_samples(edit self, edit changes: Map<Place, Change>) -> Bool {
+  if not @state.is_live { return false }
+  var has_new_phrase = false
+  for place, edit change in changes {
+    held = @held(place)
+    if @terms.phrases_in(change.samples + [held]) != @terms.phrases_in(change.samples) {
+      change.samples.push(held)
+      has_new_phrase = true
+    }
+  }
+
+  has_new_phrase
 }
 
 // Walks the body just to learn which places a round changes for the next.
@@ -140,9 +172,9 @@ fn Walker.rehearse(edit self, repeat: Loop, items: TermId?) -> Map<Place, Change
 
   // Text that reaches a place in one round may go on to another in the next.
   var changes = Map<Place, Change>(), first_late: TermId? = none
-  var is_spreading = true, has_new_phrase = false
+  var is_spreading = true
   while is_spreading {
-    (is_spreading, has_new_phrase) = (false, false)
+    is_spreading = false
     _ = @run_any_round(repeat, items)
     if not @state.is_live { break }
     for place in @state.written?.keys() else [] {
@@ -152,7 +184,7 @@ fn Walker.rehearse(edit self, repeat: Loop, items: TermId?) -> Map<Place, Change
         changes.get_or_insert(place, Change { has_text: @terms.has_text(start), samples: [start] })
       has_new_text = not change.has_text and @terms.has_text(held)
       if has_new_text { change.has_text = true }
-      if change.note(@terms, held) { has_new_phrase = true }
+      change.samples.push(held)
       @used.left_by_round[place] = Part { name: "value", term: held, object: @load(place) }
 
       // Each later round may reach one more object, as `node = node.next` does, without end.
@@ -163,10 +195,7 @@ fn Walker.rehearse(edit self, repeat: Loop, items: TermId?) -> Map<Place, Change
     first_late = first_late else @terms.fresh()
   }
 
-  if @state.is_live and (has_new_phrase or @has_new_error(changes.keys(), state)) {
-    @spread_hidden_text(repeat, items, edit changes)
-  }
-
+  @spread_errors(repeat, items, changes.keys(), state)
   @is_rehearsing = false
   @state = state
   @frame = frame
@@ -174,61 +203,26 @@ fn Walker.rehearse(edit self, repeat: Loop, items: TermId?) -> Map<Place, Change
   changes
 }
 
-fn Walker.has_new_error(edit self, places: [Place], start: State) -> Bool {
-  places.any(place => {
+// An error may go on from one place to another too. These rounds leave nothing else behind, so that
+// they change no sentence.
+fn Walker.spread_errors(edit self, repeat: Loop, items: TermId?, places: [Place], start: State) {
+  var is_spreading = @state.is_live and places.any(place => {
     @terms.contents(@held(place)).is_only_error() and not @terms.has_error(@held_in(start, place))
   })
-}
 
-// An error or a phrase may go on from one place to another too. These rounds leave nothing else
-// behind, so that they change no sentence.
-fn Walker.spread_hidden_text(
-  edit self,
-  repeat: Loop,
-  items: TermId?,
-  edit changes: Map<Place, Change>,
-) {
-  var is_spreading = true
   while is_spreading {
     (used, statements_left) = (@used, @statements_left)
     _ = @run_any_round(repeat, items)
     (@used, @statements_left, is_spreading) = (used, statements_left, false)
     if not @state.is_live { return }
-    for place, edit change in changes {
+    for place in places {
       held = @held(place)
-      if change.note(@terms, held) { is_spreading = true }
       edit left = @used.left_by_round[place]
       if @terms.has_error(held) and not @terms.has_error(left.term) {
         (left.term, is_spreading) = (held, true)
       }
     }
   }
-}
-
-// A loop inside one that's being rehearsed goes round while phrases reach more places. Returns the
-// states in which it ends.
-fn Walker.more_rounds(
-  edit self,
-  repeat: Loop,
-  items: TermId?,
-  take worded: Set<Place>,
-) -> List<State> {
-  var finished = List<State>()
-  statements_left = @statements_left
-  while @state.is_live and not worded.has_all(@places_with_phrases()) and @make_room_for(2) {
-    worded.add_all(@places_with_phrases())
-    finished.push(@split(@run_any_round(repeat, items)))
-  }
-
-  @statements_left = statements_left
-  finished
-}
-
-// Of those that a rehearsal has written.
-fn Walker.places_with_phrases(self) -> Set<Place> {
-  (@state.written else return Set()).filter(place => {
-    @state.values.get(place) is some(value) and @terms.contents(@outline(value)).has_own_phrase()
-  })
 }
 
 // Marks the text in a place as having come from an earlier round.
