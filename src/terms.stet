@@ -607,7 +607,7 @@ fn Terms.has_gained_words(self, term: Term, before: Contents) -> Bool {
 pub fn Terms.fresh(edit self) -> TermId { @push(:unknown(@size()), Contents {}) }
 
 pub fn Terms.fresh_with_hidden_text(edit self, inputs: [TermId] = []) -> TermId {
-  @fresh_from(inputs, Contents { ..@hidden_in(inputs), hides_text: true, keeps_text: true })
+  @fresh_from(inputs, Contents { ..@hidden_in(inputs), hides_text: true })
 }
 
 pub fn Terms.fresh_from(edit self, inputs: [TermId], contents: Contents) -> TermId {

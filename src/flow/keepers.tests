@@ -34,3 +34,9 @@ test "an object in an attribute keeps a phrase for the file's other functions, a
     `)
     == [`Got {out_getvalue}`, "INCOMPLETE"]
 }
+
+test "an object from a function that isn't followed only has that function's phrases" {
+  caller = "\nshow('Got ' + load(*paths).text())"
+  expect gaps("def load(path): return Box('a b')" + caller) == [:hidden_text]
+  expect gaps("def load(path): return Box(path)" + caller) == []
+}
