@@ -84,9 +84,23 @@ fn Invocation.reading(self) -> Reading? {
   }
 }
 
+// As in `map(str.lower, names)`.
+fn Walker.maps_a_reading(self, call: Call, invocation: Invocation) -> Bool {
+  ("map" | "filter", [function, _]) = (invocation.name[..], call.arguments[..]) else return false
+  name = dotted_name(@module, function)
+  name.starts_with("str.")
+    or name is "bool" | "float" | "int" | "str" | "type"
+    or @terms.get(invocation.arguments[0].term) is :nothing
+}
+
 // Returns none unless it's one of Python's own calls that only read, and so changes nothing.
 fn Walker.reading_call(edit self, call: Call, invocation: Invocation) -> TermId? {
-  reading = try invocation.reading()
+  reading = if @maps_a_reading(call, invocation) {
+    Reading.into_copy
+  } else {
+    try invocation.reading()
+  }
+
   if invocation.references.any(object => @with_sides(object).has_any(@iterators))
       or not @known.callees.of(@module, call.line.file, call.callee).is_empty() {
     return none

@@ -51,3 +51,8 @@ test "a loop that waits for a reading to change still ends" {
 test "what a reading gives is one value in every kind of test" {
   expect sentences("t = x.title()\nif t == 'A' and not x.title(): show('a')") == []
 }
+
+test "a map only reads if its function does" {
+  expect combinations(each("set(map(str.lower, x))", "list(filter(None, x))"), "pass") == 2
+  expect combinations("set(map(send, x))", "pass") == 4
+}
