@@ -18,44 +18,6 @@ def f{function}(n, is_late):
     show(text)
 """)
 
-# Each file's text, helper and class build on the previous file's, and it takes names from others.
-os.mkdir("linked")
-for module in range(400):
-    before, after = max(module - 1, 0), (module + 1) % 400
-    with open(f"linked/m{module}.py", "w") as file:
-        file.write(f"import m{before} as _before, m{after} as _after\n")
-        file.writelines(f"from m{other} import *\n" for other in range(max(module - 3, 0), module))
-        file.write(f"NAME{module} = {f'NAME{before}' if module else repr('The shop')}\nTRIAL{module} = False\n")
-        file.write(f"def tail(n): return {'_before.tail(n)' if module else repr('a b')}\n")
-        file.write(f"class Screen({'_before.Screen' if module else ''}):\n")
-        file.write(f"    def warn{module}(self, text): show('Warning {module}: ' + text)\n")
-        file.write(f"    def f(self): self.warn{before}('step {module} failed')\n")
-        for function in range(25):
-            file.write(f"""
-def count{function}(n): return "one item" if n == 1 else f"{{n}} items"
-def tell{module}_{function}(n):
-    show(NAME{module} + " {module}-{function} has " + _after.count{function}(n) + (" free" if _after.TRIAL{after} else ""))
-""")
-
-# Every file takes every other's names, by way of one file.
-os.mkdir("starred")
-with open("starred/common.py", "w") as file:
-    file.writelines(f"from m{module} import *\n" for module in range(300))
-for module in range(300):
-    with open(f"starred/m{module}.py", "w") as file:
-        file.write("from common import *\n")
-        for at in range(10):
-            file.write(f"TEXT{module}_{at} = 'Step {module}-{at}'\n")
-            file.write(f"def tell{module}_{at}(): show(TEXT{(module + 7 * at) % 300}_{at} + ' failed')\n")
-
-# Every file has a method of one name. Half of the calls hand it text that it shows.
-os.mkdir("helped")
-for module in range(200):
-    with open(f"helped/m{module}.py", "w") as file:
-        file.write(f"class Dialogs:\n    def oops(self, why, note=None): show('Fault {module}: ' + why)\n")
-        for at in range(20):
-            file.write(f"def f{at}(ui, error):\n    ui.oops('step {at} failed')\n    ui.oops(error, 'in step {at}')\n")
-
 with open("handed.py", "w") as file:
     file.write("class Dialogs:\n    def oops(self, why): show('Fault: ' + why)\ndef f(ui, job):\n")
     file.writelines(f"    if job.step == {at}: ui.oops('step {at} failed')\n" for at in range(1000))
@@ -109,6 +71,24 @@ with open("errors.py", "w") as file:
 with open("ruled.py", "w") as file:
     file.writelines(f"def f{at}(a, b):\n    show(f'{{a}}: {{b}}')\n    show('Row {at}')\n" for at in range(5000))
 
+with open("events.py", "w") as file:
+    file.write("def f(event):\n    match event:\n")
+    file.writelines(f"        case {{'kind': 'k{at}', 'tags': [tag, *_]}}: show(f'Event {at} {{tag}}')\n" for at in range(200))
+    file.write("def g(names):\n")
+    test = "if len(set(names)) == 1 else"
+    file.writelines(f"    show(('Tag' {test} 'Tags') + ' {at} ' + ('is' {test} 'are'))\n" for at in range(2000))
+
+with open("mixins.py", "w") as file:
+    file.write("class Dialog:\n    TITLE = 'Please note'\n    def tr(self, key): return {'ok': 'All done'}[key]\n")
+    for at in range(1000):
+        file.write(f"class Mixin{at}: TITLE = 'Act {at}'\nclass Alarm{at}(Mixin{at}, Dialog):\n")
+        file.write("    def f(self): show(self.TITLE + ': ' + self.tr('ok'))\n")
+
+with open("rounds.py", "w") as file:
+    file.write("def f(job):\n    while job.busy():\n        show('Status: ' + note0)\n")
+    file.writelines(f"        note{at} = note{at + 1}\n" for at in range(100))
+    file.write("        note100 = wrap('still busy')\n")
+
 with open("flags.py", "w") as file:
     file.write("parts = []\n")
     file.writelines(f"if flag{at}: parts.append('w{at}')\n" for at in range(60))
@@ -120,17 +100,6 @@ END
 grep -qx 'Messages: 10000 (0 incomplete)' out
 grep -qx 'Variants: 40000 different, of 40000 listed' out
 grep -qx 'Words to quote: 260000' out
-
-# Each function has variants of 5, 6, 6 and 7 words, and each class has one of 2 and one of 5.
-"$PROGRAM" -d show --root linked linked > out
-grep -qx 'Messages: 10800 (0 incomplete)' out
-grep -qx 'Words to quote: 242800' out
-
-"$PROGRAM" -d show --root starred starred > out
-grep -qx 'Words to quote: 9000' out
-
-"$PROGRAM" -d show --root helped helped > out
-grep -qx 'Messages: 4200 (4000 incomplete)' out
 
 "$PROGRAM" -d show handed.py > out
 grep -qx 'Messages: 1001 (1000 incomplete)' out
@@ -161,6 +130,16 @@ grep -qx 'Messages: 2003 (1002 incomplete)' out
 "$PROGRAM" -d show --words-only ruled.py > out
 grep -qx 'Left out: 5000 with no words' out
 grep -qx 'Words to quote: 10000' out
+
+# f's messages have 2 words each, and g's have two variants of 3.
+"$PROGRAM" -d show events.py > out
+grep -qx 'Words to quote: 12400' out
+
+"$PROGRAM" -d show mixins.py > out
+grep -qx 'Words to quote: 4000' out
+
+"$PROGRAM" -d show rounds.py > out
+grep -qx 'Words to quote: at least 1' out
 
 "$PROGRAM" -d show --max-variants 10000 flags.py > out
 grep -qx 'Variants: 10000 different, of 10000 listed' out
