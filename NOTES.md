@@ -1,7 +1,8 @@
 # Notes
 
 ## Open questions
-- **Should `--words-only` leave out an incomplete message that lists no words,** such as `"{error}"`, or a call's mark with no variant? It stays, since the text that isn't listed may have words, and rules 5, 10, 13 and 15 need its mark. That includes a lone blank, as in `show(text)`, whose mark may stand for a caller's. So rows such as `print(total)` and `print("-" * width)` still have to be deleted by hand.
+- **Should `a <= b` and `a >= b` be allowed to be false together?** They are, since that happens for sets and NaN, and rule 2 comes first. For ordinary numbers, it charges for a sentence that's never shown.
+- **Should a plain override of a lone word be marked too?** It isn't, as with any lone word in an attribute. One from a mixin, a generic or conditional heir, or `setattr` is, so that a sentence which earlier quotes listed can't go missing with no mark.
 
 ## Rules that must always hold
 1. No variant needs one unchanged condition to be both true and false. A call that isn't followed changes nothing for a message in which its result is a blank, in any variant, unless rule 9 needs it to.
@@ -22,6 +23,8 @@
 16. Catching an error marks no message that doesn't show it, within those limits.
 17. With `--words-only`, every variant that has a word is still listed, with the same source lines, and is charged the same.
 18. Without `--words-only`, no message is left out for having no words.
+19. Wording is listed or marked, within README.md's limits, if it comes from the client's own translation helper, an override, a list's item that's set from either end, a call inside an outer list or table, a loop's later round, an object's method or an enumeration.
+20. No variant needs more than one of less, equal and greater to hold for the same two unchanged values.
 
 ## Other rules
 **Counting**
@@ -40,6 +43,7 @@
 - A global that a function assigns is marked by its first text too. Text that a function stores marks the blank of a `nonlocal` variable as it does a global's. A class's body and `setattr` assign attributes too. Text that's stored under a text key of a table from elsewhere marks that key's blanks in every table.
 - Adding any word to a list in a global or an attribute marks its blanks, even in the function that adds it. `sys.path` is the exception.
 - An enumeration's member whose value is written as text stands for that text.
+- A call inside a list or a table that hides a phrase marks all that's read from it, unless it has literal text too.
 - A parameter's default is a variant if it has words in it.
 - Each display call is a message of its own, even after `print(..., end="")`. A display function is recognized by its own or imported name, and not through a variable that holds it.
 
@@ -57,15 +61,17 @@
 - A `get` is assigned by `=` or `:=`, also after `await`, as one of several values, as a branch of a conditional expression, or as the last operand of `and` or `or`. Each round of a loop assigns it again. A table that the code builds or stores items in always gives the same answer.
 - A cached property is a plain attribute. Text that's assigned to a property is listed both as it was and as a blank.
 - A `yield`, a `with` or an `await` without a call doesn't change a plain attribute. A value that's true has an item to loop over.
-- A call in a condition is unchanged only if it plainly just asks, as `len`, `startswith` and `is_admin` do. Any other, such as `confirm()`, may answer differently each time.
+- A call in a condition is unchanged only if it plainly just asks, as `len`, `startswith` and `is_admin` do. So is one of Python's own that only reads, as `set`, `list`, `split`, `isupper` and `re.match` do, unless the client has a function or a method of that name. Any other, such as `confirm()`, may answer differently each time.
+- Such a reading is asked anew of an iterator. That's a value which is assigned from a generator, or from a call such as `iter`, `map` or `open`.
+- A table pattern, or a sequence pattern with `*`, is linked with others of those kinds, but not with tests such as `len(x) == 1`. It gets both answers even for a list or a table that's written out.
 - An answer such as `cart.is_empty()` also changes when a part of its object does, as by `cart.items.append(x)`. A part that's only passed to a call, as in `fill(cart.items)`, may as well be a number, until the function has used it as an object.
 - A comprehension with one `for` is unchanged until any object is changed, or any call or wait may have changed one. Its variable has to have the same name.
 - Tests of known text by `startswith`, `endswith`, `in` or `len` are listed with both answers.
 - `x is True` and `x == True` are one test, unless the same value is also tested against 1. So it is for False and 0.
 - A constant flag such as `DEBUG = False` is believed unless a function assigns it. With `--root`, it isn't if another file reads or assigns it. A whole call that it rules out is listed as "never shown".
 - Code that isn't followed is taken to change nothing else, such as an object that it isn't given, except that it may fill a list that has no text in it, or replace a number, a named choice, a truth value or None in an attribute or in a global that a function assigns.
-- Tests of one value against constants are linked two at a time, so `n == 1` excludes `n > 1`. A value may be a fraction or None. `a >= b` is taken as the opposite of `a < b`, which isn't so for NaN or sets.
-- An unknown index only counts from the end of a list if it's tested for being that negative number. Two keys of a table that's written out are taken to differ, unless the file settles that they don't.
+- Tests of one value against constants are linked two at a time, so `n == 1` excludes `n > 1`. A value may be a fraction or None. `a >= b` is taken as the opposite of `a < b`, which isn't so for NaN or sets. Two values may be neither less, equal nor greater.
+- An unknown index only counts from the end of a list if it's tested for being that negative number. In a list of unknown size, two indexes from different ends are listed both as one item and as two. Two keys of a table that's written out are taken to differ, unless the file settles that they don't.
 - Any call, lookup or operation in a `try` may raise, and any of its handlers may catch that.
 - A path on which Python would raise, for a missing key or a variable that was never set, makes no variant.
 
@@ -93,7 +99,9 @@
 **Loops and functions**
 - A loop over a known list is followed item by item, up to 64 items across nested loops. Any other is followed for up to two rounds.
 - Every function is listed as if it could be called with any arguments, so `def warn(text): show("Warning: " + text)` gives `Warning: {text}`. A call that's followed adds the sentences that it completes, at its own line.
-- Recursive, decorated and generator functions aren't followed, and nor are calls with `*args` or `**options`, more than 8 deep, or after 500 statements of one call. A method or a class's text constant isn't followed if an heir overrides it, or the file assigns it.
+- Recursive, decorated and generator functions aren't followed, and nor are calls with `*args` or `**options`, more than 8 deep, or after 500 statements of one call. A method or a class's text constant isn't followed if an heir overrides it, or the file assigns it. The heir may be defined anywhere, and may have it from another base.
+- Text that's read by a class's name comes from the first base that has it, in Python's order, whatever the heirs have.
+- `setattr` overrides the name that it's given. If that isn't written out, it may be any but a method's, for `self`, a class or an instance made from its name. For another object, it may be any that the file has as a string or a keyword.
 - A nested function or a lambda sees its outer variables as they are when the outer function ends, in whichever way, including an exit or a raise after the nested one is defined.
 
 **Text that's handed to a helper**

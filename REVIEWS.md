@@ -1,4 +1,5 @@
 # Reviews
+Bugs 1, 2, 7, 10, 11 and 12 have since been fixed, and bug 4's example is now marked. The rest are open.
 
 ## 2027-01-08, at 95632e0
 I tried about 200 hand-written messages: plurals, templates, tables, enumerations, closures, loops,
