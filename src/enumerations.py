@@ -19,7 +19,7 @@ def members_of_class(node, classes):
     written = [
         (ast.Name(name, ast.Load()), value)
         for inner in own_nodes(node.body) if isinstance(inner, (ast.Assign, ast.AnnAssign))
-        for name, value in assignments(inner) if is_member_name(name)
+        for name, value in assignments(inner) if is_member_name(name) and not is_number(value)
     ]
     values = dict.fromkeys(["value", "_value_"], [member for member, _ in written])
     methods = [inner for owner in classes.lineages[node] for inner in owner.body if isinstance(inner, ast.FunctionDef)]
@@ -30,6 +30,13 @@ def members_of_class(node, classes):
         if read := sorted({part.attr for part in ast.walk(method) if isinstance(part, ast.Attribute)} & values.keys()):
             values[method.name] = [*dict.fromkeys(value for name in read for value in values[name])]
     return Members(values, not {"str", "StrEnum", "__str__", "__format__"}.isdisjoint([*bases, *values]))
+
+
+def is_number(node):
+    match node:
+        case ast.Constant(int()):
+            return True
+    return isinstance(node, ast.Call) and last_name(node.func) == "auto"
 
 
 def fields(constructor):
