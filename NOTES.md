@@ -1,30 +1,24 @@
 # Notes
 
-## Open questions
-- **Should `a <= b` and `a >= b` be allowed to be false together?** They are, since that happens for sets and NaN, and rule 2 comes first. For ordinary numbers, it charges for a sentence that's never shown.
-- **Should a plain override of a lone word be marked too?** It isn't, as with any lone word in an attribute. One from a mixin, a generic or conditional heir, or `setattr` is, so that a sentence which earlier quotes listed can't go missing with no mark.
-
 ## Rules that must always hold
-1. No variant needs one unchanged condition to be both true and false. A call that isn't followed changes nothing for a message in which its result is a blank, in any variant, unless rule 9 needs it to.
-2. No sentence is left out because two conditions were wrongly thought to exclude each other, except that a call that both changes its object and fills a blank can hide a combination of words.
-3. Literal text keeps its exact order and spacing.
-4. The client pays for identical variants once, and for every different one.
-5. A message that has more variants than are listed is marked as incomplete, and a file that was skipped is named.
-6. The client's code is only read, and never run or changed, even when it's imported.
-7. No variant needs one unchanged value to be two different named choices.
-8. No sentence that can really be shown is lost by linking named choices, with the same exception as rule 2.
-9. Taking a call to change nothing never drops a piece of literal text from a message altogether, or makes it "never shown". Where it would, the message is listed with all its calls making their changes.
-10. Text that the followed code adds to a list is listed wherever that list is shown, or else the message is marked, whichever name, table or list it's reached through.
-11. With `--root`, a message has the same sentences whether its text, tables, functions and named choices are in its own file or imported. The exceptions are the names of blanks, settings, and the rules that go by an attribute's name alone.
-12. A file's sentences don't depend on which other files under the roots are named, or in what order.
-13. Text that's handed to a helper which shows it, directly or through calls that are followed, is listed or marked, within README.md's limits.
-14. A call's mark doesn't depend on whether the helper's file is quoted.
-15. A quote never looks exact when a message shows a caught error's wording, within README.md's limits.
-16. Catching an error marks no message that doesn't show it, within those limits.
-17. With `--words-only`, every variant that has a word is still listed, with the same source lines, and is charged the same.
-18. Without `--words-only`, no message is left out for having no words.
-19. Wording is listed or marked, within README.md's limits, if it comes from the client's own translation helper, an override, a list's item that's set from either end, a call inside an outer list or table, a loop's later round, an object's method or an enumeration.
-20. No variant needs more than one of less, equal and greater to hold for the same two unchanged values.
+The only exceptions are the limits in README.md, and those that a rule gives itself.
+
+1. No variant contradicts itself. It never needs one unchanged condition to be both true and false, one unchanged value to be two different named choices, or more than one of less, equal and greater to hold for the same two unchanged values.
+2. No sentence that can really be shown is left out because two conditions, or two named choices, were wrongly thought to exclude each other. The exception is that a call that both changes its object and fills a blank can hide a combination of words.
+3. A call that isn't followed changes nothing for a message in which its result is a blank, in any variant. But that never drops a piece of literal text from a message altogether, or makes it "never shown". Where it would, the message is listed with all its calls making their changes.
+4. Literal text keeps its exact order and spacing.
+5. The client pays for identical variants once, and for every different one.
+6. A message that has more variants than are listed is marked as incomplete, and a file that was skipped is named.
+7. The client's code is only read, and never run or changed, even when it's imported.
+8. Wording that's shown is listed, or else it's marked so that the quote doesn't look exact. That goes for:
+   - text that the followed code adds to a list, whichever name, table or list that's reached through
+   - text that's handed to a helper which shows it, directly or through calls that are followed
+   - a caught error's wording
+   - wording from the client's own translation helper, an override, a list's item that's set from either end, a call inside an outer list or table, a loop's later round, an object's method or an enumeration
+9. Catching an error marks no message that doesn't show it.
+10. With `--root`, a message has the same sentences whether its text, tables, functions and named choices are in its own file or imported. The exceptions are the names of blanks, settings, and the rules that go by an attribute's name alone.
+11. A file's sentences, and the marks on its calls, don't depend on which other files under the roots are quoted, or in what order.
+12. With `--words-only`, every variant that has a word is still listed, with the same source lines, and is charged the same.
 
 ## Other rules
 **Counting**
@@ -70,7 +64,8 @@
 - `x is True` and `x == True` are one test, unless the same value is also tested against 1. So it is for False and 0.
 - A constant flag such as `DEBUG = False` is believed unless a function assigns it. With `--root`, it isn't if another file reads or assigns it. A whole call that it rules out is listed as "never shown".
 - Code that isn't followed is taken to change nothing else, such as an object that it isn't given, except that it may fill a list that has no text in it, or replace a number, a named choice, a truth value or None in an attribute or in a global that a function assigns.
-- Tests of one value against constants are linked two at a time, so `n == 1` excludes `n > 1`. A value may be a fraction or None. `a >= b` is taken as the opposite of `a < b`, which isn't so for NaN or sets. Two values may be neither less, equal nor greater.
+- Tests of one value against constants are linked two at a time, so `n == 1` excludes `n > 1`. A value may be a fraction or None. `a >= b` is taken as the opposite of `a < b`, which isn't so for NaN or sets.
+- Two values may be neither less, equal nor greater, as sets and NaN can be. So `a <= b` and `a >= b` may both be false, and that sentence is charged even for ordinary numbers.
 - An unknown index only counts from the end of a list if it's tested for being that negative number. In a list of unknown size, two indexes from different ends are listed both as one item and as two. Two keys of a table that's written out are taken to differ, unless the file settles that they don't.
 - Any call, lookup or operation in a `try` may raise, and any of its handlers may catch that.
 - A path on which Python would raise, for a missing key or a variable that was never set, makes no variant.
@@ -100,6 +95,7 @@
 - A loop over a known list is followed item by item, up to 64 items across nested loops. Any other is followed for up to two rounds.
 - Every function is listed as if it could be called with any arguments, so `def warn(text): show("Warning: " + text)` gives `Warning: {text}`. A call that's followed adds the sentences that it completes, at its own line.
 - Recursive, decorated and generator functions aren't followed, and nor are calls with `*args` or `**options`, more than 8 deep, or after 500 statements of one call. A method or a class's text constant isn't followed if an heir overrides it, or the file assigns it. The heir may be defined anywhere, and may have it from another base.
+- A plain override of a lone word isn't marked, as with any lone word in an attribute. An override from a mixin, a generic or conditional heir, or `setattr` is.
 - Text that's read by a class's name comes from the first base that has it, in Python's order, whatever the heirs have.
 - `setattr` overrides the name that it's given. If that isn't written out, it may be any but a method's, for `self`, a class or an instance made from its name. For another object, it may be any that the file has as a string or a keyword.
 - A nested function or a lambda sees its outer variables as they are when the outer function ends, in whichever way, including an exit or a raise after the nested one is defined.
