@@ -2,23 +2,35 @@
 import server/scenarios { CommandResult, run_command }
 import ./helpers
 
-const inbox = `
+// Runs the command on a disk that has just these files. Each of them comes after a line such as
+// "# shop/strings.py".
+fn run_on(files: Str, arguments: Str) -> CommandResult {
+  sections = helpers.sections_of(files)
+  var outcome: CommandResult? = none
+  scenarios.run(main, autostart: false, files: sections.map(x => (x.0[..], x.1.bytes)), () => {
+    outcome = run_command(arguments)
+  })
+
+  outcome else panic("the scene has run")
+}
+
+const project = `
+  # app/inbox.py
   def f(n):
       text = "1 message" if n == 1 else f"{n} messages"
       show("You have " + text)
+  # app/more/again.py
+  show('You have 1 message')
+  if 0: show('Gone')
+  # app/notes.txt
+  show('not Python')
+  # app/.venv/other.py
+  show('not theirs')
+  # odd.py
+  show(' "a", b ' if c else '=1+' + x)
+  # broken.py
+  show('a'
   `
-
-fn with_tool(scene: fn()) {
-  files = [
-    ("app/inbox.py", inbox),
-    ("app/more/again.py", "show('You have 1 message')\nif 0: show('Gone')"),
-    ("app/notes.txt", "show('not Python')"),
-    ("app/.venv/other.py", "show('not theirs')"),
-    ("odd.py", `show(' "a", b ' if c else '=1+' + x)`),
-    ("broken.py", "show('a'"),
-  ]
-  scenarios.run(main, autostart: false, files: files.map(x => (x.0, x.1.bytes)), scene)
-}
 
 test "a folder's messages are listed, and a repeated variant is counted once" with scenarios {
   report = `
@@ -37,9 +49,7 @@ test "a folder's messages are listed, and a repeated variant is counted once" wi
     Words to quote: 7
 
     `
-  with_tool(() => {
-    expect run_command("-d show app/") == CommandResult { stdout: report }
-  })
+  expect run_on(project, "-d show app/") == CommandResult { stdout: report }
 }
 
 test "a message with too many variants is marked, and so is the total" with scenarios {
@@ -53,41 +63,34 @@ test "a message with too many variants is marked, and so is the total" with scen
     Words to quote: at least 4
 
     `
-  with_tool(() => {
-    expect run_command("-d show --max-variants 1 app/inbox.py") == CommandResult { stdout: report }
-  })
+  expect run_on(project, "-d show --max-variants 1 app/inbox.py")
+    == CommandResult { stdout: report }
 }
 
 test "a file that can't be read or parsed is named, and the rest are counted" with scenarios {
-  with_tool(() => {
-    result = run_command("-d show broken.py gone.py app/inbox.py")
-    expect result.exit_code == 1 and result.stdout.ends_with("Words to quote: at least 7\n")
-    expect result.stdout.contains("SKIPPED broken.py: line 1: '(' was never closed\n")
-    expect result.stderr == """
-      reassemble: skipped broken.py: line 1: '(' was never closed
-      reassemble: skipped gone.py: no such file or folder
+  result = run_on(project, "-d show broken.py gone.py app/inbox.py")
+  expect result.exit_code == 1 and result.stdout.ends_with("Words to quote: at least 7\n")
+  expect result.stdout.contains("SKIPPED broken.py: line 1: '(' was never closed\n")
+  expect result.stderr == """
+    reassemble: skipped broken.py: line 1: '(' was never closed
+    reassemble: skipped gone.py: no such file or folder
 
-      """
-  })
+    """
 }
 
 test "a misspelled display is pointed out, and bad options are refused" with scenarios {
-  with_tool(() => {
-    expect run_command("-d shwo app").stderr == "reassemble: found no message for shwo\n"
-    for arguments in ["app", "-d show", "-d show:0 app", "-d show --max-variants 0 app"] {
-      result = run_command(arguments)
-      expect result.exit_code == 2 and result.stdout == ""
-    }
-  })
+  expect run_on(project, "-d shwo app").stderr == "reassemble: found no message for shwo\n"
+  for arguments in ["app", "-d show", "-d show:0 app", "-d show --max-variants 0 app"] {
+    result = run_on(project, arguments)
+    expect result.exit_code == 2 and result.stdout == ""
+  }
 }
 
 test "a root has to be a folder" with scenarios {
-  with_tool(() => {
-    for root in ["nowhere", "odd.py"] {
-      result = run_command("-d show --root app --root {root} app")
-      expect result.exit_code == 2 and result.stdout == "" and result.stderr.contains("--root")
-    }
-  })
+  for root in ["nowhere", "odd.py"] {
+    result = run_on(project, "-d show --root app --root {root} app")
+    expect result.exit_code == 2 and result.stdout == "" and result.stderr.contains("--root")
+  }
 }
 
 test "only named files are quoted, each once by its first name, and any other may be skipped"
@@ -106,13 +109,12 @@ test "only named files are quoted, each once by its first name, and any other ma
     Words to quote: at least 7
 
     `
-  with_tool(() => {
-    result = run_command(
-      "-d show --root . --root app --root . app//inbox.py gone.py ./app/inbox.py gone.py"
-    )
-    expect result.stdout == report and result.exit_code == 1
-    expect run_command("-d show --root . broken.py .").stdout.count("SKIPPED") == 1
-  })
+  result = run_on(
+    project,
+    "-d show --root . --root app --root . app//inbox.py gone.py ./app/inbox.py gone.py",
+  )
+  expect result.stdout == report and result.exit_code == 1
+  expect run_on(project, "-d show --root . broken.py .").stdout.count("SKIPPED") == 1
 }
 
 test "a spreadsheet has a row for each variant, and runs none as a formula" with scenarios {
@@ -127,21 +129,14 @@ test "a spreadsheet has a row for each variant, and runs none as a formula" with
     gone.py,,,,0,,SKIPPED: no such file or folder
 
     `
-  with_tool(() => {
-    result = run_command("-d show --csv app odd.py gone.py")
-    expect result.stdout == "\u{feff}" + rows.replace("\n", "\r\n")
-    expect result.exit_code == 1 and result.stderr.contains("Words to quote: at least 10\n")
-  })
-}
-
-fn expect_report(file: Str, source: Str, report: Str) {
-  scenarios.run(main, autostart: false, files: [(file, source.bytes)], () => {
-    expect run_command("-d show {file}") == CommandResult { stdout: report }
-  })
+  result = run_on(project, "-d show --csv app odd.py gone.py")
+  expect result.stdout == "\u{feff}" + rows.replace("\n", "\r\n")
+  expect result.exit_code == 1 and result.stderr.contains("Words to quote: at least 10\n")
 }
 
 test "a call that fetches a blank leaves a plural's tests linked" with scenarios {
-  source = `
+  files = `
+    # locks.py
     from helpers import format_names
 
     def tell(files):
@@ -159,11 +154,12 @@ test "a call that fetches a blank leaves a plural's tests linked" with scenarios
     Words to quote: 8
 
     `
-  expect_report("locks.py", source, report)
+  expect run_on(files, "-d show locks.py") == CommandResult { stdout: report }
 }
 
 test "a method that fetches a blank leaves its object's tests linked" with scenarios {
-  source = `
+  files = `
+    # account.py
     def tell(user):
         title = "Mr" if user.is_male else "Ms"
         name = user.full_name()
@@ -179,11 +175,12 @@ test "a method that fetches a blank leaves its object's tests linked" with scena
     Words to quote: 8
 
     `
-  expect_report("account.py", source, report)
+  expect run_on(files, "-d show account.py") == CommandResult { stdout: report }
 }
 
 test "so does a call that's written inside the message" with scenarios {
-  source = `
+  files = `
+    # cart.py
     def tell(cart):
         text = "One item" if cart.count == 1 else "Some items"
         text += f" worth {cart.total()} "
@@ -199,11 +196,12 @@ test "so does a call that's written inside the message" with scenarios {
     Words to quote: 10
 
     `
-  expect_report("cart.py", source, report)
+  expect run_on(files, "-d show cart.py") == CommandResult { stdout: report }
 }
 
 test "but not if the message could then never be shown" with scenarios {
-  source = `
+  files = `
+    # order.py
     def tell(order):
         if order.status == "new":
             receipt = order.send()
@@ -219,11 +217,12 @@ test "but not if the message could then never be shown" with scenarios {
     Words to quote: 8
 
     `
-  expect_report("order.py", source, report)
+  expect run_on(files, "-d show order.py") == CommandResult { stdout: report }
 }
 
 test "nor if a piece of its text would be dropped" with scenarios {
-  source = `
+  files = `
+    # form.py
     def tell(form):
         if not form.ok:
             fixes = form.repair()
@@ -239,11 +238,12 @@ test "nor if a piece of its text would be dropped" with scenarios {
     Words to quote: 14
 
     `
-  expect_report("form.py", source, report)
+  expect run_on(files, "-d show form.py") == CommandResult { stdout: report }
 }
 
 test "a call whose result isn't a blank may still change its object" with scenarios {
-  source = `
+  files = `
+    # door.py
     def tell(door):
         was = "open" if door.is_open else "shut"
         name = door.label()
@@ -262,11 +262,12 @@ test "a call whose result isn't a blank may still change its object" with scenar
     Words to quote: 20
 
     `
-  expect_report("door.py", source, report)
+  expect run_on(files, "-d show door.py") == CommandResult { stdout: report }
 }
 
 test "a blank in one variant is enough for all of them" with scenarios {
-  source = `
+  files = `
+    # tabs.py
     class Tabs(Window):
         def tell(self, verbose):
             head = "This tab" if self.count == 1 else "These tabs"
@@ -286,11 +287,12 @@ test "a blank in one variant is enough for all of them" with scenarios {
     Words to quote: 16
 
     `
-  expect_report("tabs.py", source, report)
+  expect run_on(files, "-d show tabs.py") == CommandResult { stdout: report }
 }
 
 test "+= leaves a tuple alone, and |= changes a table under all its names" with scenarios {
-  source = `
+  files = `
+    # inplace.py
     def sign():
         short = ("Thank you",)
         long = short
@@ -315,11 +317,12 @@ test "+= leaves a tuple alone, and |= changes a table under all its names" with 
     Words to quote: 5
 
     `
-  expect_report("inplace.py", source, report)
+  expect run_on(files, "-d show inplace.py") == CommandResult { stdout: report }
 }
 
 test "a get that is assigned a second time has a new answer" with scenarios {
-  source = `
+  files = `
+    # retry.py
     def fetch(session, url):
         reply = session.get(url)
         if not reply.ok:
@@ -345,11 +348,12 @@ test "a get that is assigned a second time has a new answer" with scenarios {
     Words to quote: 11
 
     `
-  expect_report("retry.py", source, report)
+  expect run_on(files, "-d show retry.py") == CommandResult { stdout: report }
 }
 
 test "every other get is linked, even across two calls of one helper" with scenarios {
-  source = `
+  files = `
+    # settings.py
     def greet(settings):
         formal = settings.get("formal")
         text = "Good day" if formal else "Hi"
@@ -376,12 +380,13 @@ test "every other get is linked, even across two calls of one helper" with scena
     Words to quote: 9
 
     `
-  expect_report("settings.py", source, report)
+  expect run_on(files, "-d show settings.py") == CommandResult { stdout: report }
 }
 
 test "a property is asked anew after a change to its object, and is otherwise linked"
     with scenarios {
-  source = `
+  files = `
+    # cart.py
     class Cart:
         @property
         def is_full(self):
@@ -410,11 +415,12 @@ test "a property is asked anew after a change to its object, and is otherwise li
     Words to quote: 17
 
     `
-  expect_report("cart.py", source, report)
+  expect run_on(files, "-d show cart.py") == CommandResult { stdout: report }
 }
 
 test "text that one function stores and another shows marks its message" with scenarios {
-  source = `
+  files = `
+    # stored.py
     STATUS = ""
 
     def fail():
@@ -452,11 +458,12 @@ test "text that one function stores and another shows marks its message" with sc
     Words to quote: at least 6
 
     `
-  expect_report("stored.py", source, report)
+  expect run_on(files, "-d show stored.py") == CommandResult { stdout: report }
 }
 
 test "text that's added to a list in a table is listed" with scenarios {
-  source = `
+  files = `
+    # groups.py
     def save(strict):
         groups = {"errors": [], "warnings": []}
         level = "errors" if strict else "warnings"
@@ -478,11 +485,12 @@ test "text that's added to a list in a table is listed" with scenarios {
     Words to quote: 12
 
     `
-  expect_report("groups.py", source, report)
+  expect run_on(files, "-d show groups.py") == CommandResult { stdout: report }
 }
 
 test "a list is one list however it's reached, and a copy is another" with scenarios {
-  source = `
+  files = `
+    # shared.py
     def greet():
         formal = ["Dear friend"]
         casual = ["Hi"]
@@ -517,11 +525,12 @@ test "a list is one list however it's reached, and a copy is another" with scena
     Words to quote: 11
 
     `
-  expect_report("shared.py", source, report)
+  expect run_on(files, "-d show shared.py") == CommandResult { stdout: report }
 }
 
 test "a set's items may be equal, and a loop's item may be any of a list's" with scenarios {
-  source = `
+  files = `
+    # small.py
     def compare(old, new):
         if len({old, new}) == 1:
             show("Nothing has changed.")
@@ -545,16 +554,7 @@ test "a set's items may be equal, and a loop's item may be any of a list's" with
     Words to quote: 8
 
     `
-  expect_report("small.py", source, report)
-}
-
-// Each of the files comes after a line such as "# shop/strings.py".
-fn expect_linked_report(arguments: Str, files: Str, report: Str, exit_code: Int = 0) {
-  sections = helpers.sections_of(files)
-  scenarios.run(main, autostart: false, files: sections.map(x => (x.0[..], x.1.bytes)), () => {
-    result = run_command("-d show {arguments}")
-    expect result.stdout == report and result.exit_code == exit_code
-  })
+  expect run_on(files, "-d show small.py") == CommandResult { stdout: report }
 }
 
 test "imported text, templates and tables are followed, with their files' lines" with scenarios {
@@ -596,7 +596,7 @@ test "imported text, templates and tables are followed, with their files' lines"
     Words to quote: 27
 
     `
-  expect_linked_report("--root . shop", files, report)
+  expect run_on(files, "-d show --root . shop") == CommandResult { stdout: report }
 }
 
 test "an imported function's text is listed, and so is what a call completes" with scenarios {
@@ -637,7 +637,7 @@ test "an imported function's text is listed, and so is what a call completes" wi
     Words to quote: 22
 
     `
-  expect_linked_report("--root app app", files, report)
+  expect run_on(files, "-d show --root app app") == CommandResult { stdout: report }
 }
 
 test "imported choices and settings are linked" with scenarios {
@@ -681,7 +681,7 @@ test "imported choices and settings are linked" with scenarios {
     Words to quote: 24
 
     `
-  expect_linked_report("--root app app", files, report)
+  expect run_on(files, "-d show --root app app") == CommandResult { stdout: report }
 }
 
 test "a module is in the first root that has it, and a star goes by `__all__`" with scenarios {
@@ -728,7 +728,7 @@ test "a module is in the first root that has it, and a star goes by `__all__`" w
     Words to quote: 10
 
     `
-  expect_linked_report("--root custom --root lib app", files, report)
+  expect run_on(files, "-d show --root custom --root lib app") == CommandResult { stdout: report }
 }
 
 test "a change from a file that isn't named marks the message" with scenarios {
@@ -777,7 +777,8 @@ test "a change from a file that isn't named marks the message" with scenarios {
     Words to quote: at least 9
 
     `
-  expect_linked_report("--root app app/orders.py app/strings.py", files, report)
+  expect run_on(files, "-d show --root app app/orders.py app/strings.py")
+    == CommandResult { stdout: report }
 }
 
 test "an imported base is followed, unless an heir overrides it" with scenarios {
@@ -817,7 +818,7 @@ test "an imported base is followed, unless an heir overrides it" with scenarios 
     Words to quote: at least 15
 
     `
-  expect_linked_report("--root app app", files, report)
+  expect run_on(files, "-d show --root app app") == CommandResult { stdout: report }
 }
 
 test "files may import each other, and only the named ones are quoted" with scenarios {
@@ -855,24 +856,31 @@ test "files may import each other, and only the named ones are quoted" with scen
     Words to quote: at least 9
 
     `
-  expect_linked_report("--root app app/till.py", files, report, exit_code: 1)
+  stderr = "reassemble: skipped app/old.py: line 1: invalid syntax\n"
+  expect run_on(files, "-d show --root app app/till.py")
+    == CommandResult { exit_code: 1, stdout: report, stderr }
 }
 
 test "a file outside the roots can import, and another file's lines are in the spreadsheet too"
     with scenarios {
-  files = [
-    ("app/main.py", "import words\nfrom . import near\nshow(words.A + near.B)"),
-    ("app/near.py", "B = 'b c'"),
-    ("lib/words.py", "\nA = 'Good day '"),
-  ]
-  scenarios.run(main, autostart: false, files: files.map(x => (x.0, x.1.bytes)), () => {
-    rows = run_command("-d show --csv --root lib/ app").stdout.lines()
-    expect rows[1..] == [`"app/main.py","3","show","Good day {near_B}","2","3; lib/words.py:2",""`]
-  })
+  files = `
+    # app/main.py
+    import words
+    from . import near
+    show(words.A + near.B)
+    # app/near.py
+    B = 'b c'
+    # lib/words.py
+
+    A = 'Good day '
+    `
+  rows = run_on(files, "-d show --csv --root lib/ app").stdout.lines()
+  expect rows[1..] == [`"app/main.py","3","show","Good day {near_B}","2","3; lib/words.py:2",""`]
 }
 
 test "text that's handed to an object's method is marked" with scenarios {
-  source = `
+  files = `
+    # till.py
     class Dialogs:
         def oops(self, why):
             show("Oops, " + why)
@@ -898,7 +906,7 @@ test "text that's handed to an object's method is marked" with scenarios {
     Words to quote: at least 1
 
     `
-  expect_report("till.py", source, report)
+  expect run_on(files, "-d show till.py") == CommandResult { stdout: report }
 }
 
 test "a helper that a test replaces still marks its callers" with scenarios {
@@ -935,11 +943,12 @@ test "a helper that a test replaces still marks its callers" with scenarios {
     Words to quote: at least 1
 
     `
-  expect_linked_report("--root app app", files, report)
+  expect run_on(files, "-d show --root app app") == CommandResult { stdout: report }
 }
 
 test "text that's handed to a decorated helper is marked" with scenarios {
-  source = `
+  files = `
+    # till.py
     @logged
     def warn(text):
         show("Warning: " + text)
@@ -960,7 +969,7 @@ test "text that's handed to a decorated helper is marked" with scenarios {
     Words to quote: at least 1
 
     `
-  expect_report("till.py", source, report)
+  expect run_on(files, "-d show till.py") == CommandResult { stdout: report }
 }
 
 test "a method may be in a file that isn't quoted" with scenarios {
@@ -990,11 +999,12 @@ test "a method may be in a file that isn't quoted" with scenarios {
     Words to quote: at least 3
 
     `
-  expect_linked_report("--root app app/till.py", files, report)
+  expect run_on(files, "-d show --root app app/till.py") == CommandResult { stdout: report }
 }
 
 test "text that's handed to an overridden method is marked" with scenarios {
-  source = `
+  files = `
+    # till.py
     class Screen:
         def fail(self, why):
             show("Sorry, " + why)
@@ -1021,11 +1031,12 @@ test "text that's handed to an overridden method is marked" with scenarios {
     Words to quote: at least 4
 
     `
-  expect_report("till.py", source, report)
+  expect run_on(files, "-d show till.py") == CommandResult { stdout: report }
 }
 
 test "a blank, a lone word or an argument that isn't shown marks no call" with scenarios {
-  source = `
+  files = `
+    # till.py
     class Dialogs:
         def oops(self, why, note=None):
             record(note)
@@ -1052,11 +1063,12 @@ test "a blank, a lone word or an argument that isn't shown marks no call" with s
     Words to quote: 6
 
     `
-  expect_report("till.py", source, report)
+  expect run_on(files, "-d show till.py") == CommandResult { stdout: report }
 }
 
 test "a message that shows a caught error is marked" with scenarios {
-  source = `
+  files = `
+    # bank.py
     class Overdrawn(Exception):
         pass
 
@@ -1083,11 +1095,12 @@ test "a message that shows a caught error is marked" with scenarios {
     Words to quote: at least 4
 
     `
-  expect_report("bank.py", source, report)
+  expect run_on(files, "-d show bank.py") == CommandResult { stdout: report }
 }
 
 test "an error is marked whoever raised it" with scenarios {
-  source = `
+  files = `
+    # till.py
     def load(path):
         try:
             return open(path).read()
@@ -1108,11 +1121,12 @@ test "an error is marked whoever raised it" with scenarios {
     Words to quote: at least 5
 
     `
-  expect_report("till.py", source, report)
+  expect run_on(files, "-d show till.py") == CommandResult { stdout: report }
 }
 
 test "an error's args and message are marked, and its other attributes aren't" with scenarios {
-  source = `
+  files = `
+    # till.py
     def save(order):
         try:
             order.save()
@@ -1142,7 +1156,7 @@ test "an error's args and message are marked, and its other attributes aren't" w
     Words to quote: at least 8
 
     `
-  expect_report("till.py", source, report)
+  expect run_on(files, "-d show till.py") == CommandResult { stdout: report }
 }
 
 test "an error that's kept in a variable is marked" with scenarios {
@@ -1173,11 +1187,12 @@ test "an error that's kept in a variable is marked" with scenarios {
     Words to quote: at least 4
 
     `
-  expect_linked_report("--root app app/till.py", files, report)
+  expect run_on(files, "-d show --root app app/till.py") == CommandResult { stdout: report }
 }
 
 test "an error that's handed to a helper is marked" with scenarios {
-  source = `
+  files = `
+    # till.py
     def warn(text):
         show("Warning: " + text)
 
@@ -1218,11 +1233,12 @@ test "an error that's handed to a helper is marked" with scenarios {
     Words to quote: at least 3
 
     `
-  expect_report("till.py", source, report)
+  expect run_on(files, "-d show till.py") == CommandResult { stdout: report }
 }
 
 test "an error that isn't shown marks nothing" with scenarios {
-  source = `
+  files = `
+    # till.py
     def save(order):
         try:
             order.save()
@@ -1248,7 +1264,7 @@ test "an error that isn't shown marks nothing" with scenarios {
     Words to quote: 9
 
     `
-  expect_report("till.py", source, report)
+  expect run_on(files, "-d show till.py") == CommandResult { stdout: report }
 }
 
 test "naming an error's class lists the wording that's raised" with scenarios {
@@ -1286,14 +1302,8 @@ test "naming an error's class lists the wording that's raised" with scenarios {
     Words to quote: at least 17
 
     `
-  expect_linked_report("-d ValueError -d Overdrawn bank.py", files, report)
-}
-
-fn expect_result(arguments: Str, files: Str, expected: CommandResult) {
-  sections = helpers.sections_of(files)
-  scenarios.run(main, autostart: false, files: sections.map(x => (x.0[..], x.1.bytes)), () => {
-    expect run_command(arguments) == expected
-  })
+  expect run_on(files, "-d show -d ValueError -d Overdrawn bank.py")
+    == CommandResult { stdout: report }
 }
 
 const receipt = `
@@ -1319,7 +1329,7 @@ test "--words-only leaves out the messages that have no words" with scenarios {
     Words to quote: 6
 
     `
-  expect_result("-d print --words-only receipt.py", receipt, CommandResult { stdout: report })
+  expect run_on(receipt, "-d print --words-only receipt.py") == CommandResult { stdout: report }
 }
 
 test "it leaves them out of a spreadsheet too" with scenarios {
@@ -1337,10 +1347,8 @@ test "it leaves them out of a spreadsheet too" with scenarios {
 
     `
   stdout = "\u{feff}" + rows.replace("\n", "\r\n")
-  expect_result("-d print --words-only --csv receipt.py", receipt, CommandResult {
-    stdout,
-    stderr: totals,
-  })
+  expect run_on(receipt, "-d print --words-only --csv receipt.py")
+    == CommandResult { stdout, stderr: totals }
 }
 
 test "a message with any word stays whole, and a repeat is counted at one that stays"
@@ -1367,7 +1375,7 @@ test "a message with any word stays whole, and a repeat is counted at one that s
     Words to quote: 3
 
     `
-  expect_result("-d show --words-only stock.py", files, CommandResult { stdout: report })
+  expect run_on(files, "-d show --words-only stock.py") == CommandResult { stdout: report }
 }
 
 test "a helper's message may go while its caller's stays" with scenarios {
@@ -1390,7 +1398,7 @@ test "a helper's message may go while its caller's stays" with scenarios {
     Words to quote: 2
 
     `
-  expect_result("-d show --words-only rows.py", files, CommandResult { stdout: report })
+  expect run_on(files, "-d show --words-only rows.py") == CommandResult { stdout: report }
 }
 
 test "one argument of a call may go while another stays" with scenarios {
@@ -1409,7 +1417,7 @@ test "one argument of a call may go while another stays" with scenarios {
     Words to quote: 1
 
     `
-  expect_result("-d ask:1,2 --words-only ask.py", files, CommandResult { stdout: report })
+  expect run_on(files, "-d ask:1,2 --words-only ask.py") == CommandResult { stdout: report }
 }
 
 test "a message that's never shown stays" with scenarios {
@@ -1435,7 +1443,7 @@ test "a message that's never shown stays" with scenarios {
     Words to quote: 1
 
     `
-  expect_result("-d show --words-only debug.py", files, CommandResult { stdout: report })
+  expect run_on(files, "-d show --words-only debug.py") == CommandResult { stdout: report }
 }
 
 const ruled_lines = `
@@ -1452,7 +1460,7 @@ test "a display whose messages were all left out isn't pointed out" with scenari
     Words to quote: 0
 
     `
-  expect_result("-d show --words-only lines.py", ruled_lines, CommandResult { stdout: report })
+  expect run_on(ruled_lines, "-d show --words-only lines.py") == CommandResult { stdout: report }
 }
 
 test "without --words-only, nothing is left out" with scenarios {
@@ -1466,7 +1474,7 @@ test "without --words-only, nothing is left out" with scenarios {
     Words to quote: 0
 
     `
-  expect_result("-d show lines.py", ruled_lines, CommandResult { stdout: report })
+  expect run_on(ruled_lines, "-d show lines.py") == CommandResult { stdout: report }
 }
 
 test "a message stays if its words may be among the variants that aren't listed" with scenarios {
@@ -1485,7 +1493,8 @@ test "a message stays if its words may be among the variants that aren't listed"
     Words to quote: at least 0
 
     `
-  expect_linked_report("--words-only --max-variants 1 stock.py", files, report)
+  expect run_on(files, "-d show --words-only --max-variants 1 stock.py")
+    == CommandResult { stdout: report }
 }
 
 test "a mark stays, even if it has no variant or stands for a caller's error" with scenarios {
@@ -1523,7 +1532,7 @@ test "a mark stays, even if it has no variant or stands for a caller's error" wi
     Words to quote: at least 0
 
     `
-  expect_linked_report("--words-only till.py", files, report)
+  expect run_on(files, "-d show --words-only till.py") == CommandResult { stdout: report }
 }
 
 test "--words-only follows imports, and still names a skipped file and a misspelled display"
@@ -1555,7 +1564,7 @@ test "--words-only follows imports, and still names a skipped file and a misspel
 
     `
   arguments = "-d show -d shwo --words-only --root app app/main.py gone.py"
-  expect_result(arguments, files, CommandResult { exit_code: 1, stdout, stderr })
+  expect run_on(files, arguments) == CommandResult { exit_code: 1, stdout, stderr }
 }
 
 test "a client's own translation helper is quoted by its sentences" with scenarios {
@@ -1585,7 +1594,7 @@ test "a client's own translation helper is quoted by its sentences" with scenari
     Words to quote: 10
 
     `
-  expect_linked_report("texts.py", files, report)
+  expect run_on(files, "-d show texts.py") == CommandResult { stdout: report }
 }
 
 test "a mixin overrides text, and a class's name finds the base that supplies it" with scenarios {
@@ -1630,7 +1639,7 @@ test "a mixin overrides text, and a class's name finds the base that supplies it
     Words to quote: at least 4
 
     `
-  expect_linked_report("dialogs.py", files, report)
+  expect run_on(files, "-d show dialogs.py") == CommandResult { stdout: report }
 }
 
 test "a list's item is the same from either end" with scenarios {
@@ -1658,7 +1667,7 @@ test "a list's item is the same from either end" with scenarios {
     Words to quote: 7
 
     `
-  expect_linked_report("steps.py", files, report)
+  expect run_on(files, "-d show steps.py") == CommandResult { stdout: report }
 }
 
 test "a call inside a list or a table at the top of the file is marked" with scenarios {
@@ -1690,7 +1699,7 @@ test "a call inside a list or a table at the top of the file is marked" with sce
     Words to quote: at least 1
 
     `
-  expect_linked_report("--words-only menu.py", files, report)
+  expect run_on(files, "-d show --words-only menu.py") == CommandResult { stdout: report }
 }
 
 test "text is marked in a loop's next round, and when a method gives it back" with scenarios {
@@ -1732,7 +1741,7 @@ test "text is marked in a loop's next round, and when a method gives it back" wi
     Words to quote: at least 3
 
     `
-  expect_linked_report("jobs.py", files, report)
+  expect run_on(files, "-d show jobs.py") == CommandResult { stdout: report }
 }
 
 test "a value is marked where an enumeration has phrases" with scenarios {
@@ -1773,7 +1782,7 @@ test "a value is marked where an enumeration has phrases" with scenarios {
     Words to quote: at least 10
 
     `
-  expect_linked_report("orders.py sizes.py", files, report)
+  expect run_on(files, "-d show orders.py sizes.py") == CommandResult { stdout: report }
 }
 
 test "a repeated pattern, or a repeated test that only reads, has one answer" with scenarios {
@@ -1807,7 +1816,7 @@ test "a repeated pattern, or a repeated test that only reads, has one answer" wi
     Words to quote: 16
 
     `
-  expect_linked_report("events.py", files, report)
+  expect run_on(files, "-d show events.py") == CommandResult { stdout: report }
 }
 
 test "a value isn't both less and greater than another" with scenarios {
@@ -1827,5 +1836,5 @@ test "a value isn't both less and greater than another" with scenarios {
     Words to quote: 10
 
     `
-  expect_linked_report("score.py", files, report)
+  expect run_on(files, "-d show score.py") == CommandResult { stdout: report }
 }
