@@ -234,3 +234,35 @@ test "a value is marked where an enumeration has phrases" with scenarios {
     `
   expect run_on(files, "-d show orders.py sizes.py") == CommandResult { stdout: report }
 }
+
+test "a message that's built in a loop, and one that's only a blank, each say why they're marked"
+    with scenarios {
+  files = `
+    # wait.py
+    def wait(jobs):
+        text = "Please wait"
+        for job in jobs:
+            text += " again"
+        show(text)
+
+    def echo(text):
+        show(text)
+    `
+  report = `
+    wait.py:5: show
+      "Please wait"  (2 words; lines 2, 5)
+      "Please wait again"  (3 words; lines 2, 4, 5)
+      "Please wait again again"  (4 words; lines 2, 4, 5)
+      INCOMPLETE: it's built up in a loop, which is followed for two rounds
+
+    wait.py:8: show
+      "{text}"  (0 words; line 8)
+      INCOMPLETE: its text comes from somewhere that isn't followed
+
+    Messages: 2 (2 incomplete)
+    Variants: 4 different, of 4 listed
+    Words to quote: at least 9
+
+    `
+  expect run_on(files, "-d show wait.py") == CommandResult { stdout: report }
+}
