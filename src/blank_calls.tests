@@ -171,10 +171,11 @@ test "a caller's own message doesn't lose a piece" {
     == [`Form {f_fix} valid`, `Form {f_fix} wrong`, `{who}{f_fix} valid`, `{who}{f_fix} wrong`]
 }
 
-// Eight independent choices, which make more variants than are listed.
+// Eight independent choices, which make more variants than the 100 that are listed.
 const crowd = List.filled_by(8, at => "('x' if f{at} else 'y')").join(" + ")
 
 test "a message that only had too many variants because of such calls is complete" {
+  // Unless these tests are linked, they make far more variants than the 100 that are listed.
   tests = List.filled_by(40, at => "('a' if u.admin else 'b') + u.name{at}()").join(" + ")
   expect sentences("show({tests} + ('never' if 0 else ''))").size == 2
 }
@@ -187,6 +188,7 @@ test "a blank counts even if it's only in variants that there was no room for" {
 }
 
 test "a piece counts even if it's only in variants that there was no room for" {
+  // These make 256 variants, and 100 are listed.
   tests = List.filled_by(8, at => "('a' if u.admin else 'b') + u.name{at}()").join(" + ")
   source = "if not f.ok: show(f.fix() + (' wrong' if not f.ok else ' valid') + {tests})"
   expect gaps(source) == [:too_many_variants]

@@ -62,10 +62,14 @@ test "a class stands for its own or its bases' __init__" {
   expect reached(source + "C(1)") == ["c"]
 }
 
+// Python parses this many attributes in a row. But each takes two calls to convert, which passes
+// syntax.py's recursion limit of 3,000.
+const too_deep_to_convert = 1900
+
 test "a method outside the roots only counts in its own file, and a skipped file has none" {
   files = [
     ("rooted.py", "class A:\n  def f(self, a): pass"),
-    ("deep.py", "class D:\n  def f(self, d): pass\nx" + ".a".repeat(1900)),
+    ("deep.py", "class D:\n  def f(self, d): pass\nx" + ".a".repeat(too_deep_to_convert)),
     ("", "class B:\n  def f(self, b): pass"),
     ("", "class C:\n  def f(self, c): pass\nx.f(1)"),
   ]

@@ -210,6 +210,8 @@ test "handing an error to one helper doesn't make errors of another's arguments"
 }
 
 test "an error in a loop doesn't keep a later call from being followed" {
+  // Each walk of the loop counts against `max_statements_per_call`, which is 500. With these sizes,
+  // a few more walks would pass it.
   padding = "    n = 0\n".repeat(each(100, 150, 200))
   source = "def word(): return 'done'\ndef f():\n  for job in jobs:\n{padding}    try: work()\n    except Fault CATCH\n  return word()\nshow('It is ' + f())"
   expect listed(source.replace("CATCH", "as e: last = e"))

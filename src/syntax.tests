@@ -40,5 +40,7 @@ test "a file that Python refuses is reported" {
   expect Syntax.parse([0xff]) fails Unparsable { .. }
   expect Syntax.parse([0]) fails Unparsable { .. }
   expect Syntax.parse("# coding: runes") fails Unparsable { .. }
+
+  // This is far deeper than Python's own parser goes.
   expect Syntax.parse("not ".repeat(100_000) + "a") fails Unparsable { .. }
 }

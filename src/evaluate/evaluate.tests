@@ -38,6 +38,8 @@ test "a value with no text is one blank, whichever branch made it" {
 test "text that keeps doubling runs out of steps" {
   var terms = Terms.new()
   var sentence = terms.sentence([terms.word("ha")])
+
+  // 2^80 characters are far past `step_allowance`.
   for _ in 0..80 { sentence = terms.sentence([sentence.term, sentence.term]) }
   var evaluator = Evaluator.new(terms)
   expect evaluator.sentence(sentence, []) fails Interruption.out_of_steps

@@ -67,6 +67,7 @@ test "an exception can pass an inner handler, or be suppressed" {
 }
 
 test "deeply nested cleanups end" {
+  // Walking each cleanup for two ways out would pass `max_repetitions` by the seventh level.
   levels =
     List.filled_by(60, level => "{" ".repeat(level)}try: work()\n{" ".repeat(level)}finally:\n")
   expect sentences(levels.join("") + " ".repeat(60) + "show('a')") == ["a"]

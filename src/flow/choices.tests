@@ -271,6 +271,7 @@ test "a number that a class's body doesn't settle isn't linked" {
     "if c: B = 2",
     "B = True",
     "B = 9 ** 9 ** 9",
+    // This is deeper than the 100 levels that named_choices.py works out.
     "B = {"0 + ".repeat(2000)}1",
     "B = 2\n  @classmethod\n  def load(cls, name): setattr(cls, name, 1)",
   )

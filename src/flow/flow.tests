@@ -140,6 +140,8 @@ test "too many variants are marked, and so is text that's too deep" {
   many =
     "text = ''\n" + List.filled_by(40, i => "if c{i}: text += 'w{i} '\n").join("") + "show(text)"
   expect gaps(many) == [:too_many_variants] and listed(many).size == 100
+
+  // Each line is a level, and the evaluator's `max_depth` is 3,000.
   expect sentences("t = ''\n" + "t += 'a'\n".repeat(2000) + "show(t)") == ["a".repeat(2000)]
   expect gaps("t = ''\n" + "t += 'a'\n".repeat(5000) + "show(t)") == [:too_complex]
   expect gaps("t = x\n" + "t = 'a' if t == y else 'b'\n".repeat(5000) + "show(t)") == [:too_complex]

@@ -98,6 +98,8 @@ test "recursion is cut short and marked, and a decorated function isn't followed
 
 test "helpers that call each other many times don't take forever" {
   set_time_limit(120s)
+
+  // This passes both `max_call_depth` and `max_statements_per_call`.
   levels = List.filled_by(10, i => "def f{i}(): return {"f{i + 1}() + ".repeat(20)}'a'\n").join("")
   expect gaps(levels + "show(f0())") == [:hidden_text]
 }

@@ -115,6 +115,7 @@ test "a method may have the name of a list's, but a list doesn't have the client
 }
 
 test "a call that's too deep, recursive or of a generator is marked" {
+  // This is longer than `max_call_depth`.
   chain = List.filled_by(10, at => "def f{at}(t): f{at + 1}(t)\n").join("")
   expect marked(chain + "def f10(t): show('A' + t)\nf0('a b')") == [12]
   expect marked("def f(t):\n  show('A' + t)\n  if c: f('a b')") == [3]

@@ -1,5 +1,8 @@
 import ../helpers { gaps, listed, sentences }
 
+// An object that may be from this many places is taken to be any item.
+const past_max_paths = max_paths + 6
+
 // Ways to store the text `$` as `label`, each with the code that reads it back.
 const stores: List<(Text, Text)> = [
   ("def put(o): o.label = $", "p.label"),
@@ -53,7 +56,8 @@ test "a global's first text marks its blank, even if functions only assign it ot
 
 test "a flag has no first text, even if the top level goes on to add words to some list" {
   start = "flag = None\ndef put(code):\n  global flag\n  flag = code\n"
-  steps = "for row in rows: put(row[0])\n" + "for key in keys: node = node[key]\n".repeat(30)
+  steps =
+    "for row in rows: put(row[0])\n" + "for key in keys: node = node[key]\n".repeat(past_max_paths)
   expect sentences("{start}{steps}node.append('a b')\ndef tell(): show(f'Got \{flag}')")
     == ["Got \{flag}"]
 }
@@ -100,7 +104,7 @@ test "a call may reach a function that adds words to one of its caller's lists" 
 }
 
 test "words that are added to an item of very many possible tables mark each of them" {
-  tables = List.filled_by(30, at => "o.t{at}").join(", ")
+  tables = List.filled_by(past_max_paths, at => "o.t{at}").join(", ")
   expect gaps("""
     def make(o): o.t7 = \{}
     def put(o): ChainMap({tables})[k].append('a b')

@@ -26,6 +26,7 @@ test "bool and int keep a condition linked" {
 }
 
 test "deeply nested comprehensions end" {
+  // Walking each level twice would pass `max_repetitions` by the seventh.
   expect gaps("show({"['a b' for x in ".repeat(40)}y{"]".repeat(40)})") == [:hidden_text]
   expect gaps("show({"['a b' + str(".repeat(30)}y{") for x in y]".repeat(30)})") == [:hidden_text]
 }

@@ -26,6 +26,7 @@ test "a loop over a known list is followed exactly" {
 }
 
 test "a loop over a long list shows each item" {
+  // This is more than `max_repetitions`, so the loop isn't followed item by item.
   words = List.filled_by(90, i => "'w{i}'").join(",")
   expect sentences("for word in [{words}]: show(word + '!')").size == 90
 }
@@ -112,6 +113,7 @@ fn nested_loops(depth: Size, body: Str) -> Text {
 }
 
 test "deeply nested loops end, and say that they're cut short" {
+  // Two rounds of each of seven loops would pass `max_repetitions`.
   expect gaps(nested_loops(20, "t += 'a'")) == [:too_complex]
   expect gaps(nested_loops(7, "if x.late: t = 'a'")).has(:built_in_loop)
 }

@@ -66,6 +66,8 @@ test "text in an attribute may be replaced, or left alone" {
 
 test "objects that hold each other, or a long chain of them, don't take forever" {
   expect combinations("u.admin", "u.boss = v; v.boss = u; n = v.promote()") == 4
+
+  // This is longer than the `max_depth` of `unsettle_below`, which is 200.
   expect combinations("u.admin", "v = u\n" + "v = v.boss\n".repeat(500) + "n = u.promote()") == 4
 }
 
