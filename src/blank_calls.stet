@@ -8,7 +8,7 @@ import ./expand { Expansion, Occurrence, expand, find_examples }
 import ./flow/flow { CallPath, Findings, Known, Site }
 import ./phrase { Piece }
 import ./syntax { Module }
-import ./terms { TermId, Terms }
+import ./terms/terms { TermId, Terms }
 import ./variants { Details, Limit }
 
 // `findings` are those with every call making its changes. In `all_idle`, none does whose result

@@ -3,7 +3,7 @@
 import ./conditions { Answer }
 import ./evaluate/evaluate { Decision, Evaluator, Example, Gap, Interruption, Route }
 import ./phrase { Phrase }
-import ./terms { Part, TermId, Terms }
+import ./terms/terms { Part, TermId, Terms }
 import ./variants { Limit, Variants }
 
 // One way of reaching a display call: the conditions that hold there, and the text that's shown.

@@ -6,7 +6,7 @@ import ./expand { Expansion, expand }
 import ./flow/flow { Handover, Known, Showing, Site }
 import ./other_files { Elsewhere, OtherFiles }
 import ./phrase { FileId, Line }
-import ./terms { TermId }
+import ./terms/terms { TermId }
 import ./syntax { Module }
 import ./variants { Limit }
 

@@ -8,7 +8,7 @@ import ../conditions { Answers, Constant, Question, Test }
 import ../phrase { Blank, Phrase, Unit, plain_text, supplied_piece }
 import ../str_methods { Method, slice_range, slice_text }
 import ../templates { Segment, Slot, split_template }
-import ../terms { Carried, Filling, Lookup, Part, Relation, Slice, TermId, Terms }
+import ../terms/terms { Carried, Filling, Lookup, Part, Relation, Slice, TermId, Terms }
 
 pub type Condition =
   | holds(TermId)

@@ -36,7 +36,7 @@ import ../syntax {
   Arm, Attempt, Block, Call, Comprehension, Enumeration, ExpressionId, Field, Function, FunctionId,
   Kind, Literal, Loop, Module, Parameter, Stage, Statement, VariableId,
 }
-import ../terms {
+import ../terms/terms {
   Carried, Contents, Filling, Holder, Lookup, Part, Relation, Slice, Term, TermId, Terms, View,
   Worded, is_wording,
 }

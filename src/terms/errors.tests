@@ -1,4 +1,4 @@
-import ./helpers { gaps, listed }
+import ../helpers { gaps, listed }
 
 // Whether the one message in a handler for `e` is marked.
 fn is_marked(handler: Str) -> Bool {

@@ -1,4 +1,4 @@
-import ./helpers { combinations, listed, sentences }
+import ../helpers { combinations, listed, sentences }
 
 test "a condition with text in it is the same one on another line" {
   expect sentences(`

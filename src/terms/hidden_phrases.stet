@@ -1,0 +1,168 @@
+// Phrases that a value may have, though it isn't made from them by code that's followed.
+part of terms
+
+// The file's functions that may give back words, and the names of those that are methods. Where one
+// isn't followed, what comes from it hides text. So does what comes from one of the `holders`.
+// The same goes for caught errors, where a method counts as an attribute. The `keepers` are the
+// holders whose objects keep text.
+pub data Worded {
+  functions: Set<FunctionId> = Set(),
+  methods: Set<Text> = Set(),
+  holders: Set<Holder> = Set(),
+  keepers: Set<Holder> = Set(),
+  error_functions: Set<FunctionId> = Set(),
+  error_holders: Set<Holder> = Set(),
+  properties: Set<Text> = Set(),  // of other files, whether or not they give words
+}
+
+// Somewhere that one function may leave text for another. An attribute goes by its name alone, and
+// a table's entry by its key.
+pub type Holder = attribute(Text) | entry(Text) | variable(VariableId)
+
+// These give back some of their text, list or table.
+const passing_methods: List<Text> = [
+  "center", "copy", "get", "items", "ljust", "partition", "pop", "popitem", "popleft", "rjust",
+  "rpartition", "rsplit", "setdefault", "split", "splitlines", "values",
+]
+
+// An object that was given a phrase, such as a window's title, doesn't have it in every field.
+fn Terms.passes_on(self, object: TermId, attribute: Str) -> Bool {
+  owner = @contents(object)
+  gives_keys = owner.has_text_keys and attribute == "items"
+  owner.has_words or (owner.hides_text and passing_methods.has(attribute)) or gives_keys
+}
+
+pub fn Terms.has_phrase(self, id: TermId) -> Bool {
+  contents = @contents(id)
+  contents.has_own_phrase() or contents.has_error
+}
+
+// What's in a value that code which isn't followed makes from these.
+pub fn Terms.hidden_in(self, inputs: [TermId]) -> Contents {
+  Contents {
+    hides_text: inputs.any(id => @contents(id).has_own_phrase()),
+    keeps_text: inputs.any(id => @contents(id).gives_phrase()),
+    has_members: inputs.any(id => @contents(id).has_members),
+    has_error: inputs.any(id => @has_error(id)),
+  }
+}
+
+// What other functions may have left there.
+pub fn Terms.held_in(self, holder: Holder) -> Contents {
+  Contents {
+    hides_text: @worded.holders.has(holder),
+    keeps_text: @worded.keepers.has(holder),
+    has_error: @worded.error_holders.has(holder),
+  }
+}
+
+fn Terms.held_under(self, key: TermId) -> Contents {
+  if @plain_constant(key) is some(:text(name)) { @held_in(:entry(name)) } else { Contents {} }
+}
+
+// Whether a term was made before what it comes from was known to give words.
+pub fn Terms.has_missed_words(self) -> Bool {
+  @own.entries.any((term, contents) => @has_gained_words(term, contents))
+}
+
+fn Terms.has_gained_words(self, term: Term, before: Contents) -> Bool {
+  if term is not :attribute(_, _) | :held(_) | :function(_) | :lookup(_) { return false }
+  now = @contents_of(term)
+  (now.hides_text and not before.hides_text)
+    or (now.keeps_text and not before.keeps_text)
+    or (now.has_error and not before.has_error)
+}
+
+pub fn Terms.fresh_with_hidden_text(edit self, inputs: [TermId] = []) -> TermId {
+  @fresh_from(inputs, Contents { ..@hidden_in(inputs), hides_text: true })
+}
+
+pub fn Terms.fresh_from(edit self, inputs: [TermId], contents: Contents) -> TermId {
+  id = @push(:unknown(@size()), contents)
+  phrases = inputs.filter(input => @has_phrase(input))
+  if not phrases.is_empty() { @hidden_inputs[id] = phrases }
+  id
+}
+
+// Only for a value that's read from outside the code that's followed. Any other is left alone.
+pub fn Terms.hide_in(edit self, id: TermId, hidden: Contents) {
+  if @get(id) is not :attribute(_, _) | :lookup(_) | :derived(_, _) or @has_text(id) { return }
+  @add_contents(id, hidden)
+  if hidden.has_error { @error_sources.add(id) }
+}
+
+// The same as `hidden_in`, apart from caught errors.
+pub fn Terms.phrases_in(self, values: [TermId]) -> Contents {
+  Contents { ..@hidden_in(values), has_error: false }
+}
+
+// The value may be any of the others instead.
+pub fn Terms.add_phrases_of(edit self, id: TermId, others: [TermId]) {
+  sources = others.filter(other => @phrases_in([other]) != Contents {})
+  if sources.is_empty() { return }
+  @add_contents(id, @phrases_in(sources))
+  @hidden_inputs.get_or_insert(id, []).append(sources)
+}
+
+// An attribute such as `items` is an ordinary blank, unless it's called.
+pub fn Terms.note_called(edit self, method: TermId) {
+  :attribute(object, name) = copy @get(method) else return
+  gives_phrase = @contents(object).gives_phrase()
+  given = Contents {
+    hides_text: gives_phrase,
+    keeps_text: gives_phrase,
+    has_error: @has_error(object) and (passing_methods.has(name) or wording_methods.has(name)),
+  }
+
+  if given.is_hiding() { @add_contents(method, given) }
+}
+
+// A constant, or a list that's written out, is one term with every equal one, and so is left alone.
+pub fn Terms.note_kept(edit self, id: TermId) {
+  if @tested_constant(id) is none and not @is_collection(id) and @get(id) is not :unbound {
+    @add_contents(id, Contents { keeps_text: true })
+  }
+}
+
+// The enumeration's members have phrases in this attribute.
+pub fn Terms.note_members(edit self, class: TermId, attribute: Str, is_text: Bool) {
+  @member_attributes.add(attribute)
+  @add_contents(class, Contents { has_members: true, hides_text: is_text, keeps_text: is_text })
+}
+
+pub fn Terms.is_members_wording(self, object: TermId, attribute: Str) -> Bool {
+  owner = @contents(object)
+  is_table = attribute is "__members__" | "_member_map_" | "_value2member_map_"
+  owner.has_members and (@member_attributes.has(attribute) or (is_table and owner.hides_text))
+}
+
+// A loop that stores a phrase in `job["note"]` doesn't put one in `job["id"]`. The unknown table
+// may be any of the others.
+pub fn Terms.note_phrase_keys(edit self, table: TermId, others: [TermId]) {
+  if not @contents(table).hides_text { return }
+  var keys = Set<Text>()
+  for id in @reached(others, other => @earlier_forms(other)) {
+    if not @contents(id).has_own_phrase() { continue }
+    match @get(id) {
+      :choice(_, _, _) => {}
+      :stored(_, key, value) => if @contents(value.term).has_own_phrase() {
+        :literal(literal) = @get(key) else return
+        keys.add(literal.text)
+      }
+      else => keys.add_all(@phrase_keys.get(id) else return)
+    }
+  }
+
+  @phrase_keys[table] = keys
+}
+
+// Whether it looks in such a table by another key, and can find no phrase elsewhere.
+fn Terms.misses_phrases(self, lookup: Lookup) -> Bool {
+  if @phrase_keys.is_empty() { return false }
+  :literal(key) = @get(lookup.key) else return false
+  found = @candidates(lookup.container, Constant.text(key.text))
+  worded = found.terms().filter(id => @contents(id).has_own_phrase())
+  not worded.is_empty()
+    and worded.all(id => found.unknown.has(id) and @phrase_keys.get(id)?.has(key.text) == false)
+    and not @with_ingredients([lookup.container]).any(id => @get(id) is :hiding(_, _))
+}
