@@ -178,8 +178,8 @@ fn Evaluator.blank(
 ) -> Phrase {
   @spend(1)
   contents = @terms.contents(id)
-  if contents.hides_text or contents.has_words { @gaps.add(:hidden_text) }
-  if contents.has_error and @terms.path_has_error(is_from_error: true, path: path) {
+  if contents.hidden.has_phrase or contents.has_words { @gaps.add(:hidden_text) }
+  if contents.hidden.has_error and @terms.path_has_error(is_from_error: true, path: path) {
     @errors.add(id)
   }
 

@@ -45,7 +45,7 @@ fn Evaluator.fill_slot(edit self, filling: Filling, slot: Slot, arguments: List<
 
   if not slot.path.is_empty() {
     is_worded = slot.path.cut_last('.').1 is some(name)
-      and (@terms.held_in(:attribute(name.cut('[').0)).hides_text
+      and (@terms.held_in(:attribute(name.cut('[').0)).has_phrase
         or @terms.is_members_wording(part.term, name.cut('[').0))
     if is_worded or @terms.path_has_error(is_from_error: false, path: slot.path) {
       @gaps.add(:hidden_text)
@@ -65,7 +65,7 @@ fn Evaluator.keyword_argument(edit self, filling: Filling, keyword: Str) -> Part
   for source in filling.named {
     dict = if terms.is_collection(source) { @resolve(source) } else { source }
     :mapping(entries) = terms.get(dict) else {
-      if terms.contents(dict).has_own_phrase() or terms.held_in(:entry(keyword)).has_error {
+      if terms.wording(dict).has_phrase or terms.held_in(:entry(keyword)).has_error {
         @gaps.add(:hidden_text)
       }
 

@@ -4,10 +4,10 @@ part of flow
 
 // A change through `object`, to the `side` of it that these steps lead to. If it has no `words`
 // yet, it may still be given some, through a list that's inside what was `added`.
-data Addition { steps: List<Step>, object: TermId, side: TermId, added: TermId, words: Contents }
+data Addition { steps: List<Step>, object: TermId, side: TermId, added: TermId, words: Wording }
 
-fn Walker.note_addition(edit self, object: TermId, added: TermId, words: Contents) {
-  if words.is_hiding() { @used.added_words.add(@outline(added)) }
+fn Walker.note_addition(edit self, object: TermId, added: TermId, words: Wording) {
+  if words.has_phrase_or_error() { @used.added_words.add(@outline(added)) }
   for side in @with_sides(object) {
     var paths = @own_paths(side)
 
@@ -25,8 +25,10 @@ fn Walker.note_addition(edit self, object: TermId, added: TermId, words: Content
 
 // The object has just been given these contents, by a change that's followed.
 fn Walker.note_new_items(edit self, object: TermId, contents: TermId) {
-  words = @terms.hidden_in([contents])
-  if words.is_hiding() or @terms.holds_lists(contents) { @note_addition(object, object, words) }
+  words = @terms.wording(contents)
+  if words.has_phrase_or_error() or @terms.holds_lists(contents) {
+    @note_addition(object, object, words)
+  }
 }
 
 // The same, for a method that isn't followed, but may put what it's given in a container.
@@ -48,31 +50,31 @@ fn Walker.note_adder(edit self, invocation: Invocation) {
   @note_new_items(object, @outline(object))
 }
 
-fn Walker.added_by(edit self, addition: Addition) -> Contents {
-  if addition.words.hides_text { return addition.words }
+fn Walker.added_by(edit self, addition: Addition) -> Wording {
+  if addition.words.has_phrase { return addition.words }
   added = @known_contents(addition.added)
   if not @terms.is_collection(added) and not @used.additions.has(addition.added) {
     return addition.words
   }
 
-  addition.words.merged(@terms.hidden_in([added]))
+  addition.words.union(@terms.wording(added))
 }
 
 // What may have been added to this object, other than what its contents have.
-fn Walker.added_to(edit self, reference: TermId) -> Contents {
-  var added = Contents {}
+fn Walker.added_to(edit self, reference: TermId) -> Wording {
+  var added = Wording {}
   if @used.additions.is_empty() or not @may_change(@outline(reference)) { return added }
   sides = @with_sides(reference)
   for side in sides {
     for addition in @additions_at(@own_paths(side), is_inside: false) {
-      if added.hides_text and not addition.words.has_error { continue }
+      if added.has_phrase and not addition.words.has_error { continue }
       is_in_contents = addition.side == side
         or (sides.has(addition.object) and @with_sides(addition.object).has(side))
-      if not is_in_contents { added = added.merged(@added_by(addition)) }
+      if not is_in_contents { added = added.union(@added_by(addition)) }
     }
 
     // It's marked anyway, and looking through the other sides for an error can take long.
-    if added.hides_text { break }
+    if added.has_phrase { break }
   }
 
   added
@@ -122,18 +124,16 @@ fn Walker.paths_inside(edit self, object: TermId) -> List<Path> {
 // An object's value, for a blank or a call, either of which may show all that's inside it.
 fn Walker.whole(edit self, reference: TermId) -> TermId {
   value = @current(reference)
-  if @used.additions.is_empty()
-      or @terms.contents(value).has_own_phrase()
-      or not @may_change(value) {
+  if @used.additions.is_empty() or @terms.wording(value).has_phrase or not @may_change(value) {
     return value
   }
 
-  var added = Contents {}
+  var added = Wording {}
   for addition in @additions_at(@paths_inside(reference), is_inside: true) {
-    added = added.merged(@added_by(addition))
-    if added.hides_text { break }
+    added = added.union(@added_by(addition))
+    if added.has_phrase { break }
   }
 
-  is_new = added.hides_text or (added.has_error and not @terms.has_error(value))
+  is_new = added.has_phrase or (added.has_error and not @terms.has_error(value))
   if is_new { @terms.add(:hiding(value, added)) } else { value }
 }

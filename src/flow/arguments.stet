@@ -34,7 +34,7 @@ fn Walker.passed(edit self, call: Call, invocation: Invocation) -> Passed {
 fn Walker.texts_passed(self, passed: Passed) -> Set<TermId> {
   values = (passed.positional + passed.keywords.values()).map(part => part.term)
     + (passed.later + passed.options).flat_map(all => @terms.candidates(all, none).terms())
-  @terms.texts_in(values.filter(value => @terms.has_phrase(value)))
+  @terms.texts_in(values.filter(value => @terms.wording(value).has_phrase_or_error()))
 }
 
 // A decorator may add or take arguments, so they needn't fit.

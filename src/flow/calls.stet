@@ -193,7 +193,7 @@ fn Walker.own_call(
   result = followed else {
     if is_asker { return @stable_answer(invocation) }
     unknown = @terms.fresh_with_hidden_text(invocation.inputs())
-    if @terms.contents(invocation.callee).keeps_text { @terms.note_kept(unknown) }
+    if @terms.hidden(invocation.callee).keeps_phrase { @terms.note_kept(unknown) }
     if @terms.has_error(invocation.callee) { _ = @terms.with_error(unknown) }
     return @unfollowed_call(id, invocation, is_result_unused, unknown)
   }

@@ -9,7 +9,7 @@ fn Walker.define_enumeration(edit self, enumeration: Enumeration, class: TermId)
     has_phrase = values.any(value => {
       // Unlike other tuples, one such as ("new", 1) has only a lone word.
       contents = @terms.contents(@value(value))
-      contents.hides_text or (contents.has_words and contents.has_spaces)
+      contents.hidden.has_phrase or (contents.has_words and contents.has_spaces)
     })
 
     if not has_phrase { continue }

@@ -114,7 +114,7 @@ fn Walker.parts(edit self, ids: [ExpressionId]) -> List<Part> { ids.map(id => @p
 
 // A new value that equals no other, though the text of its inputs may be in it.
 fn Walker.unknown_from(edit self, inputs: [TermId]) -> TermId {
-  @terms.fresh_from(inputs, @terms.hidden_in(inputs))
+  @terms.fresh_from(inputs, @terms.wording_in(inputs))
 }
 
 // Text that Python supplies, and so is on no line of the file.

@@ -43,18 +43,18 @@ fn TopLevels.of(module: Module, displays: [Display], known: Known) -> TopLevels 
 }
 
 // The globals and the parameters that have, or default to, a value which hides text.
-fn TopLevels.hiding_text(self) -> Set<(VariableId, Contents)> {
-  var found = Set<(VariableId, Contents)>()
+fn TopLevels.hiding_text(self) -> Set<(VariableId, Wording)> {
+  var found = Set<(VariableId, Wording)>()
   for place, reference in @settled {
     value = @settled.get(:contents(reference)) else reference
-    if place is :variable(id) and @terms.contents(value).is_hiding() {
-      found.add((id, @terms.hidden_in([value])))
+    if place is :variable(id) and @terms.hidden(value).has_phrase_or_error() {
+      found.add((id, @terms.wording(value)))
     }
   }
 
   for parameter, values in @defaults {
-    if values.any(value => @terms.contents(value).is_hiding()) {
-      found.add((parameter, @terms.hidden_in(values)))
+    if values.any(value => @terms.hidden(value).has_phrase_or_error()) {
+      found.add((parameter, @terms.wording_in(values)))
     }
   }
 
@@ -141,7 +141,7 @@ fn Walker.outer_value(edit self, id: VariableId) -> TermId {
   held = @terms.add(:held(:variable(id)))
   owner = @module.variables[id].owner
   is_early = @waiting.has(owner) and @paused.get(owner)?.state.values.has(:variable(id)) != true
-  if is_early { @terms.add(:hiding(held, Contents { hides_text: true })) } else { held }
+  if is_early { @terms.add(:hiding(held, only_phrase)) } else { held }
 }
 
 // Another file's list that has no text yet is only known by the global that holds it.

@@ -37,8 +37,8 @@ import ../syntax {
   Kind, Literal, Loop, Module, Parameter, Stage, Statement, VariableId,
 }
 import ../terms/terms {
-  Carried, Contents, Filling, Holder, Lookup, Part, Relation, Slice, Term, TermId, Terms, View,
-  Worded, is_wording,
+  Carried, Filling, Holder, Lookup, Part, Relation, Slice, Term, TermId, Terms, View, Worded,
+  Wording, is_wording, only_phrase,
 }
 
 // An argument of a display call, which is inside `function`.
@@ -268,8 +268,8 @@ fn Walker.settle_variable(edit self, id: VariableId, first_new: TermId) {
   added = @left_in(place)
   if variable.is_reassigned { return }
   if @is_store(value) { return @settle_hidden_text(id, value) }
-  hidden = @terms.hidden_in(added)
-  if variable.is_shared or hidden.hides_text {
+  hidden = @terms.wording_in(added)
+  if variable.is_shared or hidden.has_phrase {
     if not @terms.has_text(value) { return @settle_hidden_text(id, value) }
     value = @terms.choice(@terms.fresh(), value, @unknown_from([value] + added))
   } else if hidden.has_error {
@@ -295,8 +295,7 @@ fn Walker.settle_hidden_text(edit self, id: VariableId, value: TermId) {
     [value]
   }
 
-  hiding =
-    parts.filter(part => @terms.contents(part).hides_text or @terms.contents(part).has_members)
+  hiding = parts.filter(part => @terms.hidden(part).has_phrase or @terms.hidden(part).has_members)
   if hiding.is_empty() { return }
   held = @terms.add(:held(:variable(id)))
   @terms.add_phrases_of(held, hiding)

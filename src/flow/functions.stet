@@ -35,12 +35,12 @@ fn Walker.note_given(edit self, function: FunctionId, value: TermId) {
   if @is_elsewhere() { return }
   module = @module
   method_name = module.functions[function].method_name
-  if contents.has_words or contents.hides_text {
+  if contents.has_words or contents.hidden.has_phrase {
     @terms.worded.functions.add(function)
     if method_name is some(name) { @terms.worded.methods.add(name) }
   }
 
-  if contents.has_error and not @is_trying {
+  if contents.hidden.has_error and not @is_trying {
     @terms.worded.error_functions.add(function)
     if method_name is some(name) { @terms.worded.error_holders.add(:attribute(name)) }
   }
@@ -70,8 +70,9 @@ fn Walker.follow_call(edit self, id: ExpressionId, call: Call, invocation: Invoc
 
   caller = Caller { function: @frame.function, line: call.line, call: id }
   if @callers.is_empty() {
-    @outer_phrases = invocation.inputs().filter(input => @terms.has_phrase(input))
-    if @outer_phrases.any(phrase => @terms.contents(phrase).is_hiding()) {
+    @outer_phrases =
+      invocation.inputs().filter(input => @terms.wording(input).has_phrase_or_error())
+    if @outer_phrases.any(phrase => @terms.hidden(phrase).has_phrase_or_error()) {
       @given_hidden_text.add(caller)
     }
   }

@@ -4,7 +4,7 @@ part of flow
 // Whether it's a call such as `type(e)` or `getattr(e, "errno")`, which leaves out the wording.
 fn Walker.asks_past_wording(self, invocation: Invocation, known: [TermId]) -> Bool {
   if invocation.arguments.is_empty() or invocation.has_keywords() { return false }
-  if @terms.hidden_in(copy invocation.inputs()[1..] + known).has_error { return false }
+  if @terms.wording_in(copy invocation.inputs()[1..] + known).has_error { return false }
   invocation.name is "type" | "isinstance" | "hasattr"
     or (@named_attribute(invocation) is some(:attribute(name)) and not is_wording(name))
 }

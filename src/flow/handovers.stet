@@ -110,9 +110,9 @@ fn Walker.note_handover(edit self, id: ExpressionId, call: Call, invocation: Inv
   if not @state.is_live or @is_rehearsing or @is_elsewhere() { return }
   is_direct = @callers.is_empty()
   if not is_direct and @outer_phrases.is_empty() { return }
-  if not invocation.inputs().any(input => @terms.has_phrase(input)) { return }
+  if not invocation.inputs().any(input => @terms.wording(input).has_phrase_or_error()) { return }
   caller = @callers.first() else Caller { function: @frame.function, line: call.line, call: id }
-  has_error = @terms.hidden_in(invocation.inputs()).has_error
+  has_error = @terms.wording_in(invocation.inputs()).has_error
   @given_text.add(GivenText {
     callee: call.callee,
     function: caller.function,

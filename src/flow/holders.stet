@@ -87,10 +87,10 @@ fn Walker.share_lists(edit self, function: FunctionId) {
   for root, additions in copy @used.additions {
     for addition in additions {
       added = @added_by(addition)
-      if not added.is_hiding() { continue }
+      if not added.has_phrase_or_error() { continue }
       path = Path { root, steps: addition.steps }
       may_grow = if root == @everything() { copy @used.holders_read } else { Set<Holder>() }
-      if added.hides_text { @sharing.words.add(path, function, may_grow) }
+      if added.has_phrase { @sharing.words.add(path, function, may_grow) }
       if added.has_error { @sharing.errors.add(path, function, may_grow) }
     }
   }
@@ -135,16 +135,16 @@ fn Growth.holders(edit self, sharing: Sharing, module: Module) -> Set<Holder> {
 // A call may reach a function that adds words to the list in one of these variables.
 fn Walker.unsettle_grown_lists(edit self) {
   grown = @state.values.filter(
-    (place, _) => place is :variable(id) and @terms.held_in(:variable(id)).is_hiding()
+    (place, _) => place is :variable(id) and @terms.held_in(:variable(id)).has_phrase_or_error()
   )
   for place, reference in grown {
     list = @current(reference)
     if not @terms.is_collection(list) { continue }
     added = @left_in(place)
-    if @terms.hidden_in(added).hides_text {
+    if @terms.wording_in(added).has_phrase {
       @change_items(reference, @perhaps_changed(list, added))
     } else if @terms.get(list) is not :hiding(_, _) {
-      @set_contents(reference, @terms.add(:hiding(list, @terms.hidden_in(added))))
+      @set_contents(reference, @terms.add(:hiding(list, @terms.wording_in(added))))
     }
   }
 }
@@ -155,7 +155,7 @@ fn Walker.left_in(edit self, place: Place) -> List<TermId> {
     :attribute(_, name) => {
       held: List<TermId> = [@terms.add(:held(:attribute(name)))]
       there = @held_there(:attribute(name))
-      if there != Contents {} { held + [@terms.fresh_from([], there)] } else { held }
+      if not there.is_empty() { held + [@terms.fresh_from([], there)] } else { held }
     }
     :variable(id) => [@terms.add(:held(:variable(id)))]
     else => []

@@ -18,15 +18,15 @@ fn Walker.is_keeper(self, invocation: Invocation) -> Bool {
 fn Walker.kept_inputs(edit self, invocation: Invocation) -> List<TermId> {
   is_keeper = @is_keeper(invocation)
   invocation.inputs().map(input => {
-    contents = @terms.contents(input)
-    if is_keeper or not (contents.has_error or contents.gives_phrase()) { return input }
-    @terms.fresh_from([input], Contents { hides_text: contents.has_own_phrase() })
+    wording = @terms.wording(input)
+    if is_keeper or not (wording.has_error or wording.keeps_phrase) { return input }
+    @terms.fresh_from([input], Wording { has_phrase: wording.has_phrase })
   })
 }
 
 fn Walker.note_keeper(edit self, invocation: Invocation, is_result_unused: Bool) {
   if invocation.receiver is none
-      or not @terms.hidden_in(invocation.inputs()).keeps_text
+      or not @terms.wording_in(invocation.inputs()).keeps_phrase
       or not @is_keeper(invocation) {
     return
   }

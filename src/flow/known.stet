@@ -174,12 +174,12 @@ fn add_names(edit known: Set<Holder>, found: Set<Holder>, file: FileId) -> List<
   news
 }
 
-fn Known.held_in(self, file: FileId, holder: Holder) -> Contents {
-  worded = @by_name.get(file) else return Contents {}
+fn Known.held_in(self, file: FileId, holder: Holder) -> Wording {
+  worded = @by_name.get(file) else return Wording {}
   is_worded = holder is :attribute(name) and worded.methods.has(name)
-  Contents {
-    hides_text: worded.holders.has(holder) or is_worded,
-    keeps_text: worded.keepers.has(holder) or is_worded,
+  Wording {
+    has_phrase: worded.holders.has(holder) or is_worded,
+    keeps_phrase: worded.keepers.has(holder) or is_worded,
     has_error: worded.error_holders.has(holder),
   }
 }
@@ -187,9 +187,9 @@ fn Known.held_in(self, file: FileId, holder: Holder) -> Contents {
 // Another file's own code has been surveyed already, and its names say nothing of this file's.
 fn Walker.note_words(edit self, holder: Holder, value: TermId) {
   if @is_elsewhere() { return }
-  stored = @terms.hidden_in([value])
-  if stored.hides_text { @terms.worded.holders.add(holder) }
-  if stored.keeps_text and not @is_trying { @terms.worded.keepers.add(holder) }
+  stored = @terms.wording(value)
+  if stored.has_phrase { @terms.worded.holders.add(holder) }
+  if stored.keeps_phrase and not @is_trying { @terms.worded.keepers.add(holder) }
   if stored.has_error and not @is_trying { @terms.worded.error_holders.add(holder) }
 }
 
@@ -206,11 +206,11 @@ fn Walker.naming_files(self, attribute: ExpressionId?) -> List<FileId> {
   files
 }
 
-fn Walker.held_there(edit self, holder: Holder, attribute: ExpressionId? = none) -> Contents {
-  var held = Contents {}
+fn Walker.held_there(edit self, holder: Holder, attribute: ExpressionId? = none) -> Wording {
+  var held = Wording {}
   for file in @naming_files(attribute) {
     @note_subject(:name(file, holder))
-    held = held.merged(@known.held_in(file, holder))
+    held = held.union(@known.held_in(file, holder))
   }
 
   held
@@ -224,7 +224,7 @@ fn Walker.read_by_name(
   attribute: ExpressionId? = none,
 ) -> TermId {
   there = @held_there(holder, attribute)
-  if there != Contents {} { @terms.hide_in(value, there) }
+  if not there.is_empty() { @terms.hide_in(value, there) }
   value
 }
 

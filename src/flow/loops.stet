@@ -155,7 +155,7 @@ fn Walker.note_samples(edit self, edit changes: Map<Place, Change>) -> Bool {
   var has_new_phrase = false
   for place, edit change in changes {
     held = @held(place)
-    if @terms.phrases_in(change.samples + [held]) != @terms.phrases_in(change.samples) {
+    if not @terms.wording_in(change.samples).covers(@terms.wording(held).without_error()) {
       change.samples.push(held)
       has_new_phrase = true
     }
@@ -242,7 +242,7 @@ fn Walker.carry(
   }
 
   head = @terms.add(:carried(Carried { value, round, slot, is_unbounded, nesting }))
-  if is_unbounded and not @terms.contents(head).has_own_phrase() {
+  if is_unbounded and not @terms.wording(head).has_phrase {
     @terms.add_phrases_of(head, change.samples)
   }
 

@@ -8,7 +8,7 @@ part of flow
 fn Walker.current(edit self, reference: TermId) -> TermId {
   value = @known_contents(reference)
   added = @added_to(reference)
-  if not added.is_hiding() { return value }
+  if not added.has_phrase_or_error() { return value }
   marked = @terms.add(:hiding(value, added))
   if not @is_store(value) { return marked }
 
@@ -78,7 +78,7 @@ fn Walker.store(edit self, container: TermId, key: TermId, value: TermId) {
   constant = @terms.plain_constant(key)
   (before, item) = (@current(container), @as_item("value", value))
   @note_key(container, constant)
-  is_text = @terms.has_phrase(item.term) and not @terms.is_collection(item.term)
+  is_text = @terms.wording(item.term).has_phrase_or_error() and not @terms.is_collection(item.term)
   is_from_elsewhere =
     (is_text or @is_store(item.term)) and not @terms.candidates(before, constant).unknown.is_empty()
   if is_from_elsewhere and not is_text { @used.exposed.add(value) }
@@ -90,7 +90,7 @@ fn Walker.store(edit self, container: TermId, key: TermId, value: TermId) {
   if is_text and is_from_elsewhere {
     @note_words(:entry(name), item.term)
   } else if is_text or @terms.is_collection(item.term) {
-    words = if is_text { @terms.hidden_in([item.term]) } else { Contents {} }
+    words = if is_text { @terms.wording(item.term) } else { Wording {} }
     @note_addition(container, item.reference(), words)
   }
 }
@@ -106,7 +106,7 @@ fn Walker.forget(edit self, object: TermId, inputs: [TermId], is_changed: Bool =
 
   earlier = @current(object)
   contents = @changed_value(earlier, inputs)
-  has_new_words = @terms.contents(contents).hides_text or @terms.hidden_in(inputs).has_error
+  has_new_words = @terms.hidden(contents).has_phrase or @terms.wording_in(inputs).has_error
   if is_changed and (@terms.is_collection(earlier) or has_new_words) {
     @change_aliases(object, contents, key: none)
   } else if is_changed {

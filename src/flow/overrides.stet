@@ -5,9 +5,7 @@ part of flow
 // Returns `value`, which was read from the attribute.
 fn Walker.marked_if_overridden(edit self, attribute: ExpressionId, value: TermId) -> TermId {
   variable = @module.overridden.get(attribute) else return value
-  if @terms.has_text(@held(:variable(variable))) {
-    @terms.hide_in(value, Contents { hides_text: true })
-  }
+  if @terms.has_text(@held(:variable(variable))) { @terms.hide_in(value, only_phrase) }
 
   value
 }
@@ -20,13 +18,13 @@ fn Walker.mark_if_overridden(edit self, call: Call, edit invocation: Invocation)
   for _, edit argument in invocation.keywords { @mark_text(edit argument) }
   for list in invocation.references {
     if @terms.is_collection(@outline(list)) and not @is_nameless(list) {
-      @set_contents(list, @terms.add(:hiding(@current(list), Contents { hides_text: true })))
+      @set_contents(list, @terms.add(:hiding(@current(list), only_phrase)))
     }
   }
 }
 
 fn Walker.mark_text(edit self, edit part: Part) {
-  if @terms.contents(part.term).has_words and not @terms.has_phrase(part.term) {
-    part.term = @terms.add(:hiding(part.term, Contents { hides_text: true }))
+  if @terms.contents(part.term).has_words and not @terms.wording(part.term).has_phrase_or_error() {
+    part.term = @terms.add(:hiding(part.term, only_phrase))
   }
 }

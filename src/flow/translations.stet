@@ -26,7 +26,7 @@ fn Walker.own_translator(edit self, call: Call, invocation: Invocation) -> TermI
 
   if call.is_from_outside or invocation.name.starts_with("gettext.") { return none }
   if not @may_give_own_wording(call, invocation) { return none }
-  if @terms.contents(invocation.callee).hides_text {
+  if @terms.hidden(invocation.callee).has_phrase {
     invocation.callee
   } else {
     @terms.fresh_with_hidden_text()
@@ -40,7 +40,7 @@ fn Walker.may_give_own_wording(edit self, call: Call, invocation: Invocation) ->
   // A method's object may have been made from its table.
   if not named.is_empty()
       and invocation.receiver is some(receiver)
-      and @terms.contents(receiver.term).keeps_text {
+      and @terms.hidden(receiver.term).keeps_phrase {
     return true
   }
 

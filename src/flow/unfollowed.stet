@@ -78,7 +78,7 @@ fn Walker.pass_on_results(edit self, earlier: TermId, later: TermId) {
 // A new value that equals no other, for one that may have changed.
 fn Walker.changed_value(edit self, value: TermId, inputs: [TermId] = []) -> TermId {
   changed = @unknown_from([value] + inputs)
-  if not @terms.hidden_in(inputs).has_error { _ = @terms.as_view(changed, :same, value) }
+  if not @terms.wording_in(inputs).has_error { _ = @terms.as_view(changed, :same, value) }
   @pass_on_results(value, changed)
   @with_items_of(changed, [value])
 }

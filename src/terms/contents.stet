@@ -1,11 +1,8 @@
 // What each term may hold, which is worked out from its operands when it's added.
 part of terms
 
-// What a term may hold, on any of its branches. It `hides_text` if a phrase went into it through
-// code that isn't followed, and `has_error` if a caught error or its wording did. It `keeps_text`
-// if its methods may give a phrase back. `nesting` is 1
-// for a list or a dict, 2 for a list of lists, and so on. It only has a `kind`, or `is_dict`, if
-// that's the same on every branch.
+// What a term may hold, on any of its branches. `nesting` is 1 for a list or a dict, 2 for a list
+// of lists, and so on. It only has a `kind`, or `is_dict`, if that's the same on every branch.
 pub data Contents {
   has_text: Bool = false,
   has_words: Bool = false,
@@ -14,10 +11,7 @@ pub data Contents {
   has_objects: Bool = false,
   has_table: Bool = false,
   has_text_keys: Bool = false,
-  hides_text: Bool = false,
-  keeps_text: Bool = false,
-  has_members: Bool = false,  // it comes from an enumeration that has phrases
-  has_error: Bool = false,
+  hidden: Wording = Wording {},
   error_spots: Spots = Spots {},
   nesting: Size = 0,
   kind: Kind? = none,
@@ -33,23 +27,14 @@ pub fn Contents.merged(self, other: Contents) -> Contents {
     has_objects: @has_objects or other.has_objects,
     has_table: @has_table or other.has_table,
     has_text_keys: @has_text_keys or other.has_text_keys,
-    hides_text: @hides_text or other.hides_text,
-    keeps_text: @keeps_text or other.keeps_text,
-    has_members: @has_members or other.has_members,
+    hidden: @hidden.union(other.hidden),
     nesting: max(@nesting, other.nesting),
   }.with_spots(@spots().union(other.spots()))
 }
 
-pub fn Contents.is_hiding(self) -> Bool { @hides_text or @has_error }
-
-pub fn Contents.is_only_error(self) -> Bool { @has_error and not @has_words and not @hides_text }
-
-// A lone word is far more often a key or a code than something to translate.
-fn Contents.has_written_phrase(self) -> Bool { @has_words and (@has_spaces or @nesting > 0) }
-
-pub fn Contents.has_own_phrase(self) -> Bool { @hides_text or @has_written_phrase() }
-
-pub fn Contents.gives_phrase(self) -> Bool { @keeps_text or @has_written_phrase() }
+pub fn Contents.is_only_error(self) -> Bool {
+  @hidden.has_error and not @has_words and not @hidden.has_phrase
+}
 
 fn Contents.as_text(self) -> Contents {
   Contents { ..self, has_text: true, has_objects: false, error_spots: Spots {}, nesting: 0 }
@@ -99,35 +84,24 @@ fn Terms.contents_of(self, term: Term) -> Contents {
       if lookup.fallback is some(fallback) { item.merged(@contents(fallback.term)) } else { item }
     }
 
-    :attribute(object, name) => {
-      held = @held_in(:attribute(name))
-      is_worded = @worded.methods.has(name) or @is_members_wording(object, name)
-      is_passed_on = @passes_on(object, name)
-      Contents {
-        hides_text: held.hides_text or is_worded or is_passed_on,
-        keeps_text: held.keeps_text
-          or is_worded
-          or (is_passed_on and @contents(object).gives_phrase()),
-        has_members: @contents(object).has_members,
-        has_error: @attribute_has_error(object, name),
-      }
-    }
+    :attribute(object, name) => Contents { hidden: @hidden_in_attribute(object, name) }
 
     // What's read from a module is only a term of its own where the module is named.
     :module(_) => Contents { has_words: true, has_spaces: true }
-    :hiding(value, added) => @contents(value).merged(added)
-    :held(holder) => @held_in(holder)
+    :hiding(value, hidden) => @contents(value).merged(Contents { hidden })
+    :held(holder) => Contents { hidden: @held_in(holder) }
     :function(function) => Contents {
-      hides_text: @worded.functions.has(function),
-      keeps_text: @worded.functions.has(function),
-      has_error: @worded.error_functions.has(function),
+      hidden: Wording {
+        has_phrase: @worded.functions.has(function),
+        keeps_phrase: @worded.functions.has(function),
+        has_error: @worded.error_functions.has(function),
+      },
     }
-    :derived(name, [stored, ..]) if name == "property" => @hidden_in([stored])
+    :derived(name, [stored, ..]) if name == "property" => Contents { hidden: @wording(stored) }
     :derived(name, operands) if name == "about" => Contents {
-      ..@hidden_in(operands),
-      has_error: false,
+      hidden: @wording_in(operands).without_error(),
     }
-    :derived(_, operands) => @hidden_in(operands)
+    :derived(_, operands) => Contents { hidden: @wording_in(operands) }
     :nothing
       | :unbound
       | :truth(_)
@@ -173,8 +147,8 @@ fn Terms.key_contents(self, keys: [TermId]) -> Contents {
 // A table of text may have a number under one of its keys.
 fn Terms.item_contents(self, lookup: Lookup) -> Contents {
   var all = @contents(lookup.container)
-  if all.hides_text and @misses_phrases(lookup) {
-    (all.hides_text, all.keeps_text) = (false, false)
+  if all.hidden.has_phrase and @misses_phrases(lookup) {
+    (all.hidden.has_phrase, all.hidden.keeps_phrase) = (false, false)
   }
 
   if all.has_text and @plain_constant(lookup.key) is not none {
@@ -186,7 +160,7 @@ fn Terms.item_contents(self, lookup: Lookup) -> Contents {
 
   Contents {
     ..all.with_spots(all.spots().of_item(@plain_constant(lookup.key)))
-      .merged(@held_under(lookup.key)),
+      .merged(Contents { hidden: @held_under(lookup.key) }),
     has_objects: all.has_objects and all.nesting > 1,
     nesting: max(all.nesting - 1, 0),
   }

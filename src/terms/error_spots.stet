@@ -46,13 +46,13 @@ fn pair_spots(in_first: Bool, in_second: Bool) -> Spots {
 }
 
 fn Contents.spots(self) -> Spots {
-  if @has_error { @error_spots } else { no_spots }
+  if @hidden.has_error { @error_spots } else { no_spots }
 }
 
 fn Contents.with_spots(self, spots: Spots) -> Contents {
   Contents {
     ..self,
-    has_error: spots != no_spots,
+    hidden: Wording { ..@hidden, has_error: spots != no_spots },
     error_spots: if spots == no_spots { Spots {} } else { spots },
   }
 }
@@ -78,7 +78,7 @@ pub type View = same | item | listed | numbered | pairs | joined
 // Returns `made`, which has no errors but those that it gets from the container.
 pub fn Terms.as_view(edit self, made: TermId, view: View, container: TermId) -> TermId {
   whole = @contents(container)
-  if not whole.has_error and not whole.is_dict { return made }
+  if not whole.hidden.has_error and not whole.is_dict { return made }
   (own, listed) = (whole.spots(), whole.spots_gone_through())
   spots = match view {
     :same => own

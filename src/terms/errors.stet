@@ -10,11 +10,11 @@ const wording_methods: List<Text> = [
   "translate", "zfill",
 ]
 
-pub fn Terms.has_error(self, id: TermId) -> Bool { @contents(id).has_error }
+pub fn Terms.has_error(self, id: TermId) -> Bool { @hidden(id).has_error }
 
 // Returns the value. That's either new, or stands for whatever is in some place.
 pub fn Terms.with_error(edit self, id: TermId) -> TermId {
-  @add_contents(id, Contents { has_error: true })
+  @add_hidden(id, only_error)
   @error_sources.add(id)
   id
 }
@@ -28,10 +28,6 @@ pub fn Terms.add_errors_of(edit self, id: TermId, other: TermId) {
 }
 
 pub fn is_wording(attribute: Str) -> Bool { wording_attributes.has(attribute) }
-
-fn Terms.attribute_has_error(self, object: TermId, name: Str) -> Bool {
-  (@has_error(object) and is_wording(name)) or @held_in(:attribute(name)).has_error
-}
 
 // Whether the rest of a template's field, such as `.args[0]`, may lead to an error's wording.
 pub fn Terms.path_has_error(self, is_from_error: Bool, path: Str) -> Bool {

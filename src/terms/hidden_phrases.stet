@@ -25,127 +25,119 @@ const passing_methods: List<Text> = [
   "rpartition", "rsplit", "setdefault", "split", "splitlines", "values",
 ]
 
+fn Terms.hidden_in_attribute(self, object: TermId, name: Str) -> Wording {
+  is_worded = @worded.methods.has(name) or @is_members_wording(object, name)
+  is_passed_on = @passes_on(object, name)
+  @held_in(:attribute(name)).union(Wording {
+    has_phrase: is_worded or is_passed_on,
+    keeps_phrase: is_worded or (is_passed_on and @wording(object).keeps_phrase),
+    has_members: @hidden(object).has_members,
+    has_error: @has_error(object) and is_wording(name),
+  })
+}
+
 // An object that was given a phrase, such as a window's title, doesn't have it in every field.
 fn Terms.passes_on(self, object: TermId, attribute: Str) -> Bool {
   owner = @contents(object)
   gives_keys = owner.has_text_keys and attribute == "items"
-  owner.has_words or (owner.hides_text and passing_methods.has(attribute)) or gives_keys
-}
-
-pub fn Terms.has_phrase(self, id: TermId) -> Bool {
-  contents = @contents(id)
-  contents.has_own_phrase() or contents.has_error
-}
-
-// What's in a value that code which isn't followed makes from these.
-pub fn Terms.hidden_in(self, inputs: [TermId]) -> Contents {
-  Contents {
-    hides_text: inputs.any(id => @contents(id).has_own_phrase()),
-    keeps_text: inputs.any(id => @contents(id).gives_phrase()),
-    has_members: inputs.any(id => @contents(id).has_members),
-    has_error: inputs.any(id => @has_error(id)),
-  }
+  owner.has_words or (owner.hidden.has_phrase and passing_methods.has(attribute)) or gives_keys
 }
 
 // What other functions may have left there.
-pub fn Terms.held_in(self, holder: Holder) -> Contents {
-  Contents {
-    hides_text: @worded.holders.has(holder),
-    keeps_text: @worded.keepers.has(holder),
+pub fn Terms.held_in(self, holder: Holder) -> Wording {
+  Wording {
+    has_phrase: @worded.holders.has(holder),
+    keeps_phrase: @worded.keepers.has(holder),
     has_error: @worded.error_holders.has(holder),
   }
 }
 
-fn Terms.held_under(self, key: TermId) -> Contents {
-  if @plain_constant(key) is some(:text(name)) { @held_in(:entry(name)) } else { Contents {} }
+fn Terms.held_under(self, key: TermId) -> Wording {
+  if @plain_constant(key) is some(:text(name)) { @held_in(:entry(name)) } else { Wording {} }
 }
 
 // Whether a term was made before what it comes from was known to give words.
 pub fn Terms.has_missed_words(self) -> Bool {
-  @own.entries.any((term, contents) => @has_gained_words(term, contents))
+  @own.entries.any((term, contents) => @has_gained_words(term, contents.hidden))
 }
 
-fn Terms.has_gained_words(self, term: Term, before: Contents) -> Bool {
+fn Terms.has_gained_words(self, term: Term, before: Wording) -> Bool {
   if term is not :attribute(_, _) | :held(_) | :function(_) | :lookup(_) { return false }
-  now = @contents_of(term)
-  (now.hides_text and not before.hides_text)
-    or (now.keeps_text and not before.keeps_text)
-    or (now.has_error and not before.has_error)
+  not before.covers(@contents_of(term).hidden.without_members())
 }
 
 pub fn Terms.fresh_with_hidden_text(edit self, inputs: [TermId] = []) -> TermId {
-  @fresh_from(inputs, Contents { ..@hidden_in(inputs), hides_text: true })
+  @fresh_from(inputs, @wording_in(inputs).union(only_phrase))
 }
 
-pub fn Terms.fresh_from(edit self, inputs: [TermId], contents: Contents) -> TermId {
-  id = @push(:unknown(@size()), contents)
-  phrases = inputs.filter(input => @has_phrase(input))
-  if not phrases.is_empty() { @hidden_inputs[id] = phrases }
+pub fn Terms.fresh_from(edit self, inputs: [TermId], hidden: Wording) -> TermId {
+  id = @push(:unknown(@size()), Contents { hidden })
+  sources = inputs.filter(input => @wording(input).has_phrase_or_error())
+  if not sources.is_empty() { @hidden_inputs[id] = sources }
   id
 }
 
-// Only for a value that's read from outside the code that's followed. Any other is left alone.
-pub fn Terms.hide_in(edit self, id: TermId, hidden: Contents) {
-  if @get(id) is not :attribute(_, _) | :lookup(_) | :derived(_, _) or @has_text(id) { return }
-  @add_contents(id, hidden)
-  if hidden.has_error { @error_sources.add(id) }
+fn Terms.add_hidden(edit self, id: TermId, hidden: Wording) {
+  @add_contents(id, Contents { hidden })
 }
 
-// The same as `hidden_in`, apart from caught errors.
-pub fn Terms.phrases_in(self, values: [TermId]) -> Contents {
-  Contents { ..@hidden_in(values), has_error: false }
+// Only for a value that's read from outside the code that's followed. Any other is left alone.
+pub fn Terms.hide_in(edit self, id: TermId, hidden: Wording) {
+  if @get(id) is not :attribute(_, _) | :lookup(_) | :derived(_, _) or @has_text(id) { return }
+  @add_hidden(id, hidden)
+  if hidden.has_error { @error_sources.add(id) }
 }
 
 // The value may be any of the others instead.
 pub fn Terms.add_phrases_of(edit self, id: TermId, others: [TermId]) {
-  sources = others.filter(other => @phrases_in([other]) != Contents {})
+  sources = others.filter(other => not @wording(other).without_error().is_empty())
   if sources.is_empty() { return }
-  @add_contents(id, @phrases_in(sources))
+  @add_hidden(id, @wording_in(sources).without_error())
   @hidden_inputs.get_or_insert(id, []).append(sources)
 }
 
 // An attribute such as `items` is an ordinary blank, unless it's called.
 pub fn Terms.note_called(edit self, method: TermId) {
   :attribute(object, name) = copy @get(method) else return
-  gives_phrase = @contents(object).gives_phrase()
-  given = Contents {
-    hides_text: gives_phrase,
-    keeps_text: gives_phrase,
+  gives_phrase = @wording(object).keeps_phrase
+  given = Wording {
+    has_phrase: gives_phrase,
+    keeps_phrase: gives_phrase,
     has_error: @has_error(object) and (passing_methods.has(name) or wording_methods.has(name)),
   }
 
-  if given.is_hiding() { @add_contents(method, given) }
+  if given.has_phrase_or_error() { @add_hidden(method, given) }
 }
 
 // A constant, or a list that's written out, is one term with every equal one, and so is left alone.
 pub fn Terms.note_kept(edit self, id: TermId) {
   if @tested_constant(id) is none and not @is_collection(id) and @get(id) is not :unbound {
-    @add_contents(id, Contents { keeps_text: true })
+    @add_hidden(id, Wording { keeps_phrase: true })
   }
 }
 
 // The enumeration's members have phrases in this attribute.
 pub fn Terms.note_members(edit self, class: TermId, attribute: Str, is_text: Bool) {
   @member_attributes.add(attribute)
-  @add_contents(class, Contents { has_members: true, hides_text: is_text, keeps_text: is_text })
+  @add_hidden(class, Wording { has_members: true, has_phrase: is_text, keeps_phrase: is_text })
 }
 
 pub fn Terms.is_members_wording(self, object: TermId, attribute: Str) -> Bool {
-  owner = @contents(object)
+  owner = @hidden(object)
   is_table = attribute is "__members__" | "_member_map_" | "_value2member_map_"
-  owner.has_members and (@member_attributes.has(attribute) or (is_table and owner.hides_text))
+  owner.has_members and (@member_attributes.has(attribute) or (is_table and owner.has_phrase))
 }
 
 // A loop that stores a phrase in `job["note"]` doesn't put one in `job["id"]`. The unknown table
 // may be any of the others.
 pub fn Terms.note_phrase_keys(edit self, table: TermId, others: [TermId]) {
-  if not @contents(table).hides_text { return }
+  if not @hidden(table).has_phrase { return }
   var keys = Set<Text>()
   for id in @reached(others, other => @earlier_forms(other)) {
-    if not @contents(id).has_own_phrase() { continue }
+    if not @wording(id).has_phrase { continue }
     match @get(id) {
       :choice(_, _, _) => {}
-      :stored(_, key, value) => if @contents(value.term).has_own_phrase() {
+      :stored(_, key, value) => if @wording(value.term).has_phrase {
         :literal(literal) = @get(key) else return
         keys.add(literal.text)
       }
@@ -161,7 +153,7 @@ fn Terms.misses_phrases(self, lookup: Lookup) -> Bool {
   if @phrase_keys.is_empty() { return false }
   :literal(key) = @get(lookup.key) else return false
   found = @candidates(lookup.container, Constant.text(key.text))
-  worded = found.terms().filter(id => @contents(id).has_own_phrase())
+  worded = found.terms().filter(id => @wording(id).has_phrase)
   not worded.is_empty()
     and worded.all(id => found.unknown.has(id) and @phrase_keys.get(id)?.has(key.text) == false)
     and not @with_ingredients([lookup.container]).any(id => @get(id) is :hiding(_, _))

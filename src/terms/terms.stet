@@ -1,6 +1,6 @@
 // A term says how a value is made, with every branch still in it. Equal terms share one id, which
 // is how a condition is recognized when it's tested again.
-part contents, candidates, operands, tracing, hidden_phrases, errors, error_spots
+part contents, candidates, operands, tracing, wording, hidden_phrases, errors, error_spots
 
 import unicode
 import ../conditions { Constant, EnumMember }
@@ -67,11 +67,11 @@ pub type Term =
   | function(FunctionId)
   | module(FileId)
   | carried(Carried)
-  | hiding(TermId, Contents)  // the same, though text that isn't listed may have been added to it
-  | held(Holder)              // whatever another function has left there
-  | unbound                   // a variable that was never set
-  | length(TermId)            // of something that isn't empty
-  | join(Part, Part)          // the separator comes first
+  | hiding(TermId, Wording)  // the same, though text that isn't listed may have been added to it
+  | held(Holder)             // whatever another function has left there
+  | unbound                  // a variable that was never set
+  | length(TermId)           // of something that isn't empty
+  | join(Part, Part)         // the separator comes first
 
 type Layer {
   entries: Map<Term, Contents> = Map(),
@@ -215,7 +215,7 @@ pub fn Terms.add(edit self, term: Term) -> TermId {
 fn Terms.insert(edit self, term: Term) -> TermId {
   if @own.entries.position(term) is some(at) { return @first_own + at }
   if @first_own > 0 and @base.entries.position(term) is some(id) {
-    if @has_gained_words(term, @contents(id)) { @add_contents(id, @contents_of(term)) }
+    if @has_gained_words(term, @hidden(id)) { @add_contents(id, @contents_of(term)) }
     return id
   }
 

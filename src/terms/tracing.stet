@@ -6,7 +6,7 @@ pub fn Terms.texts_in(self, values: [TermId]) -> Set<TermId> {
   parts =
     @reached(values, id => if @get(id).ingredients().is_empty() { [] } else { @suppliers(id) })
   texts = parts.filter(id => match @get(id) {
-    :hiding(_, _) | :lookup(_) => @contents(id).is_hiding()
+    :hiding(_, _) | :lookup(_) => @hidden(id).has_phrase_or_error()
     else => @may_have_words(id) and @get(id).ingredients().is_empty()
   })
 
@@ -66,7 +66,7 @@ fn Terms.earlier_forms(self, id: TermId) -> List<TermId> {
 
 fn Terms.may_have_words(self, id: TermId) -> Bool {
   contents = @contents(id)
-  contents.has_words or contents.is_hiding() or contents.has_text_keys
+  contents.has_words or contents.hidden.has_phrase_or_error() or contents.has_text_keys
 }
 
 // The terms whose words may go straight into this one. A condition's don't.
@@ -76,7 +76,7 @@ fn Terms.suppliers(self, id: TermId) -> List<TermId> {
     :unknown(_) => @hidden_inputs.get(id) else []
     :derived(_, operands) => operands
     :attribute(object, name) => if @passes_on(object, name)
-        or (@contents(id).keeps_text and @contents(object).keeps_text)
+        or (@hidden(id).keeps_phrase and @hidden(object).keeps_phrase)
         or (@has_error(id) and @has_error(object)) {
       [object]
     } else {
