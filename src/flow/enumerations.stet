@@ -13,7 +13,7 @@ fn Walker.define_enumeration(edit self, enumeration: Enumeration, class: TermId)
     })
 
     if not has_phrase { continue }
-    @terms.worded.holders.add(:variable(attribute))
+    _ = @terms.worded.holders.add(:variable(attribute), only_phrase)
     @terms.note_members(class, module.variables[attribute].name, enumeration.is_text)
   }
 }
@@ -22,9 +22,8 @@ fn Walker.mark_member_attributes(edit self) {
   module = @module
   for attribute in module.files[@file else return].member_attributes {
     @note_subject(:global(attribute))
-    if not @terms.worded.holders.has(:variable(attribute)) { continue }
+    if not @terms.held_in(:variable(attribute)).has_phrase { continue }
     holder = Holder.attribute(module.variables[attribute].name)
-    @terms.worded.holders.add(holder)
-    @terms.worded.keepers.add(holder)
+    _ = @terms.worded.holders.add(holder, from_phrase)
   }
 }

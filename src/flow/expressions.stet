@@ -26,7 +26,7 @@ fn Walker.reference(edit self, id: ExpressionId) -> TermId {
     :variable(variable) => {
       @note_variable(variable)
       reference = @load(:variable(variable))
-      if @terms.worded.keepers.has(:variable(variable)) { @terms.note_kept(@outline(reference)) }
+      if @terms.held_in(:variable(variable)).keeps_phrase { @terms.note_kept(@outline(reference)) }
       if module.variables[variable].owner != @frame.function {
         @note_read(:variable(variable), reference)
       }

@@ -87,8 +87,7 @@ fn Walker.new(
 
   walker.terms.worded = worded
   walker.sharing.list_holders.add_all(known.lists)
-  walker.sharing.words.passed_through.add_all(known.passed_through)
-  walker.sharing.errors.passed_through.add_all(known.errors_through)
+  walker.sharing.passed_through.add_all(known.passed_through)
   walker
 }
 

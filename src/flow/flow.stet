@@ -38,7 +38,7 @@ import ../syntax {
 }
 import ../terms/terms {
   Carried, Filling, Holder, Lookup, Part, Relation, Slice, Term, TermId, Terms, View, Worded,
-  Wording, is_wording, only_phrase,
+  Wording, WordingBy, from_phrase, is_wording, only_error, only_kept, only_phrase,
 }
 
 // An argument of a display call, which is inside `function`.
@@ -188,7 +188,7 @@ fn with_outer_functions(module: Module, inner: [FunctionId]) -> List<FunctionId>
 fn Walker.walk(edit self, top_levels: Set<FileId>, functions: [FunctionId]) {
   @walk_top_levels(top_levels)
   for function in functions { @walk_function(function) }
-  @sharing.add_grown_holders(@module, edit @terms.worded)
+  @terms.worded.holders.add_all(@sharing.grown_holders(@module))
   @mark_member_attributes()
 }
 

@@ -36,13 +36,13 @@ fn Walker.note_given(edit self, function: FunctionId, value: TermId) {
   module = @module
   method_name = module.functions[function].method_name
   if contents.has_words or contents.hidden.has_phrase {
-    @terms.worded.functions.add(function)
+    _ = @terms.worded.functions.add(function, from_phrase)
     if method_name is some(name) { @terms.worded.methods.add(name) }
   }
 
   if contents.hidden.has_error and not @is_trying {
-    @terms.worded.error_functions.add(function)
-    if method_name is some(name) { @terms.worded.error_holders.add(:attribute(name)) }
+    _ = @terms.worded.functions.add(function, only_error)
+    if method_name is some(name) { _ = @terms.worded.holders.add(:attribute(name), only_error) }
   }
 }
 

@@ -6,25 +6,14 @@ part of flow
 // there, it may be a list that another function built, and put in other holders too.
 data Link { holder: Holder, steps: List<Step>, is_read: Bool = false }
 
-// Which holders have which lists, and which lists get words, in all the functions together.
+// Which holders have which lists, and which lists get wording, in all the functions together.
 type Sharing {
-  links: Map<TermId, Set<Link>> = Map(),    // for each root
+  links: Map<TermId, Set<Link>> = Map(),  // for each root
   roots: Map<Holder, Set<TermId>> = Map(),  // of all that's stored in each holder
-  list_holders: Set<Holder> = Set(),        // those that are given a list or a table
-  words: Growth = Growth {},
-  errors: Growth = Growth {},
-}
-
-// The lists that get words, or else those that get caught errors.
-type Growth {
-  may_grow: Set<Holder> = Set(),           // those read by a function that adds words to any item
-  grown: Set<(Path, FunctionId)> = Set(),  // with the function that adds the words
-  passed_through: Set<Holder> = Set(),     // those that a list from elsewhere gets words through
-}
-
-fn Growth.add(edit self, path: Path, function: FunctionId, may_grow: Set<Holder>) {
-  @grown.add((copy path, function))
-  @may_grow.add_all(may_grow)
+  list_holders: Set<Holder> = Set(),  // those that are given a list or a table
+  grown: WordingBy<(Path, FunctionId)> = WordingBy.new(),  // with the function that adds it
+  may_grow: WordingBy<Holder> = WordingBy.new(),  // those read by a function that adds to any item
+  passed_through: WordingBy<Holder> = WordingBy.new(),  // to a list from elsewhere
 }
 
 // The part that holds in every file.
@@ -88,43 +77,39 @@ fn Walker.share_lists(edit self, function: FunctionId) {
     for addition in additions {
       added = @added_by(addition)
       if not added.has_phrase_or_error() { continue }
-      path = Path { root, steps: addition.steps }
-      may_grow = if root == @everything() { copy @used.holders_read } else { Set<Holder>() }
-      if added.has_phrase { @sharing.words.add(path, function, may_grow) }
-      if added.has_error { @sharing.errors.add(path, function, may_grow) }
+      wording = Wording { ..added.without_members(), keeps_phrase: added.has_phrase }
+      _ = @sharing.grown.add((Path { root, steps: addition.steps }, function), wording)
+      if root != @everything() { continue }
+      for holder in @used.holders_read { _ = @sharing.may_grow.add(holder, wording) }
     }
   }
 }
 
-fn Sharing.add_grown_holders(edit self, module: Module, edit worded: Worded) {
-  var words = copy @words, errors = copy @errors
-  grown = words.holders(self, module)
-  worded.holders.add_all(grown)
-  worded.keepers.add_all(grown)
-  worded.error_holders.add_all(errors.holders(self, module))
-  (@words, @errors) = (words, errors)
-}
+// What's added to the lists in each holder. A variable's own function lists what it adds.
+fn Sharing.grown_holders(edit self, module: Module) -> WordingBy<Holder> {
+  var found: WordingBy<Holder> = WordingBy.new()
+  for holder, wording in @may_grow.entries {
+    if @list_holders.has(holder) { _ = found.add(holder, wording) }
+  }
 
-// The holders of the lists. A variable's own function lists what it adds.
-fn Growth.holders(edit self, sharing: Sharing, module: Module) -> Set<Holder> {
-  var found = @may_grow.intersection(sharing.list_holders)
   @passed_through.add_all(found)
-  for (path, function) in @grown {
-    for link in sharing.links.get(path.root) else continue {
+  for (path, function), wording in @grown.entries {
+    for link in @links.get(path.root) else continue {
       is_own = link.holder is :variable(id) and module.variables[id].owner == function
       if is_own or not may_lead_to(link.steps, path.steps) { continue }
-      found.add(link.holder)
-      if link.is_read { @passed_through.add(link.holder) }
+      _ = found.add(link.holder, wording)
+      if link.is_read { _ = @passed_through.add(link.holder, wording) }
     }
   }
 
-  var pending = @passed_through.keys()
+  var pending = @passed_through.entries.keys()
   while pending.pop() is some(holder) {
-    for root in sharing.roots.get(holder) else continue {
-      for link in sharing.links.get(root) else continue {
-        if not sharing.list_holders.has(link.holder) { continue }
-        found.add(link.holder)
-        if link.is_read and @passed_through.add(link.holder) { pending.push(link.holder) }
+    wording = @passed_through.get(holder)
+    for root in @roots.get(holder) else continue {
+      for link in @links.get(root) else continue {
+        if not @list_holders.has(link.holder) { continue }
+        _ = found.add(link.holder, wording)
+        if link.is_read and @passed_through.add(link.holder, wording) { pending.push(link.holder) }
       }
     }
   }

@@ -46,7 +46,9 @@ fn Walker.share_keepers(edit self) {
   for object in copy @used.keepers {
     for path in @paths(object) {
       for link in @sharing.links.get(path.root) else continue {
-        if may_lead_to(link.steps, path.steps) { @terms.worded.keepers.add(link.holder) }
+        if may_lead_to(link.steps, path.steps) {
+          _ = @terms.worded.holders.add(link.holder, only_kept)
+        }
       }
     }
   }

@@ -2,16 +2,15 @@
 // which globals get some. Every file is walked for that, so it doesn't matter which are quoted.
 part of flow
 
-// The rules that go by a name alone are kept apart, in `by_name`, for each file. `lists`,
-// `passed_through` and `errors_through` are the variables among those of a Sharing.
+// The rules that go by a name alone are kept apart, in `by_name`, for each file. `lists` and
+// `passed_through` are the variables among those of a Sharing.
 pub type Known {
   callees: Callees,
   showing: Set<FunctionId> = Set(),  // the functions that reach a display call
   everywhere: Worded = Worded {},
   by_name: Map<FileId, Worded> = Map(),
   lists: Set<Holder> = Set(),
-  passed_through: Set<Holder> = Set(),
-  errors_through: Set<Holder> = Set(),
+  passed_through: WordingBy<Holder> = WordingBy.new(),
   top_levels: TopLevels = TopLevels {},
   // by each file's walk, or by those files' top levels
   files_read: Map<FileId, Set<FileId>> = Map(),
@@ -41,8 +40,7 @@ type Survey {
   showing: Set<FunctionId>,
   worded: Worded,
   lists: Set<Holder>,
-  passed_through: Set<Holder>,
-  errors_through: Set<Holder>,
+  passed_through: WordingBy<Holder>,
   subjects: Set<Subject>,
 }
 
@@ -84,8 +82,7 @@ fn survey(module: Module, file: FileId, displays: [Display], known: Known) -> Su
     showing: showing_functions(walker.sites),
     worded: take walker.terms.worded,
     lists: take walker.sharing.list_holders,
-    passed_through: take walker.sharing.words.passed_through,
-    errors_through: take walker.sharing.errors.passed_through,
+    passed_through: take walker.sharing.passed_through,
     subjects: walker.subjects.swap_remove(file) else Set(),
   }
 }
@@ -113,9 +110,6 @@ fn Known.worded_for(self, file: FileId) -> Worded {
   var worded = @by_name.get(file) else Worded {}
   worded.functions.add_all(@everywhere.functions)
   worded.holders.add_all(@everywhere.holders)
-  worded.keepers.add_all(@everywhere.keepers)
-  worded.error_functions.add_all(@everywhere.error_functions)
-  worded.error_holders.add_all(@everywhere.error_holders)
   worded
 }
 
@@ -123,25 +117,28 @@ fn Known.worded_for(self, file: FileId) -> Worded {
 fn Known.learn(edit self, module: Module, file: FileId, found: Survey) -> Set<Subject> {
   @showing.add_all(found.showing)
   var news = Set<Subject>()
-  for function in found.worded.functions {
-    if @everywhere.functions.add(function) { news.add(:function(function)) }
+  for function, wording in found.worded.functions.entries {
+    if @everywhere.functions.add(function, wording) { news.add(:function(function)) }
   }
 
-  for function in found.worded.error_functions {
-    if @everywhere.error_functions.add(function) { news.add(:function(function)) }
+  for holder in found.lists {
+    if holder is :variable(id) and @lists.add(holder) { news.add(subject_of(module, id)) }
   }
 
-  news.extend(add_variables(edit @everywhere.holders, found.worded.holders, module))
-  news.extend(add_variables(edit @everywhere.keepers, found.worded.keepers, module))
-  news.extend(add_variables(edit @everywhere.error_holders, found.worded.error_holders, module))
-  news.extend(add_variables(edit @lists, found.lists, module))
-  news.extend(add_variables(edit @passed_through, found.passed_through, module))
-  news.extend(add_variables(edit @errors_through, found.errors_through, module))
+  for holder, wording in found.passed_through.entries {
+    if holder is :variable(id) and @passed_through.add(holder, wording) {
+      news.add(subject_of(module, id))
+    }
+  }
 
   edit own = @by_name.get_or_insert(file, Worded {})
-  news.extend(add_names(edit own.holders, found.worded.holders, file))
-  news.extend(add_names(edit own.keepers, found.worded.keepers, file))
-  news.extend(add_names(edit own.error_holders, found.worded.error_holders, file))
+  for holder, wording in found.worded.holders.entries {
+    if holder is :variable(id) {
+      if @everywhere.holders.add(holder, wording) { news.add(subject_of(module, id)) }
+    } else if own.holders.add(holder, wording) {
+      news.add(:name(file, holder))
+    }
+  }
 
   for name in found.worded.methods {
     if own.methods.add(name) { news.add(:name(file, :attribute(name))) }
@@ -154,43 +151,14 @@ fn Known.learn(edit self, module: Module, file: FileId, found: Survey) -> Set<Su
   news
 }
 
-// Returns those that are new.
-fn add_variables(edit known: Set<Holder>, found: Set<Holder>, module: Module) -> List<Subject> {
-  var news = List<Subject>()
-  for holder in found {
-    if holder is :variable(id) and known.add(holder) { news.push(subject_of(module, id)) }
-  }
-
-  news
-}
-
-// The same, for the holders that go by a name in one file.
-fn add_names(edit known: Set<Holder>, found: Set<Holder>, file: FileId) -> List<Subject> {
-  var news = List<Subject>()
-  for holder in found {
-    if holder is not :variable(_) and known.add(holder) { news.push(:name(file, holder)) }
-  }
-
-  news
-}
-
-fn Known.held_in(self, file: FileId, holder: Holder) -> Wording {
-  worded = @by_name.get(file) else return Wording {}
-  is_worded = holder is :attribute(name) and worded.methods.has(name)
-  Wording {
-    has_phrase: worded.holders.has(holder) or is_worded,
-    keeps_phrase: worded.keepers.has(holder) or is_worded,
-    has_error: worded.error_holders.has(holder),
-  }
-}
-
 // Another file's own code has been surveyed already, and its names say nothing of this file's.
 fn Walker.note_words(edit self, holder: Holder, value: TermId) {
   if @is_elsewhere() { return }
-  stored = @terms.wording(value)
-  if stored.has_phrase { @terms.worded.holders.add(holder) }
-  if stored.keeps_phrase and not @is_trying { @terms.worded.keepers.add(holder) }
-  if stored.has_error and not @is_trying { @terms.worded.error_holders.add(holder) }
+  stored = @terms.wording(value).without_members()
+
+  // A helper that's only tried may never be called, and so leaves no more than a plain phrase.
+  noted = if @is_trying { Wording { has_phrase: stored.has_phrase } } else { stored }
+  _ = @terms.worded.holders.add(holder, noted)
 }
 
 // The other files whose names count here: the one whose code this is, and an attribute's relatives.
@@ -210,7 +178,7 @@ fn Walker.held_there(edit self, holder: Holder, attribute: ExpressionId? = none)
   var held = Wording {}
   for file in @naming_files(attribute) {
     @note_subject(:name(file, holder))
-    held = held.union(@known.held_in(file, holder))
+    if @known.by_name.get(file) is some(worded) { held = held.union(worded.read_from(holder)) }
   }
 
   held

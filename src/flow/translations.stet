@@ -54,5 +54,5 @@ fn Walker.may_give_own_wording(edit self, call: Call, invocation: Invocation) ->
 
 fn Walker.gives_words(edit self, function: FunctionId) -> Bool {
   @note_subject(:function(function))
-  @terms.worded.functions.has(function)
+  @terms.worded.functions.get(function).has_phrase
 }

@@ -90,13 +90,7 @@ fn Terms.contents_of(self, term: Term) -> Contents {
     :module(_) => Contents { has_words: true, has_spaces: true }
     :hiding(value, hidden) => @contents(value).merged(Contents { hidden })
     :held(holder) => Contents { hidden: @held_in(holder) }
-    :function(function) => Contents {
-      hidden: Wording {
-        has_phrase: @worded.functions.has(function),
-        keeps_phrase: @worded.functions.has(function),
-        has_error: @worded.error_functions.has(function),
-      },
-    }
+    :function(function) => Contents { hidden: @worded.functions.get(function) }
     :derived(name, [stored, ..]) if name == "property" => Contents { hidden: @wording(stored) }
     :derived(name, operands) if name == "about" => Contents {
       hidden: @wording_in(operands).without_error(),

@@ -1,24 +1,6 @@
 // Phrases that a value may have, though it isn't made from them by code that's followed.
 part of terms
 
-// The file's functions that may give back words, and the names of those that are methods. Where one
-// isn't followed, what comes from it hides text. So does what comes from one of the `holders`.
-// The same goes for caught errors, where a method counts as an attribute. The `keepers` are the
-// holders whose objects keep text.
-pub data Worded {
-  functions: Set<FunctionId> = Set(),
-  methods: Set<Text> = Set(),
-  holders: Set<Holder> = Set(),
-  keepers: Set<Holder> = Set(),
-  error_functions: Set<FunctionId> = Set(),
-  error_holders: Set<Holder> = Set(),
-  properties: Set<Text> = Set(),  // of other files, whether or not they give words
-}
-
-// Somewhere that one function may leave text for another. An attribute goes by its name alone, and
-// a table's entry by its key.
-pub type Holder = attribute(Text) | entry(Text) | variable(VariableId)
-
 // These give back some of their text, list or table.
 const passing_methods: List<Text> = [
   "center", "copy", "get", "items", "ljust", "partition", "pop", "popitem", "popleft", "rjust",
@@ -26,11 +8,11 @@ const passing_methods: List<Text> = [
 ]
 
 fn Terms.hidden_in_attribute(self, object: TermId, name: Str) -> Wording {
-  is_worded = @worded.methods.has(name) or @is_members_wording(object, name)
+  is_of_member = @is_members_wording(object, name)
   is_passed_on = @passes_on(object, name)
-  @held_in(:attribute(name)).union(Wording {
-    has_phrase: is_worded or is_passed_on,
-    keeps_phrase: is_worded or (is_passed_on and @wording(object).keeps_phrase),
+  @worded.read_from(:attribute(name)).union(Wording {
+    has_phrase: is_of_member or is_passed_on,
+    keeps_phrase: is_of_member or (is_passed_on and @wording(object).keeps_phrase),
     has_members: @hidden(object).has_members,
     has_error: @has_error(object) and is_wording(name),
   })
@@ -41,29 +23,6 @@ fn Terms.passes_on(self, object: TermId, attribute: Str) -> Bool {
   owner = @contents(object)
   gives_keys = owner.has_text_keys and attribute == "items"
   owner.has_words or (owner.hidden.has_phrase and passing_methods.has(attribute)) or gives_keys
-}
-
-// What other functions may have left there.
-pub fn Terms.held_in(self, holder: Holder) -> Wording {
-  Wording {
-    has_phrase: @worded.holders.has(holder),
-    keeps_phrase: @worded.keepers.has(holder),
-    has_error: @worded.error_holders.has(holder),
-  }
-}
-
-fn Terms.held_under(self, key: TermId) -> Wording {
-  if @plain_constant(key) is some(:text(name)) { @held_in(:entry(name)) } else { Wording {} }
-}
-
-// Whether a term was made before what it comes from was known to give words.
-pub fn Terms.has_missed_words(self) -> Bool {
-  @own.entries.any((term, contents) => @has_gained_words(term, contents.hidden))
-}
-
-fn Terms.has_gained_words(self, term: Term, before: Wording) -> Bool {
-  if term is not :attribute(_, _) | :held(_) | :function(_) | :lookup(_) { return false }
-  not before.covers(@contents_of(term).hidden.without_members())
 }
 
 pub fn Terms.fresh_with_hidden_text(edit self, inputs: [TermId] = []) -> TermId {
@@ -112,7 +71,7 @@ pub fn Terms.note_called(edit self, method: TermId) {
 // A constant, or a list that's written out, is one term with every equal one, and so is left alone.
 pub fn Terms.note_kept(edit self, id: TermId) {
   if @tested_constant(id) is none and not @is_collection(id) and @get(id) is not :unbound {
-    @add_hidden(id, Wording { keeps_phrase: true })
+    @add_hidden(id, only_kept)
   }
 }
 

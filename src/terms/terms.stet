@@ -1,6 +1,6 @@
 // A term says how a value is made, with every branch still in it. Equal terms share one id, which
 // is how a condition is recognized when it's tested again.
-part contents, candidates, operands, tracing, wording, hidden_phrases, errors, error_spots
+part contents, candidates, operands, tracing, wording, worded, hidden_phrases, errors, error_spots
 
 import unicode
 import ../conditions { Constant, EnumMember }

@@ -13,6 +13,7 @@ pub data Wording {
 }
 
 pub const only_phrase = Wording { has_phrase: true }
+pub const only_kept = Wording { keeps_phrase: true }
 pub const only_error = Wording { has_error: true }
 
 // This is what a value has if it's made straight from a phrase.
