@@ -2,32 +2,16 @@
 // but it's known where their results may be from.
 part of flow
 
-type Giving = items | pairs | item_by_key | any_item
-
-const copiers: List<Text> = [
-  "ChainMap", "OrderedDict", "chain", "copy", "defaultdict", "deque", "dict", "filter", "islice",
-  "iter", "list", "reversed", "sorted", "tuple", "values",
-]
-
-fn Invocation.giving(self) -> Giving? {
-  match @last_name() {
-    "enumerate" | "items" | "zip" => :pairs
-    "get" | "pop" | "popleft" | "setdefault" => :item_by_key
-    "choice" | "max" | "min" | "next" => :any_item
-    else => if copiers.has(@last_name()) { :items } else { none }
-  }
-}
-
 // Returns the result of a call that isn't followed, having noted where it may be from.
 fn Walker.with_origins(edit self, invocation: Invocation, result: TermId) -> TermId {
   name = invocation.last_name()
   @place_errors(invocation, result)
-  if name is "Counter" | "OrderedDict" | "defaultdict" | "dict" { @terms.note_dict(result) }
+  if invocation.habits.makes_dict { @terms.note_dict(result) }
   if name == "fromkeys" and invocation.references is [_, _, item] {
     return @with_items_of(result, [@terms.list([@as_item("value", item)])])
   }
 
-  giving = invocation.giving() else return result
+  giving = invocation.habits.giving else return result
   first_argument = if invocation.receiver is none { 0 } else { 1 }
   given = invocation.references[first_argument..first_argument + invocation.arguments.size]
   containers = if given.is_empty() {
@@ -79,8 +63,7 @@ fn Walker.entries_given(edit self, invocation: Invocation) -> List<TermId> {
   }
 
   var tables = [@keyword_mapping(keywords)] + invocation.options.map(options => options.term)
-  if invocation.last_name() is "dict" | "OrderedDict" | "update"
-      and invocation.arguments is [pairs] {
+  if invocation.habits.takes_pairs and invocation.arguments is [pairs] {
     tables.push(@values_of_pairs(pairs.term))
   }
 

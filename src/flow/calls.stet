@@ -5,6 +5,7 @@ part of flow
 type Invocation {
   name: Text,
   spelling: Text,  // the same, unless the function was imported by its own name
+  habits: Habits,
   callee: TermId,
   imports: TermId? = none,  // the choice of callees, if each is being called in turn
   receiver: Part?,
@@ -73,9 +74,11 @@ fn Walker.invocation(edit self, call: Call) -> Invocation {
     name
   }
 
+  habits = Habits.of(name, is_method: receiver is not none, has_one_argument: arguments.size == 1)
   Invocation {
     name,
     spelling,
+    habits,
     callee,
     receiver,
     arguments,
@@ -98,9 +101,7 @@ fn Walker.call(edit self, id: ExpressionId, call: Call, is_result_unused: Bool =
   @may_raise()
   is_display = @note_displays(id, call, invocation)
   is_own = @terms.get(invocation.callee) is :function(_)
-  if invocation.name is "sys.exit" | "exit" | "quit" | "os._exit" and not is_own {
-    @state.is_live = false
-  }
+  if invocation.habits.effect is :ends_program and not is_own { @state.is_live = false }
 
   if is_display { return @terms.fresh() }
 
@@ -161,7 +162,7 @@ fn Walker.call_value(
 
   // A thread's `join()` and a queue's `get()` aren't the methods of a text and a table.
   is_wait = is_result_unused and invocation.last_name() is "join" | "get"
-  if only_asks(invocation.last_name()) and not is_wait {
+  if invocation.habits.only_asks() and not is_wait {
     return @with_origins(invocation, @stable_answer(invocation))
   }
 
@@ -184,7 +185,7 @@ fn Walker.own_call(
   invocation: Invocation,
   is_result_unused: Bool,
 ) -> TermId {
-  is_asker = only_asks(invocation.last_name())
+  is_asker = invocation.habits.only_asks()
   was_asking = replace(edit @is_asking, @is_asking or is_asker)
   first_new = @terms.fresh()
   followed = @follow_call(id, call, invocation)
@@ -276,31 +277,11 @@ fn Walker.shown_text(edit self, invocation: Invocation, argument: Argument) -> P
   }
 }
 
-// These ask about a number, a text or an object's class, none of which other code can change.
-const value_askers: List<Text> = [
-  "abs", "callable", "endswith", "float", "int", "isalpha", "isdigit", "isinstance", "issubclass",
-  "lower", "range", "round", "startswith", "strip", "type", "upper",
-]
-
-const askers: List<Text> = value_askers + [
-  "all", "any", "bool", "count", "enumerate", "exists", "find", "get", "getattr", "getenv",
-  "hasattr", "isdir", "isfile", "items", "join", "keys", "len", "max", "min", "repr", "reversed",
-  "sorted", "sum", "values", "zip",
-]
-
-const asker_prefixes: List<Text> = ["is_", "has_", "can_", "should_", "needs_"]
-
-// Whether a function can be expected to change nothing, and to give the same answer again.
-fn only_asks(name: Str) -> Bool {
-  askers.has(name) or asker_prefixes.any(prefix => name.trim_chars("_").starts_with(prefix))
-}
-
 // `known` has any other values that the answer depends on.
 fn Walker.stable_answer(edit self, invocation: Invocation, known: [TermId] = []) -> TermId {
-  objects = if value_askers.has(invocation.last_name()) { [] } else { invocation.references }
-
-  // Python's own askers don't look inside the items that they find.
-  versions = @versions(objects, looks_inside: not askers.has(invocation.last_name()))
+  effect = invocation.habits.effect
+  objects = if effect is :asks_of_value { [] } else { invocation.references }
+  versions = @versions(objects, looks_inside: effect is :asks_of_parts)
   others = if invocation.last_name() == "get" { @get_inputs(invocation) } else { List<TermId>() }
   name = if @asks_past_wording(invocation, known) {
     "about"

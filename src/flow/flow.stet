@@ -31,6 +31,7 @@ import ../conditions { Constant }
 import ../displays { Argument, Display }
 import ../expand { Occurrence, expand, may_hold }
 import ../phrase { FileId, Line }
+import ../python_calls { Habits, Reading, keeps_inputs, only_converts }
 import ../str_methods { Method }
 import ../syntax {
   Arm, Attempt, Block, Call, Comprehension, Enumeration, ExpressionId, Field, Function, FunctionId,

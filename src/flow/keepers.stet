@@ -2,14 +2,9 @@
 // followed.
 part of flow
 
-const keeper_prefixes: List<Text> = [
-  "add", "append", "extend", "insert", "push", "put", "set", "update", "write",
-]
-
 // Whether the method's object is a container, or is used like one.
 fn Walker.is_keeper(self, invocation: Invocation) -> Bool {
-  @terms.is_collection(@outline(invocation.references[0]))
-    or keeper_prefixes.any(prefix => invocation.last_name().trim_chars("_").starts_with(prefix))
+  @terms.is_collection(@outline(invocation.references[0])) or keeps_inputs(invocation.last_name())
 }
 
 // What a method that isn't followed may leave in its object. Unless that's a keeper, it gets no

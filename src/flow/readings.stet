@@ -33,63 +33,10 @@ fn Walker.is_shared(self, objects: Set<TermId>) -> Bool {
     })
 }
 
-const splitters: List<Text> = ["rsplit", "split", "splitlines"]
-
-// These read a text or a number, which no other code can change.
-const text_readers: List<Text> = splitters + [
-  "bit_length", "capitalize", "casefold", "center", "expandtabs", "isalnum", "isascii", "isdecimal",
-  "isidentifier", "islower", "isnumeric", "isprintable", "isspace", "istitle", "isupper", "ljust",
-  "lstrip", "partition", "removeprefix", "removesuffix", "rfind", "rindex", "rjust", "rpartition",
-  "rstrip", "swapcase", "zfill",
-]
-
-const pure_functions: List<Text> = [
-  "bin", "chr", "divmod", "hex", "id", "oct", "ord", "os.path.basename", "os.path.dirname",
-  "os.path.splitext", "pow", "re.findall", "re.fullmatch", "re.match", "re.search", "re.sub",
-]
-
-const copying_functions: List<Text> = [
-  "collections.Counter", "dict", "frozenset", "list", "set", "tuple",
-]
-
-const copying_methods: List<Text> = [
-  "copy", "difference", "intersection", "symmetric_difference", "union",
-]
-
-const object_readers: List<Text> = [
-  "decode", "encode", "format", "group", "index", "isdisjoint", "isoformat", "issubset",
-  "issuperset", "replace", "title", "weekday",
-]
-
-// What a call reads, and whether it makes a new list or the like, which may be changed later.
-table Reading | reads_object: Bool | is_new: Bool {
-  of_text     | false              | false
-  into_parts  | false              | true
-  of_object   | true               | false
-  into_copy   | true               | true
-}
-
-fn Invocation.reading(self) -> Reading? {
-  method = if @receiver is none { "" } else { @last_name() }
-  if splitters.has(method) or @name == "re.findall" {
-    :into_parts
-  } else if text_readers.has(method) or pure_functions.has(@name) or @name.starts_with("math.") {
-    :of_text
-  } else if copying_methods.has(method) or (copying_functions.has(@name) and @arguments.size == 1) {
-    :into_copy
-  } else if object_readers.has(method) or @name is "format" | "hash" {
-    :of_object
-  } else {
-    none
-  }
-}
-
 // As in `map(str.lower, names)`.
 fn Walker.maps_a_reading(self, call: Call, invocation: Invocation) -> Bool {
   ("map" | "filter", [function, _]) = (invocation.name[..], call.arguments[..]) else return false
-  name = dotted_name(@module, function)
-  name.starts_with("str.")
-    or name is "bool" | "float" | "int" | "str" | "type"
+  only_converts(dotted_name(@module, function))
     or @terms.get(invocation.arguments[0].term) is :nothing
 }
 
@@ -98,7 +45,7 @@ fn Walker.reading_call(edit self, call: Call, invocation: Invocation) -> TermId?
   reading = if @maps_a_reading(call, invocation) {
     Reading.into_copy
   } else {
-    try invocation.reading()
+    try invocation.habits.reading
   }
 
   if invocation.references.any(object => @with_sides(object).has_any(@iterators))

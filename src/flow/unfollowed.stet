@@ -32,21 +32,6 @@ type Used {
   has_asked_about_insides: Bool = false,
 }
 
-const changers: List<Text> = ["pop", "popitem", "popleft", "setdefault"]
-
-const reading_builtins: List<Text> = ["dict", "frozenset", "hash", "id", "list", "set", "tuple"]
-
-// Python's own functions and methods that leave alone what they're given, and the usual ones for
-// logging. The askers do too.
-const readers: List<Text> = [
-  "capitalize", "casefold", "copy", "critical", "debug", "decode", "deepcopy", "dumps", "encode",
-  "error", "exception", "format", "group", "index", "info", "isoformat", "log", "lstrip",
-  "partition", "print", "replace", "rpartition", "rsplit", "rstrip", "split", "splitlines",
-  "strftime", "title", "warn", "warning",
-]
-
-fn Invocation.only_reads(self) -> Bool { reading_builtins.has(@name) or readers.has(@last_name()) }
-
 // Returns `result`, which stands for whatever the call gives back.
 fn Walker.unfollowed_call(
   edit self,
@@ -56,7 +41,7 @@ fn Walker.unfollowed_call(
   result: TermId,
 ) -> TermId {
   path = @callers.map(caller => caller.call) + [id]
-  if not invocation.only_reads() and invocation.giving() is none {
+  if invocation.habits.effect is not :changes_nothing and invocation.habits.giving is none {
     @used.given_lists[result] =
       invocation.references.filter(list => @terms.is_collection(@outline(list)))
   }
@@ -99,12 +84,12 @@ fn Walker.run_unknown_code(edit self, invocation: Invocation, is_result_unused: 
   @unsettle_flags_and_stores(invocation)
   if invocation.receiver is some(receiver)
       and not @terms.is_text(receiver.term)
-      and (is_result_unused or changers.has(invocation.last_name())) {
+      and (is_result_unused or invocation.habits.effect is :changes_receiver) {
     @forget(invocation.references[0], @kept_inputs(invocation), is_changed: true)
     @note_adder(invocation)
   }
 
-  if not @is_asking and not invocation.only_reads() {
+  if not @is_asking and invocation.habits.effect is not :changes_nothing {
     for at, object in invocation.references + items {
       // An argument such as `user.id` may as well be a number, until it's used as an object.
       is_receiver = at == 0 and invocation.receiver is not none

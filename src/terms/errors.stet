@@ -4,12 +4,6 @@ part of terms
 
 const wording_attributes: List<Text> = ["args", "message"]
 
-// These give back some of an error's wording, as the `passing_methods` do.
-const wording_methods: List<Text> = [
-  "__repr__", "__str__", "casefold", "decode", "encode", "expandtabs", "getvalue", "swapcase",
-  "translate", "zfill",
-]
-
 pub fn Terms.has_error(self, id: TermId) -> Bool { @hidden(id).has_error }
 
 // Returns the value. That's either new, or stands for whatever is in some place.

@@ -1,12 +1,6 @@
 // Phrases that a value may have, though it isn't made from them by code that's followed.
 part of terms
 
-// These give back some of their text, list or table.
-const passing_methods: List<Text> = [
-  "center", "copy", "get", "items", "ljust", "partition", "pop", "popitem", "popleft", "rjust",
-  "rpartition", "rsplit", "setdefault", "split", "splitlines", "values",
-]
-
 fn Terms.hidden_in_attribute(self, object: TermId, name: Str) -> Wording {
   is_of_member = @is_members_wording(object, name)
   is_passed_on = @passes_on(object, name)
@@ -22,7 +16,9 @@ fn Terms.hidden_in_attribute(self, object: TermId, name: Str) -> Wording {
 fn Terms.passes_on(self, object: TermId, attribute: Str) -> Bool {
   owner = @contents(object)
   gives_keys = owner.has_text_keys and attribute == "items"
-  owner.has_words or (owner.hidden.has_phrase and passing_methods.has(attribute)) or gives_keys
+  owner.has_words
+    or (owner.hidden.has_phrase and by_last_name(attribute).passing == :everything)
+    or gives_keys
 }
 
 pub fn Terms.fresh_with_hidden_text(edit self, inputs: [TermId] = []) -> TermId {
@@ -62,7 +58,7 @@ pub fn Terms.note_called(edit self, method: TermId) {
   given = Wording {
     has_phrase: gives_phrase,
     keeps_phrase: gives_phrase,
-    has_error: @has_error(object) and (passing_methods.has(name) or wording_methods.has(name)),
+    has_error: @has_error(object) and by_last_name(name).passing is not none,
   }
 
   if given.has_phrase_or_error() { @add_hidden(method, given) }

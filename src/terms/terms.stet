@@ -5,6 +5,7 @@ part contents, candidates, operands, tracing, wording, worded, hidden_phrases, e
 import unicode
 import ../conditions { Constant, EnumMember }
 import ../phrase { FileId, Phrase }
+import ../python_calls { by_last_name }
 import ../str_methods { Method }
 import ../syntax { FunctionId, Kind, Literal, NamedChoice, VariableId }
 import ../templates { Style, split_template }
