@@ -32,9 +32,8 @@ fn Walker.note_new_items(edit self, object: TermId, contents: TermId) {
 }
 
 // The same, for a method that isn't followed, but may put what it's given in a container.
-fn Walker.note_adder(edit self, invocation: Invocation) {
-  object = invocation.references[0]
-  given = invocation.references[1..1 + invocation.arguments.size]
+fn Walker.note_adder(edit self, object: TermId, invocation: Invocation) {
+  given = invocation.argument_references()
   containers = match (invocation.last_name(), given) {
     ("update" | "extendleft", _) => copy given + @entries_given(invocation)
     ("setdefault", [key, item]) => [

@@ -12,12 +12,12 @@ fn Walker.with_origins(edit self, invocation: Invocation, result: TermId) -> Ter
   }
 
   giving = invocation.habits.giving else return result
-  first_argument = if invocation.receiver is none { 0 } else { 1 }
-  given = invocation.references[first_argument..first_argument + invocation.arguments.size]
-  containers = if given.is_empty() {
-    invocation.references.first_items(first_argument)
+  given = invocation.argument_references()
+  containers: List<TermId> = if given.is_empty()
+      and invocation.receiver_reference() is some(object) {
+    [object]
   } else {
-    given
+    copy given
   }
 
   values = containers.map(container => @outline(container))
@@ -56,13 +56,8 @@ fn Walker.with_origins(edit self, invocation: Invocation, result: TermId) -> Ter
 
 // The tables of what a call such as `dict(errors=errors)` or `dict(pairs)` is given.
 fn Walker.entries_given(edit self, invocation: Invocation) -> List<TermId> {
-  first_keyword = invocation.references.size - invocation.options.size - invocation.keywords.size
-  var keywords = invocation.keywords
-  for at, (keyword, part) in invocation.keywords.into_list() {
-    keywords[keyword] = @as_item(part.name, invocation.references[first_keyword + at])
-  }
-
-  var tables = [@keyword_mapping(keywords)] + invocation.options.map(options => options.term)
+  var tables = [@keyword_table(invocation, invocation.keywords)]
+    + invocation.options.map(options => options.term)
   if invocation.habits.takes_pairs and invocation.arguments is [pairs] {
     tables.push(@values_of_pairs(pairs.term))
   }

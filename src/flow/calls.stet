@@ -1,101 +1,6 @@
 // Calls: of display functions, of functions that are known to pass text on, and of the rest.
 part of flow
 
-// A call with its operands worked out. `name` is dotted, and `receiver` is what's before the dot.
-type Invocation {
-  name: Text,
-  spelling: Text,  // the same, unless the function was imported by its own name
-  habits: Habits,
-  callee: TermId,
-  imports: TermId? = none,  // the choice of callees, if each is being called in turn
-  receiver: Part?,
-  arguments: List<Part>,
-  spread: Size?,  // the position of the first *args
-  keywords: Map<Text, Part>,
-  options: List<Part>,       // those written **options
-  references: List<TermId>,  // to the receiver and all of those, in that order
-  is_assigned: Bool,
-}
-
-fn Invocation.last_name(self) -> Str {
-  (before, after) = @name.cut_last('.')
-  after else before
-}
-
-fn Invocation.has_keywords(self) -> Bool { not @keywords.is_empty() or not @options.is_empty() }
-
-fn Invocation.keyword_names(self) -> Text { (@keywords.keys() + @options.map(_ => "**")).join(",") }
-
-fn Invocation.inputs(self) -> List<TermId> {
-  (@arguments + @keywords.values() + @options).map(part => part.term)
-}
-
-// What the result may be made from. Only a string method is taken to pass on its receiver.
-fn Invocation.sources(self) -> List<TermId> {
-  var sources = [@callee] + @inputs()
-  is_string_method = Method.from_name(@last_name()) is not none or @last_name() == "format"
-  if is_string_method and @receiver is some(receiver) { sources.push(receiver.term) }
-  sources
-}
-
-fn dotted_name(module: Module, id: ExpressionId) -> Text {
-  match module.expressions[id] {
-    :variable(variable) => module.variables[variable].full_name
-    :attribute(object, name) => "{dotted_name(module, object)}.{name}"
-    else => "?"
-  }
-}
-
-fn Walker.invocation(edit self, call: Call) -> Invocation {
-  module = @module
-  var references = List<TermId>(), receiver: Part? = none
-  callee = if module.expressions[call.callee] is :attribute(object, name)
-      and not module.links.has(call.callee) {
-    receiver = @operand(object, edit references)
-    method = @member(call.callee)
-    if method is some(known) and @terms.get(known) is :function(_) {
-      known
-    } else {
-      @read_by_name(:attribute(name), @load(:attribute(references[0], name)), call.callee)
-    }
-  } else {
-    @value(call.callee)
-  }
-
-  @terms.note_called(callee)
-  arguments = call.arguments.map(id => @operand(id, edit references))
-  keywords = Map.of(call.keywords, ((keyword, id)) => (keyword, @operand(id, edit references)))
-  options = call.options.map(id => @operand(id, edit references))
-  spread = call.arguments.find_where(id => module.expressions[id] is :spread(_))
-  name = dotted_name(module, module.links.get(call.callee) else call.callee)
-  spelling = if module.expressions[call.callee] is :variable(id) {
-    module.variables[id].name
-  } else {
-    name
-  }
-
-  habits = Habits.of(name, is_method: receiver is not none, has_one_argument: arguments.size == 1)
-  Invocation {
-    name,
-    spelling,
-    habits,
-    callee,
-    receiver,
-    arguments,
-    spread,
-    keywords,
-    options,
-    references,
-    is_assigned: call.is_assigned,
-  }
-}
-
-fn Walker.operand(edit self, id: ExpressionId, edit references: List<TermId>) -> Part {
-  reference = @reference(id)
-  references.push(reference)
-  Part { name: blank_name(@module, id), term: @whole(reference) }
-}
-
 fn Walker.call(edit self, id: ExpressionId, call: Call, is_result_unused: Bool = false) -> TermId {
   var invocation = @invocation(call)
   @may_raise()

@@ -84,8 +84,9 @@ fn Walker.unpack(edit self, targets: [ExpressionId], value: TermId) {
 fn Walker.collection_call(edit self, invocation: Invocation) -> TermId? {
   match (invocation.name[..], invocation.arguments[..]) {
     ("len", [_]) => {
-      @note_key(invocation.references[0], none)
-      container = @outline(invocation.references[0])
+      object = invocation.argument_references()[0]
+      @note_key(object, none)
+      container = @outline(object)
       length = @terms.add(:length(container))
       return @terms.choice(container, length, @terms.add(:number(0)))
     }
@@ -116,20 +117,15 @@ fn Walker.collection_call(edit self, invocation: Invocation) -> TermId? {
     ("join", [items]) => @join(receiver, Part { ..items, term: @gone_through(items.term) })
     ("setdefault", [key, default])
         if @terms.may_be_table(receiver.term) and @terms.is_collection(default.term) => {
-      table = invocation.references[0]
+      table = try invocation.receiver_reference()
       has_key =
         @split(@terms.add(:negation(@terms.add(:comparison(:within, key.term, @outline(table))))))
-      @store(table, key.term, invocation.references[2])
+      @store(table, key.term, invocation.argument_references()[1])
       @merge(has_key)
       @item(@current(table), key.term)
     }
     ("get", [key, ..]) if @terms.is_collection(receiver.term) => {
-      given = if invocation.arguments.size > 1 {
-        invocation.references[2]
-      } else {
-        @terms.add(:nothing)
-      }
-
+      given = invocation.argument_references().get(1) else @terms.add(:nothing)
       @look_up(Lookup {
         container: receiver.term,
         key: key.term,

@@ -1,6 +1,7 @@
 // Walks through a file's code without running it, keeping a term for each variable, and notes the
 // text and the conditions at each call of a display function.
 part states, expressions, collections, objects, formatting, calls, unfollowed, functions
+part invocations
 part aliases
 part wholes
 part updates

@@ -148,18 +148,15 @@ fn Walker.bindings(
   takes_receiver: Bool,
 ) -> Map<VariableId, TermId>? {
   if invocation.spread is not none or not invocation.options.is_empty() { return none }
-  references = invocation.references[..]
-  first_keyword = references.size - invocation.keywords.size
-  var positional =
-    references[if takes_receiver or invocation.receiver is none { 0 } else { 1 }..first_keyword]
+  var positional = invocation.positional_references(takes_receiver)
   var keywords = invocation.keywords, bindings = Map<VariableId, TermId>()
   for parameter in function.parameters {
     name = @module.variables[parameter.variable].name
     if parameter.is_positional and positional.first() is some(reference) {
       bindings[parameter.variable] = reference
       positional = positional[1..]
-    } else if invocation.keywords.position(name) is some(at) {
-      bindings[parameter.variable] = references[first_keyword + at]
+    } else if invocation.keyword_reference(name) is some(reference) {
+      bindings[parameter.variable] = reference
       keywords.swap_remove(name)
     } else {
       bindings[parameter.variable] = try (try @defaults.get(parameter.variable)).last()
@@ -174,15 +171,7 @@ fn Walker.bindings(
     )
   }
 
-  if function.options is some(options) {
-    for at, (keyword, part) in invocation.keywords.into_list() {
-      if keywords.has(keyword) {
-        keywords[keyword] = @as_item(part.name, references[first_keyword + at])
-      }
-    }
-
-    bindings[options] = @keyword_mapping(keywords)
-  }
+  if function.options is some(options) { bindings[options] = @keyword_table(invocation, keywords) }
 
   bindings
 }

@@ -4,7 +4,8 @@ part of flow
 
 // Whether the method's object is a container, or is used like one.
 fn Walker.is_keeper(self, invocation: Invocation) -> Bool {
-  @terms.is_collection(@outline(invocation.references[0])) or keeps_inputs(invocation.last_name())
+  object = invocation.receiver_reference() else return false
+  @terms.is_collection(@outline(object)) or keeps_inputs(invocation.last_name())
 }
 
 // What a method that isn't followed may leave in its object. Unless that's a keeper, it gets no
@@ -20,14 +21,12 @@ fn Walker.kept_inputs(edit self, invocation: Invocation) -> List<TermId> {
 }
 
 fn Walker.note_keeper(edit self, invocation: Invocation, is_result_unused: Bool) {
-  if invocation.receiver is none
-      or not @terms.wording_in(invocation.inputs()).keeps_phrase
-      or not @is_keeper(invocation) {
+  object = invocation.receiver_reference() else return
+  if not @terms.wording_in(invocation.inputs()).keeps_phrase or not @is_keeper(invocation) {
     return
   }
 
   // What's written to `sys.stderr` mustn't mark every other `stderr`.
-  object = invocation.references[0]
   if not invocation.name.starts_with("sys.") { @used.keepers.add(object) }
 
   // Otherwise the object is about to get new contents, which have the phrase.

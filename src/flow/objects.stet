@@ -127,16 +127,17 @@ fn Walker.forget(edit self, object: TermId, inputs: [TermId], is_changed: Bool =
 // Returns whether the call was one that adds to a list in a known way.
 fn Walker.grow_list(edit self, invocation: Invocation) -> Bool {
   receiver = invocation.receiver else return false
+  object = invocation.receiver_reference() else return false
 
   // Working out the arguments may have added to it.
-  list = Part { ..receiver, term: @current(invocation.references[0]) }
-  added = invocation.references[invocation.arguments.size]
+  list = Part { ..receiver, term: @current(object) }
+  given = invocation.argument_references()
   lists: List<Part> = match (invocation.last_name(), invocation.arguments[..]) {
-    ("append", [item]) => [list, @list_of(@as_item(item.name, added))]
+    ("append", [item]) => [list, @list_of(@as_item(item.name, given[0]))]
     ("add", [item]) if @terms.is_collection(list.term) => [list, @list_of(item)]
     ("extend", [items]) => [list, items]
     ("insert", [index, item]) if @terms.get(index.term) == :number(0) => [
-      @list_of(@as_item(item.name, added)),
+      @list_of(@as_item(item.name, given[1])),
       list,
     ]
     ("clear", []) if @terms.is_collection(list.term) => []
@@ -144,7 +145,7 @@ fn Walker.grow_list(edit self, invocation: Invocation) -> Bool {
   }
 
   @change_items(
-    invocation.references[0],
+    object,
     if lists.is_empty() {
       @terms.list([], @terms.kind(list.term) else :list)
     } else {

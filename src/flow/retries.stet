@@ -8,7 +8,7 @@ const max_get_choices = 3
 // What a `get`'s answer depends on, besides its operands: which try it is, and what other functions
 // store under its key.
 fn Walker.get_inputs(edit self, invocation: Invocation) -> List<TermId> {
-  source = if invocation.receiver is none { invocation.callee } else { invocation.references[0] }
+  source = invocation.receiver_reference() else invocation.callee
   attempt =
     @attempt_with([source] + invocation.inputs(), invocation.is_assigned, [], max_get_choices)
   [attempt, @terms.add(:held(@entry_got(invocation) else return [attempt]))]

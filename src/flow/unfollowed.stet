@@ -83,10 +83,11 @@ fn Walker.run_unknown_code(edit self, invocation: Invocation, is_result_unused: 
   items = invocation.inputs().flat_map(input => @written_items(input))
   @unsettle_flags_and_stores(invocation)
   if invocation.receiver is some(receiver)
+      and invocation.receiver_reference() is some(object)
       and not @terms.is_text(receiver.term)
       and (is_result_unused or invocation.habits.effect is :changes_receiver) {
-    @forget(invocation.references[0], @kept_inputs(invocation), is_changed: true)
-    @note_adder(invocation)
+    @forget(object, @kept_inputs(invocation), is_changed: true)
+    @note_adder(object, invocation)
   }
 
   if not @is_asking and invocation.habits.effect is not :changes_nothing {
