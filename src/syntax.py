@@ -12,9 +12,9 @@ from named_choices import find_choices, last_name
 from scopes import SUBJECT, Scope, bound_name, own_nodes
 from stages import Planner
 from stet import (
-    Arm, Attempt, Call, Clause, Comprehension, Constant, EnumMember, Enumeration, Expression, Field, File, Function,
-    Kind, Line, Literal, Loop, Member, Module, NamedChoice, Parameter, Receiver, Stage, Statement, Unparsable,
-    Variable,
+    Arm, Attempt, Call, Clause, Comparison, Comprehension, Constant, EnumMember, Enumeration, Expression, Field, File,
+    Function, Kind, Line, Literal, Loop, Member, Module, NamedChoice, Operator, Parameter, Receiver, Stage, Statement,
+    Unparsable, Variable,
 )
 
 # The client's dubious escapes aren't this tool's business.
@@ -39,10 +39,12 @@ class PatternStep(ast.expr):
     _fields = ("operator", "operand")
 
 
-OPERATORS = {
-    ast.Mod: "%", ast.Mult: "*", ast.Not: "not", ast.Eq: "==", ast.NotEq: "!=", ast.Lt: "<",
-    ast.LtE: "<=", ast.Gt: ">", ast.GtE: ">=", ast.Is: "is", ast.IsNot: "is not", ast.In: "in",
-    ast.NotIn: "not in",
+OPERATORS = {ast.Mod: Operator.percent, ast.Mult: Operator.times, ast.BitOr: Operator.union, ast.Not: Operator.negation}
+
+COMPARISONS = {
+    ast.Eq: Comparison.equal, ast.NotEq: Comparison.not_equal, ast.Is: Comparison.same, ast.IsNot: Comparison.not_same,
+    ast.Lt: Comparison.less, ast.LtE: Comparison.at_most, ast.Gt: Comparison.greater, ast.GtE: Comparison.at_least,
+    ast.In: Comparison.within, ast.NotIn: Comparison.not_within,
 }
 
 KINDS = {ast.Tuple: Kind.tuple, ast.Set: Kind.set, ast.SetComp: Kind.set}
@@ -102,7 +104,9 @@ def valid(text):
 
 
 def operator(node):
-    return OPERATORS.get(type(node), type(node).__name__)
+    if isinstance(node, ast.cmpop):
+        return Operator.compare(COMPARISONS[type(node)])
+    return OPERATORS[type(node)] if type(node) in OPERATORS else Operator.other(type(node).__name__)
 
 
 def kind(node):
@@ -292,7 +296,7 @@ class Converter:
         owner, targets = self.expression(node.value), [*link.targets]
         rest = self.add(Expression.attribute(owner, node.attr)) if link.may_be_other else self.imported(targets.pop()[1])
         for package, target in reversed(targets):
-            is_package = self.add(Expression.operation("==", [owner, self.imported(package)]))
+            is_package = self.add(Expression.operation(Operator.compare(Comparison.equal), [owner, self.imported(package)]))
             rest = self.add(Expression.conditional(is_package, self.imported(target), rest))
         return rest
 
@@ -396,7 +400,8 @@ class Converter:
             case ast.Constant(value=int()) if node.value < 2**63:
                 return Expression.number(node.value)
             case ast.Constant():
-                return Expression.operation(hex(node.value) if type(node.value) is int else ascii(node.value), [])
+                written = hex(node.value) if type(node.value) is int else ascii(node.value)
+                return Expression.operation(Operator.constant(written), [])
             case ast.UnaryOp(op=ast.USub(), operand=ast.Constant(value=int(value))) if value < 2**63:
                 return Expression.number(-value)
             case ast.Name():
@@ -407,7 +412,7 @@ class Converter:
             case ast.Attribute():
                 return Expression.attribute(self.expression(node.value), node.attr)
             case ast.Subscript(slice=ast.Slice() as span, ctx=ast.Load()):
-                return Expression.operation("slice", self.each([node.value, span.lower, span.upper, span.step]))
+                return Expression.operation(Operator.slice, self.each([node.value, span.lower, span.upper, span.step]))
             case ast.Subscript():
                 if not isinstance(node.ctx, ast.Load):
                     self.note_change(node.value)
@@ -452,15 +457,15 @@ class Converter:
                 return self.comprehension(node.elt, node.generators, kind(node))
             case ast.DictComp():
                 pairs = self.comprehension(ast.Tuple([node.key, node.value]), node.generators, Kind.list)
-                return Expression.unknown([self.add(Expression.operation("values of pairs", [self.add(pairs)]))])
+                return Expression.unknown([self.add(Expression.operation(Operator.values_of_pairs, [self.add(pairs)]))])
             case ast.NamedExpr():
                 return Expression.binding(*self.each([node.target, node.value]))
             case ast.Await(value=ast.Call()):
                 return self.convert_expression(node.value)
             case ast.Await():
-                return Expression.operation("await", self.each([node.value]))
+                return Expression.operation(Operator.wait, self.each([node.value]))
             case ast.Yield() | ast.YieldFrom():
-                return Expression.unknown([self.add(Expression.operation("yield", self.each([node.value])))])
+                return Expression.unknown([self.add(Expression.operation(Operator.give, self.each([node.value])))])
             case ast.Lambda():
                 return self.function(node.args, [ast.Return(node.body)])
             case Caught():
@@ -688,14 +693,14 @@ def pattern_test(pattern, subject):
         case ast.MatchSequence(patterns=items) if not any(isinstance(item, ast.MatchStar) for item in items):
             size = ast.Compare(call_node("len", [subject], pattern), [ast.Eq()], [ast.Constant(len(items))])
             parts = [ast.Subscript(subject, ast.Constant(at), ast.Load()) for at in range(len(items))]
-            return all_of([PatternStep("is sequence", subject), size, *map(pattern_test, items, parts)])
+            return all_of([PatternStep(Operator.is_sequence, subject), size, *map(pattern_test, items, parts)])
         case ast.MatchSequence():
-            return starred_test(pattern, PatternStep("snapshot", subject))
+            return starred_test(pattern, PatternStep(Operator.snapshot, subject))
         case ast.MatchMapping():
-            return table_test(pattern, PatternStep("snapshot", subject))
+            return table_test(pattern, PatternStep(Operator.snapshot, subject))
         case ast.MatchClass(cls, [_, *_] as items) if isinstance(subject, ast.Subscript):
-            fields = PatternStep("fields", subject)
-            parts = [PatternStep(f"field {at} of {ast.dump(cls)}", fields) for at in range(len(items))]
+            fields = PatternStep(Operator.fields, subject)
+            parts = [PatternStep(Operator.field(f"{at} of {ast.dump(cls)}"), fields) for at in range(len(items))]
             by_keyword = ast.copy_location(ast.MatchClass(cls, [], pattern.kwd_attrs, pattern.kwd_patterns), pattern)
             return all_of([pattern_test(by_keyword, subject), *map(pattern_test, items, parts)])
         case ast.MatchClass(patterns=[]):
@@ -710,21 +715,22 @@ def starred_test(pattern, items):
     star = next(at for at, inner in enumerate(pattern.patterns) if isinstance(inner, ast.MatchStar))
     size = len(pattern.patterns)
     is_long_enough = ast.Compare(call_node("len", [items], pattern), [ast.GtE()], [ast.Constant(size - 1)])
-    tests = [PatternStep("is sequence", items), is_long_enough]
+    tests = [PatternStep(Operator.is_sequence, items), is_long_enough]
     for at, inner in enumerate(pattern.patterns):
         if at != star:
             tests.append(pattern_test(inner, ast.Subscript(items, ast.Constant(at if at < star else at - size), ast.Load())))
         elif inner.name:
-            tests.append(capture(inner.name, PatternStep(f"rest at {star} of {size}", items)))
+            tests.append(capture(inner.name, PatternStep(Operator.rest(f"at {star} of {size}"), items)))
     return all_of(tests)
 
 
 def table_test(pattern, table):
-    tests = [PatternStep("is table", table)]
+    tests = [PatternStep(Operator.is_table, table)]
     for key, inner in zip(pattern.keys, pattern.patterns):
         tests += [ast.Compare(key, [ast.In()], [table]), pattern_test(inner, ast.Subscript(table, key, ast.Load()))]
     if pattern.rest:
-        tests.append(capture(pattern.rest, PatternStep(f"rest without {[*map(ast.dump, pattern.keys)]}", table)))
+        rest = Operator.rest(f"without {[*map(ast.dump, pattern.keys)]}")
+        tests.append(capture(pattern.rest, PatternStep(rest, table)))
     return all_of(tests)
 
 

@@ -103,9 +103,9 @@ pub type Expression =
   | variable(VariableId)
   | attribute(ExpressionId, Text)
   | item(ExpressionId, ExpressionId)
-  | sum(List<ExpressionId>)                                // a + b + c
-  | interpolation(List<Field>)                             // an f-string
-  | operation(Text, List<ExpressionId>)                    // such as "%", "<", "not" or "slice"
+  | sum(List<ExpressionId>)     // a + b + c
+  | interpolation(List<Field>)  // an f-string
+  | operation(Operator, List<ExpressionId>)
   | conditional(ExpressionId, ExpressionId, ExpressionId)  // the test comes first
   | both(ExpressionId, ExpressionId)
   | either(ExpressionId, ExpressionId)
@@ -119,6 +119,40 @@ pub type Expression =
   | module(FileId)
   | caught                       // what `except ... as` gives its name
   | unknown(List<ExpressionId>)  // a new value each time, made from these
+
+// Two operations on the same operands are the same value, unless they have different operators.
+pub type Operator =
+  | compare(Comparison)
+  | negation         // not a
+  | percent          // a % b
+  | times            // a * b
+  | union            // a | b
+  | slice            // a[from:to:step], with None for a bound that's left out
+  | wait             // await a, where that isn't a call
+  | give             // yield a, or yield from a
+  | values_of_pairs  // the table that a dict comprehension makes from its list of pairs
+  | constant(Text)   // a fraction, bytes or a huge number, as Python writes it. It has no operands.
+  | other(Text)      // one with no meaning here, by its name in Python's ast module
+
+  // The rest are the steps of a pattern, which Python has no expressions for. Each has one operand.
+  | snapshot     // the list or the table as it is now
+  | fields       // the same, for an object and all that's inside it
+  | field(Text)  // of those, by a name for its class and its position
+  | is_sequence
+  | is_table
+  | rest(Text)  // a new list or table for `*rest` or `**rest`, by a name for what it leaves out
+
+pub type Comparison =
+  | equal
+  | not_equal
+  | same  // is
+  | not_same
+  | less
+  | at_least
+  | greater
+  | at_most
+  | within  // in
+  | not_within
 
 pub type Kind = list | tuple | set
 

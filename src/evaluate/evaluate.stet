@@ -8,7 +8,7 @@ import ../conditions { Answers, Constant, Question, Test }
 import ../phrase { Blank, Phrase, Unit, plain_text, supplied_piece }
 import ../str_methods { Method, slice_range, slice_text }
 import ../templates { Segment, Slot, split_template }
-import ../terms/terms { Carried, Filling, Lookup, Part, Relation, Slice, TermId, Terms }
+import ../terms/terms { Carried, Derivation, Filling, Lookup, Part, Relation, Slice, TermId, Terms }
 
 pub type Condition =
   | holds(TermId)
@@ -42,6 +42,9 @@ const step_allowance = 3_000_000
 // down a running total would try every way of reaching it.
 const identity_depth = 3
 
+// What a question's subject is of its operands. A name only has to differ from the others.
+type Topic = derived(Derivation) | named(Text)
+
 pub type Evaluator {
   pub readonly terms: read Terms,
   pub answers: Answers,
@@ -49,7 +52,7 @@ pub type Evaluator {
   pub readonly errors: Set<TermId> = Set(),  // the sentence's values that have one on some branch
   decisions: Map<Condition, Bool>? = none,   // only while a sentence is being made
   truths: Map<TermId, Bool> = Map(),
-  subjects: Map<(Text, List<Int>), Bool> = Map(),
+  subjects: Map<(Topic, List<Int>), Bool> = Map(),
   spellings: Map<(Int, Constant), List<Spelling>> = Map(),  // for each subject
   untried_indexes: Set<(Int, Constant)> = Set(),
   slots_read: Map<TermId, Size> = Map(),  // for each round of a loop
@@ -219,8 +222,8 @@ fn Evaluator.is_true(edit self, id: TermId) -> Bool {
   resolved = @resolve_in_round(id)
   truth = match terms.get(resolved) {
     :carried(carried) => @is_true(@enter_earlier_round(carried, is_read_whole: false))
-    :derived(name, [subject]) if name == "is sequence" => @passes(@resolve(subject), :is_sequence)
-    :derived(name, [subject]) if name == "is tuple" => @is_tuple(subject)
+    :derived(:operation(:is_sequence), [subject]) => @passes(@resolve(subject), :is_sequence)
+    :derived(:is_tuple, [subject]) => @is_tuple(subject)
     :finds(lookup, object) => @finds(lookup, object)
     :negation(inner) => not @is_true(inner)
     :conjunction(conditions) => conditions.all(condition => @is_true(condition))
@@ -317,8 +320,8 @@ fn Evaluator.identity(edit self, id: TermId, depth: Int) -> Int {
   if depth <= 0 { return terms.original(id) }
   resolved = @resolve(id)
   match terms.get(resolved) {
-    :derived(name, operands) =>
-      @subject(name, operands.map(operand => @identity(operand, depth - 1)))
+    :derived(derivation, operands) =>
+      @numbered(:derived(derivation), operands.map(operand => @identity(operand, depth - 1)))
     :lookup(lookup) if lookup.fallback is none =>
       @subject("[]", [lookup.container, lookup.key].map(operand => @identity(operand, depth - 1)))
     :attribute(object, name) => @subject(".{name}", [@identity(object, depth - 1)])
@@ -327,8 +330,12 @@ fn Evaluator.identity(edit self, id: TermId, depth: Int) -> Int {
 }
 
 // These numbers are negative, to keep them apart from the terms' ids.
+fn Evaluator.numbered(edit self, take topic: Topic, operands: [Int]) -> Int {
+  -1 - @subjects.position_or_insert((topic, copy operands), true)
+}
+
 fn Evaluator.subject(edit self, name: Str, operands: [Int]) -> Int {
-  -1 - @subjects.position_or_insert((name, copy operands), true)
+  @numbered(:named(name), operands)
 }
 
 fn Evaluator.ask_about(edit self, name: Str, operands: [TermId]) -> Bool {

@@ -188,13 +188,13 @@ fn Walker.stable_answer(edit self, invocation: Invocation, known: [TermId] = [])
   objects = if effect is :asks_of_value { [] } else { invocation.references }
   versions = @versions(objects, looks_inside: effect is :asks_of_parts)
   others = if invocation.last_name() == "get" { @get_inputs(invocation) } else { List<TermId>() }
-  name = if @asks_past_wording(invocation, known) {
-    "about"
+  derivation: Derivation = if @asks_past_wording(invocation, known) {
+    :about_error
   } else {
-    "({invocation.keyword_names()})"
+    :answer(invocation.keyword_names())
   }
 
-  answer = @terms.add(:derived(name, invocation.sources() + versions + known + others))
+  answer = @terms.add(:derived(derivation, invocation.sources() + versions + known + others))
   for object in objects { @note_part(answer, object) }
   @read_by_name(@entry_got(invocation) else return answer, answer)
 }

@@ -96,7 +96,7 @@ fn Walker.collection_call(edit self, invocation: Invocation) -> TermId? {
         return @converted(Part { ..items, term: keys }, invocation.name)
       }
 
-      sorted = @terms.add(:derived("sorted", [keys] + invocation.inputs()))
+      sorted = @terms.add(:derived(:sorted, [keys] + invocation.inputs()))
       return @copy_of(@terms.as_view(sorted, :listed, items.term), [keys])
     }
     ("list" | "tuple", [items]) if @terms.is_collection(items.term) =>

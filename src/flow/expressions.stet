@@ -46,9 +46,9 @@ fn Walker.reference(edit self, id: ExpressionId) -> TermId {
     }
     :sum(addends) => @sum(@parts(addends))
     :interpolation(fields) => @terms.add(:concatenation(fields.map(field => @field(field))))
-    :operation("snapshot", [object]) => @snapshot(@reference(object), looks_inside: false)
-    :operation("fields", [object]) => @snapshot(@reference(object), looks_inside: true)
-    :operation(operator, operands) => if operator is "in" | "not in" {
+    :operation(:snapshot, [object]) => @snapshot(@reference(object), looks_inside: false)
+    :operation(:fields, [object]) => @snapshot(@reference(object), looks_inside: true)
+    :operation(operator, operands) => if operator is :compare(:within | :not_within) {
       @membership(operator, @part(operands[0]), @reference(operands[1]))
     } else {
       @operation(operator, @parts(operands))
@@ -57,7 +57,7 @@ fn Walker.reference(edit self, id: ExpressionId) -> TermId {
     :both(left, right) => @conditional(@reference(left), right, none)
     :either(left, right) => @conditional(@reference(left), none, right)
     :call(call) => @call(id, call)
-    :spread(items) => @made_from("*", [@part(items).term])
+    :spread(items) => @made_from(:spread, [@part(items).term])
     :binding(target, expression) => {
       value = @allocate(@reference(expression))
       @assign(target, value)
@@ -100,7 +100,7 @@ fn Walker.attribute(edit self, id: ExpressionId, owner: TermId, name: Str) -> Te
 }
 
 // Only a list can be found because of a change to a list inside the container.
-fn Walker.membership(edit self, operator: Str, wanted: Part, container: TermId) -> TermId {
+fn Walker.membership(edit self, operator: Operator, wanted: Part, container: TermId) -> TermId {
   @note_key(container, @terms.plain_constant(wanted.term))
   term = if @terms.is_collection(wanted.term) { @current(container) } else { @outline(container) }
   @operation(operator, [wanted, Part { name: "container", term }])
@@ -136,14 +136,15 @@ fn Walker.sum(edit self, addends: [Part]) -> TermId {
   } else if not has_number and addends.any(addend => @terms.is_collection(addend.term)) {
     @terms.add(:chain(copy addends, none))
   } else {
-    @made_from("+", addends.map(addend => addend.term))
+    @made_from(:sum, addends.map(addend => addend.term))
   }
 }
 
 // The result of an operator that keeps its operands' items, should they be containers.
-fn Walker.made_from(edit self, operator: Str, operands: [TermId]) -> TermId {
-  made = @terms.add(:derived(operator, copy operands))
-  is_whole_slice = operator == "slice" and operands[1..].all(bound => @terms.get(bound) is :nothing)
+fn Walker.made_from(edit self, derivation: Derivation, operands: [TermId]) -> TermId {
+  made = @terms.add(:derived(derivation, copy operands))
+  is_whole_slice =
+    derivation is :operation(:slice) and operands[1..].all(bound => @terms.get(bound) is :nothing)
   if is_whole_slice or operands.any(operand => @terms.is_collection(operand)) {
     @copy_of(made, operands)
   } else {
@@ -152,49 +153,56 @@ fn Walker.made_from(edit self, operator: Str, operands: [TermId]) -> TermId {
 }
 
 // Each comparison, as one of the relations.
-table comparison(operator: Str) -> (Relation, Bool, Bool)? {
-  //                     swapped, negated
-  "=="     => (:equal, false, false)
-  "!="     => (:equal, false, true)
-  "is"     => (:same, false, false)
-  "is not" => (:same, false, true)
-  "<"      => (:less, false, false)
-  ">="     => (:not_at_least, false, true)
-  ">"      => (:less, true, false)
-  "<="     => (:not_at_least, true, true)
-  "in"     => (:within, false, false)
-  "not in" => (:within, false, true)
-  else     => none
+table as_relation(comparison: Comparison) -> (Relation, Bool, Bool) {
+  //                      swapped, negated
+  :equal      => (:equal, false, false)
+  :not_equal  => (:equal, false, true)
+  :same       => (:same, false, false)
+  :not_same   => (:same, false, true)
+  :less       => (:less, false, false)
+  :at_least   => (:not_at_least, false, true)
+  :greater    => (:less, true, false)
+  :at_most    => (:not_at_least, true, true)
+  :within     => (:within, false, false)
+  :not_within => (:within, false, true)
 }
 
-fn Walker.operation(edit self, operator: Str, operands: [Part]) -> TermId {
+fn Walker.operation(edit self, operator: Operator, operands: [Part]) -> TermId {
   ids = operands.map(operand => operand.term)
-  if comparison(operator) is some((relation, is_swapped, is_negated)) {
-    (left, right) = if is_swapped { (ids[1], ids[0]) } else { (ids[0], ids[1]) }
-    compared = @terms.add(:comparison(relation, left, right))
-    return if is_negated { @terms.add(:negation(compared)) } else { compared }
-  }
-
+  derivation = Derivation.operation(operator)
   match operator {
-    "%" if @terms.is_text(ids[0]) => @percent(ids[0], operands[1])
-    "*" if @terms.is_text(ids[0]) => @terms.add(:repeated(operands[0], ids[1]))
-    "*" if @terms.is_text(ids[1]) => @terms.add(:repeated(operands[1], ids[0]))
-    "slice" if @terms.has_text(ids[0]) and @terms.get(ids[3]) is :nothing =>
+    :compare(comparison) => {
+      (relation, is_swapped, is_negated) = as_relation(comparison)
+      (left, right) = if is_swapped { (ids[1], ids[0]) } else { (ids[0], ids[1]) }
+      compared = @terms.add(:comparison(relation, left, right))
+      if is_negated { @terms.add(:negation(compared)) } else { compared }
+    }
+    :percent if @terms.is_text(ids[0]) => @percent(ids[0], operands[1])
+    :times if @terms.is_text(ids[0]) => @terms.add(:repeated(operands[0], ids[1]))
+    :times if @terms.is_text(ids[1]) => @terms.add(:repeated(operands[1], ids[0]))
+    :slice if @terms.has_text(ids[0]) and @terms.get(ids[3]) is :nothing =>
       @terms.add(:slice(Slice { whole: ids[0], from: ids[1], to: ids[2] }))
-    "await" => {
+    :wait => {
       @unsettle_answers(@everything())
       ids[0]
     }
-    "yield" => {
+    :give => {
       @note_given(@frame.function, ids[0])
       ids[0]
     }
-    "not" => @terms.add(:negation(ids[0]))
-    "values of pairs" =>
-      @with_items_of(@terms.add(:derived(operator, ids)), [@values_of_pairs(ids[0])])
-    "slice" | "*" | "BitOr" => @made_from(operator, ids)
-    _ if operator.starts_with("rest ") => @copy_of(@terms.add(:derived(operator, ids)), ids)
-    else => @terms.add(:derived(operator, ids))
+    :negation => @terms.add(:negation(ids[0]))
+    :values_of_pairs =>
+      @with_items_of(@terms.add(:derived(derivation, ids)), [@values_of_pairs(ids[0])])
+    :slice | :times | :union => @made_from(derivation, ids)
+    :rest(_) => @copy_of(@terms.add(:derived(derivation, ids)), ids)
+    :percent
+      | :constant(_)
+      | :other(_)
+      | :snapshot
+      | :fields
+      | :field(_)
+      | :is_sequence
+      | :is_table => @terms.add(:derived(derivation, ids))
   }
 }
 

@@ -35,12 +35,12 @@ import ../phrase { FileId, Line }
 import ../python_calls { Habits, Reading, keeps_inputs, only_converts }
 import ../str_methods { Method }
 import ../syntax {
-  Arm, Attempt, Block, Call, Comprehension, Enumeration, ExpressionId, Field, Function, FunctionId,
-  Kind, Literal, Loop, Module, Parameter, Stage, Statement, VariableId,
+  Arm, Attempt, Block, Call, Comparison, Comprehension, Enumeration, ExpressionId, Field, Function,
+  FunctionId, Kind, Literal, Loop, Module, Operator, Parameter, Stage, Statement, VariableId,
 }
 import ../terms/terms {
-  Carried, Filling, Holder, Lookup, Part, Relation, Slice, Term, TermId, Terms, View, Worded,
-  Wording, WordingBy, from_phrase, is_wording, only_error, only_kept, only_phrase,
+  Carried, Derivation, Filling, Holder, Lookup, Part, Relation, Slice, Term, TermId, Terms, View,
+  Worded, Wording, WordingBy, from_phrase, is_wording, only_error, only_kept, only_phrase,
 }
 
 // An argument of a display call, which is inside `function`.

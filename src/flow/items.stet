@@ -120,7 +120,8 @@ fn Walker.comprehension(edit self, comprehension: Comprehension) -> TermId {
   version = @version_of_everything()
   item = if comprehension.clauses is [clause] and not @has_known_text(source) {
     // It's the same term each time, so that the same comprehension is too.
-    some_item = @terms.add(:derived("each {blank_name(@module, clause.target)}", [source, version]))
+    some_item =
+      @terms.add(:derived(:some_item(blank_name(@module, clause.target)), [source, version]))
     _ = @terms.as_view(some_item, :item, source)
     @note_origin(some_item, :item(source, :key(none)))
     some_item
@@ -146,8 +147,8 @@ fn Walker.comprehension(edit self, comprehension: Comprehension) -> TermId {
     return @with_items_of(@unknown_from([first.term]), [first.term])
   }
 
-  name = if comprehension.kind is :set { "set of" } else { "list of" }
-  @copy_of(@terms.add(:derived(name, [first.term, version])), [first.term])
+  derivation = Derivation.comprehension(is_set: comprehension.kind is :set)
+  @copy_of(@terms.add(:derived(derivation, [first.term, version])), [first.term])
 }
 
 // Returns a list that has the element if the conditions and the filters hold, and is otherwise

@@ -14,9 +14,9 @@ fn Walker.current(edit self, reference: TermId) -> TermId {
 
   // It may not be empty any more.
   @terms.choice(
-    @terms.add(:derived("is unchanged", [reference])),
+    @terms.add(:derived(:is_unchanged, [reference])),
     marked,
-    @terms.add(:derived("grown", [marked])),
+    @terms.add(:derived(:grown, [marked])),
   )
 }
 

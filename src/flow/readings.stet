@@ -5,7 +5,8 @@ part of flow
 // changed that.
 fn Walker.snapshot(edit self, object: TermId, looks_inside: Bool) -> TermId {
   value = @whole(object)
-  snapshot = @terms.add(:derived("snapshot", [value, @version_read([object], looks_inside)]))
+  snapshot =
+    @terms.add(:derived(:operation(:snapshot), [value, @version_read([object], looks_inside)]))
   @note_part(snapshot, object)
   @with_items_of(snapshot, [value])
 }
@@ -58,7 +59,7 @@ fn Walker.reading_call(edit self, call: Call, invocation: Invocation) -> TermId?
     operands.push(@version_read(invocation.references, looks_inside: reading is :of_object))
   }
 
-  question = @terms.add(:derived("read ({invocation.keyword_names()})", operands))
+  question = @terms.add(:derived(:reading(invocation.keyword_names()), operands))
   result = @with_origins(invocation, @unknown_from(invocation.sources()))
   if not reading.is_new {
     @terms.note_form(result, "answer", [question])

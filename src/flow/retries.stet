@@ -42,7 +42,7 @@ fn Walker.attempt_with(
     return @terms.choice(condition, sides[0], sides[1])
   }
 
-  get = @terms.add(:derived("get", copy operands))
+  get = @terms.add(:derived(:get, copy operands))
   if is_assigned {
     place = Place.is_assigned(@frame.function, get)
     (is_this_get, was_assigned) = (@terms.conjunction(conditions), @load(place))

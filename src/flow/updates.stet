@@ -11,7 +11,7 @@ fn Walker.update(edit self, target: ExpressionId, expression: ExpressionId) {
   object = @reference(target)
   (before, operand) =
     (Part { name: blank_name(module, target), term: @current(object) }, @part(right))
-  is_union = operator == "BitOr"
+  is_union = operator is :union
   if is_union and (@terms.may_be_table(before.term) or @terms.may_be_table(operand.term)) {
     @note_container(object, is_stored_in: true)
     var found = Map<TermId, TermId>()
@@ -40,7 +40,7 @@ fn Walker.extend(edit self, target: ExpressionId, sum: TermId) {
     return @change_items(object, sum)
   }
 
-  are_tuples = lists.map(list => @terms.add(:derived("is tuple", [list.term])))
+  are_tuples = lists.map(list => @terms.add(:derived(:is_tuple, [list.term])))
   as_list = @split(@terms.conjunction(are_tuples))
   @assign(target, sum)
   as_tuple = replace(edit @state, as_list)

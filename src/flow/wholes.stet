@@ -7,7 +7,7 @@ fn Walker.note_part(edit self, part: TermId, whole: TermId) {
 }
 
 // Stands for all that's inside the object, and has a version of its own.
-fn Walker.insides(edit self, object: TermId) -> TermId { @terms.add(:derived("insides", [object])) }
+fn Walker.insides(edit self, object: TermId) -> TermId { @terms.add(:derived(:insides, [object])) }
 
 // What an answer about these objects depends on, apart from the objects themselves.
 fn Walker.versions(edit self, objects: [TermId], looks_inside: Bool) -> List<TermId> {
@@ -21,10 +21,10 @@ fn Walker.versions(edit self, objects: [TermId], looks_inside: Bool) -> List<Ter
 // A property is such a question too. `stored` is what it would hold if it were a plain attribute,
 // and it may well give back the text that was put there.
 fn Walker.property(edit self, owner: TermId, stored: TermId) -> TermId {
-  var answer = @terms.add(:derived("property", [stored] + @versions([owner], looks_inside: true)))
+  var answer = @terms.add(:derived(:property, [stored] + @versions([owner], looks_inside: true)))
   if @terms.has_text(@current(stored))
       or not @changed_attributes(@state, stored, max_merge_depth).is_empty() {
-    is_kept = @terms.add(:derived("is kept", [answer]))
+    is_kept = @terms.add(:derived(:is_kept, [answer]))
     answer = @merged_object(is_kept, @state, stored, @state, answer, max_merge_depth)
   }
 
@@ -34,7 +34,7 @@ fn Walker.property(edit self, owner: TermId, stored: TermId) -> TermId {
 }
 
 // Any object may be one of a list's items, so a comprehension depends on them all.
-fn Walker.everything(edit self) -> TermId { @terms.add(:derived("everything", [])) }
+fn Walker.everything(edit self) -> TermId { @terms.add(:derived(:everything, [])) }
 
 fn Walker.version_of_everything(edit self) -> TermId {
   everything = @everything()

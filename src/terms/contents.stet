@@ -91,10 +91,8 @@ fn Terms.contents_of(self, term: Term) -> Contents {
     :hiding(value, hidden) => @contents(value).merged(Contents { hidden })
     :held(holder) => Contents { hidden: @held_in(holder) }
     :function(function) => Contents { hidden: @worded.functions.get(function) }
-    :derived(name, [stored, ..]) if name == "property" => Contents { hidden: @wording(stored) }
-    :derived(name, operands) if name == "about" => Contents {
-      hidden: @wording_in(operands).without_error(),
-    }
+    :derived(:property, [stored, ..]) => Contents { hidden: @wording(stored) }
+    :derived(:about_error, operands) => Contents { hidden: @wording_in(operands).without_error() }
     :derived(_, operands) => Contents { hidden: @wording_in(operands) }
     :nothing
       | :unbound

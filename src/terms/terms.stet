@@ -7,7 +7,7 @@ import ../conditions { Constant, EnumMember }
 import ../phrase { FileId, Phrase }
 import ../python_calls { by_last_name }
 import ../str_methods { Method }
-import ../syntax { FunctionId, Kind, Literal, NamedChoice, VariableId }
+import ../syntax { FunctionId, Kind, Literal, NamedChoice, Operator, VariableId }
 import ../templates { Style, split_template }
 
 pub type TermId = Size
@@ -40,14 +40,34 @@ pub data Carried {
   nesting: Size = 0,  // in later rounds, if that's more than in the first
 }
 
+// How a value that's unknown comes from its operands. Each Text only tells two of a kind apart.
+pub type Derivation =
+  | operation(Operator)
+  | sum
+  | spread
+  | sorted
+  | comprehension(is_set: Bool)
+  | some_item(variable: Text)  // of those that a comprehension goes through
+  | answer(keywords: Text)     // to a call that asks
+  | about_error                // the same, if that leaves out an error's wording, as `type(e)` does
+  | reading(keywords: Text)    // the question that a call which only reads is asked
+  | get                        // stands for a `get`, whichever try it is
+  | property                   // it only has the wording of what's stored, which comes first
+  | is_kept                    // whether a property gives back what was stored in it
+  | is_tuple
+  | is_unchanged  // whether an empty list that may have been added to is still empty
+  | grown         // what it is otherwise
+  | insides       // stands for all that's inside an object
+  | everything    // stands for every object
+
 pub type Term =
   | literal(Literal)
   | nothing
   | truth(Bool)
   | number(Int)
-  | named(NamedChoice, Int)      // numbered anew when its object is changed
-  | unknown(Int)                 // numbered, so that it equals no other term
-  | derived(Text, List<TermId>)  // unknown, but the same whenever its operands are
+  | named(NamedChoice, Int)            // numbered anew when its object is changed
+  | unknown(Int)                       // numbered, so that it equals no other term
+  | derived(Derivation, List<TermId>)  // unknown, but the same whenever its operands are
   | attribute(TermId, Text)
   | choice(TermId, TermId, TermId)  // the condition comes first
   | negation(TermId)
@@ -206,7 +226,7 @@ pub fn Terms.add(edit self, term: Term) -> TermId {
 
   // These operands are never shown, so it doesn't matter which line their text is on.
   @insert(match term {
-    :derived(name, ids) => :derived(name, ids.map(id => @original(id)))
+    :derived(derivation, ids) => :derived(derivation, ids.map(id => @original(id)))
     :comparison(relation, left, right) => :comparison(relation, @original(left), @original(right))
     :lookup(lookup) => :lookup(Lookup { ..lookup, key: @original(lookup.key) })
     else => term

@@ -29,6 +29,6 @@ test "words are traced though an earlier line has the same ones" {
   var terms = Terms.new()
   _ = text(edit terms, "a b")
   ours = text(edit terms, "a b", line: 2).term
-  expect terms.when_carrying(terms.add(:derived("repr", [ours])), terms.texts_in([ours]))
+  expect terms.when_carrying(terms.add(:derived(:answer(""), [ours])), terms.texts_in([ours]))
     is not none
 }
