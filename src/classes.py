@@ -2,7 +2,7 @@
 import ast
 from collections import Counter, defaultdict, namedtuple
 
-from named_choices import attribute_setting, last_name
+from nodes import attribute_setting, is_store, last_name
 from scopes import FUNCTIONS, Scope, bound_name, own_nodes
 from stages import postorder
 
@@ -268,10 +268,6 @@ def spelled_names(tree):
     """Returns a file's strings and keywords."""
     nodes = (node for node in ast.walk(tree) if isinstance(node, (ast.Constant, ast.keyword)))
     return {node.value if isinstance(node, ast.Constant) else node.arg for node in nodes}
-
-
-def is_store(node):
-    return isinstance(node, ast.Attribute) and not isinstance(node.ctx, ast.Load)
 
 
 def is_own_object(node):

@@ -2,9 +2,9 @@
 import ast
 from collections import defaultdict, namedtuple
 
-from classes import is_store
 from imports import Slot
-from named_choices import assignments, is_member_name, last_name, member_assignments
+from named_choices import is_member_name, member_assignments
+from nodes import assignments, is_store, last_name
 from scopes import own_nodes
 
 # `values` has the expressions that each attribute may give. If it `is_text`, a member shows its value itself.

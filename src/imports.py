@@ -3,9 +3,8 @@ import ast
 import math
 from collections import defaultdict, namedtuple
 
-from classes import is_store
 from exports import Exports, find_exports
-from named_choices import attribute_setting, unpacked
+from nodes import attribute_setting, is_store, unpacked
 from scopes import FUNCTIONS, Scope, bound_name, for_each
 from stages import reached
 

@@ -8,6 +8,7 @@ import builtins
 import operator
 from collections import Counter, defaultdict, namedtuple
 
+from nodes import assignments, attribute_setting, last_name, unpacked
 from scopes import FUNCTIONS, bound_name, for_each
 from stages import postorder
 
@@ -540,41 +541,6 @@ def group_of(parts, is_mutable):
         return Group(tuple(dict.fromkeys(item for part in parts for item in part.items)), is_mutable)
 
 
-def last_name(node):
-    return getattr(node, "id", None) or getattr(node, "attr", None)
-
-
-def attribute_setting(node):
-    """Returns the object and the name, if the node sets an attribute whose name is a value."""
-    match node:
-        case ast.Call(func=function, args=[target, name, _]) if last_name(function) in ("setattr", "__setattr__"):
-            return target, name
-        case ast.Subscript(value=table, slice=name, ctx=ast.Store()):
-            return table_owner(table) and (table_owner(table), name)
-        case ast.Attribute(value=table, attr="update"):
-            return table_owner(table) and (table_owner(table), None)
-
-
-def table_owner(node):
-    match node:
-        case ast.Attribute(value=owner, attr="__dict__") | ast.Call(func=ast.Name("vars"), args=[owner]):
-            return owner
-
-
-def assignments(node):
-    """Yields each name that an assignment sets, with the expression that gives its value."""
-    value = node.value
-    for target in getattr(node, "targets", None) or [node.target]:
-        match target, value:
-            case ast.Name(), ast.expr():
-                yield target.id, value
-                value = ast.Name(target.id, ast.Load())
-            case (ast.Tuple(names) | ast.List(names)), _:
-                is_plain = all(isinstance(name, ast.Name) for name in names)
-                for name, item in zip(names, unpacked(value if is_plain else None, len(names))):
-                    yield getattr(name, "id", None), item
-
-
 def member_assignments(node):
     """Returns the body of a class with the members that a call lists, if all are written out."""
     match node:
@@ -588,17 +554,6 @@ def member_assignments(node):
             return None
     if all(isinstance(name, ast.Constant) and isinstance(name.value, str) for name, _ in pairs):
         return [ast.Assign([ast.Name(name.value, ast.Store())], value) for name, value in pairs]
-
-
-def unpacked(node, count):
-    match node:
-        case ast.Tuple(items) | ast.List(items) if len(items) == count:
-            return items
-        case ast.Call(func=ast.Name("range"), args=[_]):
-            return [ast.Constant(at) for at in range(count)]
-        case ast.Call(func=ast.Name("range"), args=[start, _]):
-            return [ast.BinOp(start, ast.Add(), ast.Constant(at)) for at in range(count)]
-    return [None] * count
 
 
 def declared_fields(node):

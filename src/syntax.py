@@ -8,8 +8,10 @@ import warnings
 from classes import Classes
 from enumerations import imported_names, members_of_call, members_of_class
 from imports import Alternatives, Imports, Slot
-from named_choices import find_choices, last_name
-from scopes import SUBJECT, Scope, bound_name, own_nodes
+from named_choices import find_choices
+from nodes import addends, assigned_values, child_expressions, decorators, is_generator, is_suppress, last_name
+from rewrites import Caught, PatternStep, handler_body, match_as_if
+from scopes import Scope, bound_name, own_nodes
 from stages import Planner
 from stet import (
     Arm, Attempt, Call, Clause, Comparison, Comprehension, Constant, EnumMember, Enumeration, Expression, Field, File,
@@ -23,21 +25,6 @@ sys.setrecursionlimit(3000)
 
 # Nearly all that's made is kept until its call returns, so looking for garbage often is a waste.
 gc.set_threshold(500_000)
-
-
-class Unknown(ast.expr):
-    _fields = ("inputs",)
-
-
-class Caught(ast.expr):
-    """What `except ... as` gives its name."""
-
-
-class PatternStep(ast.expr):
-    """An operation that a pattern makes, and that Python has no expression for."""
-
-    _fields = ("operator", "operand")
-
 
 OPERATORS = {ast.Mod: Operator.percent, ast.Mult: Operator.times, ast.BitOr: Operator.union, ast.Not: Operator.negation}
 
@@ -121,10 +108,6 @@ def named_choice(choice):
     return NamedChoice(constant, choice.family)
 
 
-def decorators(function):
-    return {getattr(node, "id", None) for node in getattr(function, "decorator_list", [])}
-
-
 def receiver_of(function):
     if "staticmethod" in decorators(function):
         return Receiver.nothing
@@ -144,31 +127,6 @@ def properties(tree):
             case ast.Assign(value=ast.Call()) | ast.AnnAssign(value=ast.Call()) if makes_property(node.value.func):
                 found.update(filter(None, map(bound_name, getattr(node, "targets", None) or [node.target])))
     return found
-
-
-def assigned_values(tree):
-    """Returns the expressions whose values the file assigns just as they are."""
-    found, pending = set(), []
-    for node in ast.walk(tree):
-        if isinstance(node, ast.Assign):
-            pending += [(target, node.value) for target in node.targets]
-        elif isinstance(node, (ast.AnnAssign, ast.NamedExpr)):
-            pending.append((node.target, node.value))
-    while pending:
-        target, value = pending.pop()
-        found.add(value)
-        match value:
-            case ast.Await(value=last) | ast.BoolOp(values=[*_, last]):
-                pending.append((target, last))
-            case ast.IfExp():
-                pending += [(target, value.body), (target, value.orelse)]
-            case ast.Tuple() | ast.List() if isinstance(target, (ast.Tuple, ast.List)):
-                pending += zip(target.elts, value.elts)
-    return found
-
-
-def is_generator(function):
-    return any(isinstance(node, (ast.Yield, ast.YieldFrom)) for node in own_nodes(function.body))
 
 
 class Converter:
@@ -635,116 +593,3 @@ class Converter:
                 self.statements.append(copy)
                 copy = Statement.branch([Arm(self.unknown(), [len(self.statements) - 1])], [])
             yield copy
-
-
-def unknown_node(*inputs):
-    """Makes an expression that's converted to an unknown value."""
-    return Unknown(ast.Tuple(list(inputs)))
-
-
-def assignment(name, value):
-    return ast.Assign([ast.Name(name, ast.Store())], value)
-
-
-def handler_body(handler):
-    return [assignment(handler.name, Caught()), *handler.body] if handler.name else handler.body
-
-
-def is_suppress(node):
-    match node:
-        case ast.Call(func=ast.Name(id="suppress") | ast.Attribute(attr="suppress")):
-            return True
-    return False
-
-
-def match_as_if(node):
-    """Rewrites a match statement as an if statement."""
-    rest = []
-    for case in reversed(node.cases):
-        test = pattern_test(case.pattern, ast.Name(SUBJECT, ast.Load()))
-        rest = [ast.If(all_of([test, case.guard] if case.guard else [test]), case.body, rest)]
-    return [assignment(SUBJECT, node.subject), *rest]
-
-
-def all_of(tests):
-    return ast.BoolOp(ast.And(), tests or [ast.Constant(True)])
-
-
-def call_node(name, arguments, like):
-    return ast.Call(ast.Name(name, ast.Load()), arguments, [], lineno=like.lineno)
-
-
-def capture(name, value):
-    """Makes a test that gives a name its value, and is always true."""
-    return ast.Tuple([ast.NamedExpr(ast.Name(name, ast.Store()), value)])
-
-
-def pattern_test(pattern, subject):
-    match pattern:
-        case ast.MatchValue():
-            return ast.Compare(subject, [ast.Eq()], [pattern.value])
-        case ast.MatchSingleton():
-            return ast.Compare(subject, [ast.Is()], [ast.Constant(pattern.value)])
-        case ast.MatchOr():
-            return ast.BoolOp(ast.Or(), [pattern_test(inner, subject) for inner in pattern.patterns])
-        case ast.MatchAs():
-            tests = [pattern_test(pattern.pattern, subject)] if pattern.pattern else []
-            return all_of(tests + ([capture(pattern.name, subject)] if pattern.name else []))
-        case ast.MatchSequence(patterns=items) if not any(isinstance(item, ast.MatchStar) for item in items):
-            size = ast.Compare(call_node("len", [subject], pattern), [ast.Eq()], [ast.Constant(len(items))])
-            parts = [ast.Subscript(subject, ast.Constant(at), ast.Load()) for at in range(len(items))]
-            return all_of([PatternStep(Operator.is_sequence, subject), size, *map(pattern_test, items, parts)])
-        case ast.MatchSequence():
-            return starred_test(pattern, PatternStep(Operator.snapshot, subject))
-        case ast.MatchMapping():
-            return table_test(pattern, PatternStep(Operator.snapshot, subject))
-        case ast.MatchClass(cls, [_, *_] as items) if isinstance(subject, ast.Subscript):
-            fields = PatternStep(Operator.fields, subject)
-            parts = [PatternStep(Operator.field(f"{at} of {ast.dump(cls)}"), fields) for at in range(len(items))]
-            by_keyword = ast.copy_location(ast.MatchClass(cls, [], pattern.kwd_attrs, pattern.kwd_patterns), pattern)
-            return all_of([pattern_test(by_keyword, subject), *map(pattern_test, items, parts)])
-        case ast.MatchClass(patterns=[]):
-            parts = [ast.Attribute(subject, name) for name in pattern.kwd_attrs]
-            is_instance = call_node("isinstance", [subject, pattern.cls], pattern)
-            return all_of([is_instance, *map(pattern_test, pattern.kwd_patterns, parts)])
-    names = filter(None, map(bound_name, ast.walk(pattern)))
-    return all_of([unknown_node(), *(capture(name, unknown_node(subject)) for name in names)])
-
-
-def starred_test(pattern, items):
-    star = next(at for at, inner in enumerate(pattern.patterns) if isinstance(inner, ast.MatchStar))
-    size = len(pattern.patterns)
-    is_long_enough = ast.Compare(call_node("len", [items], pattern), [ast.GtE()], [ast.Constant(size - 1)])
-    tests = [PatternStep(Operator.is_sequence, items), is_long_enough]
-    for at, inner in enumerate(pattern.patterns):
-        if at != star:
-            tests.append(pattern_test(inner, ast.Subscript(items, ast.Constant(at if at < star else at - size), ast.Load())))
-        elif inner.name:
-            tests.append(capture(inner.name, PatternStep(Operator.rest(f"at {star} of {size}"), items)))
-    return all_of(tests)
-
-
-def table_test(pattern, table):
-    tests = [PatternStep(Operator.is_table, table)]
-    for key, inner in zip(pattern.keys, pattern.patterns):
-        tests += [ast.Compare(key, [ast.In()], [table]), pattern_test(inner, ast.Subscript(table, key, ast.Load()))]
-    if pattern.rest:
-        rest = Operator.rest(f"without {[*map(ast.dump, pattern.keys)]}")
-        tests.append(capture(pattern.rest, PatternStep(rest, table)))
-    return all_of(tests)
-
-
-def child_expressions(node):
-    return [child for child in ast.iter_child_nodes(node) if isinstance(child, ast.expr)]
-
-
-def addends(node):
-    """Lists the operands of a + b + c from left to right, however it's bracketed."""
-    found, pending = [], [node]
-    while pending:
-        node = pending.pop()
-        if isinstance(node, ast.BinOp) and isinstance(node.op, ast.Add):
-            pending += [node.right, node.left]
-        else:
-            found.append(node)
-    return found
