@@ -9,6 +9,9 @@ from stages import postorder
 # What defines an attribute. It `is_overridden` if anything but a plain heir or assignment may replace it.
 Definition = namedtuple("Definition", "scope statement is_overridden")
 
+# A cached property isn't one of these, since it keeps its first answer.
+PROPERTY_MAKERS = {"property", "abstractproperty", "getter", "setter", "deleter"}
+
 
 class Classes:
     def __init__(self, units, imports):
@@ -262,6 +265,21 @@ def merged(orders):
                 stack.pop()
                 waiting.subtract(stack[-1:])
     return [*found]
+
+
+def makes_property(node):
+    return getattr(node, "id", getattr(node, "attr", None)) in PROPERTY_MAKERS
+
+
+def properties(tree):
+    found = set()
+    for node in (node for owner in ast.walk(tree) if isinstance(owner, ast.ClassDef) for node in own_nodes(owner.body)):
+        match node:
+            case ast.FunctionDef() | ast.AsyncFunctionDef() if any(map(makes_property, node.decorator_list)):
+                found.add(node.name)
+            case ast.Assign(value=ast.Call()) | ast.AnnAssign(value=ast.Call()) if makes_property(node.value.func):
+                found.update(filter(None, map(bound_name, getattr(node, "targets", None) or [node.target])))
+    return found
 
 
 def spelled_names(tree):

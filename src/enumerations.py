@@ -11,6 +11,30 @@ from scopes import own_nodes
 Members = namedtuple("Members", "values is_text")
 
 
+class Enumerations:
+    def __init__(self, imports):
+        self.imports, self.by_expression = imports, {}
+
+        # The members' attributes, for each (file, global) that has enumerations, and for (file, None).
+        self.attributes = defaultdict(list)
+
+    def note(self, number, enumeration, unit, name):
+        """`name` is the global that other files would import it by."""
+        self.by_expression[number] = enumeration
+        for key in name, None:
+            self.attributes[unit, key] += (variable for variable, _ in enumeration.attributes)
+
+    def attributes_by_file(self, units):
+        """Returns the members' attributes of the enumerations that each file defines or imports."""
+        names = {name for _, name in self.attributes if name}
+        imported = imported_names(self.imports, names) if names else {}
+        sources = {unit: [(unit, None), *imported.get(unit, ())] for unit in units}
+        return {
+            unit: sorted({attribute for source in sources[unit] for attribute in self.attributes.get(source, ())})
+            for unit in units
+        }
+
+
 def members_of_class(node, classes):
     """Returns None unless it's an enumeration. A base that isn't followed goes by its name."""
     bases = classes.outside_bases[node]

@@ -2,7 +2,8 @@
 //
 // A new name goes in `by_last_name` if it means the same whatever comes before its dot, and
 // otherwise in `by_full_name`. A call whose result is worked out, such as `append` or `format`,
-// also has code of its own in flow/.
+// also has code of its own in flow/. The Python side needs two lists before any call is followed:
+// `CHANGERS` in syntax.py, and `ITERATOR_MAKERS` in iterators.py.
 
 // What a call does to the objects that it's given. One that asks changes nothing, and gives the
 // same answer until what it asks about has changed.

@@ -5,13 +5,15 @@ import re
 import sys
 import warnings
 
-from classes import Classes
-from enumerations import imported_names, members_of_call, members_of_class
+from classes import Classes, properties
+from constructors import Constructors
+from enumerations import Enumerations, members_of_call, members_of_class
 from imports import Alternatives, Imports, Slot
+from iterators import Iterators
 from named_choices import find_choices
-from nodes import addends, assigned_values, child_expressions, decorators, is_generator, is_suppress, last_name
+from nodes import addends, assigned_values, child_expressions, decorators, is_generator, is_suppress
 from rewrites import Caught, PatternStep, handler_body, match_as_if
-from scopes import Scope, bound_name, own_nodes
+from scopes import Scope, bound_name
 from stages import Planner
 from stet import (
     Arm, Attempt, Call, Clause, Comparison, Comprehension, Constant, EnumMember, Enumeration, Expression, Field, File,
@@ -39,18 +41,9 @@ KINDS = {ast.Tuple: Kind.tuple, ast.Set: Kind.set, ast.SetComp: Kind.set}
 # The statements that may give a variable a function.
 DEFINITIONS = (ast.FunctionDef, ast.AsyncFunctionDef, ast.Assign, ast.AnnAssign, ast.ImportFrom)
 
-# A cached property isn't one of these, since it keeps its first answer.
-PROPERTY_MAKERS = {"property", "abstractproperty", "getter", "setter", "deleter"}
-
 # These change a list or a table even where their result is used, as in a lambda.
 CHANGERS = {
     "add", "append", "clear", "discard", "extend", "insert", "pop", "popitem", "remove", "setdefault", "update",
-}
-
-# What these make can only be gone through once. A generator expression counts as `iter`.
-ITERATOR_MAKERS = {
-    "DictReader", "chain", "cursor", "enumerate", "execute", "filter", "finditer", "iglob", "islice", "iter", "iterdir",
-    "map", "open", "reader", "reversed", "scandir", "walk", "zip",
 }
 
 
@@ -114,21 +107,6 @@ def receiver_of(function):
     return Receiver.its_class if "classmethod" in decorators(function) else Receiver.instance
 
 
-def makes_property(node):
-    return getattr(node, "id", getattr(node, "attr", None)) in PROPERTY_MAKERS
-
-
-def properties(tree):
-    found = set()
-    for node in (node for owner in ast.walk(tree) if isinstance(owner, ast.ClassDef) for node in own_nodes(owner.body)):
-        match node:
-            case ast.FunctionDef() | ast.AsyncFunctionDef() if any(map(makes_property, node.decorator_list)):
-                found.add(node.name)
-            case ast.Assign(value=ast.Call()) | ast.AnnAssign(value=ast.Call()) if makes_property(node.value.func):
-                found.update(filter(None, map(bound_name, getattr(node, "targets", None) or [node.target])))
-    return found
-
-
 class Converter:
     def __init__(self, units, imports):
         self.units, self.imports, self.planner = units, imports, Planner(len(units))
@@ -142,27 +120,22 @@ class Converter:
         # Each attribute that's read with other files at hand, with its file and its class.
         self.attributes = {}
 
-        # The class that each expression is, if any, and the scope of every class.
-        self.class_values, self.class_scopes = {}, {}
-
-        # The members' attributes, for each (file, global) that has enumerations, and for (file, None).
-        self.enumerations, self.member_attributes = {}, {}
-
-        # The (file, name) of what makes each assigned value, and of each generator. Under a root, its file is None.
-        self.makers, self.generators = {}, set()
+        self.constructors, self.enumerations, self.iterators = Constructors(imports), Enumerations(imports), Iterators()
 
     def module(self):
         functions = [self.file(unit) for unit in self.units]
         for slot in self.imports.reassigned:
             self.shared.add(self.variable(slot.name, slot.scope))
             self.reassigned.add(self.variable(slot.name, slot.scope))
-        names = {name for _, name in self.member_attributes if name}
-        imported = imported_names(self.imports, names) if names else {}
+        member_attributes = self.enumerations.attributes_by_file(self.units)
         files = [
-            File(unit.problem, bool(unit.paths), functions[at], properties(unit.tree), self.attributes_for(unit, imported))
+            File(unit.problem, bool(unit.paths), functions[at], properties(unit.tree), member_attributes[unit])
             for at, unit in enumerate(self.units)
         ]
-        classes = {number: self.constructors(node) for number, node in self.class_values.items()}
+        classes = {
+            number: [self.variable(slot.name, slot.scope) for slot in slots]
+            for number, slots in self.constructors.by_expression().items()
+        }
         read = {self.variable(slot.name, slot.scope) for slot in self.imports.read_elsewhere}
         variables = [
             Variable(*fields, at in self.shared, at in self.reassigned, at in read)
@@ -172,41 +145,18 @@ class Converter:
             number: sorted(unit.number for unit in units)
             for number, place in self.attributes.items() if (units := self.classes.relatives(*place))
         }
-        iterators = {
-            number for number, (unit, maker) in self.makers.items()
-            if maker in ITERATOR_MAKERS or (unit, maker) in self.generators or (None, maker) in self.generators
-        }
         return Module(
             files, [Stage(*stage) for stage in self.planner.plan()], self.expressions, self.statements, variables,
-            self.functions, self.members, self.overridden, self.choices, self.links, relatives, classes, iterators,
-            self.enumerations,
+            self.functions, self.members, self.overridden, self.choices, self.links, relatives, classes,
+            self.iterators.expressions(), self.enumerations.by_expression,
         )
 
-    def attributes_for(self, unit, imported):
-        sources = [(unit, None), *imported.get(unit, ())]
-        return sorted({attribute for source in sources for attribute in self.member_attributes.get(source, ())})
-
-    def note_enumeration(self, number, members, name):
-        """`name` is the global that other files would import it by. Its values are read in the current scope."""
+    def enumeration(self, members):
+        """Its values are read in the current scope."""
         attributes = []
         for attribute, values in members.values.items():
             attributes.append((self.variable(attribute, Scope(None, self.unit.number, [])), self.each(values)))
-        self.enumerations[number] = Enumeration(attributes, members.is_text)
-        for key in name, None:
-            self.member_attributes.setdefault((self.unit, key), []).extend(variable for variable, _ in attributes)
-
-    def constructors(self, node):
-        """Returns the variable of a class's `__init__`, or else those of its bases."""
-        scope, slots = self.class_scopes[node], []
-        if "__init__" in scope.names:
-            return [self.variable("__init__", scope)]
-        for written in node.bases:
-            base = written.value if isinstance(written, ast.Subscript) else written
-            if base in self.imports.meanings:
-                slots += filter(self.imports.unit_of, self.imports.meanings[base].origins)
-            elif isinstance(base, ast.Name):
-                slots.append(Slot(scope.parent.holder(base.id), base.id))
-        return [self.variable(slot.name, slot.scope) for slot in slots]
+        return Enumeration(attributes, members.is_text)
 
     def file(self, unit):
         """Returns the file's functions."""
@@ -315,14 +265,13 @@ class Converter:
         if isinstance(node, ast.Attribute):
             self.note_member(number, node)
         if isinstance(node, ast.Name) and node.id == "cls" and self.current_class:
-            self.class_values[number] = self.current_class
+            self.constructors.note_value(number, self.current_class)
         if node in self.choice_nodes:
             self.choices[number] = named_choice(self.choice_nodes[node])
         return number
 
     def made_by(self, node, number):
-        if isinstance(node, (ast.Call, ast.GeneratorExp)):
-            self.makers[number] = self.unit, last_name(node.func) if isinstance(node, ast.Call) else "iter"
+        self.iterators.note_assigned(number, node, self.unit)
         return number
 
     def group_item(self, item):
@@ -496,7 +445,7 @@ class Converter:
             case ast.Assign():
                 targets, value = self.each(node.targets), self.made_by(node.value, self.expression(node.value))
                 if members := members_of_call(node.value):
-                    self.note_enumeration(value, members, bound_name(node.targets[0]))
+                    self.enumerations.note(value, self.enumeration(members), self.unit, bound_name(node.targets[0]))
                 yield Statement.assign(targets, value)
             case ast.AnnAssign():
                 if node.value:
@@ -545,21 +494,22 @@ class Converter:
                 method_name = node.name if self.scope.is_class else None
                 value = self.add(self.function(node.args, node.body, method_name, receiver_of(node)))
                 if is_lazy := is_generator(node):
-                    self.generators.add((None if self.unit.paths else self.unit, node.name))
+                    self.iterators.note_generator(node, self.unit)
                 if is_lazy or decorators(node) - {"staticmethod", "classmethod"}:
                     value = self.add(Expression.unknown([value]))
                 yield Statement.assign([self.target(node.name)], value)
             case ast.ClassDef():
                 outer, outer_class, self.current_class = self.scope, self.current_class, node
                 self.scope = self.classes.scopes.get(node) or Scope(outer, outer.function, node.body, is_class=True)
-                self.class_scopes[node] = self.scope
+                self.constructors.note_definition(node, self.scope)
                 for inner in node.body:
                     yield from self.convert_statement(inner)
                 value = self.unknown()
                 if members := members_of_class(node, self.classes):
-                    self.note_enumeration(value, members, (*self.classes.homes[node], node)[1].name)
+                    outermost = (*self.classes.homes[node], node)[1]
+                    self.enumerations.note(value, self.enumeration(members), self.unit, outermost.name)
                 self.scope, self.current_class = outer, outer_class
-                self.class_values[value] = node
+                self.constructors.note_value(value, node)
                 yield Statement.assign([self.target(node.name)], value)
             case ast.Return():
                 yield Statement.give_back(self.expression(node.value))
