@@ -6,19 +6,25 @@ part of flow
 // yet, it may still be given some, through a list that's inside what was `added`.
 data Addition { steps: List<Step>, object: TermId, side: TermId, added: TermId, words: Wording }
 
+type Additions {
+  by_root: Map<TermId, Set<Addition>> = Map(),
+  words: Set<TermId> = Set(),                      // what those that have words held at the time
+  given_lists: Map<TermId, List<TermId>> = Map(),  // to the call that had each result
+}
+
 fn Walker.note_addition(edit self, object: TermId, added: TermId, words: Wording) {
-  if words.has_phrase_or_error() { @used.added_words.add(@outline(added)) }
+  if words.has_phrase_or_error() { @journal.additions.words.add(@outline(added)) }
   for side in @with_sides(object) {
     var paths = @own_paths(side)
 
     // A call may give back a list that it was given, or one that's inside that.
-    for list in paths.flat_map(path => @used.given_lists.get(path.root) else []) {
+    for list in paths.flat_map(path => @journal.additions.given_lists.get(path.root) else []) {
       paths.append(@paths(list) + @paths_inside(list))
     }
 
     for path in paths {
       addition = Addition { steps: path.steps, object, side, added, words }
-      @used.additions.get_or_insert(path.root, Set()).add(addition)
+      @journal.additions.by_root.get_or_insert(path.root, Set()).add(addition)
     }
   }
 }
@@ -52,7 +58,7 @@ fn Walker.note_adder(edit self, object: TermId, invocation: Invocation) {
 fn Walker.added_by(edit self, addition: Addition) -> Wording {
   if addition.words.has_phrase { return addition.words }
   added = @known_contents(addition.added)
-  if not @terms.is_collection(added) and not @used.additions.has(addition.added) {
+  if not @terms.is_collection(added) and not @journal.additions.by_root.has(addition.added) {
     return addition.words
   }
 
@@ -62,7 +68,7 @@ fn Walker.added_by(edit self, addition: Addition) -> Wording {
 // What may have been added to this object, other than what its contents have.
 fn Walker.added_to(edit self, reference: TermId) -> Wording {
   var added = Wording {}
-  if @used.additions.is_empty() or not @may_change(@outline(reference)) { return added }
+  if @journal.additions.by_root.is_empty() or not @may_change(@outline(reference)) { return added }
   sides = @with_sides(reference)
   for side in sides {
     for addition in @additions_at(@own_paths(side), is_inside: false) {
@@ -84,20 +90,20 @@ fn Walker.additions_at(edit self, paths: [Path], is_inside: Bool) -> List<Additi
   any_item = @path_to_any_item()
   var found = List<Addition>()
   if paths.has(any_item) {
-    for root, additions in @used.additions {
+    for root, additions in @journal.additions.by_root {
       found.extend(
         additions.keys().filter(
           addition => root == any_item.root or @is_item(Path { root, steps: addition.steps })
         )
       )
     }
-  } else if @used.additions.get(any_item.root) is some(additions)
+  } else if @journal.additions.by_root.get(any_item.root) is some(additions)
       and paths.any(path => @is_item(path)) {
     found = additions.keys()
   }
 
   for path in paths {
-    for addition in @used.additions.get(path.root) else continue {
+    for addition in @journal.additions.by_root.get(path.root) else continue {
       if may_lead_to(path.steps, addition.steps)
           and (is_inside or addition.steps.size == path.steps.size) {
         found.push(addition)
@@ -123,7 +129,9 @@ fn Walker.paths_inside(edit self, object: TermId) -> List<Path> {
 // An object's value, for a blank or a call, either of which may show all that's inside it.
 fn Walker.whole(edit self, reference: TermId) -> TermId {
   value = @current(reference)
-  if @used.additions.is_empty() or @terms.wording(value).has_phrase or not @may_change(value) {
+  if @journal.additions.by_root.is_empty()
+      or @terms.wording(value).has_phrase
+      or not @may_change(value) {
     return value
   }
 

@@ -4,6 +4,13 @@ part of flow
 // A merged reference is to this object if the condition holds, and then to none of its other sides.
 data Side { condition: TermId, object: TermId }
 
+// The references that stand for one object or another, depending on the branch.
+type Merges {
+  sources: Map<TermId, Set<TermId>> = Map(),      // the objects that each may be
+  merged_into: Map<TermId, Set<TermId>> = Map(),  // the other way round
+  sides: Map<TermId, List<Side>> = Map(),         // when it's each of them
+}
+
 // Returns a reference for a value that's one object's if the condition holds, or else the other's.
 fn Walker.merged_reference(
   edit self,
@@ -27,12 +34,15 @@ fn Walker.note_sides(edit self, merged: TermId, all: [Side]) {
   })
 
   for side in sides {
-    if @used.containers.get(side.object) == true { @note_container(merged, is_stored_in: true) }
-    @used.sources.get_or_insert(merged, Set()).add(side.object)
-    @used.merges.get_or_insert(side.object, Set()).add(merged)
+    if @journal.used.containers.get(side.object) == true {
+      @note_container(merged, is_stored_in: true)
+    }
+
+    @journal.merges.sources.get_or_insert(merged, Set()).add(side.object)
+    @journal.merges.merged_into.get_or_insert(side.object, Set()).add(merged)
   }
 
-  if not all.any(side => side.object == merged) { @used.sides[merged] = sides }
+  if not all.any(side => side.object == merged) { @journal.merges.sides[merged] = sides }
 }
 
 // The other references that may be to the same object, which is about to change. What the code has
@@ -50,7 +60,8 @@ fn Walker.new_aliases(
   edit searched: Set<TermId>,
 ) -> List<TermId> {
   possible = @with_sides(object).union(@possible_aliases(object))
-  var found = reached(@used.merges, possible.difference(searched), apart_from: searched)
+  var found =
+    reached(@journal.merges.merged_into, possible.difference(searched), apart_from: searched)
   searched.add_all(found)
   if depth > 0 and copy @terms.get(object) is :attribute(owner, name) {
     for alias in @aliases(owner, depth - 1) { found.add(@load(:attribute(alias, name))) }
@@ -69,9 +80,12 @@ fn Walker.new_aliases(
   })
 
   for alias in aliases {
-    if @used.keys_read.has(alias) { continue }
-    for name in @used.attributes.get(object)?.keys() else [] { @note_attribute(alias, name) }
-    if @used.containers.has(object) { @note_container(alias) }
+    if @journal.items.keys_read.has(alias) { continue }
+    for name in @journal.used.attributes.get(object)?.keys() else [] {
+      @note_attribute(alias, name)
+    }
+
+    if @journal.used.containers.has(object) { @note_container(alias) }
   }
 
   aliases
@@ -94,7 +108,7 @@ fn reached(
 
 fn Walker.unsettle_aliased_attribute(edit self, object: TermId, name: Str) {
   for alias in @aliases(object) {
-    if @used.attributes.get(alias)?.has(name) == true { @unsettle(:attribute(alias, name)) }
+    if @journal.used.attributes.get(alias)?.has(name) == true { @unsettle(:attribute(alias, name)) }
     @unsettle_answers(alias)
   }
 }
@@ -107,13 +121,15 @@ fn Walker.change_items(edit self, object: TermId, contents: TermId, key: Constan
 
   @set_contents(object, contents)
   if key is not some(:text(_)) { @note_new_items(object, contents) }
-  if copy @used.behind_properties.get(object) is some(stored) { @set_contents(stored, contents) }
+  if copy @journal.questions.behind_properties.get(object) is some(stored) {
+    @set_contents(stored, contents)
+  }
 }
 
 // An alias may be the same object on one branch for certain, and perhaps on another too.
 fn Walker.change_aliases(edit self, object: TermId, contents: TermId, key: Constant?) {
   possible = @possible_aliases(object)
-  unsure = reached(@used.merges, possible)
+  unsure = reached(@journal.merges.merged_into, possible)
   for alias in @aliases(object) {
     if not @share_contents(object, alias, contents) or unsure.has(alias) {
       @unsettle_contents(alias, contents, key)
@@ -135,7 +151,7 @@ fn Walker.share_contents(edit self, object: TermId, alias: TermId, contents: Ter
 // An item that only other keys were read from has no earlier test to be confused with.
 fn Walker.unsettle_contents(edit self, alias: TermId, contents: TermId, key: Constant?) {
   is_unread = key is some(:text(_))
-    and @used.keys_read.get(alias) is some(keys)
+    and @journal.items.keys_read.get(alias) is some(keys)
     and not keys.has(key)
     and not keys.has(none)
   earlier = @current(alias)
@@ -146,7 +162,7 @@ fn Walker.unsettle_contents(edit self, alias: TermId, contents: TermId, key: Con
 
 fn Walker.note_key(edit self, container: TermId, key: Constant?) {
   @note_container(container)
-  if edit @used.keys_read.get(container) is some(keys) { keys.add(key) }
+  if edit @journal.items.keys_read.get(container) is some(keys) { keys.add(key) }
 }
 
 // The condition on which two references are to one list. It's none if no merge makes them so.
@@ -161,8 +177,8 @@ fn Walker.same_list(
   if first == second { return @terms.add(:truth(true)) }
   (older, newer) = (min(first, second), max(first, second))
   if found.get((older, newer)) is some(known) { return known }
-  (merged, other) = if @used.sides.has(newer) { (newer, older) } else { (older, newer) }
-  sides = copy try @used.sides.get(merged)
+  (merged, other) = if @journal.merges.sides.has(newer) { (newer, older) } else { (older, newer) }
+  sides = copy try @journal.merges.sides.get(merged)
   var is_same: TermId? = none
   for side in reverse sides {
     if_side = @same_list(side.object, other, edit found) else continue

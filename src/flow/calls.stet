@@ -113,7 +113,7 @@ fn Walker.own_call(
   if known != [value] or @terms.plain_constant(value) is not none { return answer }
 
   // If it seems the same after a change to what it's given, a property may have hidden the change.
-  first_answer = @used.first_answers.get_or_insert((invocation.callee, value), answer)
+  first_answer = @journal.questions.first_answers.get_or_insert((invocation.callee, value), answer)
   if first_answer == answer { result } else { answer }
 }
 

@@ -92,7 +92,7 @@ fn Walker.new(
 }
 
 // A top level that waits for another file's, which reads some of its globals.
-type Paused { state: State, frame: Frame, used: Used, first_new: TermId }
+type Paused { state: State, frame: Frame, journal: Journal, first_new: TermId }
 
 // Any earlier walk of these files is forgotten.
 fn Walker.walk_top_levels(edit self, files: Set<FileId>) {
@@ -114,13 +114,13 @@ fn Walker.run_stage(edit self, stage: Stage) {
   if stage.is_last { return @share_lists(stage.file) }
 
   @waiting.add(stage.file)
-  used = replace(edit @used, Used {})
-  @paused[stage.file] = Paused { state: @state, frame: @frame, used, first_new }
+  journal = replace(edit @journal, Journal {})
+  @paused[stage.file] = Paused { state: @state, frame: @frame, journal, first_new }
 }
 
 fn Walker.resume(edit self, file: FileId) -> TermId? {
-  Paused { state, frame, used, first_new } = try @paused.swap_remove(file)
-  (@state, @frame, @used, @starting_file) = (state, frame, used, file)
+  Paused { state, frame, journal, first_new } = try @paused.swap_remove(file)
+  (@state, @frame, @journal, @starting_file) = (state, frame, journal, file)
   for place, _ in @state.values {
     if place is :variable(id) and @module.variables[id].owner == file {
       @settled.swap_remove(place)

@@ -88,6 +88,19 @@ type Frame {
   has_inner_function: Bool = false,
 }
 
+// What's been noted while walking one outermost function, and those that it calls. The next
+// outermost function starts a new one.
+type Journal {
+  used: Used = Used {},
+  questions: Questions = Questions {},
+  merges: Merges = Merges {},
+  items: FoundItems = FoundItems {},
+  path_cache: PathCache = PathCache {},
+  additions: Additions = Additions {},
+  holders: HolderUses = HolderUses {},
+  left_by_round: Map<Place, Part> = Map(),  // when the latest loop was rehearsed
+}
+
 type Walker {
   module: read Module,
   file: FileId?,  // the one whose messages are wanted
@@ -112,7 +125,7 @@ type Walker {
   statements_left: Int = 0,  // for the outermost of those calls
   outer_phrases: List<TermId> = [],  // its arguments that have text
   raised: List<State>? = none,  // where the innermost try statement may have been left
-  used: Used = Used {},
+  journal: Journal = Journal {},
 
   inner: Set<TermId> = Set(),  // the objects that have been put in a list or a table
   has_changed_inner: Bool = false,
@@ -220,7 +233,7 @@ fn Walker.walk_function(edit self, function: FunctionId) {
 fn Walker.begin(edit self, function: FunctionId) -> TermId {
   @state = State {}
   @frame = Frame { function }
-  @used = Used {}
+  @journal = Journal {}
   @starting_file = @module.functions[function].file
   @terms.fresh()
 }
@@ -265,8 +278,11 @@ fn Walker.settle_variable(edit self, id: VariableId, first_new: TermId) {
   reference = @load(place)
   var value = @current(reference)
   is_list = @terms.is_collection(value)
-  if is_list or @is_imported_list(reference) { @used.stored.add((:variable(id), reference)) }
-  if is_list or @used.given_objects.has(id) { @note_first_text(id, value) }
+  if is_list or @is_imported_list(reference) {
+    @journal.holders.stored.add((:variable(id), reference))
+  }
+
+  if is_list or @journal.holders.given_objects.has(id) { @note_first_text(id, value) }
   added = @left_in(place)
   if variable.is_reassigned { return }
   if @is_store(value) { return @settle_hidden_text(id, value) }

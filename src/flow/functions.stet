@@ -26,7 +26,7 @@ fn Walker.note_result(edit self, function: FunctionId) {
   @note_given(function, @held(:result))
   if module.functions[function].method_name is some(name)
       and module.files[@starting_file].properties.has(name) {
-    @used.stored.add((:attribute(name), @load(:result)))
+    @journal.holders.stored.add((:attribute(name), @load(:result)))
   }
 }
 

@@ -210,17 +210,17 @@ type Trial { shown: List<(Text, Occurrence)>, added: List<TermId> }
 // Walks the function as if it were called here, and then puts everything back as it was.
 fn Walker.try_helper(edit self, function: FunctionId, bindings: Map<VariableId, TermId>) -> Trial {
   module = @module
-  (state, used, raised, statements_left) = (@state, @used, @raised.take(), @statements_left)
+  (state, journal, raised, statements_left) = (@state, @journal, @raised.take(), @statements_left)
   (callers, repetitions) = (replace(edit @callers, []), replace(edit @repetitions, 1))
   @sites.clear()
-  @used.added_words.clear()
+  @journal.additions.words.clear()
   @bind_unknown_arguments(module.functions[function])
   for variable, value in bindings { @state.set(:variable(variable), @allocate(value)) }
   @is_trying = true
   @run_function(function)
   @is_trying = false
-  added = @used.added_words.keys()
-  (@state, @used, @raised, @statements_left) = (state, used, raised, statements_left)
+  added = @journal.additions.words.keys()
+  (@state, @journal, @raised, @statements_left) = (state, journal, raised, statements_left)
   (@callers, @repetitions) = (callers, repetitions)
 
   var shown = List<(Text, Occurrence)>()

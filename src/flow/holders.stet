@@ -6,6 +6,14 @@ part of flow
 // there, it may be a list that another function built, and put in other holders too.
 data Link { holder: Holder, steps: List<Step>, is_read: Bool = false }
 
+// What one function does with the holders. It goes into the Sharing when the function ends.
+type HolderUses {
+  stored: Set<(Holder, TermId)> = Set(),  // each holder, with what was put in it
+  read: Set<Holder> = Set(),
+  given_objects: Set<VariableId> = Set(),  // its own that others assign, if they may have a list
+  keepers: Set<TermId> = Set(),            // the objects that were given a phrase to keep
+}
+
 // Which holders have which lists, and which lists get wording, in all the functions together.
 type Sharing {
   links: Map<TermId, Set<Link>> = Map(),  // for each root
@@ -28,7 +36,7 @@ fn Sharing.of_variables(self) -> Sharing {
 }
 
 fn Walker.note_stored(edit self, holder: Holder, reference: TermId) {
-  @used.stored.add((holder, reference))
+  @journal.holders.stored.add((holder, reference))
   @note_words(holder, @current(reference))
 }
 
@@ -42,7 +50,7 @@ fn Walker.note_assigned(edit self, id: VariableId, reference: TermId) {
     @note_stored(:variable(id), reference)
   } else if variable.is_reassigned {
     @note_first_text(id, @outline(reference))
-    if @may_change(reference) { @used.given_objects.add(id) }
+    if @may_change(reference) { @journal.holders.given_objects.add(id) }
   }
 }
 
@@ -56,14 +64,14 @@ fn Walker.note_first_text(edit self, id: VariableId, value: TermId) {
 
 fn Walker.note_read(edit self, holder: Holder, reference: TermId) {
   if not @may_change(reference) { return }
-  @used.holders_read.add(holder)
+  @journal.holders.read.add(holder)
   is_read = not @terms.is_collection(@outline(reference))
   @sharing.links.get_or_insert(reference, Set()).add(Link { holder, steps: [], is_read })
 }
 
 // A function has ended, so its lists are in their holders for good.
 fn Walker.share_lists(edit self, function: FunctionId) {
-  for (holder, reference) in copy @used.stored {
+  for (holder, reference) in copy @journal.holders.stored {
     if @terms.is_collection(@outline(reference)) { @sharing.list_holders.add(holder) }
     for path in @paths(reference) + @paths_inside(reference) {
       @sharing.links.get_or_insert(path.root, Set()).add(Link { holder, steps: path.steps })
@@ -73,14 +81,14 @@ fn Walker.share_lists(edit self, function: FunctionId) {
 
   if @is_elsewhere() { return }
   @share_keepers()
-  for root, additions in copy @used.additions {
+  for root, additions in copy @journal.additions.by_root {
     for addition in additions {
       added = @added_by(addition)
       if not added.has_phrase_or_error() { continue }
       wording = Wording { ..added.without_members(), keeps_phrase: added.has_phrase }
       _ = @sharing.grown.add((Path { root, steps: addition.steps }, function), wording)
       if root != @everything() { continue }
-      for holder in @used.holders_read { _ = @sharing.may_grow.add(holder, wording) }
+      for holder in @journal.holders.read { _ = @sharing.may_grow.add(holder, wording) }
     }
   }
 }

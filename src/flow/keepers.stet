@@ -27,7 +27,7 @@ fn Walker.note_keeper(edit self, invocation: Invocation, is_result_unused: Bool)
   }
 
   // What's written to `sys.stderr` mustn't mark every other `stderr`.
-  if not invocation.name.starts_with("sys.") { @used.keepers.add(object) }
+  if not invocation.name.starts_with("sys.") { @journal.holders.keepers.add(object) }
 
   // Otherwise the object is about to get new contents, which have the phrase.
   if not is_result_unused {
@@ -37,7 +37,7 @@ fn Walker.note_keeper(edit self, invocation: Invocation, is_result_unused: Bool)
 
 // A function has ended, and others may find its keepers in their holders.
 fn Walker.share_keepers(edit self) {
-  for object in copy @used.keepers {
+  for object in copy @journal.holders.keepers {
     for path in @paths(object) {
       for link in @sharing.links.get(path.root) else continue {
         if may_lead_to(link.steps, path.steps) {

@@ -58,14 +58,14 @@ fn Walker.run_any_number(edit self, repeat: Loop, items: TermId?) {
   skipped = @split(items else @value(repeat.source))
   var changes = if @is_rehearsing { Map<Place, Change>() } else { @rehearse(repeat, items) }
   (state, frame, raised, statements_left) = (@state, @frame, @raised, @statements_left)
-  left = changes.map((place, _) => (place, @used.left_by_round[place]))
+  left = changes.map((place, _) => (place, @journal.left_by_round[place]))
   var rounds = @run_rounds(repeat, items, edit changes)
 
   // A phrase may go on to one more place in each round. That's rare, and so isn't rehearsed.
   while rounds.has_new_phrase {
     (@state, @frame, @raised, @statements_left) =
       (copy state, copy frame, copy raised, statements_left)
-    for (place, part) in left { @used.left_by_round[place] = part }
+    for (place, part) in left { @journal.left_by_round[place] = part }
     rounds = @run_rounds(repeat, items, edit changes)
   }
 
@@ -185,7 +185,7 @@ fn Walker.rehearse(edit self, repeat: Loop, items: TermId?) -> Map<Place, Change
       has_new_text = not change.has_text and @terms.has_text(held)
       if has_new_text { change.has_text = true }
       change.samples.push(held)
-      @used.left_by_round[place] = Part { name: "value", term: held, object: @load(place) }
+      @journal.left_by_round[place] = Part { name: "value", term: held, object: @load(place) }
 
       // Each later round may reach one more object, as `node = node.next` does, without end.
       is_late = (place.object(), first_late) is (some(object), some(first)) and object > first
@@ -211,13 +211,13 @@ fn Walker.spread_errors(edit self, repeat: Loop, items: TermId?, places: [Place]
   })
 
   while is_spreading {
-    (used, statements_left) = (@used, @statements_left)
+    (journal, statements_left) = (@journal, @statements_left)
     _ = @run_any_round(repeat, items)
-    (@used, @statements_left, is_spreading) = (used, statements_left, false)
+    (@journal, @statements_left, is_spreading) = (journal, statements_left, false)
     if not @state.is_live { return }
     for place in places {
       held = @held(place)
-      edit left = @used.left_by_round[place]
+      edit left = @journal.left_by_round[place]
       if @terms.has_error(held) and not @terms.has_error(left.term) {
         (left.term, is_spreading) = (held, true)
       }
@@ -235,7 +235,7 @@ fn Walker.carry(
   is_unbounded: Bool,
 ) -> TermId {
   value = if @is_unbound(@state, place) { @terms.add(:unbound) } else { @held(place) }
-  nesting = if @used.left_by_round.get(place) is some(left) {
+  nesting = if @journal.left_by_round.get(place) is some(left) {
     @terms.contents(left.term).nesting
   } else {
     0
@@ -268,7 +268,7 @@ fn Walker.blur(edit self, place: Place, change: Change) {
     @forget(object, [])
     @terms.add_phrases_of(@outline(object), change.samples)
     @terms.note_phrase_keys(@outline(object), [earlier] + change.samples)
-    if @used.left_by_round.get(place)?.term is some(left) {
+    if @journal.left_by_round.get(place)?.term is some(left) {
       @terms.add_errors_of(@outline(object), left)
     }
 
@@ -278,7 +278,7 @@ fn Walker.blur(edit self, place: Place, change: Change) {
   blurred = @changed_value(@held(place), @left_in(place))
   @terms.add_phrases_of(blurred, change.samples)
   @note_origin(blurred, :same(@load(place)))
-  if copy @used.left_by_round.get(place) is some(left) {
+  if copy @journal.left_by_round.get(place) is some(left) {
     @note_origin(blurred, :same(left.reference()))
     @note_origin(blurred, :items(left.term))
     @terms.add_errors_of(blurred, left.term)

@@ -57,7 +57,7 @@ fn Walker.set_attribute(edit self, object: TermId, name: Str, value: TermId) {
   @unsettle_aliased_attribute(object, name)
   @state.set(:attribute(object, name), value)
   @state.set(:version(object), @terms.fresh())
-  if copy @used.behind_properties.get(object) is some(stored) {
+  if copy @journal.questions.behind_properties.get(object) is some(stored) {
     @set_attribute(stored, name, value)
   }
 }
@@ -81,7 +81,7 @@ fn Walker.store(edit self, container: TermId, key: TermId, value: TermId) {
   is_text = @terms.wording(item.term).has_phrase_or_error() and not @terms.is_collection(item.term)
   is_from_elsewhere =
     (is_text or @is_store(item.term)) and not @terms.candidates(before, constant).unknown.is_empty()
-  if is_from_elsewhere and not is_text { @used.exposed.add(value) }
+  if is_from_elsewhere and not is_text { @journal.used.exposed.add(value) }
 
   @change_items(container, @terms.add(:stored(before, key, item)), constant)
 
@@ -111,7 +111,7 @@ fn Walker.forget(edit self, object: TermId, inputs: [TermId], is_changed: Bool =
     @change_aliases(object, contents, key: none)
   } else if is_changed {
     for alias in @possible_aliases(object) {
-      if @used.keys_read.has(alias) or @terms.is_collection(@outline(alias)) {
+      if @journal.items.keys_read.has(alias) or @terms.is_collection(@outline(alias)) {
         @unsettle_contents(alias, contents, key: none)
       }
     }

@@ -13,6 +13,15 @@ type Origin =
 // The way to an object, from one that it's inside.
 data Path { root: TermId, steps: List<Step> }
 
+// The items that have been read from containers, so that a change to one can find the others.
+type FoundItems {
+  by_root: Map<TermId, Set<(List<Step>, TermId)>> = Map(),  // each with the steps that found it
+  keys_read: Map<TermId, Set<Constant?>> = Map(),           // from each of those items
+}
+
+// What's been worked out from the origins so far.
+type PathCache { paths: Map<TermId, List<Path>> = Map(), supplies: Map<TermId, Supply> = Map() }
+
 fn Step.may_match(self, other: Step) -> Bool {
   match (self, other) {
     (:key(some(:number(one))), :key(some(:number(two)))) => one == two or (one < 0) != (two < 0)
@@ -32,9 +41,10 @@ fn Walker.note_origin(edit self, object: TermId, origin: Origin) {
     and @origins.get_or_insert(object, Set()).add(origin)
 
   // Equal values are one term, so the same code may give one a second origin.
-  if is_new and (@used.paths.has(object) or @used.supplies.has(object)) {
-    @used.paths.clear()
-    @used.supplies.clear()
+  if is_new
+      and (@journal.path_cache.paths.has(object) or @journal.path_cache.supplies.has(object)) {
+    @journal.path_cache.paths.clear()
+    @journal.path_cache.supplies.clear()
   }
 }
 
@@ -61,12 +71,12 @@ fn Walker.note_allocated(edit self, reference: TermId, value: TermId) {
 
 // Returns the item, which is now found by `possible_aliases`.
 fn Walker.indexed(edit self, item: TermId) -> TermId {
-  if @terms.is_text(item) or @used.keys_read.has(item) { return item }
-  @used.keys_read[item] = Set()
+  if @terms.is_text(item) or @journal.items.keys_read.has(item) { return item }
+  @journal.items.keys_read[item] = Set()
   any_item = @path_to_any_item()
   for path in @own_paths(item) {
     if path.root != item and path != any_item {
-      @used.items.get_or_insert(path.root, Set()).add((path.steps, item))
+      @journal.items.by_root.get_or_insert(path.root, Set()).add((path.steps, item))
     }
   }
 
@@ -86,7 +96,7 @@ fn Walker.possible_aliases(edit self, object: TermId) -> Set<TermId> {
         found.add(path.root)
       }
 
-      for (steps, item) in @used.items.get(path.root) else continue {
+      for (steps, item) in @journal.items.by_root.get(path.root) else continue {
         if item != side and steps.size == path.steps.size and may_lead_to(steps, path.steps) {
           found.add(item)
         }
@@ -99,7 +109,7 @@ fn Walker.possible_aliases(edit self, object: TermId) -> Set<TermId> {
 
 // The reference itself, and each object that it's known to stand for on some branch.
 fn Walker.with_sides(self, reference: TermId) -> Set<TermId> {
-  reached(@used.sources, Set.of([reference]))
+  reached(@journal.merges.sources, Set.of([reference]))
 }
 
 // Every way that there may be to the object.
@@ -127,17 +137,17 @@ const max_paths = 24
 fn Walker.path_to_any_item(edit self) -> Path { Path { root: @everything(), steps: [] } }
 
 fn Walker.is_item(self, path: Path) -> Bool {
-  not path.steps.is_empty() or @inner.has(path.root) or @used.keys_read.has(path.root)
+  not path.steps.is_empty() or @inner.has(path.root) or @journal.items.keys_read.has(path.root)
 }
 
 fn Walker.traced_paths(edit self, own: Path) -> List<Path> {
   max_depth 1000
 
   object = own.root
-  if @used.paths.get(object) is some(known) { return known }
+  if @journal.path_cache.paths.get(object) is some(known) { return known }
 
   // A container may hold itself.
-  @used.paths[object] = [own]
+  @journal.path_cache.paths[object] = [own]
   var found = Set.of([own])
   for origin in @origins_of(object) {
     match origin {
@@ -160,7 +170,7 @@ fn Walker.traced_paths(edit self, own: Path) -> List<Path> {
     found.add(any_item)
   }
 
-  @used.paths[object] = found.keys()
+  @journal.path_cache.paths[object] = found.keys()
   found.keys()
 }
 
@@ -214,8 +224,8 @@ fn Walker.item_paths(edit self, container: TermId, step: Step) -> List<Path> {
 fn Walker.supply(edit self, container: TermId) -> Supply {
   max_depth 3000
 
-  if @used.supplies.get(container) is some(known) { return known }
-  @used.supplies[container] = Supply {}
+  if @journal.path_cache.supplies.get(container) is some(known) { return known }
+  @journal.path_cache.supplies[container] = Supply {}
   var supply = Supply {}
   found = @terms.candidates(container, none)
   if @terms.contents(container).has_objects and not found.items.is_empty() {
@@ -249,7 +259,7 @@ fn Walker.supply(edit self, container: TermId) -> Supply {
     }
   }
 
-  @used.supplies[container] = supply
+  @journal.path_cache.supplies[container] = supply
   supply
 }
 

@@ -66,7 +66,7 @@ fn Walker.reading_call(edit self, call: Call, invocation: Invocation) -> TermId?
     return result
   }
 
-  first = @used.readings.get_or_insert(question, result)
+  first = @journal.questions.readings.get_or_insert(question, result)
   @terms.note_form(result, "like", [first])
   if first == result { return result }
 

@@ -190,7 +190,7 @@ fn Walker.merged_object(
 // Those that have a new value, or whose own attributes do.
 fn Walker.changed_attributes(edit self, state: State, object: TermId, depth: Int) -> List<Text> {
   if depth == 0 { return [] }
-  names = @used.attributes.get(object)?.keys() else return []
+  names = @journal.used.attributes.get(object)?.keys() else return []
   names.filter(name => {
     place = Place.attribute(object, name)
     state.values.has(place)

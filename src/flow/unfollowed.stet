@@ -6,30 +6,10 @@ part of flow
 // change anything else, since that has no earlier test to be confused with.
 type Used {
   attributes: Map<TermId, Set<Text>> = Map(),  // for each object
-  containers: Map<TermId, Bool> = Map(),  // and whether an item was stored in it
-  asked_about: Set<TermId> = Set(),  // by a call such as `is_late(order)`
-  globals: Set<VariableId> = Set(),  // of those that any call might assign
-  given_objects: Set<VariableId> = Set(),  // those of them that were given what may be a list
-  sources: Map<TermId, Set<TermId>> = Map(),  // the objects that a merged reference may be
-  merges: Map<TermId, Set<TermId>> = Map(),  // the other way round
-  sides: Map<TermId, List<Side>> = Map(),  // when it's each of them
-  exposed: Set<TermId> = Set(),  // lists that were stored in a table from elsewhere
-  wholes: Map<TermId, Set<TermId>> = Map(),  // the objects that each has been found in
-  first_answers: Map<(TermId, TermId), TermId> = Map(),  // for each helper and what it returned
-  behind_properties: Map<TermId, TermId> = Map(),  // where a change to each answer is kept
-  items: Map<TermId, Set<(List<Step>, TermId)>> = Map(),  // those found in each root, and how
-  keys_read: Map<TermId, Set<Constant?>> = Map(),  // from each of those items
-  left_by_round: Map<Place, Part> = Map(),  // when the latest loop was rehearsed
-  additions: Map<TermId, Set<Addition>> = Map(),  // for each root
-  added_words: Set<TermId> = Set(),  // what those that have words held at the time
-  given_lists: Map<TermId, List<TermId>> = Map(),  // to the call that had each result
-  stored: Set<(Holder, TermId)> = Set(),  // each holder, with what was put in it
-  holders_read: Set<Holder> = Set(),
-  readings: Map<TermId, TermId> = Map(),  // the first list that each call such as `set(names)` made
-  keepers: Set<TermId> = Set(),  // the objects that were given a phrase to keep
-  paths: Map<TermId, List<Path>> = Map(),  // these two keep what's been worked out
-  supplies: Map<TermId, Supply> = Map(),
-  has_asked_about_insides: Bool = false,
+  containers: Map<TermId, Bool> = Map(),       // and whether an item was stored in it
+  asked_about: Set<TermId> = Set(),            // by a call such as `is_late(order)`
+  globals: Set<VariableId> = Set(),            // of those that any call might assign
+  exposed: Set<TermId> = Set(),                // lists that were stored in a table from elsewhere
 }
 
 // Returns `result`, which stands for whatever the call gives back.
@@ -42,7 +22,7 @@ fn Walker.unfollowed_call(
 ) -> TermId {
   path = @callers.map(caller => caller.call) + [id]
   if invocation.habits.effect is not :changes_nothing and invocation.habits.giving is none {
-    @used.given_lists[result] =
+    @journal.additions.given_lists[result] =
       invocation.references.filter(list => @terms.is_collection(@outline(list)))
   }
 
@@ -94,7 +74,9 @@ fn Walker.run_unknown_code(edit self, invocation: Invocation, is_result_unused: 
     for at, object in invocation.references + items {
       // An argument such as `user.id` may as well be a number, until it's used as an object.
       is_receiver = at == 0 and invocation.receiver is not none
-      if is_receiver or @used.attributes.has(object) or @used.containers.has(object) {
+      if is_receiver
+          or @journal.used.attributes.has(object)
+          or @journal.used.containers.has(object) {
         @unsettle_wholes(object)
       }
 
@@ -111,7 +93,7 @@ fn Walker.run_unknown_code(edit self, invocation: Invocation, is_result_unused: 
 }
 
 fn Walker.unsettle_globals(edit self) {
-  for variable in copy @used.globals { @unsettle(:variable(variable)) }
+  for variable in copy @journal.used.globals { @unsettle(:variable(variable)) }
 }
 
 fn Walker.unsettle(edit self, place: Place) {
@@ -135,7 +117,7 @@ fn Walker.own_object(edit self) -> TermId? {
 
 // Any code may fill an empty list that it's given, or set a flag that it can reach.
 fn Walker.unsettle_flags_and_stores(edit self, invocation: Invocation) {
-  for reference in invocation.references + @used.exposed.keys() { @forget_store(reference) }
+  for reference in invocation.references + @journal.used.exposed.keys() { @forget_store(reference) }
   exposed = @state.values.filter((place, _) => match place {
     :attribute(_, _) => true
     :variable(id) => @module.variables[id].is_shared
@@ -159,14 +141,14 @@ fn Walker.hand_over(edit self, object: TermId) {
 }
 
 fn Walker.unsettle_answers(edit self, object: TermId) {
-  if @used.asked_about.has(object) { @state.set(:version(object), @terms.fresh()) }
+  if @journal.used.asked_about.has(object) { @state.set(:version(object), @terms.fresh()) }
 }
 
 // A list or a table of text is believed, unless the code itself stores items in it.
 fn Walker.unsettle_items(edit self, object: TermId) {
-  is_stored_in = @used.containers.get(object) else {
+  is_stored_in = @journal.used.containers.get(object) else {
     // If it was made by reading a value, it may now differ from the next one that is.
-    return @used.readings.retain((_, first) => first != object)
+    return @journal.questions.readings.retain((_, first) => first != object)
   }
 
   contents = @current(object)
@@ -177,15 +159,15 @@ fn Walker.unsettle_items(edit self, object: TermId) {
 
 // Until its items or its length are used, a value may as well be a flag, which no call can change.
 fn Walker.note_container(edit self, object: TermId, is_stored_in: Bool = false) {
-  @used.containers[object] = is_stored_in or @used.containers.get(object) == true
+  @journal.used.containers[object] = is_stored_in or @journal.used.containers.get(object) == true
 }
 
 fn Walker.note_variable(edit self, variable: VariableId) {
-  if @module.variables[variable].is_reassigned { @used.globals.add(variable) }
+  if @module.variables[variable].is_reassigned { @journal.used.globals.add(variable) }
 }
 
 fn Walker.note_attribute(edit self, object: TermId, name: Str) {
-  @used.attributes.get_or_insert(object, Set()).add(name)
+  @journal.used.attributes.get_or_insert(object, Set()).add(name)
 }
 
 fn Walker.unsettle_attributes(edit self, object: TermId) {
@@ -200,7 +182,7 @@ fn Walker.unsettle_below(edit self, object: TermId, edit visited: Map<TermId, Bo
   if visited.get(object) is some(has_text) { return has_text }
   visited[object] = false
   var has_text = false
-  for name in @used.attributes.get(object)?.keys() else [] {
+  for name in @journal.used.attributes.get(object)?.keys() else [] {
     place = Place.attribute(object, name)
     reference = @load(place)
     if @unsettle_below(reference, edit visited) {
