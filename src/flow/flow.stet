@@ -12,6 +12,7 @@ part origins
 part builtins
 part additions
 part loops
+part detours
 part items
 part attempts
 part files

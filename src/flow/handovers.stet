@@ -210,8 +210,8 @@ type Trial { shown: List<(Text, Occurrence)>, added: List<TermId> }
 // Walks the function as if it were called here, and then puts everything back as it was.
 fn Walker.try_helper(edit self, function: FunctionId, bindings: Map<VariableId, TermId>) -> Trial {
   module = @module
-  (state, journal, raised, statements_left) = (@state, @journal, @raised.take(), @statements_left)
-  (callers, repetitions) = (replace(edit @callers, []), replace(edit @repetitions, 1))
+  checkpoint = @checkpoint(:helper_trial)
+  surroundings = @swap_surroundings(Surroundings {})
   @sites.clear()
   @journal.additions.words.clear()
   @bind_unknown_arguments(module.functions[function])
@@ -220,8 +220,8 @@ fn Walker.try_helper(edit self, function: FunctionId, bindings: Map<VariableId, 
   @run_function(function)
   @is_trying = false
   added = @journal.additions.words.keys()
-  (@state, @journal, @raised, @statements_left) = (state, journal, raised, statements_left)
-  (@callers, @repetitions) = (callers, repetitions)
+  _ = @swap_surroundings(surroundings)
+  @go_back(checkpoint)
 
   var shown = List<(Text, Occurrence)>()
   for site, occurrences in @sites {

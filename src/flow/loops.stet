@@ -57,14 +57,15 @@ fn Walker.run_each(edit self, repeat: Loop, items: [KnownItem]) {
 fn Walker.run_any_number(edit self, repeat: Loop, items: TermId?) {
   skipped = @split(items else @value(repeat.source))
   var changes = if @is_rehearsing { Map<Place, Change>() } else { @rehearse(repeat, items) }
-  (state, frame, raised, statements_left) = (@state, @frame, @raised, @statements_left)
+  checkpoint = @checkpoint(:first_rounds)
   left = changes.map((place, _) => (place, @journal.left_by_round[place]))
   var rounds = @run_rounds(repeat, items, edit changes)
 
   // A phrase may go on to one more place in each round. That's rare, and so isn't rehearsed.
   while rounds.has_new_phrase {
-    (@state, @frame, @raised, @statements_left) =
-      (copy state, copy frame, copy raised, statements_left)
+    @go_back(copy checkpoint)
+
+    // An inner loop has been rehearsed since, and may have replaced these.
     for (place, part) in left { @journal.left_by_round[place] = part }
     rounds = @run_rounds(repeat, items, edit changes)
   }
@@ -166,7 +167,9 @@ fn Walker.note_samples(edit self, edit changes: Map<Place, Change>) -> Bool {
 
 // Walks the body just to learn which places a round changes for the next.
 fn Walker.rehearse(edit self, repeat: Loop, items: TermId?) -> Map<Place, Change> {
-  (state, frame, raised, first_new) = (@state, @frame, @raised, @terms.fresh())
+  checkpoint = @checkpoint(:rehearsal)
+  state = checkpoint.state else panic("a rehearsal puts back the state")
+  first_new = @terms.fresh()
   @is_rehearsing = true
   @state.written = Set()
 
@@ -197,23 +200,21 @@ fn Walker.rehearse(edit self, repeat: Loop, items: TermId?) -> Map<Place, Change
 
   @spread_errors(repeat, items, changes.keys(), state)
   @is_rehearsing = false
-  @state = state
-  @frame = frame
-  @raised = raised
+  @go_back(checkpoint)
   changes
 }
 
-// An error may go on from one place to another too. These rounds leave nothing else behind, so that
-// they change no sentence.
+// An error may go on from one place to another too.
 fn Walker.spread_errors(edit self, repeat: Loop, items: TermId?, places: [Place], start: State) {
   var is_spreading = @state.is_live and places.any(place => {
     @terms.contents(@held(place)).is_only_error() and not @terms.has_error(@held_in(start, place))
   })
 
   while is_spreading {
-    (journal, statements_left) = (@journal, @statements_left)
+    checkpoint = @checkpoint(:error_round)
     _ = @run_any_round(repeat, items)
-    (@journal, @statements_left, is_spreading) = (journal, statements_left, false)
+    @go_back(checkpoint)
+    is_spreading = false
     if not @state.is_live { return }
     for place in places {
       held = @held(place)
