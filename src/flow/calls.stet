@@ -20,7 +20,7 @@ fn Walker.call(edit self, id: ExpressionId, call: Call, is_result_unused: Bool =
     invocation.callee = @own_translator(call, invocation) else return text
   }
 
-  @mark_if_overridden(call, edit invocation)
+  @mark_inputs_of_override(call, edit invocation)
   @call_value(id, call, invocation, is_result_unused)
 }
 

@@ -35,7 +35,7 @@ fn Walker.reference(edit self, id: ExpressionId) -> TermId {
     }
     :attribute(object, name) => {
       if @member(id) is some(member) and @terms.has_text(@current(member)) { return member }
-      @marked_if_overridden(id, @attribute(id, @reference(object), name))
+      @read_overridable(id, @attribute(id, @reference(object), name))
     }
     :item(container, key) => {
       (object, key_term) = (@reference(container), @value(key))

@@ -3,7 +3,7 @@
 part of flow
 
 // Returns `value`, which was read from the attribute.
-fn Walker.marked_if_overridden(edit self, attribute: ExpressionId, value: TermId) -> TermId {
+fn Walker.read_overridable(edit self, attribute: ExpressionId, value: TermId) -> TermId {
   variable = @module.overridden.get(attribute) else return value
   if @terms.has_text(@held(:variable(variable))) { @terms.hide_in(value, only_phrase) }
 
@@ -11,7 +11,7 @@ fn Walker.marked_if_overridden(edit self, attribute: ExpressionId, value: TermId
 }
 
 // Such a method may show any text that it's given, or add to any list.
-fn Walker.mark_if_overridden(edit self, call: Call, edit invocation: Invocation) {
+fn Walker.mark_inputs_of_override(edit self, call: Call, edit invocation: Invocation) {
   variable = @module.overridden.get(call.callee) else return
   if @terms.get(@load(:variable(variable))) is not :function(_) { return }
   for edit argument in invocation.arguments { @mark_text(edit argument) }
