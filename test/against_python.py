@@ -8,14 +8,14 @@ from. An argument gives the number of functions of each kind.
 """
 import contextlib
 import itertools
-import os
 import random
 import re
 import sys
 import types
 
-from reports import listed
-from traced import run_traced
+from support.files import write_numbered
+from support.reports import listed
+from support.traced import run_traced
 
 HELPERS = """
 WORDS = {0: "zero", 1: "one ", 2: " two"}
@@ -153,12 +153,7 @@ def is_listed(text, lines, variants):
 
 
 def check(folder, count, is_exact):
-    os.mkdir(folder)
-    sources = {f"{folder}/{seed}.py": Writer(seed, is_exact).source() for seed in range(count)}
-    for path, source in sources.items():
-        with open(path, "w") as file:
-            file.write(source)
-
+    sources = write_numbered(folder, (Writer(seed, is_exact).source() for seed in range(count)))
     found, wrong, complete = listed(folder), 0, 0
     for path, source in sources.items():
         shown = really_shown(source, is_exact)

@@ -7,14 +7,14 @@ exactly, unless it's empty or lacks a piece of text, and then the first. With ro
 variants, a message has to be the same, or else be marked. An argument gives the number of files.
 """
 import itertools
-import os
 import random
 import re
 import sys
 import types
 
 from calls_against_python import Luck
-from reports import listed
+from support.files import write_numbered
+from support.reports import listed
 
 STATUSES = ["new", "sent", "neither"]
 PLACES = ["order.status", "order.parcel.status", "order['status']"]
@@ -121,12 +121,7 @@ def due(source):
 
 
 def check(folder, count):
-    os.mkdir(folder)
-    sources = {f"{folder}/{seed}.py": Writer(seed).source() for seed in range(count)}
-    for path, source in sources.items():
-        with open(path, "w") as file:
-            file.write(source)
-
+    sources = write_numbered(folder, (Writer(seed).source() for seed in range(count)))
     found, cramped, wrong, kinds = listed(folder), listed(folder, limit=3), 0, {}
     for path, source in sources.items():
         [variants], (kind, real) = map(set, found[path].values()), due(source)

@@ -7,12 +7,12 @@ no message may be marked. If the function only tests and calls, no other sentenc
 argument gives the number of files of each kind.
 """
 import itertools
-import os
 import random
 import sys
 import types
 
-from reports import listed
+from support.files import write_numbered
+from support.reports import listed
 
 NAMES = ["Status.NEW", "Status.SENT"]
 CLASSES = [
@@ -140,12 +140,7 @@ def really_shown(source):
 
 
 def check(folder, count, is_exact):
-    os.mkdir(folder)
-    sources = {f"{folder}/{seed}.py": Writer(seed, is_exact).source() for seed in range(count)}
-    for path, source in sources.items():
-        with open(path, "w") as file:
-            file.write(source)
-
+    sources = write_numbered(folder, (Writer(seed, is_exact).source() for seed in range(count)))
     found, wrong = listed(folder), 0
     for path, source in sources.items():
         [variants], real = map(set, found[path].values()), really_shown(source)

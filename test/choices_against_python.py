@@ -7,14 +7,14 @@ for a value that's none of them. If the file settles what its names stand for, n
 listed that it shows for no value at all. An argument gives the number of files of each kind.
 """
 import enum
-import os
 import random
 import sys
 import types
 import warnings
 
 from against_python import Nothing
-from reports import listed
+from support.files import write_files
+from support.reports import listed
 
 # Python warns of an auto() that its later versions number differently.
 warnings.simplefilter("ignore")
@@ -138,13 +138,8 @@ LOOKALIKES = [*(f"{kind}({number})" for kind in ("int", "float") for number in r
 
 
 def check(folder, count, is_settled):
-    os.mkdir(folder)
     writers = {f"{folder}/{seed}.py": Writer(seed, is_settled) for seed in range(count)}
-    sources = {path: writer.source() for path, writer in writers.items()}
-    for path, source in sources.items():
-        with open(path, "w") as file:
-            file.write(source)
-
+    sources = write_files({path: writer.source() for path, writer in writers.items()})
     found, losing, inventing = listed(folder), 0, 0
     for path, source in sources.items():
         [variants] = map(set, found[path].values())

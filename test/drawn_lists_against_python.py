@@ -5,12 +5,12 @@ Each function is really run with every combination of its arguments. Each list t
 listed, or else its message has to be marked. An argument gives the number of functions of each kind.
 """
 import itertools
-import os
 import random
 import re
 import sys
 
-from reports import listed
+from support.files import write_numbered
+from support.reports import listed
 
 HELPERS = """
 def add(items, text): items.append(text)
@@ -109,12 +109,7 @@ def is_listed(text, variants):
 
 
 def check(folder, count, start, is_plain, least_complete):
-    os.mkdir(folder)
-    sources = {f"{folder}/{seed}.py": Writer(seed, is_plain).source(start) for seed in range(count)}
-    for path, source in sources.items():
-        with open(path, "w") as file:
-            file.write(source)
-
+    sources = write_numbered(folder, (Writer(seed, is_plain).source(start) for seed in range(count)))
     found, wrong, complete = listed(folder), 0, 0
     for path, source in sources.items():
         for line, texts in really_shown(source).items():

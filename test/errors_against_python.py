@@ -14,7 +14,8 @@ import traceback
 import types
 
 from idioms_against_python import FLAGS, sources
-from reports import listed
+from support.files import write_files
+from support.reports import listed
 
 WORDING = "raised words"
 
@@ -173,13 +174,9 @@ class Program:
 
 
 def report(programs, top, change):
-    os.makedirs(f"{top}/together")
-    os.makedirs(f"{top}/apart")
-    os.chdir(top)
     for program in programs:
-        for path, source in program.files.items():
-            with open(path, "w") as file:
-                file.write(change(source))
+        write_files({f"{top}/{path}": change(source) for path, source in program.files.items()})
+    os.chdir(top)
     found = listed("together") | listed("apart", others=["--root", "apart"])
     os.chdir("..")
     return found

@@ -6,12 +6,12 @@ keeps its line numbers, so the sentences, their source lines and the marks all h
 from the names of blanks. Each file's messages also have to be the same when only some files are
 named, in another order. An argument gives the number of programs.
 """
-import os
 import random
 import re
 import sys
 
-from reports import listed
+from support.files import write_files
+from support.reports import listed
 
 FILES = ["a", "b", "sub.c", "sub.d"]
 
@@ -129,10 +129,7 @@ def main(count):
     writers = [Writer(seed) for seed in range(count)]
     files = {writer: writer.apart() for writer in writers}
     for writer in writers:
-        for path, source in {f"together/{writer.package}.py": writer.together(), **files[writer]}.items():
-            os.makedirs(os.path.dirname(path), exist_ok=True)
-            with open(path, "w") as file:
-                file.write(source)
+        write_files({f"together/{writer.package}.py": writer.together(), **files[writer]})
 
     together, apart, wrong, complete = listed("together"), listed("apart", others=["--root", "apart"]), 0, 0
     for writer in writers:

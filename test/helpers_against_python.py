@@ -6,13 +6,13 @@ does with them, and is really run. If the words are shown, the line that hands t
 or be marked. If they aren't, a call that isn't followed mustn't be marked. That goes for one file and for
 two, whether or not the helper's is quoted. An argument gives the number of programs.
 """
-import os
 import random
 import sys
 import types
 
 from idioms_against_python import FLAGS, sources
-from reports import listed
+from support.files import write_files
+from support.reports import listed
 
 WORDS = "handed words"
 
@@ -95,12 +95,8 @@ class Program:
 
 def main(count):
     programs = [Program(number) for number in range(count)]
-    for folder in "together", "apart":
-        os.mkdir(folder)
     for program in programs:
-        for path, source in {**program.files, f"apart/ui{program.number}.py": program.helper}.items():
-            with open(path, "w") as file:
-                file.write(source)
+        write_files({**program.files, f"apart/ui{program.number}.py": program.helper})
 
     found = listed("together") | listed("apart", others=["--root", "apart"])
     wrong, shown = 0, 0

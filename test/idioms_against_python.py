@@ -5,11 +5,11 @@ Each source has a function `f`, which is really run with every combination of it
 The program has to list exactly the sentences that it shows, and mark no message.
 """
 import itertools
-import os
 import re
 import sys
 
-from reports import listed
+from support.files import write_numbered
+from support.reports import listed
 
 FLAGS = [False, True]
 
@@ -315,12 +315,7 @@ def fits(variant, text):
 
 def check(family):
     folder, (arguments, made) = family.__name__, family()
-    os.mkdir(folder)
-    paths = {f"{folder}/{at}.py": source for at, source in enumerate(made)}
-    for path, source in paths.items():
-        with open(path, "w") as file:
-            file.write(source)
-
+    paths = write_numbered(folder, made)
     found, wrong = listed(folder), 0
     for path, source in paths.items():
         shown, faults = really_shown(source, arguments), []

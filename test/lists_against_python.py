@@ -4,11 +4,11 @@
 Each source adds some words to a list, and is really run. Wherever they're shown, the program has to list
 them or mark the message. A message about a list that can't have them has to be listed exactly, with no mark.
 """
-import os
 import sys
 
 from idioms_against_python import FLAGS, really_shown, sources
-from reports import listed
+from support.files import write_numbered
+from support.reports import listed
 
 WORDS = "added words"
 APART = "Apart: own words"
@@ -153,12 +153,7 @@ def made(template, reaching, **choices):
 
 def check(family):
     folder = family.__name__
-    os.mkdir(folder)
-    paths = {f"{folder}/{at}.py": source for at, source in enumerate(family())}
-    for path, source in paths.items():
-        with open(path, "w") as file:
-            file.write(source)
-
+    paths = write_numbered(folder, family())
     found, wrong = listed(folder), 0
     for path, source in paths.items():
         faults = []

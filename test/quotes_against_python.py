@@ -17,7 +17,8 @@ import traceback
 import types
 
 from idioms_against_python import FLAGS, fits, sources
-from reports import listed
+from support.files import write_files
+from support.reports import listed
 
 # What the programs can use, and the built program can't see.
 UNSEEN = {
@@ -424,19 +425,11 @@ def faults_in(files, arguments, found):
                     yield f"{variant!r} is never shown"
 
 
-def written(files):
-    for path, source in files.items():
-        os.makedirs(os.path.dirname(path), exist_ok=True)
-        with open(path, "w") as file:
-            file.write(source)
-    return files
-
-
 def check(family):
     folder, (arguments, made) = family.__name__, family()
     made = [*made]
     joined = [re.sub("---|~|from ui import .*", "", source) for source in made]
-    singles = [written({f"{folder}/p{at}.py": source}) for at, source in enumerate(joined)]
+    singles = [write_files({f"{folder}/p{at}.py": source}) for at, source in enumerate(joined)]
     found = listed(folder)
     trials = [(files, found) for files in singles]
 
@@ -445,7 +438,7 @@ def check(family):
         if "---" in source:
             root, (helpers, caller) = f"{folder}{at}", source.split("---")
             caller = "import ui" * ("~" in caller) + caller.replace("~", "ui.")
-            files = written({f"{root}/ui.py": helpers, f"{root}/p.py": caller})
+            files = write_files({f"{root}/ui.py": helpers, f"{root}/p.py": caller})
             trials.append((files, listed(root, others=["--root", root])))
 
     wrong = 0

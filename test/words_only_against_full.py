@@ -10,7 +10,8 @@ import subprocess
 import sys
 
 from files_against_one import Writer
-from reports import word_count
+from support.files import write_files
+from support.reports import word_count
 
 SCRAPS = ["", " ", "-", "== ==", ": ", "{{}}", "…", "#", "7", "no ink"]
 VARIANT = re.compile(r'^  "(.*)"  \([^;]+; (.+)\)$', re.MULTILINE)
@@ -58,10 +59,7 @@ def run(arguments):
 
 def main(count):
     for writer in map(ScrapWriter, range(count)):
-        for path, source in {f"together/{writer.package}.py": writer.together(), **writer.apart()}.items():
-            os.makedirs(os.path.dirname(path), exist_ok=True)
-            with open(path, "w", encoding="utf-8") as file:
-                file.write(source)
+        write_files({f"together/{writer.package}.py": writer.together(), **writer.apart()})
 
     for arguments in ["together", "together --max-variants 1", "apart --root apart"]:
         expected, found = by_hand(run(arguments)), run(f"{arguments} --words-only")
