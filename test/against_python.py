@@ -15,6 +15,7 @@ import types
 
 from support.files import write_numbered
 from support.reports import listed
+from support.running import Nothing
 from support.traced import run_traced
 
 HELPERS = """
@@ -28,18 +29,6 @@ def add(items, word, wanted):
         items.append(word)
 """
 NAME = "§"
-
-
-class Nothing:
-    """Like None, it's false without being zero. Unlike None, it can be compared with a number."""
-
-    def __bool__(self):
-        return False
-
-    def __gt__(self, other):
-        return False
-
-    __ge__ = __gt__
 
 
 class Writer:

@@ -12,9 +12,9 @@ import re
 import sys
 import types
 
-from calls_against_python import Luck
 from support.files import write_numbered
 from support.reports import listed
+from support.running import Luck
 
 STATUSES = ["new", "sent", "neither"]
 PLACES = ["order.status", "order.parcel.status", "order['status']"]

@@ -13,6 +13,7 @@ import types
 
 from support.files import write_numbered
 from support.reports import listed
+from support.running import Luck
 
 NAMES = ["Status.NEW", "Status.SENT"]
 CLASSES = [
@@ -38,27 +39,6 @@ CALLS = [
 ]
 PLACES = {"order.status": CALLS, "order.parcel.status": CALLS, "order['status']": CALLS, "status": ["advance()"]}
 HARMLESS = ["library.log(order)", "size = order.get('size')", "order.is_late()", "relay.note = order"]
-
-
-class Luck:
-    """Makes a different series of choices in each run, until all have been made."""
-
-    def __init__(self):
-        self.series, self.made = [], 0
-
-    def pick(self, options):
-        if self.made == len(self.series):
-            self.series.append(len(options) - 1)
-        self.made += 1
-        return options[self.series[self.made - 1]]
-
-    def has_more(self):
-        while self.series and self.series[-1] == 0:
-            self.series.pop()
-        self.made = 0
-        if self.series:
-            self.series[-1] -= 1
-        return bool(self.series)
 
 
 class Writer:

@@ -12,9 +12,9 @@ import sys
 import types
 import warnings
 
-from against_python import Nothing
 from support.files import write_files
 from support.reports import listed
+from support.running import Nothing
 
 # Python warns of an auto() that its later versions number differently.
 warnings.simplefilter("ignore")

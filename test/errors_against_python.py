@@ -13,9 +13,10 @@ import sys
 import traceback
 import types
 
-from idioms_against_python import FLAGS, sources
 from support.files import write_files
 from support.reports import listed
+from support.running import FLAGS
+from support.templates import sources
 
 WORDING = "raised words"
 

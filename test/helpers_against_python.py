@@ -10,9 +10,10 @@ import random
 import sys
 import types
 
-from idioms_against_python import FLAGS, sources
 from support.files import write_files
 from support.reports import listed
+from support.running import FLAGS
+from support.templates import sources
 
 WORDS = "handed words"
 

@@ -5,24 +5,12 @@ Each source has a function `f`, which is really run with every combination of it
 The program has to list exactly the sentences that it shows, and mark no message.
 """
 import itertools
-import re
 import sys
 
 from support.files import write_numbered
-from support.reports import listed
-
-FLAGS = [False, True]
-
-
-def sources(template, **choices):
-    """Fills in the template's $names in every way. A choice's later lines are indented to match."""
-    for picks in itertools.product(*choices.values()):
-        source = template
-        for name, pick in zip(choices, picks):
-            source = re.sub(
-                rf"^( *)(.*)\${name}\b", lambda at: at[1] + at[2] + pick.replace("\n", "\n" + at[1]), source, flags=re.M
-            )
-        yield source
+from support.reports import fits, listed
+from support.running import FLAGS, shown_by_line
+from support.templates import sources
 
 
 def lists_with_two_names():
@@ -298,27 +286,12 @@ FAMILIES = [
 ]
 
 
-def really_shown(source, arguments):
-    shown = {}
-    names = {"show": lambda text: shown.setdefault(sys._getframe(1).f_lineno, set()).add(text)}
-    exec(source, names)
-    for values in itertools.product(*arguments):
-        names["f"](*values)
-    return shown
-
-
-def fits(variant, text):
-    """A blank holds a number, or else the sign that the arguments have in place of a name."""
-    pattern = r"(§|(?<!\d)\d+(?!\d))".join(map(re.escape, re.split(r"\{\w+\}", variant)))
-    return re.fullmatch(pattern, text) is not None
-
-
 def check(family):
     folder, (arguments, made) = family.__name__, family()
     paths = write_numbered(folder, made)
     found, wrong = listed(folder), 0
     for path, source in paths.items():
-        shown, faults = really_shown(source, arguments), []
+        shown, faults = shown_by_line(source, arguments), []
         for line in found[path].keys() | shown.keys():
             variants, real = set(found[path].get(line, {})), shown.get(line, set())
             faults += [f"line {line} is marked"] * (None in variants)

@@ -6,9 +6,10 @@ them or mark the message. A message about a list that can't have them has to be 
 """
 import sys
 
-from idioms_against_python import FLAGS, really_shown, sources
 from support.files import write_numbered
 from support.reports import listed
+from support.running import FLAGS, shown_by_line
+from support.templates import sources
 
 WORDS = "added words"
 APART = "Apart: own words"
@@ -157,7 +158,7 @@ def check(family):
     found, wrong = listed(folder), 0
     for path, source in paths.items():
         faults = []
-        for line, texts in really_shown(source, [FLAGS]).items():
+        for line, texts in shown_by_line(source, [FLAGS]).items():
             variants = set(found[path][line])
             if texts == {APART} and variants != texts:
                 faults.append(f"line {line} has {variants}")

@@ -16,9 +16,10 @@ import sys
 import traceback
 import types
 
-from idioms_against_python import FLAGS, fits, sources
 from support.files import write_files
-from support.reports import listed
+from support.reports import fits, listed
+from support.running import FLAGS
+from support.templates import sources
 
 # What the programs can use, and the built program can't see.
 UNSEEN = {

@@ -1,7 +1,7 @@
 #!/usr/bin/env python3
 """Compares --words-only with deleting messages from the full report by hand.
 
-The programs are those of files_against_one.py, but their text is drawn from a few scraps, most of
+The programs are those of support/split_programs.py, but their text is drawn from a few scraps, most of
 which have no word. The two reports have to match exactly. An argument gives the number of programs.
 """
 import os
@@ -9,15 +9,15 @@ import re
 import subprocess
 import sys
 
-from files_against_one import Writer
 from support.files import write_files
 from support.reports import word_count
+from support.split_programs import SplitProgram
 
 SCRAPS = ["", " ", "-", "== ==", ": ", "{{}}", "…", "#", "7", "no ink"]
 VARIANT = re.compile(r'^  "(.*)"  \([^;]+; (.+)\)$', re.MULTILINE)
 
 
-class ScrapWriter(Writer):
+class ScrapProgram(SplitProgram):
     def something(self, kind, depth):
         return repr(self.random.choice(SCRAPS)) if kind == "L" else super().something(kind, depth)
 
@@ -58,8 +58,8 @@ def run(arguments):
 
 
 def main(count):
-    for writer in map(ScrapWriter, range(count)):
-        write_files({f"together/{writer.package}.py": writer.together(), **writer.apart()})
+    for program in map(ScrapProgram, range(count)):
+        write_files({f"together/{program.package}.py": program.together(), **program.apart()})
 
     for arguments in ["together", "together --max-variants 1", "apart --root apart"]:
         expected, found = by_hand(run(arguments)), run(f"{arguments} --words-only")

@@ -11,6 +11,12 @@ def word_count(variant):
     return sum(any(char.isalpha() or char.isdecimal() for char in run) for run in literal.split())
 
 
+def fits(variant, text):
+    """A blank holds a number, or else the sign that the arguments have in place of a name."""
+    pattern = r"(§|(?<!\d)\d+(?!\d))".join(map(re.escape, re.split(r"\{\w+\}", variant)))
+    return re.fullmatch(pattern, text) is not None
+
+
 def listed(folder, limit=300, others=()):
     """Returns each variant's source lines, for each file and line. An incomplete message also has None.
 
