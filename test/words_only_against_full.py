@@ -4,13 +4,11 @@
 The programs are those of support/split_programs.py, but their text is drawn from a few scraps, most of
 which have no word. The two reports have to match exactly. An argument gives the number of programs.
 """
-import os
 import re
-import subprocess
 import sys
 
 from support.files import write_files
-from support.reports import word_count
+from support.reports import run, word_count
 from support.split_programs import SplitProgram
 
 SCRAPS = ["", " ", "-", "== ==", ": ", "{{}}", "…", "#", "7", "no ink"]
@@ -52,17 +50,12 @@ def by_hand(report):
     )
 
 
-def run(arguments):
-    command = [os.environ["PROGRAM"], "--display", "show", *arguments.split()]
-    return subprocess.run(command, check=True, capture_output=True, encoding="utf-8").stdout
-
-
 def main(count):
     for program in map(ScrapProgram, range(count)):
         write_files({f"together/{program.package}.py": program.together(), **program.apart()})
 
     for arguments in ["together", "together --max-variants 1", "apart --root apart"]:
-        expected, found = by_hand(run(arguments)), run(f"{arguments} --words-only")
+        expected, found = by_hand(run(arguments.split())), run([*arguments.split(), "--words-only"])
         for due, line in zip(expected.split("\n"), found.split("\n"), strict=True):
             assert line == due, f"{arguments}: {line} should be {due}"
         print(f"{arguments}:", *found.splitlines()[-4:], sep="\n  ")

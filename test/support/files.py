@@ -14,3 +14,7 @@ def write_files(sources):
 def write_numbered(folder, sources):
     """Writes them as 0.py, 1.py and so on, and returns the source for each path."""
     return write_files({f"{folder}/{at}.py": source for at, source in enumerate(sources)})
+
+
+def write_pieces(path, *pieces):
+    write_files({path: "".join(pieces)})

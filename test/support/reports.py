@@ -5,6 +5,18 @@ import re
 import subprocess
 
 
+def run(arguments):
+    """Returns the report, with `show` as the display function. The program has to exit with 0."""
+    command = [os.environ["PROGRAM"], "--display", "show", *arguments]
+    return subprocess.run(command, check=True, capture_output=True, encoding="utf-8").stdout
+
+
+def expect_lines(arguments, *expected):
+    lines = run(arguments.split()).split("\n")
+    for line in expected:
+        assert line in lines, f"{arguments}: there's no {line!r} in a report that ends with {lines[-5:]}"
+
+
 def word_count(variant):
     """Counts the runs without spaces that have a letter or a digit outside their blanks."""
     literal = re.sub(r"\{\{|\}\}|\{\w+\}", "_", variant)
@@ -23,8 +35,7 @@ def listed(folder, limit=300, others=()):
     It checks the words that are charged for each variant, and the totals. `others` has any more
     arguments. Lines in other files are given by their numbers alone.
     """
-    command = [os.environ["PROGRAM"], "--display", "show", "--max-variants", str(limit), folder, *others]
-    report = subprocess.run(command, check=True, capture_output=True, text=True).stdout
+    report = run(["--max-variants", str(limit), folder, *others])
     *messages, totals = report.split("\n\n")
     found, first_places, listed_count, incomplete_count = {}, {}, 0, 0
     for message in messages:
